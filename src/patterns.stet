@@ -1,0 +1,161 @@
+// File names with blanks in them, such as raw/{hole}/{hole}.csv, and the names that they stand for.
+
+// The characters that may fill a blank. Each alphabet includes the ones before it.
+pub type Alphabet = number | name | path
+
+// How much text may fill a blank. `folders` is either nothing, or text that ends with a slash.
+pub type Extent = one | one_or_more | zero_or_more | folders
+
+// Blanks that are equal are the same blank, and stand for the same text.
+pub data Blank { name: Text, alphabet: Alphabet, extent: Extent }
+
+pub type Piece = fixed(Char) | blank(Blank)
+pub data Pattern { pieces: List<Piece> }
+
+// The text that each blank stands for.
+pub type Filling = Map<Blank, List<Char>>
+
+pub fn Alphabet.has(self, char: Char) -> Bool {
+  match self {
+    :number => char is '0'..='9' | '-' | '.'
+    :name => char != '/'
+    :path => true
+  }
+}
+
+pub fn Blank.accepts(self, text: [Char]) -> Bool {
+  has_right_extent = match @extent {
+    :one => text.size == 1
+    :one_or_more => text.size >= 1
+    :zero_or_more => true
+    :folders => text.is_empty() or text[text.size - 1] == '/'
+  }
+
+  has_right_extent and text.all(char => @alphabet.has(char))
+}
+
+// Whether the pieces read as `name`, once each blank is replaced by its one text in `filling`.
+pub spec fn spells(pieces: [Piece], filling: Filling, name: [Char]) -> Bool {
+  first = pieces.first() else return name.size == 0
+  match first {
+    :fixed(char) => name.size > 0 and name[0] == char and spells(pieces[1..], filling, name[1..])
+    :blank(blank) => filling.get(blank) is some(text)
+      and text.size <= name.size
+      and name[..text.size] == text
+      and blank.accepts(text)
+      and spells(pieces[1..], filling, name[text.size..])
+  }
+}
+
+spec fn includes(larger: Filling, smaller: Filling) -> Bool {
+  every blank: Blank {
+    if smaller.has(blank) { larger.get(blank) == smaller.get(blank) }
+  }
+}
+
+// Adds to `filling` until the pieces spell `name`, or leaves it as it was and returns false.
+fn fill(pieces: [Piece], name: [Char], edit filling: Filling) -> Bool {
+  claim if result {
+    includes(filling, old filling) and spells(pieces, filling, name)
+  }
+
+  claim if not result {
+    every blank: Blank { filling.get(blank) == (old filling).get(blank) }
+  }
+
+  claim every other: Filling {
+    if includes(other, old filling) and spells(pieces, other, name) { result }
+  }
+
+  first = pieces.first() else return name.is_empty()
+  rest = pieces[1..]
+  match first {
+    :fixed(char) => name.first() == char and fill(rest, name[1..], edit filling)
+    :blank(blank) => {
+      if filling.get(blank) is some(text) {
+        size = text.size
+        return name.starts_with(text)
+          and blank.accepts(text)
+          and fill(rest, name[size..], edit filling)
+      }
+
+      for size in 0..name.size + 1 {
+        invariant every each: Blank { filling.get(each) == (old filling).get(each) }
+        invariant every other: Filling {
+          if includes(other, old filling) and spells(pieces, other, name) {
+            other.get(blank) is some(text) and text.size >= size
+          }
+        }
+
+        if size > 0 and not blank.alphabet.has(name[size - 1]) { return false }
+        if rest.first() is some(:fixed(next)) and name.get(size) != next { continue }
+        if not blank.accepts(name[..size]) { continue }
+        filling[blank] = copy name[..size]
+        if fill(rest, name[size..], edit filling) { return true }
+        filling.swap_remove(blank)
+      }
+
+      false
+    }
+  }
+}
+
+proof fn drop_last(pieces: [Piece], filling: Filling, name: [Char], char: Char) {
+  require pieces.last() == :fixed(char)
+  claim if spells(pieces, filling, name) {
+    name.last() == char and spells(pieces[..pieces.size - 1], filling, name[..name.size - 1])
+  }
+
+  if pieces.size == 1 or not spells(pieces, filling, name) { return }
+  size = match pieces[0] {
+    :fixed(_) => 1
+    :blank(blank) => filling[blank].size
+  }
+
+  drop_last(pieces[1..], filling, name[size..], char)
+}
+
+// A quick test of the fixed ending, which rules out most names before any blank is tried.
+fn has_ending(pieces: [Piece], name: [Char]) -> Bool {
+  claim every filling: Filling {
+    if spells(pieces, filling, name) { result }
+  }
+
+  some(:fixed(char)) = pieces.last() else return true
+  prove every filling: Filling {
+    if spells(pieces, filling, name) {
+      name.last() == char and spells(pieces[..pieces.size - 1], filling, name[..name.size - 1])
+    }
+  } by {
+    drop_last(pieces, filling, name, char)
+  }
+
+  name.last() == char and has_ending(pieces[..pieces.size - 1], name[..name.size - 1])
+}
+
+pub fn Pattern.matches(self, name: [Char]) -> Bool {
+  // **One text for each blank.** A name matches exactly if it can be spelled with a single text for
+  // each blank, however often that blank appears.
+  claim result == any filling: Filling { spells(@pieces, filling, name) }
+
+  var filling = Filling()
+  has_ending(@pieces, name) and fill(@pieces, name, edit filling)
+}
+
+// A pattern with no blanks.
+pub fn Pattern.exact(name: [Char]) -> Pattern {
+  Pattern { pieces: name.map(char => Piece.fixed(char)) }
+}
+
+pub fn Pattern.text(self) -> Text {
+  var text = ""
+  for piece in @pieces {
+    match piece {
+      :fixed(char) => text.push_char(char)
+      :blank(blank) =>
+        text.add(if blank.extent is :folders { "\{{blank.name}/}" } else { "\{{blank.name}}" })
+    }
+  }
+
+  text
+}
