@@ -1,0 +1,185 @@
+// Works out whether two patterns can stand for the same name.
+//
+// With repeated blanks, that's an equation between words, which is solved here by Nielsen's method:
+// look at how the two sides begin, try each way in which they could agree, and cancel what's equal.
+import ./patterns { Alphabet, Blank, Extent, Pattern, Piece }
+
+pub type Overlap =
+  | disjoint
+  | example(Text)  // a name that both patterns match
+  | undecided
+
+// The search is sure to end only if no blank appears more than twice, so it stops after it has
+// looked at this many symbols.
+const max_work = 2_000_000
+
+data Variable { id: Size, alphabet: Alphabet, extent: Extent }
+type Symbol = fixed(Char) | variable(Variable)
+data Equation { left: List<Symbol>, right: List<Symbol> }
+
+// One way for the sides to begin alike: what to put in place of each variable, by its id.
+type Guess = List<(Size, List<Symbol>)>
+
+// Numbers a pattern's blanks, after those that `blanks` already has up to `first`. Only blanks from
+// `first` on are reused, which keeps two scripts' blanks apart even if they have the same name.
+fn to_symbols(pattern: Pattern, edit blanks: List<Blank>, first: Size) -> List<Symbol> {
+  pattern.pieces.map(piece => match piece {
+    :fixed(char) => Symbol.fixed(char)
+    :blank(blank) => {
+      if not blanks[first..].has(blank) { blanks.push(blank) }
+      id = blanks.find_last(blank) else panic("the blank was just added")
+      Symbol.variable(Variable { id, alphabet: blank.alphabet, extent: blank.extent })
+    }
+  })
+}
+
+fn substitute(guess: Guess, symbols: [Symbol]) -> List<Symbol> {
+  var replaced = List<Symbol>()
+  for symbol in symbols {
+    if symbol is :variable(variable)
+        and guess.first_where(((id, _)) => id == variable.id) is some((_, replacement)) {
+      replaced.extend(replacement)
+    } else {
+      replaced.push(symbol)
+    }
+  }
+
+  replaced
+}
+
+// Cancels what both sides begin or end with. Returns none if they end with different characters.
+fn Equation.canceled(left: [Symbol], right: [Symbol]) -> Equation? {
+  start = left.common_prefix(right).size
+  end = left[start..].common_suffix(right[start..]).size
+  equation = Equation {
+    left: copy left[start..left.size - end],
+    right: copy right[start..right.size - end],
+  }
+
+  if equation.left.last() is some(:fixed(_)) and equation.right.last() is some(:fixed(_)) {
+    return none
+  }
+
+  equation
+}
+
+fn Equation.after(self, guess: Guess) -> Equation? {
+  Equation.canceled(substitute(guess, @left), substitute(guess, @right))
+}
+
+fn Equation.size(self) -> Int { @left.size + @right.size }
+
+// Guesses that between them cover every solution.
+fn Equation.guesses(self) -> List<Guess> {
+  for side in [@left[..], @right[..]] {
+    if side.first() is some(:variable(variable)) and empty_or_not(variable) is some(guesses) {
+      return guesses
+    }
+  }
+
+  left = @left.first() else return []
+  right = @right.first() else return []
+  [same_text(left, right), longer(left, right), longer(right, left)].filter_map(guess => guess)
+}
+
+// Splits a variable that may be empty into its two cases.
+fn empty_or_not(variable: Variable) -> List<Guess>? {
+  filled: List<Symbol> = match variable.extent {
+    :one | :one_or_more => return none
+    :zero_or_more => [:variable(Variable { ..variable, extent: :one_or_more })]
+    :folders => [:variable(Variable { ..variable, extent: :zero_or_more }), :fixed('/')]
+  }
+
+  [[(variable.id, [])], [(variable.id, filled)]]
+}
+
+fn narrower(a: Alphabet, b: Alphabet) -> Alphabet {
+  if Int(a) < Int(b) { a } else { b }
+}
+
+// Guesses that two symbols, which can't be empty, stand for the same text.
+fn same_text(left: Symbol, right: Symbol) -> Guess? {
+  match (left, right) {
+    (:fixed(_), :fixed(_)) => none
+    (:variable(variable), :fixed(char)) | (:fixed(char), :variable(variable)) => {
+      if variable.alphabet.has(char) { [(variable.id, [:fixed(char)])] } else { none }
+    }
+    (:variable(a), :variable(b)) => {
+      extent = if a.extent is :one { a.extent } else { b.extent }
+      both =
+        Symbol.variable(Variable { id: a.id, alphabet: narrower(a.alphabet, b.alphabet), extent })
+      [(a.id, [both]), (b.id, [both])]
+    }
+  }
+}
+
+// Guesses that `long` begins with all of `short`. It then stands for what's left of its text.
+fn longer(long: Symbol, short: Symbol) -> Guess? {
+  :variable(outer) = long else return none
+  if outer.extent is :one { return none }
+  match short {
+    :fixed(char) => if outer.alphabet.has(char) { [(outer.id, [short, long])] } else { none }
+    :variable(inner) => {
+      start =
+        Symbol.variable(Variable { ..inner, alphabet: narrower(inner.alphabet, outer.alphabet) })
+      [(outer.id, [start, long]), (inner.id, [start])]
+    }
+  }
+}
+
+fn shortest_example(symbols: [Symbol]) -> Text {
+  var name = ""
+  for symbol in symbols {
+    match symbol {
+      :fixed(char) => name.push_char(char)
+      :variable(variable) => if variable.extent is :one | :one_or_more {
+        name.push(if variable.alphabet is :number { '1' } else { 'x' })
+      }
+    }
+  }
+
+  name
+}
+
+// A quick test, which settles most pairs: do they plainly begin or end differently?
+fn differ_at_an_end(a: [Piece], b: [Piece]) -> Bool {
+  shared = min(a.size, b.size)
+  for at in 0..shared {
+    (:fixed(x), :fixed(y)) = (a[at], b[at]) else break
+    if x != y { return true }
+  }
+
+  for back in 1..=shared {
+    (:fixed(x), :fixed(y)) = (a[a.size - back], b[b.size - back]) else break
+    if x != y { return true }
+  }
+
+  false
+}
+
+// The two patterns' blanks are filled separately, even if they have the same names.
+pub fn between(a: Pattern, b: Pattern) -> Overlap {
+  if differ_at_an_end(a.pieces, b.pieces) { return :disjoint }
+
+  var blanks = List<Blank>()
+  left = to_symbols(a, edit blanks, 0)
+  right = to_symbols(b, edit blanks, blanks.size)
+  start = Equation.canceled(left, right) else return :disjoint
+
+  var seen = Set<Equation>(), waiting = Deque<(Equation, List<Symbol>)>(), work = 0
+  waiting.push_back((start, left))
+  while waiting.pop_front() is some((equation, name)) {
+    if equation.size() == 0 { return :example(shortest_example(name)) }
+    work += equation.size() + name.size
+    if work > max_work { return :undecided }
+    for guess in equation.guesses() {
+      next = equation.after(guess) else continue
+      if seen.add(next) { waiting.push_back((next, substitute(guess, name))) }
+    }
+  }
+
+  :disjoint
+}
+
+// A pair that can't be decided counts as overlapping, so that no link or conflict is missed.
+pub fn is_possible(a: Pattern, b: Pattern) -> Bool { between(a, b) is not :disjoint }

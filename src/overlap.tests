@@ -1,0 +1,91 @@
+import ./notation { pattern }
+
+fn compare(a: Str, b: Str) -> Overlap { between(pattern(a), pattern(b)) }
+
+test "patterns that overlap come with a name that fits both" {
+  expect compare("out/<hole>.csv", "out/BH<#n>.csv") == :example("out/BH1.csv")
+  expect compare("<hole>_log.csv", "BH_<kind>.csv") == :example("BH_log.csv")
+  expect compare("</>log.csv", "raw/<hole>/log.csv") == :example("raw/x/log.csv")
+  expect compare("a.csv", "a.csv") == :example("a.csv")
+}
+
+test "fixed text, folders and numbers keep patterns apart" {
+  expect compare("out/<hole>.csv", "out/<hole>.png") == :disjoint
+  expect compare("out/<hole>.csv", "out/<hole>/log.csv") == :disjoint
+  expect compare("core_<#n>.csv", "core_<#n>_clean.csv") == :disjoint
+}
+
+test "a repeated blank keeps patterns apart" {
+  expect compare("<hole>/<hole>.csv", "BH1/BH2.csv") == :disjoint
+  expect compare("<hole>/<hole>.csv", "<site>/<site>_clean.csv") == :disjoint
+  expect compare("<hole>_<hole>.csv", "<site>_<site>_clean.csv") == :disjoint
+  expect compare("<hole>/<hole>.csv", "<site>/<run>_clean.csv") == :example("x_clean/x_clean.csv")
+}
+
+test "two scripts' blanks are separate, even if they have the same name" {
+  expect compare("<hole>.csv", "<hole>_clean.csv") == :example("x_clean.csv")
+}
+
+test "a pair that's too hard to decide may overlap" {
+  // One's size is always even and the other's odd, but the search doesn't count.
+  (a, b) = (pattern("<x><y><x><x><y><x>"), pattern("<z><w><w>a<z><z><z>"))
+  expect between(a, b) == :undecided and is_possible(a, b)
+}
+
+// A small world, in which patterns often overlap and blanks are often repeated.
+table Token | notation: Str {
+  letter    | "a"
+  digit     | "1"
+  slash     | "/"
+  first     | "<x>"
+  second    | "<y>"
+  number    | "<#n>"
+  character | "<?>"
+  wildcard  | "<*>"
+  folders   | "</>"
+}
+
+type Tokens = List<Token> where it.size <= 5
+
+fn from_tokens(tokens: [Token]) -> Pattern { pattern(tokens.map(token => token.notation).join("")) }
+
+fn names_up_to(size: Size) -> List<List<Char>> {
+  if size == 0 { return [[]] }
+  var names: List<List<Char>> = [[]]
+  for name in names_up_to(size - 1) {
+    for char in "a1/".chars { names.push(name + [char]) }
+  }
+
+  names
+}
+
+fn agrees_with_matching(a: Pattern, b: Pattern, names: [List<Char>]) -> Bool {
+  match between(a, b) {
+    :disjoint => not names.any(name => a.matches(name) and b.matches(name))
+    :example(name) => a.matches(name.char_list()) and b.matches(name.char_list())
+    :undecided => [a, b].any(
+      each => each.pieces.any(
+        piece => piece is :blank(_) and each.pieces.count(other => other == piece) > 2
+      )
+    )
+  }
+}
+
+test "the answer agrees with trying every short name" (a: Tokens, b: Tokens) {
+  expect agrees_with_matching(from_tokens(a), from_tokens(b), names_up_to(6))
+}
+
+test "so does the answer for every pair of up to three tokens and up to two" {
+  var all: List<List<Token>> = [[]]
+  for _ in 0..3 {
+    all = [[]] + all.flat_map(start => Token.all.map(token => start + [token]))
+  }
+
+  names = names_up_to(5)
+  for short in all.filter(tokens => tokens.size <= 2).map(tokens => from_tokens(tokens)) {
+    fitting = names.filter(name => short.matches(name))
+    for tokens in all {
+      expect agrees_with_matching(from_tokens(tokens), short, fitting)
+    }
+  }
+}
