@@ -1,0 +1,1 @@
+"""Works out which files a script reads and writes, from its syntax tree alone."""

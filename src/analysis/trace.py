@@ -1,0 +1,74 @@
+"""The record of what one script does with files."""
+from dataclasses import dataclass, replace
+
+from . import paths
+from .values import NONE, Kind, OpenFile, derive, text
+
+
+@dataclass(frozen=True)
+class Access:
+    is_write: bool
+    line: int
+    parts: tuple
+    is_outside: bool
+
+
+class Trace:
+    def __init__(self):
+        self.line = None
+        self.working_folder = text(paths.TOP)
+        self.accesses = {}
+        self.doubts = []
+
+    def doubt(self, message):
+        if (self.line, message) not in self.doubts:
+            self.doubts.append((self.line, message))
+
+    def read(self, name):
+        self.record(name, is_write=False)
+
+    def write(self, name):
+        self.record(name, is_write=True)
+
+    def record(self, name, is_write):
+        if name == NONE or isinstance(name, OpenFile):
+            return
+        path, is_outside = paths.from_top(paths.normalize(paths.join(self.working_folder, name)))
+        if not "".join(path.fixed).strip("/."):
+            self.doubt(f"{'writes' if is_write else 'reads'} a file whose name can't be worked out")
+        else:
+            self.accesses.setdefault((is_write, path), Access(is_write, self.line, path.parts, is_outside))
+
+    def finish(self):
+        """The accesses, each with its blanks for folders as Stet has them."""
+        accesses = list(self.accesses.values())
+        widen_leading_folders(accesses)
+        return [replace(access, parts=absorb_slashes(access.parts)) for access in accesses]
+
+
+def starts_with_slash(parts):
+    return bool(parts) and isinstance(parts[0], str) and parts[0].startswith("/")
+
+
+def widen_leading_folders(accesses):
+    """A blank that's only ever the first folder of a name, as in {out}/log.csv, may be any path."""
+    leading, elsewhere = set(), set()
+    for access in accesses:
+        for at, part in enumerate(access.parts):
+            if not isinstance(part, str) and part.kind is Kind.TEXT:
+                (leading if at == 0 and starts_with_slash(access.parts[1:]) else elsewhere).add(part)
+    for blank in leading - elsewhere:
+        blank.kind = Kind.FOLDERS
+
+
+def absorb_slashes(parts):
+    """In Stet a blank for folders includes the slash after it, so that it can stand for no folder at all."""
+    rest, done = list(parts), []
+    while rest:
+        part = rest.pop(0)
+        done.append(part)
+        if paths.is_folders(part) and starts_with_slash(rest):
+            rest[0] = rest[0][1:]
+        elif paths.is_folders(part):
+            done.append(derive(part, "name", part.label))
+    return text(*done).parts

@@ -1,0 +1,120 @@
+"""What an expression may stand for, when the script isn't run."""
+import enum
+import itertools
+from dataclasses import dataclass
+
+serials = itertools.count()
+
+
+class Kind(enum.Enum):
+    TEXT = enum.auto()
+    NUMBER = enum.auto()
+    WILDCARD = enum.auto()  # a glob's *
+    CHARACTER = enum.auto()  # a glob's ? or [...]
+    FOLDERS = enum.auto()  # a glob's **
+
+
+class Unknown:
+    """A value that only a run could tell. In a file name it's a blank, and each object is a different one."""
+
+    def __init__(self, label, kind=Kind.TEXT, may_have_folders=False):
+        self.label = label
+        self.kind = kind
+        self.may_have_folders = may_have_folders
+        self.is_named = False
+        self.serial = next(serials)
+        self.derived = {}
+
+
+@dataclass(frozen=True)
+class Text:
+    """A string or a path. Each part is a str or an Unknown, and no two strs are side by side."""
+
+    parts: tuple
+
+    @property
+    def fixed(self):
+        return [part for part in self.parts if isinstance(part, str)]
+
+    @property
+    def blanks(self):
+        return [part for part in self.parts if isinstance(part, Unknown)]
+
+
+@dataclass(frozen=True)
+class Constant:
+    """A number, a bool or None."""
+
+    value: object
+
+
+@dataclass(frozen=True)
+class External:
+    """Something from a library, by its full name, such as os.path.join."""
+
+    name: str
+
+
+@dataclass(frozen=True)
+class OpenFile:
+    """A file that's been recorded already, as it was opened."""
+
+
+NONE = Constant(None)
+
+
+def text(*pieces):
+    """Joins strs, Unknowns and Texts."""
+    parts = []
+    for piece in pieces:
+        for part in piece.parts if isinstance(piece, Text) else [piece]:
+            if isinstance(part, str) and parts and isinstance(parts[-1], str):
+                parts[-1] += part
+            elif part != "":
+                parts.append(part)
+    return Text(tuple(parts))
+
+
+def literal(value):
+    """The str that a value is known to be, or None."""
+    return "".join(value.parts) if isinstance(value, Text) and not value.blanks else None
+
+
+def as_text(value):
+    """What str() would give."""
+    match value:
+        case Text():
+            return value
+        case Constant(constant):
+            return text(str(constant))
+        case Unknown(may_have_folders=True):
+            return text(derive(value, "folders", value.label, Kind.FOLDERS), "/", value)
+        case Unknown():
+            return text(value)
+        case External(name):
+            return text(Unknown(name))
+    return text(Unknown("text"))
+
+
+def has_folders(value):
+    if isinstance(value, Text):
+        return any("/" in part or "\\" in part for part in value.fixed)
+    return isinstance(value, Unknown) and value.may_have_folders
+
+
+def derive(value, operation, label, kind=Kind.TEXT):
+    """The result of an operation that can't be worked out. Doing it again gives the same blank."""
+    result = Unknown(label, kind, may_have_folders=kind is Kind.TEXT and has_folders(value))
+    sources = as_text(value).blanks if isinstance(value, Text) else [value]
+    if not sources or not isinstance(sources[-1], Unknown):
+        return result
+    result.serial = max(source.serial for source in sources)
+    return sources[-1].derived.setdefault((value, operation), result)
+
+
+def name_after(value, variable):
+    """A blank is called after the first variable that holds it."""
+    if isinstance(value, Text) and len(value.parts) == 1:
+        value = value.parts[0]
+    if isinstance(value, Unknown) and not value.is_named:
+        value.label, value.is_named = variable, True

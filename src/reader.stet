@@ -1,0 +1,22 @@
+// Asks Python's ast module what each script reads and writes. reader.py answers the port, with the
+// package in analysis/. The scripts are only parsed, and never run.
+import ./patterns { Blank }
+
+pub data Source { name: Text, code: List<u8> }
+
+pub type Direction = reads | writes
+pub type Part = text(Text) | blank(Blank)
+
+// A read or a write. Its name starts at the folder's top, unless it's outside the folder.
+pub data Finding { direction: Direction, line: Size, name: List<Part>, is_outside: Bool }
+
+// Something that may hide a read or a write. The line is none if it's about the whole script.
+pub data Doubt { line: Size?, message: Text }
+
+// The findings are in the order in which the script would reach them.
+pub data Reading { script: Text, findings: List<Finding>, doubts: List<Doubt> }
+
+pub port Reader {
+  // The glue limits the steps that it spends on each script, so this needs no time limit.
+  read_all(sources: [Source]) within forever -> List<Reading>
+}
