@@ -1,1 +1,34 @@
-fn main() {}
+// lineage scan FOLDER
+//
+// Works out which of a folder's Python scripts produce which of its data files.
+import cli
+import io
+import ./folder
+import ./reports { Report }
+
+// Works out which Python scripts produce which data files, without running them.
+data Options { command: Command }
+
+type Command =
+  | scan(folder: cli.File)  // list what each script reads and writes
+
+Options is cli.Cli { command as "COMMAND" }
+
+fn run(command: Command) -> Report {
+  match command {
+    :scan(top) => reports.scan(folder.load(top.path()))
+  }
+}
+
+fn main() -> u8 {
+  options = cli.read<Options>("lineage") catch e { return cli.report(e) }
+  report = run(options.command) catch e {
+    return match e {
+      io.Error(error) => io.report(2, "lineage: {error}")
+      NoAnswer(_) => io.report(2, "lineage: Python gave no answer about the scripts")
+    }
+  }
+
+  io.write_stdout(report.text) catch e { return io.report(3, "lineage: output was lost: {e}") }
+  if report.has_problems { 1 } else { 0 }
+}
