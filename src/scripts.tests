@@ -53,3 +53,57 @@ test "what can't be worked out is reported" {
   expect found("open(") == ["? can't be parsed: '(' was never closed"]
   expect found("x = " + "1 + ".repeat(100_000) + "1") == ["? is nested too deeply to follow"]
 }
+
+test "each way of formatting gives the same pattern" {
+  expression = each(
+    `f"raw/{hole}/{hole}_{depth:03d}.csv"`,
+    `"raw/%s/%s_%03d.csv" % (hole, hole, depth)`,
+    `"raw/{}/{}_{:03d}.csv".format(hole, hole, depth)`,
+    `"raw/{0}/{0}_{d:03d}.csv".format(hole, d=depth)`,
+    `"/".join(["raw", str(hole), hole + "_" + format(depth, "03d") + ".csv"])`,
+  )
+
+  expect name_of(expression) == `raw/{hole}/{hole}_{depth:03d}.csv`
+}
+
+test "known values are formatted as Python would" {
+  expect name_of(`f"BH{3 + 4:03d}_{1.5:.2f}.csv"`) == "BH007_1.50.csv"
+  expect name_of(`"BH%02d_100%%.csv" % 7`) == "BH07_100%.csv"
+  expect name_of(`"a-b.txt".upper().replace("-", "_")[:-4] + str(7).zfill(2)`) == "A_B07"
+}
+
+test "one value in two forms is two blanks, and in one form is one" {
+  expect name_of(`f"x/{depth}/{depth:03d}/{depth:03d}"`) == `x/{depth}/{depth:03d}/{depth:03d}`
+  expect name_of(`f"x/{hole.upper()}/{hole}/{hole.upper()}"`)
+    == `x/{hole.upper()}/{hole}/{hole.upper()}`
+  expect name_of(`f"x/{hole[0]}/{hole[1]}/{hole[0]}"`) == `x/{hole}/{hole#2}/{hole}`
+  expect name_of(`f"x/{next(hole)}/{next(hole)}"`) == `x/{next}/{next#2}`
+}
+
+test "only a format that can't give anything else makes a number" {
+  (field, is_number) = each(("03d", true), (".1f", true), ("3d", false), ("x", false), ("", false))
+  code = "open(f'a\{input():{field}}')"
+  script = analyze([Source { name: "a.py", code: copy code.bytes }])[0]
+  expect not script.accesses[0].pattern.matches("a 7".char_list()) == is_number
+}
+
+test "an extension can be cut off or replaced" {
+  edit_text = each(
+    `.replace(".csv", "")`,
+    "[:-4]",
+    `.split(".")[0]`,
+    `.rsplit(".", 1)[0]`,
+    `.removesuffix(".csv")`,
+  )
+  expect name_of(`f"raw/{hole}.csv"` + edit_text + ` + ".png"`) == `raw/{hole}.png`
+}
+
+test "an edit that can't be followed may keep the name's folders" {
+  expect name_of(`f"raw/{hole}_a.csv".split("_")[0] + ".png"`)
+    == `{hole.split()/}{hole.split()#2}.png`
+}
+
+test "a string that keeps doubling doesn't fill the memory" {
+  expect found("a = 'x'\n" + "a += a\n".repeat(200) + "open(a)")
+    == ["? reads a file whose name can't be worked out"]
+}

@@ -2,9 +2,9 @@
 import ast
 import warnings
 
-from . import library
+from . import library, operators, strings
 from .trace import Trace
-from .values import Constant, External, Text, Unknown, as_text, derive, name_after, text
+from .values import NONE, Arguments, Constant, External, Items, Unknown, derive, literal, name_after, text
 
 
 def trace_scripts(sources):
@@ -51,11 +51,34 @@ class Evaluator(ast.NodeVisitor):
         if isinstance(target, ast.Name):
             name_after(value, target.id)
             self.variables[target.id] = value
+        elif isinstance(target, (ast.Tuple, ast.List)):
+            self.unpack(target.elts, value)
+
+    def unpack(self, targets, value):
+        is_after_star = False
+        for at, target in enumerate(targets):
+            if isinstance(target, ast.Starred):
+                is_after_star = True
+                self.assign(target.value, Unknown("rest"))
+            else:
+                self.assign(target, operators.item(value, Constant(at - len(targets) if is_after_star else at)))
 
     def visit_Assign(self, node):
         value = self.visit(node.value)
         for target in node.targets:
             self.assign(target, value)
+
+    def visit_AnnAssign(self, node):
+        if node.value:
+            self.assign(node.target, self.visit(node.value))
+
+    def visit_AugAssign(self, node):
+        self.assign(node.target, operators.binary(type(node.op), self.visit(node.target), self.visit(node.value)))
+
+    def visit_NamedExpr(self, node):
+        value = self.visit(node.value)
+        self.assign(node.target, value)
+        return value
 
     def visit_Name(self, node):
         return self.variables.get(node.id) or External(node.id)
@@ -67,19 +90,59 @@ class Evaluator(ast.NodeVisitor):
             return text(node.value.decode("utf-8", "replace"))
         return text(node.value) if isinstance(node.value, str) else Constant(node.value)
 
+    def visit_JoinedStr(self, node):
+        return text(*map(self.visit, node.values))
+
+    def visit_FormattedValue(self, node):
+        value = self.visit(node.value)
+        spec = self.visit(node.format_spec) if node.format_spec else text()
+        return strings.formatted(value, literal(spec), None if node.conversion < 0 else chr(node.conversion))
+
+    def visit_Tuple(self, node):
+        return Items(map(self.visit, node.elts))
+
+    visit_List = visit_Set = visit_Tuple
+
     def visit_BinOp(self, node):
-        left, right = self.visit(node.left), self.visit(node.right)
-        if isinstance(node.op, ast.Add) and (isinstance(left, Text) or isinstance(right, Text)):
-            return text(as_text(left), as_text(right))
-        return derive(left, (type(node.op), right), "value")
+        return operators.binary(type(node.op), self.visit(node.left), self.visit(node.right))
+
+    def visit_UnaryOp(self, node):
+        value = self.visit(node.operand)
+        return operators.binary(ast.Sub, Constant(0), value) if isinstance(node.op, ast.USub) else Unknown("value")
+
+    def visit_Subscript(self, node):
+        container = self.visit(node.value)
+        if isinstance(node.slice, ast.Slice):
+            bounds = [self.visit(each) if each else NONE for each in (node.slice.lower, node.slice.upper, node.slice.step)]
+            return operators.sliced(container, *bounds)
+        return operators.item(container, self.visit(node.slice))
+
+    def visit_Attribute(self, node):
+        return self.attribute(self.visit(node.value), node.attr)
+
+    def attribute(self, owner, name):
+        if isinstance(owner, External):
+            return External(f"{owner.name}.{name}")
+        return derive(owner, ("attribute", name), name)
+
+    # Calls
 
     def visit_Call(self, node):
-        function = self.visit(node.func)
-        arguments = library.Arguments(
+        is_method = isinstance(node.func, ast.Attribute)
+        subject = self.visit(node.func.value if is_method else node.func)
+        arguments = Arguments(
             [self.visit(argument) for argument in node.args],
             {keyword.arg: self.visit(keyword.value) for keyword in node.keywords},
         )
         self.trace.line = node.lineno
+        return self.call_method(subject, node.func.attr, arguments) if is_method else self.call(subject, arguments)
+
+    def call_method(self, receiver, name, arguments):
+        if isinstance(receiver, External):
+            return self.call(self.attribute(receiver, name), arguments)
+        return library.call_method(self.trace, receiver, name, arguments)
+
+    def call(self, function, arguments):
         if isinstance(function, External):
             return library.call_function(self.trace, function.name, arguments)
         return Unknown("value")

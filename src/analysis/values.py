@@ -3,6 +3,9 @@ import enum
 import itertools
 from dataclasses import dataclass
 
+# No system has a longer path. A longer string is forgotten, or one that keeps doubling would fill the memory.
+MAX_PATH = 4096
+
 serials = itertools.count()
 
 
@@ -60,6 +63,24 @@ class OpenFile:
     """A file that's been recorded already, as it was opened."""
 
 
+class Items:
+    """A list, a tuple or a set."""
+
+    def __init__(self, items):
+        self.items = list(items)
+
+
+@dataclass
+class Arguments:
+    positional: list
+    named: dict
+
+    def get(self, position, *names):
+        if position < len(self.positional):
+            return self.positional[position]
+        return next((self.named[name] for name in names if name in self.named), None)
+
+
 NONE = Constant(None)
 
 
@@ -72,12 +93,27 @@ def text(*pieces):
                 parts[-1] += part
             elif part != "":
                 parts.append(part)
+    if sum(len(part) if isinstance(part, str) else 1 for part in parts) > MAX_PATH:
+        return text(Unknown("text", Kind.FOLDERS), "/", Unknown("text"))
     return Text(tuple(parts))
 
 
 def literal(value):
     """The str that a value is known to be, or None."""
     return "".join(value.parts) if isinstance(value, Text) and not value.blanks else None
+
+
+def integer(value):
+    """The int that a value is known to be, or None."""
+    return value.value if isinstance(value, Constant) and isinstance(value.value, int) else None
+
+
+def is_number(value):
+    if isinstance(value, Text) and len(value.parts) == 1:
+        value = value.parts[0]
+    if isinstance(value, Constant):
+        return isinstance(value.value, (int, float))
+    return isinstance(value, Unknown) and value.kind is Kind.NUMBER
 
 
 def as_text(value):
@@ -105,11 +141,17 @@ def has_folders(value):
 def derive(value, operation, label, kind=Kind.TEXT):
     """The result of an operation that can't be worked out. Doing it again gives the same blank."""
     result = Unknown(label, kind, may_have_folders=kind is Kind.TEXT and has_folders(value))
-    sources = as_text(value).blanks if isinstance(value, Text) else [value]
+    sources = value.blanks if isinstance(value, Text) else [value]
     if not sources or not isinstance(sources[-1], Unknown):
         return result
     result.serial = max(source.serial for source in sources)
     return sources[-1].derived.setdefault((value, operation), result)
+
+
+def label_of(value):
+    """A name for a blank that's made from this value."""
+    blanks = as_text(value).blanks
+    return blanks[-1].label if blanks else "text"
 
 
 def name_after(value, variable):

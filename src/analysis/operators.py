@@ -1,0 +1,40 @@
+"""Python's operators, indexes and slices."""
+import ast
+import operator
+
+from . import strings
+from .values import NONE, Constant, Items, Kind, Text, as_text, derive, integer, is_number, label_of, literal, text
+
+ARITHMETIC = {ast.Add: operator.add, ast.Sub: operator.sub, ast.Mult: operator.mul}
+
+
+def binary(operation, left, right):
+    has_text = isinstance(left, Text) or isinstance(right, Text)
+    if operation is ast.Add and has_text:
+        return text(as_text(left), as_text(right))
+    if operation is ast.Mod and isinstance(left, Text):
+        return strings.percent(left, right)
+    if operation in ARITHMETIC and all(integer(each) is not None and abs(each.value) < 2**64 for each in (left, right)):
+        return Constant(ARITHMETIC[operation](left.value, right.value))
+    is_arithmetic = (is_number(left) and is_number(right)) or (operation is ast.Add and is_number(right))
+    named = right if isinstance(left, Constant) else left
+    kind = Kind.NUMBER if is_arithmetic and not has_text else Kind.TEXT
+    return derive(named, (operation, left, right), label_of(named), kind)
+
+
+def item(container, key):
+    """container[key]"""
+    at = integer(key)
+    if isinstance(container, Items) and at is not None and -len(container.items) <= at < len(container.items):
+        return container.items[at]
+    return derive(container, ("item", key), literal(key) or label_of(container))
+
+
+def sliced(container, start, stop, step):
+    """container[start:stop:step]"""
+    if step == NONE and all(bound == NONE or integer(bound) is not None for bound in (start, stop)):
+        if isinstance(container, Items):
+            return Items(container.items[start.value:stop.value])
+        if isinstance(container, Text) and (result := strings.sliced(container, start.value, stop.value)):
+            return result
+    return derive(container, ("slice", start, stop, step), label_of(container))
