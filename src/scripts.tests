@@ -107,3 +107,32 @@ test "a string that keeps doubling doesn't fill the memory" {
   expect found("a = 'x'\n" + "a += a\n".repeat(200) + "open(a)")
     == ["? reads a file whose name can't be worked out"]
 }
+
+test "each way of joining paths gives the same pattern" {
+  expression = each(
+    `os.path.join("raw", hole, hole + ".csv")`,
+    `os.path.join("ignored", os.getcwd(), "raw/", hole) + os.sep + hole + ".csv"`,
+    `Path("raw") / hole / f"{hole}.csv"`,
+    `Path("raw", hole).joinpath(f"{hole}.txt").with_suffix(".csv").resolve()`,
+    `Path("raw", hole, "x.csv").with_stem(hole)`,
+  )
+
+  expect name_of(expression) == `raw/{hole}/{hole}.csv`
+}
+
+test "a path can be taken apart" {
+  path = `f"raw/{depth}/{hole}.csv"`
+  expect name_of("'a/' + os.path.splitext(os.path.basename({path}))[0]") == `a/{hole}`
+  expect name_of("os.path.dirname({path}) + '/a'") == `raw/{depth}/a`
+  expect name_of("Path({path}).parents[1] / Path({path}).stem") == `raw/{hole}`
+  expect name_of("'a' + Path({path}).suffix") == "a.csv"
+  expect name_of(`Path(hole).parent / "a.csv"`) == `{hole.parent/}a.csv`
+}
+
+test "a name may start at the script's own folder, or after a change of folder" {
+  code = "from os.path import *\nopen(join(dirname(abspath(__file__)), '../raw/a.csv'))"
+  expect describe([("bin/a.py", code)]) == ["reads raw/a.csv"]
+  expect describe([("a.py", code)]) == ["reads ../raw/a.csv"]
+  expect found("import os; os.chdir('raw'); open('a.csv'); os.chdir('..'); open('b.csv')")
+    == ["reads raw/a.csv", "reads b.csv"]
+}

@@ -2,9 +2,9 @@
 import ast
 import warnings
 
-from . import library, operators, strings
+from . import library, operators, paths, strings
 from .trace import Trace
-from .values import NONE, Arguments, Constant, External, Items, Unknown, derive, literal, name_after, text
+from .values import NONE, Arguments, Constant, External, Items, Text, Unknown, derive, literal, name_after, text
 
 
 def trace_scripts(sources):
@@ -12,7 +12,7 @@ def trace_scripts(sources):
     for script, code in sources.items():
         trace = Trace()
         try:
-            Evaluator(trace).run(parse(code).body)
+            Evaluator(script, trace).run(parse(code).body)
         except SyntaxError as error:
             trace.line = error.lineno or None
             trace.doubt(f"can't be parsed: {error.msg}")
@@ -33,9 +33,10 @@ def parse(code):
 class Evaluator(ast.NodeVisitor):
     """Visiting an expression returns its value."""
 
-    def __init__(self, trace):
+    def __init__(self, script, trace):
         self.trace = trace
-        self.variables = {}
+        self.variables = {"__file__": text(paths.TOP, "/", script)}
+        self.star_imports = []
 
     def run(self, statements):
         for statement in statements:
@@ -81,7 +82,24 @@ class Evaluator(ast.NodeVisitor):
         return value
 
     def visit_Name(self, node):
-        return self.variables.get(node.id) or External(node.id)
+        return self.variables.get(node.id) or library.unbound(node.id, self.star_imports)
+
+    def visit_Import(self, node):
+        for alias in node.names:
+            name = alias.name if alias.asname else alias.name.partition(".")[0]
+            self.variables[alias.asname or name] = External(name)
+
+    def visit_ImportFrom(self, node):
+        for alias in node.names:
+            if alias.name == "*":
+                self.star_imports.append(node.module)
+            else:
+                self.variables[alias.asname or alias.name] = External(f"{node.module}.{alias.name}")
+
+    def visit_withitem(self, node):
+        value = self.visit(node.context_expr)
+        if node.optional_vars:
+            self.assign(node.optional_vars, value)
 
     # Expressions
 
@@ -122,7 +140,9 @@ class Evaluator(ast.NodeVisitor):
 
     def attribute(self, owner, name):
         if isinstance(owner, External):
-            return External(f"{owner.name}.{name}")
+            return library.attribute(owner, name)
+        if isinstance(owner, Text) and (result := paths.attribute(owner, name)):
+            return result
         return derive(owner, ("attribute", name), name)
 
     # Calls

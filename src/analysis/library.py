@@ -1,6 +1,108 @@
-"""What calls to Python's own functions and to libraries do with files."""
-from . import strings
-from .values import Kind, OpenFile, Text, Unknown, as_text, derive, integer, label_of, literal, text
+"""What calls to Python's own functions and to libraries give."""
+import inspect
+
+from . import paths, strings
+from .values import (
+    External, Items, Kind, OpenFile, Text, Unknown, as_text, derive, integer, label_of, literal, text,
+)
+
+CONSTANTS = {"os.sep": "/", "os.path.sep": "/", "os.curdir": ".", "os.pardir": "..", "os.extsep": "."}
+
+# Each function's model, by its full name. A model takes the Trace and the call's positional arguments.
+MODELS = {}
+
+
+def models(*names):
+    def register(model):
+        MODELS.update(dict.fromkeys(names, model))
+        return model
+    return register
+
+
+@models("str", "os.fspath", "os.path.expanduser")
+def unchanged(trace, value):
+    return as_text(value)
+
+
+@models("format")
+def formatted(trace, value, spec=text()):
+    return strings.formatted(value, literal(spec))
+
+
+@models("int")
+def to_integer(trace, value):
+    return value if integer(value) is not None else derive(value, "int", label_of(value), Kind.NUMBER)
+
+
+@models("float", "round", "abs", "len")
+def to_number(trace, value, *rest):
+    return Unknown(label_of(value), Kind.NUMBER)
+
+
+@models("os.path.join", "posixpath.join", "pathlib.Path", "pathlib.PurePath")
+def join(trace, *names):
+    return paths.join(*names)
+
+
+@models("os.path.normpath")
+def normalize(trace, path):
+    return paths.normalize(paths.as_path(path))
+
+
+@models("os.path.abspath", "os.path.realpath", "os.getcwd", "pathlib.Path.cwd")
+def absolute(trace, path=text()):
+    return trace.absolute(path)
+
+
+@models("pathlib.Path.home")
+def home(trace):
+    return text("~")
+
+
+@models("os.path.basename")
+def base_name(trace, path):
+    return paths.base_name(path)
+
+
+@models("os.path.dirname")
+def parent(trace, path):
+    return paths.parent(path)
+
+
+@models("os.path.split")
+def split(trace, path):
+    return Items([paths.parent(path), paths.base_name(path)])
+
+
+@models("os.path.splitext")
+def split_extension(trace, path):
+    return Items(paths.split_extension(path))
+
+
+@models("os.chdir")
+def change_folder(trace, path):
+    trace.working_folder = trace.absolute(path)
+    return Unknown("chdir")
+
+
+def fits(model, arguments):
+    """Whether a model takes these arguments. A call that it doesn't take is treated as unknown."""
+    try:
+        inspect.signature(model).bind(None, *arguments.positional)
+    except TypeError:
+        return False
+    return True
+
+
+def unbound(name, star_imports):
+    """A name that the script never assigns is built in, or came from `from module import *`."""
+    known = (f"{module}.{name}" for module in star_imports if f"{module}.{name}" in MODELS)
+    return External(next(known, name))
+
+
+def attribute(owner, name):
+    full_name = f"{owner.name}.{name}"
+    return text(CONSTANTS[full_name]) if full_name in CONSTANTS else External(full_name)
 
 
 def open_file(trace, name, mode):
@@ -13,21 +115,28 @@ def open_file(trace, name, mode):
 
 
 def call_function(trace, name, arguments):
+    if name in MODELS and fits(MODELS[name], arguments):
+        return MODELS[name](trace, *arguments.positional)
     if name == "open":
         return open_file(trace, arguments.get(0, "file") or Unknown("file"), arguments.get(1, "mode") or text("r"))
-    first = arguments.get(0)
-    if name == "str" and first:
-        return as_text(first)
-    if name == "format" and first:
-        return strings.formatted(first, literal(arguments.get(1) or text()))
-    if name == "int" and integer(first) is not None:
-        return first
-    if name in ("int", "float", "round", "abs", "len") and first:
-        return derive(first, (name, arguments.get(1)), label_of(first), Kind.NUMBER)
-    return Unknown(name)
+    return Unknown(name.rpartition(".")[2])
+
+
+def call_path_method(trace, path, name, arguments):
+    match name, arguments.positional:
+        case "joinpath", names:
+            return paths.join(path, *names)
+        case "with_suffix" | "with_name" | "with_stem", [new]:
+            return paths.renamed(path, name, new)
+        case "resolve" | "absolute", []:
+            return trace.absolute(path)
+        case "expanduser" | "as_posix", []:
+            return as_text(path)
+    return None
 
 
 def call_method(trace, receiver, name, arguments):
-    if isinstance(receiver, (Text, Unknown)) and (result := strings.call_method(receiver, name, arguments)):
-        return result
+    if isinstance(receiver, (Text, Unknown)):
+        if result := call_path_method(trace, receiver, name, arguments) or strings.call_method(receiver, name, arguments):
+            return result
     return Unknown(name)

@@ -2,7 +2,7 @@
 import ast
 import operator
 
-from . import strings
+from . import paths, strings
 from .values import NONE, Constant, Items, Kind, Text, as_text, derive, integer, is_number, label_of, literal, text
 
 ARITHMETIC = {ast.Add: operator.add, ast.Sub: operator.sub, ast.Mult: operator.mul}
@@ -14,6 +14,8 @@ def binary(operation, left, right):
         return text(as_text(left), as_text(right))
     if operation is ast.Mod and isinstance(left, Text):
         return strings.percent(left, right)
+    if operation is ast.Div and has_text:
+        return paths.join(left, right)
     if operation in ARITHMETIC and all(integer(each) is not None and abs(each.value) < 2**64 for each in (left, right)):
         return Constant(ARITHMETIC[operation](left.value, right.value))
     is_arithmetic = (is_number(left) and is_number(right)) or (operation is ast.Add and is_number(right))

@@ -1,7 +1,7 @@
 """Operations on paths that have blanks in them."""
 import re
 
-from .values import Kind, as_text, literal, text
+from .values import Items, Kind, Unknown, as_text, derive, label_of, literal, text
 
 # Stands for the folder's own absolute path. No real path has a zero byte.
 TOP = "/\0"
@@ -69,3 +69,70 @@ def from_top(path):
     if [literal(name) for name in names[:2]] != ["", "\0"]:
         return path, True
     return joined_by("/", names[2:]), len(names) > 2 and literal(names[2]) == ".."
+
+
+def is_bare(path):
+    """Whether nothing is known of a path, as when it's from the command line."""
+    return len(path.parts) == 1 and isinstance(path.parts[0], Unknown) and path.parts[0].kind is Kind.TEXT
+
+
+def base_name(value):
+    last = split(as_path(value), "/")[-1]
+    if literal(last) == "\0":
+        return text(Unknown("folder"))
+    if any(map(is_folders, last.parts)):
+        return text(derive(last, "name", label_of(last)))
+    return last
+
+
+def parent(value):
+    path = as_path(value)
+    *before, last = split(path, "/")
+    if is_bare(path):
+        return text(derive(path, "parent", f"{label_of(path)}.parent"))
+    if literal(last) in ("\0", ".."):
+        return join(path, text(".."))
+    if any(map(is_folders, last.parts)):
+        return join(parent(joined_by("/", before)), last)
+    return text("/") if before == [text()] else joined_by("/", before)
+
+
+def split_extension(value):
+    path = as_path(value)
+    *folders, name = split(path, "/")
+    *before, after = split(name, ".")
+    if before and before != [text()]:
+        stem, extension = joined_by(".", before), text(".", after)
+    elif name.blanks:
+        stem = text(derive(name, "stem", f"{label_of(name)}.stem"))
+        extension = text(derive(name, "extension", "extension", Kind.WILDCARD))
+    else:
+        stem, extension = name, text()
+    return joined_by("/", [*folders, stem]), extension
+
+
+def attribute(path, name):
+    """An attribute of a pathlib.Path, or None."""
+    match name:
+        case "parent":
+            return parent(path)
+        case "parents":
+            parents = [parent(path)]
+            while len(parents) < len(split(path, "/")) + 2:
+                parents.append(parent(parents[-1]))
+            return Items(parents)
+        case "name":
+            return base_name(path)
+        case "stem":
+            return split_extension(base_name(path))[0]
+        case "suffix":
+            return split_extension(path)[1]
+    return None
+
+
+def renamed(path, method, new):
+    """path.with_suffix(new), path.with_name(new) or path.with_stem(new)"""
+    stem, extension = split_extension(path)
+    if method == "with_suffix":
+        return text(stem, as_text(new))
+    return join(parent(path), new if method == "with_name" else text(as_text(new), extension))

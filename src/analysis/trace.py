@@ -24,6 +24,9 @@ class Trace:
         if (self.line, message) not in self.doubts:
             self.doubts.append((self.line, message))
 
+    def absolute(self, name):
+        return paths.normalize(paths.join(self.working_folder, name))
+
     def read(self, name):
         self.record(name, is_write=False)
 
@@ -33,7 +36,7 @@ class Trace:
     def record(self, name, is_write):
         if name == NONE or isinstance(name, OpenFile):
             return
-        path, is_outside = paths.from_top(paths.normalize(paths.join(self.working_folder, name)))
+        path, is_outside = paths.from_top(self.absolute(name))
         if not "".join(path.fixed).strip("/."):
             self.doubt(f"{'writes' if is_write else 'reads'} a file whose name can't be worked out")
         else:
