@@ -136,3 +136,43 @@ test "a name may start at the script's own folder, or after a change of folder" 
   expect found("import os; os.chdir('raw'); open('a.csv'); os.chdir('..'); open('b.csv')")
     == ["reads raw/a.csv", "reads b.csv"]
 }
+
+test "common libraries' reads and writes are found, under any alias" {
+  code = """
+    import pandas as pd, numpy, json, gzip, shutil, sys
+    import matplotlib.pyplot as plt
+    from pathlib import Path
+    from numpy import loadtxt as load_table
+    table = pd.read_csv(filepath_or_buffer="a.csv")
+    table.dropna().to_csv("b.csv", index=False)
+    table.to_csv(sys.stdout)
+    numpy.save("c", load_table("c.txt"))
+    plt.savefig("plots/" + sys.argv[1] + "_" + sys.argv[1])
+    with gzip.open("d.gz", "wt") as out: out.write("notes.txt"); table.to_csv(out)
+    Path("f.txt").write_text(json.load(Path("e.json").open()))
+    shutil.copy("raw/g.csv", "backup")
+    """
+
+  expect found(code) == [
+    "reads a.csv",
+    "writes b.csv",
+    "reads c.txt",
+    "writes c.npy",
+    `writes plots/{argv}_{argv}.png`,
+    "writes d.gz",
+    "reads e.json",
+    "writes f.txt",
+    "reads raw/g.csv",
+    "writes backup/g.csv",
+  ]
+}
+
+test "a call that may use a file in an unknown way is reported" {
+  expect found("import welly; welly.Well.from_las('logs/' + input() + '.las')")
+    == ["? passes logs/*.las to welly.Well.from_las, which may read or write it"]
+  expect found("log = make(); log.write('out.las')")
+    == ["? passes out.las to write, which may read or write it"]
+  expect found("import os; os.system('sort a > b')")
+    == ["? calls os.system, which may run code that isn't followed"]
+  expect found("import os; print('a.csv', os.path.exists('a.csv'))") == []
+}

@@ -37,6 +37,7 @@ class Evaluator(ast.NodeVisitor):
         self.trace = trace
         self.variables = {"__file__": text(paths.TOP, "/", script)}
         self.star_imports = []
+        self.from_libraries = {}  # So that sys.argv[1] is the same blank each time.
 
     def run(self, statements):
         for statement in statements:
@@ -94,7 +95,7 @@ class Evaluator(ast.NodeVisitor):
             if alias.name == "*":
                 self.star_imports.append(node.module)
             else:
-                self.variables[alias.asname or alias.name] = External(f"{node.module}.{alias.name}")
+                self.variables[alias.asname or alias.name] = self.attribute(External(node.module), alias.name)
 
     def visit_withitem(self, node):
         value = self.visit(node.context_expr)
@@ -140,7 +141,7 @@ class Evaluator(ast.NodeVisitor):
 
     def attribute(self, owner, name):
         if isinstance(owner, External):
-            return library.attribute(owner, name)
+            return self.from_libraries.setdefault((owner, name), library.attribute(owner, name))
         if isinstance(owner, Text) and (result := paths.attribute(owner, name)):
             return result
         return derive(owner, ("attribute", name), name)

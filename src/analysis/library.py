@@ -1,9 +1,9 @@
 """What calls to Python's own functions and to libraries give."""
 import inspect
 
-from . import paths, strings
+from . import files, paths, strings
 from .values import (
-    External, Items, Kind, OpenFile, Text, Unknown, as_text, derive, integer, label_of, literal, text,
+    External, Items, Kind, OpenFile, Text, Unknown, as_text, derive, has_folders, integer, label_of, literal, text,
 )
 
 CONSTANTS = {"os.sep": "/", "os.path.sep": "/", "os.curdir": ".", "os.pardir": "..", "os.extsep": "."}
@@ -102,24 +102,22 @@ def unbound(name, star_imports):
 
 def attribute(owner, name):
     full_name = f"{owner.name}.{name}"
+    if full_name in ("sys.stdin", "sys.stdout", "sys.stderr"):
+        return OpenFile()
+    if full_name in ("sys.argv", "os.environ"):
+        return Unknown(name)
     return text(CONSTANTS[full_name]) if full_name in CONSTANTS else External(full_name)
-
-
-def open_file(trace, name, mode):
-    letters = literal(mode)
-    if letters is None or letters.startswith("r"):
-        trace.read(name)
-    if letters is None or not letters.startswith("r") or "+" in letters:
-        trace.write(name)
-    return OpenFile()
 
 
 def call_function(trace, name, arguments):
     if name in MODELS and fits(MODELS[name], arguments):
         return MODELS[name](trace, *arguments.positional)
-    if name == "open":
-        return open_file(trace, arguments.get(0, "file") or Unknown("file"), arguments.get(1, "mode") or text("r"))
-    return Unknown(name.rpartition(".")[2])
+    return files.call(trace, name, arguments) or unknown_result(name.rpartition(".")[2], arguments)
+
+
+def unknown_result(name, arguments):
+    """A function that's given a path, as re.sub may be, may well return one."""
+    return Unknown(name, may_have_folders=any(map(has_folders, arguments.positional)))
 
 
 def call_path_method(trace, path, name, arguments):
@@ -132,11 +130,13 @@ def call_path_method(trace, path, name, arguments):
             return trace.absolute(path)
         case "expanduser" | "as_posix", []:
             return as_text(path)
-    return None
+    return files.call_path_method(trace, path, name, arguments)
 
 
 def call_method(trace, receiver, name, arguments):
     if isinstance(receiver, (Text, Unknown)):
         if result := call_path_method(trace, receiver, name, arguments) or strings.call_method(receiver, name, arguments):
             return result
+    if isinstance(receiver, Unknown):
+        return files.call(trace, f".{name}", arguments) or unknown_result(name, arguments)
     return Unknown(name)

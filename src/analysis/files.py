@@ -1,0 +1,139 @@
+"""Which calls read and write files."""
+import re
+
+from . import paths
+from .values import NONE, OpenFile, Text, Unknown, literal, text
+
+NAME_KEYWORDS = (
+    "file", "fname", "filename", "file_name", "name", "path", "fp", "io", "filepath_or_buffer", "path_or_buf",
+    "excel_writer", "file_ref", "uri",
+)
+
+# Functions that take a name and a mode, with the mode that they have by default.
+OPENERS = {
+    **dict.fromkeys(
+        [
+            "open", "file", "io.open", "codecs.open", "gzip.open", "gzip.GzipFile", "bz2.open", "lzma.open",
+            "tarfile.open", "zipfile.ZipFile", "h5py.File", "netCDF4.Dataset", "rasterio.open", "segyio.open",
+            "PIL.Image.open", "Image.open", "lasio.read", "pandas.ExcelFile",
+        ],
+        "r",
+    ),
+    **dict.fromkeys(["pandas.ExcelWriter", "xlsxwriter.Workbook", "matplotlib.backends.backend_pdf.PdfPages"], "w"),
+}
+
+# These go by the last part of their name, since the same function is in several libraries, or is a method.
+READERS = {
+    "read_csv", "read_table", "read_fwf", "read_excel", "read_json", "read_parquet", "read_pickle", "read_hdf",
+    "read_feather", "read_file", "loadtxt", "genfromtxt", "fromfile", "load", "loadmat", "imread", "load_workbook",
+    "open_workbook", "open_dataset",
+}
+WRITERS = {
+    "to_csv", "to_excel", "to_json", "to_parquet", "to_pickle", "to_hdf", "to_feather", "to_html", "to_latex",
+    "to_netcdf", "to_file", "tofile", "savetxt", "save", "savez", "savez_compressed", "savemat", "savefig", "imsave",
+    "imwrite",
+}
+COPIERS = {"shutil.copy", "shutil.copy2", "shutil.move"}
+RENAMERS = {"shutil.copyfile", "os.rename", "os.replace"}
+
+# These add their extension to a name that lacks it.
+ADDED_EXTENSIONS = {"numpy.save": ".npy", "numpy.savez": ".npz", "numpy.savez_compressed": ".npz"}
+
+# These only take files that are open already.
+STREAM_LIBRARIES = {"json", "pickle", "cPickle", "marshal", "yaml", "tomllib", "csv"}
+
+RUNS_CODE = re.compile(
+    r"subprocess\.(run|call|check_call|check_output|Popen)|os\.(system|popen|exec\w+|spawn\w+)|runpy\.\w+"
+    r"|exec|execfile|eval|globals|__import__|importlib\.import_module"
+)
+COPIES_FOLDERS = {"copytree", "extractall", "unpack_archive", "make_archive"}
+
+# Calls that are often given a file's name, and don't use what's in the file.
+HARMLESS = re.compile(
+    r"(os|sys|re|fnmatch|logging|warnings|argparse)\..*|(.*\.)?("
+    r"print|isinstance|repr|exit|debug|info|warning|error|exception|add_argument|get|endswith|startswith|find|index"
+    r"|match|search|append|add|remove|title|suptitle|set_title|set_description|writerow|\w*Error|Exception)"
+)
+FILE_NAME = re.compile(r"[^\s]*[^\s.]\.[A-Za-z]\w{0,6}")
+
+
+def open_file(trace, name, mode):
+    letters = literal(mode)
+    if letters is None or letters.startswith("r"):
+        trace.read(name)
+    if letters is None or not letters.startswith("r") or "+" in letters:
+        trace.write(name)
+    return OpenFile()
+
+
+def has_extension(name):
+    return "." in "".join(paths.base_name(name).fixed)
+
+
+def copy_file(trace, source, target, may_be_folder):
+    trace.read(source)
+    is_folder = may_be_folder and not has_extension(target) and not paths.base_name(target).blanks
+    trace.write(paths.join(target, paths.base_name(source)) if is_folder else target)
+    return target
+
+
+def written_name(function, name, arguments):
+    if not isinstance(name, Text):
+        return name
+    if function in ADDED_EXTENSIONS and paths.split_extension(name)[1] != text(ADDED_EXTENSIONS[function]):
+        return text(name, ADDED_EXTENSIONS[function])
+    if function.endswith("savefig") and not has_extension(name) and "format" not in arguments.named:
+        return text(name, ".png")
+    return name
+
+
+def call(trace, function, arguments):
+    """Records a call to a library's function, or to a method of something unknown, whose name starts with a dot."""
+    library, short_name = function.partition(".")[0], function.rpartition(".")[2]
+    name = arguments.get(0, *NAME_KEYWORDS)
+    if function in OPENERS:
+        return open_file(trace, name or Unknown("file"), arguments.get(1, "mode") or text(OPENERS[function]))
+    if function in COPIERS | RENAMERS:
+        source, target = arguments.get(0, "src") or Unknown("file"), arguments.get(1, "dst") or Unknown("file")
+        return copy_file(trace, source, target, may_be_folder=function in COPIERS)
+    if function in ("io.StringIO", "io.BytesIO", "StringIO.StringIO", "tempfile.TemporaryFile"):
+        return OpenFile()
+
+    if short_name in READERS and library not in STREAM_LIBRARIES and name:
+        trace.read(name)
+    elif short_name in WRITERS and name:
+        trace.write(written_name(function, name, arguments))
+    elif RUNS_CODE.fullmatch(function):
+        trace.doubt(f"calls {function}, which may run code that isn't followed")
+    elif short_name in COPIES_FOLDERS:
+        trace.doubt(f"calls {short_name}, which may write many files")
+    else:
+        if not HARMLESS.fullmatch(function):
+            doubt_file_names(trace, function.lstrip("."), arguments)
+        return None
+    return Unknown(short_name)
+
+
+def doubt_file_names(trace, function, arguments):
+    for value in [*arguments.positional, *arguments.named.values()]:
+        if isinstance(value, Text):
+            shown = "".join(part if isinstance(part, str) else "*" for part in value.parts)
+            if FILE_NAME.fullmatch(shown):
+                shown = shown.removeprefix(paths.TOP + "/")
+                trace.doubt(f"passes {shown} to {function}, which may read or write it")
+
+
+def call_path_method(trace, path, name, arguments):
+    """Records a call to one of pathlib's methods. Returns None if it isn't one that uses the file."""
+    match name, arguments.positional:
+        case "open", _:
+            return open_file(trace, path, arguments.get(0, "mode") or text("r"))
+        case "read_text" | "read_bytes", _:
+            trace.read(path)
+            return Unknown("contents")
+        case "write_text" | "write_bytes", _:
+            trace.write(path)
+            return NONE
+        case "rename" | "replace", [target] if isinstance(path, Text):
+            return copy_file(trace, path, target, may_be_folder=False)
+    return None
