@@ -176,3 +176,33 @@ test "a call that may use a file in an unknown way is reported" {
     == ["? calls os.system, which may run code that isn't followed"]
   expect found("import os; print('a.csv', os.path.exists('a.csv'))") == []
 }
+
+test "a name that depends on a condition may be any of its forms" {
+  code = """
+    if input(): folder = "wet"
+    elif input(): folder = "dry"
+    else: raise SystemExit(open("usage.txt").read())
+    try: kind = "csv"; check()
+    except OSError: kind = "txt"
+    open("%s/a.%s" % (folder, kind), "w")
+    """
+
+  expect found(code) == [
+    "reads usage.txt", "writes wet/a.csv", "writes wet/a.txt", "writes dry/a.csv",
+    "writes dry/a.txt",
+  ]
+  expect name_of(`"a" if hole else "b"`) == "a or b"
+}
+
+test "code that can't run is left out" {
+  expect found("debug = False\nif debug: open('a')\nif not debug: open('b')") == ["reads b"]
+  expect found("import sys\nname = 'a'\nif input(): name = 'b'; sys.exit()\nopen(name)")
+    == ["reads a"]
+  expect found("name = None\nif name is None: name = 'a'\nopen(name or 'b')") == ["reads a"]
+}
+
+test "to read back a file that's just been replaced isn't to depend on it" {
+  expect found("open('tmp', 'w'); open('tmp')") == ["writes tmp"]
+  expect found("open('tmp', 'a'); open('tmp')") == ["writes tmp", "reads tmp"]
+  expect found("if input(): open('tmp', 'w')\nopen('tmp')") == ["writes tmp", "reads tmp"]
+}

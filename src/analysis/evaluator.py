@@ -1,10 +1,17 @@
 """Follows a script's statements in order, with blanks in place of what only a run could tell."""
 import ast
 import warnings
+from dataclasses import dataclass
+from functools import partial
 
 from . import library, operators, paths, strings
 from .trace import Trace
-from .values import NONE, Arguments, Constant, External, Items, Text, Unknown, derive, literal, name_after, text
+from .values import (
+    NONE, Arguments, Constant, External, Items, Text, Unknown, any_of, derive, for_each, literal, name_after, options,
+    text,
+)
+
+EXITS = {External(name) for name in ("exit", "quit", "sys.exit", "os._exit")}
 
 
 def trace_scripts(sources):
@@ -30,6 +37,14 @@ def parse(code):
             raise SyntaxError(str(error)) from error
 
 
+@dataclass
+class State:
+    """What's known at one point in a script."""
+
+    variables: dict
+    working_folder: object
+
+
 class Evaluator(ast.NodeVisitor):
     """Visiting an expression returns its value."""
 
@@ -37,15 +52,116 @@ class Evaluator(ast.NodeVisitor):
         self.trace = trace
         self.variables = {"__file__": text(paths.TOP, "/", script)}
         self.star_imports = []
+        self.is_reachable = True
         self.from_libraries = {}  # So that sys.argv[1] is the same blank each time.
 
     def run(self, statements):
         for statement in statements:
-            self.visit(statement)
+            if self.is_reachable:
+                self.visit(statement)
 
     def generic_visit(self, node):
         super().generic_visit(node)
         return Unknown("value")
+
+    # Branches
+
+    def state(self):
+        """Is None where the script can't get to."""
+        return State(dict(self.variables), self.trace.working_folder) if self.is_reachable else None
+
+    def resume(self, *states):
+        """Goes on from a point that can be reached in any of these states."""
+        states = [state for state in states if state]
+        self.is_reachable = bool(states)
+        if states:
+            self.trace.working_folder = any_of(state.working_folder for state in states)
+            self.variables = variables = dict(states[0].variables)
+            for state in states[1:]:
+                for name, value in state.variables.items():
+                    if variables.setdefault(name, value) is not value:
+                        variables[name] = any_of([variables[name], value])
+
+    def either(self, *actions):
+        """Follows each action from this point, and then goes on after any of them."""
+        start, ends = self.state(), []
+        for action in actions:
+            self.resume(start)
+            with self.trace.branch():
+                action()
+            ends.append(self.state())
+        self.resume(*ends)
+
+    def decide(self, test):
+        """Whether a condition holds, or None if it may go either way."""
+        match test:
+            case ast.UnaryOp(ast.Not(), operand):
+                holds = self.decide(operand)
+                return None if holds is None else not holds
+            case ast.Compare(left, [ast.Eq() | ast.NotEq() | ast.Is() | ast.IsNot() as comparison], [right]):
+                are_equal = operators.are_equal(self.settled(left), self.settled(right))
+                return None if are_equal is None else are_equal == isinstance(comparison, (ast.Eq, ast.Is))
+        return operators.truth(self.settled(test))
+
+    def settled(self, node):
+        """An expression's value, if it's safe to skip code on the strength of it."""
+        value = self.visit(node)
+        return value if isinstance(node, (ast.Constant, ast.Name)) else Unknown("value")
+
+    def possible(self, test, if_true, if_false):
+        holds = self.decide(test)
+        return [if_true, if_false] if holds is None else [if_true if holds else if_false]
+
+    def visit_If(self, node):
+        self.either(*[partial(self.run, block) for block in self.possible(node.test, node.body, node.orelse)])
+
+    def visit_IfExp(self, node):
+        return self.any_value(self.possible(node.test, node.body, node.orelse))
+
+    def visit_BoolOp(self, node):
+        if isinstance(node.op, ast.Or) and isinstance(node.values[0], ast.Name) and self.decide(node.values[0]):
+            return self.visit(node.values[0])
+        return any_of(option for option in options(self.any_value(node.values)) if option != NONE)
+
+    def any_value(self, nodes):
+        values = []
+        self.either(*[lambda node=node: values.append(self.visit(node)) for node in nodes])
+        return any_of(values)
+
+    def visit_Match(self, node):
+        self.visit(node.subject)
+        self.either(lambda: None, *[partial(self.run, case.body) for case in node.cases])
+
+    def visit_Try(self, node):
+        before = self.state()
+        self.either(partial(self.run, node.body))
+        after = self.state()
+
+        def succeed():
+            self.resume(after)
+            self.run(node.orelse)
+
+        self.resume(before, after)
+        self.either(succeed, *[partial(self.run, handler.body) for handler in node.handlers])
+        is_reachable = self.is_reachable
+        self.resume(self.state() or after or before)
+        self.run(node.finalbody)
+        self.is_reachable &= is_reachable
+
+    visit_TryStar = visit_Try
+
+    def visit_Raise(self, node):
+        self.generic_visit(node)
+        self.is_reachable = False
+
+    def visit_With(self, node):
+        for item in node.items:
+            value = self.visit(item.context_expr)
+            if item.optional_vars:
+                self.assign(item.optional_vars, value)
+        self.run(node.body)
+
+    visit_AsyncWith = visit_With
 
     # Variables
 
@@ -97,11 +213,6 @@ class Evaluator(ast.NodeVisitor):
             else:
                 self.variables[alias.asname or alias.name] = self.attribute(External(node.module), alias.name)
 
-    def visit_withitem(self, node):
-        value = self.visit(node.context_expr)
-        if node.optional_vars:
-            self.assign(node.optional_vars, value)
-
     # Expressions
 
     def visit_Constant(self, node):
@@ -110,12 +221,13 @@ class Evaluator(ast.NodeVisitor):
         return text(node.value) if isinstance(node.value, str) else Constant(node.value)
 
     def visit_JoinedStr(self, node):
-        return text(*map(self.visit, node.values))
+        return for_each(text, *map(self.visit, node.values))
 
     def visit_FormattedValue(self, node):
         value = self.visit(node.value)
         spec = self.visit(node.format_spec) if node.format_spec else text()
-        return strings.formatted(value, literal(spec), None if node.conversion < 0 else chr(node.conversion))
+        conversion = None if node.conversion < 0 else chr(node.conversion)
+        return for_each(lambda option: strings.formatted(option, literal(spec), conversion), value)
 
     def visit_Tuple(self, node):
         return Items(map(self.visit, node.elts))
@@ -137,7 +249,7 @@ class Evaluator(ast.NodeVisitor):
         return operators.item(container, self.visit(node.slice))
 
     def visit_Attribute(self, node):
-        return self.attribute(self.visit(node.value), node.attr)
+        return for_each(lambda owner: self.attribute(owner, node.attr), self.visit(node.value))
 
     def attribute(self, owner, name):
         if isinstance(owner, External):
@@ -156,7 +268,9 @@ class Evaluator(ast.NodeVisitor):
             {keyword.arg: self.visit(keyword.value) for keyword in node.keywords},
         )
         self.trace.line = node.lineno
-        return self.call_method(subject, node.func.attr, arguments) if is_method else self.call(subject, arguments)
+        if is_method:
+            return for_each(lambda receiver: self.call_method(receiver, node.func.attr, arguments), subject)
+        return for_each(lambda function: self.call(function, arguments), subject)
 
     def call_method(self, receiver, name, arguments):
         if isinstance(receiver, External):
@@ -164,6 +278,8 @@ class Evaluator(ast.NodeVisitor):
         return library.call_method(self.trace, receiver, name, arguments)
 
     def call(self, function, arguments):
+        if function in EXITS:
+            self.is_reachable = False
         if isinstance(function, External):
             return library.call_function(self.trace, function.name, arguments)
         return Unknown("value")

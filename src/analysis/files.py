@@ -62,7 +62,7 @@ def open_file(trace, name, mode):
     if letters is None or letters.startswith("r"):
         trace.read(name)
     if letters is None or not letters.startswith("r") or "+" in letters:
-        trace.write(name)
+        trace.write(name, replaces=letters is not None and letters.startswith(("w", "x")))
     return OpenFile()
 
 
@@ -102,7 +102,7 @@ def call(trace, function, arguments):
     if short_name in READERS and library not in STREAM_LIBRARIES and name:
         trace.read(name)
     elif short_name in WRITERS and name:
-        trace.write(written_name(function, name, arguments))
+        trace.write(written_name(function, name, arguments), replaces="mode" not in arguments.named)
     elif RUNS_CODE.fullmatch(function):
         trace.doubt(f"calls {function}, which may run code that isn't followed")
     elif short_name in COPIES_FOLDERS:

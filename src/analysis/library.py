@@ -3,7 +3,8 @@ import inspect
 
 from . import files, paths, strings
 from .values import (
-    External, Items, Kind, OpenFile, Text, Unknown, as_text, derive, has_folders, integer, label_of, literal, text,
+    NONE, Arguments, External, Items, Kind, OpenFile, Text, Unknown, as_text, derive, has_folders, integer, label_of,
+    literal, spread, text,
 )
 
 CONSTANTS = {"os.sep": "/", "os.path.sep": "/", "os.curdir": ".", "os.pardir": "..", "os.extsep": "."}
@@ -79,12 +80,6 @@ def split_extension(trace, path):
     return Items(paths.split_extension(path))
 
 
-@models("os.chdir")
-def change_folder(trace, path):
-    trace.working_folder = trace.absolute(path)
-    return Unknown("chdir")
-
-
 def fits(model, arguments):
     """Whether a model takes these arguments. A call that it doesn't take is treated as unknown."""
     try:
@@ -110,6 +105,13 @@ def attribute(owner, name):
 
 
 def call_function(trace, name, arguments):
+    if name == "os.chdir":
+        trace.working_folder = trace.absolute(arguments.get(0, "path") or Unknown("folder"))
+        return NONE
+    return arguments.for_each(lambda chosen: call_with_options_chosen(trace, name, chosen))
+
+
+def call_with_options_chosen(trace, name, arguments):
     if name in MODELS and fits(MODELS[name], arguments):
         return MODELS[name](trace, *arguments.positional)
     return files.call(trace, name, arguments) or unknown_result(name.rpartition(".")[2], arguments)
@@ -134,6 +136,12 @@ def call_path_method(trace, path, name, arguments):
 
 
 def call_method(trace, receiver, name, arguments):
+    if name == "join":
+        arguments = Arguments([spread(value) for value in arguments.positional], arguments.named)
+    return arguments.for_each(lambda chosen: call_method_with_options_chosen(trace, receiver, name, chosen))
+
+
+def call_method_with_options_chosen(trace, receiver, name, arguments):
     if isinstance(receiver, (Text, Unknown)):
         if result := call_path_method(trace, receiver, name, arguments) or strings.call_method(receiver, name, arguments):
             return result

@@ -1,14 +1,41 @@
 """Python's operators, indexes and slices."""
 import ast
 import operator
+from functools import partial
 
 from . import paths, strings
-from .values import NONE, Constant, Items, Kind, Text, as_text, derive, integer, is_number, label_of, literal, text
+from .values import (
+    NONE, Choice, Constant, Items, Kind, Text, as_text, derive, for_each, integer, is_number, label_of, literal,
+    spread, text,
+)
 
 ARITHMETIC = {ast.Add: operator.add, ast.Sub: operator.sub, ast.Mult: operator.mul}
 
 
+def truth(value):
+    """What bool() would give, or None if that isn't known."""
+    if isinstance(value, Constant):
+        return bool(value.value)
+    if isinstance(value, Text) and (value.fixed or not value.parts):
+        return bool(value.parts)
+    return None
+
+
+def are_equal(left, right):
+    """Is None if that isn't known."""
+    if {type(left), type(right)} == {Text, Constant}:
+        return False
+    try:
+        return strings.plain(left) == strings.plain(right)
+    except ValueError:
+        return None
+
+
 def binary(operation, left, right):
+    return for_each(partial(apply, operation), left, spread(right) if operation is ast.Mod else right)
+
+
+def apply(operation, left, right):
     has_text = isinstance(left, Text) or isinstance(right, Text)
     if operation is ast.Add and has_text:
         return text(as_text(left), as_text(right))
@@ -26,6 +53,8 @@ def binary(operation, left, right):
 
 def item(container, key):
     """container[key]"""
+    if isinstance(container, Choice) or isinstance(key, Choice):
+        return for_each(item, container, key)
     at = integer(key)
     if isinstance(container, Items) and at is not None and -len(container.items) <= at < len(container.items):
         return container.items[at]
@@ -34,6 +63,8 @@ def item(container, key):
 
 def sliced(container, start, stop, step):
     """container[start:stop:step]"""
+    if isinstance(container, Choice):
+        return for_each(lambda option: sliced(option, start, stop, step), container)
     if step == NONE and all(bound == NONE or integer(bound) is not None for bound in (start, stop)):
         if isinstance(container, Items):
             return Items(container.items[start.value:stop.value])

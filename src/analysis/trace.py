@@ -1,8 +1,9 @@
 """The record of what one script does with files."""
+from contextlib import contextmanager
 from dataclasses import dataclass, replace
 
 from . import paths
-from .values import NONE, Kind, OpenFile, derive, text
+from .values import NONE, Kind, OpenFile, derive, for_each, options, text
 
 
 @dataclass(frozen=True)
@@ -20,27 +21,41 @@ class Trace:
         self.accesses = {}
         self.doubts = []
 
+        # The files that are sure to have been replaced, in each branch that the script is inside.
+        # To read one of those back isn't to depend on another script.
+        self.just_written = [set()]
+
     def doubt(self, message):
         if (self.line, message) not in self.doubts:
             self.doubts.append((self.line, message))
 
     def absolute(self, name):
-        return paths.normalize(paths.join(self.working_folder, name))
+        return for_each(lambda folder, path: paths.normalize(paths.join(folder, path)), self.working_folder, name)
 
     def read(self, name):
         self.record(name, is_write=False)
 
-    def write(self, name):
-        self.record(name, is_write=True)
+    def write(self, name, replaces=True):
+        self.record(name, is_write=True, replaces=replaces)
 
-    def record(self, name, is_write):
+    def record(self, name, is_write, replaces=False):
         if name == NONE or isinstance(name, OpenFile):
             return
-        path, is_outside = paths.from_top(self.absolute(name))
-        if not "".join(path.fixed).strip("/."):
-            self.doubt(f"{'writes' if is_write else 'reads'} a file whose name can't be worked out")
-        else:
-            self.accesses.setdefault((is_write, path), Access(is_write, self.line, path.parts, is_outside))
+        for absolute in options(self.absolute(name)):
+            path, is_outside = paths.from_top(absolute)
+            if not "".join(path.fixed).strip("/."):
+                self.doubt(f"{'writes' if is_write else 'reads'} a file whose name can't be worked out")
+            elif is_write or not any(path in names for names in self.just_written):
+                self.accesses.setdefault((is_write, path), Access(is_write, self.line, path.parts, is_outside))
+            if is_write and replaces:
+                self.just_written[-1].add(path)
+
+    @contextmanager
+    def branch(self):
+        """Surrounds code that may not run."""
+        self.just_written.append(set())
+        yield
+        self.just_written.pop()
 
     def finish(self):
         """The accesses, each with its blanks for folders as Stet has them."""

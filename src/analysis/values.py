@@ -1,10 +1,14 @@
 """What an expression may stand for, when the script isn't run."""
 import enum
 import itertools
+import math
 from dataclasses import dataclass
 
 # No system has a longer path. A longer string is forgotten, or one that keeps doubling would fill the memory.
 MAX_PATH = 4096
+
+# Beyond this many possibilities, a value becomes a blank, which covers them all.
+MAX_OPTIONS = 256
 
 serials = itertools.count()
 
@@ -63,6 +67,13 @@ class OpenFile:
     """A file that's been recorded already, as it was opened."""
 
 
+@dataclass(frozen=True)
+class Choice:
+    """One of several values, as after an if. None of them is a Choice itself."""
+
+    options: tuple
+
+
 class Items:
     """A list, a tuple or a set."""
 
@@ -80,6 +91,15 @@ class Arguments:
             return self.positional[position]
         return next((self.named[name] for name in names if name in self.named), None)
 
+    def for_each(self, function):
+        """Calls the function with each combination of the arguments' options."""
+        count = len(self.positional)
+        return for_each(
+            lambda *values: function(Arguments(list(values[:count]), dict(zip(self.named, values[count:])))),
+            *self.positional,
+            *self.named.values(),
+        )
+
 
 NONE = Constant(None)
 
@@ -96,6 +116,41 @@ def text(*pieces):
     if sum(len(part) if isinstance(part, str) else 1 for part in parts) > MAX_PATH:
         return text(Unknown("text", Kind.FOLDERS), "/", Unknown("text"))
     return Text(tuple(parts))
+
+
+def options(value):
+    return value.options if isinstance(value, Choice) else (value,)
+
+
+def any_of(values):
+    distinct = tuple(dict.fromkeys(option for value in values for option in options(value)))
+    if len(distinct) > MAX_OPTIONS:
+        return blurred(Choice(distinct))
+    if not distinct:
+        return Unknown("value")
+    return distinct[0] if len(distinct) == 1 else Choice(distinct)
+
+
+def blurred(choice):
+    return Unknown("value", may_have_folders=any(map(has_folders, choice.options)))
+
+
+def for_each(function, *values):
+    """Calls the function with each combination of the values' options."""
+    if not any(isinstance(value, Choice) for value in values):
+        return function(*values)
+    values = list(values)
+    while math.prod(len(options(value)) for value in values) > MAX_OPTIONS:
+        widest = max(range(len(values)), key=lambda at: len(options(values[at])))
+        values[widest] = blurred(values[widest])
+    return any_of([function(*combination) for combination in itertools.product(*map(options, values))])
+
+
+def spread(value):
+    """Turns a tuple of choices into a choice of tuples."""
+    if isinstance(value, Items) and any(isinstance(item, Choice) for item in value.items):
+        return for_each(lambda *items: Items(items), *value.items)
+    return value
 
 
 def literal(value):
@@ -127,6 +182,8 @@ def as_text(value):
             return text(derive(value, "folders", value.label, Kind.FOLDERS), "/", value)
         case Unknown():
             return text(value)
+        case Choice():
+            return as_text(blurred(value))
         case External(name):
             return text(Unknown(name))
     return text(Unknown("text"))
