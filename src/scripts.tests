@@ -77,7 +77,7 @@ test "one value in two forms is two blanks, and in one form is one" {
   expect name_of(`f"x/{hole.upper()}/{hole}/{hole.upper()}"`)
     == `x/{hole.upper()}/{hole}/{hole.upper()}`
   expect name_of(`f"x/{hole[0]}/{hole[1]}/{hole[0]}"`) == `x/{hole}/{hole#2}/{hole}`
-  expect name_of(`f"x/{next(hole)}/{next(hole)}"`) == `x/{next}/{next#2}`
+  expect name_of(`f"x/{next(hole)}/{next(hole)}"`) == `x/{item}/{item#2}`
 }
 
 test "only a format that can't give anything else makes a number" {
@@ -205,4 +205,54 @@ test "to read back a file that's just been replaced isn't to depend on it" {
   expect found("open('tmp', 'w'); open('tmp')") == ["writes tmp"]
   expect found("open('tmp', 'a'); open('tmp')") == ["writes tmp", "reads tmp"]
   expect found("if input(): open('tmp', 'w')\nopen('tmp')") == ["writes tmp", "reads tmp"]
+}
+
+test "a loop over a written list is followed for each item" {
+  expect found("for kind in ['wet', 'dry']: open(kind + '.csv')")
+    == ["reads wet.csv", "reads dry.csv"]
+  expect found("for a, b in zip(['a', 'b'], ('c', 'd')): open(a + b)") == ["reads ac", "reads bd"]
+  expect found(`for a, b in {"a": "c", "b": "d"}.items(): open(a + b)`) == ["reads ac", "reads bd"]
+  expect found("for a in 'a b c'.split():\n  if a == 'b': continue\n  open(a)")
+    == ["reads a", "reads c"]
+}
+
+test "any other loop gives a blank" {
+  expect found("for n in range(1, 500): open('BH%03d.csv' % n)") == [`reads BH{n:03d}.csv`]
+  expect found("holes = []\nfill(holes)\nfor hole in holes: open('raw/' + hole)")
+    == [`reads raw/{hole}`]
+  expect found(
+    "n = 0\nwhile input():\n  open('part' + str(n), 'w')\n  n += 1\nopen('last' + str(n))"
+  ) == [`writes part{n}`, `reads last{n#2}`]
+}
+
+test "a later turn of a loop may see what an earlier one assigned" {
+  expect found(
+    "is_first = True\nfor x in input():\n  if not is_first: open('a')\n  is_first = False"
+  ) == ["reads a"]
+  expect found("last = 'start'\nfor x in input():\n  open('raw/' + last)\n  last = x")
+    == ["reads raw/start", `reads raw/{last}`]
+}
+
+test "two loops over one list don't share its blanks" {
+  code = """
+    names = []
+    for hole in input(): names.append(hole + ".csv")
+    tables = [open("raw/" + name) for name in sorted(names)]
+    for name in names: open("clean/" + name, "w")
+    """
+
+  expect found(code) == [`reads raw/{hole}.csv`, `writes clean/{hole#2}.csv`]
+}
+
+test "a name may be kept in a dict" {
+  settings = `paths = {"in": "a", "out": "b"}; `
+  expect found(settings + "open(paths['in']); open(paths.get('out', 'c'), 'w')")
+    == ["reads a", "writes b"]
+  expect found(settings + "open(paths[input()])") == ["reads a", "reads b"]
+}
+
+test "a script that would take too long to follow is reported" {
+  loops = "for a in xs for b in xs for c in xs for d in xs for e in xs for f in xs for g in xs"
+  expect found("open('a')\nxs = [0, 1, 2, 3, 4, 5, 6, 7, 8, 9]\n[a + b + c + d {loops}]")
+    == ["reads a", "? takes too many steps to follow to its end"]
 }

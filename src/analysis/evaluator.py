@@ -1,17 +1,24 @@
 """Follows a script's statements in order, with blanks in place of what only a run could tell."""
 import ast
 import warnings
-from dataclasses import dataclass
+from dataclasses import dataclass, field
 from functools import partial
 
-from . import library, operators, paths, strings
+from . import containers, library, operators, paths, strings
 from .trace import Trace
 from .values import (
-    NONE, Arguments, Constant, External, Items, Text, Unknown, any_of, derive, for_each, literal, name_after, options,
-    text,
+    NONE, Arguments, Constant, External, Items, Kind, Mapping, Text, Unknown, any_of, derive, for_each, has_folders,
+    is_number, literal, name_after, options, text,
 )
 
+# Loops over long lists, one inside another, could otherwise be followed for hours.
+MAX_STEPS = 1_000_000
+
 EXITS = {External(name) for name in ("exit", "quit", "sys.exit", "os._exit")}
+
+
+class TooLong(Exception):
+    pass
 
 
 def trace_scripts(sources):
@@ -23,6 +30,8 @@ def trace_scripts(sources):
         except SyntaxError as error:
             trace.line = error.lineno or None
             trace.doubt(f"can't be parsed: {error.msg}")
+        except TooLong:
+            trace.doubt("takes too many steps to follow to its end")
         except (RecursionError, MemoryError):
             trace.doubt("is nested too deeply to follow")
         yield script, trace
@@ -45,6 +54,19 @@ class State:
     working_folder: object
 
 
+@dataclass
+class Jumps:
+    """The states in which a loop's body was left early."""
+
+    breaks: list = field(default_factory=list)
+    continues: list = field(default_factory=list)
+
+
+def assigned_names(statements):
+    nodes = (node for statement in statements for node in ast.walk(statement))
+    return dict.fromkeys(node.id for node in nodes if isinstance(node, ast.Name) and isinstance(node.ctx, ast.Store))
+
+
 class Evaluator(ast.NodeVisitor):
     """Visiting an expression returns its value."""
 
@@ -53,12 +75,20 @@ class Evaluator(ast.NodeVisitor):
         self.variables = {"__file__": text(paths.TOP, "/", script)}
         self.star_imports = []
         self.is_reachable = True
+        self.jumps = Jumps()
+        self.steps = 0
         self.from_libraries = {}  # So that sys.argv[1] is the same blank each time.
 
     def run(self, statements):
         for statement in statements:
             if self.is_reachable:
                 self.visit(statement)
+
+    def visit(self, node):
+        self.steps += 1
+        if self.steps > MAX_STEPS:
+            raise TooLong()
+        return super().visit(node)
 
     def generic_visit(self, node):
         super().generic_visit(node)
@@ -163,6 +193,85 @@ class Evaluator(ast.NodeVisitor):
 
     visit_AsyncWith = visit_With
 
+    # Loops
+
+    def visit_For(self, node):
+        items, is_exact = containers.elements(self.visit(node.iter))
+        self.loop(node, [partial(self.assign, node.target, item) for item in items], is_exact)
+
+    visit_AsyncFor = visit_For
+
+    def visit_While(self, node):
+        self.loop(node, [partial(self.visit, node.test)], is_exact=False)
+
+    def loop(self, node, beginnings, is_exact):
+        """Follows the body after each beginning. Unless the loop is exact, each stands for any number of turns."""
+        outer, self.jumps = self.jumps, Jumps()
+        carried = {} if is_exact else self.forget(assigned_names(node.body))
+        for begin in beginnings:
+            skipped = None if is_exact else self.state()
+            with self.trace.branch():
+                begin()
+                self.run(node.body)
+            self.resume(self.state(), skipped, *self.jumps.continues)
+            self.jumps.continues.clear()
+        breaks, self.jumps = self.jumps.breaks, outer
+        self.run(node.orelse)
+        self.resume(self.state(), *breaks)
+        for name, blank in carried.items():
+            values = options(self.variables[name])
+            is_counter = all(map(is_number, values))
+            self.variables[name] = Unknown(name, Kind.NUMBER) if is_counter else any_of(v for v in values if v is not blank)
+
+    def forget(self, names):
+        """Gives each variable a blank for whatever an earlier turn of a loop left in it, and returns the blanks."""
+        blanks = {}
+        for name in names:
+            values = options(self.variables.get(name))
+            if name not in self.variables or all(isinstance(value, (Items, Mapping)) for value in values):
+                continue
+            if all(map(is_number, values)):
+                self.variables[name] = blanks[name] = Unknown(name, Kind.NUMBER)
+            else:
+                blanks[name] = Unknown(name, may_have_folders=any(map(has_folders, values)))
+                self.variables[name] = any_of([*values, blanks[name]])
+        return blanks
+
+    def visit_Break(self, node):
+        self.jumps.breaks.append(self.state())
+        self.is_reachable = False
+
+    def visit_Continue(self, node):
+        self.jumps.continues.append(self.state())
+        self.is_reachable = False
+
+    def comprehend(self, generators, result, add):
+        if not generators:
+            return add()
+        first, *rest = generators
+        items, is_exact = containers.elements(self.visit(first.iter))
+        if isinstance(result, Items):
+            result.is_exact &= is_exact and not first.ifs
+        outer = dict(self.variables)
+        for item in items:
+            self.assign(first.target, item)
+            if all(self.decide(test) is not False for test in first.ifs):
+                self.comprehend(rest, result, add)
+        self.variables = outer
+        return result
+
+    def visit_ListComp(self, node):
+        result = Items([])
+        return self.comprehend(node.generators, result, lambda: result.items.append(self.visit(node.elt)))
+
+    visit_SetComp = visit_GeneratorExp = visit_ListComp
+
+    def visit_DictComp(self, node):
+        result = Mapping([])
+        return self.comprehend(
+            node.generators, result, lambda: containers.store(result, self.visit(node.key), self.visit(node.value))
+        )
+
     # Variables
 
     def assign(self, target, value):
@@ -171,6 +280,10 @@ class Evaluator(ast.NodeVisitor):
             self.variables[target.id] = value
         elif isinstance(target, (ast.Tuple, ast.List)):
             self.unpack(target.elts, value)
+        elif isinstance(target, ast.Subscript):
+            key = self.visit(target.slice)
+            for container in options(self.visit(target.value)):
+                containers.store(container, key, value)
 
     def unpack(self, targets, value):
         is_after_star = False
@@ -230,9 +343,22 @@ class Evaluator(ast.NodeVisitor):
         return for_each(lambda option: strings.formatted(option, literal(spec), conversion), value)
 
     def visit_Tuple(self, node):
-        return Items(map(self.visit, node.elts))
+        if not any(isinstance(each, ast.Starred) for each in node.elts):
+            return Items(map(self.visit, node.elts))
+        return containers.concatenated(
+            [self.visit(each.value) if isinstance(each, ast.Starred) else Items([self.visit(each)]) for each in node.elts]
+        )
 
     visit_List = visit_Set = visit_Tuple
+
+    def visit_Dict(self, node):
+        entries = {}
+        for key, value in zip(node.keys, map(self.visit, node.values)):
+            if key:
+                entries[self.visit(key)] = value
+            else:
+                entries.update(value.entries if isinstance(value, Mapping) else {Unknown("key"): Unknown("value")})
+        return Mapping(entries)
 
     def visit_BinOp(self, node):
         return operators.binary(type(node.op), self.visit(node.left), self.visit(node.right))

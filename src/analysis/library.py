@@ -1,10 +1,10 @@
 """What calls to Python's own functions and to libraries give."""
 import inspect
 
-from . import files, paths, strings
+from . import containers, files, paths, strings
 from .values import (
-    NONE, Arguments, External, Items, Kind, OpenFile, Text, Unknown, as_text, derive, has_folders, integer, label_of,
-    literal, spread, text,
+    NONE, Arguments, External, Items, Kind, Mapping, OpenFile, Text, Unknown, any_of, as_text, derive, has_folders,
+    integer, label_of, literal, spread, text,
 )
 
 CONSTANTS = {"os.sep": "/", "os.path.sep": "/", "os.curdir": ".", "os.pardir": "..", "os.extsep": "."}
@@ -80,6 +80,38 @@ def split_extension(trace, path):
     return Items(paths.split_extension(path))
 
 
+@models("range", "xrange", "numpy.arange", "itertools.count")
+def numbers(trace, *bounds):
+    result = Items([])
+    containers.store(result, None, Unknown("number", Kind.NUMBER))
+    return result
+
+
+@models("list", "tuple", "iter", "tqdm.tqdm")
+def listed(trace, values=None):
+    return containers.concatenated([values] if values else [])
+
+
+@models("sorted", "reversed", "set", "natsort.natsorted")
+def reordered(trace, values=None):
+    return containers.reordered(values) if values else Items([])
+
+
+@models("min", "max", "next", "random.choice")
+def one_of(trace, values):
+    return any_of(containers.elements(values)[0])
+
+
+@models("enumerate")
+def enumerated(trace, values, start=None):
+    return containers.mapped(values, lambda item: Items([Unknown("index", Kind.NUMBER), item]))
+
+
+@models("zip")
+def zipped(trace, *values):
+    return containers.zipped(values)
+
+
 def fits(model, arguments):
     """Whether a model takes these arguments. A call that it doesn't take is treated as unknown."""
     try:
@@ -108,6 +140,8 @@ def call_function(trace, name, arguments):
     if name == "os.chdir":
         trace.working_folder = trace.absolute(arguments.get(0, "path") or Unknown("folder"))
         return NONE
+    if name == "dict" and not arguments.positional:
+        return Mapping((text(key), value) for key, value in arguments.named.items())
     return arguments.for_each(lambda chosen: call_with_options_chosen(trace, name, chosen))
 
 
@@ -136,6 +170,8 @@ def call_path_method(trace, path, name, arguments):
 
 
 def call_method(trace, receiver, name, arguments):
+    if isinstance(receiver, (Items, Mapping)):
+        return containers.call_method(receiver, name, arguments)
     if name == "join":
         arguments = Arguments([spread(value) for value in arguments.positional], arguments.named)
     return arguments.for_each(lambda chosen: call_method_with_options_chosen(trace, receiver, name, chosen))

@@ -3,10 +3,10 @@ import ast
 import operator
 from functools import partial
 
-from . import paths, strings
+from . import containers, paths, strings
 from .values import (
-    NONE, Choice, Constant, Items, Kind, Text, as_text, derive, for_each, integer, is_number, label_of, literal,
-    spread, text,
+    NONE, Choice, Constant, Items, Kind, Mapping, Text, any_of, as_text, derive, for_each, integer, is_number,
+    label_of, literal, spread, text,
 )
 
 ARITHMETIC = {ast.Add: operator.add, ast.Sub: operator.sub, ast.Mult: operator.mul}
@@ -39,6 +39,8 @@ def apply(operation, left, right):
     has_text = isinstance(left, Text) or isinstance(right, Text)
     if operation is ast.Add and has_text:
         return text(as_text(left), as_text(right))
+    if operation is ast.Add and (isinstance(left, Items) or isinstance(right, Items)):
+        return containers.concatenated([left, right])
     if operation is ast.Mod and isinstance(left, Text):
         return strings.percent(left, right)
     if operation is ast.Div and has_text:
@@ -55,9 +57,8 @@ def item(container, key):
     """container[key]"""
     if isinstance(container, Choice) or isinstance(key, Choice):
         return for_each(item, container, key)
-    at = integer(key)
-    if isinstance(container, Items) and at is not None and -len(container.items) <= at < len(container.items):
-        return container.items[at]
+    if isinstance(container, (Items, Mapping)):
+        return any_of(containers.look_up(container, key))
     return derive(container, ("item", key), literal(key) or label_of(container))
 
 
@@ -66,8 +67,10 @@ def sliced(container, start, stop, step):
     if isinstance(container, Choice):
         return for_each(lambda option: sliced(option, start, stop, step), container)
     if step == NONE and all(bound == NONE or integer(bound) is not None for bound in (start, stop)):
-        if isinstance(container, Items):
+        if isinstance(container, Items) and container.is_exact:
             return Items(container.items[start.value:stop.value])
         if isinstance(container, Text) and (result := strings.sliced(container, start.value, stop.value)):
             return result
+    if isinstance(container, Items):
+        return containers.reordered(container)
     return derive(container, ("slice", start, stop, step), label_of(container))

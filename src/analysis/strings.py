@@ -4,7 +4,7 @@ import string
 
 from . import paths
 from .values import (
-    Constant, Items, Kind, Text, Unknown, as_text, derive, is_number, label_of, literal, text,
+    Constant, Items, Kind, Mapping, Text, Unknown, as_text, derive, is_number, label_of, literal, text,
 )
 
 # Formats that give only digits, a sign and a point. A width with no 0 before it would add spaces.
@@ -54,7 +54,8 @@ def percent(template, values):
             return "%"
         position += 1
         if key:
-            value = derive(values, ("item", text(key)), key)
+            value = values.entries.get(text(key)) if isinstance(values, Mapping) else None
+            value = value or derive(values, ("item", text(key)), key)
         elif isinstance(values, Items):
             value = values.items[position - 1] if position <= len(values.items) else Unknown("value")
         else:
@@ -139,7 +140,7 @@ def call_method(receiver, name, arguments):
             return format_fields(whole, arguments)
         except ValueError:
             return derive(whole, object(), "text")
-    if name == "join" and isinstance(first, Items):
+    if name == "join" and isinstance(first, Items) and first.is_exact:
         return paths.joined_by(whole, map(as_text, first.items))
     if name == "join" and isinstance(receiver, Text):
         return Unknown("joined", may_have_folders="/" in "".join(whole.fixed))

@@ -75,10 +75,20 @@ class Choice:
 
 
 class Items:
-    """A list, a tuple or a set."""
+    """A list, a tuple or a set. Unless it's exact, the order is unknown, and an item may stand for many."""
 
     def __init__(self, items):
         self.items = list(items)
+        self.is_exact = True
+        self.born = next(serials)
+
+
+class Mapping:
+    """A dict. A key that has blanks may stand for many."""
+
+    def __init__(self, entries):
+        self.entries = dict(entries)
+        self.born = next(serials)
 
 
 @dataclass
@@ -148,7 +158,7 @@ def for_each(function, *values):
 
 def spread(value):
     """Turns a tuple of choices into a choice of tuples."""
-    if isinstance(value, Items) and any(isinstance(item, Choice) for item in value.items):
+    if isinstance(value, Items) and value.is_exact and any(isinstance(item, Choice) for item in value.items):
         return for_each(lambda *items: Items(items), *value.items)
     return value
 

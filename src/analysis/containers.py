@@ -1,0 +1,135 @@
+"""Lists and dicts, and what a loop over one gives."""
+from .values import (
+    NONE, Choice, Constant, Items, Mapping, Text, Unknown, any_of, has_folders, integer, literal, options, text,
+)
+
+
+def afresh(value, born, copies):
+    """The value with a new blank in place of each that was made after `born`.
+
+    One item may stand for many, as a glob's does. Two loops over it aren't at the same file at the same time,
+    so they mustn't share its blanks.
+    """
+    match value:
+        case Unknown() if value.serial > born:
+            if value not in copies:
+                copies[value] = Unknown(value.label, value.kind, value.may_have_folders)
+                copies[value].is_named = value.is_named
+            return copies[value]
+        case Text(parts):
+            return text(*(afresh(part, born, copies) for part in parts))
+        case Choice(choices):
+            return any_of(afresh(option, born, copies) for option in choices)
+        case Items() if value.born > born and value.is_exact:
+            return Items(afresh(item, born, copies) for item in value.items)
+        case Mapping() if value.born > born:
+            return Mapping((key, afresh(item, born, copies)) for key, item in value.entries.items())
+    return value
+
+
+def elements(value):
+    """What a loop over the value is given, and whether that's exactly one item for each turn."""
+    if isinstance(value, Choice):
+        return list(dict.fromkeys(item for option in value.options for item in elements(option)[0])), False
+    if isinstance(value, Mapping):
+        value = view(value, lambda key, _: key)
+    if isinstance(value, Items) and value.items:
+        if value.is_exact:
+            return list(value.items), True
+        return [afresh(item, value.born, {}) for item in dict.fromkeys(value.items)], False
+    # A list that seems to be empty may have been filled in some way that isn't followed.
+    return [Unknown("item", may_have_folders=has_folders(value))], False
+
+
+def mapped(value, function):
+    result = Items([])
+    items, result.is_exact = elements(value)
+    result.items = [function(item) for item in items]
+    return result
+
+
+def reordered(value):
+    result = mapped(value, lambda item: item)
+    result.is_exact = False
+    return result
+
+
+def zipped(values):
+    result = Items([])
+    columns = [elements(value) for value in values]
+    result.is_exact = all(is_exact for _, is_exact in columns)
+    rows = zip(*(items for items, _ in columns)) if result.is_exact else [[any_of(items) for items, _ in columns]]
+    result.items = [Items(row) for row in rows]
+    return result
+
+
+def concatenated(values):
+    result = Items([])
+    for value in values:
+        items, is_exact = ([], True) if isinstance(value, Items) and not value.items else elements(value)
+        result.items += items
+        result.is_exact &= is_exact
+    return result
+
+
+def is_known(key):
+    return isinstance(key, Constant) or literal(key) is not None
+
+
+def view(mapping, function):
+    result = Items(function(key, value) for key, value in mapping.entries.items())
+    result.is_exact, result.born = all(map(is_known, mapping.entries)), mapping.born
+    return result
+
+
+def look_up(container, key):
+    """The values that container[key] may be, as far as they're known."""
+    if isinstance(container, Mapping):
+        return [
+            value if each == key else afresh(value, container.born, {})
+            for each, value in container.entries.items()
+            if each == key or not (is_known(each) and is_known(key))
+        ]
+    at = integer(key)
+    if container.is_exact and at is not None:
+        return container.items[at:][:1] if at >= -len(container.items) else []
+    return elements(container)[0]
+
+
+def store(container, key, value):
+    """The old value is kept beside the new one, since the store may be in a branch that isn't taken."""
+    if isinstance(container, Mapping):
+        for each in options(key):
+            container.entries[each] = any_of([container.entries.get(each, value), value])
+    elif isinstance(container, Items):
+        container.items.append(value)
+        container.is_exact = False
+
+
+def call_method(container, name, arguments):
+    match container, name, arguments.positional:
+        case Items(), "append" | "add" | "insert", [*_, item]:
+            store(container, None, item)
+        case Items(), "extend" | "update", [more]:
+            for item in elements(more)[0]:
+                store(container, None, item)
+        case Items(), "sort" | "reverse" | "remove" | "pop", _:
+            container.is_exact = False
+            return any_of(elements(container)[0])
+        case Mapping(), "keys" | "values" | "items", []:
+            return view(container, lambda key, value: {"keys": key, "values": value, "items": Items([key, value])}[name])
+        case Mapping(), "get" | "pop", [key, *default]:
+            return any_of(look_up(container, key) + ([] if key in container.entries else default))
+        case Mapping(), "setdefault", [key, value]:
+            store(container, key, value)
+            return container.entries.get(key, value)
+        case Mapping(), "update", others:
+            for other in [*others, Mapping((text(key), value) for key, value in arguments.named.items())]:
+                entries = other.entries if isinstance(other, Mapping) else {Unknown("key"): Unknown("value")}
+                for key, value in list(entries.items()):
+                    store(container, key, value)
+        case _, "copy", []:
+            return container
+        case _:
+            return Unknown(name)
+    return NONE
