@@ -256,3 +256,35 @@ test "a script that would take too long to follow is reported" {
   expect found("open('a')\nxs = [0, 1, 2, 3, 4, 5, 6, 7, 8, 9]\n[a + b + c + d {loops}]")
     == ["reads a", "? takes too many steps to follow to its end"]
 }
+
+test "a glob's wildcards are blanks, which carry over to the names made from them" {
+  code = """
+    import glob, os
+    for path in sorted(glob.glob("raw/BH*.csv")):
+        open(path)
+        open("clean/" + os.path.basename(path).replace(".csv", ".txt"), "w")
+    """
+
+  expect found(code) == [`reads raw/BH{*}.csv`, `writes clean/BH{*}.txt`]
+  expect name_of(`next(Path("raw").rglob("[AB]?.csv"))`) == `raw/{**/}{?}{?#2}.csv`
+}
+
+test "a listing is narrowed by a test of its names" {
+  code = """
+    import os
+    for name in os.listdir("raw"):
+        if not name.startswith("BH") or not name.endswith(".csv"): continue
+        hole, _ = os.path.splitext(name)
+        open(os.path.join("raw", name))
+        open(hole + ".png", "w")
+    for folder, _, names in os.walk("old"):
+        for name in [each for each in names if each.endswith((".a", ".b"))]: open(folder + "/" + name)
+    """
+
+  expect found(code) == [
+    `reads raw/BH{*}.csv`,
+    `writes BH{*}.png`,
+    `reads old/{**/}{*#2}.a`,
+    `reads old/{**/}{*#3}.b`,
+  ]
+}

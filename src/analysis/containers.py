@@ -41,6 +41,13 @@ def elements(value):
     return [Unknown("item", may_have_folders=has_folders(value))], False
 
 
+def many(make_item):
+    """A list of any number of items, all like the one that's made."""
+    result = Items([])
+    store(result, None, make_item())
+    return result
+
+
 def mapped(value, function):
     result = Items([])
     items, result.is_exact = elements(value)

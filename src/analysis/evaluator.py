@@ -138,12 +138,32 @@ class Evaluator(ast.NodeVisitor):
         value = self.visit(node)
         return value if isinstance(node, (ast.Constant, ast.Name)) else Unknown("value")
 
+    def assume(self, test, holds):
+        """Learns from a condition such as name.endswith(".csv"), which is how many scripts choose their files."""
+        match test:
+            case ast.UnaryOp(ast.Not(), operand):
+                self.assume(operand, not holds)
+            case ast.BoolOp(operation, operands) if isinstance(operation, ast.And) == holds:
+                for operand in operands:
+                    self.assume(operand, holds)
+            case ast.Call(ast.Attribute(ast.Name(name), "startswith" | "endswith" as method), [argument]):
+                if holds and name in self.variables:
+                    affix = self.visit(argument)
+                    affix = any_of(affix.items) if isinstance(affix, Items) else affix
+                    self.variables[name] = for_each(
+                        lambda value, each: strings.known_to_have(value, method, each), self.variables[name], affix
+                    )
+
     def possible(self, test, if_true, if_false):
         holds = self.decide(test)
         return [if_true, if_false] if holds is None else [if_true if holds else if_false]
 
     def visit_If(self, node):
-        self.either(*[partial(self.run, block) for block in self.possible(node.test, node.body, node.orelse)])
+        def follow(holds):
+            self.assume(node.test, holds)
+            self.run(node.body if holds else node.orelse)
+
+        self.either(*[partial(follow, holds) for holds in self.possible(node.test, True, False)])
 
     def visit_IfExp(self, node):
         return self.any_value(self.possible(node.test, node.body, node.orelse))
@@ -256,6 +276,8 @@ class Evaluator(ast.NodeVisitor):
         for item in items:
             self.assign(first.target, item)
             if all(self.decide(test) is not False for test in first.ifs):
+                for test in first.ifs:
+                    self.assume(test, True)
                 self.comprehend(rest, result, add)
         self.variables = outer
         return result

@@ -82,9 +82,30 @@ def split_extension(trace, path):
 
 @models("range", "xrange", "numpy.arange", "itertools.count")
 def numbers(trace, *bounds):
-    result = Items([])
-    containers.store(result, None, Unknown("number", Kind.NUMBER))
-    return result
+    return containers.many(lambda: Unknown("number", Kind.NUMBER))
+
+
+@models("glob.glob", "glob.iglob")
+def glob(trace, pattern):
+    # Nobody writes ** without meaning it, so the `recursive` argument isn't looked at.
+    return containers.many(lambda: paths.globbed(pattern))
+
+
+@models("fnmatch.filter")
+def filtered(trace, names, pattern):
+    return glob(trace, pattern)
+
+
+@models("os.listdir")
+def list_folder(trace, folder=None):
+    return containers.many(lambda: text(paths.wildcard()))
+
+
+@models("os.walk")
+def walk(trace, top):
+    return containers.many(
+        lambda: Items([paths.join(top, Unknown("**", Kind.FOLDERS)), list_folder(trace), list_folder(trace)])
+    )
 
 
 @models("list", "tuple", "iter", "tqdm.tqdm")
@@ -164,6 +185,12 @@ def call_path_method(trace, path, name, arguments):
             return paths.renamed(path, name, new)
         case "resolve" | "absolute", []:
             return trace.absolute(path)
+        case "glob", [pattern]:
+            return containers.many(lambda: paths.join(path, paths.globbed(pattern)))
+        case "rglob", [pattern]:
+            return containers.many(lambda: paths.join(path, paths.globbed(text("**/", as_text(pattern)))))
+        case "iterdir", []:
+            return containers.many(lambda: paths.join(path, paths.wildcard()))
         case "expanduser" | "as_posix", []:
             return as_text(path)
     return files.call_path_method(trace, path, name, arguments)

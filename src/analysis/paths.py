@@ -7,6 +7,7 @@ from .values import Items, Kind, Unknown, as_text, derive, label_of, literal, te
 TOP = "/\0"
 
 ABSOLUTE = re.compile(r"/|~|[A-Za-z]+:/")
+WILDCARD = re.compile(r"(\*\*/?|\*|\?|\[[^\]/]+\])")
 
 
 def as_path(value):
@@ -69,6 +70,28 @@ def from_top(path):
     if [literal(name) for name in names[:2]] != ["", "\0"]:
         return path, True
     return joined_by("/", names[2:]), len(names) > 2 and literal(names[2]) == ".."
+
+
+def wildcard():
+    return Unknown("*", Kind.WILDCARD)
+
+
+def globbed(pattern):
+    """Puts a blank in place of each of a glob's wildcards."""
+    pieces = []
+    for part in as_path(pattern).parts:
+        for token in WILDCARD.split(part) if isinstance(part, str) else [part]:
+            if not isinstance(token, str) or not WILDCARD.fullmatch(token):
+                pieces.append(token)
+            elif token == "**/":
+                pieces += [Unknown("**", Kind.FOLDERS), "/"]
+            elif token == "**":
+                pieces += [Unknown("**", Kind.FOLDERS), "/", wildcard()]
+            elif token == "*":
+                pieces.append(wildcard())
+            else:
+                pieces.append(Unknown("?", Kind.CHARACTER))
+    return text(*pieces)
 
 
 def is_bare(path):

@@ -132,6 +132,20 @@ def edited(whole, name, words):
     return None
 
 
+def known_to_have(value, method, affix):
+    """What's known of a value once value.startswith(affix) or value.endswith(affix) has been true."""
+    if not isinstance(value, (Text, Unknown)) or not literal(affix) or not as_text(value).parts:
+        return value
+    parts = list(as_text(value).parts)
+    at = 0 if method == "startswith" else -1
+    if isinstance(parts[at], str) or parts[at].kind not in (Kind.TEXT, Kind.WILDCARD):
+        return value
+    # The rest is part of the blank that it came from, and belongs to the same turn of a loop.
+    rest = derive(parts[at], (method, affix), "*", Kind.WILDCARD)
+    parts[at] = text(affix, rest) if at == 0 else text(rest, affix)
+    return text(*parts)
+
+
 def call_method(receiver, name, arguments):
     """Returns None if it isn't one of the methods of str that are followed."""
     whole, first = as_text(receiver), arguments.get(0)
