@@ -288,3 +288,55 @@ test "a listing is narrowed by a test of its names" {
     `reads old/{**/}{*#3}.b`,
   ]
 }
+
+test "a function is followed with each call's own arguments" {
+  code = """
+    def name(kind, hole, ending=".csv"):
+        return "%s/%s%s" % (kind, hole, ending)
+    def convert(hole, out=None):
+        if out is None: out = name("clean", hole, ending=".txt")
+        open(name("raw", hole)); open(out, "w")
+    def unused(): open("never.csv", "w")
+    if __name__ == "__main__":
+        convert(input())
+        convert("BH1", "first.txt")
+    """
+
+  expect found(code)
+    == [`reads raw/{hole}.csv`, `writes clean/{hole}.txt`, "reads raw/BH1.csv", "writes first.txt"]
+}
+
+test "a function that a library calls is followed" {
+  start = "import click, pool\ndef convert(hole='BH1'): open('raw/' + hole)\n"
+  expect found(start + "pool.map(convert, ['a', 'b'])") == ["reads raw/a", "reads raw/b"]
+  expect found(start + "pool.Thread(target=convert)") == [`reads raw/{hole}`]
+  expect found(start + "@click.command()\ndef main(): convert()") == ["reads raw/BH1"]
+}
+
+test "generators, globals and recursion are followed" {
+  expect found("def names():\n  for h in input(): yield h + '.csv'\nfor n in names(): open(n)")
+    == [`reads {h}.csv`]
+  expect found(
+    "out = 'a'\ndef change():\n  global out\n  out = 'b'\nif input(): change()\nopen(out)"
+  ) == ["reads a", "reads b"]
+  expect found("def down(n):\n  open('level%d' % n)\n  down(n - 1)\ndown(3)")
+    == ["reads level3", `reads level{n:d}`]
+}
+
+test "a class's fields and methods are followed" {
+  code = """
+    class Core:
+        folder = "raw"
+        def __init__(self, hole): self.hole = hole
+        @property
+        def path(self): return self.folder + "/" + self.hole
+        def unused(self): open("never.csv", "w")
+    class Wet(Core):
+        def __init__(self, hole): super().__init__(hole + "_wet")
+        def load(self): open(self.path)
+        def __exit__(self, *_): open(self.path + ".done", "w")
+    with Wet(input()) as core: core.load()
+    """
+
+  expect found(code) == [`reads raw/{hole}_wet`, `writes raw/{hole}_wet.done`]
+}

@@ -5,6 +5,7 @@ from dataclasses import dataclass, field
 from functools import partial
 
 from . import containers, library, operators, paths, strings
+from .definitions import Class, Function, Instance, Method, Scope, defaults_of, names_assigned_from_afar
 from .trace import Trace
 from .values import (
     NONE, Arguments, Constant, External, Items, Kind, Mapping, Text, Unknown, any_of, derive, for_each, has_folders,
@@ -15,6 +16,10 @@ from .values import (
 MAX_STEPS = 1_000_000
 
 EXITS = {External(name) for name in ("exit", "quit", "sys.exit", "os._exit")}
+STATIC_METHOD, CLASS_METHOD, PROPERTY = map(External, ("staticmethod", "classmethod", "property"))
+
+# The arguments of a call that can't be seen, as when a library makes it.
+HIDDEN = Arguments([], {None: NONE})
 
 
 class TooLong(Exception):
@@ -26,7 +31,7 @@ def trace_scripts(sources):
     for script, code in sources.items():
         trace = Trace()
         try:
-            Evaluator(script, trace).run(parse(code).body)
+            Evaluator(script, trace).run_script(parse(code))
         except SyntaxError as error:
             trace.line = error.lineno or None
             trace.doubt(f"can't be parsed: {error.msg}")
@@ -62,6 +67,15 @@ class Jumps:
     continues: list = field(default_factory=list)
 
 
+@dataclass
+class Frame:
+    """A call that's being followed."""
+
+    function: Function = None
+    results: list = field(default_factory=list)
+    yielded: Items = field(default_factory=lambda: Items([]))
+
+
 def assigned_names(statements):
     nodes = (node for statement in statements for node in ast.walk(statement))
     return dict.fromkeys(node.id for node in nodes if isinstance(node, ast.Name) and isinstance(node.ctx, ast.Store))
@@ -72,12 +86,20 @@ class Evaluator(ast.NodeVisitor):
 
     def __init__(self, script, trace):
         self.trace = trace
-        self.variables = {"__file__": text(paths.TOP, "/", script)}
+        self.scope = Scope(None, {"__file__": text(paths.TOP, "/", script), "__name__": text("__main__")})
+        self.frame = Frame()
+        self.entered = []
+        self.maybe_called = []  # Functions that something unseen may call, such as a decorator.
+        self.unsettled = set()  # Variables that any call may change.
         self.star_imports = []
         self.is_reachable = True
         self.jumps = Jumps()
         self.steps = 0
         self.from_libraries = {}  # So that sys.argv[1] is the same blank each time.
+
+    @property
+    def variables(self):
+        return self.scope.variables
 
     def run(self, statements):
         for statement in statements:
@@ -106,7 +128,7 @@ class Evaluator(ast.NodeVisitor):
         self.is_reachable = bool(states)
         if states:
             self.trace.working_folder = any_of(state.working_folder for state in states)
-            self.variables = variables = dict(states[0].variables)
+            self.scope.variables = variables = dict(states[0].variables)
             for state in states[1:]:
                 for name, value in state.variables.items():
                     if variables.setdefault(name, value) is not value:
@@ -136,7 +158,8 @@ class Evaluator(ast.NodeVisitor):
     def settled(self, node):
         """An expression's value, if it's safe to skip code on the strength of it."""
         value = self.visit(node)
-        return value if isinstance(node, (ast.Constant, ast.Name)) else Unknown("value")
+        is_settled = isinstance(node, ast.Constant) or (isinstance(node, ast.Name) and node.id not in self.unsettled)
+        return value if is_settled else Unknown("value")
 
     def assume(self, test, holds):
         """Learns from a condition such as name.endswith(".csv"), which is how many scripts choose their files."""
@@ -279,7 +302,7 @@ class Evaluator(ast.NodeVisitor):
                 for test in first.ifs:
                     self.assume(test, True)
                 self.comprehend(rest, result, add)
-        self.variables = outer
+        self.scope.variables = outer
         return result
 
     def visit_ListComp(self, node):
@@ -299,13 +322,29 @@ class Evaluator(ast.NodeVisitor):
     def assign(self, target, value):
         if isinstance(target, ast.Name):
             name_after(value, target.id)
-            self.variables[target.id] = value
+            if target.id in self.scope.outer_names and self.scope.parent:
+                (self.scope.parent.holder(target.id) or self.scope.module).widen(target.id, value)
+            else:
+                self.variables[target.id] = value
+        elif isinstance(target, ast.Attribute):
+            name_after(value, target.attr)
+            for owner in options(self.visit(target.value)):
+                self.set_attribute(owner, target.attr, value)
         elif isinstance(target, (ast.Tuple, ast.List)):
             self.unpack(target.elts, value)
         elif isinstance(target, ast.Subscript):
             key = self.visit(target.slice)
             for container in options(self.visit(target.value)):
                 containers.store(container, key, value)
+
+    def set_attribute(self, owner, name, value):
+        if isinstance(owner, Instance):
+            owner.fields.widen(name, value)
+        elif isinstance(owner, Class):
+            owner.members[name] = any_of([owner.members.get(name, value), value])
+        elif isinstance(owner, Unknown):
+            key = (owner, ("attribute", name))
+            owner.derived[key] = any_of([owner.derived.get(key, value), value])
 
     def unpack(self, targets, value):
         is_after_star = False
@@ -334,7 +373,8 @@ class Evaluator(ast.NodeVisitor):
         return value
 
     def visit_Name(self, node):
-        return self.variables.get(node.id) or library.unbound(node.id, self.star_imports)
+        scope = self.scope.holder(node.id)
+        return scope.variables[node.id] if scope else library.unbound(node.id, self.star_imports)
 
     def visit_Import(self, node):
         for alias in node.names:
@@ -404,30 +444,198 @@ class Evaluator(ast.NodeVisitor):
             return self.from_libraries.setdefault((owner, name), library.attribute(owner, name))
         if isinstance(owner, Text) and (result := paths.attribute(owner, name)):
             return result
+        if isinstance(owner, Instance) and name in owner.fields.variables:
+            return owner.fields.variables[name]
+        if isinstance(owner, (Class, Instance)):
+            kind = owner.kind if isinstance(owner, Instance) else owner
+            if member := kind.member(name):
+                return self.bound(member, kind, owner)
         return derive(owner, ("attribute", name), name)
 
+    def bound(self, member, kind, owner):
+        if not isinstance(member, Function) or STATIC_METHOD in member.decorators:
+            return member
+        if CLASS_METHOD in member.decorators:
+            return Method(member, kind)
+        if PROPERTY in member.decorators:
+            return self.enter(member, Arguments([owner], {}))
+        return member if owner is kind else Method(member, owner)
+
+    # Definitions
+
+    def visit_Lambda(self, node):
+        defaults = {name: self.visit(default) for name, default in defaults_of(node)}
+        return Function(node, self.scope, defaults, [self.visit(each) for each in getattr(node, "decorator_list", [])])
+
+    def visit_FunctionDef(self, node):
+        self.variables[node.name] = function = self.visit_Lambda(node)
+        if set(function.decorators) - {STATIC_METHOD, CLASS_METHOD, PROPERTY}:
+            self.maybe_called.append(function)
+
+    visit_AsyncFunctionDef = visit_FunctionDef
+
+    def visit_ClassDef(self, node):
+        bases = [base for base in map(self.visit, node.bases) if base != External("object")]
+        outer, self.scope = self.scope, Scope(self.scope)
+        self.run(node.body)
+        kind, self.scope = Class(self.variables, bases), outer
+        for member in kind.members.values():
+            if isinstance(member, Function) and member.scope.parent is outer:
+                member.scope, member.owner = outer, kind
+        self.variables[node.name] = kind
+
+    def visit_Global(self, node):
+        self.scope.outer_names.update(node.names)
+
+    visit_Nonlocal = visit_Global
+
+    def visit_Return(self, node):
+        self.frame.results.append(self.visit(node.value) if node.value else NONE)
+        self.is_reachable = False
+
+    def visit_Yield(self, node):
+        containers.store(self.frame.yielded, None, self.visit(node.value) if node.value else NONE)
+        return Unknown("sent")
+
+    def visit_YieldFrom(self, node):
+        containers.call_method(self.frame.yielded, "extend", Arguments([self.visit(node.value)], {}))
+        return Unknown("value")
+
     # Calls
+
+    def arguments(self, node):
+        """The name None stands for any arguments that a * or a ** hides."""
+        positional, named = [], {}
+        for argument in node.args:
+            if not isinstance(argument, ast.Starred):
+                positional.append(self.visit(argument))
+                continue
+            items, is_exact = containers.elements(self.visit(argument.value))
+            positional += items if is_exact else [Unknown("arguments", may_have_folders=True)]
+            if not is_exact:
+                named[None] = Unknown("arguments")
+        for keyword in node.keywords:
+            value = self.visit(keyword.value)
+            if not keyword.arg and isinstance(value, Mapping):
+                named.update((literal(key), each) for key, each in value.entries.items())
+            else:
+                named[keyword.arg] = value
+        return Arguments(positional, named)
 
     def visit_Call(self, node):
         is_method = isinstance(node.func, ast.Attribute)
         subject = self.visit(node.func.value if is_method else node.func)
-        arguments = Arguments(
-            [self.visit(argument) for argument in node.args],
-            {keyword.arg: self.visit(keyword.value) for keyword in node.keywords},
-        )
-        self.trace.line = node.lineno
-        if is_method:
-            return for_each(lambda receiver: self.call_method(receiver, node.func.attr, arguments), subject)
-        return for_each(lambda function: self.call(function, arguments), subject)
+        arguments = self.arguments(node)
+
+        def call(option):
+            self.trace.line = node.lineno
+            return self.call_method(option, node.func.attr, arguments) if is_method else self.call(option, arguments)
+
+        if len(options(subject)) == 1:
+            return call(subject)
+        results = []
+        self.either(*[lambda option=option: results.append(call(option)) for option in options(subject)])
+        return any_of(results)
 
     def call_method(self, receiver, name, arguments):
-        if isinstance(receiver, External):
-            return self.call(self.attribute(receiver, name), arguments)
-        return library.call_method(self.trace, receiver, name, arguments)
+        if isinstance(receiver, (External, Class, Instance)):
+            return for_each(lambda function: self.call(function, arguments), self.attribute(receiver, name))
+        result = library.call_method(self.trace, receiver, name, arguments)
+        return self.call_back(name, arguments) or result if isinstance(receiver, Unknown) else result
 
     def call(self, function, arguments):
-        if function in EXITS:
-            self.is_reachable = False
-        if isinstance(function, External):
-            return library.call_function(self.trace, function.name, arguments)
+        match function:
+            case Function():
+                return self.enter(function, arguments)
+            case Method():
+                return self.enter(function.function, Arguments([function.receiver, *arguments.positional], arguments.named))
+            case Class():
+                return self.construct(function, arguments)
+            case Instance() if function.kind.member("__call__"):
+                return self.call_method(function, "__call__", arguments)
+            case External("super") if self.frame.function and self.frame.function.owner:
+                receiver = next(iter(self.variables.values()), None)
+                if isinstance(receiver, Instance):
+                    return Instance(Class({}, self.frame.function.owner.bases), receiver.fields)
+            case External("getattr") if len(arguments.positional) > 1:
+                return self.look_up(*arguments.positional[:2])
+            case External(name):
+                self.is_reachable &= function not in EXITS
+                result = library.call_function(self.trace, name, arguments)
+                return self.call_back(name, arguments) or result
+            case Unknown():
+                result = library.call_method(self.trace, Unknown("value"), function.label, arguments)
+                return self.call_back(function.label, arguments) or result
         return Unknown("value")
+
+    def enter(self, function, arguments):
+        """Follows a function's body. A call to itself is followed once, with blanks for its arguments."""
+        depth = self.entered.count(function)
+        if depth > 1:
+            return Unknown("value")
+        variables = function.bind(arguments if depth == 0 else HIDDEN)
+        for name, value in variables.items():
+            name_after(value, name)
+        function.was_called = True
+        outer = self.scope, self.frame, self.jumps, self.is_reachable
+        self.scope, self.frame, self.jumps = Scope(function.scope, variables), Frame(function), Jumps()
+        self.entered.append(function)
+        if isinstance(function.node, ast.Lambda):
+            self.frame.results.append(self.visit(function.node.body))
+        else:
+            self.run(function.node.body)
+        self.entered.pop()
+        frame = self.frame
+        if self.is_reachable and not isinstance(function.node, ast.Lambda):
+            frame.results.append(NONE)
+        self.scope, self.frame, self.jumps, self.is_reachable = outer
+        if frame.yielded.items and External("contextlib.contextmanager") in function.decorators:
+            return any_of(frame.yielded.items)
+        return frame.yielded if frame.yielded.items else any_of(frame.results)
+
+    def construct(self, kind, arguments):
+        instance = Instance(kind)
+        if kind.member("__init__"):
+            self.call_method(instance, "__init__", arguments)
+        # Python itself calls some methods, and a library's base class may call any.
+        for each in kind.lineage():
+            for name, member in each.members.items():
+                if isinstance(member, Function) and (name.startswith("__") or kind.has_unknown_base()):
+                    self.maybe_called.append(Method(member, instance))
+        return instance
+
+    def look_up(self, owner, name):
+        """getattr(owner, name)"""
+        if literal(name) is not None:
+            return for_each(lambda option: self.attribute(option, literal(name)), owner)
+        kinds = owner.kind.lineage() if isinstance(owner, Instance) else []
+        return any_of(self.attribute(owner, member) for kind in kinds for member in kind.members)
+
+    def call_back(self, name, arguments):
+        """Follows the script's functions that are passed to a library. Returns a result only for a map."""
+        functions = [
+            option
+            for value in [*arguments.positional, *arguments.named.values()]
+            for option in options(value)
+            if isinstance(option, (Function, Method))
+        ]
+        with self.trace.branch():
+            match name.rpartition(".")[2], arguments.positional:
+                case "map" | "imap" | "imap_unordered", [Function() | Method() as function, values]:
+                    return containers.mapped(values, lambda item: self.call(function, Arguments([item], {})))
+                case "submit", [Function() | Method() as function, *rest]:
+                    self.call(function, Arguments(rest, arguments.named))
+                case _:
+                    for function in functions:
+                        self.call(function, HIDDEN)
+        return None
+
+    def run_script(self, tree):
+        self.unsettled = names_assigned_from_afar(tree)
+        self.run(tree.body)
+        self.is_reachable = True
+        while self.maybe_called:
+            function = self.maybe_called.pop(0)
+            if not (function.function if isinstance(function, Method) else function).was_called:
+                with self.trace.branch():
+                    self.call(function, HIDDEN)

@@ -1,0 +1,93 @@
+"""The functions, classes and scopes that a script defines."""
+import ast
+
+from .values import Items, Mapping, Unknown, any_of, text
+
+
+class Scope:
+    """The variables of a module, a class or one call of a function."""
+
+    def __init__(self, parent=None, variables=()):
+        self.parent = parent
+        self.module = parent.module if parent else self
+        self.variables = dict(variables)
+        self.outer_names = set()  # Those that are declared global or nonlocal.
+
+    def holder(self, name):
+        """The nearest scope that has the variable, or None."""
+        scope = self
+        while scope and name not in scope.variables:
+            scope = scope.parent
+        return scope
+
+    def widen(self, name, value):
+        """Assigns from somewhere that may not be reached, so the old value is kept beside the new one."""
+        self.variables[name] = any_of([self.variables.get(name, value), value])
+
+
+class Function:
+    def __init__(self, node, scope, defaults, decorators):
+        self.node = node
+        self.scope = scope
+        self.defaults = defaults
+        self.decorators = decorators
+        self.owner = None  # Its class, if it's a method.
+        self.was_called = False
+
+    def bind(self, arguments):
+        """The value of each parameter in a call."""
+        declared, named = self.node.args, dict(arguments.named)
+        has_more = named.pop(None, None) is not None
+        positional = [parameter.arg for parameter in declared.posonlyargs + declared.args]
+        values = dict(zip(positional, arguments.positional))
+        for name in positional + [parameter.arg for parameter in declared.kwonlyargs]:
+            default = None if has_more else self.defaults.get(name)
+            values[name] = values.get(name) or named.pop(name, None) or default or Unknown(name)
+        if declared.vararg:
+            values[declared.vararg.arg] = Items(arguments.positional[len(positional):])
+        if declared.kwarg:
+            values[declared.kwarg.arg] = Mapping((text(name), value) for name, value in named.items())
+        return values
+
+
+class Class:
+    def __init__(self, members, bases):
+        self.members = members
+        self.bases = bases
+
+    def lineage(self):
+        """This class and those of the script's that it inherits from, nearest first."""
+        inherited = [each for base in self.bases if isinstance(base, Class) for each in base.lineage()]
+        return list(dict.fromkeys([self, *inherited]))
+
+    def member(self, name):
+        return next((each.members[name] for each in self.lineage() if name in each.members), None)
+
+    def has_unknown_base(self):
+        return any(not isinstance(base, Class) for each in self.lineage() for base in each.bases)
+
+
+class Instance:
+    def __init__(self, kind, fields=None):
+        self.kind = kind
+        self.fields = fields or Scope()
+
+
+class Method:
+    """A function, with its first argument."""
+
+    def __init__(self, function, receiver):
+        self.function = function
+        self.receiver = receiver
+
+
+def defaults_of(node):
+    """Each parameter that has a default, with that expression."""
+    declared = node.args
+    positional = zip(reversed(declared.posonlyargs + declared.args), reversed(declared.defaults))
+    pairs = [*positional, *zip(declared.kwonlyargs, declared.kw_defaults)]
+    return [(parameter.arg, default) for parameter, default in pairs if default]
+
+
+def names_assigned_from_afar(tree):
+    return {name for node in ast.walk(tree) if isinstance(node, (ast.Global, ast.Nonlocal)) for name in node.names}
