@@ -2,28 +2,21 @@
 import ast
 import warnings
 from dataclasses import dataclass, field
-from functools import partial
 
 from . import containers, library, operators, paths, strings
 from .definitions import Class, Function, Instance, Method, Scope, defaults_of, names_assigned_from_afar
+from .flow import Flow, Jumps, TooLong
 from .trace import Trace
 from .values import (
-    NONE, Arguments, Constant, External, Items, Kind, Mapping, Text, Unknown, any_of, derive, for_each, has_folders,
-    is_number, literal, name_after, options, text,
+    NONE, Arguments, Constant, External, Items, Mapping, Text, Unknown, any_of, derive, for_each, literal,
+    name_after, options, text,
 )
-
-# Loops over long lists, one inside another, could otherwise be followed for hours.
-MAX_STEPS = 1_000_000
 
 EXITS = {External(name) for name in ("exit", "quit", "sys.exit", "os._exit")}
 STATIC_METHOD, CLASS_METHOD, PROPERTY = map(External, ("staticmethod", "classmethod", "property"))
 
 # The arguments of a call that can't be seen, as when a library makes it.
 HIDDEN = Arguments([], {None: NONE})
-
-
-class TooLong(Exception):
-    pass
 
 
 def trace_scripts(sources):
@@ -52,22 +45,6 @@ def parse(code):
 
 
 @dataclass
-class State:
-    """What's known at one point in a script."""
-
-    variables: dict
-    working_folder: object
-
-
-@dataclass
-class Jumps:
-    """The states in which a loop's body was left early."""
-
-    breaks: list = field(default_factory=list)
-    continues: list = field(default_factory=list)
-
-
-@dataclass
 class Frame:
     """A call that's being followed."""
 
@@ -76,246 +53,16 @@ class Frame:
     yielded: Items = field(default_factory=lambda: Items([]))
 
 
-def assigned_names(statements):
-    nodes = (node for statement in statements for node in ast.walk(statement))
-    return dict.fromkeys(node.id for node in nodes if isinstance(node, ast.Name) and isinstance(node.ctx, ast.Store))
-
-
-class Evaluator(ast.NodeVisitor):
+class Evaluator(Flow):
     """Visiting an expression returns its value."""
 
     def __init__(self, script, trace):
-        self.trace = trace
-        self.scope = Scope(None, {"__file__": text(paths.TOP, "/", script), "__name__": text("__main__")})
+        super().__init__(trace, Scope(None, {"__file__": text(paths.TOP, "/", script), "__name__": text("__main__")}))
         self.frame = Frame()
         self.entered = []
         self.maybe_called = []  # Functions that something unseen may call, such as a decorator.
-        self.unsettled = set()  # Variables that any call may change.
         self.star_imports = []
-        self.is_reachable = True
-        self.jumps = Jumps()
-        self.steps = 0
         self.from_libraries = {}  # So that sys.argv[1] is the same blank each time.
-
-    @property
-    def variables(self):
-        return self.scope.variables
-
-    def run(self, statements):
-        for statement in statements:
-            if self.is_reachable:
-                self.visit(statement)
-
-    def visit(self, node):
-        self.steps += 1
-        if self.steps > MAX_STEPS:
-            raise TooLong()
-        return super().visit(node)
-
-    def generic_visit(self, node):
-        super().generic_visit(node)
-        return Unknown("value")
-
-    # Branches
-
-    def state(self):
-        """Is None where the script can't get to."""
-        return State(dict(self.variables), self.trace.working_folder) if self.is_reachable else None
-
-    def resume(self, *states):
-        """Goes on from a point that can be reached in any of these states."""
-        states = [state for state in states if state]
-        self.is_reachable = bool(states)
-        if states:
-            self.trace.working_folder = any_of(state.working_folder for state in states)
-            self.scope.variables = variables = dict(states[0].variables)
-            for state in states[1:]:
-                for name, value in state.variables.items():
-                    if variables.setdefault(name, value) is not value:
-                        variables[name] = any_of([variables[name], value])
-
-    def either(self, *actions):
-        """Follows each action from this point, and then goes on after any of them."""
-        start, ends = self.state(), []
-        for action in actions:
-            self.resume(start)
-            with self.trace.branch():
-                action()
-            ends.append(self.state())
-        self.resume(*ends)
-
-    def decide(self, test):
-        """Whether a condition holds, or None if it may go either way."""
-        match test:
-            case ast.UnaryOp(ast.Not(), operand):
-                holds = self.decide(operand)
-                return None if holds is None else not holds
-            case ast.Compare(left, [ast.Eq() | ast.NotEq() | ast.Is() | ast.IsNot() as comparison], [right]):
-                are_equal = operators.are_equal(self.settled(left), self.settled(right))
-                return None if are_equal is None else are_equal == isinstance(comparison, (ast.Eq, ast.Is))
-        return operators.truth(self.settled(test))
-
-    def settled(self, node):
-        """An expression's value, if it's safe to skip code on the strength of it."""
-        value = self.visit(node)
-        is_settled = isinstance(node, ast.Constant) or (isinstance(node, ast.Name) and node.id not in self.unsettled)
-        return value if is_settled else Unknown("value")
-
-    def assume(self, test, holds):
-        """Learns from a condition such as name.endswith(".csv"), which is how many scripts choose their files."""
-        match test:
-            case ast.UnaryOp(ast.Not(), operand):
-                self.assume(operand, not holds)
-            case ast.BoolOp(operation, operands) if isinstance(operation, ast.And) == holds:
-                for operand in operands:
-                    self.assume(operand, holds)
-            case ast.Call(ast.Attribute(ast.Name(name), "startswith" | "endswith" as method), [argument]):
-                if holds and name in self.variables:
-                    affix = self.visit(argument)
-                    affix = any_of(affix.items) if isinstance(affix, Items) else affix
-                    self.variables[name] = for_each(
-                        lambda value, each: strings.known_to_have(value, method, each), self.variables[name], affix
-                    )
-
-    def possible(self, test, if_true, if_false):
-        holds = self.decide(test)
-        return [if_true, if_false] if holds is None else [if_true if holds else if_false]
-
-    def visit_If(self, node):
-        def follow(holds):
-            self.assume(node.test, holds)
-            self.run(node.body if holds else node.orelse)
-
-        self.either(*[partial(follow, holds) for holds in self.possible(node.test, True, False)])
-
-    def visit_IfExp(self, node):
-        return self.any_value(self.possible(node.test, node.body, node.orelse))
-
-    def visit_BoolOp(self, node):
-        if isinstance(node.op, ast.Or) and isinstance(node.values[0], ast.Name) and self.decide(node.values[0]):
-            return self.visit(node.values[0])
-        return any_of(option for option in options(self.any_value(node.values)) if option != NONE)
-
-    def any_value(self, nodes):
-        values = []
-        self.either(*[lambda node=node: values.append(self.visit(node)) for node in nodes])
-        return any_of(values)
-
-    def visit_Match(self, node):
-        self.visit(node.subject)
-        self.either(lambda: None, *[partial(self.run, case.body) for case in node.cases])
-
-    def visit_Try(self, node):
-        before = self.state()
-        self.either(partial(self.run, node.body))
-        after = self.state()
-
-        def succeed():
-            self.resume(after)
-            self.run(node.orelse)
-
-        self.resume(before, after)
-        self.either(succeed, *[partial(self.run, handler.body) for handler in node.handlers])
-        is_reachable = self.is_reachable
-        self.resume(self.state() or after or before)
-        self.run(node.finalbody)
-        self.is_reachable &= is_reachable
-
-    visit_TryStar = visit_Try
-
-    def visit_Raise(self, node):
-        self.generic_visit(node)
-        self.is_reachable = False
-
-    def visit_With(self, node):
-        for item in node.items:
-            value = self.visit(item.context_expr)
-            if item.optional_vars:
-                self.assign(item.optional_vars, value)
-        self.run(node.body)
-
-    visit_AsyncWith = visit_With
-
-    # Loops
-
-    def visit_For(self, node):
-        items, is_exact = containers.elements(self.visit(node.iter))
-        self.loop(node, [partial(self.assign, node.target, item) for item in items], is_exact)
-
-    visit_AsyncFor = visit_For
-
-    def visit_While(self, node):
-        self.loop(node, [partial(self.visit, node.test)], is_exact=False)
-
-    def loop(self, node, beginnings, is_exact):
-        """Follows the body after each beginning. Unless the loop is exact, each stands for any number of turns."""
-        outer, self.jumps = self.jumps, Jumps()
-        carried = {} if is_exact else self.forget(assigned_names(node.body))
-        for begin in beginnings:
-            skipped = None if is_exact else self.state()
-            with self.trace.branch():
-                begin()
-                self.run(node.body)
-            self.resume(self.state(), skipped, *self.jumps.continues)
-            self.jumps.continues.clear()
-        breaks, self.jumps = self.jumps.breaks, outer
-        self.run(node.orelse)
-        self.resume(self.state(), *breaks)
-        for name, blank in carried.items():
-            values = options(self.variables[name])
-            is_counter = all(map(is_number, values))
-            self.variables[name] = Unknown(name, Kind.NUMBER) if is_counter else any_of(v for v in values if v is not blank)
-
-    def forget(self, names):
-        """Gives each variable a blank for whatever an earlier turn of a loop left in it, and returns the blanks."""
-        blanks = {}
-        for name in names:
-            values = options(self.variables.get(name))
-            if name not in self.variables or all(isinstance(value, (Items, Mapping)) for value in values):
-                continue
-            if all(map(is_number, values)):
-                self.variables[name] = blanks[name] = Unknown(name, Kind.NUMBER)
-            else:
-                blanks[name] = Unknown(name, may_have_folders=any(map(has_folders, values)))
-                self.variables[name] = any_of([*values, blanks[name]])
-        return blanks
-
-    def visit_Break(self, node):
-        self.jumps.breaks.append(self.state())
-        self.is_reachable = False
-
-    def visit_Continue(self, node):
-        self.jumps.continues.append(self.state())
-        self.is_reachable = False
-
-    def comprehend(self, generators, result, add):
-        if not generators:
-            return add()
-        first, *rest = generators
-        items, is_exact = containers.elements(self.visit(first.iter))
-        if isinstance(result, Items):
-            result.is_exact &= is_exact and not first.ifs
-        outer = dict(self.variables)
-        for item in items:
-            self.assign(first.target, item)
-            if all(self.decide(test) is not False for test in first.ifs):
-                for test in first.ifs:
-                    self.assume(test, True)
-                self.comprehend(rest, result, add)
-        self.scope.variables = outer
-        return result
-
-    def visit_ListComp(self, node):
-        result = Items([])
-        return self.comprehend(node.generators, result, lambda: result.items.append(self.visit(node.elt)))
-
-    visit_SetComp = visit_GeneratorExp = visit_ListComp
-
-    def visit_DictComp(self, node):
-        result = Mapping([])
-        return self.comprehend(
-            node.generators, result, lambda: containers.store(result, self.visit(node.key), self.visit(node.value))
-        )
 
     # Variables
 
