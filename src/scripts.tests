@@ -340,3 +340,26 @@ test "a class's fields and methods are followed" {
 
   expect found(code) == [`reads raw/{hole}_wet`, `writes raw/{hole}_wet.done`]
 }
+
+test "what a script imports from the folder is followed, as part of that script" {
+  settings =
+    ("bin/settings.py", "RAW = 'raw'\nif __name__ == '__main__': open('self_test.txt', 'w')")
+  tables = ("lib/tables.py", "from .names import *\ndef save(hole): open(clean_name(hole), 'w')")
+  names = ("lib/names.py", "def clean_name(hole): return 'clean/' + hole")
+  imports = each(
+    "import lib.tables; save = lib.tables.save",
+    "from lib.tables import save",
+    "from tables import *",
+  )
+  code = "import settings\n{imports}\nh = input()\nopen(settings.RAW + '/' + h); save(h)"
+  expect describe([("bin/clean.py", code), settings, tables, names])
+    == [`reads raw/{h}`, `writes clean/{h}`]
+  expect describe([tables, names]) == []
+}
+
+test "modules may import each other, and one that can't be parsed is reported" {
+  expect describe([("a.py", "import b\nopen('a')"), ("b.py", "import a\nopen('b')")])
+    == ["reads a", "reads b"]
+  expect describe([("a.py", "import b"), ("b.py", "(")])
+    == ["? imports b.py, which can't be parsed"]
+}

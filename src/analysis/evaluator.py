@@ -1,11 +1,12 @@
 """Follows a script's statements in order, with blanks in place of what only a run could tell."""
 import ast
-import warnings
+import posixpath
 from dataclasses import dataclass, field
 
 from . import containers, library, operators, paths, strings
 from .definitions import Class, Function, Instance, Method, Scope, defaults_of, names_assigned_from_afar
 from .flow import Flow, Jumps, TooLong
+from .modules import Module, Sources, parse
 from .trace import Trace
 from .values import (
     NONE, Arguments, Constant, External, Items, Mapping, Text, Unknown, any_of, derive, for_each, literal,
@@ -19,12 +20,13 @@ STATIC_METHOD, CLASS_METHOD, PROPERTY = map(External, ("staticmethod", "classmet
 HIDDEN = Arguments([], {None: NONE})
 
 
-def trace_scripts(sources):
-    """Gives each script's name and Trace. `sources` has each one's bytes, by its name."""
-    for script, code in sources.items():
+def trace_scripts(codes):
+    """Gives each script's name and Trace. `codes` has each one's bytes, by its name."""
+    sources = Sources(codes)
+    for script, code in codes.items():
         trace = Trace()
         try:
-            Evaluator(script, trace).run_script(parse(code))
+            Evaluator(script, sources, trace).run_script(parse(code))
         except SyntaxError as error:
             trace.line = error.lineno or None
             trace.doubt(f"can't be parsed: {error.msg}")
@@ -33,15 +35,6 @@ def trace_scripts(sources):
         except (RecursionError, MemoryError):
             trace.doubt("is nested too deeply to follow")
         yield script, trace
-
-
-def parse(code):
-    with warnings.catch_warnings():
-        warnings.simplefilter("ignore")
-        try:
-            return ast.parse(code)
-        except ValueError as error:
-            raise SyntaxError(str(error)) from error
 
 
 @dataclass
@@ -56,12 +49,14 @@ class Frame:
 class Evaluator(Flow):
     """Visiting an expression returns its value."""
 
-    def __init__(self, script, trace):
-        super().__init__(trace, Scope(None, {"__file__": text(paths.TOP, "/", script), "__name__": text("__main__")}))
+    def __init__(self, script, sources, trace):
+        self.main = Module(script.removesuffix(".py"), script, "__main__")
+        super().__init__(trace, self.main)
+        self.sources = sources
+        self.modules = {}
         self.frame = Frame()
         self.entered = []
         self.maybe_called = []  # Functions that something unseen may call, such as a decorator.
-        self.star_imports = []
         self.from_libraries = {}  # So that sys.argv[1] is the same blank each time.
 
     # Variables
@@ -87,6 +82,9 @@ class Evaluator(Flow):
     def set_attribute(self, owner, name, value):
         if isinstance(owner, Instance):
             owner.fields.widen(name, value)
+        elif isinstance(owner, Module):
+            owner.widen(name, value)
+            self.unsettled.add(name)
         elif isinstance(owner, Class):
             owner.members[name] = any_of([owner.members.get(name, value), value])
         elif isinstance(owner, Unknown):
@@ -121,19 +119,63 @@ class Evaluator(Flow):
 
     def visit_Name(self, node):
         scope = self.scope.holder(node.id)
-        return scope.variables[node.id] if scope else library.unbound(node.id, self.star_imports)
+        return scope.variables[node.id] if scope else library.unbound(node.id, self.scope.module.star_imports)
+
+    # Imports
+
+    def load(self, stem):
+        """Follows one of the folder's own modules, the first time that the script imports it."""
+        if stem not in self.modules:
+            script = self.sources.script_of(stem)
+            self.modules[stem] = module = Module(stem, script, stem)
+            try:
+                if script:
+                    self.run_module(module, self.sources.imported_tree(script))
+            except SyntaxError:
+                self.trace.doubt(f"imports {script}, which can't be parsed")
+        return self.modules[stem]
+
+    def run_module(self, module, tree):
+        self.unsettled |= names_assigned_from_afar(tree)
+        outer, self.scope = self.scope, module
+        self.run(tree.body)
+        self.scope, self.is_reachable = outer, True
+
+    def imported(self, dotted_name, level=0):
+        names = dotted_name.split(".") if dotted_name else []
+        if level:
+            stem = posixpath.normpath(posixpath.join(self.scope.module.folder, *[".."] * (level - 1), "."))
+            module = self.load("" if stem == "." else stem)
+        else:
+            first = names.pop(0)
+            stem = self.sources.find(first, [self.main.folder, self.scope.module.folder, ""])
+            module = External(first) if stem is None else self.load(stem)
+        for name in names:
+            module = self.attribute(module, name)
+        return module
 
     def visit_Import(self, node):
+        self.note_line(node)
         for alias in node.names:
-            name = alias.name if alias.asname else alias.name.partition(".")[0]
-            self.variables[alias.asname or name] = External(name)
+            module, top_name = self.imported(alias.name), alias.name.partition(".")[0]
+            self.variables[alias.asname or top_name] = module if alias.asname else self.imported(top_name)
 
     def visit_ImportFrom(self, node):
+        self.note_line(node)
+        module = self.imported(node.module, node.level)
         for alias in node.names:
-            if alias.name == "*":
-                self.star_imports.append(node.module)
+            if alias.name != "*":
+                self.variables[alias.asname or alias.name] = self.attribute(module, alias.name)
+            elif isinstance(module, Module):
+                self.variables.update({name: each for name, each in module.variables.items() if name[0] != "_"})
+                self.scope.module.star_imports += module.star_imports
             else:
-                self.variables[alias.asname or alias.name] = self.attribute(External(node.module), alias.name)
+                self.scope.module.star_imports.append(node.module)
+
+    def note_line(self, node):
+        """What an imported module does is put down to the line of the script that led there."""
+        if self.scope.module is self.main:
+            self.trace.line = node.lineno
 
     # Expressions
 
@@ -191,6 +233,11 @@ class Evaluator(Flow):
             return self.from_libraries.setdefault((owner, name), library.attribute(owner, name))
         if isinstance(owner, Text) and (result := paths.attribute(owner, name)):
             return result
+        if isinstance(owner, Module):
+            if name in owner.variables:
+                return owner.variables[name]
+            if self.sources.has(stem := posixpath.join(owner.stem, name)):
+                return self.load(stem)
         if isinstance(owner, Instance) and name in owner.fields.variables:
             return owner.fields.variables[name]
         if isinstance(owner, (Class, Instance)):
@@ -216,7 +263,7 @@ class Evaluator(Flow):
 
     def visit_FunctionDef(self, node):
         self.variables[node.name] = function = self.visit_Lambda(node)
-        if set(function.decorators) - {STATIC_METHOD, CLASS_METHOD, PROPERTY}:
+        if self.scope.module is self.main and set(function.decorators) - {STATIC_METHOD, CLASS_METHOD, PROPERTY}:
             self.maybe_called.append(function)
 
     visit_AsyncFunctionDef = visit_FunctionDef
@@ -275,7 +322,7 @@ class Evaluator(Flow):
         arguments = self.arguments(node)
 
         def call(option):
-            self.trace.line = node.lineno
+            self.note_line(node)
             return self.call_method(option, node.func.attr, arguments) if is_method else self.call(option, arguments)
 
         if len(options(subject)) == 1:
@@ -285,7 +332,7 @@ class Evaluator(Flow):
         return any_of(results)
 
     def call_method(self, receiver, name, arguments):
-        if isinstance(receiver, (External, Class, Instance)):
+        if isinstance(receiver, (External, Module, Class, Instance)):
             return for_each(lambda function: self.call(function, arguments), self.attribute(receiver, name))
         result = library.call_method(self.trace, receiver, name, arguments)
         return self.call_back(name, arguments) or result if isinstance(receiver, Unknown) else result
@@ -355,6 +402,8 @@ class Evaluator(Flow):
         """getattr(owner, name)"""
         if literal(name) is not None:
             return for_each(lambda option: self.attribute(option, literal(name)), owner)
+        if isinstance(owner, Module):
+            return any_of(owner.variables.values())
         kinds = owner.kind.lineage() if isinstance(owner, Instance) else []
         return any_of(self.attribute(owner, member) for kind in kinds for member in kind.members)
 
@@ -378,9 +427,7 @@ class Evaluator(Flow):
         return None
 
     def run_script(self, tree):
-        self.unsettled = names_assigned_from_afar(tree)
-        self.run(tree.body)
-        self.is_reachable = True
+        self.run_module(self.main, tree)
         while self.maybe_called:
             function = self.maybe_called.pop(0)
             if not (function.function if isinstance(function, Method) else function).was_called:
