@@ -363,3 +363,23 @@ test "modules may import each other, and one that can't be parsed is reported" {
   expect describe([("a.py", "import b"), ("b.py", "(")])
     == ["? imports b.py, which can't be parsed"]
 }
+
+test "a Python 2 script is read, even in Latin-1" {
+  code = concat([
+    "# Written by S",
+    [0xf8],
+    "ren\r\n",
+    "import os\r\n",
+    "for n in xrange(10L):\r\n",
+    "\tprint 'core', open('raw/%03d' % n).read(),\r\n",
+    "        if n <> 3: print\r\n",
+    "try: os.mkdir(ur'out', 0755)\r\n",
+    "except OSError, error: raise IOError, 'no folder'\r\n",
+    "print >>file('out/log', 'w'), 'done'",
+  ])
+
+  script = analyze([Source { name: "old.py", code }])[0]
+  expect script.doubts == []
+  expect script.accesses.map(access => "{access.line} {access.pattern.text()}")
+    == [`4 raw/{n:03d}`, "8 out/log"]
+}

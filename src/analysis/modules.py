@@ -4,7 +4,7 @@ import posixpath
 import sys
 import warnings
 
-from . import paths
+from . import paths, python2
 from .definitions import Scope
 from .values import text
 
@@ -12,6 +12,16 @@ LIBRARIES = sys.stdlib_module_names | {"numpy", "pandas", "scipy", "matplotlib"}
 
 
 def parse(code):
+    try:
+        return parse_python3(code)
+    except SyntaxError as error:
+        try:
+            return parse_python3(python2.modernized(code))
+        except SyntaxError:
+            raise error from None
+
+
+def parse_python3(code):
     with warnings.catch_warnings():
         warnings.simplefilter("ignore")
         try:
