@@ -383,3 +383,9 @@ test "a Python 2 script is read, even in Latin-1" {
   expect script.accesses.map(access => "{access.line} {access.pattern.text()}")
     == [`4 raw/{n:03d}`, "8 out/log"]
 }
+
+test "a long calculation with many branches doesn't hide the write after it" {
+  step = "if input(): y = y * x + x\nelse: x = x * y - y\n"
+  expect found("x, y = input()\n" + step.repeat(2000) + "open('out.csv', 'w')")
+    == ["writes out.csv"]
+}

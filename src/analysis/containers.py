@@ -1,4 +1,5 @@
 """Lists and dicts, and what a loop over one gives."""
+from . import budget
 from .values import (
     NONE, Choice, Constant, Items, Mapping, Text, Unknown, any_of, has_folders, integer, literal, options, text,
 )
@@ -34,6 +35,7 @@ def elements(value):
     if isinstance(value, Mapping):
         value = view(value, lambda key, _: key)
     if isinstance(value, Items) and value.items:
+        budget.spend(len(value.items))
         if value.is_exact:
             return list(value.items), True
         return [afresh(item, value.born, {}) for item in dict.fromkeys(value.items)], False
@@ -92,6 +94,7 @@ def view(mapping, function):
 def look_up(container, key):
     """The values that container[key] may be, as far as they're known."""
     if isinstance(container, Mapping):
+        budget.spend(len(container.entries))
         return [
             value if each == key else afresh(value, container.born, {})
             for each, value in container.entries.items()

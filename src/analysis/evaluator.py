@@ -3,9 +3,9 @@ import ast
 import posixpath
 from dataclasses import dataclass, field
 
-from . import containers, library, operators, paths, strings
+from . import budget, containers, library, operators, paths, strings
 from .definitions import Class, Function, Instance, Method, Scope, defaults_of, names_assigned_from_afar
-from .flow import Flow, Jumps, TooLong
+from .flow import Flow, Jumps
 from .modules import Module, Sources, parse
 from .trace import Trace
 from .values import (
@@ -26,11 +26,12 @@ def trace_scripts(codes):
     for script, code in codes.items():
         trace = Trace()
         try:
-            Evaluator(script, sources, trace).run_script(parse(code))
+            with budget.limited():
+                Evaluator(script, sources, trace).run_script(parse(code))
         except SyntaxError as error:
             trace.line = error.lineno or None
             trace.doubt(f"can't be parsed: {error.msg}")
-        except TooLong:
+        except budget.TooLong:
             trace.doubt("takes too many steps to follow to its end")
         except (RecursionError, MemoryError):
             trace.doubt("is nested too deeply to follow")

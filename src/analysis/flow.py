@@ -3,15 +3,8 @@ import ast
 from dataclasses import dataclass, field
 from functools import partial
 
-from . import containers, operators, strings
+from . import budget, containers, operators, strings
 from .values import NONE, Items, Kind, Mapping, Unknown, any_of, for_each, has_folders, is_number, options
-
-# Loops over long lists, one inside another, could otherwise be followed for hours.
-MAX_STEPS = 1_000_000
-
-
-class TooLong(Exception):
-    pass
 
 
 @dataclass
@@ -31,7 +24,8 @@ class Jumps:
 
 
 def assigned_names(statements):
-    nodes = (node for statement in statements for node in ast.walk(statement))
+    nodes = [node for statement in statements for node in ast.walk(statement)]
+    budget.spend(len(nodes) // 2)
     return dict.fromkeys(node.id for node in nodes if isinstance(node, ast.Name) and isinstance(node.ctx, ast.Store))
 
 
@@ -43,7 +37,6 @@ class Flow(ast.NodeVisitor):
         self.scope = scope
         self.is_reachable = True
         self.jumps = Jumps()
-        self.steps = 0
         self.unsettled = set()  # Variables that any call may change.
 
     @property
@@ -56,9 +49,7 @@ class Flow(ast.NodeVisitor):
                 self.visit(statement)
 
     def visit(self, node):
-        self.steps += 1
-        if self.steps > MAX_STEPS:
-            raise TooLong()
+        budget.spend(1)
         return super().visit(node)
 
     def generic_visit(self, node):
@@ -77,6 +68,7 @@ class Flow(ast.NodeVisitor):
         self.is_reachable = bool(states)
         if states:
             self.trace.working_folder = any_of(state.working_folder for state in states)
+            budget.spend(sum(len(state.variables) for state in states) // 16)
             self.scope.variables = variables = dict(states[0].variables)
             for state in states[1:]:
                 for name, value in state.variables.items():

@@ -1,4 +1,5 @@
 """What calls to Python's own functions and to libraries give."""
+import functools
 import inspect
 
 from . import containers, files, paths, strings
@@ -11,6 +12,8 @@ CONSTANTS = {"os.sep": "/", "os.path.sep": "/", "os.curdir": ".", "os.pardir": "
 
 # Each function's model, by its full name. A model takes the Trace and the call's positional arguments.
 MODELS = {}
+
+signature = functools.cache(inspect.signature)
 
 
 def models(*names):
@@ -136,7 +139,7 @@ def zipped(trace, *values):
 def fits(model, arguments):
     """Whether a model takes these arguments. A call that it doesn't take is treated as unknown."""
     try:
-        inspect.signature(model).bind(None, *arguments.positional)
+        signature(model).bind(None, *arguments.positional)
     except TypeError:
         return False
     return True

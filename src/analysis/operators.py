@@ -5,8 +5,8 @@ from functools import partial
 
 from . import containers, paths, strings
 from .values import (
-    NONE, Choice, Constant, Items, Kind, Mapping, Text, any_of, as_text, derive, for_each, integer, is_number,
-    label_of, literal, spread, text,
+    NONE, Choice, Constant, Items, Kind, Mapping, Text, Unknown, any_of, as_text, derive, for_each, has_folders,
+    integer, is_number, label_of, literal, options, spread, text,
 )
 
 ARITHMETIC = {ast.Add: operator.add, ast.Sub: operator.sub, ast.Mult: operator.mul}
@@ -32,6 +32,11 @@ def are_equal(left, right):
 
 
 def binary(operation, left, right):
+    # Arithmetic seldom ends up in a name, and its combinations would multiply at every line.
+    operands = [*options(left), *options(right)]
+    if len(operands) > 4 and not any(isinstance(each, (Text, Items)) for each in operands):
+        kind = Kind.NUMBER if all(map(is_number, operands)) else Kind.TEXT
+        return Unknown("value", kind, may_have_folders=any(map(has_folders, operands)))
     return for_each(partial(apply, operation), left, spread(right) if operation is ast.Mod else right)
 
 

@@ -4,11 +4,13 @@ import itertools
 import math
 from dataclasses import dataclass
 
+from . import budget
+
 # No system has a longer path. A longer string is forgotten, or one that keeps doubling would fill the memory.
 MAX_PATH = 4096
 
 # Beyond this many possibilities, a value becomes a blank, which covers them all.
-MAX_OPTIONS = 256
+MAX_OPTIONS = 64
 
 serials = itertools.count()
 
@@ -123,6 +125,7 @@ def text(*pieces):
                 parts[-1] += part
             elif part != "":
                 parts.append(part)
+    budget.spend(len(pieces) + len(parts))
     if sum(len(part) if isinstance(part, str) else 1 for part in parts) > MAX_PATH:
         return text(Unknown("text", Kind.FOLDERS), "/", Unknown("text"))
     return Text(tuple(parts))
@@ -134,6 +137,7 @@ def options(value):
 
 def any_of(values):
     distinct = tuple(dict.fromkeys(option for value in values for option in options(value)))
+    budget.spend(len(distinct))
     if len(distinct) > MAX_OPTIONS:
         return blurred(Choice(distinct))
     if not distinct:
@@ -153,6 +157,7 @@ def for_each(function, *values):
     while math.prod(len(options(value)) for value in values) > MAX_OPTIONS:
         widest = max(range(len(values)), key=lambda at: len(options(values[at])))
         values[widest] = blurred(values[widest])
+    budget.spend(len(values) * math.prod(len(options(value)) for value in values))
     return any_of([function(*combination) for combination in itertools.product(*map(options, values))])
 
 
