@@ -389,3 +389,15 @@ test "a long calculation with many branches doesn't hide the write after it" {
   expect found("x, y = input()\n" + step.repeat(2000) + "open('out.csv', 'w')")
     == ["writes out.csv"]
 }
+
+test "a counter in a global, a field or a dict may be any number" {
+  (setup, counter) =
+    each(("n = 0", "n"), ("class C: n = 0", "C.n"), ("state = \{'n': 0}", "state['n']"))
+  code = "{setup}\ndef save():\n  global n\n  open('part' + str({counter}), 'w')\n  {counter} += 1\nwhile input(): save()"
+  expect found(code) == [`writes part{n}`]
+}
+
+test "a folder that starts as None isn't called None" {
+  expect found("out = None\nif input(): out = 'plots'\nopen(f'\{out}/a.png', 'w')")
+    == ["writes plots/a.png"]
+}

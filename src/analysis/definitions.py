@@ -91,3 +91,22 @@ def defaults_of(node):
 
 def names_assigned_from_afar(tree):
     return {name for node in ast.walk(tree) if isinstance(node, (ast.Global, ast.Nonlocal)) for name in node.names}
+
+
+def field_name(node):
+    """The name of an attribute, or a key that's written out. It's None for any other expression."""
+    match node:
+        case ast.Attribute(attr=name) | ast.Subscript(slice=ast.Constant(str() as name)):
+            return name
+    return None
+
+
+def counted_fields(tree):
+    """The attributes and keys that are worked out from their own value, as in self.count += 1."""
+    names = set()
+    for node in ast.walk(tree):
+        if isinstance(node, ast.AugAssign):
+            names.add(field_name(node.target))
+        elif isinstance(node, ast.Assign) and isinstance(node.value, ast.BinOp):
+            names |= {field_name(target) for target in node.targets} & {field_name(node.value.left)}
+    return names - {None}

@@ -4,13 +4,15 @@ import posixpath
 from dataclasses import dataclass, field
 
 from . import budget, containers, library, operators, paths, strings
-from .definitions import Class, Function, Instance, Method, Scope, defaults_of, names_assigned_from_afar
+from .definitions import (
+    Class, Function, Instance, Method, Scope, counted_fields, defaults_of, field_name, names_assigned_from_afar,
+)
 from .flow import Flow, Jumps
 from .modules import Module, Sources, parse
 from .trace import Trace
 from .values import (
-    NONE, Arguments, Constant, External, Items, Mapping, Text, Unknown, any_of, derive, for_each, literal,
-    name_after, options, text,
+    NONE, Arguments, Constant, External, Items, Kind, Mapping, Text, Unknown, any_of, derive, for_each, is_number,
+    literal, name_after, options, text,
 )
 
 EXITS = {External(name) for name in ("exit", "quit", "sys.exit", "os._exit")}
@@ -38,6 +40,11 @@ def trace_scripts(codes):
         yield script, trace
 
 
+def any_count(value, name):
+    """A loop's body is followed once, so a counter that outlives it has more values than were seen."""
+    return Unknown(name, Kind.NUMBER) if all(map(is_number, options(value))) else value
+
+
 @dataclass
 class Frame:
     """A call that's being followed."""
@@ -55,6 +62,7 @@ class Evaluator(Flow):
         super().__init__(trace, self.main)
         self.sources = sources
         self.modules = {}
+        self.counted_fields = set()
         self.frame = Frame()
         self.entered = []
         self.maybe_called = []  # Functions that something unseen may call, such as a decorator.
@@ -120,7 +128,11 @@ class Evaluator(Flow):
 
     def visit_Name(self, node):
         scope = self.scope.holder(node.id)
-        return scope.variables[node.id] if scope else library.unbound(node.id, self.scope.module.star_imports)
+        value = scope.variables[node.id] if scope else library.unbound(node.id, self.scope.module.star_imports)
+        return any_count(value, node.id) if node.id in self.unsettled else value
+
+    def field(self, node, value):
+        return any_count(value, field_name(node)) if field_name(node) in self.counted_fields else value
 
     # Imports
 
@@ -138,6 +150,7 @@ class Evaluator(Flow):
 
     def run_module(self, module, tree):
         self.unsettled |= names_assigned_from_afar(tree)
+        self.counted_fields |= counted_fields(tree)
         outer, self.scope = self.scope, module
         self.run(tree.body)
         self.scope, self.is_reachable = outer, True
@@ -224,10 +237,10 @@ class Evaluator(Flow):
         if isinstance(node.slice, ast.Slice):
             bounds = [self.visit(each) if each else NONE for each in (node.slice.lower, node.slice.upper, node.slice.step)]
             return operators.sliced(container, *bounds)
-        return operators.item(container, self.visit(node.slice))
+        return self.field(node, operators.item(container, self.visit(node.slice)))
 
     def visit_Attribute(self, node):
-        return for_each(lambda owner: self.attribute(owner, node.attr), self.visit(node.value))
+        return self.field(node, for_each(lambda owner: self.attribute(owner, node.attr), self.visit(node.value)))
 
     def attribute(self, owner, name):
         if isinstance(owner, External):

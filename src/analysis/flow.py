@@ -4,7 +4,7 @@ from dataclasses import dataclass, field
 from functools import partial
 
 from . import budget, containers, operators, strings
-from .values import NONE, Items, Kind, Mapping, Unknown, any_of, for_each, has_folders, is_number, options
+from .values import Items, Kind, Mapping, Unknown, any_of, for_each, has_folders, is_number, options, set_options
 
 
 @dataclass
@@ -135,7 +135,7 @@ class Flow(ast.NodeVisitor):
     def visit_BoolOp(self, node):
         if isinstance(node.op, ast.Or) and isinstance(node.values[0], ast.Name) and self.decide(node.values[0]):
             return self.visit(node.values[0])
-        return any_of(option for option in options(self.any_value(node.values)) if option != NONE)
+        return any_of(set_options(self.any_value(node.values)))
 
     def any_value(self, nodes):
         values = []

@@ -135,6 +135,10 @@ def options(value):
     return value.options if isinstance(value, Choice) else (value,)
 
 
+def set_options(value):
+    return [option for option in options(value) if option != NONE]
+
+
 def any_of(values):
     distinct = tuple(dict.fromkeys(option for value in values for option in options(value)))
     budget.spend(len(distinct))
@@ -150,10 +154,13 @@ def blurred(choice):
 
 
 def for_each(function, *values):
-    """Calls the function with each combination of the values' options."""
+    """Calls the function with each combination of the values' options.
+
+    None is left out of a choice, since it's there to say that the value hasn't been set yet.
+    """
     if not any(isinstance(value, Choice) for value in values):
         return function(*values)
-    values = list(values)
+    values = [any_of(set_options(value)) if isinstance(value, Choice) else value for value in values]
     while math.prod(len(options(value)) for value in values) > MAX_OPTIONS:
         widest = max(range(len(values)), key=lambda at: len(options(values[at])))
         values[widest] = blurred(values[widest])
