@@ -401,3 +401,17 @@ test "a folder that starts as None isn't called None" {
   expect found("out = None\nif input(): out = 'plots'\nopen(f'\{out}/a.png', 'w')")
     == ["writes plots/a.png"]
 }
+
+test "an option's default is used if it's a path, and any other option is a blank" {
+  code = """
+    import argparse
+    parser = argparse.ArgumentParser()
+    parser.add_argument("-o", "--out-dir", default="plots")
+    parser.add_argument("--table", default="holes.csv")
+    parser.add_argument("--hole", default="BH1")
+    args = parser.parse_args()
+    open(args.table); open(args.out_dir + "/" + args.hole + "/" + args.hole, "w")
+    """
+
+  expect found(code) == ["reads holes.csv", `writes plots/{hole}/{hole}`]
+}

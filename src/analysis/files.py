@@ -51,7 +51,7 @@ COPIES_FOLDERS = {"copytree", "extractall", "unpack_archive", "make_archive"}
 # Calls that are often given a file's name, and don't use what's in the file.
 HARMLESS = re.compile(
     r"(os|sys|re|fnmatch|logging|warnings|argparse)\..*|(.*\.)?("
-    r"print|isinstance|repr|exit|debug|info|warning|error|exception|add_argument|get|endswith|startswith|find|index"
+    r"print|isinstance|repr|exit|debug|info|warning|error|exception|get|endswith|startswith|find|index"
     r"|match|search|append|add|remove|title|suptitle|set_title|set_description|writerow|\w*Error|Exception)"
 )
 FILE_NAME = re.compile(r"[^\s]*[^\s.]\.[A-Za-z]\w{0,6}")

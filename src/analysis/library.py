@@ -1,6 +1,7 @@
 """What calls to Python's own functions and to libraries give."""
 import functools
 import inspect
+import re
 
 from . import containers, files, paths, strings
 from .values import (
@@ -9,6 +10,7 @@ from .values import (
 )
 
 CONSTANTS = {"os.sep": "/", "os.path.sep": "/", "os.curdir": ".", "os.pardir": "..", "os.extsep": "."}
+PATH_OPTION = re.compile("dir|folder|path|file|out")
 
 # Each function's model, by its full name. A model takes the Trace and the call's positional arguments.
 MODELS = {}
@@ -180,6 +182,18 @@ def unknown_result(name, arguments):
     return Unknown(name, may_have_folders=any(map(has_folders, arguments.positional)))
 
 
+def add_argument(parser, arguments):
+    """An option whose default is a file or a folder is taken to have that value. Any other is a blank."""
+    flags = [literal(flag) or "" for flag in arguments.positional]
+    flag = next((flag for flag in flags if flag.startswith("--")), flags[0] if flags else "")
+    name = literal(arguments.named.get("dest")) or flag.lstrip("-").replace("-", "_")
+    default = arguments.named.get("default")
+    if isinstance(default, Text) and (PATH_OPTION.search(name) or re.search(r"/|\.[A-Za-z]", "".join(default.fixed))):
+        parsed = derive(parser, "options", "options")
+        parsed.derived[parsed, ("attribute", name)] = default
+    return NONE
+
+
 def call_path_method(trace, path, name, arguments):
     match name, arguments.positional:
         case "joinpath", names:
@@ -212,5 +226,9 @@ def call_method_with_options_chosen(trace, receiver, name, arguments):
         if result := call_path_method(trace, receiver, name, arguments) or strings.call_method(receiver, name, arguments):
             return result
     if isinstance(receiver, Unknown):
+        if name == "add_argument":
+            return add_argument(receiver, arguments)
+        if name == "parse_args":
+            return derive(receiver, "options", "options")
         return files.call(trace, f".{name}", arguments) or unknown_result(name, arguments)
     return Unknown(name)
