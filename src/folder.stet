@@ -2,9 +2,7 @@
 import io
 import ./reader { Doubt, Source }
 import ./scripts { Script }
-
-// Each name starts at the folder's top.
-pub data Folder { files: List<Text>, scripts: List<Script> }
+import ./survey { Survey }
 
 // Folders that tools keep for themselves, which hold neither data nor the library's scripts.
 const skipped: List<Text> = [".git", ".hg", ".svn", ".venv", ".ipynb_checkpoints", "__pycache__"]
@@ -14,14 +12,12 @@ fn is_skipped(path: Str) -> Bool {
   skipped.has(after else before)
 }
 
-pub fn load(top: Path) -> Folder {
+pub fn load(top: Path) -> Survey {
   var files = List<Text>(), sources = List<Source>(), unread = List<Script>()
   for entry in io.walk(top, enter: below => not is_skipped(below)) {
     if entry.stat.kind is :folder { continue }
-    if not entry.name.ends_with(".py") {
-      files.push(entry.name)
-      continue
-    }
+    files.push(entry.name)
+    if not entry.name.ends_with(".py") { continue }
 
     code = io.read(entry.path) catch e {
       doubt = Doubt { line: none, message: "can't be read: {e.reason}" }
@@ -33,5 +29,5 @@ pub fn load(top: Path) -> Folder {
   }
 
   all = scripts.analyze(sources) + unread
-  Folder { files: files.sorted(), scripts: all.sorted_by(script => script.name[..]) }
+  Survey.new(all.sorted_by(script => script.name[..]), files)
 }

@@ -1,4 +1,5 @@
 // lineage scan FOLDER
+// lineage check FOLDER
 //
 // Works out which of a folder's Python scripts produce which of its data files.
 import cli
@@ -10,13 +11,15 @@ import ./reports { Report }
 data Options { command: Command }
 
 type Command =
-  | scan(folder: cli.File)  // list what each script reads and writes
+  | scan(folder: cli.File)   // list what each script reads and writes
+  | check(folder: cli.File)  // report conflicts, missing inputs and files that no script uses
 
 Options is cli.Cli { command as "COMMAND" }
 
 fn run(command: Command) -> Report {
   match command {
     :scan(top) => reports.scan(folder.load(top.path()))
+    :check(top) => reports.check(folder.load(top.path()))
   }
 }
 

@@ -90,7 +90,7 @@ fn empty_or_not(variable: Variable) -> List<Guess>? {
     :folders => [:variable(Variable { ..variable, extent: :zero_or_more }), :fixed('/')]
   }
 
-  [[(variable.id, [])], [(variable.id, filled)]]
+  [[(variable.id, filled)], [(variable.id, [])]]
 }
 
 fn narrower(a: Alphabet, b: Alphabet) -> Alphabet {
@@ -127,12 +127,12 @@ fn longer(long: Symbol, short: Symbol) -> Guess? {
   }
 }
 
-fn shortest_example(symbols: [Symbol]) -> Text {
+fn example_of(symbols: [Symbol]) -> Text {
   var name = ""
   for symbol in symbols {
     match symbol {
       :fixed(char) => name.push_char(char)
-      :variable(variable) => if variable.extent is :one | :one_or_more {
+      :variable(variable) => if variable.extent is not :folders {
         name.push(if variable.alphabet is :number { '1' } else { 'x' })
       }
     }
@@ -169,7 +169,7 @@ pub fn between(a: Pattern, b: Pattern) -> Overlap {
   var seen = Set<Equation>(), waiting = Deque<(Equation, List<Symbol>)>(), work = 0
   waiting.push_back((start, left))
   while waiting.pop_front() is some((equation, name)) {
-    if equation.size() == 0 { return :example(shortest_example(name)) }
+    if equation.size() == 0 { return :example(example_of(name)) }
     work += equation.size() + name.size
     if work > max_work { return :undecided }
     for guess in equation.guesses() {

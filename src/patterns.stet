@@ -159,3 +159,18 @@ pub fn Pattern.text(self) -> Text {
 
   text
 }
+
+// The text before the first blank.
+pub fn Pattern.fixed_start(self) -> Text {
+  var text = ""
+  for piece in @pieces {
+    :fixed(char) = piece else break
+    text.push_char(char)
+  }
+
+  text
+}
+
+pub fn Pattern.fixed_size(self) -> Size { @pieces.count(piece => piece is :fixed(_)) }
+
+pub fn Pattern.is_exact(self) -> Bool { @pieces.all(piece => piece is :fixed(_)) }

@@ -1,8 +1,8 @@
 // What each command prints.
 import printf
-import ./folder { Folder }
 import ./reader { Doubt }
 import ./scripts { Script }
+import ./survey { Conflict, Survey, Use }
 
 pub type Report { pub readonly text: Text = "", pub readonly has_problems: Bool = false }
 
@@ -36,17 +36,70 @@ fn Report.add_doubts(edit self, scripts: [Script]) {
   )
 }
 
-pub fn scan(folder: Folder) -> Report {
-  var report = Report {}
-  for script in folder.scripts {
-    report.add_section(
-      script.name,
-      script.accesses.map(
-        access => "{access.direction.name} {access.pattern.text()} (line {access.line})"
-      ),
-    )
+fn place(survey: Survey, use: Use) -> Text { "{survey.scripts[use.script].name}:{use.line}" }
+
+// The pattern, and how many of the folder's files it matches.
+fn with_count(use: Use) -> Text {
+  count = if use.is_outside {
+    "outside the folder"
+  } else {
+    use.files.size.with_noun("file", "files")
   }
 
-  report.add_doubts(folder.scripts)
+  "{use.pattern.text()} (line {use.line}, {count})"
+}
+
+fn read_line(survey: Survey, position: Size) -> Text {
+  line = "reads {with_count(survey.reads[position])}"
+  names = survey.producers[position].map(write => survey.scripts[survey.writes[write].script].name)
+  if names.is_empty() { line } else { "{line} from {Set.of(names).keys().join(", ")}" }
+}
+
+pub fn scan(survey: Survey) -> Report {
+  var lines = List.filled(survey.scripts.size, List<Text>())
+  for position, reading in survey.reads { lines[reading.script].push(read_line(survey, position)) }
+  for write in survey.writes { lines[write.script].push("writes {with_count(write)}") }
+
+  var report = Report {}
+  for position, script in survey.scripts { report.add_section(script.name, lines[position]) }
+  report.add_doubts(survey.scripts)
+  report
+}
+
+fn conflict_line(survey: Survey, conflict: Conflict) -> Text {
+  (first, second) = (survey.writes[conflict.first], survey.writes[conflict.second])
+  pair = "{place(survey, first)} and {place(survey, second)}"
+  if first.pattern.is_exact() and first.pattern == second.pattern {
+    return "{pair} both write {first.pattern.text()}"
+  }
+
+  name = survey.example(conflict) else "the same file"
+  "{pair} may both write {name}, as {first.pattern.text()} and {second.pattern.text()}"
+}
+
+fn Report.add_conflicts(edit self, survey: Survey, conflicts: [Conflict]) {
+  @add_problems("Conflicts", conflicts.map(conflict => conflict_line(survey, conflict)))
+}
+
+pub fn check(survey: Survey) -> Report {
+  var missing = List<Text>()
+  for position, reading in survey.reads {
+    if survey.is_missing(position) {
+      missing.push("{reading.pattern.text()}, which {place(survey, reading)} reads")
+    }
+  }
+
+  absent = survey.writes.filter(write => write.files.is_empty() and not write.is_outside)
+
+  var report = Report {}
+  report.add_conflicts(survey, survey.conflicts)
+  report.add_problems("Missing inputs", missing)
+  report.add_doubts(survey.scripts)
+  if not report.has_problems { report.add_line("No problems were found.") }
+  report.add_section(
+    "Outputs that aren't there",
+    absent.map(write => "{write.pattern.text()}, which {place(survey, write)} writes"),
+  )
+  report.add_section("Files that no script uses", survey.unclaimed())
   report
 }

@@ -1,0 +1,27 @@
+// The names of the files that are really there.
+import ./patterns { Pattern }
+
+// A file is known by its position in `names`, which is sorted.
+pub type Listing { pub readonly names: List<Text>, spellings: List<List<Char>> }
+
+pub fn Listing.new(unsorted: [Text]) -> Listing {
+  names = unsorted.sorted()
+  Listing { spellings: names.map(name => name.char_list()), names }
+}
+
+// The files that a pattern matches, in order.
+pub fn Listing.matching(self, pattern: Pattern) -> List<Size> {
+  start = pattern.fixed_start()
+  first = @names.partition_point(name => name < start)
+  if pattern.is_exact() {
+    return if @names.get(first) == start { [first] } else { [] }
+  }
+
+  var files = List<Size>()
+  for file in first..@names.size {
+    if not @names[file].starts_with(start) { break }
+    if pattern.matches(@spellings[file]) { files.push(file) }
+  }
+
+  files
+}

@@ -1,0 +1,180 @@
+// Matches each script's reads to the other scripts' writes, and both to the files that are there.
+import ./listing { Listing }
+import ./overlap
+import ./patterns { Pattern }
+import ./reader { Direction }
+import ./scripts { Script }
+
+// A read or a write. `turn` is its position among its script's accesses.
+pub data Use {
+  script: Size,
+  turn: Size,
+  line: Size,
+  pattern: Pattern,
+  is_outside: Bool,
+  files: List<Size>,
+}
+
+// Two writes, by their positions.
+pub data Conflict { first: Size, second: Size }
+
+// Scripts, files, reads and writes are known by their positions in these lists.
+pub type Survey {
+  pub readonly scripts: List<Script>,
+  pub readonly listing: Listing,
+  pub readonly reads: List<Use>,
+  pub readonly writes: List<Use>,
+  pub readonly conflicts: List<Conflict>,
+  // for each read, the other scripts' writes that it may see
+  pub readonly producers: List<List<Size>>,
+  writers: List<List<Size>>,  // for each file, the writes that match it
+}
+  // **No conflict is left out.** Every pair of writes that may meet is listed.
+  claim every first in 0..@writes.size {
+    every second in first + 1..@writes.size {
+      if may_meet(@writes[first], @writes[second]) { @conflicts.has(Conflict { first, second }) }
+    }
+  }
+
+  // **No producer is left out.** Each read has every write that it may meet.
+  claim @producers.size == @reads.size and every position in 0..@reads.size {
+    every write in 0..@writes.size {
+      if may_meet(@writes[write], @reads[position]) { @producers[position].has(write) }
+    }
+  }
+
+// Whether two different scripts may be using the same file.
+pub fn may_meet(a: Use, b: Use) -> Bool {
+  a.script != b.script and overlap.is_possible(a.pattern, b.pattern)
+}
+
+fn find_conflicts(writes: [Use]) -> List<Conflict> {
+  claim every first in 0..writes.size {
+    every second in first + 1..writes.size {
+      if may_meet(writes[first], writes[second]) { result.has(Conflict { first, second }) }
+    }
+  }
+
+  claim every found in result {
+    found.first < found.second < writes.size and may_meet(writes[found.first], writes[found.second])
+  }
+
+  var conflicts = List<Conflict>()
+  for first in 0..writes.size {
+    for second in first + 1..writes.size {
+      if may_meet(writes[first], writes[second]) { conflicts.push(Conflict { first, second }) }
+    }
+  }
+
+  conflicts
+}
+
+fn find_producers(reading: Use, writes: [Use]) -> List<Size> {
+  claim every write in 0..writes.size {
+    if may_meet(writes[write], reading) { result.has(write) }
+  }
+
+  claim every write in result { write < writes.size and may_meet(writes[write], reading) }
+
+  var producers = List<Size>()
+  for position, write in writes {
+    if may_meet(write, reading) { producers.push(position) }
+  }
+
+  producers
+}
+
+fn collect_uses(all: [Script], direction: Direction, listing: Listing) -> List<Use> {
+  var found = List<Use>()
+  for script, each in all {
+    for turn, access in each.accesses {
+      if access.direction != direction { continue }
+      found.push(Use {
+        script,
+        turn,
+        line: access.line,
+        pattern: access.pattern,
+        is_outside: access.is_outside,
+        files: listing.matching(access.pattern),
+      })
+    }
+  }
+
+  found
+}
+
+pub fn Survey.new(take all: List<Script>, files: [Text]) -> Survey {
+  listing = Listing.new(files)
+  reads = collect_uses(all, :reads, listing)
+  writes = collect_uses(all, :writes, listing)
+
+  var writers = List.filled(files.size, List<Size>())
+  for position, write in writes {
+    for file in write.files { writers[file].push(position) }
+  }
+
+  Survey {
+    conflicts: find_conflicts(writes),
+    producers: reads.map(reading => find_producers(reading, writes)),
+    scripts: all,
+    listing,
+    reads,
+    writes,
+    writers,
+  }
+}
+
+// Whether a file that's read is an original, which no script makes.
+//
+// A script that changes its input in place doesn't make it. But one that reads data/{hole}.csv
+// and then writes data/{hole}_clean.csv does make the files that match the second, fuller pattern.
+pub fn Survey.is_original(self, file: Size, reading: Use) -> Bool {
+  @writers[file].all(position => {
+    write = @writes[position]
+    write.script == reading.script
+      and write.turn > reading.turn
+      and write.pattern.fixed_size() <= reading.pattern.fixed_size()
+  })
+}
+
+// Whether the script that reads `wanted` may have written it by then.
+pub fn Survey.supplies_itself(self, reading: Use, wanted: Pattern) -> Bool {
+  @scripts[reading.script].accesses[..reading.turn].any(
+    access => access.direction is :writes and overlap.is_possible(access.pattern, wanted)
+  )
+}
+
+// Whether nothing could give a read its file. What's outside the folder can't be checked.
+pub fn Survey.is_missing(self, position: Size) -> Bool {
+  reading = @reads[position]
+  not reading.is_outside
+    and @producers[position].is_empty()
+    and not reading.files.any(file => @is_original(file, reading))
+    and not @supplies_itself(reading, reading.pattern)
+}
+
+// The data files that no script reads or writes.
+pub fn Survey.unclaimed(self) -> List<Text> {
+  var is_claimed = @writers.map(writes => not writes.is_empty())
+  for reading in @reads {
+    for file in reading.files { is_claimed[file] = true }
+  }
+
+  var names = List<Text>()
+  for file, name in @listing.names {
+    if not is_claimed[file] and not name.ends_with(".py") { names.push(name) }
+  }
+
+  names
+}
+
+// A name that both of a conflict's writes may have, if one is known. It's a real file if possible.
+pub fn Survey.example(self, conflict: Conflict) -> Text? {
+  (first, second) = (@writes[conflict.first], @writes[conflict.second])
+  if first.files.first_where(file => @writers[file].has(conflict.second)) is some(file) {
+    return @listing.names[file]
+  }
+
+  :example(name) = overlap.between(first.pattern, second.pattern) else return none
+  name
+}
