@@ -183,3 +183,48 @@ pub fn between(a: Pattern, b: Pattern) -> Overlap {
 
 // A pair that can't be decided counts as overlapping, so that no link or conflict is missed.
 pub fn is_possible(a: Pattern, b: Pattern) -> Bool { between(a, b) is not :disjoint }
+
+// Gives each blank a name of its own, since two scripts' blanks may now be in one pattern.
+fn to_pattern(symbols: [Symbol], blanks: [Blank]) -> Pattern {
+  var names = List<Text>()
+  for blank in blanks {
+    var name = copy blank.name
+    while names.has(name) { name.add("'") }
+    names.push(name)
+  }
+
+  pieces = symbols.map(symbol => match symbol {
+    :fixed(char) => Piece.fixed(char)
+    :variable(each) =>
+      Piece.blank(Blank { name: names[each.id], alphabet: each.alphabet, extent: each.extent })
+  })
+
+  Pattern { pieces }
+}
+
+// The names that a script's `input` may have when its `output` is a name that `wanted` matches.
+// If the output is plots/{hole}.png and plots/BH7.png is wanted, raw/{hole}.csv becomes
+// raw/BH7.csv. Returns none if there are too many forms to list.
+pub fn narrow(input: Pattern, output: Pattern, wanted: Pattern) -> List<Pattern>? {
+  if differ_at_an_end(output.pieces, wanted.pieces) { return [] }
+
+  var blanks = List<Blank>()
+  left = to_symbols(output, edit blanks, 0)
+  carried = to_symbols(input, edit blanks, 0)
+  right = to_symbols(wanted, edit blanks, blanks.size)
+  start = Equation.canceled(left, right) else return []
+
+  var seen = Set<(Equation, List<Symbol>)>(), waiting = [(start, carried)].list(), work = 0
+  var forms = List<Pattern>()
+  while waiting.pop() is some((equation, name)) {
+    if equation.size() == 0 { forms.push(to_pattern(name, blanks)) }
+    work += equation.size() + name.size
+    if work > max_work { return none }
+    for guess in equation.guesses() {
+      next = (equation.after(guess) else continue, substitute(guess, name))
+      if seen.add(next) { waiting.push(next) }
+    }
+  }
+
+  forms
+}

@@ -89,3 +89,43 @@ test "so does the answer for every pair of up to three tokens and up to two" {
     }
   }
 }
+
+fn narrowed(input: Str, output: Str, wanted: Str) -> List<Text>? {
+  forms = try narrow(pattern(input), pattern(output), pattern(wanted))
+  forms.map(form => form.text()).sorted()
+}
+
+test "a wanted output fills in the blanks that its input shares" {
+  expect narrowed("raw/<hole>/<run>.csv", "plots/<hole>.png", "plots/BH7.png")
+    == [`raw/BH7/{run}.csv`]
+  expect narrowed("raw/<hole>/<#n>", "clean/<hole>/<#n>", "clean/BH7/<n>") == [`raw/BH7/{#n}`]
+  expect narrowed("raw/<hole>.csv", "plots/<hole>.png", "maps/BH7.png") == []
+}
+
+test "a name that can be split in two ways gives both inputs" {
+  expect narrowed("raw/<hole>", "<hole>_<depth>", "BH_7_20") == ["raw/BH", "raw/BH_7"]
+}
+
+test "narrowing keeps every input that goes with a wanted output" (
+  input: Tokens,
+  output: Tokens,
+  wanted: Tokens,
+) {
+  (reads, writes, goal) = (
+    from_tokens(input.first_items(2)),
+    from_tokens(output.first_items(3)),
+    from_tokens(wanted.first_items(3)),
+  )
+  forms = narrow(reads, writes, goal) else return
+
+  // Joined like this, the input and the output share their blanks.
+  both = Pattern { pieces: reads.pieces + [:fixed('\n')] + writes.pieces }
+  outputs = names_up_to(4).filter(name => goal.matches(name) and writes.matches(name))
+  for name in names_up_to(3) {
+    if outputs.any(made => both.matches(name + ['\n'] + made)) {
+      expect forms.any(form => form.matches(name))
+    }
+
+    if forms.any(form => form.matches(name)) { expect reads.matches(name) }
+  }
+}
