@@ -1,5 +1,6 @@
 // lineage scan FOLDER
 // lineage check FOLDER
+// lineage rebuild FOLDER RESULT
 //
 // Works out which of a folder's Python scripts produce which of its data files.
 import cli
@@ -13,13 +14,22 @@ data Options { command: Command }
 type Command =
   | scan(folder: cli.File)   // list what each script reads and writes
   | check(folder: cli.File)  // report conflicts, missing inputs and files that no script uses
+  // list a result's original inputs and the scripts to run
+  | rebuild(folder: cli.File, result: Text)
 
 Options is cli.Cli { command as "COMMAND" }
+
+// Spells a result's name as the folder's listing would.
+fn tidy(name: Str) -> Text {
+  start = if name.starts_with("/") { "/" } else { "" }
+  start + name.split('/').filter(part => part != "" and part != ".").join("/")
+}
 
 fn run(command: Command) -> Report {
   match command {
     :scan(top) => reports.scan(folder.load(top.path()))
     :check(top) => reports.check(folder.load(top.path()))
+    :rebuild(top, name) => reports.rebuild(folder.load(top.path()), tidy(name))
   }
 }
 
@@ -28,6 +38,10 @@ fn main() -> u8 {
   report = run(options.command) catch e {
     return match e {
       io.Error(error) => io.report(2, "lineage: {error}")
+      reports.UnknownResult(_) => io.report(
+        2,
+        "lineage: no script writes that result, and the folder has no such file. Its name starts at the folder's top",
+      )
       NoAnswer(_) => io.report(2, "lineage: Python gave no answer about the scripts")
     }
   }

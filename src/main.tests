@@ -102,3 +102,119 @@ test "check compares the scripts with the files that are there" with scenarios {
     expect run_command("check lab") == printed(0, "No problems were found.\n\n{unused}")
   })
 }
+
+// The scripts' names are in the opposite order to the one that they have to run in.
+const pipeline: [(Str, Str)] = [
+  (
+    "a_summary.py",
+    "import glob\nfor f in glob.glob('clean/*.csv'): open(f)\nopen('summary.csv', 'w')",
+  ),
+  (
+    "b_plot.py",
+    `h = input(); open(f"clean/{h}.csv"); open("/etc/style"); open(f"plots/{h}.png", "w")`,
+  ),
+  (
+    "c_clean.py",
+    `h = input(); open(f"raw/{h}/{h}.csv"); open("scale.txt"); open(f"clean/{h}.csv", "w")`,
+  ),
+  ("raw/BH1/BH1.csv", ""),
+  ("raw/BH1/BH2.csv", ""),
+  ("raw/BH2/BH2.csv", ""),
+  ("scale.txt", ""),
+]
+
+test "rebuild lists only the result's own inputs, and its scripts in order" with scenarios {
+  with_lab(pipeline, () => {
+    expect run_command("rebuild lab ./plots//BH2.png") == printed(0, """
+      Original inputs:
+        raw/BH2/BH2.csv
+        scale.txt
+
+      Inputs outside the folder, not checked:
+        /etc/style, which b_plot.py:1 reads
+
+      Scripts to run, in order:
+        1. c_clean.py
+        2. b_plot.py
+      """)
+  })
+}
+
+test "a summary needs every borehole, even one whose raw file has been lost" with scenarios {
+  with_lab(pipeline, () => {
+    plan = """
+      Original inputs:
+        raw/BH1/BH1.csv
+        raw/BH2/BH2.csv
+        scale.txt
+
+      Scripts to run, in order:
+        1. c_clean.py
+        2. a_summary.py
+      """
+
+    expect run_command("rebuild lab summary.csv") == printed(0, plan)
+    write_file("lab/clean/BH1.csv", "")
+    write_file("lab/clean/BH3.csv", "")
+    expect run_command("rebuild lab summary.csv")
+      == printed(1, "{plan}\n\nMissing inputs:\n  raw/BH3/BH3.csv, which c_clean.py:1 reads")
+  })
+}
+
+test "a plan reports the conflicts that it depends on, and no others" with scenarios {
+  with_lab(pipeline, () => {
+    write_file("lab/patch.py", "open('clean/BH1.csv', 'w')")
+    expect run_command("rebuild lab plots/BH2.png").exit_code == 0
+    expect run_command("rebuild lab clean/BH1.csv") == printed(1, """
+      Original inputs:
+        raw/BH1/BH1.csv
+        scale.txt
+
+      Scripts to run, in order:
+        1. c_clean.py
+        2. patch.py
+
+      Conflicts:
+        c_clean.py:1 and patch.py:1 may both write clean/BH1.csv, as clean/\{h}.csv and clean/BH1.csv
+      """)
+  })
+}
+
+test "scripts that feed each other get no order, even if the names grow each time round"
+    with scenarios {
+  files = [
+    ("a.py", `h = input(); open(f"b/{h}{h}"); open(f"a/{h}", "w")`),
+    ("b.py", `h = input(); open(f"a/{h}_old"); open(f"b/{h}", "w")`),
+  ]
+
+  with_lab(files, () => {
+    expect run_command("rebuild lab a/1") == printed(1, """
+      There's no order, because these scripts feed each other:
+        a.py:1 writes a/\{h}, and b.py:1 reads a/\{h}_old
+        b.py:1 writes b/\{h}, and a.py:1 reads b/\{h}\{h}
+      """)
+  })
+}
+
+test "a file that's changed in place is an original, and a scratch file isn't" with scenarios {
+  code = "import glob\nopen('t.csv'); open('tmp/a', 'w')\nfor f in glob.glob('tmp/*'): open(f)\nopen('t.csv', 'w')"
+  with_lab([("fix.py", code), ("t.csv", ""), ("tmp/a", "")], () => {
+    expect run_command("rebuild lab t.csv")
+      == printed(0, "Original inputs:\n  t.csv\n\nScripts to run, in order:\n  1. fix.py")
+  })
+}
+
+test "a result that no script writes" with scenarios {
+  with_lab(pipeline, () => {
+    expect run_command("rebuild lab scale.txt")
+      == printed(0, "No script was found that writes scale.txt.")
+    expect run_command("rebuild lab typo.txt").exit_code == 2
+    write_file("lab/any.py", "open(input(), 'w')")
+    expect run_command("rebuild lab typo.txt") == printed(1, """
+      No script was found that writes typo.txt.
+
+      Not understood:
+        any.py:1 writes a file whose name can't be worked out
+      """)
+  })
+}

@@ -1,5 +1,8 @@
 // What each command prints.
 import printf
+import ./ancestry { Need }
+import ./order { Link }
+import ./plan
 import ./reader { Doubt }
 import ./scripts { Script }
 import ./survey { Conflict, Survey, Use }
@@ -101,5 +104,77 @@ pub fn check(survey: Survey) -> Report {
     absent.map(write => "{write.pattern.text()}, which {place(survey, write)} writes"),
   )
   report.add_section("Files that no script uses", survey.unclaimed())
+  report
+}
+
+pub data UnknownResult {}
+
+fn need_line(survey: Survey, need: Need) -> Text {
+  // A form in which a wildcard is empty, such as raw/.csv, would only puzzle the reader.
+  blanks = need.forms.map(form => form.pieces.size - form.fixed_size())
+  shown = need.forms.filter(form => form.pieces.size - form.fixed_size() == blanks.max())
+  names = shown.map(form => form.text()).sorted().join(" or ")
+  "{names}, which {place(survey, survey.reads[need.reading])} reads"
+}
+
+fn link_line(survey: Survey, link: Link) -> Text {
+  for position, reading in survey.reads {
+    if reading.script != link.consumer { continue }
+    for each in survey.producers[position] {
+      write = survey.writes[each]
+      if write.script == link.producer {
+        return "{place(survey, write)} writes {write.pattern.text()}, and {place(survey, reading)} reads {reading.pattern.text()}"
+      }
+    }
+  }
+
+  panic("each link comes from a write and a read")
+}
+
+pub fn rebuild(survey: Survey, name: Str) -> Report {
+  chosen = plan.for_result(survey, name)
+  found = chosen.ancestry
+
+  var report = Report {}
+  match chosen.ordering {
+    :ordered([]) => {
+      if not survey.listing.names.has(name)
+          and survey.scripts.all(script => script.doubts.is_empty()) {
+        fail UnknownResult {}
+      }
+
+      report.add_line("No script was found that writes {name}.")
+    }
+    :ordered(scripts) => {
+      report.add_section(
+        "Original inputs",
+        found.originals.keys().sorted().map(file => survey.listing.names[file]),
+      )
+      report.add_section(
+        "Inputs outside the folder, not checked",
+        found.outside.map(need => need_line(survey, need)),
+      )
+      report.add_section(
+        "Scripts to run, in order",
+        List.filled_by(scripts.size, at => "{at + 1}. {survey.scripts[scripts[at]].name}"),
+      )
+      report.add_problems(
+        "Missing inputs",
+        Set.of(found.missing.map(need => need_line(survey, need))).keys(),
+      )
+    }
+    :stuck(scripts) => {
+      circle = order.circle_among(scripts, chosen.links)
+      report.add_problems(
+        "There's no order, because these scripts feed each other",
+        circle.map(link => link_line(survey, link)),
+      )
+    }
+  }
+
+  report.add_conflicts(survey, chosen.conflicts(survey))
+
+  // Any script that isn't understood may be a producer, so all of them are listed.
+  report.add_doubts(survey.scripts)
   report
 }

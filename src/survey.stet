@@ -27,13 +27,17 @@ pub type Survey {
   pub readonly conflicts: List<Conflict>,
   // for each read, the other scripts' writes that it may see
   pub readonly producers: List<List<Size>>,
-  writers: List<List<Size>>,  // for each file, the writes that match it
+  pub readonly writers: List<List<Size>>,  // for each file, the writes that match it
 }
   // **No conflict is left out.** Every pair of writes that may meet is listed.
   claim every first in 0..@writes.size {
     every second in first + 1..@writes.size {
       if may_meet(@writes[first], @writes[second]) { @conflicts.has(Conflict { first, second }) }
     }
+  }
+
+  claim every found in @producers {
+    every write in found { write < @writes.size }
   }
 
   // **No producer is left out.** Each read has every write that it may meet.

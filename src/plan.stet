@@ -1,0 +1,66 @@
+// The plan for rebuilding one result.
+import ./ancestry { Ancestry }
+import ./order { Link, Ordering }
+import ./survey { Conflict, Survey, may_meet }
+
+pub data Plan { ancestry: Ancestry, links: List<Link>, ordering: Ordering }
+
+// Every link counts, and not only those that led to the result, since a script that's run may well
+// read more than the result needs.
+fn links_of(survey: Survey) -> List<Link> {
+  claim every reading in 0..survey.reads.size {
+    every write in survey.producers[reading] {
+      result.has(Link {
+        producer: survey.writes[write].script,
+        consumer: survey.reads[reading].script,
+      })
+    }
+  }
+
+  var links = Set<Link>()
+  for position, reading in survey.reads {
+    for write in survey.producers[position] {
+      links.add(Link { producer: survey.writes[write].script, consumer: reading.script })
+    }
+  }
+
+  links.keys()
+}
+
+pub fn for_result(survey: Survey, name: Str) -> Plan {
+  // **Every producer comes before its consumers.** If one script in the order may write a file
+  // that another reads, it's the earlier of the two.
+  claim if result.ordering is :ordered(scripts) {
+    every write in 0..survey.writes.size {
+      every reading in 0..survey.reads.size {
+        if may_meet(survey.writes[write], survey.reads[reading]) {
+          every i in 0..scripts.size {
+            every j in 0..scripts.size {
+              if scripts[i] == survey.writes[write].script
+                  and scripts[j] == survey.reads[reading].script {
+                i < j
+              }
+            }
+          }
+        }
+      }
+    }
+  }
+
+  // No script that was found to be needed is left out of the order.
+  claim if result.ordering is :ordered(scripts) {
+    every write in result.ancestry.writes { scripts.has(survey.writes[write].script) }
+  }
+
+  found = ancestry.of(survey, name)
+  needed = Set.of(found.writes.keys().map(write => survey.writes[write].script)).keys().sorted()
+  links = links_of(survey)
+  Plan { ordering: order.arrange(needed, links), ancestry: found, links }
+}
+
+// The conflicts between writes that the result depends on.
+pub fn Plan.conflicts(self, survey: Survey) -> List<Conflict> {
+  survey.conflicts.filter(
+    each => @ancestry.writes.has(each.first) and @ancestry.writes.has(each.second)
+  )
+}
