@@ -1,4 +1,5 @@
 // Works back from a result to the scripts and the original files that it comes from.
+import ./feedback { Feed }
 import ./overlap
 import ./patterns { Pattern }
 import ./survey { Survey }
@@ -19,6 +20,7 @@ pub data Ancestry {
 type Search {
   found: Ancestry = Ancestry {},
   reads_by_script: Map<Size, List<Size>>,
+  ignored: Set<Feed>,
   seen: Set<Need> = Set(),
   trail: Set<Size> = Set(),  // the scripts between here and the result
   has_met_circle: Bool = false,
@@ -63,6 +65,7 @@ fn Search.supply(edit self, survey: Survey, need: Need) {
 
   var has_source = not originals.is_empty()
   for write in survey.producers[need.reading] {
+    if @ignored.has(Feed { write, reading: need.reading }) { continue }
     wanted = need.forms.filter(form => overlap.is_possible(survey.writes[write].pattern, form))
     if wanted.is_empty() { continue }
     has_source = true
@@ -81,14 +84,14 @@ fn Search.supply(edit self, survey: Survey, need: Need) {
   if reading.is_outside { @found.outside.push(need) } else { @found.missing.push(need) }
 }
 
-pub fn of(survey: Survey, result_name: Str) -> Ancestry {
+pub fn of(survey: Survey, result_name: Str, ignored: Set<Feed>) -> Ancestry {
   var reads_by_script = Map<Size, List<Size>>()
   for position, reading in survey.reads {
     reads_by_script.get_or_insert(reading.script, []).push(position)
   }
 
   name = result_name.char_list()
-  var search = Search { reads_by_script }
+  var search = Search { reads_by_script, ignored }
   for position, write in survey.writes {
     if write.pattern.matches(name) { search.make(survey, position, [Pattern.exact(name)]) }
   }

@@ -1,6 +1,6 @@
 // lineage scan FOLDER
 // lineage check FOLDER
-// lineage rebuild FOLDER RESULT
+// lineage rebuild FOLDER RESULT [--assume-no-feedback]
 //
 // Works out which of a folder's Python scripts produce which of its data files.
 import cli
@@ -15,8 +15,13 @@ type Command =
   | scan(folder: cli.File)   // list what each script reads and writes
   | check(folder: cli.File)  // report conflicts, missing inputs and files that no script uses
   // list a result's original inputs and the scripts to run
-  | rebuild(folder: cli.File, result: Text)
+  | rebuild(folder: cli.File, result: Text, Rebuild)
 
+data Rebuild {
+  assume_no_feedback: Bool,  // break a circle where a script only seems to read later results
+}
+
+Rebuild is cli.Cli
 Options is cli.Cli { command as "COMMAND" }
 
 // Spells a result's name as the folder's listing would.
@@ -29,7 +34,8 @@ fn run(command: Command) -> Report {
   match command {
     :scan(top) => reports.scan(folder.load(top.path()))
     :check(top) => reports.check(folder.load(top.path()))
-    :rebuild(top, name) => reports.rebuild(folder.load(top.path()), tidy(name))
+    :rebuild(top, name, options) =>
+      reports.rebuild(folder.load(top.path()), tidy(name), options.assume_no_feedback)
   }
 }
 

@@ -218,3 +218,49 @@ test "a result that no script writes" with scenarios {
       """)
   })
 }
+
+test "a circle that may be an accident of naming is only broken if the user says so"
+    with scenarios {
+  files = [
+    ("clean.py", `h = input(); open(f"{h}.csv"); open(f"{h}_clean.csv", "w")`),
+    ("stats.py", `h = input(); open(f"{h}_clean.csv"); open(f"{h}_stats.csv", "w")`),
+    ("total.py", `h = input(); open(f"{h}_stats.csv"); open("total.txt", "w")`),
+    ("BH1.csv", ""),
+    ("BH1_clean.csv", ""),
+    ("BH1_stats.csv", ""),
+  ]
+
+  with_lab(files, () => {
+    expect run_command("rebuild lab total.txt") == printed(1, """
+      There's no order, because these scripts feed each other:
+        clean.py:1 writes \{h}_clean.csv, and stats.py:1 reads \{h}_clean.csv
+        stats.py:1 writes \{h}_stats.csv, and clean.py:1 reads \{h}.csv
+      If the names only overlap by accident, try --assume-no-feedback.
+      """)
+
+    expect run_command("rebuild lab total.txt --assume-no-feedback") == printed(0, """
+      Original inputs:
+        BH1.csv
+
+      Scripts to run, in order:
+        1. clean.py
+        2. stats.py
+        3. total.py
+
+      Assumed to be different files:
+        stats.py:1 writes \{h}_stats.csv, and clean.py:1 reads \{h}.csv
+      """)
+  })
+}
+
+test "the user's word doesn't break a circle through a name that's written out" with scenarios {
+  files = [
+    ("a.py", "open('b'); open('a', 'w')"),
+    ("b.py", "open('a'); open('b', 'w')"),
+    ("a", ""),
+    ("b", ""),
+  ]
+  with_lab(files, () => {
+    expect run_command("rebuild lab a --assume-no-feedback").stdout.starts_with("There's no order")
+  })
+}

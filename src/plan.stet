@@ -1,5 +1,6 @@
 // The plan for rebuilding one result.
 import ./ancestry { Ancestry }
+import ./feedback { Feed }
 import ./order { Link, Ordering }
 import ./survey { Conflict, Survey, may_meet }
 
@@ -7,10 +8,10 @@ pub data Plan { ancestry: Ancestry, links: List<Link>, ordering: Ordering }
 
 // Every link counts, and not only those that led to the result, since a script that's run may well
 // read more than the result needs.
-fn links_of(survey: Survey) -> List<Link> {
+fn links_of(survey: Survey, ignored: Set<Feed>) -> List<Link> {
   claim every reading in 0..survey.reads.size {
     every write in survey.producers[reading] {
-      result.has(Link {
+      ignored.has(Feed { write, reading }) or result.has(Link {
         producer: survey.writes[write].script,
         consumer: survey.reads[reading].script,
       })
@@ -20,6 +21,7 @@ fn links_of(survey: Survey) -> List<Link> {
   var links = Set<Link>()
   for position, reading in survey.reads {
     for write in survey.producers[position] {
+      if ignored.has(Feed { write, reading: position }) { continue }
       links.add(Link { producer: survey.writes[write].script, consumer: reading.script })
     }
   }
@@ -27,13 +29,15 @@ fn links_of(survey: Survey) -> List<Link> {
   links.keys()
 }
 
-pub fn for_result(survey: Survey, name: Str) -> Plan {
+// `ignored` has the feeds that the user says never happen.
+pub fn for_result(survey: Survey, name: Str, ignored: Set<Feed>) -> Plan {
   // **Every producer comes before its consumers.** If one script in the order may write a file
   // that another reads, it's the earlier of the two.
   claim if result.ordering is :ordered(scripts) {
     every write in 0..survey.writes.size {
       every reading in 0..survey.reads.size {
-        if may_meet(survey.writes[write], survey.reads[reading]) {
+        if may_meet(survey.writes[write], survey.reads[reading])
+            and not ignored.has(Feed { write, reading }) {
           every i in 0..scripts.size {
             every j in 0..scripts.size {
               if scripts[i] == survey.writes[write].script
@@ -52,9 +56,9 @@ pub fn for_result(survey: Survey, name: Str) -> Plan {
     every write in result.ancestry.writes { scripts.has(survey.writes[write].script) }
   }
 
-  found = ancestry.of(survey, name)
+  found = ancestry.of(survey, name, ignored)
   needed = Set.of(found.writes.keys().map(write => survey.writes[write].script)).keys().sorted()
-  links = links_of(survey)
+  links = links_of(survey, ignored)
   Plan { ordering: order.arrange(needed, links), ancestry: found, links }
 }
 

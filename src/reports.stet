@@ -1,6 +1,7 @@
 // What each command prints.
 import printf
-import ./ancestry { Need }
+import ./ancestry { Ancestry, Need }
+import ./feedback { Feed }
 import ./order { Link }
 import ./plan
 import ./reader { Doubt }
@@ -117,58 +118,67 @@ fn need_line(survey: Survey, need: Need) -> Text {
   "{names}, which {place(survey, survey.reads[need.reading])} reads"
 }
 
-fn link_line(survey: Survey, link: Link) -> Text {
+fn need_lines(survey: Survey, needs: [Need]) -> List<Text> {
+  Set.of(needs.map(need => need_line(survey, need))).keys()
+}
+
+fn feed_line(survey: Survey, feed: Feed) -> Text {
+  (write, reading) = (survey.writes[feed.write], survey.reads[feed.reading])
+  written = "{place(survey, write)} writes {write.pattern.text()}"
+  "{written}, and {place(survey, reading)} reads {reading.pattern.text()}"
+}
+
+fn feed_behind(survey: Survey, link: Link, ignored: Set<Feed>) -> Feed {
   for position, reading in survey.reads {
     if reading.script != link.consumer { continue }
-    for each in survey.producers[position] {
-      write = survey.writes[each]
-      if write.script == link.producer {
-        return "{place(survey, write)} writes {write.pattern.text()}, and {place(survey, reading)} reads {reading.pattern.text()}"
-      }
+    for write in survey.producers[position] {
+      feed = Feed { write, reading: position }
+      if survey.writes[write].script == link.producer and not ignored.has(feed) { return feed }
     }
   }
 
-  panic("each link comes from a write and a read")
+  panic("each link comes from a feed")
 }
 
-pub fn rebuild(survey: Survey, name: Str) -> Report {
-  chosen = plan.for_result(survey, name)
-  found = chosen.ancestry
+fn Report.add_steps(edit self, survey: Survey, found: Ancestry, scripts: [Size]) {
+  originals = found.originals.keys().sorted().map(file => survey.listing.names[file])
+  steps = List.filled_by(scripts.size, at => "{at + 1}. {survey.scripts[scripts[at]].name}")
+  @add_section("Original inputs", originals)
+  @add_section("Inputs outside the folder, not checked", need_lines(survey, found.outside))
+  @add_section("Scripts to run, in order", steps)
+  @add_problems("Missing inputs", need_lines(survey, found.missing))
+}
+
+pub fn rebuild(survey: Survey, name: Str, assume_no_feedback: Bool) -> Report {
+  suspects = feedback.suspects(survey)
+  ignored = if assume_no_feedback { copy suspects } else { Set<Feed>() }
+  chosen = plan.for_result(survey, name, ignored)
 
   var report = Report {}
   match chosen.ordering {
     :ordered([]) => {
-      if not survey.listing.names.has(name)
-          and survey.scripts.all(script => script.doubts.is_empty()) {
-        fail UnknownResult {}
-      }
-
+      is_understood = survey.scripts.all(script => script.doubts.is_empty())
+      if is_understood and not survey.listing.names.has(name) { fail UnknownResult {} }
       report.add_line("No script was found that writes {name}.")
     }
     :ordered(scripts) => {
+      report.add_steps(survey, chosen.ancestry, scripts)
+      assumed = ignored.keys().filter(feed => scripts.has(survey.reads[feed.reading].script))
       report.add_section(
-        "Original inputs",
-        found.originals.keys().sorted().map(file => survey.listing.names[file]),
-      )
-      report.add_section(
-        "Inputs outside the folder, not checked",
-        found.outside.map(need => need_line(survey, need)),
-      )
-      report.add_section(
-        "Scripts to run, in order",
-        List.filled_by(scripts.size, at => "{at + 1}. {survey.scripts[scripts[at]].name}"),
-      )
-      report.add_problems(
-        "Missing inputs",
-        Set.of(found.missing.map(need => need_line(survey, need))).keys(),
+        "Assumed to be different files",
+        assumed.map(feed => feed_line(survey, feed)),
       )
     }
     :stuck(scripts) => {
-      circle = order.circle_among(scripts, chosen.links)
+      circle =
+        order.circle_among(scripts, chosen.links).map(link => feed_behind(survey, link, ignored))
       report.add_problems(
         "There's no order, because these scripts feed each other",
-        circle.map(link => link_line(survey, link)),
+        circle.map(feed => feed_line(survey, feed)),
       )
+      if circle.any(feed => suspects.has(feed)) {
+        report.add_line("If the names only overlap by accident, try --assume-no-feedback.")
+      }
     }
   }
 
