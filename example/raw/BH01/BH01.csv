@@ -1,0 +1,3 @@
+depth,density
+10,2.61
+20,2.68

@@ -1,0 +1,28 @@
+#!/bin/sh
+# A large library: 5,000 boreholes, 25,000 files, and 300 scripts in chains of 100.
+set -eu
+python3 - <<'PYTHON'
+import os
+
+for folder in ["raw/a", "raw/b", "raw/c", "a/50", "b/99"]:
+    os.makedirs(f"lab/{folder}")
+    for number in range(5000):
+        open(f"lab/{folder}/BH{number:04d}.csv", "w").close()
+for chain in "abc":
+    for step in range(100):
+        source = f"{chain}/{step - 1}" if step else f"raw/{chain}"
+        with open(f"lab/{chain}_{99 - step:02d}.py", "w") as script:
+            script.write(f"h = input()\nopen(f'{source}/{{h}}.csv')\nopen(f'{chain}/{step}/{{h}}.csv', 'w')\n")
+with open("lab/total.py", "w") as script:
+    script.write("import glob\nfor f in glob.glob('a/99/*') + glob.glob('b/99/*'): open(f)\nopen('total', 'w')\n")
+PYTHON
+
+"$PROGRAM" check lab > out
+"$PROGRAM" rebuild lab c/99/BH4321.csv > out
+[ "$(grep -c '^  raw/' out)" = 1 ]
+grep -qxF '  raw/c/BH4321.csv' out
+grep -qxF '  100. c_00.py' out
+
+"$PROGRAM" rebuild lab total > out
+[ "$(grep -c '^  raw/' out)" = 10000 ]
+grep -qxF '  201. total.py' out
