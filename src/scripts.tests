@@ -170,8 +170,8 @@ test "common libraries' reads and writes are found, under any alias" {
 test "a call that may use a file in an unknown way is reported" {
   expect found("import welly; welly.Well.from_las('logs/' + input() + '.las')")
     == ["? passes logs/*.las to welly.Well.from_las, which may read or write it"]
-  expect found("log = make(); log.write('out.las')")
-    == ["? passes out.las to write, which may read or write it"]
+  expect found("log = make(); log.write('out.xml')")
+    == ["? passes out.xml to write, which may read or write it"]
   expect found("import os; os.system('sort a > b')")
     == ["? calls os.system, which may run code that isn't followed"]
   expect found("import os; print('a.csv', os.path.exists('a.csv'))") == []
@@ -414,4 +414,31 @@ test "an option's default is used if it's a path, and any other option is a blan
     """
 
   expect found(code) == ["reads holes.csv", `writes plots/{hole}/{hole}`]
+}
+
+test "what's loaded from one file may be saved to another" {
+  expect found("import lasio; lasio.read('a.las').write('b.LAS')")
+    == ["reads a.las", "writes b.LAS"]
+  expect found("from PIL import Image; Image.open('a.tif').save('b.png')")
+    == ["reads a.tif", "writes b.png"]
+  expect found("import zipfile; zipfile.ZipFile('a.zip').extractall()")
+    == ["reads a.zip", "? calls extractall, which may write many files"]
+  expect found("import logging; logging.basicConfig(filename='run.log')") == ["writes run.log"]
+}
+
+test "a library's reader may be passed to another function" {
+  expect found("import pandas; map(pandas.read_csv, ['a.csv'])") == ["reads a.csv"]
+  expect found("import os, pandas; map(pandas.read_csv, os.scandir('raw'))") == [`reads raw/{*}`]
+  expect found("import numpy; input().apply(numpy.loadtxt)")
+    == ["? reads a file whose name can't be worked out"]
+}
+
+test "a dataclass's arguments replace its defaults" {
+  code = "class Job:\n  folder: str = 'a'\n  name: str = 'b'\njob = Job(name='c')\nopen(job.folder + job.name)"
+  expect found(code) == ["reads ac"]
+}
+
+test "a name with a space, or in a list, is noticed in an unknown call" {
+  expect found("export(['my data/a.dat'])")
+    == ["? passes my data/a.dat to export, which may read or write it"]
 }

@@ -51,9 +51,10 @@ class Function:
 
 
 class Class:
-    def __init__(self, members, bases):
+    def __init__(self, members, bases, fields=()):
         self.members = members
         self.bases = bases
+        self.fields = fields
 
     def lineage(self):
         """This class and those of the script's that it inherits from, nearest first."""

@@ -3,7 +3,7 @@ import ast
 import posixpath
 from dataclasses import dataclass, field
 
-from . import budget, containers, library, operators, paths, strings
+from . import budget, containers, files, library, operators, paths, strings
 from .definitions import (
     Class, Function, Instance, Method, Scope, counted_fields, defaults_of, field_name, names_assigned_from_afar,
 )
@@ -19,7 +19,7 @@ EXITS = {External(name) for name in ("exit", "quit", "sys.exit", "os._exit")}
 STATIC_METHOD, CLASS_METHOD, PROPERTY = map(External, ("staticmethod", "classmethod", "property"))
 
 # The arguments of a call that can't be seen, as when a library makes it.
-HIDDEN = Arguments([], {None: NONE})
+HIDDEN = Arguments([], {None: External("arguments")})
 
 
 def trace_scripts(codes):
@@ -286,7 +286,8 @@ class Evaluator(Flow):
         bases = [base for base in map(self.visit, node.bases) if base != External("object")]
         outer, self.scope = self.scope, Scope(self.scope)
         self.run(node.body)
-        kind, self.scope = Class(self.variables, bases), outer
+        fields = [ast.unparse(each.target) for each in node.body if isinstance(each, ast.AnnAssign)]
+        kind, self.scope = Class(self.variables, bases, fields), outer
         for member in kind.members.values():
             if isinstance(member, Function) and member.scope.parent is outer:
                 member.scope, member.owner = outer, kind
@@ -348,8 +349,9 @@ class Evaluator(Flow):
     def call_method(self, receiver, name, arguments):
         if isinstance(receiver, (External, Module, Class, Instance)):
             return for_each(lambda function: self.call(function, arguments), self.attribute(receiver, name))
-        result = library.call_method(self.trace, receiver, name, arguments)
-        return self.call_back(name, arguments) or result if isinstance(receiver, Unknown) else result
+        if isinstance(receiver, Unknown) and (result := self.call_back(name, arguments)):
+            return result
+        return library.call_method(self.trace, receiver, name, arguments)
 
     def call(self, function, arguments):
         match function:
@@ -369,11 +371,9 @@ class Evaluator(Flow):
                 return self.look_up(*arguments.positional[:2])
             case External(name):
                 self.is_reachable &= function not in EXITS
-                result = library.call_function(self.trace, name, arguments)
-                return self.call_back(name, arguments) or result
+                return self.call_back(name, arguments) or library.call_function(self.trace, name, arguments)
             case Unknown():
-                result = library.call_method(self.trace, Unknown("value"), function.label, arguments)
-                return self.call_back(function.label, arguments) or result
+                return self.call_method(Unknown("value"), function.label, arguments)
         return Unknown("value")
 
     def enter(self, function, arguments):
@@ -405,6 +405,12 @@ class Evaluator(Flow):
         instance = Instance(kind)
         if kind.member("__init__"):
             self.call_method(instance, "__init__", arguments)
+        else:
+            # The arguments of a dataclass or a NamedTuple are its fields.
+            fields = [name for each in reversed(kind.lineage()) for name in each.fields]
+            instance.fields.variables.update([*zip(dict.fromkeys(fields), arguments.positional), *arguments.named.items()])
+            if kind.member("__post_init__"):
+                self.call_method(instance, "__post_init__", Arguments([], {}))
         # Python itself calls some methods, and a library's base class may call any.
         for each in kind.lineage():
             for name, member in each.members.items():
@@ -427,11 +433,11 @@ class Evaluator(Flow):
             option
             for value in [*arguments.positional, *arguments.named.values()]
             for option in options(value)
-            if isinstance(option, (Function, Method))
+            if isinstance(option, (Function, Method)) or (isinstance(option, External) and files.uses_files(option.name))
         ]
         with self.trace.branch():
             match name.rpartition(".")[2], arguments.positional:
-                case "map" | "imap" | "imap_unordered", [Function() | Method() as function, values]:
+                case "map" | "imap" | "imap_unordered", [Function() | Method() | External() as function, values]:
                     return containers.mapped(values, lambda item: self.call(function, Arguments([item], {})))
                 case "submit", [Function() | Method() as function, *rest]:
                     self.call(function, Arguments(rest, arguments.named))

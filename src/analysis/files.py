@@ -2,7 +2,7 @@
 import re
 
 from . import paths
-from .values import NONE, OpenFile, Text, Unknown, literal, text
+from .values import NONE, Items, OpenFile, Text, Unknown, literal, text
 
 NAME_KEYWORDS = (
     "file", "fname", "filename", "file_name", "name", "path", "fp", "io", "filepath_or_buffer", "path_or_buf",
@@ -15,12 +15,16 @@ OPENERS = {
         [
             "open", "file", "io.open", "codecs.open", "gzip.open", "gzip.GzipFile", "bz2.open", "lzma.open",
             "tarfile.open", "zipfile.ZipFile", "h5py.File", "netCDF4.Dataset", "rasterio.open", "segyio.open",
-            "PIL.Image.open", "Image.open", "lasio.read", "pandas.ExcelFile",
+            "pandas.ExcelFile",
         ],
         "r",
     ),
     **dict.fromkeys(["pandas.ExcelWriter", "xlsxwriter.Workbook", "matplotlib.backends.backend_pdf.PdfPages"], "w"),
 }
+
+# What these open has methods that use other files.
+ARCHIVES = {"tarfile.open", "zipfile.ZipFile"}
+LOADERS = {"PIL.Image.open", "Image.open", "lasio.read", "lasio.LASFile"}
 
 # These go by the last part of their name, since the same function is in several libraries, or is a method.
 READERS = {
@@ -52,9 +56,9 @@ COPIES_FOLDERS = {"copytree", "extractall", "unpack_archive", "make_archive"}
 HARMLESS = re.compile(
     r"(os|sys|re|fnmatch|logging|warnings|argparse)\..*|(.*\.)?("
     r"print|isinstance|repr|exit|debug|info|warning|error|exception|get|endswith|startswith|find|index"
-    r"|match|search|append|add|remove|title|suptitle|set_title|set_description|writerow|\w*Error|Exception)"
+    r"|match|search|append|remove|title|suptitle|[xy]label|set_\w+|writerow|\w*Error|Exception)"
 )
-FILE_NAME = re.compile(r"[^\s]*[^\s.]\.[A-Za-z]\w{0,6}")
+FILE_NAME = re.compile(r"(\S*|.*/.*)[^\s.]\.[A-Za-z]\w{0,6}")
 
 
 def open_file(trace, name, mode):
@@ -87,21 +91,35 @@ def written_name(function, name, arguments):
     return name
 
 
+def is_reader(function):
+    library, short_name = function.partition(".")[0], function.rpartition(".")[2]
+    return function in LOADERS or (short_name in READERS and library not in STREAM_LIBRARIES)
+
+
+def uses_files(function):
+    return is_reader(function) or function in OPENERS or function.rpartition(".")[2] in WRITERS
+
+
 def call(trace, function, arguments):
     """Records a call to a library's function, or to a method of something unknown, whose name starts with a dot."""
-    library, short_name = function.partition(".")[0], function.rpartition(".")[2]
-    name = arguments.get(0, *NAME_KEYWORDS)
+    short_name = function.rpartition(".")[2]
+    name = arguments.get(0, *NAME_KEYWORDS, None)
     if function in OPENERS:
-        return open_file(trace, name or Unknown("file"), arguments.get(1, "mode") or text(OPENERS[function]))
+        opened = open_file(trace, name or Unknown("file"), arguments.get(1, "mode") or text(OPENERS[function]))
+        return Unknown("archive") if function in ARCHIVES else opened
+    if function in ("logging.basicConfig", "logging.FileHandler"):
+        trace.write(name or NONE, replaces=False)
+        return NONE
     if function in COPIERS | RENAMERS:
         source, target = arguments.get(0, "src") or Unknown("file"), arguments.get(1, "dst") or Unknown("file")
         return copy_file(trace, source, target, may_be_folder=function in COPIERS)
     if function in ("io.StringIO", "io.BytesIO", "StringIO.StringIO", "tempfile.TemporaryFile"):
         return OpenFile()
 
-    if short_name in READERS and library not in STREAM_LIBRARIES and name:
+    is_well_log = isinstance(name, Text) and (literal(paths.split_extension(name)[1]) or "").lower() == ".las"
+    if is_reader(function) and name:
         trace.read(name)
-    elif short_name in WRITERS and name:
+    elif (short_name in WRITERS and name) or (function == ".write" and is_well_log):
         trace.write(written_name(function, name, arguments), replaces="mode" not in arguments.named)
     elif RUNS_CODE.fullmatch(function):
         trace.doubt(f"calls {function}, which may run code that isn't followed")
@@ -115,7 +133,8 @@ def call(trace, function, arguments):
 
 
 def doubt_file_names(trace, function, arguments):
-    for value in [*arguments.positional, *arguments.named.values()]:
+    values = [*arguments.positional, *arguments.named.values()]
+    for value in [*values, *(item for each in values if isinstance(each, Items) for item in each.items)]:
         if isinstance(value, Text):
             shown = "".join(part if isinstance(part, str) else "*" for part in value.parts)
             if FILE_NAME.fullmatch(shown):

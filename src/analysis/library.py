@@ -106,6 +106,11 @@ def list_folder(trace, folder=None):
     return containers.many(lambda: text(paths.wildcard()))
 
 
+@models("os.scandir")
+def scan_folder(trace, folder=text()):
+    return containers.many(lambda: paths.join(folder, paths.wildcard()))
+
+
 @models("os.walk")
 def walk(trace, top):
     return containers.many(
@@ -231,4 +236,4 @@ def call_method_with_options_chosen(trace, receiver, name, arguments):
         if name == "parse_args":
             return derive(receiver, "options", "options")
         return files.call(trace, f".{name}", arguments) or unknown_result(name, arguments)
-    return Unknown(name)
+    return Unknown(name, may_have_folders=has_folders(receiver))

@@ -144,6 +144,8 @@ def attribute(path, name):
             while len(parents) < len(split(path, "/")) + 2:
                 parents.append(parent(parents[-1]))
             return Items(parents)
+        case "path":  # os.scandir's entries have this.
+            return path
         case "name":
             return base_name(path)
         case "stem":
