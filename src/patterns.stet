@@ -133,13 +133,65 @@ fn has_ending(pieces: [Piece], name: [Char]) -> Bool {
   name.last() == char and has_ending(pieces[..pieces.size - 1], name[..name.size - 1])
 }
 
+// Where in the name a piece may end, given a flag for each place where it may start.
+fn ends_of(piece: Piece, name: [Char], starts: [Bool]) -> List<Bool> {
+  require starts.size == name.size + 1
+  claim result.size == starts.size
+  claim every start in 0..name.size {
+    if starts[start] and piece == :fixed(name[start]) { result[start + 1] }
+  }
+
+  claim if piece is :blank(blank) {
+    every start in 0..starts.size {
+      every end in start..starts.size {
+        if starts[start] and blank.accepts(name[start..end]) { result[end] }
+      }
+    }
+  }
+
+  match piece {
+    :fixed(char) =>
+      List.filled_by(starts.size, end => end > 0 and starts[end - 1] and name[end - 1] == char)
+    :blank(blank) => List.filled_by(starts.size, end => can_end_at(blank, name, starts, end))
+  }
+}
+
+fn can_end_at(blank: Blank, name: [Char], starts: [Bool], end: Size) -> Bool {
+  require end <= name.size < starts.size
+  claim every start in 0..end + 1 {
+    if starts[start] and blank.accepts(name[start..end]) { result }
+  }
+
+  for start in reverse 0..end + 1 {
+    if starts[start] and blank.accepts(name[start..end]) { return true }
+  }
+
+  false
+}
+
+// Whether the name would match if no blank were repeated. Without this test, a row of blanks such
+// as {year}{month}{day}{hour} would be tried in every split of a name that can't match.
+fn may_match(pieces: [Piece], name: [Char], starts: [Bool]) -> Bool {
+  require starts.size == name.size + 1
+  claim every filling: Filling {
+    every start in 0..starts.size {
+      if starts[start] and spells(pieces, filling, name[start..]) { result }
+    }
+  }
+
+  first = pieces.first() else return starts[name.size]
+  may_match(pieces[1..], name, ends_of(first, name, starts))
+}
+
 pub fn Pattern.matches(self, name: [Char]) -> Bool {
   // **One text for each blank.** A name matches exactly if it can be spelled with a single text for
   // each blank, however often that blank appears.
   claim result == any filling: Filling { spells(@pieces, filling, name) }
 
   var filling = Filling()
-  has_ending(@pieces, name) and fill(@pieces, name, edit filling)
+  has_ending(@pieces, name)
+    and may_match(@pieces, name, List.filled_by(name.size + 1, at => at == 0))
+    and fill(@pieces, name, edit filling)
 }
 
 // A pattern with no blanks.

@@ -36,3 +36,9 @@ test "a name with no blanks matches only itself" (name: List<Char>, other: List<
 }
 
 expect pattern("raw/<hole>.csv").text() == `raw/{hole}.csv`
+
+test "a long row of blanks doesn't take forever over a name that can't match" {
+  row = "<a><b><c><d><e><f><g><h><i><j><k><l>_<hole>.csv"
+  expect not is_match(row, "BH1_" + "x".repeat(200) + ".csv")
+  expect is_match(row, "x".repeat(200) + "_BH1.csv")
+}
