@@ -1,8 +1,10 @@
 # Notes
 
 ## Open questions
+- **Does one borehole's result depend on the others?** A blank that's in both a script's input name and its output name is taken to tie the two together, so plots/BH07.png needs only raw/BH07.csv. That's wrong for a script that carries a total from one borehole to the next.
 - **Is a folder's top where its scripts are run from?** The spec doesn't say. A relative name is taken to start there, even for a script in a subfolder.
-- **Does one borehole's result depend on the others?** A variable that's in both a script's input name and its output name is taken to tie the two together, so plots/BH07.png needs only raw/BH07.csv. That's wrong for a script that carries a total from one borehole to the next.
+- **Should a circle that looks like an accident of naming be broken without asking?** It isn't, since the spec says that every producer comes first. The user has to pass `--assume-no-feedback`.
+- **Do the scripts name the folder by an absolute path, such as D:\cores?** Such names are matched with each other, but not with relative names or with the file list.
 
 ## Rules that must always hold
 1. When I follow a rebuilding order, no script runs before a script that makes what it reads. If no such order exists, I'm told so, and am not given one.
@@ -11,3 +13,20 @@
 4. A result's list of original inputs has every file that it's made from, and a file that's needed but gone is reported as missing.
 5. If a script or a file name can't be worked out, I'm told. It's never passed over in silence.
 6. My scripts are never run, and nothing in my folder is changed.
+
+## Other rules
+- A script is a file whose name ends in .py. The folders .git, .hg, .svn, .venv, .ipynb_checkpoints and \_\_pycache\_\_ are skipped, and links to folders aren't followed.
+- Names are case-sensitive, and a backslash in a script's path is a slash.
+- An unknown value has no slash in it, unless it was made from a path or is only ever a name's first folder.
+- A command-line option whose default looks like a path has that value. Any other option is a blank.
+- A loop over a list that's written out gives exact names, and the script needs all of them. A loop over a range gives a blank.
+- An extension or a word that a script replaces in a name's fixed text, or splits it at, is taken not to be in its blanks too.
+- Both sides of a condition count, unless a plain variable settles it. So an optional input that's absent is reported as missing.
+- A function that's never called or passed on doesn't count. What an imported module does is put down to the script that imports it.
+- Appending is writing, so two scripts that share a log are in conflict. One script never conflicts with itself.
+- If two scripts may write a file that's needed, both are in the order, and the conflict is reported with it.
+- A file that one script reads and then rewrites is an original. One that it writes and then reads back isn't an input.
+- If a result reads all of clean/*.csv, each such file that's there now has to be rebuildable, or its input is reported as missing.
+- The order keeps every link between its scripts, even one that the result doesn't use. Ties go by name.
+- `rebuild` lists everything that wasn't understood, in any script, since that script may be a producer.
+- A script that takes more than two million steps to follow is reported, and what was found up to there still counts.
