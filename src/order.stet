@@ -32,6 +32,8 @@ pub fn arrange(scripts: [Size], links: [Link]) -> Ordering {
   var order = List<Size>(), waiting = copy scripts
   while not waiting.is_empty() {
     invariant is_permutation(order + waiting, scripts)
+
+    // What's placed is in order, and nothing that's still waiting feeds it.
     invariant every i in 0..order.size {
       every j in 0..order.size {
         if links.has(Link { producer: order[i], consumer: order[j] }) { i < j }
