@@ -442,3 +442,7 @@ test "a name with a space, or in a list, is noticed in an unknown call" {
   expect found("export(['my data/a.dat'])")
     == ["? passes my data/a.dat to export, which may read or write it"]
 }
+
+test "a number that's too long for Python to print is a blank" {
+  expect name_of("'a%d' % 0x" + "f".repeat(5000)) == `a{number}`
+}

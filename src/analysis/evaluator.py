@@ -37,6 +37,8 @@ def trace_scripts(codes):
             trace.doubt("takes too many steps to follow to its end")
         except (RecursionError, MemoryError):
             trace.doubt("is nested too deeply to follow")
+        except Exception as error:  # One script mustn't cost the user the report on all the others.
+            trace.doubt(f"wasn't followed to its end, because of a bug in this tool: {error!r}")
         yield script, trace
 
 
@@ -196,6 +198,8 @@ class Evaluator(Flow):
     def visit_Constant(self, node):
         if isinstance(node.value, bytes):
             return text(node.value.decode("utf-8", "replace"))
+        if isinstance(node.value, int) and node.value >= 2**128:  # Python won't turn a huge number into text.
+            return Unknown("number", Kind.NUMBER)
         return text(node.value) if isinstance(node.value, str) else Constant(node.value)
 
     def visit_JoinedStr(self, node):
