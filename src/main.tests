@@ -264,3 +264,221 @@ test "the user's word doesn't break a circle through a name that's written out" 
     expect run_command("rebuild lab a --assume-no-feedback").stdout.starts_with("There's no order")
   })
 }
+
+const join_script = """
+  import glob, os
+  for f in glob.glob("raw/*.csv"):
+      hole = os.path.basename(f)[:-4]
+      text = open(f).read()
+      text += open(f"depth/\{hole}.txt").read()
+      os.makedirs("clean", exist_ok=True)
+      open(f"clean/\{hole}.csv", "w").write(text)
+  """
+
+const total_script = """
+  import glob
+  text = "".join(open(f).read() for f in sorted(glob.glob("clean/*.csv")))
+  open("all.csv", "w").write(text)
+  """
+
+const summary_script = """
+  import glob, os
+  text = ""
+  for f in sorted(glob.glob("raw/*.csv")):
+      hole = os.path.basename(f)[:-4]
+      text += open(f"depth/\{hole}.txt").read()
+      text += open(f).read()
+  open("all.csv", "w").write(text)
+  """
+
+// A script that turns each borehole's .dat file in one folder into a file in another.
+fn converter(source: Str, target: Str, extension: Str) -> Text {
+  """
+    import glob, os
+    os.makedirs("{target}", exist_ok=True)
+    for f in glob.glob("{source}/*.dat"):
+        hole = os.path.basename(f)[:-4]
+        open(f"{target}/\{hole}.{extension}", "w").write(open(f).read())
+    """
+}
+
+const lost_depths: [(Str, Str)] = [
+  ("join.py", join_script),
+  ("total.py", total_script),
+  ("raw/BH1.csv", ""),
+  ("raw/BH2.csv", ""),
+  ("depth/BH1.txt", ""),
+]
+
+test "a result that covers every borehole reports the file that one has lost" with scenarios {
+  with_lab(lost_depths, () => {
+    expect run_command("rebuild lab all.csv") == printed(1, """
+      Original inputs:
+        depth/BH1.txt
+        raw/BH1.csv
+        raw/BH2.csv
+
+      Scripts to run, in order:
+        1. join.py
+        2. total.py
+
+      Missing inputs:
+        depth/BH2.txt, which join.py:5 reads
+      """)
+  })
+}
+
+test "check reports the file that one borehole has lost" with scenarios {
+  with_lab(lost_depths, () => {
+    expect run_command("check lab") == printed(1, """
+      Missing inputs:
+        depth/BH2.txt, which join.py:5 reads
+
+      Outputs that aren't there:
+        clean/\{hole}.csv, which join.py:7 writes
+        all.csv, which total.py:3 writes
+      """)
+  })
+}
+
+test "one borehole's result isn't held up by another's lost file" with scenarios {
+  with_lab(lost_depths, () => {
+    expect run_command("rebuild lab clean/BH1.csv") == printed(0, """
+      Original inputs:
+        depth/BH1.txt
+        raw/BH1.csv
+
+      Scripts to run, in order:
+        1. join.py
+      """)
+  })
+}
+
+test "a spare file doesn't add a borehole to those that a search finds" with scenarios {
+  files = [
+    ("summary.py", summary_script),
+    ("raw/BH1.csv", ""),
+    ("depth/BH1.txt", ""),
+    ("depth/BH3.txt", ""),
+  ]
+
+  with_lab(files, () => {
+    expect run_command("rebuild lab all.csv") == printed(0, """
+      Original inputs:
+        depth/BH1.txt
+        depth/BH3.txt
+        raw/BH1.csv
+
+      Scripts to run, in order:
+        1. summary.py
+      """)
+  })
+}
+
+test "a borehole counts if an earlier step would make its file" with scenarios {
+  convert = converter("field", "raw", "csv")
+  files: List<(Str, Str)> = [
+    ("convert.py", convert),
+    ("summary.py", summary_script),
+    ("field/BH1.dat", ""),
+    ("field/BH2.dat", ""),
+    ("depth/BH1.txt", ""),
+  ]
+
+  with_lab(files, () => {
+    expect run_command("rebuild lab all.csv") == printed(1, """
+      Original inputs:
+        depth/BH1.txt
+        field/BH1.dat
+        field/BH2.dat
+
+      Scripts to run, in order:
+        1. convert.py
+        2. summary.py
+
+      Missing inputs:
+        depth/BH2.txt, which summary.py:5 reads
+      """)
+  })
+}
+
+test "if another script makes a borehole's file, it's that script's input that's missing"
+    with scenarios {
+  depths = converter("survey", "depth", "txt")
+  files: List<(Str, Str)> = [
+    ("depths.py", depths),
+    ("summary.py", summary_script),
+    ("raw/BH1.csv", ""),
+    ("raw/BH2.csv", ""),
+    ("survey/BH1.dat", ""),
+  ]
+
+  with_lab(files, () => {
+    expect run_command("rebuild lab all.csv") == printed(1, """
+      Original inputs:
+        raw/BH1.csv
+        raw/BH2.csv
+        survey/BH1.dat
+
+      Scripts to run, in order:
+        1. depths.py
+        2. summary.py
+
+      Missing inputs:
+        survey/BH2.dat, which depths.py:5 reads
+      """)
+  })
+}
+
+test "if no read opens what was listed, a borehole counts if any of them has its file"
+    with scenarios {
+  logs = """
+    import os
+    text = ""
+    for hole in sorted(os.listdir("holes")):
+        text += open(f"holes/\{hole}/gamma.csv").read()
+        text += open(f"holes/\{hole}/density.csv").read()
+    open("all.csv", "w").write(text)
+    """
+
+  files = [
+    ("logs.py", logs),
+    ("holes/BH1/gamma.csv", ""),
+    ("holes/BH1/density.csv", ""),
+    ("holes/BH2/density.csv", ""),
+    ("holes/BH3/density.csv", ""),
+  ]
+
+  with_lab(files, () => {
+    expect run_command("rebuild lab all.csv") == printed(1, """
+      Original inputs:
+        holes/BH1/density.csv
+        holes/BH1/gamma.csv
+        holes/BH2/density.csv
+        holes/BH3/density.csv
+
+      Scripts to run, in order:
+        1. logs.py
+
+      Missing inputs:
+        holes/BH2/gamma.csv, which logs.py:4 reads
+        holes/BH3/gamma.csv, which logs.py:4 reads
+      """)
+  })
+}
+
+test "a read with no file at all has one line, with its pattern" with scenarios {
+  with_lab([("summary.py", summary_script), ("raw/BH1.csv", ""), ("raw/BH2.csv", "")], () => {
+    expect run_command("rebuild lab all.csv") == printed(1, """
+      Original inputs:
+        raw/BH1.csv
+        raw/BH2.csv
+
+      Scripts to run, in order:
+        1. summary.py
+
+      Missing inputs:
+        depth/\{hole}.txt, which summary.py:5 reads
+      """)
+  })
+}
