@@ -27,6 +27,7 @@ def to_reading(script, trace):
             access.line,
             [Part.text(valid(part)) if isinstance(part, str) else Part.blank(blanks[part]) for part in access.parts],
             access.is_outside,
+            [blanks[blank] for blank in access.searched],
         )
         for access in accesses
     ]

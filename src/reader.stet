@@ -8,7 +8,14 @@ pub type Direction = reads | writes
 pub type Part = text(Text) | blank(Blank)
 
 // A read or a write. Its name starts at the folder's top, unless it's outside the folder.
-pub data Finding { direction: Direction, line: Size, name: List<Part>, is_outside: Bool }
+pub data Finding {
+  direction: Direction,
+  line: Size,
+  name: List<Part>,
+  is_outside: Bool,
+  // the blanks that a search or a listing filled in, if these are the very files that it found
+  searched: List<Blank>,
+}
 
 // Something that may hide a read or a write. The line is none if it's about the whole script.
 pub data Doubt { line: Size?, message: Text }

@@ -1,8 +1,14 @@
 // The scripts in a folder, each with the patterns of the files that it reads and writes.
-import ./patterns { Pattern, Piece }
+import ./patterns { Blank, Pattern, Piece }
 import ./reader { Direction, Doubt, Finding, Reader, Source }
 
-pub data Access { direction: Direction, line: Size, pattern: Pattern, is_outside: Bool }
+pub data Access {
+  direction: Direction,
+  line: Size,
+  pattern: Pattern,
+  is_outside: Bool,
+  searched: List<Blank> = [],
+}
 
 // The accesses are in the order in which the script would reach them.
 pub data Script { name: Text, accesses: List<Access>, doubts: List<Doubt> }
@@ -18,6 +24,7 @@ fn to_access(finding: Finding) -> Access {
     line: finding.line,
     pattern: Pattern { pieces },
     is_outside: finding.is_outside,
+    searched: finding.searched,
   }
 }
 

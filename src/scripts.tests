@@ -446,3 +446,69 @@ test "a name with a space, or in a list, is noticed in an unknown call" {
 test "a number that's too long for Python to print is a blank" {
   expect name_of("'a%d' % 0x" + "f".repeat(5000)) == `a{number}`
 }
+
+// The reads that open the very files that a search found, each with the blanks that it filled in.
+fn searches(code: Str) -> List<Text> {
+  whole = "import fnmatch, glob, os\nfrom pathlib import Path\n{code}"
+  script = analyze([Source { name: "a.py", code: copy whole.bytes }])[0]
+  expect script.doubts == [] and script.accesses.size > 1
+  script.accesses
+    .filter(access => not access.searched.is_empty())
+    .map(
+      access => "{access.pattern.text()} by {access.searched.map(blank => blank.name).join(" ")}"
+    )
+}
+
+test "of the reads that share a search's blank, only one opens what it found" {
+  start = each(
+    "for f in sorted(glob.glob('./raw/*.csv')):\n  hole = os.path.basename(f)[:-4]",
+    "for f in Path('raw').resolve().glob('*.csv'):\n  hole = f.stem",
+    "os.chdir('raw'); names = glob.glob('*.csv'); os.chdir('..')\nfor f in names:\n  hole = f[:-4]",
+    "for f in fnmatch.filter(os.listdir('raw'), '*.csv'):\n  hole = f[:-4]",
+    "for f in os.listdir('raw'):\n  if not f.endswith('.csv'): continue\n  hole = f[:-4]",
+    "for hole in [f[:-4] for f in os.listdir('raw') if f.endswith('.csv')]:",
+  )
+
+  reads = `  open(f"depth/{hole}.csv"); open(f"raw/{hole}.txt"); open(f"raw/{hole}_a.csv"); open(f"raw/{hole}.csv")`
+  expect searches("{start}\n{reads}") == [`raw/{hole}.csv by hole`]
+}
+
+test "a listing's names are what it found only in the folder that was listed" {
+  start = each(
+    "for n in os.listdir('raw'):",
+    "for e in os.scandir('raw'):\n  n = e.name",
+    "for e in Path('raw').iterdir():\n  n = e.name",
+  )
+
+  expect searches("{start}\n  open('depth/' + n); open(f'raw/\{n}/a.csv'); open('raw/' + n)")
+    == [`raw/{n} by n`]
+  expect searches(
+    "for d, _, ns in os.walk('raw'):\n  for n in ns: open('raw/' + n); open(os.path.join(d, n))"
+  ) == [`raw/{**/}{n} by n`]
+}
+
+test "a listed name is still what was found once its extension is cut off and put back" {
+  (cut, is_found) = each(
+    ("f[:-4]", true),
+    ("os.path.splitext(f)[0]", true),
+    ("f.replace('.csv', '')", true),
+    ("f.split('.')[0]", true),
+    ("f.split('_')[0]", false),
+  )
+
+  code =
+    "for f in os.listdir('raw'):\n  h = {cut}\n  open(f'raw/\{h}.csv'); open(f'depth/\{h}.csv')"
+  expected: List<Text> = if is_found { [`raw/{h}.csv by h`] } else { [] }
+  expect searches(code) == expected
+}
+
+test "a search inside another fills in only its own blanks" {
+  code = """
+    for f in glob.glob("raw/*.csv"):
+        hole = Path(f).stem
+        for g in glob.glob(f"logs/\{hole}/*.las"): open(g)
+        open(f)
+    """
+
+  expect searches(code) == [`logs/{hole}/{*}.las by *`, `raw/{hole}.csv by hole`]
+}

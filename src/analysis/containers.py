@@ -15,7 +15,7 @@ def afresh(value, born, copies):
         case Unknown() if value.serial > born:
             if value not in copies:
                 copies[value] = Unknown(value.label, value.kind, value.may_have_folders)
-                copies[value].is_named = value.is_named
+                copies[value].is_named, copies[value].places = value.is_named, value.places
             return copies[value]
         case Text(parts):
             return text(*(afresh(part, born, copies) for part in parts))

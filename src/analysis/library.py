@@ -3,7 +3,7 @@ import functools
 import inspect
 import re
 
-from . import containers, files, paths, strings
+from . import containers, files, paths, searches, strings
 from .values import (
     NONE, Arguments, External, Items, Kind, Mapping, OpenFile, Text, Unknown, any_of, as_text, derive, has_folders,
     integer, label_of, literal, spread, text,
@@ -90,32 +90,43 @@ def numbers(trace, *bounds):
     return containers.many(lambda: Unknown("number", Kind.NUMBER))
 
 
+def search(trace, make_name, folders=()):
+    """What a search or a listing gives. Its names start at one of the folders, or else at the working folder."""
+    found = containers.many(make_name)
+    for folder in folders or [text()]:
+        searches.note(trace.absolute(paths.join(folder, found.items[0])), found.born)
+    return found
+
+
 @models("glob.glob", "glob.iglob")
 def glob(trace, pattern):
     # Nobody writes ** without meaning it, so the `recursive` argument isn't looked at.
-    return containers.many(lambda: paths.globbed(pattern))
+    return search(trace, lambda: paths.globbed(pattern))
 
 
 @models("fnmatch.filter")
 def filtered(trace, names, pattern):
-    return glob(trace, pattern)
+    folders = [text(folder) for name in containers.elements(names)[0] for folder in searches.folders_of(name)]
+    return search(trace, lambda: paths.globbed(pattern), folders)
 
 
 @models("os.listdir")
-def list_folder(trace, folder=None):
-    return containers.many(lambda: text(paths.wildcard()))
+def list_folder(trace, folder=text()):
+    return search(trace, lambda: text(paths.wildcard()), [folder])
 
 
 @models("os.scandir")
 def scan_folder(trace, folder=text()):
-    return containers.many(lambda: paths.join(folder, paths.wildcard()))
+    return search(trace, lambda: paths.join(folder, paths.wildcard()))
 
 
 @models("os.walk")
 def walk(trace, top):
-    return containers.many(
-        lambda: Items([paths.join(top, Unknown("**", Kind.FOLDERS)), list_folder(trace), list_folder(trace)])
-    )
+    def visit():
+        folder = paths.join(top, Unknown("**", Kind.FOLDERS))
+        return Items([folder, list_folder(trace, folder), list_folder(trace, folder)])
+
+    return containers.many(visit)
 
 
 @models("list", "tuple", "iter", "tqdm.tqdm")
@@ -208,11 +219,11 @@ def call_path_method(trace, path, name, arguments):
         case "resolve" | "absolute", []:
             return trace.absolute(path)
         case "glob", [pattern]:
-            return containers.many(lambda: paths.join(path, paths.globbed(pattern)))
+            return search(trace, lambda: paths.join(path, paths.globbed(pattern)))
         case "rglob", [pattern]:
-            return containers.many(lambda: paths.join(path, paths.globbed(text("**/", as_text(pattern)))))
+            return search(trace, lambda: paths.join(path, paths.globbed(text("**/", as_text(pattern)))))
         case "iterdir", []:
-            return containers.many(lambda: paths.join(path, paths.wildcard()))
+            return search(trace, lambda: paths.join(path, paths.wildcard()))
         case "expanduser" | "as_posix", []:
             return as_text(path)
     return files.call_path_method(trace, path, name, arguments)

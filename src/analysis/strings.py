@@ -142,6 +142,8 @@ def known_to_have(value, method, affix):
         return value
     # The rest is part of the blank that it came from, and belongs to the same turn of a loop.
     rest = derive(parts[at], (method, affix), "*", Kind.WILDCARD)
+    word = literal(affix)
+    rest.places = {(before + word, after) if at == 0 else (before, word + after) for before, after in parts[at].places}
     parts[at] = text(affix, rest) if at == 0 else text(rest, affix)
     return text(*parts)
 

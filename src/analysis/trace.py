@@ -2,7 +2,7 @@
 from contextlib import contextmanager
 from dataclasses import dataclass, replace
 
-from . import paths
+from . import paths, searches
 from .values import NONE, Kind, OpenFile, derive, for_each, options, text
 
 
@@ -12,6 +12,7 @@ class Access:
     line: int
     parts: tuple
     is_outside: bool
+    searched: tuple  # The blanks that a search filled in, if these are the very files that it found.
 
 
 class Trace:
@@ -46,7 +47,8 @@ class Trace:
             if not "".join(path.fixed).strip("/."):
                 self.doubt(f"{'writes' if is_write else 'reads'} a file whose name can't be worked out")
             elif is_write or not any(path in names for names in self.just_written):
-                self.accesses.setdefault((is_write, path), Access(is_write, self.line, path.parts, is_outside))
+                access = Access(is_write, self.line, path.parts, is_outside, searches.found_in(absolute))
+                self.accesses.setdefault((is_write, path), access)
             if is_write and replaces:
                 self.just_written[-1].add(path)
 
