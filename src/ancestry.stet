@@ -2,13 +2,10 @@
 import ./feedback { Feed }
 import ./overlap
 import ./patterns { Pattern }
-import ./survey { Survey }
+import ./survey { Need, Survey }
 
 // With more forms than this, a read is taken whole, which can only add to what's needed.
 const max_forms = 64
-
-// A read, narrowed to the names that the result calls for. A file in any one form will do.
-pub data Need { reading: Size, forms: List<Pattern> }
 
 pub data Ancestry {
   writes: Set<Size> = Set(),
@@ -19,7 +16,6 @@ pub data Ancestry {
 
 type Search {
   found: Ancestry = Ancestry {},
-  reads_by_script: Map<Size, List<Size>>,
   ignored: Set<Feed>,
   seen: Set<Need> = Set(),
   trail: Set<Size> = Set(),  // the scripts between here and the result
@@ -49,7 +45,7 @@ fn Search.make(edit self, survey: Survey, position: Size, wanted: [Pattern]) {
   if not @trail.add(write.script) { @has_met_circle = true }
   if @has_met_circle { return }
 
-  for reading in copy (@reads_by_script.get(write.script) else []) {
+  for reading in survey.reads_by_script[write.script] {
     need = Need { reading, forms: narrowed(survey.reads[reading].pattern, write.pattern, wanted) }
     if not need.forms.is_empty() and @seen.add(need) { @supply(survey, need) }
   }
@@ -85,13 +81,8 @@ fn Search.supply(edit self, survey: Survey, need: Need) {
 }
 
 pub fn of(survey: Survey, result_name: Str, ignored: Set<Feed>) -> Ancestry {
-  var reads_by_script = Map<Size, List<Size>>()
-  for position, reading in survey.reads {
-    reads_by_script.get_or_insert(reading.script, []).push(position)
-  }
-
   name = result_name.char_list()
-  var search = Search { reads_by_script, ignored }
+  var search = Search { ignored }
   for position, write in survey.writes {
     if write.pattern.matches(name) { search.make(survey, position, [Pattern.exact(name)]) }
   }

@@ -2,7 +2,7 @@
 //
 // With repeated blanks, that's an equation between words, which is solved here by Nielsen's method:
 // look at how the two sides begin, try each way in which they could agree, and cancel what's equal.
-import ./patterns { Alphabet, Blank, Extent, Pattern, Piece }
+import ./patterns { Alphabet, Blank, Extent, Pattern, Piece, Value, open_text }
 
 pub type Overlap =
   | disjoint
@@ -227,4 +227,41 @@ pub fn narrow(input: Pattern, output: Pattern, wanted: Pattern) -> List<Pattern>
   }
 
   forms
+}
+
+// No script's blank has this name.
+const divider = Piece.blank(Blank { name: "#", alphabet: :name, extent: :one })
+
+// What these blanks stand for when `pattern` is spelled as `name`, for each way to spell it.
+fn spellings(blanks: [Blank], pattern: Pattern, name: Pattern) -> List<List<Value>> {
+  row = Pattern { pieces: blanks.flat_map(blank => [Piece.blank(blank), divider]) }
+  (narrow(row, pattern, name) else []).map(form => {
+    var known = List<Value>()
+    for at, section in form.pieces.split_where(piece => piece == divider)[..blanks.size] {
+      text = section.filter_map(piece => if piece is :fixed(char) { char } else { none })
+      if text.size == section.size and not text.has(open_text) {
+        known.push(Value { blank: blanks[at], text })
+      }
+    }
+
+    known
+  })
+}
+
+// The values that every one of the ways has.
+pub fn agreed(ways: [List<Value>]) -> List<Value> {
+  first = ways.first() else return []
+  first.filter(value => ways.all(way => way.has(value)))
+}
+
+// The texts of these blanks in a name that fits `pattern`, for each way to split the name.
+//
+// The name may have blanks of its own, for text that only a run could tell. A blank that takes in
+// such text is left out. That text is kept whole if it can be, so BH1_{part} is taken to be BH1's.
+pub fn values(blanks: [Blank], pattern: Pattern, name: Pattern) -> List<List<Value>> {
+  ways = spellings(blanks, pattern, Pattern.exact(name.sample().char_list()))
+  if not ways.is_empty() or name.is_exact() { return ways }
+
+  others = spellings(blanks, pattern, name)
+  if others.is_empty() { [] } else { [agreed(others)] }
 }

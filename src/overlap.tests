@@ -129,3 +129,22 @@ test "narrowing keeps every input that goes with a wanted output" (
     if forms.any(form => form.matches(name)) { expect reads.matches(name) }
   }
 }
+
+// Each way to spell the name, with the texts of the blanks x and y that it settles.
+fn ways(notation: Str, name: Str) -> List<Text> {
+  found = values(pattern("<x><y>").blanks(), pattern(notation), pattern(name))
+  found.map(way => pattern("<x>,<y>").filled(way).text()).sorted()
+}
+
+test "a name gives the texts of a pattern's blanks, in each way that it can be split" {
+  expect ways("raw/<x>/<x>_<z>", "raw/BH_1/BH_1_a") == [`BH_1,{y}`]
+  expect ways("<x>_<y>", "BH_1_a") == ["BH,1_a", "BH_1,a"]
+  expect ways("raw/<x>", "clean/BH1") == []
+}
+
+test "what's open in the name settles no blank" {
+  expect ways("<x>_<y>", "BH1_<part>") == [`BH1,{y}`]
+  expect ways("<x>.csv", "BH<*>.csv") == [`{x},{y}`]
+  expect ways("<x>_<y>", "BH<part>") == [`{x},{y}`]
+  expect ways("<x>/<y>.csv", "BH1/<part>") == [`BH1,{y}`]
+}

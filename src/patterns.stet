@@ -15,9 +15,12 @@ pub data Pattern { pieces: List<Piece> }
 // The text that each blank stands for.
 pub type Filling = Map<Blank, List<Char>>
 
+// Stands for text that isn't known yet. No real name has this character, and any blank takes it.
+pub const open_text: Char = '\0'
+
 pub fn Alphabet.has(self, char: Char) -> Bool {
   match self {
-    :number => char is '0'..='9' | '-' | '.'
+    :number => char is '0'..='9' | '-' | '.' or char == open_text
     :name => char != '/'
     :path => true
   }
@@ -212,6 +215,17 @@ pub fn Pattern.text(self) -> Text {
   text
 }
 
+// A name that fits the pattern. Another pattern only matches it by leaving as much open.
+pub fn Pattern.sample(self) -> Text {
+  var name = ""
+  for piece in @pieces {
+    name.push_char(if piece is :fixed(char) { char } else { open_text })
+    if piece is :blank(blank) and blank.extent is :folders { name.push('/') }
+  }
+
+  name
+}
+
 // The text before the first blank.
 pub fn Pattern.fixed_start(self) -> Text {
   var text = ""
@@ -226,3 +240,21 @@ pub fn Pattern.fixed_start(self) -> Text {
 pub fn Pattern.fixed_size(self) -> Size { @pieces.count(piece => piece is :fixed(_)) }
 
 pub fn Pattern.is_exact(self) -> Bool { @pieces.all(piece => piece is :fixed(_)) }
+
+pub fn Pattern.blanks(self) -> List<Blank> {
+  Set.of(@pieces.filter_map(piece => if piece is :blank(blank) { blank } else { none })).into_list()
+}
+
+pub fn Pattern.has(self, blank: Blank) -> Bool { @pieces.has(:blank(blank)) }
+
+pub data Value { blank: Blank, text: List<Char> }
+
+// The pattern with each of these blanks replaced by its text.
+pub fn Pattern.filled(self, values: [Value]) -> Pattern {
+  pieces = @pieces.flat_map(piece => {
+    value = values.first_where(each => piece == :blank(each.blank)) else return [piece]
+    Pattern.exact(value.text).pieces
+  })
+
+  Pattern { pieces }
+}

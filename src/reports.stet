@@ -1,12 +1,13 @@
 // What each command prints.
 import printf
-import ./ancestry { Ancestry, Need }
+import ./ancestry { Ancestry }
 import ./feedback { Feed }
+import ./missing
 import ./order { Link }
 import ./plan
 import ./reader { Doubt }
 import ./scripts { Script }
-import ./survey { Conflict, Survey, Use }
+import ./survey { Conflict, Need, Survey, Use }
 
 pub type Report { pub readonly text: Text = "", pub readonly has_problems: Bool = false }
 
@@ -86,18 +87,11 @@ fn Report.add_conflicts(edit self, survey: Survey, conflicts: [Conflict]) {
 }
 
 pub fn check(survey: Survey) -> Report {
-  var missing = List<Text>()
-  for position, reading in survey.reads {
-    if survey.is_missing(position) {
-      missing.push("{reading.pattern.text()}, which {place(survey, reading)} reads")
-    }
-  }
-
   absent = survey.writes.filter(write => write.files.is_empty() and not write.is_outside)
 
   var report = Report {}
   report.add_conflicts(survey, survey.conflicts)
-  report.add_problems("Missing inputs", missing)
+  report.add_missing(survey, missing.in_folder(survey))
   report.add_doubts(survey.scripts)
   if not report.has_problems { report.add_line("No problems were found.") }
   report.add_section(
@@ -110,16 +104,24 @@ pub fn check(survey: Survey) -> Report {
 
 pub data UnknownResult {}
 
-fn need_line(survey: Survey, need: Need) -> Text {
+fn names_of(need: Need) -> Text {
   // A form in which a wildcard is empty, such as raw/.csv, would only puzzle the reader.
   blanks = need.forms.map(form => form.pieces.size - form.fixed_size())
   shown = need.forms.filter(form => form.pieces.size - form.fixed_size() == blanks.max())
-  names = shown.map(form => form.text()).sorted().join(" or ")
-  "{names}, which {place(survey, survey.reads[need.reading])} reads"
+  shown.map(form => form.text()).sorted().join(" or ")
+}
+
+fn need_line(survey: Survey, need: Need) -> Text {
+  "{names_of(need)}, which {place(survey, survey.reads[need.reading])} reads"
 }
 
 fn need_lines(survey: Survey, needs: [Need]) -> List<Text> {
   Set.of(needs.map(need => need_line(survey, need))).keys()
+}
+
+fn Report.add_missing(edit self, survey: Survey, needs: [Need]) {
+  listed = missing.by_read(survey, needs).flat_map(group => group.sorted_by(need => names_of(need)))
+  @add_problems("Missing inputs", need_lines(survey, listed))
 }
 
 fn feed_line(survey: Survey, feed: Feed) -> Text {
@@ -146,7 +148,7 @@ fn Report.add_steps(edit self, survey: Survey, found: Ancestry, scripts: [Size])
   @add_section("Original inputs", originals)
   @add_section("Inputs outside the folder, not checked", need_lines(survey, found.outside))
   @add_section("Scripts to run, in order", steps)
-  @add_problems("Missing inputs", need_lines(survey, found.missing))
+  @add_missing(survey, found.missing)
 }
 
 pub fn rebuild(survey: Survey, name: Str, assume_no_feedback: Bool) -> Report {

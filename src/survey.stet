@@ -1,7 +1,7 @@
 // Matches each script's reads to the other scripts' writes, and both to the files that are there.
 import ./listing { Listing }
 import ./overlap
-import ./patterns { Pattern }
+import ./patterns { Blank, Pattern }
 import ./reader { Direction }
 import ./scripts { Script }
 
@@ -12,8 +12,12 @@ pub data Use {
   line: Size,
   pattern: Pattern,
   is_outside: Bool,
+  searched: List<Blank>,  // as in reader.Finding
   files: List<Size>,
 }
+
+// A read, narrowed to the names that are called for. A file in any one form will do.
+pub data Need { reading: Size, forms: List<Pattern> }
 
 // Two writes, by their positions.
 pub data Conflict { first: Size, second: Size }
@@ -28,6 +32,8 @@ pub type Survey {
   // for each read, the other scripts' writes that it may see
   pub readonly producers: List<List<Size>>,
   pub readonly writers: List<List<Size>>,  // for each file, the writes that match it
+  pub readonly reads_by_script: List<List<Size>>,
+  pub readonly shared_blanks: List<List<Blank>>,  // for each script, those in two of its reads
 }
   // **No conflict is left out.** Every pair of writes that may meet is listed.
   claim every first in 0..@writes.size {
@@ -99,12 +105,24 @@ fn collect_uses(all: [Script], direction: Direction, listing: Listing) -> List<U
         line: access.line,
         pattern: access.pattern,
         is_outside: access.is_outside,
+        searched: access.searched,
         files: listing.matching(access.pattern),
       })
     }
   }
 
   found
+}
+
+fn find_shared_blanks(reads: [Use], positions: [Size]) -> List<Blank> {
+  var seen = Set<Blank>(), shared = Set<Blank>()
+  for position in positions {
+    blanks = reads[position].pattern.blanks()
+    shared.extend(blanks.filter(blank => seen.has(blank)))
+    seen.extend(blanks)
+  }
+
+  shared.into_list()
 }
 
 pub fn Survey.new(take all: List<Script>, files: [Text]) -> Survey {
@@ -117,7 +135,11 @@ pub fn Survey.new(take all: List<Script>, files: [Text]) -> Survey {
     for file in write.files { writers[file].push(position) }
   }
 
+  var reads_by_script = List.filled(all.size, List<Size>())
+  for position, reading in reads { reads_by_script[reading.script].push(position) }
+
   Survey {
+    shared_blanks: reads_by_script.map(positions => find_shared_blanks(reads, positions)),
     conflicts: find_conflicts(writes),
     producers: reads.map(reading => find_producers(reading, writes)),
     scripts: all,
@@ -125,6 +147,7 @@ pub fn Survey.new(take all: List<Script>, files: [Text]) -> Survey {
     reads,
     writes,
     writers,
+    reads_by_script,
   }
 }
 
@@ -141,6 +164,16 @@ pub fn Survey.is_original(self, file: Size, reading: Use) -> Bool {
   })
 }
 
+// Those of a read's files that are originals or come from one of these writes, each with its name
+// as its one form. That leaves out the script's own results.
+pub fn Survey.inputs(self, reading: Use, files: [Size], producers: [Size]) -> List<List<Pattern>> {
+  files
+    .filter(
+      file => @is_original(file, reading) or @writers[file].any(write => producers.has(write))
+    )
+    .map(file => [Pattern.exact(@listing.names[file].char_list())])
+}
+
 // Whether the script that reads `wanted` may have written it by then.
 pub fn Survey.supplies_itself(self, reading: Use, wanted: Pattern) -> Bool {
   @scripts[reading.script].accesses[..reading.turn].any(
@@ -149,12 +182,13 @@ pub fn Survey.supplies_itself(self, reading: Use, wanted: Pattern) -> Bool {
 }
 
 // Whether nothing could give a read its file. What's outside the folder can't be checked.
-pub fn Survey.is_missing(self, position: Size) -> Bool {
-  reading = @reads[position]
-  not reading.is_outside
-    and @producers[position].is_empty()
-    and not reading.files.any(file => @is_original(file, reading))
-    and not @supplies_itself(reading, reading.pattern)
+pub fn Survey.is_missing(self, need: Need) -> Bool {
+  reading = @reads[need.reading]
+  not reading.is_outside and not need.forms.any(form => {
+    @producers[need.reading].any(write => overlap.is_possible(@writes[write].pattern, form))
+      or @listing.matching(form).any(file => @is_original(file, reading))
+      or @supplies_itself(reading, form)
+  })
 }
 
 // The data files that no script reads or writes.

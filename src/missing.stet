@@ -1,0 +1,61 @@
+// Decides what's listed under "Missing inputs".
+import ./census { Census }
+import ./listing { Listing }
+import ./survey { Need, Survey }
+
+// What the scripts need that isn't there now, and that no script may write.
+pub fn in_folder(survey: Survey) -> List<Need> {
+  var needs = List<Need>()
+  for position, reading in survey.reads {
+    needs.push(Need { reading: position, forms: [reading.pattern] })
+  }
+
+  for script in 0..survey.scripts.size {
+    var census = Census.new(survey, script)
+    for position in copy census.reads {
+      reading = survey.reads[position]
+      census.add(
+        survey,
+        position,
+        survey.inputs(reading, reading.files, survey.producers[position]),
+      )
+    }
+
+    counted = census.counted(survey)
+    needs.append(census.gaps(survey, counted))
+  }
+
+  needs.filter(need => survey.is_missing(need)).sorted_by(need => need.reading)
+}
+
+// Puts each read's needs together, with nothing said twice. A read that has no file at all is left
+// with its pattern, and any other with the exact names.
+pub fn by_read(survey: Survey, needs: [Need]) -> List<List<Need>> {
+  needs.group_by(need => need.reading).map((reading, group) => {
+    is_bare = survey.is_missing(Need { reading, forms: [survey.reads[reading].pattern] })
+    repeats = Set.of(nestings(group).map(((outer, inner)) => if is_bare { inner } else { outer }))
+    group.filter(need => not repeats.has(need))
+  })
+}
+
+// The pairs in which the first need is the vaguer, and any file for the second would meet it too,
+// such as logs/BH2/{run}.las and logs/BH2/a.las.
+fn nestings(needs: [Need]) -> List<(Need, Need)> {
+  by_sample = needs.group_by(need => need.forms[0].sample())
+  samples =
+    Listing.new(Set.of(needs.flat_map(need => need.forms.map(form => form.sample()))).keys())
+  reach = Map.of(needs, need => (need, Set.of(need.forms.flat_map(form => samples.matching(form)))))
+
+  var pairs = List<(Need, Need)>()
+  for outer, reached in reach {
+    for position in reached {
+      for inner in by_sample.get(samples.names[position]) else [] {
+        if reach[inner].size < reached.size and reached.has_all(reach[inner]) {
+          pairs.push((outer, inner))
+        }
+      }
+    }
+  }
+
+  pairs
+}

@@ -1,0 +1,83 @@
+// The odd cases of what's listed under "Missing inputs". These go through the real Python.
+import ./reader { Source }
+import ./reports { Report }
+import ./scripts
+
+// The scripts are called 0.py, 1.py and so on, and spaces separate the files' names.
+fn lab(codes: [Str], files: Str) -> Survey {
+  sources = List.filled_by(codes.size, at => Source {
+    name: "{at}.py",
+    code: concat(["import glob, os\n", codes[at]]),
+  })
+
+  Survey.new(scripts.analyze(sources), files.words().map(name => Text(name)))
+}
+
+fn names_in(report: Report) -> List<Text> {
+  section = report.text.cut_text("Missing inputs:\n").1 else ""
+  section.cut_text("\n\n").0.lines().map(line => line.trim().cut(',').0)
+}
+
+// What's missing for a script with these reads.
+fn lost(reads: Str, files: Str) -> List<Text> { names_in(reports.check(lab([reads], files))) }
+
+const asks = "h = input(); r = input()\n"
+const searches = "for f in glob.glob('raw/*.csv'):\n  h = os.path.basename(f)[:-4]; open(f)\n  "
+
+test "a blank that isn't shared stays a blank" {
+  expect lost(
+    searches + `r = input(); open(f"logs/{h}/{r}.las")`,
+    "raw/A.csv raw/B.csv logs/A/1.las",
+  ) == [`logs/B/{r}.las`]
+  expect lost(asks + `open(f"raw/{h}"); open(f"cal/{r}")`, "raw/A raw/B cal/A") == []
+}
+
+test "each read has its own lines, in order of name" {
+  reads = asks + `open(f"z/{h}.a"); open(f"y/{h}"); open(f"x/{h}"); open(f"w/{h}")`
+  expect lost(reads, "z/M.a x/M w/M w/B w/A+ w/A")
+    == ["z/A+.a", "z/A.a", "z/B.a", `y/{h}`, "x/A", "x/A+", "x/B"]
+}
+
+test "with two shared blanks, each pair that has a file needs the others, and is listed once" {
+  reads = asks + `open(f"a/{h}/{r}"); open(f"b/{h}/{r}"); open(f"depth/{h}")`
+  expect lost(reads, "a/A/1 b/A/1 depth/A a/B/2 depth/B depth/C") == [`a/C/{r}`, "b/B/2", `b/C/{r}`]
+}
+
+test "a search says which boreholes count, but not which runs" {
+  reads = searches + `r = input(); open(f"a/{h}/{r}"); open(f"b/{h}/{r}")`
+  expect lost(reads, "raw/A.csv a/A/1 a/A/2 b/A/1 a/spare/1") == ["b/A/2"]
+}
+
+test "of two searches, the one that found the borehole says which count" {
+  reads = searches + `[open(g) for g in glob.glob(f"logs/{h}/*.las")]`
+  expect lost(reads, "raw/A.csv raw/B.csv logs/A/1.las logs/spare/1.las") == [`logs/B/{*}.las`]
+}
+
+test "if a name can be split in two ways, a file for either will do" {
+  reads = asks + `open(f"raw/{h}_{r}"); open(f"depth/{h}")`
+  expect lost(reads, "raw/BH_1_a depth/BH_1") == []
+  expect lost(reads, "raw/BH_1_a depth/BH_1 raw/BH_2_a") == ["depth/BH or depth/BH_2"]
+  expect lost(reads + `; open(f"cal/{h}")`, "raw/BH_1_a depth/BH_1 cal/BH_1 raw/BH_2_a cal/BH_2")
+    == ["depth/BH_2"]
+}
+
+test "in a flat folder, neither another read's file nor the script's own result is a borehole" {
+  reads = asks + `open(f"{h}.csv"); open(f"{h}_depth.csv"); open(f"{h}_clean.csv", "w")`
+  expect lost(reads, "A.csv A_depth.csv A_clean.csv") == []
+  expect lost(reads, "A.csv A_depth.csv B.csv C_depth.csv") == ["C.csv", "B_depth.csv"]
+}
+
+test "a file that the script changes in place is needed, but not one that it may write first" {
+  files = "raw/A.csv raw/B.csv state/A"
+  expect lost(searches + `open(f"state/{h}", "r+")`, files) == ["state/B"]
+  expect lost(searches + `open(f"state/{h}", "a"); open(f"state/{h}")`, files) == []
+}
+
+test "a file outside the folder isn't checked" {
+  expect lost(searches + `open(f"/mnt/{h}")`, "raw/A.csv") == []
+}
+
+test "a script that writes one borehole's file doesn't excuse another's" {
+  surveyed = lab([searches + `open(f"depth/{h}")`, "open('depth/A', 'w')"], "raw/A.csv raw/B.csv")
+  expect names_in(reports.check(surveyed)) == ["depth/B"]
+}
