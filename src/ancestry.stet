@@ -1,4 +1,5 @@
 // Works back from a result to the scripts and the original files that it comes from.
+import ./census { Candidates, Census, names_for }
 import ./feedback { Feed }
 import ./overlap
 import ./patterns { Pattern }
@@ -14,12 +15,18 @@ pub data Ancestry {
   missing: List<Need> = [],
 }
 
+// A write, and the names that are wanted of it.
+data Job { write: Size, wanted: List<Pattern> }
+
 type Search {
   found: Ancestry = Ancestry {},
   ignored: Set<Feed>,
   seen: Set<Need> = Set(),
   trail: Set<Size> = Set(),  // the scripts between here and the result
   has_met_circle: Bool = false,
+  reads_met: Set<Size> = Set(),                   // in the order in which they were first met
+  unchecked: List<Job> = [],                      // jobs for which some borehole may lack a file
+  boreholes: Map<Job, List<Candidates>> = Map(),  // those that count, for each job that's checked
 }
 
 fn narrowed(input: Pattern, output: Pattern, wanted: [Pattern]) -> List<Pattern> {
@@ -36,56 +43,130 @@ fn narrowed(input: Pattern, output: Pattern, wanted: [Pattern]) -> List<Pattern>
   forms.keys()
 }
 
+fn Job.need(self, survey: Survey, reading: Size) -> Need {
+  forms = narrowed(survey.reads[reading].pattern, survey.writes[@write].pattern, @wanted)
+  Need { reading, forms }
+}
+
+// The writes that may give a need its file.
+fn Search.jobs_for(self, survey: Survey, need: Need) -> List<Job> {
+  survey.producers[need.reading].filter_map(write => {
+    if @ignored.has(Feed { write, reading: need.reading }) { return none }
+    wanted = need.forms.filter(form => overlap.is_possible(survey.writes[write].pattern, form))
+    if wanted.is_empty() { none } else { Job { write, wanted } }
+  })
+}
+
 // Finds what a write needs, to make the names that are wanted.
-fn Search.make(edit self, survey: Survey, position: Size, wanted: [Pattern]) {
-  write = survey.writes[position]
-  @found.writes.add(position)
+fn Search.make(edit self, survey: Survey, job: Job) {
+  write = survey.writes[job.write]
+  @found.writes.add(job.write)
 
   // Around a circle the names could grow forever. There'll be no order, so the search stops.
   if not @trail.add(write.script) { @has_met_circle = true }
   if @has_met_circle { return }
 
+  var has_blank_left = false
   for reading in survey.reads_by_script[write.script] {
-    need = Need { reading, forms: narrowed(survey.reads[reading].pattern, write.pattern, wanted) }
-    if not need.forms.is_empty() and @seen.add(need) { @supply(survey, need) }
+    need = job.need(survey, reading)
+    if need.forms.any(form => not form.is_exact()) { has_blank_left = true }
+    @supply(survey, need)
   }
 
+  if has_blank_left and not survey.shared_blanks[write.script].is_empty() { @unchecked.push(job) }
   @trail.swap_remove(write.script)
 }
 
 fn Search.supply(edit self, survey: Survey, need: Need) {
+  if need.forms.is_empty() or not @seen.add(need) { return }
+  @reads_met.add(need.reading)
+
   reading = survey.reads[need.reading]
   files = need.forms.flat_map(form => survey.listing.matching(form))
   originals = files.filter(file => survey.is_original(file, reading))
   @found.originals.extend(originals)
 
-  var has_source = not originals.is_empty()
-  for write in survey.producers[need.reading] {
-    if @ignored.has(Feed { write, reading: need.reading }) { continue }
-    wanted = need.forms.filter(form => overlap.is_possible(survey.writes[write].pattern, form))
-    if wanted.is_empty() { continue }
-    has_source = true
-    @make(survey, write, wanted)
+  jobs = @jobs_for(survey, need)
+  for job in jobs {
+    @make(survey, job)
 
     // Each file that was made before has to be made again, so its own inputs have to be there.
-    if wanted.size == 1 and wanted[0].is_exact() { continue }
+    if job.wanted.size == 1 and job.wanted[0].is_exact() { continue }
     for file in files {
-      if survey.writers[file].has(write) {
-        @make(survey, write, [Pattern.exact(survey.listing.names[file].char_list())])
+      if survey.writers[file].has(job.write) {
+        name = Pattern.exact(survey.listing.names[file].char_list())
+        @make(survey, Job { write: job.write, wanted: [name] })
       }
     }
   }
 
+  has_source = not originals.is_empty() or not jobs.is_empty()
   if has_source or need.forms.any(form => survey.supplies_itself(reading, form)) { return }
   if reading.is_outside { @found.outside.push(need) } else { @found.missing.push(need) }
+}
+
+// The files for a need that are there, or that earlier steps would make, each with its names.
+fn Search.files_for(edit self, survey: Survey, need: Need) -> List<List<Pattern>> {
+  jobs = @jobs_for(survey, need)
+  present = need.forms.flat_map(form => survey.listing.matching(form))
+  var files = survey.inputs(survey.reads[need.reading], present, jobs.map(job => job.write))
+  for job in jobs {
+    @check_boreholes(survey, job)
+    output = survey.writes[job.write].pattern
+    files.push([output])  // Its fixed text may name a borehole.
+    for candidates in @boreholes[job] {
+      files.push(overlapping(names_for(output, candidates), job.wanted))
+    }
+  }
+
+  files
+}
+
+fn overlapping(names: [Pattern], forms: [Pattern]) -> List<Pattern> {
+  names.filter(name => forms.any(form => overlap.is_possible(name, form)))
+}
+
+// Finds the boreholes that count for a job, and asks by name for each file that one of them lacks.
+fn Search.check_boreholes(edit self, survey: Survey, job: Job) {
+  if @boreholes.has(job) { return }
+  write = survey.writes[job.write]
+  blanks = write.pattern.blanks()
+
+  var census = Census.new(survey, write.script, also: blanks)
+  needs = Map.of(census.reads, reading => (reading, job.need(survey, reading)))
+  for reading, need in needs { census.add(survey, reading, @files_for(survey, need)) }
+  counted = census.counted(survey)
+
+  tied = overlap.agreed(job.wanted.flat_map(form => overlap.values(blanks, write.pattern, form)))
+  for gap in census.gaps(survey, counted) {
+    forms = overlapping(gap.forms.map(form => form.filled(tied)), needs[gap.reading].forms)
+    @supply(survey, Need { reading: gap.reading, forms })
+  }
+
+  @boreholes[job] = counted
 }
 
 pub fn of(survey: Survey, result_name: Str, ignored: Set<Feed>) -> Ancestry {
   name = result_name.char_list()
   var search = Search { ignored }
   for position, write in survey.writes {
-    if write.pattern.matches(name) { search.make(survey, position, [Pattern.exact(name)]) }
+    if write.pattern.matches(name) {
+      search.make(survey, Job { write: position, wanted: [Pattern.exact(name)] })
+    }
   }
 
-  search.found
+  // The boreholes are checked last, when it's known that there's no circle to go round forever.
+  // That only adds to what's missing.
+  var found = copy search.found
+  while not search.has_met_circle and search.unchecked.pop() is some(job) {
+    search.check_boreholes(survey, job)
+  }
+
+  if search.found.missing.size > found.missing.size {
+    found.missing = search.found.missing.sorted_by(
+      need => search.reads_met.position(need.reading) else panic("each need was met")
+    )
+  }
+
+  found
 }

@@ -20,8 +20,9 @@ pub type Census {
   indexes: Map<(Size, List<Blank>), Set<Borehole>> = Map(),
 }
 
-pub fn Census.new(survey: Survey, script: Size) -> Census {
-  blanks = survey.shared_blanks[script]
+// Boreholes are told apart by the blanks that the script's reads share, and by any in `also`.
+pub fn Census.new(survey: Survey, script: Size, also: [Blank] = []) -> Census {
+  blanks = Set.of(survey.shared_blanks[script] + also).into_list()
   reads = survey.reads_by_script[script].filter(
     reading => blanks.any(blank => survey.reads[reading].pattern.has(blank))
   )
@@ -106,13 +107,18 @@ pub fn Census.counted(edit self, survey: Survey) -> List<Candidates> {
   counted.into_list()
 }
 
-// The files that these boreholes need, and that weren't added.
+// The files that these boreholes need, and that may be missing or lack an input.
 pub fn Census.gaps(edit self, survey: Survey, boreholes: [Candidates]) -> List<Need> {
   var gaps = Set<Need>()
   for reading in copy @reads {
+    // Every script that may write a file has to be able to, so it isn't enough that one of them
+    // can.
+    has_rivals = survey.producers[reading].size > 1
     for candidates in boreholes {
-      if candidates.any(borehole => @is_served(survey, reading, borehole)) { continue }
-      gaps.add(Need { reading, forms: names_for(survey.reads[reading].pattern, candidates) })
+      if has_rivals or not candidates.any(borehole => @is_served(survey, reading, borehole)) {
+        forms = names_for(survey.reads[reading].pattern, candidates)
+        if not forms.has(survey.reads[reading].pattern) { gaps.add(Need { reading, forms }) }
+      }
     }
   }
 

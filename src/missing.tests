@@ -18,11 +18,22 @@ fn names_in(report: Report) -> List<Text> {
   section.cut_text("\n\n").0.lines().map(line => line.trim().cut(',').0)
 }
 
-// What's missing for a script with these reads.
-fn lost(reads: Str, files: Str) -> List<Text> { names_in(reports.check(lab([reads], files))) }
+fn lost_for(result: Str, codes: [Str], files: Str) -> List<Text> {
+  names_in(reports.rebuild(lab(codes, files), result, false))
+}
+
+const total = "\nopen('all', 'w')"
+
+// What's missing for a script with these reads, which both commands have to agree on.
+fn lost(reads: Str, files: Str) -> List<Text> {
+  names = lost_for("all", [reads + total], files)
+  expect names_in(reports.check(lab([reads], files))) == names
+  names
+}
 
 const asks = "h = input(); r = input()\n"
 const searches = "for f in glob.glob('raw/*.csv'):\n  h = os.path.basename(f)[:-4]; open(f)\n  "
+const with_depths = searches + `open(f"depth/{h}")` + total
 
 test "a blank that isn't shared stays a blank" {
   expect lost(
@@ -78,6 +89,63 @@ test "a file outside the folder isn't checked" {
 }
 
 test "a script that writes one borehole's file doesn't excuse another's" {
-  surveyed = lab([searches + `open(f"depth/{h}")`, "open('depth/A', 'w')"], "raw/A.csv raw/B.csv")
+  surveyed = lab([with_depths, "open('depth/A', 'w')"], "raw/A.csv raw/B.csv")
   expect names_in(reports.check(surveyed)) == ["depth/B"]
+  expect names_in(reports.rebuild(surveyed, "all", false)) == ["depth/B"]
+}
+
+test "a borehole counts if an earlier script names its file" {
+  expect lost_for("all", [with_depths, "open('raw/B.csv', 'w')"], "raw/A.csv depth/A")
+    == ["depth/B"]
+}
+
+test "a borehole counts even if the rest of its file's name isn't known yet" {
+  split = asks + `open(f"field/{h}"); open(f"raw/{h}_{r}", "w")`
+  gather = asks + `open(f"raw/{h}_{r}"); open(f"depth/{h}")` + total
+  expect lost_for("all", [split, gather], "field/A field/B depth/A") == ["depth/B"]
+}
+
+test "nothing is missing for a borehole that only a run could name" {
+  download = asks + `open(f"raw/BH{h}.csv", "w")`
+  expect lost_for("all", [with_depths, download], "depth/A") == []
+}
+
+test "a result for one site needs each of that site's boreholes, and no other's" {
+  script = asks + `open(f"raw/{r}/{h}"); open(f"depth/{r}/{h}"); open(f"site/{r}", "w")`
+  files = "raw/N/A raw/N/B raw/S/B raw/S/C depth/N/A depth/S/B"
+  expect lost_for("site/N", [script], files) == ["depth/N/B"]
+  expect lost_for("site/S", [script], files) == ["depth/S/C"]
+}
+
+test "another site's file doesn't stand in for the one that the result names" {
+  script = "r = input()\n" + searches + `open(f"depth/{r}/{h}"); open(f"site/{r}", "w")`
+  expect lost_for("site/N", [script], "raw/A.csv raw/B.csv depth/N/A depth/S/B") == ["depth/N/B"]
+}
+
+test "a result that gathers some boreholes isn't held up by the rest" {
+  join = searches + `open(f"depth/{h}"); open(f"clean/{h}", "w")`
+  gather = "[open(f) for f in glob.glob('clean/N*')]" + total
+  expect lost_for("all", [join, gather], "raw/N1.csv raw/N2.csv raw/S1.csv depth/N1")
+    == ["depth/N2"]
+}
+
+test "a file that two scripts may write needs what it does when it's asked for alone" {
+  codes = [
+    with_depths,
+    asks + `open(f"old/{h}"); open(f"depth/{h}", "w")`,
+    asks + `open(f"new/{h}"); open(f"depth/{h}", "w")`,
+  ]
+
+  expect lost_for(each("all", "depth/A"), codes, "raw/A.csv old/A new/B") == ["new/A"]
+}
+
+test "a later script's result isn't a borehole once the user rules out feedback" {
+  codes = [
+    asks + `open(f"{h}.csv"); open(f"depth/{h}"); open(f"clean/{h}", "w")`,
+    asks + `open(f"clean/{h}"); open(f"{h}_stats.csv", "w")` + total,
+  ]
+
+  surveyed = lab(codes, "A.csv A_stats.csv B.csv depth/A")
+  expect reports.rebuild(surveyed, "all", false).text.starts_with("There's no order")
+  expect names_in(reports.rebuild(surveyed, "all", true)) == ["depth/B"]
 }
