@@ -7,7 +7,8 @@ import ./survey { Need, Survey }
 pub fn in_folder(survey: Survey) -> List<Need> {
   var needs = List<Need>()
   for position, reading in survey.reads {
-    needs.push(Need { reading: position, forms: [reading.pattern] })
+    whole = Need { reading: position, forms: [reading.pattern] }
+    if survey.is_missing(whole) { needs.push(whole) }
   }
 
   for script in 0..survey.scripts.size {
@@ -22,10 +23,10 @@ pub fn in_folder(survey: Survey) -> List<Need> {
     }
 
     counted = census.counted(survey)
-    needs.append(census.gaps(survey, counted))
+    needs.append(census.gaps(survey, counted).filter(gap => survey.is_missing(gap)))
   }
 
-  needs.filter(need => survey.is_missing(need)).sorted_by(need => need.reading)
+  needs.sorted_by(need => need.reading)
 }
 
 // Puts each read's needs together, with nothing said twice. A read that has no file at all is left

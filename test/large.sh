@@ -26,3 +26,11 @@ grep -qxF '  100. c_00.py' out
 "$PROGRAM" rebuild lab total > out
 [ "$(grep -c '^  raw/' out)" = 10000 ]
 grep -qxF '  201. total.py' out
+
+# Two of 5,000 depth files are lost, and the boreholes that need them come down a chain of 100.
+mkdir lab/depth
+(cd lab/depth && seq -f 'BH%04g.txt' 0 4999 | xargs touch && rm BH0007.txt BH4321.txt)
+echo "h = input(); open(f'c/99/{h}.csv'); open(f'depth/{h}.txt'); open('deep', 'w')" > lab/deep.py
+if "$PROGRAM" rebuild lab deep > out; then exit 1; fi
+printf '  depth/BH%s.txt, which deep.py:1 reads\n' 0007 4321 > expected
+sed '1,/^Missing inputs:/d' out | diff expected -

@@ -29,6 +29,24 @@ done
 [ "$(cat fresh/averages/BH02.txt)" = 2.54 ]
 [ ! -e fresh/raw/BH01 ]
 
+# Whichever file is lost, it's reported just when the script really does stop for want of it.
+mkdir -p whole/raw whole/depth whole/holes/A whole/holes/B
+(cd whole && touch raw/A.csv raw/B.csv depth/A.txt depth/B.txt depth/spare.txt holes/A/log holes/B/log)
+cat > whole/join.py <<'PYTHON'
+from pathlib import Path
+for f in Path("raw").glob("*.csv"):
+    open(f"depth/{f.stem}.txt"), open(f), open(f"holes/{f.stem}/log")
+open("all.csv", "w")
+PYTHON
+for file in $(cd whole && ls raw/* depth/* holes/*/log); do
+  rm -rf damaged && cp -R whole damaged && rm "damaged/$file"
+  if (cd damaged && python3 join.py 2> /dev/null); then stops=0; else stops=1; fi
+  for command in 'check damaged' 'rebuild damaged all.csv'; do
+    expect_exit $stops $command
+    [ $stops = 0 ] || expect_line "  $file, which join.py:3 reads"
+  done
+done
+
 # Scripts are never run, and the folder is left as it was.
 mkdir lab
 echo "open('ran', 'w'); open('$PWD/ran', 'w')" > lab/writes.py
