@@ -149,3 +149,11 @@ test "a later script's result isn't a borehole once the user rules out feedback"
   expect reports.rebuild(surveyed, "all", false).text.starts_with("There's no order")
   expect names_in(reports.rebuild(surveyed, "all", true)) == ["depth/B"]
 }
+
+test "a file that's there isn't missing, even if it looks like a script's result" {
+  clean = asks + `open(f"{h}.csv"); open(f"{h}_clean.csv", "w"); open(f"plots/{h}", "w")`
+  expect lost_for("plots/A_clean", [clean], "A.csv A_clean.csv") == []
+
+  join = searches + `open(f"depth/{h}"); open(f"depth/{h}_old", "w")`
+  expect lost(join, "raw/A.csv raw/A_old.csv depth/A depth/A_old") == []
+}
