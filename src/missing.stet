@@ -32,6 +32,15 @@ pub fn in_folder(survey: Survey) -> List<Need> {
 // Puts each read's needs together, with nothing said twice. A read that has no file at all is left
 // with its pattern, and any other with the exact names.
 pub fn by_read(survey: Survey, needs: [Need]) -> List<List<Need>> {
+  // **A file that's there is never listed.**
+  claim every group in result {
+    every need in group {
+      every form in need.forms {
+        not (form.is_exact() and survey.listing.names.has(form.fixed_start()))
+      }
+    }
+  }
+
   needs.group_by(need => need.reading).map((reading, group) => {
     is_bare = survey.is_missing(Need { reading, forms: [survey.reads[reading].pattern] })
     repeats = Set.of(nestings(group).map(((outer, inner)) => if is_bare { inner } else { outer }))
