@@ -3,10 +3,17 @@ import ./patterns { Pattern }
 
 // A file is known by its position in `names`, which is sorted.
 pub type Listing { pub readonly names: List<Text>, spellings: List<List<Char>> }
+  claim @names.is_sorted()
 
 pub fn Listing.new(unsorted: [Text]) -> Listing {
   names = unsorted.sorted()
   Listing { spellings: names.map(name => name.char_list()), names }
+}
+
+pub fn Listing.has(self, name: Text) -> Bool {
+  claim result == @names.has(name)
+
+  @names.get(@names.partition_point(each => each < name)) == name
 }
 
 // The files that a pattern matches, in order.

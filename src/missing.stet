@@ -41,7 +41,12 @@ pub fn by_read(survey: Survey, needs: [Need]) -> List<List<Need>> {
     }
   }
 
-  needs.group_by(need => need.reading).map((reading, group) => {
+  needs.group_by(need => need.reading).map((reading, wanted) => {
+    // The searches pass over a file that looks like a script's result, but it isn't missing.
+    group = wanted.filter(
+      need => not need.forms.any(form => form.is_exact() and survey.listing.has(form.fixed_start()))
+    )
+
     is_bare = survey.is_missing(Need { reading, forms: [survey.reads[reading].pattern] })
     repeats = Set.of(nestings(group).map(((outer, inner)) => if is_bare { inner } else { outer }))
     group.filter(need => not repeats.has(need))
