@@ -1,21 +1,20 @@
 # Notes
 
 ## Open questions
-- **Does one borehole's result depend on the others?** A blank that's in both a script's input name and its output name is taken to tie the two together, so plots/BH07.png needs only raw/BH07.csv. That's wrong for a script that carries a total from one borehole to the next.
-- **Is a folder's top where its scripts are run from?** The spec doesn't say. A relative name is taken to start there, even for a script in a subfolder.
-- **Should a circle that looks like an accident of naming be broken without asking?** It isn't, since the spec says that every producer comes first. The user has to pass `--assume-no-feedback`.
-- **Do the scripts name the folder by an absolute path, such as D:\cores?** Such names are matched with each other, but not with relative names or with the file list.
+- **Should a search count boreholes if its files are never opened?** It doesn't, since the ticket goes by reads. So if a script only takes names from raw/*.csv and has one read, depth/{hole}.txt, a lost depth file isn't noticed.
+- **Should a search within one borehole, such as logs/{hole}/*.las, alone say which boreholes count?** It does, by the ticket's words, unless another read opens the files that the borehole's name came from. So a borehole with no logs isn't checked for its other files.
 
 ## Rules that must always hold
 1. When I follow a rebuilding order, no script runs before a script that makes what it reads. If no such order exists, I'm told so, and am not given one.
 2. If two scripts may write the same file, I'm told.
 3. A blank that appears twice in one name stands for the same text both times.
-4. A result's list of original inputs has every file that it's made from, and a file that's needed but gone is reported as missing.
+4. A result's list of original inputs has every file that it's made from, and a file that's needed but gone is reported as missing, even when other boreholes still have theirs.
 5. If a script or a file name can't be worked out, I'm told. It's never passed over in silence.
 6. My scripts are never run, and nothing in my folder is changed.
+7. A file that's there is never reported as missing.
 
 ## Other rules
-- A script is a file whose name ends in .py. The folders .git, .hg, .svn, .venv, .ipynb_checkpoints and \_\_pycache\_\_ are skipped, and links to folders aren't followed.
+- A script is a file whose name ends in .py. The folders .git, .hg, .svn, .venv, .ipynb_checkpoints and \_\_pycache\_\_ are skipped, and links to folders aren't followed. What's in them counts as not there.
 - Names are case-sensitive, and a backslash in a script's path is a slash.
 - An unknown value has no slash in it, unless it was made from a path or is only ever a name's first folder.
 - A command-line option whose default looks like a path has that value. Any other option is a blank.
@@ -27,6 +26,11 @@
 - If two scripts may write a file that's needed, both are in the order, and the conflict is reported with it.
 - A file that one script reads and then rewrites is an original. One that it writes and then reads back isn't an input.
 - If a result reads all of clean/*.csv, each such file that's there now has to be rebuildable, or its input is reported as missing.
+- A script's own results aren't boreholes, even if they fit one of its reads. Nor is BH1_depth.csv, for a script that reads both {hole}.csv and {hole}_depth.csv.
+- A lost file that its script would read and then rewrite is missing, in `check` too.
+- If a name can be split in several ways, as BH_1_a can for {hole}_{run}, a file for any of them will do. If there's none, one line gives them all.
+- A read of raw/{hole}.csv opens what a listing of raw found if the hole is a listed name with its extension cut off.
+- A wildcard matches a name that starts with a dot, so raw/._BH1.csv counts as a borehole.
 - The order keeps every link between its scripts, even one that the result doesn't use. Ties go by name.
 - `rebuild` lists everything that wasn't understood, in any script, since that script may be a producer.
 - A script that takes more than two million steps to follow is reported, and what was found up to there still counts.

@@ -111,8 +111,7 @@ pub fn Census.counted(edit self, survey: Survey) -> List<Candidates> {
 pub fn Census.gaps(edit self, survey: Survey, boreholes: [Candidates]) -> List<Need> {
   var gaps = Set<Need>()
   for reading in copy @reads {
-    // Every script that may write a file has to be able to, so it isn't enough that one of them
-    // can.
+    // If several scripts may write a file, each of them needs its inputs for it.
     has_rivals = survey.producers[reading].size > 1
     for candidates in boreholes {
       if has_rivals or not candidates.any(borehole => @is_served(survey, reading, borehole)) {

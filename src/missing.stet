@@ -42,7 +42,7 @@ pub fn by_read(survey: Survey, needs: [Need]) -> List<List<Need>> {
   }
 
   needs.group_by(need => need.reading).map((reading, wanted) => {
-    // The searches pass over a file that looks like a script's result, but it isn't missing.
+    // A file that looks like a script's result isn't an original, but nor is it missing.
     group = wanted.filter(
       need => not need.forms.any(form => form.is_exact() and survey.listing.has(form.fixed_start()))
     )
