@@ -482,3 +482,245 @@ test "a read with no file at all has one line, with its pattern" with scenarios 
       """)
   })
 }
+
+const listing_script = """
+  import os
+  for name in os.listdir("raw"):
+      hole = os.path.splitext(name)[0]
+      text = open(os.path.join("raw", name)).read()
+      text += open(f"depth/\{hole}.txt").read()
+      os.makedirs("clean", exist_ok=True)
+      open(f"clean/\{hole}.csv", "w").write(text)
+  """
+
+test "check reports the lost file of a borehole that's cut from a listed name" with scenarios {
+  files = [
+    ("join.py", listing_script),
+    ("raw/BH1.csv", ""),
+    ("raw/BH2.csv", ""),
+    ("depth/BH1.txt", ""),
+    ("depth/BH3.txt", ""),
+  ]
+
+  with_lab(files, () => {
+    expect run_command("check lab") == printed(1, """
+      Missing inputs:
+        depth/BH2.txt, which join.py:5 reads
+
+      Outputs that aren't there:
+        clean/\{hole}.csv, which join.py:7 writes
+      """)
+  })
+}
+
+test "a listed file is tied to its borehole" with scenarios {
+  files = [
+    ("join.py", listing_script),
+    ("raw/BH1.csv", ""),
+    ("raw/BH2.csv", ""),
+    ("depth/BH1.txt", ""),
+    ("raw/BH10.csv", ""),
+    ("depth/BH2.txt", ""),
+    ("depth/BH10.txt", ""),
+  ]
+
+  with_lab(files, () => {
+    expect run_command("rebuild lab clean/BH1.csv") == printed(0, """
+      Original inputs:
+        depth/BH1.txt
+        raw/BH1.csv
+
+      Scripts to run, in order:
+        1. join.py
+      """)
+  })
+}
+
+test "a walk says which boreholes count, whatever their endings" with scenarios {
+  join = """
+    import os
+    for root, folders, names in os.walk("raw"):
+        for name in names:
+            hole = name.rsplit(".", 1)[0]
+            text = open(os.path.join(root, name)).read()
+            text += open(f"depth/\{hole}.txt").read()
+            os.makedirs("clean", exist_ok=True)
+            open(f"clean/\{hole}.csv", "w").write(text)
+    """
+
+  files = [
+    ("join.py", join),
+    ("total.py", total_script),
+    ("raw/1987/BH1.csv", ""),
+    ("raw/1992/BH2.dat", ""),
+    ("depth/BH1.txt", ""),
+  ]
+
+  with_lab(files, () => {
+    expect run_command("rebuild lab all.csv") == printed(1, """
+      Original inputs:
+        depth/BH1.txt
+        raw/1987/BH1.csv
+        raw/1992/BH2.dat
+
+      Scripts to run, in order:
+        1. join.py
+        2. total.py
+
+      Missing inputs:
+        depth/BH2.txt, which join.py:6 reads
+      """)
+  })
+}
+
+test "a file that's skipped for its suffix is neither a borehole nor an input" with scenarios {
+  join = """
+    from pathlib import Path
+    text = ""
+    for f in Path("raw").iterdir():
+        if f.suffix != ".csv":
+            continue
+        text += f.read_text()
+        text += Path(f"depth/\{f.stem}.txt").read_text()
+    Path("all.csv").write_text(text)
+    """
+
+  files = [
+    ("join.py", join),
+    ("raw/BH1.csv", ""),
+    ("raw/BH2.csv", ""),
+    ("depth/BH1.txt", ""),
+    ("raw/README.txt", ""),
+  ]
+
+  with_lab(files, () => {
+    expect run_command("rebuild lab all.csv") == printed(1, """
+      Original inputs:
+        depth/BH1.txt
+        raw/BH1.csv
+        raw/BH2.csv
+
+      Scripts to run, in order:
+        1. join.py
+
+      Missing inputs:
+        depth/BH2.txt, which join.py:7 reads
+      """)
+  })
+}
+
+test "a test of the ending may ignore its case" with scenarios {
+  join = """
+    import os
+    text = ""
+    for name in os.listdir("raw"):
+        if name.lower().endswith(".las"):
+            hole = name[:-4]
+            text += open("raw/" + name).read()
+            text += open(f"depth/\{hole}.txt").read()
+    open("all.csv", "w").write(text)
+    """
+
+  files = [
+    ("join.py", join),
+    ("raw/BH1.las", ""),
+    ("raw/BH2.LAS", ""),
+    ("raw/README.txt", ""),
+    ("depth/BH1.txt", ""),
+  ]
+
+  with_lab(files, () => {
+    expect run_command("rebuild lab all.csv") == printed(1, """
+      Original inputs:
+        depth/BH1.txt
+        raw/BH1.las
+        raw/BH2.LAS
+
+      Scripts to run, in order:
+        1. join.py
+
+      Missing inputs:
+        depth/BH2.txt, which join.py:7 reads
+      """)
+  })
+}
+
+test "a search says which boreholes count even if its files are never opened" with scenarios {
+  join = """
+    from pathlib import Path
+    holes = sorted(f.stem for f in Path("raw").glob("*.csv"))
+    text = ""
+    for hole in holes:
+        text += open(f"depth/\{hole}.txt").read()
+    open("all.csv", "w").write(text)
+    """
+
+  files = [("join.py", join), ("raw/BH1.csv", ""), ("raw/BH2.csv", ""), ("depth/BH1.txt", "")]
+
+  with_lab(files, () => {
+    expect run_command("rebuild lab all.csv") == printed(1, """
+      Original inputs:
+        depth/BH1.txt
+
+      Scripts to run, in order:
+        1. join.py
+
+      Missing inputs:
+        depth/BH2.txt, which join.py:5 reads
+      """)
+  })
+}
+
+test "each listed folder is a borehole, and a plain file isn't" with scenarios {
+  join = """
+    import os
+    text = ""
+    for hole in os.listdir("holes"):
+        if os.path.isdir(f"holes/\{hole}"):
+            text += open(f"holes/\{hole}/gamma.las").read()
+    open("all.csv", "w").write(text)
+    """
+
+  files = [
+    ("join.py", join),
+    ("holes/BH1/gamma.las", ""),
+    ("holes/BH2/notes.txt", ""),
+    ("holes/README.txt", ""),
+  ]
+
+  with_lab(files, () => {
+    expect run_command("rebuild lab all.csv") == printed(1, """
+      Original inputs:
+        holes/BH1/gamma.las
+
+      Scripts to run, in order:
+        1. join.py
+
+      Missing inputs:
+        holes/BH2/gamma.las, which join.py:5 reads
+      """)
+  })
+}
+
+test "a borehole that's taken from a found name in some other way is reported" with scenarios {
+  join = """
+    import glob, re
+    for f in glob.glob("raw/*.csv"):
+        hole = re.search("BH[0-9]+", f).group(0)
+        text = open(f).read()
+        text += open(f"depth/\{hole}.txt").read()
+        open("all.csv", "a").write(text)
+    """
+
+  files = [("join.py", join), ("raw/BH1.csv", ""), ("raw/BH2.csv", ""), ("depth/BH1.txt", "")]
+
+  with_lab(files, () => {
+    expect run_command("check lab") == printed(1, """
+      Not understood:
+        join.py:5 reads depth/\{hole}.txt, whose boreholes can't be worked out
+
+      Outputs that aren't there:
+        all.csv, which join.py:6 writes
+      """)
+  })
+}
