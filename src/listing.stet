@@ -27,7 +27,7 @@ pub fn Listing.matching(self, pattern: Pattern) -> List<Size> {
   var files = List<Size>()
   for file in first..@names.size {
     if not @names[file].starts_with(start) { break }
-    if pattern.matches(@spellings[file]) { files.push(file) }
+    if pattern.fits(@spellings[file]) { files.push(file) }
   }
 
   files

@@ -2,7 +2,7 @@
 import ./patterns { Blank, Pattern, Piece }
 
 // Reads a pattern such as raw/<hole>.csv. A blank's first character may give its kind: # for a
-// number, ? for one character, * for a wildcard and / for folders.
+// number, ? for one character, * for a wildcard, / for folders and . for an ending.
 pub fn pattern(notation: Str) -> Pattern {
   var pieces = List<Piece>()
   for section in notation.split('<') {
@@ -20,6 +20,7 @@ fn blank(name: Str) -> Blank {
     '?' => Blank { name, alphabet: :name, extent: :one }
     '*' => Blank { name, alphabet: :name, extent: :zero_or_more }
     '/' => Blank { name, alphabet: :path, extent: :folders }
+    '.' => Blank { name, alphabet: :name, extent: :ending }
     else => Blank { name, alphabet: :name, extent: :one_or_more }
   }
 }

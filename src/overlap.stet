@@ -88,12 +88,37 @@ fn empty_or_not(variable: Variable) -> List<Guess>? {
     :one | :one_or_more => return none
     :zero_or_more => [:variable(Variable { ..variable, extent: :one_or_more })]
     :folders => [:variable(Variable { ..variable, extent: :zero_or_more }), :fixed('/')]
+    :ending => with_dot(variable)
   }
 
   [[(variable.id, filled)], [(variable.id, [])]]
 }
 
+fn with_dot(ending: Variable) -> List<Symbol> {
+  [:fixed('.'), :variable(Variable { id: ending.id, alphabet: :dotless, extent: :zero_or_more })]
+}
+
+// What's known at the start about the endings of two patterns that stand for one name. `left` and
+// `right` are their symbols.
+fn endings(a: Pattern, b: Pattern, left: [Symbol], right: [Symbol]) -> Guess {
+  variables = [left, right].filter_map(side => {
+    if side.last() is some(:variable(last)) and last.extent is :ending { last } else { none }
+  })
+
+  first = variables.first() else return []
+  ending: List<Symbol> = if a.has_dot() or b.has_dot() {
+    with_dot(first)
+  } else if a.is_exact() or b.is_exact() {
+    []
+  } else {
+    [:variable(first)]
+  }
+
+  variables.map(variable => (variable.id, ending))
+}
+
 fn narrower(a: Alphabet, b: Alphabet) -> Alphabet {
+  if (a, b) is (:number, :dotless) | (:dotless, :number) { return :integer }
   if Int(a) < Int(b) { a } else { b }
 }
 
@@ -132,8 +157,8 @@ fn example_of(symbols: [Symbol]) -> Text {
   for symbol in symbols {
     match symbol {
       :fixed(char) => name.push_char(char)
-      :variable(variable) => if variable.extent is not :folders {
-        name.push(if variable.alphabet is :number { '1' } else { 'x' })
+      :variable(variable) => if variable.extent is not :folders | :ending {
+        name.push(if variable.alphabet is :integer | :number { '1' } else { 'x' })
       }
     }
   }
@@ -164,10 +189,11 @@ pub fn between(a: Pattern, b: Pattern) -> Overlap {
   var blanks = List<Blank>()
   left = to_symbols(a, edit blanks, 0)
   right = to_symbols(b, edit blanks, blanks.size)
-  start = Equation.canceled(left, right) else return :disjoint
+  known = endings(a, b, left, right)
+  start = Equation { left, right }.after(known) else return :disjoint
 
   var seen = Set<Equation>(), waiting = Deque<(Equation, List<Symbol>)>(), work = 0
-  waiting.push_back((start, left))
+  waiting.push_back((start, substitute(known, left)))
   while waiting.pop_front() is some((equation, name)) {
     if equation.size() == 0 { return :example(example_of(name)) }
     work += equation.size() + name.size
@@ -195,8 +221,11 @@ fn to_pattern(symbols: [Symbol], blanks: [Blank]) -> Pattern {
 
   pieces = symbols.map(symbol => match symbol {
     :fixed(char) => Piece.fixed(char)
-    :variable(each) =>
-      Piece.blank(Blank { name: names[each.id], alphabet: each.alphabet, extent: each.extent })
+    :variable(each) => {
+      // What's left of the ending {.*} once its dot is spelled out is {*}.
+      name = if each.extent is :ending { names[each.id] } else { names[each.id].trim_prefix(".") }
+      Piece.blank(Blank { name, alphabet: each.alphabet, extent: each.extent })
+    }
   })
 
   Pattern { pieces }
@@ -212,10 +241,11 @@ pub fn narrow(input: Pattern, output: Pattern, wanted: Pattern) -> List<Pattern>
   left = to_symbols(output, edit blanks, 0)
   carried = to_symbols(input, edit blanks, 0)
   right = to_symbols(wanted, edit blanks, blanks.size)
-  start = Equation.canceled(left, right) else return []
+  known = endings(output, wanted, left, right)
+  start = Equation { left, right }.after(known) else return []
 
-  var seen = Set<(Equation, List<Symbol>)>(), waiting = [(start, carried)].list(), work = 0
-  var forms = List<Pattern>()
+  var seen = Set<(Equation, List<Symbol>)>(), forms = List<Pattern>(), work = 0
+  var waiting = [(start, substitute(known, carried))].list()
   while waiting.pop() is some((equation, name)) {
     if equation.size() == 0 { forms.push(to_pattern(name, blanks)) }
     work += equation.size() + name.size

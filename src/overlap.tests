@@ -49,11 +49,11 @@ type Tokens = List<Token> where it.size <= 5
 
 fn from_tokens(tokens: [Token]) -> Pattern { pattern(tokens.map(token => token.notation).join("")) }
 
-fn names_up_to(size: Size) -> List<List<Char>> {
+fn names_up_to(size: Size, alphabet: Str = "a1/") -> List<List<Char>> {
   if size == 0 { return [[]] }
   var names: List<List<Char>> = [[]]
-  for name in names_up_to(size - 1) {
-    for char in "a1/".chars { names.push(name + [char]) }
+  for name in names_up_to(size - 1, alphabet) {
+    for char in alphabet.chars { names.push(name + [char]) }
   }
 
   names
@@ -147,4 +147,28 @@ test "what's open in the name settles no blank" {
   expect ways("<x>.csv", "BH<*>.csv") == [`{x},{y}`]
   expect ways("<x>_<y>", "BH<part>") == [`{x},{y}`]
   expect ways("<x>/<y>.csv", "BH1/<part>") == [`BH1,{y}`]
+}
+
+test "no name that fits two patterns is missed for its ending" {
+  starts = ["", "1", "1.", "1.1", ".", "<x>", "<*>", "<#n>", "<?>.", "<x>.1", "</><x>", "<x><.>1"]
+  all = starts.flat_map(start => [pattern(start), pattern(start + "<.>")].list())
+  names = names_up_to(5, "a1./")
+  for a in all {
+    fitting = names.filter(name => a.fits(name))
+    for b in all {
+      match between(a, b) {
+        :example(name) => expect a.matches(name.char_list()) and b.matches(name.char_list())
+        else => expect not fitting.any(name => b.fits(name))
+      }
+    }
+  }
+}
+
+test "a name is only split from its ending at the last dot" {
+  expect ways("<x><.>", "BH1.5.csv") == [`BH1.5,{y}`]
+  expect ways("<x><.>", each("BH1", "BH1<.>")) == [`BH1,{y}`]
+  expect narrowed("depth/<x>", "clean/<x><.>", each("clean/BH1.csv", "clean/BH1<.e>"))
+    == ["depth/BH1"]
+  expect narrowed("raw/<x><.*>", "clean/<x>.csv", "clean/BH1.csv") == [`raw/BH1{.*}`]
+  expect narrowed("field/<x>.dat", "raw/<x>.csv", "raw/BH1<.>") == ["field/BH1.dat"]
 }

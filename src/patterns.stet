@@ -1,10 +1,12 @@
 // File names with blanks in them, such as raw/{hole}/{hole}.csv, and the names that they stand for.
 
-// The characters that may fill a blank. Each alphabet includes the ones before it.
-pub type Alphabet = number | name | path
+// The characters that may fill a blank. Each alphabet includes the ones before it, except that a
+// number may have a dot.
+pub type Alphabet = integer | number | dotless | name | path
 
 // How much text may fill a blank. `folders` is either nothing, or text that ends with a slash.
-pub type Extent = one | one_or_more | zero_or_more | folders
+// `ending` is either nothing, or a dot and then text with no other.
+pub type Extent = one | one_or_more | zero_or_more | folders | ending
 
 // Blanks that are equal are the same blank, and stand for the same text.
 pub data Blank { name: Text, alphabet: Alphabet, extent: Extent }
@@ -20,7 +22,9 @@ pub const open_text: Char = '\0'
 
 pub fn Alphabet.has(self, char: Char) -> Bool {
   match self {
+    :integer => char is '0'..='9' | '-' or char == open_text
     :number => char is '0'..='9' | '-' | '.' or char == open_text
+    :dotless => char != '/' and char != '.'
     :name => char != '/'
     :path => true
   }
@@ -32,6 +36,7 @@ pub fn Blank.accepts(self, text: [Char]) -> Bool {
     :one_or_more => text.size >= 1
     :zero_or_more => true
     :folders => text.is_empty() or text[text.size - 1] == '/'
+    :ending => text.is_empty() or (text[0] == '.' and not text[1..].has('.'))
   }
 
   has_right_extent and text.all(char => @alphabet.has(char))
@@ -197,6 +202,34 @@ pub fn Pattern.matches(self, name: [Char]) -> Bool {
     and fill(@pieces, name, edit filling)
 }
 
+// What follows the last of the pattern's folders.
+pub fn Pattern.base_name(self) -> Pattern {
+  at = @pieces.find_last_where(
+    piece => piece == :fixed('/') or (piece is :blank(blank) and blank.extent is :folders)
+  )
+
+  Pattern { pieces: copy @pieces[(at else -1) + 1..] }
+}
+
+// The blank that the pattern ends with, if it stands for a name's ending.
+pub fn Pattern.ending(self) -> Blank? {
+  if @pieces.last() is some(:blank(blank)) and blank.extent is :ending { blank } else { none }
+}
+
+// Whether each of the pattern's names has an ending. As in Python, a dot that starts a name doesn't
+// start its ending.
+pub fn Pattern.has_dot(self) -> Bool {
+  @base_name().pieces.find_last(:fixed('.')) is some(at) and at > 0
+}
+
+// Whether the name matches, with its own ending in any blank that's for one. So raw/BH1.5 is no
+// file of borehole BH1.5's, though raw/BH1.5.csv is.
+pub fn Pattern.fits(self, name: [Char]) -> Bool {
+  blank = @ending() else return @matches(name)
+  start = if Pattern.exact(name).has_dot() { name.find_last('.') } else { none }
+  @filled([Value { blank, text: copy name[(start else name.size)..] }]).matches(name)
+}
+
 // A pattern with no blanks.
 pub fn Pattern.exact(name: [Char]) -> Pattern {
   Pattern { pieces: name.map(char => Piece.fixed(char)) }
@@ -219,6 +252,7 @@ pub fn Pattern.text(self) -> Text {
 pub fn Pattern.sample(self) -> Text {
   var name = ""
   for piece in @pieces {
+    if piece is :blank(blank) and blank.extent is :ending { name.push('.') }
     name.push_char(if piece is :fixed(char) { char } else { open_text })
     if piece is :blank(blank) and blank.extent is :folders { name.push('/') }
   }

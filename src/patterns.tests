@@ -42,3 +42,18 @@ test "a long row of blanks doesn't take forever over a name that can't match" {
   expect not is_match(row, "BH1_" + "x".repeat(200) + ".csv")
   expect is_match(row, "x".repeat(200) + "_BH1.csv")
 }
+
+test "an ending starts at the last dot, and a name with no dot has none" {
+  (stem, name, is_its_file) = each(
+    ("BH1", "BH1.csv", true),
+    ("BH1", "BH1", true),
+    ("BH1", "BH10.csv", false),
+    ("BH1", "BH1.5.csv", false),
+    ("BH1.5", "BH1.5.csv", true),
+    ("BH1.5", "BH1.5", false),
+    (".keep", ".keep", true),
+    ("", ".keep", false),
+  )
+
+  expect pattern("v1.0/{stem}<.>").fits("v1.0/{name}".char_list()) == is_its_file
+}
