@@ -18,13 +18,14 @@ pub data Ancestry {
 // A write, and the names that are wanted of it.
 data Job { write: Size, wanted: List<Pattern> }
 
-type Search {
-  found: Ancestry = Ancestry {},
+pub type Search {
+  pub readonly found: Ancestry = Ancestry {},
   ignored: Set<Feed>,
   seen: Set<Need> = Set(),
   trail: Set<Size> = Set(),  // the scripts between here and the result
   has_met_circle: Bool = false,
   reads_met: Set<Size> = Set(),                   // in the order in which they were first met
+  steps: List<Size> = [],                         // the scripts to run, in order, once that's known
   unchecked: List<Job> = [],                      // jobs for which some borehole may lack a file
   boreholes: Map<Job, List<Candidates>> = Map(),  // those that count, for each job that's checked
 }
@@ -50,9 +51,17 @@ fn Job.need(self, survey: Survey, reading: Size) -> Need {
 
 // The writes that may give a need its file.
 fn Search.jobs_for(self, survey: Survey, need: Need) -> List<Job> {
-  survey.producers[need.reading].filter_map(write => {
-    if @ignored.has(Feed { write, reading: need.reading }) { return none }
-    wanted = need.forms.filter(form => overlap.is_possible(survey.writes[write].pattern, form))
+  writes = survey.producers[need.reading].filter(write => not @ignored.has(Feed {
+    write,
+    reading: need.reading,
+  }))
+
+  jobs_among(survey, writes, need.forms)
+}
+
+fn jobs_among(survey: Survey, writes: [Size], forms: [Pattern]) -> List<Job> {
+  writes.filter_map(write => {
+    wanted = forms.filter(form => overlap.is_possible(survey.writes[write].pattern, form))
     if wanted.is_empty() { none } else { Job { write, wanted } }
   })
 }
@@ -109,7 +118,28 @@ fn Search.supply(edit self, survey: Survey, need: Need) {
 fn Search.files_for(edit self, survey: Survey, need: Need) -> List<List<Pattern>> {
   jobs = @jobs_for(survey, need)
   present = need.forms.flat_map(form => survey.listing.matching(form))
-  var files = survey.inputs(survey.reads[need.reading], present, jobs.map(job => job.write))
+  survey.inputs(survey.reads[need.reading], present, jobs.map(job => job.write))
+    + @made_by(survey, jobs)
+}
+
+// The same, for one of a job's searches. What it finds isn't an input, so it adds no step.
+fn Search.files_in_reach(
+  edit self,
+  survey: Survey,
+  job: Job,
+  position: Size,
+) -> List<List<Pattern>> {
+  (finder, output) = (survey.finders[position], survey.writes[job.write])
+  forms = narrowed(finder.search.reach(), output.pattern, job.wanted)
+  present = forms.flat_map(form => survey.listing.matching(form))
+  earlier = @steps.first_items(@steps.find(output.script) else 0)
+  writes = finder.producers.filter(write => earlier.has(survey.writes[write].script))
+  survey.named(present.filter(file => finder.files.has(file)))
+    + @made_by(survey, jobs_among(survey, writes, forms))
+}
+
+fn Search.made_by(edit self, survey: Survey, jobs: [Job]) -> List<List<Pattern>> {
+  var files = List<List<Pattern>>()
   for job in jobs {
     @check_boreholes(survey, job)
     output = survey.writes[job.write].pattern
@@ -135,6 +165,10 @@ fn Search.check_boreholes(edit self, survey: Survey, job: Job) {
   var census = Census.new(survey, write.script, also: blanks)
   needs = Map.of(census.reads, reading => (reading, job.need(survey, reading)))
   for reading, need in needs { census.add(survey, reading, @files_for(survey, need)) }
+  for finder in copy census.finders {
+    census.add_search(survey, finder, @files_in_reach(survey, job, finder))
+  }
+
   counted = census.counted(survey)
 
   tied = overlap.agreed(job.wanted.flat_map(form => overlap.values(blanks, write.pattern, form)))
@@ -146,7 +180,7 @@ fn Search.check_boreholes(edit self, survey: Survey, job: Job) {
   @boreholes[job] = counted
 }
 
-pub fn of(survey: Survey, result_name: Str, ignored: Set<Feed>) -> Ancestry {
+pub fn of(survey: Survey, result_name: Str, ignored: Set<Feed>) -> Search {
   name = result_name.char_list()
   var search = Search { ignored }
   for position, write in survey.writes {
@@ -155,18 +189,18 @@ pub fn of(survey: Survey, result_name: Str, ignored: Set<Feed>) -> Ancestry {
     }
   }
 
-  // The boreholes are checked last, when it's known that there's no circle to go round forever.
-  // That only adds to what's missing.
-  var found = copy search.found
-  while not search.has_met_circle and search.unchecked.pop() is some(job) {
-    search.check_boreholes(survey, job)
-  }
+  search
+}
 
-  if search.found.missing.size > found.missing.size {
-    found.missing = search.found.missing.sorted_by(
-      need => search.reads_met.position(need.reading) else panic("each need was met")
-    )
-  }
+// What's missing, with the files that single boreholes have lost. The boreholes are checked last,
+// when the steps are in order, so that there's no circle to go round forever.
+pub fn Search.all_missing(edit self, survey: Survey, steps: [Size]) -> List<Need> {
+  @steps = copy steps
+  known_size = @found.missing.size
+  while not @has_met_circle and @unchecked.pop() is some(job) { @check_boreholes(survey, job) }
 
-  found
+  if @found.missing.size == known_size { return @found.missing }
+  @found.missing.sorted_by(
+    need => @reads_met.position(need.reading) else panic("each need was met")
+  )
 }

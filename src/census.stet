@@ -12,22 +12,38 @@ pub type Borehole = List<Value>
 // ways, as BH_1_a can for {hole}_{run}, and then any one of them will do.
 pub type Candidates = List<Borehole>
 
-pub type Census {
-  blanks: List<Blank>,
-  pub readonly reads: List<Size>,             // the script's reads that have one of those blanks
-  found: Map<Size, Set<Candidates>> = Map(),  // for each read, the boreholes that have a file
-  // the same boreholes with only some of their blanks, made when they're first needed
-  indexes: Map<(Size, List<Blank>), Set<Borehole>> = Map(),
+// What may have a file for a borehole, by its position in the survey.
+type Holder = reading(Size) | finder(Size)
+
+fn Holder.pattern(self, survey: Survey) -> read Pattern {
+  match self {
+    :reading(position) => survey.reads[position].pattern
+    :finder(position) => survey.finders[position].search.pattern
+  }
 }
 
-// Boreholes are told apart by the blanks that the script's reads share, and by any in `also`.
+pub type Census {
+  script: Size,
+  blanks: List<Blank>,
+  pub readonly reads: List<Size>,               // the script's reads that have one of those blanks
+  pub readonly finders: List<Size>,             // and its searches that do
+  found: Map<Holder, Set<Candidates>> = Map(),  // for each of those, the boreholes that have a file
+  // the same boreholes with only some of their blanks, made when they're first needed
+  indexes: Map<(Holder, List<Blank>), Set<Borehole>> = Map(),
+}
+
+// Boreholes are told apart by the blanks that the script's reads and searches share, and by any in
+// `also`.
 pub fn Census.new(survey: Survey, script: Size, also: [Blank] = []) -> Census {
   blanks = Set.of(survey.shared_blanks[script] + also).into_list()
   reads = survey.reads_by_script[script].filter(
     reading => blanks.any(blank => survey.reads[reading].pattern.has(blank))
   )
+  finders = survey.finders_by_script[script].filter(
+    finder => blanks.any(blank => survey.finders[finder].search.pattern.has(blank))
+  )
 
-  Census { blanks, reads }
+  Census { script, blanks, reads, finders }
 }
 
 fn only(borehole: Borehole, blanks: [Blank]) -> Borehole {
@@ -36,12 +52,27 @@ fn only(borehole: Borehole, blanks: [Blank]) -> Borehole {
 
 // Takes note of a read's files. Each has a list of the names that it may have.
 pub fn Census.add(edit self, survey: Survey, reading: Size, files: [List<Pattern>]) {
-  pattern = survey.reads[reading].pattern
-  fuller = @reads
-    .map(other => survey.reads[other].pattern)
-    .filter(
-      other => other.fixed_size() > pattern.fixed_size() and overlap.is_possible(other, pattern)
-    )
+  @note(survey, :reading(reading), files, [])
+}
+
+// The same, for the files in a search's reach.
+pub fn Census.add_search(edit self, survey: Survey, finder: Size, files: [List<Pattern>]) {
+  outputs = survey.writes_by_script[@script].map(write => survey.writes[write].pattern)
+  @note(survey, :finder(finder), survey.finders[finder].search.found_among(files), outputs)
+}
+
+// `outputs` has the patterns of any results that are still among the files.
+fn Census.note(
+  edit self,
+  survey: Survey,
+  holder: Holder,
+  files: [List<Pattern>],
+  outputs: [Pattern],
+) {
+  pattern = holder.pattern(survey)
+  fuller = (@reads.map(other => survey.reads[other].pattern) + outputs).filter(
+    other => other.fixed_size() > pattern.fixed_size() and overlap.is_possible(other, pattern)
+  )
 
   var found = Set<Candidates>()
   for names in files {
@@ -58,36 +89,48 @@ pub fn Census.add(edit self, survey: Survey, reading: Size, files: [List<Pattern
     found.add(candidates)
   }
 
-  @found[reading] = found
+  @found[holder] = found
 }
 
-// The reads whose files say which texts of a blank count.
-fn Census.deciders(self, survey: Survey, blank: Blank) -> List<Size> {
-  sharing = @reads.filter(reading => survey.reads[reading].pattern.has(blank))
-  searches = sharing.filter(reading => not survey.reads[reading].searched.is_empty())
-  if searches.is_empty() { return sharing }
+// Those of the searches that fill in a blank.
+fn finding(survey: Survey, finders: [Size], blank: Blank) -> List<Holder> {
+  finders
+    .filter(finder => survey.finders[finder].search.searched.has(blank))
+    .map(finder => Holder.finder(finder))
+}
+
+// The searches or the reads whose files say which texts of a blank count.
+fn Census.deciders(self, survey: Survey, blank: Blank) -> List<Holder> {
+  finders = finding(survey, @finders, blank)
+  if not finders.is_empty() { return finders }
 
   // Of two searches, one inside the other, it's the outer one that found the borehole.
-  finders = searches.filter(reading => survey.reads[reading].searched.has(blank))
-  if finders.is_empty() { searches } else { finders }
+  sharing = @reads.filter(reading => survey.reads[reading].pattern.has(blank))
+  openers = sharing.filter(reading => survey.reads[reading].searched.has(blank))
+  if not openers.is_empty() { return openers.map(reading => Holder.reading(reading)) }
+
+  inner = sharing.filter(reading => not survey.reads[reading].searched.is_empty())
+  unopened = @finders.filter(finder => survey.finders[finder].search.pattern.has(blank))
+  reads = if inner.is_empty() { sharing } else { inner }
+  reads.map(reading => Holder.reading(reading)) + unopened.map(finder => Holder.finder(finder))
 }
 
-// Whether a read has a file for the borehole, or needs none because it has none of its blanks.
-fn Census.is_served(edit self, survey: Survey, reading: Size, borehole: Borehole) -> Bool {
-  part = borehole.filter(value => survey.reads[reading].pattern.has(value.blank))
+// Whether there's a file for the borehole, or none is needed because none of its blanks is used.
+fn Census.is_served(edit self, survey: Survey, holder: Holder, borehole: Borehole) -> Bool {
+  part = borehole.filter(value => holder.pattern(survey).has(value.blank))
   if part.is_empty() { return true }
 
   blanks = part.map(value => value.blank)
-  if not @indexes.has((reading, blanks)) {
+  if not @indexes.has((holder, blanks)) {
     var index = Set<Borehole>()
-    for candidates in @found[reading] { index.extend(candidates.map(each => only(each, blanks))) }
-    @indexes[(reading, blanks)] = index
+    for candidates in @found[holder] { index.extend(candidates.map(each => only(each, blanks))) }
+    @indexes[(holder, blanks)] = index
   }
 
-  @indexes[(reading, blanks)].has(part)
+  @indexes[(holder, blanks)].has(part)
 }
 
-// The boreholes that count, once each of the reads has been added.
+// The boreholes that count, once each of the reads and searches has been added.
 pub fn Census.counted(edit self, survey: Survey) -> List<Candidates> {
   var all = Set<Candidates>()
   for _, found in @found { all.add_all(found) }
@@ -97,7 +140,7 @@ pub fn Census.counted(edit self, survey: Survey) -> List<Candidates> {
   for candidates in all {
     left = candidates.filter(
       borehole => borehole.all(
-        value => deciders[value.blank].any(reading => @is_served(survey, reading, borehole))
+        value => deciders[value.blank].any(holder => @is_served(survey, holder, borehole))
       )
     )
 
@@ -114,7 +157,8 @@ pub fn Census.gaps(edit self, survey: Survey, boreholes: [Candidates]) -> List<N
     // If several scripts may write a file, each of them needs its inputs for it.
     has_rivals = survey.producers[reading].size > 1
     for candidates in boreholes {
-      if has_rivals or not candidates.any(borehole => @is_served(survey, reading, borehole)) {
+      if has_rivals
+          or not candidates.any(borehole => @is_served(survey, :reading(reading), borehole)) {
         forms = names_for(survey.reads[reading].pattern, candidates)
         if not forms.has(survey.reads[reading].pattern) { gaps.add(Need { reading, forms }) }
       }

@@ -13,6 +13,11 @@ pub fn in_folder(survey: Survey) -> List<Need> {
 
   for script in 0..survey.scripts.size {
     var census = Census.new(survey, script)
+    if census.reads.is_empty() { continue }
+    for position in copy census.finders {
+      census.add_search(survey, position, survey.named(survey.finders[position].files.keys()))
+    }
+
     for position in copy census.reads {
       reading = survey.reads[position]
       census.add(

@@ -31,6 +31,7 @@ fn lost(reads: Str, files: Str) -> List<Text> {
   names
 }
 
+const lists = "for f in os.listdir('raw'):\n  "
 const asks = "h = input(); r = input()\n"
 const searches = "for f in glob.glob('raw/*.csv'):\n  h = os.path.basename(f)[:-4]; open(f)\n  "
 const with_depths = searches + `open(f"depth/{h}")` + total
@@ -156,4 +157,59 @@ test "a file that's there isn't missing, even if it looks like a script's result
 
   join = searches + `open(f"depth/{h}"); open(f"depth/{h}_old", "w")`
   expect lost(join, "raw/A.csv raw/A_old.csv depth/A depth/A_old") == []
+}
+
+test "a listing says which boreholes count, even if a name's ending is cut off and put back" {
+  cut = each("f[:-4]", "os.path.splitext(f)[0]", "f.replace('.csv', '')", "f.split('.')[0]")
+  reads = lists + "h = {cut}; " + `open(f"raw/{h}.csv"); open(f"depth/{h}.csv")`
+  expect lost(reads, "raw/A.csv raw/B.csv depth/A.csv depth/spare.csv") == ["depth/B.csv"]
+}
+
+const stems = lists + "h = os.path.splitext(f)[0]\n  "
+
+test "an ending starts at the last dot, and a name with no dot is kept whole" {
+  expect lost(stems + `open(f"depth/{h}")`, "raw/A.csv raw/B.1.las raw/C raw/.D depth/A")
+    == ["depth/.D", "depth/B.1", "depth/C"]
+}
+
+test "a name that's used as a folder is a folder's, and one that's opened is a file's" {
+  files = "raw/A/log raw/B/old/notes raw/C raw/D depth/A/log depth/C"
+  expect lost(lists + `open(f"raw/{f}/log")`, files) == ["raw/B/log"]
+  expect lost(lists + `open(f"depth/{f}/log")`, files) == ["depth/B/log"]
+  expect lost(lists + `open(f"raw/{f}"); open(f"depth/{f}")`, files) == ["depth/D"]
+  expect lost(lists + `open(f"depth/{f}")`, files) == ["depth/A", "depth/B", "depth/D"]
+  expect lost(lists + `open(f"depth/{f}/log")`, "raw/A raw/B depth/A/log") == ["depth/B/log"]
+}
+
+test "a walk's folders are boreholes, and its first step has only those at the top" {
+  files = "raw/A/log raw/B/old/notes raw/C"
+  expect lost(`for h in next(os.walk("raw"))[1]: open(f"raw/{h}/log")`, files) == ["raw/B/log"]
+  expect lost(`for d, hs, _ in os.walk("raw"): [open(f"{d}/{h}/log") for h in hs]`, files)
+    == ["raw/B/log", "raw/B/old/log"]
+}
+
+test "an unopened search says which boreholes count, and one inside it which runs" {
+  runs = `for g in glob.glob(f"logs/{h}/*.las"): open("cal/" + os.path.basename(g)[:-4])`
+  files = "raw/A.csv raw/B.csv logs/A/1.las logs/A/2.las logs/spare/3.las cal/1 depth/A"
+  expect lost(stems + runs, files) == ["cal/2"]
+  expect lost(stems + `[open(g) for g in glob.glob(f"logs/{h}/*.las")]; open(f"depth/{h}")`, files)
+    == [`logs/B/{*}.las`, "depth/B"]
+}
+
+test "a script's own results aren't boreholes in a listing either" {
+  reads = stems + `open(f"depth/{h}"); open(f"raw/{h}_clean.csv", "w"); open("raw/log.txt", "w")`
+  expect lost(reads, "raw/A.csv raw/A_clean.csv raw/log.txt raw/B.csv depth/A") == ["depth/B"]
+  expect lost(
+    stems + `open(f"depth/{h}"); open(f"raw/{h}.csv", "w")`,
+    "raw/A.csv raw/B.csv depth/A",
+  ) == ["depth/B"]
+}
+
+test "a listing finds what an earlier step would make, but adds no step" {
+  convert = asks + `open(f"field/{h}"); open(f"raw/{h}.csv", "w"); open("done", "w")`
+  join = stems + `open(f"depth/{h}")` + total
+  files = "field/A field/B depth/A"
+  expect lost_for("all", [convert, join + "; open('done')"], files) == ["depth/B"]
+  expect reports.rebuild(lab([convert, join], files), "all", false).text
+    == "Original inputs:\n  depth/A\n\nScripts to run, in order:\n  1. 1.py\n"
 }

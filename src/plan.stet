@@ -56,10 +56,13 @@ pub fn for_result(survey: Survey, name: Str, ignored: Set<Feed>) -> Plan {
     every write in result.ancestry.writes { scripts.has(survey.writes[write].script) }
   }
 
-  found = ancestry.of(survey, name, ignored)
+  var search = ancestry.of(survey, name, ignored)
+  var found = copy search.found
   needed = Set.of(found.writes.keys().map(write => survey.writes[write].script)).keys().sorted()
   links = links_of(survey, ignored)
-  Plan { ordering: order.arrange(needed, links), ancestry: found, links }
+  ordering = order.arrange(needed, links)
+  if ordering is :ordered(steps) { found.missing = search.all_missing(survey, steps) }
+  Plan { ordering, ancestry: found, links }
 }
 
 // The conflicts between writes that the result depends on.

@@ -1,7 +1,9 @@
 """The Python side of reader.stet, which puts the analysis into Stet's types."""
-from stet import Alphabet, Blank, Direction, Doubt, Extent, Finding, Part, Reading
+from stet import Alphabet, Blank, Direction, Doubt, Extent, Finding, Finds, Part, Reading, Search
 
 from analysis.evaluator import trace_scripts
+from analysis.paths import from_top
+from analysis.trace import stet_parts
 from analysis.values import Kind
 
 SHAPES = {
@@ -10,6 +12,8 @@ SHAPES = {
     Kind.WILDCARD: (Alphabet("name"), Extent.zero_or_more),
     Kind.CHARACTER: (Alphabet("name"), Extent.one),
     Kind.FOLDERS: (Alphabet.path, Extent.folders),
+    Kind.ENDING: (Alphabet("name"), Extent.ending),
+    Kind.EXTENSION: (Alphabet.dotless, Extent.zero_or_more),
 }
 
 
@@ -20,25 +24,35 @@ def read_all(sources):
 
 def to_reading(script, trace):
     accesses = trace.finish()
-    blanks = name_blanks(accesses)
+    finders = [finder for access in accesses for finder in access.finders]
+    blanks = name_blanks(each.path for each in [*accesses, *finders])
+
+    def to_name(path):
+        parts = stet_parts(path)
+        return [Part.text(valid(part)) if isinstance(part, str) else Part.blank(blanks[part]) for part in parts]
+
+    def to_search(finder):
+        return Search(to_name(finder.path), Finds(finder.finds), [blanks[blank] for blank in finder.searched])
+
     findings = [
         Finding(
             Direction.writes if access.is_write else Direction.reads,
             access.line,
-            [Part.text(valid(part)) if isinstance(part, str) else Part.blank(blanks[part]) for part in access.parts],
-            access.is_outside,
+            to_name(access.path),
+            from_top(access.path)[1],
             [blanks[blank] for blank in access.searched],
+            [to_search(finder) for finder in access.finders],
         )
         for access in accesses
     ]
     return Reading(script, findings, [Doubt(line, valid(message)) for line, message in trace.doubts])
 
 
-def name_blanks(accesses):
+def name_blanks(paths):
     """Stet tells blanks apart by name, so a second blank that's called hole becomes hole#2."""
     blanks, counts = {}, {}
-    for access in accesses:
-        for part in access.parts:
+    for path in paths:
+        for part in stet_parts(path):
             if not isinstance(part, str) and part not in blanks:
                 label = valid(part.label).replace("#", "")
                 counts[label] = counts.get(label, 0) + 1

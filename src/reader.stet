@@ -7,6 +7,13 @@ pub data Source { name: Text, code: List<u8> }
 pub type Direction = reads | writes
 pub type Part = text(Text) | blank(Blank)
 
+// Which of the names that fit a search count. The last is for a name that's used as a folder, but
+// not where it was found.
+pub type Finds = files | folders | folders_or_else_files
+
+// A search, or a listing of a folder. `searched` has the blanks that it fills in.
+pub data Search { name: List<Part>, finds: Finds, searched: List<Blank> }
+
 // A read or a write. Its name starts at the folder's top, unless it's outside the folder.
 pub data Finding {
   direction: Direction,
@@ -15,6 +22,8 @@ pub data Finding {
   is_outside: Bool,
   // the blanks that a search or a listing filled in, if these are the very files that it found
   searched: List<Blank>,
+  // the searches that its blanks come from, apart from any that a read opens in full
+  searches: List<Search>,
 }
 
 // Something that may hide a read or a write. The line is none if it's about the whole script.

@@ -487,21 +487,6 @@ test "a listing's names are what it found only in the folder that was listed" {
   ) == [`raw/{**/}{n} by n`]
 }
 
-test "a listed name is still what was found once its extension is cut off and put back" {
-  (cut, is_found) = each(
-    ("f[:-4]", true),
-    ("os.path.splitext(f)[0]", true),
-    ("f.replace('.csv', '')", true),
-    ("f.split('.')[0]", true),
-    ("f.split('_')[0]", false),
-  )
-
-  code =
-    "for f in os.listdir('raw'):\n  h = {cut}\n  open(f'raw/\{h}.csv'); open(f'depth/\{h}.csv')"
-  expected: List<Text> = if is_found { [`raw/{h}.csv by h`] } else { [] }
-  expect searches(code) == expected
-}
-
 test "a search inside another fills in only its own blanks" {
   code = """
     for f in glob.glob("raw/*.csv"):

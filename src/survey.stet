@@ -4,6 +4,7 @@ import ./overlap
 import ./patterns { Blank, Pattern }
 import ./reader { Direction }
 import ./scripts { Script }
+import ./searches { Search }
 
 // A read or a write. `turn` is its position among its script's accesses.
 pub data Use {
@@ -13,8 +14,13 @@ pub data Use {
   pattern: Pattern,
   is_outside: Bool,
   searched: List<Blank>,  // as in reader.Finding
+  finders: List<Size>,    // the searches that its blanks come from
   files: List<Size>,
 }
+
+// A script's search, with the files in its reach and the other scripts' writes that may add to
+// them.
+pub data Finder { search: Search, files: Set<Size>, producers: List<Size> }
 
 // A read, narrowed to the names that are called for. A file in any one form will do.
 pub data Need { reading: Size, forms: List<Pattern> }
@@ -22,18 +28,22 @@ pub data Need { reading: Size, forms: List<Pattern> }
 // Two writes, by their positions.
 pub data Conflict { first: Size, second: Size }
 
-// Scripts, files, reads and writes are known by their positions in these lists.
+// Scripts, files, reads, writes and finders are known by their positions in these lists.
 pub type Survey {
   pub readonly scripts: List<Script>,
   pub readonly listing: Listing,
   pub readonly reads: List<Use>,
   pub readonly writes: List<Use>,
+  pub readonly finders: List<Finder>,
   pub readonly conflicts: List<Conflict>,
   // for each read, the other scripts' writes that it may see
   pub readonly producers: List<List<Size>>,
   pub readonly writers: List<List<Size>>,  // for each file, the writes that match it
   pub readonly reads_by_script: List<List<Size>>,
-  pub readonly shared_blanks: List<List<Blank>>,  // for each script, those in two of its reads
+  pub readonly writes_by_script: List<List<Size>>,
+  pub readonly finders_by_script: List<List<Size>>,
+  // for each script, those in two of its reads or searches
+  pub readonly shared_blanks: List<List<Blank>>,
 }
   // **No conflict is left out.** Every pair of writes that may meet is listed.
   claim every first in 0..@writes.size {
@@ -94,11 +104,18 @@ fn find_producers(reading: Use, writes: [Use]) -> List<Size> {
   producers
 }
 
-fn collect_uses(all: [Script], direction: Direction, listing: Listing) -> List<Use> {
+// Adds each search that's new to `searches`, with its script.
+fn collect_uses(
+  all: [Script],
+  direction: Direction,
+  listing: Listing,
+  edit searches: Set<(Size, Search)>,
+) -> List<Use> {
   var found = List<Use>()
   for script, each in all {
     for turn, access in each.accesses {
       if access.direction != direction { continue }
+      searches.extend(access.searches.map(search => (script, search)))
       found.push(Use {
         script,
         turn,
@@ -106,6 +123,9 @@ fn collect_uses(all: [Script], direction: Direction, listing: Listing) -> List<U
         pattern: access.pattern,
         is_outside: access.is_outside,
         searched: access.searched,
+        finders: access.searches.map(
+          search => searches.position((script, search)) else panic("the search was just added")
+        ),
         files: listing.matching(access.pattern),
       })
     }
@@ -114,10 +134,35 @@ fn collect_uses(all: [Script], direction: Direction, listing: Listing) -> List<U
   found
 }
 
-fn find_shared_blanks(reads: [Use], positions: [Size]) -> List<Blank> {
+fn Finder.new(script: Size, unsettled: Search, listing: Listing, writes: [Use]) -> Finder {
+  search = unsettled.settled(listing)
+  reach = search.reach()
+  var files = Set.of(listing.matching(reach)), producers = List<Size>()
+  for position, write in writes {
+    if not overlap.is_possible(write.pattern, reach) { continue }
+    if write.script != script {
+      producers.push(position)
+    } else if search.finds is :files
+        and not search.searched.any(blank => write.pattern.has(blank)) {
+      // The script's own results aren't boreholes. The census sees to those that belong to one.
+      files = files.difference(Set.of(write.files))
+    }
+  }
+
+  Finder { search, files, producers }
+}
+
+// The positions of each script's things, given the script that each thing belongs to.
+fn by_script(script_count: Size, owners: [Size]) -> List<List<Size>> {
+  var positions = List.filled(script_count, List<Size>())
+  for position, script in owners { positions[script].push(position) }
+  positions
+}
+
+fn find_shared_blanks(names: [Pattern]) -> List<Blank> {
   var seen = Set<Blank>(), shared = Set<Blank>()
-  for position in positions {
-    blanks = reads[position].pattern.blanks()
+  for name in names {
+    blanks = name.blanks()
     shared.extend(blanks.filter(blank => seen.has(blank)))
     seen.extend(blanks)
   }
@@ -127,27 +172,38 @@ fn find_shared_blanks(reads: [Use], positions: [Size]) -> List<Blank> {
 
 pub fn Survey.new(take all: List<Script>, files: [Text]) -> Survey {
   listing = Listing.new(files)
-  reads = collect_uses(all, :reads, listing)
-  writes = collect_uses(all, :writes, listing)
+  var sought = Set<(Size, Search)>()
+  reads = collect_uses(all, :reads, listing, edit sought)
+  writes = collect_uses(all, :writes, listing, edit sought)
+  finders = sought.map(((script, search)) => Finder.new(script, search, listing, writes))
 
   var writers = List.filled(files.size, List<Size>())
   for position, write in writes {
     for file in write.files { writers[file].push(position) }
   }
 
-  var reads_by_script = List.filled(all.size, List<Size>())
-  for position, reading in reads { reads_by_script[reading.script].push(position) }
+  reads_by_script = by_script(all.size, reads.map(reading => reading.script))
+  finders_by_script = by_script(all.size, sought.map(((script, _)) => script))
 
   Survey {
-    shared_blanks: reads_by_script.map(positions => find_shared_blanks(reads, positions)),
+    shared_blanks: List.filled_by(
+      all.size,
+      script => find_shared_blanks(
+        reads_by_script[script].map(position => reads[position].pattern)
+          + finders_by_script[script].map(position => finders[position].search.pattern)
+      ),
+    ),
+    writes_by_script: by_script(all.size, writes.map(write => write.script)),
     conflicts: find_conflicts(writes),
     producers: reads.map(reading => find_producers(reading, writes)),
     scripts: all,
     listing,
     reads,
     writes,
+    finders,
     writers,
     reads_by_script,
+    finders_by_script,
   }
 }
 
@@ -167,11 +223,16 @@ pub fn Survey.is_original(self, file: Size, reading: Use) -> Bool {
 // Those of a read's files that are originals or come from one of these writes, each with its name
 // as its one form. That leaves out the script's own results.
 pub fn Survey.inputs(self, reading: Use, files: [Size], producers: [Size]) -> List<List<Pattern>> {
-  files
-    .filter(
+  @named(
+    files.filter(
       file => @is_original(file, reading) or @writers[file].any(write => producers.has(write))
     )
-    .map(file => [Pattern.exact(@listing.names[file].char_list())])
+  )
+}
+
+// Each of the files, with its name as its one form.
+pub fn Survey.named(self, files: [Size]) -> List<List<Pattern>> {
+  files.map(file => [Pattern.exact(@listing.names[file].char_list())])
 }
 
 // Whether the script that reads `wanted` may have written it by then.

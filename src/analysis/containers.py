@@ -1,8 +1,13 @@
 """Lists and dicts, and what a loop over one gives."""
 from . import budget
+from .searches import Cut, Search
 from .values import (
     NONE, Choice, Constant, Items, Mapping, Text, Unknown, any_of, has_folders, integer, literal, options, text,
 )
+
+
+class Found(Items):
+    """What a search gives."""
 
 
 def afresh(value, born, copies):
@@ -14,9 +19,22 @@ def afresh(value, born, copies):
     match value:
         case Unknown() if value.serial > born:
             if value not in copies:
-                copies[value] = Unknown(value.label, value.kind, value.may_have_folders)
-                copies[value].is_named, copies[value].places = value.is_named, value.places
+                copies[value] = copy = Unknown(value.label, value.kind, value.may_have_folders)
+                copy.is_named = value.is_named
+                copy.search, copy.cut = afresh(value.search, born, copies), afresh(value.cut, born, copies)
+                if copy.cut:
+                    copy.cut.whole.derived[copy.cut.whole, copy.cut.operation] = copy
             return copies[value]
+        case Search():
+            if value not in copies:
+                copies[value] = copy = Search([], value.kinds)
+                copy.paths = [afresh(path, born, copies) for path in value.paths]
+            return copies[value]
+        case Cut(whole, operation, before, after):
+            before, after = (afresh(Text(parts), born, copies).parts for parts in (before, after))
+            return Cut(afresh(whole, born, copies), operation, before, after)
+        case Found() if value.born > born:
+            return many(lambda: afresh(value.items[0], born, copies), Found)
         case Text(parts):
             return text(*(afresh(part, born, copies) for part in parts))
         case Choice(choices):
@@ -43,9 +61,9 @@ def elements(value):
     return [Unknown("item", may_have_folders=has_folders(value))], False
 
 
-def many(make_item):
+def many(make_item, kind=Items):
     """A list of any number of items, all like the one that's made."""
-    result = Items([])
+    result = kind([])
     store(result, None, make_item())
     return result
 

@@ -4,9 +4,10 @@ import inspect
 import re
 
 from . import containers, files, paths, searches, strings
+from .searches import FILES, FOLDERS
 from .values import (
-    NONE, Arguments, External, Items, Kind, Mapping, OpenFile, Text, Unknown, any_of, as_text, derive, has_folders,
-    integer, label_of, literal, spread, text,
+    NONE, Arguments, External, Items, Kind, Mapping, OpenFile, Text, Unknown, any_of, as_text, derive, for_each,
+    has_folders, integer, label_of, literal, spread, text,
 )
 
 CONSTANTS = {"os.sep": "/", "os.path.sep": "/", "os.curdir": ".", "os.pardir": "..", "os.extsep": "."}
@@ -90,11 +91,12 @@ def numbers(trace, *bounds):
     return containers.many(lambda: Unknown("number", Kind.NUMBER))
 
 
-def search(trace, make_name, folders=()):
-    """What a search or a listing gives. Its names start at one of the folders, or else at the working folder."""
-    found = containers.many(make_name)
-    for folder in folders or [text()]:
-        searches.note(trace.absolute(paths.join(folder, found.items[0])), found.born)
+def search(trace, make_name, folder=text(), kinds=(FILES, FOLDERS)):
+    """What a search or a listing gives. Its names start at the folder."""
+    found = containers.many(make_name, containers.Found)
+    name = found.items[0]
+    kinds = [FOLDERS] if name.parts and str(name.parts[-1]).endswith("/") else kinds
+    searches.note(trace.absolute(for_each(paths.join, folder, name)), found.born, kinds)
     return found
 
 
@@ -106,13 +108,16 @@ def glob(trace, pattern):
 
 @models("fnmatch.filter")
 def filtered(trace, names, pattern):
-    folders = [text(folder) for name in containers.elements(names)[0] for folder in searches.folders_of(name)]
-    return search(trace, lambda: paths.globbed(pattern), folders)
+    match containers.elements(names)[0]:
+        case [Text([Unknown(cut=None) as name])] if searches.ends_name(name):
+            folder = any_of(map(paths.parent, name.search.paths))
+            return search(trace, lambda: paths.globbed(pattern), folder, name.search.kinds)
+    return containers.many(lambda: paths.globbed(pattern))
 
 
 @models("os.listdir")
 def list_folder(trace, folder=text()):
-    return search(trace, lambda: text(paths.wildcard()), [folder])
+    return search(trace, lambda: text(paths.wildcard()), folder)
 
 
 @models("os.scandir")
@@ -122,11 +127,13 @@ def scan_folder(trace, folder=text()):
 
 @models("os.walk")
 def walk(trace, top):
-    def visit():
-        folder = paths.join(top, Unknown("**", Kind.FOLDERS))
-        return Items([folder, list_folder(trace, folder), list_folder(trace, folder)])
+    def visit(folder):
+        names = [search(trace, lambda: text(paths.wildcard()), folder, [kind]) for kind in (FOLDERS, FILES)]
+        return Items([folder, *names])
 
-    return containers.many(visit)
+    steps = containers.many(lambda: visit(paths.join(top, Unknown("**", Kind.FOLDERS))))
+    steps.first = lambda: visit(paths.as_path(top))
+    return steps
 
 
 @models("list", "tuple", "iter", "tqdm.tqdm")
@@ -139,9 +146,15 @@ def reordered(trace, values=None):
     return containers.reordered(values) if values else Items([])
 
 
-@models("min", "max", "next", "random.choice")
+@models("min", "max", "random.choice")
 def one_of(trace, values):
     return any_of(containers.elements(values)[0])
+
+
+@models("next")
+def first_of(trace, values):
+    """next(os.walk(top)) lists the top folder alone."""
+    return values.first() if hasattr(values, "first") else one_of(trace, values)
 
 
 @models("enumerate")

@@ -1,6 +1,7 @@
 """Operations on paths that have blanks in them."""
 import re
 
+from . import searches
 from .values import Items, Kind, Unknown, as_text, derive, label_of, literal, text
 
 # Stands for the folder's own absolute path. No real path has a zero byte.
@@ -91,6 +92,9 @@ def globbed(pattern):
                 pieces.append(wildcard())
             else:
                 pieces.append(Unknown("?", Kind.CHARACTER))
+    match pieces:
+        case [*_, Unknown(kind=Kind.WILDCARD), ".", Unknown(kind=Kind.WILDCARD) as last, ""]:
+            last.kind = Kind.EXTENSION  # *.* finds the same names if its dot is taken to be the last one.
     return text(*pieces)
 
 
@@ -126,6 +130,8 @@ def split_extension(value):
     *before, after = split(name, ".")
     if before and before != [text()]:
         stem, extension = joined_by(".", before), text(".", after)
+    elif found := searches.split_ending(name, f"{label_of(name)}.stem"):
+        stem, extension = found
     elif name.blanks:
         stem = text(derive(name, "stem", f"{label_of(name)}.stem"))
         extension = text(derive(name, "extension", "extension", Kind.WILDCARD))

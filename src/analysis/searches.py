@@ -1,44 +1,86 @@
-"""Tells which reads open the very files that a search or a listing of a folder found.
-
-A blank that a search fills in keeps its places: the text before it and after it, in the absolute path that was
-searched for. A read opens what was found if the blank is in one of those places there too.
-"""
+"""Keeps track of the names that a search or a listing of a folder found, and of the parts that are cut from them."""
 import re
+from dataclasses import dataclass
 
-from .values import ANY_EXTENSION, Unknown, as_text, options
+from .values import Kind, Text, Unknown, as_text, derive, options, text
 
-EXTENSION = re.compile(r"\.[^./*]+$")
-
-
-def spelled(parts):
-    return "".join(part if isinstance(part, str) else "*" for part in parts)
+FILES, FOLDERS = "files", "folders"
+SIMPLE_ENDING = re.compile(r"\.[^./]+")
 
 
-def blanks_and_places(path):
-    for at, part in enumerate(path.parts):
-        if isinstance(part, Unknown):
-            yield part, (spelled(path.parts[:at]), spelled(path.parts[at + 1:]))
+@dataclass(eq=False)
+class Search:
+    """One of the names that a search finds. Each blank that it fills in points here."""
+
+    paths: list  # What was searched for, as absolute paths. There are several if the working folder isn't known.
+    kinds: tuple  # Whether it finds files, folders or both.
 
 
-def note(searched, born):
-    """Records a search for an absolute path. Its own blanks are those that were made after `born`."""
-    for path in options(searched):
-        for blank, place in blanks_and_places(as_text(path)):
-            if blank.serial > born:
-                blank.places = blank.places | {place}
+@dataclass(frozen=True)
+class Cut:
+    """How a blank was cut from a found one, which has the parts `before` and `after` around it."""
+
+    whole: Unknown
+    operation: object
+    before: tuple = ()
+    after: tuple = ()
 
 
-def found_in(path):
-    """The blanks of an absolute path that a search for that very path filled in."""
-    return tuple(
-        blank
-        for blank, (before, after) in blanks_and_places(path)
-        if blank.places & {(before, after), (before, EXTENSION.sub(ANY_EXTENSION, after))}
-    )
+def note(searched, born, kinds):
+    """Records a search for an absolute path. Its own blanks are the wildcards that were made after `born`."""
+    search = Search([as_text(path) for path in options(searched)], kinds)
+    for path in search.paths:
+        for blank in path.blanks:
+            if blank.serial > born and blank.kind is not Kind.TEXT:
+                blank.search = search
 
 
-def folders_of(name):
-    """The folders that were listed to get a name."""
-    parts = as_text(name).parts
-    places = parts[0].places if parts and isinstance(parts[0], Unknown) else ()
-    return sorted(before for before, _ in places)
+def cut_from(cut, label, kind):
+    blank = derive(cut.whole, cut.operation, label, kind)
+    if cut.whole.search:
+        blank.search, blank.cut = cut.whole.search, cut
+    return blank
+
+
+def ends_name(blank):
+    if blank.cut:
+        return not blank.cut.after and ends_name(blank.cut.whole)
+    return blank.search is not None and blank.search.paths[0].parts[-1] is blank
+
+
+def open_end(value):
+    """If a value ends with a found blank that has the name's ending in it, gives the text before that and the blank."""
+    parts = as_text(value).parts if isinstance(value, (Text, Unknown)) else ()
+    match parts:
+        case [*start, Unknown(cut=Cut(whole, after=[word])), str() as end] if word == end and "." not in end:
+            return open_end(text(*start, whole))
+        case [*start, Unknown(kind=Kind.WILDCARD) as last] if ends_name(last):
+            name_so_far = "".join(text(*start).fixed).rpartition("/")[2]
+            return None if "." in name_so_far else (text(*start), last)
+    return None
+
+
+def split_ending(value, label):
+    """A value without its found name's ending, and that ending. Is None if the value doesn't end with one."""
+    if not (opened := open_end(value)):
+        return None
+    start, whole = opened
+    stem = derive(whole, "stem", label, Kind.WILDCARD if start.parts else Kind.TEXT)
+    ending = cut_from(Cut(whole, "ending", before=(stem,)), ".*", Kind.ENDING)
+    ending.is_named = True
+    return text(start, cut_from(Cut(whole, "stem", after=(ending,)), label, stem.kind)), text(ending)
+
+
+def spelled(path, spellings):
+    """The path with parts in place of each blank that has a spelling."""
+    return text(*(spelled(text(*spellings[part]), spellings) if part in spellings else part for part in path.parts))
+
+
+def spellings_with(blanks):
+    """How to spell the found blanks that these were cut from, so that these appear."""
+    spellings = {}
+    for blank in blanks:
+        while blank.cut:
+            spellings.setdefault(blank.cut.whole, (*blank.cut.before, blank, *blank.cut.after))
+            blank = blank.cut.whole
+    return spellings

@@ -2,7 +2,7 @@
 import re
 import string
 
-from . import paths
+from . import paths, searches
 from .values import (
     Constant, Items, Kind, Mapping, Text, Unknown, as_text, derive, is_number, label_of, literal, text,
 )
@@ -110,6 +110,21 @@ def sliced(whole, start, stop):
     return None
 
 
+def without_ending(whole, name, arguments):
+    """The result of a method that cuts off a found name's ending, or None if it isn't one."""
+    label = f"{label_of(whole)}.{name}()"
+    match name, [literal(argument) or argument for argument in arguments]:
+        case ("split" | "rsplit", [".", Constant(1)]) | ("split" | "partition" | "rpartition", ["."]):
+            if found := searches.split_ending(whole, label):
+                stem, ending = found[0], found[1].parts[0]
+                extension = searches.cut_from(searches.Cut(ending, "extension", (".",)), label, Kind.EXTENSION)
+                return Items([stem, *[text(".")] * name.endswith("partition"), text(extension)])
+        case ("replace", [str() as old, _]) | ("removesuffix", [str() as old]):
+            if searches.SIMPLE_ENDING.fullmatch(old) and (found := searches.split_ending(whole, label)):
+                return text(found[0], *map(as_text, arguments[1:]))
+    return None
+
+
 def edited(whole, name, words):
     """The result of a method on text with blanks, or None if the blanks could change it.
 
@@ -141,9 +156,8 @@ def known_to_have(value, method, affix):
     if isinstance(parts[at], str) or parts[at].kind not in (Kind.TEXT, Kind.WILDCARD):
         return value
     # The rest is part of the blank that it came from, and belongs to the same turn of a loop.
-    rest = derive(parts[at], (method, affix), "*", Kind.WILDCARD)
-    word = literal(affix)
-    rest.places = {(before + word, after) if at == 0 else (before, word + after) for before, after in parts[at].places}
+    before, after = (affix.parts, ()) if at == 0 else ((), affix.parts)
+    rest = searches.cut_from(searches.Cut(parts[at], (method, affix), before, after), "*", Kind.WILDCARD)
     parts[at] = text(affix, rest) if at == 0 else text(rest, affix)
     return text(*parts)
 
@@ -162,6 +176,8 @@ def call_method(receiver, name, arguments):
         return Unknown("joined", may_have_folders="/" in "".join(whole.fixed))
     if name not in PURE_METHODS | SPLITTING_METHODS:
         return None
+    if not arguments.named and (result := without_ending(whole, name, arguments.positional)):
+        return result
     try:
         words = [plain(argument) for argument in arguments.positional]
         if arguments.named or any(isinstance(word, int) and word > 1000 for word in words):

@@ -1,18 +1,18 @@
 """The record of what one script does with files."""
 from contextlib import contextmanager
-from dataclasses import dataclass, replace
+from dataclasses import dataclass
 
-from . import paths, searches
-from .values import NONE, Kind, OpenFile, derive, for_each, options, text
+from . import boreholes, paths
+from .values import NONE, Kind, OpenFile, Text, as_text, derive, for_each, options, text
 
 
 @dataclass(frozen=True)
 class Access:
     is_write: bool
     line: int
-    parts: tuple
-    is_outside: bool
-    searched: tuple  # The blanks that a search filled in, if these are the very files that it found.
+    path: Text  # It's absolute.
+    searched: tuple = ()  # The blanks that a search filled in, if these are the very files that it found.
+    finders: tuple = ()  # The searches that say what its blanks stand for, unless a read does that.
 
 
 class Trace:
@@ -43,12 +43,11 @@ class Trace:
         if name == NONE or isinstance(name, OpenFile):
             return
         for absolute in options(self.absolute(name)):
-            path, is_outside = paths.from_top(absolute)
+            path, _ = paths.from_top(absolute)
             if not "".join(path.fixed).strip("/."):
                 self.doubt(f"{'writes' if is_write else 'reads'} a file whose name can't be worked out")
             elif is_write or not any(path in names for names in self.just_written):
-                access = Access(is_write, self.line, path.parts, is_outside, searches.found_in(absolute))
-                self.accesses.setdefault((is_write, path), access)
+                self.accesses.setdefault((is_write, path), Access(is_write, self.line, as_text(absolute)))
             if is_write and replaces:
                 self.just_written[-1].add(path)
 
@@ -60,23 +59,27 @@ class Trace:
         self.just_written.pop()
 
     def finish(self):
-        """The accesses, each with its blanks for folders as Stet has them."""
-        accesses = list(self.accesses.values())
-        widen_leading_folders(accesses)
-        return [replace(access, parts=absorb_slashes(access.parts)) for access in accesses]
+        accesses = boreholes.with_finders(list(self.accesses.values()))
+        widen_leading_folders([paths.from_top(access.path)[0].parts for access in accesses])
+        return accesses
+
+
+def stet_parts(absolute):
+    """A path as Stet has it, from the folder's top."""
+    return absorb_slashes(paths.from_top(absolute)[0].parts)
 
 
 def starts_with_slash(parts):
     return bool(parts) and isinstance(parts[0], str) and parts[0].startswith("/")
 
 
-def widen_leading_folders(accesses):
+def widen_leading_folders(names):
     """A blank that's only ever the first folder of a name, as in {out}/log.csv, may be any path."""
     leading, elsewhere = set(), set()
-    for access in accesses:
-        for at, part in enumerate(access.parts):
-            if not isinstance(part, str) and part.kind is Kind.TEXT:
-                (leading if at == 0 and starts_with_slash(access.parts[1:]) else elsewhere).add(part)
+    for parts in names:
+        for at, part in enumerate(parts):
+            if not isinstance(part, str) and part.kind is Kind.TEXT and not part.search:
+                (leading if at == 0 and starts_with_slash(parts[1:]) else elsewhere).add(part)
     for blank in leading - elsewhere:
         blank.kind = Kind.FOLDERS
 

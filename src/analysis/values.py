@@ -12,9 +12,6 @@ MAX_PATH = 4096
 # Beyond this many possibilities, a value becomes a blank, which covers them all.
 MAX_OPTIONS = 64
 
-# Ends the place of a blank that's a listed name with its extension cut off. See searches.py.
-ANY_EXTENSION = ".<any>"
-
 serials = itertools.count()
 
 
@@ -24,6 +21,8 @@ class Kind(enum.Enum):
     WILDCARD = enum.auto()  # a glob's *
     CHARACTER = enum.auto()  # a glob's ? or [...]
     FOLDERS = enum.auto()  # a glob's **
+    ENDING = enum.auto()  # a found name's last dot and what follows it, if it has one
+    EXTENSION = enum.auto()  # what follows that dot
 
 
 class Unknown:
@@ -36,7 +35,8 @@ class Unknown:
         self.is_named = False
         self.serial = next(serials)
         self.derived = {}
-        self.places = frozenset()  # Where a search found it. See searches.py.
+        self.search = None  # The search that found it, or that found the name it was cut from. See searches.py.
+        self.cut = None
 
 
 @dataclass(frozen=True)
@@ -228,19 +228,7 @@ def derive(value, operation, label, kind=Kind.TEXT):
     if not sources or not isinstance(sources[-1], Unknown):
         return result
     result.serial = max(source.serial for source in sources)
-    if sources[-1].places and value in (sources[-1], Text((sources[-1],))) and cuts_extension(operation):
-        result.places = {(before, ANY_EXTENSION) for before, after in sources[-1].places if after in ("", ANY_EXTENSION)}
     return sources[-1].derived.setdefault((value, operation), result)
-
-
-def cuts_extension(operation):
-    """Whether it's a step in one of the usual ways to do that, such as name[:-4] or name.split(".")[0]."""
-    match operation:
-        case "stem" | ("slice", Constant(None), _, _) | ("item", Constant(0)):
-            return True
-        case (str(), Text((str() as word,)), *_):
-            return word.startswith(".")
-    return False
 
 
 def label_of(value):

@@ -1,0 +1,36 @@
+// The searches and listings that scripts take their boreholes from, and the names that they find.
+import ./listing { Listing }
+import ./patterns { Blank, Pattern }
+import ./reader { Finds }
+
+pub data Search { pattern: Pattern, finds: Finds, searched: List<Blank> }
+
+// No script's blank has one of these names.
+const any_folders = Blank { name: "#folders", alphabet: :path, extent: :folders }
+const any_name = Blank { name: "#name", alphabet: :name, extent: :one_or_more }
+
+// The files that it finds, or that are in the folders that it finds.
+pub fn Search.reach(self) -> Pattern {
+  if @finds is :files { return @pattern }
+  Pattern { pieces: @pattern.pieces + [:fixed('/'), :blank(any_folders), :blank(any_name)] }
+}
+
+// The same search, for either files or folders.
+pub fn Search.settled(self, listing: Listing) -> Search {
+  if @finds is not :folders_or_else_files { return self }
+  Search { ..self, finds: if listing.matching(@reach()).is_empty() { :files } else { :folders } }
+}
+
+// What it may find, given the files in its reach. Each has a list of the names that it may have.
+pub fn Search.found_among(self, files: [List<Pattern>]) -> List<List<Pattern>> {
+  if @finds is :files { return copy files }
+
+  var folders = Set<Pattern>()
+  for name in files.flat_map(names => names) {
+    for at, piece in name.pieces {
+      if piece == :fixed('/') { folders.add(Pattern { pieces: copy name.pieces[..at] }) }
+    }
+  }
+
+  folders.map(folder => [folder])
+}
