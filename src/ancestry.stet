@@ -91,7 +91,7 @@ fn Search.supply(edit self, survey: Survey, need: Need) {
   @reads_met.add(need.reading)
 
   reading = survey.reads[need.reading]
-  files = need.forms.flat_map(form => survey.listing.matching(form))
+  files = survey.files_of(reading, need.forms)
   originals = files.filter(file => survey.is_original(file, reading))
   @found.originals.extend(originals)
 
@@ -117,9 +117,9 @@ fn Search.supply(edit self, survey: Survey, need: Need) {
 // The files for a need that are there, or that earlier steps would make, each with its names.
 fn Search.files_for(edit self, survey: Survey, need: Need) -> List<List<Pattern>> {
   jobs = @jobs_for(survey, need)
-  present = need.forms.flat_map(form => survey.listing.matching(form))
-  survey.inputs(survey.reads[need.reading], present, jobs.map(job => job.write))
-    + @made_by(survey, jobs)
+  reading = survey.reads[need.reading]
+  made = @made_by(survey, jobs).map(names => names.filter(name => reading.sieve.may_pass(name)))
+  survey.inputs(reading, survey.files_of(reading, need.forms), jobs.map(job => job.write)) + made
 }
 
 // The same, for one of a job's searches. What it finds isn't an input, so it adds no step.
@@ -177,7 +177,7 @@ fn Search.check_boreholes(edit self, survey: Survey, job: Job) {
     @supply(survey, Need { reading: gap.reading, forms })
   }
 
-  @boreholes[job] = counted
+  @boreholes[job] = census.reaching(survey, write, counted)
 }
 
 pub fn of(survey: Survey, result_name: Str, ignored: Set<Feed>) -> Search {

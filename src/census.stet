@@ -3,7 +3,7 @@
 // A borehole here is whatever the script's blanks stand for, so it may as well be a site or a run.
 import ./overlap
 import ./patterns { Blank, Pattern, Value }
-import ./survey { Need, Survey }
+import ./survey { Need, Survey, Use }
 
 // The texts of some of a script's blanks, in the order of the census's `blanks`.
 pub type Borehole = List<Value>
@@ -130,24 +130,46 @@ fn Census.is_served(edit self, survey: Survey, holder: Holder, borehole: Borehol
   @indexes[(holder, blanks)].has(part)
 }
 
+// Those of the boreholes that have, for each blank, a file in one of its holders, if it has any.
+fn Census.found_by(
+  edit self,
+  survey: Survey,
+  holders: Map<Blank, List<Holder>>,
+  boreholes: [Candidates],
+) -> List<Candidates> {
+  var kept = Set<Candidates>()
+  for candidates in boreholes {
+    left = candidates.filter(borehole => borehole.all(value => {
+      choice = holders[value.blank]
+      choice.is_empty() or choice.any(holder => @is_served(survey, holder, borehole))
+    }))
+
+    if not left.is_empty() { kept.add(left) }
+  }
+
+  kept.into_list()
+}
+
 // The boreholes that count, once each of the reads and searches has been added.
 pub fn Census.counted(edit self, survey: Survey) -> List<Candidates> {
   var all = Set<Candidates>()
   for _, found in @found { all.add_all(found) }
 
   deciders = Map.of(@blanks, blank => (blank, @deciders(survey, blank)))
-  var counted = Set<Candidates>()
-  for candidates in all {
-    left = candidates.filter(
-      borehole => borehole.all(
-        value => deciders[value.blank].any(holder => @is_served(survey, holder, borehole))
-      )
-    )
+  @found_by(survey, deciders, all.into_list())
+}
 
-    if not left.is_empty() { counted.add(left) }
-  }
+// Those of the boreholes whose found names get past the script's tests, to one of its accesses.
+pub fn Census.reaching(
+  edit self,
+  survey: Survey,
+  use: Use,
+  boreholes: [Candidates],
+) -> List<Candidates> {
+  if use.finders.is_empty() { return copy boreholes }
 
-  counted.into_list()
+  finders = Map.of(@blanks, blank => (blank, finding(survey, use.finders, blank)))
+  @found_by(survey, finders, boreholes)
 }
 
 // The files that these boreholes need, and that may be missing or lack an input.
@@ -156,7 +178,7 @@ pub fn Census.gaps(edit self, survey: Survey, boreholes: [Candidates]) -> List<N
   for reading in copy @reads {
     // If several scripts may write a file, each of them needs its inputs for it.
     has_rivals = survey.producers[reading].size > 1
-    for candidates in boreholes {
+    for candidates in @reaching(survey, survey.reads[reading], boreholes) {
       if has_rivals
           or not candidates.any(borehole => @is_served(survey, :reading(reading), borehole)) {
         forms = names_for(survey.reads[reading].pattern, candidates)

@@ -1,5 +1,6 @@
 // The names of the files that are really there.
 import ./patterns { Pattern }
+import ./sieve { Sieve }
 
 // A file is known by its position in `names`, which is sorted.
 pub type Listing { pub readonly names: List<Text>, spellings: List<List<Char>> }
@@ -31,4 +32,10 @@ pub fn Listing.matching(self, pattern: Pattern) -> List<Size> {
   }
 
   files
+}
+
+// Those of them that a script's tests don't skip.
+pub fn Listing.matching_through(self, pattern: Pattern, sieve: Sieve) -> List<Size> {
+  if sieve.skips_nothing() { return @matching(pattern) }
+  @matching(pattern).filter(file => sieve.may_pass(Pattern.exact(@spellings[file])))
 }

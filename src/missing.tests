@@ -213,3 +213,78 @@ test "a listing finds what an earlier step would make, but adds no step" {
   expect reports.rebuild(lab([convert, join], files), "all", false).text
     == "Original inputs:\n  depth/A\n\nScripts to run, in order:\n  1. 1.py\n"
 }
+
+const mixed = "raw/A.csv raw/B.csv raw/C.CSV raw/D.las raw/E depth/A"
+
+test "a file that a test of its ending skips isn't a borehole" {
+  (condition, holes) = each(
+    ("f.endswith('.csv')", "B"),
+    ("f.endswith(('.csv', '.las'))", "B D"),
+    ("not f.endswith('.las')", "B C E"),
+    ("any(f.endswith(e) for e in ['.csv', '.las'])", "B D"),
+    ("f.casefold().endswith('csv')", "B C"),
+    ("f.lower().endswith('.CSV') or f.endswith('.las')", "D"),
+    ("f[-4:] == '.csv' and input()", "B"),
+    ("f[-3:].upper() != 'CSV'", "D E"),
+    ("os.path.splitext(f.lower())[1] == '.csv'", "B C"),
+    ("os.path.splitext(f)[1][1:] in \{'csv': 1, 'las': 2}", "B D"),
+    ("os.path.splitext(f)[1] == ''", "E"),
+    ("f.upper().split('.')[-1] == 'CSV'", "B C"),
+    ("not h.endswith('B')", "C D E"),
+  )
+
+  reads = stems + "if {condition}: " + `open(f"depth/{h}")`
+  expect lost(reads, mixed) == holes.words().map(hole => "depth/{hole}")
+}
+
+test "a test that can't be followed skips nothing" {
+  condition = each(
+    "os.path.getsize('raw/' + f) > 0",
+    "f.endswith(input())",
+    "f.endswith('.csv') or input()",
+    "f[:3] == 'csv'",
+    "os.path.isdir('depth/' + f)",
+  )
+
+  expect lost(stems + "if {condition}: " + `open(f"depth/{h}")`, mixed)
+    == ["depth/B", "depth/C", "depth/D", "depth/E"]
+}
+
+test "a test goes with the name, into a list or out of a function" {
+  start = each(
+    "for f in [f for f in os.listdir('raw') if is_csv(f)]:",
+    "for f in sorted(filter(is_csv, os.listdir('raw'))):",
+    "fs = []\n{lists}if is_csv(f): fs.append(f)\nfor f in fs:",
+    "def fs():\n {lists}ok = is_csv(f)\n  if ok: yield f\nfor f in fs():",
+    "def kept(f): return f if is_csv(f) else None\n{lists}f = kept(f)",
+    "import fnmatch\nfor f in fnmatch.filter(filter(is_csv, os.listdir('raw')), '*.*'):",
+  )
+
+  reads = "def is_csv(f): return f.lower().endswith('.csv')\n{start}\n  "
+    + `open("depth/" + os.path.splitext(f)[0])`
+  expect lost(reads, mixed) == ["depth/B", "depth/C"]
+}
+
+test "each branch has its own boreholes, and after them all count" {
+  reads = stems + `if f[-4:] == ".csv": open(f"a/{h}")` + "\n  " + `else: open(f"b/{h}")`
+  expect lost(reads + "\n  " + `open(f"c/{h}")`, "raw/A.csv raw/B.las a/x b/x c/x")
+    == ["a/A", "b/B", "c/A", "c/B"]
+}
+
+test "a file that's opened in either branch is one read" {
+  reads = lists + "if f[-4:] == '.csv': open('raw/' + f)\n  else: open('raw/' + f, 'rb')"
+  expect lost(reads, "raw/A.csv") == []
+}
+
+test "a test may choose folders or files" {
+  (condition, name) = each(("isdir", "depth/A"), ("isfile", "depth/B"))
+  reads = lists + "if os.path.{condition}('raw/' + f): open('depth/' + f)"
+  expect lost(reads, "raw/A/log raw/B depth/x") == [name]
+}
+
+test "a script isn't fed by one that only writes what it skips" {
+  join = stems + `if f.lower().endswith(".csv"): open("raw/" + f); open(f"depth/{h}")` + total
+  notes = asks + `open(f"field/{h}"); open(f"raw/{h}.txt", "w")`
+  expect reports.rebuild(lab([join, notes], "raw/A.CSV raw/B.txt depth/A"), "all", false).text
+    == "Original inputs:\n  depth/A\n  raw/A.CSV\n\nScripts to run, in order:\n  1. 0.py\n"
+}

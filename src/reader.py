@@ -1,5 +1,5 @@
 """The Python side of reader.stet, which puts the analysis into Stet's types."""
-from stet import Alphabet, Blank, Direction, Doubt, Extent, Finding, Finds, Part, Reading, Search
+from stet import Alphabet, Blank, Direction, Doubt, Extent, Finding, Finds, Part, Reading, Search, Test
 
 from analysis.evaluator import trace_scripts
 from analysis.paths import from_top
@@ -32,7 +32,8 @@ def to_reading(script, trace):
         return [Part.text(valid(part)) if isinstance(part, str) else Part.blank(blanks[part]) for part in parts]
 
     def to_search(finder):
-        return Search(to_name(finder.path), Finds(finder.finds), [blanks[blank] for blank in finder.searched])
+        searched = [blanks[blank] for blank in finder.searched]
+        return Search(to_name(finder.path), Finds(finder.finds), searched, to_ways(finder.sieve))
 
     findings = [
         Finding(
@@ -41,11 +42,25 @@ def to_reading(script, trace):
             to_name(access.path),
             from_top(access.path)[1],
             [blanks[blank] for blank in access.searched],
+            to_ways(access.sieve),
             [to_search(finder) for finder in access.finders],
         )
         for access in accesses
     ]
     return Reading(script, findings, [Doubt(line, valid(message)) for line, message in trace.doubts])
+
+
+def to_ways(sieve):
+    """They're sorted, so that equal sieves are equal in Stet too."""
+    ways = sorted((sorted(way, key=repr) for way in sieve), key=repr)
+    return [[Test(to_shape(shape.parts), shape.ignores_case, holds) for shape, holds in way] for way in ways]
+
+
+def to_shape(parts):
+    return [
+        Part.text(valid(part)) if isinstance(part, str) else Part.blank(Blank(str(at), *SHAPES[part]))
+        for at, part in enumerate(parts)
+    ]
 
 
 def name_blanks(paths):

@@ -7,12 +7,18 @@ pub data Source { name: Text, code: List<u8> }
 pub type Direction = reads | writes
 pub type Part = text(Text) | blank(Blank)
 
+// A script's test of a found name, without its folders, and which way the test has to go.
+pub data Test { shape: List<Part>, ignores_case: Bool, holds: Bool }
+
+// A name gets through if it passes all the tests of any one way.
+pub type Ways = List<List<Test>>
+
 // Which of the names that fit a search count. The last is for a name that's used as a folder, but
 // not where it was found.
 pub type Finds = files | folders | folders_or_else_files
 
 // A search, or a listing of a folder. `searched` has the blanks that it fills in.
-pub data Search { name: List<Part>, finds: Finds, searched: List<Blank> }
+pub data Search { name: List<Part>, finds: Finds, searched: List<Blank>, ways: Ways }
 
 // A read or a write. Its name starts at the folder's top, unless it's outside the folder.
 pub data Finding {
@@ -22,6 +28,7 @@ pub data Finding {
   is_outside: Bool,
   // the blanks that a search or a listing filled in, if these are the very files that it found
   searched: List<Blank>,
+  ways: Ways,
   // the searches that its blanks come from, apart from any that a read opens in full
   searches: List<Search>,
 }

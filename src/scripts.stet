@@ -2,6 +2,7 @@
 import ./patterns { Blank, Pattern, Piece }
 import ./reader { Direction, Doubt, Finding, Part, Reader, Source }
 import ./searches { Search }
+import ./sieve { Sieve, Test }
 
 pub data Access {
   direction: Direction,
@@ -9,6 +10,7 @@ pub data Access {
   pattern: Pattern,
   is_outside: Bool,
   searched: List<Blank> = [],
+  sieve: Sieve = Sieve {},
   searches: List<Search> = [],
 }
 
@@ -24,8 +26,23 @@ fn to_pattern(name: [Part]) -> Pattern {
   Pattern { pieces }
 }
 
+fn to_sieve(given: reader.Ways) -> Sieve {
+  ways = given.map(way => way.map(each => Test {
+    shape: to_pattern(each.shape),
+    ignores_case: each.ignores_case,
+    holds: each.holds,
+  }))
+
+  Sieve { ways }
+}
+
 fn to_search(search: reader.Search) -> Search {
-  Search { pattern: to_pattern(search.name), finds: search.finds, searched: search.searched }
+  Search {
+    pattern: to_pattern(search.name),
+    finds: search.finds,
+    searched: search.searched,
+    sieve: to_sieve(search.ways),
+  }
 }
 
 fn to_access(finding: Finding) -> Access {
@@ -35,6 +52,7 @@ fn to_access(finding: Finding) -> Access {
     pattern: to_pattern(finding.name),
     is_outside: finding.is_outside,
     searched: finding.searched,
+    sieve: to_sieve(finding.ways),
     searches: finding.searches.map(search => to_search(search)),
   }
 }

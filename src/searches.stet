@@ -2,8 +2,9 @@
 import ./listing { Listing }
 import ./patterns { Blank, Pattern }
 import ./reader { Finds }
+import ./sieve { Sieve }
 
-pub data Search { pattern: Pattern, finds: Finds, searched: List<Blank> }
+pub data Search { pattern: Pattern, finds: Finds, searched: List<Blank>, sieve: Sieve }
 
 // No script's blank has one of these names.
 const any_folders = Blank { name: "#folders", alphabet: :path, extent: :folders }
@@ -23,7 +24,9 @@ pub fn Search.settled(self, listing: Listing) -> Search {
 
 // What it may find, given the files in its reach. Each has a list of the names that it may have.
 pub fn Search.found_among(self, files: [List<Pattern>]) -> List<List<Pattern>> {
-  if @finds is :files { return copy files }
+  if @finds is :files {
+    return files.map(names => names.filter(name => @sieve.may_pass(name)))
+  }
 
   var folders = Set<Pattern>()
   for name in files.flat_map(names => names) {
@@ -32,5 +35,5 @@ pub fn Search.found_among(self, files: [List<Pattern>]) -> List<List<Pattern>> {
     }
   }
 
-  folders.map(folder => [folder])
+  folders.filter(folder => @sieve.may_pass(folder)).map(folder => [folder])
 }

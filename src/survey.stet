@@ -5,6 +5,7 @@ import ./patterns { Blank, Pattern }
 import ./reader { Direction }
 import ./scripts { Script }
 import ./searches { Search }
+import ./sieve { Sieve }
 
 // A read or a write. `turn` is its position among its script's accesses.
 pub data Use {
@@ -14,6 +15,7 @@ pub data Use {
   pattern: Pattern,
   is_outside: Bool,
   searched: List<Blank>,  // as in reader.Finding
+  sieve: Sieve,           // the tests that its name has passed
   finders: List<Size>,    // the searches that its blanks come from
   files: List<Size>,
 }
@@ -65,7 +67,10 @@ pub type Survey {
 
 // Whether two different scripts may be using the same file.
 pub fn may_meet(a: Use, b: Use) -> Bool {
-  a.script != b.script and overlap.is_possible(a.pattern, b.pattern)
+  a.script != b.script
+    and overlap.is_possible(a.pattern, b.pattern)
+    and a.sieve.may_pass(b.pattern)
+    and b.sieve.may_pass(a.pattern)
 }
 
 fn find_conflicts(writes: [Use]) -> List<Conflict> {
@@ -123,10 +128,11 @@ fn collect_uses(
         pattern: access.pattern,
         is_outside: access.is_outside,
         searched: access.searched,
+        sieve: access.sieve,
         finders: access.searches.map(
           search => searches.position((script, search)) else panic("the search was just added")
         ),
-        files: listing.matching(access.pattern),
+        files: listing.matching_through(access.pattern, access.sieve),
       })
     }
   }
@@ -220,6 +226,11 @@ pub fn Survey.is_original(self, file: Size, reading: Use) -> Bool {
   })
 }
 
+// Those of a read's files that have one of these forms.
+pub fn Survey.files_of(self, reading: Use, forms: [Pattern]) -> List<Size> {
+  forms.flat_map(form => @listing.matching_through(form, reading.sieve))
+}
+
 // Those of a read's files that are originals or come from one of these writes, each with its name
 // as its one form. That leaves out the script's own results.
 pub fn Survey.inputs(self, reading: Use, files: [Size], producers: [Size]) -> List<List<Pattern>> {
@@ -247,7 +258,7 @@ pub fn Survey.is_missing(self, need: Need) -> Bool {
   reading = @reads[need.reading]
   not reading.is_outside and not need.forms.any(form => {
     @producers[need.reading].any(write => overlap.is_possible(@writes[write].pattern, form))
-      or @listing.matching(form).any(file => @is_original(file, reading))
+      or @files_of(reading, [form]).any(file => @is_original(file, reading))
       or @supplies_itself(reading, form)
   })
 }

@@ -1,9 +1,10 @@
 """Works out, once a script has been followed, which searches say what the blanks of each access stand for."""
 from dataclasses import dataclass, replace
 
-from . import paths
-from .searches import FILES, FOLDERS, spelled, spellings_with
-from .values import Text
+from . import paths, sieves
+from .searches import FILES, FOLDERS, opened_by, outline, searches_behind
+from .sieves import EVERYTHING, IS_FOLDER, Shape
+from .values import Kind, Text
 
 FOLDERS_OR_ELSE_FILES = "folders_or_else_files"
 
@@ -15,34 +16,41 @@ class Finder:
     search: object
     path: Text
     finds: str
+    sieve: frozenset
 
     @property
     def searched(self):
         return [blank for blank in self.path.blanks if blank.search is self.search]
 
 
-def searches_behind(path):
-    """The search for each of the path's blanks, and those that it's inside, each with the paths that it looked for."""
-    found, blanks = {}, list(path.blanks)
-    for blank in blanks:
-        if blank.search and blank.search not in found:
-            spellings = spellings_with(blanks)
-            found[blank.search] = [spelled(each, spellings) for each in blank.search.paths]
-            blanks += [outer for each in found[blank.search] for outer in each.blanks]
-    return found
+def add_access(accesses, access):
+    """A name that's used in two branches is one access, for the names that get to either."""
+    first = accesses.setdefault((access.is_write, access.path), access)
+    accesses[access.is_write, access.path] = replace(first, known=sieves.any_known([first.known, access.known]))
 
 
-def outline(path):
-    return "".join(part if isinstance(part, str) else "*" for part in path.parts)
+def sieve_of(access, search):
+    """The tests that a search's name has passed. If they seem to skip every name, they weren't understood."""
+    knowns = [access.known, *(inner.known for inner in searches_behind(access.path))]
+    return sieves.all_known(knowns).get(search) or EVERYTHING
 
 
-def opened_by(path):
-    """The blanks of a path that a search for that very path filled in."""
-    searched = searches_behind(path)
-    return tuple(
-        blank for blank in path.blanks
-        if blank.search and blank.search.kinds and outline(path) in map(outline, searched[blank.search])
-    )
+def own_sieve(access):
+    """The tests that an access's own name has passed. If it only ends with a found name, those are of its ending."""
+    for blank in opened_by(access.path):
+        return sieves.given(sieve_of(access, blank.search), IS_FOLDER, False) or EVERYTHING
+    for search, [path, *_] in searches_behind(access.path).items():
+        name = paths.split(path, "/")[-1].parts
+        if access.path.parts[-len(name):] == name:
+            return sieves.only(sieve_of(access, search), is_about_ending)
+    return EVERYTHING
+
+
+def is_about_ending(question):
+    match question:
+        case Shape([Kind.WILDCARD, str()]):
+            return True
+    return False
 
 
 def uses_of(access):
@@ -62,14 +70,15 @@ def uses_of(access):
         yield blank.search, FILES
 
 
-def kinds_found(search, own_uses, all_uses):
+def kinds_found(search, sieve, own_uses, all_uses):
     """Whether the names that count are files or folders. That goes by how they're used, if they may be either."""
-    if len(search.kinds) < 2:
-        return search.kinds
-    for uses, kinds in [(own_uses, search.kinds), (all_uses, search.kinds), (all_uses, [FOLDERS_OR_ELSE_FILES])]:
+    possible = [kind for kind in search.kinds if sieves.given(sieve, IS_FOLDER, kind == FOLDERS)]
+    if len(possible) < 2:
+        return possible
+    for uses, kinds in [(own_uses, possible), (all_uses, possible), (all_uses, [FOLDERS_OR_ELSE_FILES])]:
         if used := [kind for kind in kinds if (search, kind) in uses]:
             return used
-    return search.kinds
+    return possible
 
 
 def is_known_place(path):
@@ -78,18 +87,18 @@ def is_known_place(path):
     return not is_outside and all(blank.search for blank in Text(relative.parts[:1]).blanks)
 
 
+def finders_of(access, own_uses, all_uses):
+    for search, options in searches_behind(access.path).items():
+        sieve = sieve_of(access, search)
+        for kind in kinds_found(search, sieve, own_uses, all_uses):
+            for path in filter(is_known_place, options):
+                yield Finder(search, path, kind, sieves.given(sieve, IS_FOLDER, kind != FILES))
+
+
 def with_finders(accesses):
     uses = [set(uses_of(access)) for access in accesses]
     all_uses = set().union(*uses)
-    finders = [
-        [
-            Finder(search, path, kind)
-            for search, options in searches_behind(access.path).items()
-            for path in filter(is_known_place, options)
-            for kind in kinds_found(search, own_uses, all_uses)
-        ]
-        for access, own_uses in zip(accesses, uses)
-    ]
+    finders = [list(finders_of(access, own_uses, all_uses)) for access, own_uses in zip(accesses, uses)]
 
     # If a search is only used in one way, and a read opens all that it finds, then that read can stand for it.
     ways = {}
@@ -98,6 +107,11 @@ def with_finders(accesses):
     opened = {blank.search for access in accesses if not access.is_write for blank in opened_by(access.path)}
     needless = {search for search in opened if len(ways.get(search, ())) == 1}
     return [
-        replace(access, searched=opened_by(access.path), finders=[each for each in own if each.search not in needless])
+        replace(
+            access,
+            sieve=own_sieve(access),
+            searched=opened_by(access.path),
+            finders=[finder for finder in own if finder.search not in needless],
+        )
         for access, own in zip(accesses, finders)
     ]

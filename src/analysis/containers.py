@@ -2,7 +2,8 @@
 from . import budget
 from .searches import Cut, Search
 from .values import (
-    NONE, Choice, Constant, Items, Mapping, Text, Unknown, any_of, has_folders, integer, literal, options, text,
+    NONE, Choice, Constant, Items, Mapping, Tested, Text, Unknown, any_of, has_folders, integer, literal, options,
+    tested, text,
 )
 
 
@@ -17,6 +18,9 @@ def afresh(value, born, copies):
     so they mustn't share its blanks.
     """
     match value:
+        case Tested():
+            copy = afresh(value.blank, born, copies)
+            return tested(copy, {copy.search: value.sieve})
         case Unknown() if value.serial > born:
             if value not in copies:
                 copies[value] = copy = Unknown(value.label, value.kind, value.may_have_folders)
@@ -27,8 +31,9 @@ def afresh(value, born, copies):
             return copies[value]
         case Search():
             if value not in copies:
-                copies[value] = copy = Search([], value.kinds)
+                copies[value] = copy = Search([], value.kinds, {})
                 copy.paths = [afresh(path, born, copies) for path in value.paths]
+                copy.known = {copies.get(search, search): sieve for search, sieve in value.known.items()}
             return copies[value]
         case Cut(whole, operation, before, after):
             before, after = (afresh(Text(parts), born, copies).parts for parts in (before, after))

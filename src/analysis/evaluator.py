@@ -3,7 +3,7 @@ import ast
 import posixpath
 from dataclasses import dataclass, field
 
-from . import budget, containers, files, library, operators, paths, strings
+from . import budget, conditions, containers, files, library, operators, paths, strings
 from .definitions import (
     Class, Function, Instance, Method, Scope, counted_fields, defaults_of, field_name, names_assigned_from_afar,
 )
@@ -12,7 +12,7 @@ from .modules import Module, Sources, parse
 from .trace import Trace
 from .values import (
     NONE, Arguments, Constant, External, Items, Kind, Mapping, Text, Unknown, any_of, derive, for_each, is_number,
-    literal, name_after, options, text,
+    literal, name_after, options, tested, text,
 )
 
 EXITS = {External(name) for name in ("exit", "quit", "sys.exit", "os._exit")}
@@ -234,7 +234,9 @@ class Evaluator(Flow):
 
     def visit_UnaryOp(self, node):
         value = self.visit(node.operand)
-        return operators.binary(ast.Sub, Constant(0), value) if isinstance(node.op, ast.USub) else Unknown("value")
+        if isinstance(node.op, ast.USub):
+            return operators.binary(ast.Sub, Constant(0), value)
+        return conditions.negated(value) if isinstance(node.op, ast.Not) else Unknown("value")
 
     def visit_Subscript(self, node):
         container = self.visit(node.value)
@@ -389,7 +391,7 @@ class Evaluator(Flow):
         for name, value in variables.items():
             name_after(value, name)
         function.was_called = True
-        outer = self.scope, self.frame, self.jumps, self.is_reachable
+        outer = self.scope, self.frame, self.jumps, self.is_reachable, self.known
         self.scope, self.frame, self.jumps = Scope(function.scope, variables), Frame(function), Jumps()
         self.entered.append(function)
         if isinstance(function.node, ast.Lambda):
@@ -400,7 +402,7 @@ class Evaluator(Flow):
         frame = self.frame
         if self.is_reachable and not isinstance(function.node, ast.Lambda):
             frame.results.append(NONE)
-        self.scope, self.frame, self.jumps, self.is_reachable = outer
+        self.scope, self.frame, self.jumps, self.is_reachable, self.known = outer
         if frame.yielded.items and External("contextlib.contextmanager") in function.decorators:
             return any_of(frame.yielded.items)
         return frame.yielded if frame.yielded.items else any_of(frame.results)
@@ -432,7 +434,7 @@ class Evaluator(Flow):
         return any_of(self.attribute(owner, member) for kind in kinds for member in kind.members)
 
     def call_back(self, name, arguments):
-        """Follows the script's functions that are passed to a library. Returns a result only for a map."""
+        """Follows the script's functions that are passed to a library. Returns a result only for a map or a filter."""
         functions = [
             option
             for value in [*arguments.positional, *arguments.named.values()]
@@ -443,6 +445,11 @@ class Evaluator(Flow):
             match name.rpartition(".")[2], arguments.positional:
                 case "map" | "imap" | "imap_unordered", [Function() | Method() | External() as function, values]:
                     return containers.mapped(values, lambda item: self.call(function, Arguments([item], {})))
+                case "filter", [Function() | Method() | External() as test, values]:
+                    def kept(item):
+                        return tested(item, conditions.known_if(self.call(test, Arguments([item], {})), True))
+
+                    return containers.mapped(containers.reordered(values), kept)
                 case "submit", [Function() | Method() as function, *rest]:
                     self.call(function, Arguments(rest, arguments.named))
                 case _:

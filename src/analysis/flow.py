@@ -3,8 +3,10 @@ import ast
 from dataclasses import dataclass, field
 from functools import partial
 
-from . import budget, containers, operators, strings
-from .values import Items, Kind, Mapping, Unknown, any_of, for_each, has_folders, is_number, options, set_options
+from . import budget, conditions, containers, operators, sieves, strings
+from .values import (
+    Items, Kind, Mapping, Text, Unknown, any_of, for_each, has_folders, is_number, options, set_options, tested,
+)
 
 
 @dataclass
@@ -13,6 +15,7 @@ class State:
 
     variables: dict
     working_folder: object
+    known: dict
 
 
 @dataclass
@@ -38,6 +41,7 @@ class Flow(ast.NodeVisitor):
         self.is_reachable = True
         self.jumps = Jumps()
         self.unsettled = set()  # Variables that any call may change.
+        self.known = {}  # The tests that the found names have passed, to get here. See sieves.py.
 
     @property
     def variables(self):
@@ -50,7 +54,8 @@ class Flow(ast.NodeVisitor):
 
     def visit(self, node):
         budget.spend(1)
-        return super().visit(node)
+        value = super().visit(node)
+        return tested(value, self.known) if self.known else value
 
     def generic_visit(self, node):
         super().generic_visit(node)
@@ -60,7 +65,7 @@ class Flow(ast.NodeVisitor):
 
     def state(self):
         """Is None where the script can't get to."""
-        return State(dict(self.variables), self.trace.working_folder) if self.is_reachable else None
+        return State(dict(self.variables), self.trace.working_folder, self.known) if self.is_reachable else None
 
     def resume(self, *states):
         """Goes on from a point that can be reached in any of these states."""
@@ -68,6 +73,7 @@ class Flow(ast.NodeVisitor):
         self.is_reachable = bool(states)
         if states:
             self.trace.working_folder = any_of(state.working_folder for state in states)
+            self.known = sieves.any_known([state.known for state in states])
             budget.spend(sum(len(state.variables) for state in states) // 16)
             self.scope.variables = variables = dict(states[0].variables)
             for state in states[1:]:
@@ -86,19 +92,25 @@ class Flow(ast.NodeVisitor):
         self.resume(*ends)
 
     def decide(self, test):
-        """Whether a condition holds, or None if it may go either way."""
+        """Whether a condition holds, or None if it may go either way, and its value."""
         match test:
             case ast.UnaryOp(ast.Not(), operand):
-                holds = self.decide(operand)
-                return None if holds is None else not holds
+                holds, value = self.decide(operand)
+                return None if holds is None else not holds, conditions.negated(value)
             case ast.Compare(left, [ast.Eq() | ast.NotEq() | ast.Is() | ast.IsNot() as comparison], [right]):
-                are_equal = operators.are_equal(self.settled(left), self.settled(right))
-                return None if are_equal is None else are_equal == isinstance(comparison, (ast.Eq, ast.Is))
-        return operators.truth(self.settled(test))
+                values = self.visit(left), self.visit(right)
+                are_equal = operators.are_equal(*map(self.settled, (left, right), values))
+                holds = None if are_equal is None else are_equal == isinstance(comparison, (ast.Eq, ast.Is))
+                return holds, conditions.compared(comparison, *values)
+        value = self.visit(test)
+        return operators.truth(self.settled(test, value)), value
 
-    def settled(self, node):
+    def visit_Compare(self, node):
+        values = [self.visit(each) for each in [node.left, *node.comparators]]
+        return conditions.compared(node.ops[0], *values) if len(values) == 2 else Unknown("value")
+
+    def settled(self, node, value):
         """An expression's value, if it's safe to skip code on the strength of it."""
-        value = self.visit(node)
         is_settled = isinstance(node, ast.Constant) or (isinstance(node, ast.Name) and node.id not in self.unsettled)
         return value if is_settled else Unknown("value")
 
@@ -118,29 +130,39 @@ class Flow(ast.NodeVisitor):
                         lambda value, each: strings.known_to_have(value, method, each), self.variables[name], affix
                     )
 
-    def possible(self, test, if_true, if_false):
-        holds = self.decide(test)
-        return [if_true, if_false] if holds is None else [if_true if holds else if_false]
+    def learn(self, value, holds):
+        self.known = sieves.all_known([self.known, conditions.known_if(value, holds)])
+
+    def branch_on(self, test, follow):
+        """Calls `follow` with each way that a condition may go."""
+        def action(holds):
+            self.learn(value, holds)
+            follow(holds)
+
+        decided, value = self.decide(test)
+        self.either(*[partial(action, holds) for holds in (True, False) if decided in (None, holds)])
 
     def visit_If(self, node):
         def follow(holds):
             self.assume(node.test, holds)
             self.run(node.body if holds else node.orelse)
 
-        self.either(*[partial(follow, holds) for holds in self.possible(node.test, True, False)])
+        self.branch_on(node.test, follow)
 
     def visit_IfExp(self, node):
-        return self.any_value(self.possible(node.test, node.body, node.orelse))
+        values = []
+        self.branch_on(node.test, lambda holds: values.append(self.visit(node.body if holds else node.orelse)))
+        return any_of(values)
 
     def visit_BoolOp(self, node):
-        if isinstance(node.op, ast.Or) and isinstance(node.values[0], ast.Name) and self.decide(node.values[0]):
+        if isinstance(node.op, ast.Or) and isinstance(node.values[0], ast.Name) and self.decide(node.values[0])[0]:
             return self.visit(node.values[0])
-        return any_of(set_options(self.any_value(node.values)))
-
-    def any_value(self, nodes):
         values = []
-        self.either(*[lambda node=node: values.append(self.visit(node)) for node in nodes])
-        return any_of(values)
+        self.either(*[lambda each=each: values.append(self.visit(each)) for each in node.values])
+        result = any_of(set_options(any_of(values)))
+        if any(map(conditions.is_followed, values)) and not any(isinstance(each, Text) for each in options(result)):
+            return (conditions.any_holds if isinstance(node.op, ast.Or) else conditions.all_hold)(values)
+        return result
 
     def visit_Match(self, node):
         self.visit(node.subject)
@@ -236,13 +258,18 @@ class Flow(ast.NodeVisitor):
         items, is_exact = containers.elements(self.visit(first.iter))
         if isinstance(result, Items):
             result.is_exact &= is_exact and not first.ifs
-        outer = dict(self.variables)
+        outer, known = dict(self.variables), self.known
         for item in items:
             self.assign(first.target, item)
-            if all(self.decide(test) is not False for test in first.ifs):
-                for test in first.ifs:
-                    self.assume(test, True)
+            for test in first.ifs:
+                holds, value = self.decide(test)
+                if holds is False:
+                    break
+                self.learn(value, True)
+                self.assume(test, True)
+            else:
                 self.comprehend(rest, result, add)
+            self.known = known
         self.scope.variables = outer
         return result
 

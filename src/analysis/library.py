@@ -3,11 +3,11 @@ import functools
 import inspect
 import re
 
-from . import containers, files, paths, searches, strings
+from . import conditions, containers, files, paths, searches, strings
 from .searches import FILES, FOLDERS
 from .values import (
     NONE, Arguments, External, Items, Kind, Mapping, OpenFile, Text, Unknown, any_of, as_text, derive, for_each,
-    has_folders, integer, label_of, literal, spread, text,
+    has_folders, integer, known_of, label_of, literal, spread, tested, text,
 )
 
 CONSTANTS = {"os.sep": "/", "os.path.sep": "/", "os.curdir": ".", "os.pardir": "..", "os.extsep": "."}
@@ -86,6 +86,22 @@ def split_extension(trace, path):
     return Items(paths.split_extension(path))
 
 
+@models("os.path.isdir")
+def is_folder(trace, path):
+    return for_each(conditions.is_folder, trace.absolute(path))
+
+
+@models("os.path.isfile")
+def is_file(trace, path):
+    return conditions.negated(is_folder(trace, path))
+
+
+@models("any")
+def any_holds(trace, values):
+    items = conditions.exact_items(values)
+    return conditions.any_holds(items) if items else Unknown("any")
+
+
 @models("range", "xrange", "numpy.arange", "itertools.count")
 def numbers(trace, *bounds):
     return containers.many(lambda: Unknown("number", Kind.NUMBER))
@@ -110,8 +126,11 @@ def glob(trace, pattern):
 def filtered(trace, names, pattern):
     match containers.elements(names)[0]:
         case [Text([Unknown(cut=None) as name])] if searches.ends_name(name):
-            folder = any_of(map(paths.parent, name.search.paths))
-            return search(trace, lambda: paths.globbed(pattern), folder, name.search.kinds)
+            folder = tested(any_of(map(paths.parent, name.search.paths)), name.search.known)
+            found = search(trace, lambda: paths.globbed(pattern), folder, name.search.kinds)
+            for sieve in known_of(text(name)).values():
+                found.items[0] = tested(found.items[0], {blank.search: sieve for blank in found.items[0].blanks})
+            return found
     return containers.many(lambda: paths.globbed(pattern))
 
 
@@ -252,6 +271,8 @@ def call_method(trace, receiver, name, arguments):
 
 def call_method_with_options_chosen(trace, receiver, name, arguments):
     if isinstance(receiver, (Text, Unknown)):
+        if result := conditions.call_method(trace, receiver, name, arguments):
+            return result
         if result := call_path_method(trace, receiver, name, arguments) or strings.call_method(receiver, name, arguments):
             return result
     if isinstance(receiver, Unknown):

@@ -1,8 +1,9 @@
 """Keeps track of the names that a search or a listing of a folder found, and of the parts that are cut from them."""
 import re
-from dataclasses import dataclass
+from dataclasses import dataclass, replace
 
-from .values import Kind, Text, Unknown, as_text, derive, options, text
+from . import sieves
+from .values import Kind, Text, Unknown, as_text, derive, known_of, options, tested, text, untested
 
 FILES, FOLDERS = "files", "folders"
 SIMPLE_ENDING = re.compile(r"\.[^./]+")
@@ -14,6 +15,7 @@ class Search:
 
     paths: list  # What was searched for, as absolute paths. There are several if the working folder isn't known.
     kinds: tuple  # Whether it finds files, folders or both.
+    known: dict  # The tests that came before it, as of the name of the folder that it's in.
 
 
 @dataclass(frozen=True)
@@ -28,7 +30,8 @@ class Cut:
 
 def note(searched, born, kinds):
     """Records a search for an absolute path. Its own blanks are the wildcards that were made after `born`."""
-    search = Search([as_text(path) for path in options(searched)], kinds)
+    paths = [as_text(path) for path in options(searched)]
+    search = Search([untested(path) for path in paths], kinds, sieves.any_known([known_of(path) for path in paths]))
     for path in search.paths:
         for blank in path.blanks:
             if blank.serial > born and blank.kind is not Kind.TEXT:
@@ -38,22 +41,22 @@ def note(searched, born, kinds):
 def cut_from(cut, label, kind):
     blank = derive(cut.whole, cut.operation, label, kind)
     if cut.whole.search:
-        blank.search, blank.cut = cut.whole.search, cut
-    return blank
+        blank.search, blank.cut = cut.whole.search, replace(cut, whole=untested(cut.whole))
+    return tested(blank, known_of(text(cut.whole)))
 
 
 def ends_name(blank):
     if blank.cut:
         return not blank.cut.after and ends_name(blank.cut.whole)
-    return blank.search is not None and blank.search.paths[0].parts[-1] is blank
+    return blank.search is not None and blank.search.paths[0].parts[-1] is untested(blank)
 
 
 def open_end(value):
     """If a value ends with a found blank that has the name's ending in it, gives the text before that and the blank."""
     parts = as_text(value).parts if isinstance(value, (Text, Unknown)) else ()
     match parts:
-        case [*start, Unknown(cut=Cut(whole, after=[word])), str() as end] if word == end and "." not in end:
-            return open_end(text(*start, whole))
+        case [*start, Unknown(cut=Cut(whole, after=[word])) as rest, str() as end] if word == end and "." not in end:
+            return open_end(tested(text(*start, whole), known_of(text(rest))))
         case [*start, Unknown(kind=Kind.WILDCARD) as last] if ends_name(last):
             name_so_far = "".join(text(*start).fixed).rpartition("/")[2]
             return None if "." in name_so_far else (text(*start), last)
@@ -67,8 +70,8 @@ def split_ending(value, label):
     start, whole = opened
     stem = derive(whole, "stem", label, Kind.WILDCARD if start.parts else Kind.TEXT)
     ending = cut_from(Cut(whole, "ending", before=(stem,)), ".*", Kind.ENDING)
-    ending.is_named = True
-    return text(start, cut_from(Cut(whole, "stem", after=(ending,)), label, stem.kind)), text(ending)
+    untested(ending).is_named = True
+    return text(start, cut_from(Cut(whole, "stem", after=(untested(ending),)), label, stem.kind)), text(ending)
 
 
 def spelled(path, spellings):
@@ -84,3 +87,51 @@ def spellings_with(blanks):
             spellings.setdefault(blank.cut.whole, (*blank.cut.before, blank, *blank.cut.after))
             blank = blank.cut.whole
     return spellings
+
+
+def searches_behind(path):
+    """The search for each of the path's blanks, and those that it's inside, each with the paths that it looked for."""
+    found, blanks = {}, list(path.blanks)
+    for blank in blanks:
+        if blank.search and blank.search not in found:
+            spellings = spellings_with(blanks)
+            found[blank.search] = [spelled(each, spellings) for each in blank.search.paths]
+            blanks += [outer for each in found[blank.search] for outer in each.blanks]
+    return found
+
+
+def outline(path):
+    return "".join(part if isinstance(part, str) else "*" for part in path.parts)
+
+
+def opened_by(path):
+    """The blanks of a path that a search for that very path filled in."""
+    searched = searches_behind(path)
+    return tuple(
+        blank for blank in path.blanks
+        if blank.search and blank.search.kinds and outline(path) in map(outline, searched[blank.search])
+    )
+
+
+def sides_of(blank):
+    """What's before a found blank in the name that was found, and after it. Is None if it isn't in that name."""
+    parts = spelled(blank.search.paths[0], spellings_with([blank])).parts if blank.search else ()
+    if blank not in parts:
+        return None
+    before, after = list(parts[:parts.index(blank)]), parts[parts.index(blank) + 1:]
+    at = max((at for at, part in enumerate(before) if isinstance(part, str) and "/" in part), default=0)
+    before[:at + 1] = [before[at].rpartition("/")[2]]
+    return None if "/" in outline(Text(after)) else (text(*before).parts, after)
+
+
+def shape(parts, ignores_case=False):
+    """Asks whether a found name has these parts, whatever its blanks stand for."""
+    kinds = [part.kind if isinstance(part, Unknown) else part for part in parts]
+    return sieves.Shape(tuple(kinds), ignores_case)
+
+
+def shape_of(cut):
+    """What a name must be like for a word to be cut from it, or None."""
+    if not (sides := sides_of(cut.whole)) or not text(*cut.before, *cut.after).fixed:
+        return None
+    return shape((*sides[0], *cut.before, Kind.WILDCARD) if cut.before else (Kind.WILDCARD, *cut.after, *sides[1]))

@@ -2,8 +2,8 @@
 from contextlib import contextmanager
 from dataclasses import dataclass
 
-from . import boreholes, paths
-from .values import NONE, Kind, OpenFile, Text, as_text, derive, for_each, options, text
+from . import boreholes, paths, sieves
+from .values import NONE, Kind, OpenFile, Text, as_text, derive, for_each, known_of, options, text, untested
 
 
 @dataclass(frozen=True)
@@ -11,6 +11,8 @@ class Access:
     is_write: bool
     line: int
     path: Text  # It's absolute.
+    known: dict  # The tests that its found names have passed.
+    sieve: frozenset = sieves.EVERYTHING  # Those that its own name has passed, since it ends with a found one.
     searched: tuple = ()  # The blanks that a search filled in, if these are the very files that it found.
     finders: tuple = ()  # The searches that say what its blanks stand for, unless a read does that.
 
@@ -42,12 +44,13 @@ class Trace:
     def record(self, name, is_write, replaces=False):
         if name == NONE or isinstance(name, OpenFile):
             return
-        for absolute in options(self.absolute(name)):
+        for option in map(as_text, options(self.absolute(name))):
+            absolute, known = untested(option), known_of(option)
             path, _ = paths.from_top(absolute)
-            if not "".join(path.fixed).strip("/."):
+            if not "".join(path.fixed).strip("/.") and not any(map(sieves.is_choosy, known.values())):
                 self.doubt(f"{'writes' if is_write else 'reads'} a file whose name can't be worked out")
             elif is_write or not any(path in names for names in self.just_written):
-                self.accesses.setdefault((is_write, path), Access(is_write, self.line, as_text(absolute)))
+                boreholes.add_access(self.accesses, Access(is_write, self.line, absolute, known))
             if is_write and replaces:
                 self.just_written[-1].add(path)
 

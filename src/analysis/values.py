@@ -4,7 +4,7 @@ import itertools
 import math
 from dataclasses import dataclass
 
-from . import budget
+from . import budget, sieves
 
 # No system has a longer path. A longer string is forgotten, or one that keeps doubling would fill the memory.
 MAX_PATH = 4096
@@ -37,6 +37,18 @@ class Unknown:
         self.derived = {}
         self.search = None  # The search that found it, or that found the name it was cut from. See searches.py.
         self.cut = None
+        self.made_from = None  # The value and the operation that gave it, if it's derived.
+
+
+class Tested(Unknown):
+    """A found blank, as it's known where its name has passed some tests. In a file name it's still the same blank."""
+
+    def __init__(self, blank, sieve):
+        self.blank = blank
+        self.sieve = sieve
+
+    def __getattr__(self, name):
+        return getattr(self.blank, name)
 
 
 @dataclass(frozen=True)
@@ -135,6 +147,30 @@ def text(*pieces):
     return Text(tuple(parts))
 
 
+def tested(value, known):
+    """The value, carrying what's known of its found names wherever it's stored or passed."""
+    match value:
+        case Choice(choices) if known:
+            return any_of(tested(option, known) for option in choices)
+        case Text(parts) if known:
+            return Text(tuple(tested(part, known) for part in parts))
+        case Unknown(search=search) if search in known:
+            sieve = sieves.both(value.sieve, known[search]) if isinstance(value, Tested) else known[search]
+            return value.derived.setdefault(("tested", sieve), Tested(untested(value), sieve))
+    return value
+
+
+def untested(value):
+    if isinstance(value, Text) and any(isinstance(part, Tested) for part in value.parts):
+        return Text(tuple(map(untested, value.parts)))
+    return value.blank if isinstance(value, Tested) else value
+
+
+def known_of(value):
+    """What a Text carries."""
+    return sieves.all_known({part.search: part.sieve} for part in value.parts if isinstance(part, Tested))
+
+
 def options(value):
     return value.options if isinstance(value, Choice) else (value,)
 
@@ -223,7 +259,9 @@ def has_folders(value):
 
 def derive(value, operation, label, kind=Kind.TEXT):
     """The result of an operation that can't be worked out. Doing it again gives the same blank."""
+    value, operation = untested(value), tuple(map(untested, operation)) if isinstance(operation, tuple) else operation
     result = Unknown(label, kind, may_have_folders=kind is Kind.TEXT and has_folders(value))
+    result.made_from = (value, operation)
     sources = value.blanks if isinstance(value, Text) else [value]
     if not sources or not isinstance(sources[-1], Unknown):
         return result
@@ -240,6 +278,6 @@ def label_of(value):
 def name_after(value, variable):
     """A blank is called after the first variable that holds it."""
     if isinstance(value, Text) and len(value.parts) == 1:
-        value = value.parts[0]
+        value = untested(value.parts[0])
     if isinstance(value, Unknown) and not value.is_named:
         value.label, value.is_named = variable, True

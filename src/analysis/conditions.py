@@ -1,0 +1,174 @@
+"""Follows a script's tests of a found name's ending, and of whether it's a folder's."""
+import ast
+from dataclasses import dataclass, replace
+
+from . import containers, searches, sieves
+from .sieves import IS_FOLDER, Shape
+from .values import (
+    NONE, Constant, Items, Kind, Mapping, Text, Unknown, as_text, for_each, literal, options, text, untested,
+)
+
+DOT = text(".")
+CASES = {"lower": str.lower, "casefold": str.lower, "upper": str.upper}
+HAS_ENDING = Shape((Kind.TEXT, ".", Kind.WILDCARD))
+
+# How much of a name a Tail is, unless it's a number of characters.
+ALL, ENDING, EXTENSION, SECTIONS = "all", "from the last dot", "after the last dot", "split at its dots"
+
+
+class Condition(Unknown):
+    """The result of a test, with what's known of the found names if it holds and if it doesn't."""
+
+    def __init__(self, if_true, if_false):
+        super().__init__("value")
+        self.known = {True: if_true, False: if_false}
+
+
+@dataclass(frozen=True)
+class Tail:
+    """A value that's the end of a found name, or is followed in it by `rest`."""
+
+    search: object
+    rest: tuple = ()
+    extent: object = ALL
+    change_case: object = None
+
+
+def known_if(value, holds):
+    return sieves.any_known([each.known[holds] if isinstance(each, Condition) else {} for each in options(value)])
+
+
+def is_followed(value):
+    return bool(known_if(value, True) or known_if(value, False))
+
+
+def negated(value):
+    return Condition(known_if(value, False), known_if(value, True))
+
+
+def any_holds(values):
+    return Condition(
+        sieves.any_known([known_if(value, True) for value in values]),
+        sieves.all_known(known_if(value, False) for value in values),
+    )
+
+
+def all_hold(values):
+    return negated(any_holds([negated(value) for value in values]))
+
+
+def asks(search, question):
+    return Condition({search: sieves.asking(question)}, {search: sieves.asking(question, False)})
+
+
+def never(search):
+    return Condition({search: sieves.NOTHING}, {})
+
+
+def tail_of(value, steps=6):
+    """Is None if the value isn't one, or takes more steps to make than any usual test does."""
+    whole = untested(as_text(value)) if isinstance(value, (Text, Unknown)) else text()
+    if not whole.blanks:
+        return None
+    last = whole.blanks[-1]
+    after = whole.parts[whole.parts.index(last) + 1:]
+    if sides := searches.sides_of(last):
+        if after != sides[1]:
+            return None if after else Tail(last.search, rest=sides[1])
+        match whole.parts:
+            case [Unknown(kind=Kind.ENDING)] | [".", Unknown(kind=Kind.EXTENSION)]:
+                return Tail(last.search, extent=ENDING)
+            case [Unknown(kind=Kind.EXTENSION)]:
+                return Tail(last.search, extent=EXTENSION)
+        return Tail(last.search)
+    if steps and last.made_from and not after and (tail := tail_of(last.made_from[0], steps - 1)):
+        return tail_after(tail, last.made_from[1])
+    return None
+
+
+def tail_after(tail, operation):
+    match operation:
+        case [str() as method] if method in CASES:
+            return replace(tail, change_case=CASES[method])
+        case ["slice", Constant(int() as start), stop, step] if start < 0 and stop == step == NONE and tail.extent == ALL:
+            return replace(tail, extent=-start)
+        case "extension" if tail.extent == ALL and not tail.rest:
+            return replace(tail, extent=ENDING)
+        case ["split" | "rsplit" | "rpartition", dot, *_] if dot == DOT and tail.extent == ALL and not tail.rest:
+            return replace(tail, extent=SECTIONS)
+        case ["item", Constant(-1 | 1 | 2)] if tail.extent == SECTIONS:
+            return replace(tail, extent=EXTENSION)
+    drops_dot = [("slice", Constant(1), NONE, NONE), ("lstrip", DOT), ("strip", DOT), ("replace", DOT, text())]
+    return replace(tail, extent=EXTENSION) if tail.extent == ENDING and operation in drops_dot else None
+
+
+def has_ending(tail, word):
+    if tail.change_case and tail.change_case(word) != word:
+        return never(tail.search)
+    return asks(tail.search, searches.shape((Kind.WILDCARD, word, *tail.rest), tail.change_case is not None))
+
+
+def is_text(tail, word):
+    if tail.extent == ENDING and not word:
+        return negated(asks(tail.search, HAS_ENDING))
+    if tail.extent in (ENDING, EXTENSION) and word:
+        ending = word if tail.extent == ENDING else "." + word
+        return has_ending(tail, ending) if searches.SIMPLE_ENDING.fullmatch(ending) else never(tail.search)
+    return has_ending(tail, word) if tail.extent == len(word) else Unknown("value")
+
+
+def ends_with(tail, word):
+    return has_ending(tail, word) if tail.extent in (ALL, ENDING) and word else Unknown("value")
+
+
+def for_any_word(test, value, words):
+    """Whether the value passes the test with one of the words. It isn't followed unless they're all known."""
+    def with_option(option):
+        tail = tail_of(option)
+        are_known = words and all(literal(word) is not None and "/" not in literal(word) for word in words)
+        return any_holds([test(tail, literal(word)) for word in words]) if tail and are_known else Unknown("value")
+
+    return for_each(with_option, value)
+
+
+def exact_items(value):
+    items, is_exact = containers.elements(value) if isinstance(value, (Items, Mapping)) else ([], False)
+    return items if is_exact else []
+
+
+def compared(comparison, left, right):
+    match comparison:
+        case ast.Eq() if literal(left) is not None:
+            return for_any_word(is_text, right, [left])
+        case ast.Eq():
+            return for_any_word(is_text, left, [right])
+        case ast.In():
+            return for_any_word(is_text, left, exact_items(right))
+        case ast.NotEq() | ast.NotIn():
+            return negated(compared(ast.Eq() if isinstance(comparison, ast.NotEq) else ast.In(), left, right))
+    return Unknown("value")
+
+
+def is_folder(absolute):
+    """os.path.isdir(absolute)"""
+    opened = searches.opened_by(untested(as_text(absolute)))
+    return asks(opened[-1].search, IS_FOLDER) if opened else Unknown("value")
+
+
+def call_method(trace, receiver, name, arguments):
+    """Returns None if it isn't a test of a found name."""
+    result = None
+    match name, arguments.positional:
+        case "endswith", [affix]:
+            result = for_any_word(ends_with, receiver, exact_items(affix) or [affix])
+        case "startswith", [affix]:
+            # As for any name, this only tells something if it holds.
+            first = untested(as_text(receiver)).parts[:1]
+            words = [literal(word) for word in exact_items(affix) or [affix]]
+            if Text(first).blanks and all(words) and searches.sides_of(first[0]):
+                shapes = [searches.shape_of(searches.Cut(first[0], name, before=(word,))) for word in words]
+                result = Condition({first[0].search: sieves.either(map(sieves.asking, shapes))}, {})
+        case "is_dir" | "is_file", []:
+            result = for_each(is_folder, trace.absolute(receiver))
+            result = result if name == "is_dir" else negated(result)
+    return result if is_followed(result) else None

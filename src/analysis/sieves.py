@@ -1,0 +1,84 @@
+"""What a found name must be like to get past a script's tests.
+
+A sieve is a set of ways to get through, and each way is a set of answers: a question, and whether it holds.
+"""
+from typing import NamedTuple
+
+from . import budget
+
+# A test that leaves more ways than this isn't followed.
+MAX_WAYS = 64
+
+EVERYTHING = frozenset([frozenset()])
+NOTHING = frozenset()
+
+IS_FOLDER = "is a folder"
+
+
+class Shape(NamedTuple):
+    """Asks whether the name has these parts, each a str or the Kind of a blank."""
+
+    parts: tuple
+    ignores_case: bool = False
+
+
+def asking(question, holds=True):
+    return frozenset([frozenset([(question, holds)])])
+
+
+def simplified(ways):
+    """Leaves out what makes no difference, so that the two sides of an if add up to everything again."""
+    ways = {way for way in ways if not any((question, not holds) in way for question, holds in way)}
+    if len(ways) > MAX_WAYS:
+        return EVERYTHING
+    while True:
+        budget.spend(len(ways) ** 2)
+        ways = {way for way in ways if not any(other < way for other in ways)}
+        shorter = {
+            way - {(question, holds)}
+            for way in ways
+            for question, holds in way
+            if any(other - way == {(question, not holds)} for other in ways)
+        }
+        if not shorter:
+            return frozenset(ways)
+        ways |= shorter
+
+
+def both(a, b):
+    return simplified(first | second for first in a for second in b)
+
+
+def either(sieves):
+    return simplified(way for sieve in sieves for way in sieve)
+
+
+def given(sieve, question, holds):
+    """What's left to test of a name whose answer to one question is known."""
+    return simplified(way - {(question, holds)} for way in sieve if (question, not holds) not in way)
+
+
+def only(sieve, is_wanted):
+    """The sieve without its other questions, which may let more through."""
+    return simplified(frozenset(answer for answer in way if is_wanted(answer[0])) for way in sieve)
+
+
+def is_choosy(sieve):
+    """Whether only names of some shape get through."""
+    return bool(sieve) and all(any(isinstance(question, Shape) and holds for question, holds in way) for way in sieve)
+
+
+# What's known at a point in a script is a dict, with a sieve for each search whose name has been tested.
+
+def all_known(knowns):
+    result = {}
+    for known in knowns:
+        for search, sieve in known.items():
+            result[search] = both(result[search], sieve) if search in result else sieve
+    return result
+
+
+def any_known(knowns):
+    first, *others = knowns
+    merged = {search: either(known.get(search, EVERYTHING) for known in knowns) for search in first} if others else first
+    return {search: sieve for search, sieve in merged.items() if sieve != EVERYTHING}
