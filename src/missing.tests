@@ -288,3 +288,22 @@ test "a script isn't fed by one that only writes what it skips" {
   expect reports.rebuild(lab([join, notes], "raw/A.CSV raw/B.txt depth/A"), "all", false).text
     == "Original inputs:\n  depth/A\n  raw/A.CSV\n\nScripts to run, in order:\n  1. 0.py\n"
 }
+
+test "a borehole that's asked for needs its own found file, whatever the ending" {
+  join = stems + `open("raw/" + f); open(f"depth/{h}"); open(f"clean/{h}", "w")`
+  files = "raw/A.las raw/B.1.csv raw/B0.csv raw/C.1 depth/A depth/B depth/C.1"
+  expect lost_for("clean/A", [join], files) == []
+  expect lost_for("clean/B", [join], files) == [`raw/B{.*}`]
+  expect lost_for("clean/C.1", [join], files) == [`raw/C.1{.*}`]
+}
+
+test "a borehole is followed through scripts that keep its ending" {
+  tidy = lists + `open("raw/" + f); open("cal/" + os.path.splitext(f)[0]); open("tidy/" + f, "w")`
+  join =
+    stems.replace("raw", "tidy") + `open("tidy/" + f); open(f"depth/{h}"); open(f"out/{h}", "w")`
+  gather = "[open(f) for f in glob.glob('out/*')]" + total
+  files = "raw/A.csv raw/B.las raw/C cal/A cal/C depth/A depth/B"
+  expect lost_for("out/A", [tidy, join], files) == []
+  expect lost_for("out/B", [tidy, join], files) == ["cal/B"]
+  expect lost_for("all", [tidy, join, gather], files) == ["cal/B", "depth/C"]
+}

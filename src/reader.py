@@ -19,11 +19,10 @@ SHAPES = {
 
 def read_all(sources):
     traces = trace_scripts({source.name: source.code for source in sources})
-    return [to_reading(script, trace) for script, trace in traces]
+    return [to_reading(*trace) for trace in traces]
 
 
-def to_reading(script, trace):
-    accesses = trace.finish()
+def to_reading(script, accesses, doubts):
     finders = [finder for access in accesses for finder in access.finders]
     blanks = name_blanks(each.path for each in [*accesses, *finders])
 
@@ -47,7 +46,7 @@ def to_reading(script, trace):
         )
         for access in accesses
     ]
-    return Reading(script, findings, [Doubt(line, valid(message)) for line, message in trace.doubts])
+    return Reading(script, findings, [Doubt(line, valid(message)) for line, message in doubts])
 
 
 def to_ways(sieve):

@@ -497,3 +497,36 @@ test "a search inside another fills in only its own blanks" {
 
   expect searches(code) == [`logs/{hole}/{*}.las by *`, `raw/{hole}.csv by hole`]
 }
+
+// The patterns of a script that opens each name in raw, and writes a file for its borehole.
+fn tied(steps: Str) -> Text {
+  code = "import os\nfor name in os.listdir('raw'):\n  path = 'raw/' + name\n  {steps}\n  open(path); open('out/' + hole, 'w')"
+  found(code).join(", ")
+}
+
+test "a listed file is spelled with its borehole and its ending" {
+  cut = "hole = os.path.splitext(name)[0]"
+  expect tied("hole = name") == `reads raw/{name}, writes out/{name}`
+  expect tied(cut) == `reads raw/{hole}{.*}, writes out/{hole}`
+
+  (condition, spelling) = each(
+    ("name.endswith('.csv')", ".csv"),
+    ("path[-4:] == '.csv'", ".csv"),
+    ("name.lower().endswith('.las')", `{.las}`),
+    ("name.endswith(('.las', '.csv'))", `{.csv|.las}`),
+    ("not name.endswith('.txt')", `{.*}`),
+  )
+
+  skip = "if not ({condition}): continue"
+  expect tied(each("{cut}\n  {skip}", "{skip}\n  {cut}"))
+    == "reads raw/\{hole}{spelling}, writes out/\{hole}"
+}
+
+test "a word that a name is tested for is in each pattern that has the name" {
+  expect tied("if not name.startswith('BH'): continue\n  hole = name.rsplit('.', 1)[0][2:]")
+    == `reads raw/BH{hole}{.*}, writes out/{hole}`
+  expect tied("if not name.endswith('_log.las'): continue\n  hole = name[:-8]")
+    == `reads raw/{hole}_log.las, writes out/{hole}`
+  expect tied("if not name.endswith('.las'): continue\n  hole = name")
+    == `reads raw/{*}.las, writes out/{*}.las`
+}

@@ -2,9 +2,9 @@
 from dataclasses import dataclass, replace
 
 from . import paths, sieves
-from .searches import FILES, FOLDERS, opened_by, outline, searches_behind
-from .sieves import EVERYTHING, IS_FOLDER, Shape
-from .values import Kind, Text
+from .searches import FILES, FOLDERS, is_about_ending, opened_by, outline
+from .sieves import EVERYTHING, IS_FOLDER
+from .values import Text
 
 FOLDERS_OR_ELSE_FILES = "folders_or_else_files"
 
@@ -23,40 +23,20 @@ class Finder:
         return [blank for blank in self.path.blanks if blank.search is self.search]
 
 
-def add_access(accesses, access):
-    """A name that's used in two branches is one access, for the names that get to either."""
-    first = accesses.setdefault((access.is_write, access.path), access)
-    accesses[access.is_write, access.path] = replace(first, known=sieves.any_known([first.known, access.known]))
-
-
-def sieve_of(access, search):
-    """The tests that a search's name has passed. If they seem to skip every name, they weren't understood."""
-    knowns = [access.known, *(inner.known for inner in searches_behind(access.path))]
-    return sieves.all_known(knowns).get(search) or EVERYTHING
-
-
 def own_sieve(access):
     """The tests that an access's own name has passed. If it only ends with a found name, those are of its ending."""
-    for blank in opened_by(access.path):
-        return sieves.given(sieve_of(access, blank.search), IS_FOLDER, False) or EVERYTHING
-    for search, [path, *_] in searches_behind(access.path).items():
+    for blank in access.searched:
+        return sieves.given(access.known.get(blank.search, EVERYTHING), IS_FOLDER, False) or EVERYTHING
+    for search, [path, *_] in access.sought.items():
         name = paths.split(path, "/")[-1].parts
         if access.path.parts[-len(name):] == name:
-            return sieves.only(sieve_of(access, search), is_about_ending)
+            return sieves.only(access.known.get(search, EVERYTHING), is_about_ending)
     return EVERYTHING
-
-
-def is_about_ending(question):
-    match question:
-        case Shape([Kind.WILDCARD, str()]):
-            return True
-    return False
 
 
 def uses_of(access):
     """Each search behind an access, with a way in which the access uses its whole name."""
-    searched = searches_behind(access.path)
-    sought = [(search, path) for search, options in searched.items() for path in options]
+    sought = [(search, path) for search, options in access.sought.items() for path in options]
     for path in [access.path, *(path for _, path in sought)]:
         folders = paths.split(path, "/")[:-1]
         for search, found in sought:
@@ -66,7 +46,7 @@ def uses_of(access):
                 yield search, FOLDERS
             elif not access.is_write:
                 yield search, FOLDERS_OR_ELSE_FILES
-    for blank in opened_by(access.path):
+    for blank in access.searched:
         yield blank.search, FILES
 
 
@@ -88,14 +68,15 @@ def is_known_place(path):
 
 
 def finders_of(access, own_uses, all_uses):
-    for search, options in searches_behind(access.path).items():
-        sieve = sieve_of(access, search)
+    for search, options in access.sought.items():
+        sieve = access.known.get(search, EVERYTHING)
         for kind in kinds_found(search, sieve, own_uses, all_uses):
             for path in filter(is_known_place, options):
                 yield Finder(search, path, kind, sieves.given(sieve, IS_FOLDER, kind != FILES))
 
 
 def with_finders(accesses):
+    accesses = [replace(access, searched=opened_by(access.path, access.sought)) for access in accesses]
     uses = [set(uses_of(access)) for access in accesses]
     all_uses = set().union(*uses)
     finders = [list(finders_of(access, own_uses, all_uses)) for access, own_uses in zip(accesses, uses)]
@@ -104,14 +85,9 @@ def with_finders(accesses):
     ways = {}
     for finder in (finder for each in finders for finder in each):
         ways.setdefault(finder.search, set()).add(finder)
-    opened = {blank.search for access in accesses if not access.is_write for blank in opened_by(access.path)}
+    opened = {blank.search for access in accesses if not access.is_write for blank in access.searched}
     needless = {search for search in opened if len(ways.get(search, ())) == 1}
     return [
-        replace(
-            access,
-            sieve=own_sieve(access),
-            searched=opened_by(access.path),
-            finders=[finder for finder in own if finder.search not in needless],
-        )
+        replace(access, sieve=own_sieve(access), finders=[finder for finder in own if finder.search not in needless])
         for access, own in zip(accesses, finders)
     ]

@@ -151,7 +151,8 @@ def compared(comparison, left, right):
 
 def is_folder(absolute):
     """os.path.isdir(absolute)"""
-    opened = searches.opened_by(untested(as_text(absolute)))
+    path = untested(as_text(absolute))
+    opened = searches.opened_by(path, searches.searches_behind(path))
     return asks(opened[-1].search, IS_FOLDER) if opened else Unknown("value")
 
 

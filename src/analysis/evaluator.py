@@ -21,9 +21,11 @@ STATIC_METHOD, CLASS_METHOD, PROPERTY = map(External, ("staticmethod", "classmet
 # The arguments of a call that can't be seen, as when a library makes it.
 HIDDEN = Arguments([], {None: External("arguments")})
 
+BUG = "wasn't followed to its end, because of a bug in this tool: {!r}"
+
 
 def trace_scripts(codes):
-    """Gives each script's name and Trace. `codes` has each one's bytes, by its name."""
+    """Gives each script's name, accesses and doubts. `codes` has each one's bytes, by its name."""
     sources = Sources(codes)
     for script, code in codes.items():
         trace = Trace()
@@ -38,8 +40,13 @@ def trace_scripts(codes):
         except (RecursionError, MemoryError):
             trace.doubt("is nested too deeply to follow")
         except Exception as error:  # One script mustn't cost the user the report on all the others.
-            trace.doubt(f"wasn't followed to its end, because of a bug in this tool: {error!r}")
-        yield script, trace
+            trace.doubt(BUG.format(error))
+        try:
+            accesses = trace.finish()
+        except Exception as error:
+            accesses = []
+            trace.doubt(BUG.format(error))
+        yield script, accesses, trace.doubts
 
 
 def any_count(value, name):

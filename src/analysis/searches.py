@@ -104,13 +104,9 @@ def outline(path):
     return "".join(part if isinstance(part, str) else "*" for part in path.parts)
 
 
-def opened_by(path):
-    """The blanks of a path that a search for that very path filled in."""
-    searched = searches_behind(path)
-    return tuple(
-        blank for blank in path.blanks
-        if blank.search and blank.search.kinds and outline(path) in map(outline, searched[blank.search])
-    )
+def opened_by(path, sought):
+    """The blanks of a path that a search for that very path filled in, given what each search looked for."""
+    return [blank for blank in path.blanks if blank.search and outline(path) in map(outline, sought[blank.search])]
 
 
 def sides_of(blank):
@@ -128,6 +124,13 @@ def shape(parts, ignores_case=False):
     """Asks whether a found name has these parts, whatever its blanks stand for."""
     kinds = [part.kind if isinstance(part, Unknown) else part for part in parts]
     return sieves.Shape(tuple(kinds), ignores_case)
+
+
+def is_about_ending(question):
+    match question:
+        case sieves.Shape([Kind.WILDCARD, str()]):
+            return True
+    return False
 
 
 def shape_of(cut):

@@ -63,6 +63,10 @@ def only(sieve, is_wanted):
     return simplified(frozenset(answer for answer in way if is_wanted(answer[0])) for way in sieve)
 
 
+def implies(sieve, question):
+    return all((question, True) in way for way in sieve)
+
+
 def is_choosy(sieve):
     """Whether only names of some shape get through."""
     return bool(sieve) and all(any(isinstance(question, Shape) and holds for question, holds in way) for way in sieve)

@@ -2,7 +2,7 @@
 from contextlib import contextmanager
 from dataclasses import dataclass
 
-from . import boreholes, paths, sieves
+from . import boreholes, paths, sieves, ties
 from .values import NONE, Kind, OpenFile, Text, as_text, derive, for_each, known_of, options, text, untested
 
 
@@ -12,7 +12,9 @@ class Access:
     line: int
     path: Text  # It's absolute.
     known: dict  # The tests that its found names have passed.
-    sieve: frozenset = sieves.EVERYTHING  # Those that its own name has passed, since it ends with a found one.
+    # The rest is worked out once the script has been followed.
+    sought: dict = None  # The paths that each search behind it looked for.
+    sieve: frozenset = sieves.EVERYTHING  # The tests that its own name has passed.
     searched: tuple = ()  # The blanks that a search filled in, if these are the very files that it found.
     finders: tuple = ()  # The searches that say what its blanks stand for, unless a read does that.
 
@@ -50,7 +52,8 @@ class Trace:
             if not "".join(path.fixed).strip("/.") and not any(map(sieves.is_choosy, known.values())):
                 self.doubt(f"{'writes' if is_write else 'reads'} a file whose name can't be worked out")
             elif is_write or not any(path in names for names in self.just_written):
-                boreholes.add_access(self.accesses, Access(is_write, self.line, absolute, known))
+                access = Access(is_write, self.line, absolute, known)
+                [self.accesses[is_write, path]] = ties.merged([self.accesses.get((is_write, path), access), access])
             if is_write and replaces:
                 self.just_written[-1].add(path)
 
@@ -62,7 +65,7 @@ class Trace:
         self.just_written.pop()
 
     def finish(self):
-        accesses = boreholes.with_finders(list(self.accesses.values()))
+        accesses = boreholes.with_finders(ties.tied(self.accesses.values()))
         widen_leading_folders([paths.from_top(access.path)[0].parts for access in accesses])
         return accesses
 

@@ -277,6 +277,9 @@ def label_of(value):
 
 def name_after(value, variable):
     """A blank is called after the first variable that holds it."""
+    if isinstance(value, Choice) and all(isinstance(each, Text) and len(each.parts) == 1 for each in value.options):
+        for blank in (blank for each in value.options for blank in each.blanks if blank.search):
+            name_after(text(blank), variable)
     if isinstance(value, Text) and len(value.parts) == 1:
         value = untested(value.parts[0])
     if isinstance(value, Unknown) and not value.is_named:
