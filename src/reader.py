@@ -43,6 +43,7 @@ def to_reading(script, accesses, doubts):
             [blanks[blank] for blank in access.searched],
             to_ways(access.sieve),
             [to_search(finder) for finder in access.finders],
+            access.is_obscure,
         )
         for access in accesses
     ]

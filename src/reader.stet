@@ -31,6 +31,8 @@ pub data Finding {
   ways: Ways,
   // the searches that its blanks come from, apart from any that a read opens in full
   searches: List<Search>,
+  // whether it's a read with a blank that's made from a found name in an unknown way
+  is_obscure: Bool,
 }
 
 // Something that may hide a read or a write. The line is none if it's about the whole script.

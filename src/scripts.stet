@@ -1,6 +1,6 @@
 // The scripts in a folder, each with the patterns of the files that it reads and writes.
 import ./patterns { Blank, Pattern, Piece }
-import ./reader { Direction, Doubt, Finding, Part, Reader, Source }
+import ./reader { Direction, Doubt, Finding, Part, Reader, Reading, Source }
 import ./searches { Search }
 import ./sieve { Sieve, Test }
 
@@ -57,11 +57,23 @@ fn to_access(finding: Finding) -> Access {
   }
 }
 
+// Puts a doubt about each read whose boreholes aren't known among the others, by its line.
+fn all_doubts(reading: Reading) -> List<Doubt> {
+  var doubts = copy reading.doubts
+  for finding in reading.findings.filter(finding => finding.is_obscure) {
+    message = "reads {to_pattern(finding.name).text()}, whose boreholes can't be worked out"
+    at = doubts.find_where(doubt => doubt.line is some(line) and line > finding.line)
+    doubts.insert(at else doubts.size, Doubt { line: finding.line, message })
+  }
+
+  doubts
+}
+
 pub fn analyze(sources: [Source]) -> List<Script> {
   :ok(readings) = Reader.read_all(sources) else fail NoAnswer {}
   readings.map(reading => Script {
     name: reading.script,
     accesses: reading.findings.map(finding => to_access(finding)),
-    doubts: reading.doubts,
+    doubts: all_doubts(reading),
   })
 }

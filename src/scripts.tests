@@ -530,3 +530,69 @@ test "a word that a name is tested for is in each pattern that has the name" {
   expect tied("if not name.endswith('.las'): continue\n  hole = name")
     == `reads raw/{*}.las, writes out/{*}.las`
 }
+
+fn doubts_in(code: Str) -> List<Text> {
+  found("import collections, functools, glob, os, pool, re\n{code}")
+    .filter(line => line.starts_with("? "))
+}
+
+const obscure = `? reads depth/{h}.txt, whose boreholes can't be worked out`
+const depth = `open(f"depth/{h}.txt")`
+
+test "a blank that's made from a found name in some other way is reported" {
+  steps = each(
+    "h = re.match('BH[0-9]+', f)[0]",
+    "h = f.split('_')[0]",
+    "h = os.path.splitext(f)[0].upper()",
+    "h = f[:3]",
+    "h = int(f[2:4]) + 1",
+    "h = input()[f]",
+    "h = tidy(name=f).hole",
+    "h = ''.join(c for c in f if c.isdigit())",
+    "*h, _ = f.split('_')",
+    "q = pool.Queue(); q.put(f); h = q.get()",
+    "d = collections.defaultdict(list); d[f].append(1); h = list(d)[0]",
+  )
+
+  expect doubts_in("for f in os.listdir('raw'):\n  {steps}\n  {depth}") == [obscure]
+}
+
+test "so is one that comes by a call or a list that isn't followed" {
+  call = each(
+    "pool.Thread(target=load, args=os.listdir('raw'))",
+    "pool.map(functools.partial(load, x=1), os.listdir('raw'))",
+    "[pool.delayed(load)(f) for f in os.listdir('raw')]",
+    "[load(h) for h in set(os.listdir('raw')) - set(input())]",
+    "h = ''\nfor f in os.listdir('raw'):\n  if h: load(h)\n  h = f",
+  )
+
+  expect doubts_in("def load(h, x=0): {depth}\n{call}") == [obscure]
+}
+
+test "so is one from a search that can't be checked" {
+  start = each("for h in os.listdir('/mnt/raw'):", "for h in os.listdir(input()):")
+  expect doubts_in("{start} {depth}") == [obscure]
+  expect doubts_in("for d, _, _ in os.walk('raw'): open(d + '/log')")
+    == [`? reads raw/{**/}log, whose boreholes can't be worked out`]
+}
+
+test "but not one that's read from a file, or that's only in an output" {
+  steps = each(
+    "h = open('raw/' + f).readline().strip(); {depth}",
+    "h = len(os.listdir('raw')); {depth}",
+    "open('out/' + f.upper(), 'w')",
+  )
+
+  expect doubts_in("for f in os.listdir('raw'): {steps}") == []
+  expect doubts_in(
+    "for d, _, fs in os.walk('.'): [open(f'\{d}/\{f}.a') for f in fs]; open(d + '/log')"
+  ) == []
+}
+
+test "a dict of found files is followed by its own keys, and reported if it's asked for another's" {
+  start = "raw = \{os.path.splitext(f)[0]: 'raw/' + f for f in os.listdir('raw')}"
+  expect found("import os\n{start}\nfor h in sorted(raw): open(raw[h]); {depth}")
+    == [`reads raw/{h}{.*}`, `reads depth/{h}.txt`]
+  expect doubts_in("{start}\nfor h in os.listdir('holes'): open(raw[h])")
+    == [`? reads raw/{f}, whose boreholes can't be worked out`]
+}

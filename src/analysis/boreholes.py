@@ -4,7 +4,7 @@ from dataclasses import dataclass, replace
 from . import paths, sieves
 from .searches import FILES, FOLDERS, is_about_ending, opened_by, outline
 from .sieves import EVERYTHING, IS_FOLDER
-from .values import Text
+from .values import Choice, Items, Mapping, Text, Unknown
 
 FOLDERS_OR_ELSE_FILES = "folders_or_else_files"
 
@@ -75,6 +75,41 @@ def finders_of(access, own_uses, all_uses):
                 yield Finder(search, path, kind, sieves.given(sieve, IS_FOLDER, kind != FILES))
 
 
+def inside(value):
+    match value:
+        case Unknown():
+            return value.sources
+        case Text(parts) | Choice(parts) | (tuple() as parts):
+            return parts
+        case Items():
+            return value.items
+        case Mapping():
+            return [*value.entries, *value.entries.values()]
+    return []
+
+
+def is_made_from_found_name(blank):
+    """Whether it's been made from one in a way that wasn't followed."""
+    waiting, seen = list(blank.sources), set()
+    while waiting:
+        value = waiting.pop()
+        if isinstance(value, Unknown) and value.search:
+            return True
+        if id(value) not in seen:
+            seen.add(id(value))
+            waiting += inside(value)
+    return False
+
+
+def is_obscure(access, known_searches):
+    """Whether a read has a blank that comes from a search, and whose texts no search gives."""
+    sought = [blank for options in access.sought.values() for path in options for blank in path.blanks]
+    if any(is_made_from_found_name(blank) or (blank.search and blank not in sought) for blank in access.path.blanks):
+        return True
+    _, is_outside = paths.from_top(access.path)
+    return not is_outside and any(search not in known_searches for search in access.sought)
+
+
 def with_finders(accesses):
     accesses = [replace(access, searched=opened_by(access.path, access.sought)) for access in accesses]
     uses = [set(uses_of(access)) for access in accesses]
@@ -87,7 +122,21 @@ def with_finders(accesses):
         ways.setdefault(finder.search, set()).add(finder)
     opened = {blank.search for access in accesses if not access.is_write for blank in access.searched}
     needless = {search for search in opened if len(ways.get(search, ())) == 1}
+
+    # A walk's own folders are known by the names in them. A search of an unknown folder is known by what's opened.
+    known = {blank.search for each in finders for finder in each for blank in finder.path.blanks if blank.search}
+    known = {search for search in known if search in ways or not search.kinds}
+    known |= {
+        blank.search
+        for access in accesses if access.searched and not access.is_write and not paths.from_top(access.path)[1]
+        for blank in access.path.blanks
+    }
     return [
-        replace(access, sieve=own_sieve(access), finders=[finder for finder in own if finder.search not in needless])
+        replace(
+            access,
+            sieve=own_sieve(access),
+            finders=[finder for finder in own if finder.search not in needless],
+            is_obscure=not access.is_write and is_obscure(access, known),
+        )
         for access, own in zip(accesses, finders)
     ]

@@ -3,7 +3,7 @@ from . import budget
 from .searches import Cut, Search
 from .values import (
     NONE, Choice, Constant, Items, Mapping, Tested, Text, Unknown, any_of, has_folders, integer, literal, options,
-    tested, text,
+    tested, text, untested,
 )
 
 
@@ -22,8 +22,12 @@ def afresh(value, born, copies):
             copy = afresh(value.blank, born, copies)
             return tested(copy, {copy.search: value.sieve})
         case Unknown() if value.serial > born:
+            if value.cut and value not in copies and value.cut.whole in copies:
+                if twin := copies[value.cut.whole].derived.get((copies[value.cut.whole], value.cut.operation)):
+                    copies[value] = twin
             if value not in copies:
-                copies[value] = copy = Unknown(value.label, value.kind, value.may_have_folders)
+                sources = value.sources if value.search else [value]
+                copies[value] = copy = Unknown(value.label, value.kind, value.may_have_folders, sources)
                 copy.is_named = value.is_named
                 copy.search, copy.cut = afresh(value.search, born, copies), afresh(value.cut, born, copies)
                 if copy.cut:
@@ -31,7 +35,7 @@ def afresh(value, born, copies):
             return copies[value]
         case Search():
             if value not in copies:
-                copies[value] = copy = Search([], value.kinds, {})
+                copies[value] = copy = Search([], value.kinds, {}, value.first)
                 copy.paths = [afresh(path, born, copies) for path in value.paths]
                 copy.known = {copies.get(search, search): sieve for search, sieve in value.known.items()}
             return copies[value]
@@ -63,7 +67,7 @@ def elements(value):
             return list(value.items), True
         return [afresh(item, value.born, {}) for item in dict.fromkeys(value.items)], False
     # A list that seems to be empty may have been filled in some way that isn't followed.
-    return [Unknown("item", may_have_folders=has_folders(value))], False
+    return [Unknown("item", may_have_folders=has_folders(value), sources=[value])], False
 
 
 def many(make_item, kind=Items):
@@ -114,12 +118,28 @@ def view(mapping, function):
     return result
 
 
+def looked_up(stored_key, value, key, born):
+    """The value of a dict's entry, which may stand for many, when it's asked for by another key."""
+    copies = {}
+    match untested(stored_key), untested(key):
+        case Text([stored]), Text([asked]) if getattr(stored, "search", None) and getattr(asked, "search", None):
+            if stored.search.first is asked.search.first:
+                copies = dict(zip(stored.search.paths[0].blanks, asked.search.paths[0].blanks))
+                copies[stored.search] = asked.search
+                return afresh(value, born, copies)
+    result = afresh(value, born, copies)
+    for copy in copies.values():
+        if isinstance(copy, Unknown):
+            copy.sources.append(key)
+    return result
+
+
 def look_up(container, key):
     """The values that container[key] may be, as far as they're known."""
     if isinstance(container, Mapping):
         budget.spend(len(container.entries))
         return [
-            value if each == key else afresh(value, container.born, {})
+            value if untested(each) == untested(key) else looked_up(each, value, key, container.born)
             for each, value in container.entries.items()
             if each == key or not (is_known(each) and is_known(key))
         ]
@@ -137,6 +157,11 @@ def store(container, key, value):
     elif isinstance(container, Items):
         container.items.append(value)
         container.is_exact = False
+    elif isinstance(container, Unknown):
+        container.sources += [key, value]
+        match container.made_from:
+            case [Unknown() as outer, ["item", outer_key]]:
+                store(outer, outer_key, value)
 
 
 def call_method(container, name, arguments):
@@ -164,5 +189,5 @@ def call_method(container, name, arguments):
         case _, "copy", []:
             return container
         case _:
-            return Unknown(name)
+            return Unknown(name, sources=[container, *arguments.values()])
     return NONE

@@ -33,6 +33,7 @@ class Function:
         self.decorators = decorators
         self.owner = None  # Its class, if it's a method.
         self.was_called = False
+        self.unseen = Items([])  # What its arguments may be made from, in calls that hide them.
 
     def bind(self, arguments):
         """The value of each parameter in a call."""
@@ -42,7 +43,8 @@ class Function:
         values = dict(zip(positional, arguments.positional))
         for name in positional + [parameter.arg for parameter in declared.kwonlyargs]:
             default = None if has_more else self.defaults.get(name)
-            values[name] = values.get(name) or named.pop(name, None) or default or Unknown(name)
+            value = values.get(name) or named.pop(name, None) or default
+            values[name] = value or Unknown(name, sources=[self.unseen])
         if declared.vararg:
             values[declared.vararg.arg] = Items(arguments.positional[len(positional):])
         if declared.kwarg:

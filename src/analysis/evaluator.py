@@ -51,7 +51,7 @@ def trace_scripts(codes):
 
 def any_count(value, name):
     """A loop's body is followed once, so a counter that outlives it has more values than were seen."""
-    return Unknown(name, Kind.NUMBER) if all(map(is_number, options(value))) else value
+    return Unknown(name, Kind.NUMBER, sources=[value]) if all(map(is_number, options(value))) else value
 
 
 @dataclass
@@ -114,7 +114,7 @@ class Evaluator(Flow):
         for at, target in enumerate(targets):
             if isinstance(target, ast.Starred):
                 is_after_star = True
-                self.assign(target.value, Unknown("rest"))
+                self.assign(target.value, Unknown("rest", sources=[value]))
             else:
                 self.assign(target, operators.item(value, Constant(at - len(targets) if is_after_star else at)))
 
@@ -333,7 +333,7 @@ class Evaluator(Flow):
                 positional.append(self.visit(argument))
                 continue
             items, is_exact = containers.elements(self.visit(argument.value))
-            positional += items if is_exact else [Unknown("arguments", may_have_folders=True)]
+            positional += items if is_exact else [Unknown("arguments", may_have_folders=True, sources=items)]
             if not is_exact:
                 named[None] = Unknown("arguments")
         for keyword in node.keywords:
@@ -362,7 +362,7 @@ class Evaluator(Flow):
     def call_method(self, receiver, name, arguments):
         if isinstance(receiver, (External, Module, Class, Instance)):
             return for_each(lambda function: self.call(function, arguments), self.attribute(receiver, name))
-        if isinstance(receiver, Unknown) and (result := self.call_back(name, arguments)):
+        if isinstance(receiver, Unknown) and (result := self.call_back(name, arguments, receiver)):
             return result
         return library.call_method(self.trace, receiver, name, arguments)
 
@@ -386,12 +386,15 @@ class Evaluator(Flow):
                 self.is_reachable &= function not in EXITS
                 return self.call_back(name, arguments) or library.call_function(self.trace, name, arguments)
             case Unknown():
-                return self.call_method(Unknown("value"), function.label, arguments)
+                receiver = Unknown("value", sources=[function, *function.sources])
+                return self.call_method(receiver, function.label, arguments)
         return Unknown("value")
 
     def enter(self, function, arguments):
         """Follows a function's body. A call to itself is followed once, with blanks for its arguments."""
         depth = self.entered.count(function)
+        if depth > 0 or None in arguments.named:
+            function.unseen.items += arguments.values()
         if depth > 1:
             return Unknown("value")
         variables = function.bind(arguments if depth == 0 else HIDDEN)
@@ -440,14 +443,21 @@ class Evaluator(Flow):
         kinds = owner.kind.lineage() if isinstance(owner, Instance) else []
         return any_of(self.attribute(owner, member) for kind in kinds for member in kind.members)
 
-    def call_back(self, name, arguments):
+    def call_back(self, name, arguments, *receiver):
         """Follows the script's functions that are passed to a library. Returns a result only for a map or a filter."""
         functions = [
             option
-            for value in [*arguments.positional, *arguments.named.values()]
+            for value in arguments.values()
             for option in options(value)
             if isinstance(option, (Function, Method)) or (isinstance(option, External) and files.uses_files(option.name))
         ]
+        # A function may also have been wrapped by an earlier call, as by functools.partial.
+        given = [*receiver, *arguments.values()]
+        wrapped = [source for value in given if isinstance(value, Unknown) for source in value.sources]
+        budget.spend(len(wrapped) // 16)
+        for each in functions + wrapped:
+            if isinstance(each, (Function, Method)):
+                getattr(each, "function", each).unseen.items += given
         with self.trace.branch():
             match name.rpartition(".")[2], arguments.positional:
                 case "map" | "imap" | "imap_unordered", [Function() | Method() | External() as function, values]:

@@ -133,7 +133,7 @@ def call(trace, function, arguments):
 
 
 def doubt_file_names(trace, function, arguments):
-    values = [*arguments.positional, *arguments.named.values()]
+    values = arguments.values()
     for value in [*values, *(item for each in values if isinstance(each, Items) for item in each.items)]:
         if isinstance(value, Text):
             shown = "".join(part if isinstance(part, str) else "*" for part in value.parts)

@@ -58,8 +58,7 @@ class Flow(ast.NodeVisitor):
         return tested(value, self.known) if self.known else value
 
     def generic_visit(self, node):
-        super().generic_visit(node)
-        return Unknown("value")
+        return Unknown("value", sources=[self.visit(child) for child in ast.iter_child_nodes(node)])
 
     # Branches
 
@@ -107,7 +106,8 @@ class Flow(ast.NodeVisitor):
 
     def visit_Compare(self, node):
         values = [self.visit(each) for each in [node.left, *node.comparators]]
-        return conditions.compared(node.ops[0], *values) if len(values) == 2 else Unknown("value")
+        result = conditions.compared(node.ops[0], *values) if len(values) == 2 else Unknown("value")
+        return result if conditions.is_followed(result) else Unknown("value", sources=values)
 
     def settled(self, node, value):
         """An expression's value, if it's safe to skip code on the strength of it."""
@@ -226,8 +226,11 @@ class Flow(ast.NodeVisitor):
         self.resume(self.state(), *breaks)
         for name, blank in carried.items():
             values = options(self.variables[name])
-            is_counter = all(map(is_number, values))
-            self.variables[name] = Unknown(name, Kind.NUMBER) if is_counter else any_of(v for v in values if v is not blank)
+            blank.sources += values
+            if all(map(is_number, values)):
+                self.variables[name] = Unknown(name, Kind.NUMBER, sources=values)
+            else:
+                self.variables[name] = any_of(value for value in values if value is not blank)
 
     def forget(self, names):
         """Gives each variable a blank for whatever an earlier turn of a loop left in it, and returns the blanks."""

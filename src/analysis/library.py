@@ -12,6 +12,7 @@ from .values import (
 
 CONSTANTS = {"os.sep": "/", "os.path.sep": "/", "os.curdir": ".", "os.pardir": "..", "os.extsep": "."}
 PATH_OPTION = re.compile("dir|folder|path|file|out")
+STORING_METHODS = {"add", "append", "appendleft", "extend", "insert", "put", "setdefault", "update"}
 
 # Each function's model, by its full name. A model takes the Trace and the call's positional arguments.
 MODELS = {}
@@ -43,7 +44,7 @@ def to_integer(trace, value):
 
 @models("float", "round", "abs", "len")
 def to_number(trace, value, *rest):
-    return Unknown(label_of(value), Kind.NUMBER)
+    return Unknown(label_of(value), Kind.NUMBER, sources=[] if isinstance(value, Items) else [value])
 
 
 @models("os.path.join", "posixpath.join", "pathlib.Path", "pathlib.PurePath")
@@ -131,7 +132,11 @@ def filtered(trace, names, pattern):
             for sieve in known_of(text(name)).values():
                 found.items[0] = tested(found.items[0], {blank.search: sieve for blank in found.items[0].blanks})
             return found
-    return containers.many(lambda: paths.globbed(pattern))
+    kept = containers.many(lambda: paths.globbed(pattern))
+    for blank in kept.items[0].blanks:
+        if blank.serial > kept.born:
+            blank.sources.append(names)
+    return kept
 
 
 @models("os.listdir")
@@ -150,7 +155,11 @@ def walk(trace, top):
         names = [search(trace, lambda: text(paths.wildcard()), folder, [kind]) for kind in (FOLDERS, FILES)]
         return Items([folder, *names])
 
-    steps = containers.many(lambda: visit(paths.join(top, Unknown("**", Kind.FOLDERS))))
+    def any_step():
+        folders = search(trace, lambda: paths.join(top, Unknown("**", Kind.FOLDERS)), kinds=[])
+        return visit(folders.items[0])
+
+    steps = containers.many(any_step)
     steps.first = lambda: visit(paths.as_path(top))
     return steps
 
@@ -225,9 +234,10 @@ def call_with_options_chosen(trace, name, arguments):
     return files.call(trace, name, arguments) or unknown_result(name.rpartition(".")[2], arguments)
 
 
-def unknown_result(name, arguments):
+def unknown_result(name, arguments, *receiver):
     """A function that's given a path, as re.sub may be, may well return one."""
-    return Unknown(name, may_have_folders=any(map(has_folders, arguments.positional)))
+    sources = [*receiver, *arguments.values()]
+    return Unknown(name, may_have_folders=any(map(has_folders, arguments.positional)), sources=sources)
 
 
 def add_argument(parser, arguments):
@@ -280,5 +290,7 @@ def call_method_with_options_chosen(trace, receiver, name, arguments):
             return add_argument(receiver, arguments)
         if name == "parse_args":
             return derive(receiver, "options", "options")
-        return files.call(trace, f".{name}", arguments) or unknown_result(name, arguments)
-    return Unknown(name, may_have_folders=has_folders(receiver))
+        if name in STORING_METHODS:
+            containers.store(receiver, None, Items(arguments.values()))
+        return files.call(trace, f".{name}", arguments) or unknown_result(name, arguments, receiver)
+    return Unknown(name, may_have_folders=has_folders(receiver), sources=[receiver, *arguments.values()])

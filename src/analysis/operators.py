@@ -36,7 +36,7 @@ def binary(operation, left, right):
     operands = [*options(left), *options(right)]
     if len(operands) > 4 and not any(isinstance(each, (Text, Items)) for each in operands):
         kind = Kind.NUMBER if all(map(is_number, operands)) else Kind.TEXT
-        return Unknown("value", kind, may_have_folders=any(map(has_folders, operands)))
+        return Unknown("value", kind, may_have_folders=any(map(has_folders, operands)), sources=operands)
     return for_each(partial(apply, operation), left, spread(right) if operation is ast.Mod else right)
 
 

@@ -14,8 +14,9 @@ class Search:
     """One of the names that a search finds. Each blank that it fills in points here."""
 
     paths: list  # What was searched for, as absolute paths. There are several if the working folder isn't known.
-    kinds: tuple  # Whether it finds files, folders or both.
+    kinds: tuple  # Whether it finds files, folders or both. A walk's own folders are neither.
     known: dict  # The tests that came before it, as of the name of the folder that it's in.
+    first: object  # It's the same for each turn through what one search found.
 
 
 @dataclass(frozen=True)
@@ -31,7 +32,7 @@ class Cut:
 def note(searched, born, kinds):
     """Records a search for an absolute path. Its own blanks are the wildcards that were made after `born`."""
     paths = [as_text(path) for path in options(searched)]
-    search = Search([untested(path) for path in paths], kinds, sieves.any_known([known_of(path) for path in paths]))
+    search = Search([untested(path) for path in paths], kinds, sieves.any_known([known_of(path) for path in paths]), object())
     for path in search.paths:
         for blank in path.blanks:
             if blank.serial > born and blank.kind is not Kind.TEXT:
@@ -42,6 +43,7 @@ def cut_from(cut, label, kind):
     blank = derive(cut.whole, cut.operation, label, kind)
     if cut.whole.search:
         blank.search, blank.cut = cut.whole.search, replace(cut, whole=untested(cut.whole))
+        blank.sources = cut.whole.sources
     return tested(blank, known_of(text(cut.whole)))
 
 

@@ -32,7 +32,7 @@ def plain(value):
 def formatted(value, spec, conversion=None):
     """What format() would give. The spec is None if it has blanks itself."""
     if spec is None or conversion not in (None, "s") or HUGE_WIDTH.search(spec):
-        return as_text(Unknown(label_of(value)))
+        return as_text(Unknown(label_of(value), sources=[value]))
     if spec in ("", "s") or (spec == "d" and is_number(value)):
         return as_text(value)
     try:
@@ -57,7 +57,7 @@ def percent(template, values):
             value = values.entries.get(text(key)) if isinstance(values, Mapping) else None
             value = value or derive(values, ("item", text(key)), key)
         elif isinstance(values, Items):
-            value = values.items[position - 1] if position <= len(values.items) else Unknown("value")
+            value = values.items[position - 1] if position <= len(values.items) else Unknown("value", sources=[values])
         else:
             value = values if count == 1 else derive(values, ("item", Constant(position - 1)), "item")
         try:
@@ -89,7 +89,8 @@ def format_fields(template, arguments):
             name, path = re.fullmatch(r"([^.\[]*)(.*)", field, re.DOTALL).groups()
             if name == "":
                 name, position = str(position), position + 1
-            value = (arguments.get(int(name)) if name.isdecimal() else arguments.named.get(name)) or Unknown(name)
+            value = arguments.get(int(name)) if name.isdecimal() else arguments.named.get(name)
+            value = value or Unknown(name, sources=arguments.values())
             if path:
                 value = derive(value, ("field", path), label_of(value) + path)
             pieces.append(formatted(value, None if "{" in spec else spec, conversion))
@@ -169,11 +170,11 @@ def call_method(receiver, name, arguments):
         try:
             return format_fields(whole, arguments)
         except ValueError:
-            return derive(whole, object(), "text")
+            return derive(whole, (object(), *arguments.values()), "text")
     if name == "join" and isinstance(first, Items) and first.is_exact:
         return paths.joined_by(whole, map(as_text, first.items))
     if name == "join" and isinstance(receiver, Text):
-        return Unknown("joined", may_have_folders="/" in "".join(whole.fixed))
+        return Unknown("joined", may_have_folders="/" in "".join(whole.fixed), sources=[whole, first])
     if name not in PURE_METHODS | SPLITTING_METHODS:
         return None
     if not arguments.named and (result := without_ending(whole, name, arguments.positional)):

@@ -17,6 +17,7 @@ class Access:
     sieve: frozenset = sieves.EVERYTHING  # The tests that its own name has passed.
     searched: tuple = ()  # The blanks that a search filled in, if these are the very files that it found.
     finders: tuple = ()  # The searches that say what its blanks stand for, unless a read does that.
+    is_obscure: bool = False  # Whether it's a read whose boreholes can't be worked out.
 
 
 class Trace:

@@ -28,7 +28,7 @@ class Kind(enum.Enum):
 class Unknown:
     """A value that only a run could tell. In a file name it's a blank, and each object is a different one."""
 
-    def __init__(self, label, kind=Kind.TEXT, may_have_folders=False):
+    def __init__(self, label, kind=Kind.TEXT, may_have_folders=False, sources=()):
         self.label = label
         self.kind = kind
         self.may_have_folders = may_have_folders
@@ -38,6 +38,7 @@ class Unknown:
         self.search = None  # The search that found it, or that found the name it was cut from. See searches.py.
         self.cut = None
         self.made_from = None  # The value and the operation that gave it, if it's derived.
+        self.sources = list(sources)  # The values that it may have been made from. What's read from a file has none.
 
 
 class Tested(Unknown):
@@ -119,13 +120,15 @@ class Arguments:
             return self.positional[position]
         return next((self.named[name] for name in names if name in self.named), None)
 
+    def values(self):
+        return [*self.positional, *self.named.values()]
+
     def for_each(self, function):
         """Calls the function with each combination of the arguments' options."""
         count = len(self.positional)
         return for_each(
             lambda *values: function(Arguments(list(values[:count]), dict(zip(self.named, values[count:])))),
-            *self.positional,
-            *self.named.values(),
+            *self.values(),
         )
 
 
@@ -143,7 +146,7 @@ def text(*pieces):
                 parts.append(part)
     budget.spend(len(pieces) + len(parts))
     if sum(len(part) if isinstance(part, str) else 1 for part in parts) > MAX_PATH:
-        return text(Unknown("text", Kind.FOLDERS), "/", Unknown("text"))
+        return text(Unknown("text", Kind.FOLDERS), "/", Unknown("text", sources=parts))
     return Text(tuple(parts))
 
 
@@ -190,7 +193,7 @@ def any_of(values):
 
 
 def blurred(choice):
-    return Unknown("value", may_have_folders=any(map(has_folders, choice.options)))
+    return Unknown("value", may_have_folders=any(map(has_folders, choice.options)), sources=choice.options)
 
 
 def for_each(function, *values):
@@ -248,7 +251,7 @@ def as_text(value):
             return as_text(blurred(value))
         case External(name):
             return text(Unknown(name))
-    return text(Unknown("text"))
+    return text(Unknown("text", sources=[value]))
 
 
 def has_folders(value):
@@ -260,7 +263,7 @@ def has_folders(value):
 def derive(value, operation, label, kind=Kind.TEXT):
     """The result of an operation that can't be worked out. Doing it again gives the same blank."""
     value, operation = untested(value), tuple(map(untested, operation)) if isinstance(operation, tuple) else operation
-    result = Unknown(label, kind, may_have_folders=kind is Kind.TEXT and has_folders(value))
+    result = Unknown(label, kind, may_have_folders=kind is Kind.TEXT and has_folders(value), sources=[value, operation])
     result.made_from = (value, operation)
     sources = value.blanks if isinstance(value, Text) else [value]
     if not sources or not isinstance(sources[-1], Unknown):
