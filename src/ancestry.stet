@@ -134,7 +134,7 @@ fn Search.files_in_reach(
   present = forms.flat_map(form => survey.listing.matching(form))
   earlier = @steps.first_items(@steps.find(output.script) else 0)
   writes = finder.producers.filter(write => earlier.has(survey.writes[write].script))
-  survey.named(present.filter(file => finder.files.has(file)))
+  survey.listing.named(present.filter(file => finder.files.has(file)))
     + @made_by(survey, jobs_among(survey, writes, forms))
 }
 

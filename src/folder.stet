@@ -28,6 +28,6 @@ pub fn load(top: Path) -> Survey {
     sources.push(Source { name: entry.name, code })
   }
 
-  all = scripts.analyze(sources) + unread
+  all = scripts.analyze(sources, files) + unread
   Survey.new(all.sorted_by(script => script.name[..]), files)
 }

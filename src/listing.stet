@@ -39,3 +39,8 @@ pub fn Listing.matching_through(self, pattern: Pattern, sieve: Sieve) -> List<Si
   if sieve.skips_nothing() { return @matching(pattern) }
   @matching(pattern).filter(file => sieve.may_pass(Pattern.exact(@spellings[file])))
 }
+
+// Each of the files, with its name as its one form.
+pub fn Listing.named(self, files: [Size]) -> List<List<Pattern>> {
+  files.map(file => [Pattern.exact(@spellings[file])])
+}

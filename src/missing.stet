@@ -15,7 +15,11 @@ pub fn in_folder(survey: Survey) -> List<Need> {
     var census = Census.new(survey, script)
     if census.reads.is_empty() { continue }
     for position in copy census.finders {
-      census.add_search(survey, position, survey.named(survey.finders[position].files.keys()))
+      census.add_search(
+        survey,
+        position,
+        survey.listing.named(survey.finders[position].files.keys()),
+      )
     }
 
     for position in copy census.reads {

@@ -10,7 +10,8 @@ fn lab(codes: [Str], files: Str) -> Survey {
     code: concat(["import glob, os\n", codes[at]]),
   })
 
-  Survey.new(scripts.analyze(sources), files.words().map(name => Text(name)))
+  names = files.words().map(name => Text(name))
+  Survey.new(scripts.analyze(sources, names), names)
 }
 
 fn names_in(report: Report) -> List<Text> {
@@ -306,4 +307,44 @@ test "a borehole is followed through scripts that keep its ending" {
   expect lost_for("out/A", [tidy, join], files) == []
   expect lost_for("out/B", [tidy, join], files) == ["cal/B"]
   expect lost_for("all", [tidy, join, gather], files) == ["cal/B", "depth/C"]
+}
+
+const unsure = "Not understood:\n  0.py:3 reads depth/\{h}, whose boreholes can't be worked out\n"
+
+test "a cut that's only right for some names is followed unless another is found" {
+  (cut, odd_name) = each(
+    ("f[:-4]", "C.xlsx"),
+    ("f[:-len('.csv')]", "C.1.a"),
+    ("f.replace('.csv', '')", "C.las"),
+    ("f.removesuffix('.las').removesuffix('.csv')", "C.txt"),
+    ("f.split('.')[0]", "C.1.csv"),
+    ("f.partition('.')[0]", "C.1.csv"),
+    ("f.rpartition('.')[0]", "C"),
+    ("f[:f.rfind('.')]", "C"),
+    ("f.rsplit('.', 1)[0]", ".keep"),
+  )
+
+  reads = lists + "h = {cut}; " + `open("depth/" + h)`
+  expect lost(reads, "raw/A.csv raw/B.csv depth/A") == ["depth/B"]
+  expect reports.check(lab([reads], "raw/A.csv raw/{odd_name} depth/A")).text.starts_with(unsure)
+  expect reports.check(lab([reads, "open('raw/{odd_name}', 'w')"], "depth/A")).text
+    .starts_with(unsure)
+}
+
+test "a name that's skipped doesn't spoil a cut, and one that's tested may have a longer ending" {
+  (ending, size) = each((".las", 4), ("_log.las", 8), (".las.gz", 7))
+  join = lists
+    + "if f.lower().endswith('{ending}'): h = f[:-{size}]; "
+    + `open("raw/" + f); open("depth/" + h); open("out/" + h, "w")`
+  files = "raw/A{ending} raw/B{ending.upper_ascii()} raw/README depth/A"
+  expect lost(join, files) == ["depth/B"]
+  expect reports.rebuild(lab([join], files), "out/A", false).text
+    .starts_with("Original inputs:\n  depth/A\n  raw/A{ending}\n\n")
+}
+
+test "a cut that's right for one tested ending isn't trusted for another" {
+  reads = lists + `if f.endswith((".csv", ".las")): open("depth/" + f.removesuffix(".csv"))`
+  expect lost(reads, "raw/A.csv raw/B.csv depth/A") == ["depth/B"]
+  expect reports.check(lab([reads], "raw/A.csv raw/B.las depth/A")).text
+    .starts_with("Not understood")
 }

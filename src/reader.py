@@ -13,18 +13,20 @@ SHAPES = {
     Kind.CHARACTER: (Alphabet("name"), Extent.one),
     Kind.FOLDERS: (Alphabet.path, Extent.folders),
     Kind.ENDING: (Alphabet("name"), Extent.ending),
+    Kind.LETTER: (Alphabet.dotless, Extent.one),
     Kind.EXTENSION: (Alphabet.dotless, Extent.zero_or_more),
 }
 
 
-def read_all(sources):
-    traces = trace_scripts({source.name: source.code for source in sources})
+def read_all(sources, wary):
+    traces = trace_scripts({source.name: source.code for source in sources}, set(wary))
     return [to_reading(*trace) for trace in traces]
 
 
 def to_reading(script, accesses, doubts):
     finders = [finder for access in accesses for finder in access.finders]
-    blanks = name_blanks(each.path for each in [*accesses, *finders])
+    wrong_cuts = list(dict.fromkeys(finder for access in accesses for finder in access.wrong_cuts))
+    blanks = name_blanks(each.path for each in [*accesses, *finders, *wrong_cuts])
 
     def to_name(path):
         parts = stet_parts(path)
@@ -47,7 +49,8 @@ def to_reading(script, accesses, doubts):
         )
         for access in accesses
     ]
-    return Reading(script, findings, [Doubt(line, valid(message)) for line, message in doubts])
+    doubts = [Doubt(line, valid(message)) for line, message in doubts]
+    return Reading(script, findings, doubts, [to_search(finder) for finder in wrong_cuts])
 
 
 def to_ways(sieve):

@@ -39,9 +39,17 @@ pub data Finding {
 pub data Doubt { line: Size?, message: Text }
 
 // The findings are in the order in which the script would reach them.
-pub data Reading { script: Text, findings: List<Finding>, doubts: List<Doubt> }
+pub data Reading {
+  script: Text,
+  findings: List<Finding>,
+  doubts: List<Doubt>,
+  // A cut such as name[:-4] is taken to be at the last dot. These would find the names where it
+  // isn't.
+  wrong_cuts: List<Search>,
+}
 
 pub port Reader {
+  // No such cut is followed in the scripts that `wary` names.
   // The glue limits the steps that it spends on each script, so this needs no time limit.
-  read_all(sources: [Source]) within forever -> List<Reading>
+  read_all(sources: [Source], wary: [Text]) within forever -> List<Reading>
 }

@@ -1,4 +1,5 @@
 // The scripts in a folder, each with the patterns of the files that it reads and writes.
+import ./listing { Listing }
 import ./patterns { Blank, Pattern, Piece }
 import ./reader { Direction, Doubt, Finding, Part, Reader, Reading, Source }
 import ./searches { Search }
@@ -69,8 +70,41 @@ fn all_doubts(reading: Reading) -> List<Doubt> {
   doubts
 }
 
-pub fn analyze(sources: [Source]) -> List<Script> {
-  :ok(readings) = Reader.read_all(sources) else fail NoAnswer {}
+// The scripts that would cut some name elsewhere than at its last dot. The name may be a file's
+// that's there, or one that another script writes.
+fn cutting_wrongly(readings: [Reading], files: [Text]) -> List<Text> {
+  assuming = readings.filter(reading => not reading.wrong_cuts.is_empty())
+  if assuming.is_empty() { return [] }
+
+  var writers = Map<Text, Set<Text>>()
+  for reading in readings {
+    for finding in reading.findings.filter(finding => finding.direction is :writes) {
+      writers.get_or_insert(to_pattern(finding.name).sample(), Set()).add(reading.script)
+    }
+  }
+
+  (present, planned) = (Listing.new(files), Listing.new(writers.keys()))
+  assuming
+    .filter(reading => reading.wrong_cuts.any(each => {
+      search = to_search(each)
+      made = planned.matching(search.reach())
+        .filter(at => writers[planned.names[at]].any(writer => writer != reading.script))
+      search.finds_any(present, present.matching(search.reach())) or search.finds_any(planned, made)
+    }))
+    .map(reading => copy reading.script)
+}
+
+// `files` has the names of the folder's files.
+pub fn analyze(sources: [Source], files: [Text] = []) -> List<Script> {
+  :ok(trusting) = Reader.read_all(sources, []) else fail NoAnswer {}
+  wary = cutting_wrongly(trusting, files)
+  if wary.is_empty() { return to_scripts(trusting) }
+
+  :ok(readings) = Reader.read_all(sources, wary) else fail NoAnswer {}
+  to_scripts(readings)
+}
+
+fn to_scripts(readings: [Reading]) -> List<Script> {
   readings.map(reading => Script {
     name: reading.script,
     accesses: reading.findings.map(finding => to_access(finding)),

@@ -1,5 +1,6 @@
 // The searches and listings that scripts take their boreholes from, and the names that they find.
 import ./listing { Listing }
+import ./overlap
 import ./patterns { Blank, Pattern }
 import ./reader { Finds }
 import ./sieve { Sieve }
@@ -36,4 +37,10 @@ pub fn Search.found_among(self, files: [List<Pattern>]) -> List<List<Pattern>> {
   }
 
   folders.filter(folder => @sieve.may_pass(folder)).map(folder => [folder])
+}
+
+// Whether it finds anything, given the files in its reach.
+pub fn Search.finds_any(self, listing: Listing, files: [Size]) -> Bool {
+  @found_among(listing.named(files))
+    .any(names => names.any(name => overlap.is_possible(@pattern, name)))
 }

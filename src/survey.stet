@@ -234,16 +234,11 @@ pub fn Survey.files_of(self, reading: Use, forms: [Pattern]) -> List<Size> {
 // Those of a read's files that are originals or come from one of these writes, each with its name
 // as its one form. That leaves out the script's own results.
 pub fn Survey.inputs(self, reading: Use, files: [Size], producers: [Size]) -> List<List<Pattern>> {
-  @named(
+  @listing.named(
     files.filter(
       file => @is_original(file, reading) or @writers[file].any(write => producers.has(write))
     )
   )
-}
-
-// Each of the files, with its name as its one form.
-pub fn Survey.named(self, files: [Size]) -> List<List<Pattern>> {
-  files.map(file => [Pattern.exact(@listing.names[file].char_list())])
 }
 
 // Whether the script that reads `wanted` may have written it by then.

@@ -43,6 +43,7 @@ CUTS = ["name", "os.path.splitext(name)[0]", "Path(path).stem", "Path(name).with
 ROUGH_CUTS = [
     "name[:-4]", "name.rsplit('.', 1)[0]", "name.split('.')[0]", "name.partition('.')[0]", "name.replace('.csv', '')",
     "name.removesuffix('.csv')", "name[:name.rfind('.')]", "name[:-len('.csv')]",
+    "name.replace('.csv', '').replace('.las', '')",
 ]
 
 # A report has to say that it can't tell.
@@ -125,7 +126,9 @@ for number, (code, cut, needs, is_plain, first) in enumerate(scripts):
 
     doubts = [line for line in checked.get("Not understood:", []) if line.startswith(f"{number}.py:")]
     if cut in OTHER_WAYS or (doubts and cut in ROUGH_CUTS and not is_plain):
-        expect("doubts", {line.partition(", ")[2] for line in doubts}, {"whose boreholes can't be worked out"})
+        # An unknown function that's given a file's name has a line of its own.
+        reasons = {line.partition(", ")[2] for line in doubts if " passes " not in line}
+        expect("doubts", reasons, {"whose boreholes can't be worked out"})
         continue
 
     read = set().union(*needs.values())

@@ -4,7 +4,7 @@ from dataclasses import dataclass, replace
 from . import paths, sieves
 from .searches import FILES, FOLDERS, is_about_ending, opened_by, outline
 from .sieves import EVERYTHING, IS_FOLDER
-from .values import Choice, Items, Mapping, Text, Unknown
+from .values import Choice, Items, Mapping, Text, Unknown, symbols
 
 FOLDERS_OR_ELSE_FILES = "folders_or_else_files"
 
@@ -25,12 +25,11 @@ class Finder:
 
 def own_sieve(access):
     """The tests that an access's own name has passed. If it only ends with a found name, those are of its ending."""
-    for blank in access.searched:
-        return sieves.given(access.known.get(blank.search, EVERYTHING), IS_FOLDER, False) or EVERYTHING
+    own_name = symbols(paths.split(access.path, "/")[-1].parts)
     for search, [path, *_] in access.sought.items():
-        name = paths.split(path, "/")[-1].parts
-        if access.path.parts[-len(name):] == name:
-            return sieves.only(access.known.get(search, EVERYTHING), is_about_ending)
+        name, sieve = symbols(paths.split(path, "/")[-1].parts), access.known.get(search, EVERYTHING)
+        if own_name[-len(name):] == name:
+            return sieves.only(sieve, (lambda question: question != IS_FOLDER) if own_name == name else is_about_ending)
     return EVERYTHING
 
 
@@ -136,6 +135,11 @@ def with_finders(accesses):
             access,
             sieve=own_sieve(access),
             finders=[finder for finder in own if finder.search not in needless],
+            wrong_cuts=[
+                replace(finder, sieve=sieves.both(finder.sieve, wrong))
+                for finder in own
+                for search, wrong in access.wrong if search is finder.search
+            ],
             is_obscure=not access.is_write and is_obscure(access, known),
         )
         for access, own in zip(accesses, finders)

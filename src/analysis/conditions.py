@@ -3,14 +3,14 @@ import ast
 from dataclasses import dataclass, replace
 
 from . import containers, searches, sieves
-from .sieves import IS_FOLDER, Shape
+from .searches import HAS_ENDING
+from .sieves import IS_FOLDER
 from .values import (
     NONE, Constant, Items, Kind, Mapping, Text, Unknown, as_text, for_each, literal, options, text, untested,
 )
 
 DOT = text(".")
 CASES = {"lower": str.lower, "casefold": str.lower, "upper": str.upper}
-HAS_ENDING = Shape((Kind.TEXT, ".", Kind.WILDCARD))
 
 # How much of a name a Tail is, unless it's a number of characters.
 ALL, ENDING, EXTENSION, SECTIONS = "all", "from the last dot", "after the last dot", "split at its dots"

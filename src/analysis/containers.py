@@ -1,4 +1,6 @@
 """Lists and dicts, and what a loop over one gives."""
+from dataclasses import replace
+
 from . import budget
 from .searches import Cut, Search
 from .values import (
@@ -35,7 +37,7 @@ def afresh(value, born, copies):
             return copies[value]
         case Search():
             if value not in copies:
-                copies[value] = copy = Search([], value.kinds, {}, value.first)
+                copies[value] = copy = replace(value)
                 copy.paths = [afresh(path, born, copies) for path in value.paths]
                 copy.known = {copies.get(search, search): sieve for search, sieve in value.known.items()}
             return copies[value]

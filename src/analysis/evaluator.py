@@ -24,11 +24,11 @@ HIDDEN = Arguments([], {None: External("arguments")})
 BUG = "wasn't followed to its end, because of a bug in this tool: {!r}"
 
 
-def trace_scripts(codes):
+def trace_scripts(codes, wary):
     """Gives each script's name, accesses and doubts. `codes` has each one's bytes, by its name."""
     sources = Sources(codes)
     for script, code in codes.items():
-        trace = Trace()
+        trace = Trace(is_wary=script in wary)
         try:
             with budget.limited():
                 Evaluator(script, sources, trace).run_script(parse(code))

@@ -6,8 +6,8 @@ import re
 from . import conditions, containers, files, paths, searches, strings
 from .searches import FILES, FOLDERS
 from .values import (
-    NONE, Arguments, External, Items, Kind, Mapping, OpenFile, Text, Unknown, any_of, as_text, derive, for_each,
-    has_folders, integer, known_of, label_of, literal, spread, tested, text,
+    NONE, Arguments, Constant, External, Items, Kind, Mapping, OpenFile, Text, Unknown, any_of, as_text, derive,
+    for_each, has_folders, integer, known_of, label_of, literal, spread, tested, text,
 )
 
 CONSTANTS = {"os.sep": "/", "os.path.sep": "/", "os.curdir": ".", "os.pardir": "..", "os.extsep": "."}
@@ -42,9 +42,14 @@ def to_integer(trace, value):
     return value if integer(value) is not None else derive(value, "int", label_of(value), Kind.NUMBER)
 
 
-@models("float", "round", "abs", "len")
+@models("float", "round", "abs")
 def to_number(trace, value, *rest):
     return Unknown(label_of(value), Kind.NUMBER, sources=[] if isinstance(value, Items) else [value])
+
+
+@models("len")
+def length(trace, value):
+    return to_number(trace, value) if literal(value) is None else Constant(len(literal(value)))
 
 
 @models("os.path.join", "posixpath.join", "pathlib.Path", "pathlib.PurePath")
@@ -113,7 +118,7 @@ def search(trace, make_name, folder=text(), kinds=(FILES, FOLDERS)):
     found = containers.many(make_name, containers.Found)
     name = found.items[0]
     kinds = [FOLDERS] if name.parts and str(name.parts[-1]).endswith("/") else kinds
-    searches.note(trace.absolute(for_each(paths.join, folder, name)), found.born, kinds)
+    searches.note(trace.absolute(for_each(paths.join, folder, name)), found.born, kinds, trace.is_wary)
     return found
 
 

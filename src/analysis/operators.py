@@ -3,7 +3,7 @@ import ast
 import operator
 from functools import partial
 
-from . import containers, paths, searches, strings
+from . import containers, endings, paths, strings
 from .values import (
     NONE, Choice, Constant, Items, Kind, Mapping, Text, Unknown, any_of, as_text, derive, for_each, has_folders,
     integer, is_number, label_of, literal, options, spread, text,
@@ -76,8 +76,8 @@ def sliced(container, start, stop, step):
             return Items(container.items[start.value:stop.value])
         if isinstance(container, Text) and (result := strings.sliced(container, start.value, stop.value)):
             return result
-        if not start.value and (stop.value or 0) < 0 and (found := searches.split_ending(container, label_of(container))):
-            return found[0]
+    if step == NONE and start in (NONE, Constant(0)) and (result := endings.up_to(container, stop)):
+        return result
     if isinstance(container, Items):
         return containers.reordered(container)
     return derive(container, ("slice", start, stop, step), label_of(container))

@@ -1,12 +1,13 @@
 """Keeps track of the names that a search or a listing of a folder found, and of the parts that are cut from them."""
 import re
-from dataclasses import dataclass, replace
+from dataclasses import dataclass, field, replace
 
 from . import sieves
 from .values import Kind, Text, Unknown, as_text, derive, known_of, options, tested, text, untested
 
 FILES, FOLDERS = "files", "folders"
 SIMPLE_ENDING = re.compile(r"\.[^./]+")
+HAS_ENDING = sieves.Shape((Kind.TEXT, ".", Kind.WILDCARD))
 
 
 @dataclass(eq=False)
@@ -16,7 +17,8 @@ class Search:
     paths: list  # What was searched for, as absolute paths. There are several if the working folder isn't known.
     kinds: tuple  # Whether it finds files, folders or both. A walk's own folders are neither.
     known: dict  # The tests that came before it, as of the name of the folder that it's in.
-    first: object  # It's the same for each turn through what one search found.
+    is_wary: bool  # See endings.py.
+    first: object = field(default_factory=object)  # It's the same for each turn through what one search found.
 
 
 @dataclass(frozen=True)
@@ -29,10 +31,11 @@ class Cut:
     after: tuple = ()
 
 
-def note(searched, born, kinds):
+def note(searched, born, kinds, is_wary):
     """Records a search for an absolute path. Its own blanks are the wildcards that were made after `born`."""
     paths = [as_text(path) for path in options(searched)]
-    search = Search([untested(path) for path in paths], kinds, sieves.any_known([known_of(path) for path in paths]), object())
+    known = sieves.any_known([known_of(path) for path in paths])
+    search = Search([untested(path) for path in paths], kinds, known, is_wary)
     for path in search.paths:
         for blank in path.blanks:
             if blank.serial > born and blank.kind is not Kind.TEXT:
@@ -53,12 +56,18 @@ def ends_name(blank):
     return blank.search is not None and blank.search.paths[0].parts[-1] is untested(blank)
 
 
+def uncut(whole):
+    """The text with a found blank in one piece again, if it ends with a word that the blank was tested for."""
+    match whole.parts:
+        case [*start, Unknown(cut=Cut(blank, after=[word])) as rest, str() as end] if word == end:
+            return tested(text(*start, blank), known_of(text(rest)))
+    return whole
+
+
 def open_end(value):
     """If a value ends with a found blank that has the name's ending in it, gives the text before that and the blank."""
-    parts = as_text(value).parts if isinstance(value, (Text, Unknown)) else ()
-    match parts:
-        case [*start, Unknown(cut=Cut(whole, after=[word])) as rest, str() as end] if word == end and "." not in end:
-            return open_end(tested(text(*start, whole), known_of(text(rest))))
+    whole = as_text(value)
+    match whole.parts if "." in outline(whole).rpartition("*")[2] else uncut(whole).parts:
         case [*start, Unknown(kind=Kind.WILDCARD) as last] if ends_name(last):
             name_so_far = "".join(text(*start).fixed).rpartition("/")[2]
             return None if "." in name_so_far else (text(*start), last)
@@ -133,6 +142,10 @@ def is_about_ending(question):
         case sieves.Shape([Kind.WILDCARD, str()]):
             return True
     return False
+
+
+def endings_required(way):
+    return [question for question, holds in way if holds and is_about_ending(question)]
 
 
 def shape_of(cut):

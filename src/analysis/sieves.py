@@ -22,6 +22,13 @@ class Shape(NamedTuple):
     ignores_case: bool = False
 
 
+class Assumption(NamedTuple):
+    """Isn't a test. It says that a cut was taken to be at the last dot, which is wrong for some names."""
+
+    wrong: frozenset  # A sieve that those names get through.
+    is_replacement: bool  # If so, another replacement may put those names right.
+
+
 def asking(question, holds=True):
     return frozenset([frozenset([(question, holds)])])
 
@@ -86,3 +93,13 @@ def any_known(knowns):
     first, *others = knowns
     merged = {search: either(known.get(search, EVERYTHING) for known in knowns) for search in first} if others else first
     return {search: sieve for search, sieve in merged.items() if sieve != EVERYTHING}
+
+
+def without_assumptions(known):
+    """Also gives each search that one was made of, with the sieve for the names that it's wrong for."""
+    def is_test(question):
+        return not isinstance(question, Assumption)
+
+    questions = [(search, question) for search, sieve in known.items() for way in sieve for question, _ in way]
+    wrong = {(search, question.wrong) for search, question in questions if not is_test(question)}
+    return {search: only(sieve, is_test) for search, sieve in known.items()}, wrong

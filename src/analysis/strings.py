@@ -2,7 +2,7 @@
 import re
 import string
 
-from . import paths, searches
+from . import endings, paths, searches
 from .values import (
     Constant, Items, Kind, Mapping, Text, Unknown, as_text, derive, is_number, label_of, literal, text,
 )
@@ -111,21 +111,6 @@ def sliced(whole, start, stop):
     return None
 
 
-def without_ending(whole, name, arguments):
-    """The result of a method that cuts off a found name's ending, or None if it isn't one."""
-    label = f"{label_of(whole)}.{name}()"
-    match name, [literal(argument) or argument for argument in arguments]:
-        case ("split" | "rsplit", [".", Constant(1)]) | ("split" | "partition" | "rpartition", ["."]):
-            if found := searches.split_ending(whole, label):
-                stem, ending = found[0], found[1].parts[0]
-                extension = searches.cut_from(searches.Cut(ending, "extension", (".",)), label, Kind.EXTENSION)
-                return Items([stem, *[text(".")] * name.endswith("partition"), text(extension)])
-        case ("replace", [str() as old, _]) | ("removesuffix", [str() as old]):
-            if searches.SIMPLE_ENDING.fullmatch(old) and (found := searches.split_ending(whole, label)):
-                return text(found[0], *map(as_text, arguments[1:]))
-    return None
-
-
 def edited(whole, name, words):
     """The result of a method on text with blanks, or None if the blanks could change it.
 
@@ -175,10 +160,10 @@ def call_method(receiver, name, arguments):
         return paths.joined_by(whole, map(as_text, first.items))
     if name == "join" and isinstance(receiver, Text):
         return Unknown("joined", may_have_folders="/" in "".join(whole.fixed), sources=[whole, first])
+    if result := endings.call_method(whole, name, arguments):
+        return result
     if name not in PURE_METHODS | SPLITTING_METHODS:
         return None
-    if not arguments.named and (result := without_ending(whole, name, arguments.positional)):
-        return result
     try:
         words = [plain(argument) for argument in arguments.positional]
         if arguments.named or any(isinstance(word, int) and word > 1000 for word in words):

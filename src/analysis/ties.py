@@ -7,11 +7,11 @@ from dataclasses import replace
 
 from . import sieves
 from .searches import (
-    SIMPLE_ENDING, ends_name, is_about_ending, opened_by, searches_behind, shape_of, spelled, spellings_with,
+    SIMPLE_ENDING, endings_required, ends_name, opened_by, searches_behind, shape_of, spelled, spellings_with,
     split_ending,
 )
 from .sieves import EVERYTHING
-from .values import Kind, text
+from .values import Kind, symbols, text
 
 
 def merged(accesses):
@@ -19,7 +19,8 @@ def merged(accesses):
     kept = {}
     for access in accesses:
         first = kept.setdefault((access.is_write, access.path), access)
-        kept[access.is_write, access.path] = replace(first, known=sieves.any_known([first.known, access.known]))
+        known = sieves.any_known([first.known, access.known])
+        kept[access.is_write, access.path] = replace(first, known=known, wrong=first.wrong | access.wrong)
     return list(kept.values())
 
 
@@ -36,12 +37,9 @@ def with_all_known(access):
         *(search.known for search in searches_behind(access.path)),
         *({search: sieves.asking(shape)} for search, shape in shapes if shape),
     ])
+    tests, wrong = sieves.without_assumptions(known)
     # Tests that seem to skip every name weren't understood.
-    return replace(access, known={search: sieve for search, sieve in known.items() if sieve})
-
-
-def symbols(parts):
-    return [symbol for part in parts for symbol in (part if isinstance(part, str) else [part])]
+    return replace(access, known={search: sieve for search, sieve in tests.items() if sieve}, wrong=access.wrong | wrong)
 
 
 def is_word_cut(cut):
@@ -73,7 +71,7 @@ def endings_of(sieve):
     """The endings that a sieve lets through, each with whether its case is ignored. Is empty if there may be others."""
     endings = set()
     for way in sieve:
-        required = [question for question, holds in way if holds and is_about_ending(question)]
+        required = endings_required(way)
         own = {("." + each.parts[1].rpartition(".")[2], each.ignores_case) for each in required if "." in each.parts[1]}
         if not own:
             return []

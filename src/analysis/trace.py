@@ -12,16 +12,19 @@ class Access:
     line: int
     path: Text  # It's absolute.
     known: dict  # The tests that its found names have passed.
+    wrong: set  # Searches, each with a sieve for the names that would have been cut wrongly. See endings.py.
     # The rest is worked out once the script has been followed.
     sought: dict = None  # The paths that each search behind it looked for.
     sieve: frozenset = sieves.EVERYTHING  # The tests that its own name has passed.
     searched: tuple = ()  # The blanks that a search filled in, if these are the very files that it found.
     finders: tuple = ()  # The searches that say what its blanks stand for, unless a read does that.
+    wrong_cuts: tuple = ()  # Searches for the names in `wrong`.
     is_obscure: bool = False  # Whether it's a read whose boreholes can't be worked out.
 
 
 class Trace:
-    def __init__(self):
+    def __init__(self, is_wary):
+        self.is_wary = is_wary
         self.line = None
         self.working_folder = text(paths.TOP)
         self.accesses = {}
@@ -48,12 +51,12 @@ class Trace:
         if name == NONE or isinstance(name, OpenFile):
             return
         for option in map(as_text, options(self.absolute(name))):
-            absolute, known = untested(option), known_of(option)
+            absolute, (known, wrong) = untested(option), sieves.without_assumptions(known_of(option))
             path, _ = paths.from_top(absolute)
             if not "".join(path.fixed).strip("/.") and not any(map(sieves.is_choosy, known.values())):
                 self.doubt(f"{'writes' if is_write else 'reads'} a file whose name can't be worked out")
             elif is_write or not any(path in names for names in self.just_written):
-                access = Access(is_write, self.line, absolute, known)
+                access = Access(is_write, self.line, absolute, known, wrong)
                 [self.accesses[is_write, path]] = ties.merged([self.accesses.get((is_write, path), access), access])
             if is_write and replaces:
                 self.just_written[-1].add(path)

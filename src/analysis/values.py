@@ -23,6 +23,7 @@ class Kind(enum.Enum):
     FOLDERS = enum.auto()  # a glob's **
     ENDING = enum.auto()  # a found name's last dot and what follows it, if it has one
     EXTENSION = enum.auto()  # what follows that dot
+    LETTER = enum.auto()  # one character of that
 
 
 class Unknown:
@@ -148,6 +149,11 @@ def text(*pieces):
     if sum(len(part) if isinstance(part, str) else 1 for part in parts) > MAX_PATH:
         return text(Unknown("text", Kind.FOLDERS), "/", Unknown("text", sources=parts))
     return Text(tuple(parts))
+
+
+def symbols(parts):
+    """Each character and each blank."""
+    return [symbol for part in parts for symbol in (part if isinstance(part, str) else [part])]
 
 
 def tested(value, known):
