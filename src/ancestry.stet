@@ -49,6 +49,47 @@ fn Job.need(self, survey: Survey, reading: Size) -> Need {
   Need { reading, forms }
 }
 
+// Whether the names that are wanted come from found files that a test keeps from one of the reads,
+// as when only boreholes with a .las file need a calibration.
+fn Job.skips(self, survey: Survey, reading: Size) -> Bool {
+  (input, output) = (survey.reads[reading], survey.writes[@write])
+  if input.finders.is_empty() or not @wanted.all(form => form.is_exact()) { return false }
+
+  output.pattern.blanks().any(blank => {
+    finders = survey.finding(input.finders, blank)
+    not finders.is_empty()
+      and survey.finding(output.finders, blank).any(finder => @is_found_by(survey, finder))
+      and finders.all(finder => {
+        survey.finders[finder].producers.is_empty() and not @is_found_by(survey, finder)
+      })
+  })
+}
+
+// Whether a read belongs to another of the searches that one loop goes through, as in
+// glob("*.csv") + glob("*.las"). That search has its own write for the same names, and its own job.
+fn Job.leaves_to_twin(self, survey: Survey, reading: Size) -> Bool {
+  (input, output) = (survey.reads[reading], survey.writes[@write])
+  blanks =
+    input.pattern.blanks().filter(blank => not survey.finding(input.finders, blank).is_empty())
+  not blanks.any(blank => output.pattern.has(blank))
+    and survey.writes_by_script[output.script].any(position => {
+      twin = survey.writes[position]
+      twin.line == output.line
+        and twin.pattern.sample() == output.pattern.sample()
+        and blanks.any(blank => twin.pattern.has(blank))
+    })
+}
+
+// The forms of the files in a search's reach that go with the names that are wanted.
+fn Job.reach(self, survey: Survey, finder: Size) -> List<Pattern> {
+  narrowed(survey.finders[finder].search.reach(), survey.writes[@write].pattern, @wanted)
+}
+
+fn Job.is_found_by(self, survey: Survey, finder: Size) -> Bool {
+  files = survey.in_reach(finder, @reach(survey, finder))
+  survey.finders[finder].search.finds_any(survey.listing, files)
+}
+
 // The writes that may give a need its file.
 fn Search.jobs_for(self, survey: Survey, need: Need) -> List<Job> {
   writes = survey.producers[need.reading].filter(write => not @ignored.has(Feed {
@@ -77,6 +118,7 @@ fn Search.make(edit self, survey: Survey, job: Job) {
 
   var has_blank_left = false
   for reading in survey.reads_by_script[write.script] {
+    if job.skips(survey, reading) { continue }
     need = job.need(survey, reading)
     if need.forms.any(form => not form.is_exact()) { has_blank_left = true }
     @supply(survey, need)
@@ -123,18 +165,12 @@ fn Search.files_for(edit self, survey: Survey, need: Need) -> List<List<Pattern>
 }
 
 // The same, for one of a job's searches. What it finds isn't an input, so it adds no step.
-fn Search.files_in_reach(
-  edit self,
-  survey: Survey,
-  job: Job,
-  position: Size,
-) -> List<List<Pattern>> {
-  (finder, output) = (survey.finders[position], survey.writes[job.write])
-  forms = narrowed(finder.search.reach(), output.pattern, job.wanted)
-  present = forms.flat_map(form => survey.listing.matching(form))
-  earlier = @steps.first_items(@steps.find(output.script) else 0)
-  writes = finder.producers.filter(write => earlier.has(survey.writes[write].script))
-  survey.listing.named(present.filter(file => finder.files.has(file)))
+fn Search.files_in_reach(edit self, survey: Survey, job: Job, finder: Size) -> List<List<Pattern>> {
+  forms = job.reach(survey, finder)
+  earlier = @steps.first_items(@steps.find(survey.writes[job.write].script) else 0)
+  writes =
+    survey.finders[finder].producers.filter(write => earlier.has(survey.writes[write].script))
+  survey.listing.named(survey.in_reach(finder, forms))
     + @made_by(survey, jobs_among(survey, writes, forms))
 }
 
@@ -173,6 +209,7 @@ fn Search.check_boreholes(edit self, survey: Survey, job: Job) {
 
   tied = overlap.agreed(job.wanted.flat_map(form => overlap.values(blanks, write.pattern, form)))
   for gap in census.gaps(survey, counted) {
+    if job.leaves_to_twin(survey, gap.reading) { continue }
     forms = overlapping(gap.forms.map(form => form.filled(tied)), needs[gap.reading].forms)
     @supply(survey, Need { reading: gap.reading, forms })
   }

@@ -92,23 +92,26 @@ fn Census.note(
   @found[holder] = found
 }
 
-// Those of the searches that fill in a blank.
 fn finding(survey: Survey, finders: [Size], blank: Blank) -> List<Holder> {
-  finders
-    .filter(finder => survey.finders[finder].search.searched.has(blank))
-    .map(finder => Holder.finder(finder))
+  survey.finding(finders, blank).map(finder => Holder.finder(finder))
+}
+
+// The searches that a blank's texts come from, or else the reads that open all that they find.
+fn Census.sources(self, survey: Survey, blank: Blank) -> List<Holder> {
+  finders = finding(survey, @finders, blank)
+  if not finders.is_empty() { return finders }
+  @reads
+    .filter(reading => survey.reads[reading].searched.has(blank))
+    .map(reading => Holder.reading(reading))
 }
 
 // The searches or the reads whose files say which texts of a blank count.
 fn Census.deciders(self, survey: Survey, blank: Blank) -> List<Holder> {
-  finders = finding(survey, @finders, blank)
-  if not finders.is_empty() { return finders }
-
   // Of two searches, one inside the other, it's the outer one that found the borehole.
-  sharing = @reads.filter(reading => survey.reads[reading].pattern.has(blank))
-  openers = sharing.filter(reading => survey.reads[reading].searched.has(blank))
-  if not openers.is_empty() { return openers.map(reading => Holder.reading(reading)) }
+  sources = @sources(survey, blank)
+  if not sources.is_empty() { return sources }
 
+  sharing = @reads.filter(reading => survey.reads[reading].pattern.has(blank))
   inner = sharing.filter(reading => not survey.reads[reading].searched.is_empty())
   unopened = @finders.filter(finder => survey.finders[finder].search.pattern.has(blank))
   reads = if inner.is_empty() { sharing } else { inner }
@@ -150,10 +153,50 @@ fn Census.found_by(
   kept.into_list()
 }
 
+fn joined(blanks: [Blank], a: Borehole, b: Borehole) -> Borehole {
+  both = a + b
+  blanks.filter_map(blank => both.first_where(value => value.blank == blank))
+}
+
+// If a read has blanks from separate searches, it needs a file for each combination of their names.
+fn Census.combinations(self, survey: Survey, reading: Size) -> List<Borehole> {
+  own = @blanks.filter(blank => survey.reads[reading].pattern.has(blank))
+  var groups = Map<List<Blank>, List<Holder>>()
+  for blank in own {
+    for holder in @sources(survey, blank) {
+      group = own.filter(each => holder.pattern(survey).has(each))
+      groups.get_or_insert(group, []).push_unique(holder)
+    }
+  }
+
+  all = groups.keys()
+  groups.retain((group, _) => not all.any(other => other != group and group.all(b => other.has(b))))
+  if groups.size < 2 { return [] }
+
+  var rows: List<Borehole> = [[]], filled = List<Blank>()
+  for group, holders in groups {
+    var parts = Set<Borehole>()
+    for holder in holders {
+      for candidates in @found[holder] { parts.extend(candidates.map(each => only(each, group))) }
+    }
+
+    by_overlap = parts.into_list().group_by(part => only(part, filled))
+    rows = rows.flat_map(
+      row => (by_overlap.get(only(row, group)) else []).map(part => joined(own, row, part))
+    )
+    filled.extend(group)
+  }
+
+  rows
+}
+
 // The boreholes that count, once each of the reads and searches has been added.
 pub fn Census.counted(edit self, survey: Survey) -> List<Candidates> {
   var all = Set<Candidates>()
   for _, found in @found { all.add_all(found) }
+  for reading in @reads {
+    all.extend(@combinations(survey, reading).map(row => [row].list()))
+  }
 
   deciders = Map.of(@blanks, blank => (blank, @deciders(survey, blank)))
   @found_by(survey, deciders, all.into_list())

@@ -348,3 +348,31 @@ test "a cut that's right for one tested ending isn't trusted for another" {
   expect reports.check(lab([reads], "raw/A.csv raw/B.las depth/A")).text
     .starts_with("Not understood")
 }
+
+test "a borehole that's asked for only needs the reads that its own found file gets to" {
+  join = stems
+    + `if f[-4:] == ".las": open(f"cal/{h}")`
+    + "\n  "
+    + `open("raw/" + f); open(f"clean/{h}", "w")`
+  files = "raw/A.csv raw/B.las raw/C.las cal/C"
+  expect lost_for(each("clean/A", "clean/C"), [join], files) == []
+  expect lost_for("clean/B", [join], files) == ["cal/B"]
+  expect lost_for("clean/D", [join], files) == ["cal/D", `raw/D{.*}`]
+}
+
+test "a read with names from two listings needs a file for each pair" {
+  reads = stems + `for t in os.listdir("tools"): open(f"logs/{h}/{t}")`
+  opening = each("", `; open("raw/" + f); open("tools/" + t)`)
+  expect lost(reads + opening, "raw/A.csv raw/B.csv tools/x tools/y logs/A/x logs/A/y logs/B/x")
+    == ["logs/B/y"]
+}
+
+test "one borehole's result isn't held up by the others of a second search in the same loop" {
+  join =
+    "for f in glob.glob('raw/*.csv') + glob.glob('raw/*.las'):\n  h = os.path.basename(f)[:-4]\n  "
+      + `open(f"depth/{h}"); open(f"clean/{h}", "w")`
+  gather = "[open(f) for f in glob.glob('clean/*')]" + total
+  files = "raw/A.csv raw/B.csv raw/C.las depth/A"
+  expect lost_for("clean/A", [join], files) == []
+  expect lost_for("all", [join, gather], files) == ["depth/B", "depth/C"]
+}

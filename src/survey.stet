@@ -147,7 +147,9 @@ fn Finder.new(script: Size, unsettled: Search, listing: Listing, writes: [Use]) 
   for position, write in writes {
     if not overlap.is_possible(write.pattern, reach) { continue }
     if write.script != script {
-      producers.push(position)
+      if search.finds is :folders or search.sieve.may_pass(write.pattern) {
+        producers.push(position)
+      }
     } else if search.finds is :files
         and not search.searched.any(blank => write.pattern.has(blank)) {
       // The script's own results aren't boreholes. The census sees to those that belong to one.
@@ -229,6 +231,16 @@ pub fn Survey.is_original(self, file: Size, reading: Use) -> Bool {
 // Those of a read's files that have one of these forms.
 pub fn Survey.files_of(self, reading: Use, forms: [Pattern]) -> List<Size> {
   forms.flat_map(form => @listing.matching_through(form, reading.sieve))
+}
+
+// Those of the files in a search's reach that have one of these forms.
+pub fn Survey.in_reach(self, finder: Size, forms: [Pattern]) -> List<Size> {
+  forms.flat_map(form => @listing.matching(form)).filter(file => @finders[finder].files.has(file))
+}
+
+// Those of the searches that fill in a blank.
+pub fn Survey.finding(self, finders: [Size], blank: Blank) -> List<Size> {
+  finders.filter(finder => @finders[finder].search.searched.has(blank))
 }
 
 // Those of a read's files that are originals or come from one of these writes, each with its name
