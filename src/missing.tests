@@ -238,6 +238,16 @@ test "a file that a test of its ending skips isn't a borehole" {
   expect lost(reads, mixed) == holes.words().map(hole => "depth/{hole}")
 }
 
+test "a match on the ending is such a test" {
+  reads = stems + """
+    match os.path.splitext(f)[1].lower():
+        case '.las' | '': pass
+        case _: open('depth/' + h)
+    """
+
+  expect lost(reads, mixed) == ["depth/B", "depth/C"]
+}
+
 test "a test that can't be followed skips nothing" {
   condition = each(
     "os.path.getsize('raw/' + f) > 0",
@@ -375,4 +385,15 @@ test "one borehole's result isn't held up by the others of a second search in th
   files = "raw/A.csv raw/B.csv raw/C.las depth/A"
   expect lost_for("clean/A", [join], files) == []
   expect lost_for("all", [join, gather], files) == ["depth/B", "depth/C"]
+}
+
+test "a folder may be given by name, and cut from the path along with the ending" {
+  start = each(
+    "for f in os.listdir(path='raw'): h = f[:-4]",
+    "for f in glob.glob('*.csv', root_dir='raw'): h = f[:-4]",
+    "for f in next(os.walk(top='raw'))[2]: h = f[:-4]",
+    "for f in glob.glob('raw/*'): h = f[4:-4]",
+  )
+
+  expect lost("{start}; open('depth/' + h)", "raw/A.csv raw/B.csv depth/A") == ["depth/B"]
 }

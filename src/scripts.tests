@@ -525,7 +525,8 @@ test "a listed file is spelled with its borehole and its ending" {
 test "a word that a name is tested for is in each pattern that has the name" {
   expect tied("if not name.startswith('BH'): continue\n  hole = name.rsplit('.', 1)[0][2:]")
     == `reads raw/BH{hole}{.*}, writes out/{hole}`
-  expect tied("if not name.endswith('_log.las'): continue\n  hole = name[:-8]")
+  skips = each("not name.endswith('_log.las')", "name[-8:] != '_log.las'")
+  expect tied("if {skips}: continue\n  hole = name[:-8]")
     == `reads raw/{hole}_log.las, writes out/{hole}`
   expect tied("if not name.endswith('.las'): continue\n  hole = name")
     == `reads raw/{*}.las, writes out/{*}.las`

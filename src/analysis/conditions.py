@@ -149,6 +149,16 @@ def compared(comparison, left, right):
     return Unknown("value")
 
 
+def matched(subject, pattern):
+    """Whether a case of a match statement fits."""
+    match pattern:
+        case ast.MatchValue(ast.Constant(str() as word)):
+            return for_any_word(is_text, subject, [text(word)])
+        case ast.MatchOr(patterns):
+            return any_holds([matched(subject, each) for each in patterns])
+    return Unknown("value")
+
+
 def is_folder(absolute):
     """os.path.isdir(absolute)"""
     path = untested(as_text(absolute))

@@ -122,10 +122,14 @@ def without_tested_ending(whole, size):
     start, last = searches.open_end(whole) or (None, None)
     if not isinstance(last, Tested) or not last.sieve:
         return None
-    for way in last.sieve:
-        words = [shape.parts[1] for shape in searches.endings_required(way)]
-        if not any(len(word) == size and not searches.SIMPLE_ENDING.fullmatch(word) for word in words):
-            return None
+    required = [
+        [shape for shape in searches.endings_required(way) if len(shape.parts[1]) == size] for way in last.sieve
+    ]
+    if not all(required) or all(searches.SIMPLE_ENDING.fullmatch(shape.parts[1]) for shape, *_ in required):
+        return None
+    match required:
+        case [[Shape([_, word], ignores_case=False)]]:
+            return text(start, cut_from(Cut(last, ("endswith", text(word)), after=(word,)), "*", Kind.WILDCARD))
     labels = [(label_of(whole), Kind.WILDCARD), *[("?", Kind.CHARACTER)] * size]
     parts = tuple(derive(last, ("tested ending", size, at), *label) for at, label in enumerate(labels))
     cuts = [Cut(last, ("tested ending", size, at), parts[:at], parts[at + 1:]) for at in range(len(parts))]
@@ -135,7 +139,7 @@ def without_tested_ending(whole, size):
 
 def up_to(whole, stop):
     """whole[:stop], or None if it isn't such a cut."""
-    if not isinstance(whole, Text) or not (search := search_of(whole)):
+    if not (search := search_of(whole)):
         return None
     label, size = label_of(whole), -(integer(stop) or 0)
     if 0 < size <= MAX_NAME:

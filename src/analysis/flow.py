@@ -165,8 +165,17 @@ class Flow(ast.NodeVisitor):
         return result
 
     def visit_Match(self, node):
-        self.visit(node.subject)
-        self.either(lambda: None, *[partial(self.run, case.body) for case in node.cases])
+        subject, missed = self.visit(node.subject), []
+
+        def follow(case):
+            for earlier in missed:
+                self.learn(earlier, False)
+            value = conditions.matched(subject, case.pattern)
+            self.learn(value, True)
+            missed.extend([] if case.guard else [value])
+            self.run(case.body)
+
+        self.either(lambda: None, *[partial(follow, case) for case in node.cases])
 
     def visit_Try(self, node):
         before = self.state()

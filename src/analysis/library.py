@@ -17,6 +17,13 @@ STORING_METHODS = {"add", "append", "appendleft", "extend", "insert", "put", "se
 # Each function's model, by its full name. A model takes the Trace and the call's positional arguments.
 MODELS = {}
 
+# The names by which a search may be given those arguments.
+KEYWORDS = {
+    **dict.fromkeys(["os.listdir", "os.scandir"], ["path"]),
+    **dict.fromkeys(["glob.glob", "glob.iglob"], ["pathname", "root_dir"]),
+    "os.walk": ["top"],
+}
+
 signature = functools.cache(inspect.signature)
 
 
@@ -123,9 +130,9 @@ def search(trace, make_name, folder=text(), kinds=(FILES, FOLDERS)):
 
 
 @models("glob.glob", "glob.iglob")
-def glob(trace, pattern):
+def glob(trace, pattern, root_dir=text()):
     # Nobody writes ** without meaning it, so the `recursive` argument isn't looked at.
-    return search(trace, lambda: paths.globbed(pattern))
+    return search(trace, lambda: paths.globbed(pattern), root_dir)
 
 
 @models("fnmatch.filter")
@@ -234,6 +241,9 @@ def call_function(trace, name, arguments):
 
 
 def call_with_options_chosen(trace, name, arguments):
+    if name in KEYWORDS:
+        given = [arguments.get(at, keyword) for at, keyword in enumerate(KEYWORDS[name])]
+        arguments = Arguments([value for value in given if value not in (None, NONE)], arguments.named)
     if name in MODELS and fits(MODELS[name], arguments):
         return MODELS[name](trace, *arguments.positional)
     return files.call(trace, name, arguments) or unknown_result(name.rpartition(".")[2], arguments)
@@ -271,6 +281,8 @@ def call_path_method(trace, path, name, arguments):
             return search(trace, lambda: paths.join(path, paths.globbed(text("**/", as_text(pattern)))))
         case "iterdir", []:
             return search(trace, lambda: paths.join(path, paths.wildcard()))
+        case "walk", _ if isinstance(path, Text):
+            return walk(trace, path)
         case "expanduser" | "as_posix", []:
             return as_text(path)
     return files.call_path_method(trace, path, name, arguments)

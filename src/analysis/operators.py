@@ -76,8 +76,10 @@ def sliced(container, start, stop, step):
             return Items(container.items[start.value:stop.value])
         if isinstance(container, Text) and (result := strings.sliced(container, start.value, stop.value)):
             return result
-    if step == NONE and start in (NONE, Constant(0)) and (result := endings.up_to(container, stop)):
-        return result
+    if step == NONE and isinstance(container, Text) and (start == NONE or integer(start) is not None):
+        rest = strings.sliced(container, start.value, None)
+        if rest and (result := endings.up_to(rest, stop)):
+            return result
     if isinstance(container, Items):
         return containers.reordered(container)
     return derive(container, ("slice", start, stop, step), label_of(container))
