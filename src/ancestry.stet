@@ -102,7 +102,7 @@ fn Search.jobs_for(self, survey: Survey, need: Need) -> List<Job> {
 
 fn jobs_among(survey: Survey, writes: [Size], forms: [Pattern]) -> List<Job> {
   writes.filter_map(write => {
-    wanted = forms.filter(form => overlap.is_possible(survey.writes[write].pattern, form))
+    wanted = forms.filter(form => survey.writes[write].may_be(form))
     if wanted.is_empty() { none } else { Job { write, wanted } }
   })
 }
@@ -221,7 +221,7 @@ pub fn of(survey: Survey, result_name: Str, ignored: Set<Feed>) -> Search {
   name = result_name.char_list()
   var search = Search { ignored }
   for position, write in survey.writes {
-    if write.pattern.matches(name) {
+    if write.pattern.fits(name) and write.sieve.may_pass(Pattern.exact(name)) {
       search.make(survey, Job { write: position, wanted: [Pattern.exact(name)] })
     }
   }

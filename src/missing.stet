@@ -2,6 +2,7 @@
 import ./census { Census }
 import ./listing { Listing }
 import ./survey { Need, Survey }
+import ./patterns { Pattern }
 
 // What the scripts need that isn't there now, and that no script may write.
 pub fn in_folder(survey: Survey) -> List<Need> {
@@ -38,6 +39,13 @@ pub fn in_folder(survey: Survey) -> List<Need> {
   needs.sorted_by(need => need.reading)
 }
 
+// Whether a form is one file's name with its ending left open, and the read would open such a file.
+fn is_there_with_ending(survey: Survey, reading: Size, form: Pattern) -> Bool {
+  form.ending() is not none
+    and form.fixed_size() == form.pieces.size - 1
+    and not survey.files_of(survey.reads[reading], [form]).is_empty()
+}
+
 // Puts each read's needs together, with nothing said twice. A read that has no file at all is left
 // with its pattern, and any other with the exact names.
 pub fn by_read(survey: Survey, needs: [Need]) -> List<List<Need>> {
@@ -52,9 +60,13 @@ pub fn by_read(survey: Survey, needs: [Need]) -> List<List<Need>> {
 
   needs.group_by(need => need.reading).map((reading, wanted) => {
     // A file that looks like a script's result isn't an original, but nor is it missing.
-    group = wanted.filter(
-      need => not need.forms.any(form => form.is_exact() and survey.listing.has(form.fixed_start()))
-    )
+    group = wanted
+      .filter(need => not need.forms.any(form => is_there_with_ending(survey, reading, form)))
+      .filter(
+        need => not need.forms.any(
+          form => form.is_exact() and survey.listing.has(form.fixed_start())
+        )
+      )
 
     is_bare = survey.is_missing(Need { reading, forms: [survey.reads[reading].pattern] })
     repeats = Set.of(nestings(group).map(((outer, inner)) => if is_bare { inner } else { outer }))

@@ -397,3 +397,20 @@ test "a folder may be given by name, and cut from the path along with the ending
 
   expect lost("{start}; open('depth/' + h)", "raw/A.csv raw/B.csv depth/A") == ["depth/B"]
 }
+
+test "nor is a found file missing if it's there with an ending that the script writes" {
+  convert = stems + `open("raw/" + f); open(f"raw/{h}.csv", "w")`
+  expect lost_for("raw/A.csv", [convert], "raw/A.csv raw/B.las") == []
+  expect lost_for("raw/C.csv", [convert], "raw/A.csv raw/B.las") == [`raw/C{.*}`]
+}
+
+test "a script that copies only some endings doesn't make a file with another" {
+  tidy = lists + `if f.endswith((".csv", ".las")): open("raw/" + f); open("tidy/" + f, "w")`
+  expect lost_for("all", [tidy, "open('tidy/notes.txt')" + total], "raw/A.csv")
+    == ["tidy/notes.txt"]
+  expect reports.rebuild(
+    lab([tidy], "raw/A.csv"),
+    "tidy/A.png",
+    false,
+  ) fails reports.UnknownResult {}
+}

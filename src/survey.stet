@@ -65,12 +65,14 @@ pub type Survey {
     }
   }
 
+// Whether the file that's used may have one of a pattern's names.
+pub fn Use.may_be(self, name: Pattern) -> Bool {
+  overlap.is_possible(@pattern, name) and @sieve.may_pass(name)
+}
+
 // Whether two different scripts may be using the same file.
 pub fn may_meet(a: Use, b: Use) -> Bool {
-  a.script != b.script
-    and overlap.is_possible(a.pattern, b.pattern)
-    and a.sieve.may_pass(b.pattern)
-    and b.sieve.may_pass(a.pattern)
+  a.script != b.script and a.may_be(b.pattern) and b.sieve.may_pass(a.pattern)
 }
 
 fn find_conflicts(writes: [Use]) -> List<Conflict> {
@@ -145,7 +147,7 @@ fn Finder.new(script: Size, unsettled: Search, listing: Listing, writes: [Use]) 
   reach = search.reach()
   var files = Set.of(listing.matching(reach)), producers = List<Size>()
   for position, write in writes {
-    if not overlap.is_possible(write.pattern, reach) { continue }
+    if not write.may_be(reach) { continue }
     if write.script != script {
       if search.finds is :folders or search.sieve.may_pass(write.pattern) {
         producers.push(position)
@@ -264,7 +266,7 @@ pub fn Survey.supplies_itself(self, reading: Use, wanted: Pattern) -> Bool {
 pub fn Survey.is_missing(self, need: Need) -> Bool {
   reading = @reads[need.reading]
   not reading.is_outside and not need.forms.any(form => {
-    @producers[need.reading].any(write => overlap.is_possible(@writes[write].pattern, form))
+    @producers[need.reading].any(write => @writes[write].may_be(form))
       or @files_of(reading, [form]).any(file => @is_original(file, reading))
       or @supplies_itself(reading, form)
   })
