@@ -414,3 +414,8 @@ test "a script that copies only some endings doesn't make a file with another" {
     false,
   ) fails reports.UnknownResult {}
 }
+
+test "a search within a borehole that was found in no folder alone says which count" {
+  reads = asks + `[open(g) for g in glob.glob(f"logs/{h}/*.las")]; open(f"depth/{h}")`
+  expect lost(reads, "logs/A/1.las logs/B/1.las depth/A depth/C") == ["depth/B"]
+}

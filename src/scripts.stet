@@ -1,5 +1,6 @@
 // The scripts in a folder, each with the patterns of the files that it reads and writes.
 import ./listing { Listing }
+import ./overlap
 import ./patterns { Blank, Pattern, Piece }
 import ./reader { Direction, Doubt, Finding, Part, Reader, Reading, Source }
 import ./searches { Search }
@@ -58,16 +59,41 @@ fn to_access(finding: Finding) -> Access {
   }
 }
 
+// Whether a read takes its boreholes from a search of what the script has just made, under names
+// that the search's blanks don't give. Such results aren't counted, so a lost file would be missed.
+fn searches_own_results(accesses: [Access], turn: Size) -> Bool {
+  use = accesses[turn]
+  if use.direction is :writes or use.is_outside or not use.searched.is_empty() { return false }
+
+  openers = accesses.filter(other => other.searched.any(blank => use.pattern.has(blank)))
+  sought = use.searches.map(search => search.reach()) + openers.map(other => copy other.pattern)
+  if sought.is_empty() { return false }
+
+  earlier = accesses[..turn].filter(other => other.direction is :writes)
+  not earlier.any(write => overlap.is_possible(write.pattern, use.pattern))
+    and earlier.any(
+      write => not write.pattern.is_exact() and sought.any(pattern => {
+        not pattern.blanks().any(blank => write.pattern.has(blank))
+          and overlap.is_possible(write.pattern, pattern)
+      })
+    )
+}
+
 // Puts a doubt about each read whose boreholes aren't known among the others, by its line.
-fn all_doubts(reading: Reading) -> List<Doubt> {
+fn to_script(reading: Reading) -> Script {
+  accesses = reading.findings.map(finding => to_access(finding))
   var doubts = copy reading.doubts
-  for finding in reading.findings.filter(finding => finding.is_obscure) {
-    message = "reads {to_pattern(finding.name).text()}, whose boreholes can't be worked out"
-    at = doubts.find_where(doubt => doubt.line is some(line) and line > finding.line)
-    doubts.insert(at else doubts.size, Doubt { line: finding.line, message })
+  for turn, access in accesses {
+    if not reading.findings[turn].is_obscure and not searches_own_results(accesses, turn) {
+      continue
+    }
+
+    message = "reads {access.pattern.text()}, whose boreholes can't be worked out"
+    at = doubts.find_where(doubt => doubt.line is some(line) and line > access.line)
+    doubts.insert(at else doubts.size, Doubt { line: access.line, message })
   }
 
-  doubts
+  Script { name: reading.script, accesses, doubts }
 }
 
 // The scripts that would cut some name elsewhere than at its last dot. The name may be a file's
@@ -98,16 +124,8 @@ fn cutting_wrongly(readings: [Reading], files: [Text]) -> List<Text> {
 pub fn analyze(sources: [Source], files: [Text] = []) -> List<Script> {
   :ok(trusting) = Reader.read_all(sources, []) else fail NoAnswer {}
   wary = cutting_wrongly(trusting, files)
-  if wary.is_empty() { return to_scripts(trusting) }
+  if wary.is_empty() { return trusting.map(reading => to_script(reading)) }
 
   :ok(readings) = Reader.read_all(sources, wary) else fail NoAnswer {}
-  to_scripts(readings)
-}
-
-fn to_scripts(readings: [Reading]) -> List<Script> {
-  readings.map(reading => Script {
-    name: reading.script,
-    accesses: reading.findings.map(finding => to_access(finding)),
-    doubts: all_doubts(reading),
-  })
+  readings.map(reading => to_script(reading))
 }

@@ -577,6 +577,14 @@ test "so is one from a search that can't be checked" {
     == [`? reads raw/{**/}log, whose boreholes can't be worked out`]
 }
 
+test "so is one from a search of what the script has just made" {
+  make = "for x in input(): open('raw/' + x + '.csv', 'w')"
+  join = "for f in os.listdir('raw'): h = f[:-4]; " + each("", "open('raw/' + f); ") + depth
+  expect doubts_in("{make}\n{join}") == [obscure]
+  expect doubts_in("{join}\n{make}") == []
+  expect doubts_in("{make}; open('depth/' + x + '.txt', 'w')\n{join}") == []
+}
+
 test "but not one that's read from a file, or that's only in an output" {
   steps = each(
     "h = open('raw/' + f).readline().strip(); {depth}",

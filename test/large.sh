@@ -34,3 +34,13 @@ echo "h = input(); open(f'c/99/{h}.csv'); open(f'depth/{h}.txt'); open('deep', '
 if "$PROGRAM" rebuild lab deep > out; then exit 1; fi
 printf '  depth/BH%s.txt, which deep.py:1 reads\n' 0007 4321 > expected
 sed '1,/^Missing inputs:/d' out | diff expected -
+
+# The same two are lost for a script that lists 5,000 files, and for one that never opens them.
+start='import os
+for f in os.listdir("raw/a"):
+  if f.lower().endswith(".csv"): open(f"depth/{f[:-4]}.txt"); open("listed", "w")'
+for opening in '' '; open("raw/a/" + f)'; do
+  echo "$start$opening" > lab/deep.py
+  if "$PROGRAM" rebuild lab listed > out; then exit 1; fi
+  sed '1,/^Missing inputs:/d; s/:3 reads/:1 reads/' out | diff expected -
+done
