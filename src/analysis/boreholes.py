@@ -100,13 +100,28 @@ def is_made_from_found_name(blank):
     return False
 
 
-def is_obscure(access, known_searches):
+def known_searches(accesses, finders):
+    """The searches whose names can be told from the folder's files."""
+    known = {finder.search for finder in finders}
+
+    # A walk's own folders are known by the names in them.
+    behind = [blank.search for finder in finders for blank in finder.path.blanks if blank.search]
+    known |= {search for search in behind if not search.kinds}
+
+    # A search of an unknown folder is known by whatever a read of its names matches.
+    for access in accesses:
+        if access.searched and not access.is_write and not paths.from_top(access.path)[1]:
+            known |= {blank.search for blank in access.path.blanks}
+    return known
+
+
+def is_obscure(access, known):
     """Whether a read has a blank that comes from a search, and whose texts no search gives."""
     sought = [blank for options in access.sought.values() for path in options for blank in path.blanks]
     if any(is_made_from_found_name(blank) or (blank.search and blank not in sought) for blank in access.path.blanks):
         return True
     _, is_outside = paths.from_top(access.path)
-    return not is_outside and any(search not in known_searches for search in access.sought)
+    return not is_outside and any(search not in known for search in access.sought)
 
 
 def with_finders(accesses):
@@ -121,15 +136,7 @@ def with_finders(accesses):
         ways.setdefault(finder.search, set()).add(finder)
     opened = {blank.search for access in accesses if not access.is_write for blank in access.searched}
     needless = {search for search in opened if len(ways.get(search, ())) == 1}
-
-    # A walk's own folders are known by the names in them. A search of an unknown folder is known by what's opened.
-    known = {blank.search for each in finders for finder in each for blank in finder.path.blanks if blank.search}
-    known = {search for search in known if search in ways or not search.kinds}
-    known |= {
-        blank.search
-        for access in accesses if access.searched and not access.is_write and not paths.from_top(access.path)[1]
-        for blank in access.path.blanks
-    }
+    known = known_searches(accesses, [finder for each in ways.values() for finder in each])
     return [
         replace(
             access,

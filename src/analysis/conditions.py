@@ -90,7 +90,7 @@ def tail_after(tail, operation):
     match operation:
         case [str() as method] if method in CASES:
             return replace(tail, change_case=CASES[method])
-        case ["slice", Constant(int() as start), stop, step] if start < 0 and stop == step == NONE and tail.extent == ALL:
+        case ["slice", Constant(int() as start), Constant(None), Constant(None)] if start < 0 and tail.extent == ALL:
             return replace(tail, extent=-start)
         case "extension" if tail.extent == ALL and not tail.rest:
             return replace(tail, extent=ENDING)

@@ -10,7 +10,7 @@ from .values import (
 
 
 class Found(Items):
-    """What a search gives."""
+    """What a search gives. Each step of a walk has its own, which go with that step's folder."""
 
 
 def afresh(value, born, copies):
@@ -24,9 +24,10 @@ def afresh(value, born, copies):
             copy = afresh(value.blank, born, copies)
             return tested(copy, {copy.search: value.sieve})
         case Unknown() if value.serial > born:
-            if value.cut and value not in copies and value.cut.whole in copies:
-                if twin := copies[value.cut.whole].derived.get((copies[value.cut.whole], value.cut.operation)):
-                    copies[value] = twin
+            # If the blank that it was cut from has a copy, the same cut may have been made of that.
+            whole = value.cut and copies.get(value.cut.whole)
+            if whole and (twin := whole.derived.get((whole, value.cut.operation))):
+                copies.setdefault(value, twin)
             if value not in copies:
                 sources = value.sources if value.search else [value]
                 copies[value] = copy = Unknown(value.label, value.kind, value.may_have_folders, sources)
@@ -45,7 +46,10 @@ def afresh(value, born, copies):
             before, after = (afresh(Text(parts), born, copies).parts for parts in (before, after))
             return Cut(afresh(whole, born, copies), operation, before, after)
         case Found() if value.born > born:
-            return many(lambda: afresh(value.items[0], born, copies), Found)
+            found = Found([])
+            for item in value.items:
+                store(found, None, afresh(item, born, copies))
+            return found
         case Text(parts):
             return text(*(afresh(part, born, copies) for part in parts))
         case Choice(choices):

@@ -7,7 +7,7 @@ from . import paths, searches, sieves
 from .searches import HAS_ENDING, Cut, cut_from
 from .sieves import Assumption, Shape, asking
 from .values import (
-    Constant, Items, Kind, Tested, Text, Unknown, as_text, derive, integer, known_of, label_of, literal, options,
+    Constant, Items, Kind, Tested, Unknown, as_text, derive, integer, known_of, label_of, literal, options,
     tested, text, untested,
 )
 

@@ -298,9 +298,11 @@ def call_method(trace, receiver, name, arguments):
 
 def call_method_with_options_chosen(trace, receiver, name, arguments):
     if isinstance(receiver, (Text, Unknown)):
-        if result := conditions.call_method(trace, receiver, name, arguments):
-            return result
-        if result := call_path_method(trace, receiver, name, arguments) or strings.call_method(receiver, name, arguments):
+        if result := (
+            conditions.call_method(trace, receiver, name, arguments)
+            or call_path_method(trace, receiver, name, arguments)
+            or strings.call_method(receiver, name, arguments)
+        ):
             return result
     if isinstance(receiver, Unknown):
         if name == "add_argument":

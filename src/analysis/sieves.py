@@ -91,7 +91,9 @@ def all_known(knowns):
 
 def any_known(knowns):
     first, *others = knowns
-    merged = {search: either(known.get(search, EVERYTHING) for known in knowns) for search in first} if others else first
+    if not others:
+        return first
+    merged = {search: either(known.get(search, EVERYTHING) for known in knowns) for search in first}
     return {search: sieve for search, sieve in merged.items() if sieve != EVERYTHING}
 
 

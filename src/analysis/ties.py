@@ -39,7 +39,8 @@ def with_all_known(access):
     ])
     tests, wrong = sieves.without_assumptions(known)
     # Tests that seem to skip every name weren't understood.
-    return replace(access, known={search: sieve for search, sieve in tests.items() if sieve}, wrong=access.wrong | wrong)
+    known = {search: sieve for search, sieve in tests.items() if sieve}
+    return replace(access, known=known, wrong=access.wrong | wrong)
 
 
 def is_word_cut(cut):
