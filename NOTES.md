@@ -1,8 +1,8 @@
 # Notes
 
 ## Open questions
-- **Should a search count boreholes if its files are never opened?** It doesn't, since the ticket goes by reads. So if a script only takes names from raw/*.csv and has one read, depth/{hole}.txt, a lost depth file isn't noticed.
-- **Should a search within one borehole, such as logs/{hole}/*.las, alone say which boreholes count?** It does, by the ticket's words, unless another read opens the files that the borehole's name came from. So a borehole with no logs isn't checked for its other files.
+- **What if a cut such as `name[:-4]` or `name.split(".")[0]` isn't at the last dot of some found name?** The ticket says that an untested ending starts at the last dot, but the script would then read some other file, which would break rule 8. So the last dot is used while the two agree for every found name, and otherwise all such cuts in that script are reported as not worked out.
+- **Do plain files count if their names are used as folders somewhere else,** as with a listing of raw and a read of logs/{name}/a.las? Only if the listing has no folders at all. The ticket says that plain files don't count, but then nothing would be checked.
 
 ## Rules that must always hold
 1. When I follow a rebuilding order, no script runs before a script that makes what it reads. If no such order exists, I'm told so, and am not given one.
@@ -12,6 +12,7 @@
 5. If a script or a file name can't be worked out, I'm told. It's never passed over in silence.
 6. My scripts are never run, and nothing in my folder is changed.
 7. A file that's there is never reported as missing.
+8. If a script would stop because one of the boreholes that it finds has lost a file, I'm told of the file, or that the script's boreholes can't be worked out.
 
 ## Other rules
 - A script is a file whose name ends in .py. The folders .git, .hg, .svn, .venv, .ipynb_checkpoints and \_\_pycache\_\_ are skipped, and links to folders aren't followed. What's in them counts as not there.
@@ -19,7 +20,7 @@
 - An unknown value has no slash in it, unless it was made from a path or is only ever a name's first folder.
 - A command-line option whose default looks like a path has that value. Any other option is a blank.
 - A loop over a list that's written out gives exact names, and the script needs all of them. A loop over a range gives a blank.
-- An extension or a word that a script replaces in a name's fixed text, or splits it at, is taken not to be in its blanks too.
+- An extension or a word that a script replaces in a name's fixed text, or splits it at, is taken not to be in its blanks too. For a found name that's split at its dots, that's checked.
 - Both sides of a condition count, unless a plain variable settles it. So an optional input that's absent is reported as missing.
 - A function that's never called or passed on doesn't count. What an imported module does is put down to the script that imports it.
 - Appending is writing, so two scripts that share a log are in conflict. One script never conflicts with itself.
@@ -29,7 +30,14 @@
 - A script's own results aren't boreholes, even if they fit one of its reads. Nor is BH1_depth.csv, for a script that reads both {hole}.csv and {hole}_depth.csv.
 - A lost file that its script would read and then rewrite is missing, in `check` too.
 - If a name can be split in several ways, as BH_1_a can for {hole}_{run}, a file for any of them will do. If there's none, one line gives them all.
-- A read of raw/{hole}.csv opens what a listing of raw found if the hole is a listed name with its extension cut off.
+- As in Python, a dot that starts a name doesn't start its ending, so raw/.DS_Store is the borehole .DS_Store.
+- If a found name is opened as a file, folders don't count. If it's neither opened nor used as a folder, both files and folders do.
+- A test of how a name starts only narrows it where the test holds, so skipping names that start with a dot isn't followed. Nor is a test of the whole name.
+- A read under a test of the ending is only needed by the boreholes that pass it. If it has no file at all, `check` still gives its pattern.
+- A found file that's opened in several branches is one read, on the first of those lines.
+- A read with names from two separate searches needs a file for every pair of them.
+- A script that fills a folder isn't needed by one that only lists it. What it would make counts only if it's earlier in the order anyway.
+- A name that's read from inside a found file isn't made from the found name, so it's an ordinary blank.
 - A wildcard matches a name that starts with a dot, so raw/._BH1.csv counts as a borehole.
 - The order keeps every link between its scripts, even one that the result doesn't use. Ties go by name.
 - `rebuild` lists everything that wasn't understood, in any script, since that script may be a producer.
