@@ -2,10 +2,11 @@
 
 ## Open questions
 - **What if a cut such as `name[:-4]` or `name.split(".")[0]` isn't at the last dot of some found name?** The ticket says that an untested ending starts at the last dot, but the script would then read some other file, which would break rule 8. So the last dot is used while the two agree for every found name, and otherwise all such cuts in that script are reported as not worked out.
-- **Do plain files count if their names are used as folders somewhere else,** as with a listing of raw and a read of logs/{name}/a.las? Only if the listing has no folders at all. The ticket says that plain files don't count, but then nothing would be checked.
+- **Do plain files count if their names are used as folders somewhere else,** as with a listing of raw and a read of logs/{name}/a.las? Only if the listing has no folders at all. The ticket says that plain files don't count, but then nothing would be checked. If it finds nothing yet, and another script may make folders there, it's for folders.
+- **Is it a circle if a script adds to a folder that an earlier one only lists?** It's taken to be, as it is for a read, so there's no order. `--assume-no-feedback` sets the link aside if the listing has a file that the write doesn't match.
 
 ## Rules that must always hold
-1. When I follow a rebuilding order, no script runs before a script that makes what it reads. If no such order exists, I'm told so, and am not given one.
+1. When I follow a rebuilding order, no script runs before a script that makes what it reads or lists. If no such order exists, I'm told so, and am not given one.
 2. If two scripts may write the same file, I'm told.
 3. A blank that appears twice in one name stands for the same text both times.
 4. A result's list of original inputs has every file that it's made from, and a file that's needed but gone is reported as missing, even when other boreholes still have theirs.
@@ -36,7 +37,8 @@
 - A read under a test of the ending is only needed by the boreholes that pass it. If it has no file at all, `check` still gives its pattern.
 - A found file that's opened in several branches is one read, on the first of those lines.
 - A read with names from two separate searches needs a file for every pair of them.
-- A script that fills a folder isn't needed by one that only lists it. What it would make counts only if it's earlier in the order anyway.
+- A script that fills a folder isn't needed by one that only lists it. If both are in the order anyway, it comes first, and what it would make counts.
+- A script doesn't fill a listing by rewriting a file that it has read, or by adding to a listed folder that it has found or read from.
 - A name that's read from inside a found file isn't made from the found name, so it's an ordinary blank.
 - A wildcard matches a name that starts with a dot, so raw/._BH1.csv counts as a borehole.
 - The order keeps every link between its scripts, even one that the result doesn't use. Ties go by name.

@@ -1,9 +1,8 @@
 // Works back from a result to the scripts and the original files that it comes from.
 import ./census { Candidates, Census, names_for }
-import ./feedback { Feed }
 import ./overlap
 import ./patterns { Pattern }
-import ./survey { Need, Survey }
+import ./survey { Feed, Need, Survey }
 
 // With more forms than this, a read is taken whole, which can only add to what's needed.
 const max_forms = 64
@@ -94,7 +93,7 @@ fn Job.is_found_by(self, survey: Survey, finder: Size) -> Bool {
 fn Search.jobs_for(self, survey: Survey, need: Need) -> List<Job> {
   writes = survey.producers[need.reading].filter(write => not @ignored.has(Feed {
     write,
-    reading: need.reading,
+    consumer: :reading(need.reading),
   }))
 
   jobs_among(survey, writes, need.forms)

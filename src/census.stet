@@ -3,7 +3,7 @@
 // A borehole here is whatever the script's blanks stand for, so it may as well be a site or a run.
 import ./overlap
 import ./patterns { Blank, Pattern, Value }
-import ./survey { Need, Survey, Use }
+import ./survey { Consumer, Need, Survey, Use }
 
 // The texts of some of a script's blanks, in the order of the census's `blanks`.
 pub type Borehole = List<Value>
@@ -12,24 +12,15 @@ pub type Borehole = List<Value>
 // ways, as BH_1_a can for {hole}_{run}, and then any one of them will do.
 pub type Candidates = List<Borehole>
 
-// What may have a file for a borehole, by its position in the survey.
-type Holder = reading(Size) | finder(Size)
-
-fn Holder.pattern(self, survey: Survey) -> read Pattern {
-  match self {
-    :reading(position) => survey.reads[position].pattern
-    :finder(position) => survey.finders[position].search.pattern
-  }
-}
-
 pub type Census {
   script: Size,
   blanks: List<Blank>,
-  pub readonly reads: List<Size>,               // the script's reads that have one of those blanks
-  pub readonly finders: List<Size>,             // and its searches that do
-  found: Map<Holder, Set<Candidates>> = Map(),  // for each of those, the boreholes that have a file
+  pub readonly reads: List<Size>,    // the script's reads that have one of those blanks
+  pub readonly finders: List<Size>,  // and its searches that do
+  // for each of those, the boreholes that have a file
+  found: Map<Consumer, Set<Candidates>> = Map(),
   // the same boreholes with only some of their blanks, made when they're first needed
-  indexes: Map<(Holder, List<Blank>), Set<Borehole>> = Map(),
+  indexes: Map<(Consumer, List<Blank>), Set<Borehole>> = Map(),
 }
 
 // Boreholes are told apart by the blanks that the script's reads and searches share, and by any in
@@ -65,11 +56,11 @@ pub fn Census.add_search(edit self, survey: Survey, finder: Size, files: [List<P
 fn Census.note(
   edit self,
   survey: Survey,
-  holder: Holder,
+  consumer: Consumer,
   files: [List<Pattern>],
   outputs: [Pattern],
 ) {
-  pattern = holder.pattern(survey)
+  pattern = consumer.pattern(survey)
   fuller = (@reads.map(other => survey.reads[other].pattern) + outputs).filter(
     other => other.fixed_size() > pattern.fixed_size() and overlap.is_possible(other, pattern)
   )
@@ -89,24 +80,24 @@ fn Census.note(
     found.add(candidates)
   }
 
-  @found[holder] = found
+  @found[consumer] = found
 }
 
-fn finding(survey: Survey, finders: [Size], blank: Blank) -> List<Holder> {
-  survey.finding(finders, blank).map(finder => Holder.finder(finder))
+fn finding(survey: Survey, finders: [Size], blank: Blank) -> List<Consumer> {
+  survey.finding(finders, blank).map(finder => Consumer.finder(finder))
 }
 
 // The searches that a blank's texts come from, or else the reads that open all that they find.
-fn Census.sources(self, survey: Survey, blank: Blank) -> List<Holder> {
+fn Census.sources(self, survey: Survey, blank: Blank) -> List<Consumer> {
   finders = finding(survey, @finders, blank)
   if not finders.is_empty() { return finders }
   @reads
     .filter(reading => survey.reads[reading].searched.has(blank))
-    .map(reading => Holder.reading(reading))
+    .map(reading => Consumer.reading(reading))
 }
 
 // The searches or the reads whose files say which texts of a blank count.
-fn Census.deciders(self, survey: Survey, blank: Blank) -> List<Holder> {
+fn Census.deciders(self, survey: Survey, blank: Blank) -> List<Consumer> {
   // Of two searches, one inside the other, it's the outer one that found the borehole.
   sources = @sources(survey, blank)
   if not sources.is_empty() { return sources }
@@ -115,36 +106,36 @@ fn Census.deciders(self, survey: Survey, blank: Blank) -> List<Holder> {
   inner = sharing.filter(reading => not survey.reads[reading].searched.is_empty())
   unopened = @finders.filter(finder => survey.finders[finder].search.pattern.has(blank))
   reads = if inner.is_empty() { sharing } else { inner }
-  reads.map(reading => Holder.reading(reading)) + unopened.map(finder => Holder.finder(finder))
+  reads.map(reading => Consumer.reading(reading)) + unopened.map(finder => Consumer.finder(finder))
 }
 
 // Whether there's a file for the borehole, or none is needed because none of its blanks is used.
-fn Census.is_served(edit self, survey: Survey, holder: Holder, borehole: Borehole) -> Bool {
-  part = borehole.filter(value => holder.pattern(survey).has(value.blank))
+fn Census.is_served(edit self, survey: Survey, consumer: Consumer, borehole: Borehole) -> Bool {
+  part = borehole.filter(value => consumer.pattern(survey).has(value.blank))
   if part.is_empty() { return true }
 
   blanks = part.map(value => value.blank)
-  if not @indexes.has((holder, blanks)) {
+  if not @indexes.has((consumer, blanks)) {
     var index = Set<Borehole>()
-    for candidates in @found[holder] { index.extend(candidates.map(each => only(each, blanks))) }
-    @indexes[(holder, blanks)] = index
+    for candidates in @found[consumer] { index.extend(candidates.map(each => only(each, blanks))) }
+    @indexes[(consumer, blanks)] = index
   }
 
-  @indexes[(holder, blanks)].has(part)
+  @indexes[(consumer, blanks)].has(part)
 }
 
-// Those of the boreholes that have, for each blank, a file in one of its holders, if it has any.
+// Those of the boreholes that have, for each blank, a file in one of its consumers, if it has any.
 fn Census.found_by(
   edit self,
   survey: Survey,
-  holders: Map<Blank, List<Holder>>,
+  consumers: Map<Blank, List<Consumer>>,
   boreholes: [Candidates],
 ) -> List<Candidates> {
   var kept = Set<Candidates>()
   for candidates in boreholes {
     left = candidates.filter(borehole => borehole.all(value => {
-      choice = holders[value.blank]
-      choice.is_empty() or choice.any(holder => @is_served(survey, holder, borehole))
+      choice = consumers[value.blank]
+      choice.is_empty() or choice.any(consumer => @is_served(survey, consumer, borehole))
     }))
 
     if not left.is_empty() { kept.add(left) }
@@ -161,11 +152,11 @@ fn joined(blanks: [Blank], a: Borehole, b: Borehole) -> Borehole {
 // If a read has blanks from separate searches, it needs a file for each combination of their names.
 fn Census.combinations(self, survey: Survey, reading: Size) -> List<Borehole> {
   own = @blanks.filter(blank => survey.reads[reading].pattern.has(blank))
-  var groups = Map<List<Blank>, List<Holder>>()
+  var groups = Map<List<Blank>, List<Consumer>>()
   for blank in own {
-    for holder in @sources(survey, blank) {
-      group = own.filter(each => holder.pattern(survey).has(each))
-      groups.get_or_insert(group, []).push_unique(holder)
+    for consumer in @sources(survey, blank) {
+      group = own.filter(each => consumer.pattern(survey).has(each))
+      groups.get_or_insert(group, []).push_unique(consumer)
     }
   }
 
@@ -174,10 +165,10 @@ fn Census.combinations(self, survey: Survey, reading: Size) -> List<Borehole> {
   if groups.size < 2 { return [] }
 
   var rows: List<Borehole> = [[]], filled = List<Blank>()
-  for group, holders in groups {
+  for group, consumers in groups {
     var parts = Set<Borehole>()
-    for holder in holders {
-      for candidates in @found[holder] { parts.extend(candidates.map(each => only(each, group))) }
+    for consumer in consumers {
+      for candidates in @found[consumer] { parts.extend(candidates.map(each => only(each, group))) }
     }
 
     by_overlap = parts.into_list().group_by(part => only(part, filled))

@@ -724,3 +724,85 @@ test "a borehole that's taken from a found name in some other way is reported" w
       """)
   })
 }
+
+// The script that lists the folder clean is ahead of the one that fills it, by name.
+test "a script that fills a folder comes before one that only lists it" with scenarios {
+  (made, depth) = each((`clean/{h}.csv`, `depth/{h}.txt`), (`clean/{h}/log`, `depth/{h}/log`))
+  lister = "import os\nfor f in os.listdir('clean'):\n  h = os.path.splitext(f)[0]; "
+    + "open(f'{depth}'); open('depths.csv', 'w')"
+  filler = "h = input(); open(f'raw/\{h}.csv'); open(f'{made}', 'w')"
+  both = "h = input(); open(f'{made}'); open('depths.csv'); open('all.csv', 'w')"
+  (first, second) = (depth.replace(`{h}`, "BH1"), depth.replace(`{h}`, "BH2"))
+  files: List<(Str, Str)> = [
+    ("a_list.py", lister),
+    ("m_both.py", both),
+    ("z_fill.py", filler),
+    ("raw/BH1.csv", ""),
+    ("raw/BH2.csv", ""),
+    (first, ""),
+  ]
+
+  with_lab(files, () => {
+    expect run_command("rebuild lab all.csv") == printed(1, """
+      Original inputs:
+        {first}
+        raw/BH1.csv
+        raw/BH2.csv
+
+      Scripts to run, in order:
+        1. z_fill.py
+        2. a_list.py
+        3. m_both.py
+
+      Missing inputs:
+        {second}, which a_list.py:3 reads
+      """)
+  })
+}
+
+test "a circle through a listing gets no order, unless the user rules out feedback" with scenarios {
+  files = [
+    ("a.py", "import os\nfor h in os.listdir('raw'): open('depth/' + h); open('depths', 'w')"),
+    ("b.py", "open('depths'); open('raw/total', 'w')"),
+    ("raw/BH1", ""),
+    ("depth/BH1", ""),
+  ]
+
+  with_lab(files, () => {
+    expect run_command("rebuild lab raw/total") == printed(1, """
+      There's no order, because these scripts feed each other:
+        a.py:2 writes depths, and b.py:1 reads depths
+        b.py:1 writes raw/total, and a.py looks for raw/\{h}
+      If the names only overlap by accident, try --assume-no-feedback.
+      """)
+
+    expect run_command("rebuild lab raw/total --assume-no-feedback") == printed(0, """
+      Original inputs:
+        depth/BH1
+
+      Scripts to run, in order:
+        1. a.py
+        2. b.py
+
+      Assumed to be different files:
+        b.py:1 writes raw/total, and a.py looks for raw/\{h}
+      """)
+  })
+}
+
+test "a write that adds no name to a listing makes no circle" with scenarios {
+  lists = "import os\nfor h in os.listdir('holes'): "
+  (log, later) = each(
+    (`holes/{h}/log`, lists + `open(f"depth/{h}"); open(f"holes/{h}/stats", "w")`),
+    (`holes/{h}/log`, `h = input(); open(f"holes/{h}/log"); open(f"holes/{h}/plots/a", "w")`),
+    (`holes/{h}`, `h = input(); open(f"holes/{h}"); open(f"holes/{h}", "w")`),
+  )
+
+  first = lists + `open(f"depth/{h}"); open("depths", "w")`
+  second = later + "; open('depths'); open('all', 'w')"
+  name = log.replace(`{h}`, "BH1")
+  with_lab([("b.py", first), ("a.py", second), (name, ""), ("depth/BH1", "")], () => {
+    result = run_command("rebuild lab all")
+    expect result.exit_code == 0 and result.stdout.ends_with("  1. b.py\n  2. a.py\n")
+  })
+}

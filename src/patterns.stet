@@ -202,14 +202,17 @@ pub fn Pattern.matches(self, name: [Char]) -> Bool {
     and fill(@pieces, name, edit filling)
 }
 
-// What follows the last of the pattern's folders.
-pub fn Pattern.base_name(self) -> Pattern {
+// The pattern's folders, up to and with the last slash.
+pub fn Pattern.folder(self) -> [Piece] {
   at = @pieces.find_last_where(
     piece => piece == :fixed('/') or (piece is :blank(blank) and blank.extent is :folders)
   )
 
-  Pattern { pieces: copy @pieces[(at else -1) + 1..] }
+  @pieces[..(at else -1) + 1]
 }
+
+// What follows the last of the pattern's folders.
+pub fn Pattern.base_name(self) -> Pattern { Pattern { pieces: copy @pieces[@folder().size..] } }
 
 // The blank that the pattern ends with, if it stands for a name's ending.
 pub fn Pattern.ending(self) -> Blank? {

@@ -1,29 +1,24 @@
 // The plan for rebuilding one result.
 import ./ancestry { Ancestry }
-import ./feedback { Feed }
 import ./order { Link, Ordering }
-import ./survey { Conflict, Survey, may_meet }
+import ./survey { Conflict, Feed, Survey }
 
 pub data Plan { ancestry: Ancestry, links: List<Link>, ordering: Ordering }
+
+pub fn link_of(survey: Survey, feed: Feed) -> Link {
+  Link { producer: survey.writes[feed.write].script, consumer: feed.consumer.script(survey) }
+}
 
 // Every link counts, and not only those that led to the result, since a script that's run may well
 // read more than the result needs.
 fn links_of(survey: Survey, ignored: Set<Feed>) -> List<Link> {
-  claim every reading in 0..survey.reads.size {
-    every write in survey.producers[reading] {
-      ignored.has(Feed { write, reading }) or result.has(Link {
-        producer: survey.writes[write].script,
-        consumer: survey.reads[reading].script,
-      })
-    }
+  claim every feed: Feed {
+    if survey.may_feed(feed) and not ignored.has(feed) { result.has(link_of(survey, feed)) }
   }
 
   var links = Set<Link>()
-  for position, reading in survey.reads {
-    for write in survey.producers[position] {
-      if ignored.has(Feed { write, reading: position }) { continue }
-      links.add(Link { producer: survey.writes[write].script, consumer: reading.script })
-    }
+  for feed in survey.feeds() {
+    if not ignored.has(feed) { links.add(link_of(survey, feed)) }
   }
 
   links.keys()
@@ -32,18 +27,14 @@ fn links_of(survey: Survey, ignored: Set<Feed>) -> List<Link> {
 // `ignored` has the feeds that the user says never happen.
 pub fn for_result(survey: Survey, name: Str, ignored: Set<Feed>) -> Plan {
   // **Every producer comes before its consumers.** If one script in the order may write a file
-  // that another reads, it's the earlier of the two.
+  // that another reads, or add a name to what another lists, it's the earlier of the two.
   claim if result.ordering is :ordered(scripts) {
-    every write in 0..survey.writes.size {
-      every reading in 0..survey.reads.size {
-        if may_meet(survey.writes[write], survey.reads[reading])
-            and not ignored.has(Feed { write, reading }) {
-          every i in 0..scripts.size {
-            every j in 0..scripts.size {
-              if scripts[i] == survey.writes[write].script
-                  and scripts[j] == survey.reads[reading].script {
-                i < j
-              }
+    every feed: Feed {
+      if survey.may_feed(feed) and not ignored.has(feed) {
+        every i in 0..scripts.size {
+          every j in 0..scripts.size {
+            if link_of(survey, feed) == Link { producer: scripts[i], consumer: scripts[j] } {
+              i < j
             }
           }
         }

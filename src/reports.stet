@@ -1,13 +1,13 @@
 // What each command prints.
 import printf
 import ./ancestry { Ancestry }
-import ./feedback { Feed }
+import ./feedback
 import ./missing
 import ./order { Link }
 import ./plan
 import ./reader { Doubt }
 import ./scripts { Script }
-import ./survey { Conflict, Need, Survey, Use }
+import ./survey { Conflict, Feed, Need, Survey, Use }
 
 pub type Report { pub readonly text: Text = "", pub readonly has_problems: Bool = false }
 
@@ -125,21 +125,22 @@ fn Report.add_missing(edit self, survey: Survey, needs: [Need]) {
 }
 
 fn feed_line(survey: Survey, feed: Feed) -> Text {
-  (write, reading) = (survey.writes[feed.write], survey.reads[feed.reading])
-  written = "{place(survey, write)} writes {write.pattern.text()}"
-  "{written}, and {place(survey, reading)} reads {reading.pattern.text()}"
-}
-
-fn feed_behind(survey: Survey, link: Link, ignored: Set<Feed>) -> Feed {
-  for position, reading in survey.reads {
-    if reading.script != link.consumer { continue }
-    for write in survey.producers[position] {
-      feed = Feed { write, reading: position }
-      if survey.writes[write].script == link.producer and not ignored.has(feed) { return feed }
-    }
+  write = survey.writes[feed.write]
+  consumer = match feed.consumer {
+    :reading(position) => "{place(survey, survey.reads[position])} reads"
+    :finder(_) => "{survey.scripts[feed.consumer.script(survey)].name} looks for"
   }
 
-  panic("each link comes from a feed")
+  written = "{place(survey, write)} writes {write.pattern.text()}"
+  "{written}, and {consumer} {feed.consumer.pattern(survey).text()}"
+}
+
+fn feeds_behind(survey: Survey, links: [Link], ignored: Set<Feed>) -> List<Feed> {
+  feeds = survey.feeds().filter(feed => not ignored.has(feed))
+  links.map(
+    link => feeds.first_where(feed => plan.link_of(survey, feed) == link)
+      else panic("each link comes from a feed")
+  )
 }
 
 fn Report.add_steps(edit self, survey: Survey, found: Ancestry, scripts: [Size]) {
@@ -165,15 +166,14 @@ pub fn rebuild(survey: Survey, name: Str, assume_no_feedback: Bool) -> Report {
     }
     :ordered(scripts) => {
       report.add_steps(survey, chosen.ancestry, scripts)
-      assumed = ignored.keys().filter(feed => scripts.has(survey.reads[feed.reading].script))
+      assumed = ignored.keys().filter(feed => scripts.has(feed.consumer.script(survey)))
       report.add_section(
         "Assumed to be different files",
         assumed.map(feed => feed_line(survey, feed)),
       )
     }
     :stuck(scripts) => {
-      circle =
-        order.circle_among(scripts, chosen.links).map(link => feed_behind(survey, link, ignored))
+      circle = feeds_behind(survey, order.circle_among(scripts, chosen.links), ignored)
       report.add_problems(
         "There's no order, because these scripts feed each other",
         circle.map(feed => feed_line(survey, feed)),

@@ -19,6 +19,13 @@ pub data Access {
 // The accesses are in the order in which the script would reach them.
 pub data Script { name: Text, accesses: List<Access>, doubts: List<Doubt> }
 
+// The files that have to be there by the time of one of its accesses, since it has read or found
+// them.
+pub fn Script.seen_before(self, turn: Size) -> List<Pattern> {
+  reads = @accesses[..turn].filter(access => access.direction is :reads)
+  reads.map(access => copy access.pattern) + @accesses[turn].searches.map(search => search.reach())
+}
+
 fn to_pattern(name: [Part]) -> Pattern {
   pieces = name.flat_map(part => match part {
     :text(text) => Pattern.exact(text.char_list()).pieces

@@ -1,7 +1,7 @@
 // The searches and listings that scripts take their boreholes from, and the names that they find.
 import ./listing { Listing }
 import ./overlap
-import ./patterns { Blank, Pattern }
+import ./patterns { Blank, Pattern, Piece }
 import ./reader { Finds }
 import ./sieve { Sieve }
 
@@ -11,16 +11,32 @@ pub data Search { pattern: Pattern, finds: Finds, searched: List<Blank>, sieve: 
 const any_folders = Blank { name: "#folders", alphabet: :path, extent: :folders }
 const any_name = Blank { name: "#name", alphabet: :name, extent: :one_or_more }
 
-// The files that it finds, or that are in the folders that it finds.
-pub fn Search.reach(self) -> Pattern {
-  if @finds is :files { return @pattern }
-  Pattern { pieces: @pattern.pieces + [:fixed('/'), :blank(any_folders), :blank(any_name)] }
+// Every name that's somewhere in a folder, which is given with its slash.
+fn below(folder: [Piece]) -> Pattern {
+  Pattern { pieces: folder + [:blank(any_folders), :blank(any_name)] }
 }
 
-// The same search, for either files or folders.
-pub fn Search.settled(self, listing: Listing) -> Search {
+// The files that it finds, or that are in the folders that it finds.
+pub fn Search.reach(self) -> Pattern {
+  if @finds is :files { @pattern } else { below(@pattern.pieces + [:fixed('/')]) }
+}
+
+// The same search, for either files or folders. If it finds nothing yet, that goes by what other
+// scripts would put there.
+pub fn Search.settled(self, listing: Listing, may_be_written: fn(Pattern) -> Bool) -> Search {
   if @finds is not :folders_or_else_files { return self }
-  Search { ..self, finds: if listing.matching(@reach()).is_empty() { :files } else { :folders } }
+
+  has_folders = not listing.matching(@reach()).is_empty()
+    or (listing.matching_through(@pattern, @sieve).is_empty() and may_be_written(@reach()))
+  Search { ..self, finds: if has_folders { :folders } else { :files } }
+}
+
+// Whether a write that's in its reach may give it a new name to find, if the writer has already
+// seen a file called `seen`.
+pub fn Search.may_gain(self, written: Pattern, seen: Pattern) -> Bool {
+  folder = Pattern { pieces: copy written.pieces.common_prefix(seen.pieces) }.folder()
+  is_there = if @finds is :files { written == seen } else { written.folder() == folder }
+  not is_there and overlap.is_possible(@pattern, below(folder))
 }
 
 // What it may find, given the files in its reach. Each has a list of the names that it may have.

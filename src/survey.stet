@@ -22,7 +22,19 @@ pub data Use {
 
 // A script's search, with the files in its reach and the other scripts' writes that may add to
 // them.
-pub data Finder { search: Search, files: Set<Size>, producers: List<Size> }
+pub data Finder {
+  script: Size,
+  search: Search,
+  files: Set<Size>,
+  producers: List<Size>,
+  fillers: List<Size>,  // those of the producers that may give it a new name to find
+}
+
+// A read or a search, by its position.
+pub type Consumer = reading(Size) | finder(Size)
+
+// A write, and another script's read or search that may see it.
+pub data Feed { write: Size, consumer: Consumer }
 
 // A read, narrowed to the names that are called for. A file in any one form will do.
 pub data Need { reading: Size, forms: List<Pattern> }
@@ -65,6 +77,33 @@ pub type Survey {
     }
   }
 
+  // **Nor is a script that fills a folder.** Each search has every write that may add to its names.
+  claim every finder in @finders {
+    every write in 0..@writes.size {
+      if may_fill(@scripts, @writes[write], finder.script, finder.search) {
+        finder.fillers.has(write)
+      }
+    }
+  }
+
+  claim every finder in @finders {
+    every write in finder.fillers { write < @writes.size }
+  }
+
+pub fn Consumer.script(self, survey: Survey) -> Size {
+  match self {
+    :reading(position) => survey.reads[position].script
+    :finder(position) => survey.finders[position].script
+  }
+}
+
+pub fn Consumer.pattern(self, survey: Survey) -> read Pattern {
+  match self {
+    :reading(position) => survey.reads[position].pattern
+    :finder(position) => survey.finders[position].search.pattern
+  }
+}
+
 // Whether the file that's used may have one of a pattern's names.
 pub fn Use.may_be(self, name: Pattern) -> Bool {
   overlap.is_possible(@pattern, name) and @sieve.may_pass(name)
@@ -73,6 +112,20 @@ pub fn Use.may_be(self, name: Pattern) -> Bool {
 // Whether two different scripts may be using the same file.
 pub fn may_meet(a: Use, b: Use) -> Bool {
   a.script != b.script and a.may_be(b.pattern) and b.sieve.may_pass(a.pattern)
+}
+
+// Whether a write may be among the files that another script's search goes by.
+fn may_reach(write: Use, script: Size, search: Search) -> Bool {
+  write.script != script
+    and write.may_be(search.reach())
+    and (search.finds is :folders or search.sieve.may_pass(write.pattern))
+}
+
+// Whether it may also give that search a name that it wouldn't have found anyway. It doesn't if it
+// only changes a file in place, or adds one to a borehole's folder that was there already.
+fn may_fill(all: [Script], write: Use, script: Size, search: Search) -> Bool {
+  may_reach(write, script, search)
+    and all[write.script].seen_before(write.turn).all(seen => search.may_gain(write.pattern, seen))
 }
 
 fn find_conflicts(writes: [Use]) -> List<Conflict> {
@@ -94,6 +147,21 @@ fn find_conflicts(writes: [Use]) -> List<Conflict> {
   }
 
   conflicts
+}
+
+fn find_fillers(all: [Script], writes: [Use], script: Size, search: Search) -> List<Size> {
+  claim every write in 0..writes.size {
+    if may_fill(all, writes[write], script, search) { result.has(write) }
+  }
+
+  claim every write in result { write < writes.size }
+
+  var fillers = List<Size>()
+  for position, write in writes {
+    if may_fill(all, write, script, search) { fillers.push(position) }
+  }
+
+  fillers
 }
 
 fn find_producers(reading: Use, writes: [Use]) -> List<Size> {
@@ -142,24 +210,32 @@ fn collect_uses(
   found
 }
 
-fn Finder.new(script: Size, unsettled: Search, listing: Listing, writes: [Use]) -> Finder {
-  search = unsettled.settled(listing)
+fn Finder.new(
+  script: Size,
+  unsettled: Search,
+  listing: Listing,
+  all: [Script],
+  writes: [Use],
+) -> Finder {
+  search = unsettled.settled(
+    listing,
+    reach => writes.any(write => write.script != script and write.may_be(reach)),
+  )
   reach = search.reach()
   var files = Set.of(listing.matching(reach)), producers = List<Size>()
   for position, write in writes {
-    if not write.may_be(reach) { continue }
-    if write.script != script {
-      if search.finds is :folders or search.sieve.may_pass(write.pattern) {
-        producers.push(position)
-      }
-    } else if search.finds is :files
+    if may_reach(write, script, search) { producers.push(position) }
+
+    // The script's own results aren't boreholes. The census sees to those that belong to one.
+    if write.script == script
+        and search.finds is :files
+        and write.may_be(reach)
         and not search.searched.any(blank => write.pattern.has(blank)) {
-      // The script's own results aren't boreholes. The census sees to those that belong to one.
       files = files.difference(Set.of(write.files))
     }
   }
 
-  Finder { search, files, producers }
+  Finder { script, fillers: find_fillers(all, writes, script, search), search, files, producers }
 }
 
 // The positions of each script's things, given the script that each thing belongs to.
@@ -185,7 +261,7 @@ pub fn Survey.new(take all: List<Script>, files: [Text]) -> Survey {
   var sought = Set<(Size, Search)>()
   reads = collect_uses(all, :reads, listing, edit sought)
   writes = collect_uses(all, :writes, listing, edit sought)
-  finders = sought.map(((script, search)) => Finder.new(script, search, listing, writes))
+  finders = sought.map(((script, search)) => Finder.new(script, search, listing, all, writes))
 
   var writers = List.filled(files.size, List<Size>())
   for position, write in writes {
@@ -215,6 +291,40 @@ pub fn Survey.new(take all: List<Script>, files: [Text]) -> Survey {
     reads_by_script,
     finders_by_script,
   }
+}
+
+// Whether the write may be of a file that the read opens, or add a name to what the search finds.
+pub spec fn Survey.may_feed(self, feed: Feed) -> Bool {
+  write = @writes.get(feed.write) else return false
+  match feed.consumer {
+    :reading(position) => @reads.get(position) is some(reading) and may_meet(write, reading)
+    :finder(position) => @finders.get(position) is some(finder)
+      and may_fill(@scripts, write, finder.script, finder.search)
+  }
+}
+
+pub fn Survey.feeds(self) -> List<Feed> {
+  claim every feed: Feed {
+    if @may_feed(feed) { result.has(feed) }
+  }
+
+  feeds_into(@producers, position => Consumer.reading(position))
+    + feeds_into(@finders.map(finder => copy finder.fillers), position => Consumer.finder(position))
+}
+
+// `writes` has a list for each consumer of one kind.
+fn feeds_into(writes: [List<Size>], consumer_at: fn(Size) -> Consumer) -> List<Feed> {
+  claim every position in 0..writes.size {
+    every write in writes[position] { result.has(Feed { write, consumer: consumer_at(position) }) }
+  }
+
+  var feeds = List<Feed>()
+  for position, own in writes {
+    consumer = consumer_at(position)
+    for write in own { feeds.push(Feed { write, consumer }) }
+  }
+
+  feeds
 }
 
 // Whether a file that's read is an original, which no script makes.
