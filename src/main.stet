@@ -6,7 +6,8 @@
 import cli
 import io
 import ./folder
-import ./reports { Report }
+import ./layout { Report }
+import ./reports
 
 // Works out which Python scripts produce which data files, without running them.
 data Options { command: Command }
@@ -40,6 +41,12 @@ fn run(command: Command) -> Report {
 }
 
 fn main() -> u8 {
+  // **A problem always shows in the exit code.** Unless output is lost, the whole report is
+  // printed.
+  claim every run(_) returned report {
+    result == 3 or (io.printed() == report.text().bytes and result == Int(report.has_problems()))
+  }
+
   options = cli.read<Options>("lineage") catch e { return cli.report(e) }
   report = run(options.command) catch e {
     return match e {
@@ -52,6 +59,6 @@ fn main() -> u8 {
     }
   }
 
-  io.write_stdout(report.text) catch e { return io.report(3, "lineage: output was lost: {e}") }
-  if report.has_problems { 1 } else { 0 }
+  io.write_stdout(report.text()) catch e { return io.report(3, "lineage: output was lost: {e}") }
+  if report.has_problems() { 1 } else { 0 }
 }

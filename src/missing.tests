@@ -1,6 +1,7 @@
 // The odd cases of what's listed under "Missing inputs". These go through the real Python.
 import ./reader { Source }
-import ./reports { Report }
+import ./layout { Report }
+import ./reports
 import ./scripts
 
 // The scripts are called 0.py, 1.py and so on, and spaces separate the files' names.
@@ -15,7 +16,7 @@ fn lab(codes: [Str], files: Str) -> Survey {
 }
 
 fn names_in(report: Report) -> List<Text> {
-  section = report.text.cut_text("Missing inputs:\n").1 else ""
+  section = report.text().cut_text("Missing inputs:\n").1 else ""
   section.cut_text("\n\n").0.lines().map(line => line.trim().cut(',').0)
 }
 
@@ -148,7 +149,7 @@ test "a later script's result isn't a borehole once the user rules out feedback"
   ]
 
   surveyed = lab(codes, "A.csv A_stats.csv B.csv depth/A")
-  expect reports.rebuild(surveyed, "all", false).text.starts_with("There's no order")
+  expect reports.rebuild(surveyed, "all", false).text().starts_with("There's no order")
   expect names_in(reports.rebuild(surveyed, "all", true)) == ["depth/B"]
 }
 
@@ -211,7 +212,7 @@ test "a listing finds what an earlier step would make, but adds no step" {
   join = stems + `open(f"depth/{h}")` + total
   files = "field/A field/B depth/A"
   expect lost_for("all", [convert, join + "; open('done')"], files) == ["depth/B"]
-  expect reports.rebuild(lab([convert, join], files), "all", false).text
+  expect reports.rebuild(lab([convert, join], files), "all", false).text()
     == "Original inputs:\n  depth/A\n\nScripts to run, in order:\n  1. 1.py\n"
 }
 
@@ -296,7 +297,7 @@ test "a test may choose folders or files" {
 test "a script isn't fed by one that only writes what it skips" {
   join = stems + `if f.lower().endswith(".csv"): open("raw/" + f); open(f"depth/{h}")` + total
   notes = asks + `open(f"field/{h}"); open(f"raw/{h}.txt", "w")`
-  expect reports.rebuild(lab([join, notes], "raw/A.CSV raw/B.txt depth/A"), "all", false).text
+  expect reports.rebuild(lab([join, notes], "raw/A.CSV raw/B.txt depth/A"), "all", false).text()
     == "Original inputs:\n  depth/A\n  raw/A.CSV\n\nScripts to run, in order:\n  1. 0.py\n"
 }
 
@@ -336,8 +337,9 @@ test "a cut that's only right for some names is followed unless another is found
 
   reads = lists + "h = {cut}; " + `open("depth/" + h)`
   expect lost(reads, "raw/A.csv raw/B.csv depth/A") == ["depth/B"]
-  expect reports.check(lab([reads], "raw/A.csv raw/{odd_name} depth/A")).text.starts_with(unsure)
-  expect reports.check(lab([reads, "open('raw/{odd_name}', 'w')"], "depth/A")).text
+  expect reports.check(lab([reads], "raw/A.csv raw/{odd_name} depth/A")).text().starts_with(unsure)
+  expect reports.check(lab([reads, "open('raw/{odd_name}', 'w')"], "depth/A"))
+    .text()
     .starts_with(unsure)
 }
 
@@ -348,14 +350,16 @@ test "a name that's skipped doesn't spoil a cut, and one that's tested may have 
     + `open("raw/" + f); open("depth/" + h); open("out/" + h, "w")`
   files = "raw/A{ending} raw/B{ending.upper_ascii()} raw/README depth/A"
   expect lost(join, files) == ["depth/B"]
-  expect reports.rebuild(lab([join], files), "out/A", false).text
+  expect reports.rebuild(lab([join], files), "out/A", false)
+    .text()
     .starts_with("Original inputs:\n  depth/A\n  raw/A{ending}\n\n")
 }
 
 test "a cut that's right for one tested ending isn't trusted for another" {
   reads = lists + `if f.endswith((".csv", ".las")): open("depth/" + f.removesuffix(".csv"))`
   expect lost(reads, "raw/A.csv raw/B.csv depth/A") == ["depth/B"]
-  expect reports.check(lab([reads], "raw/A.csv raw/B.las depth/A")).text
+  expect reports.check(lab([reads], "raw/A.csv raw/B.las depth/A"))
+    .text()
     .starts_with("Not understood")
 }
 

@@ -67,8 +67,11 @@ fn consumers_of(producers: [Size], links: [Link]) -> Set<Size> {
   consumers
 }
 
-// One circle among the scripts that are stuck. Each link's consumer is the next one's producer.
-pub fn circle_among(stuck: [Size], links: [Link]) -> List<Link> {
+// Each link's consumer is the next one's producer.
+pub type Circle = List<Link> where it.size > 0
+
+// One circle among the scripts that are stuck.
+pub fn circle_among(stuck: [Size], links: [Link]) -> Circle {
   edges = links
     .filter(link => stuck.has(link.producer) and stuck.has(link.consumer))
     .map(link => (link.producer, link.consumer))

@@ -1,9 +1,9 @@
 // The plan for rebuilding one result.
 import ./ancestry { Ancestry }
 import ./order { Link, Ordering }
-import ./survey { Conflict, Feed, Survey }
+import ./survey { Conflict, Feed, Survey, may_meet }
 
-pub data Plan { ancestry: Ancestry, links: List<Link>, ordering: Ordering }
+pub data Plan { ancestry: Ancestry, ignored: Set<Feed>, links: List<Link>, ordering: Ordering }
 
 pub fn link_of(survey: Survey, feed: Feed) -> Link {
   Link { producer: survey.writes[feed.write].script, consumer: feed.consumer.script(survey) }
@@ -42,6 +42,8 @@ pub fn for_result(survey: Survey, name: Str, ignored: Set<Feed>) -> Plan {
     }
   }
 
+  claim result.ignored == ignored
+
   // No script that was found to be needed is left out of the order.
   claim if result.ordering is :ordered(scripts) {
     every write in result.ancestry.writes { scripts.has(survey.writes[write].script) }
@@ -53,11 +55,22 @@ pub fn for_result(survey: Survey, name: Str, ignored: Set<Feed>) -> Plan {
   links = links_of(survey, ignored)
   ordering = order.arrange(needed, links)
   if ordering is :ordered(steps) { found.missing = search.all_missing(survey, steps) }
-  Plan { ordering, ancestry: found, links }
+  Plan { ordering, ancestry: found, ignored, links }
 }
 
 // The conflicts between writes that the result depends on.
 pub fn Plan.conflicts(self, survey: Survey) -> List<Conflict> {
+  // **A plan keeps its conflicts.** Every two writes that it needs, and that may meet, are listed.
+  claim every first in 0..survey.writes.size {
+    every second in first + 1..survey.writes.size {
+      if @ancestry.writes.has(first)
+          and @ancestry.writes.has(second)
+          and may_meet(survey.writes[first], survey.writes[second]) {
+        result.has(Conflict { first, second })
+      }
+    }
+  }
+
   survey.conflicts.filter(
     each => @ancestry.writes.has(each.first) and @ancestry.writes.has(each.second)
   )

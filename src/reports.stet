@@ -1,30 +1,13 @@
 // What each command prints.
-import printf
 import ./ancestry { Ancestry }
 import ./feedback
+import ./layout { Report }
 import ./missing
 import ./order { Link }
-import ./plan
+import ./plan { Plan }
 import ./reader { Doubt }
 import ./scripts { Script }
-import ./survey { Conflict, Feed, Need, Survey, Use }
-
-pub type Report { pub readonly text: Text = "", pub readonly has_problems: Bool = false }
-
-// Names come from the folder, so they mustn't be able to start a line or move the cursor.
-fn Report.add_line(edit self, line: Str) { @text.add("{printf.replace_control_chars(line)}\n") }
-
-fn Report.add_section(edit self, title: Str, lines: [Text]) {
-  if lines.is_empty() { return }
-  if not @text.is_empty() { @add_line("") }
-  @add_line("{title}:")
-  for line in lines { @add_line("  {line}") }
-}
-
-fn Report.add_problems(edit self, title: Str, lines: [Text]) {
-  @add_section(title, lines)
-  if not lines.is_empty() { @has_problems = true }
-}
+import ./survey { Conflict, Feed, Need, Survey, Use, may_meet }
 
 fn doubt_line(script: Script, doubt: Doubt) -> Text {
   if doubt.line is some(line) {
@@ -34,8 +17,18 @@ fn doubt_line(script: Script, doubt: Doubt) -> Text {
   }
 }
 
-fn Report.add_doubts(edit self, scripts: [Script]) {
-  @add_problems(
+// **Nothing that wasn't understood is passed over.**
+spec fn flags_doubts(report: Report, scripts: [Script]) -> Bool {
+  every script in scripts {
+    every doubt in script.doubts { report.flags("Not understood", doubt_line(script, doubt)) }
+  }
+}
+
+fn add_doubts(edit report: Report, scripts: [Script]) {
+  claim flags_doubts(report, scripts)
+  claim (old report).parts.is_prefix_of(report.parts)
+
+  report.add_problems(
     "Not understood",
     scripts.flat_map(script => script.doubts.map(doubt => doubt_line(script, doubt))),
   )
@@ -61,17 +54,22 @@ fn read_line(survey: Survey, position: Size) -> Text {
 }
 
 pub fn scan(survey: Survey) -> Report {
+  claim flags_doubts(result, survey.scripts)
+
   var lines = List.filled(survey.scripts.size, List<Text>())
   for position, reading in survey.reads { lines[reading.script].push(read_line(survey, position)) }
   for write in survey.writes { lines[write.script].push("writes {with_count(write)}") }
 
-  var report = Report {}
+  var report = Report.new()
   for position, script in survey.scripts { report.add_section(script.name, lines[position]) }
-  report.add_doubts(survey.scripts)
+  add_doubts(edit report, survey.scripts)
   report
 }
 
 fn conflict_line(survey: Survey, conflict: Conflict) -> Text {
+  claim result.starts_with(place(survey, survey.writes[conflict.first]))
+  claim result.contains(place(survey, survey.writes[conflict.second]))
+
   (first, second) = (survey.writes[conflict.first], survey.writes[conflict.second])
   pair = "{place(survey, first)} and {place(survey, second)}"
   if first.pattern.is_exact() and first.pattern == second.pattern {
@@ -82,18 +80,32 @@ fn conflict_line(survey: Survey, conflict: Conflict) -> Text {
   "{pair} may both write {name}, as {first.pattern.text()} and {second.pattern.text()}"
 }
 
-fn Report.add_conflicts(edit self, survey: Survey, conflicts: [Conflict]) {
-  @add_problems("Conflicts", conflicts.map(conflict => conflict_line(survey, conflict)))
+fn add_conflicts(edit report: Report, survey: Survey, conflicts: [Conflict]) {
+  claim every conflict in conflicts { report.flags("Conflicts", conflict_line(survey, conflict)) }
+  claim (old report).parts.is_prefix_of(report.parts)
+
+  report.add_problems("Conflicts", conflicts.map(conflict => conflict_line(survey, conflict)))
 }
 
 pub fn check(survey: Survey) -> Report {
+  // **Every conflict is reported.**
+  claim every first in 0..survey.writes.size {
+    every second in first + 1..survey.writes.size {
+      if may_meet(survey.writes[first], survey.writes[second]) {
+        result.flags("Conflicts", conflict_line(survey, Conflict { first, second }))
+      }
+    }
+  }
+
+  claim flags_doubts(result, survey.scripts)
+
   absent = survey.writes.filter(write => write.files.is_empty() and not write.is_outside)
 
-  var report = Report {}
-  report.add_conflicts(survey, survey.conflicts)
-  report.add_missing(survey, missing.in_folder(survey))
-  report.add_doubts(survey.scripts)
-  if not report.has_problems { report.add_line("No problems were found.") }
+  var report = Report.new()
+  add_conflicts(edit report, survey, survey.conflicts)
+  add_missing(edit report, survey, missing.in_folder(survey))
+  add_doubts(edit report, survey.scripts)
+  if not report.has_problems() { report.add_remark("No problems were found.") }
   report.add_section(
     "Outputs that aren't there",
     absent.map(write => "{write.pattern.text()}, which {place(survey, write)} writes"),
@@ -119,9 +131,9 @@ fn need_lines(survey: Survey, needs: [Need]) -> List<Text> {
   Set.of(needs.map(need => need_line(survey, need))).keys()
 }
 
-fn Report.add_missing(edit self, survey: Survey, needs: [Need]) {
+fn add_missing(edit report: Report, survey: Survey, needs: [Need]) {
   listed = missing.by_read(survey, needs).flat_map(group => group.sorted_by(need => names_of(need)))
-  @add_problems("Missing inputs", need_lines(survey, listed))
+  report.add_problems("Missing inputs", need_lines(survey, listed))
 }
 
 fn feed_line(survey: Survey, feed: Feed) -> Text {
@@ -143,50 +155,96 @@ fn feeds_behind(survey: Survey, links: [Link], ignored: Set<Feed>) -> List<Feed>
   )
 }
 
-fn Report.add_steps(edit self, survey: Survey, found: Ancestry, scripts: [Size]) {
-  originals = found.originals.keys().sorted().map(file => survey.listing.names[file])
-  steps = List.filled_by(scripts.size, at => "{at + 1}. {survey.scripts[scripts[at]].name}")
-  @add_section("Original inputs", originals)
-  @add_section("Inputs outside the folder, not checked", need_lines(survey, found.outside))
-  @add_section("Scripts to run, in order", steps)
-  @add_missing(survey, found.missing)
+fn input_lines(survey: Survey, found: Ancestry) -> List<Text> {
+  claim every file in found.originals { result.has(survey.listing.names[file]) }
+
+  found.originals.keys().sorted().map(file => survey.listing.names[file])
+}
+
+fn step_lines(survey: Survey, scripts: [Size]) -> List<Text> {
+  claim result.size == scripts.size
+  claim every at, script in scripts { result[at] == "{at + 1}. {survey.scripts[script].name}" }
+
+  List.filled_by(scripts.size, at => "{at + 1}. {survey.scripts[scripts[at]].name}")
+}
+
+fn add_steps(edit report: Report, survey: Survey, chosen: Plan, scripts: [Size]) {
+  claim report.shows("Original inputs", input_lines(survey, chosen.ancestry))
+  claim report.shows("Scripts to run, in order", step_lines(survey, scripts))
+
+  report.add_section("Original inputs", input_lines(survey, chosen.ancestry))
+  report.add_section(
+    "Inputs outside the folder, not checked",
+    need_lines(survey, chosen.ancestry.outside),
+  )
+  report.add_section("Scripts to run, in order", step_lines(survey, scripts))
+  add_missing(edit report, survey, chosen.ancestry.missing)
+
+  assumed = chosen.ignored.keys().filter(feed => scripts.has(feed.consumer.script(survey)))
+  report.add_section("Assumed to be different files", assumed.map(feed => feed_line(survey, feed)))
+}
+
+fn add_circle(edit report: Report, survey: Survey, chosen: Plan, stuck: [Size]) {
+  circle = feeds_behind(survey, order.circle_among(stuck, chosen.links), chosen.ignored)
+  report.add_problems(
+    "There's no order, because these scripts feed each other",
+    circle.map(feed => feed_line(survey, feed)),
+  )
+
+  suspects = feedback.suspects(survey)
+  if circle.any(feed => suspects.has(feed)) {
+    report.add_remark("If the names only overlap by accident, try --assume-no-feedback.")
+  }
+}
+
+// Whether a report has all of a plan: its inputs and steps, or else that there's no order, and its
+// conflicts.
+spec fn tells(report: Report, survey: Survey, chosen: Plan) -> Bool {
+  has_steps = match chosen.ordering {
+    :ordered(scripts) => scripts.is_empty()
+      or (report.shows("Original inputs", input_lines(survey, chosen.ancestry))
+        and report.shows("Scripts to run, in order", step_lines(survey, scripts)))
+    :stuck(_) => report.has_problems() and not report.has_section("Scripts to run, in order")
+  }
+
+  has_steps and every conflict in chosen.conflicts(survey) {
+    report.flags("Conflicts", conflict_line(survey, conflict))
+  }
+}
+
+fn plan_for(survey: Survey, name: Str, assume_no_feedback: Bool) -> Plan {
+  claim assume_no_feedback or result.ignored.is_empty()
+
+  plan.for_result(
+    survey,
+    name,
+    if assume_no_feedback { feedback.suspects(survey) } else { Set<Feed>() },
+  )
 }
 
 pub fn rebuild(survey: Survey, name: Str, assume_no_feedback: Bool) -> Report {
-  suspects = feedback.suspects(survey)
-  ignored = if assume_no_feedback { copy suspects } else { Set<Feed>() }
-  chosen = plan.for_result(survey, name, ignored)
+  claim if succeeds {
+    tells(result, survey, plan_for(survey, name, assume_no_feedback))
+  }
 
-  var report = Report {}
+  claim if succeeds { flags_doubts(result, survey.scripts) }
+
+  chosen = plan_for(survey, name, assume_no_feedback)
+
+  var report = Report.new()
   match chosen.ordering {
     :ordered([]) => {
       is_understood = survey.scripts.all(script => script.doubts.is_empty())
       if is_understood and not survey.listing.names.has(name) { fail UnknownResult {} }
-      report.add_line("No script was found that writes {name}.")
+      report.add_remark("No script was found that writes {name}.")
     }
-    :ordered(scripts) => {
-      report.add_steps(survey, chosen.ancestry, scripts)
-      assumed = ignored.keys().filter(feed => scripts.has(feed.consumer.script(survey)))
-      report.add_section(
-        "Assumed to be different files",
-        assumed.map(feed => feed_line(survey, feed)),
-      )
-    }
-    :stuck(scripts) => {
-      circle = feeds_behind(survey, order.circle_among(scripts, chosen.links), ignored)
-      report.add_problems(
-        "There's no order, because these scripts feed each other",
-        circle.map(feed => feed_line(survey, feed)),
-      )
-      if circle.any(feed => suspects.has(feed)) {
-        report.add_line("If the names only overlap by accident, try --assume-no-feedback.")
-      }
-    }
+    :ordered(scripts) => add_steps(edit report, survey, chosen, scripts)
+    :stuck(scripts) => add_circle(edit report, survey, chosen, scripts)
   }
 
-  report.add_conflicts(survey, chosen.conflicts(survey))
+  add_conflicts(edit report, survey, chosen.conflicts(survey))
 
   // Any script that isn't understood may be a producer, so all of them are listed.
-  report.add_doubts(survey.scripts)
+  add_doubts(edit report, survey.scripts)
   report
 }

@@ -119,10 +119,10 @@ fn Lab.missing_for_all(self, made: Int) -> Set<Text> {
 }
 
 fn expect_missing(report: Report, expected: Set<Text>) {
-  section = report.text.cut_text("Missing inputs:\n").1 else ""
+  section = report.text().cut_text("Missing inputs:\n").1 else ""
   lines = section.cut_text("\n\n").0.lines().map(line => line.trim())
   expect lines.sorted().join("\n") == expected.keys().sorted().join("\n")
-  expect report.has_problems == not expected.is_empty()
+  expect report.has_problems() == not expected.is_empty()
   for _, of_one_read in lines.group_by(line => line.cut(',').1) { expect of_one_read.is_sorted() }
 }
 

@@ -1,0 +1,90 @@
+// The parts of a report, and how they're printed.
+import printf
+
+pub data Section { title: Text, lines: List<Text>, is_problem: Bool }
+pub type Part = remark(Text) | section(Section)
+
+pub type Report { pub readonly parts: List<Part> = [] }
+
+pub fn Report.new() -> Report { Report {} }
+
+// Whether it has just these lines under that title. With no lines, there's no section.
+pub spec fn Report.shows(self, title: Str, lines: [Text]) -> Bool {
+  lines.is_empty() or any part in @parts {
+    part is :section(section) and section.title == title and section.lines == lines
+  }
+}
+
+// Whether it has the line under that title, as a problem.
+pub spec fn Report.flags(self, title: Str, line: Text) -> Bool {
+  any part in @parts {
+    part is :section(section)
+      and section.is_problem
+      and section.title == title
+      and section.lines.has(line)
+  }
+}
+
+pub spec fn Report.has_section(self, title: Str) -> Bool {
+  any part in @parts { part is :section(section) and section.title == title }
+}
+
+pub fn Report.add_remark(edit self, line: Str) { @parts.push(:remark(line)) }
+
+pub fn Report.add_section(edit self, title: Str, lines: [Text]) {
+  if not lines.is_empty() {
+    @parts.push(:section(Section { title, lines, is_problem: false }))
+  }
+}
+
+pub fn Report.add_problems(edit self, title: Str, lines: [Text]) {
+  if not lines.is_empty() {
+    @parts.push(:section(Section { title, lines, is_problem: true }))
+  }
+}
+
+pub fn Report.has_problems(self) -> Bool {
+  claim every title: Text {
+    every line: Text {
+      if @flags(title, line) { result }
+    }
+  }
+
+  @parts.any(part => part is :section(section) and section.is_problem)
+}
+
+fn indented(line: Str) -> Text { "  {line}" }
+
+fn Report.lines(self) -> List<Text> {
+  // No line of a section is left out.
+  claim every part in @parts {
+    if part is :section(section) {
+      every line in section.lines { result.has(indented(line)) }
+    }
+  }
+
+  var lines = List<Text>()
+  for part in @parts {
+    match part {
+      :remark(line) => lines.push(line)
+      :section(section) => {
+        if not lines.is_empty() { lines.push("") }
+        lines.push("{section.title}:")
+        lines.extend(section.lines.map(line => indented(line)))
+      }
+    }
+  }
+
+  lines
+}
+
+// Names come from the folder, so they mustn't be able to start a line or move the cursor.
+fn printable(line: Str) -> Text { "{printf.replace_control_chars(line)}\n" }
+
+pub fn Report.text(self) -> Text {
+  claim every line in @lines() { result.contains(printable(line)) }
+
+  var text = ""
+  for line in @lines() { text.add(printable(line)) }
+  text
+}
