@@ -15,7 +15,7 @@ pub type Piece = fixed(Char) | blank(Blank)
 pub data Pattern { pieces: List<Piece> }
 
 // The text that each blank stands for.
-pub type Filling = Map<Blank, List<Char>>
+pub type Filling = SpecMap<Blank, List<Char>>
 
 // Stands for text that isn't known yet. No real name has this character, and any blank takes it.
 pub const open_text: Char = '\0'
@@ -55,16 +55,16 @@ pub spec fn spells(pieces: [Piece], filling: Filling, name: [Char]) -> Bool {
   }
 }
 
-spec fn includes(larger: Filling, smaller: Filling) -> Bool {
+spec fn includes(larger: Filling, smaller: Map<Blank, List<Char>>) -> Bool {
   every blank: Blank {
     if smaller.has(blank) { larger.get(blank) == smaller.get(blank) }
   }
 }
 
 // Adds to `filling` until the pieces spell `name`, or leaves it as it was and returns false.
-fn fill(pieces: [Piece], name: [Char], edit filling: Filling) -> Bool {
+fn fill(pieces: [Piece], name: [Char], edit filling: Map<Blank, List<Char>>) -> Bool {
   claim if result {
-    includes(filling, old filling) and spells(pieces, filling, name)
+    includes(SpecMap.of(filling), old filling) and spells(pieces, SpecMap.of(filling), name)
   }
 
   claim if not result {
@@ -191,24 +191,34 @@ fn may_match(pieces: [Piece], name: [Char], starts: [Bool]) -> Bool {
   may_match(pieces[1..], name, ends_of(first, name, starts))
 }
 
+// Whether the name can be spelled with one text for each blank, starting from those in `filling`.
+fn can_spell(pieces: [Piece], name: [Char], take filling: Map<Blank, List<Char>>) -> Bool {
+  claim result
+    == any whole: Filling { includes(whole, old filling) and spells(pieces, whole, name) }
+
+  has_ending(pieces, name)
+    and may_match(pieces, name, List.filled_by(name.size + 1, at => at == 0))
+    and fill(pieces, name, edit filling)
+}
+
 pub fn Pattern.matches(self, name: [Char]) -> Bool {
   // **One text for each blank.** A name matches exactly if it can be spelled with a single text for
   // each blank, however often that blank appears.
   claim result == any filling: Filling { spells(@pieces, filling, name) }
 
-  var filling = Filling()
-  has_ending(@pieces, name)
-    and may_match(@pieces, name, List.filled_by(name.size + 1, at => at == 0))
-    and fill(@pieces, name, edit filling)
+  can_spell(@pieces, name, Map())
+}
+
+pub fn Piece.may_hold_slash(self) -> Bool {
+  match self {
+    :fixed(char) => char == '/'
+    :blank(blank) => blank.alphabet is :path
+  }
 }
 
 // The pattern's folders, up to and with the last slash.
 pub fn Pattern.folder(self) -> [Piece] {
-  at = @pieces.find_last_where(
-    piece => piece == :fixed('/') or (piece is :blank(blank) and blank.extent is :folders)
-  )
-
-  @pieces[..(at else -1) + 1]
+  @pieces[..(@pieces.find_last_where(piece => piece.may_hold_slash()) else -1) + 1]
 }
 
 // What follows the last of the pattern's folders.
@@ -219,18 +229,37 @@ pub fn Pattern.ending(self) -> Blank? {
   if @pieces.last() is some(:blank(blank)) and blank.extent is :ending { blank } else { none }
 }
 
-// Whether each of the pattern's names has an ending. As in Python, a dot that starts a name doesn't
-// start its ending.
+// Whether it has a dot after its folders, and something before that dot. As in Python, a dot that
+// starts a name doesn't start its ending.
 pub fn Pattern.has_dot(self) -> Bool {
-  @base_name().pieces.find_last(:fixed('.')) is some(at) and at > 0
+  @pieces.find_last(:fixed('.')) is some(at) and at > @folder().size
 }
 
-// Whether the name matches, with its own ending in any blank that's for one. So raw/BH1.5 is no
-// file of borehole BH1.5's, though raw/BH1.5.csv is.
+// What follows a name's last slash.
+pub fn base_of(name: [Char]) -> [Char] { name[(name.find_last('/') else -1) + 1..] }
+
+// A name's last dot and what follows, or nothing.
+pub fn ending_of(name: [Char]) -> [Char] {
+  base = base_of(name)
+  if base.find_last('.') is some(at) and at > 0 { base[at..] } else { base[base.size..] }
+}
+
+// Whether the filling spells the name, with the name's own ending in a blank that's for one.
+pub spec fn Pattern.reads_as(self, filling: Filling, name: [Char]) -> Bool {
+  spells(@pieces, filling, name)
+    and (if @ending() is some(blank) {
+      filling.get(blank) is some(text) and text == ending_of(name)
+    })
+}
+
+// Whether it's one of the pattern's names. So raw/BH1.5 is no file of borehole BH1.5's, though
+// raw/BH1.5.csv is.
 pub fn Pattern.fits(self, name: [Char]) -> Bool {
-  blank = @ending() else return @matches(name)
-  start = if Pattern.exact(name).has_dot() { name.find_last('.') } else { none }
-  @filled([Value { blank, text: copy name[(start else name.size)..] }]).matches(name)
+  claim result == any filling: Filling { @reads_as(filling, name) }
+
+  var filling = Map<Blank, List<Char>>()
+  if @ending() is some(blank) { filling[blank] = copy ending_of(name) }
+  can_spell(@pieces, name, filling)
 }
 
 // A pattern with no blanks.
