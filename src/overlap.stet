@@ -2,7 +2,11 @@
 //
 // With repeated blanks, that's an equation between words, which is solved here by Nielsen's method:
 // look at how the two sides begin, try each way in which they could agree, and cancel what's equal.
-import ./patterns { Alphabet, Blank, Extent, Pattern, Piece, Value, open_text }
+part proofs/equations, proofs/guesses, proofs/searching
+
+import ./patterns {
+  Alphabet, Blank, Extent, Filling, Pattern, Piece, Value, is_spelled, open_text, spells,
+}
 
 pub type Overlap =
   | disjoint
@@ -23,22 +27,38 @@ type Guess = List<(Size, List<Symbol>)>
 // Numbers a pattern's blanks, after those that `blanks` already has up to `first`. Only blanks from
 // `first` on are reused, which keeps two scripts' blanks apart even if they have the same name.
 fn to_symbols(pattern: Pattern, edit blanks: List<Blank>, first: Size) -> List<Symbol> {
-  pattern.pieces.map(piece => match piece {
-    :fixed(char) => Symbol.fixed(char)
-    :blank(blank) => {
-      if not blanks[first..].has(blank) { blanks.push(blank) }
-      id = blanks.find_last(blank) else panic("the blank was just added")
-      Symbol.variable(Variable { id, alphabet: blank.alphabet, extent: blank.extent })
+  require first <= blanks.size
+  claim (old blanks).is_prefix_of(blanks)
+  claim are_numbered(pattern.pieces, result, blanks, first)
+
+  var symbols = List<Symbol>()
+  for at, piece in pattern.pieces {
+    invariant (old blanks).is_prefix_of(blanks)
+    invariant are_numbered(pattern.pieces[..at], symbols, blanks, first)
+
+    match piece {
+      :fixed(char) => symbols.push(:fixed(char))
+      :blank(blank) => {
+        id = first + (blanks[first..].find(blank) else blanks.size - first)
+        if id == blanks.size { blanks.push(blank) }
+        symbols.push(:variable(Variable { id, alphabet: blank.alphabet, extent: blank.extent }))
+      }
     }
-  })
+  }
+
+  symbols
 }
 
 fn substitute(guess: Guess, symbols: [Symbol]) -> List<Symbol> {
+  claim result == substituted(guess, symbols)
+
   var replaced = List<Symbol>()
-  for symbol in symbols {
+  for at, symbol in symbols {
+    invariant replaced == substituted(guess, symbols[..at])
+
     if symbol is :variable(variable)
-        and guess.first_where(((id, _)) => id == variable.id) is some((_, replacement)) {
-      replaced.extend(replacement)
+        and guess.first_where(((id, _)) => id == variable.id) is some((_, others)) {
+      replaced.extend(others)
     } else {
       replaced.push(symbol)
     }
@@ -49,11 +69,28 @@ fn substitute(guess: Guess, symbols: [Symbol]) -> List<Symbol> {
 
 // Cancels what both sides begin or end with. Returns none if they end with different characters.
 fn Equation.canceled(left: [Symbol], right: [Symbol]) -> Equation? {
+  claim every solution: Solution { solution.carries_to(left, right, result) }
+
   start = left.common_prefix(right).size
   end = left[start..].common_suffix(right[start..]).size
   equation = Equation {
     left: copy left[start..left.size - end],
     right: copy right[start..right.size - end],
+  }
+
+  prove left[..start] == right[..start] and left[left.size - end..] == right[right.size - end..]
+  prove not begin_alike(equation.left, equation.right)
+  prove (start > 0) == begin_alike(left, right)
+  prove every solution: Solution {
+    if solution.balances(left, right) {
+      solution.solves(equation)
+        and solution.cost_of(equation) + Int(start > 0)
+          <= solution.cost(left) + solution.cost(right)
+        and not (equation.left.last() is some(:fixed(_))
+          and equation.right.last() is some(:fixed(_)))
+    }
+  } by {
+    canceling(solution, left, right, start, end)
   }
 
   if equation.left.last() is some(:fixed(_)) and equation.right.last() is some(:fixed(_)) {
@@ -64,6 +101,8 @@ fn Equation.canceled(left: [Symbol], right: [Symbol]) -> Equation? {
 }
 
 fn Equation.after(self, guess: Guess) -> Equation? {
+  claim follows(self, guess, result)
+
   Equation.canceled(substitute(guess, @left), substitute(guess, @right))
 }
 
@@ -71,6 +110,10 @@ fn Equation.size(self) -> Int { @left.size + @right.size }
 
 // Guesses that between them cover every solution.
 fn Equation.guesses(self) -> List<Guess> {
+  claim every guess: Guess {
+    if is_tried(guess, self) { result.has(guess) }
+  }
+
   for side in [@left[..], @right[..]] {
     if side.first() is some(:variable(variable)) and empty_or_not(variable) is some(guesses) {
       return guesses
@@ -80,6 +123,44 @@ fn Equation.guesses(self) -> List<Guess> {
   left = @left.first() else return []
   right = @right.first() else return []
   [same_text(left, right), longer(left, right), longer(right, left)].filter_map(guess => guess)
+}
+
+// Each of those guesses that may be right, with the equation that it leaves.
+fn Equation.branches(self) -> List<(Guess, Equation)> {
+  claim every solution: Solution {
+    if solution.solves(self) and @size() > 0 {
+      any (guess, next) in result { solution.goes_by(self, guess, next) }
+    }
+  }
+
+  var branches = List<(Guess, Equation)>()
+  guesses = @guesses()
+  for at, guess in guesses {
+    invariant every solution: Solution {
+      if solution.solves(self) and @size() > 0 and guesses[..at].has(solution.step(self).guess) {
+        any (made, next) in branches { solution.goes_by(self, made, next) }
+      }
+    }
+
+    left = @after(guess)
+    prove every solution: Solution {
+      if solution.solves(self) and @size() > 0 and guess == solution.step(self).guess {
+        left is some(next) and solution.goes_by(self, guess, next)
+      }
+    } by {
+      branching(solution, self, left)
+    }
+
+    if left is some(next) { branches.push((guess, next)) }
+  }
+
+  prove every solution: Solution {
+    if solution.solves(self) and @size() > 0 { guesses.has(solution.step(self).guess) }
+  } by {
+    stepping(solution, self)
+  }
+
+  branches
 }
 
 // Splits a variable that may be empty into its two cases.
@@ -98,14 +179,15 @@ fn with_dot(ending: Variable) -> List<Symbol> {
   [:fixed('.'), :variable(Variable { id: ending.id, alphabet: :dotless, extent: :zero_or_more })]
 }
 
+fn last_ending(side: [Symbol]) -> Variable? {
+  if side.last() is some(:variable(last)) and last.extent is :ending { last } else { none }
+}
+
 // What's known at the start about the endings of two patterns that stand for one name. `left` and
 // `right` are their symbols.
 fn endings(a: Pattern, b: Pattern, left: [Symbol], right: [Symbol]) -> Guess {
-  variables = [left, right].filter_map(side => {
-    if side.last() is some(:variable(last)) and last.extent is :ending { last } else { none }
-  })
-
-  first = variables.first() else return []
+  first = (last_ending(left) else last_ending(right)) else return []
+  second = last_ending(right) else first
   ending: List<Symbol> = if a.has_dot() or b.has_dot() {
     with_dot(first)
   } else if a.is_exact() or b.is_exact() {
@@ -114,12 +196,24 @@ fn endings(a: Pattern, b: Pattern, left: [Symbol], right: [Symbol]) -> Guess {
     [:variable(first)]
   }
 
-  variables.map(variable => (variable.id, ending))
+  [(first.id, ending), (second.id, ending)]
 }
 
 fn narrower(a: Alphabet, b: Alphabet) -> Alphabet {
+  claim every char: Char { result.has(char) == (a.has(char) and b.has(char)) }
+
   if (a, b) is (:number, :dotless) | (:dotless, :number) { return :integer }
   if Int(a) < Int(b) { a } else { b }
+}
+
+// A variable for the text that two others both stand for.
+fn merged(a: Variable, b: Variable) -> Variable {
+  Variable { ..within(a, b), extent: if a.extent is :one { a.extent } else { b.extent } }
+}
+
+// The inner variable, once its text is known to be a part of the outer one's.
+fn within(inner: Variable, outer: Variable) -> Variable {
+  Variable { ..inner, alphabet: narrower(inner.alphabet, outer.alphabet) }
 }
 
 // Guesses that two symbols, which can't be empty, stand for the same text.
@@ -130,9 +224,7 @@ fn same_text(left: Symbol, right: Symbol) -> Guess? {
       if variable.alphabet.has(char) { [(variable.id, [:fixed(char)])] } else { none }
     }
     (:variable(a), :variable(b)) => {
-      extent = if a.extent is :one { a.extent } else { b.extent }
-      both =
-        Symbol.variable(Variable { id: a.id, alphabet: narrower(a.alphabet, b.alphabet), extent })
+      both = Symbol.variable(merged(a, b))
       [(a.id, [both]), (b.id, [both])]
     }
   }
@@ -145,8 +237,7 @@ fn longer(long: Symbol, short: Symbol) -> Guess? {
   match short {
     :fixed(char) => if outer.alphabet.has(char) { [(outer.id, [short, long])] } else { none }
     :variable(inner) => {
-      start =
-        Symbol.variable(Variable { ..inner, alphabet: narrower(inner.alphabet, outer.alphabet) })
+      start = Symbol.variable(within(inner, outer))
       [(outer.id, [start, long]), (inner.id, [start])]
     }
   }
@@ -168,43 +259,106 @@ fn example_of(symbols: [Symbol]) -> Text {
 
 // A quick test, which settles most pairs: do they plainly begin or end differently?
 fn differ_at_an_end(a: [Piece], b: [Piece]) -> Bool {
+  claim if result {
+    every name: List<Char> { not (is_spelled(a, name) and is_spelled(b, name)) }
+  }
+
   shared = min(a.size, b.size)
   for at in 0..shared {
+    invariant every before in 0..at { a[before] is :fixed(_) and b[before] is :fixed(_) }
+
     (:fixed(x), :fixed(y)) = (a[at], b[at]) else break
+    proof patterns.fixed_from_start(a, at, x)
+    proof patterns.fixed_from_start(b, at, y)
     if x != y { return true }
   }
 
-  for back in 1..=shared {
+  for back in 1..shared + 1 {
+    invariant every after in a.size - back + 1..a.size { a[after] is :fixed(_) }
+    invariant every after in b.size - back + 1..b.size { b[after] is :fixed(_) }
+
     (:fixed(x), :fixed(y)) = (a[a.size - back], b[b.size - back]) else break
+    proof patterns.fixed_from_end(a, back, x)
+    proof patterns.fixed_from_end(b, back, y)
     if x != y { return true }
   }
 
   false
 }
 
+// Looks for a solution, and gives what `first_name` reads as in the first that it finds.
+fn solve(start: Equation, first_name: [Symbol]) -> Overlap {
+  claim if result is :disjoint {
+    every solution: Solution { not solution.solves(start) }
+  }
+
+  var seen = Set.of([start]), waiting = Deque<(Equation, List<Symbol>)>(), work = 0
+  waiting.push_back((start, first_name))
+  while not waiting.is_empty() {
+    invariant seen.has(start)
+    invariant every each in seen {
+      is_explored(each, seen) or any entry in waiting { entry.0 == each }
+    }
+
+    (equation, name) = waiting.pop_front() else break
+    if equation.size() == 0 { return :example(example_of(name)) }
+    work += equation.size() + name.size
+    if work > max_work { return :undecided }
+
+    spec (seen_before, waiting_before) = (seen, waiting.items())
+    branches = equation.branches()
+    for at, (guess, next) in branches {
+      invariant every each in seen_before { seen.has(each) }
+      invariant every entry in waiting_before { waiting.items().has(entry) }
+      invariant every each in seen {
+        seen_before.has(each) or any entry in waiting { entry.0 == each }
+      }
+
+      invariant every branch in branches[..at] { seen.has(branch.1) }
+
+      if seen.add(next) { waiting.push_back((next, substitute(guess, name))) }
+    }
+
+    prove is_explored(equation, seen)
+    prove every each in seen_before {
+      if is_explored(each, seen_before) { is_explored(each, seen) }
+    }
+  }
+
+  prove every solution: Solution { not solution.solves(start) } by {
+    descending(solution, start, seen)
+  }
+
+  :disjoint
+}
+
+// If either pattern has a blank for an ending, what's proved leaves out a name such as .csv, whose
+// only dot starts it.
+pub spec fn is_left_out(a: Pattern, b: Pattern, name: [Char]) -> Bool {
+  (a.ending() is not none or b.ending() is not none) and patterns.is_only_an_ending(name)
+}
+
 // The two patterns' blanks are filled separately, even if they have the same names.
 pub fn between(a: Pattern, b: Pattern) -> Overlap {
+  // **Two patterns that have a name in common are never called apart.**
+  claim every name: List<Char> {
+    if a.has_name(name) and b.has_name(name) and not is_left_out(a, b, name) {
+      result is not :disjoint
+    }
+  }
+
   if differ_at_an_end(a.pieces, b.pieces) { return :disjoint }
 
   var blanks = List<Blank>()
   left = to_symbols(a, edit blanks, 0)
-  right = to_symbols(b, edit blanks, blanks.size)
+  split = blanks.size
+  right = to_symbols(b, edit blanks, split)
   known = endings(a, b, left, right)
-  start = Equation { left, right }.after(known) else return :disjoint
-
-  var seen = Set<Equation>(), waiting = Deque<(Equation, List<Symbol>)>(), work = 0
-  waiting.push_back((start, substitute(known, left)))
-  while waiting.pop_front() is some((equation, name)) {
-    if equation.size() == 0 { return :example(example_of(name)) }
-    work += equation.size() + name.size
-    if work > max_work { return :undecided }
-    for guess in equation.guesses() {
-      next = equation.after(guess) else continue
-      if seen.add(next) { waiting.push_back((next, substitute(guess, name))) }
-    }
-  }
-
-  :disjoint
+  whole = Equation { left, right }
+  start = whole.after(known)
+  prove are_numbered(a.pieces, left, blanks[..split], 0)
+  proof sharing_a_name(a, b, whole, blanks, split, known, start)
+  solve(start else return :disjoint, substitute(known, left))
 }
 
 // A pair that can't be decided counts as overlapping, so that no link or conflict is missed.

@@ -1,4 +1,5 @@
 // File names with blanks in them, such as raw/{hole}/{hole}.csv, and the names that they stand for.
+part proofs/spelling
 
 // The characters that may fill a blank. Each alphabet includes the ones before it, except that a
 // number may have a dot.
@@ -36,7 +37,8 @@ pub fn Blank.accepts(self, text: [Char]) -> Bool {
     :one_or_more => text.size >= 1
     :zero_or_more => true
     :folders => text.is_empty() or text[text.size - 1] == '/'
-    :ending => text.is_empty() or (text[0] == '.' and not text[1..].has('.'))
+    :ending =>
+      text.is_empty() or (text[0] == '.' and text[1..].all(char => Alphabet.dotless.has(char)))
   }
 
   has_right_extent and text.all(char => @alphabet.has(char))
@@ -53,6 +55,10 @@ pub spec fn spells(pieces: [Piece], filling: Filling, name: [Char]) -> Bool {
       and blank.accepts(text)
       and spells(pieces[1..], filling, name[text.size..])
   }
+}
+
+pub spec fn is_spelled(pieces: [Piece], name: [Char]) -> Bool {
+  any filling: Filling { spells(pieces, filling, name) }
 }
 
 spec fn includes(larger: Filling, smaller: Map<Blank, List<Char>>) -> Bool {
@@ -252,10 +258,14 @@ pub spec fn Pattern.reads_as(self, filling: Filling, name: [Char]) -> Bool {
     })
 }
 
+pub spec fn Pattern.has_name(self, name: [Char]) -> Bool {
+  any filling: Filling { @reads_as(filling, name) }
+}
+
 // Whether it's one of the pattern's names. So raw/BH1.5 is no file of borehole BH1.5's, though
 // raw/BH1.5.csv is.
 pub fn Pattern.fits(self, name: [Char]) -> Bool {
-  claim result == any filling: Filling { @reads_as(filling, name) }
+  claim result == @has_name(name)
 
   var filling = Map<Blank, List<Char>>()
   if @ending() is some(blank) { filling[blank] = copy ending_of(name) }

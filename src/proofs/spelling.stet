@@ -1,0 +1,115 @@
+// What a name must be like, if some pieces spell it.
+part of patterns
+
+// The size of the text that the pieces stand for.
+pub spec fn width(pieces: [Piece], filling: Filling) -> Int {
+  claim result >= 0
+
+  first = pieces.first() else return 0
+  size = match first {
+    :fixed(_) => 1
+    :blank(blank) => if filling.get(blank) is some(text) { text.size } else { 0 }
+  }
+
+  size + width(pieces[1..], filling)
+}
+
+pub proof fn cutting(pieces: [Piece], filling: Filling, name: [Char], at: Int) {
+  require spells(pieces, filling, name), 0 <= at <= pieces.size
+
+  spec cut = width(pieces[..at], filling)
+  claim cut <= name.size
+    and spells(pieces[..at], filling, name[..cut])
+    and spells(pieces[at..], filling, name[cut..])
+
+  if at == 0 { return }
+  size = width(pieces[..1], filling)
+  prove pieces[..at][1..] == pieces[1..][..at - 1]
+  cutting(pieces[1..], filling, name[size..], at - 1)
+  prove name[..cut][size..] == name[size..][..cut - size]
+}
+
+proof fn beginning_fixed(pieces: [Piece], filling: Filling, name: [Char], size: Int) {
+  require spells(pieces, filling, name), 0 <= size <= pieces.size
+  require every at in 0..size { pieces[at] is :fixed(_) }
+  claim size <= name.size and every at in 0..size { pieces[at] == :fixed(name[at]) }
+  claim if size == pieces.size { size == name.size }
+
+  if size > 0 { beginning_fixed(pieces[1..], filling, name[1..], size - 1) }
+}
+
+proof fn ending_fixed(pieces: [Piece], filling: Filling, name: [Char], size: Int) {
+  require spells(pieces, filling, name), 0 < size <= pieces.size
+  require every at in pieces.size - size..pieces.size { pieces[at] is :fixed(_) }
+  claim size <= name.size and pieces[pieces.size - size] == :fixed(name[name.size - size])
+
+  at = pieces.size - size
+  cutting(pieces, filling, name, at)
+  beginning_fixed(pieces[at..], filling, name[width(pieces[..at], filling)..], size)
+}
+
+pub proof fn fixed_from_start(pieces: [Piece], at: Int, char: Char) {
+  require 0 <= at < pieces.size, pieces[at] == :fixed(char)
+  require every before in 0..at { pieces[before] is :fixed(_) }
+  claim every name: List<Char> {
+    if is_spelled(pieces, name) { name.get(at) == char }
+  } by {
+    prove every filling: Filling {
+      if spells(pieces, filling, name) { name.get(at) == char }
+    } by {
+      beginning_fixed(pieces, filling, name, at + 1)
+    }
+  }
+}
+
+pub proof fn fixed_from_end(pieces: [Piece], back: Int, char: Char) {
+  require 0 < back <= pieces.size, pieces[pieces.size - back] == :fixed(char)
+  require every after in pieces.size - back + 1..pieces.size { pieces[after] is :fixed(_) }
+  claim every name: List<Char> {
+    if is_spelled(pieces, name) { name.get(name.size - back) == char }
+  } by {
+    prove every filling: Filling {
+      if spells(pieces, filling, name) { name.get(name.size - back) == char }
+    } by {
+      ending_fixed(pieces, filling, name, back)
+    }
+  }
+}
+
+pub proof fn lacking_slashes(pieces: [Piece], filling: Filling, name: [Char]) {
+  require spells(pieces, filling, name), every piece in pieces { not piece.may_hold_slash() }
+  claim every char in name { char != '/' }
+
+  if pieces.size == 0 { return }
+  size = width(pieces[..1], filling)
+  lacking_slashes(pieces[1..], filling, name[size..])
+  prove every char in name[..size] { char != '/' }
+}
+
+// Whether the name's only dot is the one that starts it, as in raw/.keep.
+pub spec fn is_only_an_ending(name: [Char]) -> Bool { base_of(name).find_last('.') == 0 }
+
+pub proof fn having_a_dot(pattern: Pattern, filling: Filling, name: [Char]) {
+  require spells(pattern.pieces, filling, name), pattern.has_dot(), not is_only_an_ending(name)
+  claim ending_of(name).size > 0
+
+  if pattern.pieces.find_last(:fixed('.')) is some(at) {
+    cutting(pattern.pieces, filling, name, at)
+    cut = width(pattern.pieces[..at], filling)
+    lacking_slashes(pattern.pieces[at..], filling, name[cut..])
+    prove name[cut] == '.'
+    prove every later in cut..name.size { name[later] != '/' }
+    start = name.size - base_of(name).size
+    prove start <= cut and base_of(name)[cut - start] == '.'
+  }
+}
+
+pub proof fn having_no_dot(pattern: Pattern, filling: Filling, name: [Char]) {
+  require spells(pattern.pieces, filling, name), pattern.is_exact(), not pattern.has_dot()
+  claim ending_of(name).size == 0
+
+  beginning_fixed(pattern.pieces, filling, name, pattern.pieces.size)
+  start = name.size - base_of(name).size
+  prove pattern.folder().size == start
+  if base_of(name).find_last('.') is some(at) { prove pattern.pieces[start + at] == :fixed('.') }
+}
