@@ -2,7 +2,7 @@
 //
 // With repeated blanks, that's an equation between words, which is solved here by Nielsen's method:
 // look at how the two sides begin, try each way in which they could agree, and cancel what's equal.
-part proofs/equations, proofs/guesses, proofs/searching
+part proofs/equations, proofs/guesses, proofs/searching, proofs/narrowing
 
 import ./patterns {
   Alphabet, Blank, Extent, Filling, Pattern, Piece, Value, is_spelled, open_text, spells,
@@ -366,6 +366,8 @@ pub fn is_possible(a: Pattern, b: Pattern) -> Bool { between(a, b) is not :disjo
 
 // Gives each blank a name of its own, since two scripts' blanks may now be in one pattern.
 fn to_pattern(symbols: [Symbol], blanks: [Blank]) -> Pattern {
+  claim are_like(result.pieces, symbols)
+
   var names = List<Text>()
   for blank in blanks {
     var name = copy blank.name
@@ -373,44 +375,131 @@ fn to_pattern(symbols: [Symbol], blanks: [Blank]) -> Pattern {
     names.push(name)
   }
 
-  pieces = symbols.map(symbol => match symbol {
-    :fixed(char) => Piece.fixed(char)
-    :variable(each) => {
-      // What's left of the ending {.*} once its dot is spelled out is {*}.
-      name = if each.extent is :ending { names[each.id] } else { names[each.id].trim_prefix(".") }
-      Piece.blank(Blank { name, alphabet: each.alphabet, extent: each.extent })
+  var pieces = List<Piece>()
+  for at, symbol in symbols {
+    invariant are_like(pieces, symbols[..at])
+
+    piece = match symbol {
+      :fixed(char) => Piece.fixed(char)
+      :variable(each) => if symbols[..at].find(symbol) is some(first) {
+        copy pieces[first]
+      } else {
+        new_blank(each, names[each.id], pieces)
+      }
     }
-  })
+
+    pieces.push(piece)
+  }
 
   Pattern { pieces }
+}
+
+fn new_blank(variable: Variable, label: Str, taken: [Piece]) -> Piece {
+  claim is_like(result, :variable(variable)) and not taken.has(result)
+
+  // What's left of the ending {.*} once its dot is spelled out is {*}.
+  name = if variable.extent is :ending { label } else { label.trim_prefix(".") }
+  var blank = Blank { name, alphabet: variable.alphabet, extent: variable.extent }
+  while taken.has(:blank(blank)) { blank.name.add("'") }
+  :blank(blank)
+}
+
+// An equation, and what the guesses that led to it have made of a name.
+data State { equation: Equation, name: List<Symbol> }
+
+// What the name becomes in each solution. Returns none if there are too many.
+fn forms_of(start: State) -> List<List<Symbol>>? {
+  claim if result is some(forms) { cover(forms, start) }
+
+  var seen = Set.of([start]), waiting = [start].list(), forms = List<List<Symbol>>(), work = 0
+  while not waiting.is_empty() {
+    invariant seen.has(start)
+    invariant every each in seen { is_followed(each, seen, forms) or waiting.has(each) }
+
+    spec (seen_before, forms_before) = (seen, forms)
+    state = waiting.pop() else break
+    if state.equation.size() == 0 { forms.push(state.name) }
+    work += state.equation.size() + state.name.size
+    if work > max_work { return none }
+
+    spec waiting_before = waiting
+    branches = state.equation.branches()
+    for at, (guess, equation) in branches {
+      invariant every each in seen_before { seen.has(each) }
+      invariant every each in waiting_before { waiting.has(each) }
+      invariant every each in seen { seen_before.has(each) or waiting.has(each) }
+      invariant every branch in branches[..at] {
+        any each in seen {
+          each.equation == branch.1 and each.name == substituted(branch.0, state.name)
+        }
+      }
+
+      next = State { equation, name: substitute(guess, state.name) }
+      if seen.add(next) { waiting.push(next) }
+    }
+
+    prove is_followed(state, seen, forms)
+    prove every each in seen_before {
+      if is_followed(each, seen_before, forms_before) { is_followed(each, seen, forms) }
+    }
+  }
+
+  proof covering(start, seen, forms)
+  forms
+}
+
+// Whether a script's two patterns stand for these two names, with one text for each blank.
+pub spec fn go_together(input: Pattern, name: [Char], output: Pattern, made: [Char]) -> Bool {
+  any filling: Filling {
+    input.reads_as(filling, name) and output.reads_as(filling, made)
+  }
+}
+
+// Whether the input has this name when the output has one of those that are wanted.
+pub spec fn is_needed(input: Pattern, name: [Char], output: Pattern, wanted: Pattern) -> Bool {
+  not input.has_loose_ending() and any made: List<Char> {
+    wanted.has_name(made)
+      and not is_left_out(output, wanted, made)
+      and go_together(input, name, output, made)
+  }
 }
 
 // The names that a script's `input` may have when its `output` is a name that `wanted` matches.
 // If the output is plots/{hole}.png and plots/BH7.png is wanted, raw/{hole}.csv becomes
 // raw/BH7.csv. Returns none if there are too many forms to list.
 pub fn narrow(input: Pattern, output: Pattern, wanted: Pattern) -> List<Pattern>? {
+  // **Narrowing loses no name.**
+  claim if result is some(forms) {
+    every name: List<Char> {
+      if is_needed(input, name, output, wanted) {
+        any form in forms { form.has_name(name) }
+      }
+    }
+  }
+
   if differ_at_an_end(output.pieces, wanted.pieces) { return [] }
 
   var blanks = List<Blank>()
   left = to_symbols(output, edit blanks, 0)
   carried = to_symbols(input, edit blanks, 0)
-  right = to_symbols(wanted, edit blanks, blanks.size)
+  split = blanks.size
+  right = to_symbols(wanted, edit blanks, split)
   known = endings(output, wanted, left, right)
-  start = Equation { left, right }.after(known) else return []
+  whole = Equation { left, right }
+  start = whole.after(known)
+  proof carrying_a_name(input, output, wanted, whole, carried, blanks, split, known, start)
 
-  var seen = Set<(Equation, List<Symbol>)>(), forms = List<Pattern>(), work = 0
-  var waiting = [(start, substitute(known, carried))].list()
-  while waiting.pop() is some((equation, name)) {
-    if equation.size() == 0 { forms.push(to_pattern(name, blanks)) }
-    work += equation.size() + name.size
-    if work > max_work { return none }
-    for guess in equation.guesses() {
-      next = (equation.after(guess) else continue, substitute(guess, name))
-      if seen.add(next) { waiting.push(next) }
+  forms = try forms_of(State { equation: start else return [], name: substitute(known, carried) })
+  named = forms.map(form => to_pattern(form, blanks))
+  prove every at in 0..forms.size {
+    every name: List<Char> {
+      if can_read(forms[at], name, patterns.ending_of(name)) { named[at].has_name(name) }
     }
+  } by {
+    naming(named[at], forms[at])
   }
 
-  forms
+  named
 }
 
 // No script's blank has this name.

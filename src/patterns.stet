@@ -235,6 +235,15 @@ pub fn Pattern.ending(self) -> Blank? {
   if @pieces.last() is some(:blank(blank)) and blank.extent is :ending { blank } else { none }
 }
 
+// Whether another blank for an ending has only blanks after it, so that it may come to be the last.
+pub spec fn Pattern.has_loose_ending(self) -> Bool {
+  any at in 0..@pieces.size - 1 {
+    @pieces[at] is :blank(blank)
+      and blank.extent is :ending
+      and every later in at + 1..@pieces.size { @pieces[later] is :blank(_) }
+  }
+}
+
 // Whether it has a dot after its folders, and something before that dot. As in Python, a dot that
 // starts a name doesn't start its ending.
 pub fn Pattern.has_dot(self) -> Bool {

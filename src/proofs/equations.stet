@@ -167,10 +167,29 @@ spec fn is_ending(symbol: Symbol) -> Bool {
   symbol is :variable(variable) and variable.extent is :ending
 }
 
+spec fn has_fixed(symbols: [Symbol]) -> Bool {
+  any symbol in symbols { symbol is :fixed(_) }
+}
+
+// Whether each ending that may come to be the last symbol stands for this text.
 spec fn Solution.endings_are(self, symbols: [Symbol], ending: [Char]) -> Bool {
-  every symbol in symbols {
-    if is_ending(symbol) { @text_of(symbol) == ending }
+  every at in 0..symbols.size {
+    if is_ending(symbols[at]) {
+      @text_of(symbols[at]) == ending or has_fixed(symbols[at + 1..])
+    }
   }
+}
+
+proof fn joining_endings(solution: Solution, a: [Symbol], b: [Symbol], ending: [Char]) {
+  require solution.endings_are(b, ending)
+  require has_fixed(b) or every symbol in a {
+    if is_ending(symbol) { solution.text_of(symbol) == ending }
+  }
+
+  claim solution.endings_are(a + b, ending)
+
+  prove every at in 0..a.size { (a + b)[at + 1..] == a[at + 1..] + b }
+  prove every at in a.size..a.size + b.size { (a + b)[at + 1..] == b[at - a.size + 1..] }
 }
 
 // A guess, and what the variables stand for once it's made.
@@ -204,18 +223,35 @@ proof fn substituting_first(guess: Guess, symbols: [Symbol]) {
   prove symbols == [symbols[0]] + symbols[1..]
 }
 
-proof fn substituting(step: Step, before: Solution, symbols: [Symbol], ending: [Char]) {
+proof fn substituting(step: Step, before: Solution, symbols: [Symbol]) {
   require step.is_right(before), before.fills_all(symbols)
 
   spec replaced = substituted(step.guess, symbols)
   claim step.solution.fills_all(replaced)
   claim step.solution.spelled(replaced) == before.spelled(symbols)
   claim step.solution.cost(replaced) <= before.cost(symbols)
-  claim if before.endings_are(symbols, ending) { step.solution.endings_are(replaced, ending) }
 
   if symbols.size == 0 { return }
   prove step.keeps(before, symbols[0]) by { unfold step.is_right(before) }
   substituting_first(step.guess, symbols)
-  substituting(step, before, symbols[1..], ending)
+  substituting(step, before, symbols[1..])
   joining(step.solution, replacement(step.guess, symbols[0]), substituted(step.guess, symbols[1..]))
+}
+
+proof fn substituting_endings(step: Step, before: Solution, symbols: [Symbol], ending: [Char]) {
+  require step.is_right(before), before.fills_all(symbols), before.endings_are(symbols, ending)
+  claim step.solution.endings_are(substituted(step.guess, symbols), ending)
+  claim if has_fixed(symbols) { has_fixed(substituted(step.guess, symbols)) }
+
+  if symbols.size == 0 { return }
+  prove step.keeps(before, symbols[0]) by { unfold step.is_right(before) }
+  substituting_first(step.guess, symbols)
+  prove every at in 1..symbols.size { symbols[1..][at..] == symbols[at + 1..] }
+  substituting_endings(step, before, symbols[1..], ending)
+  joining_endings(
+    step.solution,
+    replacement(step.guess, symbols[0]),
+    substituted(step.guess, symbols[1..]),
+    ending,
+  )
 }

@@ -196,7 +196,7 @@ proof fn gaining_at_start(step: Step, before: Solution, symbols: [Symbol]) {
   }
 
   substituting_first(step.guess, symbols)
-  substituting(step, before, symbols[1..], [])
+  substituting(step, before, symbols[1..])
   joining(step.solution, start, substituted(step.guess, symbols[1..]))
 }
 
@@ -239,7 +239,7 @@ proof fn stepping(solution: Solution, equation: Equation) {
     splitting(solution, first)
     prove step == solution.split(first)
     gaining_at_start(step, solution, left)
-    substituting(step, solution, right, [])
+    substituting(step, solution, right)
     return
   }
 
@@ -247,7 +247,7 @@ proof fn stepping(solution: Solution, equation: Equation) {
     splitting(solution, first)
     prove step == solution.split(first)
     gaining_at_start(step, solution, right)
-    substituting(step, solution, left, [])
+    substituting(step, solution, left)
     return
   }
 

@@ -27,8 +27,8 @@ proof fn following(step: Step, before: Solution, equation: Equation, next: Equat
     step.solution.cost_of(found) < before.cost_of(equation)
   }
 
-  substituting(step, before, equation.left, [])
-  substituting(step, before, equation.right, [])
+  substituting(step, before, equation.left)
+  substituting(step, before, equation.right)
   (left, right) = (substituted(step.guess, equation.left), substituted(step.guess, equation.right))
   prove step.solution.carries_to(left, right, next) by {
     unfold follows(equation, step.guess, next)
