@@ -220,7 +220,7 @@ pub fn of(survey: Survey, result_name: Str, ignored: Set<Feed>) -> Search {
   name = result_name.char_list()
   var search = Search { ignored }
   for position, write in survey.writes {
-    if write.pattern.fits(name) and write.sieve.may_pass(Pattern.exact(name)) {
+    if write.pattern.fits(name) and write.sieve.passes(name) {
       search.make(survey, Job { write: position, wanted: [Pattern.exact(name)] })
     }
   }

@@ -37,7 +37,7 @@ pub fn Listing.matching(self, pattern: Pattern) -> List<Size> {
 // Those of them that a script's tests don't skip.
 pub fn Listing.matching_through(self, pattern: Pattern, sieve: Sieve) -> List<Size> {
   if sieve.skips_nothing() { return @matching(pattern) }
-  @matching(pattern).filter(file => sieve.may_pass(Pattern.exact(@spellings[file])))
+  @matching(pattern).filter(file => sieve.passes(@spellings[file]))
 }
 
 // Each of the files, with its name as its one form.

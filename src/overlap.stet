@@ -199,7 +199,7 @@ fn endings(a: Pattern, b: Pattern, left: [Symbol], right: [Symbol]) -> Guess {
   [(first.id, ending), (second.id, ending)]
 }
 
-fn narrower(a: Alphabet, b: Alphabet) -> Alphabet {
+pub fn narrower(a: Alphabet, b: Alphabet) -> Alphabet {
   claim every char: Char { result.has(char) == (a.has(char) and b.has(char)) }
 
   if (a, b) is (:number, :dotless) | (:dotless, :number) { return :integer }
@@ -338,6 +338,38 @@ pub spec fn is_left_out(a: Pattern, b: Pattern, name: [Char]) -> Bool {
   (a.ending() is not none or b.ending() is not none) and patterns.is_only_an_ending(name)
 }
 
+spec fn share(a: Pattern, b: Pattern, name: [Char], heeds_endings: Bool) -> Bool {
+  if not heeds_endings {
+    return is_spelled(a.pieces, name) and is_spelled(b.pieces, name)
+  }
+
+  a.has_name(name) and b.has_name(name) and not is_left_out(a, b, name)
+}
+
+fn search(a: Pattern, b: Pattern, heeds_endings: Bool) -> Overlap {
+  claim every name: List<Char> {
+    if share(a, b, name, heeds_endings) { result is not :disjoint }
+  }
+
+  if differ_at_an_end(a.pieces, b.pieces) { return :disjoint }
+
+  var blanks = List<Blank>()
+  left = to_symbols(a, edit blanks, 0)
+  split = blanks.size
+  right = to_symbols(b, edit blanks, split)
+  known: Guess = if heeds_endings { endings(a, b, left, right) } else { [] }
+  whole = Equation { left, right }
+  start = whole.after(known)
+  prove are_numbered(a.pieces, left, blanks[..split], 0)
+  proof if heeds_endings {
+    sharing_a_name(a, b, whole, blanks, split, known, start)
+  } else {
+    spelling_alike(a, b, whole, blanks, split, start)
+  }
+
+  solve(start else return :disjoint, substitute(known, left))
+}
+
 // The two patterns' blanks are filled separately, even if they have the same names.
 pub fn between(a: Pattern, b: Pattern) -> Overlap {
   // **Two patterns that have a name in common are never called apart.**
@@ -347,22 +379,20 @@ pub fn between(a: Pattern, b: Pattern) -> Overlap {
     }
   }
 
-  if differ_at_an_end(a.pieces, b.pieces) { return :disjoint }
-
-  var blanks = List<Blank>()
-  left = to_symbols(a, edit blanks, 0)
-  split = blanks.size
-  right = to_symbols(b, edit blanks, split)
-  known = endings(a, b, left, right)
-  whole = Equation { left, right }
-  start = whole.after(known)
-  prove are_numbered(a.pieces, left, blanks[..split], 0)
-  proof sharing_a_name(a, b, whole, blanks, split, known, start)
-  solve(start else return :disjoint, substitute(known, left))
+  search(a, b, heeds_endings: true)
 }
 
 // A pair that can't be decided counts as overlapping, so that no link or conflict is missed.
 pub fn is_possible(a: Pattern, b: Pattern) -> Bool { between(a, b) is not :disjoint }
+
+// The same, if a blank for an ending needn't be the name's own ending.
+pub fn may_spell_alike(a: Pattern, b: Pattern) -> Bool {
+  claim every name: List<Char> {
+    if is_spelled(a.pieces, name) and is_spelled(b.pieces, name) { result }
+  }
+
+  search(a, b, heeds_endings: false) is not :disjoint
+}
 
 // Gives each blank a name of its own, since two scripts' blanks may now be in one pattern.
 fn to_pattern(symbols: [Symbol], blanks: [Blank]) -> Pattern {

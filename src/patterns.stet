@@ -227,8 +227,51 @@ pub fn Pattern.folder(self) -> [Piece] {
   @pieces[..(@pieces.find_last_where(piece => piece.may_hold_slash()) else -1) + 1]
 }
 
-// What follows the last of the pattern's folders.
-pub fn Pattern.base_name(self) -> Pattern { Pattern { pieces: copy @pieces[@folder().size..] } }
+// Whether the pieces are sure to stand for nothing, or for text that ends with a slash.
+fn is_whole_folder(pieces: [Piece]) -> Bool {
+  claim result == ends_folder(pieces)
+
+  last = pieces.last() else return true
+  match last {
+    :fixed(char) => char == '/'
+    :blank(blank) => blank.extent is :folders and is_whole_folder(pieces[..pieces.size - 1])
+  }
+}
+
+// What follows the last of the pattern's folders. It's none for out_{folder/}a.csv, where that
+// depends on whether there are any.
+pub fn Pattern.base_name(self) -> Pattern? {
+  claim if result is some(base) {
+    every name: List<Char> {
+      if is_spelled(@pieces, name) { is_spelled(base.pieces, base_of(name)) }
+    }
+  }
+
+  folder = @folder()
+  if not is_whole_folder(folder) { return none }
+  proof dropping_folders(@pieces, folder.size)
+  Pattern { pieces: copy @pieces[folder.size..] }
+}
+
+// The pattern's one name, if it has no blanks.
+pub fn Pattern.exact_name(self) -> List<Char>? {
+  claim if result is some(only) {
+    every name: List<Char> {
+      if is_spelled(@pieces, name) { name == only }
+    }
+  }
+
+  var only = List<Char>()
+  for at, piece in @pieces {
+    invariant only.size == at and every before in 0..at { @pieces[before] == :fixed(only[before]) }
+
+    :fixed(char) = piece else return none
+    only.push(char)
+  }
+
+  proof being_exact(@pieces, only)
+  only
+}
 
 // The blank that the pattern ends with, if it stands for a name's ending.
 pub fn Pattern.ending(self) -> Blank? {

@@ -104,13 +104,34 @@ pub fn Consumer.pattern(self, survey: Survey) -> read Pattern {
   }
 }
 
-// Whether the file that's used may have one of a pattern's names.
-pub fn Use.may_be(self, name: Pattern) -> Bool {
-  overlap.is_possible(@pattern, name) and @sieve.may_pass(name)
+// Whether the file that's used may have this name.
+pub spec fn Use.admits(self, name: [Char]) -> Bool {
+  @pattern.has_name(name) and @sieve.lets_through(name)
+}
+
+// Whether it may have one of a pattern's names.
+pub fn Use.may_be(self, form: Pattern) -> Bool {
+  claim every name: List<Char> {
+    if @admits(name) and form.has_name(name) and not overlap.is_left_out(@pattern, form, name) {
+      result
+    }
+  }
+
+  overlap.is_possible(@pattern, form) and @sieve.may_pass(form)
 }
 
 // Whether two different scripts may be using the same file.
 pub fn may_meet(a: Use, b: Use) -> Bool {
+  // **They do if any name will do for both.** The claims on order and conflicts rest on this.
+  claim every name: List<Char> {
+    if a.script != b.script
+        and a.admits(name)
+        and b.admits(name)
+        and not overlap.is_left_out(a.pattern, b.pattern, name) {
+      result
+    }
+  }
+
   a.script != b.script and a.may_be(b.pattern) and b.sieve.may_pass(a.pattern)
 }
 

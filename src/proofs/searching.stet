@@ -288,3 +288,33 @@ proof fn sharing_a_name(
     }
   }
 }
+
+proof fn spelling_alike(
+  a: Pattern,
+  b: Pattern,
+  whole: Equation,
+  blanks: [Blank],
+  split: Int,
+  start: Equation?,
+) {
+  require 0 <= split <= blanks.size <= 1 << 48, follows(whole, [], start)
+  require are_numbered(a.pieces, whole.left, blanks[..split], 0),
+    are_numbered(b.pieces, whole.right, blanks, split)
+  claim every name: List<Char> {
+    if is_spelled(a.pieces, name) and is_spelled(b.pieces, name) { is_solvable(start) }
+  } by {
+    prove every ours: Filling {
+      if spells(a.pieces, ours, name) { is_solvable(start) }
+    } by {
+      prove every theirs: Filling {
+        if spells(b.pieces, theirs, name) { is_solvable(start) }
+      } by {
+        solution = solution_for(blanks, split, ours, theirs)
+        numbering(solution, a.pieces, whole.left, blanks[..split], 0, ours, name)
+        numbering(solution, b.pieces, whole.right, blanks, split, theirs, name)
+        knowing_nothing(solution)
+        following(Step { guess: [], solution }, solution, whole, start)
+      }
+    }
+  }
+}

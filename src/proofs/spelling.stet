@@ -113,3 +113,59 @@ pub proof fn having_no_dot(pattern: Pattern, filling: Filling, name: [Char]) {
   prove pattern.folder().size == start
   if base_of(name).find_last('.') is some(at) { prove pattern.pieces[start + at] == :fixed('.') }
 }
+
+spec fn are_exactly(pieces: [Piece], name: [Char]) -> Bool {
+  pieces.size == name.size and every at in 0..name.size { pieces[at] == :fixed(name[at]) }
+}
+
+proof fn being_exact(pieces: [Piece], only: [Char]) {
+  require are_exactly(pieces, only)
+  claim every name: List<Char> {
+    if is_spelled(pieces, name) { name == only }
+  } by {
+    prove every filling: Filling {
+      if spells(pieces, filling, name) { name == only }
+    } by {
+      beginning_fixed(pieces, filling, name, pieces.size)
+    }
+  }
+}
+
+spec fn ends_folder(pieces: [Piece]) -> Bool {
+  last = pieces.last() else return true
+  match last {
+    :fixed(char) => char == '/'
+    :blank(blank) => blank.extent is :folders and ends_folder(pieces[..pieces.size - 1])
+  }
+}
+
+proof fn ending_a_folder(pieces: [Piece], filling: Filling, name: [Char]) {
+  require spells(pieces, filling, name), ends_folder(pieces)
+  claim name.size == 0 or name[name.size - 1] == '/'
+
+  if pieces.size == 0 { return }
+  at = pieces.size - 1
+  cutting(pieces, filling, name, at)
+  cut = width(pieces[..at], filling)
+  prove spells(pieces[at..][1..], filling, name[cut..][width(pieces[at..], filling)..])
+  if pieces[at] is :blank(_) { ending_a_folder(pieces[..at], filling, name[..cut]) }
+}
+
+proof fn dropping_folders(pieces: [Piece], at: Int) {
+  require 0 <= at <= pieces.size, ends_folder(pieces[..at])
+  require every piece in pieces[at..] { not piece.may_hold_slash() }
+  claim every name: List<Char> {
+    if is_spelled(pieces, name) { is_spelled(pieces[at..], base_of(name)) }
+  } by {
+    prove every filling: Filling {
+      if spells(pieces, filling, name) { is_spelled(pieces[at..], base_of(name)) }
+    } by {
+      cutting(pieces, filling, name, at)
+      cut = width(pieces[..at], filling)
+      ending_a_folder(pieces[..at], filling, name[..cut])
+      lacking_slashes(pieces[at..], filling, name[cut..])
+      prove every later in cut..name.size { name[later] != '/' }
+      prove base_of(name) == name[cut..]
+    }
+  }
+}
