@@ -255,6 +255,7 @@ pub fn Pattern.base_name(self) -> Pattern? {
 
 // The pattern's one name, if it has no blanks.
 pub fn Pattern.exact_name(self) -> List<Char>? {
+  claim if result is some(only) { @is_exact() and @has_name(only) }
   claim if result is some(only) {
     every name: List<Char> {
       if is_spelled(@pieces, name) { name == only }
@@ -270,6 +271,7 @@ pub fn Pattern.exact_name(self) -> List<Char>? {
   }
 
   proof being_exact(@pieces, only)
+  prove @reads_as(Filling(), only) by { spelling_exactly(@pieces, only) }
   only
 }
 
@@ -356,12 +358,24 @@ pub fn Pattern.sample(self) -> Text {
 
 // The text before the first blank.
 pub fn Pattern.fixed_start(self) -> Text {
-  var text = ""
-  for piece in @pieces {
-    :fixed(char) = piece else break
-    text.push_char(char)
+  claim every name: List<Char> {
+    if is_spelled(@pieces, name) {
+      result.bytes.is_prefix_of(encoded(name))
+        and (if @is_exact() { result.bytes == encoded(name) })
+    }
   }
 
+  var text = ""
+  spec var chars = List<Char>()
+  for at, piece in @pieces {
+    invariant are_exactly(@pieces[..at], chars) and text.bytes == encoded(chars)
+
+    :fixed(char) = piece else break
+    text.push_char(char)
+    spec chars = chars + [char]
+  }
+
+  proof starting_with(@pieces, chars)
   text
 }
 

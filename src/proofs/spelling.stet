@@ -1,6 +1,8 @@
 // What a name must be like, if some pieces spell it.
 part of patterns
 
+import unicode
+
 // The size of the text that the pieces stand for.
 pub spec fn width(pieces: [Piece], filling: Filling) -> Int {
   claim result >= 0
@@ -167,5 +169,48 @@ proof fn dropping_folders(pieces: [Piece], at: Int) {
       prove every later in cut..name.size { name[later] != '/' }
       prove base_of(name) == name[cut..]
     }
+  }
+}
+
+proof fn spelling_exactly(pieces: [Piece], only: [Char]) {
+  require are_exactly(pieces, only)
+  claim spells(pieces, Filling(), only)
+
+  if pieces.size > 0 { spelling_exactly(pieces[1..], only[1..]) }
+}
+
+pub spec fn encoded(name: [Char]) -> [u8] { name.flat_map(char => utf8_of(Int(char))) }
+
+pub proof fn encoding_back(text: Str) {
+  claim encoded(text.chars.remaining()) == text.bytes
+
+  unicode.utf8_round_trips_text(text.bytes)
+  encoding_alike(text.chars.remaining())
+  prove text.char_list().map(char => Int(char)) == utf8_chars(text)
+  prove text.chars.remaining().map(char => Int(char)) == utf8_chars(text)
+}
+
+proof fn encoding_alike(name: [Char]) {
+  claim encoded(name) == unicode.utf8_of_chars(name.map(char => Int(char)))
+}
+
+proof fn starting_with(pieces: [Piece], start: [Char]) {
+  require start.size <= pieces.size, are_exactly(pieces[..start.size], start)
+  claim every name: List<Char> {
+    if is_spelled(pieces, name) {
+      encoded(start).is_prefix_of(encoded(name))
+        and (if start.size == pieces.size { name == start })
+    }
+  } by {
+    prove every filling: Filling {
+      if spells(pieces, filling, name) {
+        start.is_prefix_of(name) and (if start.size == pieces.size { name == start })
+      }
+    } by {
+      beginning_fixed(pieces, filling, name, start.size)
+    }
+
+    prove name == start + name[start.size..]
+    flat_map_join(start, name[start.size..], char => utf8_of(Int(char)))
   }
 }
