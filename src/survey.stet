@@ -90,6 +90,13 @@ pub type Survey {
     every write in finder.fillers { write < @writes.size }
   }
 
+  // Each file has just the writes that match it.
+  claim are_writers(@writers, @writes, @listing)
+
+  claim every position, reading in @reads {
+    @reads_by_script.get(reading.script) is some(own) and own.has(position)
+  }
+
 pub fn Consumer.script(self, survey: Survey) -> Size {
   match self {
     :reading(position) => survey.reads[position].script
@@ -207,6 +214,8 @@ fn collect_uses(
   listing: Listing,
   edit searches: Set<(Size, Search)>,
 ) -> List<Use> {
+  claim every use in result { has_its_files(use, listing) }
+
   var found = List<Use>()
   for script, each in all {
     for turn, access in each.accesses {
@@ -261,9 +270,51 @@ fn Finder.new(
 
 // The positions of each script's things, given the script that each thing belongs to.
 fn by_script(script_count: Size, owners: [Size]) -> List<List<Size>> {
+  claim every position, script in owners { result.get(script) is some(own) and own.has(position) }
+
   var positions = List.filled(script_count, List<Size>())
   for position, script in owners { positions[script].push(position) }
   positions
+}
+
+spec fn has_its_files(use: Use, listing: Listing) -> Bool {
+  every file: Size {
+    use.files.has(file) == listing.offers(file, use.pattern, use.sieve)
+  }
+}
+
+spec fn are_writers(writers: [List<Size>], writes: [Use], listing: Listing) -> Bool {
+  writers.size == listing.names.size and every file, own in writers {
+    every write: Size {
+      own.has(write)
+        == (write < writes.size
+          and listing.offers(file, writes[write].pattern, writes[write].sieve))
+    }
+  }
+}
+
+fn find_writers(writes: [Use], listing: Listing) -> List<List<Size>> {
+  proved require every write in writes { has_its_files(write, listing) }
+  claim are_writers(result, writes, listing)
+
+  var writers = List.filled(listing.names.size, List<Size>())
+  for position, write in writes {
+    invariant are_writers(writers, writes[..position], listing)
+
+    spec before = writers
+    for at, file in write.files {
+      invariant writers.size == before.size and every each, own in writers {
+        every other: Size {
+          own.has(other)
+            == (before[each].has(other) or (other == position and write.files[..at].has(each)))
+        }
+      }
+
+      writers[file].push(position)
+    }
+  }
+
+  writers
 }
 
 fn find_shared_blanks(names: [Pattern]) -> List<Blank> {
@@ -284,11 +335,6 @@ pub fn Survey.new(take all: List<Script>, files: [Text]) -> Survey {
   writes = collect_uses(all, :writes, listing, edit sought)
   finders = sought.map(((script, search)) => Finder.new(script, search, listing, all, writes))
 
-  var writers = List.filled(files.size, List<Size>())
-  for position, write in writes {
-    for file in write.files { writers[file].push(position) }
-  }
-
   reads_by_script = by_script(all.size, reads.map(reading => reading.script))
   finders_by_script = by_script(all.size, sought.map(((script, _)) => script))
 
@@ -304,11 +350,11 @@ pub fn Survey.new(take all: List<Script>, files: [Text]) -> Survey {
     conflicts: find_conflicts(writes),
     producers: reads.map(reading => find_producers(reading, writes)),
     scripts: all,
+    writers: find_writers(writes, listing),
     listing,
     reads,
     writes,
     finders,
-    writers,
     reads_by_script,
     finders_by_script,
   }
@@ -348,11 +394,33 @@ fn feeds_into(writes: [List<Size>], consumer_at: fn(Size) -> Consumer) -> List<F
   feeds
 }
 
+// Whether a write leaves a file that's read as an original.
+spec fn only_changes(write: Use, reading: Use) -> Bool {
+  write.script == reading.script
+    and write.turn > reading.turn
+    and write.pattern.fixed_size() <= reading.pattern.fixed_size()
+}
+
+pub spec fn Survey.is_unmade(self, file: Size, reading: Use) -> Bool {
+  every write in @writes {
+    if @listing.offers(file, write.pattern, write.sieve) { only_changes(write, reading) }
+  }
+}
+
+// Whether the file is an original, and will do for the need.
+pub spec fn Survey.meets(self, file: Size, need: Need) -> Bool {
+  reading = @reads.get(need.reading) else return false
+  @is_unmade(file, reading)
+    and any form in need.forms { @listing.offers(file, form, reading.sieve) }
+}
+
 // Whether a file that's read is an original, which no script makes.
 //
 // A script that changes its input in place doesn't make it. But one that reads data/{hole}.csv
 // and then writes data/{hole}_clean.csv does make the files that match the second, fuller pattern.
 pub fn Survey.is_original(self, file: Size, reading: Use) -> Bool {
+  claim result == @is_unmade(file, reading)
+
   @writers[file].all(position => {
     write = @writes[position]
     write.script == reading.script
@@ -363,7 +431,18 @@ pub fn Survey.is_original(self, file: Size, reading: Use) -> Bool {
 
 // Those of a read's files that have one of these forms.
 pub fn Survey.files_of(self, reading: Use, forms: [Pattern]) -> List<Size> {
+  claim every file: Size {
+    result.has(file) == any form in forms { @listing.offers(file, form, reading.sieve) }
+  }
+
   forms.flat_map(form => @listing.matching_through(form, reading.sieve))
+}
+
+pub fn Survey.originals_for(self, need: Need) -> List<Size> {
+  claim every file: Size { result.has(file) == @meets(file, need) }
+
+  reading = @reads[need.reading]
+  @files_of(reading, need.forms).filter(file => @is_original(file, reading))
 }
 
 // Those of the files in a search's reach that have one of these forms.
@@ -395,10 +474,20 @@ pub fn Survey.supplies_itself(self, reading: Use, wanted: Pattern) -> Bool {
 
 // Whether nothing could give a read its file. What's outside the folder can't be checked.
 pub fn Survey.is_missing(self, need: Need) -> Bool {
+  claim result == (@lacks_original(need) and not @may_be_supplied(need))
+
+  not @may_be_supplied(need) and @originals_for(need).is_empty()
+}
+
+pub spec fn Survey.lacks_original(self, need: Need) -> Bool {
+  every file: Size { not @meets(file, need) }
+}
+
+// Whether a need's file may be outside the folder, or be written before it's read.
+pub fn Survey.may_be_supplied(self, need: Need) -> Bool {
   reading = @reads[need.reading]
-  not reading.is_outside and not need.forms.any(form => {
+  reading.is_outside or need.forms.any(form => {
     @producers[need.reading].any(write => @writes[write].may_be(form))
-      or @files_of(reading, [form]).any(file => @is_original(file, reading))
       or @supplies_itself(reading, form)
   })
 }
