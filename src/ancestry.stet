@@ -1,8 +1,10 @@
 // Works back from a result to the scripts and the original files that it comes from.
+part proofs/tracing
+
 import ./census { Candidates, Census, names_for }
 import ./overlap
 import ./patterns { Pattern }
-import ./survey { Feed, Need, Survey }
+import ./survey { Feed, Need, Survey, Use, share_a_file }
 
 // With more forms than this, a read is taken whole, which can only add to what's needed.
 const max_forms = 64
@@ -14,6 +16,86 @@ pub data Ancestry {
   missing: List<Need> = [],
 }
 
+// A write's file, and a file that its script reads with the same texts for its blanks.
+pub spec data Step { write: Size, made: List<Char>, reading: Size, name: List<Char> }
+  where made.size <= Size.max_items() and name.size <= Size.max_items()
+
+// Whether the read may be under a test of a found name that the write isn't under.
+spec fn may_be_skipped(input: Use, output: Use) -> Bool {
+  input.finders.size > 0 and any finder in output.finders { not input.finders.has(finder) }
+}
+
+// Whether the script may read the one file to make the other. It leaves out such reads, and what
+// the claim on narrowing does.
+spec fn Step.is_real(self, survey: Survey) -> Bool {
+  output = survey.writes.get(@write) else return false
+  input = survey.reads.get(@reading) else return false
+  input.script == output.script
+    and overlap.go_together(input.pattern, @name, output.pattern, @made)
+    and not may_be_skipped(input, output)
+    and not input.pattern.has_loose_ending()
+    and not patterns.is_only_an_ending(@made)
+}
+
+// Whether another script's write may give a read the file with this name.
+spec fn may_give(
+  survey: Survey,
+  ignored: Set<Feed>,
+  write: Size,
+  reading: Size,
+  name: [Char],
+) -> Bool {
+  output = survey.writes.get(write) else return false
+  input = survey.reads.get(reading) else return false
+  output.script != input.script
+    and output.admits(name)
+    and input.admits(name)
+    and not ignored.has(Feed { write, consumer: :reading(reading) })
+    and not patterns.is_only_an_ending(name)
+}
+
+// Whether the first step makes the result, and each later one makes what the one before it reads.
+spec fn is_chain(survey: Survey, ignored: Set<Feed>, result_name: [Char], chain: [Step]) -> Bool {
+  first = chain.first() else return false
+  (every step in chain { step.is_real(survey) })
+    and first.made == result_name
+    and first.write < survey.writes.size
+    and survey.writes[first.write].admits(result_name)
+    and every at in 1..chain.size {
+      chain[at].made == chain[at - 1].name
+        and may_give(survey, ignored, chain[at].write, chain[at - 1].reading, chain[at].made)
+    }
+}
+
+// Whether it has each original that meets the need, and has it as missing if nothing could.
+pub spec fn Ancestry.settles(self, survey: Survey, need: Need) -> Bool {
+  (every file: Size {
+    if survey.meets(file, need) { @originals.has(file) }
+  }) and (if survey.is_missing(need) returns true { @missing.has(need) })
+}
+
+// Whether it has the step's write, and settles a need that has the step's file among its names.
+spec fn Ancestry.accounts_for(self, survey: Survey, step: Step) -> Bool {
+  @writes.has(step.write) and any need: Need {
+    need.reading == step.reading and has_name(need.forms, step.name) and @settles(survey, need)
+  }
+}
+
+// Whether it accounts for every file that the result is made from, however many scripts lie
+// between.
+pub spec fn Ancestry.is_complete(
+  self,
+  survey: Survey,
+  ignored: Set<Feed>,
+  result_name: [Char],
+) -> Bool {
+  every chain: List<Step> {
+    if is_chain(survey, ignored, result_name, chain) {
+      @accounts_for(survey, chain[chain.size - 1])
+    }
+  }
+}
+
 // A write, and the names that are wanted of it.
 data Job { write: Size, wanted: List<Pattern> }
 
@@ -22,7 +104,7 @@ pub type Search {
   ignored: Set<Feed>,
   seen: Set<Need> = Set(),
   trail: Set<Size> = Set(),  // the scripts between here and the result
-  has_met_circle: Bool = false,
+  pub readonly has_met_circle: Bool = false,
   reads_met: Set<Size> = Set(),                   // in the order in which they were first met
   steps: List<Size> = [],                         // the scripts to run, in order, once that's known
   unchecked: List<Job> = [],                      // jobs for which some borehole may lack a file
@@ -30,12 +112,24 @@ pub type Search {
 }
 
 fn narrowed(input: Pattern, output: Pattern, wanted: [Pattern]) -> List<Pattern> {
+  claim every name: List<Char> {
+    if any form in wanted { overlap.is_needed(input, name, output, form) } {
+      has_name(result, name)
+    }
+  }
+
   if not input.pieces.any(piece => piece is :blank(_) and output.pieces.has(piece)) {
     return [input]
   }
 
   var forms = Set<Pattern>()
-  for form in wanted {
+  for at, form in wanted {
+    invariant every name: List<Char> {
+      if any done in wanted[..at] { overlap.is_needed(input, name, output, done) } {
+        any kept in forms { kept.has_name(name) }
+      }
+    }
+
     forms.extend(overlap.narrow(input, output, form) else return [input])
     if forms.size > max_forms { return [input] }
   }
@@ -44,6 +138,16 @@ fn narrowed(input: Pattern, output: Pattern, wanted: [Pattern]) -> List<Pattern>
 }
 
 fn Job.need(self, survey: Survey, reading: Size) -> Need {
+  claim result.reading == reading
+  claim every step: Step {
+    if step.write == @write
+        and step.reading == reading
+        and has_name(@wanted, step.made)
+        and step.is_real(survey) {
+      has_name(result.forms, step.name)
+    }
+  }
+
   forms = narrowed(survey.reads[reading].pattern, survey.writes[@write].pattern, @wanted)
   Need { reading, forms }
 }
@@ -51,6 +155,8 @@ fn Job.need(self, survey: Survey, reading: Size) -> Need {
 // Whether the names that are wanted come from found files that a test keeps from one of the reads,
 // as when only boreholes with a .las file need a calibration.
 fn Job.skips(self, survey: Survey, reading: Size) -> Bool {
+  claim if result { may_be_skipped(survey.reads[reading], survey.writes[@write]) }
+
   (input, output) = (survey.reads[reading], survey.writes[@write])
   if input.finders.is_empty() or not @wanted.all(form => form.is_exact()) { return false }
 
@@ -91,15 +197,48 @@ fn Job.is_found_by(self, survey: Survey, finder: Size) -> Bool {
 
 // The writes that may give a need its file.
 fn Search.jobs_for(self, survey: Survey, need: Need) -> List<Job> {
+  claim every name: List<Char> {
+    every write: Size {
+      if has_name(need.forms, name) and may_give(survey, @ignored, write, need.reading, name) {
+        any job in result { job.write == write and has_name(job.wanted, name) }
+      }
+    }
+  }
+
+  claim if survey.may_be_supplied(need) returns false { result.is_empty() }
+
   writes = survey.producers[need.reading].filter(write => not @ignored.has(Feed {
     write,
     consumer: :reading(need.reading),
   }))
 
+  prove every name: List<Char> {
+    every write: Size {
+      if may_give(survey, @ignored, write, need.reading, name) { writes.has(write) }
+    }
+  } by {
+    prove share_a_file(survey.writes[write], survey.reads[need.reading])
+  }
+
   jobs_among(survey, writes, need.forms)
 }
 
 fn jobs_among(survey: Survey, writes: [Size], forms: [Pattern]) -> List<Job> {
+  claim every write in writes {
+    every name: List<Char> {
+      if write < survey.writes.size
+          and survey.writes[write].admits(name)
+          and has_name(forms, name)
+          and not patterns.is_only_an_ending(name) {
+        any job in result { job.write == write and has_name(job.wanted, name) }
+      }
+    }
+  }
+
+  claim every job in result {
+    writes.has(job.write) and any form in forms { survey.writes[job.write].may_be(form) }
+  }
+
   writes.filter_map(write => {
     wanted = forms.filter(form => survey.writes[write].may_be(form))
     if wanted.is_empty() { none } else { Job { write, wanted } }
@@ -108,55 +247,135 @@ fn jobs_among(survey: Survey, writes: [Size], forms: [Pattern]) -> List<Job> {
 
 // Finds what a write needs, to make the names that are wanted.
 fn Search.make(edit self, survey: Survey, job: Job) {
+  claim @grows_from(survey, old self) and @has_made(survey, job)
+
   write = survey.writes[job.write]
   @found.writes.add(job.write)
 
   // Around a circle the names could grow forever. There'll be no order, so the search stops.
   if not @trail.add(write.script) { @has_met_circle = true }
+  proof seeing_nothing_new(survey, old self, self)
   if @has_met_circle { return }
 
   var has_blank_left = false
-  for reading in survey.reads_by_script[write.script] {
+  reads = survey.reads_by_script[write.script]
+  for at, reading in reads {
+    invariant @grows_from(survey, old self) and @found.writes.has(job.write)
+    invariant every step: Step {
+      if step.write == job.write
+          and reads[..at].has(step.reading)
+          and has_name(job.wanted, step.made)
+          and step.is_real(survey) {
+        @asks_for(step.reading, step.name)
+      }
+    }
+
     if job.skips(survey, reading) { continue }
     need = job.need(survey, reading)
     if need.forms.any(form => not form.is_exact()) { has_blank_left = true }
+    spec before = self
     @supply(survey, need)
-  }
-
-  if has_blank_left and not survey.shared_blanks[write.script].is_empty() { @unchecked.push(job) }
-  @trail.swap_remove(write.script)
-}
-
-fn Search.supply(edit self, survey: Survey, need: Need) {
-  if need.forms.is_empty() or not @seen.add(need) { return }
-  @reads_met.add(need.reading)
-
-  reading = survey.reads[need.reading]
-  files = survey.files_of(reading, need.forms)
-  originals = files.filter(file => survey.is_original(file, reading))
-  @found.originals.extend(originals)
-
-  jobs = @jobs_for(survey, need)
-  for job in jobs {
-    @make(survey, job)
-
-    // Each file that was made before has to be made again, so its own inputs have to be there.
-    if job.wanted.size == 1 and job.wanted[0].is_exact() { continue }
-    for file in files {
-      if survey.writers[file].has(job.write) {
-        name = Pattern.exact(survey.listing.names[file].char_list())
-        @make(survey, Job { write: job.write, wanted: [name] })
-      }
+    proof {
+      growing(survey, old self, before, self)
+      staying_made(survey, before, self)
     }
   }
 
-  has_source = not originals.is_empty() or not jobs.is_empty()
-  if has_source or need.forms.any(form => survey.supplies_itself(reading, form)) { return }
-  if reading.is_outside { @found.outside.push(need) } else { @found.missing.push(need) }
+  prove @has_made(survey, job) by { unfold @has_made(survey, job) }
+  spec done = self
+  if has_blank_left and not survey.shared_blanks[write.script].is_empty() { @unchecked.push(job) }
+  @trail.swap_remove(write.script)
+  proof {
+    seeing_nothing_new(survey, done, self)
+    growing(survey, old self, done, self)
+    staying_made(survey, done, self)
+  }
+}
+
+// Does each of the jobs. `files` has any that they may have made before.
+fn Search.make_all(edit self, survey: Survey, jobs: [Job], files: [Size]) {
+  claim @grows_from(survey, old self) and every job in jobs { @has_made(survey, job) }
+
+  proof seeing_nothing_new(survey, self, self)
+  for at, job in jobs {
+    invariant @grows_from(survey, old self) and every done in jobs[..at] { @has_made(survey, done) }
+
+    spec before = self
+    @make(survey, job)
+    spec made = self
+    @make_again(survey, job, files)
+    proof {
+      growing(survey, before, made, self)
+      growing(survey, old self, before, self)
+      staying_made(survey, before, self)
+      staying_made(survey, made, self)
+    }
+  }
+}
+
+// Each file that was made before has to be made again, so its own inputs have to be there.
+fn Search.make_again(edit self, survey: Survey, job: Job, files: [Size]) {
+  claim @grows_from(survey, old self)
+
+  proof seeing_nothing_new(survey, self, self)
+  if job.wanted.size == 1 and job.wanted[0].is_exact() { return }
+  for file in files {
+    invariant @grows_from(survey, old self)
+
+    if not survey.writers[file].has(job.write) { continue }
+    name = Pattern.exact(survey.listing.names[file].char_list())
+    spec before = self
+    @make(survey, Job { write: job.write, wanted: [name] })
+    proof growing(survey, old self, before, self)
+  }
+}
+
+// Takes note of a need's originals, or that it has no source at all.
+fn Ancestry.settle(edit self, survey: Survey, need: Need, files: [Size], has_jobs: Bool) {
+  proved require need.reading < survey.reads.size
+  proved require every file: Size {
+    files.has(file) == any form in need.forms {
+      survey.listing.offers(file, form, survey.reads[need.reading].sieve)
+    }
+  }
+
+  proved require if survey.may_be_supplied(need) returns false { not has_jobs }
+  claim @settles(survey, need) and @writes == old @writes
+  claim every file in old @originals { @originals.has(file) }
+  claim @missing == old @missing
+    or (@missing == old @missing + [need] and survey.lacks_original(need))
+
+  reading = survey.reads[need.reading]
+  originals = files.filter(file => survey.is_original(file, reading))
+  prove every file: Size { originals.has(file) == survey.meets(file, need) }
+  @originals.extend(originals)
+
+  if has_jobs or not originals.is_empty() or survey.supplies_itself(reading, need.forms) { return }
+  if reading.is_outside { @outside.push(need) } else { @missing.push(need) }
+}
+
+fn Search.supply(edit self, survey: Survey, need: Need) {
+  claim @grows_from(survey, old self) and (need.forms.is_empty() or @seen.has(need))
+  claim only_adds(survey, old @found.missing, @found.missing) by {
+    unfold @grows_from(survey, old self)
+  }
+
+  proof seeing_nothing_new(survey, self, self)
+  if need.forms.is_empty() or not @seen.add(need) { return }
+  @reads_met.add(need.reading)
+
+  files = survey.files_of(survey.reads[need.reading], need.forms)
+  jobs = @jobs_for(survey, need)
+  @found.settle(survey, need, files, has_jobs: not jobs.is_empty())
+  spec settled = self
+  @make_all(survey, jobs, files)
+  proof supplying(survey, old self, settled, self, need, jobs)
 }
 
 // The files for a need that are there, or that earlier steps would make, each with its names.
 fn Search.files_for(edit self, survey: Survey, need: Need) -> List<List<Pattern>> {
+  claim only_adds(survey, old @found.missing, @found.missing)
+
   jobs = @jobs_for(survey, need)
   reading = survey.reads[need.reading]
   made = @made_by(survey, jobs).map(names => names.filter(name => reading.sieve.may_pass(name)))
@@ -165,6 +384,8 @@ fn Search.files_for(edit self, survey: Survey, need: Need) -> List<List<Pattern>
 
 // The same, for one of a job's searches. What it finds isn't an input, so it adds no step.
 fn Search.files_in_reach(edit self, survey: Survey, job: Job, finder: Size) -> List<List<Pattern>> {
+  claim only_adds(survey, old @found.missing, @found.missing)
+
   forms = job.reach(survey, finder)
   earlier = @steps.first_items(@steps.find(survey.writes[job.write].script) else 0)
   writes =
@@ -174,6 +395,8 @@ fn Search.files_in_reach(edit self, survey: Survey, job: Job, finder: Size) -> L
 }
 
 fn Search.made_by(edit self, survey: Survey, jobs: [Job]) -> List<List<Pattern>> {
+  claim only_adds(survey, old @found.missing, @found.missing)
+
   var files = List<List<Pattern>>()
   for job in jobs {
     @check_boreholes(survey, job)
@@ -193,6 +416,8 @@ fn overlapping(names: [Pattern], forms: [Pattern]) -> List<Pattern> {
 
 // Finds the boreholes that count for a job, and asks by name for each file that one of them lacks.
 fn Search.check_boreholes(edit self, survey: Survey, job: Job) {
+  claim only_adds(survey, old @found.missing, @found.missing)
+
   if @boreholes.has(job) { return }
   write = survey.writes[job.write]
   blanks = write.pattern.blanks()
@@ -216,13 +441,40 @@ fn Search.check_boreholes(edit self, survey: Survey, job: Job) {
   @boreholes[job] = census.reaching(survey, write, counted)
 }
 
-pub fn of(survey: Survey, result_name: Str, ignored: Set<Feed>) -> Search {
-  name = result_name.char_list()
-  var search = Search { ignored }
+fn jobs_for_result(survey: Survey, name: List<Char>) -> List<Job> {
+  claim every write in 0..survey.writes.size {
+    if survey.writes[write].admits(name) {
+      any job in result { job.write == write and has_name(job.wanted, name) }
+    }
+  }
+
+  var jobs = List<Job>()
   for position, write in survey.writes {
     if write.pattern.fits(name) and write.sieve.passes(name) {
-      search.make(survey, Job { write: position, wanted: [Pattern.exact(name)] })
+      jobs.push(Job { write: position, wanted: [Pattern.exact(name)] })
     }
+  }
+
+  jobs
+}
+
+pub fn of(survey: Survey, result_name: List<Char>, ignored: Set<Feed>) -> Search {
+  claim result.has_met_circle or result.found.is_complete(survey, ignored, result_name)
+  claim every need in result.found.missing { survey.lacks_original(need) }
+
+  var search = Search { ignored }
+  spec empty = search
+  jobs = jobs_for_result(survey, result_name)
+  search.make_all(survey, jobs, [])
+  proof {
+    unfold search.grows_from(survey, empty)
+    prove every job in jobs {
+      if has_name(job.wanted, result_name) { search.has_followed(survey, job.write, result_name) }
+    } by {
+      unfold search.has_made(survey, job)
+    }
+
+    if not search.has_met_circle { accounting(search, survey, result_name) }
   }
 
   search
@@ -231,6 +483,8 @@ pub fn of(survey: Survey, result_name: Str, ignored: Set<Feed>) -> Search {
 // What's missing, with the files that single boreholes have lost. The boreholes are checked last,
 // when the steps are in order, so that there's no circle to go round forever.
 pub fn Search.all_missing(edit self, survey: Survey, steps: [Size]) -> List<Need> {
+  claim only_adds(survey, old @found.missing, result)
+
   @steps = copy steps
   known_size = @found.missing.size
   while not @has_met_circle and @unchecked.pop() is some(job) { @check_boreholes(survey, job) }

@@ -328,7 +328,11 @@ pub fn Pattern.fits(self, name: [Char]) -> Bool {
 
 // A pattern with no blanks.
 pub fn Pattern.exact(name: [Char]) -> Pattern {
-  Pattern { pieces: name.map(char => Piece.fixed(char)) }
+  claim result.has_name(name)
+
+  pattern = Pattern { pieces: name.map(char => Piece.fixed(char)) }
+  prove pattern.reads_as(Filling(), name) by { spelling_exactly(pattern.pieces, name) }
+  pattern
 }
 
 pub fn Pattern.text(self) -> Text {

@@ -44,17 +44,33 @@ pub fn for_result(survey: Survey, name: Str, ignored: Set<Feed>) -> Plan {
 
   claim result.ignored == ignored
 
+  // **Every input is listed.** For each file that the result is made from, the plan has the write
+  // that uses it, and the file itself if it's an original.
+  claim if result.ordering is :ordered(_) {
+    result.ancestry.is_complete(survey, ignored, name.chars.remaining())
+  }
+
+  // Nothing is called missing if an original would do for it.
+  claim every need in result.ancestry.missing { survey.lacks_original(need) }
+
   // No script that was found to be needed is left out of the order.
   claim if result.ordering is :ordered(scripts) {
     every write in result.ancestry.writes { scripts.has(survey.writes[write].script) }
   }
 
-  var search = ancestry.of(survey, name, ignored)
+  var search = ancestry.of(survey, name.char_list(), ignored)
   var found = copy search.found
   needed = Set.of(found.writes.keys().map(write => survey.writes[write].script)).keys().sorted()
   links = links_of(survey, ignored)
   ordering = order.arrange(needed, links)
-  if ordering is :ordered(steps) { found.missing = search.all_missing(survey, steps) }
+  if ordering is :ordered(steps) {
+    if search.has_met_circle { panic("scripts that feed each other have no order") }
+
+    spec before = found
+    found.missing = search.all_missing(survey, steps)
+    proof ancestry.staying_complete(survey, ignored, name.chars.remaining(), before, found)
+  }
+
   Plan { ordering, ancestry: found, ignored, links }
 }
 

@@ -73,7 +73,10 @@ pub type Survey {
   // **No producer is left out.** Each read has every write that it may meet.
   claim @producers.size == @reads.size and every position in 0..@reads.size {
     every write in 0..@writes.size {
-      if may_meet(@writes[write], @reads[position]) { @producers[position].has(write) }
+      if share_a_file(@writes[write], @reads[position])
+          or may_meet(@writes[write], @reads[position]) {
+        @producers[position].has(write)
+      }
     }
   }
 
@@ -127,17 +130,17 @@ pub fn Use.may_be(self, form: Pattern) -> Bool {
   overlap.is_possible(@pattern, form) and @sieve.may_pass(form)
 }
 
+// Whether they're in different scripts, and one name will do for both.
+pub spec fn share_a_file(a: Use, b: Use) -> Bool {
+  a.script != b.script and any name: List<Char> {
+    a.admits(name) and b.admits(name) and not overlap.is_left_out(a.pattern, b.pattern, name)
+  }
+}
+
 // Whether two different scripts may be using the same file.
 pub fn may_meet(a: Use, b: Use) -> Bool {
-  // **They do if any name will do for both.** The claims on order and conflicts rest on this.
-  claim every name: List<Char> {
-    if a.script != b.script
-        and a.admits(name)
-        and b.admits(name)
-        and not overlap.is_left_out(a.pattern, b.pattern, name) {
-      result
-    }
-  }
+  // **No shared file is missed.** The claims on order and conflicts rest on this.
+  claim if share_a_file(a, b) { result }
 
   a.script != b.script and a.may_be(b.pattern) and b.sieve.may_pass(a.pattern)
 }
@@ -194,7 +197,9 @@ fn find_fillers(all: [Script], writes: [Use], script: Size, search: Search) -> L
 
 fn find_producers(reading: Use, writes: [Use]) -> List<Size> {
   claim every write in 0..writes.size {
-    if may_meet(writes[write], reading) { result.has(write) }
+    if share_a_file(writes[write], reading) or may_meet(writes[write], reading) {
+      result.has(write)
+    }
   }
 
   claim every write in result { write < writes.size and may_meet(writes[write], reading) }
@@ -465,10 +470,11 @@ pub fn Survey.inputs(self, reading: Use, files: [Size], producers: [Size]) -> Li
   )
 }
 
-// Whether the script that reads `wanted` may have written it by then.
-pub fn Survey.supplies_itself(self, reading: Use, wanted: Pattern) -> Bool {
+// Whether the script may have written a file in one of these forms by the time that it reads it.
+pub fn Survey.supplies_itself(self, reading: Use, forms: [Pattern]) -> Bool {
   @scripts[reading.script].accesses[..reading.turn].any(
-    access => access.direction is :writes and overlap.is_possible(access.pattern, wanted)
+    access => access.direction is :writes
+      and forms.any(form => overlap.is_possible(access.pattern, form))
   )
 }
 
@@ -486,10 +492,9 @@ pub spec fn Survey.lacks_original(self, need: Need) -> Bool {
 // Whether a need's file may be outside the folder, or be written before it's read.
 pub fn Survey.may_be_supplied(self, need: Need) -> Bool {
   reading = @reads[need.reading]
-  reading.is_outside or need.forms.any(form => {
-    @producers[need.reading].any(write => @writes[write].may_be(form))
-      or @supplies_itself(reading, form)
-  })
+  reading.is_outside
+    or @producers[need.reading].any(write => need.forms.any(form => @writes[write].may_be(form)))
+    or @supplies_itself(reading, need.forms)
 }
 
 // The data files that no script reads or writes.

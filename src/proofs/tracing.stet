@@ -1,0 +1,222 @@
+// Why the search leaves nothing out. Each need that it sees is supplied before the call that saw it
+// returns, and nothing that it has found is ever taken back.
+part of ancestry
+
+spec fn has_name(forms: [Pattern], name: [Char]) -> Bool {
+  any form in forms { form.has_name(name) }
+}
+
+spec fn Search.asks_for(self, reading: Size, name: [Char]) -> Bool {
+  any need in @seen { need.reading == reading and has_name(need.forms, name) }
+}
+
+// Whether the write is needed, and all that goes into one of its files has been asked for.
+spec fn Search.has_followed(self, survey: Survey, write: Size, made: List<Char>) -> Bool {
+  @found.writes.has(write)
+    and (@has_met_circle or every step: Step {
+      if step.write == write and step.made == made and step.is_real(survey) {
+        @asks_for(step.reading, step.name)
+      }
+    })
+}
+
+spec fn Search.has_made(self, survey: Survey, job: Job) -> Bool {
+  opaque
+  every made: List<Char> {
+    if has_name(job.wanted, made) { @has_followed(survey, job.write, made) }
+  }
+}
+
+// Whether each write that may give the need one of its names has been followed.
+spec fn Search.has_traced(self, survey: Survey, need: Need) -> Bool {
+  opaque
+  every name: List<Char> {
+    every write: Size {
+      if has_name(need.forms, name) and may_give(survey, @ignored, write, need.reading, name) {
+        @has_followed(survey, write, name)
+      }
+    }
+  }
+}
+
+spec fn Search.has_supplied(self, survey: Survey, need: Need) -> Bool {
+  @found.settles(survey, need) and @has_traced(survey, need)
+}
+
+spec fn Search.includes(self, before: Search) -> Bool {
+  @ignored == before.ignored
+    and (if before.has_met_circle { @has_met_circle })
+    and (every need in before.seen { @seen.has(need) })
+    and (every write in before.found.writes { @found.writes.has(write) })
+    and (every file in before.found.originals { @found.originals.has(file) })
+    and every need in before.found.missing { @found.missing.has(need) }
+}
+
+// Whether nothing that was missing is dropped, and all that's added lacks an original.
+spec fn only_adds(survey: Survey, before: [Need], after: [Need]) -> Bool {
+  (every need in before { after.has(need) })
+    and every need in after { before.has(need) or survey.lacks_original(need) }
+}
+
+// Whether it has all that it had before, and has supplied each need that it has seen since.
+spec fn Search.grows_from(self, survey: Survey, before: Search) -> Bool {
+  opaque
+  @includes(before)
+    and (every need in @seen { before.seen.has(need) or @has_supplied(survey, need) })
+    and every need in @found.missing {
+      before.found.missing.has(need) or survey.lacks_original(need)
+    }
+}
+
+proof fn staying_followed(survey: Survey, before: Search, after: Search) {
+  require after.includes(before)
+  claim every write: Size {
+    every made: List<Char> {
+      if before.has_followed(survey, write, made) { after.has_followed(survey, write, made) }
+    }
+  }
+}
+
+proof fn staying_made(survey: Survey, before: Search, after: Search) {
+  require after.grows_from(survey, before)
+  claim after.includes(before)
+  claim every job: Job {
+    if before.has_made(survey, job) { after.has_made(survey, job) }
+  }
+
+  unfold after.grows_from(survey, before)
+  staying_followed(survey, before, after)
+}
+
+proof fn staying_supplied(survey: Survey, before: Search, after: Search, need: Need) {
+  require after.includes(before), before.has_supplied(survey, need)
+  claim after.has_supplied(survey, need)
+
+  staying_followed(survey, before, after)
+  unfold before.has_traced(survey, need)
+  unfold after.has_traced(survey, need)
+}
+
+proof fn growing(survey: Survey, first: Search, second: Search, third: Search) {
+  require second.grows_from(survey, first), third.grows_from(survey, second)
+  claim third.grows_from(survey, first)
+
+  unfold second.grows_from(survey, first)
+  unfold third.grows_from(survey, second)
+  prove every need in second.seen { first.seen.has(need) or third.has_supplied(survey, need) } by {
+    staying_supplied(survey, second, third, need)
+  }
+
+  unfold third.grows_from(survey, first)
+}
+
+proof fn seeing_nothing_new(survey: Survey, before: Search, after: Search) {
+  require after.includes(before),
+    after.seen == before.seen,
+    after.found.missing == before.found.missing
+  claim after.grows_from(survey, before)
+
+  unfold after.grows_from(survey, before)
+}
+
+// Once every need is supplied, a chain can't get out of what was found.
+proof fn following_a_chain(search: Search, survey: Survey, result_name: [Char], chain: [Step]) {
+  require not search.has_met_circle, is_chain(survey, search.ignored, result_name, chain)
+  require every need in search.seen { search.has_supplied(survey, need) }
+  require search.has_followed(survey, chain[0].write, chain[0].made)
+
+  spec last = chain[chain.size - 1]
+  claim search.found.writes.has(last.write) and search.asks_for(last.reading, last.name)
+
+  prove last.is_real(survey)
+  if chain.size > 1 {
+    earlier = chain[chain.size - 2]
+    following_a_chain(search, survey, result_name, chain[..chain.size - 1])
+    prove may_give(survey, search.ignored, last.write, earlier.reading, earlier.name)
+    prove every need in search.seen {
+      if need.reading == earlier.reading and has_name(need.forms, earlier.name) {
+        search.has_followed(survey, last.write, last.made)
+      }
+    } by {
+      unfold search.has_traced(survey, need)
+    }
+  }
+}
+
+proof fn accounting(search: Search, survey: Survey, result_name: [Char]) {
+  require not search.has_met_circle, every need in search.seen { search.has_supplied(survey, need) }
+  require every write in 0..survey.writes.size {
+    every made: List<Char> {
+      if made == result_name and survey.writes[write].admits(made) {
+        search.has_followed(survey, write, made)
+      }
+    }
+  }
+
+  claim search.found.is_complete(survey, search.ignored, result_name)
+
+  prove every chain: List<Step> {
+    if is_chain(survey, search.ignored, result_name, chain) {
+      search.found.accounts_for(survey, chain[chain.size - 1])
+    }
+  } by {
+    following_a_chain(search, survey, result_name, chain)
+  }
+}
+
+// A need is seen and settled first, and its jobs are done afterward.
+proof fn supplying(
+  survey: Survey,
+  first: Search,
+  settled: Search,
+  last: Search,
+  need: Need,
+  jobs: [Job],
+) {
+  require settled.includes(first), settled.seen.has(need), settled.found.settles(survey, need)
+  require every each in settled.seen { each == need or first.seen.has(each) }
+  require every each in settled.found.missing {
+    first.found.missing.has(each) or survey.lacks_original(each)
+  }
+
+  require last.grows_from(survey, settled), every job in jobs { last.has_made(survey, job) }
+  require every name: List<Char> {
+    every write: Size {
+      if has_name(need.forms, name) and may_give(survey, first.ignored, write, need.reading, name) {
+        any job in jobs { job.write == write and has_name(job.wanted, name) }
+      }
+    }
+  }
+
+  claim last.grows_from(survey, first) and last.seen.has(need)
+
+  unfold last.grows_from(survey, settled)
+  prove every job in jobs {
+    every made: List<Char> {
+      if has_name(job.wanted, made) { last.has_followed(survey, job.write, made) }
+    }
+  } by {
+    unfold last.has_made(survey, job)
+  }
+
+  prove last.has_traced(survey, need) by { unfold last.has_traced(survey, need) }
+  prove last.found.settles(survey, need)
+  unfold last.grows_from(survey, first)
+}
+
+pub proof fn staying_complete(
+  survey: Survey,
+  ignored: Set<Feed>,
+  result_name: [Char],
+  before: Ancestry,
+  after: Ancestry,
+) {
+  require before.is_complete(survey, ignored, result_name)
+  require after.writes == before.writes, after.originals == before.originals
+  require every need in before.missing { after.missing.has(need) }
+  claim after.is_complete(survey, ignored, result_name)
+
+  prove every need: Need {
+    if before.settles(survey, need) { after.settles(survey, need) }
+  }
+}
