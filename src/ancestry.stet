@@ -101,7 +101,8 @@ data Job { write: Size, wanted: List<Pattern> }
 
 pub type Search {
   pub readonly found: Ancestry = Ancestry {},
-  ignored: Set<Feed>,
+  assumed: Set<Feed>,  // those that the user says never happen
+  ignored: Set<Feed>,  // those too, and once there's an order, any from a script that isn't in it
   seen: Set<Need> = Set(),
   trail: Set<Size> = Set(),  // the scripts between here and the result
   pub readonly has_met_circle: Bool = false,
@@ -379,7 +380,12 @@ fn Search.files_for(edit self, survey: Survey, need: Need) -> List<List<Pattern>
   jobs = @jobs_for(survey, need)
   reading = survey.reads[need.reading]
   made = @made_by(survey, jobs).map(names => names.filter(name => reading.sieve.may_pass(name)))
-  survey.inputs(reading, survey.files_of(reading, need.forms), jobs.map(job => job.write)) + made
+  makers = survey.producers[need.reading].filter(write => not @assumed.has(Feed {
+    write,
+    consumer: :reading(need.reading),
+  }))
+
+  survey.inputs(reading, survey.files_of(reading, need.forms), makers) + made
 }
 
 // The same, for one of a job's searches. What it finds isn't an input, so it adds no step.
@@ -462,7 +468,7 @@ pub fn of(survey: Survey, result_name: List<Char>, ignored: Set<Feed>) -> Search
   claim result.has_met_circle or result.found.is_complete(survey, ignored, result_name)
   claim every need in result.found.missing { survey.lacks_original(need) }
 
-  var search = Search { ignored }
+  var search = Search { assumed: ignored, ignored }
   spec empty = search
   jobs = jobs_for_result(survey, result_name)
   search.make_all(survey, jobs, [])
@@ -486,8 +492,11 @@ pub fn Search.all_missing(edit self, survey: Survey, steps: [Size]) -> List<Need
   claim only_adds(survey, old @found.missing, result)
 
   @steps = copy steps
+  running = Set.of(steps)
+  @ignored.extend(survey.feeds().filter(feed => not running.has(survey.writes[feed.write].script)))
+
   known_size = @found.missing.size
-  while not @has_met_circle and @unchecked.pop() is some(job) { @check_boreholes(survey, job) }
+  while @unchecked.pop() is some(job) { @check_boreholes(survey, job) }
 
   if @found.missing.size == known_size { return @found.missing }
   @found.missing.sorted_by(

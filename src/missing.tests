@@ -423,3 +423,14 @@ test "a search within a borehole that was found in no folder alone says which co
   reads = asks + `[open(g) for g in glob.glob(f"logs/{h}/*.las")]; open(f"depth/{h}")`
   expect lost(reads, "logs/A/1.las logs/B/1.las depth/A depth/C") == ["depth/B"]
 }
+
+test "scripts that aren't in the order add nothing to a listing, even if they feed each other" {
+  codes = [
+    lists + `open("depth/" + f)` + "\nopen('clean/A')" + total,
+    asks + `open(f"x/{h}"); open(f"clean/{h}", "w")`,
+    asks + `open(f"y/{h}"); open(f"x/B{h}", "w")`,
+    asks + `open(f"x/B{h}"); open(f"y/{h}", "w")`,
+  ].map(code => code.replace("'raw'", "'clean'"))
+
+  expect lost_for("all", codes, "x/A x/B1 x/C y/2 depth/A") == ["depth/B1", "depth/C"]
+}
