@@ -25,12 +25,6 @@ pub fn Listing.new(unsorted: [Text]) -> Listing {
   Listing { spellings: names.map(name => name.char_list()), names }
 }
 
-pub fn Listing.has(self, name: Text) -> Bool {
-  claim result == @names.has(name)
-
-  @names.get(@names.partition_point(each => each < name)) == name
-}
-
 // The names that begin alike are side by side, from where their start would be.
 proof fn staying_together(start: Str, earlier: Str, name: Str) {
   require name.starts_with(start)

@@ -39,51 +39,152 @@ pub fn in_folder(survey: Survey) -> List<Need> {
   needs.sorted_by(need => need.reading)
 }
 
-// Whether a form is one file's name with its ending left open, and the read would open such a file.
-fn is_there_with_ending(survey: Survey, reading: Size, form: Pattern) -> Bool {
-  form.ending() is not none
-    and form.fixed_size() == form.pieces.size - 1
-    and not survey.files_of(survey.reads[reading], [form]).is_empty()
+// Whether the form is the name of a file that's there. If it leaves just the ending open, that has
+// to be a file that the read would open.
+spec fn names_a_file(survey: Survey, reading: Size, form: Pattern) -> Bool {
+  if form.is_exact() {
+    return any file in 0..survey.listing.names.size { form.has_name(survey.listing.spelling(file)) }
+  }
+
+  form.is_stem()
+    and survey.reads.get(reading) is some(use)
+    and any file: Size { survey.listing.offers(file, form, use.sieve) }
+}
+
+spec fn is_there(survey: Survey, need: Need) -> Bool {
+  any form in need.forms { names_a_file(survey, need.reading, form) }
+}
+
+fn has_file(survey: Survey, need: Need) -> Bool {
+  claim result == is_there(survey, need)
+
+  reading = survey.reads[need.reading]
+  need.forms.any(form => {
+    if form.is_exact() { return not survey.listing.matching(form).is_empty() }
+    form.is_stem() and not survey.listing.matching_through(form, reading.sieve).is_empty()
+  })
+}
+
+// Whether the needs that are listed tell of all that are lacking, and of no others.
+pub spec fn tell_of(survey: Survey, listed: [Need], needs: [Need]) -> Bool {
+  // **A file that's there is never listed.**
+  (every need in listed { needs.has(need) and not is_there(survey, need) })
+    // **Each lost file is listed by its name,** unless its read has no file at all.
+    and (every need in needs {
+      if need.is_one_name() and not is_there(survey, need) and not is_bare(survey, need.reading) {
+        listed.has(need)
+      }
+    })
+    // No read that lacks a file goes without a line.
+    and every need in needs {
+      is_there(survey, need) or any other in listed { other.reading == need.reading }
+    }
+}
+
+spec fn is_bare(survey: Survey, reading: Size) -> Bool {
+  survey.reads.get(reading) is some(use)
+    and survey.lacks_original(Need { reading, forms: [use.pattern] })
 }
 
 // Puts each read's needs together, with nothing said twice. A read that has no file at all is left
 // with its pattern, and any other with the exact names.
-pub fn by_read(survey: Survey, needs: [Need]) -> List<List<Need>> {
-  // **A file that's there is never listed.**
-  claim every group in result {
-    every need in group {
-      every form in need.forms {
-        not (form.is_exact() and survey.listing.names.has(form.fixed_start()))
+pub fn by_read(survey: Survey, needs: [Need], order: fn(Need) -> Text) -> List<Need> {
+  claim tell_of(survey, result, needs)
+
+  // A file that looks like a script's result isn't an original, but nor is it missing.
+  lacking = needs.filter(need => not has_file(survey, need))
+  readings = Set.of(needs.map(need => need.reading)).into_list()
+
+  var listed = List<Need>()
+  for at, reading in readings {
+    invariant every need in listed { lacking.has(need) }
+    invariant every need in lacking {
+      if readings[..at].has(need.reading) {
+        (any other in listed { other.reading == need.reading })
+          and (if need.is_one_name() and not is_bare(survey, need.reading) { listed.has(need) })
       }
+    }
+
+    own = lines_for(survey, reading, lacking).sorted_by(need => order(need))
+    prove if any need in lacking { need.reading == reading } {
+      own.size > 0 and own[0].reading == reading
+    }
+
+    spec (before, added) = (listed, own)
+    listed.append(own)
+    prove every other in before { listed.has(other) }
+    prove if added.size > 0 { listed[before.size] == added[0] }
+  }
+
+  listed
+}
+
+fn lines_for(survey: Survey, reading: Size, lacking: [Need]) -> List<Need> {
+  claim every need in result { lacking.has(need) and need.reading == reading }
+  claim every need in lacking {
+    if need.reading == reading {
+      result.size > 0
+        and (if need.is_one_name() and not is_bare(survey, reading) { result.has(need) })
     }
   }
 
-  needs.group_by(need => need.reading).map((reading, wanted) => {
-    // A file that looks like a script's result isn't an original, but nor is it missing.
-    group = wanted
-      .filter(need => not need.forms.any(form => is_there_with_ending(survey, reading, form)))
-      .filter(
-        need => not need.forms.any(
-          form => form.is_exact() and survey.listing.has(form.fixed_start())
-        )
-      )
-
-    is_bare = survey.is_missing(Need { reading, forms: [survey.reads[reading].pattern] })
-    repeats = Set.of(nestings(group).map(((outer, inner)) => if is_bare { inner } else { outer }))
-    group.filter(need => not repeats.has(need))
-  })
+  has_no_file = survey.is_missing(Need { reading, forms: [survey.reads[reading].pattern] })
+  without_repeats(lacking.filter(need => need.reading == reading), keeps_vaguer: has_no_file)
 }
 
-// The pairs in which the first need is the vaguer, and any file for the second would meet it too,
-// such as logs/BH2/{run}.las and logs/BH2/a.las.
-fn nestings(needs: [Need]) -> List<(Need, Need)> {
-  by_sample = needs.group_by(need => need.forms[0].sample())
+// Keeps one of each two needs where any file for one would meet the other too, such as
+// logs/BH2/{run}.las and logs/BH2/a.las.
+fn without_repeats(needs: [Need], keeps_vaguer: Bool) -> List<Need> {
+  claim every need in result { needs.has(need) }
+  claim needs.is_empty() or not result.is_empty()
+  claim every need in needs {
+    if need.is_one_name() and not keeps_vaguer { result.has(need) }
+  }
+
   samples =
     Listing.new(Set.of(needs.flat_map(need => need.forms.map(form => form.sample()))).keys())
-  reach = Map.of(needs, need => (need, Set.of(need.forms.flat_map(form => samples.matching(form)))))
+  reach = needs.map(need => Set.of(need.forms.flat_map(form => samples.matching(form))))
+  pairs = nestings(needs, samples, reach)
+  repeats = Set.of(pairs.map(((outer, inner)) => if keeps_vaguer { inner } else { outer }))
 
-  var pairs = List<(Need, Need)>()
+  prove every at in 0..needs.size {
+    if needs[at].is_one_name() and not keeps_vaguer { not repeats.has(at) }
+  }
+
+  // The vaguest of all is no pair's second, and the least vague is no pair's first.
+  prove if reach.find_max_by(each => each.size) is some(at) and keeps_vaguer { not repeats.has(at) }
+  prove if reach.find_min_by(each => each.size) is some(at) and not keeps_vaguer {
+    not repeats.has(at)
+  }
+
+  prove needs.is_empty() or any at in 0..needs.size { not repeats.has(at) }
+
+  var kept = List<Need>()
+  for at, need in needs {
+    invariant every each in kept { needs.has(each) }
+    invariant every done in 0..at { repeats.has(done) or kept.has(needs[done]) }
+
+    if not repeats.has(at) { kept.push(need) }
+  }
+
+  kept
+}
+
+// The positions of each such pair, with the vaguer first. `reach` has the samples that each meets.
+fn nestings(needs: [Need], samples: Listing, reach: [Set<Size>]) -> List<(Size, Size)> {
+  require reach.size == needs.size
+  claim every (outer, inner) in result {
+    outer < needs.size
+      and inner < needs.size
+      and reach[inner].size < reach[outer].size
+      and not needs[outer].is_one_name()
+  }
+
+  by_sample = List.filled_by(needs.size, at => Size(at)).group_by(at => needs[at].forms[0].sample())
+
+  var pairs = List<(Size, Size)>()
   for outer, reached in reach {
+    if needs[outer].is_one_name() { continue }
     for position in reached {
       for inner in by_sample.get(samples.names[position]) else [] {
         if reach[inner].size < reached.size and reached.has_all(reach[inner]) {

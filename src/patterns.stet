@@ -387,6 +387,9 @@ pub fn Pattern.fixed_size(self) -> Size { @pieces.count(piece => piece is :fixed
 
 pub fn Pattern.is_exact(self) -> Bool { @pieces.all(piece => piece is :fixed(_)) }
 
+// Whether it's one file's name, with its ending left open.
+pub fn Pattern.is_stem(self) -> Bool { @ending() is not none and @fixed_size() == @pieces.size - 1 }
+
 pub fn Pattern.blanks(self) -> List<Blank> {
   Set.of(@pieces.filter_map(piece => if piece is :blank(blank) { blank } else { none })).into_list()
 }

@@ -97,6 +97,7 @@ pub fn check(survey: Survey) -> Report {
     }
   }
 
+  claim flags_missing(result, survey, missing.in_folder(survey))
   claim flags_doubts(result, survey.scripts)
 
   absent = survey.writes.filter(write => write.files.is_empty() and not write.is_outside)
@@ -128,11 +129,25 @@ fn need_line(survey: Survey, need: Need) -> Text {
 }
 
 fn need_lines(survey: Survey, needs: [Need]) -> List<Text> {
+  claim every need in needs { result.has(need_line(survey, need)) }
+
   Set.of(needs.map(need => need_line(survey, need))).keys()
 }
 
+// Whether its missing inputs are lines for needs that tell of all those that are lacking.
+spec fn flags_missing(report: Report, survey: Survey, needs: [Need]) -> Bool {
+  any listed: List<Need> {
+    missing.tell_of(survey, listed, needs)
+      and report.shows("Missing inputs", need_lines(survey, listed))
+      and every need in listed { report.flags("Missing inputs", need_line(survey, need)) }
+  }
+}
+
 fn add_missing(edit report: Report, survey: Survey, needs: [Need]) {
-  listed = missing.by_read(survey, needs).flat_map(group => group.sorted_by(need => names_of(need)))
+  claim flags_missing(report, survey, needs)
+  claim (old report).parts.is_prefix_of(report.parts)
+
+  listed = missing.by_read(survey, needs, need => names_of(need))
   report.add_problems("Missing inputs", need_lines(survey, listed))
 }
 
@@ -171,6 +186,7 @@ fn step_lines(survey: Survey, scripts: [Size]) -> List<Text> {
 fn add_steps(edit report: Report, survey: Survey, chosen: Plan, scripts: [Size]) {
   claim report.shows("Original inputs", input_lines(survey, chosen.ancestry))
   claim report.shows("Scripts to run, in order", step_lines(survey, scripts))
+  claim flags_missing(report, survey, chosen.ancestry.missing)
 
   report.add_section("Original inputs", input_lines(survey, chosen.ancestry))
   report.add_section(
@@ -203,7 +219,8 @@ spec fn tells(report: Report, survey: Survey, chosen: Plan) -> Bool {
   has_steps = match chosen.ordering {
     :ordered(scripts) => scripts.is_empty()
       or (report.shows("Original inputs", input_lines(survey, chosen.ancestry))
-        and report.shows("Scripts to run, in order", step_lines(survey, scripts)))
+        and report.shows("Scripts to run, in order", step_lines(survey, scripts))
+        and flags_missing(report, survey, chosen.ancestry.missing))
     :stuck(_) => report.has_problems() and not report.has_section("Scripts to run, in order")
   }
 

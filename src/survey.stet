@@ -39,6 +39,8 @@ pub data Feed { write: Size, consumer: Consumer }
 // A read, narrowed to the names that are called for. A file in any one form will do.
 pub data Need { reading: Size, forms: List<Pattern> }
 
+pub fn Need.is_one_name(self) -> Bool { @forms.size == 1 and @forms[0].is_exact() }
+
 // Two writes, by their positions.
 pub data Conflict { first: Size, second: Size }
 
