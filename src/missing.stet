@@ -1,39 +1,78 @@
 // Decides what's listed under "Missing inputs".
-import ./census { Census }
+import ./census { Borehole, Census }
 import ./listing { Listing }
 import ./survey { Need, Survey }
 import ./patterns { Pattern }
 
+// A script's boreholes, going by the files that are there now.
+fn census_of(survey: Survey, script: Size) -> Census {
+  var census = Census.new(survey, script)
+  if census.reads.is_empty() { return census }
+
+  for position in copy census.finders {
+    census.add_search(survey, position, survey.listing.named(survey.finders[position].files.keys()))
+  }
+
+  for position in copy census.reads {
+    reading = survey.reads[position]
+    census.add(survey, position, survey.inputs(reading, reading.files, survey.producers[position]))
+  }
+
+  census
+}
+
+// Whether the needs have each file that one of the census's boreholes lacks, and that's missing.
+spec fn have_losses(needs: [Need], survey: Survey, census: Census) -> Bool {
+  every reading, use in survey.reads {
+    every borehole: Borehole {
+      if census.lacks(survey, reading, borehole)
+          and use.pattern.filled(borehole) returns name
+          and name != use.pattern {
+        need = Need { reading, forms: [name] }
+        if survey.is_missing(need) returns true { needs.has(need) }
+      }
+    }
+  }
+}
+
+fn losses(survey: Survey, take census: Census) -> List<Need> {
+  claim have_losses(result, survey, old census)
+  claim every need in result { survey.lacks_original(need) }
+
+  counted = census.counted(survey)
+  census.gaps(survey, counted).filter(gap => survey.is_missing(gap))
+}
+
 // What the scripts need that isn't there now, and that no script may write.
 pub fn in_folder(survey: Survey) -> List<Need> {
+  // A read with no file at all is listed.
+  claim every reading, use in survey.reads {
+    if survey.is_missing(Need { reading, forms: [use.pattern] }) {
+      result.has(Need { reading, forms: [use.pattern] })
+    }
+  }
+
+  // **So is each file that a found borehole has lost.**
+  claim every script in 0..survey.scripts.size {
+    have_losses(result, survey, census_of(survey, script))
+  }
+
+  // Nothing is called missing if an original would do for it.
+  claim every need in result { survey.lacks_original(need) }
+
   var needs = List<Need>()
   for position, reading in survey.reads {
     whole = Need { reading: position, forms: [reading.pattern] }
     if survey.is_missing(whole) { needs.push(whole) }
   }
 
+  spec bare = needs
   for script in 0..survey.scripts.size {
-    var census = Census.new(survey, script)
-    if census.reads.is_empty() { continue }
-    for position in copy census.finders {
-      census.add_search(
-        survey,
-        position,
-        survey.listing.named(survey.finders[position].files.keys()),
-      )
-    }
+    invariant every need in bare { needs.has(need) }
+    invariant every need in needs { survey.lacks_original(need) }
+    invariant every done in 0..script { have_losses(needs, survey, census_of(survey, done)) }
 
-    for position in copy census.reads {
-      reading = survey.reads[position]
-      census.add(
-        survey,
-        position,
-        survey.inputs(reading, reading.files, survey.producers[position]),
-      )
-    }
-
-    counted = census.counted(survey)
-    needs.append(census.gaps(survey, counted).filter(gap => survey.is_missing(gap)))
+    needs.append(losses(survey, census_of(survey, script)))
   }
 
   needs.sorted_by(need => need.reading)
