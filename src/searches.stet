@@ -34,9 +34,21 @@ pub fn Search.settled(self, listing: Listing, may_be_written: fn(Pattern) -> Boo
 // Whether a write that's in its reach may give it a new name to find, if the writer has already
 // seen a file called `seen`.
 pub fn Search.may_gain(self, written: Pattern, seen: Pattern) -> Bool {
+  claim result or @may_be_there(written, seen)
+
+  if @finds is :files { return written != seen }
+
   folder = Pattern { pieces: copy written.pieces.common_prefix(seen.pieces) }.folder()
-  is_there = if @finds is :files { written == seen } else { written.folder() == folder }
-  not is_there and overlap.is_possible(@pattern, below(folder))
+  folder.is_empty() or (written.folder() != folder and overlap.is_possible(@pattern, below(folder)))
+}
+
+// Whether it's the same file, or for a search of folders, whether the two begin with the same
+// folder.
+pub spec fn Search.may_be_there(self, written: Pattern, seen: Pattern) -> Bool {
+  if @finds is :files { return written == seen }
+  any at in 0..min(written.pieces.size, seen.pieces.size) {
+    written.pieces[at].may_hold_slash() and written.pieces[..at + 1] == seen.pieces[..at + 1]
+  }
 }
 
 // What it may find, given the files in its reach. Each has a list of the names that it may have.

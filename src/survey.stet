@@ -3,7 +3,7 @@ import ./listing { Listing }
 import ./overlap
 import ./patterns { Blank, Pattern }
 import ./reader { Direction }
-import ./scripts { Script }
+import ./scripts { Access, Script }
 import ./searches { Search }
 import ./sieve { Sieve }
 
@@ -157,6 +157,18 @@ fn may_reach(write: Use, script: Size, search: Search) -> Bool {
 // Whether it may also give that search a name that it wouldn't have found anyway. It doesn't if it
 // only changes a file in place, or adds one to a borehole's folder that was there already.
 fn may_fill(all: [Script], write: Use, script: Size, search: Search) -> Bool {
+  claim every name: List<Char> {
+    if write.script != script
+        and write.admits(name)
+        and search.reach().has_name(name)
+        and (search.finds is :folders or search.sieve.lets_through(name))
+        and not patterns.is_only_an_ending(name) {
+      result or any seen in all[write.script].seen_before(write.turn) {
+        search.may_be_there(write.pattern, seen)
+      }
+    }
+  }
+
   may_reach(write, script, search)
     and all[write.script].seen_before(write.turn).all(seen => search.may_gain(write.pattern, seen))
 }
@@ -214,6 +226,20 @@ fn find_producers(reading: Use, writes: [Use]) -> List<Size> {
   producers
 }
 
+spec fn is_among(access: Access, script: Int, uses: [Use]) -> Bool {
+  any use in uses {
+    use.script == script and use.pattern == access.pattern and use.sieve == access.sieve
+  }
+}
+
+spec fn are_all_among(all: [Script], direction: Direction, uses: [Use]) -> Bool {
+  every script, each in all {
+    every access in each.accesses {
+      if access.direction == direction { is_among(access, script, uses) }
+    }
+  }
+}
+
 // Adds each search that's new to `searches`, with its script.
 fn collect_uses(
   all: [Script],
@@ -222,6 +248,7 @@ fn collect_uses(
   edit searches: Set<(Size, Search)>,
 ) -> List<Use> {
   claim every use in result { has_its_files(use, listing) }
+  claim are_all_among(all, direction, result)
 
   var found = List<Use>()
   for script, each in all {
@@ -336,6 +363,11 @@ fn find_shared_blanks(names: [Pattern]) -> List<Blank> {
 }
 
 pub fn Survey.new(take all: List<Script>, files: [Text]) -> Survey {
+  // No read, write or file is lost on the way in.
+  claim are_all_among(old all, :reads, result.reads)
+    and are_all_among(old all, :writes, result.writes)
+  claim result.scripts == old all and is_permutation(result.listing.names, files)
+
   listing = Listing.new(files)
   var sought = Set<(Size, Search)>()
   reads = collect_uses(all, :reads, listing, edit sought)
