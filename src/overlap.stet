@@ -32,6 +32,7 @@ fn to_symbols(pattern: Pattern, edit blanks: List<Blank>, first: Size) -> List<S
   claim are_numbered(pattern.pieces, result, blanks, first)
 
   var symbols = List<Symbol>()
+  symbols.reserve(pattern.pieces.size)
   for at, piece in pattern.pieces {
     invariant (old blanks).is_prefix_of(blanks)
     invariant are_numbered(pattern.pieces[..at], symbols, blanks, first)
@@ -53,6 +54,7 @@ fn substitute(guess: Guess, symbols: [Symbol]) -> List<Symbol> {
   claim result == substituted(guess, symbols)
 
   var replaced = List<Symbol>()
+  replaced.reserve(symbols.size + 2)
   for at, symbol in symbols {
     invariant replaced == substituted(guess, symbols[..at])
 
