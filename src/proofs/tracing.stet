@@ -12,6 +12,7 @@ spec fn Search.asks_for(self, reading: Size, name: [Char]) -> Bool {
 
 // Whether the write is needed, and all that goes into one of its files has been asked for.
 spec fn Search.has_followed(self, survey: Survey, write: Size, made: List<Char>) -> Bool {
+  opaque
   @found.writes.has(write)
     and (@has_met_circle or every step: Step {
       if step.write == write and step.made == made and step.is_real(survey) {
@@ -197,6 +198,15 @@ proof fn supplying(
     }
   } by {
     unfold last.has_made(survey, job)
+  }
+
+  prove last.ignored == first.ignored
+  prove every name: List<Char> {
+    every write: Size {
+      if has_name(need.forms, name) and may_give(survey, first.ignored, write, need.reading, name) {
+        last.has_followed(survey, write, name)
+      }
+    }
   }
 
   prove last.has_traced(survey, need) by { unfold last.has_traced(survey, need) }
