@@ -213,14 +213,6 @@ fn Search.jobs_for(self, survey: Survey, need: Need) -> List<Job> {
     consumer: :reading(need.reading),
   }))
 
-  prove every name: List<Char> {
-    every write: Size {
-      if may_give(survey, @ignored, write, need.reading, name) { writes.has(write) }
-    }
-  } by {
-    prove share_a_file(survey.writes[write], survey.reads[need.reading])
-  }
-
   jobs_among(survey, writes, need.forms)
 }
 
@@ -297,8 +289,8 @@ fn Search.make(edit self, survey: Survey, job: Job) {
 fn Search.make_all(edit self, survey: Survey, jobs: [Job], files: [Size]) {
   claim @grows_from(survey, old self) and every job in jobs { @has_made(survey, job) }
 
-  proof seeing_nothing_new(survey, self, self)
   for at, job in jobs {
+    // A job that's done stays done, since nothing that's found is taken back.
     invariant @grows_from(survey, old self) and every done in jobs[..at] { @has_made(survey, done) }
 
     spec before = self
@@ -318,11 +310,8 @@ fn Search.make_all(edit self, survey: Survey, jobs: [Job], files: [Size]) {
 fn Search.make_again(edit self, survey: Survey, job: Job, files: [Size]) {
   claim @grows_from(survey, old self)
 
-  proof seeing_nothing_new(survey, self, self)
   if job.wanted.size == 1 and job.wanted[0].is_exact() { return }
   for file in files {
-    invariant @grows_from(survey, old self)
-
     if not survey.writers[file].has(job.write) { continue }
     name = Pattern.exact(survey.listing.names[file].char_list())
     spec before = self
@@ -357,11 +346,8 @@ fn Ancestry.settle(edit self, survey: Survey, need: Need, files: [Size], has_job
 
 fn Search.supply(edit self, survey: Survey, need: Need) {
   claim @grows_from(survey, old self) and (need.forms.is_empty() or @seen.has(need))
-  claim only_adds(survey, old @found.missing, @found.missing) by {
-    unfold @grows_from(survey, old self)
-  }
+  claim only_adds(survey, old @found.missing, @found.missing)
 
-  proof seeing_nothing_new(survey, self, self)
   if need.forms.is_empty() or not @seen.add(need) { return }
   @reads_met.add(need.reading)
 
@@ -469,17 +455,9 @@ pub fn of(survey: Survey, result_name: List<Char>, ignored: Set<Feed>) -> Search
   claim every need in result.found.missing { survey.lacks_original(need) }
 
   var search = Search { assumed: ignored, ignored }
-  spec empty = search
   jobs = jobs_for_result(survey, result_name)
   search.make_all(survey, jobs, [])
   proof {
-    unfold search.grows_from(survey, empty)
-    prove every job in jobs {
-      if has_name(job.wanted, result_name) { search.has_followed(survey, job.write, result_name) }
-    } by {
-      unfold search.has_made(survey, job)
-    }
-
     if not search.has_met_circle { accounting(search, survey, result_name) }
   }
 

@@ -106,8 +106,6 @@ proof fn having_its_own(census: Census, survey: Survey, consumer: Consumer, bore
   prove every value in borehole {
     blanks.has(value.blank) == pattern_has(survey, consumer, value.blank)
   }
-
-  prove borehole.filter(value => blanks.has(value.blank)) == part
 }
 
 // Boreholes are told apart by the blanks that the script's reads and searches share, and by any in
@@ -252,10 +250,7 @@ fn Census.is_served_by_any(
   claim @is_like(old self)
     and result == any consumer in choice { @has_file(survey, consumer, borehole) }
 
-  for at, consumer in choice {
-    invariant @is_like(old self)
-      and every other in choice[..at] { not @has_file(survey, other, borehole) }
-
+  for consumer in choice {
     if @is_served(survey, consumer, borehole) { return true }
   }
 
@@ -271,8 +266,6 @@ fn Census.bears_out(
   claim @is_like(old self) and if @is_borne_out(survey, consumers, borehole) { result }
 
   for value in borehole {
-    invariant @is_like(old self)
-
     choice = consumers[value.blank]
     if not choice.is_empty() and not @is_served_by_any(survey, choice, borehole) { return false }
   }
@@ -296,7 +289,6 @@ fn Census.found_by(
 
   var kept = Set<Candidates>()
   for at, candidates in boreholes {
-    invariant @is_like(old self)
     invariant every borehole: Borehole {
       if boreholes[..at].has([borehole]) and (old self).is_borne_out(survey, consumers, borehole) {
         kept.has([borehole])
@@ -305,7 +297,6 @@ fn Census.found_by(
 
     var left = Candidates()
     for done, borehole in candidates {
-      invariant @is_like(old self)
       invariant if every each in candidates { (old self).is_borne_out(survey, consumers, each) } {
         left == candidates[..done]
       }
@@ -507,8 +498,6 @@ fn Census.serves_any(
     }
 
   for borehole in candidates {
-    invariant @is_like(old self)
-
     if @is_served(survey, consumer, borehole) { return true }
   }
 

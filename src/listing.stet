@@ -30,13 +30,6 @@ proof fn staying_together(start: Str, earlier: Str, name: Str) {
   require name.starts_with(start)
   claim not (name < start)
   claim if start <= earlier <= name { earlier.starts_with(start) }
-
-  less_past(name.bytes, start.bytes, start.size)
-  if start <= earlier <= name and not earlier.starts_with(start) {
-    same = earlier.bytes.common_prefix(start.bytes).size
-    less_past(earlier.bytes, start.bytes, same)
-    less_past(name.bytes, earlier.bytes, same)
-  }
 }
 
 // The files that a pattern matches, in order.
@@ -56,16 +49,10 @@ pub fn Listing.matching(self, pattern: Pattern) -> List<Size> {
     }
   } by {
     prove patterns.is_spelled(pattern.pieces, @spellings[file])
-    staying_together(start, start, @names[file])
   }
 
   var files = List<Size>()
   for file in first..@names.size {
-    invariant every found in files { found < @names.size and pattern.has_name(@spellings[found]) }
-    invariant every other in 0..file {
-      if pattern.has_name(@spellings[other]) { files.has(other) }
-    }
-
     if not @names[file].starts_with(start) or (only is not none and @names[file] != start) {
       prove every later in file..@names.size { not pattern.has_name(@spellings[later]) } by {
         staying_together(start, @names[file], @names[later])

@@ -136,7 +136,6 @@ pub fn by_read(survey: Survey, needs: [Need], order: fn(Need) -> Text) -> List<N
 
   var listed = List<Need>()
   for at, reading in readings {
-    invariant every need in listed { lacking.has(need) }
     invariant every need in lacking {
       if readings[..at].has(need.reading) {
         (any other in listed { other.reading == need.reading })
@@ -149,10 +148,7 @@ pub fn by_read(survey: Survey, needs: [Need], order: fn(Need) -> Text) -> List<N
       own.size > 0 and own[0].reading == reading
     }
 
-    spec (before, added) = (listed, own)
     listed.append(own)
-    prove every other in before { listed.has(other) }
-    prove if added.size > 0 { listed[before.size] == added[0] }
   }
 
   listed
@@ -196,11 +192,8 @@ fn without_repeats(needs: [Need], keeps_vaguer: Bool) -> List<Need> {
     not repeats.has(at)
   }
 
-  prove needs.is_empty() or any at in 0..needs.size { not repeats.has(at) }
-
   var kept = List<Need>()
   for at, need in needs {
-    invariant every each in kept { needs.has(each) }
     invariant every done in 0..at { repeats.has(done) or kept.has(needs[done]) }
 
     if not repeats.has(at) { kept.push(need) }

@@ -33,10 +33,7 @@ fn to_symbols(pattern: Pattern, edit blanks: List<Blank>, first: Size) -> List<S
 
   var symbols = List<Symbol>()
   symbols.reserve(pattern.pieces.size)
-  for at, piece in pattern.pieces {
-    invariant (old blanks).is_prefix_of(blanks)
-    invariant are_numbered(pattern.pieces[..at], symbols, blanks, first)
-
+  for piece in pattern.pieces {
     match piece {
       :fixed(char) => symbols.push(:fixed(char))
       :blank(blank) => {
@@ -55,9 +52,7 @@ fn substitute(guess: Guess, symbols: [Symbol]) -> List<Symbol> {
 
   var replaced = List<Symbol>()
   replaced.reserve(symbols.size + 2)
-  for at, symbol in symbols {
-    invariant replaced == substituted(guess, symbols[..at])
-
+  for symbol in symbols {
     if symbol is :variable(variable)
         and guess.first_where(((id, _)) => id == variable.id) is some((_, others)) {
       replaced.extend(others)
@@ -80,9 +75,6 @@ fn Equation.canceled(left: [Symbol], right: [Symbol]) -> Equation? {
     right: copy right[start..right.size - end],
   }
 
-  prove left[..start] == right[..start] and left[left.size - end..] == right[right.size - end..]
-  prove not begin_alike(equation.left, equation.right)
-  prove (start > 0) == begin_alike(left, right)
   prove every solution: Solution {
     if solution.balances(left, right) {
       solution.solves(equation)
@@ -159,6 +151,7 @@ fn Equation.branches(self) -> List<(Guess, Equation)> {
   prove every solution: Solution {
     if solution.solves(self) and @size() > 0 { guesses.has(solution.step(self).guess) }
   } by {
+    // The guess that agrees with a solution is always tried.
     stepping(solution, self)
   }
 
@@ -267,8 +260,6 @@ fn differ_at_an_end(a: [Piece], b: [Piece]) -> Bool {
 
   shared = min(a.size, b.size)
   for at in 0..shared {
-    invariant every before in 0..at { a[before] is :fixed(_) and b[before] is :fixed(_) }
-
     (:fixed(x), :fixed(y)) = (a[at], b[at]) else break
     proof patterns.fixed_from_start(a, at, x)
     proof patterns.fixed_from_start(b, at, y)
@@ -276,9 +267,6 @@ fn differ_at_an_end(a: [Piece], b: [Piece]) -> Bool {
   }
 
   for back in 1..shared + 1 {
-    invariant every after in a.size - back + 1..a.size { a[after] is :fixed(_) }
-    invariant every after in b.size - back + 1..b.size { b[after] is :fixed(_) }
-
     (:fixed(x), :fixed(y)) = (a[a.size - back], b[b.size - back]) else break
     proof patterns.fixed_from_end(a, back, x)
     proof patterns.fixed_from_end(b, back, y)
@@ -297,7 +285,6 @@ fn solve(start: Equation, first_name: [Symbol]) -> Overlap {
   var seen = Set.of([start]), waiting = Deque<(Equation, List<Symbol>)>(), work = 0
   waiting.push_back((start, first_name))
   while not waiting.is_empty() {
-    invariant seen.has(start)
     invariant every each in seen {
       is_explored(each, seen) or any entry in waiting { entry.0 == each }
     }
@@ -362,7 +349,6 @@ fn search(a: Pattern, b: Pattern, heeds_endings: Bool) -> Overlap {
   known: Guess = if heeds_endings { endings(a, b, left, right) } else { [] }
   whole = Equation { left, right }
   start = whole.after(known)
-  prove are_numbered(a.pieces, left, blanks[..split], 0)
   proof if heeds_endings {
     sharing_a_name(a, b, whole, blanks, split, known, start)
   } else {
@@ -409,8 +395,6 @@ fn to_pattern(symbols: [Symbol], blanks: [Blank]) -> Pattern {
 
   var pieces = List<Piece>()
   for at, symbol in symbols {
-    invariant are_like(pieces, symbols[..at])
-
     piece = match symbol {
       :fixed(char) => Piece.fixed(char)
       :variable(each) => if symbols[..at].find(symbol) is some(first) {

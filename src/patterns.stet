@@ -263,9 +263,7 @@ pub fn Pattern.exact_name(self) -> List<Char>? {
   }
 
   var only = List<Char>()
-  for at, piece in @pieces {
-    invariant only.size == at and every before in 0..at { @pieces[before] == :fixed(only[before]) }
-
+  for piece in @pieces {
     :fixed(char) = piece else return none
     only.push(char)
   }

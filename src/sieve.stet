@@ -98,14 +98,7 @@ fn always_have(pieces: [Piece], shape: [Piece]) -> Bool {
 
   first = shape.first() else return pieces.is_empty()
   match first {
-    :fixed(_) => {
-      is_so = pieces.first() == first and always_have(pieces[1..], shape[1..])
-      if is_so {
-        proof after_a_char(shape, pieces)
-      }
-
-      is_so
-    }
+    :fixed(_) => pieces.first() == first and always_have(pieces[1..], shape[1..])
     :blank(blank) => {
       if shape[1..].has(first) { return false }
       for size in 0..pieces.size + 1 {

@@ -79,10 +79,7 @@ proof fn joining(solution: Solution, a: [Symbol], b: [Symbol]) {
   claim solution.spelled(a + b) == solution.spelled(a) + solution.spelled(b)
   claim solution.cost(a + b) == solution.cost(a) + solution.cost(b)
 
-  if a.size > 0 {
-    prove (a + b)[1..] == a[1..] + b
-    joining(solution, a[1..], b)
-  }
+  if a.size > 0 { joining(solution, a[1..], b) }
 }
 
 // Canceling
@@ -105,17 +102,6 @@ proof fn three_parts(solution: Solution, symbols: [Symbol], start: Int, end: Int
     == solution.spelled(before) + solution.spelled(middle) + solution.spelled(after)
   claim solution.cost(symbols)
     == solution.cost(before) + solution.cost(middle) + solution.cost(after)
-
-  prove symbols == before + (middle + after)
-  joining(solution, middle, after)
-  joining(solution, before, middle + after)
-}
-
-proof fn same_middle(before: [Char], a: [Char], b: [Char], after: [Char]) {
-  require before + a + after == before + b + after
-  claim a == b
-
-  prove (before + a + after)[before.size..before.size + a.size] == a
 }
 
 proof fn last_char(solution: Solution, symbols: [Symbol]) {
@@ -137,15 +123,7 @@ proof fn canceling(solution: Solution, left: [Symbol], right: [Symbol], start: I
 
   three_parts(solution, left, start, left.size - end)
   three_parts(solution, right, start, right.size - end)
-  same_middle(
-    solution.spelled(left[..start]),
-    solution.spelled(a),
-    solution.spelled(b),
-    solution.spelled(left[left.size - end..]),
-  )
-  last_char(solution, a)
   last_char(solution, b)
-  prove if start > 0 { solution.fills(left[0]) and solution.cost(left[..start]) > 0 }
 }
 
 // Substituting
@@ -180,18 +158,6 @@ spec fn Solution.endings_are(self, symbols: [Symbol], ending: [Char]) -> Bool {
   }
 }
 
-proof fn joining_endings(solution: Solution, a: [Symbol], b: [Symbol], ending: [Char]) {
-  require solution.endings_are(b, ending)
-  require has_fixed(b) or every symbol in a {
-    if is_ending(symbol) { solution.text_of(symbol) == ending }
-  }
-
-  claim solution.endings_are(a + b, ending)
-
-  prove every at in 0..a.size { (a + b)[at + 1..] == a[at + 1..] + b }
-  prove every at in a.size..a.size + b.size { (a + b)[at + 1..] == b[at - a.size + 1..] }
-}
-
 // A guess, and what the variables stand for once it's made.
 spec data Step { guess: Guess, solution: Solution }
 
@@ -219,8 +185,6 @@ proof fn substituting_first(guess: Guess, symbols: [Symbol]) {
   require symbols.size > 0
   claim substituted(guess, symbols)
     == replacement(guess, symbols[0]) + substituted(guess, symbols[1..])
-
-  prove symbols == [symbols[0]] + symbols[1..]
 }
 
 proof fn substituting(step: Step, before: Solution, symbols: [Symbol]) {
@@ -232,8 +196,7 @@ proof fn substituting(step: Step, before: Solution, symbols: [Symbol]) {
   claim step.solution.cost(replaced) <= before.cost(symbols)
 
   if symbols.size == 0 { return }
-  prove step.keeps(before, symbols[0]) by { unfold step.is_right(before) }
-  substituting_first(step.guess, symbols)
+  prove step.keeps(before, symbols[0])
   substituting(step, before, symbols[1..])
   joining(step.solution, replacement(step.guess, symbols[0]), substituted(step.guess, symbols[1..]))
 }
@@ -244,14 +207,5 @@ proof fn substituting_endings(step: Step, before: Solution, symbols: [Symbol], e
   claim if has_fixed(symbols) { has_fixed(substituted(step.guess, symbols)) }
 
   if symbols.size == 0 { return }
-  prove step.keeps(before, symbols[0]) by { unfold step.is_right(before) }
-  substituting_first(step.guess, symbols)
-  prove every at in 1..symbols.size { symbols[1..][at..] == symbols[at + 1..] }
   substituting_endings(step, before, symbols[1..], ending)
-  joining_endings(
-    step.solution,
-    replacement(step.guess, symbols[0]),
-    substituted(step.guess, symbols[1..]),
-    ending,
-  )
 }

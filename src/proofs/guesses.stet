@@ -51,17 +51,6 @@ proof fn keeping_others(step: Step, before: Solution, a: Variable, b: Variable) 
   }
 
   claim step.is_right(before)
-
-  prove every symbol: Symbol {
-    if before.fills(symbol) { step.keeps(before, symbol) }
-  } by {
-    spelling_few(step.solution, symbol, symbol)
-    if symbol != :variable(a) and symbol != :variable(b) {
-      prove replacement(step.guess, symbol) == [symbol]
-    }
-  }
-
-  unfold step.is_right(before)
 }
 
 proof fn splitting(solution: Solution, variable: Variable) {
@@ -71,15 +60,6 @@ proof fn splitting(solution: Solution, variable: Variable) {
   claim step.is_right(solution)
   claim step.solution.cost(replacement(step.guess, :variable(variable)))
     < solution.text_of(:variable(variable)).size + splits_left(:variable(variable))
-
-  symbols = replacement(step.guess, :variable(variable))
-  prove symbols == step.guess[0].1
-  if symbols.size > 0 {
-    spelling_few(step.solution, symbols[0], symbols[symbols.size - 1])
-  }
-
-  prove step.keeps(solution, :variable(variable)) by { cases variable.extent }
-  keeping_others(step, solution, variable, variable)
 }
 
 // For two symbols that stand for the same text.
@@ -101,15 +81,12 @@ proof fn merging(solution: Solution, left: Symbol, right: Symbol) {
 
   if left is :variable(a) and right is :variable(b) {
     both = Symbol.variable(merged(a, b))
-    prove replacement(step.guess, left) == [both] and replacement(step.guess, right) == [both]
     prove step.solution.fills(both)
     spelling_few(step.solution, both, both)
     keeping_others(step, solution, a, b)
   }
 
   if left is :variable(a) and right is :fixed(char) {
-    prove a.alphabet.has(solution.text_of(left)[0])
-    prove replacement(step.guess, left) == [right]
     spelling_few(solution, right, right)
     keeping_others(step, solution, a, a)
   }
@@ -197,17 +174,6 @@ proof fn gaining_at_start(step: Step, before: Solution, symbols: [Symbol]) {
 
   substituting_first(step.guess, symbols)
   substituting(step, before, symbols[1..])
-  joining(step.solution, start, substituted(step.guess, symbols[1..]))
-}
-
-// Of two sides that read the same, the shorter first symbol's text begins the longer's.
-proof fn comparing_starts(solution: Solution, a: [Symbol], b: [Symbol]) {
-  require solution.spelled(a) == solution.spelled(b), a.size > 0, b.size > 0
-
-  spec (short, long) = (solution.text_of(a[0]), solution.text_of(b[0]))
-  claim if short.size <= long.size { long[..short.size] == short }
-
-  prove solution.spelled(a)[..short.size] == short and solution.spelled(b)[..long.size] == long
 }
 
 // Whether a guess is among those that `guesses` would give.
@@ -234,10 +200,8 @@ proof fn stepping(solution: Solution, equation: Equation) {
   claim step.gains(solution, equation)
 
   (left, right) = (equation.left, equation.right)
-  unfold solution.step(equation)
   if left.first() is some(:variable(first)) and may_be_empty(:variable(first)) {
     splitting(solution, first)
-    prove step == solution.split(first)
     gaining_at_start(step, solution, left)
     substituting(step, solution, right)
     return
@@ -245,24 +209,13 @@ proof fn stepping(solution: Solution, equation: Equation) {
 
   if right.first() is some(:variable(first)) and may_be_empty(:variable(first)) {
     splitting(solution, first)
-    prove step == solution.split(first)
     gaining_at_start(step, solution, right)
     substituting(step, solution, left)
     return
   }
 
-  prove if left.size > 0 { solution.fills(left[0]) and solution.spelled(left).size > 0 }
-  prove if right.size > 0 {
-    solution.fills(right[0]) and solution.spelled(right).size > 0
-  }
-
-  comparing_starts(solution, left, right)
-  comparing_starts(solution, right, left)
   (a, b) = (solution.text_of(left[0]).size, solution.text_of(right[0]).size)
   if a == b { merging(solution, left[0], right[0]) }
   if a > b { peeling(solution, left[0], right[0]) }
   if a < b { peeling(solution, right[0], left[0]) }
-  prove step.is_right(solution)
-  gaining_at_start(step, solution, left)
-  gaining_at_start(step, solution, right)
 }

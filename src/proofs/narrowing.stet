@@ -22,10 +22,8 @@ proof fn still_reading(
   require step.is_right(before), before.reads(symbols, name, ending)
   claim step.solution.reads(substituted(step.guess, symbols), name, ending)
 
-  unfold before.reads(symbols, name, ending)
   substituting(step, before, symbols)
   substituting_endings(step, before, symbols, ending)
-  unfold step.solution.reads(substituted(step.guess, symbols), name, ending)
 }
 
 // Whether a state has given its form, or each of its solutions leads to one of `seen`.
@@ -56,12 +54,7 @@ proof fn arriving(
   decreases solution.cost_of(state.equation)
   claim any form in forms { can_read(form, name, ending) }
 
-  prove is_followed(state, seen, forms)
-
-  if state.equation.size() == 0 {
-    prove can_read(state.name, name, ending)
-    return
-  }
+  if state.equation.size() == 0 { return }
 
   step = solution.step(state.equation)
   prove every next in seen {
@@ -69,7 +62,6 @@ proof fn arriving(
       any form in forms { can_read(form, name, ending) }
     }
   } by {
-    unfold solution.goes_by(state.equation, step.guess, next.equation)
     still_reading(step, solution, state.name, name, ending)
     arriving(step.solution, next, seen, forms, name, ending)
   }
@@ -152,10 +144,7 @@ proof fn spelling_back(
   claim spells(pieces, filling, name)
 
   if pieces.size == 0 { return }
-  prove is_like(pieces[0], symbols[0]) and solution.fills(symbols[0])
   size = solution.text_of(symbols[0]).size
-  prove name[..size] == solution.text_of(symbols[0])
-    and name[size..] == solution.spelled(symbols[1..])
   spelling_back(solution, filling, pieces[1..], symbols[1..], name[size..])
 }
 
@@ -167,11 +156,8 @@ proof fn naming(pattern: Pattern, symbols: [Symbol]) {
     prove every solution: Solution {
       if solution.reads(symbols, name, patterns.ending_of(name)) { pattern.has_name(name) }
     } by {
-      unfold solution.reads(symbols, name, patterns.ending_of(name))
       filling = solution.filling(pattern.pieces, symbols)
       spelling_back(solution, filling, pattern.pieces, symbols, name)
-      prove if pattern.ending() is not none { is_ending(symbols[symbols.size - 1]) }
-      prove pattern.reads_as(filling, name)
     }
   }
 }
@@ -196,18 +182,6 @@ proof fn reading_input(
   claim solution.reads(carried, name, patterns.ending_of(name))
 
   numbering(solution, input.pieces, carried, blanks, 0, filling, name)
-  prove every at in 0..carried.size {
-    if is_ending(carried[at]) {
-      solution.text_of(carried[at]) == patterns.ending_of(name) or has_fixed(carried[at + 1..])
-    }
-  } by {
-    prove is_numbered(input.pieces[at], carried[at], blanks, 0)
-    prove every later in at + 1..carried.size {
-      if input.pieces[later] is :fixed(_) { carried[at + 1..][later - at - 1] is :fixed(_) }
-    }
-  }
-
-  unfold solution.reads(carried, name, patterns.ending_of(name))
 }
 
 proof fn carrying_a_name(

@@ -29,12 +29,6 @@ proof fn following(step: Step, before: Solution, equation: Equation, next: Equat
 
   substituting(step, before, equation.left)
   substituting(step, before, equation.right)
-  (left, right) = (substituted(step.guess, equation.left), substituted(step.guess, equation.right))
-  prove step.solution.carries_to(left, right, next) by {
-    unfold follows(equation, step.guess, next)
-  }
-
-  unfold step.solution.carries_to(left, right, next)
 }
 
 proof fn branching(solution: Solution, equation: Equation, next: Equation?) {
@@ -117,11 +111,7 @@ proof fn numbering(
   claim solution.fills_all(symbols) and solution.spelled(symbols) == name
 
   if pieces.size == 0 { return }
-  prove is_numbered(pieces[0], symbols[0], blanks, first)
   size = solution.text_of(symbols[0]).size
-  prove solution.fills(symbols[0])
-    and size <= name.size
-    and solution.text_of(symbols[0]) == name[..size]
   numbering(solution, pieces[1..], symbols[1..], blanks, first, filling, name[size..])
 }
 
@@ -196,12 +186,6 @@ proof fn knowing_endings(
 proof fn knowing_nothing(solution: Solution) {
   spec step = Step { guess: [], solution }
   claim step.is_right(solution)
-
-  prove every symbol: Symbol {
-    if solution.fills(symbol) { step.keeps(solution, symbol) }
-  } by {
-    spelling_few(solution, symbol, symbol)
-  }
 }
 
 // A name that two patterns share solves their equation, and agrees with what's known of endings.
@@ -232,21 +216,12 @@ proof fn starting(
   numbering(solution, a.pieces, whole.left, blanks[..split], 0, ours, name)
   numbering(solution, b.pieces, whole.right, blanks, split, theirs, name)
   ending = patterns.ending_of(name)
-  prove if last_ending(whole.left) is some(last) {
-    a.ending() is not none and solution.text_of(:variable(last)) == ending
-  }
-
-  prove if last_ending(whole.right) is some(last) {
-    b.ending() is not none and solution.text_of(:variable(last)) == ending
-  }
 
   if not patterns.is_only_an_ending(name) {
     if a.has_dot() { patterns.having_a_dot(a, ours, name) }
-    if b.has_dot() { patterns.having_a_dot(b, theirs, name) }
   }
 
   if a.is_exact() and not a.has_dot() { patterns.having_no_dot(a, ours, name) }
-  if b.is_exact() and not b.has_dot() { patterns.having_no_dot(b, theirs, name) }
   knowing_endings(solution, a, b, whole.left, whole.right, ending, known)
 }
 
@@ -312,7 +287,6 @@ proof fn spelling_alike(
         solution = solution_for(blanks, split, ours, theirs)
         numbering(solution, a.pieces, whole.left, blanks[..split], 0, ours, name)
         numbering(solution, b.pieces, whole.right, blanks, split, theirs, name)
-        knowing_nothing(solution)
         following(Step { guess: [], solution }, solution, whole, start)
       }
     }

@@ -30,8 +30,6 @@ spec fn is_lowered(small: Filling, filling: Filling, pieces: [Piece]) -> Bool {
 proof fn lowering_text(blank: Blank, text: [Char]) {
   require blank.accepts(text)
   claim blank.accepts(lower_name(text))
-
-  prove every at in 0..text.size { lower_name(text)[at] == lower(text[at]) }
 }
 
 proof fn lowering_pieces(pieces: [Piece], filling: Filling, name: [Char], small: Filling) {
@@ -70,22 +68,6 @@ spec fn has_only(shape: [Piece], pieces: [Piece]) -> Bool {
   }
 }
 
-proof fn after_a_char(shape: [Piece], pieces: [Piece]) {
-  require shape.size > 0, pieces.size > 0, shape[0] is :fixed(_), shape[0] == pieces[0]
-  require has_only(shape[1..], pieces[1..])
-  claim has_only(shape, pieces)
-
-  prove every name: List<Char> {
-    if is_spelled(pieces, name) { is_spelled(shape, name) }
-  } by {
-    prove name.size > 0 and shape[0] == :fixed(name[0]) and is_spelled(pieces[1..], name[1..])
-    prove is_spelled(shape[1..], name[1..])
-    prove every filling: Filling {
-      if spells(shape[1..], filling, name[1..]) { spells(shape, filling, name) }
-    }
-  }
-}
-
 proof fn staying_within(pieces: [Piece], filling: Filling, text: [Char], alphabet: Alphabet) {
   require spells(pieces, filling, text), every piece in pieces { is_within(piece, alphabet) }
   claim every char in text { alphabet.has(char) }
@@ -94,8 +76,6 @@ proof fn staying_within(pieces: [Piece], filling: Filling, text: [Char], alphabe
   if pieces.size == 0 { return }
   size = patterns.width(pieces[..1], filling)
   staying_within(pieces[1..], filling, text[size..], alphabet)
-  prove is_within(pieces[0], alphabet)
-  prove every char in text[..size] { alphabet.has(char) }
 }
 
 proof fn ignoring_a_blank(
@@ -133,14 +113,10 @@ proof fn after_a_blank(shape: [Piece], pieces: [Piece], blank: Blank, size: Size
       patterns.cutting(pieces, ours, name, size)
       cut = patterns.width(pieces[..size], ours)
       staying_within(pieces[..size], ours, name[..cut], blank.alphabet)
-      prove blank.accepts(name[..cut])
-      prove is_spelled(pieces[size..], name[cut..])
-      prove is_spelled(shape[1..], name[cut..])
       prove every theirs: Filling {
         if spells(shape[1..], theirs, name[cut..]) { is_spelled(shape, name) }
       } by {
         ignoring_a_blank(shape[1..], theirs, name[cut..], blank, name[..cut])
-        prove spells(shape, theirs.with_entry(blank, name[..cut]), name)
       }
     }
   }

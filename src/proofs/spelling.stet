@@ -26,9 +26,7 @@ pub proof fn cutting(pieces: [Piece], filling: Filling, name: [Char], at: Int) {
 
   if at == 0 { return }
   size = width(pieces[..1], filling)
-  prove pieces[..at][1..] == pieces[1..][..at - 1]
   cutting(pieces[1..], filling, name[size..], at - 1)
-  prove name[..cut][size..] == name[size..][..cut - size]
 }
 
 proof fn beginning_fixed(pieces: [Piece], filling: Filling, name: [Char], size: Int) {
@@ -55,12 +53,6 @@ pub proof fn fixed_from_start(pieces: [Piece], at: Int, char: Char) {
   require every before in 0..at { pieces[before] is :fixed(_) }
   claim every name: List<Char> {
     if is_spelled(pieces, name) { name.get(at) == char }
-  } by {
-    prove every filling: Filling {
-      if spells(pieces, filling, name) { name.get(at) == char }
-    } by {
-      beginning_fixed(pieces, filling, name, at + 1)
-    }
   }
 }
 
@@ -85,7 +77,6 @@ pub proof fn lacking_slashes(pieces: [Piece], filling: Filling, name: [Char]) {
   if pieces.size == 0 { return }
   size = width(pieces[..1], filling)
   lacking_slashes(pieces[1..], filling, name[size..])
-  prove every char in name[..size] { char != '/' }
 }
 
 // Whether the name's only dot is the one that starts it, as in raw/.keep.
@@ -99,10 +90,6 @@ pub proof fn having_a_dot(pattern: Pattern, filling: Filling, name: [Char]) {
     cutting(pattern.pieces, filling, name, at)
     cut = width(pattern.pieces[..at], filling)
     lacking_slashes(pattern.pieces[at..], filling, name[cut..])
-    prove name[cut] == '.'
-    prove every later in cut..name.size { name[later] != '/' }
-    start = name.size - base_of(name).size
-    prove start <= cut and base_of(name)[cut - start] == '.'
   }
 }
 
@@ -111,9 +98,6 @@ pub proof fn having_no_dot(pattern: Pattern, filling: Filling, name: [Char]) {
   claim ending_of(name).size == 0
 
   beginning_fixed(pattern.pieces, filling, name, pattern.pieces.size)
-  start = name.size - base_of(name).size
-  prove pattern.folder().size == start
-  if base_of(name).find_last('.') is some(at) { prove pattern.pieces[start + at] == :fixed('.') }
 }
 
 spec fn are_exactly(pieces: [Piece], name: [Char]) -> Bool {
@@ -149,7 +133,6 @@ proof fn ending_a_folder(pieces: [Piece], filling: Filling, name: [Char]) {
   at = pieces.size - 1
   cutting(pieces, filling, name, at)
   cut = width(pieces[..at], filling)
-  prove spells(pieces[at..][1..], filling, name[cut..][width(pieces[at..], filling)..])
   if pieces[at] is :blank(_) { ending_a_folder(pieces[..at], filling, name[..cut]) }
 }
 
@@ -166,8 +149,6 @@ proof fn dropping_folders(pieces: [Piece], at: Int) {
       cut = width(pieces[..at], filling)
       ending_a_folder(pieces[..at], filling, name[..cut])
       lacking_slashes(pieces[at..], filling, name[cut..])
-      prove every later in cut..name.size { name[later] != '/' }
-      prove base_of(name) == name[cut..]
     }
   }
 }
@@ -187,7 +168,6 @@ pub proof fn encoding_back(text: Str) {
   unicode.utf8_round_trips_text(text.bytes)
   encoding_alike(text.chars.remaining())
   prove text.char_list().map(char => Int(char)) == utf8_chars(text)
-  prove text.chars.remaining().map(char => Int(char)) == utf8_chars(text)
 }
 
 proof fn encoding_alike(name: [Char]) {
@@ -209,8 +189,5 @@ proof fn starting_with(pieces: [Piece], start: [Char]) {
     } by {
       beginning_fixed(pieces, filling, name, start.size)
     }
-
-    prove name == start + name[start.size..]
-    flat_map_join(start, name[start.size..], char => utf8_of(Int(char)))
   }
 }

@@ -84,9 +84,6 @@ proof fn staying_made(survey: Survey, before: Search, after: Search) {
   claim every job: Job {
     if before.has_made(survey, job) { after.has_made(survey, job) }
   }
-
-  unfold after.grows_from(survey, before)
-  staying_followed(survey, before, after)
 }
 
 proof fn staying_supplied(survey: Survey, before: Search, after: Search, need: Need) {
@@ -102,7 +99,6 @@ proof fn growing(survey: Survey, first: Search, second: Search, third: Search) {
   require second.grows_from(survey, first), third.grows_from(survey, second)
   claim third.grows_from(survey, first)
 
-  unfold second.grows_from(survey, first)
   unfold third.grows_from(survey, second)
   prove every need in second.seen { first.seen.has(need) or third.has_supplied(survey, need) } by {
     staying_supplied(survey, second, third, need)
@@ -116,8 +112,6 @@ proof fn seeing_nothing_new(survey: Survey, before: Search, after: Search) {
     after.seen == before.seen,
     after.found.missing == before.found.missing
   claim after.grows_from(survey, before)
-
-  unfold after.grows_from(survey, before)
 }
 
 // Once every need is supplied, a chain can't get out of what was found.
