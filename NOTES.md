@@ -3,6 +3,7 @@
 ## Open questions
 - **What if a cut such as `name[:-4]` or `name.split(".")[0]` isn't at the last dot of some found name?** The ticket says that an untested ending starts at the last dot, but the script would then read some other file, which would break rule 8. So the last dot is used while the two agree for every found name, and otherwise all such cuts in that script are reported as not worked out.
 - **Do plain files count if their names are used as folders somewhere else,** as with a listing of raw and a read of logs/{name}/a.las? Only if the listing has no folders at all. The ticket says that plain files don't count, but then nothing would be checked. If it finds nothing yet, and another script may make folders there, it's for folders.
+- **Should a script that fills a folder be added to the plan of one that only lists it?** It isn't, since what's found but never opened isn't an input. So if the folder is still empty, and nothing else needs its files, that plan exits with 0 though the listing would find no boreholes.
 - **Is it a circle if a script adds to a folder that an earlier one only lists?** It's taken to be, as it is for a read, so there's no order. `--assume-no-feedback` sets the link aside if the listing has a file that the write doesn't match.
 
 ## Rules that must always hold
