@@ -74,11 +74,16 @@ pub spec fn Ancestry.settles(self, survey: Survey, need: Need) -> Bool {
   }) and (if survey.is_missing(need) returns true { @missing.has(need) })
 }
 
-// Whether it has the step's write, and settles a need that has the step's file among its names.
-spec fn Ancestry.accounts_for(self, survey: Survey, step: Step) -> Bool {
-  @writes.has(step.write) and any need: Need {
-    need.reading == step.reading and has_name(need.forms, step.name) and @settles(survey, need)
-  }
+// Whether it has each write that may give the step its file, and settles a need that has that file
+// among its names.
+spec fn Ancestry.accounts_for(self, survey: Survey, ignored: Set<Feed>, step: Step) -> Bool {
+  @writes.has(step.write)
+    and (every write: Size {
+      if may_give(survey, ignored, write, step.reading, step.name) { @writes.has(write) }
+    })
+    and any need: Need {
+      need.reading == step.reading and has_name(need.forms, step.name) and @settles(survey, need)
+    }
 }
 
 // Whether it accounts for every file that the result is made from, however many scripts lie
@@ -89,9 +94,13 @@ pub spec fn Ancestry.is_complete(
   ignored: Set<Feed>,
   result_name: [Char],
 ) -> Bool {
-  every chain: List<Step> {
+  has_last_writes = every position, write in survey.writes {
+    if write.admits(result_name) { @writes.has(position) }
+  }
+
+  has_last_writes and every chain: List<Step> {
     if is_chain(survey, ignored, result_name, chain) {
-      @accounts_for(survey, chain[chain.size - 1])
+      @accounts_for(survey, ignored, chain[chain.size - 1])
     }
   }
 }

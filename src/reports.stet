@@ -130,6 +130,9 @@ fn need_line(survey: Survey, need: Need) -> Text {
 
 fn need_lines(survey: Survey, needs: [Need]) -> List<Text> {
   claim every need in needs { result.has(need_line(survey, need)) }
+  claim every line in result {
+    any need in needs { line == need_line(survey, need) }
+  }
 
   Set.of(needs.map(need => need_line(survey, need))).keys()
 }

@@ -138,6 +138,24 @@ proof fn following_a_chain(search: Search, survey: Survey, result_name: [Char], 
   }
 }
 
+proof fn reaching_its_writes(search: Search, survey: Survey, step: Step) {
+  require search.asks_for(step.reading, step.name),
+    every need in search.seen { search.has_supplied(survey, need) }
+  claim every write: Size {
+    if may_give(survey, search.ignored, write, step.reading, step.name) {
+      search.found.writes.has(write)
+    }
+  } by {
+    prove every need in search.seen {
+      if need.reading == step.reading and has_name(need.forms, step.name) {
+        search.has_followed(survey, write, step.name)
+      }
+    } by {
+      unfold search.has_traced(survey, need)
+    }
+  }
+}
+
 proof fn accounting(search: Search, survey: Survey, result_name: [Char]) {
   require not search.has_met_circle, every need in search.seen { search.has_supplied(survey, need) }
   require every write in 0..survey.writes.size {
@@ -152,10 +170,11 @@ proof fn accounting(search: Search, survey: Survey, result_name: [Char]) {
 
   prove every chain: List<Step> {
     if is_chain(survey, search.ignored, result_name, chain) {
-      search.found.accounts_for(survey, chain[chain.size - 1])
+      search.found.accounts_for(survey, search.ignored, chain[chain.size - 1])
     }
   } by {
     following_a_chain(search, survey, result_name, chain)
+    reaching_its_writes(search, survey, chain[chain.size - 1])
   }
 }
 
