@@ -306,6 +306,8 @@ fn Search.make_all(edit self, survey: Survey, jobs: [Job], files: [Size]) {
     @make(survey, job)
     spec made = self
     @make_again(survey, job, files)
+
+    // Growth carries over from one call to the next.
     proof {
       growing(survey, before, made, self)
       growing(survey, old self, before, self)

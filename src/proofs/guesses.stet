@@ -79,6 +79,7 @@ proof fn merging(solution: Solution, left: Symbol, right: Symbol) {
   claim step.is_right(solution)
   claim begin_alike(replacement(step.guess, left), replacement(step.guess, right))
 
+  // Two variables become one, and a variable that faces a character becomes that character.
   if left is :variable(a) and right is :variable(b) {
     both = Symbol.variable(merged(a, b))
     prove step.solution.fills(both)

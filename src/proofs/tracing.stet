@@ -145,14 +145,6 @@ proof fn reaching_its_writes(search: Search, survey: Survey, step: Step) {
     if may_give(survey, search.ignored, write, step.reading, step.name) {
       search.found.writes.has(write)
     }
-  } by {
-    prove every need in search.seen {
-      if need.reading == step.reading and has_name(need.forms, step.name) {
-        search.has_followed(survey, write, step.name)
-      }
-    } by {
-      unfold search.has_traced(survey, need)
-    }
   }
 }
 
