@@ -605,3 +605,43 @@ test "a dict of found files is followed by its own keys, and reported if it's as
   expect doubts_in("{start}\nfor h in os.listdir('holes'): open(raw[h])")
     == [`? reads raw/{f}, whose boreholes can't be worked out`]
 }
+
+fn passes(name: Str) -> List<Text> { ["? passes {name} to convert, which may read or write it"] }
+
+test "an unknown function is reported for a name with a space, or whose ending isn't spelled out" {
+  expect found("import os\nfor name in os.listdir('raw'): convert(os.path.join('raw', name))")
+    == passes("raw/*")
+  expect found("convert('core data.xlsx')") == passes("core data.xlsx")
+  expect found("convert('summary.' + input())") == passes("summary.*")
+  expect found(`convert({"out": ["a.csv" if input() else None]})`) == passes("a.csv")
+  expect found("convert('g/cm3', '%.2f', '%s m/s' % input(), '%s/%s' % input())") == []
+}
+
+test "the standard library's rarer ways to use a file are followed or reported" {
+  expect found("import os; os.renames('a', 'b/c')") == ["reads a", "writes b/c"]
+  expect found("from pathlib import Path; Path('done').touch()") == ["writes done"]
+  expect found("from os import *; chdir('raw'); system('sort a > b'); file('a')")
+    == ["reads raw/a", "? calls os.system, which may run code that isn't followed"]
+  expect found("import argparse; argparse.FileType('w')")
+    == ["? calls argparse.FileType, which may read or write a file"]
+  expect found("import commands; commands.getoutput('sort a > b')")
+    == ["? calls commands.getoutput, which may run code that isn't followed"]
+}
+
+test "a table that was mistaken for text is still saved" {
+  expect found("input().join([input(), input()]).to_csv('all.csv')") == ["writes all.csv"]
+}
+
+test "a name that's given to a library's class by way of a subclass is seen" {
+  expect found("import lasio\nclass Log(lasio.LASFile): pass\nLog('a.las')") == ["reads a.las"]
+}
+
+test "an import that may be either of two scripts is reported" {
+  helper = "def export(): open('a.csv', 'w')"
+  sources = [
+    ("a.py", "import tools; tools.export()"),
+    ("lib/tools.py", helper),
+    ("old/tools.py", helper),
+  ]
+  expect describe(sources) == ["? imports tools, which may be lib/tools.py or old/tools.py"]
+}
