@@ -1,0 +1,180 @@
+#!/usr/bin/env python3
+"""Draws scripts from ways to name a file, to use it and to get there, runs them, and compares `scan` with what they did.
+
+Each file that a run opened has to fit a read or a write that's listed, and each of those has to fit such a file.
+An idiom that's marked "may be reported" lets the script be listed as not understood instead.
+"""
+import os
+import random
+import re
+import subprocess
+import sys
+import textwrap
+import types
+from pathlib import Path
+
+# Each sets `name`, and goes on at NEXT.
+NAMES = [
+    "name = 'raw/BH1.las'\nNEXT",
+    "name = 'core data.las'\nNEXT",
+    "name = 'raw/%s.las' % input()\nNEXT",
+    "name = f'summary.{input()}'\nNEXT",
+    "name = 'wet.las' if len(sys.argv) > 1 else 'dry.las'\nNEXT",
+    "for name in glob.glob('raw/*.las'):\n  NEXT",
+    "for each in os.listdir('raw'):\n  name = os.path.join('raw', each)\n  NEXT",
+]
+USES = [
+    "open(name)",
+    "open(name, 'w')",
+    "Path(name).read_text()",
+    "Path(name).touch()",
+    "os.renames(name, 'moved/a')",
+    "os.link(name, name + '.link')",
+    "logging.handlers.RotatingFileHandler(name)",
+    "pandas.read_csv(name).to_csv('out.csv')",
+    "pandas.DataFrame().join([pandas.DataFrame()]).to_csv(name)",
+    "(pandas.DataFrame() + ' m').to_csv(name)",
+    "(pandas.DataFrame() + [1, 2]).to_csv(name)",
+    "class Log(lasio.LASFile): pass\nLog(name)",
+    "copyfile(name, 'copy')",
+    "lasio.LASFile().write(name)  # may be reported",
+    "welly.convert(name)  # may be reported",
+    "welly.convert_all({'logs': [name]})  # may be reported",
+    "os.close(os.open(name, os.O_WRONLY | os.O_CREAT))  # may be reported",
+    "argparse.FileType('w')(name)  # may be reported",
+    "subprocess.getoutput('true')  # may be reported",
+    "getstatusoutput('true')  # may be reported",
+]
+PLACES = [
+    "NEXT",
+    "def main():\n  NEXT\nmain()",
+    "class Job:\n  def run(self):\n    NEXT\nJob().run()",
+]
+START = """import argparse, glob, logging.handlers, os, subprocess, sys
+import lasio, pandas, welly
+from pathlib import Path
+from shutil import *
+from subprocess import *
+os.chdir('{}')
+"""
+
+
+# Stand-ins for the libraries, which open the files that the real ones would.
+
+def library(module, **members):
+    sys.modules[module] = types.SimpleNamespace(**members)
+
+
+class Table:
+    def __init__(self, name=None):
+        if name:
+            open(name)
+
+    def write(self, name):
+        open(name, "w")
+
+    def join(self, _):
+        return self
+
+    to_csv, __add__ = write, join
+
+
+library("pandas", DataFrame=Table, read_csv=Table)
+library("lasio", LASFile=Table)
+library("welly", convert=Table, convert_all=lambda job: [*map(Table, job["logs"])])
+
+used = None  # What the running script has done so far.
+
+
+def note(verb, name):
+    """A file that the script is about to use is made first, if it isn't there."""
+    global used
+    path = Path(os.path.abspath(name))
+    if path.is_relative_to(LAB):
+        so_far, used = used, None
+        path.parent.mkdir(parents=True, exist_ok=True)
+        if verb == "reads":
+            path.touch()
+        used = so_far | {(verb, str(path.relative_to(LAB)))}
+
+
+def watch(event, arguments):
+    match event if used is not None else None, arguments:
+        case "open", [str() | Path() as name, _, flags]:
+            note("writes" if flags & (os.O_WRONLY | os.O_RDWR) else "reads", name)
+        case "os.utime", [name, *_]:
+            note("writes", name)
+        case "os.rename" | "os.link", [source, target, *_]:
+            note("reads", source)
+            note("writes", target)
+            Path(target).unlink(missing_ok=True)
+        case "subprocess.Popen", _:
+            used.add(("runs", "a program"))
+
+
+def run_script(number, code):
+    """What it does in two runs, which take each side of a condition."""
+    global used
+    done = set()
+    for sys.argv in (["script"], ["script", "wet"]):
+        subprocess.run(["rm", "-rf", LAB / str(number)])
+        for name in ["raw/BH1.las"]:
+            (LAB / str(number) / name).parent.mkdir(parents=True)
+            (LAB / str(number) / name).touch()
+        used = set()
+        exec(code, {"input": lambda: "BH1"})
+        done, used = done | used, None
+        os.chdir(LAB)
+    return done
+
+
+def fits(pattern, name):
+    groups = {}
+
+    def blank(match):
+        if match[0] in groups:
+            return f"(?P={groups[match[0]]})"
+        groups[match[0]] = f"g{len(groups)}"
+        return f"(?P<{groups[match[0]]}>{'(.*/)?' if match[0].endswith('/}') else '[^/]*'})"
+
+    return re.fullmatch(re.sub(r"\{.*?\}|(.)", lambda each: re.escape(each[1]) if each[1] else blank(each), pattern), name)
+
+
+def nested(outer, inner):
+    return re.sub(r"^( *)NEXT$", lambda line: textwrap.indent(inner, line[1]), outer, flags=re.MULTILINE)
+
+
+def faults(code, done, listed, is_reported):
+    if is_reported:
+        return [] if "may be reported" in code else ["it's listed as not understood"]
+    matches = {(use, line) for use in done for line in listed if use[0] == line[0] and fits(line[1], use[1])}
+    return [
+        *(f"it {verb} {name}, which isn't listed" for verb, name in done - {use for use, _ in matches}),
+        *(f"it never {verb} {pattern}" for verb, pattern in listed - {line for _, line in matches}),
+    ]
+
+
+random.seed(int(sys.argv[1]) if sys.argv[1:] else 0)
+os.mkdir("lab")
+os.chdir("lab")
+LAB = Path.cwd()
+sys.addaudithook(watch)
+
+# Each way to name a file is tried with each way to use one, somewhere.
+bodies = [nested(random.choice(PLACES), nested(name, use)) for name in NAMES for use in USES]
+codes = [START.format(number) + body for number, body in enumerate(bodies)]
+runs = [run_script(number, code) for number, code in enumerate(codes)]
+for number, code in enumerate(codes):
+    Path(f"{number}.py").write_text(code)
+
+printed = subprocess.run([os.environ["PROGRAM"], "scan", "."], capture_output=True, text=True).stdout
+sections = {title: lines for title, *lines in map(str.splitlines, printed.split("\n\n"))}
+reported = {line.split(".")[0].strip() for line in sections.get("Not understood:", [])}
+
+failures = []
+for number, (body, done) in enumerate(zip(bodies, runs)):
+    listed = {re.match(r"  (\w+) (.*) \(line", line).groups() for line in sections.get(f"{number}.py:", [])}
+    if found := faults(body, done, listed, str(number) in reported):
+        failures.append("\n".join([body, *found]))
+
+sys.exit("\n\n".join([*failures[:5], f"{len(failures)} of {len(bodies)} scripts got a wrong report"]) if failures else 0)
