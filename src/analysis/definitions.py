@@ -66,8 +66,8 @@ class Class:
     def member(self, name):
         return next((each.members[name] for each in self.lineage() if name in each.members), None)
 
-    def has_unknown_base(self):
-        return any(not isinstance(base, Class) for each in self.lineage() for base in each.bases)
+    def unknown_bases(self):
+        return [base for each in self.lineage() for base in each.bases if not isinstance(base, Class)]
 
 
 class Instance:

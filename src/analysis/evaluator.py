@@ -173,6 +173,8 @@ class Evaluator(Flow):
             first = names.pop(0)
             stem = self.sources.find(first, [self.main.folder, self.scope.module.folder, ""])
             module = External(first) if stem is None else self.load(stem)
+            if stem is None and (stems := self.sources.namesakes(first)):
+                self.trace.doubt(f"imports {first}, which may be {' or '.join(map(self.sources.script_of, stems))}")
         for name in names:
             module = self.attribute(module, name)
         return module
@@ -425,12 +427,14 @@ class Evaluator(Flow):
             # The arguments of a dataclass or a NamedTuple are its fields.
             fields = [name for each in reversed(kind.lineage()) for name in each.fields]
             instance.fields.variables.update([*zip(dict.fromkeys(fields), arguments.positional), *arguments.named.items()])
+            for base in [] if fields else kind.unknown_bases():
+                self.call(base, arguments)
             if kind.member("__post_init__"):
                 self.call_method(instance, "__post_init__", Arguments([], {}))
         # Python itself calls some methods, and a library's base class may call any.
         for each in kind.lineage():
             for name, member in each.members.items():
-                if isinstance(member, Function) and (name.startswith("__") or kind.has_unknown_base()):
+                if isinstance(member, Function) and (name.startswith("__") or kind.unknown_bases()):
                     self.maybe_called.append(Method(member, instance))
         return instance
 

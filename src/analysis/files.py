@@ -1,8 +1,8 @@
 """Which calls read and write files."""
 import re
 
-from . import paths
-from .values import NONE, Items, OpenFile, Text, Unknown, literal, text
+from . import paths, searches
+from .values import NONE, OpenFile, Text, Unknown, literal, text
 
 NAME_KEYWORDS = (
     "file", "fname", "filename", "file_name", "name", "path", "fp", "io", "filepath_or_buffer", "path_or_buf",
@@ -38,7 +38,8 @@ WRITERS = {
     "imwrite",
 }
 COPIERS = {"shutil.copy", "shutil.copy2", "shutil.move"}
-RENAMERS = {"shutil.copyfile", "os.rename", "os.replace"}
+RENAMERS = {"shutil.copyfile", "os.rename", "os.renames", "os.replace", "os.link"}
+LOGGERS = re.compile(r"logging\.(basicConfig|(handlers\.)?\w*FileHandler)")
 
 # These add their extension to a name that lacks it.
 ADDED_EXTENSIONS = {"numpy.save": ".npy", "numpy.savez": ".npz", "numpy.savez_compressed": ".npz"}
@@ -47,18 +48,24 @@ ADDED_EXTENSIONS = {"numpy.save": ".npy", "numpy.savez": ".npz", "numpy.savez_co
 STREAM_LIBRARIES = {"json", "pickle", "cPickle", "marshal", "yaml", "tomllib", "csv"}
 
 RUNS_CODE = re.compile(
-    r"subprocess\.(run|call|check_call|check_output|Popen)|os\.(system|popen|exec\w+|spawn\w+)|runpy\.\w+"
+    r"subprocess\.(run|call|check_call|check_output|Popen)|(subprocess|commands)\.get(status)?output"
+    r"|(os|popen2)\.popen\d?|os\.(system|startfile|exec[lv]\w*|(posix_)?spawn\w*)|runpy\.run_\w+|imp\.load_\w+"
     r"|exec|execfile|eval|globals|__import__|importlib\.import_module"
 )
+
+# These are sure to use a file, but which one or how isn't followed.
+UNFOLLOWED = {"os.open", "os.symlink", "os.truncate", ".symlink_to", ".hardlink_to", "argparse.FileType", "click.File"}
 COPIES_FOLDERS = {"copytree", "extractall", "unpack_archive", "make_archive"}
 
 # Calls that are often given a file's name, and don't use what's in the file.
 HARMLESS = re.compile(
     r"(os|sys|re|fnmatch|logging|warnings|argparse)\..*|(.*\.)?("
     r"print|isinstance|repr|exit|debug|info|warning|error|exception|get|endswith|startswith|find|index"
-    r"|match|search|append|remove|title|suptitle|[xy]label|set_\w+|writerow|\w*Error|Exception)"
+    r"|match|search|append|remove|rmtree|title|suptitle|[xy]label|set_\w+|writerow|\w*Error|Exception)"
 )
-FILE_NAME = re.compile(r"(\S*|.*/.*)[^\s.]\.[A-Za-z]\w{0,6}")
+
+# With * for each blank, a name has an extension, or else it ends with a blank that's an extension or is in a folder.
+FILE_NAME = re.compile(r".*[^\s.]\.([A-Za-z]\w{0,7}|7z)|\S*\w(\*?\.|/\S*)\*")
 
 
 def open_file(trace, name, mode):
@@ -100,6 +107,16 @@ def uses_files(function):
     return is_reader(function) or function in OPENERS or function.rpartition(".")[2] in WRITERS
 
 
+def is_file_method(name):
+    return name in READERS or name in WRITERS or f".{name}" in UNFOLLOWED
+
+
+def is_listed(function):
+    """Whether a function is known here by its full name."""
+    tables = [OPENERS, LOADERS, COPIERS, RENAMERS, ADDED_EXTENSIONS]
+    return any(function in table for table in tables) or RUNS_CODE.fullmatch(function) is not None
+
+
 def call(trace, function, arguments):
     """Records a call to a library's function, or to a method of something unknown, whose name starts with a dot."""
     short_name = function.rpartition(".")[2]
@@ -107,7 +124,7 @@ def call(trace, function, arguments):
     if function in OPENERS:
         opened = open_file(trace, name or Unknown("file"), arguments.get(1, "mode") or text(OPENERS[function]))
         return Unknown("archive") if function in ARCHIVES else opened
-    if function in ("logging.basicConfig", "logging.FileHandler"):
+    if LOGGERS.fullmatch(function):
         trace.write(name or NONE, replaces=False)
         return NONE
     if function in COPIERS | RENAMERS:
@@ -123,6 +140,8 @@ def call(trace, function, arguments):
         trace.write(written_name(function, name, arguments), replaces="mode" not in arguments.named)
     elif RUNS_CODE.fullmatch(function):
         trace.doubt(f"calls {function}, which may run code that isn't followed")
+    elif function in UNFOLLOWED:
+        trace.doubt(f"calls {function.lstrip('.')}, which may read or write a file")
     elif short_name in COPIES_FOLDERS:
         trace.doubt(f"calls {short_name}, which may write many files")
     else:
@@ -132,14 +151,19 @@ def call(trace, function, arguments):
     return Unknown(short_name)
 
 
+def is_file_name(value):
+    shown = searches.outline(value)
+    match value.parts:
+        case [*_, Unknown() as last] if "/" in shown and searches.ends_name(last):
+            return True
+    return FILE_NAME.fullmatch(shown) is not None
+
+
 def doubt_file_names(trace, function, arguments):
-    values = arguments.values()
-    for value in [*values, *(item for each in values if isinstance(each, Items) for item in each.items)]:
-        if isinstance(value, Text):
-            shown = "".join(part if isinstance(part, str) else "*" for part in value.parts)
-            if FILE_NAME.fullmatch(shown):
-                shown = shown.removeprefix(paths.TOP + "/")
-                trace.doubt(f"passes {shown} to {function}, which may read or write it")
+    for value in arguments.contents():
+        if isinstance(value, Text) and is_file_name(value):
+            shown = searches.outline(value).removeprefix(paths.TOP + "/")
+            trace.doubt(f"passes {shown} to {function}, which may read or write it")
 
 
 def call_path_method(trace, path, name, arguments):
@@ -152,6 +176,9 @@ def call_path_method(trace, path, name, arguments):
             return Unknown("contents")
         case "write_text" | "write_bytes", _:
             trace.write(path)
+            return NONE
+        case "touch", _ if isinstance(path, Text):
+            trace.write(path, replaces=False)
             return NONE
         case "rename" | "replace", [target] if isinstance(path, Text):
             return copy_file(trace, path, target, may_be_folder=False)

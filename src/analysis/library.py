@@ -218,7 +218,8 @@ def fits(model, arguments):
 
 def unbound(name, star_imports):
     """A name that the script never assigns is built in, or came from `from module import *`."""
-    known = (f"{module}.{name}" for module in star_imports if f"{module}.{name}" in MODELS)
+    full_names = [f"{module}.{name}" for module in star_imports]
+    known = (each for each in full_names if each in MODELS or each == "os.chdir" or files.is_listed(each))
     return External(next(known, name))
 
 
@@ -289,6 +290,9 @@ def call_path_method(trace, path, name, arguments):
 
 
 def call_method(trace, receiver, name, arguments):
+    # A sum such as table + " m" is taken for text, but no text or list has such a method.
+    if isinstance(receiver, (Text, Items)) and files.is_file_method(name):
+        receiver = Unknown("value", sources=[receiver])
     if isinstance(receiver, (Items, Mapping)):
         return containers.call_method(receiver, name, arguments)
     if name == "join":

@@ -71,5 +71,9 @@ class Sources:
             if stem in self.packages and name not in LIBRARIES:
                 return stem
         # Scripts add to sys.path in too many ways to follow, so a name that's unique is found wherever it is.
-        stems = self.stems_by_name.get(name, [])
-        return stems[0] if len(stems) == 1 and name not in LIBRARIES else None
+        stems = self.namesakes(name)
+        return stems[0] if len(stems) == 1 else None
+
+    def namesakes(self, name):
+        """The stems of the modules that have this name, anywhere in the folder."""
+        return [] if name in LIBRARIES else self.stems_by_name.get(name, [])

@@ -124,6 +124,17 @@ class Arguments:
     def values(self):
         return [*self.positional, *self.named.values()]
 
+    def contents(self):
+        """The values, and all that's in their options, lists and dicts."""
+        found = list(dict.fromkeys(self.values()))
+        seen = set(found)
+        for value in found:
+            inner = members(value)
+            budget.spend(len(inner) // 16)
+            found += [each for each in dict.fromkeys(inner) if each not in seen]
+            seen.update(inner)
+        return found
+
     def for_each(self, function):
         """Calls the function with each combination of the arguments' options."""
         count = len(self.positional)
@@ -182,6 +193,15 @@ def known_of(value):
 
 def options(value):
     return value.options if isinstance(value, Choice) else (value,)
+
+
+def members(value):
+    match value:
+        case Choice(options=inner) | Items(items=inner):
+            return inner
+        case Mapping():
+            return value.entries.values()
+    return ()
 
 
 def set_options(value):
