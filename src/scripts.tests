@@ -645,3 +645,15 @@ test "an import that may be either of two scripts is reported" {
   ]
   expect describe(sources) == ["? imports tools, which may be lib/tools.py or old/tools.py"]
 }
+
+test "to put a file in an archive is to read it" {
+  expect found("import zipfile; zipfile.ZipFile('a.zip', 'w').write('raw/a.las')")
+    == ["writes a.zip", "reads raw/a.las"]
+}
+
+test "only a mode that writes makes a write" {
+  expect found("open('a.csv', '{each("U", "Ub", "br", "tr")}')") == ["reads a.csv"]
+  expect found("import tarfile; tarfile.open('a.txz', 'r:xz')") == ["reads a.txz"]
+  expect found("import pandas; pandas.ExcelFile('a.xlsx', 'openpyxl')") == ["reads a.xlsx"]
+  expect found("import xlsxwriter; xlsxwriter.Workbook('a.xlsx', \{})") == ["writes a.xlsx"]
+}
