@@ -7,6 +7,7 @@ An idiom that's marked "may be reported" lets the script be listed as not unders
 import os
 import random
 import re
+import shutil
 import subprocess
 import sys
 import textwrap
@@ -25,7 +26,12 @@ NAMES = [
 ]
 USES = [
     "open(name)",
-    "open(name, 'w')",
+    *(f"open(name, '{mode}')" for mode in ["r", "rb", "br", "tr", "U", "rU", "w", "bw", "a", "ta"]),
+    "zipfile.ZipFile('all.zip', 'w').write(name)",
+    "with tarfile.open('all.tar', 'w') as archive: archive.add(name)  # may be reported",
+    "with tarfile.open('all.tar', 'w') as archive: archive.add('raw')  # may be reported",
+    "pandas.ExcelFile(name, 'openpyxl')",
+    "xlsxwriter.Workbook(name, {'in_memory': True})",
     "Path(name).read_text()",
     "Path(name).touch()",
     "os.renames(name, 'moved/a')",
@@ -50,8 +56,9 @@ PLACES = [
     "def main():\n  NEXT\nmain()",
     "class Job:\n  def run(self):\n    NEXT\nJob().run()",
 ]
-START = """import argparse, glob, logging.handlers, os, subprocess, sys
-import lasio, pandas, welly
+FILES = ["raw/BH1.las", "core data.las", "summary.BH1", "wet.las", "dry.las"]
+START = """import argparse, glob, logging.handlers, os, subprocess, sys, tarfile, zipfile
+import lasio, pandas, welly, xlsxwriter
 from pathlib import Path
 from shutil import *
 from subprocess import *
@@ -79,7 +86,12 @@ class Table:
     to_csv, __add__ = write, join
 
 
-library("pandas", DataFrame=Table, read_csv=Table)
+def open_as_python2(name, mode="r"):
+    return open(name, mode.replace("U", "") or "r")
+
+
+library("pandas", DataFrame=Table, read_csv=Table, ExcelFile=lambda name, _: open(name))
+library("xlsxwriter", Workbook=lambda name, _: open(name, "w"))
 library("lasio", LASFile=Table)
 library("welly", convert=Table, convert_all=lambda job: [*map(Table, job["logs"])])
 
@@ -117,12 +129,12 @@ def run_script(number, code):
     global used
     done = set()
     for sys.argv in (["script"], ["script", "wet"]):
-        subprocess.run(["rm", "-rf", LAB / str(number)])
-        for name in ["raw/BH1.las"]:
-            (LAB / str(number) / name).parent.mkdir(parents=True)
+        shutil.rmtree(LAB / str(number), ignore_errors=True)
+        for name in FILES:
+            (LAB / str(number) / name).parent.mkdir(parents=True, exist_ok=True)
             (LAB / str(number) / name).touch()
         used = set()
-        exec(code, {"input": lambda: "BH1"})
+        exec(code, {"input": lambda: "BH1", "open": open_as_python2})
         done, used = done | used, None
         os.chdir(LAB)
     return done
