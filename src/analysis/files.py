@@ -22,6 +22,11 @@ OPENERS = {
     **dict.fromkeys(["pandas.ExcelWriter", "xlsxwriter.Workbook", "matplotlib.backends.backend_pdf.PdfPages"], "w"),
 }
 
+# What follows the name in these isn't a mode.
+MODE_BY_NAME_ONLY = {
+    "pandas.ExcelFile", "pandas.ExcelWriter", "xlsxwriter.Workbook", "matplotlib.backends.backend_pdf.PdfPages",
+}
+
 # What these open has methods that use other files.
 ARCHIVES = {"tarfile.open", "zipfile.ZipFile"}
 LOADERS = {"PIL.Image.open", "Image.open", "lasio.read", "lasio.LASFile"}
@@ -68,12 +73,17 @@ HARMLESS = re.compile(
 FILE_NAME = re.compile(r".*[^\s.]\.([A-Za-z]\w{0,7}|7z)|\S*\w(\*?\.|/\S*)\*")
 
 
+class Archive(Unknown):
+    """An open zip or tar file."""
+
+
 def open_file(trace, name, mode):
-    letters = literal(mode)
-    if letters is None or letters.startswith("r"):
+    """A mode's letters may be in any order, and an archive's are followed by its compression, as in r:xz."""
+    letters = set("r+" if literal(mode) is None else re.split("[:|]", literal(mode))[0])
+    if not letters & set("wxa"):
         trace.read(name)
-    if letters is None or not letters.startswith("r") or "+" in letters:
-        trace.write(name, replaces=letters is not None and letters.startswith(("w", "x")))
+    if letters & set("wxa+"):
+        trace.write(name, replaces=bool(letters & set("wx")))
     return OpenFile()
 
 
@@ -122,8 +132,9 @@ def call(trace, function, arguments):
     short_name = function.rpartition(".")[2]
     name = arguments.get(0, *NAME_KEYWORDS, None)
     if function in OPENERS:
-        opened = open_file(trace, name or Unknown("file"), arguments.get(1, "mode") or text(OPENERS[function]))
-        return Unknown("archive") if function in ARCHIVES else opened
+        mode = arguments.named.get("mode") if function in MODE_BY_NAME_ONLY else arguments.get(1, "mode")
+        opened = open_file(trace, name or Unknown("file"), mode or text(OPENERS[function]))
+        return Archive("archive") if function in ARCHIVES else opened
     if LOGGERS.fullmatch(function):
         trace.write(name or NONE, replaces=False)
         return NONE
@@ -164,6 +175,17 @@ def doubt_file_names(trace, function, arguments):
         if isinstance(value, Text) and is_file_name(value):
             shown = searches.outline(value).removeprefix(paths.TOP + "/")
             trace.doubt(f"passes {shown} to {function}, which may read or write it")
+
+
+def call_archive_method(trace, name, arguments):
+    """Returns None if it isn't a method that puts files in the archive."""
+    if name == "write":
+        trace.read(arguments.get(0, "filename") or Unknown("file"))
+    elif name == "add":
+        trace.doubt("calls add, which may read many files")
+    else:
+        return None
+    return NONE
 
 
 def call_path_method(trace, path, name, arguments):

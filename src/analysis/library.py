@@ -301,6 +301,8 @@ def call_method(trace, receiver, name, arguments):
 
 
 def call_method_with_options_chosen(trace, receiver, name, arguments):
+    if isinstance(receiver, files.Archive) and (result := files.call_archive_method(trace, name, arguments)):
+        return result
     if isinstance(receiver, (Text, Unknown)):
         if result := (
             conditions.call_method(trace, receiver, name, arguments)
