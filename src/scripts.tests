@@ -657,3 +657,30 @@ test "only a mode that writes makes a write" {
   expect found("import pandas; pandas.ExcelFile('a.xlsx', 'openpyxl')") == ["reads a.xlsx"]
   expect found("import xlsxwriter; xlsxwriter.Workbook('a.xlsx', \{})") == ["writes a.xlsx"]
 }
+
+test "what one of the script's own decorators does is followed" {
+  code = """
+    import functools
+    def saved(function):
+        @functools.wraps(function)
+        def wrapper(hole): open("out/" + hole, "w").write(function(hole))
+        return wrapper
+    @saved
+    def load(hole): return open("raw/" + hole).read()
+    load(input())
+    """
+
+  expect found(code) == [`writes out/{hole}`, `reads raw/{hole}`]
+}
+
+test "a function is followed however it's passed on or looked up" {
+  call = each(
+    `fire.Fire({"export": export})`,
+    "pool.map(Job, input())",
+    "getattr(sys.modules[__name__], input())()",
+    "locals()[input()]()",
+  )
+
+  start = "import sys\ndef export(): open('a', 'w')\nclass Job:\n  def __init__(self, _): export()"
+  expect found("{start}\n{call}") == ["writes a"]
+}
