@@ -55,10 +55,18 @@ PLACES = [
     "NEXT",
     "def main():\n  NEXT\nmain()",
     "class Job:\n  def run(self):\n    NEXT\nJob().run()",
+    "def first(function):\n  def wrapper():\n    NEXT\n    function()\n  return wrapper\n@first\ndef main(): pass\nmain()",
+    "def timed(function):\n  @functools.wraps(function)\n  def wrapper(*given): return function(*given)\n  return wrapper\n"
+    "class Job:\n  @timed\n  def run(self):\n    NEXT\nJob().run()",
+    "@functools.cache\ndef main():\n  NEXT\nmain()",
+    "def main():\n  NEXT\nfire.Fire({'run': main})",
+    "class Job:\n  def run(self):\n    NEXT\nfire.Fire(Job)",
+    "class Job:\n  def __init__(self, _):\n    NEXT\nlist(map(Job, [1]))",
+    "def main():\n  NEXT\nlocals()[''.join(reversed('niam'))]()",
 ]
 FILES = ["raw/BH1.las", "core data.las", "summary.BH1", "wet.las", "dry.las"]
-START = """import argparse, glob, logging.handlers, os, subprocess, sys, tarfile, zipfile
-import lasio, pandas, welly, xlsxwriter
+START = """import argparse, functools, glob, logging.handlers, os, subprocess, sys, tarfile, zipfile
+import fire, lasio, pandas, welly, xlsxwriter
 from pathlib import Path
 from shutil import *
 from subprocess import *
@@ -92,6 +100,7 @@ def open_as_python2(name, mode="r"):
 
 library("pandas", DataFrame=Table, read_csv=Table, ExcelFile=lambda name, _: open(name))
 library("xlsxwriter", Workbook=lambda name, _: open(name, "w"))
+library("fire", Fire=lambda commands: commands["run"]() if isinstance(commands, dict) else commands().run())
 library("lasio", LASFile=Table)
 library("welly", convert=Table, convert_all=lambda job: [*map(Table, job["logs"])])
 
