@@ -25,6 +25,12 @@ class Scope:
         self.variables[name] = any_of([self.variables.get(name, value), value])
 
 
+class ClassScope(Scope):
+    def __init__(self, parent):
+        super().__init__(parent)
+        self.functions = []  # Those that are defined in it, before any decorator replaces them.
+
+
 class Function:
     def __init__(self, node, scope, defaults, decorators):
         self.node = node
@@ -48,7 +54,9 @@ class Function:
         if declared.vararg:
             values[declared.vararg.arg] = Items(arguments.positional[len(positional):])
         if declared.kwarg:
-            values[declared.kwarg.arg] = Mapping((text(name), value) for name, value in named.items())
+            # A wrapper that passes these on hides the same arguments from the function that it calls.
+            hidden = [(Unknown("key"), Unknown("value", sources=[self.unseen]))] * has_more
+            values[declared.kwarg.arg] = Mapping([*((text(name), value) for name, value in named.items()), *hidden])
         return values
 
 

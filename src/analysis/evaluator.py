@@ -5,7 +5,8 @@ from dataclasses import dataclass, field
 
 from . import budget, conditions, containers, files, library, operators, paths, strings
 from .definitions import (
-    Class, Function, Instance, Method, Scope, counted_fields, defaults_of, field_name, names_assigned_from_afar,
+    Class, ClassScope, Function, Instance, Method, Scope, counted_fields, defaults_of, field_name,
+    names_assigned_from_afar,
 )
 from .flow import Flow, Jumps
 from .modules import Module, Sources, parse
@@ -17,6 +18,7 @@ from .values import (
 
 EXITS = {External(name) for name in ("exit", "quit", "sys.exit", "os._exit")}
 STATIC_METHOD, CLASS_METHOD, PROPERTY = map(External, ("staticmethod", "classmethod", "property"))
+WRAPS = External("functools.wraps(...)")  # A decorator that leaves a function as it is.
 
 # The arguments of a call that can't be seen, as when a library makes it.
 HIDDEN = Arguments([], {None: External("arguments")})
@@ -258,6 +260,9 @@ class Evaluator(Flow):
         return self.field(node, for_each(lambda owner: self.attribute(owner, node.attr), self.visit(node.value)))
 
     def attribute(self, owner, name):
+        if (owner, name) == (External("sys"), "modules"):
+            modules = [self.main, *self.modules.values()]
+            return Mapping((module.variables["__name__"], module) for module in modules)
         if isinstance(owner, External):
             return self.from_libraries.setdefault((owner, name), library.attribute(owner, name))
         if isinstance(owner, Text) and (result := paths.attribute(owner, name)):
@@ -288,24 +293,41 @@ class Evaluator(Flow):
 
     def visit_Lambda(self, node):
         defaults = {name: self.visit(default) for name, default in defaults_of(node)}
-        return Function(node, self.scope, defaults, [self.visit(each) for each in getattr(node, "decorator_list", [])])
+        decorators = [self.visit(each) for each in getattr(node, "decorator_list", [])]
+        function = Function(node, self.scope, defaults, decorators)
+        if isinstance(self.scope, ClassScope):
+            self.scope.functions.append(function)
+        return function
 
     def visit_FunctionDef(self, node):
-        self.variables[node.name] = function = self.visit_Lambda(node)
-        if self.scope.module is self.main and set(function.decorators) - {STATIC_METHOD, CLASS_METHOD, PROPERTY}:
-            self.maybe_called.append(function)
+        function = self.visit_Lambda(node)
+        self.variables[node.name] = decorated = self.decorated(function)
+        if self.scope.module is self.main and set(function.decorators) - {STATIC_METHOD, CLASS_METHOD, PROPERTY, WRAPS}:
+            self.may_call([decorated, function])
+
+    def decorated(self, function):
+        """Applies the script's own decorators. A library's is taken to leave a function as it is."""
+        result = function
+        for decorator in reversed(function.decorators):
+            if isinstance(decorator, (Function, Method, Class, Instance)):
+                wrapper = self.call(decorator, Arguments([result], {}))
+                if isinstance(wrapper, Function if isinstance(self.scope, ClassScope) else (Function, Instance)):
+                    result = wrapper
+        if isinstance(result, Function) and result is not function:
+            result.decorators = result.decorators + function.decorators
+        return result
 
     visit_AsyncFunctionDef = visit_FunctionDef
 
     def visit_ClassDef(self, node):
         bases = [base for base in map(self.visit, node.bases) if base != External("object")]
-        outer, self.scope = self.scope, Scope(self.scope)
+        outer, self.scope = self.scope, ClassScope(self.scope)
         self.run(node.body)
         fields = [ast.unparse(each.target) for each in node.body if isinstance(each, ast.AnnAssign)]
-        kind, self.scope = Class(self.variables, bases, fields), outer
-        for member in kind.members.values():
-            if isinstance(member, Function) and member.scope.parent is outer:
-                member.scope, member.owner = outer, kind
+        kind = Class(self.variables, bases, fields)
+        for function in self.scope.functions:
+            function.scope, function.owner = outer, kind
+        self.scope = outer
         self.variables[node.name] = kind
 
     def visit_Global(self, node):
@@ -384,10 +406,17 @@ class Evaluator(Flow):
                     return Instance(Class({}, self.frame.function.owner.bases), receiver.fields)
             case External("getattr") if len(arguments.positional) > 1:
                 return self.look_up(*arguments.positional[:2])
+            case External("locals" | "vars") if not arguments.values():
+                return Mapping((text(name), value) for name, value in self.variables.items())
+            case External("functools.wraps"):
+                return WRAPS
+            case External(WRAPS.name | "functools.update_wrapper") if arguments.positional:
+                return arguments.positional[0]
             case External(name):
                 self.is_reachable &= function not in EXITS
                 return self.call_back(name, arguments) or library.call_function(self.trace, name, arguments)
             case Unknown():
+                self.may_call(function.sources)
                 receiver = Unknown("value", sources=[function, *function.sources])
                 return self.call_method(receiver, function.label, arguments)
         return Unknown("value")
@@ -447,6 +476,16 @@ class Evaluator(Flow):
         kinds = owner.kind.lineage() if isinstance(owner, Instance) else []
         return any_of(self.attribute(owner, member) for kind in kinds for member in kind.members)
 
+    def may_call(self, values):
+        """Those that are functions or classes are followed at the end, unless something has called them by then."""
+        for value in values:
+            if isinstance(value, (Function, Method)):
+                self.maybe_called.append(value)
+            elif isinstance(value, Class):
+                instance, names = Instance(value), [name for each in value.lineage() for name in each.members]
+                methods = filter(lambda each: isinstance(each, Function), map(value.member, ["__init__", *names]))
+                self.maybe_called += [Method(method, instance) for method in methods]
+
     def call_back(self, name, arguments, *receiver):
         """Follows the script's functions that are passed to a library. Returns a result only for a map or a filter."""
         functions = [
@@ -455,6 +494,8 @@ class Evaluator(Flow):
             for option in options(value)
             if isinstance(option, (Function, Method)) or (isinstance(option, External) and files.uses_files(option.name))
         ]
+        if name not in ("isinstance", "issubclass", "super"):
+            self.may_call(arguments.contents())
         # A function may also have been wrapped by an earlier call, as by functools.partial.
         given = [*receiver, *arguments.values()]
         wrapped = [source for value in given if isinstance(value, Unknown) for source in value.sources]
@@ -464,7 +505,7 @@ class Evaluator(Flow):
                 getattr(each, "function", each).unseen.items += given
         with self.trace.branch():
             match name.rpartition(".")[2], arguments.positional:
-                case "map" | "imap" | "imap_unordered", [Function() | Method() | External() as function, values]:
+                case "map" | "imap" | "imap_unordered", [Function() | Method() | Class() | External() as function, values]:
                     return containers.mapped(values, lambda item: self.call(function, Arguments([item], {})))
                 case "filter", [Function() | Method() | External() as test, values]:
                     def kept(item):
