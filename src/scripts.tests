@@ -684,3 +684,40 @@ test "a function is followed however it's passed on or looked up" {
   start = "import sys\ndef export(): open('a', 'w')\nclass Job:\n  def __init__(self, _): export()"
   expect found("{start}\n{call}") == ["writes a"]
 }
+
+test "a with statement may change the folder until it ends" {
+  manager = each(
+    "from contextlib import chdir as inside",
+    "@contextlib.contextmanager\ndef inside(path):\n  old = os.getcwd(); os.chdir(path)\n  try: yield\n  finally: os.chdir(old)",
+    "class inside:\n  def __init__(self, path): self.path, self.old = path, os.getcwd()\n"
+      + "  def __enter__(self): os.chdir(self.path)\n  def __exit__(self, *_): os.chdir(self.old)",
+  )
+
+  expect found("import contextlib, os\n{manager}\nwith inside('out'): open('a', 'w')\nopen('b')")
+    == ["writes out/a", "reads b"]
+}
+
+test "a Path has no slash at its end, and is never empty" {
+  expect name_of(`"out/%s.csv" % next(Path("holes").glob("*/")).name`) == `out/{*}.csv`
+  expect name_of(`str(Path("raw/")) + "_old/a"`) == "raw_old/a"
+  expect name_of(`"%s/b.csv" % Path("a.csv").parent`) == "b.csv"
+}
+
+test "a listed name may have its extension already" {
+  expect found("import numpy, os\nfor n in os.listdir('raw'): numpy.save('out/' + n, 1)")
+    == [`writes out/{n}`, `writes out/{n}.npy`]
+}
+
+test "a copy's target may be a file or a folder, unless its name tells which" {
+  expect found("import shutil; h = input(); shutil.copy(f'raw/\{h}.csv', 'holes/' + h)")
+    == [`reads raw/{h}.csv`, `writes holes/{h}`, `writes holes/{h}/{h}.csv`]
+  expect found("import shutil; shutil.move('partial', 'final')")
+    == ["reads partial", "writes final", "writes final/partial"]
+}
+
+test "a name is kept if it's assigned partway through a try, or added to a caller's list" {
+  expect found("name = 'a'\ntry: name = 'b'; check(); name = 'c'\nexcept OSError: open(name)")
+    == ["reads a", "reads b", "reads c"]
+  expect found("def add(names): names += ['b']\nnames = ['a']; add(names)\nfor n in names: open(n)")
+    == ["reads a", "reads b"]
+}
