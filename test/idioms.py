@@ -2,7 +2,8 @@
 """Draws scripts from ways to name a file, to use it and to get there, runs them, and compares `scan` with what they did.
 
 Each file that a run opened has to fit a read or a write that's listed, and each of those has to fit such a file.
-An idiom that's marked "may be reported" lets the script be listed as not understood instead.
+An idiom that's marked "may be reported" lets the script be listed as not understood instead, and one that's marked
+"may list more" lets it have a pattern that its runs don't use.
 """
 import os
 import random
@@ -23,6 +24,12 @@ NAMES = [
     "name = 'wet.las' if len(sys.argv) > 1 else 'dry.las'\nNEXT",
     "for name in glob.glob('raw/*.las'):\n  NEXT",
     "for each in os.listdir('raw'):\n  name = os.path.join('raw', each)\n  NEXT",
+    "for each in Path('holes').glob('*/'):\n  name = f'raw/{each.name}.las'\n  NEXT",
+    "for each in glob.glob('holes/*/'):\n  name = f'raw/{Path(each).stem}.las'\n  NEXT",
+    "name = str(Path('raw/BH1/')) + '.las'\nNEXT",
+    "name = '%s/wet.las' % Path('dry.las').parent\nNEXT",
+    "name = 'dry.las'\ntry:\n  name = 'wet.las'\n  sys.argv[1]\n  name = 'dry.las'\nexcept IndexError: pass\nNEXT",
+    "def add(names): names += ['wet.las']\nnames = ['dry.las']\nadd(names)\nfor name in names:\n  NEXT",
 ]
 USES = [
     "open(name)",
@@ -43,6 +50,11 @@ USES = [
     "(pandas.DataFrame() + [1, 2]).to_csv(name)",
     "class Log(lasio.LASFile): pass\nLog(name)",
     "copyfile(name, 'copy')",
+    "copy(name, 'holes/')",
+    "copy(name, 'holes/' + input())  # may list more",
+    "copy(name, 'copy_' + input())  # may list more",
+    "numpy.save(name)  # may list more",
+    "numpy.save(os.path.splitext(name)[0])",
     "lasio.LASFile().write(name)  # may be reported",
     "welly.convert(name)  # may be reported",
     "welly.convert_all({'logs': [name]})  # may be reported",
@@ -63,10 +75,15 @@ PLACES = [
     "class Job:\n  def run(self):\n    NEXT\nfire.Fire(Job)",
     "class Job:\n  def __init__(self, _):\n    NEXT\nlist(map(Job, [1]))",
     "def main():\n  NEXT\nlocals()[''.join(reversed('niam'))]()",
+    "with contextlib.chdir('sub'):\n  NEXT\nopen('after', 'w')",
+    "@contextlib.contextmanager\ndef inside(path):\n  old = os.getcwd()\n  os.chdir(path)\n  try: yield\n"
+    "  finally: os.chdir(old)\nwith inside('sub'):\n  NEXT\nopen('after', 'w')",
+    "class Inside:\n  def __enter__(self): os.chdir('sub')\n  def __exit__(self, *_): os.chdir('..')\n"
+    "with Inside():\n  NEXT\nopen('after', 'w')",
 ]
-FILES = ["raw/BH1.las", "core data.las", "summary.BH1", "wet.las", "dry.las"]
-START = """import argparse, functools, glob, logging.handlers, os, subprocess, sys, tarfile, zipfile
-import fire, lasio, pandas, welly, xlsxwriter
+FILES = ["raw/BH1.las", "core data.las", "summary.BH1", "wet.las", "dry.las", "holes/BH1/log"]
+START = """import argparse, contextlib, functools, glob, logging.handlers, os, subprocess, sys, tarfile, zipfile
+import fire, lasio, numpy, pandas, welly, xlsxwriter
 from pathlib import Path
 from shutil import *
 from subprocess import *
@@ -101,6 +118,7 @@ def open_as_python2(name, mode="r"):
 library("pandas", DataFrame=Table, read_csv=Table, ExcelFile=lambda name, _: open(name))
 library("xlsxwriter", Workbook=lambda name, _: open(name, "w"))
 library("fire", Fire=lambda commands: commands["run"]() if isinstance(commands, dict) else commands().run())
+library("numpy", save=lambda name: open(name.removesuffix(".npy") + ".npy", "w"))
 library("lasio", LASFile=Table)
 library("welly", convert=Table, convert_all=lambda job: [*map(Table, job["logs"])])
 
@@ -139,7 +157,7 @@ def run_script(number, code):
     done = set()
     for sys.argv in (["script"], ["script", "wet"]):
         shutil.rmtree(LAB / str(number), ignore_errors=True)
-        for name in FILES:
+        for name in FILES + [f"sub/{each}" for each in FILES]:
             (LAB / str(number) / name).parent.mkdir(parents=True, exist_ok=True)
             (LAB / str(number) / name).touch()
         used = set()
@@ -168,10 +186,11 @@ def nested(outer, inner):
 def faults(code, done, listed, is_reported):
     if is_reported:
         return [] if "may be reported" in code else ["it's listed as not understood"]
+    is_exact = "may list more" not in code
     matches = {(use, line) for use in done for line in listed if use[0] == line[0] and fits(line[1], use[1])}
     return [
         *(f"it {verb} {name}, which isn't listed" for verb, name in done - {use for use, _ in matches}),
-        *(f"it never {verb} {pattern}" for verb, pattern in listed - {line for _, line in matches}),
+        *(f"it never {verb} {pattern}" for verb, pattern in listed - {line for _, line in matches} if is_exact),
     ]
 
 
