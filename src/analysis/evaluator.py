@@ -2,6 +2,7 @@
 import ast
 import posixpath
 from dataclasses import dataclass, field
+from functools import partial
 
 from . import budget, conditions, containers, files, library, operators, paths, strings
 from .definitions import (
@@ -13,7 +14,7 @@ from .modules import Module, Sources, parse
 from .trace import Trace
 from .values import (
     NONE, Arguments, Constant, External, Items, Kind, Mapping, Text, Unknown, any_of, derive, for_each, is_number,
-    literal, name_after, options, tested, text,
+    literal, name_after, options, serials, tested, text,
 )
 
 EXITS = {External(name) for name in ("exit", "quit", "sys.exit", "os._exit")}
@@ -63,6 +64,8 @@ class Frame:
     function: Function = None
     results: list = field(default_factory=list)
     yielded: Items = field(default_factory=lambda: Items([]))
+    yielded_in: list = field(default_factory=list)  # The working folder at each yield.
+    born: int = field(default_factory=serials.__next__)
 
 
 class Evaluator(Flow):
@@ -76,6 +79,7 @@ class Evaluator(Flow):
         self.counted_fields = set()
         self.frame = Frame()
         self.entered = []
+        self.endings = []  # What's to be done at the end of the with statement that's being entered.
         self.maybe_called = []  # Functions that something unseen may call, such as a decorator.
         self.from_libraries = {}  # So that sys.argv[1] is the same blank each time.
 
@@ -130,7 +134,11 @@ class Evaluator(Flow):
             self.assign(node.target, self.visit(node.value))
 
     def visit_AugAssign(self, node):
-        self.assign(node.target, operators.binary(type(node.op), self.visit(node.target), self.visit(node.value)))
+        old, more = self.visit(node.target), self.visit(node.value)
+        self.assign(node.target, operators.binary(type(node.op), old, more))
+        # A list is changed in place, and one that's older than this call is its caller's too.
+        if isinstance(old, Items) and old.born < self.frame.born and isinstance(node.op, ast.Add):
+            containers.call_method(old, "extend", Arguments([more], {}))
 
     def visit_NamedExpr(self, node):
         value = self.visit(node.value)
@@ -144,6 +152,31 @@ class Evaluator(Flow):
 
     def field(self, node, value):
         return any_count(value, field_name(node)) if field_name(node) in self.counted_fields else value
+
+    def visit_With(self, node):
+        outer, self.endings = self.endings, []
+        for item in node.items:
+            value = self.visit(item.context_expr)
+            if isinstance(value, Instance) and value.kind.member("__enter__"):
+                self.endings.append(partial(self.call_method, value, "__exit__", Arguments([], HIDDEN.named)))
+                value = self.call_method(value, "__enter__", Arguments([], {}))
+            if item.optional_vars:
+                self.assign(item.optional_vars, value)
+        endings, self.endings = self.endings, outer
+        self.run(node.body)
+
+        is_reachable = self.is_reachable
+        for end in reversed(endings):
+            self.is_reachable = True
+            end()
+        self.is_reachable = is_reachable
+
+    visit_AsyncWith = visit_With
+
+    def work_in(self, folder):
+        """Changes the working folder, until the end of the with statement that's being entered."""
+        self.endings.append(partial(setattr, self.trace, "working_folder", self.trace.working_folder))
+        self.trace.working_folder = folder
 
     # Imports
 
@@ -341,6 +374,7 @@ class Evaluator(Flow):
 
     def visit_Yield(self, node):
         containers.store(self.frame.yielded, None, self.visit(node.value) if node.value else NONE)
+        self.frame.yielded_in.append(self.trace.working_folder)
         return Unknown("sent")
 
     def visit_YieldFrom(self, node):
@@ -408,6 +442,8 @@ class Evaluator(Flow):
                 return self.look_up(*arguments.positional[:2])
             case External("locals" | "vars") if not arguments.values():
                 return Mapping((text(name), value) for name, value in self.variables.items())
+            case External("contextlib.chdir"):
+                self.work_in(self.trace.absolute(arguments.get(0, "path") or Unknown("folder")))
             case External("functools.wraps"):
                 return WRAPS
             case External(WRAPS.name | "functools.update_wrapper") if arguments.positional:
@@ -445,6 +481,8 @@ class Evaluator(Flow):
             frame.results.append(NONE)
         self.scope, self.frame, self.jumps, self.is_reachable, self.known = outer
         if frame.yielded.items and External("contextlib.contextmanager") in function.decorators:
+            if set(frame.yielded_in) - {self.trace.working_folder}:
+                self.work_in(any_of(frame.yielded_in))
             return any_of(frame.yielded.items)
         return frame.yielded if frame.yielded.items else any_of(frame.results)
 

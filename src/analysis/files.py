@@ -2,7 +2,7 @@
 import re
 
 from . import paths, searches
-from .values import NONE, OpenFile, Text, Unknown, literal, text
+from .values import NONE, OpenFile, Text, Unknown, any_of, literal, text
 
 NAME_KEYWORDS = (
     "file", "fname", "filename", "file_name", "name", "path", "fp", "io", "filepath_or_buffer", "path_or_buf",
@@ -91,10 +91,23 @@ def has_extension(name):
     return "." in "".join(paths.base_name(name).fixed)
 
 
+def is_word(name):
+    return not name.blanks and not has_extension(name)
+
+
+def names_of_copy(source, target):
+    """The target may be the copy's own name, or the folder that it goes in."""
+    name, last = paths.base_name(source), paths.base_name(target)
+    inside = paths.join(target, name)
+    if last.parts[-len(name.parts):] == name.parts or FILE_NAME.fullmatch(searches.outline(last)):
+        return [target]
+    is_folder = literal(last) in ("", ".", "..") or not (last.blanks or has_extension(last) or is_word(name))
+    return [inside] if is_folder else [target, inside]
+
+
 def copy_file(trace, source, target, may_be_folder):
     trace.read(source)
-    is_folder = may_be_folder and not has_extension(target) and not paths.base_name(target).blanks
-    trace.write(paths.join(target, paths.base_name(source)) if is_folder else target)
+    trace.write(any_of(names_of_copy(source, target)) if may_be_folder else target)
     return target
 
 
@@ -102,10 +115,13 @@ def written_name(function, name, arguments):
     if not isinstance(name, Text):
         return name
     if function in ADDED_EXTENSIONS and paths.split_extension(name)[1] != text(ADDED_EXTENSIONS[function]):
-        return text(name, ADDED_EXTENSIONS[function])
-    if function.endswith("savefig") and not has_extension(name) and "format" not in arguments.named:
-        return text(name, ".png")
-    return name
+        longer = text(name, ADDED_EXTENSIONS[function])
+    elif function.endswith("savefig") and not has_extension(name) and "format" not in arguments.named:
+        longer = text(name, ".png")
+    else:
+        return name
+    # A found name may have the extension already.
+    return any_of([name, longer]) if searches.open_end(name) else longer
 
 
 def is_reader(function):

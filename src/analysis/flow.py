@@ -178,15 +178,19 @@ class Flow(ast.NodeVisitor):
         self.either(lambda: None, *[partial(follow, case) for case in node.cases])
 
     def visit_Try(self, node):
-        before = self.state()
-        self.either(partial(self.run, node.body))
-        after = self.state()
+        # A handler may be reached from any of the body's statements.
+        states = [self.state()]
+        with self.trace.branch():
+            for statement in node.body:
+                self.run([statement])
+                states.append(self.state())
+        before, after = states[0], states[-1]
 
         def succeed():
             self.resume(after)
             self.run(node.orelse)
 
-        self.resume(before, after)
+        self.resume(*states)
         self.either(succeed, *[partial(self.run, handler.body) for handler in node.handlers])
         is_reachable = self.is_reachable
         self.resume(self.state() or after or before)
@@ -198,15 +202,6 @@ class Flow(ast.NodeVisitor):
     def visit_Raise(self, node):
         self.generic_visit(node)
         self.is_reachable = False
-
-    def visit_With(self, node):
-        for item in node.items:
-            value = self.visit(item.context_expr)
-            if item.optional_vars:
-                self.assign(item.optional_vars, value)
-        self.run(node.body)
-
-    visit_AsyncWith = visit_With
 
     # Loops
 

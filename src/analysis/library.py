@@ -59,9 +59,14 @@ def length(trace, value):
     return to_number(trace, value) if literal(value) is None else Constant(len(literal(value)))
 
 
-@models("os.path.join", "posixpath.join", "pathlib.Path", "pathlib.PurePath")
+@models("os.path.join", "posixpath.join")
 def join(trace, *names):
     return paths.join(*names)
+
+
+@models("pathlib.Path", "pathlib.PurePath")
+def make_path(trace, *names):
+    return paths.as_pathlib(paths.join(*names))
 
 
 @models("os.path.normpath")
@@ -268,18 +273,25 @@ def add_argument(parser, arguments):
     return NONE
 
 
+def search_below(trace, path, pattern):
+    """path.glob(pattern)"""
+    found = search(trace, lambda: paths.join(path, paths.globbed(pattern)))
+    found.items[0] = paths.as_pathlib(found.items[0])
+    return found
+
+
 def call_path_method(trace, path, name, arguments):
     match name, arguments.positional:
         case "joinpath", names:
-            return paths.join(path, *names)
+            return make_path(trace, path, *names)
         case "with_suffix" | "with_name" | "with_stem", [new]:
             return paths.renamed(path, name, new)
         case "resolve" | "absolute", []:
             return trace.absolute(path)
         case "glob", [pattern]:
-            return search(trace, lambda: paths.join(path, paths.globbed(pattern)))
+            return search_below(trace, path, pattern)
         case "rglob", [pattern]:
-            return search(trace, lambda: paths.join(path, paths.globbed(text("**/", as_text(pattern)))))
+            return search_below(trace, path, text("**/", as_text(pattern)))
         case "iterdir", []:
             return search(trace, lambda: paths.join(path, paths.wildcard()))
         case "walk", _ if isinstance(path, Text):

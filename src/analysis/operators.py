@@ -49,7 +49,7 @@ def apply(operation, left, right):
     if operation is ast.Mod and isinstance(left, Text):
         return strings.percent(left, right)
     if operation is ast.Div and has_text:
-        return paths.join(left, right)
+        return paths.as_pathlib(paths.join(left, right))
     if operation in ARITHMETIC and all(integer(each) is not None and abs(each.value) < 2**64 for each in (left, right)):
         return Constant(ARITHMETIC[operation](left.value, right.value))
     is_arithmetic = (is_number(left) and is_number(right)) or (operation is ast.Add and is_number(right))

@@ -140,11 +140,18 @@ def split_extension(value):
     return joined_by("/", [*folders, stem]), extension
 
 
+def as_pathlib(path):
+    """A pathlib.Path has no slash at its end, and is a dot if it would be empty."""
+    *names, last = split(path, "/")
+    is_root = names == [text()]
+    return text(".") if not path.parts else path if last.parts or is_root else joined_by("/", names)
+
+
 def attribute(path, name):
     """An attribute of a pathlib.Path, or None."""
     match name:
         case "parent":
-            return parent(path)
+            return as_pathlib(parent(path))
         case "parents":
             parents = [parent(path)]
             while len(parents) < len(split(path, "/")) + 2:
