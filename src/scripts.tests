@@ -721,3 +721,34 @@ test "a name is kept if it's assigned partway through a try, or added to a calle
   expect found("def add(names): names += ['b']\nnames = ['a']; add(names)\nfor n in names: open(n)")
     == ["reads a", "reads b"]
 }
+
+test "a variable that may be one of several texts is the same one throughout a name" {
+  name = each(
+    `f"{kind}/{kind}.csv"`,
+    `kind + "/" + kind + ".csv"`,
+    `"%s/%s.csv" % (kind, kind)`,
+    `os.path.join(kind, kind.lower() + ".csv")`,
+  )
+
+  expect found("import os\nkind = 'wet' if input() else 'dry'\nopen({name})")
+    == ["reads wet/wet.csv", "reads dry/dry.csv"]
+}
+
+test "an unknown value that's repeated is one blank, wherever it comes from" {
+  expect found(`from site_settings import H; open(f"raw/{H}/{H}")`)
+    == [`reads raw/{site_settings.H}/{site_settings.H}`]
+  expect name_of(`"raw/{h}/{h}".format(**hole)`) == `raw/{h}/{h}`
+  expect found("match input():\n  case [_, h]: open(f'raw/\{h}/\{h}')") == [`reads raw/{h}/{h}`]
+}
+
+test "two of a list's objects don't share their blanks" {
+  code = """
+    class Core:
+        def __init__(self, hole): self.hole = hole
+    cores = [Core(hole) for hole in input()]
+    for a in cores:
+        for b in cores: open(a.hole + "/" + a.hole + "_" + b.hole, "w")
+    """
+
+  expect found(code) == [`writes {hole}/{hole}_{hole#2}`]
+}
