@@ -2,6 +2,7 @@
 """Draws scripts from ways to name a file, to use it and to get there, runs them, and compares `scan` with what they did.
 
 Each file that a run opened has to fit a read or a write that's listed, and each of those has to fit such a file.
+If a name has one value twice, its pattern mustn't fit a name with two.
 An idiom that's marked "may be reported" lets the script be listed as not understood instead, and one that's marked
 "may list more" lets it have a pattern that its runs don't use.
 """
@@ -14,6 +15,24 @@ import sys
 import textwrap
 import types
 from pathlib import Path
+
+random.seed(int(sys.argv[1]) if sys.argv[1:] else 0)
+
+# Each sets `hole`, which is then used twice in a name.
+VALUES = [
+    "hole = input()",
+    "hole = settings.HOLE",
+    "hole = 'WET' if len(sys.argv) > 1 else 'DRY'",
+    "hole = {1: 'WET', 2: 'DRY'}[len(sys.argv)]",
+]
+TWICE = [
+    "f'cores/{hole}/{hole}.las'",
+    "'cores/' + hole + '/' + hole + '.las'",
+    "'cores/%s/%s.las' % (hole, hole)",
+    "'cores/{hole}/{hole}.las'.format(**locals())",
+    "os.path.join('cores', hole, hole + '.las')",
+    "str(Path('cores') / hole / (lambda each: each + '.las')(hole))",
+]
 
 # Each sets `name`, and goes on at NEXT.
 NAMES = [
@@ -30,6 +49,15 @@ NAMES = [
     "name = '%s/wet.las' % Path('dry.las').parent\nNEXT",
     "name = 'dry.las'\ntry:\n  name = 'wet.las'\n  sys.argv[1]\n  name = 'dry.las'\nexcept IndexError: pass\nNEXT",
     "def add(names): names += ['wet.las']\nnames = ['dry.las']\nadd(names)\nfor name in names:\n  NEXT",
+    *(f"{value}\nname = {name}\nNEXT" for value in VALUES for name in random.sample(TWICE, 2)),
+    "name = 'cores/{hole}/{hole}.las'.format(**json.loads('{\"hole\": \"BH1\"}'))\nNEXT",
+    "match [input()]:\n  case [hole]:\n    name = f'cores/{hole}/{hole}.las'\n    NEXT",
+    *(
+        "class Core:\n  def __init__(self, hole): self.hole = hole\n"
+        f"cores = [{make} for hole in settings.HOLES]\nfor a in cores:\n  for b in cores:\n"
+        f"    name = 'pairs/%s_%s.las' % (a{part}, b{part})\n    NEXT"
+        for make, part in [("hole", ""), ("[hole]", "[0]"), ("{'hole': hole}", "['hole']"), ("Core(hole)", ".hole")]
+    ),
 ]
 USES = [
     "open(name)",
@@ -81,9 +109,13 @@ PLACES = [
     "class Inside:\n  def __enter__(self): os.chdir('sub')\n  def __exit__(self, *_): os.chdir('..')\n"
     "with Inside():\n  NEXT\nopen('after', 'w')",
 ]
-FILES = ["raw/BH1.las", "core data.las", "summary.BH1", "wet.las", "dry.las", "holes/BH1/log"]
-START = """import argparse, contextlib, functools, glob, logging.handlers, os, subprocess, sys, tarfile, zipfile
-import fire, lasio, numpy, pandas, welly, xlsxwriter
+FILES = [
+    "raw/BH1.las", "core data.las", "summary.BH1", "wet.las", "dry.las", "holes/BH1/log",
+    *(f"cores/{hole}/{hole}.las" for hole in ["BH1", "WET", "DRY"]),
+    *(f"pairs/BH{a}_BH{b}.las" for a in "12" for b in "12"),
+]
+START = """import argparse, contextlib, functools, glob, json, logging.handlers, os, subprocess, sys, tarfile, zipfile
+import fire, lasio, numpy, pandas, settings, welly, xlsxwriter
 from pathlib import Path
 from shutil import *
 from subprocess import *
@@ -119,6 +151,7 @@ library("pandas", DataFrame=Table, read_csv=Table, ExcelFile=lambda name, _: ope
 library("xlsxwriter", Workbook=lambda name, _: open(name, "w"))
 library("fire", Fire=lambda commands: commands["run"]() if isinstance(commands, dict) else commands().run())
 library("numpy", save=lambda name: open(name.removesuffix(".npy") + ".npy", "w"))
+library("settings", HOLE="BH1", HOLES=["BH1", "BH2"])
 library("lasio", LASFile=Table)
 library("welly", convert=Table, convert_all=lambda job: [*map(Table, job["logs"])])
 
@@ -191,10 +224,14 @@ def faults(code, done, listed, is_reported):
     return [
         *(f"it {verb} {name}, which isn't listed" for verb, name in done - {use for use, _ in matches}),
         *(f"it never {verb} {pattern}" for verb, pattern in listed - {line for _, line in matches} if is_exact),
+        *(
+            f"{pattern} fits {mixed}"
+            for (_, name), (_, pattern) in matches
+            if (mixed := name.replace("cores/BH1/BH1.", "cores/BH1/BH2.")) != name and fits(pattern, mixed)
+        ),
     ]
 
 
-random.seed(int(sys.argv[1]) if sys.argv[1:] else 0)
 os.mkdir("lab")
 os.chdir("lab")
 LAB = Path.cwd()
