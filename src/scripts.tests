@@ -751,4 +751,8 @@ test "two of a list's objects don't share their blanks" {
     """
 
   expect found(code) == [`writes {hole}/{hole}_{hole#2}`]
+
+  // One object keeps its own, in a field that's set later too.
+  later = "\nfor a in cores: a.out = 'out/' + a.hole; open('raw/' + a.hole); open(a.out, 'w')"
+  expect found(code + later)[1..] == [`reads raw/{hole#3}`, `writes out/{hole#3}`]
 }

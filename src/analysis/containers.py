@@ -2,6 +2,7 @@
 from dataclasses import replace
 
 from . import budget
+from .definitions import Instance
 from .searches import Cut, Search
 from .values import (
     NONE, Choice, Constant, Items, Mapping, Tested, Text, Unknown, any_of, has_folders, integer, literal, options,
@@ -58,6 +59,18 @@ def afresh(value, born, copies):
             return Items(afresh(item, born, copies) for item in value.items)
         case Mapping() if value.born > born:
             return Mapping((key, afresh(item, born, copies)) for key, item in value.entries.items())
+        case Instance() if value.fields.born > born:
+            return Instance(value.kind, value.fields, (*value.turns, (born, copies)))
+    return value
+
+
+def field_of(instance, name):
+    """A list or a dict isn't copied, so that what's added to it stays there."""
+    value = instance.fields.variables[name]
+    for born, copies in instance.turns:
+        if not any(isinstance(option, (Items, Mapping)) for option in options(value)):
+            copies.update([(copy, copy) for copy in copies.values()])  # A field may have been set in this turn.
+            value = afresh(value, born, copies)
     return value
 
 

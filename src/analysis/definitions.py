@@ -1,7 +1,7 @@
 """The functions, classes and scopes that a script defines."""
 import ast
 
-from .values import Items, Mapping, Unknown, any_of, text
+from .values import Items, Mapping, Unknown, any_of, serials, text
 
 
 class Scope:
@@ -11,6 +11,7 @@ class Scope:
         self.parent = parent
         self.module = parent.module if parent else self
         self.variables = dict(variables)
+        self.born = next(serials)
         self.outer_names = set()  # Those that are declared global or nonlocal.
 
     def holder(self, name):
@@ -79,9 +80,11 @@ class Class:
 
 
 class Instance:
-    def __init__(self, kind, fields=None):
+    def __init__(self, kind, fields=None, turns=()):
         self.kind = kind
         self.fields = fields or Scope()
+        # If it's an item that stands for many, the new blanks for its fields in this turn. See containers.afresh.
+        self.turns = turns
 
 
 class Method:

@@ -13,8 +13,8 @@ from .flow import Flow, Jumps
 from .modules import Module, Sources, parse
 from .trace import Trace
 from .values import (
-    NONE, Arguments, Constant, External, Items, Kind, Mapping, Text, Unknown, any_of, derive, for_each, is_number,
-    literal, name_after, options, serials, tested, text,
+    NONE, Arguments, Constant, External, Items, Kind, Mapping, Text, Unknown, any_of, derive, following, for_each,
+    is_number, literal, name_after, options, serials, tested, text,
 )
 
 EXITS = {External(name) for name in ("exit", "quit", "sys.exit", "os._exit")}
@@ -147,7 +147,11 @@ class Evaluator(Flow):
 
     def visit_Name(self, node):
         scope = self.scope.holder(node.id)
-        value = scope.variables[node.id] if scope else library.unbound(node.id, self.scope.module.star_imports)
+        if scope:
+            value = scope.variables[node.id]
+        else:
+            value = library.unbound(node.id, self.scope.module.star_imports)
+            value = self.from_libraries.setdefault(value, value)
         return any_count(value, node.id) if node.id in self.unsettled else value
 
     def field(self, node, value):
@@ -306,7 +310,7 @@ class Evaluator(Flow):
             if self.sources.has(stem := posixpath.join(owner.stem, name)):
                 return self.load(stem)
         if isinstance(owner, Instance) and name in owner.fields.variables:
-            return owner.fields.variables[name]
+            return containers.field_of(owner, name)
         if isinstance(owner, (Class, Instance)):
             kind = owner.kind if isinstance(owner, Instance) else owner
             if member := kind.member(name):
@@ -415,7 +419,7 @@ class Evaluator(Flow):
             return call(subject)
         results = []
         self.either(*[lambda option=option: results.append(call(option)) for option in options(subject)])
-        return any_of(results)
+        return following(subject, results)
 
     def call_method(self, receiver, name, arguments):
         if isinstance(receiver, (External, Module, Class, Instance)):
@@ -437,7 +441,7 @@ class Evaluator(Flow):
             case External("super") if self.frame.function and self.frame.function.owner:
                 receiver = next(iter(self.variables.values()), None)
                 if isinstance(receiver, Instance):
-                    return Instance(Class({}, self.frame.function.owner.bases), receiver.fields)
+                    return Instance(Class({}, self.frame.function.owner.bases), receiver.fields, receiver.turns)
             case External("getattr") if len(arguments.positional) > 1:
                 return self.look_up(*arguments.positional[:2])
             case External("locals" | "vars") if not arguments.values():

@@ -32,6 +32,10 @@ def assigned_names(statements):
     return dict.fromkeys(node.id for node in nodes if isinstance(node, ast.Name) and isinstance(node.ctx, ast.Store))
 
 
+def captured_names(pattern):
+    return [node.name for node in ast.walk(pattern) if isinstance(node, (ast.MatchAs, ast.MatchStar)) and node.name]
+
+
 class Flow(ast.NodeVisitor):
     """A subclass visits the other statements and the expressions, and has `assign`."""
 
@@ -173,6 +177,8 @@ class Flow(ast.NodeVisitor):
             value = conditions.matched(subject, case.pattern)
             self.learn(value, True)
             missed.extend([] if case.guard else [value])
+            for name in captured_names(case.pattern):
+                self.assign(ast.Name(name), Unknown(name, may_have_folders=has_folders(subject), sources=[subject]))
             self.run(case.body)
 
         self.either(lambda: None, *[partial(follow, case) for case in node.cases])

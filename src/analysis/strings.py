@@ -79,7 +79,7 @@ def percent(template, values):
 
 def format_fields(template, arguments):
     """template.format(...)"""
-    pieces, position = [], 0
+    pieces, position, hidden = [], 0, {}
     for part in template.parts:
         fields = string.Formatter().parse(part) if isinstance(part, str) else [(part, None, None, None)]
         for before, field, spec, conversion in fields:
@@ -90,7 +90,7 @@ def format_fields(template, arguments):
             if name == "":
                 name, position = str(position), position + 1
             value = arguments.get(int(name)) if name.isdecimal() else arguments.named.get(name)
-            value = value or Unknown(name, sources=arguments.values())
+            value = value or hidden.setdefault(name, Unknown(name, sources=arguments.values()))
             if path:
                 value = derive(value, ("field", path), label_of(value) + path)
             pieces.append(formatted(value, None if "{" in spec else spec, conversion))

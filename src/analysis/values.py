@@ -1,8 +1,8 @@
 """What an expression may stand for, when the script isn't run."""
 import enum
+import functools
 import itertools
-import math
-from dataclasses import dataclass
+from dataclasses import dataclass, field
 
 from . import budget, sieves
 
@@ -81,6 +81,11 @@ class External:
 
     name: str
 
+    @functools.cached_property
+    def blank(self):
+        """What it is in a file's name."""
+        return Unknown(self.name)
+
 
 @dataclass(frozen=True)
 class OpenFile:
@@ -92,6 +97,12 @@ class Choice:
     """One of several values, as after an if. None of them is a Choice itself."""
 
     options: tuple
+    # If it's worked out from other choices: for an option, the way that each of those must have gone, by its key.
+    causes: dict = field(default_factory=dict, compare=False)
+    key: object = field(default_factory=object, compare=False)
+
+    def cause_of(self, option):
+        return self.causes.get(option) or {self.key: option}
 
 
 class Items:
@@ -171,7 +182,7 @@ def tested(value, known):
     """The value, carrying what's known of its found names wherever it's stored or passed."""
     match value:
         case Choice(choices) if known:
-            return any_of(tested(option, known) for option in choices)
+            return following(value, [tested(option, known) for option in choices])
         case Text(parts) if known:
             return Text(tuple(tested(part, known) for part in parts))
         case Unknown(search=search) if search in known:
@@ -209,6 +220,9 @@ def set_options(value):
 
 
 def any_of(values):
+    values = list(values)
+    if len(values) == 1:
+        return values[0]
     distinct = tuple(dict.fromkeys(option for value in values for option in options(value)))
     budget.spend(len(distinct))
     if len(distinct) > MAX_OPTIONS:
@@ -222,6 +236,41 @@ def blurred(choice):
     return Unknown("value", may_have_folders=any(map(has_folders, choice.options)), sources=choice.options)
 
 
+def caused(results):
+    """One of the results, each of which comes with the way that some choices must have gone to give it."""
+    causes = {}
+    for result, cause in results:
+        for option in options(result):
+            causes[option] = dict(causes.get(option, cause).items() & cause.items())
+    merged = any_of(causes)
+    return Choice(merged.options, causes) if isinstance(merged, Choice) else merged
+
+
+def following(choice, results):
+    """One of the results, which has one for each of the choice's options."""
+    return caused(zip(results, map(choice.cause_of, choice.options)))
+
+
+def combinations(values):
+    """Each way to take an option of every value, with its cause. Is None if there are too many.
+
+    A choice goes the same way wherever it's used, so {kind}/{kind}.csv is never wet/dry.csv.
+    """
+    rows = [((), {})]
+    for value in values:
+        ways = [(each, value.cause_of(each)) for each in set_options(value)] if isinstance(value, Choice) else [(value, {})]
+        budget.spend(len(rows) * len(ways) // 4 + len(rows))
+        rows = [
+            ((*row, option), cause | own)
+            for row, cause in rows
+            for option, own in ways
+            if all(cause.get(key, way) == way for key, way in own.items())
+        ]
+        if len(rows) > MAX_OPTIONS:
+            return None
+    return rows
+
+
 def for_each(function, *values):
     """Calls the function with each combination of the values' options.
 
@@ -229,12 +278,11 @@ def for_each(function, *values):
     """
     if not any(isinstance(value, Choice) for value in values):
         return function(*values)
-    values = [any_of(set_options(value)) if isinstance(value, Choice) else value for value in values]
-    while math.prod(len(options(value)) for value in values) > MAX_OPTIONS:
-        widest = max(range(len(values)), key=lambda at: len(options(values[at])))
-        values[widest] = blurred(values[widest])
-    budget.spend(len(values) * math.prod(len(options(value)) for value in values))
-    return any_of([function(*combination) for combination in itertools.product(*map(options, values))])
+    while (rows := combinations(values)) is None:
+        widest = max(values, key=lambda value: len(options(value)))
+        blank = blurred(widest)
+        values = [blank if value is widest else value for value in values]
+    return caused([(function(*row), cause) for row, cause in rows])
 
 
 def spread(value):
@@ -275,8 +323,8 @@ def as_text(value):
             return text(value)
         case Choice():
             return as_text(blurred(value))
-        case External(name):
-            return text(Unknown(name))
+        case External():
+            return text(value.blank)
     return text(Unknown("text", sources=[value]))
 
 
@@ -288,6 +336,7 @@ def has_folders(value):
 
 def derive(value, operation, label, kind=Kind.TEXT):
     """The result of an operation that can't be worked out. Doing it again gives the same blank."""
+    value = value.blank if isinstance(value, External) else value
     value, operation = untested(value), tuple(map(untested, operation)) if isinstance(operation, tuple) else operation
     result = Unknown(label, kind, may_have_folders=kind is Kind.TEXT and has_folders(value), sources=[value, operation])
     result.made_from = (value, operation)
