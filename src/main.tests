@@ -806,3 +806,37 @@ test "a write that adds no name to a listing makes no circle" with scenarios {
     expect result.exit_code == 0 and result.stdout.ends_with("  1. b.py\n  2. a.py\n")
   })
 }
+
+fn one_step(inputs: Str) -> Text {
+  "Original inputs:\n  {inputs}\n\nScripts to run, in order:\n  1. a.py"
+}
+
+test "an input isn't hidden by an output that its script opens first" with scenarios {
+  code = `h, r = input(); open(f"data/{h}_{r}.csv", "w"); open(f"data/{h}_raw.csv")`
+  with_lab([("a.py", code), ("data/BH1_raw.csv", "")], () => {
+    expect run_command("rebuild lab data/BH1_a.csv") == printed(0, one_step("data/BH1_raw.csv"))
+    expect run_command("rebuild lab data/BH2_a.csv") == printed(1, """
+      Scripts to run, in order:
+        1. a.py
+
+      Missing inputs:
+        data/BH2_raw.csv, which a.py:1 reads
+      """)
+  })
+}
+
+test "an input isn't hidden by having a name like one of its script's results" with scenarios {
+  code = `h, r = input(); open(f"{h}.csv"); open(f"{h}_{r}.csv", "w"); open("all", "w")`
+  with_lab([("a.py", code), ("BH_01.csv", "")], () => {
+    result = each("BH_01_2.csv", "all")
+    expect run_command("rebuild lab {result}") == printed(0, one_step("BH_01.csv"))
+    expect run_command("check lab").exit_code == 0
+  })
+}
+
+test "a script's own result is an input if it's asked for by name" with scenarios {
+  code = `h = input(); open(f"{h}.csv"); open(f"{h}_old.csv", "w"); open(f"plots/{h}", "w")`
+  with_lab([("a.py", code), ("BH1.csv", ""), ("BH1_old.csv", "")], () => {
+    expect run_command("rebuild lab plots/BH1_old") == printed(0, one_step("BH1_old.csv"))
+  })
+}

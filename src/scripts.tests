@@ -756,3 +756,13 @@ test "two of a list's objects don't share their blanks" {
   later = "\nfor a in cores: a.out = 'out/' + a.hole; open('raw/' + a.hole); open(a.out, 'w')"
   expect found(code + later)[1..] == [`reads raw/{hole#3}`, `writes out/{hole#3}`]
 }
+
+test "a file that may not have been replaced is still an input" {
+  expect found("def fill():\n  if input(): return\n  open('a', 'w')\nfill(); open('a')")
+    == ["writes a", "reads a"]
+  expect found("def fill():\n  open('a', 'w')\n  if input(): return\nfill(); open('a')")
+    == ["writes a"]
+  expect found("open('a' if input() else 'b', 'w'); open('a')")
+    == ["writes a", "writes b", "reads a"]
+  expect found("open('a', 'a' if input() else 'w'); open('a')") == ["writes a", "reads a"]
+}
