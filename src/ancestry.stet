@@ -67,11 +67,16 @@ spec fn is_chain(survey: Survey, ignored: Set<Feed>, result_name: [Char], chain:
     }
 }
 
-// Whether it has each original that meets the need, and has it as missing if nothing could.
+// Whether it has each original that meets the need, and has it as missing if nothing could. A file
+// that's asked for by name, and that nothing may write first, is an input whatever it looks like.
 pub spec fn Ancestry.settles(self, survey: Survey, need: Need) -> Bool {
   (every file: Size {
     if survey.meets(file, need) { @originals.has(file) }
-  }) and (if survey.is_missing(need) returns true { @missing.has(need) })
+  }) and (if survey.is_missing(need) returns true {
+    @missing.has(need) and every file: Size {
+      if survey.is_named(file, need) { @originals.has(file) }
+    }
+  })
 }
 
 // Whether it has each write that may give the step its file, and settles a need that has that file

@@ -434,3 +434,23 @@ test "scripts that aren't in the order add nothing to a listing, even if they fe
 
   expect lost_for("all", codes, "x/A x/B1 x/C y/2 depth/A") == ["depth/B1", "depth/C"]
 }
+
+test "a plan has each file that its one script reads, in a folder that the script writes to" {
+  (input, output) = each(
+    (`{h}_raw.csv`, `{h}_{r}.csv`),
+    (`{h}.csv`, `{h}_{r}.csv`),
+    (`{h}.csv`, `{h}_clean.csv`),
+    (`{h}.csv`, `{h}{r}.csv`),
+    (`{h}_depth.csv`, `{h}.csv`),
+    ("scale.csv", `{h}.csv`),
+  )
+
+  hole = each("A", "A_1", "A_1_2")
+  steps = ["open(f'{input}')", "open(f'{output}', 'w')"].list()
+  start = each("h, r = input()\n", "for h, r in input(): ")
+  code = start + each(steps, steps.reversed()).join("; ") + `; open(f"plots/{h}", "w")`
+
+  name = input.replace(`{h}`, hole)
+  expect reports.rebuild(lab([code], name), "plots/{hole}", false).text()
+    == "Original inputs:\n  {name}\n\nScripts to run, in order:\n  1. 0.py\n"
+}

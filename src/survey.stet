@@ -453,6 +453,12 @@ pub spec fn Survey.meets(self, file: Size, need: Need) -> Bool {
     and any form in need.forms { @listing.offers(file, form, reading.sieve) }
 }
 
+// Whether one of the need's forms is the file's very name.
+pub spec fn Survey.is_named(self, file: Size, need: Need) -> Bool {
+  reading = @reads.get(need.reading) else return false
+  any form in need.forms { form.is_exact() and @listing.offers(file, form, reading.sieve) }
+}
+
 // Whether a file that's read is an original, which no script makes.
 //
 // A script that changes its input in place doesn't make it. But one that reads data/{hole}.csv

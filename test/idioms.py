@@ -67,6 +67,10 @@ USES = [
     "with tarfile.open('all.tar', 'w') as archive: archive.add('raw')  # may be reported",
     "pandas.ExcelFile(name, 'openpyxl')",
     "xlsxwriter.Workbook(name, {'in_memory': True})",
+    "def fill():\n  if len(sys.argv) > 1: return\n  open(name, 'w')\nfill()\nopen(name)",
+    "open(name, 'a' if len(sys.argv) > 1 else 'w')\nopen(name)",
+    "open(name if len(sys.argv) > 1 else 'other', 'w')\nopen(name)  # may list more",
+    "[open(name, 'w') for _ in sys.argv[1:]]\nopen(name)",
     "Path(name).read_text()",
     "Path(name).touch()",
     "os.renames(name, 'moved/a')",
