@@ -72,11 +72,12 @@ spec fn is_chain(survey: Survey, ignored: Set<Feed>, result_name: [Char], chain:
 pub spec fn Ancestry.settles(self, survey: Survey, need: Need) -> Bool {
   (every file: Size {
     if survey.meets(file, need) { @originals.has(file) }
-  }) and (if survey.is_missing(need) returns true {
-    @missing.has(need) and every file: Size {
-      if survey.is_named(file, need) { @originals.has(file) }
-    }
   })
+    and (if survey.is_missing(need) returns true {
+      @missing.has(need) and every file: Size {
+        if survey.is_named(file, need) { @originals.has(file) }
+      }
+    })
 }
 
 // Whether it has each write that may give the step its file, and settles a need that has that file
@@ -357,6 +358,9 @@ fn Ancestry.settle(edit self, survey: Survey, need: Need, files: [Size], has_job
   @originals.extend(originals)
 
   if has_jobs or not originals.is_empty() or survey.supplies_itself(reading, need.forms) { return }
+
+  // A file that looks like a result will have to do, if it's named and nothing is going to make it.
+  @originals.extend(survey.files_of(reading, need.forms.filter(form => form.is_exact())))
   if reading.is_outside { @outside.push(need) } else { @missing.push(need) }
 }
 

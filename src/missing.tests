@@ -454,3 +454,16 @@ test "a plan has each file that its one script reads, in a folder that the scrip
   expect reports.rebuild(lab([code], name), "plots/{hole}", false).text()
     == "Original inputs:\n  {name}\n\nScripts to run, in order:\n  1. 0.py\n"
 }
+
+test "what a finished loop has made is no input, even under a fuller name" {
+  code = lists + `open("raw/" + f); open("clean/" + f, "w")` + "\nopen('clean/A.csv')" + total
+  expect reports.rebuild(lab([code], each("raw/A.csv", "raw/A.csv clean/A.csv")), "all", false)
+      .text()
+    == "Original inputs:\n  raw/A.csv\n\nScripts to run, in order:\n  1. 0.py\n"
+}
+
+test "a result with a blank of its own is no input while the file that it came from is there" {
+  code = asks + `open(f"{h}.csv"); open(f"{h}_{r}.csv", "w")` + total
+  expect reports.rebuild(lab([code], "A_1.csv A_1_2.csv"), "all", false).text()
+    == "Original inputs:\n  A_1.csv\n\nScripts to run, in order:\n  1. 0.py\n"
+}

@@ -394,6 +394,10 @@ pub fn Pattern.blanks(self) -> List<Blank> {
 
 pub fn Pattern.has(self, blank: Blank) -> Bool { @pieces.has(:blank(blank)) }
 
+pub fn Pattern.has_only_blanks_of(self, other: Pattern) -> Bool {
+  @pieces.all(piece => piece is :fixed(_) or other.pieces.has(piece))
+}
+
 pub data Value { blank: Blank, text: List<Char> }
 
 // The pattern with each of these blanks replaced by its text.

@@ -46,6 +46,7 @@ def to_reading(script, accesses, doubts):
             to_ways(access.sieve),
             [to_search(finder) for finder in access.finders],
             access.is_obscure,
+            list(access.loops),
         )
         for access in accesses
     ]

@@ -33,6 +33,8 @@ pub data Finding {
   searches: List<Search>,
   // whether it's a read with a blank that's made from a found name in an unknown way
   is_obscure: Bool,
+  // a number for each loop of unknown length that it's in, from the outermost
+  loops: List<Int>,
 }
 
 // Something that may hide a read or a write. The line is none if it's about the whole script.

@@ -14,6 +14,7 @@ pub data Access {
   searched: List<Blank> = [],
   sieve: Sieve = Sieve {},
   searches: List<Search> = [],
+  loops: List<Int> = [],
 }
 
 // The accesses are in the order in which the script would reach them.
@@ -63,6 +64,7 @@ fn to_access(finding: Finding) -> Access {
     searched: finding.searched,
     sieve: to_sieve(finding.ways),
     searches: finding.searches.map(search => to_search(search)),
+    loops: finding.loops,
   }
 }
 

@@ -15,6 +15,7 @@ pub data Use {
   pattern: Pattern,
   is_outside: Bool,
   searched: List<Blank>,  // as in reader.Finding
+  loops: List<Int>,       // likewise
   sieve: Sieve,           // the tests that its name has passed
   finders: List<Size>,    // the searches that its blanks come from
   files: List<Size>,
@@ -262,6 +263,7 @@ fn collect_uses(
         pattern: access.pattern,
         is_outside: access.is_outside,
         searched: access.searched,
+        loops: access.loops,
         sieve: access.sieve,
         finders: access.searches.map(
           search => searches.position((script, search)) else panic("the search was just added")
@@ -433,16 +435,45 @@ fn feeds_into(writes: [List<Size>], consumer_at: fn(Size) -> Consumer) -> List<F
   feeds
 }
 
+// Whether a script's read may be of what one of its own writes has made by then.
+//
+// Only a loop that has ended would have made a file for each of a blank's texts. Otherwise the
+// script has just opened one output, such as {hole}_{run}.csv. It means another file by a fuller
+// name, such as {hole}_raw.csv, or by a different one with no new blank, such as {hole}.csv.
+fn may_read_back(write: Use, reading: Use) -> Bool {
+  if write.turn > reading.turn { return false }
+  if write.pattern == reading.pattern or not reading.loops.starts_with(write.loops) { return true }
+
+  write.pattern.fixed_size() >= reading.pattern.fixed_size()
+    and not reading.pattern.has_only_blanks_of(write.pattern)
+}
+
+// Whether a file is taken to be what a script made of one of its inputs, in an earlier run.
+//
+// If it reads {hole}.csv and writes {hole}_clean.csv, that's any file that has the fuller pattern.
+// But many a borehole's own name fits {hole}_{run}.csv, so BH_01.csv is only such a result if
+// there's a BH.csv.
+fn Survey.is_past_result(self, file: Size, write: Use, reading: Use) -> Bool {
+  if write.pattern.fixed_size() <= reading.pattern.fixed_size() { return false }
+  if write.pattern.has_only_blanks_of(reading.pattern) { return true }
+  if not write.pattern.blanks().any(blank => reading.pattern.has(blank)) { return true }
+
+  name = Pattern.exact(@listing.names[file].char_list())
+  sources = overlap.narrow(reading.pattern, write.pattern, name) else return true
+  sources.any(source => @listing.matching(source).any(other => other != file))
+}
+
 // Whether a write leaves a file that's read as an original.
-spec fn only_changes(write: Use, reading: Use) -> Bool {
+spec fn Survey.only_changes(self, file: Size, write: Use, reading: Use) -> Bool {
+  opaque
   write.script == reading.script
-    and write.turn > reading.turn
-    and write.pattern.fixed_size() <= reading.pattern.fixed_size()
+    and not may_read_back(write, reading)
+    and not @is_past_result(file, write, reading)
 }
 
 pub spec fn Survey.is_unmade(self, file: Size, reading: Use) -> Bool {
   every write in @writes {
-    if @listing.offers(file, write.pattern, write.sieve) { only_changes(write, reading) }
+    if @listing.offers(file, write.pattern, write.sieve) { @only_changes(file, write, reading) }
   }
 }
 
@@ -456,21 +487,21 @@ pub spec fn Survey.meets(self, file: Size, need: Need) -> Bool {
 // Whether one of the need's forms is the file's very name.
 pub spec fn Survey.is_named(self, file: Size, need: Need) -> Bool {
   reading = @reads.get(need.reading) else return false
-  any form in need.forms { form.is_exact() and @listing.offers(file, form, reading.sieve) }
+  any form in need.forms {
+    form.is_exact() and @listing.offers(file, form, reading.sieve)
+  }
 }
 
-// Whether a file that's read is an original, which no script makes.
-//
-// A script that changes its input in place doesn't make it. But one that reads data/{hole}.csv
-// and then writes data/{hole}_clean.csv does make the files that match the second, fuller pattern.
+// Whether a file that's read is an original, which no script makes. A script that changes its
+// input in place doesn't make it.
 pub fn Survey.is_original(self, file: Size, reading: Use) -> Bool {
   claim result == @is_unmade(file, reading)
 
   @writers[file].all(position => {
     write = @writes[position]
     write.script == reading.script
-      and write.turn > reading.turn
-      and write.pattern.fixed_size() <= reading.pattern.fixed_size()
+      and not may_read_back(write, reading)
+      and not @is_past_result(file, write, reading)
   })
 }
 
@@ -512,10 +543,10 @@ pub fn Survey.inputs(self, reading: Use, files: [Size], producers: [Size]) -> Li
 
 // Whether the script may have written a file in one of these forms by the time that it reads it.
 pub fn Survey.supplies_itself(self, reading: Use, forms: [Pattern]) -> Bool {
-  @scripts[reading.script].accesses[..reading.turn].any(
-    access => access.direction is :writes
-      and forms.any(form => overlap.is_possible(access.pattern, form))
-  )
+  @writes_by_script[reading.script].any(position => {
+    write = @writes[position]
+    may_read_back(write, reading) and forms.any(form => overlap.is_possible(write.pattern, form))
+  })
 }
 
 // Whether nothing could give a read its file. What's outside the folder can't be checked.

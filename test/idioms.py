@@ -6,6 +6,7 @@ If a name has one value twice, its pattern mustn't fit a name with two.
 An idiom that's marked "may be reported" lets the script be listed as not understood instead, and one that's marked
 "may list more" lets it have a pattern that its runs don't use.
 """
+import itertools
 import os
 import random
 import re
@@ -67,10 +68,10 @@ USES = [
     "with tarfile.open('all.tar', 'w') as archive: archive.add('raw')  # may be reported",
     "pandas.ExcelFile(name, 'openpyxl')",
     "xlsxwriter.Workbook(name, {'in_memory': True})",
-    "def fill():\n  if len(sys.argv) > 1: return\n  open(name, 'w')\nfill()\nopen(name)",
-    "open(name, 'a' if len(sys.argv) > 1 else 'w')\nopen(name)",
-    "open(name if len(sys.argv) > 1 else 'other', 'w')\nopen(name)  # may list more",
-    "[open(name, 'w') for _ in sys.argv[1:]]\nopen(name)",
+    "def fill():\n  if settings.CACHED: return\n  open(name, 'w')\nfill()\nopen(name)",
+    "open(name, 'a' if settings.CACHED else 'w')\nopen(name)",
+    "open('other' if settings.CACHED else name, 'w')\nopen(name)",
+    "[open(name, 'w') for _ in range(settings.CACHED)]\nopen(name)",
     "Path(name).read_text()",
     "Path(name).touch()",
     "os.renames(name, 'moved/a')",
@@ -189,10 +190,11 @@ def watch(event, arguments):
 
 
 def run_script(number, code):
-    """What it does in two runs, which take each side of a condition."""
+    """What it does in runs that take each side of its conditions."""
     global used
     done = set()
-    for sys.argv in (["script"], ["script", "wet"]):
+    settings, choices = sys.modules["settings"], range(1 + ("CACHED" in code))
+    for sys.argv, settings.CACHED in itertools.product([["script"], ["script", "wet"]], choices):
         shutil.rmtree(LAB / str(number), ignore_errors=True)
         for name in FILES + [f"sub/{each}" for each in FILES]:
             (LAB / str(number) / name).parent.mkdir(parents=True, exist_ok=True)

@@ -62,6 +62,8 @@ class Frame:
     """A call that's being followed."""
 
     function: Function = None
+    written: set = field(default_factory=set)  # The files that are sure to have been replaced by now.
+    written_by_return: set = None  # The same, as of the first return.
     results: list = field(default_factory=list)
     yielded: Items = field(default_factory=lambda: Items([]))
     yielded_in: list = field(default_factory=list)  # The working folder at each yield.
@@ -374,6 +376,8 @@ class Evaluator(Flow):
 
     def visit_Return(self, node):
         self.frame.results.append(self.visit(node.value) if node.value else NONE)
+        if self.frame.written_by_return is None:
+            self.frame.written_by_return = set(self.frame.written)
         self.is_reachable = False
 
     def visit_Yield(self, node):
@@ -473,7 +477,8 @@ class Evaluator(Flow):
             name_after(value, name)
         function.was_called = True
         outer = self.scope, self.frame, self.jumps, self.is_reachable, self.known
-        self.scope, self.frame, self.jumps = Scope(function.scope, variables), Frame(function), Jumps()
+        self.scope, self.jumps = Scope(function.scope, variables), Jumps()
+        self.frame = Frame(function, self.trace.just_written[-1])
         self.entered.append(function)
         if isinstance(function.node, ast.Lambda):
             self.frame.results.append(self.visit(function.node.body))
@@ -481,6 +486,8 @@ class Evaluator(Flow):
             self.run(function.node.body)
         self.entered.pop()
         frame = self.frame
+        if frame.written_by_return is not None:
+            frame.written &= frame.written_by_return
         if self.is_reachable and not isinstance(function.node, ast.Lambda):
             frame.results.append(NONE)
         self.scope, self.frame, self.jumps, self.is_reachable, self.known = outer
@@ -545,7 +552,7 @@ class Evaluator(Flow):
         for each in functions + wrapped:
             if isinstance(each, (Function, Method)):
                 getattr(each, "function", each).unseen.items += given
-        with self.trace.branch():
+        with self.trace.loop():
             match name.rpartition(".")[2], arguments.positional:
                 case "map" | "imap" | "imap_unordered", [Function() | Method() | Class() | External() as function, values]:
                     return containers.mapped(values, lambda item: self.call(function, Arguments([item], {})))

@@ -226,7 +226,7 @@ class Flow(ast.NodeVisitor):
         carried = {} if is_exact else self.forget(assigned_names(node.body))
         for begin in beginnings:
             skipped = None if is_exact else self.state()
-            with self.trace.branch():
+            with self.trace.loop(is_exact):
                 begin()
                 self.run(node.body)
             self.resume(self.state(), skipped, *self.jumps.continues)
@@ -281,7 +281,8 @@ class Flow(ast.NodeVisitor):
                 self.learn(value, True)
                 self.assume(test, True)
             else:
-                self.comprehend(rest, result, add)
+                with self.trace.loop(is_exact):
+                    self.comprehend(rest, result, add)
             self.known = known
         self.scope.variables = outer
         return result

@@ -6,8 +6,8 @@ import re
 from . import conditions, containers, files, paths, searches, strings
 from .searches import FILES, FOLDERS
 from .values import (
-    NONE, Arguments, Constant, External, Items, Kind, Mapping, OpenFile, Text, Unknown, any_of, as_text, derive,
-    for_each, has_folders, integer, known_of, label_of, literal, spread, tested, text,
+    NONE, Arguments, Choice, Constant, External, Items, Kind, Mapping, OpenFile, Text, Unknown, any_of, as_text,
+    derive, for_each, has_folders, integer, known_of, label_of, literal, spread, tested, text,
 )
 
 CONSTANTS = {"os.sep": "/", "os.path.sep": "/", "os.curdir": ".", "os.pardir": "..", "os.extsep": "."}
@@ -243,7 +243,15 @@ def call_function(trace, name, arguments):
         return NONE
     if name == "dict" and not arguments.positional:
         return Mapping((text(key), value) for key, value in arguments.named.items())
-    return arguments.for_each(lambda chosen: call_with_options_chosen(trace, name, chosen))
+    return with_each_option(trace, arguments, lambda chosen: call_with_options_chosen(trace, name, chosen))
+
+
+def with_each_option(trace, arguments, call):
+    """If there are several, no one of the calls is sure to be made."""
+    if not any(isinstance(value, Choice) for value in arguments.values()):
+        return call(arguments)
+    with trace.branch():
+        return arguments.for_each(call)
 
 
 def call_with_options_chosen(trace, name, arguments):
@@ -309,7 +317,7 @@ def call_method(trace, receiver, name, arguments):
         return containers.call_method(receiver, name, arguments)
     if name == "join":
         arguments = Arguments([spread(value) for value in arguments.positional], arguments.named)
-    return arguments.for_each(lambda chosen: call_method_with_options_chosen(trace, receiver, name, chosen))
+    return with_each_option(trace, arguments, functools.partial(call_method_with_options_chosen, trace, receiver, name))
 
 
 def call_method_with_options_chosen(trace, receiver, name, arguments):

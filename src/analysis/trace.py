@@ -3,7 +3,7 @@ from contextlib import contextmanager
 from dataclasses import dataclass
 
 from . import boreholes, paths, sieves, ties
-from .values import NONE, Kind, OpenFile, Text, as_text, derive, for_each, known_of, options, text, untested
+from .values import NONE, Kind, OpenFile, Text, as_text, derive, for_each, known_of, options, serials, text, untested
 
 
 @dataclass(frozen=True)
@@ -13,6 +13,7 @@ class Access:
     path: Text  # It's absolute.
     known: dict  # The tests that its found names have passed.
     wrong: set  # Searches, each with a sieve for the names that would have been cut wrongly. See endings.py.
+    loops: tuple  # A number for each loop that it's in, apart from those over a list that's written out.
     # The rest is worked out once the script has been followed.
     sought: dict = None  # The paths that each search behind it looked for.
     sieve: frozenset = sieves.EVERYTHING  # The tests that its own name has passed.
@@ -29,6 +30,7 @@ class Trace:
         self.working_folder = text(paths.TOP)
         self.accesses = {}
         self.doubts = []
+        self.loops = ()
 
         # The files that are sure to have been replaced, in each branch that the script is inside.
         # To read one of those back isn't to depend on another script.
@@ -50,15 +52,16 @@ class Trace:
     def record(self, name, is_write, replaces=False):
         if name == NONE or isinstance(name, OpenFile):
             return
-        for option in map(as_text, options(self.absolute(name))):
+        names = options(self.absolute(name))
+        for option in map(as_text, names):
             absolute, (known, wrong) = untested(option), sieves.without_assumptions(known_of(option))
             path, _ = paths.from_top(absolute)
             if not "".join(path.fixed).strip("/.") and not any(map(sieves.is_choosy, known.values())):
                 self.doubt(f"{'writes' if is_write else 'reads'} a file whose name can't be worked out")
-            elif is_write or not any(path in names for names in self.just_written):
-                access = Access(is_write, self.line, absolute, known, wrong)
+            elif is_write or not any(path in written for written in self.just_written):
+                access = Access(is_write, self.line, absolute, known, wrong, self.loops)
                 [self.accesses[is_write, path]] = ties.merged([self.accesses.get((is_write, path), access), access])
-            if is_write and replaces:
+            if is_write and replaces and len(names) == 1:
                 self.just_written[-1].add(path)
 
     @contextmanager
@@ -67,6 +70,15 @@ class Trace:
         self.just_written.append(set())
         yield
         self.just_written.pop()
+
+    @contextmanager
+    def loop(self, is_exact=False):
+        """Surrounds a loop's body. Unless the loop is exact, that stands for any number of turns."""
+        outer = self.loops
+        self.loops += () if is_exact else (next(serials),)
+        with self.branch():
+            yield
+        self.loops = outer
 
     def finish(self):
         accesses = boreholes.with_finders(ties.tied(self.accesses.values()))
