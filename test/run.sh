@@ -47,6 +47,25 @@ for file in $(cd whole && ls raw/* depth/* holes/*/log); do
   done
 done
 
+# A link that leads nowhere is a lost file.
+cp -R whole dangling && ln -sf gone dangling/depth/B.txt
+expect_exit 1 rebuild dangling all.csv
+expect_line '  depth/B.txt, which join.py:3 reads'
+
+# A search that would go through a link to a folder is reported.
+mkdir -p linked/raw/1990 linked/store && touch linked/raw/1990/A.csv linked/store/B.csv
+ln -s ../store linked/raw/1991
+echo "import glob; [open(f) for f in glob.glob('raw/*/*.csv')]; open('all', 'w')" > linked/a.py
+expect_exit 1 rebuild linked all
+expect_line "  a.py:1 may look in raw/1991, which is a link that isn't followed"
+
+# So is a result that's read by another name.
+mkdir alias && touch alias/v2.csv && ln -s v2.csv alias/latest.csv
+echo "open('v2.csv', 'w')" > alias/a.py
+echo "open('latest.csv'); open('all', 'w')" > alias/b.py
+expect_exit 1 rebuild alias all
+expect_line '  a.py:1 may write v2.csv, which a link makes the same file as latest.csv'
+
 # Scripts are never run, and the folder is left as it was.
 mkdir lab
 echo "open('ran', 'w'); open('$PWD/ran', 'w')" > lab/writes.py
