@@ -1,5 +1,9 @@
 // Reads the folder: the names of all its files, and the text of its scripts.
+import file_details
 import io
+import system
+import ./links { Links }
+import ./patterns
 import ./reader { Doubt, Source }
 import ./scripts { Script }
 import ./survey { Survey }
@@ -12,11 +16,64 @@ fn is_skipped(path: Str) -> Bool {
   skipped.has(after else before)
 }
 
+// What's at the end of a link is unknown if it leaves the folder, which is all that may be read.
+type Target = file(io.Stat) | folder | nothing | unknown
+
+fn names_along(path: Str) -> List<Text> {
+  var names = List<Text>()
+  for name in path.split('/') {
+    if name == ".." { _ = names.pop() } else if name != "" and name != "." { names.push(name) }
+  }
+
+  names
+}
+
+// Whether a link plainly leaves the folder. To try one of those would put a warning in the log.
+fn leaves(top: Path, link: io.WalkEntry) -> Bool {
+  (home, target) = (io.real_path(top), system.decode_file_name(file_details.link_target(link.path)))
+  whole = if target.starts_with("/") { target } else { "{home}/{link.name}/../{target}" }
+  not names_along(whole).starts_with(names_along(home))
+}
+
+fn target_of(top: Path, entry: io.WalkEntry) -> Target {
+  if entry.stat.kind is not :link { return :file(entry.stat) }
+  if leaves(top, entry) { return :unknown }
+
+  // Any other failure is of a link that leads round in a circle, or that the scripts can't use.
+  found = io.stat(entry.path) catch e {
+    return if e.reason is :denied { :unknown } else { :nothing }
+  }
+
+  stat = found else return :nothing
+  if stat.kind is :folder { :folder } else { :file(stat) }
+}
+
+// The names of the files that are there, and what the links among the entries may hide.
+fn sort_out(top: Path, entries: [io.WalkEntry]) -> (List<Text>, Links) {
+  var files = List<Text>(), links = Links {}
+  var names_by_file = Map<(Int, Int), List<Text>>(), linked = Set<(Int, Int)>()
+  for entry in entries {
+    target = target_of(top, entry)
+    if target is :file(_) | :unknown { files.push(entry.name) }
+    if target is :file(stat) {
+      names_by_file.get_or_insert((stat.device, stat.inode), []).push(entry.name)
+      if entry.stat.kind is :link { linked.add((stat.device, stat.inode)) }
+    } else if target is :folder or patterns.ending_of(entry.name.char_list()).is_empty() {
+      links.folders.push(entry.name)
+    }
+  }
+
+  links.twins = linked.map(file => copy names_by_file[file])
+  (files, links)
+}
+
 pub fn load(top: Path) -> Survey {
-  var files = List<Text>(), sources = List<Source>(), unread = List<Script>()
-  for entry in io.walk(top, enter: below => not is_skipped(below)) {
-    if entry.stat.kind is :folder { continue }
-    files.push(entry.name)
+  entries = io
+    .walk(top, enter: below => not is_skipped(below))
+    .filter(entry => entry.stat.kind is not :folder)
+
+  var sources = List<Source>(), unread = List<Script>()
+  for entry in entries {
     if not entry.name.ends_with(".py") { continue }
 
     code = io.read(entry.path) catch e {
@@ -28,6 +85,8 @@ pub fn load(top: Path) -> Survey {
     sources.push(Source { name: entry.name, code })
   }
 
-  all = scripts.analyze(sources, files) + unread
+  (files, links) = sort_out(top, entries)
+  var all = scripts.analyze(sources, files) + unread
+  links.add_doubts(edit all)
   Survey.new(all.sorted_by(script => script.name[..]), files)
 }

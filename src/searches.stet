@@ -12,7 +12,7 @@ const any_folders = Blank { name: "#folders", alphabet: :path, extent: :folders 
 const any_name = Blank { name: "#name", alphabet: :name, extent: :one_or_more }
 
 // Every name that's somewhere in a folder, which is given with its slash.
-fn below(folder: [Piece]) -> Pattern {
+pub fn below(folder: [Piece]) -> Pattern {
   Pattern { pieces: folder + [:blank(any_folders), :blank(any_name)] }
 }
 

@@ -23,7 +23,7 @@ for name in $(cd whole && ls -d raw raw/* raw/*/* depth depth/* clean clean/*); 
       outside) mv "lab/$name" moved && ln -s "$PWD/moved" "lab/$name" ;;
       broken) rm -r "lab/$name" && ln -s "$up/store/gone" "lab/$name" ;;
     esac
-    if "$PROGRAM" rebuild lab all > out; then code=0; else code=$?; fi
+    if "$PROGRAM" rebuild lab all > out 2>&1; then code=0; else code=$?; fi
     case $way/$name in
       # A lost input is reported. A lost result is made again.
       broken/clean/*) cmp -s expected out ;;

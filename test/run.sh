@@ -48,9 +48,12 @@ for file in $(cd whole && ls raw/* depth/* holes/*/log); do
 done
 
 # A link that leads nowhere is a lost file.
-cp -R whole dangling && ln -sf gone dangling/depth/B.txt
-expect_exit 1 rebuild dangling all.csv
-expect_line '  depth/B.txt, which join.py:3 reads'
+cp -R whole dangling
+for target in gone B.txt "$(pwd -P)/dangling/gone"; do
+  rm dangling/depth/B.txt && ln -s "$target" dangling/depth/B.txt
+  expect_exit 1 rebuild dangling all.csv
+  expect_line '  depth/B.txt, which join.py:3 reads'
+done
 
 # A search that would go through a link to a folder is reported.
 mkdir -p linked/raw/1990 linked/store && touch linked/raw/1990/A.csv linked/store/B.csv
