@@ -83,6 +83,7 @@ class Evaluator(Flow):
         self.entered = []
         self.endings = []  # What's to be done at the end of the with statement that's being entered.
         self.maybe_called = []  # Functions that something unseen may call, such as a decorator.
+        self.passed_on = set()  # The classes whose methods are among those.
         self.from_libraries = {}  # So that sys.argv[1] is the same blank each time.
 
     # Variables
@@ -527,10 +528,12 @@ class Evaluator(Flow):
 
     def may_call(self, values):
         """Those that are functions or classes are followed at the end, unless something has called them by then."""
+        budget.spend(len(values) // 16)
         for value in values:
             if isinstance(value, (Function, Method)):
                 self.maybe_called.append(value)
-            elif isinstance(value, Class):
+            elif isinstance(value, Class) and value not in self.passed_on:
+                self.passed_on.add(value)
                 instance, names = Instance(value), [name for each in value.lineage() for name in each.members]
                 methods = filter(lambda each: isinstance(each, Function), map(value.member, ["__init__", *names]))
                 self.maybe_called += [Method(method, instance) for method in methods]
