@@ -673,6 +673,14 @@ test "what one of the script's own decorators does is followed" {
   expect found(code) == [`writes out/{hole}`, `reads raw/{hole}`]
 }
 
+test "a wrapper passes on just the arguments that it's given" {
+  start = "def timed(f): return lambda *given, **named: f(*given, **named)\n"
+    + "@timed\ndef load(hole='BH1'): open('raw/' + hole)\n"
+  expect found(start + "load()") == ["reads raw/BH1"]
+  expect found(start + "load(hole='BH2')") == ["reads raw/BH2"]
+  expect found(start + "pool.Thread(target=load)") == [`reads raw/{hole}`]
+}
+
 test "a function is followed however it's passed on or looked up" {
   call = each(
     `fire.Fire({"export": export})`,

@@ -54,6 +54,8 @@ class Function:
             values[name] = value or Unknown(name, sources=[self.unseen])
         if declared.vararg:
             values[declared.vararg.arg] = Items(arguments.positional[len(positional):])
+            if has_more and not declared.kwarg:
+                values[declared.vararg.arg] = Unknown("arguments", sources=[self.unseen])
         if declared.kwarg:
             # A wrapper that passes these on hides the same arguments from the function that it calls.
             hidden = [(Unknown("key"), Unknown("value", sources=[self.unseen]))] * has_more

@@ -399,7 +399,8 @@ class Evaluator(Flow):
             if not isinstance(argument, ast.Starred):
                 positional.append(self.visit(argument))
                 continue
-            items, is_exact = containers.elements(self.visit(argument.value))
+            spread = containers.concatenated([self.visit(argument.value)])
+            items, is_exact = spread.items, spread.is_exact
             positional += items if is_exact else [Unknown("arguments", may_have_folders=True, sources=items)]
             if not is_exact:
                 named[None] = Unknown("arguments")
