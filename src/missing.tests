@@ -467,3 +467,8 @@ test "a result with a blank of its own is no input while the file that it came f
   expect reports.rebuild(lab([code], "A_1.csv A_1_2.csv"), "all", false).text()
     == "Original inputs:\n  A_1.csv\n\nScripts to run, in order:\n  1. 0.py\n"
 }
+
+test "a copy of a listed file may be read back with its ending spelled out" {
+  expect lost(stems + `open("raw/" + f); open("tmp/" + f, "w"); open(f"tmp/{h}.csv")`, "raw/A.csv")
+    == []
+}

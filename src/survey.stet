@@ -443,6 +443,7 @@ fn feeds_into(writes: [List<Size>], consumer_at: fn(Size) -> Consumer) -> List<F
 fn may_read_back(write: Use, reading: Use) -> Bool {
   if write.turn > reading.turn { return false }
   if write.pattern == reading.pattern or not reading.loops.starts_with(write.loops) { return true }
+  if write.pattern.ending() is not none { return true }  // The read may just spell out the ending.
 
   write.pattern.fixed_size() >= reading.pattern.fixed_size()
     and not reading.pattern.has_only_blanks_of(write.pattern)
