@@ -1,5 +1,5 @@
 #!/usr/bin/env python3
-"""Draws scripts from ways to name a file, to use it and to get there, runs them, and compares `scan` with what they did.
+"""Draws scripts from ways to name a file, to use it and to get there, and compares `scan` with real runs of them.
 
 Each file that a run opened has to fit a read or a write that's listed, and each of those has to fit such a file.
 If a name has one value twice, its pattern mustn't fit a name with two.
@@ -100,9 +100,10 @@ PLACES = [
     "NEXT",
     "def main():\n  NEXT\nmain()",
     "class Job:\n  def run(self):\n    NEXT\nJob().run()",
-    "def first(function):\n  def wrapper():\n    NEXT\n    function()\n  return wrapper\n@first\ndef main(): pass\nmain()",
-    "def timed(function):\n  @functools.wraps(function)\n  def wrapper(*given): return function(*given)\n  return wrapper\n"
-    "class Job:\n  @timed\n  def run(self):\n    NEXT\nJob().run()",
+    "def first(function):\n  def wrapper():\n    NEXT\n    function()\n  return wrapper\n"
+    "@first\ndef main(): pass\nmain()",
+    "def timed(function):\n  @functools.wraps(function)\n  def wrapper(*given): return function(*given)\n"
+    "  return wrapper\nclass Job:\n  @timed\n  def run(self):\n    NEXT\nJob().run()",
     "@functools.cache\ndef main():\n  NEXT\nmain()",
     "def main():\n  NEXT\nfire.Fire({'run': main})",
     "class Job:\n  def run(self):\n    NEXT\nfire.Fire(Job)",
@@ -215,7 +216,8 @@ def fits(pattern, name):
         groups[match[0]] = f"g{len(groups)}"
         return f"(?P<{groups[match[0]]}>{'(.*/)?' if match[0].endswith('/}') else '[^/]*'})"
 
-    return re.fullmatch(re.sub(r"\{.*?\}|(.)", lambda each: re.escape(each[1]) if each[1] else blank(each), pattern), name)
+    expression = re.sub(r"\{.*?\}|(.)", lambda each: re.escape(each[1]) if each[1] else blank(each), pattern)
+    return re.fullmatch(expression, name)
 
 
 def nested(outer, inner):
@@ -260,4 +262,5 @@ for number, (body, done) in enumerate(zip(bodies, runs)):
     if found := faults(body, done, listed, str(number) in reported):
         failures.append("\n".join([body, *found]))
 
-sys.exit("\n\n".join([*failures[:5], f"{len(failures)} of {len(bodies)} scripts got a wrong report"]) if failures else 0)
+if failures:
+    sys.exit("\n\n".join([*failures[:5], f"{len(failures)} of {len(bodies)} scripts got a wrong report"]))

@@ -19,6 +19,7 @@ from .values import (
 
 EXITS = {External(name) for name in ("exit", "quit", "sys.exit", "os._exit")}
 STATIC_METHOD, CLASS_METHOD, PROPERTY = map(External, ("staticmethod", "classmethod", "property"))
+CALLABLE = (Function, Method, Class, External)
 WRAPS = External("functools.wraps(...)")  # A decorator that leaves a function as it is.
 
 # The arguments of a call that can't be seen, as when a library makes it.
@@ -558,7 +559,7 @@ class Evaluator(Flow):
                 getattr(each, "function", each).unseen.items += given
         with self.trace.loop():
             match name.rpartition(".")[2], arguments.positional:
-                case "map" | "imap" | "imap_unordered", [Function() | Method() | Class() | External() as function, values]:
+                case "map" | "imap" | "imap_unordered", [function, values] if isinstance(function, CALLABLE):
                     return containers.mapped(values, lambda item: self.call(function, Arguments([item], {})))
                 case "filter", [Function() | Method() | External() as test, values]:
                     def kept(item):

@@ -258,7 +258,9 @@ def combinations(values):
     """
     rows = [((), {})]
     for value in values:
-        ways = [(each, value.cause_of(each)) for each in set_options(value)] if isinstance(value, Choice) else [(value, {})]
+        ways = [(value, {})]
+        if isinstance(value, Choice):
+            ways = [(option, value.cause_of(option)) for option in set_options(value)]
         budget.spend(len(rows) * len(ways) // 4 + len(rows))
         rows = [
             ((*row, option), cause | own)
