@@ -1,9 +1,19 @@
 # Notes
 
 ## Open questions
+Each of the first eight can give a plan that lacks something and still exits with 0.
+
+- **Should a script in a subfolder be taken to run from there?** It's taken to run from the top. So if bin/clean.py writes ../clean/a.csv, that's outside the folder, and clean/a.csv passes for an original. The alternative is to use the script's own folder whenever its names start with `..`.
+- **Should an absolute name inside the folder, or one such as `out_dir + "sum.csv"`, match a relative one?** Neither does, so such a script's results pass for originals. The first needs the folder's old location, and the second would add many false links.
+- **Should `range(1, 4)` give exact names?** It gives a blank, so a lost raw/BH2.csv isn't noticed, and scripts with separate ranges are in conflict. Exact names would call every gap in the numbering missing.
+- **Should a borehole be followed from one of a script's loops to the next?** It isn't. If one loop makes clean/ from raw/ and the next plots clean/, the plan for plots/BH2.png lists every raw file, but doesn't miss raw/BH2.csv. A running total is the reverse: its plan lists only the last borehole's file.
+- **Is a file that's appended to also an input?** It isn't, even if the script then reads it, or opens it with h5py's mode a. Otherwise every log would be an original, or be missing.
+- **If a script opens data/{name}.csv for writing and then searches data/\*.csv, are those files its inputs?** They're taken to be its own earlier results, which is right for a script that adds one borehole and then totals them, and wrong for one that merges them.
+- **May the program look where a link leads, outside the folder?** It may only read the folder, so such a link counts as a file that's there even if it's broken. It's only reported as a possible folder if its name has no ending.
+- **Should a script that fills a folder be added to the plan of one that only lists it?** It isn't, since what's found but never opened isn't an input. So if the folder is still empty, and nothing else needs its files, that plan exits with 0 though the listing would find no boreholes.
+- **Should hidden files be boreholes?** They are, even for a glob or a script that skips them. So raw/.DS_Store or raw/._BH1.csv has its other files reported as missing.
 - **What if a cut such as `name[:-4]` or `name.split(".")[0]` isn't at the last dot of some found name?** The ticket says that an untested ending starts at the last dot, but the script would then read some other file, which would break rule 8. So the last dot is used while the two agree for every found name, and otherwise all such cuts in that script are reported as not worked out.
 - **Do plain files count if their names are used as folders somewhere else,** as with a listing of raw and a read of logs/{name}/a.las? Only if the listing has no folders at all. The ticket says that plain files don't count, but then nothing would be checked. If it finds nothing yet, and another script may make folders there, it's for folders.
-- **Should a script that fills a folder be added to the plan of one that only lists it?** It isn't, since what's found but never opened isn't an input. So if the folder is still empty, and nothing else needs its files, that plan exits with 0 though the listing would find no boreholes.
 - **Is it a circle if a script adds to a folder that an earlier one only lists?** It's taken to be, as it is for a read, so there's no order. `--assume-no-feedback` sets the link aside if the listing has a file that the write doesn't match.
 
 ## Rules that must always hold
@@ -17,17 +27,21 @@
 8. If a script would stop because one of the boreholes that it finds has lost a file, I'm told of the file, or that the script's boreholes can't be worked out.
 
 ## Other rules
-- A script is a file whose name ends in .py. The folders .git, .hg, .svn, .venv, .ipynb_checkpoints and \_\_pycache\_\_ are skipped, and links to folders aren't followed. What's in them counts as not there.
+- A script is a file whose name ends in .py. The folders .git, .hg, .svn, .venv, .ipynb_checkpoints and \_\_pycache\_\_ are skipped, and what's in them counts as not there.
+- A link to a file counts as that file, and a broken one as lost. A link to a folder isn't followed, so what's in it counts as not there, and each script that may look there is reported. So is a script that writes a file that's used under another name through a link.
 - Names are case-sensitive, and a backslash in a script's path is a slash.
 - An unknown value has no slash in it, unless it was made from a path or is only ever a name's first folder.
 - A command-line option whose default looks like a path has that value. Any other option is a blank.
 - A loop over a list that's written out gives exact names, and the script needs all of them. A loop over a range gives a blank.
 - An extension or a word that a script replaces in a name's fixed text, or splits it at, is taken not to be in its blanks too. For a found name that's split at its dots, that's checked.
-- Both sides of a condition count, unless a plain variable settles it. So an optional input that's absent is reported as missing.
-- A function that's never called or passed on doesn't count. What an imported module does is put down to the script that imports it.
+- Both sides of a condition count, unless a plain variable settles it. So an optional input that's absent is reported as missing, and two variables that one condition sets are taken in every combination.
+- A function that's never called or passed on doesn't count. If a class is passed to a library, all its methods do. What an imported module does is put down to the script that imports it.
 - Appending is writing, so two scripts that share a log are in conflict. One script never conflicts with itself.
 - If two scripts may write a file that's needed, both are in the order, and the conflict is reported with it.
 - A file that one script reads and then rewrites is an original. One that it writes and then reads back isn't an input.
+- A script that opens one output, such as {hole}\_{run}.csv, and then reads {hole}\_raw.csv or {hole}.csv, means another file. After a loop of such writes has ended, it may be reading one back.
+- A file that fits its script's fuller output, as BH1_clean.csv does, isn't an original unless the result needs it by name. If that output has a blank of its own, as {hole}\_{run}.csv does, BH_01.csv is an original unless there's a BH.csv.
+- If a copy's target has no extension and may be a file or a folder, both count. An unknown name is taken to lack the extension that `savefig` or `numpy.save` would add.
 - If a result reads all of clean/*.csv, each such file that's there now has to be rebuildable, or its input is reported as missing.
 - A script's own results aren't boreholes, even if they fit one of its reads. Nor is BH1_depth.csv, for a script that reads both {hole}.csv and {hole}_depth.csv.
 - A lost file that its script would read and then rewrite is missing, in `check` too.
