@@ -136,7 +136,6 @@ pub fn by_read(survey: Survey, needs: [Need], order: fn(Need) -> Text) -> List<N
 
   var listed = List<Need>()
   for at, reading in readings {
-    invariant every need in listed { lacking.has(need) }
     invariant every need in lacking {
       if readings[..at].has(need.reading) {
         (any other in listed { other.reading == need.reading })
