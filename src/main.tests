@@ -840,3 +840,36 @@ test "a script's own result is an input if it's asked for by name" with scenario
     expect run_command("rebuild lab plots/BH1_old") == printed(0, one_step("BH1_old.csv"))
   })
 }
+
+test "a subfolder's script that would climb out of the folder runs from its own" with scenarios {
+  clean_code = """
+    text = open("cal.txt").read()
+    text += open("../raw/a.csv").read()
+    open("../clean/a.csv", "w").write(text)
+    """
+
+  plot_code = """
+    open("p.txt", "w").write(open("clean/a.csv").read())
+    """
+
+  files = [
+    ("bin/clean.py", clean_code),
+    ("bin/plot.py", plot_code),
+    ("bin/cal.txt", ""),
+    ("cal.txt", ""),
+    ("raw/a.csv", ""),
+    ("clean/a.csv", ""),
+  ]
+
+  with_lab(files, () => {
+    expect run_command("rebuild lab p.txt") == printed(0, """
+      Original inputs:
+        bin/cal.txt
+        raw/a.csv
+
+      Scripts to run, in order:
+        1. bin/clean.py (run from bin)
+        2. bin/plot.py
+      """)
+  })
+}

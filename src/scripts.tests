@@ -774,3 +774,19 @@ test "a file that may not have been replaced is still an input" {
     == ["writes a", "writes b", "reads a"]
   expect found("open('a', 'a' if input() else 'w'); open('a')") == ["writes a", "reads a"]
 }
+
+fn found_in_bin(code: Str) -> List<Text> { describe([("bin/a.py", "import glob, os\n{code}")]) }
+
+test "a subfolder's script runs from there if any of its names would climb out of the folder" {
+  climb = each("os.listdir('..')", "glob.glob('x/../../*.csv')", "os.chdir('..'); os.chdir('bin')")
+  expect found_in_bin("open('a'); {climb}; open('b', 'w')") == ["reads bin/a", "writes bin/b"]
+  expect found_in_bin("open('a'); open('../../b')") == ["reads bin/a", "reads ../b"]
+  expect found_in_bin("open('a'); convert('../raw/b.las')")
+    == ["reads bin/a", "? passes raw/b.las to convert, which may read or write it"]
+}
+
+test "it runs from the top if its names stay inside" {
+  name = each("'raw/../b'", "os.path.dirname(__file__) + '/../b'")
+  expect found_in_bin("open('a'); open({name})") == ["reads a", "reads b"]
+  expect found_in_bin("os.chdir('raw'); open('../a'); open('/../b')") == ["reads a", "reads /../b"]
+}
