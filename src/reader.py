@@ -23,7 +23,7 @@ def read_all(sources, wary):
     return [to_reading(*trace) for trace in traces]
 
 
-def to_reading(script, accesses, doubts):
+def to_reading(script, home, accesses, doubts):
     finders = [finder for access in accesses for finder in access.finders]
     wrong_cuts = list(dict.fromkeys(finder for access in accesses for finder in access.wrong_cuts))
     blanks = name_blanks(each.path for each in [*accesses, *finders, *wrong_cuts])
@@ -51,7 +51,7 @@ def to_reading(script, accesses, doubts):
         for access in accesses
     ]
     doubts = [Doubt(line, valid(message)) for line, message in doubts]
-    return Reading(script, findings, doubts, [to_search(finder) for finder in wrong_cuts])
+    return Reading(script, home or None, findings, doubts, [to_search(finder) for finder in wrong_cuts])
 
 
 def to_ways(sieve):

@@ -43,6 +43,7 @@ pub data Doubt { line: Size?, message: Text }
 // The findings are in the order in which the script would reach them.
 pub data Reading {
   script: Text,
+  home: Text?,  // the subfolder that it's run from, unless that's the top
   findings: List<Finding>,
   doubts: List<Doubt>,
   // A cut such as name[:-4] is taken to be at the last dot. These would find the names where it

@@ -179,11 +179,19 @@ fn input_lines(survey: Survey, found: Ancestry) -> List<Text> {
   found.originals.keys().sorted().map(file => survey.listing.names[file])
 }
 
+fn step_line(number: Int, script: Script) -> Text {
+  claim result.starts_with("{number}. {script.name}")
+  claim script.home is not none or result == "{number}. {script.name}"
+
+  step = "{number}. {script.name}"
+  if script.home is some(home) { "{step} (run from {home})" } else { step }
+}
+
 fn step_lines(survey: Survey, scripts: [Size]) -> List<Text> {
   claim result.size == scripts.size
-  claim every at, script in scripts { result[at] == "{at + 1}. {survey.scripts[script].name}" }
+  claim every at, script in scripts { result[at] == step_line(at + 1, survey.scripts[script]) }
 
-  List.filled_by(scripts.size, at => "{at + 1}. {survey.scripts[scripts[at]].name}")
+  List.filled_by(scripts.size, at => step_line(at + 1, survey.scripts[scripts[at]]))
 }
 
 fn add_steps(edit report: Report, survey: Survey, chosen: Plan, scripts: [Size]) {

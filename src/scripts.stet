@@ -18,7 +18,12 @@ pub data Access {
 }
 
 // The accesses are in the order in which the script would reach them.
-pub data Script { name: Text, accesses: List<Access>, doubts: List<Doubt> }
+pub data Script {
+  name: Text,
+  home: Text? = none,  // as in reader.Reading
+  accesses: List<Access>,
+  doubts: List<Doubt>,
+}
 
 // The files that have to be there by the time of one of its accesses, since it has read or found
 // them.
@@ -102,7 +107,7 @@ fn to_script(reading: Reading) -> Script {
     doubts.insert(at else doubts.size, Doubt { line: access.line, message })
   }
 
-  Script { name: reading.script, accesses, doubts }
+  Script { name: reading.script, home: reading.home, accesses, doubts }
 }
 
 // The scripts that would cut some name elsewhere than at its last dot. The name may be a file's

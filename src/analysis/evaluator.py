@@ -29,28 +29,37 @@ BUG = "wasn't followed to its end, because of a bug in this tool: {!r}"
 
 
 def trace_scripts(codes, wary):
-    """Gives each script's name, accesses and doubts. `codes` has each one's bytes, by its name."""
+    """Gives each script's name, the folder that it runs from, its accesses and its doubts.
+
+    `codes` has each one's bytes, by its name.
+    """
     sources = Sources(codes)
-    for script, code in codes.items():
-        trace = Trace(is_wary=script in wary)
-        try:
-            with budget.limited():
-                Evaluator(script, sources, trace).run_script(parse(code))
-        except SyntaxError as error:
-            trace.line = error.lineno or None
-            trace.doubt(f"can't be parsed: {error.msg}")
-        except budget.TooLong:
-            trace.doubt("takes too many steps to follow to its end")
-        except (RecursionError, MemoryError):
-            trace.doubt("is nested too deeply to follow")
-        except Exception as error:  # One script mustn't cost the user the report on all the others.
-            trace.doubt(BUG.format(error))
+    for script in codes:
+        trace = follow(script, sources, Trace(script in wary, home=""))
+        if trace.climbs_out and posixpath.dirname(script):
+            trace = follow(script, sources, Trace(script in wary, home=posixpath.dirname(script)))
         try:
             accesses = trace.finish()
         except Exception as error:
             accesses = []
             trace.doubt(BUG.format(error))
-        yield script, accesses, trace.doubts
+        yield script, trace.home, accesses, trace.doubts
+
+
+def follow(script, sources, trace):
+    try:
+        with budget.limited():
+            Evaluator(script, sources, trace).run_script(parse(sources.codes[script]))
+    except SyntaxError as error:
+        trace.line = error.lineno or None
+        trace.doubt(f"can't be parsed: {error.msg}")
+    except budget.TooLong:
+        trace.doubt("takes too many steps to follow to its end")
+    except (RecursionError, MemoryError):
+        trace.doubt("is nested too deeply to follow")
+    except Exception as error:  # One script mustn't cost the user the report on all the others.
+        trace.doubt(BUG.format(error))
+    return trace
 
 
 def any_count(value, name):

@@ -2,7 +2,7 @@
 import re
 
 from . import paths, searches
-from .values import NONE, OpenFile, Text, Unknown, any_of, literal, text
+from .values import NONE, OpenFile, Text, Unknown, any_of, as_text, literal, options, text
 
 NAME_KEYWORDS = (
     "file", "fname", "filename", "file_name", "name", "path", "fp", "io", "filepath_or_buffer", "path_or_buf",
@@ -189,8 +189,10 @@ def is_file_name(value):
 def doubt_file_names(trace, function, arguments):
     for value in arguments.contents():
         if isinstance(value, Text) and is_file_name(value):
-            shown = searches.outline(value).removeprefix(paths.TOP + "/")
-            trace.doubt(f"passes {shown} to {function}, which may read or write it")
+            path = trace.locate(value)
+            for name in options(path) if trace.home else [value]:
+                shown = searches.outline(as_text(name)).removeprefix(paths.TOP + "/")
+                trace.doubt(f"passes {shown} to {function}, which may read or write it")
 
 
 def call_archive_method(trace, name, arguments):

@@ -130,7 +130,7 @@ def search(trace, make_name, folder=text(), kinds=(FILES, FOLDERS)):
     found = containers.many(make_name, containers.Found)
     name = found.items[0]
     kinds = [FOLDERS] if name.parts and str(name.parts[-1]).endswith("/") else kinds
-    searches.note(trace.absolute(for_each(paths.join, folder, name)), found.born, kinds, trace.is_wary)
+    searches.note(trace.locate(for_each(paths.join, folder, name)), found.born, kinds, trace.is_wary)
     return found
 
 

@@ -70,7 +70,12 @@ def from_top(path):
     names = split(path, "/")
     if [literal(name) for name in names[:2]] != ["", "\0"]:
         return path, True
-    return joined_by("/", names[2:]), len(names) > 2 and literal(names[2]) == ".."
+    return joined_by("/", names[2:]), climbs_out(path)
+
+
+def climbs_out(path):
+    """Whether an absolute path starts at the folder's top, and leaves it."""
+    return [literal(name) for name in split(path, "/")[:3]] == ["", "\0", ".."]
 
 
 def wildcard():

@@ -24,10 +24,12 @@ class Access:
 
 
 class Trace:
-    def __init__(self, is_wary):
+    def __init__(self, is_wary, home):
         self.is_wary = is_wary
+        self.home = home  # The folder that the script is run from, which is empty for the top.
+        self.climbs_out = False  # Whether it uses a name that leaves the folder by way of ..
         self.line = None
-        self.working_folder = text(paths.TOP)
+        self.working_folder = paths.normalize(text(paths.TOP, "/", home))
         self.accesses = {}
         self.doubts = []
         self.loops = ()
@@ -43,6 +45,12 @@ class Trace:
     def absolute(self, name):
         return for_each(lambda folder, path: paths.normalize(paths.join(folder, path)), self.working_folder, name)
 
+    def locate(self, name):
+        """The absolute path of something that the script opens or looks for."""
+        path = self.absolute(name)
+        self.climbs_out |= any(paths.climbs_out(as_text(option)) for option in options(path))
+        return path
+
     def read(self, name):
         self.record(name, is_write=False)
 
@@ -52,7 +60,7 @@ class Trace:
     def record(self, name, is_write, replaces=False):
         if name == NONE or isinstance(name, OpenFile):
             return
-        names = options(self.absolute(name))
+        names = options(self.locate(name))
         for option in map(as_text, names):
             absolute, (known, wrong) = untested(option), sieves.without_assumptions(known_of(option))
             path, _ = paths.from_top(absolute)
