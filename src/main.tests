@@ -873,3 +873,30 @@ test "a subfolder's script that would climb out of the folder runs from its own"
       """)
   })
 }
+
+test "an absolute write that may be of a file that's read by its relative name is reported"
+    with scenarios {
+  clean_code = """
+    open(r"D:\\cores\\clean\\a.csv", "w").write(open("raw/a.csv").read())
+    open(r"D:\\scratch\\log.txt", "w").write("done")
+    """
+
+  plot_code = """
+    open("p.txt", "w").write(open("clean/a.csv").read())
+    """
+
+  files = [("clean.py", clean_code), ("plot.py", plot_code), ("raw/a.csv", ""), ("clean/a.csv", "")]
+
+  with_lab(files, () => {
+    expect run_command("rebuild lab p.txt") == printed(1, """
+      Original inputs:
+        clean/a.csv
+
+      Scripts to run, in order:
+        1. plot.py
+
+      Not understood:
+        clean.py:1 writes D:/cores/clean/a.csv, which may be inside the folder
+      """)
+  })
+}

@@ -790,3 +790,33 @@ test "it runs from the top if its names stay inside" {
   expect found_in_bin("open('a'); open({name})") == ["reads a", "reads b"]
   expect found_in_bin("os.chdir('raw'); open('../a'); open('/../b')") == ["reads a", "reads /../b"]
 }
+
+fn doubts_beside(writer: Str, other: Str) -> List<Text> {
+  describe([("a.py", "h = input()\n{writer}"), ("b.py", "import os\nh = input()\n{other}")])
+    .filter(line => line.starts_with("? "))
+}
+
+test "an absolute write is reported once if it may end with a name that's read or listed" {
+  use = each(
+    "open('clean/A.csv'); open('A.csv')",
+    `open(f"clean/{h}.csv")`,
+    "for n in os.listdir('clean'): open('depth/' + n)",
+  )
+
+  expect doubts_beside(`open(f"/mnt/clean/{h}.csv", "w")`, use)
+    == [`? writes /mnt/clean/{h}.csv, which may be inside the folder`]
+  expect doubts_beside("open('a'); open('~/a', 'w')", "")
+    == ["? writes ~/a, which may be inside the folder"]
+}
+
+test "but not if it's only like one, or either name is of another kind" {
+  (written, use) = each(
+    ("/mnt/unclean/A.csv", "open('clean/A.csv')"),
+    ("/mnt/A/B.csv", `open(f"{h}/{h}.csv")`),
+    ("/mnt/A.csv", "open('/mnt/A.csv'); open('../A.csv'); open('A.csv', 'w')"),
+    ("/mnt/raw/A.txt", "[open('raw/' + n) for n in os.listdir('raw') if n.lower()[-3:] == 'csv']"),
+    ("../clean/A.csv", "open('clean/A.csv')"),
+  )
+
+  expect doubts_beside("open('{written}', 'w')", use) == []
+}
