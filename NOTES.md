@@ -1,9 +1,8 @@
 # Notes
 
 ## Open questions
-Each of the first seven can give a plan that lacks something and still exits with 0.
+Each of the first six can give a plan that lacks something and still exits with 0.
 
-- **Should an absolute name inside the folder, or one such as `out_dir + "sum.csv"`, match a relative one?** Neither does, so such a script's results pass for originals. The first needs the folder's old location, and the second would add many false links.
 - **Should `range(1, 4)` give exact names?** It gives a blank, so a lost raw/BH2.csv isn't noticed, and scripts with separate ranges are in conflict. Exact names would call every gap in the numbering missing.
 - **Should a borehole be followed from one of a script's loops to the next?** It isn't. If one loop makes clean/ from raw/ and the next plots clean/, the plan for plots/BH2.png lists every raw file, but doesn't miss raw/BH2.csv. A running total is the reverse: its plan lists only the last borehole's file.
 - **Is a file that's appended to also an input?** It isn't, even if the script then reads it, or opens it with h5py's mode a. Otherwise every log would be an original, or be missing.
@@ -29,6 +28,7 @@ Each of the first seven can give a plan that lacks something and still exits wit
 - A script is a file whose name ends in .py. The folders .git, .hg, .svn, .venv, .ipynb_checkpoints and \_\_pycache\_\_ are skipped, and what's in them counts as not there.
 - A link to a file counts as that file, and a broken one as lost. A link to a folder isn't followed, so what's in it counts as not there, and each script that may look there is reported. So is a script that writes a file that's used under another name through a link.
 - A subfolder's script climbs out if any name that it reads, writes, searches or gives to an unknown function does, even one that starts at `__file__`. What it adds to `sys.path` doesn't count.
+- An absolute write is also reported if it may end with a name that a script only searches for, unless that search is a plain listing of the folder's top. A name that starts with ~ is absolute.
 - Names are case-sensitive, and a backslash in a script's path is a slash.
 - An unknown value has no slash in it, unless it was made from a path or is only ever a name's first folder.
 - A command-line option whose default looks like a path has that value. Any other option is a blank.

@@ -1,4 +1,5 @@
 // The scripts in a folder, each with the patterns of the files that it reads and writes.
+import ./absolute
 import ./listing { Listing }
 import ./overlap
 import ./patterns { Blank, Pattern, Piece }
@@ -30,6 +31,12 @@ pub data Script {
 pub fn Script.seen_before(self, turn: Size) -> List<Pattern> {
   reads = @accesses[..turn].filter(access => access.direction is :reads)
   reads.map(access => copy access.pattern) + @accesses[turn].searches.map(search => search.reach())
+}
+
+// Puts it among the others, by its line.
+pub fn Script.add_doubt(edit self, line: Size, message: Text) {
+  at = @doubts.find_where(doubt => doubt.line is some(other) and other > line)
+  @doubts.insert(at else @doubts.size, Doubt { line, message })
 }
 
 fn to_pattern(name: [Part]) -> Pattern {
@@ -93,21 +100,26 @@ fn searches_own_results(accesses: [Access], turn: Size) -> Bool {
     )
 }
 
-// Puts a doubt about each read whose boreholes aren't known among the others, by its line.
+// Adds a doubt about each read whose boreholes aren't known.
 fn to_script(reading: Reading) -> Script {
   accesses = reading.findings.map(finding => to_access(finding))
-  var doubts = copy reading.doubts
+  var script = Script { name: reading.script, home: reading.home, accesses, doubts: reading.doubts }
   for turn, access in accesses {
     if not reading.findings[turn].is_obscure and not searches_own_results(accesses, turn) {
       continue
     }
 
     message = "reads {access.pattern.text()}, whose boreholes can't be worked out"
-    at = doubts.find_where(doubt => doubt.line is some(line) and line > access.line)
-    doubts.insert(at else doubts.size, Doubt { line: access.line, message })
+    script.add_doubt(access.line, message)
   }
 
-  Script { name: reading.script, home: reading.home, accesses, doubts }
+  script
+}
+
+fn to_scripts(readings: [Reading]) -> List<Script> {
+  var all = readings.map(reading => to_script(reading))
+  absolute.add_doubts(edit all)
+  all
 }
 
 // The scripts that would cut some name elsewhere than at its last dot. The name may be a file's
@@ -138,8 +150,8 @@ fn cutting_wrongly(readings: [Reading], files: [Text]) -> List<Text> {
 pub fn analyze(sources: [Source], files: [Text] = []) -> List<Script> {
   :ok(trusting) = Reader.read_all(sources, []) else fail NoAnswer {}
   wary = cutting_wrongly(trusting, files)
-  if wary.is_empty() { return trusting.map(reading => to_script(reading)) }
+  if wary.is_empty() { return to_scripts(trusting) }
 
   :ok(readings) = Reader.read_all(sources, wary) else fail NoAnswer {}
-  readings.map(reading => to_script(reading))
+  to_scripts(readings)
 }
