@@ -900,3 +900,28 @@ test "an absolute write that may be of a file that's read by its relative name i
       """)
   })
 }
+
+test "a numbered borehole's lost file is reported" with scenarios {
+  total_code = """
+    text = ""
+    for n in range(1, 4):
+        text += open(f"raw/BH\{n:02d}.csv").read()
+    open("all.csv", "w").write(text)
+    """
+
+  files = [("total.py", total_code), ("raw/BH01.csv", ""), ("raw/BH03.csv", "")]
+
+  with_lab(files, () => {
+    expect run_command("rebuild lab all.csv") == printed(1, """
+      Original inputs:
+        raw/BH01.csv
+        raw/BH03.csv
+
+      Scripts to run, in order:
+        1. total.py
+
+      Missing inputs:
+        raw/BH02.csv, which total.py:3 reads
+      """)
+  })
+}

@@ -472,3 +472,76 @@ test "a copy of a listed file may be read back with its ending spelled out" {
   expect lost(stems + `open("raw/" + f); open("tmp/" + f, "w"); open(f"tmp/{h}.csv")`, "raw/A.csv")
     == []
 }
+
+const counts = "for n in range(1, 4):\n  "
+const numbered = `open(f"raw/{n:02d}")`
+
+test "a fixed range says which boreholes count, in each form of its number" {
+  reads = counts + numbered + `; open("depth/%d" % n); open(f"steps/{n}_{n + 1}")`
+  expect lost(reads, "raw/01 raw/09 depth/3 depth/8 steps/1_2 steps/3_4")
+    == ["raw/02", "raw/03", "depth/1", "depth/2", "steps/2_3"]
+  expect lost(counts + numbered, "") == [`raw/{n:02d}`]
+  expect lost(counts + `open(f"{n:02}/log")`, "01/log 03/log") == ["02/log"]
+}
+
+test "a range may have 10,000 numbers, and no more" {
+  (last, count) = each((10_000, 9_999), (10_001, 0), (1_000_000_000_000_000_000, 0))
+  expect lost("for n in range(1, {last} + 1): {numbered}", "raw/01").size == count
+}
+
+test "a range that isn't fixed, or isn't gone through in full, says nothing" {
+  start = each(
+    "for n in range(1, int(input())):",
+    "for n in range(1, 3 if input() else 4):",
+    "for n in range(1, 4, 0):",
+    "for n in range(1, 9)[:1]:",
+    "for n, _ in zip(range(1, 9), ['a']):",
+    "n = min(range(1, 4))\nif n:",
+  )
+
+  expect lost("{start} {numbered}", "raw/01") == []
+}
+
+test "nor does a loop that tests whether a file exists, catches errors or has a break" {
+  body = each(
+    "if os.path.exists('out'): {numbered}",
+    "try: {numbered}\n  except OSError: pass",
+    "{numbered}\n  if False: break",
+  )
+
+  expect lost(counts + body, "raw/01 raw/03") == []
+}
+
+test "a range goes with other ranges and searches" {
+  expect lost(counts + `for r in range(2): open(f"{n}/{r}")`, "1/0 1/1 2/0 3/0 3/1 4/0") == ["2/1"]
+  expect lost(searches + `for r in range(2): open(f"{h}/{r}")`, "raw/A.csv raw/B.csv A/0 A/1 B/0")
+    == ["B/1"]
+  expect lost(counts + `[open(f) for f in glob.glob(f"logs/{n}/*")]`, "logs/1/a logs/3/a")
+    == [`logs/2/{*}`]
+}
+
+test "one numbered borehole's result isn't held up by the others" {
+  start = each(counts, "for n in [*range(1, 2), *range(2, 4)]:\n  ")
+  join = start + numbered + `; open(f"clean/{n:02d}", "w")`
+  gather = "[open(f) for f in glob.glob('clean/*')]" + total
+  expect lost_for("clean/01", [join], "raw/01 raw/03") == []
+  expect lost_for(each("clean/02", "all"), [join, gather], "raw/01 raw/03").has("raw/02")
+}
+
+test "what an earlier step's range would make counts" {
+  make = counts + `open(f"raw/{n}.csv", "w")`
+  expect lost_for("all", [make, with_depths], "depth/1 depth/3") == ["depth/2"]
+}
+
+test "what an earlier turn through a range has written isn't missing" {
+  reads = counts + `open(f"state/{n}"); open(f"depth/{n}"); open(f"state/{n + 1}", "w")`
+  expect lost(reads, "state/1 depth/1 depth/3") == ["depth/2"]
+  expect lost(reads, "state/2 depth/1 depth/2 depth/3") == ["state/1"]
+  expect lost(counts + `open(f"raw/{n}", "r+")`, "raw/1 raw/3") == ["raw/2"]
+}
+
+test "a borehole that's made from a range's number in an unknown way is reported" {
+  reads = counts + "h = {each("chr(64 + n)", "'a/'[n:]")}; " + `open("depth/" + h)`
+  expect reports.check(lab([reads], "depth/A")).text().starts_with(unsure)
+  expect lost(counts + `h = input()[n]; open("depth/" + h)`, "depth/A") == []
+}
