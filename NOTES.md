@@ -1,9 +1,8 @@
 # Notes
 
 ## Open questions
-Each of the first six can give a plan that lacks something and still exits with 0.
+Each of the first five can give a plan that lacks something and still exits with 0.
 
-- **Should `range(1, 4)` give exact names?** It gives a blank, so a lost raw/BH2.csv isn't noticed, and scripts with separate ranges are in conflict. Exact names would call every gap in the numbering missing.
 - **Should a borehole be followed from one of a script's loops to the next?** It isn't. If one loop makes clean/ from raw/ and the next plots clean/, the plan for plots/BH2.png lists every raw file, but doesn't miss raw/BH2.csv. A running total is the reverse: its plan lists only the last borehole's file.
 - **Is a file that's appended to also an input?** It isn't, even if the script then reads it, or opens it with h5py's mode a. Otherwise every log would be an original, or be missing.
 - **If a script opens data/{name}.csv for writing and then searches data/\*.csv, are those files its inputs?** They're taken to be its own earlier results, which is right for a script that adds one borehole and then totals them, and wrong for one that merges them.
@@ -33,6 +32,10 @@ Each of the first six can give a plan that lacks something and still exits with 
 - An unknown value has no slash in it, unless it was made from a path or is only ever a name's first folder.
 - A command-line option whose default looks like a path has that value. Any other option is a blank.
 - A loop over a list that's written out gives exact names, and the script needs all of them. A loop over a range gives a blank.
+- `xrange`, and `numpy.arange` with whole numbers, are ranges too. An argument that depends on a condition isn't fixed. A range says nothing where the script only picks from it, by an index, a slice, `min` or a `zip` with a shorter list.
+- A loop tests for a file or catches errors if anything that it runs does, whichever file or error that is. To test what a search found counts. A `try` around the whole loop doesn't, nor does an inner loop's `break`.
+- A test of a range's number, such as `if n == 2: continue`, skips nothing, so that borehole's file is still needed.
+- A file that an earlier turn through a range has written isn't missing, as when each turn reads state/{n} and writes state/{n + 1}.
 - An extension or a word that a script replaces in a name's fixed text, or splits it at, is taken not to be in its blanks too. For a found name that's split at its dots, that's checked.
 - Both sides of a condition count, unless a plain variable settles it. So an optional input that's absent is reported as missing, and two variables that one condition sets are taken in every combination.
 - A function that's never called or passed on doesn't count. If a class is passed to a library, all its methods do. What an imported module does is put down to the script that imports it.

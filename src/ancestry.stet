@@ -190,8 +190,8 @@ fn Job.skips(self, survey: Survey, reading: Size) -> Bool {
 // glob("*.csv") + glob("*.las"). That search has its own write for the same names, and its own job.
 fn Job.leaves_to_twin(self, survey: Survey, reading: Size) -> Bool {
   (input, output) = (survey.reads[reading], survey.writes[@write])
-  blanks =
-    input.pattern.blanks().filter(blank => not survey.finding(input.finders, blank).is_empty())
+  finders = survey.finders_by_script[input.script]
+  blanks = input.pattern.blanks().filter(blank => not survey.finding(finders, blank).is_empty())
   not blanks.any(blank => output.pattern.has(blank))
     and survey.writes_by_script[output.script].any(position => {
       twin = survey.writes[position]
@@ -253,8 +253,9 @@ fn jobs_among(survey: Survey, writes: [Size], forms: [Pattern]) -> List<Job> {
   })
 }
 
-// Finds what a write needs, to make the names that are wanted.
-fn Search.make(edit self, survey: Survey, job: Job) {
+// Finds what a write needs, to make the names that are wanted. If they're part of a wider job, that
+// one checks the boreholes of any read that isn't tied to them.
+fn Search.make(edit self, survey: Survey, job: Job, is_part: Bool = false) {
   claim @grows_from(survey, old self) and @has_made(survey, job)
 
   write = survey.writes[job.write]
@@ -280,7 +281,8 @@ fn Search.make(edit self, survey: Survey, job: Job) {
 
     if job.skips(survey, reading) { continue }
     need = job.need(survey, reading)
-    if need.forms.any(form => not form.is_exact()) { has_blank_left = true }
+    is_checked = is_part and need.forms == [survey.reads[reading].pattern]
+    if not is_checked and need.forms.any(form => not form.is_exact()) { has_blank_left = true }
     spec before = self
     @supply(survey, need)
     proof {
@@ -332,7 +334,7 @@ fn Search.make_again(edit self, survey: Survey, job: Job, files: [Size]) {
     if not survey.writers[file].has(job.write) { continue }
     name = Pattern.exact(survey.listing.names[file].char_list())
     spec before = self
-    @make(survey, Job { write: job.write, wanted: [name] })
+    @make(survey, Job { write: job.write, wanted: [name] }, is_part: true)
     proof growing(survey, old self, before, self)
   }
 }
@@ -403,6 +405,7 @@ fn Search.files_in_reach(edit self, survey: Survey, job: Job, finder: Size) -> L
   writes =
     survey.finders[finder].producers.filter(write => earlier.has(survey.writes[write].script))
   survey.listing.named(survey.in_reach(finder, forms))
+    + survey.finders[finder].rows_among(forms)
     + @made_by(survey, jobs_among(survey, writes, forms))
 }
 

@@ -10,7 +10,9 @@ fn census_of(survey: Survey, script: Size) -> Census {
   if census.reads.is_empty() { return census }
 
   for position in copy census.finders {
-    census.add_search(survey, position, survey.listing.named(survey.finders[position].files.keys()))
+    finder = survey.finders[position]
+    found = survey.listing.named(finder.files.keys()) + finder.rows_among([finder.search.pattern])
+    census.add_search(survey, position, found)
   }
 
   for position in copy census.reads {

@@ -513,9 +513,9 @@ test "nor does a loop that tests whether a file exists, catches errors or has a 
 }
 
 test "a range goes with other ranges and searches" {
-  expect lost(counts + `for r in range(2): open(f"{n}/{r}")`, "1/0 1/1 2/0 3/0 3/1 4/0") == ["2/1"]
-  expect lost(searches + `for r in range(2): open(f"{h}/{r}")`, "raw/A.csv raw/B.csv A/0 A/1 B/0")
-    == ["B/1"]
+  expect lost(counts + `for r in range(2): open(f"{n}_{r}")`, "1_0 1_1 2_0 3_0 3_1 4_0") == ["2_1"]
+  expect lost(searches + `for r in range(2): open(f"{h}_{r}")`, "raw/A.csv raw/B.csv A_0 A_1 B_0")
+    == ["B_1"]
   expect lost(counts + `[open(f) for f in glob.glob(f"logs/{n}/*")]`, "logs/1/a logs/3/a")
     == [`logs/2/{*}`]
 }
@@ -541,7 +541,7 @@ test "what an earlier turn through a range has written isn't missing" {
 }
 
 test "a borehole that's made from a range's number in an unknown way is reported" {
-  reads = counts + "h = {each("chr(64 + n)", "'a/'[n:]")}; " + `open("depth/" + h)`
+  reads = counts + "h = {each("chr(64 + n)", "'ab'[n:]")}; " + `open("depth/" + h)`
   expect reports.check(lab([reads], "depth/A")).text().starts_with(unsure)
   expect lost(counts + `h = input()[n]; open("depth/" + h)`, "depth/A") == []
 }

@@ -2,9 +2,9 @@
 from stet import Alphabet, Blank, Direction, Doubt, Extent, Finding, Finds, Part, Reading, Search, Test
 
 from analysis.evaluator import trace_scripts
-from analysis.paths import from_top
+from analysis.paths import TOP, from_top, joined_by
 from analysis.trace import stet_parts
-from analysis.values import Kind
+from analysis.values import Kind, text
 
 SHAPES = {
     Kind.TEXT: (Alphabet("name"), Extent.one_or_more),
@@ -23,7 +23,7 @@ def read_all(sources, wary):
     return [to_reading(*trace) for trace in traces]
 
 
-def to_reading(script, home, accesses, doubts):
+def to_reading(script, home, accesses, counted, doubts):
     finders = [finder for access in accesses for finder in access.finders]
     wrong_cuts = list(dict.fromkeys(finder for access in accesses for finder in access.wrong_cuts))
     blanks = name_blanks(each.path for each in [*accesses, *finders, *wrong_cuts])
@@ -34,7 +34,12 @@ def to_reading(script, home, accesses, doubts):
 
     def to_search(finder):
         searched = [blanks[blank] for blank in finder.searched]
-        return Search(to_name(finder.path), Finds(finder.finds), searched, to_ways(finder.sieve))
+        return Search(to_name(finder.path), Finds(finder.finds), searched, to_ways(finder.sieve), [])
+
+    def to_range(each):
+        name = to_name(joined_by("/", [TOP, *each.blanks, text()]))
+        rows = [valid("/".join(row) + "/") for row in each.rows]
+        return Search(name, Finds.numbers, [blanks[blank] for blank in each.blanks], [[]], rows)
 
     findings = [
         Finding(
@@ -51,7 +56,7 @@ def to_reading(script, home, accesses, doubts):
         for access in accesses
     ]
     doubts = [Doubt(line, valid(message)) for line, message in doubts]
-    return Reading(script, home or None, findings, doubts, [to_search(finder) for finder in wrong_cuts])
+    return Reading(script, home or None, findings, list(map(to_range, counted)), doubts, [to_search(finder) for finder in wrong_cuts])
 
 
 def to_ways(sieve):

@@ -13,12 +13,24 @@ pub data Test { shape: List<Part>, ignores_case: Bool, holds: Bool }
 // A name gets through if it passes all the tests of any one way.
 pub type Ways = List<List<Test>>
 
-// Which of the names that fit a search count. The last is for a name that's used as a folder, but
-// not where it was found.
-pub type Finds = files | folders | folders_or_else_files
+// Which of the names that fit a search count.
+pub type Finds =
+  | files
+  | folders
+  | folders_or_else_files  // for a name that's used as a folder, but not where it was found
+  | numbers                // for a range, which looks at no file
 
-// A search, or a listing of a folder. `searched` has the blanks that it fills in.
-pub data Search { name: List<Part>, finds: Finds, searched: List<Blank>, ways: Ways }
+// A search, a listing of a folder or a range. `searched` has the blanks that it fills in.
+//
+// A range's name is those blanks, each with a slash after it. `rows` has that name for each of its
+// numbers in turn, as 1/01/ is for {n}/{n:02d}/.
+pub data Search {
+  name: List<Part>,
+  finds: Finds,
+  searched: List<Blank>,
+  ways: Ways,
+  rows: List<Text>,
+}
 
 // A read or a write. Its name starts at the folder's top, unless it's outside the folder.
 pub data Finding {
@@ -45,6 +57,7 @@ pub data Reading {
   script: Text,
   home: Text?,  // the subfolder that it's run from, unless that's the top
   findings: List<Finding>,
+  ranges: List<Search>,
   doubts: List<Doubt>,
   // A cut such as name[:-4] is taken to be at the last dot. These would find the names where it
   // isn't.

@@ -23,6 +23,7 @@ pub data Script {
   name: Text,
   home: Text? = none,  // as in reader.Reading
   accesses: List<Access>,
+  ranges: List<Search> = [],
   doubts: List<Doubt>,
 }
 
@@ -64,6 +65,7 @@ fn to_search(search: reader.Search) -> Search {
     finds: search.finds,
     searched: search.searched,
     sieve: to_sieve(search.ways),
+    rows: search.rows,
   }
 }
 
@@ -103,7 +105,14 @@ fn searches_own_results(accesses: [Access], turn: Size) -> Bool {
 // Adds a doubt about each read whose boreholes aren't known.
 fn to_script(reading: Reading) -> Script {
   accesses = reading.findings.map(finding => to_access(finding))
-  var script = Script { name: reading.script, home: reading.home, accesses, doubts: reading.doubts }
+  var script = Script {
+    name: reading.script,
+    home: reading.home,
+    accesses,
+    ranges: reading.ranges.map(range => to_search(range)),
+    doubts: reading.doubts,
+  }
+
   for turn, access in accesses {
     if not reading.findings[turn].is_obscure and not searches_own_results(accesses, turn) {
       continue

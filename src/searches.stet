@@ -1,11 +1,19 @@
-// The searches and listings that scripts take their boreholes from, and the names that they find.
+// The searches, listings and ranges that scripts take their boreholes from, and the names that they
+// find.
 import ./listing { Listing }
 import ./overlap
 import ./patterns { Blank, Pattern, Piece }
 import ./reader { Finds }
 import ./sieve { Sieve }
 
-pub data Search { pattern: Pattern, finds: Finds, searched: List<Blank>, sieve: Sieve }
+// As in reader.Search.
+pub data Search {
+  pattern: Pattern,
+  finds: Finds,
+  searched: List<Blank>,
+  sieve: Sieve,
+  rows: List<Text>,
+}
 
 // No script's blank has one of these names.
 const any_folders = Blank { name: "#folders", alphabet: :path, extent: :folders }
@@ -16,9 +24,9 @@ pub fn below(folder: [Piece]) -> Pattern {
   Pattern { pieces: folder + [:blank(any_folders), :blank(any_name)] }
 }
 
-// The files that it finds, or that are in the folders that it finds.
+// The files that it finds, or that are in the folders that it finds. No file has a range's name.
 pub fn Search.reach(self) -> Pattern {
-  if @finds is :files { @pattern } else { below(@pattern.pieces + [:fixed('/')]) }
+  if @finds is :files | :numbers { @pattern } else { below(@pattern.pieces + [:fixed('/')]) }
 }
 
 // The same search, for either files or folders. If it finds nothing yet, that goes by what other
@@ -53,7 +61,7 @@ pub spec fn Search.may_be_there(self, written: Pattern, seen: Pattern) -> Bool {
 
 // What it may find, given the files in its reach. Each has a list of the names that it may have.
 pub fn Search.found_among(self, files: [List<Pattern>]) -> List<List<Pattern>> {
-  if @finds is :files {
+  if @finds is :files | :numbers {
     return files.map(names => names.filter(name => @sieve.may_pass(name)))
   }
 

@@ -27,6 +27,7 @@ pub data Finder {
   script: Size,
   search: Search,
   files: Set<Size>,
+  rows: Listing,  // what it finds in place of files, if it's a range
   producers: List<Size>,
   fillers: List<Size>,  // those of the producers that may give it a new name to find
 }
@@ -301,7 +302,22 @@ fn Finder.new(
     }
   }
 
-  Finder { script, fillers: find_fillers(all, writes, script, search), search, files, producers }
+  fillers = find_fillers(all, writes, script, search)
+  Finder { script, rows: Listing.new(search.rows), search, files, producers, fillers }
+}
+
+// Those of a range's rows that have one of these forms, each with its name as its one form.
+pub fn Finder.rows_among(self, forms: [Pattern]) -> List<List<Pattern>> {
+  @rows.named(forms.flat_map(form => @rows.matching(form)))
+}
+
+// The first turn through a range in which one of its script's patterns has a name in this form.
+fn Finder.first_turn(self, pattern: Pattern, form: Pattern) -> Int? {
+  if not @search.searched.any(blank => pattern.has(blank)) { return none }
+
+  forms = try overlap.narrow(@search.pattern, pattern, form)
+  rows = Set.of(forms.flat_map(each => @rows.matching(each)).map(row => @rows.names[row]))
+  @search.rows.find_where(row => rows.has(row))
 }
 
 // The positions of each script's things, given the script that each thing belongs to.
@@ -374,6 +390,7 @@ pub fn Survey.new(take all: List<Script>, files: [Text]) -> Survey {
   var sought = Set<(Size, Search)>()
   reads = collect_uses(all, :reads, listing, edit sought)
   writes = collect_uses(all, :writes, listing, edit sought)
+  for script, each in all { sought.extend(each.ranges.map(range => (script, range))) }
   finders = sought.map(((script, search)) => Finder.new(script, search, listing, all, writes))
 
   reads_by_script = by_script(all.size, reads.map(reading => reading.script))
@@ -546,7 +563,24 @@ pub fn Survey.inputs(self, reading: Use, files: [Size], producers: [Size]) -> Li
 pub fn Survey.supplies_itself(self, reading: Use, forms: [Pattern]) -> Bool {
   @writes_by_script[reading.script].any(position => {
     write = @writes[position]
-    may_read_back(write, reading) and forms.any(form => overlap.is_possible(write.pattern, form))
+    if may_read_back(write, reading) {
+      forms.any(form => overlap.is_possible(write.pattern, form))
+    } else {
+      forms.any(form => @is_from_earlier_turn(write, reading, form))
+    }
+  })
+}
+
+// As when each turn through a range reads state/{n}, and then writes state/{n + 1}.
+fn Survey.is_from_earlier_turn(self, write: Use, reading: Use, form: Pattern) -> Bool {
+  if write.pattern == reading.pattern { return false }
+
+  @finders_by_script[write.script].any(position => {
+    range = @finders[position]
+    range.search.finds is :numbers
+      and range.first_turn(write.pattern, form) is some(written)
+      and range.first_turn(reading.pattern, form) is some(wanted)
+      and written < wanted
   })
 }
 

@@ -44,3 +44,12 @@ for opening in '' '; open("raw/a/" + f)'; do
   if "$PROGRAM" rebuild lab listed > out; then exit 1; fi
   sed '1,/^Missing inputs:/d; s/:3 reads/:1 reads/' out | diff expected -
 done
+
+# They're lost for the longest range too, which also numbers 5,000 results that are there already.
+mkdir lab/numbered
+(cd lab/numbered && seq 0 4999 | xargs touch)
+(cd lab/depth && seq -f 'BH%04g.txt' 5000 9999 | xargs touch)
+echo "for n in range(10000): open(f'depth/BH{n:04d}.txt'); open(f'numbered/{n}', 'w')" > lab/deep.py
+echo "import glob; [open(f) for f in glob.glob('numbered/*')]; open('counted', 'w')" > lab/count.py
+if "$PROGRAM" rebuild lab counted > out; then exit 1; fi
+sed '1,/^Missing inputs:/d' out | diff expected -

@@ -1,7 +1,7 @@
 """Works out, once a script has been followed, which searches say what the blanks of each access stand for."""
 from dataclasses import dataclass, replace
 
-from . import paths, sieves
+from . import paths, ranges, sieves
 from .searches import FILES, FOLDERS, is_about_ending, opened_by, outline
 from .sieves import EVERYTHING, IS_FOLDER
 from .values import Choice, Items, Mapping, Text, Unknown, symbols
@@ -87,17 +87,28 @@ def inside(value):
     return []
 
 
-def is_made_from_found_name(blank):
-    """Whether it's been made from one in a way that wasn't followed."""
+def origins(blank):
+    """The found names, the numbers from a range and the wholly unknown values that it may have been made from."""
     waiting, seen = list(blank.sources), set()
     while waiting:
         value = waiting.pop()
-        if isinstance(value, Unknown) and value.search:
-            return True
-        if id(value) not in seen:
+        if isinstance(value, Unknown) and (value.search or value.numbering or not value.sources):
+            yield value
+        elif id(value) not in seen:
             seen.add(id(value))
             waiting += inside(value)
-    return False
+
+
+def is_made_from_found_name(blank):
+    """Whether it's been made from one in a way that wasn't followed."""
+    return any(origin.search for origin in origins(blank))
+
+
+def is_made_from_numbers(blank):
+    """Whether it's been made from nothing but numbers that count, in a way that wasn't followed."""
+    if blank.numbering:
+        return blank.numbering.turn.counts and ranges.texts_of(blank) is None
+    return {bool(origin.numbering and origin.numbering.turn.counts) for origin in origins(blank)} == {True}
 
 
 def known_searches(accesses, finders):
@@ -116,12 +127,13 @@ def known_searches(accesses, finders):
 
 
 def is_obscure(access, known):
-    """Whether a read has a blank that comes from a search, and whose texts no search gives."""
+    """Whether a read has a blank that comes from a search or a range, and whose texts none of them gives."""
     sought = [blank for options in access.sought.values() for path in options for blank in path.blanks]
     if any(is_made_from_found_name(blank) or (blank.search and blank not in sought) for blank in access.path.blanks):
         return True
     _, is_outside = paths.from_top(access.path)
-    return not is_outside and any(search not in known for search in access.sought)
+    is_unchecked = any(search not in known for search in access.sought)
+    return not is_outside and (is_unchecked or any(map(is_made_from_numbers, access.path.blanks)))
 
 
 def with_finders(accesses):

@@ -1,8 +1,9 @@
 """Lists and dicts, and what a loop over one gives."""
 from dataclasses import replace
 
-from . import budget
+from . import budget, ranges
 from .definitions import Instance
+from .ranges import Loop, Numbering
 from .searches import Cut, Search
 from .values import (
     NONE, Choice, Constant, Items, Mapping, Tested, Text, Unknown, any_of, has_folders, integer, literal, options,
@@ -18,7 +19,7 @@ def afresh(value, born, copies):
     """The value with a new blank in place of each that was made after `born`.
 
     One item may stand for many, as a glob's does. Two loops over it aren't at the same file at the same time,
-    so they mustn't share its blanks.
+    so they mustn't share its blanks. `copies` has the loop that they're for, if any, under the key Loop.
     """
     match value:
         case Tested():
@@ -32,7 +33,7 @@ def afresh(value, born, copies):
             if value not in copies:
                 sources = value.sources if value.search else [value]
                 copies[value] = copy = Unknown(value.label, value.kind, value.may_have_folders, sources)
-                copy.is_named = value.is_named
+                copy.is_named, copy.numbering = value.is_named, ranges.carried(value.numbering, born, copies)
                 copy.search, copy.cut = afresh(value.search, born, copies), afresh(value.cut, born, copies)
                 if copy.cut:
                     copy.cut.whole.derived[copy.cut.whole, copy.cut.operation] = copy
@@ -74,19 +75,30 @@ def field_of(instance, name):
     return value
 
 
-def elements(value):
+def elements(value, loop=Loop()):
     """What a loop over the value is given, and whether that's exactly one item for each turn."""
     if isinstance(value, Choice):
-        return list(dict.fromkeys(item for option in value.options for item in elements(option)[0])), False
+        return list(dict.fromkeys(item for option in value.options for item in elements(option, loop)[0])), False
     if isinstance(value, Mapping):
         value = view(value, lambda key, _: key)
     if isinstance(value, Items) and value.items:
         budget.spend(len(value.items))
         if value.is_exact:
             return list(value.items), True
-        return [afresh(item, value.born, {}) for item in dict.fromkeys(value.items)], False
+        return [afresh(item, value.born, {Loop: loop}) for item in dict.fromkeys(value.items)], False
     # A list that seems to be empty may have been filled in some way that isn't followed.
     return [Unknown("item", may_have_folders=has_folders(value), sources=[value])], False
+
+
+def some_of(value):
+    """The items that the script may pick, if it doesn't go through them all."""
+    return elements(value, Loop(reach=0))[0]
+
+
+def has_found_names(value):
+    """Whether it's a list of what a search found. To test one is a way to test whether a file exists."""
+    items = value.items[:1] if isinstance(value, Items) else []
+    return isinstance(value, Found) or any(each.search for item in items if isinstance(item, Text) for each in item.blanks)
 
 
 def many(make_item, kind=Items):
@@ -96,22 +108,23 @@ def many(make_item, kind=Items):
     return result
 
 
-def mapped(value, function):
+def mapped(value, function, loop=Loop()):
     result = Items([])
-    items, result.is_exact = elements(value)
+    items, result.is_exact = elements(value, loop)
     result.items = [function(item) for item in items]
     return result
 
 
-def reordered(value):
-    result = mapped(value, lambda item: item)
+def reordered(value, loop=Loop()):
+    result = mapped(value, lambda item: item, loop)
     result.is_exact = False
     return result
 
 
 def zipped(values):
-    result = Items([])
-    columns = [elements(value) for value in values]
+    result, loop = Items([]), Loop()
+    columns = [elements(value, loop) for value in values]
+    loop.reach = min([loop.reach, *(len(items) for items, is_exact in columns if is_exact)])
     result.is_exact = all(is_exact for _, is_exact in columns)
     rows = zip(*(items for items, _ in columns)) if result.is_exact else [[any_of(items) for items, _ in columns]]
     result.items = [Items(row) for row in rows]
@@ -146,6 +159,9 @@ def looked_up(stored_key, value, key, born):
                 copies = dict(zip(stored.search.paths[0].blanks, asked.search.paths[0].blanks))
                 copies[stored.search] = asked.search
                 return afresh(value, born, copies)
+        case Unknown(numbering=Numbering(stored)), Unknown(numbering=Numbering(asked)):
+            if list(stored_key.numbering.values() or ()) == list(key.numbering.values() or ()):
+                return afresh(value, born, {stored: asked})
     result = afresh(value, born, copies)
     for copy in copies.values():
         if isinstance(copy, Unknown):
@@ -165,7 +181,7 @@ def look_up(container, key):
     at = integer(key)
     if container.is_exact and at is not None:
         return container.items[at:][:1] if at >= -len(container.items) else []
-    return elements(container)[0]
+    return some_of(container)
 
 
 def store(container, key, value):
@@ -192,7 +208,7 @@ def call_method(container, name, arguments):
                 store(container, None, item)
         case Items(), "sort" | "reverse" | "remove" | "pop", _:
             container.is_exact = False
-            return any_of(elements(container)[0])
+            return any_of(some_of(container))
         case Mapping(), "keys" | "values" | "items", []:
             return view(container, lambda key, value: {"keys": key, "values": value, "items": Items([key, value])}[name])
         case Mapping(), "get" | "pop", [key, *default]:

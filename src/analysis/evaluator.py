@@ -29,7 +29,7 @@ BUG = "wasn't followed to its end, because of a bug in this tool: {!r}"
 
 
 def trace_scripts(codes, wary):
-    """Gives each script's name, the folder that it runs from, its accesses and its doubts.
+    """Gives each script's name, the folder that it runs from, its accesses, its ranges and its doubts.
 
     `codes` has each one's bytes, by its name.
     """
@@ -39,11 +39,11 @@ def trace_scripts(codes, wary):
         if trace.climbs_out and posixpath.dirname(script):
             trace = follow(script, sources, Trace(script in wary, home=posixpath.dirname(script)))
         try:
-            accesses = trace.finish()
+            accesses, counted = trace.finish()
         except Exception as error:
-            accesses = []
+            accesses, counted = [], []
             trace.doubt(BUG.format(error))
-        yield script, trace.home, accesses, trace.doubts
+        yield script, trace.home, accesses, counted, trace.doubts
 
 
 def follow(script, sources, trace):
@@ -566,15 +566,15 @@ class Evaluator(Flow):
         for each in functions + wrapped:
             if isinstance(each, (Function, Method)):
                 getattr(each, "function", each).unseen.items += given
-        with self.trace.loop():
+        with self.trace.loop(), self.trace.going_through() as loop:
             match name.rpartition(".")[2], arguments.positional:
                 case "map" | "imap" | "imap_unordered", [function, values] if isinstance(function, CALLABLE):
-                    return containers.mapped(values, lambda item: self.call(function, Arguments([item], {})))
+                    return containers.mapped(values, lambda item: self.call(function, Arguments([item], {})), loop)
                 case "filter", [Function() | Method() | External() as test, values]:
                     def kept(item):
                         return tested(item, conditions.known_if(self.call(test, Arguments([item], {})), True))
 
-                    return containers.mapped(containers.reordered(values), kept)
+                    return containers.mapped(containers.reordered(values), kept, loop)
                 case "submit", [Function() | Method() as function, *rest]:
                     self.call(function, Arguments(rest, arguments.named))
                 case _:

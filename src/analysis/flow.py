@@ -32,6 +32,12 @@ def assigned_names(statements):
     return dict.fromkeys(node.id for node in nodes if isinstance(node, ast.Name) and isinstance(node.ctx, ast.Store))
 
 
+def has_break(node):
+    """Whether a statement in a loop's body may leave that loop."""
+    inner = node.orelse if isinstance(node, (ast.For, ast.AsyncFor, ast.While)) else ast.iter_child_nodes(node)
+    return isinstance(node, ast.Break) or any(has_break(each) for each in inner if not isinstance(each, ast.expr))
+
+
 def captured_names(pattern):
     return [node.name for node in ast.walk(pattern) if isinstance(node, (ast.MatchAs, ast.MatchStar)) and node.name]
 
@@ -106,10 +112,12 @@ class Flow(ast.NodeVisitor):
                 holds = None if are_equal is None else are_equal == isinstance(comparison, (ast.Eq, ast.Is))
                 return holds, conditions.compared(comparison, *values)
         value = self.visit(test)
+        self.trace.precautions += containers.has_found_names(value)
         return operators.truth(self.settled(test, value)), value
 
     def visit_Compare(self, node):
         values = [self.visit(each) for each in [node.left, *node.comparators]]
+        self.trace.precautions += containers.has_found_names(values[-1])
         result = conditions.compared(node.ops[0], *values) if len(values) == 2 else Unknown("value")
         return result if conditions.is_followed(result) else Unknown("value", sources=values)
 
@@ -184,6 +192,7 @@ class Flow(ast.NodeVisitor):
         self.either(lambda: None, *[partial(follow, case) for case in node.cases])
 
     def visit_Try(self, node):
+        self.trace.precautions += len(node.handlers)
         # A handler may be reached from any of the body's statements.
         states = [self.state()]
         with self.trace.branch():
@@ -212,8 +221,12 @@ class Flow(ast.NodeVisitor):
     # Loops
 
     def visit_For(self, node):
-        items, is_exact = containers.elements(self.visit(node.iter))
-        self.loop(node, [partial(self.assign, node.target, item) for item in items], is_exact)
+        values = self.visit(node.iter)
+        with self.trace.going_through() as loop:
+            if any(map(has_break, node.body)):
+                loop.reach = 0
+            items, is_exact = containers.elements(values, loop)
+            self.loop(node, [partial(self.assign, node.target, item) for item in items], is_exact)
 
     visit_AsyncFor = visit_For
 
@@ -268,24 +281,27 @@ class Flow(ast.NodeVisitor):
         if not generators:
             return add()
         first, *rest = generators
-        items, is_exact = containers.elements(self.visit(first.iter))
-        if isinstance(result, Items):
-            result.is_exact &= is_exact and not first.ifs
-        outer, known = dict(self.variables), self.known
-        for item in items:
-            self.assign(first.target, item)
-            for test in first.ifs:
-                holds, value = self.decide(test)
-                if holds is False:
-                    break
-                self.learn(value, True)
-                self.assume(test, True)
-            else:
-                with self.trace.loop(is_exact):
-                    self.comprehend(rest, result, add)
-            self.known = known
+        values, outer, known = self.visit(first.iter), dict(self.variables), self.known
+        with self.trace.going_through() as loop:
+            items, is_exact = containers.elements(values, loop)
+            if isinstance(result, Items):
+                result.is_exact &= is_exact and not first.ifs
+            for item in items:
+                self.assign(first.target, item)
+                if all(map(self.may_pass, first.ifs)):
+                    with self.trace.loop(is_exact):
+                        self.comprehend(rest, result, add)
+                self.known = known
         self.scope.variables = outer
         return result
+
+    def may_pass(self, test):
+        """Whether a comprehension's condition may hold. If so, it's taken to."""
+        holds, value = self.decide(test)
+        if holds is not False:
+            self.learn(value, True)
+            self.assume(test, True)
+        return holds is not False
 
     def visit_ListComp(self, node):
         result = Items([])

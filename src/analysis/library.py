@@ -3,7 +3,7 @@ import functools
 import inspect
 import re
 
-from . import conditions, containers, files, paths, searches, strings
+from . import conditions, containers, files, paths, ranges, searches, strings
 from .searches import FILES, FOLDERS
 from .values import (
     NONE, Arguments, Choice, Constant, External, Items, Kind, Mapping, OpenFile, Text, Unknown, any_of, as_text,
@@ -46,7 +46,9 @@ def formatted(trace, value, spec=text()):
 
 @models("int")
 def to_integer(trace, value):
-    return value if integer(value) is not None else derive(value, "int", label_of(value), Kind.NUMBER)
+    if integer(value) is not None:
+        return value
+    return ranges.computed(derive(value, "int", label_of(value), Kind.NUMBER), int, value)
 
 
 @models("float", "round", "abs")
@@ -193,7 +195,7 @@ def reordered(trace, values=None):
 
 @models("min", "max", "random.choice")
 def one_of(trace, values):
-    return any_of(containers.elements(values)[0])
+    return any_of(containers.some_of(values))
 
 
 @models("next")
@@ -238,6 +240,9 @@ def attribute(owner, name):
 
 
 def call_function(trace, name, arguments):
+    trace.precautions += name.rpartition(".")[2] in ranges.PRECAUTIONS
+    if name in ranges.FUNCTIONS and (fixed := ranges.fixed(arguments)) is not None:
+        return containers.many(lambda: ranges.number_in(fixed))
     if name == "os.chdir":
         trace.working_folder = trace.absolute(arguments.get(0, "path") or Unknown("folder"))
         return NONE
@@ -310,6 +315,7 @@ def call_path_method(trace, path, name, arguments):
 
 
 def call_method(trace, receiver, name, arguments):
+    trace.precautions += name in ranges.PRECAUTIONS
     # A sum such as table + " m" is taken for text, but no text or list has such a method.
     if isinstance(receiver, (Text, Items)) and files.is_file_method(name):
         receiver = Unknown("value", sources=[receiver])

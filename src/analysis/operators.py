@@ -3,13 +3,15 @@ import ast
 import operator
 from functools import partial
 
-from . import containers, endings, paths, strings
+from . import containers, endings, paths, ranges, strings
+from .ranges import Loop
 from .values import (
     NONE, Choice, Constant, Items, Kind, Mapping, Text, Unknown, any_of, as_text, derive, for_each, has_folders,
     integer, is_number, label_of, literal, options, spread, text,
 )
 
 ARITHMETIC = {ast.Add: operator.add, ast.Sub: operator.sub, ast.Mult: operator.mul}
+DIVISIONS = {ast.Div: operator.truediv, ast.FloorDiv: operator.floordiv, ast.Mod: operator.mod}
 
 
 def truth(value):
@@ -55,7 +57,15 @@ def apply(operation, left, right):
     is_arithmetic = (is_number(left) and is_number(right)) or (operation is ast.Add and is_number(right))
     named = right if isinstance(left, Constant) else left
     kind = Kind.NUMBER if is_arithmetic and not has_text else Kind.TEXT
-    return derive(named, (operation, left, right), label_of(named), kind)
+    result = derive(named, (operation, left, right), label_of(named), kind)
+    return ranges.computed(result, partial(calculate, operation), left, right)
+
+
+def calculate(operation, left, right):
+    """Raises an error for any other operator, and for a number that may be growing without end."""
+    if max(abs(left), abs(right)) >= 2**64:
+        raise OverflowError()
+    return (ARITHMETIC.get(operation) or DIVISIONS[operation])(left, right)
 
 
 def item(container, key):
@@ -64,7 +74,8 @@ def item(container, key):
         return for_each(item, container, key)
     if isinstance(container, (Items, Mapping)):
         return any_of(containers.look_up(container, key))
-    return derive(container, ("item", key), literal(key) or label_of(container))
+    result = derive(container, ("item", key), literal(key) or label_of(container))
+    return ranges.computed(result, operator.getitem, container, key)
 
 
 def sliced(container, start, stop, step):
@@ -81,5 +92,6 @@ def sliced(container, start, stop, step):
         if rest and (result := endings.up_to(rest, stop)):
             return result
     if isinstance(container, Items):
-        return containers.reordered(container)
-    return derive(container, ("slice", start, stop, step), label_of(container))
+        return containers.reordered(container, Loop(reach=0))
+    result = derive(container, ("slice", start, stop, step), label_of(container))
+    return ranges.computed(result, lambda whole, *bounds: whole[slice(*bounds)], container, start, stop, step)

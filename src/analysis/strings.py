@@ -1,10 +1,11 @@
 """Formatting, and the methods of str, on text that has blanks in it."""
 import re
 import string
+from functools import partial
 
-from . import endings, paths, searches
+from . import endings, paths, ranges, searches
 from .values import (
-    Constant, Items, Kind, Mapping, Text, Unknown, as_text, derive, is_number, label_of, literal, text,
+    MAX_PATH, Constant, Items, Kind, Mapping, Text, Unknown, as_text, derive, is_number, label_of, literal, text,
 )
 
 # Formats that give only digits, a sign and a point. A width with no 0 before it would add spaces.
@@ -41,7 +42,7 @@ def formatted(value, spec, conversion=None):
         kind = Kind.NUMBER if NUMBER_FORMAT.fullmatch(spec) else Kind.TEXT
         result = derive(value, ("format", spec), f"{label_of(value)}:{spec}", kind)
         result.may_have_folders |= "/" in spec
-        return as_text(result)
+        return as_text(ranges.computed(result, format, value, spec))
 
 
 def percent(template, values):
@@ -148,6 +149,12 @@ def known_to_have(value, method, affix):
     return text(*parts)
 
 
+def run_method(name, receiver, *words):
+    if len(receiver) > MAX_PATH or any(isinstance(word, int) and word > 1000 for word in words):
+        raise ValueError("the result may be huge")
+    return getattr(receiver, name)(*words)
+
+
 def call_method(receiver, name, arguments):
     """Returns None if it isn't one of the methods of str that are followed."""
     whole, first = as_text(receiver), arguments.get(0)
@@ -166,10 +173,10 @@ def call_method(receiver, name, arguments):
         return None
     try:
         words = [plain(argument) for argument in arguments.positional]
-        if arguments.named or any(isinstance(word, int) and word > 1000 for word in words):
+        if arguments.named:
             raise ValueError("the arguments are unusual")
         if not whole.blanks:
-            result = getattr(literal(whole), name)(*words)
+            result = run_method(name, literal(whole), *words)
             return text(result) if isinstance(result, str) else Items(map(text, result))
         if result := edited(whole, name, words):
             return result
@@ -177,4 +184,5 @@ def call_method(receiver, name, arguments):
         pass
     kind = Kind.NUMBER if name == "zfill" and is_number(receiver) else Kind.TEXT
     operation = (name, *arguments.positional, *arguments.named.items())
-    return derive(whole, operation, f"{label_of(whole)}.{name}()", kind)
+    result = derive(whole, operation, f"{label_of(whole)}.{name}()", kind)
+    return result if arguments.named else ranges.computed(result, partial(run_method, name), whole, *arguments.positional)

@@ -2,7 +2,7 @@
 from contextlib import contextmanager
 from dataclasses import dataclass
 
-from . import boreholes, paths, sieves, ties
+from . import boreholes, paths, ranges, sieves, ties
 from .values import NONE, Kind, OpenFile, Text, as_text, derive, for_each, known_of, options, serials, text, untested
 
 
@@ -33,6 +33,7 @@ class Trace:
         self.accesses = {}
         self.doubts = []
         self.loops = ()
+        self.precautions = 0  # How often it has tested whether a file exists, or been ready to catch an error.
 
         # The files that are sure to have been replaced, in each branch that the script is inside.
         # To read one of those back isn't to depend on another script.
@@ -88,10 +89,19 @@ class Trace:
             yield
         self.loops = outer
 
+    @contextmanager
+    def going_through(self):
+        """Surrounds all the turns through a list. If one takes a precaution, the loop needs none of its files."""
+        loop, before = ranges.Loop(), self.precautions
+        yield loop
+        if self.precautions > before:
+            loop.reach = 0
+
     def finish(self):
         accesses = boreholes.with_finders(ties.tied(self.accesses.values()))
+        counted = ranges.among(each.path for access in accesses for each in [access, *access.finders])
         widen_leading_folders([paths.from_top(access.path)[0].parts for access in accesses])
-        return accesses
+        return accesses, counted
 
 
 def stet_parts(absolute):

@@ -1,0 +1,121 @@
+"""Keeps track of the numbers of a fixed range, and of the text that each of them gives a blank.
+
+The blank stays a blank. Its texts only say which boreholes count.
+"""
+import functools
+import re
+from dataclasses import dataclass, field
+
+from .values import Constant, Kind, Text, Unknown, integer, serials
+
+MAX_NUMBERS = 10_000
+
+FUNCTIONS = {"range", "xrange", "numpy.arange"}
+
+# The calls by which a script allows for a file that isn't there, by the last part of their name.
+PRECAUTIONS = {"exists", "lexists", "isfile", "isdir", "is_file", "is_dir", "access", "suppress"}
+
+TEXTS = {Kind.NUMBER: re.compile(r"[-.0-9]+"), Kind.TEXT: re.compile(r"[^/\\\0]+")}
+
+
+@dataclass(eq=False)
+class Loop:
+    """One time through a list."""
+
+    reach: int = MAX_NUMBERS  # How many items it's sure to get through. That's none if it allows for a lost file.
+
+
+@dataclass(eq=False)
+class Turn:
+    """One of a range's numbers, as it's given by each of these loops to the next."""
+
+    numbers: range
+    loops: tuple = ()
+    born: int = field(default_factory=serials.__next__)
+
+    @property
+    def counts(self):
+        return all(loop.reach >= len(self.numbers) for loop in self.loops)
+
+
+@dataclass(frozen=True)
+class Numbering:
+    turn: Turn
+    values: object  # A function that gives a blank's value for each of the numbers, or None if it can't.
+
+
+@dataclass(frozen=True)
+class Range:
+    """The blanks that one turn fills in, and a row of their texts for each number."""
+
+    blanks: list
+    rows: list
+
+
+def fixed(arguments):
+    """The numbers that range() would give, or None if they aren't known or are too many."""
+    bounds = [integer(each) for each in arguments.positional]
+    if arguments.named or None in bounds or not 1 <= len(bounds) <= 3 or bounds[2:] == [0]:
+        return None
+    return None if range(*bounds)[MAX_NUMBERS:] else range(*bounds)
+
+
+def number_in(numbers):
+    blank = Unknown("number", Kind.NUMBER)
+    blank.numbering = Numbering(Turn(numbers), lambda: numbers)
+    return blank
+
+
+def column(operand, size):
+    """An operand's value for each of the numbers."""
+    match operand:
+        case Constant(value) | (str() as value):
+            return [value] * size
+        case Text(parts):
+            return ["".join(map(str, row)) for row in zip([""] * size, *(column(part, size) for part in parts))]
+    return operand.numbering.values()
+
+
+def computed(blank, function, *operands):
+    """Notes that a blank is the function's result, if its operands are known for each number of one range."""
+    parts = [part for each in operands for part in (each.parts if isinstance(each, Text) else [each])]
+    unknown = [getattr(part, "numbering", None) for part in parts if not isinstance(part, (str, Constant))]
+    if not unknown or not all(each and each.turn is unknown[0].turn for each in unknown):
+        return blank
+
+    # Most arithmetic never gets into a name, so it's only done when it's asked for.
+    @functools.cache
+    def values():
+        try:
+            return list(map(function, *(column(each, len(unknown[0].turn.numbers)) for each in operands)))
+        except (ArithmeticError, LookupError, RecursionError, TypeError, ValueError):
+            return None
+
+    blank.numbering = Numbering(unknown[0].turn, values)
+    return blank
+
+
+def carried(numbering, born, copies):
+    """The numbering for a blank's copy. See containers.afresh."""
+    if not numbering or numbering.turn.born < born:
+        return numbering
+    if numbering.turn not in copies:
+        loops = (*numbering.turn.loops, copies.get(Loop, Loop(reach=0)))
+        copies[numbering.turn] = Turn(numbering.turn.numbers, loops)
+    return Numbering(copies[numbering.turn], numbering.values)
+
+
+def texts_of(blank):
+    """Is None if they can't be worked out, or the blank couldn't stand for them."""
+    values = blank.numbering.values()
+    texts = list(map(str, values or ()))
+    return texts if values is not None and all(map(TEXTS[blank.kind].fullmatch, texts)) else None
+
+
+def among(paths):
+    """The ranges that say what the blanks of these paths stand for."""
+    columns = {}
+    for blank in dict.fromkeys(blank for path in paths for blank in path.blanks):
+        if blank.numbering and blank.numbering.turn.counts and (texts := texts_of(blank)) is not None:
+            columns.setdefault(blank.numbering.turn, {})[blank] = texts
+    return [Range(list(own), list(zip(*own.values()))) for own in columns.values()]
