@@ -925,3 +925,45 @@ test "a numbered borehole's lost file is reported" with scenarios {
       """)
   })
 }
+
+test "a script that fills a listing is in the plan, with its own inputs" with scenarios {
+  fill_code = """
+    import os
+    os.makedirs("clean", exist_ok=True)
+    for n in os.listdir("raw"):
+        h = os.path.splitext(n)[0]
+        open(f"clean/\{h}.csv", "w").write(open(f"raw/\{h}.csv").read())
+    """
+
+  list_code = """
+    import os
+    out = open("r.txt", "w")
+    for n in os.listdir("clean"):
+        h = os.path.splitext(n)[0]
+        out.write(open(f"depth/\{h}.txt").read())
+    """
+
+  files = [
+    ("z_fill.py", fill_code),
+    ("a_list.py", list_code),
+    ("raw/BH1.csv", ""),
+    ("raw/BH2.csv", ""),
+    ("depth/BH1.txt", ""),
+  ]
+
+  with_lab(files, () => {
+    expect run_command("rebuild lab r.txt") == printed(1, """
+      Original inputs:
+        depth/BH1.txt
+        raw/BH1.csv
+        raw/BH2.csv
+
+      Scripts to run, in order:
+        1. z_fill.py
+        2. a_list.py
+
+      Missing inputs:
+        depth/BH2.txt, which a_list.py:5 reads
+      """)
+  })
+}

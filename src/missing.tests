@@ -207,13 +207,13 @@ test "a script's own results aren't boreholes in a listing either" {
   ) == ["depth/B"]
 }
 
-test "a listing finds what an earlier step would make, but adds no step" {
+test "a listing finds what an earlier step would make, and adds that step" {
   convert = asks + `open(f"field/{h}"); open(f"raw/{h}.csv", "w"); open("done", "w")`
   join = stems + `open(f"depth/{h}")` + total
   files = "field/A field/B depth/A"
   expect lost_for("all", [convert, join + "; open('done')"], files) == ["depth/B"]
-  expect reports.rebuild(lab([convert, join], files), "all", false).text()
-    == "Original inputs:\n  depth/A\n\nScripts to run, in order:\n  1. 1.py\n"
+  expect plan_of("all", [convert, join], files)
+    == "depth/A; field/A; field/B; 1. 0.py; 2. 1.py; depth/B, which 1.py:4 reads"
 }
 
 const mixed = "raw/A.csv raw/B.csv raw/C.CSV raw/D.las raw/E depth/A"
@@ -544,4 +544,51 @@ test "a borehole that's made from a range's number in an unknown way is reported
   reads = counts + "h = {each("chr(64 + n)", "'ab'[n:]")}; " + `open("depth/" + h)`
   expect reports.check(lab([reads], "depth/A")).text().starts_with(unsure)
   expect lost(counts + `h = input()[n]; open("depth/" + h)`, "depth/A") == []
+}
+
+const fills = asks + `open(f"field/{h}"); open(f"raw/{h}.csv", "w")`
+
+// A plan's lines, without its titles.
+fn plan_of(result: Str, codes: [Str], files: Str) -> Text {
+  text = reports.rebuild(lab(codes, files), result, false).text()
+  text.lines().filter(line => line.starts_with("  ")).map(line => line.trim()).join("; ")
+}
+
+test "a listing needs its filler even if its names are only counted or written out" {
+  lister =
+    each("n = len(os.listdir('raw'))", "print(glob.glob('raw/*.csv'))", "list(os.walk('raw'))")
+  expect plan_of("all", [lister + total, fills], "field/A raw/old.csv.txt")
+    == "field/A; 1. 1.py; 2. 0.py"
+}
+
+test "one borehole's result needs only what fills in its own name" {
+  plot = stems + `open(f"plots/{h}", "w")`
+  expect plan_of("plots/A", [plot, fills], "field/A field/B raw/C.csv")
+    == "field/A; 1. 1.py; 2. 0.py"
+}
+
+test "a listed file that was made before has to be made again" {
+  expect lost_for(
+    "all",
+    [stems + `open(f"depth/{h}")` + total, fills],
+    "field/A raw/B.csv depth/A depth/B",
+  ) == ["field/B"]
+}
+
+test "a script that adds no name to what's listed isn't needed" {
+  (lister, other) = each(
+    (lists + "open('depth/' + f)", lists + "open('raw/' + f); open('raw/' + f, 'w')"),
+    (lists + "if f[-4:] != '.csv': open('depth/' + f)", fills),
+    (lists + "if f.lower()[-1:] == 'a': open('depth/' + f)", "open('raw/old/a', 'w')"),
+    ("for d, _, fs in os.walk('raw'): [open('depth/' + f) for f in fs if f[-1:] == 'A']", fills),
+    ("open('depth/A'); 'raw' in os.listdir('.')", fills),
+    ("open('depth/A'); [os.remove(f) for f in glob.glob('raw/*')]", fills),
+  )
+
+  expect plan_of("all", [lister + total, other], "raw/A depth/A") == "depth/A; 1. 0.py"
+}
+
+test "a listing that's only counted says nothing of which boreholes count" {
+  reads = asks + `len(glob.glob(f"logs/{h}/*")); open(f"depth/{h}")`
+  expect lost(reads, "logs/A/1 logs/B/1 depth/A") == []
 }
