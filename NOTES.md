@@ -1,13 +1,12 @@
 # Notes
 
 ## Open questions
-Each of the first five can give a plan that lacks something and still exits with 0.
+Each of the first four can give a plan that lacks something and still exits with 0.
 
 - **Should a borehole be followed from one of a script's loops to the next?** It isn't. If one loop makes clean/ from raw/ and the next plots clean/, the plan for plots/BH2.png lists every raw file, but doesn't miss raw/BH2.csv. A running total is the reverse: its plan lists only the last borehole's file.
 - **Is a file that's appended to also an input?** It isn't, even if the script then reads it, or opens it with h5py's mode a. Otherwise every log would be an original, or be missing.
 - **If a script opens data/{name}.csv for writing and then searches data/\*.csv, are those files its inputs?** They're taken to be its own earlier results, which is right for a script that adds one borehole and then totals them, and wrong for one that merges them.
 - **May the program look where a link leads, outside the folder?** It may only read the folder, so such a link counts as a file that's there even if it's broken. It's only reported as a possible folder if its name has no ending.
-- **Should a script that fills a folder be added to the plan of one that only lists it?** It isn't, since what's found but never opened isn't an input. So if the folder is still empty, and nothing else needs its files, that plan exits with 0 though the listing would find no boreholes.
 - **Should hidden files be boreholes?** They are, even for a glob or a script that skips them. So raw/.DS_Store or raw/._BH1.csv has its other files reported as missing.
 - **What if a cut such as `name[:-4]` or `name.split(".")[0]` isn't at the last dot of some found name?** The ticket says that an untested ending starts at the last dot, but the script would then read some other file, which would break rule 8. So the last dot is used while the two agree for every found name, and otherwise all such cuts in that script are reported as not worked out.
 - **Do plain files count if their names are used as folders somewhere else,** as with a listing of raw and a read of logs/{name}/a.las? Only if the listing has no folders at all. The ticket says that plain files don't count, but then nothing would be checked. If it finds nothing yet, and another script may make folders there, it's for folders.
@@ -55,7 +54,7 @@ Each of the first five can give a plan that lacks something and still exits with
 - A read under a test of the ending is only needed by the boreholes that pass it. If it has no file at all, `check` still gives its pattern.
 - A found file that's opened in several branches is one read, on the first of those lines.
 - A read with names from two separate searches needs a file for every pair of them.
-- A script that fills a folder isn't needed by one that only lists it. If both are in the order anyway, it comes first, and what it would make counts.
+- A listing needs its fillers even if its names are only counted or written out, and then no test of them is followed. It doesn't if the script just removes what it finds, or looks for one fixed name, as in `"out" in os.listdir(".")`.
 - A script doesn't fill a listing by rewriting a file that it has read, or by adding to a listed folder that it has found or read from.
 - A name that's read from inside a found file isn't made from the found name, so it's an ordinary blank.
 - A wildcard matches a name that starts with a dot, so raw/._BH1.csv counts as a borehole.

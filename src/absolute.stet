@@ -25,9 +25,9 @@ fn sought_by(script: Script) -> List<Sought> {
   reads = script.accesses.filter(access => access.direction is :reads and not access.is_outside)
 
   // A listing of the folder's top has no name to go by.
-  searches = script.accesses
-    .flat_map(access => access.searches)
-    .filter(search => search.pattern.fixed_size() > 0)
+  searches = (script.accesses.flat_map(access => access.searches) + script.searches).filter(
+    search => search.finds is not :numbers and search.pattern.fixed_size() > 0
+  )
 
   reads.map(access => Sought(access.pattern, access.sieve)) + searches.map(
     search => Sought(search.reach(), if search.finds is :files { search.sieve } else { Sieve {} })

@@ -119,7 +119,8 @@ pub type Search {
   assumed: Set<Feed>,  // those that the user says never happen
   ignored: Set<Feed>,  // those too, and once there's an order, any from a script that isn't in it
   seen: Set<Need> = Set(),
-  trail: Set<Size> = Set(),  // the scripts between here and the result
+  listed: Set<(Size, List<Pattern>)> = Set(),  // each search that's been filled, and for what
+  trail: Set<Size> = Set(),                    // the scripts between here and the result
   pub readonly has_met_circle: Bool = false,
   reads_met: Set<Size> = Set(),                   // in the order in which they were first met
   steps: List<Size> = [],                         // the scripts to run, in order, once that's known
@@ -292,6 +293,13 @@ fn Search.make(edit self, survey: Survey, job: Job, is_part: Bool = false) {
   }
 
   prove @has_made(survey, job) by { unfold @has_made(survey, job) }
+  spec supplied = self
+  @fill_listings(survey, job)
+  proof {
+    growing(survey, old self, supplied, self)
+    staying_made(survey, supplied, self)
+  }
+
   spec done = self
   if has_blank_left and not survey.shared_blanks[write.script].is_empty() { @unchecked.push(job) }
   @trail.swap_remove(write.script)
@@ -299,6 +307,41 @@ fn Search.make(edit self, survey: Survey, job: Job, is_part: Bool = false) {
     seeing_nothing_new(survey, done, self)
     growing(survey, old self, done, self)
     staying_made(survey, done, self)
+  }
+}
+
+// Does the jobs that fill what a job's script lists, as if it opened the files that it finds.
+fn Search.fill_listings(edit self, survey: Survey, job: Job) {
+  claim @grows_from(survey, old self)
+
+  proof seeing_nothing_new(survey, old self, self)
+  for position in survey.finders_by_script[survey.writes[job.write].script] {
+    invariant @grows_from(survey, old self)
+
+    finder = survey.finders[position]
+    writes = finder.fillers.filter(write => {
+      not @ignored.has(Feed { write, consumer: :finder(position) })
+        and finder.search.may_notice(survey.writes[write].pattern)
+    })
+
+    if writes.is_empty() { continue }
+
+    forms = job.reach(survey, position)
+    if @listed.has((position, forms)) { continue }
+
+    spec before = self
+    @listed.add((position, forms))
+    spec noted = self
+    files = survey.in_reach(position, forms).filter(file => {
+      finder.search.may_notice(Pattern.exact(survey.listing.names[file].char_list()))
+    })
+
+    @make_all(survey, jobs_among(survey, writes, forms), files)
+    proof {
+      seeing_nothing_new(survey, before, noted)
+      growing(survey, before, noted, self)
+      growing(survey, old self, before, self)
+    }
   }
 }
 
@@ -396,7 +439,7 @@ fn Search.files_for(edit self, survey: Survey, need: Need) -> List<List<Pattern>
   survey.inputs(reading, survey.files_of(reading, need.forms), makers) + made
 }
 
-// The same, for one of a job's searches. What it finds isn't an input, so it adds no step.
+// The same, for one of a job's searches.
 fn Search.files_in_reach(edit self, survey: Survey, job: Job, finder: Size) -> List<List<Pattern>> {
   claim only_adds(survey, old @found.missing, @found.missing)
 

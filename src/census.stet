@@ -115,9 +115,10 @@ pub fn Census.new(survey: Survey, script: Size, also: [Blank] = []) -> Census {
   reads = survey.reads_by_script[script].filter(
     reading => blanks.any(blank => survey.reads[reading].pattern.has(blank))
   )
-  finders = survey.finders_by_script[script].filter(
-    finder => blanks.any(blank => survey.finders[finder].search.pattern.has(blank))
-  )
+  finders = survey.finders_by_script[script].filter(finder => {
+    search = survey.finders[finder].search
+    search.gives_boreholes() and blanks.any(blank => search.pattern.has(blank))
+  })
 
   Census { script, blanks, reads, finders }
 }

@@ -427,12 +427,17 @@ test "a search within a borehole that was found in no folder alone says which co
 test "scripts that aren't in the order add nothing to a listing, even if they feed each other" {
   codes = [
     lists + `open("depth/" + f)` + "\nopen('clean/A')" + total,
-    asks + `open(f"x/{h}"); open(f"clean/{h}", "w")`,
+    asks + `open(f"x/{h}"); open(f"clean/{h}", "r+")`,
     asks + `open(f"y/{h}"); open(f"x/B{h}", "w")`,
     asks + `open(f"x/B{h}"); open(f"y/{h}", "w")`,
   ].map(code => code.replace("'raw'", "'clean'"))
 
-  expect lost_for("all", codes, "x/A x/B1 x/C y/2 depth/A") == ["depth/B1", "depth/C"]
+  files = "x/A x/B1 x/C y/2 depth/A clean/A clean/B1 clean/C"
+  expect lost_for("all", codes, files) == ["depth/B1", "depth/C"]
+
+  // If the second one fills the listing, and doesn't just rewrite its files, they're all needed.
+  filling = codes.map(code => code.replace("r+", "w"))
+  expect reports.rebuild(lab(filling, files), "all", false).text().starts_with("There's no order")
 }
 
 test "a plan has each file that its one script reads, in a folder that the script writes to" {

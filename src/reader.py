@@ -23,17 +23,17 @@ def read_all(sources, wary):
     return [to_reading(*trace) for trace in traces]
 
 
-def to_reading(script, home, accesses, counted, doubts):
+def to_reading(script, home, accesses, counted, listings, doubts):
     finders = [finder for access in accesses for finder in access.finders]
     wrong_cuts = list(dict.fromkeys(finder for access in accesses for finder in access.wrong_cuts))
-    blanks = name_blanks(each.path for each in [*accesses, *finders, *wrong_cuts])
+    blanks = name_blanks(each.path for each in [*accesses, *finders, *wrong_cuts, *listings])
 
     def to_name(path):
         parts = stet_parts(path)
         return [Part.text(valid(part)) if isinstance(part, str) else Part.blank(blanks[part]) for part in parts]
 
-    def to_search(finder):
-        searched = [blanks[blank] for blank in finder.searched]
+    def to_search(finder, gives_boreholes=True):
+        searched = [blanks[blank] for blank in finder.searched if gives_boreholes]
         return Search(to_name(finder.path), Finds(finder.finds), searched, to_ways(finder.sieve), [])
 
     def to_range(each):
@@ -55,8 +55,9 @@ def to_reading(script, home, accesses, counted, doubts):
         )
         for access in accesses
     ]
+    searches = [*map(to_range, counted), *(to_search(each, gives_boreholes=False) for each in listings)]
     doubts = [Doubt(line, valid(message)) for line, message in doubts]
-    return Reading(script, home or None, findings, list(map(to_range, counted)), doubts, [to_search(finder) for finder in wrong_cuts])
+    return Reading(script, home or None, findings, searches, doubts, [to_search(finder) for finder in wrong_cuts])
 
 
 def to_ways(sieve):

@@ -57,7 +57,8 @@ pub data Reading {
   script: Text,
   home: Text?,  // the subfolder that it's run from, unless that's the top
   findings: List<Finding>,
-  ranges: List<Search>,
+  // its ranges, and the listings whose names get into no file's name, which fill in no blank
+  searches: List<Search>,
   doubts: List<Doubt>,
   // A cut such as name[:-4] is taken to be at the last dot. These would find the names where it
   // isn't.

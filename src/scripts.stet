@@ -21,9 +21,9 @@ pub data Access {
 // The accesses are in the order in which the script would reach them.
 pub data Script {
   name: Text,
-  home: Text? = none,  // as in reader.Reading
+  home: Text? = none,           // as in reader.Reading
+  searches: List<Search> = [],  // likewise
   accesses: List<Access>,
-  ranges: List<Search> = [],
   doubts: List<Doubt>,
 }
 
@@ -109,7 +109,7 @@ fn to_script(reading: Reading) -> Script {
     name: reading.script,
     home: reading.home,
     accesses,
-    ranges: reading.ranges.map(range => to_search(range)),
+    searches: reading.searches.map(search => to_search(search)),
     doubts: reading.doubts,
   }
 

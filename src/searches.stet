@@ -15,6 +15,8 @@ pub data Search {
   rows: List<Text>,
 }
 
+pub fn Search.gives_boreholes(self) -> Bool { not @searched.is_empty() }
+
 // No script's blank has one of these names.
 const any_folders = Blank { name: "#folders", alphabet: :path, extent: :folders }
 const any_name = Blank { name: "#name", alphabet: :name, extent: :one_or_more }
@@ -73,6 +75,14 @@ pub fn Search.found_among(self, files: [List<Pattern>]) -> List<List<Pattern>> {
   }
 
   folders.filter(folder => @sieve.may_pass(folder)).map(folder => [folder])
+}
+
+// Whether a file in its reach, with one of the pattern's names, may make it find something.
+pub fn Search.may_notice(self, file: Pattern) -> Bool {
+  if @finds is :files { return @sieve.may_pass(file) }
+
+  file.blanks().any(blank => blank.extent is :folders)
+    or @found_among([[file]]).any(names => names.any(name => overlap.is_possible(@pattern, name)))
 }
 
 // Whether it finds anything, given the files in its reach.

@@ -390,7 +390,7 @@ pub fn Survey.new(take all: List<Script>, files: [Text]) -> Survey {
   var sought = Set<(Size, Search)>()
   reads = collect_uses(all, :reads, listing, edit sought)
   writes = collect_uses(all, :writes, listing, edit sought)
-  for script, each in all { sought.extend(each.ranges.map(range => (script, range))) }
+  for script, each in all { sought.extend(each.searches.map(search => (script, search))) }
   finders = sought.map(((script, search)) => Finder.new(script, search, listing, all, writes))
 
   reads_by_script = by_script(all.size, reads.map(reading => reading.script))
@@ -401,7 +401,9 @@ pub fn Survey.new(take all: List<Script>, files: [Text]) -> Survey {
       all.size,
       script => find_shared_blanks(
         reads_by_script[script].map(position => reads[position].pattern)
-          + finders_by_script[script].map(position => finders[position].search.pattern)
+          + finders_by_script[script]
+            .filter(position => finders[position].search.gives_boreholes())
+            .map(position => finders[position].search.pattern)
       ),
     ),
     writes_by_script: by_script(all.size, writes.map(write => write.script)),

@@ -25,7 +25,7 @@ LISTINGS = [
     "[name for _, _, names in os.walk('clean') for name in names]",
 ]
 USES = [
-    "for name in NAMES: out.write(open(f'depth/{name[:-4]}.txt').read())",
+    "for name in NAMES: out.write(open(f'depth/{os.path.splitext(name)[0]}.txt').read())",
     "for name in NAMES: out.write(name + '\\n')",
     "out.write(str(len(list(NAMES))))",
 ]

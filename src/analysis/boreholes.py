@@ -163,3 +163,14 @@ def with_finders(accesses):
         )
         for access, own in zip(accesses, finders)
     ]
+
+
+def listings_among(searches, accesses, spell):
+    """The searches whose names get into no file's name, as when they're only counted or written out."""
+    used = {each.search.call for access in accesses for each in [*access.finders, *access.searched]}
+    for search in searches:
+        for path in [] if search.call in used else map(spell, search.paths):
+            is_known = is_known_place(path) or paths.from_top(path)[1]
+            has_ending = "." in "".join(paths.base_name(path).fixed)
+            kinds = [FILES] if has_ending and FILES in search.kinds else search.kinds
+            yield from (Finder(search, path, kind, EVERYTHING) for kind in kinds if is_known)

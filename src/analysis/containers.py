@@ -4,7 +4,7 @@ from dataclasses import replace
 from . import budget, ranges
 from .definitions import Instance
 from .ranges import Loop, Numbering
-from .searches import Cut, Search
+from .searches import Cut, Search, search_for
 from .values import (
     NONE, Choice, Constant, Items, Mapping, Tested, Text, Unknown, any_of, has_folders, integer, literal, options,
     tested, text, untested,
@@ -97,8 +97,7 @@ def some_of(value):
 
 def has_found_names(value):
     """Whether it's a list of what a search found. To test one is a way to test whether a file exists."""
-    items = value.items[:1] if isinstance(value, Items) else []
-    return isinstance(value, Found) or any(each.search for item in items if isinstance(item, Text) for each in item.blanks)
+    return isinstance(value, Found) or (isinstance(value, Items) and search_for(value) is not None)
 
 
 def many(make_item, kind=Items):

@@ -29,7 +29,7 @@ BUG = "wasn't followed to its end, because of a bug in this tool: {!r}"
 
 
 def trace_scripts(codes, wary):
-    """Gives each script's name, the folder that it runs from, its accesses, its ranges and its doubts.
+    """Gives each script's name, the folder that it runs from, all that Trace.finish gives, and its doubts.
 
     `codes` has each one's bytes, by its name.
     """
@@ -39,11 +39,11 @@ def trace_scripts(codes, wary):
         if trace.climbs_out and posixpath.dirname(script):
             trace = follow(script, sources, Trace(script in wary, home=posixpath.dirname(script)))
         try:
-            accesses, counted = trace.finish()
+            found = trace.finish()
         except Exception as error:
-            accesses, counted = [], []
+            found = [], [], []
             trace.doubt(BUG.format(error))
-        yield script, trace.home, accesses, counted, trace.doubts
+        yield script, trace.home, *found, trace.doubts
 
 
 def follow(script, sources, trace):

@@ -5,7 +5,7 @@ from functools import partial
 
 from . import budget, conditions, containers, operators, sieves, strings
 from .values import (
-    Items, Kind, Mapping, Text, Unknown, any_of, for_each, has_folders, is_number, options, set_options, tested,
+    Items, Kind, Mapping, Text, Unknown, any_of, for_each, has_folders, is_number, literal, options, set_options, tested,
 )
 
 
@@ -118,6 +118,8 @@ class Flow(ast.NodeVisitor):
     def visit_Compare(self, node):
         values = [self.visit(each) for each in [node.left, *node.comparators]]
         self.trace.precautions += containers.has_found_names(values[-1])
+        if literal(values[0]) is not None and isinstance(values[-1], Items):
+            self.trace.set_aside(values[-1])
         result = conditions.compared(node.ops[0], *values) if len(values) == 2 else Unknown("value")
         return result if conditions.is_followed(result) else Unknown("value", sources=values)
 

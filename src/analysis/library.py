@@ -12,6 +12,7 @@ from .values import (
 
 CONSTANTS = {"os.sep": "/", "os.path.sep": "/", "os.curdir": ".", "os.pardir": "..", "os.extsep": "."}
 PATH_OPTION = re.compile("dir|folder|path|file|out")
+REMOVERS = {"os.remove", "os.unlink", "shutil.rmtree"}
 STORING_METHODS = {"add", "append", "appendleft", "extend", "insert", "put", "setdefault", "update"}
 
 # Each function's model, by its full name. A model takes the Trace and the call's positional arguments.
@@ -127,12 +128,13 @@ def numbers(trace, *bounds):
     return containers.many(lambda: Unknown("number", Kind.NUMBER))
 
 
-def search(trace, make_name, folder=text(), kinds=(FILES, FOLDERS)):
+def search(trace, make_name, folder=text(), kinds=(FILES, FOLDERS), call=None):
     """What a search or a listing gives. Its names start at the folder."""
     found = containers.many(make_name, containers.Found)
     name = found.items[0]
     kinds = [FOLDERS] if name.parts and str(name.parts[-1]).endswith("/") else kinds
-    searches.note(trace.locate(for_each(paths.join, folder, name)), found.born, kinds, trace.is_wary)
+    path = trace.locate(for_each(paths.join, folder, name))
+    trace.searches.append(searches.note(path, found.born, kinds, trace.is_wary, call or object()))
     return found
 
 
@@ -147,7 +149,8 @@ def filtered(trace, names, pattern):
     match containers.elements(names)[0]:
         case [Text([Unknown(cut=None) as name])] if searches.ends_name(name):
             folder = tested(any_of(map(paths.parent, name.search.paths)), name.search.known)
-            found = search(trace, lambda: paths.globbed(pattern), folder, name.search.kinds)
+            trace.set_aside(names)
+            found = search(trace, lambda: paths.globbed(pattern), folder, name.search.kinds, name.search.call)
             for sieve in known_of(text(name)).values():
                 found.items[0] = tested(found.items[0], {blank.search: sieve for blank in found.items[0].blanks})
             return found
@@ -170,12 +173,14 @@ def scan_folder(trace, folder=text()):
 
 @models("os.walk")
 def walk(trace, top):
+    call = object()
+
     def visit(folder):
-        names = [search(trace, lambda: text(paths.wildcard()), folder, [kind]) for kind in (FOLDERS, FILES)]
+        names = [search(trace, lambda: text(paths.wildcard()), folder, [kind], call) for kind in (FOLDERS, FILES)]
         return Items([folder, *names])
 
     def any_step():
-        folders = search(trace, lambda: paths.join(top, Unknown("**", Kind.FOLDERS)), kinds=[])
+        folders = search(trace, lambda: paths.join(top, Unknown("**", Kind.FOLDERS)), kinds=[], call=call)
         return visit(folders.items[0])
 
     steps = containers.many(any_step)
@@ -241,6 +246,8 @@ def attribute(owner, name):
 
 def call_function(trace, name, arguments):
     trace.precautions += name.rpartition(".")[2] in ranges.PRECAUTIONS
+    if name in REMOVERS:
+        trace.set_aside(arguments.get(0, "path"))
     if name in ranges.FUNCTIONS and (fixed := ranges.fixed(arguments)) is not None:
         return containers.many(lambda: ranges.number_in(fixed))
     if name == "os.chdir":
@@ -316,6 +323,8 @@ def call_path_method(trace, path, name, arguments):
 
 def call_method(trace, receiver, name, arguments):
     trace.precautions += name in ranges.PRECAUTIONS
+    if name == "unlink":
+        trace.set_aside(receiver)
     # A sum such as table + " m" is taken for text, but no text or list has such a method.
     if isinstance(receiver, (Text, Items)) and files.is_file_method(name):
         receiver = Unknown("value", sources=[receiver])

@@ -3,7 +3,7 @@ import re
 from dataclasses import dataclass, field, replace
 
 from . import sieves
-from .values import Kind, Text, Unknown, as_text, derive, known_of, options, tested, text, untested
+from .values import Items, Kind, Text, Unknown, as_text, derive, known_of, options, tested, text, untested
 
 FILES, FOLDERS = "files", "folders"
 SIMPLE_ENDING = re.compile(r"\.[^./]+")
@@ -18,6 +18,7 @@ class Search:
     kinds: tuple  # Whether it finds files, folders or both. A walk's own folders are neither.
     known: dict  # The tests that came before it, as of the name of the folder that it's in.
     is_wary: bool  # See endings.py.
+    call: object  # It's the same for all the searches of one walk, and for a search that narrows another.
     first: object = field(default_factory=object)  # It's the same for each turn through what one search found.
 
 
@@ -31,15 +32,22 @@ class Cut:
     after: tuple = ()
 
 
-def note(searched, born, kinds, is_wary):
+def note(searched, born, kinds, is_wary, call):
     """Records a search for an absolute path. Its own blanks are the wildcards that were made after `born`."""
     paths = [as_text(path) for path in options(searched)]
     known = sieves.any_known([known_of(path) for path in paths])
-    search = Search([untested(path) for path in paths], kinds, known, is_wary)
+    search = Search([untested(path) for path in paths], kinds, known, is_wary, call)
     for path in search.paths:
         for blank in path.blanks:
             if blank.serial > born and blank.kind is not Kind.TEXT:
                 blank.search = search
+    return search
+
+
+def search_for(value):
+    """The search that found a name, or the names in a list. Is None if there isn't one."""
+    name = value.items[0] if isinstance(value, Items) and value.items else value
+    return name.blanks[-1].search if isinstance(name, Text) and name.blanks else None
 
 
 def cut_from(cut, label, kind):

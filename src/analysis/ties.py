@@ -173,7 +173,9 @@ def name_endings(accesses):
 
 
 def tied(accesses):
+    """Also gives a function that spells any other path in the same way."""
     speller = Speller([with_all_known(access) for access in accesses])
     accesses = merged(replace(each, path=speller.spelled(each.path, each.known, [])) for each in speller.accesses)
     name_endings(accesses)
-    return [replace(access, sought=speller.searched(access)) for access in accesses]
+    accesses = [replace(access, sought=speller.searched(access)) for access in accesses]
+    return accesses, lambda path: speller.spelled(path, {}, [])

@@ -2,7 +2,7 @@
 from contextlib import contextmanager
 from dataclasses import dataclass
 
-from . import boreholes, paths, ranges, sieves, ties
+from . import boreholes, paths, ranges, searches, sieves, ties
 from .values import NONE, Kind, OpenFile, Text, as_text, derive, for_each, known_of, options, serials, text, untested
 
 
@@ -31,6 +31,7 @@ class Trace:
         self.line = None
         self.working_folder = paths.normalize(text(paths.TOP, "/", home))
         self.accesses = {}
+        self.searches = []
         self.doubts = []
         self.loops = ()
         self.precautions = 0  # How often it has tested whether a file exists, or been ready to catch an error.
@@ -73,6 +74,11 @@ class Trace:
             if is_write and replaces and len(names) == 1:
                 self.just_written[-1].add(path)
 
+    def set_aside(self, found):
+        """Says that what a search found is only removed, narrowed or looked through for one name."""
+        if search := searches.search_for(found):
+            self.searches = [each for each in self.searches if each.first is not search.first]
+
     @contextmanager
     def branch(self):
         """Surrounds code that may not run."""
@@ -98,10 +104,13 @@ class Trace:
             loop.reach = 0
 
     def finish(self):
-        accesses = boreholes.with_finders(ties.tied(self.accesses.values()))
+        """Gives the accesses, the ranges that they count by, and the listings that none of them accounts for."""
+        accesses, spell = ties.tied(self.accesses.values())
+        accesses = boreholes.with_finders(accesses)
+        listings = list(boreholes.listings_among(self.searches, accesses, spell))
         counted = ranges.among(each.path for access in accesses for each in [access, *access.finders])
         widen_leading_folders([paths.from_top(access.path)[0].parts for access in accesses])
-        return accesses, counted
+        return accesses, counted, listings
 
 
 def stet_parts(absolute):
