@@ -967,3 +967,73 @@ test "a script that fills a listing is in the plan, with its own inputs" with sc
       """)
   })
 }
+
+test "a glob doesn't find a hidden file" with scenarios {
+  join_code = """
+    import glob, os
+    text = ""
+    for f in glob.glob("raw/*.csv"):
+        hole = os.path.basename(f)[:-4]
+        text += open(f).read()
+        text += open(f"depth/\{hole}.txt").read()
+    open("all.csv", "w").write(text)
+    """
+
+  files = [
+    ("join.py", join_code),
+    ("raw/BH1.csv", ""),
+    ("raw/._BH1.csv", ""),
+    ("depth/BH1.txt", ""),
+  ]
+
+  with_lab(files, () => {
+    expect run_command("rebuild lab all.csv") == printed(0, """
+      Original inputs:
+        depth/BH1.txt
+        raw/BH1.csv
+
+      Scripts to run, in order:
+        1. join.py
+      """)
+  })
+}
+
+test "a name that's skipped by its start or its whole text is neither a borehole nor an input"
+    with scenarios {
+  join_code = """
+    import os
+    text = ""
+    for name in os.listdir("raw"):
+        if name.startswith(".") or name == "README":
+            continue
+        hole = os.path.splitext(name)[0]
+        text += open("raw/" + name).read()
+        text += open(f"depth/\{hole}.txt").read()
+    open("all.csv", "w").write(text)
+    """
+
+  files = [
+    ("join.py", join_code),
+    ("raw/BH1.csv", ""),
+    ("raw/BH2.csv", ""),
+    ("raw/._BH1.csv", ""),
+    ("raw/.DS_Store", ""),
+    ("raw/README", ""),
+    ("depth/BH1.txt", ""),
+  ]
+
+  with_lab(files, () => {
+    expect run_command("rebuild lab all.csv") == printed(1, """
+      Original inputs:
+        depth/BH1.txt
+        raw/BH1.csv
+        raw/BH2.csv
+
+      Scripts to run, in order:
+        1. join.py
+
+      Missing inputs:
+        depth/BH2.txt, which join.py:8 reads
+      """)
+  })
+}

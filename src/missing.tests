@@ -597,3 +597,48 @@ test "a listing that's only counted says nothing of which boreholes count" {
   reads = asks + `len(glob.glob(f"logs/{h}/*")); open(f"depth/{h}")`
   expect lost(reads, "logs/A/1 logs/B/1 depth/A") == []
 }
+
+test "only the glob module's wildcards pass over a leading dot, and only unless asked" {
+  (search, holes) = each(
+    ("glob.glob('raw/*')", "B"),
+    ("glob.iglob('?', root_dir='raw')", "B"),
+    ("glob.glob('raw/.*')", ".C"),
+    ("glob.glob('raw/*', include_hidden=True)", ".C B"),
+    ("glob.glob('raw/*', include_hidden=input())", ".C B"),
+    ("Path('raw').glob('*')", ".C B"),
+    ("fnmatch.filter(os.listdir('raw'), '*')", ".C B"),
+  )
+
+  reads = "import fnmatch\nfrom pathlib import Path\nfor f in {search}: "
+    + "open('depth/' + os.path.basename(f))"
+  expect lost(reads, "raw/A raw/B raw/.C depth/A depth/.A")
+    == holes.words().map(hole => "depth/{hole}")
+}
+
+test "a glob doesn't look in a hidden folder, unless it's named" {
+  files = "raw/1/A raw/.old/B raw/1/.old/C"
+  (search, input) =
+    each(("raw/*/*", "raw/1/A"), ("raw/**", "raw/1/A"), ("raw/.old/**", "raw/.old/B"))
+  expect plan_of("all", ["for f in glob.glob('{search}'): open(f)" + total], files)
+    == "{input}; 1. 0.py"
+}
+
+test "a hidden file makes no link, and doesn't spoil a cut" {
+  join = "for f in glob.glob('raw/*'): open(f); open('depth/' + f[4:-4])" + total
+  files = "raw/A.csv raw/.DS_Store depth/A depth/._A"
+  expect plan_of("all", [join, "open('raw/.log', 'w')"], files) == "depth/A; raw/A.csv; 1. 0.py"
+}
+
+test "a test of a borehole's start isn't taken for one of its file's" {
+  expect lost(
+    stems + `if not h.startswith("B."): open(f"depth/{h}")`,
+    "raw/A.csv raw/B.csv depth/A",
+  ) == ["depth/B"]
+}
+
+test "a long list of names to skip is followed" {
+  names = List.filled_by(200, at => "'N{at}'").join(", ")
+  condition = each("f in [{names}]", "f.startswith(({names.cut_text(", 'N30'").0}))")
+  reads = lists + "if {condition}: print(f)\n  else: open('depth/' + f)\n  open('raw/' + f)"
+  expect lost(reads, "raw/A raw/B raw/N7 depth/A") == ["depth/B"]
+}
