@@ -7,7 +7,6 @@ Each of the first four can give a plan that lacks something and still exits with
 - **Is a file that's appended to also an input?** It isn't, even if the script then reads it, or opens it with h5py's mode a. Otherwise every log would be an original, or be missing.
 - **If a script opens data/{name}.csv for writing and then searches data/\*.csv, are those files its inputs?** They're taken to be its own earlier results, which is right for a script that adds one borehole and then totals them, and wrong for one that merges them.
 - **May the program look where a link leads, outside the folder?** It may only read the folder, so such a link counts as a file that's there even if it's broken. It's only reported as a possible folder if its name has no ending.
-- **Should hidden files be boreholes?** They are, even for a glob or a script that skips them. So raw/.DS_Store or raw/._BH1.csv has its other files reported as missing.
 - **What if a cut such as `name[:-4]` or `name.split(".")[0]` isn't at the last dot of some found name?** The ticket says that an untested ending starts at the last dot, but the script would then read some other file, which would break rule 8. So the last dot is used while the two agree for every found name, and otherwise all such cuts in that script are reported as not worked out.
 - **Do plain files count if their names are used as folders somewhere else,** as with a listing of raw and a read of logs/{name}/a.las? Only if the listing has no folders at all. The ticket says that plain files don't count, but then nothing would be checked. If it finds nothing yet, and another script may make folders there, it's for folders.
 - **Is it a circle if a script adds to a folder that an earlier one only lists?** It's taken to be, as it is for a read, so there's no order. `--assume-no-feedback` sets the link aside if the listing has a file that the write doesn't match.
@@ -48,16 +47,15 @@ Each of the first four can give a plan that lacks something and still exits with
 - A script's own results aren't boreholes, even if they fit one of its reads. Nor is BH1_depth.csv, for a script that reads both {hole}.csv and {hole}_depth.csv.
 - A lost file that its script would read and then rewrite is missing, in `check` too.
 - If a name can be split in several ways, as BH_1_a can for {hole}_{run}, a file for any of them will do. If there's none, one line gives them all.
-- As in Python, a dot that starts a name doesn't start its ending, so raw/.DS_Store is the borehole .DS_Store.
+- As in Python, a dot that starts a name doesn't start its ending, so to a listing raw/.DS_Store is the borehole .DS_Store.
 - If a found name is opened as a file, folders don't count. If it's neither opened nor used as a folder, both files and folders do.
-- A test of how a name starts only narrows it where the test holds, so skipping names that start with a dot isn't followed. Nor is a test of the whole name.
-- A read under a test of the ending is only needed by the boreholes that pass it. If it has no file at all, `check` still gives its pattern.
+- A skipped borehole's other files aren't inputs if their own names show it, as depth/._BH1.txt and holes/.old/log do. Otherwise they're listed, like any spare file that fits a read.
+- A read under a test of a found name is only needed by the boreholes that pass it. If it has no file at all, `check` still gives its pattern.
 - A found file that's opened in several branches is one read, on the first of those lines.
 - A read with names from two separate searches needs a file for every pair of them.
 - A listing needs its fillers even if its names are only counted or written out, and then no test of them is followed. It doesn't if the script just removes what it finds, or looks for one fixed name, as in `"out" in os.listdir(".")`.
 - A script doesn't fill a listing by rewriting a file that it has read, or by adding to a listed folder that it has found or read from.
 - A name that's read from inside a found file isn't made from the found name, so it's an ordinary blank.
-- A wildcard matches a name that starts with a dot, so raw/._BH1.csv counts as a borehole.
 - The order keeps every link between its scripts, even one that the result doesn't use. Ties go by name.
 - `rebuild` lists everything that wasn't understood, in any script, since that script may be a producer.
 - A script that takes more than two million steps to follow is reported, and what was found up to there still counts.

@@ -254,7 +254,7 @@ test "a test that can't be followed skips nothing" {
     "os.path.getsize('raw/' + f) > 0",
     "f.endswith(input())",
     "f.endswith('.csv') or input()",
-    "f[:3] == 'csv'",
+    "f[1:4] == 'csv'",
     "os.path.isdir('depth/' + f)",
   )
 
@@ -634,6 +634,12 @@ test "a test of a borehole's start isn't taken for one of its file's" {
     stems + `if not h.startswith("B."): open(f"depth/{h}")`,
     "raw/A.csv raw/B.csv depth/A",
   ) == ["depth/B"]
+}
+
+test "a read under a test of the start is only needed by the boreholes that pass it" {
+  (start, names) = each(("csv", ""), ("B", "depth/B"))
+  condition = each("f.startswith('{start}')", "f[:{start.size}] == '{start}'")
+  expect lost(stems + "if {condition}: " + `open(f"depth/{h}")`, mixed).join(" ") == names
 }
 
 test "a long list of names to skip is followed" {

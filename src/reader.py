@@ -3,6 +3,7 @@ from stet import Alphabet, Blank, Direction, Doubt, Extent, Finding, Finds, Part
 
 from analysis.evaluator import trace_scripts
 from analysis.paths import TOP, from_top, joined_by
+from analysis.sieves import in_shapes
 from analysis.trace import stet_parts
 from analysis.values import Kind, text
 
@@ -62,8 +63,12 @@ def to_reading(script, home, accesses, counted, listings, doubts):
 
 def to_ways(sieve):
     """They're sorted, so that equal sieves are equal in Stet too."""
-    ways = sorted((sorted(way, key=repr) for way in sieve), key=repr)
-    return [[Test(to_shape(shape.parts), shape.ignores_case, holds) for shape, holds in way] for way in ways]
+    ways = sorted((sorted(way, key=repr) for way in in_shapes(sieve)), key=repr)
+    return [[to_test(*answer) for answer in way] for way in ways]
+
+
+def to_test(shape, holds):
+    return Test(to_shape(shape.parts), shape.ignores_case, shape.has_folders, holds)
 
 
 def to_shape(parts):

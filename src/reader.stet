@@ -7,8 +7,8 @@ pub data Source { name: Text, code: List<u8> }
 pub type Direction = reads | writes
 pub type Part = text(Text) | blank(Blank)
 
-// A script's test of a found name, without its folders, and which way the test has to go.
-pub data Test { shape: List<Part>, ignores_case: Bool, holds: Bool }
+// A script's test of a found name, with or without its folders, and which way the test has to go.
+pub data Test { shape: List<Part>, ignores_case: Bool, has_folders: Bool, holds: Bool }
 
 // A name gets through if it passes all the tests of any one way.
 pub type Ways = List<List<Test>>

@@ -53,6 +53,7 @@ fn to_sieve(given: reader.Ways) -> Sieve {
   ways = given.map(way => way.map(each => Test {
     shape: to_pattern(each.shape),
     ignores_case: each.ignores_case,
+    has_folders: each.has_folders,
     holds: each.holds,
   }))
 

@@ -5,8 +5,12 @@ import unicode
 import ./overlap
 import ./patterns { Alphabet, Blank, Filling, Pattern, Piece, base_of, is_spelled, spells }
 
-// Whether a name, without its folders, has to have a shape or mustn't.
-pub data Test { shape: Pattern, ignores_case: Bool, holds: Bool }
+// Whether a name, with or without its folders, has to have a shape or mustn't.
+pub data Test { shape: Pattern, ignores_case: Bool, has_folders: Bool = false, holds: Bool }
+
+fn Test.subject(self, name: [Char]) -> [Char] {
+  if @has_folders { name } else { base_of(name) }
+}
 
 // A name gets through if it passes all the tests of any one way.
 pub data Sieve { ways: List<List<Test>> = [[]] }
@@ -21,7 +25,7 @@ spec fn Test.is_passed_by(self, base: [Char]) -> Bool {
 
 pub spec fn Sieve.lets_through(self, name: [Char]) -> Bool {
   any way in @ways {
-    every each in way { each.is_passed_by(base_of(name)) }
+    every each in way { each.is_passed_by(each.subject(name)) }
   }
 }
 
@@ -65,7 +69,7 @@ fn Test.passes(self, base: [Char]) -> Bool {
 pub fn Sieve.passes(self, name: [Char]) -> Bool {
   claim result == @lets_through(name)
 
-  @ways.any(way => way.all(each => each.passes(base_of(name))))
+  @ways.any(way => way.all(each => each.passes(each.subject(name))))
 }
 
 // Whether the blank may stand for whatever text the pieces do.
@@ -142,6 +146,9 @@ pub fn Sieve.may_pass(self, pattern: Pattern) -> Bool {
   }
 
   if @skips_nothing() { return true }
-  base = pattern.base_name() else return not @ways.is_empty()
-  @ways.any(way => way.all(each => each.may_pass(base)))
+  base = pattern.base_name()
+  @ways.any(way => way.all(each => {
+    if each.has_folders { return each.may_pass(pattern) }
+    each.may_pass(base else return true)
+  }))
 }

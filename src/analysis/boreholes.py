@@ -1,10 +1,10 @@
 """Works out, once a script has been followed, which searches say what the blanks of each access stand for."""
 from dataclasses import dataclass, replace
 
-from . import paths, ranges, sieves
-from .searches import FILES, FOLDERS, is_about_ending, opened_by, outline
+from . import paths, ranges, sieves, skipping
+from .searches import FILES, FOLDERS, opened_by, outline
 from .sieves import EVERYTHING, IS_FOLDER
-from .values import Choice, Items, Mapping, Text, Unknown, symbols
+from .values import Choice, Items, Mapping, Text, Unknown
 
 FOLDERS_OR_ELSE_FILES = "folders_or_else_files"
 
@@ -21,16 +21,6 @@ class Finder:
     @property
     def searched(self):
         return [blank for blank in self.path.blanks if blank.search is self.search]
-
-
-def own_sieve(access):
-    """The tests that an access's own name has passed. If it only ends with a found name, those are of its ending."""
-    own_name = symbols(paths.split(access.path, "/")[-1].parts)
-    for search, [path, *_] in access.sought.items():
-        name, sieve = symbols(paths.split(path, "/")[-1].parts), access.known.get(search, EVERYTHING)
-        if own_name[-len(name):] == name:
-            return sieves.only(sieve, (lambda question: question != IS_FOLDER) if own_name == name else is_about_ending)
-    return EVERYTHING
 
 
 def uses_of(access):
@@ -71,7 +61,8 @@ def finders_of(access, own_uses, all_uses):
         sieve = access.known.get(search, EVERYTHING)
         for kind in kinds_found(search, sieve, own_uses, all_uses):
             for path in filter(is_known_place, options):
-                yield Finder(search, path, kind, sieves.given(sieve, IS_FOLDER, kind != FILES))
+                own = sieves.given(sieve, IS_FOLDER, kind != FILES)
+                yield Finder(search, path, kind, skipping.sieve_for(path, own, access.known, access.sought))
 
 
 def inside(value):
@@ -152,7 +143,7 @@ def with_finders(accesses):
     return [
         replace(
             access,
-            sieve=own_sieve(access),
+            sieve=skipping.own_sieve(access),
             finders=[finder for finder in own if finder.search not in needless],
             wrong_cuts=[
                 replace(finder, sieve=sieves.both(finder.sieve, wrong))
@@ -173,4 +164,5 @@ def listings_among(searches, accesses, spell):
             is_known = is_known_place(path) or paths.from_top(path)[1]
             has_ending = "." in "".join(paths.base_name(path).fixed)
             kinds = [FILES] if has_ending and FILES in search.kinds else search.kinds
-            yield from (Finder(search, path, kind, EVERYTHING) for kind in kinds if is_known)
+            sieve = skipping.sieve_for(path, EVERYTHING, {}, {})
+            yield from (Finder(search, path, kind, sieve) for kind in kinds if is_known)

@@ -1,16 +1,16 @@
-"""Follows a script's tests of a found name's ending, and of whether it's a folder's."""
+"""Follows a script's tests of a found name's ending, its start and its whole text, and of whether it's a folder's."""
 import ast
 from dataclasses import dataclass, replace
 
 from . import containers, searches, sieves
+from .heads import CASES, head_of
 from .searches import HAS_ENDING
 from .sieves import IS_FOLDER
 from .values import (
-    NONE, Constant, Items, Kind, Mapping, Text, Unknown, as_text, for_each, literal, options, text, untested,
+    NONE, Constant, Items, Kind, Mapping, Text, Unknown, as_text, for_each, known_of, literal, options, text, untested,
 )
 
 DOT = text(".")
-CASES = {"lower": str.lower, "casefold": str.lower, "upper": str.upper}
 
 # How much of a name a Tail is, unless it's a number of characters.
 ALL, ENDING, EXTENSION, SECTIONS = "all", "from the last dot", "after the last dot", "split at its dots"
@@ -131,6 +131,34 @@ def for_any_word(test, value, words):
     return for_each(with_option, value)
 
 
+def spells_any_word(value, words, is_start=False):
+    """Whether the value is one of the words, or starts with one. It isn't followed unless they're all known."""
+    head, words = head_of(value), [literal(word) for word in words]
+    if not head or not words or None in words:
+        return Unknown("value")
+    is_start |= head.size is not None
+    if is_start and any(len(word) <= len(head.lead) or len(word) < (head.size or 0) for word in words):
+        return Unknown("value")
+    rests = [rest for rest in map(head.rest_of, words) if rest is not None]
+    if ("/" in head.lead and len(rests) < len(words)) or any("/" in rest for rest in rests):
+        return Unknown("value")
+
+    # Each start is a question of its own, since the name is spelled with it. A list of names may be long.
+    shapes = [head.shape(rest, is_start) for rest in rests]
+    questions = shapes if is_start or len(shapes) < 2 else [sieves.OneOf(frozenset(shapes))]
+    result = any_holds([asks(head.search, question) for question in questions] or [never(head.search)])
+    if not all(head.is_told_by_shape(rest, is_start) for rest in rests):
+        result.known[False] = {}
+    if not is_start and sieves.without_assumptions(known_of(text(value)))[1]:
+        result.known[True] = {}
+    return result
+
+
+def is_any_word(value, words):
+    result = for_any_word(is_text, value, words)
+    return result if is_followed(result) else for_each(lambda option: spells_any_word(option, words), value)
+
+
 def exact_items(value):
     items, is_exact = containers.elements(value) if isinstance(value, (Items, Mapping)) else ([], False)
     return items if is_exact else []
@@ -139,11 +167,13 @@ def exact_items(value):
 def compared(comparison, left, right):
     match comparison:
         case ast.Eq() if literal(left) is not None:
-            return for_any_word(is_text, right, [left])
+            return is_any_word(right, [left])
         case ast.Eq():
-            return for_any_word(is_text, left, [right])
+            return is_any_word(left, [right])
+        case ast.In() if literal(right) and (head := head_of(left)) and head.size == 1:
+            return is_any_word(left, list(map(text, literal(right))))
         case ast.In():
-            return for_any_word(is_text, left, exact_items(right))
+            return is_any_word(left, exact_items(right))
         case ast.NotEq() | ast.NotIn():
             return negated(compared(ast.Eq() if isinstance(comparison, ast.NotEq) else ast.In(), left, right))
     return Unknown("value")
@@ -153,7 +183,7 @@ def matched(subject, pattern):
     """Whether a case of a match statement fits."""
     match pattern:
         case ast.MatchValue(ast.Constant(str() as word)):
-            return for_any_word(is_text, subject, [text(word)])
+            return is_any_word(subject, [text(word)])
         case ast.MatchOr(patterns):
             return any_holds([matched(subject, each) for each in patterns])
     return Unknown("value")
@@ -173,12 +203,7 @@ def call_method(trace, receiver, name, arguments):
         case "endswith", [affix]:
             result = for_any_word(ends_with, receiver, exact_items(affix) or [affix])
         case "startswith", [affix]:
-            # As for any name, this only tells something if it holds.
-            first = untested(as_text(receiver)).parts[:1]
-            words = [literal(word) for word in exact_items(affix) or [affix]]
-            if Text(first).blanks and all(words) and searches.sides_of(first[0]):
-                shapes = [searches.shape_of(searches.Cut(first[0], name, before=(word,))) for word in words]
-                result = Condition({first[0].search: sieves.either(map(sieves.asking, shapes))}, {})
+            result = spells_any_word(receiver, exact_items(affix) or [affix], is_start=True)
         case "is_dir" | "is_file", []:
             result = for_each(is_folder, trace.absolute(receiver))
             result = result if name == "is_dir" else negated(result)

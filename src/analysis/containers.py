@@ -33,7 +33,8 @@ def afresh(value, born, copies):
             if value not in copies:
                 sources = value.sources if value.search else [value]
                 copies[value] = copy = Unknown(value.label, value.kind, value.may_have_folders, sources)
-                copy.is_named, copy.numbering = value.is_named, ranges.carried(value.numbering, born, copies)
+                copy.is_named, copy.skipped = value.is_named, value.skipped
+                copy.numbering = ranges.carried(value.numbering, born, copies)
                 copy.search, copy.cut = afresh(value.search, born, copies), afresh(value.cut, born, copies)
                 if copy.cut:
                     copy.cut.whole.derived[copy.cut.whole, copy.cut.operation] = copy

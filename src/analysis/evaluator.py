@@ -4,7 +4,7 @@ import posixpath
 from dataclasses import dataclass, field
 from functools import partial
 
-from . import budget, conditions, containers, files, library, operators, paths, strings
+from . import budget, conditions, containers, files, library, operators, paths, searches, strings
 from .definitions import (
     Class, ClassScope, Function, Instance, Method, Scope, counted_fields, defaults_of, field_name,
     names_assigned_from_afar,
@@ -139,6 +139,9 @@ class Evaluator(Flow):
 
     def visit_Assign(self, node):
         value = self.visit(node.value)
+        match node.targets:
+            case [ast.Subscript(ast.Name() as folders, ast.Slice(None, None, None))] if node in self.sure_statements:
+                searches.prune(self.visit(folders), value)
         for target in node.targets:
             self.assign(target, value)
 

@@ -51,6 +51,7 @@ class Flow(ast.NodeVisitor):
         self.is_reachable = True
         self.jumps = Jumps()
         self.unsettled = set()  # Variables that any call may change.
+        self.sure_statements = set()  # Those that are in a loop's body, and under no condition there.
         self.known = {}  # The tests that the found names have passed, to get here. See sieves.py.
 
     @property
@@ -243,6 +244,7 @@ class Flow(ast.NodeVisitor):
             skipped = None if is_exact else self.state()
             with self.trace.loop(is_exact):
                 begin()
+                self.sure_statements.update(node.body)
                 self.run(node.body)
             self.resume(self.state(), skipped, *self.jumps.continues)
             self.jumps.continues.clear()

@@ -139,9 +139,9 @@ def search(trace, make_name, folder=text(), kinds=(FILES, FOLDERS), call=None):
 
 
 @models("glob.glob", "glob.iglob")
-def glob(trace, pattern, root_dir=text()):
+def glob(trace, pattern, root_dir=text(), *, skipped=(searches.IS_HIDDEN,)):
     # Nobody writes ** without meaning it, so the `recursive` argument isn't looked at.
-    return search(trace, lambda: paths.globbed(pattern), root_dir)
+    return search(trace, lambda: paths.globbed(pattern, skipped), root_dir)
 
 
 @models("fnmatch.filter")
@@ -150,7 +150,8 @@ def filtered(trace, names, pattern):
         case [Text([Unknown(cut=None) as name])] if searches.ends_name(name):
             folder = tested(any_of(map(paths.parent, name.search.paths)), name.search.known)
             trace.set_aside(names)
-            found = search(trace, lambda: paths.globbed(pattern), folder, name.search.kinds, name.search.call)
+            make_name = functools.partial(paths.globbed, pattern, name.skipped)
+            found = search(trace, make_name, folder, name.search.kinds, name.search.call)
             for sieve in known_of(text(name)).values():
                 found.items[0] = tested(found.items[0], {blank.search: sieve for blank in found.items[0].blanks})
             return found
@@ -271,6 +272,8 @@ def call_with_options_chosen(trace, name, arguments):
         given = [arguments.get(at, keyword) for at, keyword in enumerate(KEYWORDS[name])]
         arguments = Arguments([value for value in given if value not in (None, NONE)], arguments.named)
     if name in MODELS and fits(MODELS[name], arguments):
+        if MODELS[name] is glob and arguments.get(2, "include_hidden", None) not in (None, NONE, Constant(False)):
+            return glob(trace, *arguments.positional, skipped=())
         return MODELS[name](trace, *arguments.positional)
     return files.call(trace, name, arguments) or unknown_result(name.rpartition(".")[2], arguments)
 

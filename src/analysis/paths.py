@@ -73,6 +73,23 @@ def from_top(path):
     return joined_by("/", names[2:]), climbs_out(path)
 
 
+def starts_with_slash(parts):
+    return bool(parts) and isinstance(parts[0], str) and parts[0].startswith("/")
+
+
+def absorb_slashes(parts):
+    """In Stet a blank for folders includes the slash after it, so that it can stand for no folder at all."""
+    rest, done = list(parts), []
+    while rest:
+        part = rest.pop(0)
+        done.append(part)
+        if is_folders(part) and starts_with_slash(rest):
+            rest[0] = rest[0][1:]
+        elif is_folders(part):
+            done.append(derive(part, "name", part.label))
+    return text(*done).parts
+
+
 def climbs_out(path):
     """Whether an absolute path starts at the folder's top, and leaves it."""
     return [literal(name) for name in split(path, "/")[:3]] == ["", "\0", ".."]
@@ -82,10 +99,10 @@ def wildcard():
     return Unknown("*", Kind.WILDCARD)
 
 
-def globbed(pattern):
-    """Puts a blank in place of each of a glob's wildcards."""
-    pieces = []
-    for part in as_path(pattern).parts:
+def globbed(pattern, skipped=()):
+    """Puts a blank in place of each of a glob's wildcards. One that starts a name passes over the `skipped` shapes."""
+    pattern, pieces = as_path(pattern), []
+    for part in pattern.parts:
         for token in WILDCARD.split(part) if isinstance(part, str) else [part]:
             if not isinstance(token, str) or not WILDCARD.fullmatch(token):
                 pieces.append(token)
@@ -100,6 +117,9 @@ def globbed(pattern):
     match pieces:
         case [*_, Unknown(kind=Kind.WILDCARD), ".", Unknown(kind=Kind.WILDCARD) as last, ""]:
             last.kind = Kind.EXTENSION  # *.* finds the same names if its dot is taken to be the last one.
+    for name in split(text(*pieces), "/"):
+        for blank in set(text(*name.parts[:1]).blanks) - set(pattern.blanks):
+            blank.skipped = skipped
     return text(*pieces)
 
 

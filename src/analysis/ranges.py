@@ -15,7 +15,7 @@ FUNCTIONS = {"range", "xrange", "numpy.arange"}
 # The calls by which a script allows for a file that isn't there, by the last part of their name.
 PRECAUTIONS = {"exists", "lexists", "isfile", "isdir", "is_file", "is_dir", "access", "suppress"}
 
-TEXTS = {Kind.NUMBER: re.compile(r"[-.0-9]+"), Kind.TEXT: re.compile(r"[^/\\\0]+")}
+NUMBER, NAME = re.compile(r"[-.0-9]+"), re.compile(r"[^/\\\0]+")
 
 
 @dataclass(eq=False)
@@ -108,8 +108,8 @@ def carried(numbering, born, copies):
 def texts_of(blank):
     """Is None if they can't be worked out, or the blank couldn't stand for them."""
     values = blank.numbering.values()
-    texts = list(map(str, values or ()))
-    return texts if values is not None and all(map(TEXTS[blank.kind].fullmatch, texts)) else None
+    texts, allowed = list(map(str, values or ())), NUMBER if blank.kind is Kind.NUMBER else NAME
+    return texts if values is not None and all(map(allowed.fullmatch, texts)) else None
 
 
 def among(paths):

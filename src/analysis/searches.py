@@ -7,6 +7,7 @@ from .values import Items, Kind, Text, Unknown, as_text, derive, known_of, optio
 
 FILES, FOLDERS = "files", "folders"
 SIMPLE_ENDING = re.compile(r"\.[^./]+")
+IS_HIDDEN = sieves.Shape((".", Kind.WILDCARD))
 HAS_ENDING = sieves.Shape((Kind.TEXT, ".", Kind.WILDCARD))
 
 
@@ -50,11 +51,21 @@ def search_for(value):
     return name.blanks[-1].search if isinstance(name, Text) and name.blanks else None
 
 
+def prune(folders, kept):
+    """Notes that a walk only goes into the folders that have passed a test, as it does after folders[:] = kept."""
+    walk, search = search_for(folders), search_for(kept)
+    if not walk or not search or search.first is not walk.first or not isinstance(kept, Items) or len(kept.items) > 1:
+        return
+    match walk.paths[0].parts:
+        case [*_, Unknown(search=Search(kinds=[])) as below, "/", _] if walk.kinds == [FOLDERS]:
+            below.skipped += tuple(sieves.refused(known_of(kept.items[0]).get(search)))
+
+
 def cut_from(cut, label, kind):
     blank = derive(cut.whole, cut.operation, label, kind)
     if cut.whole.search:
         blank.search, blank.cut = cut.whole.search, replace(cut, whole=untested(cut.whole))
-        blank.sources = cut.whole.sources
+        blank.sources, blank.skipped = cut.whole.sources, () if cut.before else cut.whole.skipped
     return tested(blank, known_of(text(cut.whole)))
 
 

@@ -2,6 +2,7 @@
 
 A sieve is a set of ways to get through, and each way is a set of answers: a question, and whether it holds.
 """
+import itertools
 from typing import NamedTuple
 
 from . import budget
@@ -20,6 +21,13 @@ class Shape(NamedTuple):
 
     parts: tuple
     ignores_case: bool = False
+    has_folders: bool = False  # Whether it's asked of the whole path, and not just of the last name in it.
+
+
+class OneOf(NamedTuple):
+    """Asks whether the name has any of these shapes."""
+
+    shapes: frozenset
 
 
 class Assumption(NamedTuple):
@@ -41,15 +49,18 @@ def simplified(ways):
     while True:
         budget.spend(len(ways) ** 2)
         ways = {way for way in ways if not any(other < way for other in ways)}
-        shorter = {
-            way - {(question, holds)}
-            for way in ways
-            for question, holds in way
-            if any(other - way == {(question, not holds)} for other in ways)
-        }
-        if not shorter:
+        shorter = {shortened(way, ways) for way in ways}
+        if shorter == ways:
             return frozenset(ways)
-        ways |= shorter
+        ways = shorter
+
+
+def shortened(way, ways):
+    """The way without the answers that another way makes up for."""
+    for question, holds in sorted(way, key=repr) if len(ways) > 1 else []:
+        if any(other - way == {(question, not holds)} for other in ways):
+            way -= {(question, holds)}
+    return way
 
 
 def both(a, b):
@@ -70,13 +81,32 @@ def only(sieve, is_wanted):
     return simplified(frozenset(answer for answer in way if is_wanted(answer[0])) for way in sieve)
 
 
+def refusing(shapes):
+    return frozenset([frozenset((shape, False) for shape in shapes)])
+
+
+def refused(sieve):
+    """The shapes that no name which gets through has."""
+    answers = frozenset.intersection(*in_shapes(sieve or EVERYTHING))
+    return [shape for shape, holds in answers if isinstance(shape, Shape) and not holds]
+
+
+def in_shapes(sieve):
+    """The same sieve, with a question for each shape of a OneOf."""
+    def ways_for(question, holds):
+        shapes = question.shapes if isinstance(question, OneOf) else [question]
+        return [{(shape, True)} for shape in shapes] if holds else refusing(shapes)
+
+    return {frozenset().union(*picks) for way in sieve for picks in itertools.product(*(ways_for(*each) for each in way))}
+
+
 def implies(sieve, question):
     return all((question, True) in way for way in sieve)
 
 
 def is_choosy(sieve):
     """Whether only names of some shape get through."""
-    return bool(sieve) and all(any(isinstance(question, Shape) and holds for question, holds in way) for way in sieve)
+    return bool(sieve) and all(any(isinstance(each, (Shape, OneOf)) and holds for each, holds in way) for way in sieve)
 
 
 # What's known at a point in a script is a dict, with a sieve for each search whose name has been tested.

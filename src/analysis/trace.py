@@ -3,7 +3,7 @@ from contextlib import contextmanager
 from dataclasses import dataclass
 
 from . import boreholes, paths, ranges, searches, sieves, ties
-from .values import NONE, Kind, OpenFile, Text, as_text, derive, for_each, known_of, options, serials, text, untested
+from .values import NONE, Kind, OpenFile, Text, as_text, for_each, known_of, options, serials, text, untested
 
 
 @dataclass(frozen=True)
@@ -106,20 +106,16 @@ class Trace:
     def finish(self):
         """Gives the accesses, the ranges that they count by, and the listings that none of them accounts for."""
         accesses, spell = ties.tied(self.accesses.values())
+        widen_leading_folders([paths.from_top(access.path)[0].parts for access in accesses])
         accesses = boreholes.with_finders(accesses)
         listings = list(boreholes.listings_among(self.searches, accesses, spell))
         counted = ranges.among(each.path for access in accesses for each in [access, *access.finders])
-        widen_leading_folders([paths.from_top(access.path)[0].parts for access in accesses])
         return accesses, counted, listings
 
 
 def stet_parts(absolute):
     """A path as Stet has it, from the folder's top."""
-    return absorb_slashes(paths.from_top(absolute)[0].parts)
-
-
-def starts_with_slash(parts):
-    return bool(parts) and isinstance(parts[0], str) and parts[0].startswith("/")
+    return paths.absorb_slashes(paths.from_top(absolute)[0].parts)
 
 
 def widen_leading_folders(names):
@@ -128,19 +124,6 @@ def widen_leading_folders(names):
     for parts in names:
         for at, part in enumerate(parts):
             if not isinstance(part, str) and part.kind is Kind.TEXT and not part.search:
-                (leading if at == 0 and starts_with_slash(parts[1:]) else elsewhere).add(part)
+                (leading if at == 0 and paths.starts_with_slash(parts[1:]) else elsewhere).add(part)
     for blank in leading - elsewhere:
         blank.kind = Kind.FOLDERS
-
-
-def absorb_slashes(parts):
-    """In Stet a blank for folders includes the slash after it, so that it can stand for no folder at all."""
-    rest, done = list(parts), []
-    while rest:
-        part = rest.pop(0)
-        done.append(part)
-        if paths.is_folders(part) and starts_with_slash(rest):
-            rest[0] = rest[0][1:]
-        elif paths.is_folders(part):
-            done.append(derive(part, "name", part.label))
-    return text(*done).parts

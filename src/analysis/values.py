@@ -38,6 +38,7 @@ class Unknown:
         self.derived = {}
         self.search = None  # The search that found it, or that found the name it was cut from. See searches.py.
         self.cut = None
+        self.skipped = ()  # The shapes that its search passes over, for the name that it starts or each of its folders.
         self.numbering = None  # What it is for each number of a range, if it's made from one. See ranges.py.
         self.made_from = None  # The value and the operation that gave it, if it's derived.
         self.sources = list(sources)  # The values that it may have been made from. What's read from a file has none.
