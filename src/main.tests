@@ -1037,3 +1037,55 @@ test "a name that's skipped by its start or its whole text is neither a borehole
       """)
   })
 }
+
+test "a file that its script appends to and then reads is an original" with scenarios {
+  update_code = """
+    with open("master.csv", "a") as out:
+        out.write(open("new.csv").read())
+    rows = open("master.csv").read()
+    open("r.txt", "w").write(rows)
+    open("log.txt", "a").write("done")
+    """
+
+  files = [("update.py", update_code), ("master.csv", ""), ("new.csv", ""), ("log.txt", "")]
+
+  with_lab(files, () => {
+    expect run_command("rebuild lab r.txt") == printed(0, """
+      Original inputs:
+        master.csv
+        new.csv
+
+      Scripts to run, in order:
+        1. update.py
+      """)
+  })
+}
+
+test "the files that a script merges into their own folder are inputs, apart from the result"
+    with scenarios {
+  merge_code = """
+    import glob, sys
+    name = sys.argv[1]
+    out = open(f"data/\{name}.csv", "w")
+    for f in sorted(glob.glob("data/*.csv")):
+        out.write(open(f).read())
+    """
+
+  files = [
+    ("merge.py", merge_code),
+    ("data/BH1.csv", ""),
+    ("data/BH2.csv", ""),
+    ("data/all.csv", ""),
+  ]
+
+  with_lab(files, () => {
+    expect run_command("rebuild lab data/all.csv") == printed(0, """
+      Original inputs:
+        data/BH1.csv
+        data/BH2.csv
+
+      Scripts to run, in order:
+        1. merge.py
+      """)
+  })
+}

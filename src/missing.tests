@@ -648,3 +648,46 @@ test "a long list of names to skip is followed" {
   reads = lists + "if {condition}: print(f)\n  else: open('depth/' + f)\n  open('raw/' + f)"
   expect lost(reads, "raw/A raw/B raw/N7 depth/A") == ["depth/B"]
 }
+
+const appends = "open('master', 'a'); open('master')" + total
+
+test "a file that's appended to and read is an original if it's there, and isn't missing if not" {
+  code = each(
+    appends,
+    "f = open('master', 'a+'); f.seek(0); f.read()" + total,
+    "import h5py; h5py.File('master', 'a')['depths']" + total,
+    "input().to_csv('master', mode='a'); open('master')" + total,
+  )
+
+  expect plan_of(each("all", "master"), [code], "master") == "master; 1. 0.py"
+  expect plan_of("all", [code], "") == "1. 0.py"
+}
+
+test "but not if it's never read, is replaced first, or another script writes it" {
+  code = each("open('master', 'a+').write('a')", "open('master', 'w'); " + appends)
+  expect plan_of("all", [code + total], "master") == "1. 0.py"
+  expect plan_of("all", [appends, "open('master', 'w')"], "master") == "1. 1.py; 2. 0.py"
+}
+
+test "a file that's read before it's appended to is missing if it's gone" {
+  expect lost("open('master'); open('master', 'a')", "") == ["master"]
+}
+
+test "a found file that's appended to is still a borehole" {
+  expect lost(
+    lists + "open('raw/' + f, 'a'); open('raw/' + f); open('depth/' + f)",
+    "raw/A raw/B depth/A",
+  ) == ["depth/B"]
+}
+
+const merges = "\nfor f in glob.glob('data/*'): open(f)"
+
+test "merged files are a script's own results if a read shares their output's blank" {
+  code = asks + `open(f"raw/{h}"); open(f"data/{h}", "w")` + merges
+  expect plan_of("data/A", [code], "raw/A data/A data/B") == "raw/A; 1. 0.py"
+}
+
+test "the result of a merge is an input if its script reads it first" {
+  code = asks + `open("data/all"); open(f"data/{h}", "w")` + merges
+  expect plan_of("data/all", [code], "data/A data/all") == "data/A; data/all; 1. 0.py"
+}
