@@ -1,11 +1,9 @@
 # Notes
 
 ## Open questions
-Each of the first four can give a plan that lacks something and still exits with 0.
+Each of the first two can give a plan that lacks something and still exits with 0.
 
 - **Should a borehole be followed from one of a script's loops to the next?** It isn't. If one loop makes clean/ from raw/ and the next plots clean/, the plan for plots/BH2.png lists every raw file, but doesn't miss raw/BH2.csv. A running total is the reverse: its plan lists only the last borehole's file.
-- **Is a file that's appended to also an input?** It isn't, even if the script then reads it, or opens it with h5py's mode a. Otherwise every log would be an original, or be missing.
-- **If a script opens data/{name}.csv for writing and then searches data/\*.csv, are those files its inputs?** They're taken to be its own earlier results, which is right for a script that adds one borehole and then totals them, and wrong for one that merges them.
 - **May the program look where a link leads, outside the folder?** It may only read the folder, so such a link counts as a file that's there even if it's broken. It's only reported as a possible folder if its name has no ending.
 - **What if a cut such as `name[:-4]` or `name.split(".")[0]` isn't at the last dot of some found name?** The ticket says that an untested ending starts at the last dot, but the script would then read some other file, which would break rule 8. So the last dot is used while the two agree for every found name, and otherwise all such cuts in that script are reported as not worked out.
 - **Do plain files count if their names are used as folders somewhere else,** as with a listing of raw and a read of logs/{name}/a.las? Only if the listing has no folders at all. The ticket says that plain files don't count, but then nothing would be checked. If it finds nothing yet, and another script may make folders there, it's for folders.
@@ -40,6 +38,8 @@ Each of the first four can give a plan that lacks something and still exits with
 - Appending is writing, so two scripts that share a log are in conflict. One script never conflicts with itself.
 - If two scripts may write a file that's needed, both are in the order, and the conflict is reported with it.
 - A file that one script reads and then rewrites is an original. One that it writes and then reads back isn't an input.
+- To touch a file or log to it is to append. Mode a+, and h5py's mode a, are also a read once the script seeks, reads or looks something up. A file that's read before it's appended to is missing if it's gone, since the script would stop.
+- Where a script merges files into their own folder, only the result that's named on the command line is left out of its inputs. A blank that's in the search too, as {site} is in data/{site}/\*.csv, doesn't count as shared.
 - A script that opens one output, such as {hole}\_{run}.csv, and then reads {hole}\_raw.csv or {hole}.csv, means another file. After a loop of such writes has ended, it may be reading one back.
 - A file that fits its script's fuller output, as BH1_clean.csv does, isn't an original unless the result needs it by name. If that output has a blank of its own, as {hole}\_{run}.csv does, BH_01.csv is an original unless there's a BH.csv.
 - If a copy's target has no extension and may be a file or a folder, both count. An unknown name is taken to lack the extension that `savefig` or `numpy.save` would add.

@@ -3,7 +3,13 @@ import ./ancestry { Ancestry }
 import ./order { Link, Ordering }
 import ./survey { Conflict, Feed, Survey, may_meet }
 
-pub data Plan { ancestry: Ancestry, ignored: Set<Feed>, links: List<Link>, ordering: Ordering }
+pub data Plan {
+  wanted: Text,
+  ancestry: Ancestry,
+  ignored: Set<Feed>,
+  links: List<Link>,
+  ordering: Ordering,
+}
 
 pub fn link_of(survey: Survey, feed: Feed) -> Link {
   Link { producer: survey.writes[feed.write].script, consumer: feed.consumer.script(survey) }
@@ -42,7 +48,7 @@ pub fn for_result(survey: Survey, name: Str, ignored: Set<Feed>) -> Plan {
     }
   }
 
-  claim result.ignored == ignored
+  claim result.wanted == name and result.ignored == ignored
 
   // **Every input is listed.** For each file that the result is made from, the plan has the write
   // that uses it, and the file itself if it's an original.
@@ -71,7 +77,7 @@ pub fn for_result(survey: Survey, name: Str, ignored: Set<Feed>) -> Plan {
     proof ancestry.staying_complete(survey, ignored, name.chars.remaining(), before, found)
   }
 
-  Plan { ordering, ancestry: found, ignored, links }
+  Plan { wanted: name, ordering, ancestry: found, ignored, links }
 }
 
 // The conflicts between writes that the result depends on.

@@ -45,6 +45,7 @@ def to_reading(script, home, accesses, counted, listings, doubts):
     findings = [
         Finding(
             Direction.writes if access.is_write else Direction.reads,
+            access.appends,
             access.line,
             to_name(access.path),
             from_top(access.path)[1],

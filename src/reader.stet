@@ -35,6 +35,8 @@ pub data Search {
 // A read or a write. Its name starts at the folder's top, unless it's outside the folder.
 pub data Finding {
   direction: Direction,
+  // whether it's a write that keeps what's in the file, and makes one if there's none
+  appends: Bool,
   line: Size,
   name: List<Part>,
   is_outside: Bool,

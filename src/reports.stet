@@ -1,5 +1,4 @@
 // What each command prints.
-import ./ancestry { Ancestry }
 import ./feedback
 import ./layout { Report }
 import ./missing
@@ -173,10 +172,17 @@ fn feeds_behind(survey: Survey, links: [Link], ignored: Set<Feed>) -> List<Feed>
   )
 }
 
-fn input_lines(survey: Survey, found: Ancestry) -> List<Text> {
-  claim every file in found.originals { result.has(survey.listing.names[file]) }
+// Any file that a merge finds may be an original, apart from the one that it's asked to write.
+fn input_lines(survey: Survey, chosen: Plan) -> List<Text> {
+  claim every file in chosen.ancestry.originals {
+    result.has(survey.listing.names[file])
+      or (survey.listing.names[file] == chosen.wanted and survey.is_merged_into(file))
+  }
 
-  found.originals.keys().sorted().map(file => survey.listing.names[file])
+  chosen.ancestry.originals.keys()
+    .sorted()
+    .filter(file => survey.listing.names[file] != chosen.wanted or not survey.is_merged_into(file))
+    .map(file => survey.listing.names[file])
 }
 
 fn step_line(number: Int, script: Script) -> Text {
@@ -195,11 +201,11 @@ fn step_lines(survey: Survey, scripts: [Size]) -> List<Text> {
 }
 
 fn add_steps(edit report: Report, survey: Survey, chosen: Plan, scripts: [Size]) {
-  claim report.shows("Original inputs", input_lines(survey, chosen.ancestry))
+  claim report.shows("Original inputs", input_lines(survey, chosen))
   claim report.shows("Scripts to run, in order", step_lines(survey, scripts))
   claim flags_missing(report, survey, chosen.ancestry.missing)
 
-  report.add_section("Original inputs", input_lines(survey, chosen.ancestry))
+  report.add_section("Original inputs", input_lines(survey, chosen))
   report.add_section(
     "Inputs outside the folder, not checked",
     need_lines(survey, chosen.ancestry.outside),
@@ -229,7 +235,7 @@ fn add_circle(edit report: Report, survey: Survey, chosen: Plan, stuck: [Size]) 
 spec fn tells(report: Report, survey: Survey, chosen: Plan) -> Bool {
   has_steps = match chosen.ordering {
     :ordered(scripts) => scripts.is_empty()
-      or (report.shows("Original inputs", input_lines(survey, chosen.ancestry))
+      or (report.shows("Original inputs", input_lines(survey, chosen))
         and report.shows("Scripts to run, in order", step_lines(survey, scripts))
         and flags_missing(report, survey, chosen.ancestry.missing))
     :stuck(_) => report.has_problems() and not report.has_section("Scripts to run, in order")

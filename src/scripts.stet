@@ -9,6 +9,7 @@ import ./sieve { Sieve, Test }
 
 pub data Access {
   direction: Direction,
+  appends: Bool = false,
   line: Size,
   pattern: Pattern,
   is_outside: Bool,
@@ -73,6 +74,7 @@ fn to_search(search: reader.Search) -> Search {
 fn to_access(finding: Finding) -> Access {
   Access {
     direction: finding.direction,
+    appends: finding.appends,
     line: finding.line,
     pattern: to_pattern(finding.name),
     is_outside: finding.is_outside,

@@ -16,6 +16,7 @@ pub data Use {
   is_outside: Bool,
   searched: List<Blank>,  // as in reader.Finding
   loops: List<Int>,       // likewise
+  appends: Bool,          // likewise
   sieve: Sieve,           // the tests that its name has passed
   finders: List<Size>,    // the searches that its blanks come from
   files: List<Size>,
@@ -117,6 +118,8 @@ pub fn Consumer.pattern(self, survey: Survey) -> read Pattern {
     :finder(position) => survey.finders[position].search.pattern
   }
 }
+
+fn Use.is_of_found_names(self) -> Bool { not @searched.is_empty() or not @finders.is_empty() }
 
 // Whether the file that's used may have this name.
 pub spec fn Use.admits(self, name: [Char]) -> Bool {
@@ -265,6 +268,7 @@ fn collect_uses(
         is_outside: access.is_outside,
         searched: access.searched,
         loops: access.loops,
+        appends: access.appends,
         sieve: access.sieve,
         finders: access.searches.map(
           search => searches.position((script, search)) else panic("the search was just added")
@@ -483,12 +487,43 @@ fn Survey.is_past_result(self, file: Size, write: Use, reading: Use) -> Bool {
   sources.any(source => @listing.matching(source).any(other => other != file))
 }
 
+// Whether a script's own write makes a file that it reads, in this run or an earlier one. To append
+// to a file isn't to make it.
+fn Survey.is_own_result(self, file: Size, write: Use, reading: Use) -> Bool {
+  (may_read_back(write, reading) and not write.appends) or @is_past_result(file, write, reading)
+}
+
+// Whether a script opens an output such as data/{name}.csv, and then reads the files that it finds
+// there. Unless a read shares that blank, nothing says that the script made them.
+fn Survey.merges(self, write: Use, reading: Use) -> Bool {
+  if write.turn > reading.turn or not reading.is_of_found_names() { return false }
+
+  own = write.pattern.blanks().filter(blank => not reading.pattern.has(blank))
+  not own.is_empty()
+    and @reads_by_script[write.script].all(
+      other => not own.any(blank => @reads[other].pattern.has(blank))
+    )
+}
+
+// Whether what a read finds is an input, even if it looks like a result of the script's own write.
+fn Survey.takes_in(self, write: Use, reading: Use) -> Bool {
+  (write.appends and reading.is_of_found_names()) or @merges(write, reading)
+}
+
+// Whether a merge has emptied the file before any read, if it's the one that the merge writes.
+pub fn Survey.is_merged_into(self, file: Size) -> Bool {
+  @writers[file].any(position => {
+    write = @writes[position]
+    reads = @reads_by_script[write.script].filter(reading => @reads[reading].files.has(file))
+    not write.appends and not reads.is_empty() and reads.all(each => @merges(write, @reads[each]))
+  })
+}
+
 // Whether a write leaves a file that's read as an original.
 spec fn Survey.only_changes(self, file: Size, write: Use, reading: Use) -> Bool {
   opaque
   write.script == reading.script
-    and not may_read_back(write, reading)
-    and not @is_past_result(file, write, reading)
+    and (not @is_own_result(file, write, reading) or @takes_in(write, reading))
 }
 
 pub spec fn Survey.is_unmade(self, file: Size, reading: Use) -> Bool {
@@ -520,8 +555,7 @@ pub fn Survey.is_original(self, file: Size, reading: Use) -> Bool {
   @writers[file].all(position => {
     write = @writes[position]
     write.script == reading.script
-      and not may_read_back(write, reading)
-      and not @is_past_result(file, write, reading)
+      and (not @is_own_result(file, write, reading) or @takes_in(write, reading))
   })
 }
 
@@ -552,13 +586,13 @@ pub fn Survey.finding(self, finders: [Size], blank: Blank) -> List<Size> {
 }
 
 // Those of a read's files that are originals or come from one of these writes, each with its name
-// as its one form. That leaves out the script's own results.
+// as its one form. That leaves out the script's own results, even those that it takes in.
 pub fn Survey.inputs(self, reading: Use, files: [Size], producers: [Size]) -> List<List<Pattern>> {
-  @listing.named(
-    files.filter(
-      file => @is_original(file, reading) or @writers[file].any(write => producers.has(write))
-    )
-  )
+  @listing.named(files.filter(file => {
+    @writers[file].any(write => producers.has(write))
+      or (@is_original(file, reading)
+        and not @writers[file].any(write => @is_own_result(file, @writes[write], reading)))
+  }))
 }
 
 // Whether the script may have written a file in one of these forms by the time that it reads it.

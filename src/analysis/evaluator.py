@@ -304,6 +304,7 @@ class Evaluator(Flow):
 
     def visit_Subscript(self, node):
         container = self.visit(node.value)
+        files.look_in(self.trace, container)
         if isinstance(node.slice, ast.Slice):
             bounds = [self.visit(each) if each else NONE for each in (node.slice.lower, node.slice.upper, node.slice.step)]
             return operators.sliced(container, *bounds)

@@ -42,6 +42,7 @@ WRITERS = {
     "to_netcdf", "to_file", "tofile", "savetxt", "save", "savez", "savez_compressed", "savemat", "savefig", "imsave",
     "imwrite",
 }
+LOOKING_METHODS = {"seek", "read", "readline", "readlines", "get", "keys", "values", "items", "visit", "visititems"}
 COPIERS = {"shutil.copy", "shutil.copy2", "shutil.move"}
 RENAMERS = {"shutil.copyfile", "os.rename", "os.renames", "os.replace", "os.link"}
 LOGGERS = re.compile(r"logging\.(basicConfig|(handlers\.)?\w*FileHandler)")
@@ -77,14 +78,26 @@ class Archive(Unknown):
     """An open zip or tar file."""
 
 
-def open_file(trace, name, mode):
+def open_file(trace, name, mode, is_always_readable=False):
     """A mode's letters may be in any order, and an archive's are followed by its compression, as in r:xz."""
     letters = set("r+" if literal(mode) is None else re.split("[:|]", literal(mode))[0])
     if not letters & set("wxa"):
         trace.read(name)
     if letters & set("wxa+"):
-        trace.write(name, replaces=bool(letters & set("wx")))
-    return OpenFile()
+        trace.write(name, replaces=bool(letters & set("wx")), appends="a" in letters)
+    is_readable = "a" in letters and ("+" in letters or is_always_readable) and not isinstance(name, OpenFile)
+    return OpenFile(trace.absolute(name) if is_readable else None)
+
+
+def look_in(trace, value):
+    """Many a log is opened with a+, so that's only a read once the script looks at what's in the file."""
+    for option in options(value):
+        if isinstance(option, OpenFile) and option.readable:
+            trace.read(option.readable)
+
+
+def may_append(mode):
+    return literal(mode) is None or "a" in literal(mode)
 
 
 def has_extension(name):
@@ -149,10 +162,10 @@ def call(trace, function, arguments):
     name = arguments.get(0, *NAME_KEYWORDS, None)
     if function in OPENERS:
         mode = arguments.named.get("mode") if function in MODE_BY_NAME_ONLY else arguments.get(1, "mode")
-        opened = open_file(trace, name or Unknown("file"), mode or text(OPENERS[function]))
+        opened = open_file(trace, name or Unknown("file"), mode or text(OPENERS[function]), function == "h5py.File")
         return Archive("archive") if function in ARCHIVES else opened
     if LOGGERS.fullmatch(function):
-        trace.write(name or NONE, replaces=False)
+        trace.write(name or NONE, replaces=False, appends=may_append(arguments.get(1, "mode", "filemode")))
         return NONE
     if function in COPIERS | RENAMERS:
         source, target = arguments.get(0, "src") or Unknown("file"), arguments.get(1, "dst") or Unknown("file")
@@ -164,7 +177,8 @@ def call(trace, function, arguments):
     if is_reader(function) and name:
         trace.read(name)
     elif (short_name in WRITERS and name) or (function == ".write" and is_well_log):
-        trace.write(written_name(function, name, arguments), replaces="mode" not in arguments.named)
+        mode = arguments.named.get("mode")
+        trace.write(written_name(function, name, arguments), replaces=not mode, appends=bool(mode) and may_append(mode))
     elif RUNS_CODE.fullmatch(function):
         trace.doubt(f"calls {function}, which may run code that isn't followed")
     elif function in UNFOLLOWED:
@@ -218,7 +232,7 @@ def call_path_method(trace, path, name, arguments):
             trace.write(path)
             return NONE
         case "touch", _ if isinstance(path, Text):
-            trace.write(path, replaces=False)
+            trace.write(path, replaces=False, appends=True)
             return NONE
         case "rename" | "replace", [target] if isinstance(path, Text):
             return copy_file(trace, path, target, may_be_folder=False)

@@ -326,6 +326,8 @@ def call_path_method(trace, path, name, arguments):
 
 def call_method(trace, receiver, name, arguments):
     trace.precautions += name in ranges.PRECAUTIONS
+    if name in files.LOOKING_METHODS:
+        files.look_in(trace, receiver)
     if name == "unlink":
         trace.set_aside(receiver)
     # A sum such as table + " m" is taken for text, but no text or list has such a method.

@@ -20,7 +20,8 @@ def merged(accesses):
     for access in accesses:
         first = kept.setdefault((access.is_write, access.path), access)
         known = sieves.any_known([first.known, access.known])
-        kept[access.is_write, access.path] = replace(first, known=known, wrong=first.wrong | access.wrong)
+        wrong, appends = first.wrong | access.wrong, first.appends or access.appends
+        kept[access.is_write, access.path] = replace(first, known=known, wrong=wrong, appends=appends)
     return list(kept.values())
 
 

@@ -14,6 +14,7 @@ class Access:
     known: dict  # The tests that its found names have passed.
     wrong: set  # Searches, each with a sieve for the names that would have been cut wrongly. See endings.py.
     loops: tuple  # A number for each loop that it's in, apart from those over a list that's written out.
+    appends: bool  # Whether it's a write that keeps what's in the file, and makes one if there's none.
     # The rest is worked out once the script has been followed.
     sought: dict = None  # The paths that each search behind it looked for.
     sieve: frozenset = sieves.EVERYTHING  # The tests that its own name has passed.
@@ -56,20 +57,21 @@ class Trace:
     def read(self, name):
         self.record(name, is_write=False)
 
-    def write(self, name, replaces=True):
-        self.record(name, is_write=True, replaces=replaces)
+    def write(self, name, replaces=True, appends=False):
+        self.record(name, is_write=True, replaces=replaces, appends=appends)
 
-    def record(self, name, is_write, replaces=False):
+    def record(self, name, is_write, replaces=False, appends=False):
         if name == NONE or isinstance(name, OpenFile):
             return
         names = options(self.locate(name))
         for option in map(as_text, names):
             absolute, (known, wrong) = untested(option), sieves.without_assumptions(known_of(option))
             path, _ = paths.from_top(absolute)
+            is_fresh = any(path in written for written in self.just_written)
             if not "".join(path.fixed).strip("/.") and not any(map(sieves.is_choosy, known.values())):
                 self.doubt(f"{'writes' if is_write else 'reads'} a file whose name can't be worked out")
-            elif is_write or not any(path in written for written in self.just_written):
-                access = Access(is_write, self.line, absolute, known, wrong, self.loops)
+            elif is_write or not is_fresh:
+                access = Access(is_write, self.line, absolute, known, wrong, self.loops, appends and not is_fresh)
                 [self.accesses[is_write, path]] = ties.merged([self.accesses.get((is_write, path), access), access])
             if is_write and replaces and len(names) == 1:
                 self.just_written[-1].add(path)

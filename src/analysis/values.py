@@ -93,6 +93,8 @@ class External:
 class OpenFile:
     """A file that's been recorded already, as it was opened."""
 
+    readable: object = None  # Its path, if it was opened to add to it, and may be read as well.
+
 
 @dataclass(frozen=True)
 class Choice:
