@@ -820,3 +820,56 @@ test "but not if it's only like one, or either name is of another kind" {
 
   expect doubts_beside("open('{written}', 'w')", use) == []
 }
+
+const unknown_read = "? reads a file whose name can't be worked out"
+const unknown_write = "? writes a file whose name can't be worked out"
+
+test "a name that's changed for a loop's next turn is reported" {
+  code = """
+    state = \{"src": "raw/start.csv"}
+    while input():
+        open(state["src"])
+        state["src"] = "raw/next.csv"
+    """
+
+  expect found(code) == ["reads raw/start.csv", unknown_read]
+  expect analyze([Source { name: "a.py", code: copy code.bytes }])[0].doubts[0].line == 3
+}
+
+test "so is one that's changed after a function has been handed to a library" {
+  (decorator, call) = each(("", "atexit.register(save)"), ("@atexit.register", "save()"))
+  code = "import atexit\ntarget = 'draft.txt'\n{decorator}\ndef save(): open(target, 'w')\n{call}\n"
+  expect found(code + "target = 'final.txt'") == ["writes draft.txt", unknown_write]
+  expect found(code + "other = 'final.txt'") == ["writes draft.txt"]
+}
+
+test "so is a folder that's changed for the next listing" {
+  expect found("import os\nd = ['a']\nwhile input(): os.listdir(d[-1]); d.append('b')")
+    == ["? lists a folder whose name can't be worked out"]
+}
+
+test "a change that gives no name a new form isn't reported" {
+  steps = each(
+    "seen[h] = seen.get(h, 0) + 1",
+    "if h not in done: done.append(h)",
+    "seen['last'] = 'raw/' + h; open(seen['last'])",
+    "seen['log'] = seen.get('log', '') + h",
+    "if h: name = 'a.csv'\n  if h: open(name)\n  done += [len(done)]",
+    "open('raw/' + last); last = 'b'; done.append(len(done))",
+    "done.append('out/' + h); open(done[-1], 'w')",
+  )
+
+  start = "seen, done, last = \{}, [], 'a'\nfor h in input():\n  open('raw/' + h)\n  "
+  expect doubts_in(start + steps) == []
+}
+
+test "nor is one that no later turn or call can see" {
+  code = each(
+    "s = \{'f': 'a'}\nfor k in ['b']: open(s['f']); s['f'] = k",
+    "jobs = [\{'f': h + '.a'} for h in input()]\nfor job in jobs: job['f'] = 'raw/' + job['f']; open(job['f'])",
+    "f = 'a'; sorted(input(), key=lambda x: open(f)); f = 'b'",
+    "f = 'a'; f = 'b'; pool.Timer(1, lambda: open(f))",
+  )
+
+  expect doubts_in(code) == []
+}
