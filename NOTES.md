@@ -35,6 +35,7 @@ Each of the first two can give a plan that lacks something and still exits with 
 - An extension or a word that a script replaces in a name's fixed text, or splits it at, is taken not to be in its blanks too. For a found name that's split at its dots, that's checked.
 - Both sides of a condition count, unless a plain variable settles it. So an optional input that's absent is reported as missing, and two variables that one condition sets are taken in every combination.
 - A function that's never called or passed on doesn't count. If a class is passed to a library, all its methods do. What an imported module does is put down to the script that imports it.
+- A library may call a function that it's given at any time until the script ends, unless it's a call such as `sorted`, `map` or `apply`. A later change isn't reported if the new name has a blank, and fits a pattern that its line has already.
 - Appending is writing, so two scripts that share a log are in conflict. One script never conflicts with itself.
 - If two scripts may write a file that's needed, both are in the order, and the conflict is reported with it.
 - A file that one script reads and then rewrites is an original. One that it writes and then reads back isn't an input.

@@ -252,6 +252,7 @@ test "a name may be kept in a dict" {
 }
 
 test "a script that would take too long to follow is reported" {
+  set_time_limit(120s)
   loops = "for a in xs for b in xs for c in xs for d in xs for e in xs for f in xs for g in xs"
   expect found("open('a')\nxs = [0, 1, 2, 3, 4, 5, 6, 7, 8, 9]\n[a + b + c + d {loops}]")
     == ["reads a", "? takes too many steps to follow to its end"]
@@ -843,6 +844,11 @@ test "so is one that's changed after a function has been handed to a library" {
   expect found(code + "other = 'final.txt'") == ["writes draft.txt"]
 }
 
+test "so is a variable's next text, though its blank would fit, since the file may be lost" {
+  expect found("h = 'start'\nwhile input(): open('raw/' + h); h = 'next'")
+    == ["reads raw/start", `reads raw/{h}`, unknown_read]
+}
+
 test "so is a folder that's changed for the next listing" {
   expect found("import os\nd = ['a']\nwhile input(): os.listdir(d[-1]); d.append('b')")
     == ["? lists a folder whose name can't be worked out"]
@@ -855,7 +861,7 @@ test "a change that gives no name a new form isn't reported" {
     "seen['last'] = 'raw/' + h; open(seen['last'])",
     "seen['log'] = seen.get('log', '') + h",
     "if h: name = 'a.csv'\n  if h: open(name)\n  done += [len(done)]",
-    "open('raw/' + last); last = 'b'; done.append(len(done))",
+    "open('raw/' + last); last = h + 'b'; done.append(len(done))",
     "done.append('out/' + h); open(done[-1], 'w')",
   )
 

@@ -58,12 +58,17 @@ def afresh(value, born, copies):
         case Choice(choices):
             return any_of(afresh(option, born, copies) for option in choices)
         case Items() if value.born > born and value.is_exact:
-            return Items(afresh(item, born, copies) for item in value.items)
+            return copy_of(value, Items(afresh(item, born, copies) for item in value.items))
         case Mapping() if value.born > born:
-            return Mapping((key, afresh(item, born, copies)) for key, item in value.entries.items())
+            return copy_of(value, Mapping((key, afresh(item, born, copies)) for key, item in value.entries.items()))
         case Instance() if value.fields.born > born:
             return Instance(value.kind, value.fields, (*value.turns, (born, copies)))
     return value
+
+
+def copy_of(original, copy):
+    copy.original = original.original or original
+    return copy
 
 
 def field_of(instance, name):

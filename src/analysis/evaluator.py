@@ -4,7 +4,7 @@ import posixpath
 from dataclasses import dataclass, field
 from functools import partial
 
-from . import budget, conditions, containers, files, library, operators, paths, searches, strings
+from . import budget, changes, conditions, containers, files, library, operators, paths, searches, strings
 from .definitions import (
     Class, ClassScope, Function, Instance, Method, Scope, counted_fields, defaults_of, field_name,
     names_assigned_from_afar,
@@ -25,6 +25,8 @@ WRAPS = External("functools.wraps(...)")  # A decorator that leaves a function a
 # The arguments of a call that can't be seen, as when a library makes it.
 HIDDEN = Arguments([], {None: External("arguments")})
 
+AT_EXIT = External("atexit.register")
+
 BUG = "wasn't followed to its end, because of a bug in this tool: {!r}"
 
 
@@ -40,6 +42,8 @@ def trace_scripts(codes, wary):
             trace = follow(script, sources, Trace(script in wary, home=posixpath.dirname(script)))
         try:
             found = trace.finish()
+            if trace.may_miss_changes:
+                changes.report_new_names(trace, follow(script, sources, Trace(trace.is_wary, trace.home, looks_ahead=True)))
         except Exception as error:
             found = [], [], []
             trace.doubt(BUG.format(error))
@@ -80,6 +84,16 @@ class Frame:
     born: int = field(default_factory=serials.__next__)
 
 
+@dataclass
+class Callback:
+    """A function that a library has been given, and may call at any time from then on."""
+
+    function: object
+    arguments: Arguments
+    since: int  # How many assignments there had been by then.
+    working_folder: object  # Is None if it's called wherever the script ends up.
+
+
 class Evaluator(Flow):
     """Visiting an expression returns its value."""
 
@@ -92,7 +106,9 @@ class Evaluator(Flow):
         self.frame = Frame()
         self.entered = []
         self.endings = []  # What's to be done at the end of the with statement that's being entered.
-        self.maybe_called = []  # Functions that something unseen may call, such as a decorator.
+        self.maybe_called = []  # Callbacks that are only followed if nothing calls them, such as a decorated function.
+        self.callbacks = []  # Those that have been followed.
+        self.assignments = []  # When looking ahead, each scope's variable with each value that it loses or gets.
         self.passed_on = set()  # The classes whose methods are among those.
         self.from_libraries = {}  # So that sys.argv[1] is the same blank each time.
 
@@ -104,6 +120,8 @@ class Evaluator(Flow):
             if target.id in self.scope.outer_names and self.scope.parent:
                 (self.scope.parent.holder(target.id) or self.scope.module).widen(target.id, value)
             else:
+                if self.trace.looks_ahead:
+                    self.assignments.append((self.scope, target.id, [self.variables.get(target.id, value), value]))
                 self.variables[target.id] = value
         elif isinstance(target, ast.Attribute):
             name_after(value, target.attr)
@@ -113,7 +131,7 @@ class Evaluator(Flow):
             self.unpack(target.elts, value)
         elif isinstance(target, ast.Subscript):
             key = self.visit(target.slice)
-            for container in options(self.visit(target.value)):
+            for container in options(self.visit(target.value, is_only_stored_in=True)):
                 containers.store(container, key, value)
 
     def set_attribute(self, owner, name, value):
@@ -163,6 +181,8 @@ class Evaluator(Flow):
 
     def visit_Name(self, node):
         scope = self.scope.holder(node.id)
+        if scope and (scope is not self.scope or node.id in self.unsettled):
+            self.look(scope, node.id)
         if scope:
             value = scope.variables[node.id]
         else:
@@ -321,6 +341,8 @@ class Evaluator(Flow):
             return self.from_libraries.setdefault((owner, name), library.attribute(owner, name))
         if isinstance(owner, Text) and (result := paths.attribute(owner, name)):
             return result
+        if isinstance(owner, (Module, Instance)):
+            self.look(getattr(owner, "fields", owner), name)
         if isinstance(owner, Module):
             if name in owner.variables:
                 return owner.variables[name]
@@ -330,9 +352,13 @@ class Evaluator(Flow):
             return containers.field_of(owner, name)
         if isinstance(owner, (Class, Instance)):
             kind = owner.kind if isinstance(owner, Instance) else owner
+            self.look(kind, name)
             if member := kind.member(name):
                 return self.bound(member, kind, owner)
-        return derive(owner, ("attribute", name), name)
+        result = derive(owner, ("attribute", name), name)
+        if isinstance(owner, Unknown):
+            self.look(owner, name)
+        return result
 
     def bound(self, member, kind, owner):
         if not isinstance(member, Function) or STATIC_METHOD in member.decorators:
@@ -358,6 +384,8 @@ class Evaluator(Flow):
         self.variables[node.name] = decorated = self.decorated(function)
         if self.scope.module is self.main and set(function.decorators) - {STATIC_METHOD, CLASS_METHOD, PROPERTY, WRAPS}:
             self.may_call([decorated, function])
+        if AT_EXIT in function.decorators:
+            self.callbacks.append(self.callback(function, at_exit=True))
 
     def decorated(self, function):
         """Applies the script's own decorators. A library's is taken to leave a function as it is."""
@@ -428,7 +456,8 @@ class Evaluator(Flow):
 
     def visit_Call(self, node):
         is_method = isinstance(node.func, ast.Attribute)
-        subject = self.visit(node.func.value if is_method else node.func)
+        is_store = is_method and node.func.attr in ("add", "append", "extend", "insert", "update")
+        subject = self.visit(node.func.value if is_method else node.func, is_only_stored_in=is_store)
         arguments = self.arguments(node)
 
         def call(option):
@@ -529,7 +558,7 @@ class Evaluator(Flow):
         for each in kind.lineage():
             for name, member in each.members.items():
                 if isinstance(member, Function) and (name.startswith("__") or kind.unknown_bases()):
-                    self.maybe_called.append(Method(member, instance))
+                    self.maybe_called.append(self.callback(Method(member, instance), at_exit=True))
         return instance
 
     def look_up(self, owner, name):
@@ -541,17 +570,20 @@ class Evaluator(Flow):
         kinds = owner.kind.lineage() if isinstance(owner, Instance) else []
         return any_of(self.attribute(owner, member) for kind in kinds for member in kind.members)
 
+    def callback(self, function, arguments=HIDDEN, at_exit=False):
+        return Callback(function, arguments, len(self.assignments), None if at_exit else self.trace.working_folder)
+
     def may_call(self, values):
         """Those that are functions or classes are followed at the end, unless something has called them by then."""
         budget.spend(len(values) // 16)
         for value in values:
             if isinstance(value, (Function, Method)):
-                self.maybe_called.append(value)
+                self.maybe_called.append(self.callback(value, at_exit=True))
             elif isinstance(value, Class) and value not in self.passed_on:
                 self.passed_on.add(value)
                 instance, names = Instance(value), [name for each in value.lineage() for name in each.members]
                 methods = filter(lambda each: isinstance(each, Function), map(value.member, ["__init__", *names]))
-                self.maybe_called += [Method(method, instance) for method in methods]
+                self.maybe_called += [self.callback(Method(method, instance), at_exit=True) for method in methods]
 
     def call_back(self, name, arguments, *receiver):
         """Follows the script's functions that are passed to a library. Returns a result only for a map or a filter."""
@@ -570,8 +602,14 @@ class Evaluator(Flow):
         for each in functions + wrapped:
             if isinstance(each, (Function, Method)):
                 getattr(each, "function", each).unseen.items += given
+        if not any(isinstance(option, CALLABLE) for value in arguments.values() for option in options(value)):
+            return None
+        return self.repeating(partial(self.call_each, name, arguments, functions))
+
+    def call_each(self, name, arguments, functions):
+        short_name = name.rpartition(".")[2]
         with self.trace.loop(), self.trace.going_through() as loop:
-            match name.rpartition(".")[2], arguments.positional:
+            match short_name, arguments.positional:
                 case "map" | "imap" | "imap_unordered", [function, values] if isinstance(function, CALLABLE):
                     return containers.mapped(values, lambda item: self.call(function, Arguments([item], {})), loop)
                 case "filter", [Function() | Method() | External() as test, values]:
@@ -581,15 +619,37 @@ class Evaluator(Flow):
                     return containers.mapped(containers.reordered(values), kept, loop)
                 case "submit", [Function() | Method() as function, *rest]:
                     self.call(function, Arguments(rest, arguments.named))
+                    self.callbacks.append(self.callback(function, Arguments(rest, arguments.named)))
                 case _:
                     for function in functions:
                         self.call(function, HIDDEN)
+                        if short_name not in changes.CALL_AT_ONCE and not isinstance(function, External):
+                            self.callbacks.append(self.callback(function, at_exit=name == AT_EXIT.name))
         return None
 
     def run_script(self, tree):
         self.run_module(self.main, tree)
         while self.maybe_called:
-            function = self.maybe_called.pop(0)
-            if not (function.function if isinstance(function, Method) else function).was_called:
+            callback = self.maybe_called.pop(0)
+            if not getattr(callback.function, "function", callback.function).was_called:
+                self.callbacks.append(callback)
                 with self.trace.branch():
-                    self.call(function, HIDDEN)
+                    self.call(callback.function, HIDDEN)
+        self.trace.may_miss_changes = self.may_miss_changes or bool(self.callbacks)
+        if self.trace.looks_ahead:
+            self.call_again()
+
+    def call_again(self):
+        """Follows each callback with every value that the variables have had since it was handed over."""
+        last_folder, until = self.trace.working_folder, len(self.assignments)
+        # To follow a function from when it was first handed over is to follow it from each later time too.
+        firsts = {}
+        for each in self.callbacks:
+            firsts.setdefault((changes.identity(each.function), *each.arguments.positional, each.working_folder), each)
+        for callback in sorted(firsts.values(), key=lambda each: -each.since):
+            for scope, name, values in self.assignments[callback.since:until]:
+                scope.widen(name, any_of(values))
+            until = callback.since
+            self.trace.working_folder = callback.working_folder or last_folder
+            with self.trace.branch():
+                self.call(callback.function, callback.arguments)

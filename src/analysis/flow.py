@@ -1,11 +1,13 @@
 """Follows branches and loops, keeping every value that a variable may have after them."""
 import ast
+import itertools
 from dataclasses import dataclass, field
 from functools import partial
 
-from . import budget, conditions, containers, operators, sieves, strings
+from . import budget, changes, conditions, containers, operators, sieves, strings
 from .values import (
-    Items, Kind, Mapping, Text, Unknown, any_of, for_each, has_folders, is_number, literal, options, set_options, tested,
+    Choice, Items, Kind, Mapping, Text, Unknown, any_of, for_each, has_folders, is_number, literal, options, serials,
+    set_options, tested,
 )
 
 
@@ -52,6 +54,8 @@ class Flow(ast.NodeVisitor):
         self.jumps = Jumps()
         self.unsettled = set()  # Variables that any call may change.
         self.sure_statements = set()  # Those that are in a loop's body, and under no condition there.
+        self.watches = []  # One for each loop that the script is inside.
+        self.may_miss_changes = False  # See changes.py.
         self.known = {}  # The tests that the found names have passed, to get here. See sieves.py.
 
     @property
@@ -63,9 +67,13 @@ class Flow(ast.NodeVisitor):
             if self.is_reachable:
                 self.visit(statement)
 
-    def visit(self, node):
+    def visit(self, node, is_only_stored_in=False):
         budget.spend(1)
         value = super().visit(node)
+        if self.watches and isinstance(value, (Choice, Items, Mapping)):
+            for option in options(value):
+                if isinstance(option, (Items, Mapping)) and (option.original or not is_only_stored_in):
+                    self.look(option)
         return tested(value, self.known) if self.known else value
 
     def generic_visit(self, node):
@@ -155,6 +163,7 @@ class Flow(ast.NodeVisitor):
             follow(holds)
 
         decided, value = self.decide(test)
+        self.trace.chances += decided is not None
         self.either(*[partial(action, holds) for holds in (True, False) if decided in (None, holds)])
 
     def visit_If(self, node):
@@ -223,23 +232,62 @@ class Flow(ast.NodeVisitor):
 
     # Loops
 
+    def look(self, owner, name=None):
+        """Notes that the script uses what's in a list or a dict, or in a variable or a field."""
+        for watch in self.watches:
+            watch.look(owner, name)
+            if original := getattr(owner, "original", None):
+                watch.look(original)
+
+    def repeating(self, follow):
+        """Follows a loop. When looking ahead, it's followed again until a change has had time to get everywhere."""
+        born, names, folder, places = next(serials), set(self.variables), self.trace.working_folder, set()
+        for count in itertools.count(1):
+            watch, chances = changes.Watch(born, is_repeat=count > 1), self.trace.chances
+            self.watches.append(watch)
+            result = follow()
+            self.watches.pop()
+            changed = [] if self.may_miss_changes and not self.trace.looks_ahead else list(watch.changes())
+
+            # To repeat a long calculation would be slow, and would seldom give a new name.
+            may_use_file = self.trace.chances > chances
+            pressing = {each.place for each in changed if not each.is_to_copy and each.matters(may_use_file, count)}
+            self.may_miss_changes |= bool(pressing) or any(each.is_to_copy for each in changed)
+            places |= pressing
+            is_done = not pressing or count > len(places) or any(outer.is_repeat for outer in self.watches)
+            if is_done or not self.trace.looks_ahead or not self.is_reachable:
+                break
+            self.scope.variables = {name: value for name, value in self.variables.items() if name in names}
+            self.trace.working_folder = folder
+
+        # A change to one turn's copy of an item isn't seen by the loop's other turns, but it is afterward.
+        for each in changed if self.trace.looks_ahead else []:
+            if each.is_to_copy:
+                containers.store(each.owner.original, each.key, any_of(each.gained))
+        return result
+
     def visit_For(self, node):
+        self.repeating(partial(self.go_through, node))
+
+    def go_through(self, node):
         values = self.visit(node.iter)
         with self.trace.going_through() as loop:
             if any(map(has_break, node.body)):
                 loop.reach = 0
             items, is_exact = containers.elements(values, loop)
+            self.watches[-1].start(items, is_exact)
             self.loop(node, [partial(self.assign, node.target, item) for item in items], is_exact)
 
     visit_AsyncFor = visit_For
 
     def visit_While(self, node):
-        self.loop(node, [partial(self.visit, node.test)], is_exact=False)
+        self.repeating(partial(self.loop, node, [partial(self.visit, node.test)], is_exact=False))
 
     def loop(self, node, beginnings, is_exact):
         """Follows the body after each beginning. Unless the loop is exact, each stands for any number of turns."""
         outer, self.jumps = self.jumps, Jumps()
-        carried = {} if is_exact else self.forget(assigned_names(node.body))
+        names = [] if is_exact else [name for name in assigned_names(node.body) if name in self.variables]
+        before, carried = {name: changes.held(self.scope, name) for name in names}, self.forget(names)
         for begin in beginnings:
             skipped = None if is_exact else self.state()
             with self.trace.loop(is_exact):
@@ -251,6 +299,9 @@ class Flow(ast.NodeVisitor):
         breaks, self.jumps = self.jumps.breaks, outer
         self.run(node.orelse)
         self.resume(self.state(), *breaks)
+        for name in names:
+            if name not in carried or not changes.is_covered(self.variables[name], carried[name]):
+                self.watches[-1].seen[self.scope, name] = before[name]
         for name, blank in carried.items():
             values = options(self.variables[name])
             blank.sources += values
@@ -263,8 +314,8 @@ class Flow(ast.NodeVisitor):
         """Gives each variable a blank for whatever an earlier turn of a loop left in it, and returns the blanks."""
         blanks = {}
         for name in names:
-            values = options(self.variables.get(name))
-            if name not in self.variables or all(isinstance(value, (Items, Mapping)) for value in values):
+            values = options(self.variables[name])
+            if all(isinstance(value, (Items, Mapping)) for value in values):
                 continue
             if all(map(is_number, values)):
                 self.variables[name] = blanks[name] = Unknown(name, Kind.NUMBER)
@@ -282,12 +333,14 @@ class Flow(ast.NodeVisitor):
         self.is_reachable = False
 
     def comprehend(self, generators, result, add):
-        if not generators:
-            return add()
+        return self.repeating(partial(self.generate, generators, result, add)) if generators else add()
+
+    def generate(self, generators, result, add):
         first, *rest = generators
         values, outer, known = self.visit(first.iter), dict(self.variables), self.known
         with self.trace.going_through() as loop:
             items, is_exact = containers.elements(values, loop)
+            self.watches[-1].start(items, is_exact)
             if isinstance(result, Items):
                 result.is_exact &= is_exact and not first.ifs
             for item in items:
@@ -296,7 +349,7 @@ class Flow(ast.NodeVisitor):
                     with self.trace.loop(is_exact):
                         self.comprehend(rest, result, add)
                 self.known = known
-        self.scope.variables = outer
+        self.scope.variables = outer | {name: self.variables[name] for name in self.unsettled & outer.keys()}
         return result
 
     def may_pass(self, test):

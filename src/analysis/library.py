@@ -133,7 +133,7 @@ def search(trace, make_name, folder=text(), kinds=(FILES, FOLDERS), call=None):
     found = containers.many(make_name, containers.Found)
     name = found.items[0]
     kinds = [FOLDERS] if name.parts and str(name.parts[-1]).endswith("/") else kinds
-    path = trace.locate(for_each(paths.join, folder, name))
+    path = trace.locate(for_each(paths.join, folder, name), "lists a folder")
     trace.searches.append(searches.note(path, found.born, kinds, trace.is_wary, call or object()))
     return found
 

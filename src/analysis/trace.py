@@ -25,9 +25,13 @@ class Access:
 
 
 class Trace:
-    def __init__(self, is_wary, home):
+    def __init__(self, is_wary, home, looks_ahead=False):
         self.is_wary = is_wary
         self.home = home  # The folder that the script is run from, which is empty for the top.
+        self.looks_ahead = looks_ahead  # See changes.py.
+        self.may_miss_changes = False  # Whether it was followed to its end, and needs a run that looks ahead.
+        self.chances = 0  # How often it has used a file's name, or has skipped code that may use one.
+        self.names = {}  # The paths that each line has used, for each way to use them.
         self.climbs_out = False  # Whether it uses a name that leaves the folder by way of ..
         self.line = None
         self.working_folder = paths.normalize(text(paths.TOP, "/", home))
@@ -48,10 +52,14 @@ class Trace:
     def absolute(self, name):
         return for_each(lambda folder, path: paths.normalize(paths.join(folder, path)), self.working_folder, name)
 
-    def locate(self, name):
+    def locate(self, name, verb=None):
         """The absolute path of something that the script opens or looks for."""
         path = self.absolute(name)
-        self.climbs_out |= any(paths.climbs_out(as_text(option)) for option in options(path))
+        texts = list(map(as_text, options(path)))
+        self.climbs_out |= any(map(paths.climbs_out, texts))
+        self.chances += 1
+        if verb:
+            self.names.setdefault((self.line, verb), set()).update(texts)
         return path
 
     def read(self, name):
@@ -63,13 +71,14 @@ class Trace:
     def record(self, name, is_write, replaces=False, appends=False):
         if name == NONE or isinstance(name, OpenFile):
             return
-        names = options(self.locate(name))
+        verb = "writes a file" if is_write else "reads a file"
+        names = options(self.locate(name, verb))
         for option in map(as_text, names):
             absolute, (known, wrong) = untested(option), sieves.without_assumptions(known_of(option))
             path, _ = paths.from_top(absolute)
             is_fresh = any(path in written for written in self.just_written)
             if not "".join(path.fixed).strip("/.") and not any(map(sieves.is_choosy, known.values())):
-                self.doubt(f"{'writes' if is_write else 'reads'} a file whose name can't be worked out")
+                self.doubt(f"{verb} whose name can't be worked out")
             elif is_write or not is_fresh:
                 access = Access(is_write, self.line, absolute, known, wrong, self.loops, appends and not is_fresh)
                 [self.accesses[is_write, path]] = ties.merged([self.accesses.get((is_write, path), access), access])

@@ -115,6 +115,7 @@ class Items:
     def __init__(self, items):
         self.items = list(items)
         self.is_exact = True
+        self.original = None  # The item that it's one turn's copy of, if any. See containers.afresh.
         self.born = next(serials)
 
 
@@ -123,6 +124,7 @@ class Mapping:
 
     def __init__(self, entries):
         self.entries = dict(entries)
+        self.original = None  # As for Items.
         self.born = next(serials)
 
 
