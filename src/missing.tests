@@ -502,6 +502,7 @@ test "a range that isn't fixed, or isn't gone through in full, says nothing" {
     "for n in range(1, 9)[:1]:",
     "for n, _ in zip(range(1, 9), ['a']):",
     "n = min(range(1, 4))\nif n:",
+    "for n in range(-2, 2): pass\nif n:",
   )
 
   expect lost("{start} {numbered}", "raw/01") == []

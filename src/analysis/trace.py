@@ -120,7 +120,7 @@ class Trace:
         widen_leading_folders([paths.from_top(access.path)[0].parts for access in accesses])
         accesses = boreholes.with_finders(accesses)
         listings = list(boreholes.listings_among(self.searches, accesses, spell))
-        counted = ranges.among(each.path for access in accesses for each in [access, *access.finders])
+        counted = ranges.among(each.path for access in accesses if access.loops for each in [access, *access.finders])
         return accesses, counted, listings
 
 
