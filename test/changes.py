@@ -1,18 +1,17 @@
 #!/usr/bin/env python3
 """Keeps a file's name in each kind of place, changes it after the line that uses it, and runs the script.
 
-Each file that's opened has to be in `scan`, or else that line has to be reported. If the name is only set to what it
-was, nothing may be.
+Each file that's opened has to be in `scan`, or else that line has to be reported. Some of the scripts are also
+tried with the name set to what it was, and then nothing may be.
 """
-import itertools
-
 from labs import Lab, expect, try_each
 
 # Each makes a place that holds 'raw/start.csv', gets the name from it, and changes it to NEW.
 PLACES = [
     ("state = {'src': 'raw/start.csv'}", "state['src']", "state['src'] = NEW"),
     ("state = {}", "state.get('src', 'raw/start.csv')", "state.update(src=NEW)"),
-    ("state = {'in': {'dir': 'raw', 'f': 'start.csv'}}", "'{dir}/{f}'.format(**state['in'])", "state['in']['f'] = NEW[4:]"),
+    ("state = {'in': {'dir': 'raw', 'f': 'start.csv'}}", "'{dir}/{f}'.format(**state['in'])",
+     "state['in']['f'] = NEW[4:]"),
     ("state = {'a': 'raw/start.csv', 'b': 'raw/start.csv', 'c': 'raw/start.csv'}",
      "state['a']", "state['a'], state['b'], state['c'] = state['b'], state['c'], NEW"),
     ("state = ['raw/start.csv']", "state[-1]", "state.append(NEW)"),
@@ -40,7 +39,8 @@ ORDERS = [
 # These have their own places.
 OTHERS = [
     "queue = ['raw/start.csv']\nfor turn, name in enumerate(queue):\n  use(name)\n  if turn < 2: queue.append(NEW)",
-    "name = 'raw/start.csv'\natexit.register(lambda: use(name))\nif sys.argv:\n  name = NEW\n  sys.exit()\nname = 'raw/start.csv'",
+    "name = 'raw/start.csv'\natexit.register(lambda: use(name))\n"
+    "if sys.argv:\n  name = NEW\n  sys.exit()\nname = 'raw/start.csv'",
     "jobs = [{'src': 'raw/start.csv'} for _ in sys.argv]\nfor _ in range(2):\n"
     "  for _, job in enumerate(jobs):\n    use(job['src'])\n    job['src'] = NEW",
     "def main():\n  name = 'raw/start.csv'\n  atexit.register(lambda: use(name))\n  name = NEW\nmain()",
@@ -65,8 +65,10 @@ def try_script(code, new):
     assert lab.run("a.py") and new in lab.lines_of("log"), lab
     scan = lab.report("scan")
     is_followed = all(f"reads {name} (" in scan.text for name in lab.lines_of("log"))
-    expect(lab, scan, doubts=(scan.doubts, [] if is_followed else ["a.py:2 reads a file whose name can't be worked out"]))
+    wanted = [] if is_followed else ["a.py:2 reads a file whose name can't be worked out"]
+    expect(lab, scan, doubts=(scan.doubts, wanted))
 
 
-codes = [*itertools.starmap(combined, itertools.product(PLACES, ORDERS)), *(script_with("name", each, "name") for each in OTHERS)]
+codes = [combined(place, order) for place in PLACES for order in ORDERS]
+codes += [script_with("name", each, "name") for each in OTHERS]
 try_each(try_script, [*((code, "raw/next.csv") for code in codes), *((code, "raw/start.csv") for code in codes[::5])])

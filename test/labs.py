@@ -31,7 +31,8 @@ class Lab:
         return set((self.top / name).read_text().splitlines()) if (self.top / name).exists() else None
 
     def report(self, command, *arguments):
-        return Report(subprocess.run([os.environ["PROGRAM"], command, self.top, *arguments], capture_output=True, text=True))
+        words = [os.environ["PROGRAM"], command, self.top, *arguments]
+        return Report(subprocess.run(words, capture_output=True, text=True))
 
     def following(self, plan):
         """A new folder that had just the plan's inputs, once its steps have been run."""

@@ -27,7 +27,8 @@ LOOPS = [
     "def names():\n  for n in RANGE: yield NAME\nfor name in names():\n  USE",
     "def load(n):\n  name = NAME\n  USE\nlist(map(load, RANGE))",
     "names = {n: NAME for n in RANGE}\nfor n in RANGE:\n  name = names[n]\n  USE",
-    "class Core:\n  def __init__(self, n): self.name = NAME\nfor core in [Core(n) for n in RANGE]:\n  name = core.name\n  USE",
+    "class Core:\n  def __init__(self, n): self.name = NAME\n"
+    "for core in [Core(n) for n in RANGE]:\n  name = core.name\n  USE",
     "for n, _ in zip(RANGE, [7, 8, 9, 10]):\n  name = NAME\n  USE",
     "for name in filter(os.path.isfile, [NAME for n in RANGE]):\n  USE",
     "for name in [NAME for n in RANGE if Path(NAME).exists()]:\n  USE",

@@ -155,10 +155,3 @@ def report_new_names(trace, ahead):
     for line, message in ahead.doubts:
         trace.line = line
         trace.doubt(message)
-
-
-def identity(function):
-    """It's the same for a function that's defined again with the same variables in sight, or bound again."""
-    if isinstance(function, Method):
-        return function.function, function.receiver
-    return function.node, function.scope, *function.defaults.values()

@@ -97,6 +97,13 @@ class Method:
         self.receiver = receiver
 
 
+def identity(function):
+    """It's the same for a function that's defined again with the same variables in sight, or bound again."""
+    if isinstance(function, Method):
+        return function.function, function.receiver
+    return function.node, function.scope, *function.defaults.values()
+
+
 def defaults_of(node):
     """Each parameter that has a default, with that expression."""
     declared = node.args

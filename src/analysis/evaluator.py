@@ -7,7 +7,7 @@ from functools import partial
 from . import budget, changes, conditions, containers, files, library, operators, paths, searches, strings
 from .definitions import (
     Class, ClassScope, Function, Instance, Method, Scope, counted_fields, defaults_of, field_name,
-    names_assigned_from_afar,
+    identity, names_assigned_from_afar,
 )
 from .flow import Flow, Jumps
 from .modules import Module, Sources, parse
@@ -19,13 +19,12 @@ from .values import (
 
 EXITS = {External(name) for name in ("exit", "quit", "sys.exit", "os._exit")}
 STATIC_METHOD, CLASS_METHOD, PROPERTY = map(External, ("staticmethod", "classmethod", "property"))
+AT_EXIT = External("atexit.register")
 CALLABLE = (Function, Method, Class, External)
 WRAPS = External("functools.wraps(...)")  # A decorator that leaves a function as it is.
 
 # The arguments of a call that can't be seen, as when a library makes it.
 HIDDEN = Arguments([], {None: External("arguments")})
-
-AT_EXIT = External("atexit.register")
 
 BUG = "wasn't followed to its end, because of a bug in this tool: {!r}"
 
@@ -43,7 +42,8 @@ def trace_scripts(codes, wary):
         try:
             found = trace.finish()
             if trace.may_miss_changes:
-                changes.report_new_names(trace, follow(script, sources, Trace(trace.is_wary, trace.home, looks_ahead=True)))
+                ahead = follow(script, sources, Trace(trace.is_wary, trace.home, looks_ahead=True))
+                changes.report_new_names(trace, ahead)
         except Exception as error:
             found = [], [], []
             trace.doubt(BUG.format(error))
@@ -641,11 +641,12 @@ class Evaluator(Flow):
 
     def call_again(self):
         """Follows each callback with every value that the variables have had since it was handed over."""
-        last_folder, until = self.trace.working_folder, len(self.assignments)
         # To follow a function from when it was first handed over is to follow it from each later time too.
         firsts = {}
         for each in self.callbacks:
-            firsts.setdefault((changes.identity(each.function), *each.arguments.positional, each.working_folder), each)
+            firsts.setdefault((identity(each.function), *each.arguments.positional, each.working_folder), each)
+
+        last_folder, until = self.trace.working_folder, len(self.assignments)
         for callback in sorted(firsts.values(), key=lambda each: -each.since):
             for scope, name, values in self.assignments[callback.since:until]:
                 scope.widen(name, any_of(values))

@@ -97,7 +97,8 @@ def in_shapes(sieve):
         shapes = question.shapes if isinstance(question, OneOf) else [question]
         return [{(shape, True)} for shape in shapes] if holds else refusing(shapes)
 
-    return {frozenset().union(*picks) for way in sieve for picks in itertools.product(*(ways_for(*each) for each in way))}
+    choices = [list(itertools.starmap(ways_for, way)) for way in sieve]
+    return {frozenset().union(*picks) for each in choices for picks in itertools.product(*each)}
 
 
 def implies(sieve, question):

@@ -1,4 +1,4 @@
-"""Works out which of a path's names are passed over, by a script's tests or by the searches that its blanks come from."""
+"""Works out which of a path's names are passed over, by a script's tests or by its searches."""
 import functools
 
 from . import heads, paths, searches, sieves
@@ -20,16 +20,17 @@ def tests_of(name, known, sought):
     """The tests that one name in a path has passed. If it only ends or starts like a found name, they're of that."""
     own = symbols(name.parts)
     for search, [path, *_] in sought.items():
-        found, sieve = symbols(paths.split(path, "/")[-1].parts), known.get(search, EVERYTHING)
-        size = next((at for at, pair in enumerate(zip(own, found)) if pair[0] != pair[1]), min(len(own), len(found)))
         if not search.kinds:
             continue
+        found, sieve = symbols(paths.split(path, "/")[-1].parts), known.get(search, EVERYTHING)
         if own == found:
             return sieves.only(sieve, lambda question: question != IS_FOLDER)
         if own[-len(found):] == found:
             return sieves.only(sieve, searches.is_about_ending)
+        size = next((at for at, pair in enumerate(zip(own, found)) if pair[0] != pair[1]), min(len(own), len(found)))
         if text(*own[:size]).blanks:
-            return sieves.refusing(each for each in sieves.refused(sieve) if is_about_start(each, own[size:], found[size:]))
+            rests = own[size:], found[size:]
+            return sieves.refusing(shape for shape in sieves.refused(sieve) if is_about_start(shape, *rests))
     return EVERYTHING
 
 
@@ -63,7 +64,8 @@ def folder_sieves(path, known, sought):
 def sieve_for(path, sieve, known, sought):
     """What a whole path has to get through, given the tests that its last name has passed."""
     own = without_skipped(paths.split(path, "/")[-1], sieve)
-    return functools.reduce(sieves.both, (each for each in folder_sieves(path, known, sought) if each != EVERYTHING), own)
+    others = [each for each in folder_sieves(path, known, sought) if each != EVERYTHING]
+    return functools.reduce(sieves.both, others, own)
 
 
 def own_sieve(access):

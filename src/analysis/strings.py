@@ -185,4 +185,6 @@ def call_method(receiver, name, arguments):
     kind = Kind.NUMBER if name == "zfill" and is_number(receiver) else Kind.TEXT
     operation = (name, *arguments.positional, *arguments.named.items())
     result = derive(whole, operation, f"{label_of(whole)}.{name}()", kind)
-    return result if arguments.named else ranges.computed(result, partial(run_method, name), whole, *arguments.positional)
+    if arguments.named:
+        return result
+    return ranges.computed(result, partial(run_method, name), whole, *arguments.positional)
