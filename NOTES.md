@@ -1,14 +1,5 @@
 # Notes
 
-## Open questions
-Each of the first two can give a plan that lacks something and still exits with 0.
-
-- **Should a borehole be followed from one of a script's loops to the next?** It isn't. If one loop makes clean/ from raw/ and the next plots clean/, the plan for plots/BH2.png lists every raw file, but doesn't miss raw/BH2.csv. A running total is the reverse: its plan lists only the last borehole's file.
-- **May the program look where a link leads, outside the folder?** It may only read the folder, so such a link counts as a file that's there even if it's broken. It's only reported as a possible folder if its name has no ending.
-- **What if a cut such as `name[:-4]` or `name.split(".")[0]` isn't at the last dot of some found name?** The ticket says that an untested ending starts at the last dot, but the script would then read some other file, which would break rule 8. So the last dot is used while the two agree for every found name, and otherwise all such cuts in that script are reported as not worked out.
-- **Do plain files count if their names are used as folders somewhere else,** as with a listing of raw and a read of logs/{name}/a.las? Only if the listing has no folders at all. The ticket says that plain files don't count, but then nothing would be checked. If it finds nothing yet, and another script may make folders there, it's for folders.
-- **Is it a circle if a script adds to a folder that an earlier one only lists?** It's taken to be, as it is for a read, so there's no order. `--assume-no-feedback` sets the link aside if the listing has a file that the write doesn't match.
-
 ## Rules that must always hold
 1. When I follow a rebuilding order, no script runs before a script that makes what it reads or lists. If no such order exists, I'm told so, and am not given one.
 2. If two scripts may write the same file, I'm told.
@@ -42,7 +33,7 @@ Each of the first two can give a plan that lacks something and still exits with 
 - To touch a file or log to it is to append. Mode a+, and h5py's mode a, are also a read once the script seeks, reads or looks something up. A file that's read before it's appended to is missing if it's gone, since the script would stop.
 - Where a script merges files into their own folder, only the result that's named on the command line is left out of its inputs. A blank that's in the search too, as {site} is in data/{site}/\*.csv, doesn't count as shared.
 - A script that opens one output, such as {hole}\_{run}.csv, and then reads {hole}\_raw.csv or {hole}.csv, means another file. After a loop of such writes has ended, it may be reading one back.
-- A file that fits its script's fuller output, as BH1_clean.csv does, isn't an original unless the result needs it by name. If that output has a blank of its own, as {hole}\_{run}.csv does, BH_01.csv is an original unless there's a BH.csv.
+- A file that fits its script's fuller output, as BH1_clean.csv does, isn't an original unless the result needs it by name, or the script merges or appends to what it finds. If that output has a blank of its own, as {hole}\_{run}.csv does, BH_01.csv is an original unless there's a BH.csv.
 - If a copy's target has no extension and may be a file or a folder, both count. An unknown name is taken to lack the extension that `savefig` or `numpy.save` would add.
 - If a result reads all of clean/*.csv, each such file that's there now has to be rebuildable, or its input is reported as missing.
 - A script's own results aren't boreholes, even if they fit one of its reads. Nor is BH1_depth.csv, for a script that reads both {hole}.csv and {hole}_depth.csv.
