@@ -314,10 +314,7 @@ fn Search.make(edit self, survey: Survey, job: Job, is_part: Bool = false) {
 fn Search.fill_listings(edit self, survey: Survey, job: Job) {
   claim @grows_from(survey, old self)
 
-  proof seeing_nothing_new(survey, old self, self)
   for position in survey.finders_by_script[survey.writes[job.write].script] {
-    invariant @grows_from(survey, old self)
-
     finder = survey.finders[position]
     writes = finder.fillers.filter(write => {
       not @ignored.has(Feed { write, consumer: :finder(position) })
@@ -337,11 +334,7 @@ fn Search.fill_listings(edit self, survey: Survey, job: Job) {
     })
 
     @make_all(survey, jobs_among(survey, writes, forms), files)
-    proof {
-      seeing_nothing_new(survey, before, noted)
-      growing(survey, before, noted, self)
-      growing(survey, old self, before, self)
-    }
+    proof { growing(survey, before, noted, self) }
   }
 }
 
