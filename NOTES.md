@@ -1,5 +1,9 @@
 # Notes
 
+## Open questions
+- Does a search need a stated original that's gone? It's taken to, so a read of por/\*.csv reports por/lab_plugs.csv as missing, though the script wouldn't stop.
+- Should `check` stop asking for the files of a borehole whose result is a stated original? It still asks, since the script may stop there (rule 8). Only `rebuild` leaves them out.
+
 ## Rules that must always hold
 1. When I follow a rebuilding order, no script runs before a script that makes what it reads or lists. If no such order exists, I'm told so, and am not given one.
 2. If two scripts may write the same file, I'm told.
@@ -9,11 +13,14 @@
 6. My scripts are never run, and nothing in my folder is changed.
 7. A file that's there is never reported as missing.
 8. If a script would stop because one of the boreholes that it finds has lost a file, I'm told of the file, or that the script's boreholes can't be worked out.
+9. No plan has a retired script.
+10. A file that I call an original is listed as an input, or as missing, whenever the result needs it.
+11. The order of accepted facts never changes an answer.
 
 ## Other rules
 - A script is a file whose name ends in .py. The folders .git, .hg, .svn, .venv, .ipynb_checkpoints and \_\_pycache\_\_ are skipped, and what's in them counts as not there.
 - A link to a file counts as that file, and a broken one as lost. A link to a folder isn't followed, so what's in it counts as not there, and each script that may look there is reported. So is a script that writes a file that's used under another name through a link.
-- A subfolder's script climbs out if any name that it reads, writes, searches or gives to an unknown function does, even one that starts at `__file__`. What it adds to `sys.path` doesn't count.
+- Unless a fact says where it runs, a subfolder's script climbs out if any name that it reads, writes, searches or gives to an unknown function does, even one that starts at `__file__`. What it adds to `sys.path` doesn't count.
 - An absolute write is also reported if it may end with a name that a script only searches for, unless that search is a plain listing of the folder's top. A name that starts with ~ is absolute.
 - Names are case-sensitive, and a backslash in a script's path is a slash.
 - An unknown value has no slash in it, unless it was made from a path or is only ever a name's first folder.
@@ -49,5 +56,20 @@
 - A script doesn't fill a listing by rewriting a file that it has read, or by adding to a listed folder that it has found or read from.
 - A name that's read from inside a found file isn't made from the found name, so it's an ordinary blank.
 - The order keeps every link between its scripts, even one that the result doesn't use. Ties go by name.
-- `rebuild` lists everything that wasn't understood, in any script, since that script may be a producer.
+- `rebuild` lists everything that wasn't understood, in any script that isn't retired, since that script may be a producer.
 - A script that takes more than two million steps to follow is reported, and what was found up to there still counts.
+
+### Facts
+- The facts are UTF-8. A line is split at its first ` = `, or else at its first `=`. A name may have `.`, `..` and doubled slashes, which are tidied away, so \\\\server\share is shown as /server/share.
+- An old path has to be absolute, and its case matters, even in a drive's letter.
+- A script uses an old path if that's the longest match for a name that it reads, writes, searches, changes its folder to or gives to an unknown function. A path that a longer one always beats is unused.
+- A name that's only under an old path for some texts of a blank, such as D:/{site}/a.csv, isn't taken to be. If that may hide a link, a conflict or a file, it's reported as not understood.
+- The folder that a script runs from needn't be there.
+- A file that only retired scripts use is one that no script uses.
+- An optional line is the line that reports give for a read, so an imported function's read is on the line that calls it. A search by itself isn't a read.
+- If an optional line and then another line read the same name, they're two reads. In the other order they're one, which isn't optional, unless the optional line takes more boreholes.
+- An optional file's producer still reports what it lacks, unless its own read is optional too.
+- To append to a file, or to rewrite it in place, is to write it, so such an exact name can't be called an original.
+- A search whose files are never opened also fits a stated original, and needs it. If it's gone, the line says `which count.py looks for`.
+- A read with blanks needs each stated original that fits it, unless its boreholes come from a range, or from a search that wouldn't find that file. A read with no file at all still has just one line, with its pattern.
+- A conflict's example may be a stated original.
