@@ -1,5 +1,6 @@
 // Reports the writes by an absolute name that may be of a file that's read by a relative one. The
 // two aren't linked, since nothing says where the folder used to be.
+import ./facts { Facts }
 import ./overlap
 import ./patterns { Blank, Pattern }
 import ./scripts { Access, Script }
@@ -40,8 +41,9 @@ fn is_absolute_write(access: Access) -> Bool {
     and not access.pattern.fixed_start().starts_with("../")
 }
 
-pub fn add_doubts(edit all: List<Script>) {
-  sought = all.flat_map(script => sought_by(script))
+pub fn add_doubts(edit all: List<Script>, facts: Facts) {
+  running = all.filter(script => not facts.retired.has(script.name))
+  sought = running.flat_map(script => sought_by(script))
   for edit script in all {
     for write in script.accesses.filter(access => is_absolute_write(access)) {
       if sought.any(each => each.may_be(write)) {

@@ -2,6 +2,7 @@
 import file_details
 import io
 import system
+import ./facts { Statement }
 import ./links { Links }
 import ./patterns
 import ./reader { Doubt, Source }
@@ -67,7 +68,7 @@ fn sort_out(top: Path, entries: [io.WalkEntry]) -> (List<Text>, Links) {
   (files, links)
 }
 
-pub fn load(top: Path) -> Survey {
+pub fn load(top: Path, stated: Statement) -> Survey {
   entries = io
     .walk(top, enter: below => not is_skipped(below))
     .filter(entry => entry.stat.kind is not :folder)
@@ -86,7 +87,9 @@ pub fn load(top: Path) -> Survey {
   }
 
   (files, links) = sort_out(top, entries)
-  var all = scripts.analyze(sources, files) + unread
+  var all = scripts.analyze(sources, files, stated.facts) + unread
+  stated.check(all)
+  all.retain(script => not stated.facts.retired.has(script.name))
   links.add_doubts(edit all)
   Survey.new(all.sorted_by(script => script.name[..]), files)
 }

@@ -1,16 +1,21 @@
-// lineage scan FOLDER
-// lineage check FOLDER
-// lineage rebuild FOLDER RESULT [--assume-no-feedback]
+// lineage scan FOLDER [--facts FILE]
+// lineage check FOLDER [--facts FILE]
+// lineage rebuild FOLDER RESULT [--facts FILE] [--assume-no-feedback]
 //
 // Works out which of a folder's Python scripts produce which of its data files.
 import cli
 import io
+import system
+import ./facts { Refusal, Statement }
 import ./folder
 import ./layout { Report }
 import ./reports
 
 // Works out which Python scripts produce which data files, without running them.
-data Options { command: Command }
+data Options {
+  facts: cli.File?,  // a file that states what the scripts can't show
+  command: Command,
+}
 
 type Command =
   | scan(folder: cli.File)   // list what each script reads and writes
@@ -31,12 +36,13 @@ fn tidy(name: Str) -> Text {
   start + name.split('/').filter(part => part != "" and part != ".").join("/")
 }
 
-fn run(command: Command) -> Report {
-  match command {
-    :scan(top) => reports.scan(folder.load(top.path()))
-    :check(top) => reports.check(folder.load(top.path()))
-    :rebuild(top, name, options) =>
-      reports.rebuild(folder.load(top.path()), tidy(name), options.assume_no_feedback)
+fn run(options: Options) -> Report {
+  stated = if options.facts is some(file) { Statement(io.read(file.path())) } else { Statement() }
+  match options.command {
+    :scan(top) => reports.scan(folder.load(top.path(), stated))
+    :check(top) => reports.check(folder.load(top.path(), stated))
+    :rebuild(top, name, how) =>
+      reports.rebuild(folder.load(top.path(), stated), tidy(name), how.assume_no_feedback)
   }
 }
 
@@ -48,9 +54,14 @@ fn main() -> u8 {
   }
 
   options = cli.read<Options>("lineage") catch e { return cli.report(e) }
-  report = run(options.command) catch e {
+  report = run(options) catch e {
     return match e {
       io.Error(error) => io.report(2, "lineage: {error}")
+      Refusal(refusal) => {
+        file = options.facts else panic("only facts are refused")
+        message = "{file.text()}:{refusal.line}: {refusal.reason}"
+        io.report(2, "lineage: {system.unquoted_line(message)}")
+      }
       reports.UnknownResult(_) => io.report(
         2,
         "lineage: no script writes that result, and the folder has no such file. Its name starts at the folder's top",

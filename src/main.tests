@@ -1089,3 +1089,108 @@ test "the files that a script merges into their own folder are inputs, apart fro
       """)
   })
 }
+
+// Runs a command on the folder lab, with these facts.
+fn run_with(stated: Str, command: Str) -> CommandResult {
+  write_file("facts.txt", stated)
+  run_command("{command} --facts facts.txt")
+}
+
+fn refused(message: Str) -> CommandResult {
+  CommandResult { exit_code: 2, stderr: "lineage: facts.txt:{message}\n" }
+}
+
+test "a retired script is left out, but a script that imports it gets what it does" with scenarios {
+  old_code = """
+    def load():
+        return open('cal.txt').read()
+    if __name__ == '__main__':
+        open('old.csv').read()
+        open('clean.csv', 'w')
+        open('tops.csv', 'w')
+    """
+
+  new_code = """
+    from clean_old import load
+    load()
+    open('raw.csv').read()
+    open('tops.csv').read()
+    open('clean.csv', 'w')
+    """
+
+  files = [
+    ("clean_old.py", old_code),
+    ("clean.py", new_code),
+    ("broken.py", "def (:\n"),
+    ("cal.txt", ""),
+    ("raw.csv", ""),
+  ]
+
+  stated = "retired clean_old.py\nretired broken.py\n"
+  with_lab(files, () => {
+    expect run_with(stated, "check lab") == printed(1, """
+      Missing inputs:
+        tops.csv, which clean.py:4 reads
+
+      Outputs that aren't there:
+        clean.csv, which clean.py:5 writes
+      """)
+
+    write_file("lab/tops.csv", "")
+    expect run_with(stated, "rebuild lab clean.csv") == printed(0, """
+      Original inputs:
+        cal.txt
+        raw.csv
+        tops.csv
+
+      Scripts to run, in order:
+        1. clean.py
+      """)
+  })
+}
+
+test "a retired script casts no doubt on the others" with scenarios {
+  new_code = """
+    import os
+    for f in os.listdir('raw'): open('depth/' + f[:-4])
+    open('D:/cores/sum.csv', 'w')
+    """
+
+  files = [
+    ("old.py", "open('sum.csv'); open('raw/notes.html', 'w')"),
+    ("new.py", new_code),
+    ("raw/BH1.csv", ""),
+  ]
+
+  with_lab(files, () => {
+    doubts = run_command("scan lab").stdout.cut_text("Not understood:\n").1 else ""
+    expect doubts.lines().size == 2
+    expect run_with("retired old.py", "scan lab").exit_code == 0
+  })
+}
+
+test "facts may have comments, spaces, backslashes and Windows line ends" with scenarios {
+  stated = each(
+    "\u{feff}retired old scripts/a.py\r\n",
+    "# Not run\r\n\r\n \t\n  retired\t old scripts\\a.py  ",
+    "retired ./old scripts//a.py\nretired x/../old scripts/a.py",
+  )
+
+  with_lab([("old scripts/a.py", "open('a.csv')")], () => {
+    expect run_with(stated, "check lab") == printed(0, "No problems were found.")
+  })
+}
+
+test "the first wrong fact is refused, whatever is wrong with it" with scenarios {
+  with_lab([("a.py", ""), ("a.csv", "")], () => {
+    expect run_with("retired a.py\n\nretired a.csv\nnonsense", "scan lab")
+      == refused("3: the folder has no script called a.csv")
+    expect run_with("retired ../lab/a.py\nretired b.py\nnonsense", "rebuild lab a.csv")
+      == refused("1: ../lab/a.py is outside the folder. Start at the folder's top")
+
+    write_file("facts.txt", concat(["# caf", [0xe9], "\nretired caf", [0xe9]]))
+    expect run_command("check lab --facts facts.txt") == refused("2: the line isn't UTF-8")
+    expect run_command("check lab --facts gone.txt")
+      == CommandResult { exit_code: 2, stderr: "lineage: \"gone.txt\": no such file or folder\n" }
+  })
+}

@@ -1,5 +1,6 @@
 // The scripts in a folder, each with the patterns of the files that it reads and writes.
 import ./absolute
+import ./facts { Facts }
 import ./listing { Listing }
 import ./overlap
 import ./patterns { Blank, Pattern, Piece }
@@ -128,20 +129,21 @@ fn to_script(reading: Reading) -> Script {
   script
 }
 
-fn to_scripts(readings: [Reading]) -> List<Script> {
+fn to_scripts(readings: [Reading], facts: Facts) -> List<Script> {
   var all = readings.map(reading => to_script(reading))
-  absolute.add_doubts(edit all)
+  absolute.add_doubts(edit all, facts)
   all
 }
 
 // The scripts that would cut some name elsewhere than at its last dot. The name may be a file's
 // that's there, or one that another script writes.
-fn cutting_wrongly(readings: [Reading], files: [Text]) -> List<Text> {
+fn cutting_wrongly(readings: [Reading], files: [Text], facts: Facts) -> List<Text> {
   assuming = readings.filter(reading => not reading.wrong_cuts.is_empty())
   if assuming.is_empty() { return [] }
 
   var writers = Map<Text, Set<Text>>()
   for reading in readings {
+    if facts.retired.has(reading.script) { continue }
     for finding in reading.findings.filter(finding => finding.direction is :writes) {
       writers.get_or_insert(to_pattern(finding.name).sample(), Set()).add(reading.script)
     }
@@ -158,12 +160,13 @@ fn cutting_wrongly(readings: [Reading], files: [Text]) -> List<Text> {
     .map(reading => copy reading.script)
 }
 
-// `files` has the names of the folder's files.
-pub fn analyze(sources: [Source], files: [Text] = []) -> List<Script> {
+// `files` has the names of the folder's files. Retired scripts are read too, but don't bear on the
+// others, except by being imported.
+pub fn analyze(sources: [Source], files: [Text] = [], facts: Facts = Facts {}) -> List<Script> {
   :ok(trusting) = Reader.read_all(sources, []) else fail NoAnswer {}
-  wary = cutting_wrongly(trusting, files)
-  if wary.is_empty() { return to_scripts(trusting) }
+  wary = cutting_wrongly(trusting, files, facts)
+  if wary.is_empty() { return to_scripts(trusting, facts) }
 
   :ok(readings) = Reader.read_all(sources, wary) else fail NoAnswer {}
-  to_scripts(readings)
+  to_scripts(readings, facts)
 }

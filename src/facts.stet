@@ -1,0 +1,121 @@
+// What the user states about the folder, which its scripts can't show.
+import ./scripts { Script }
+
+// Each name starts at the folder's top, which is itself empty.
+type Fact = retired(script: Text)
+
+// The facts with no trace of their order, or of how often each was stated.
+pub data Facts { retired: Set<Text> = Set() }
+
+pub data Refusal { line: Size, reason: Text }
+
+// A file of facts. They can't all be judged until the scripts have been read, and that takes the
+// facts. So a line that's wrong in itself is only noted, in case an earlier one turns out wrong
+// too.
+pub type Statement {
+  pub readonly facts: Facts = Facts {},
+  lines: List<(Size, Fact)> = [],
+  refusal: Refusal? = none,  // for the first line that's wrong in itself
+}
+
+data Wrong { reason: Text }
+
+const usage = "expected `retired SCRIPT`"
+
+// The parts of a name, with no . or empty part, and with each .. and the folder before it gone.
+fn parts_of(name: Str) -> List<Text> {
+  var parts = List<Text>()
+  for part in name.split('/') {
+    if part == ".." and parts.last() is some(last) and last != ".." {
+      _ = parts.pop()
+    } else if part != "" and part != "." {
+      parts.push(part)
+    }
+  }
+
+  parts
+}
+
+fn spelled(given: Str) -> Text {
+  if given.is_blank() { fail Wrong { reason: usage } }
+  given.trim().replace("\\", "/")
+}
+
+// A name such as ~$logs.xlsx isn't a home folder.
+fn is_absolute(name: Str) -> Bool {
+  (first, rest) = name.cut('/')
+  is_drive = first.strip_suffix(":") is some(letters) and letters.bytes.all(b => b.is_letter())
+  first == "" or first == "~" or is_drive or (first.starts_with("~") and rest is not none)
+}
+
+fn inside(given: Str) -> Text {
+  name = spelled(given)
+  parts = parts_of(name)
+  if is_absolute(name) or parts.has("..") {
+    fail Wrong { reason: "{name} is outside the folder. Start at the folder's top" }
+  }
+
+  parts.join("/")
+}
+
+fn parse_fact(line: Str) -> Fact {
+  at = line.find_in(ascii_set(" \t")) else fail Wrong { reason: usage }
+  rest = line[at..]
+  match line[..at] {
+    "retired" => :retired(inside(rest))
+    else => fail Wrong { reason: usage }
+  }
+}
+
+fn Facts.add(edit self, fact: Fact) {
+  match fact {
+    :retired(script) => { @retired.add(script) }
+  }
+}
+
+fn Statement.add(edit self, number: Size, bytes: [u8]) {
+  line = bytes.trim()
+  if line.is_empty() or line.starts_with("#") { return }
+
+  fact = parse_fact(line.utf8() else fail Wrong { reason: "the line isn't UTF-8" })
+  @facts.add(fact)
+  @lines.push((number, fact))
+}
+
+pub fn Statement.new(contents: [u8] = []) -> Statement {
+  var statement = Statement {}
+  for at, line in (contents.strip_prefix("\u{feff}") else contents).split('\n').list() {
+    statement.add(at + 1, line) catch e {
+      if statement.refusal is none {
+        statement.refusal = Refusal { line: at + 1, reason: e.reason }
+      }
+    }
+  }
+
+  statement
+}
+
+fn shown(name: Str) -> Str {
+  if name.is_empty() { "." } else { name }
+}
+
+fn script_named(all: [Script], name: Str) -> read Script {
+  all.first_where(script => script.name == name)
+    else fail Wrong { reason: "the folder has no script called {shown(name)}" }
+}
+
+fn Fact.check(self, all: [Script]) {
+  match self {
+    :retired(script) => _ = script_named(all, script)
+  }
+}
+
+// Fails with a Refusal for the first line that's wrong. `all` has the retired scripts too.
+pub fn Statement.check(self, all: [Script]) {
+  for (line, fact) in @lines {
+    if @refusal is some(refusal) and refusal.line < line { break }
+    fact.check(all) catch e { fail Refusal { line, reason: e.reason } }
+  }
+
+  if @refusal is some(refusal) { fail copy refusal }
+}
