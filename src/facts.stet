@@ -2,10 +2,13 @@
 import ./scripts { Script }
 
 // Each name starts at the folder's top, which is itself empty.
-type Fact = retired(script: Text)
+type Fact = runs_from(script: Text, folder: Text) | retired(script: Text)
 
 // The facts with no trace of their order, or of how often each was stated.
-pub data Facts { retired: Set<Text> = Set() }
+pub data Facts {
+  homes: Map<Text, Text> = Map(),  // by script
+  retired: Set<Text> = Set(),
+}
 
 pub data Refusal { line: Size, reason: Text }
 
@@ -20,7 +23,7 @@ pub type Statement {
 
 data Wrong { reason: Text }
 
-const usage = "expected `retired SCRIPT`"
+const usage = "expected `runs-from SCRIPT = FOLDER` or `retired SCRIPT`"
 
 // The parts of a name, with no . or empty part, and with each .. and the folder before it gone.
 fn parts_of(name: Str) -> List<Text> {
@@ -58,17 +61,39 @@ fn inside(given: Str) -> Text {
   parts.join("/")
 }
 
+// A name may have an equals sign of its own, if that has no spaces around it.
+fn sides_of(text: Str) -> (Str, Str) {
+  (left, right) = if text.contains(" = ") { text.cut_text(" = ") } else { text.cut('=') }
+  (left, right else fail Wrong { reason: usage })
+}
+
 fn parse_fact(line: Str) -> Fact {
   at = line.find_in(ascii_set(" \t")) else fail Wrong { reason: usage }
   rest = line[at..]
   match line[..at] {
+    "runs-from" => {
+      (script, folder) = sides_of(rest)
+      :runs_from(inside(script), inside(folder))
+    }
     "retired" => :retired(inside(rest))
     else => fail Wrong { reason: usage }
   }
 }
 
+fn shown(name: Str) -> Str {
+  if name.is_empty() { "." } else { name }
+}
+
+fn add_folder(edit folders: Map<Text, Text>, name: Str, folder: Str) {
+  first = folders.get_or_insert(name, folder)
+  if first != folder {
+    fail Wrong { reason: "{name} already has the folder {shown(first)}" }
+  }
+}
+
 fn Facts.add(edit self, fact: Fact) {
   match fact {
+    :runs_from(script, folder) => add_folder(edit @homes, script, folder)
     :retired(script) => { @retired.add(script) }
   }
 }
@@ -95,10 +120,6 @@ pub fn Statement.new(contents: [u8] = []) -> Statement {
   statement
 }
 
-fn shown(name: Str) -> Str {
-  if name.is_empty() { "." } else { name }
-}
-
 fn script_named(all: [Script], name: Str) -> read Script {
   all.first_where(script => script.name == name)
     else fail Wrong { reason: "the folder has no script called {shown(name)}" }
@@ -106,7 +127,7 @@ fn script_named(all: [Script], name: Str) -> read Script {
 
 fn Fact.check(self, all: [Script]) {
   match self {
-    :retired(script) => _ = script_named(all, script)
+    :runs_from(script, _) | :retired(script) => _ = script_named(all, script)
   }
 }
 

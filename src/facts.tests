@@ -11,3 +11,10 @@ test "a name has to be inside the folder" {
 }
 
 expect fault_in("retired ~a.py\nretired a..b/#c.py") is none
+
+test "a script runs from one folder" {
+  expect fault_in(each("runs-from a.py", "runs-from a.py =", "runs-from = a")) == usage
+  expect fault_in("runs-from a.py = a\nruns-from ./a.py=a/") is none
+  expect fault_in("runs-from a.py = .\nruns-from a.py = a") == "a.py already has the folder ."
+  expect Statement("runs-from n=1/a.py = n=1").facts.homes.get("n=1/a.py") == "n=1"
+}

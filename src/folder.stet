@@ -83,7 +83,7 @@ pub fn load(top: Path, stated: Statement) -> Survey {
       continue
     }
 
-    sources.push(Source { name: entry.name, code })
+    sources.push(Source { name: entry.name, code, home: stated.facts.homes.get(entry.name) })
   }
 
   (files, links) = sort_out(top, entries)

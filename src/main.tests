@@ -1194,3 +1194,28 @@ test "the first wrong fact is refused, whatever is wrong with it" with scenarios
       == CommandResult { exit_code: 2, stderr: "lineage: \"gone.txt\": no such file or folder\n" }
   })
 }
+
+test "a script runs from the folder that's stated, whatever the guess would be" with scenarios {
+  files = [("bin/a.py", "open('../in.csv'); open('out.csv', 'w')"), ("data/in.csv", "")]
+  with_lab(files, () => {
+    expect run_with("runs-from bin/a.py = data/new", "rebuild lab data/new/out.csv")
+      == printed(0, """
+        Original inputs:
+          data/in.csv
+
+        Scripts to run, in order:
+          1. bin/a.py (run from data/new)
+        """)
+
+    expect run_with("runs-from bin/a.py = .", "rebuild lab out.csv") == printed(0, """
+      Inputs outside the folder, not checked:
+        ../in.csv, which bin/a.py:1 reads
+
+      Scripts to run, in order:
+        1. bin/a.py
+      """)
+
+    expect run_with("runs-from a.py = bin", "scan lab")
+      == refused("1: the folder has no script called a.py")
+  })
+}

@@ -20,7 +20,7 @@ SHAPES = {
 
 
 def read_all(sources, wary):
-    traces = trace_scripts({source.name: source.code for source in sources}, set(wary))
+    traces = trace_scripts(sources, set(wary))
     return [to_reading(*trace) for trace in traces]
 
 

@@ -2,7 +2,11 @@
 // package in analysis/. The scripts are only parsed, and never run.
 import ./patterns { Blank }
 
-pub data Source { name: Text, code: List<u8> }
+pub data Source {
+  name: Text,
+  code: List<u8>,
+  home: Text? = none,  // the folder that it's stated to run from, which is empty for the top
+}
 
 pub type Direction = reads | writes
 pub type Part = text(Text) | blank(Blank)

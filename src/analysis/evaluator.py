@@ -29,20 +29,22 @@ HIDDEN = Arguments([], {None: External("arguments")})
 BUG = "wasn't followed to its end, because of a bug in this tool: {!r}"
 
 
-def trace_scripts(codes, wary):
+def trace_scripts(given, wary):
     """Gives each script's name, the folder that it runs from, all that Trace.finish gives, and its doubts.
 
-    `codes` has each one's bytes, by its name.
+    `given` has a reader.Source for each.
     """
-    sources = Sources(codes)
-    for script in codes:
-        trace = follow(script, sources, Trace(script in wary, home=""))
-        if trace.climbs_out and posixpath.dirname(script):
-            trace = follow(script, sources, Trace(script in wary, home=posixpath.dirname(script)))
+    sources = Sources({source.name: source.code for source in given})
+    for source in given:
+        script = source.name
+        new_trace = partial(Trace, script in wary)
+        trace = follow(script, sources, new_trace(source.home or ""))
+        if source.home is None and trace.climbs_out and posixpath.dirname(script):
+            trace = follow(script, sources, new_trace(posixpath.dirname(script)))
         try:
             found = trace.finish()
             if trace.may_miss_changes:
-                ahead = follow(script, sources, Trace(trace.is_wary, trace.home, looks_ahead=True))
+                ahead = follow(script, sources, new_trace(trace.home, looks_ahead=True))
                 changes.report_new_names(trace, ahead)
         except Exception as error:
             found = [], [], []
