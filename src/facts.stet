@@ -2,11 +2,15 @@
 import ./scripts { Script }
 
 // Each name starts at the folder's top, which is itself empty.
-type Fact = runs_from(script: Text, folder: Text) | retired(script: Text)
+type Fact =
+  | path(old_path: Text, folder: Text)
+  | runs_from(script: Text, folder: Text)
+  | retired(script: Text)
 
 // The facts with no trace of their order, or of how often each was stated.
 pub data Facts {
-  homes: Map<Text, Text> = Map(),  // by script
+  places: Map<Text, Text> = Map(),  // the folder that each old path stands for
+  homes: Map<Text, Text> = Map(),   // by script
   retired: Set<Text> = Set(),
 }
 
@@ -23,7 +27,7 @@ pub type Statement {
 
 data Wrong { reason: Text }
 
-const usage = "expected `runs-from SCRIPT = FOLDER` or `retired SCRIPT`"
+const usage = "expected `path OLD = FOLDER`, `runs-from SCRIPT = FOLDER` or `retired SCRIPT`"
 
 // The parts of a name, with no . or empty part, and with each .. and the folder before it gone.
 fn parts_of(name: Str) -> List<Text> {
@@ -61,6 +65,13 @@ fn inside(given: Str) -> Text {
   parts.join("/")
 }
 
+fn outside(given: Str) -> Text {
+  name = spelled(given)
+  if not is_absolute(name) { fail Wrong { reason: "{name} isn't an absolute path" } }
+  start = if name.starts_with("/") { "/" } else { "" }
+  start + parts_of(name).join("/")
+}
+
 // A name may have an equals sign of its own, if that has no spaces around it.
 fn sides_of(text: Str) -> (Str, Str) {
   (left, right) = if text.contains(" = ") { text.cut_text(" = ") } else { text.cut('=') }
@@ -71,6 +82,10 @@ fn parse_fact(line: Str) -> Fact {
   at = line.find_in(ascii_set(" \t")) else fail Wrong { reason: usage }
   rest = line[at..]
   match line[..at] {
+    "path" => {
+      (old_path, folder) = sides_of(rest)
+      :path(outside(old_path), inside(folder))
+    }
     "runs-from" => {
       (script, folder) = sides_of(rest)
       :runs_from(inside(script), inside(folder))
@@ -93,6 +108,7 @@ fn add_folder(edit folders: Map<Text, Text>, name: Str, folder: Str) {
 
 fn Facts.add(edit self, fact: Fact) {
   match fact {
+    :path(old_path, folder) => add_folder(edit @places, old_path, folder)
     :runs_from(script, folder) => add_folder(edit @homes, script, folder)
     :retired(script) => { @retired.add(script) }
   }
@@ -127,6 +143,9 @@ fn script_named(all: [Script], name: Str) -> read Script {
 
 fn Fact.check(self, all: [Script]) {
   match self {
+    :path(old_path, _) => if not all.any(script => script.expects.has(old_path)) {
+      fail Wrong { reason: "no script uses {old_path}" }
+    }
     :runs_from(script, _) | :retired(script) => _ = script_named(all, script)
   }
 }

@@ -18,3 +18,10 @@ test "a script runs from one folder" {
   expect fault_in("runs-from a.py = .\nruns-from a.py = a") == "a.py already has the folder ."
   expect Statement("runs-from n=1/a.py = n=1").facts.homes.get("n=1/a.py") == "n=1"
 }
+
+test "an old path is absolute, and stands for one folder inside" {
+  expect fault_in("path cores = .") == "cores isn't an absolute path"
+  expect fault_in("path D:/a = D:/b") is some(reason) and reason.contains("outside the folder")
+  expect fault_in("path D:\\a\\ = raw\npath D:/a = raw/.") is none
+  expect fault_in("path D:\\a\\ = raw\npath D:/a = .") == "D:/a already has the folder raw"
+}

@@ -1219,3 +1219,98 @@ test "a script runs from the folder that's stated, whatever the guess would be" 
       == refused("1: the folder has no script called a.py")
   })
 }
+
+test "a name under an old path is the name inside, for searches and lost files too" with scenarios {
+  clean_code = """
+    import glob, os
+    BASE = r'D:\\Core Data'
+    for p in glob.glob(os.path.join(BASE, 'raw', '*.las')):
+        h = os.path.basename(p)[:-4]
+        open(p).read()
+        open(os.path.join(BASE, 'depth', h + '.txt')).read()
+        open(os.path.join(BASE, 'clean', h + '.csv'), 'w')
+    """
+
+  files = [
+    ("clean.py", clean_code),
+    ("total.py", "import glob\nfor p in glob.glob('clean/*.csv'): open(p)\nopen('total.csv', 'w')"),
+    ("raw/BH1.las", ""),
+    ("raw/BH2.las", ""),
+    ("depth/BH1.txt", ""),
+    ("clean/BH1.csv", ""),
+  ]
+
+  stated = "# The old lab computer\r\n\r\npath D:\\Core Data = .\r\n"
+  with_lab(files, () => {
+    expect run_with(stated, "rebuild lab total.csv") == printed(1, """
+      Original inputs:
+        depth/BH1.txt
+        raw/BH1.las
+        raw/BH2.las
+
+      Scripts to run, in order:
+        1. clean.py (expects D:/Core Data)
+        2. total.py
+
+      Missing inputs:
+        depth/BH2.txt, which clean.py:6 reads
+      """)
+  })
+}
+
+test "only whole folder names match an old path, and the longest match wins" with scenarios {
+  files = [
+    (
+      "a.py",
+      "open('D:/cores2/k.txt')\nopen('D:/cores/raw/a.csv')\nopen('D:/cores/out/sum.csv', 'w')",
+    ),
+    ("b.py", "open('results/sum.csv').read()\nopen('plot.png', 'wb')"),
+    ("raw/a.csv", ""),
+  ]
+
+  with_lab(files, () => {
+    expect run_with("path D:\\cores = .\npath D:\\cores\\out = results\n", "scan lab")
+      == printed(0, """
+        a.py:
+          reads D:/cores2/k.txt (line 1, outside the folder)
+          reads raw/a.csv (line 2, 1 file)
+          writes results/sum.csv (line 3, 0 files)
+
+        b.py:
+          reads results/sum.csv (line 1, 0 files) from a.py
+          writes plot.png (line 2, 0 files)
+        """)
+
+    expect run_with("path D:/core = .", "scan lab") == refused("1: no script uses D:/core")
+    expect run_with("path D:/cores/raw = a\npath D:/cores = b\npath D:/cores/out = c", "scan lab")
+      == refused("2: no script uses D:/cores")
+    expect run_with("path D:/cores = .\nretired a.py", "scan lab").exit_code == 0
+  })
+}
+
+test "a step gives each old path that its script expects" with scenarios {
+  code = """
+    import os
+    open('/in.csv'); open('a.csv')
+    os.chdir('D:/cores')
+    open('../k.txt'); open('out/sum.csv', 'w'); convert('out/b.csv')
+    """
+
+  stated = "path D:/cores/out = out\nruns-from a.py = bin\npath D:/cores = old\npath / = root"
+  with_lab([("a.py", code), ("root/in.csv", ""), ("bin/a.csv", "")], () => {
+    expect run_with(stated, "rebuild lab out/sum.csv") == printed(1, """
+      Original inputs:
+        bin/a.csv
+        root/in.csv
+
+      Inputs outside the folder, not checked:
+        D:/k.txt, which a.py:4 reads
+
+      Scripts to run, in order:
+        1. a.py (run from bin) (expects /) (expects D:/cores) (expects D:/cores/out)
+
+      Not understood:
+        a.py:4 passes out/b.csv to convert, which may read or write it
+      """)
+  })
+}

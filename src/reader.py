@@ -19,12 +19,12 @@ SHAPES = {
 }
 
 
-def read_all(sources, wary):
-    traces = trace_scripts(sources, set(wary))
+def read_all(sources, places, wary):
+    traces = trace_scripts(sources, {place.old_path: place.folder for place in places}, set(wary))
     return [to_reading(*trace) for trace in traces]
 
 
-def to_reading(script, home, accesses, counted, listings, doubts):
+def to_reading(script, trace, accesses, counted, listings):
     finders = [finder for access in accesses for finder in access.finders]
     wrong_cuts = list(dict.fromkeys(finder for access in accesses for finder in access.wrong_cuts))
     blanks = name_blanks(each.path for each in [*accesses, *finders, *wrong_cuts, *listings])
@@ -58,8 +58,9 @@ def to_reading(script, home, accesses, counted, listings, doubts):
         for access in accesses
     ]
     searches = [*map(to_range, counted), *(to_search(each, gives_boreholes=False) for each in listings)]
-    doubts = [Doubt(line, valid(message)) for line, message in doubts]
-    return Reading(script, home or None, findings, searches, doubts, [to_search(finder) for finder in wrong_cuts])
+    doubts = [Doubt(line, valid(message)) for line, message in trace.doubts]
+    cuts = [to_search(finder) for finder in wrong_cuts]
+    return Reading(script, trace.home or None, sorted(trace.expects), findings, searches, doubts, cuts)
 
 
 def to_ways(sieve):

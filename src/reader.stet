@@ -8,6 +8,9 @@ pub data Source {
   home: Text? = none,  // the folder that it's stated to run from, which is empty for the top
 }
 
+// An old absolute folder, and the one inside that it stands for.
+pub data Place { old_path: Text, folder: Text }
+
 pub type Direction = reads | writes
 pub type Part = text(Text) | blank(Blank)
 
@@ -61,7 +64,8 @@ pub data Doubt { line: Size?, message: Text }
 // The findings are in the order in which the script would reach them.
 pub data Reading {
   script: Text,
-  home: Text?,  // the subfolder that it's run from, unless that's the top
+  home: Text?,          // the subfolder that it's run from, unless that's the top
+  expects: List<Text>,  // the old paths that it uses, in order
   findings: List<Finding>,
   // its ranges, and the listings whose names get into no file's name, which fill in no blank
   searches: List<Search>,
@@ -74,5 +78,5 @@ pub data Reading {
 pub port Reader {
   // No such cut is followed in the scripts that `wary` names.
   // The glue limits the steps that it spends on each script, so this needs no time limit.
-  read_all(sources: [Source], wary: [Text]) within forever -> List<Reading>
+  read_all(sources: [Source], places: [Place], wary: [Text]) within forever -> List<Reading>
 }

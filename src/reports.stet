@@ -187,10 +187,12 @@ fn input_lines(survey: Survey, chosen: Plan) -> List<Text> {
 
 fn step_line(number: Int, script: Script) -> Text {
   claim result.starts_with("{number}. {script.name}")
-  claim script.home is not none or result == "{number}. {script.name}"
+  claim if script.home is none and script.expects.is_empty() { result == "{number}. {script.name}" }
 
-  step = "{number}. {script.name}"
-  if script.home is some(home) { "{step} (run from {home})" } else { step }
+  var step = "{number}. {script.name}"
+  if script.home is some(home) { step.add(" (run from {home})") }
+  for old_path in script.expects { step.add(" (expects {old_path})") }
+  step
 }
 
 fn step_lines(survey: Survey, scripts: [Size]) -> List<Text> {

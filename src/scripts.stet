@@ -4,7 +4,7 @@ import ./facts { Facts }
 import ./listing { Listing }
 import ./overlap
 import ./patterns { Blank, Pattern, Piece }
-import ./reader { Direction, Doubt, Finding, Part, Reader, Reading, Source }
+import ./reader { Direction, Doubt, Finding, Part, Place, Reader, Reading, Source }
 import ./searches { Search }
 import ./sieve { Sieve, Test }
 
@@ -24,6 +24,7 @@ pub data Access {
 pub data Script {
   name: Text,
   home: Text? = none,           // as in reader.Reading
+  expects: List<Text> = [],     // likewise
   searches: List<Search> = [],  // likewise
   accesses: List<Access>,
   doubts: List<Doubt>,
@@ -112,6 +113,7 @@ fn to_script(reading: Reading) -> Script {
   var script = Script {
     name: reading.script,
     home: reading.home,
+    expects: reading.expects,
     accesses,
     searches: reading.searches.map(search => to_search(search)),
     doubts: reading.doubts,
@@ -163,10 +165,11 @@ fn cutting_wrongly(readings: [Reading], files: [Text], facts: Facts) -> List<Tex
 // `files` has the names of the folder's files. Retired scripts are read too, but don't bear on the
 // others, except by being imported.
 pub fn analyze(sources: [Source], files: [Text] = [], facts: Facts = Facts {}) -> List<Script> {
-  :ok(trusting) = Reader.read_all(sources, []) else fail NoAnswer {}
+  places = facts.places.map((old_path, folder) => Place { old_path, folder })
+  :ok(trusting) = Reader.read_all(sources, places, []) else fail NoAnswer {}
   wary = cutting_wrongly(trusting, files, facts)
   if wary.is_empty() { return to_scripts(trusting, facts) }
 
-  :ok(readings) = Reader.read_all(sources, wary) else fail NoAnswer {}
+  :ok(readings) = Reader.read_all(sources, places, wary) else fail NoAnswer {}
   to_scripts(readings, facts)
 }

@@ -30,8 +30,11 @@ class Lab:
     def lines_of(self, name):
         return set((self.top / name).read_text().splitlines()) if (self.top / name).exists() else None
 
-    def report(self, command, *arguments):
+    def report(self, command, *arguments, facts=None):
         words = [os.environ["PROGRAM"], command, self.top, *arguments]
+        if facts is not None:
+            (self.top.parent / "facts.txt").write_text("\n".join(facts))
+            words += ["--facts", self.top.parent / "facts.txt"]
         return Report(subprocess.run(words, capture_output=True, text=True))
 
     def following(self, plan):

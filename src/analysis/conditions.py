@@ -205,6 +205,6 @@ def call_method(trace, receiver, name, arguments):
         case "startswith", [affix]:
             result = spells_any_word(receiver, exact_items(affix) or [affix], is_start=True)
         case "is_dir" | "is_file", []:
-            result = for_each(is_folder, trace.absolute(receiver))
+            result = for_each(is_folder, trace.inside(receiver))
             result = result if name == "is_dir" else negated(result)
     return result if is_followed(result) else None

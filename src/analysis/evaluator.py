@@ -29,15 +29,15 @@ HIDDEN = Arguments([], {None: External("arguments")})
 BUG = "wasn't followed to its end, because of a bug in this tool: {!r}"
 
 
-def trace_scripts(given, wary):
-    """Gives each script's name, the folder that it runs from, all that Trace.finish gives, and its doubts.
+def trace_scripts(given, places, wary):
+    """Gives each script's name, its Trace, and all that Trace.finish gives.
 
-    `given` has a reader.Source for each.
+    `given` has a reader.Source for each, and `places` has the folder that each old path stands for.
     """
     sources = Sources({source.name: source.code for source in given})
     for source in given:
         script = source.name
-        new_trace = partial(Trace, script in wary)
+        new_trace = partial(Trace, places, script in wary)
         trace = follow(script, sources, new_trace(source.home or ""))
         if source.home is None and trace.climbs_out and posixpath.dirname(script):
             trace = follow(script, sources, new_trace(posixpath.dirname(script)))
@@ -46,10 +46,11 @@ def trace_scripts(given, wary):
             if trace.may_miss_changes:
                 ahead = follow(script, sources, new_trace(trace.home, looks_ahead=True))
                 changes.report_new_names(trace, ahead)
+                trace.expects |= ahead.expects
         except Exception as error:
             found = [], [], []
             trace.doubt(BUG.format(error))
-        yield script, trace.home, *found, trace.doubts
+        yield script, trace, *found
 
 
 def follow(script, sources, trace):
@@ -498,7 +499,7 @@ class Evaluator(Flow):
             case External("locals" | "vars") if not arguments.values():
                 return Mapping((text(name), value) for name, value in self.variables.items())
             case External("contextlib.chdir"):
-                self.work_in(self.trace.absolute(arguments.get(0, "path") or Unknown("folder")))
+                self.work_in(self.trace.new_working_folder(arguments.get(0, "path") or Unknown("folder")))
             case External("functools.wraps"):
                 return WRAPS
             case External(WRAPS.name | "functools.update_wrapper") if arguments.positional:

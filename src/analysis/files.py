@@ -204,7 +204,8 @@ def doubt_file_names(trace, function, arguments):
     for value in arguments.contents():
         if isinstance(value, Text) and is_file_name(value):
             path = trace.locate(value)
-            for name in options(path) if trace.home else [value]:
+            is_moved = trace.home or trace.old_paths_of(value)
+            for name in options(path) if is_moved else [value]:
                 shown = searches.outline(as_text(name)).removeprefix(paths.TOP + "/")
                 trace.doubt(f"passes {shown} to {function}, which may read or write it")
 

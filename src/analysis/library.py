@@ -109,7 +109,7 @@ def split_extension(trace, path):
 
 @models("os.path.isdir")
 def is_folder(trace, path):
-    return for_each(conditions.is_folder, trace.absolute(path))
+    return for_each(conditions.is_folder, trace.inside(path))
 
 
 @models("os.path.isfile")
@@ -252,7 +252,7 @@ def call_function(trace, name, arguments):
     if name in ranges.FUNCTIONS and (fixed := ranges.fixed(arguments)) is not None:
         return containers.many(lambda: ranges.number_in(fixed))
     if name == "os.chdir":
-        trace.working_folder = trace.absolute(arguments.get(0, "path") or Unknown("folder"))
+        trace.working_folder = trace.new_working_folder(arguments.get(0, "path") or Unknown("folder"))
         return NONE
     if name == "dict" and not arguments.positional:
         return Mapping((text(key), value) for key, value in arguments.named.items())

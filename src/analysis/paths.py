@@ -1,4 +1,5 @@
 """Operations on paths that have blanks in them."""
+import itertools
 import re
 
 from . import searches
@@ -65,12 +66,29 @@ def normalize(path):
     return joined_by("/", kept)
 
 
+def starts_at_top(path):
+    return [literal(name) for name in split(path, "/")[:2]] == ["", "\0"]
+
+
 def from_top(path):
     """Makes an absolute path relative to the folder's top, if it starts there. Also says whether it's outside."""
     names = split(path, "/")
     if [literal(name) for name in names[:2]] != ["", "\0"]:
         return path, True
     return joined_by("/", names[2:]), climbs_out(path)
+
+
+def under_old_path(path, places):
+    """The longest of the old paths that an absolute path is under, or None, and the path's name inside."""
+    if starts_at_top(path):
+        return None, path
+    # A doubled slash after a drive, as in "D:/" + "/cores", has been taken for a URL's.
+    names = split(normalize(joined_by(":/", split(path, "://"))), "/")
+    fixed = list(itertools.takewhile(lambda name: name is not None, map(literal, names)))
+    for size in range(len(fixed), 0, -1):
+        if (old := "/".join(fixed[:size]) or "/") in places:
+            return old, normalize(joined_by("/", [TOP, places[old], *names[size:]]))
+    return None, path
 
 
 def starts_with_slash(parts):

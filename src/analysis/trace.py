@@ -25,7 +25,9 @@ class Access:
 
 
 class Trace:
-    def __init__(self, is_wary, home, looks_ahead=False):
+    def __init__(self, places, is_wary, home, looks_ahead=False):
+        self.places = places  # The folder that each old path stands for.
+        self.expects = set()  # The old paths that it uses.
         self.is_wary = is_wary
         self.home = home  # The folder that the script is run from, which is empty for the top.
         self.looks_ahead = looks_ahead  # See changes.py.
@@ -52,9 +54,23 @@ class Trace:
     def absolute(self, name):
         return for_each(lambda folder, path: paths.normalize(paths.join(folder, path)), self.working_folder, name)
 
+    def inside(self, name):
+        """The absolute path that a name has now. Until it's used, the script only knows it by its old one."""
+        path = self.absolute(name)
+        return for_each(lambda each: paths.under_old_path(as_text(each), self.places)[1], path) if self.places else path
+
+    def old_paths_of(self, name):
+        absolutes = options(self.absolute(name)) if self.places else []
+        return {paths.under_old_path(as_text(each), self.places)[0] for each in absolutes} - {None}
+
+    def new_working_folder(self, name):
+        self.expects |= self.old_paths_of(name)
+        return self.absolute(name)
+
     def locate(self, name, verb=None):
         """The absolute path of something that the script opens or looks for."""
-        path = self.absolute(name)
+        path = self.inside(name)
+        self.expects |= self.old_paths_of(name)
         texts = list(map(as_text, options(path)))
         self.climbs_out |= any(map(paths.climbs_out, texts))
         self.chances += 1
