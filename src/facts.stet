@@ -1,4 +1,5 @@
 // What the user states about the folder, which its scripts can't show.
+import ./reader { Place }
 import ./scripts { Script }
 
 // Each name starts at the folder's top, which is itself empty.
@@ -12,6 +13,10 @@ pub data Facts {
   places: Map<Text, Text> = Map(),  // the folder that each old path stands for
   homes: Map<Text, Text> = Map(),   // by script
   retired: Set<Text> = Set(),
+}
+
+pub fn Facts.sorted_places(self) -> List<Place> {
+  @places.keys().sorted().map(old_path => Place { old_path, folder: @places[old_path] })
 }
 
 pub data Refusal { line: Size, reason: Text }

@@ -7,6 +7,7 @@ import ./links { Links }
 import ./patterns
 import ./reader { Doubt, Source }
 import ./scripts { Script }
+import ./strays
 import ./survey { Survey }
 
 // Folders that tools keep for themselves, which hold neither data nor the library's scripts.
@@ -91,5 +92,6 @@ pub fn load(top: Path, stated: Statement) -> Survey {
   stated.check(all)
   all.retain(script => not stated.facts.retired.has(script.name))
   links.add_doubts(edit all)
+  strays.add_doubts(edit all, stated.facts.sorted_places(), files)
   Survey.new(all.sorted_by(script => script.name[..]), files)
 }

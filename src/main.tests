@@ -1163,8 +1163,7 @@ test "a retired script casts no doubt on the others" with scenarios {
   ]
 
   with_lab(files, () => {
-    doubts = run_command("scan lab").stdout.cut_text("Not understood:\n").1 else ""
-    expect doubts.lines().size == 2
+    expect doubts_in(run_command("scan lab")).lines().size == 2
     expect run_with("retired old.py", "scan lab").exit_code == 0
   })
 }
@@ -1312,5 +1311,49 @@ test "a step gives each old path that its script expects" with scenarios {
       Not understood:
         a.py:4 passes out/b.csv to convert, which may read or write it
       """)
+  })
+}
+
+fn doubts_in(outcome: CommandResult) -> Text {
+  (outcome.stdout.cut_text("Not understood:\n").1 else "").cut_text("\n\n").0.trim()
+}
+
+test "a name that may be under an old path is reported, if that may hide a link" with scenarios {
+  (code, doubt) = each(
+    (
+      `open(f"D:/{input()}/a.csv", "w")`,
+      `b.py:1 uses D:/{input}/a.csv, which may be under D:/cores`,
+    ),
+    (`open(f"D:/cores{input()}/a.csv")`, ""),
+    (`open(f"D:/{input()}/b.csv")`, ""),
+    (
+      `import glob; print(glob.glob("D:/*/*.csv"))`,
+      `b.py uses D:/{*}/{*#2}.csv, which may be under D:/cores`,
+    ),
+  )
+
+  with_lab([("a.py", "open('D:/cores/a.csv', 'w')"), ("b.py", code), ("b.csv", "")], () => {
+    expect doubts_in(run_with("path D:/cores = .", "scan lab")) == doubt
+  })
+}
+
+test "a name that may be under a longer path is reported, if that may hide a file" with scenarios {
+  files = [
+    (
+      "a.py",
+      "import glob\nfor f in glob.glob('D:/cores/*/*.csv'): open(f)\nopen('D:/cores/x/a.txt')",
+    ),
+    ("raw/a.csv", ""),
+    ("more/x/a.txt", ""),
+    ("x2/b.csv", ""),
+  ]
+
+  with_lab(files, () => {
+    stated = "path D:/cores = .\npath D:/cores/x ="
+    expect doubts_in(run_with("{stated} x2", "check lab")) == ""
+    expect doubts_in(run_with("{stated} more/x", "check lab")) == ""
+    write_file("lab/more/x/b.csv", "")
+    expect doubts_in(run_with("{stated} more/x", "check lab"))
+      == `a.py:2 uses D:/cores/{*}/{*#2}.csv, which may be under D:/cores/x`
   })
 }

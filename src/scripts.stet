@@ -4,7 +4,7 @@ import ./facts { Facts }
 import ./listing { Listing }
 import ./overlap
 import ./patterns { Blank, Pattern, Piece }
-import ./reader { Direction, Doubt, Finding, Part, Place, Reader, Reading, Source }
+import ./reader { Direction, Doubt, Finding, Part, Reader, Reading, Source }
 import ./searches { Search }
 import ./sieve { Sieve, Test }
 
@@ -165,7 +165,7 @@ fn cutting_wrongly(readings: [Reading], files: [Text], facts: Facts) -> List<Tex
 // `files` has the names of the folder's files. Retired scripts are read too, but don't bear on the
 // others, except by being imported.
 pub fn analyze(sources: [Source], files: [Text] = [], facts: Facts = Facts {}) -> List<Script> {
-  places = facts.places.map((old_path, folder) => Place { old_path, folder })
+  places = facts.sorted_places()
   :ok(trusting) = Reader.read_all(sources, places, []) else fail NoAnswer {}
   wary = cutting_wrongly(trusting, files, facts)
   if wary.is_empty() { return to_scripts(trusting, facts) }
