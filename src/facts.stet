@@ -7,12 +7,14 @@ type Fact =
   | path(old_path: Text, folder: Text)
   | runs_from(script: Text, folder: Text)
   | retired(script: Text)
+  | optional(script: Text, line: Size)
 
 // The facts with no trace of their order, or of how often each was stated.
 pub data Facts {
   places: Map<Text, Text> = Map(),  // the folder that each old path stands for
   homes: Map<Text, Text> = Map(),   // by script
   retired: Set<Text> = Set(),
+  optional_lines: Map<Text, Set<Size>> = Map(),  // by script
 }
 
 pub fn Facts.sorted_places(self) -> List<Place> {
@@ -32,7 +34,8 @@ pub type Statement {
 
 data Wrong { reason: Text }
 
-const usage = "expected `path OLD = FOLDER`, `runs-from SCRIPT = FOLDER` or `retired SCRIPT`"
+const usage = "expected `path OLD = FOLDER`, `runs-from SCRIPT = FOLDER`, `retired SCRIPT`"
+  + " or `optional SCRIPT:LINE`"
 
 // The parts of a name, with no . or empty part, and with each .. and the folder before it gone.
 fn parts_of(name: Str) -> List<Text> {
@@ -96,6 +99,11 @@ fn parse_fact(line: Str) -> Fact {
       :runs_from(inside(script), inside(folder))
     }
     "retired" => :retired(inside(rest))
+    "optional" => {
+      (script, some(digits)) = rest.cut_last(':') else fail Wrong { reason: usage }
+      number = digits.trim().parse_digits(10) else fail Wrong { reason: usage }
+      :optional(inside(script), Size.of(number) else fail Wrong { reason: usage })
+    }
     else => fail Wrong { reason: usage }
   }
 }
@@ -116,6 +124,7 @@ fn Facts.add(edit self, fact: Fact) {
     :path(old_path, folder) => add_folder(edit @places, old_path, folder)
     :runs_from(script, folder) => add_folder(edit @homes, script, folder)
     :retired(script) => { @retired.add(script) }
+    :optional(script, line) => { @optional_lines.get_or_insert(script, Set()).add(line) }
   }
 }
 
@@ -152,6 +161,9 @@ fn Fact.check(self, all: [Script]) {
       fail Wrong { reason: "no script uses {old_path}" }
     }
     :runs_from(script, _) | :retired(script) => _ = script_named(all, script)
+    :optional(script, line) => if not script_named(all, script).read_lines.has(line) {
+      fail Wrong { reason: "{script} has no read on line {line}" }
+    }
   }
 }
 

@@ -25,3 +25,9 @@ test "an old path is absolute, and stands for one folder inside" {
   expect fault_in("path D:\\a\\ = raw\npath D:/a = raw/.") is none
   expect fault_in("path D:\\a\\ = raw\npath D:/a = .") == "D:/a already has the folder raw"
 }
+
+test "an optional line has a script and a number" {
+  expect fault_in("optional {each("a.py", "a.py:", ":3", "a.py:-3", "a.py:3-5", "a.py:x")}")
+    == usage
+  expect Statement("optional a:b.py : 3").facts.optional_lines.get("a:b.py") == Set.of([Size(3)])
+}

@@ -84,7 +84,12 @@ pub fn load(top: Path, stated: Statement) -> Survey {
       continue
     }
 
-    sources.push(Source { name: entry.name, code, home: stated.facts.homes.get(entry.name) })
+    sources.push(Source {
+      name: entry.name,
+      code,
+      home: stated.facts.homes.get(entry.name),
+      optional_lines: stated.facts.optional_lines.get(entry.name)?.keys() else [],
+    })
   }
 
   (files, links) = sort_out(top, entries)

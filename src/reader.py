@@ -46,6 +46,7 @@ def to_reading(script, trace, accesses, counted, listings):
         Finding(
             Direction.writes if access.is_write else Direction.reads,
             access.appends,
+            access.is_optional,
             access.line,
             to_name(access.path),
             from_top(access.path)[1],
@@ -60,7 +61,8 @@ def to_reading(script, trace, accesses, counted, listings):
     searches = [*map(to_range, counted), *(to_search(each, gives_boreholes=False) for each in listings)]
     doubts = [Doubt(line, valid(message)) for line, message in trace.doubts]
     cuts = [to_search(finder) for finder in wrong_cuts]
-    return Reading(script, trace.home or None, sorted(trace.expects), findings, searches, doubts, cuts)
+    expects, read_lines = sorted(trace.expects), sorted(trace.read_lines)
+    return Reading(script, trace.home or None, expects, findings, read_lines, searches, doubts, cuts)
 
 
 def to_ways(sieve):

@@ -6,6 +6,7 @@ pub data Source {
   name: Text,
   code: List<u8>,
   home: Text? = none,  // the folder that it's stated to run from, which is empty for the top
+  optional_lines: List<Size> = [],
 }
 
 // An old absolute folder, and the one inside that it stands for.
@@ -44,6 +45,7 @@ pub data Finding {
   direction: Direction,
   // whether it's a write that keeps what's in the file, and makes one if there's none
   appends: Bool,
+  is_optional: Bool,  // whether it's a read that's stated to do without its files
   line: Size,
   name: List<Part>,
   is_outside: Bool,
@@ -67,6 +69,7 @@ pub data Reading {
   home: Text?,          // the subfolder that it's run from, unless that's the top
   expects: List<Text>,  // the old paths that it uses, in order
   findings: List<Finding>,
+  read_lines: List<Size>,  // each line with a read, even one that isn't a finding
   // its ranges, and the listings whose names get into no file's name, which fill in no blank
   searches: List<Search>,
   doubts: List<Doubt>,

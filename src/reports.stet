@@ -101,9 +101,11 @@ pub fn check(survey: Survey) -> Report {
 
   absent = survey.writes.filter(write => write.files.is_empty() and not write.is_outside)
 
+  listed = to_list(survey, missing.in_folder(survey))
+
   var report = Report.new()
   add_conflicts(edit report, survey, survey.conflicts)
-  add_missing(edit report, survey, missing.in_folder(survey))
+  add_missing(edit report, survey, listed)
   add_doubts(edit report, survey.scripts)
   if not report.has_problems() { report.add_remark("No problems were found.") }
   report.add_section(
@@ -111,6 +113,7 @@ pub fn check(survey: Survey) -> Report {
     absent.map(write => "{write.pattern.text()}, which {place(survey, write)} writes"),
   )
   report.add_section("Files that no script uses", survey.unclaimed())
+  add_optional(edit report, survey, listed)
   report
 }
 
@@ -136,21 +139,58 @@ fn need_lines(survey: Survey, needs: [Need]) -> List<Text> {
   Set.of(needs.map(need => need_line(survey, need))).keys()
 }
 
-// Whether its missing inputs are lines for needs that tell of all those that are lacking.
-spec fn flags_missing(report: Report, survey: Survey, needs: [Need]) -> Bool {
-  any listed: List<Need> {
-    missing.tell_of(survey, listed, needs)
-      and report.shows("Missing inputs", need_lines(survey, listed))
-      and every need in listed { report.flags("Missing inputs", need_line(survey, need)) }
+// The needs that get a line, sorted by whether their reads can do without their files.
+data Listed { required: List<Need>, optional: List<Need> }
+
+spec fn Listed.tells_of(self, survey: Survey, needs: [Need]) -> Bool {
+  missing.tell_of(survey, @required + @optional, needs)
+    and (every need in @required {
+      survey.reads.get(need.reading) is some(use) and not use.is_optional
+    })
+    and every need in @optional {
+      survey.reads.get(need.reading) is some(use) and use.is_optional
+    }
+}
+
+fn to_list(survey: Survey, needs: [Need]) -> Listed {
+  claim result.tells_of(survey, needs)
+
+  all = missing.by_read(survey, needs, need => names_of(need))
+  Listed {
+    required: all.filter(need => not survey.reads[need.reading].is_optional),
+    optional: all.filter(need => survey.reads[need.reading].is_optional),
   }
 }
 
-fn add_missing(edit report: Report, survey: Survey, needs: [Need]) {
-  claim flags_missing(report, survey, needs)
+const optional_title = "Optional inputs that aren't there"
+
+spec fn flags_required(report: Report, survey: Survey, listed: Listed) -> Bool {
+  report.shows("Missing inputs", need_lines(survey, listed.required))
+    and every need in listed.required { report.flags("Missing inputs", need_line(survey, need)) }
+}
+
+// Whether its missing and optional inputs are lines for needs that tell of all that are lacking.
+spec fn flags_missing(report: Report, survey: Survey, needs: [Need]) -> Bool {
+  any listed: Listed {
+    listed.tells_of(survey, needs)
+      and flags_required(report, survey, listed)
+      and report.shows(optional_title, need_lines(survey, listed.optional))
+  }
+}
+
+fn add_missing(edit report: Report, survey: Survey, listed: Listed) {
+  claim flags_required(report, survey, listed)
   claim (old report).parts.is_prefix_of(report.parts)
 
-  listed = missing.by_read(survey, needs, need => names_of(need))
-  report.add_problems("Missing inputs", need_lines(survey, listed))
+  report.add_problems("Missing inputs", need_lines(survey, listed.required))
+}
+
+fn add_optional(edit report: Report, survey: Survey, listed: Listed) {
+  claim report.shows(optional_title, need_lines(survey, listed.optional))
+  claim report.has_problems() == (old report).has_problems()
+  claim (old report).parts.is_prefix_of(report.parts)
+
+  report.add_section(optional_title, need_lines(survey, listed.optional))
 }
 
 fn feed_line(survey: Survey, feed: Feed) -> Text {
@@ -202,10 +242,10 @@ fn step_lines(survey: Survey, scripts: [Size]) -> List<Text> {
   List.filled_by(scripts.size, at => step_line(at + 1, survey.scripts[scripts[at]]))
 }
 
-fn add_steps(edit report: Report, survey: Survey, chosen: Plan, scripts: [Size]) {
+fn add_steps(edit report: Report, survey: Survey, chosen: Plan, scripts: [Size], listed: Listed) {
   claim report.shows("Original inputs", input_lines(survey, chosen))
   claim report.shows("Scripts to run, in order", step_lines(survey, scripts))
-  claim flags_missing(report, survey, chosen.ancestry.missing)
+  claim flags_required(report, survey, listed)
 
   report.add_section("Original inputs", input_lines(survey, chosen))
   report.add_section(
@@ -213,7 +253,7 @@ fn add_steps(edit report: Report, survey: Survey, chosen: Plan, scripts: [Size])
     need_lines(survey, chosen.ancestry.outside),
   )
   report.add_section("Scripts to run, in order", step_lines(survey, scripts))
-  add_missing(edit report, survey, chosen.ancestry.missing)
+  add_missing(edit report, survey, listed)
 
   assumed = chosen.ignored.keys().filter(feed => scripts.has(feed.consumer.script(survey)))
   report.add_section("Assumed to be different files", assumed.map(feed => feed_line(survey, feed)))
@@ -266,6 +306,7 @@ pub fn rebuild(survey: Survey, name: Str, assume_no_feedback: Bool) -> Report {
   claim if succeeds { flags_doubts(result, survey.scripts) }
 
   chosen = plan_for(survey, name, assume_no_feedback)
+  listed = to_list(survey, chosen.ancestry.missing)
 
   var report = Report.new()
   match chosen.ordering {
@@ -274,7 +315,7 @@ pub fn rebuild(survey: Survey, name: Str, assume_no_feedback: Bool) -> Report {
       if is_understood and not survey.listing.names.has(name) { fail UnknownResult {} }
       report.add_remark("No script was found that writes {name}.")
     }
-    :ordered(scripts) => add_steps(edit report, survey, chosen, scripts)
+    :ordered(scripts) => add_steps(edit report, survey, chosen, scripts, listed)
     :stuck(scripts) => add_circle(edit report, survey, chosen, scripts)
   }
 
@@ -282,5 +323,6 @@ pub fn rebuild(survey: Survey, name: Str, assume_no_feedback: Bool) -> Report {
 
   // Any script that isn't understood may be a producer, so all of them are listed.
   add_doubts(edit report, survey.scripts)
+  if chosen.ordering is :ordered(_) { add_optional(edit report, survey, listed) }
   report
 }

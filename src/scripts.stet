@@ -11,6 +11,7 @@ import ./sieve { Sieve, Test }
 pub data Access {
   direction: Direction,
   appends: Bool = false,
+  is_optional: Bool = false,
   line: Size,
   pattern: Pattern,
   is_outside: Bool,
@@ -26,6 +27,7 @@ pub data Script {
   home: Text? = none,           // as in reader.Reading
   expects: List<Text> = [],     // likewise
   searches: List<Search> = [],  // likewise
+  read_lines: List<Size> = [],  // likewise
   accesses: List<Access>,
   doubts: List<Doubt>,
 }
@@ -77,6 +79,7 @@ fn to_access(finding: Finding) -> Access {
   Access {
     direction: finding.direction,
     appends: finding.appends,
+    is_optional: finding.is_optional,
     line: finding.line,
     pattern: to_pattern(finding.name),
     is_outside: finding.is_outside,
@@ -114,6 +117,7 @@ fn to_script(reading: Reading) -> Script {
     name: reading.script,
     home: reading.home,
     expects: reading.expects,
+    read_lines: reading.read_lines,
     accesses,
     searches: reading.searches.map(search => to_search(search)),
     doubts: reading.doubts,

@@ -17,6 +17,7 @@ pub data Use {
   searched: List<Blank>,  // as in reader.Finding
   loops: List<Int>,       // likewise
   appends: Bool,          // likewise
+  is_optional: Bool,      // likewise
   sieve: Sieve,           // the tests that its name has passed
   finders: List<Size>,    // the searches that its blanks come from
   files: List<Size>,
@@ -269,6 +270,7 @@ fn collect_uses(
         searched: access.searched,
         loops: access.loops,
         appends: access.appends,
+        is_optional: access.is_optional,
         sieve: access.sieve,
         finders: access.searches.map(
           search => searches.position((script, search)) else panic("the search was just added")

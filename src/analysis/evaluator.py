@@ -37,7 +37,7 @@ def trace_scripts(given, places, wary):
     sources = Sources({source.name: source.code for source in given})
     for source in given:
         script = source.name
-        new_trace = partial(Trace, places, script in wary)
+        new_trace = partial(Trace, places, set(source.optional_lines), script in wary)
         trace = follow(script, sources, new_trace(source.home or ""))
         if source.home is None and trace.climbs_out and posixpath.dirname(script):
             trace = follow(script, sources, new_trace(posixpath.dirname(script)))
@@ -47,6 +47,7 @@ def trace_scripts(given, places, wary):
                 ahead = follow(script, sources, new_trace(trace.home, looks_ahead=True))
                 changes.report_new_names(trace, ahead)
                 trace.expects |= ahead.expects
+                trace.read_lines |= ahead.read_lines
         except Exception as error:
             found = [], [], []
             trace.doubt(BUG.format(error))

@@ -14,14 +14,27 @@ from .sieves import EVERYTHING
 from .values import Kind, symbols, text
 
 
+def adds_nothing(access, earlier):
+    """Whether each name that gets to an access has got to an earlier one, if there is one."""
+    if not earlier or not access.wrong <= earlier.wrong:
+        return False
+    return sieves.any_known([earlier.known, access.known]) == sieves.any_known([earlier.known] * 2)
+
+
 def merged(accesses):
-    """A name that's used in two branches is one access, for the names that get to either."""
+    """A name that's used in two branches is one access, for the names that get to either.
+
+    An optional read mustn't stand for one that isn't, nor add to what that one needs.
+    """
     kept = {}
     for access in accesses:
-        first = kept.setdefault((access.is_write, access.path), access)
+        if access.is_optional and adds_nothing(access, kept.get((False, access.path, False))):
+            continue
+        key = access.is_write, access.path, access.is_optional
+        first = kept.setdefault(key, access)
         known = sieves.any_known([first.known, access.known])
         wrong, appends = first.wrong | access.wrong, first.appends or access.appends
-        kept[access.is_write, access.path] = replace(first, known=known, wrong=wrong, appends=appends)
+        kept[key] = replace(first, known=known, wrong=wrong, appends=appends)
     return list(kept.values())
 
 

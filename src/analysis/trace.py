@@ -15,6 +15,7 @@ class Access:
     wrong: set  # Searches, each with a sieve for the names that would have been cut wrongly. See endings.py.
     loops: tuple  # A number for each loop that it's in, apart from those over a list that's written out.
     appends: bool  # Whether it's a write that keeps what's in the file, and makes one if there's none.
+    is_optional: bool  # Whether it's a read that's stated to do without its files.
     # The rest is worked out once the script has been followed.
     sought: dict = None  # The paths that each search behind it looked for.
     sieve: frozenset = sieves.EVERYTHING  # The tests that its own name has passed.
@@ -25,9 +26,11 @@ class Access:
 
 
 class Trace:
-    def __init__(self, places, is_wary, home, looks_ahead=False):
+    def __init__(self, places, optional_lines, is_wary, home, looks_ahead=False):
         self.places = places  # The folder that each old path stands for.
         self.expects = set()  # The old paths that it uses.
+        self.optional_lines = optional_lines
+        self.read_lines = set()
         self.is_wary = is_wary
         self.home = home  # The folder that the script is run from, which is empty for the top.
         self.looks_ahead = looks_ahead  # See changes.py.
@@ -89,6 +92,9 @@ class Trace:
             return
         verb = "writes a file" if is_write else "reads a file"
         names = options(self.locate(name, verb))
+        is_optional = not is_write and self.line in self.optional_lines
+        if not is_write:
+            self.read_lines.add(self.line)
         for option in map(as_text, names):
             absolute, (known, wrong) = untested(option), sieves.without_assumptions(known_of(option))
             path, _ = paths.from_top(absolute)
@@ -96,8 +102,9 @@ class Trace:
             if not "".join(path.fixed).strip("/.") and not any(map(sieves.is_choosy, known.values())):
                 self.doubt(f"{verb} whose name can't be worked out")
             elif is_write or not is_fresh:
-                access = Access(is_write, self.line, absolute, known, wrong, self.loops, appends and not is_fresh)
-                [self.accesses[is_write, path]] = ties.merged([self.accesses.get((is_write, path), access), access])
+                access = Access(is_write, self.line, absolute, known, wrong, self.loops, appends and not is_fresh, is_optional)
+                key = is_write, path, is_optional
+                [self.accesses[key]] = ties.merged([self.accesses.get(key, access), access])
             if is_write and replaces and len(names) == 1:
                 self.just_written[-1].add(path)
 
