@@ -245,11 +245,11 @@ fn jobs_among(survey: Survey, writes: [Size], forms: [Pattern]) -> List<Job> {
   }
 
   claim every job in result {
-    writes.has(job.write) and any form in forms { survey.writes[job.write].may_be(form) }
+    writes.has(job.write) and any form in forms { survey.writes[job.write].may_make(form) }
   }
 
   writes.filter_map(write => {
-    wanted = forms.filter(form => survey.writes[write].may_be(form))
+    wanted = forms.filter(form => survey.writes[write].may_make(form))
     if wanted.is_empty() { none } else { Job { write, wanted } }
   })
 }

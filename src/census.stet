@@ -134,21 +134,22 @@ pub fn Census.add(edit self, survey: Survey, reading: Size, files: [List<Pattern
 
 // The same, for the files in a search's reach.
 pub fn Census.add_search(edit self, survey: Survey, finder: Size, files: [List<Pattern>]) {
-  outputs = survey.writes_by_script[@script].map(write => survey.writes[write].pattern)
+  outputs = survey.writes_by_script[@script].map(write => survey.writes[write])
   @note(survey, :finder(finder), survey.finders[finder].search.found_among(files), outputs)
 }
 
-// `outputs` has the patterns of any results that are still among the files.
+// `outputs` has the writes of any results that are still among the files.
 fn Census.note(
   edit self,
   survey: Survey,
   consumer: Consumer,
   files: [List<Pattern>],
-  outputs: [Pattern],
+  outputs: [Use],
 ) {
   pattern = consumer.pattern(survey)
-  fuller = (@reads.map(other => survey.reads[other].pattern) + outputs).filter(
-    other => other.fixed_size() > pattern.fixed_size() and overlap.is_possible(other, pattern)
+  fuller = (@reads.map(other => survey.reads[other]) + outputs).filter(
+    other => other.pattern.fixed_size() > pattern.fixed_size()
+      and overlap.is_possible(other.pattern, pattern)
   )
 
   var found = Set<Candidates>()
@@ -158,8 +159,10 @@ fn Census.note(
     // If a script reads {hole}.csv and {hole}_depth.csv, then BH1_depth.csv is BH1's, and there's
     // no borehole called BH1_depth.
     for other in fuller {
-      shared = @blanks.filter(blank => pattern.has(blank) and other.has(blank))
-      owners = names.flat_map(name => overlap.values(shared, other, name))
+      shared = @blanks.filter(blank => pattern.has(blank) and other.pattern.has(blank))
+      owners = names
+        .filter(name => not other.is_barred_from(name))
+        .flat_map(name => overlap.values(shared, other.pattern, name))
       if not owners.is_empty() { candidates.retain(each => owners.has(only(each, shared))) }
     }
 

@@ -1,4 +1,5 @@
 // What the user states about the folder, which its scripts can't show.
+import ./patterns { Pattern }
 import ./reader { Place }
 import ./scripts { Script }
 
@@ -7,6 +8,7 @@ type Fact =
   | path(old_path: Text, folder: Text)
   | runs_from(script: Text, folder: Text)
   | retired(script: Text)
+  | original(file: Text)
   | optional(script: Text, line: Size)
 
 // The facts with no trace of their order, or of how often each was stated.
@@ -14,6 +16,7 @@ pub data Facts {
   places: Map<Text, Text> = Map(),  // the folder that each old path stands for
   homes: Map<Text, Text> = Map(),   // by script
   retired: Set<Text> = Set(),
+  originals: Set<Text> = Set(),
   optional_lines: Map<Text, Set<Size>> = Map(),  // by script
 }
 
@@ -34,8 +37,8 @@ pub type Statement {
 
 data Wrong { reason: Text }
 
-const usage = "expected `path OLD = FOLDER`, `runs-from SCRIPT = FOLDER`, `retired SCRIPT`"
-  + " or `optional SCRIPT:LINE`"
+const usage = "expected `path OLD = FOLDER`, `runs-from SCRIPT = FOLDER`, `retired SCRIPT`,"
+  + " `original FILE` or `optional SCRIPT:LINE`"
 
 // The parts of a name, with no . or empty part, and with each .. and the folder before it gone.
 fn parts_of(name: Str) -> List<Text> {
@@ -99,6 +102,7 @@ fn parse_fact(line: Str) -> Fact {
       :runs_from(inside(script), inside(folder))
     }
     "retired" => :retired(inside(rest))
+    "original" => :original(inside(rest))
     "optional" => {
       (script, some(digits)) = rest.cut_last(':') else fail Wrong { reason: usage }
       number = digits.trim().parse_digits(10) else fail Wrong { reason: usage }
@@ -124,6 +128,7 @@ fn Facts.add(edit self, fact: Fact) {
     :path(old_path, folder) => add_folder(edit @places, old_path, folder)
     :runs_from(script, folder) => add_folder(edit @homes, script, folder)
     :retired(script) => { @retired.add(script) }
+    :original(file) => { @originals.add(file) }
     :optional(script, line) => { @optional_lines.get_or_insert(script, Set()).add(line) }
   }
 }
@@ -155,12 +160,30 @@ fn script_named(all: [Script], name: Str) -> read Script {
     else fail Wrong { reason: "the folder has no script called {shown(name)}" }
 }
 
-fn Fact.check(self, all: [Script]) {
+fn check_original(file: Str, all: [Script], retired: Set<Text>) {
+  name = file.char_list()
+  if file.is_empty() or not all.any(script => script.may_read(name)) {
+    fail Wrong { reason: "no script has a read that fits {shown(file)}" }
+  }
+
+  exact = Pattern.exact(name)
+  for script in all {
+    if retired.has(script.name) { continue }
+    for access in script.accesses {
+      if access.direction is :writes and access.pattern == exact {
+        fail Wrong { reason: "{file} is no original, since {script.name}:{access.line} writes it" }
+      }
+    }
+  }
+}
+
+fn Fact.check(self, all: [Script], retired: Set<Text>) {
   match self {
     :path(old_path, _) => if not all.any(script => script.expects.has(old_path)) {
       fail Wrong { reason: "no script uses {old_path}" }
     }
     :runs_from(script, _) | :retired(script) => _ = script_named(all, script)
+    :original(file) => check_original(file, all, retired)
     :optional(script, line) => if not script_named(all, script).read_lines.has(line) {
       fail Wrong { reason: "{script} has no read on line {line}" }
     }
@@ -171,7 +194,7 @@ fn Fact.check(self, all: [Script]) {
 pub fn Statement.check(self, all: [Script]) {
   for (line, fact) in @lines {
     if @refusal is some(refusal) and refusal.line < line { break }
-    fact.check(all) catch e { fail Refusal { line, reason: e.reason } }
+    fact.check(all, @facts.retired) catch e { fail Refusal { line, reason: e.reason } }
   }
 
   if @refusal is some(refusal) { fail copy refusal }

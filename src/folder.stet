@@ -96,7 +96,7 @@ pub fn load(top: Path, stated: Statement) -> Survey {
   var all = scripts.analyze(sources, files, stated.facts) + unread
   stated.check(all)
   all.retain(script => not stated.facts.retired.has(script.name))
-  links.add_doubts(edit all)
+  links.add_doubts(edit all, stated.facts.originals)
   strays.add_doubts(edit all, stated.facts.sorted_places(), files)
-  Survey.new(all.sorted_by(script => script.name[..]), files)
+  Survey.new(all.sorted_by(script => script.name[..]), files, stated.facts.originals.keys())
 }

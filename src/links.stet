@@ -36,7 +36,8 @@ fn aliases(twins: [List<Text>], listing: Listing, all: [Script]) -> Map<Text, Te
   others
 }
 
-pub fn Links.add_doubts(self, edit all: List<Script>) {
+// No script writes one of the stated `originals`.
+pub fn Links.add_doubts(self, edit all: List<Script>, originals: Set<Text>) {
   listing = Listing.new(@twins.flat_map(names => names))
   others = aliases(@twins, listing, all)
 
@@ -49,7 +50,7 @@ pub fn Links.add_doubts(self, edit all: List<Script>) {
 
     for write in script.accesses.filter(access => access.direction is :writes) {
       names = listing.matching(write.pattern).map(file => listing.names[file])
-      name = names.first_where(each => others.has(each)) else continue
+      name = names.first_where(each => others.has(each) and not originals.has(each)) else continue
       message = "may write {name}, which a link makes the same file as {others[name]}"
       script.doubts.push(Doubt { line: write.line, message })
     }

@@ -86,6 +86,12 @@ pub spec fn Listing.offers(self, file: Size, pattern: Pattern, sieve: Sieve) -> 
   file < @names.size and pattern.has_name(@spelling(file)) and sieve.lets_through(@spelling(file))
 }
 
+pub fn Listing.spellings_of(self, files: [Size]) -> List<List<Char>> {
+  claim result.size == files.size and every at, file in files { result[at] == @spelling(file) }
+
+  files.map(file => @spellings[file])
+}
+
 // Each of the files, with its name as its one form.
 pub fn Listing.named(self, files: [Size]) -> List<List<Pattern>> {
   files.map(file => [Pattern.exact(@spellings[file])])

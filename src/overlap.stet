@@ -518,6 +518,25 @@ pub fn narrow(input: Pattern, output: Pattern, wanted: Pattern) -> List<Pattern>
   named
 }
 
+// Whether a script's pattern `to` is sure to have one of the names, when its pattern `from` has one
+// of those of `form`.
+pub fn leads_only_to(from: Pattern, form: Pattern, to: Pattern, names: [List<Char>]) -> Bool {
+  claim every name: List<Char> {
+    every given: List<Char> {
+      if result
+          and form.has_name(given)
+          and not is_left_out(from, form, given)
+          and go_together(to, name, from, given) {
+        names.has(name)
+      }
+    }
+  }
+
+  if names.is_empty() or to.has_inner_ending() { return false }
+  forms = narrow(to, from, form) else return false
+  forms.all(each => each.exact_name() is some(name) and names.has(name))
+}
+
 // No script's blank has this name.
 const divider = Piece.blank(Blank { name: "#", alphabet: :name, extent: :one })
 

@@ -287,6 +287,14 @@ pub spec fn Pattern.has_loose_ending(self) -> Bool {
   }
 }
 
+// Whether a blank for an ending is anywhere but last.
+pub fn Pattern.has_inner_ending(self) -> Bool {
+  claim if @has_loose_ending() { result }
+
+  @pieces.find_where(piece => piece is :blank(blank) and blank.extent is :ending) is some(at)
+    and at < @pieces.size - 1
+}
+
 // Whether it has a dot after its folders, and something before that dot. As in Python, a dot that
 // starts a name doesn't start its ending.
 pub fn Pattern.has_dot(self) -> Bool {

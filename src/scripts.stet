@@ -39,6 +39,14 @@ pub fn Script.seen_before(self, turn: Size) -> List<Pattern> {
   reads.map(access => copy access.pattern) + @accesses[turn].searches.map(search => search.reach())
 }
 
+// Whether the name fits one of its reads, or a search for files.
+pub fn Script.may_read(self, name: [Char]) -> Bool {
+  @searches.any(search => search.takes_file(name)) or @accesses.any(access => {
+    (access.direction is :reads and access.pattern.fits(name) and access.sieve.passes(name))
+      or access.searches.any(search => search.takes_file(name))
+  })
+}
+
 // Puts it among the others, by its line.
 pub fn Script.add_doubt(edit self, line: Size, message: Text) {
   at = @doubts.find_where(doubt => doubt.line is some(other) and other > line)

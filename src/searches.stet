@@ -31,6 +31,11 @@ pub fn Search.reach(self) -> Pattern {
   if @finds is :files | :numbers { @pattern } else { below(@pattern.pieces + [:fixed('/')]) }
 }
 
+// Whether it would find a file with this name. To find the file's folder isn't to find the file.
+pub fn Search.takes_file(self, name: [Char]) -> Bool {
+  @finds is :files | :folders_or_else_files and @pattern.fits(name) and @sieve.passes(name)
+}
+
 // The same search, for either files or folders. If it finds nothing yet, that goes by what other
 // scripts would put there.
 pub fn Search.settled(self, listing: Listing, may_be_written: fn(Pattern) -> Bool) -> Search {

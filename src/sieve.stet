@@ -12,8 +12,11 @@ fn Test.subject(self, name: [Char]) -> [Char] {
   if @has_folders { name } else { base_of(name) }
 }
 
-// A name gets through if it passes all the tests of any one way.
-pub data Sieve { ways: List<List<Test>> = [[]] }
+// A name gets through if it passes all the tests of any one way, and isn't barred.
+pub data Sieve {
+  ways: List<List<Test>> = [[]],
+  barred: List<List<Char>> = [],  // for a write, the stated originals that it would otherwise fit
+}
 
 spec fn Test.is_passed_by(self, base: [Char]) -> Bool {
   if @ignores_case {
@@ -24,7 +27,7 @@ spec fn Test.is_passed_by(self, base: [Char]) -> Bool {
 }
 
 pub spec fn Sieve.lets_through(self, name: [Char]) -> Bool {
-  any way in @ways {
+  not @barred.has(name) and any way in @ways {
     every each in way { each.is_passed_by(each.subject(name)) }
   }
 }
@@ -34,7 +37,7 @@ pub fn Sieve.skips_nothing(self) -> Bool {
     every name: List<Char> { @lets_through(name) }
   }
 
-  @ways.any(way => way.is_empty())
+  @barred.is_empty() and @ways.any(way => way.is_empty())
 }
 
 fn lower(char: Char) -> Char {
@@ -69,7 +72,7 @@ fn Test.passes(self, base: [Char]) -> Bool {
 pub fn Sieve.passes(self, name: [Char]) -> Bool {
   claim result == @lets_through(name)
 
-  @ways.any(way => way.all(each => each.passes(each.subject(name))))
+  not @barred.has(name) and @ways.any(way => way.all(each => each.passes(each.subject(name))))
 }
 
 // Whether the blank may stand for whatever text the pieces do.
@@ -146,6 +149,7 @@ pub fn Sieve.may_pass(self, pattern: Pattern) -> Bool {
   }
 
   if @skips_nothing() { return true }
+  if pattern.exact_name() is some(name) and @barred.has(name) { return false }
   base = pattern.base_name()
   @ways.any(way => way.all(each => {
     if each.has_folders { return each.may_pass(pattern) }

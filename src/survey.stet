@@ -52,6 +52,7 @@ pub data Conflict { first: Size, second: Size }
 pub type Survey {
   pub readonly scripts: List<Script>,
   pub readonly listing: Listing,
+  pub readonly stated: Listing,  // the files that are stated to be originals, even if they're gone
   pub readonly reads: List<Use>,
   pub readonly writes: List<Use>,
   pub readonly finders: List<Finder>,
@@ -99,6 +100,9 @@ pub type Survey {
     every write in finder.fillers { write < @writes.size }
   }
 
+  // **No script makes a stated original.**
+  claim every write in @writes { bars_all(write.pattern, write.sieve, @stated) }
+
   // Each file has just the writes that match it.
   claim are_writers(@writers, @writes, @listing)
 
@@ -136,6 +140,22 @@ pub fn Use.may_be(self, form: Pattern) -> Bool {
   }
 
   overlap.is_possible(@pattern, form) and @sieve.may_pass(form)
+}
+
+// Whether the only names that a write shares with a pattern are stated originals.
+pub fn Use.is_barred_from(self, form: Pattern) -> Bool {
+  overlap.leads_only_to(@pattern, form, @pattern, @sieve.barred)
+}
+
+// Whether a write may make a file with one of a pattern's names.
+pub fn Use.may_make(self, form: Pattern) -> Bool {
+  claim every name: List<Char> {
+    if @admits(name) and form.has_name(name) and not overlap.is_left_out(@pattern, form, name) {
+      result
+    }
+  }
+
+  @may_be(form) and not @is_barred_from(form)
 }
 
 // Whether they're in different scripts, and one name will do for both.
@@ -232,16 +252,40 @@ fn find_producers(reading: Use, writes: [Use]) -> List<Size> {
   producers
 }
 
-spec fn is_among(access: Access, script: Int, uses: [Use]) -> Bool {
-  any use in uses {
-    use.script == script and use.pattern == access.pattern and use.sieve == access.sieve
+// Whether it's the access's own sieve, except that a write's bars the stated originals.
+spec fn is_sieve_of(sieve: Sieve, access: Access, stated: Listing) -> Bool {
+  if access.direction is :reads { return sieve == access.sieve }
+  sieve.ways == access.sieve.ways and every name in sieve.barred {
+    access.sieve.barred.has(name)
+      or any file in 0..stated.names.size { name == stated.spelling(file) }
   }
 }
 
-spec fn are_all_among(all: [Script], direction: Direction, uses: [Use]) -> Bool {
+spec fn bars_all(pattern: Pattern, sieve: Sieve, stated: Listing) -> Bool {
+  every file: Size { not stated.offers(file, pattern, sieve) }
+}
+
+fn sieve_for(access: Access, stated: Listing) -> Sieve {
+  claim is_sieve_of(result, access, stated)
+  claim access.direction is :reads or bars_all(access.pattern, result, stated)
+
+  if access.direction is :reads { return access.sieve }
+  fitting = stated.spellings_of(stated.matching_through(access.pattern, access.sieve))
+  Sieve { ..access.sieve, barred: access.sieve.barred + fitting }
+}
+
+spec fn is_among(access: Access, script: Int, uses: [Use], stated: Listing) -> Bool {
+  any use in uses {
+    use.script == script
+      and use.pattern == access.pattern
+      and is_sieve_of(use.sieve, access, stated)
+  }
+}
+
+spec fn are_all_among(all: [Script], direction: Direction, uses: [Use], stated: Listing) -> Bool {
   every script, each in all {
     every access in each.accesses {
-      if access.direction == direction { is_among(access, script, uses) }
+      if access.direction == direction { is_among(access, script, uses, stated) }
     }
   }
 }
@@ -251,16 +295,19 @@ fn collect_uses(
   all: [Script],
   direction: Direction,
   listing: Listing,
+  stated: Listing,
   edit searches: Set<(Size, Search)>,
 ) -> List<Use> {
   claim every use in result { has_its_files(use, listing) }
-  claim are_all_among(all, direction, result)
+  claim are_all_among(all, direction, result, stated)
+  claim direction is :reads or every use in result { bars_all(use.pattern, use.sieve, stated) }
 
   var found = List<Use>()
   for script, each in all {
     for turn, access in each.accesses {
       if access.direction != direction { continue }
       searches.extend(access.searches.map(search => (script, search)))
+      sieve = sieve_for(access, stated)
       found.push(Use {
         script,
         turn,
@@ -271,11 +318,11 @@ fn collect_uses(
         loops: access.loops,
         appends: access.appends,
         is_optional: access.is_optional,
-        sieve: access.sieve,
         finders: access.searches.map(
           search => searches.position((script, search)) else panic("the search was just added")
         ),
-        files: listing.matching_through(access.pattern, access.sieve),
+        files: listing.matching_through(access.pattern, sieve),
+        sieve,
       })
     }
   }
@@ -386,16 +433,17 @@ fn find_shared_blanks(names: [Pattern]) -> List<Blank> {
   shared.into_list()
 }
 
-pub fn Survey.new(take all: List<Script>, files: [Text]) -> Survey {
+pub fn Survey.new(take all: List<Script>, files: [Text], originals: [Text] = []) -> Survey {
   // No read, write or file is lost on the way in.
-  claim are_all_among(old all, :reads, result.reads)
-    and are_all_among(old all, :writes, result.writes)
+  claim are_all_among(old all, :reads, result.reads, result.stated)
+    and are_all_among(old all, :writes, result.writes, result.stated)
   claim result.scripts == old all and is_permutation(result.listing.names, files)
+  claim is_permutation(result.stated.names, originals)
 
-  listing = Listing.new(files)
+  (listing, stated) = (Listing.new(files), Listing.new(originals))
   var sought = Set<(Size, Search)>()
-  reads = collect_uses(all, :reads, listing, edit sought)
-  writes = collect_uses(all, :writes, listing, edit sought)
+  reads = collect_uses(all, :reads, listing, stated, edit sought)
+  writes = collect_uses(all, :writes, listing, stated, edit sought)
   for script, each in all { sought.extend(each.searches.map(search => (script, search))) }
   finders = sought.map(((script, search)) => Finder.new(script, search, listing, all, writes))
 
@@ -418,6 +466,7 @@ pub fn Survey.new(take all: List<Script>, files: [Text]) -> Survey {
     scripts: all,
     writers: find_writers(writes, listing),
     listing,
+    stated,
     reads,
     writes,
     finders,
@@ -602,9 +651,11 @@ pub fn Survey.supplies_itself(self, reading: Use, forms: [Pattern]) -> Bool {
   @writes_by_script[reading.script].any(position => {
     write = @writes[position]
     if may_read_back(write, reading) {
-      forms.any(form => overlap.is_possible(write.pattern, form))
+      forms.any(form => overlap.is_possible(write.pattern, form) and not write.is_barred_from(form))
     } else {
-      forms.any(form => @is_from_earlier_turn(write, reading, form))
+      forms.any(
+        form => @is_from_earlier_turn(write, reading, form) and not write.is_barred_from(form)
+      )
     }
   })
 }
@@ -637,7 +688,7 @@ pub spec fn Survey.lacks_original(self, need: Need) -> Bool {
 pub fn Survey.may_be_supplied(self, need: Need) -> Bool {
   reading = @reads[need.reading]
   reading.is_outside
-    or @producers[need.reading].any(write => need.forms.any(form => @writes[write].may_be(form)))
+    or @producers[need.reading].any(write => need.forms.any(form => @writes[write].may_make(form)))
     or @supplies_itself(reading, need.forms)
 }
 
@@ -659,9 +710,16 @@ pub fn Survey.unclaimed(self) -> List<Text> {
 // A name that both of a conflict's writes may have, if one is known. It's a real file if possible.
 pub fn Survey.example(self, conflict: Conflict) -> Text? {
   (first, second) = (@writes[conflict.first], @writes[conflict.second])
+
+  // To state that a file is an original doesn't change a conflict.
+  var files = first.sieve.barred
+    .filter(name => second.sieve.barred.has(name))
+    .flat_map(name => @listing.matching(Pattern.exact(name)))
   if first.files.first_where(file => @writers[file].has(conflict.second)) is some(file) {
-    return @listing.names[file]
+    files.push(file)
   }
+
+  if files.min() is some(file) { return @listing.names[file] }
 
   :example(name) = overlap.between(first.pattern, second.pattern) else return none
   name
