@@ -4,7 +4,7 @@ part proofs/tracing
 import ./census { Candidates, Census, names_for }
 import ./overlap
 import ./patterns { Pattern }
-import ./survey { Feed, Need, Survey, Use, share_a_file }
+import ./survey { Feed, Need, Survey, Unfound, Use, share_a_file }
 
 // With more forms than this, a read is taken whole, which can only add to what's needed.
 const max_forms = 64
@@ -14,6 +14,7 @@ pub data Ancestry {
   originals: Set<Size> = Set(),
   outside: List<Need> = [],  // originals that aren't in the folder, so can't be checked
   missing: List<Need> = [],
+  unfound: List<Unfound> = [],
 }
 
 // A write's file, and a file that its script reads with the same texts for its blanks.
@@ -311,11 +312,18 @@ fn Search.make(edit self, survey: Survey, job: Job, is_part: Bool = false) {
 }
 
 // Does the jobs that fill what a job's script lists, as if it opened the files that it finds.
+// Any that's a stated original is an input instead.
 fn Search.fill_listings(edit self, survey: Survey, job: Job) {
   claim @grows_from(survey, old self)
 
   for position in survey.finders_by_script[survey.writes[job.write].script] {
     finder = survey.finders[position]
+    if not finder.originals.names.is_empty() {
+      (there, gone) = survey.sought_originals(finder, job.reach(survey, position))
+      @found.originals.extend(there)
+      @found.unfound.extend(gone)
+    }
+
     writes = finder.fillers.filter(write => {
       not @ignored.has(Feed { write, consumer: :finder(position) })
         and finder.search.may_notice(survey.writes[write].pattern)
@@ -387,13 +395,13 @@ fn Ancestry.settle(edit self, survey: Survey, need: Need, files: [Size], has_job
   proved require if survey.may_be_supplied(need) returns false { not has_jobs }
   claim @settles(survey, need) and @writes == old @writes
   claim every file in old @originals { @originals.has(file) }
-  claim @missing == old @missing
-    or (@missing == old @missing + [need] and survey.lacks_original(need))
+  claim only_adds(survey, old @missing, @missing)
 
   reading = survey.reads[need.reading]
   originals = files.filter(file => survey.is_original(file, reading))
   prove every file: Size { originals.has(file) == survey.meets(file, need) }
   @originals.extend(originals)
+  @missing.append(survey.lost_originals(need))
 
   if has_jobs or not originals.is_empty() or survey.supplies_itself(reading, need.forms) { return }
 

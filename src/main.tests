@@ -1620,3 +1620,50 @@ test "an original has to fit a read, and no exact write that's still run" with s
       == CommandResult { exit_code: 0 }
   })
 }
+
+fn missing_in(outcome: CommandResult) -> Text {
+  (outcome.stdout.cut_text("Missing inputs:\n").1 else "").cut_text("\n\n").0.trim()
+}
+
+test "a stated original that's gone is missed by a read or a search that needs it" with scenarios {
+  by_read = "por/plugs.csv, which a.py:2 reads"
+  (code, line) = each(
+    (`for f in glob.glob("por/*.csv"): open(f)`, by_read),
+    (`open("por/" + input() + ".csv")`, by_read),
+    (`for f in os.listdir("por"): open("por/" + f[:-4] + ".csv")`, by_read),
+    (`for f in os.listdir("clean"): open("por/" + f[:-4] + ".csv")`, ""),
+    (`for f in os.listdir("all"): open("por/" + f[:-4] + ".csv")`, by_read),
+    (`print(os.listdir("por"))`, "por/plugs.csv, which a.py looks for"),
+  )
+
+  files = [
+    ("porosity.py", porosity_code),
+    ("a.py", "import glob, os\n{code}\nopen('out', 'w')"[..]),
+    ("all/plugs.txt", ""),
+    ("clean/BH1.csv", ""),
+    ("por/BH1.csv", ""),
+  ]
+
+  with_lab(files, () => {
+    for command in ["check lab", "rebuild lab out"] {
+      expect missing_in(run_with("original por/plugs.csv", command)) == line
+    }
+
+    write_file("lab/por/plugs.csv", "")
+    outcome = run_with("original por/plugs.csv", "rebuild lab out")
+    expect outcome.exit_code == 0
+      and outcome.stdout.starts_with("Original inputs:\n  clean/BH1.csv\n  por/plugs.csv\n\n")
+  })
+}
+
+test "a stated original that's gone may be optional, and doesn't hold up another borehole"
+    with scenarios {
+  code = "import os\nfor f in os.listdir('por'): open('por/' + f); open('plots/' + f, 'w')"
+  with_lab([("a.py", code), ("por/A", "")], () => {
+    expect run_with("original por/B", "rebuild lab plots/A").exit_code == 0
+    expect missing_in(run_with("original por/B", "rebuild lab plots/B"))
+      == "por/B, which a.py:2 reads"
+    outcome = run_with("original por/B\noptional a.py:2", "check lab")
+    expect outcome.exit_code == 0 and outcome.stdout.ends_with("  por/B, which a.py:2 reads\n")
+  })
+}

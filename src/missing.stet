@@ -1,7 +1,7 @@
 // Decides what's listed under "Missing inputs".
 import ./census { Borehole, Census }
 import ./listing { Listing }
-import ./survey { Need, Survey }
+import ./survey { Need, Survey, Unfound }
 import ./patterns { Pattern }
 
 // A script's boreholes, going by the files that are there now.
@@ -66,6 +66,7 @@ pub fn in_folder(survey: Survey) -> List<Need> {
   for position, reading in survey.reads {
     whole = Need { reading: position, forms: [reading.pattern] }
     if survey.is_missing(whole) { needs.push(whole) }
+    needs.append(survey.lost_originals(whole))
   }
 
   spec bare = needs
@@ -78,6 +79,25 @@ pub fn in_folder(survey: Survey) -> List<Need> {
   }
 
   needs.sorted_by(need => need.reading)
+}
+
+// The stated originals that are gone, for each search that would find them.
+pub fn unfound_in_folder(survey: Survey) -> List<Unfound> {
+  survey.finders.flat_map(finder => survey.sought_originals(finder, [finder.search.pattern]).1)
+}
+
+// Those that the script's own reads don't tell of already, in order.
+pub fn still_untold(survey: Survey, unfound: [Unfound], listed: [Need]) -> List<Unfound> {
+  if unfound.is_empty() { return [] }
+
+  names = Listing.new(Set.of(unfound.map(each => each.name)).keys())
+  told = Set.of(
+    listed.flat_map(need => need.forms
+      .flat_map(form => names.matching(form))
+      .map(at => Unfound { script: survey.reads[need.reading].script, name: names.names[at] }))
+  )
+
+  Set.of(unfound).difference(told).keys().sorted_by(each => (each.script, each.name[..]))
 }
 
 // Whether the form is the name of a file that's there. If it leaves just the ending open, that has

@@ -6,7 +6,7 @@ import ./order { Link }
 import ./plan { Plan }
 import ./reader { Doubt }
 import ./scripts { Script }
-import ./survey { Conflict, Feed, Need, Survey, Use, may_meet }
+import ./survey { Conflict, Feed, Need, Survey, Unfound, Use, may_meet }
 
 fn doubt_line(script: Script, doubt: Doubt) -> Text {
   if doubt.line is some(line) {
@@ -101,7 +101,7 @@ pub fn check(survey: Survey) -> Report {
 
   absent = survey.writes.filter(write => write.files.is_empty() and not write.is_outside)
 
-  listed = to_list(survey, missing.in_folder(survey))
+  listed = to_list(survey, missing.in_folder(survey), missing.unfound_in_folder(survey))
 
   var report = Report.new()
   add_conflicts(edit report, survey, survey.conflicts)
@@ -140,7 +140,7 @@ fn need_lines(survey: Survey, needs: [Need]) -> List<Text> {
 }
 
 // The needs that get a line, sorted by whether their reads can do without their files.
-data Listed { required: List<Need>, optional: List<Need> }
+data Listed { required: List<Need>, optional: List<Need>, unfound: List<Unfound> }
 
 spec fn Listed.tells_of(self, survey: Survey, needs: [Need]) -> Bool {
   missing.tell_of(survey, @required + @optional, needs)
@@ -152,20 +152,28 @@ spec fn Listed.tells_of(self, survey: Survey, needs: [Need]) -> Bool {
     }
 }
 
-fn to_list(survey: Survey, needs: [Need]) -> Listed {
+fn to_list(survey: Survey, needs: [Need], unfound: [Unfound]) -> Listed {
   claim result.tells_of(survey, needs)
 
   all = missing.by_read(survey, needs, need => names_of(need))
   Listed {
     required: all.filter(need => not survey.reads[need.reading].is_optional),
     optional: all.filter(need => survey.reads[need.reading].is_optional),
+    unfound: missing.still_untold(survey, unfound, all),
   }
+}
+
+fn Listed.missing_lines(self, survey: Survey) -> List<Text> {
+  claim every need in @required { result.has(need_line(survey, need)) }
+
+  need_lines(survey, @required)
+    + @unfound.map(each => "{each.name}, which {survey.scripts[each.script].name} looks for")
 }
 
 const optional_title = "Optional inputs that aren't there"
 
 spec fn flags_required(report: Report, survey: Survey, listed: Listed) -> Bool {
-  report.shows("Missing inputs", need_lines(survey, listed.required))
+  report.shows("Missing inputs", listed.missing_lines(survey))
     and every need in listed.required { report.flags("Missing inputs", need_line(survey, need)) }
 }
 
@@ -182,7 +190,7 @@ fn add_missing(edit report: Report, survey: Survey, listed: Listed) {
   claim flags_required(report, survey, listed)
   claim (old report).parts.is_prefix_of(report.parts)
 
-  report.add_problems("Missing inputs", need_lines(survey, listed.required))
+  report.add_problems("Missing inputs", listed.missing_lines(survey))
 }
 
 fn add_optional(edit report: Report, survey: Survey, listed: Listed) {
@@ -306,7 +314,7 @@ pub fn rebuild(survey: Survey, name: Str, assume_no_feedback: Bool) -> Report {
   claim if succeeds { flags_doubts(result, survey.scripts) }
 
   chosen = plan_for(survey, name, assume_no_feedback)
-  listed = to_list(survey, chosen.ancestry.missing)
+  listed = to_list(survey, chosen.ancestry.missing, chosen.ancestry.unfound)
 
   var report = Report.new()
   match chosen.ordering {

@@ -29,7 +29,8 @@ pub data Finder {
   script: Size,
   search: Search,
   files: Set<Size>,
-  rows: Listing,  // what it finds in place of files, if it's a range
+  rows: Listing,       // what it finds in place of files, if it's a range
+  originals: Listing,  // the stated originals that it finds, or would if they were there
   producers: List<Size>,
   fillers: List<Size>,  // those of the producers that may give it a new name to find
 }
@@ -44,6 +45,9 @@ pub data Feed { write: Size, consumer: Consumer }
 pub data Need { reading: Size, forms: List<Pattern> }
 
 pub fn Need.is_one_name(self) -> Bool { @forms.size == 1 and @forms[0].is_exact() }
+
+// A stated original that's gone, and that one of a script's searches would have found.
+pub data Unfound { script: Size, name: Text }
 
 // Two writes, by their positions.
 pub data Conflict { first: Size, second: Size }
@@ -334,6 +338,7 @@ fn Finder.new(
   script: Size,
   unsettled: Search,
   listing: Listing,
+  stated: Listing,
   all: [Script],
   writes: [Use],
 ) -> Finder {
@@ -356,7 +361,8 @@ fn Finder.new(
   }
 
   fillers = find_fillers(all, writes, script, search)
-  Finder { script, rows: Listing.new(search.rows), search, files, producers, fillers }
+  originals = Listing.new(stated.names.filter(name => search.takes_file(name.char_list())))
+  Finder { script, rows: Listing.new(search.rows), search, files, originals, producers, fillers }
 }
 
 // Those of a range's rows that have one of these forms, each with its name as its one form.
@@ -445,7 +451,8 @@ pub fn Survey.new(take all: List<Script>, files: [Text], originals: [Text] = [])
   reads = collect_uses(all, :reads, listing, stated, edit sought)
   writes = collect_uses(all, :writes, listing, stated, edit sought)
   for script, each in all { sought.extend(each.searches.map(search => (script, search))) }
-  finders = sought.map(((script, search)) => Finder.new(script, search, listing, all, writes))
+  finders =
+    sought.map(((script, search)) => Finder.new(script, search, listing, stated, all, writes))
 
   reads_by_script = by_script(all.size, reads.map(reading => reading.script))
   finders_by_script = by_script(all.size, sought.map(((script, _)) => script))
@@ -624,6 +631,51 @@ pub fn Survey.originals_for(self, need: Need) -> List<Size> {
 
   reading = @reads[need.reading]
   @files_of(reading, need.forms).filter(file => @is_original(file, reading))
+}
+
+// Whether a read would open the file if it was there. It wouldn't if all its blanks come from
+// ranges, or from searches for other names. Those say which files it needs.
+pub fn Survey.would_open(self, reading: Use, name: [Char]) -> Bool {
+  reading.pattern.blanks().any(blank => {
+    finders = @finding(@finders_by_script[reading.script], blank).map(each => @finders[each].search)
+    openers = @reads_by_script[reading.script]
+      .map(each => @reads[each])
+      .filter(other => other.searched.has(blank))
+    (finders.is_empty() and openers.is_empty())
+      or finders.any(search => search.reach().fits(name))
+      or openers.any(other => other.pattern.fits(name))
+  })
+}
+
+// A need for each stated original that's gone, and that a need with blanks calls for.
+pub fn Survey.lost_originals(self, need: Need) -> List<Need> {
+  claim every lost in result { @lacks_original(lost) }
+
+  reading = @reads[need.reading]
+  need.forms
+    .filter(form => not form.is_exact())
+    .flat_map(form => @stated.spellings_of(@stated.matching_through(form, reading.sieve)))
+    .filter(
+      name => @listing.matching(Pattern.exact(name)).is_empty() and @would_open(reading, name)
+    )
+    .map(name => Need { reading: need.reading, forms: [Pattern.exact(name)] })
+}
+
+// The stated originals that a search looks for in these forms: the files, and those that are gone.
+pub fn Survey.sought_originals(
+  self,
+  finder: Finder,
+  forms: [Pattern],
+) -> (List<Size>, List<Unfound>) {
+  var files = List<Size>(), gone = List<Unfound>()
+  for at in forms.flat_map(form => finder.originals.matching(form)) {
+    name = finder.originals.names[at]
+    there = @listing.matching(Pattern.exact(name.char_list()))
+    if there.is_empty() { gone.push(Unfound { script: finder.script, name }) }
+    files.extend(there)
+  }
+
+  (files, gone)
 }
 
 // Those of the files in a search's reach that have one of these forms.
