@@ -4,6 +4,7 @@ part proofs/tracing
 import ./census { Candidates, Census, names_for }
 import ./overlap
 import ./patterns { Pattern }
+import ./sparing { Spared }
 import ./survey { Feed, Need, Survey, Unfound, Use, share_a_file }
 
 // With more forms than this, a read is taken whole, which can only add to what's needed.
@@ -68,11 +69,14 @@ spec fn is_chain(survey: Survey, ignored: Set<Feed>, result_name: [Char], chain:
     }
 }
 
-// Whether it has each original that meets the need, and has it as missing if nothing could. A file
-// that's asked for by name, and that nothing may write first, is an input whatever it looks like.
+// Whether it has each original that the need calls for, and has it as missing if nothing could meet
+// it. A file that's asked for by name, and that nothing may write first, is an input whatever it
+// looks like.
 pub spec fn Ancestry.settles(self, survey: Survey, need: Need) -> Bool {
   (every file: Size {
-    if survey.meets(file, need) { @originals.has(file) }
+    if survey.meets(file, need) and not need.spared.has(survey.listing.spelling(file)) {
+      @originals.has(file)
+    }
   })
     and (if survey.is_missing(need) returns true {
       @missing.has(need) and every file: Size {
@@ -89,7 +93,7 @@ spec fn Ancestry.accounts_for(self, survey: Survey, ignored: Set<Feed>, step: St
       if may_give(survey, ignored, write, step.reading, step.name) { @writes.has(write) }
     })
     and any need: Need {
-      need.reading == step.reading and has_name(need.forms, step.name) and @settles(survey, need)
+      need.reading == step.reading and calls_for(need, step.name) and @settles(survey, need)
     }
 }
 
@@ -112,16 +116,18 @@ pub spec fn Ancestry.is_complete(
   }
 }
 
-// A write, and the names that are wanted of it.
-data Job { write: Size, wanted: List<Pattern> }
+// A write, and the names that are wanted of it, apart from those that are spared.
+data Job { write: Size, wanted: List<Pattern>, spared: List<List<Char>> = [] }
 
 pub type Search {
   pub readonly found: Ancestry = Ancestry {},
   assumed: Set<Feed>,  // those that the user says never happen
   ignored: Set<Feed>,  // those too, and once there's an order, any from a script that isn't in it
   seen: Set<Need> = Set(),
-  listed: Set<(Size, List<Pattern>)> = Set(),  // each search that's been filled, and for what
-  trail: Set<Size> = Set(),                    // the scripts between here and the result
+  // each search that's been filled, for what, and with what spared
+  listed: Set<(Size, List<Pattern>, List<List<Char>>)> = Set(),
+  spared: Spared = Spared {},
+  trail: Set<Size> = Set(),  // the scripts between here and the result
   pub readonly has_met_circle: Bool = false,
   reads_met: Set<Size> = Set(),                   // in the order in which they were first met
   steps: List<Size> = [],                         // the scripts to run, in order, once that's known
@@ -155,19 +161,26 @@ fn narrowed(input: Pattern, output: Pattern, wanted: [Pattern]) -> List<Pattern>
   forms.keys()
 }
 
-fn Job.need(self, survey: Survey, reading: Size) -> Need {
+fn Job.need(self, survey: Survey, reading: Size, edit spared: Spared) -> Need {
   claim result.reading == reading
   claim every step: Step {
     if step.write == @write
         and step.reading == reading
-        and has_name(@wanted, step.made)
+        and @wants(step.made)
         and step.is_real(survey) {
-      has_name(result.forms, step.name)
+      calls_for(result, step.name)
     }
   }
 
-  forms = narrowed(survey.reads[reading].pattern, survey.writes[@write].pattern, @wanted)
-  Need { reading, forms }
+  (input, output) = (survey.reads[reading].pattern, survey.writes[@write].pattern)
+  forms = narrowed(input, output, @wanted)
+  names = sparing.inputs_of(survey, @spared, output, input, survey.producers[reading])
+  Need { reading, forms, spared: spared.agree(:reading(reading), forms, names) }
+}
+
+// Whether all that one of its script's patterns leads to in this form is spared.
+fn Job.spares(self, survey: Survey, pattern: Pattern, form: Pattern) -> Bool {
+  overlap.leads_only_to(pattern, form, survey.writes[@write].pattern, @spared)
 }
 
 // Whether the names that are wanted come from found files that a test keeps from one of the reads,
@@ -208,6 +221,21 @@ fn Job.reach(self, survey: Survey, finder: Size) -> List<Pattern> {
   narrowed(survey.finders[finder].search.reach(), survey.writes[@write].pattern, @wanted)
 }
 
+// The names in those forms that are spared.
+fn Job.spared_in_reach(
+  self,
+  survey: Survey,
+  finder: Size,
+  forms: [Pattern],
+  edit spared: Spared,
+) -> List<List<Char>> {
+  if @spared.is_empty() { return [] }
+
+  (own, output) = (survey.finders[finder], survey.writes[@write].pattern)
+  names = sparing.inputs_of(survey, @spared, output, own.search.reach(), own.producers)
+  spared.agree(:finder(finder), forms, names)
+}
+
 fn Job.is_found_by(self, survey: Survey, finder: Size) -> Bool {
   files = survey.in_reach(finder, @reach(survey, finder))
   survey.finders[finder].search.finds_any(survey.listing, files)
@@ -217,8 +245,8 @@ fn Job.is_found_by(self, survey: Survey, finder: Size) -> Bool {
 fn Search.jobs_for(self, survey: Survey, need: Need) -> List<Job> {
   claim every name: List<Char> {
     every write: Size {
-      if has_name(need.forms, name) and may_give(survey, @ignored, write, need.reading, name) {
-        any job in result { job.write == write and has_name(job.wanted, name) }
+      if calls_for(need, name) and may_give(survey, @ignored, write, need.reading, name) {
+        any job in result { job.write == write and job.wants(name) }
       }
     }
   }
@@ -230,17 +258,18 @@ fn Search.jobs_for(self, survey: Survey, need: Need) -> List<Job> {
     consumer: :reading(need.reading),
   }))
 
-  jobs_among(survey, writes, need.forms)
+  jobs_among(survey, writes, need.forms, need.spared)
 }
 
-fn jobs_among(survey: Survey, writes: [Size], forms: [Pattern]) -> List<Job> {
+fn jobs_among(survey: Survey, writes: [Size], forms: [Pattern], spared: [List<Char>]) -> List<Job> {
   claim every write in writes {
     every name: List<Char> {
       if write < survey.writes.size
           and survey.writes[write].admits(name)
           and has_name(forms, name)
+          and not spared.has(name)
           and not patterns.is_only_an_ending(name) {
-        any job in result { job.write == write and has_name(job.wanted, name) }
+        any job in result { job.write == write and job.wants(name) }
       }
     }
   }
@@ -250,8 +279,14 @@ fn jobs_among(survey: Survey, writes: [Size], forms: [Pattern]) -> List<Job> {
   }
 
   writes.filter_map(write => {
-    wanted = forms.filter(form => survey.writes[write].may_make(form))
-    if wanted.is_empty() { none } else { Job { write, wanted } }
+    output = survey.writes[write]
+    wanted = forms.filter(form => {
+      output.may_make(form)
+        and not overlap.leads_only_to(output.pattern, form, output.pattern, spared)
+    })
+
+    if wanted.is_empty() { return none }
+    Job { write, wanted, spared: sparing.outputs_of(output, wanted, spared) }
   })
 }
 
@@ -275,14 +310,14 @@ fn Search.make(edit self, survey: Survey, job: Job, is_part: Bool = false) {
     invariant every step: Step {
       if step.write == job.write
           and reads[..at].has(step.reading)
-          and has_name(job.wanted, step.made)
+          and job.wants(step.made)
           and step.is_real(survey) {
         @asks_for(step.reading, step.name)
       }
     }
 
     if job.skips(survey, reading) { continue }
-    need = job.need(survey, reading)
+    need = job.need(survey, reading, edit @spared)
     is_checked = is_part and need.forms == [survey.reads[reading].pattern]
     if not is_checked and need.forms.any(form => not form.is_exact()) { has_blank_left = true }
     spec before = self
@@ -318,30 +353,27 @@ fn Search.fill_listings(edit self, survey: Survey, job: Job) {
 
   for position in survey.finders_by_script[survey.writes[job.write].script] {
     finder = survey.finders[position]
-    if not finder.originals.names.is_empty() {
-      (there, gone) = survey.sought_originals(finder, job.reach(survey, position))
-      @found.originals.extend(there)
-      @found.unfound.extend(gone)
-    }
-
     writes = finder.fillers.filter(write => {
       not @ignored.has(Feed { write, consumer: :finder(position) })
         and finder.search.may_notice(survey.writes[write].pattern)
     })
 
-    if writes.is_empty() { continue }
-
-    forms = job.reach(survey, position)
-    if @listed.has((position, forms)) { continue }
+    if writes.is_empty() and finder.originals.names.is_empty() { continue }
 
     spec before = self
-    @listed.add((position, forms))
+    forms = job.reach(survey, position)
+    spared = job.spared_in_reach(survey, position, forms, edit @spared)
+    if not @listed.add((position, forms, spared)) { continue }
+
+    (there, gone) = survey.sought_originals(finder, forms, spared)
+    @found.originals.extend(there)
+    @found.unfound.extend(gone)
     spec noted = self
     files = survey.in_reach(position, forms).filter(file => {
       finder.search.may_notice(Pattern.exact(survey.listing.names[file].char_list()))
     })
 
-    @make_all(survey, jobs_among(survey, writes, forms), files)
+    @make_all(survey, jobs_among(survey, writes, forms, spared), files)
     proof { growing(survey, before, noted, self) }
   }
 }
@@ -375,7 +407,10 @@ fn Search.make_again(edit self, survey: Survey, job: Job, files: [Size]) {
 
   if job.wanted.size == 1 and job.wanted[0].is_exact() { return }
   for file in files {
-    if not survey.writers[file].has(job.write) { continue }
+    if not survey.writers[file].has(job.write) or survey.listing.is_among(file, job.spared) {
+      continue
+    }
+
     name = Pattern.exact(survey.listing.names[file].char_list())
     spec before = self
     @make(survey, Job { write: job.write, wanted: [name] }, is_part: true)
@@ -400,7 +435,7 @@ fn Ancestry.settle(edit self, survey: Survey, need: Need, files: [Size], has_job
   reading = survey.reads[need.reading]
   originals = files.filter(file => survey.is_original(file, reading))
   prove every file: Size { originals.has(file) == survey.meets(file, need) }
-  @originals.extend(originals)
+  @originals.extend(originals.filter(file => not survey.listing.is_among(file, need.spared)))
   @missing.append(survey.lost_originals(need))
 
   if has_jobs or not originals.is_empty() or survey.supplies_itself(reading, need.forms) { return }
@@ -448,9 +483,10 @@ fn Search.files_in_reach(edit self, survey: Survey, job: Job, finder: Size) -> L
   earlier = @steps.first_items(@steps.find(survey.writes[job.write].script) else 0)
   writes =
     survey.finders[finder].producers.filter(write => earlier.has(survey.writes[write].script))
+  spared = job.spared_in_reach(survey, finder, forms, edit @spared)
   survey.listing.named(survey.in_reach(finder, forms))
     + survey.finders[finder].rows_among(forms)
-    + @made_by(survey, jobs_among(survey, writes, forms))
+    + @made_by(survey, jobs_among(survey, writes, forms, spared))
 }
 
 fn Search.made_by(edit self, survey: Survey, jobs: [Job]) -> List<List<Pattern>> {
@@ -462,7 +498,8 @@ fn Search.made_by(edit self, survey: Survey, jobs: [Job]) -> List<List<Pattern>>
     output = survey.writes[job.write].pattern
     files.push([output])  // Its fixed text may name a borehole.
     for candidates in @boreholes[job] {
-      files.push(overlapping(names_for(output, candidates), job.wanted))
+      names = names_for(output, candidates).filter(name => not job.spares(survey, output, name))
+      files.push(overlapping(names, job.wanted))
     }
   }
 
@@ -482,7 +519,7 @@ fn Search.check_boreholes(edit self, survey: Survey, job: Job) {
   blanks = write.pattern.blanks()
 
   var census = Census.new(survey, write.script, also: blanks)
-  needs = Map.of(census.reads, reading => (reading, job.need(survey, reading)))
+  needs = Map.of(census.reads, reading => (reading, job.need(survey, reading, edit @spared)))
   for reading, need in needs { census.add(survey, reading, @files_for(survey, need)) }
   for finder in copy census.finders {
     census.add_search(survey, finder, @files_in_reach(survey, job, finder))
@@ -494,6 +531,7 @@ fn Search.check_boreholes(edit self, survey: Survey, job: Job) {
   for gap in census.gaps(survey, counted) {
     if job.leaves_to_twin(survey, gap.reading) { continue }
     forms = overlapping(gap.forms.map(form => form.filled(tied)), needs[gap.reading].forms)
+    if forms.all(form => job.spares(survey, survey.reads[gap.reading].pattern, form)) { continue }
     @supply(survey, Need { reading: gap.reading, forms })
   }
 
@@ -503,7 +541,7 @@ fn Search.check_boreholes(edit self, survey: Survey, job: Job) {
 fn jobs_for_result(survey: Survey, name: List<Char>) -> List<Job> {
   claim every write in 0..survey.writes.size {
     if survey.writes[write].admits(name) {
-      any job in result { job.write == write and has_name(job.wanted, name) }
+      any job in result { job.write == write and job.wants(name) }
     }
   }
 

@@ -86,6 +86,12 @@ pub spec fn Listing.offers(self, file: Size, pattern: Pattern, sieve: Sieve) -> 
   file < @names.size and pattern.has_name(@spelling(file)) and sieve.lets_through(@spelling(file))
 }
 
+pub fn Listing.is_among(self, file: Size, names: [List<Char>]) -> Bool {
+  claim result == names.has(@spelling(file))
+
+  names.has(@spellings[file])
+}
+
 pub fn Listing.spellings_of(self, files: [Size]) -> List<List<Char>> {
   claim result.size == files.size and every at, file in files { result[at] == @spelling(file) }
 

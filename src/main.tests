@@ -1667,3 +1667,66 @@ test "a stated original that's gone may be optional, and doesn't hold up another
     expect outcome.exit_code == 0 and outcome.stdout.ends_with("  por/B, which a.py:2 reads\n")
   })
 }
+
+test "nothing is needed for making a stated original, however far back" with scenarios {
+  loop_line = each(
+    "for h in sys.argv:",
+    "for h in [os.path.basename(f)[:-4] for f in glob.glob('clean/*.csv')]:",
+    "for h in [os.path.splitext(f)[0] for f in os.listdir('clean')]:",
+  )
+
+  code = """
+    import glob, os, sys
+    {loop_line}
+        open(f'clean/\{h}.csv'); open(f'depth/\{h}.txt'); open(f'por/\{h}.csv', 'w')
+    """
+
+  files = [
+    (
+      "clean.py",
+      `h = input(); open(f"raw/{h}.las"); open(f"logs/{h}/{input()}"); open(f"clean/{h}.csv", "w")`,
+    ),
+    ("fix.py", "open('by_hand.txt'); open('clean/BH3.csv', 'w')"),
+    ("porosity.py", code[..]),
+    ("report.py", report_code),
+    ("depth/BH1.txt", ""),
+    ("logs/BH1/a", ""),
+    ("por/BH2.csv", ""),
+    ("por/BH3.csv", ""),
+    ("raw/BH1.las", ""),
+    (each("raw/BH2.las", "logs/BH2/a", "clean/BH2.csv", "depth/BH2.txt"), ""),
+  ]
+
+  stated = "original por/BH2.csv\noriginal por/BH3.csv"
+  with_lab(files, () => {
+    expect run_with(stated, "rebuild lab report.txt") == printed(0, """
+      Original inputs:
+        depth/BH1.txt
+        logs/BH1/a
+        por/BH2.csv
+        por/BH3.csv
+        raw/BH1.las
+
+      Scripts to run, in order:
+        1. clean.py
+        2. porosity.py
+        3. report.py
+      """)
+  })
+}
+
+test "a stated original's would-be input is still needed for anything else" with scenarios {
+  files = [
+    ("porosity.py", porosity_code),
+    ("report.py", "{report_code}\nopen('count.txt')"[..]),
+    ("count.py", "import glob\nfor f in glob.glob('clean/*'): open(f)\nopen('count.txt', 'w')"),
+    ("clean/BH1.csv", ""),
+    ("clean/BH2.csv", ""),
+    ("por/BH2.csv", ""),
+  ]
+
+  with_lab(files, () => {
+    expect run_with("original por/BH2.csv", "rebuild lab report.txt").stdout
+      .starts_with("Original inputs:\n  clean/BH1.csv\n  clean/BH2.csv\n  por/BH2.csv\n\n")
+  })
+}

@@ -83,7 +83,7 @@ pub fn in_folder(survey: Survey) -> List<Need> {
 
 // The stated originals that are gone, for each search that would find them.
 pub fn unfound_in_folder(survey: Survey) -> List<Unfound> {
-  survey.finders.flat_map(finder => survey.sought_originals(finder, [finder.search.pattern]).1)
+  survey.finders.flat_map(finder => survey.sought_originals(finder, [finder.search.pattern], []).1)
 }
 
 // Those that the script's own reads don't tell of already, in order.

@@ -21,7 +21,7 @@ fn access(direction: reader.Direction, name: Str) -> Access {
 }
 
 // The scripts are listed last stage first, so that the order can't be right by luck.
-fn World.survey(self) -> Survey {
+fn World.survey(self, more_files: [Text] = [], stated: [Text] = []) -> Survey {
   var all = List<Script>()
   for stage in reverse 1..4 {
     reads = @inputs_of(stage).map(input => {
@@ -38,7 +38,8 @@ fn World.survey(self) -> Survey {
     all.push(Script { name: "{stage}", accesses: reads + [write], doubts: [] })
   }
 
-  Survey.new(all, Set.of(@raw).keys().map(hole => "0/{hole.name}/{hole.name}.csv") + ["0/a/b.csv"])
+  raw = Set.of(@raw).keys().map(hole => "0/{hole.name}/{hole.name}.csv")
+  Survey.new(all, raw + ["0/a/b.csv"] + more_files, stated)
 }
 
 data Expected { stages: Set<Int> = Set(), originals: Set<Text> = Set(), is_complete: Bool = true }
@@ -80,6 +81,68 @@ test "a plan has the same inputs and scripts as the model" (world: World, hole: 
   expect Set.of(chosen.ancestry.originals.keys().map(file => surveyed.listing.names[file]))
     == expected.originals
   expect chosen.ancestry.missing.is_empty() == expected.is_complete
+}
+
+// The same model, in which any stage's file for any hole may be stated to be an original.
+data HandMade { stage: Stage, hole: Hole, is_there: Bool }
+type HandMadeFiles = List<HandMade> where it.size <= 6
+
+fn hole_file(stage: Int, hole: Str) -> Text { "{stage}/{hole}/{hole}.csv" }
+
+// The hole "other" stands for all that have no file yet.
+fn World.trace(
+  self,
+  stage: Int,
+  hole: Str,
+  stated: Set<Text>,
+  edit needed: Set<Text>,
+  edit stages: Set<Int>,
+) {
+  if stage == 0 or stated.has(hole_file(stage, hole)) {
+    needed.add(hole_file(stage, hole))
+    return
+  }
+
+  stages.add(stage)
+  for input in @inputs_of(stage) {
+    wanted: List<Text> = match input.holes {
+      :own => [hole]
+      :all => ["a", "b", "c", "other"]
+      :only(one) => [one.name]
+    }
+
+    for each in wanted { @trace(input.stage, each, stated, edit needed, edit stages) }
+  }
+}
+
+test "a stated original is an input or missing just when it's needed, and needs nothing itself" (
+  world: World,
+  hand_made: HandMadeFiles,
+  hole: Hole,
+) {
+  stated = Set.of(hand_made.map(each => hole_file(each.stage, each.hole.name)))
+  there = hand_made.filter(each => each.is_there and each.stage > 0)
+  surveyed = world.survey(
+    Set.of(there.map(each => hole_file(each.stage, each.hole.name))).keys(),
+    stated.keys(),
+  )
+
+  var needed = Set<Text>(), stages = Set<Int>()
+  world.trace(3, hole.name, stated, edit needed, edit stages)
+  if stages.is_empty() { needed.clear() }  // The result is itself an original.
+
+  chosen = for_result(surveyed, hole_file(3, hole.name), Set())
+  :ordered(positions) = chosen.ordering else panic("the stages have no circle")
+  expect Set.of(positions.map(position => 3 - position)) == stages
+
+  files = Set.of(surveyed.listing.names)
+  expect Set.of(chosen.ancestry.originals.map(file => surveyed.listing.names[file]))
+    == needed.intersection(files)
+
+  lost = chosen.ancestry.missing.filter(need => need.is_one_name())
+  missing = Set.of(lost.map(need => need.forms[0].text()))
+  expect missing.intersection(stated) == needed.intersection(stated).difference(files)
+  expect needed.has_all(missing)
 }
 
 // A second model, with two families of raw files, files that were made before, scripts that rewrite

@@ -42,7 +42,11 @@ pub type Consumer = reading(Size) | finder(Size)
 pub data Feed { write: Size, consumer: Consumer }
 
 // A read, narrowed to the names that are called for. A file in any one form will do.
-pub data Need { reading: Size, forms: List<Pattern> }
+pub data Need {
+  reading: Size,
+  forms: List<Pattern>,
+  spared: List<List<Char>> = [],  // names in those forms that only lead to stated originals
+}
 
 pub fn Need.is_one_name(self) -> Bool { @forms.size == 1 and @forms[0].is_exact() }
 
@@ -658,6 +662,7 @@ pub fn Survey.lost_originals(self, need: Need) -> List<Need> {
     .filter(
       name => @listing.matching(Pattern.exact(name)).is_empty() and @would_open(reading, name)
     )
+    .filter(name => not need.spared.has(name))
     .map(name => Need { reading: need.reading, forms: [Pattern.exact(name)] })
 }
 
@@ -666,10 +671,12 @@ pub fn Survey.sought_originals(
   self,
   finder: Finder,
   forms: [Pattern],
+  spared: [List<Char>],
 ) -> (List<Size>, List<Unfound>) {
   var files = List<Size>(), gone = List<Unfound>()
   for at in forms.flat_map(form => finder.originals.matching(form)) {
     name = finder.originals.names[at]
+    if spared.has(name.char_list()) { continue }
     there = @listing.matching(Pattern.exact(name.char_list()))
     if there.is_empty() { gone.push(Unfound { script: finder.script, name }) }
     files.extend(there)

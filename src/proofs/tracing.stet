@@ -6,8 +6,14 @@ spec fn has_name(forms: [Pattern], name: [Char]) -> Bool {
   any form in forms { form.has_name(name) }
 }
 
+spec fn calls_for(need: Need, name: [Char]) -> Bool {
+  has_name(need.forms, name) and not need.spared.has(name)
+}
+
+spec fn Job.wants(self, name: [Char]) -> Bool { has_name(@wanted, name) and not @spared.has(name) }
+
 spec fn Search.asks_for(self, reading: Size, name: [Char]) -> Bool {
-  any need in @seen { need.reading == reading and has_name(need.forms, name) }
+  any need in @seen { need.reading == reading and calls_for(need, name) }
 }
 
 // Whether the write is needed, and all that goes into one of its files has been asked for.
@@ -24,7 +30,7 @@ spec fn Search.has_followed(self, survey: Survey, write: Size, made: List<Char>)
 spec fn Search.has_made(self, survey: Survey, job: Job) -> Bool {
   opaque
   every made: List<Char> {
-    if has_name(job.wanted, made) { @has_followed(survey, job.write, made) }
+    if job.wants(made) { @has_followed(survey, job.write, made) }
   }
 }
 
@@ -33,7 +39,7 @@ spec fn Search.has_traced(self, survey: Survey, need: Need) -> Bool {
   opaque
   every name: List<Char> {
     every write: Size {
-      if has_name(need.forms, name) and may_give(survey, @ignored, write, need.reading, name) {
+      if calls_for(need, name) and may_give(survey, @ignored, write, need.reading, name) {
         @has_followed(survey, write, name)
       }
     }
@@ -129,7 +135,7 @@ proof fn following_a_chain(search: Search, survey: Survey, result_name: [Char], 
     following_a_chain(search, survey, result_name, chain[..chain.size - 1])
     prove may_give(survey, search.ignored, last.write, earlier.reading, earlier.name)
     prove every need in search.seen {
-      if need.reading == earlier.reading and has_name(need.forms, earlier.name) {
+      if need.reading == earlier.reading and calls_for(need, earlier.name) {
         search.has_followed(survey, last.write, last.made)
       }
     } by {
@@ -188,8 +194,8 @@ proof fn supplying(
   require last.grows_from(survey, settled), every job in jobs { last.has_made(survey, job) }
   require every name: List<Char> {
     every write: Size {
-      if has_name(need.forms, name) and may_give(survey, first.ignored, write, need.reading, name) {
-        any job in jobs { job.write == write and has_name(job.wanted, name) }
+      if calls_for(need, name) and may_give(survey, first.ignored, write, need.reading, name) {
+        any job in jobs { job.write == write and job.wants(name) }
       }
     }
   }
@@ -199,7 +205,7 @@ proof fn supplying(
   unfold last.grows_from(survey, settled)
   prove every job in jobs {
     every made: List<Char> {
-      if has_name(job.wanted, made) { last.has_followed(survey, job.write, made) }
+      if job.wants(made) { last.has_followed(survey, job.write, made) }
     }
   } by {
     unfold last.has_made(survey, job)
@@ -208,7 +214,7 @@ proof fn supplying(
   prove last.ignored == first.ignored
   prove every name: List<Char> {
     every write: Size {
-      if has_name(need.forms, name) and may_give(survey, first.ignored, write, need.reading, name) {
+      if calls_for(need, name) and may_give(survey, first.ignored, write, need.reading, name) {
         last.has_followed(survey, write, name)
       }
     }
