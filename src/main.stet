@@ -28,7 +28,7 @@ data Rebuild {
 }
 
 Rebuild is cli.Cli
-Options is cli.Cli { command as "COMMAND" }
+Options is cli.Cli { facts as "--facts FILE", command as "COMMAND" }
 
 // Spells a result's name as the folder's listing would.
 fn tidy(name: Str) -> Text {

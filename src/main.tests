@@ -1,4 +1,5 @@
 // These tests run the real main, and the real Python, on a simulated machine.
+import random
 import server/scenarios { CommandResult, run_command, write_file }
 
 // Runs a test's commands with these files in the folder lab.
@@ -1728,5 +1729,61 @@ test "a stated original's would-be input is still needed for anything else" with
   with_lab(files, () => {
     expect run_with("original por/BH2.csv", "rebuild lab report.txt").stdout
       .starts_with("Original inputs:\n  clean/BH1.csv\n  clean/BH2.csv\n  por/BH2.csv\n\n")
+  })
+}
+
+// Each of these is only accepted, or only has its effect, along with some of the others.
+const linked_facts: [Str] = [
+  "path D:/cores = .",
+  "path D:/cores/out = por",
+  "runs-from bin/report.py = bin",
+  "retired old.py",
+  "original por/plugs.csv",
+  "original por/gone.csv",
+  "original por/lost.csv",
+  "optional porosity.py:3",
+]
+
+test "neither the order of the facts nor a repeat changes an answer" (seed: u8) with scenarios {
+  code = """
+    h = input()
+    open(f'D:/cores/clean/\{h}.csv')
+    open(f'D:/cores/xrf/\{h}.txt')
+    open(f'D:/cores/out/\{h}.csv', 'w')
+    """
+
+  files = [
+    ("porosity.py", code),
+    ("old.py", "open('por/plugs.csv', 'w')"),
+    ("bin/report.py", "import glob\nfor f in glob.glob('../por/*'): open(f)\nopen('report', 'w')"),
+    ("clean/BH1.csv", ""),
+    ("por/plugs.csv", ""),
+  ]
+
+  var rng = random.new(seed), lines = linked_facts.map(line => Text(line))
+  lines.push(linked_facts[rng.below(linked_facts.size)])
+  rng.shuffle(edit lines)
+
+  with_lab(files, () => {
+    expect run_with(lines.join("\n"), "rebuild lab bin/report") == printed(1, """
+      Original inputs:
+        clean/BH1.csv
+        por/plugs.csv
+
+      Scripts to run, in order:
+        1. porosity.py (expects D:/cores) (expects D:/cores/out)
+        2. bin/report.py (run from bin)
+
+      Missing inputs:
+        por/gone.csv, which bin/report.py:2 reads
+        por/lost.csv, which bin/report.py:2 reads
+
+      Optional inputs that aren't there:
+        xrf/\{h}.txt, which porosity.py:3 reads
+      """)
+
+    for command in ["scan lab", "check lab"] {
+      expect run_with(lines.join("\n"), command) == run_with(linked_facts.join("\n"), command)
+    }
   })
 }

@@ -27,6 +27,12 @@ grep -qxF '  100. c_00.py' out
 [ "$(grep -c '^  raw/' out)" = 10000 ]
 grep -qxF '  201. total.py' out
 
+# A thousand of the files at the end of one chain were made by hand, so their raw files aren't needed.
+seq -f 'original b/99/BH%04g.csv' 0 999 > facts
+"$PROGRAM" rebuild lab total --facts facts > out
+[ "$(grep -c '^  raw/' out)" = 9000 ]
+[ "$(grep -c '^  b/99/' out)" = 1000 ]
+
 # Two of 5,000 depth files are lost, and the boreholes that need them come down a chain of 100.
 mkdir lab/depth
 (cd lab/depth && seq -f 'BH%04g.txt' 0 4999 | xargs touch && rm BH0007.txt BH4321.txt)

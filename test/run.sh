@@ -89,3 +89,18 @@ expect_exit 1 scan odd
 expect_line '  writes a.csv (line 1, 0 files)'
 expect_line '  reads \ud800 (line 1, 0 files)'
 for script in binary dangling pipe; do grep -q "^  $script.py can't be" out; done
+
+# The facts may be anywhere, and their option may come first.
+mkdir "my facts" && echo 'retired writes.py' > "my facts/lab.txt" && cp "my facts/lab.txt" lab/
+for facts in "my facts/lab.txt" "$PWD/my facts/lab.txt" lab/lab.txt; do
+  expect_exit 0 rebuild lab ran --facts "$facts"
+  expect_line '  1. imports.py'
+  expect_exit 0 --facts "$facts" check lab
+done
+expect_exit 2 scan odd --facts "my facts/lab.txt"
+expect_line 'lineage: my facts/lab.txt:1: the folder has no script called writes.py'
+expect_exit 2 scan odd --facts "my facts"
+
+# A script that can't be read may be retired.
+printf 'retired %s.py\n' binary dangling pipe > facts
+expect_exit 0 scan odd --facts facts
