@@ -116,6 +116,28 @@ pub spec fn Ancestry.is_complete(
   }
 }
 
+// **A stated original is an input wherever the result is made from it,** whatever writes it fits.
+pub proof fn having_stated_originals(
+  found: Ancestry,
+  survey: Survey,
+  ignored: Set<Feed>,
+  result_name: [Char],
+  chain: [Step],
+  file: Size,
+  stated: Size,
+) {
+  require found.is_complete(survey, ignored, result_name),
+    is_chain(survey, ignored, result_name, chain)
+
+  spec last = chain[chain.size - 1]
+
+  require file < survey.listing.names.size and survey.listing.spelling(file) == last.name
+  require stated < survey.stated.names.size and survey.stated.spelling(stated) == last.name
+  require survey.reads.get(last.reading) is some(reading) and reading.admits(last.name)
+
+  claim found.originals.has(file)
+}
+
 // A write, and the names that are wanted of it, apart from those that are spared.
 data Job { write: Size, wanted: List<Pattern>, spared: List<List<Char>> = [] }
 
@@ -352,6 +374,8 @@ fn Search.fill_listings(edit self, survey: Survey, job: Job) {
   claim @grows_from(survey, old self)
 
   for position in survey.finders_by_script[survey.writes[job.write].script] {
+    invariant @grows_from(survey, old self)
+
     finder = survey.finders[position]
     writes = finder.fillers.filter(write => {
       not @ignored.has(Feed { write, consumer: :finder(position) })
@@ -363,18 +387,28 @@ fn Search.fill_listings(edit self, survey: Survey, job: Job) {
     spec before = self
     forms = job.reach(survey, position)
     spared = job.spared_in_reach(survey, position, forms, edit @spared)
-    if not @listed.add((position, forms, spared)) { continue }
+    is_new = @listed.add((position, forms, spared))
+    proof {
+      seeing_nothing_new(survey, before, self)
+      growing(survey, old self, before, self)
+    }
+
+    if not is_new { continue }
 
     (there, gone) = survey.sought_originals(finder, forms, spared)
     @found.originals.extend(there)
     @found.unfound.extend(gone)
     spec noted = self
+    proof seeing_nothing_new(survey, before, noted)
     files = survey.in_reach(position, forms).filter(file => {
       finder.search.may_notice(Pattern.exact(survey.listing.names[file].char_list()))
     })
 
     @make_all(survey, jobs_among(survey, writes, forms, spared), files)
-    proof { growing(survey, before, noted, self) }
+    proof {
+      growing(survey, before, noted, self)
+      growing(survey, old self, before, self)
+    }
   }
 }
 

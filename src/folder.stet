@@ -70,6 +70,15 @@ fn sort_out(top: Path, entries: [io.WalkEntry]) -> (List<Text>, Links) {
 }
 
 pub fn load(top: Path, stated: Statement) -> Survey {
+  // **No report has a retired script,** since each is made from the survey alone.
+  claim if succeeds {
+    every script in result.scripts { not stated.facts.retired.has(script.name) }
+  }
+
+  claim if succeeds {
+    every name in stated.facts.originals { result.stated.names.has(name) }
+  }
+
   entries = io
     .walk(top, enter: below => not is_skipped(below))
     .filter(entry => entry.stat.kind is not :folder)

@@ -346,6 +346,12 @@ fn Finder.new(
   all: [Script],
   writes: [Use],
 ) -> Finder {
+  claim every write in 0..writes.size {
+    if may_fill(all, writes[write], result.script, result.search) { result.fillers.has(write) }
+  }
+
+  claim every write in result.fillers { write < writes.size }
+
   search = unsettled.settled(
     listing,
     reach => writes.any(write => write.script != script and write.may_be(reach)),
