@@ -374,8 +374,6 @@ fn Search.fill_listings(edit self, survey: Survey, job: Job) {
   claim @grows_from(survey, old self)
 
   for position in survey.finders_by_script[survey.writes[job.write].script] {
-    invariant @grows_from(survey, old self)
-
     finder = survey.finders[position]
     writes = finder.fillers.filter(write => {
       not @ignored.has(Feed { write, consumer: :finder(position) })
@@ -399,16 +397,12 @@ fn Search.fill_listings(edit self, survey: Survey, job: Job) {
     @found.originals.extend(there)
     @found.unfound.extend(gone)
     spec noted = self
-    proof seeing_nothing_new(survey, before, noted)
     files = survey.in_reach(position, forms).filter(file => {
       finder.search.may_notice(Pattern.exact(survey.listing.names[file].char_list()))
     })
 
     @make_all(survey, jobs_among(survey, writes, forms, spared), files)
-    proof {
-      growing(survey, before, noted, self)
-      growing(survey, old self, before, self)
-    }
+    proof { growing(survey, before, noted, self) }
   }
 }
 

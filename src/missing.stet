@@ -64,6 +64,12 @@ pub fn in_folder(survey: Survey) -> List<Need> {
 
   var needs = List<Need>()
   for position, reading in survey.reads {
+    invariant every done, use in survey.reads[..position] {
+      if survey.is_missing(Need { reading: done, forms: [use.pattern] }) {
+        needs.has(Need { reading: done, forms: [use.pattern] })
+      }
+    }
+
     whole = Need { reading: position, forms: [reading.pattern] }
     if survey.is_missing(whole) { needs.push(whole) }
     needs.append(survey.lost_originals(whole))
