@@ -1327,6 +1327,11 @@ test "a name that may be under an old path is reported, if that may hide a link"
     ),
     (`open(f"D:/cores{input()}/a.csv")`, ""),
     (`open(f"D:/{input()}/b.csv")`, ""),
+    (`open(f"{input()}/a.csv")`, ""),
+    (
+      `open(f"{input()}/cores/a.csv")`,
+      `b.py:1 uses {input/}cores/a.csv, which may be under D:/cores`,
+    ),
     (
       `import glob; print(glob.glob("D:/*/*.csv"))`,
       `b.py uses D:/{*}/{*#2}.csv, which may be under D:/cores`,

@@ -49,9 +49,7 @@ fn Name.stray_forms(self, script: Script, place: Place, places: [Place]) -> List
   start = with_slash(place.old_path).pieces
   moved = places.filter(each => script.expects.has(each.old_path))
   ([copy @pattern].list() + moved.filter_map(each => old_name(each, @pattern))).filter(form => {
-    not form.fixed_start().is_empty()
-      and not form.pieces.starts_with(start)
-      and overlap.is_possible(form, searches.below(start))
+    not form.pieces.starts_with(start) and overlap.is_possible(form, searches.below(start))
   })
 }
 
