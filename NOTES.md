@@ -2,7 +2,7 @@
 
 ## Open questions
 - Does a search need a stated original that's gone? It's taken to, so a read of por/\*.csv reports por/lab_plugs.csv as missing, though the script wouldn't stop.
-- Should `check` stop asking for the files of a borehole whose result is a stated original? It still asks, since the script may stop there (rule 8). Only `rebuild` leaves them out.
+- A script may find a borehole whose result is a stated original, and stop there for want of a file. `check` still reports that file (rule 8). `rebuild` doesn't, as for any borehole that its result doesn't need. Should either change?
 
 ## Rules that must always hold
 1. When I follow a rebuilding order, no script runs before a script that makes what it reads or lists. If no such order exists, I'm told so, and am not given one.
@@ -73,3 +73,4 @@
 - A search whose files are never opened also fits a stated original, and needs it. If it's gone, the line says `which count.py looks for`.
 - A read with blanks needs each stated original that fits it, unless its boreholes come from a range, or from a search that wouldn't find that file. A read with no file at all still has just one line, with its pattern.
 - A conflict's example may be a stated original.
+- A file that only goes into stated originals isn't an input, however far back it is, and a script that only makes such files isn't in the plan.
