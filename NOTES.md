@@ -1,8 +1,8 @@
 # Notes
 
 ## Open questions
-- Does a search need a stated original that's gone? It's taken to, so a read of por/\*.csv reports por/lab_plugs.csv as missing, though the script wouldn't stop.
-- A script may find a borehole whose result is a stated original, and stop there for want of a file. `check` still reports that file (rule 8). `rebuild` doesn't, as for any borehole that its result doesn't need. Should either change?
+- The ticket for `--inputs-only` doesn't say what becomes of a plan's problems. Rules 1, 2, 4 and 5 still hold, so they go to standard error, and the exit code is 1. The inputs that are there are still printed. Should a list that may be short be withheld instead?
+- An input whose name has a line break can't be both in the list (rule 4) and on one line (rule 12). It's named on standard error instead, and the exit code is 1. Is a list with NUL between its names wanted for those?
 
 ## Rules that must always hold
 1. When I follow a rebuilding order, no script runs before a script that makes what it reads or lists. If no such order exists, I'm told so, and am not given one.
@@ -16,6 +16,7 @@
 9. No plan has a retired script.
 10. A file that I call an original is listed as an input, or as missing, whenever the result needs it.
 11. The order of accepted facts never changes an answer.
+12. With `--inputs-only`, each line on standard output is the name of one file in my folder, and no name comes twice.
 
 ## Other rules
 - A script is a file whose name ends in .py. The folders .git, .hg, .svn, .venv, .ipynb_checkpoints and \_\_pycache\_\_ are skipped, and what's in them counts as not there.
@@ -74,3 +75,8 @@
 - A read with blanks needs each stated original that fits it, unless its boreholes come from a range, or from a search that wouldn't find that file. A read with no file at all still has just one line, with its pattern.
 - A conflict's example may be a stated original.
 - A file that only goes into stated originals isn't an input, however far back it is, and a script that only makes such files isn't in the plan.
+
+### Just the inputs
+- A carriage return in a name is a line break too, since some copying tools end a line there.
+- Any other name is printed byte for byte, even to a terminal, and even if it has a tab or an escape or isn't UTF-8. Reports still show those as U+FFFD.
+- A result that isn't there, and that only a script that isn't understood may write, gives an empty list and exit code 1.
