@@ -43,6 +43,13 @@ pub fn Report.add_problems(edit self, title: Str, lines: [Text]) {
   }
 }
 
+// All of it but the sections with these titles.
+pub fn Report.without(self, titles: [Str]) -> Report {
+  Report {
+    parts: @parts.filter(part => not (part is :section(section) and titles.has(section.title))),
+  }
+}
+
 pub fn Report.has_problems(self) -> Bool {
   claim every title: Text {
     every line: Text {
@@ -87,4 +94,22 @@ pub fn Report.text(self) -> Text {
   var text = ""
   for line in @lines() { text.add(printable(line)) }
   text
+}
+
+// What a command prints. A list is for another program to read, so the report that goes with it is
+// for standard error.
+pub type Output = report(Report) | list(names: List<Text>, notes: Report)
+
+pub fn Output.has_problems(self) -> Bool {
+  match self {
+    :report(report) | :list(_, report) => report.has_problems()
+  }
+}
+
+// What goes to standard output.
+pub fn Output.bytes(self) -> List<u8> {
+  match self {
+    :report(report) => report.text().into_bytes()
+    :list(names, _) => names.flat_map(name => printable(name).into_bytes())
+  }
 }

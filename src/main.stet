@@ -1,6 +1,6 @@
 // lineage scan FOLDER [--facts FILE]
 // lineage check FOLDER [--facts FILE]
-// lineage rebuild FOLDER RESULT [--facts FILE] [--assume-no-feedback]
+// lineage rebuild FOLDER RESULT [--facts FILE] [--assume-no-feedback] [--inputs-only]
 //
 // Works out which of a folder's Python scripts produce which of its data files.
 import cli
@@ -8,7 +8,7 @@ import io
 import system
 import ./facts { Refusal, Statement }
 import ./folder
-import ./layout { Report }
+import ./layout { Output }
 import ./reports
 
 // Works out which Python scripts produce which data files, without running them.
@@ -25,6 +25,7 @@ type Command =
 
 data Rebuild {
   assume_no_feedback: Bool,  // break a circle where a script only seems to read later results
+  inputs_only: Bool,         // print just the names of the original inputs, one on each line
 }
 
 Rebuild is cli.Cli
@@ -36,25 +37,31 @@ fn tidy(name: Str) -> Text {
   start + name.split('/').filter(part => part != "" and part != ".").join("/")
 }
 
-fn run(options: Options) -> Report {
+fn run(options: Options) -> Output {
   stated = if options.facts is some(file) { Statement(io.read(file.path())) } else { Statement() }
   match options.command {
-    :scan(top) => reports.scan(folder.load(top.path(), stated))
-    :check(top) => reports.check(folder.load(top.path(), stated))
-    :rebuild(top, name, how) =>
-      reports.rebuild(folder.load(top.path(), stated), tidy(name), how.assume_no_feedback)
+    :scan(top) => :report(reports.scan(folder.load(top.path(), stated)))
+    :check(top) => :report(reports.check(folder.load(top.path(), stated)))
+    :rebuild(top, name, how) => {
+      survey = folder.load(top.path(), stated)
+      if how.inputs_only {
+        return reports.inputs_only(survey, tidy(name), how.assume_no_feedback)
+      }
+
+      :report(reports.rebuild(survey, tidy(name), how.assume_no_feedback))
+    }
   }
 }
 
 fn main() -> u8 {
-  // **A problem always shows in the exit code.** Unless output is lost, the whole report is
-  // printed.
-  claim every run(_) returned report {
-    result == 3 or (io.printed() == report.text().bytes and result == Int(report.has_problems()))
+  // **A problem always shows in the exit code.** Unless output is lost, the whole report or
+  // list is printed.
+  claim every run(_) returned output {
+    result == 3 or (io.printed() == output.bytes() and result == Int(output.has_problems()))
   }
 
   options = cli.read<Options>("lineage") catch e { return cli.report(e) }
-  report = run(options) catch e {
+  output = run(options) catch e {
     return match e {
       io.Error(error) => io.report(2, "lineage: {error}")
       Refusal(refusal) => {
@@ -70,6 +77,10 @@ fn main() -> u8 {
     }
   }
 
-  io.write_stdout(report.text()) catch e { return io.report(3, "lineage: output was lost: {e}") }
-  if report.has_problems() { 1 } else { 0 }
+  io.write_stdout(output.bytes()) catch e { return io.report(3, "lineage: output was lost: {e}") }
+  if output is :list(_, notes) and not notes.parts.is_empty() {
+    io.print_error(notes.text().trim_suffix("\n"))
+  }
+
+  if output.has_problems() { 1 } else { 0 }
 }

@@ -1,6 +1,6 @@
 // What each command prints.
 import ./feedback
-import ./layout { Report }
+import ./layout { Output, Report }
 import ./missing
 import ./order { Link }
 import ./plan { Plan }
@@ -250,17 +250,20 @@ fn step_lines(survey: Survey, scripts: [Size]) -> List<Text> {
   List.filled_by(scripts.size, at => step_line(at + 1, survey.scripts[scripts[at]]))
 }
 
+const inputs_title = "Original inputs"
+const steps_title = "Scripts to run, in order"
+
 fn add_steps(edit report: Report, survey: Survey, chosen: Plan, scripts: [Size], listed: Listed) {
   claim report.shows("Original inputs", input_lines(survey, chosen))
   claim report.shows("Scripts to run, in order", step_lines(survey, scripts))
   claim flags_required(report, survey, listed)
 
-  report.add_section("Original inputs", input_lines(survey, chosen))
+  report.add_section(inputs_title, input_lines(survey, chosen))
   report.add_section(
     "Inputs outside the folder, not checked",
     need_lines(survey, chosen.ancestry.outside),
   )
-  report.add_section("Scripts to run, in order", step_lines(survey, scripts))
+  report.add_section(steps_title, step_lines(survey, scripts))
   add_missing(edit report, survey, listed)
 
   assumed = chosen.ignored.keys().filter(feed => scripts.has(feed.consumer.script(survey)))
@@ -306,22 +309,19 @@ fn plan_for(survey: Survey, name: Str, assume_no_feedback: Bool) -> Plan {
   )
 }
 
-pub fn rebuild(survey: Survey, name: Str, assume_no_feedback: Bool) -> Report {
+fn report_on(survey: Survey, chosen: Plan) -> Report {
   claim if succeeds {
-    tells(result, survey, plan_for(survey, name, assume_no_feedback))
+    tells(result, survey, chosen) and flags_doubts(result, survey.scripts)
   }
 
-  claim if succeeds { flags_doubts(result, survey.scripts) }
-
-  chosen = plan_for(survey, name, assume_no_feedback)
   listed = to_list(survey, chosen.ancestry.missing, chosen.ancestry.unfound)
 
   var report = Report.new()
   match chosen.ordering {
     :ordered([]) => {
       is_understood = survey.scripts.all(script => script.doubts.is_empty())
-      if is_understood and not survey.listing.names.has(name) { fail UnknownResult {} }
-      report.add_remark("No script was found that writes {name}.")
+      if is_understood and not survey.listing.names.has(chosen.wanted) { fail UnknownResult {} }
+      report.add_remark("No script was found that writes {chosen.wanted}.")
     }
     :ordered(scripts) => add_steps(edit report, survey, chosen, scripts, listed)
     :stuck(scripts) => add_circle(edit report, survey, chosen, scripts)
@@ -333,4 +333,30 @@ pub fn rebuild(survey: Survey, name: Str, assume_no_feedback: Bool) -> Report {
   add_doubts(edit report, survey.scripts)
   if chosen.ordering is :ordered(_) { add_optional(edit report, survey, listed) }
   report
+}
+
+pub fn rebuild(survey: Survey, name: Str, assume_no_feedback: Bool) -> Report {
+  claim if succeeds {
+    tells(result, survey, plan_for(survey, name, assume_no_feedback))
+  }
+
+  claim if succeeds { flags_doubts(result, survey.scripts) }
+
+  report_on(survey, plan_for(survey, name, assume_no_feedback))
+}
+
+// A result that no script writes is its own original. A circle stops the search for any.
+fn originals_of(survey: Survey, chosen: Plan) -> List<Text> {
+  match chosen.ordering {
+    :ordered([]) => survey.listing.names.filter(name => name == chosen.wanted)
+    :ordered(_) => input_lines(survey, chosen)
+    :stuck(_) => []
+  }
+}
+
+// A plan's original inputs, with all that its report has to say apart from those and the steps.
+pub fn inputs_only(survey: Survey, name: Str, assume_no_feedback: Bool) -> Output {
+  chosen = plan_for(survey, name, assume_no_feedback)
+  notes = report_on(survey, chosen).without([inputs_title, steps_title])
+  :list(originals_of(survey, chosen), notes)
 }
