@@ -1,5 +1,6 @@
 // The parts of a report, and how they're printed.
 import printf
+import system
 
 pub data Section { title: Text, lines: List<Text>, is_problem: Bool }
 pub type Part = remark(Text) | section(Section)
@@ -106,10 +107,16 @@ pub fn Output.has_problems(self) -> Bool {
   }
 }
 
+// Some copying tools end a line at a carriage return too.
+pub fn has_line_break(name: Str) -> Bool { name.has('\n') or name.has('\r') }
+
+// A copying tool needs the very bytes that are on disk, whether or not they're printable.
+fn list_line(name: Str) -> List<u8> { concat([system.raw_name_bytes(name), "\n"]) }
+
 // What goes to standard output.
 pub fn Output.bytes(self) -> List<u8> {
   match self {
     :report(report) => report.text().into_bytes()
-    :list(names, _) => names.flat_map(name => printable(name).into_bytes())
+    :list(names, _) => names.flat_map(name => list_line(name))
   }
 }

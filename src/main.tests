@@ -1980,3 +1980,37 @@ test "a circle gives no list, unless the user rules out feedback" with scenarios
     )
   })
 }
+
+const gather_code = "import glob\nfor f in glob.glob('raw/*'): open(f)\nopen('all', 'w')"
+
+test "a listed name keeps the characters that a report replaces" with scenarios {
+  files = [("a.py", gather_code), ("raw/a\tb", ""), ("raw/a\u{1b}b", ""), ("raw/a\u{200f}b ", "")]
+  with_lab(files, () => {
+    expect run_command("rebuild lab all --inputs-only")
+      == printed(0, "raw/a\tb\nraw/a\u{1b}b\nraw/a\u{200f}b ")
+  })
+}
+
+test "a name with a line break is reported, and adds no line to the list" with scenarios {
+  with_lab([("a.py", gather_code), ("raw/a", ""), (each("raw/b\nc", "raw/b\rc"), "")], () => {
+    expect run_command("rebuild lab all --inputs-only") == listed(
+      1,
+      "raw/a\n",
+      """
+        Inputs left out of the list, because their names have line breaks:
+          raw/b\u{fffd}c
+        """,
+    )
+  })
+}
+
+test "the list has what the plan does, for a file that's rewritten or merged into" with scenarios {
+  (code, names) = each(
+    ("open('raw/all'); open('raw/all', 'w')", "raw/all"),
+    ("open(f'raw/\{input()}', 'w')\nfor f in glob.glob('raw/*'): open(f)", "raw/b"),
+  )
+
+  with_lab([("a.py", "import glob\n{code}"[..]), ("raw/all", ""), ("raw/b", "")], () => {
+    expect run_command("rebuild lab raw/all --inputs-only") == printed(0, names)
+  })
+}

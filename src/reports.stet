@@ -1,6 +1,6 @@
 // What each command prints.
 import ./feedback
-import ./layout { Output, Report }
+import ./layout { Output, Report, has_line_break }
 import ./missing
 import ./order { Link }
 import ./plan { Plan }
@@ -354,9 +354,14 @@ fn originals_of(survey: Survey, chosen: Plan) -> List<Text> {
   }
 }
 
+const line_breaks_title = "Inputs left out of the list, because their names have line breaks"
+
 // A plan's original inputs, with all that its report has to say apart from those and the steps.
 pub fn inputs_only(survey: Survey, name: Str, assume_no_feedback: Bool) -> Output {
   chosen = plan_for(survey, name, assume_no_feedback)
-  notes = report_on(survey, chosen).without([inputs_title, steps_title])
-  :list(originals_of(survey, chosen), notes)
+  names = originals_of(survey, chosen)
+
+  var notes = report_on(survey, chosen).without([inputs_title, steps_title])
+  notes.add_problems(line_breaks_title, names.filter(each => has_line_break(each)))
+  :list(names.filter(each => not has_line_break(each)), notes)
 }

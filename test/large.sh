@@ -26,6 +26,8 @@ grep -qxF '  100. c_00.py' out
 "$PROGRAM" rebuild lab total > out
 [ "$(grep -c '^  raw/' out)" = 10000 ]
 grep -qxF '  201. total.py' out
+"$PROGRAM" rebuild lab total --inputs-only > list
+sed -n '/^Original inputs:/,/^$/s/^  //p' out | diff list -
 
 # A thousand of the files at the end of one chain were made by hand, so their raw files aren't needed.
 seq -f 'original b/99/BH%04g.csv' 0 999 > facts
