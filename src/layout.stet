@@ -44,10 +44,19 @@ pub fn Report.add_problems(edit self, title: Str, lines: [Text]) {
   }
 }
 
-// All of it but the sections with these titles.
+// All of it but the sections with these titles. A problem is never left out.
 pub fn Report.without(self, titles: [Str]) -> Report {
+  claim every part in @parts {
+    if part is :section(section) and section.is_problem { result.parts.has(part) }
+  }
+
+  claim result.has_problems() == @has_problems()
+
   Report {
-    parts: @parts.filter(part => not (part is :section(section) and titles.has(section.title))),
+    parts: @parts.filter(part => match part {
+      :remark(_) => true
+      :section(section) => section.is_problem or not titles.has(section.title)
+    }),
   }
 }
 

@@ -57,7 +57,13 @@ fn main() -> u8 {
   // **A problem always shows in the exit code.** Unless output is lost, the whole report or
   // list is printed.
   claim every run(_) returned output {
-    result == 3 or (io.printed() == output.bytes() and result == Int(output.has_problems()))
+    result == 3 or match output {
+      :report(report) =>
+        io.printed() == report.text().bytes and result == Int(report.has_problems())
+      :list(names, notes) => io.printed()
+          == names.flat_map(name => system.raw_name_bytes(name) + ['\n'])
+        and result == Int(notes.has_problems())
+    }
   }
 
   options = cli.read<Options>("lineage") catch e { return cli.report(e) }

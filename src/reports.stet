@@ -220,6 +220,18 @@ fn feeds_behind(survey: Survey, links: [Link], ignored: Set<Feed>) -> List<Feed>
   )
 }
 
+spec fn has_no_repeat(names: [Text]) -> Bool {
+  every first in 0..names.size {
+    every second in first + 1..names.size { names[first] != names[second] }
+  }
+}
+
+// Whether each is the name of a file that's there, and none comes twice.
+spec fn are_files(survey: Survey, names: [Text]) -> Bool {
+  (every name in names { survey.listing.names.has(name) })
+    and if has_no_repeat(survey.listing.names) { has_no_repeat(names) }
+}
+
 // Any file that a merge finds may be an original, apart from the one that it's asked to write.
 fn input_lines(survey: Survey, chosen: Plan) -> List<Text> {
   claim every file in chosen.ancestry.originals {
@@ -227,8 +239,11 @@ fn input_lines(survey: Survey, chosen: Plan) -> List<Text> {
       or (survey.listing.names[file] == chosen.wanted and survey.is_merged_into(file))
   }
 
-  chosen.ancestry.originals.keys()
-    .sorted()
+  claim are_files(survey, result)
+
+  files = chosen.ancestry.originals.keys().sorted()
+  proof permutation_distinct(chosen.ancestry.originals.keys(), files, file => file)
+  files
     .filter(file => survey.listing.names[file] != chosen.wanted or not survey.is_merged_into(file))
     .map(file => survey.listing.names[file])
 }
@@ -347,6 +362,16 @@ pub fn rebuild(survey: Survey, name: Str, assume_no_feedback: Bool) -> Report {
 
 // A result that no script writes is its own original. A circle stops the search for any.
 fn originals_of(survey: Survey, chosen: Plan) -> List<Text> {
+  claim are_files(survey, result)
+  claim if chosen.ordering is :ordered(scripts) {
+    if scripts.is_empty() {
+      result.has(chosen.wanted) == survey.listing.names.has(chosen.wanted)
+        and every name in result { name == chosen.wanted }
+    } else {
+      result == input_lines(survey, chosen)
+    }
+  }
+
   match chosen.ordering {
     :ordered([]) => survey.listing.names.filter(name => name == chosen.wanted)
     :ordered(_) => input_lines(survey, chosen)
@@ -358,6 +383,31 @@ const line_breaks_title = "Inputs left out of the list, because their names have
 
 // A plan's original inputs, with all that its report has to say apart from those and the steps.
 pub fn inputs_only(survey: Survey, name: Str, assume_no_feedback: Bool) -> Output {
+  // **The list can be handed on as it is.**
+  claim if succeeds {
+    result is :list(listed, _)
+      and are_files(survey, listed)
+      and every each in listed { not each.bytes.has('\n') and not each.bytes.has('\r') }
+  }
+
+  // **No input is left out in silence.**
+  claim if succeeds {
+    result is :list(listed, told)
+      and every each in originals_of(survey, plan_for(survey, name, assume_no_feedback)) {
+        listed.has(each) or (has_line_break(each) and told.flags(line_breaks_title, each))
+      }
+  }
+
+  // **Nor is any of the plan's problems.**
+  claim if succeeds {
+    result is :list(_, told)
+      and every part in report_on(survey, plan_for(survey, name, assume_no_feedback)).parts {
+        if part is :section(section) and section.is_problem {
+          told.parts.has(part) and result.has_problems()
+        }
+      }
+  }
+
   chosen = plan_for(survey, name, assume_no_feedback)
   names = originals_of(survey, chosen)
 
