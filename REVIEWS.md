@@ -110,3 +110,93 @@ README.md or NOTES.md allows each of these, or says nothing of it. Each exited w
 - **A made file passes for an original** if out/sum.csv is written as `out_dir + 'sum.csv'`.
 - **Files that a library opens are left out:** `fileinput.input('BH1.001')`, `shelve.open('cal')`, a PDF writer's `append('p1.pdf')`, and the .dbf and .shx beside a shapefile.
 - **What a file held before it's appended to isn't an input.** If one script appends new.csv to all.csv and another reads all.csv, the list has only new.csv. Nor is a workbook missed that `ExcelWriter(mode='a')` needs.
+
+## 2027-01-07, of eda9e17
+This is the same code, tried where the review above didn't look. I ran the built program on about 120 folders. For most, I also ran the scripts, and compared the list with the files whose text reached the result. They tried defaults, empty values, names with several dots, mirrored folders, Windows paths, Python 2 and its encodings, all five kinds of fact, linked scripts, scripts that move or remove files, and a virtual environment. I found no bug in the facts. 5,000 lost files, 2,000 names with five blanks, and 1,000 scripts that share a log each took under 5 seconds.
+
+### Bugs, worst first
+The numbers go on from those above. Again, unless it says otherwise, the program exited with 0 and reported nothing as not understood.
+
+**12. A file that gets a default only if it's absent is dropped.** The files are raw.csv and a hand-made cal.txt.
+
+    import os
+    if not os.path.exists('cal.txt'):
+        open('cal.txt', 'w').write('1.0')
+    open('o.txt', 'w').write(open('cal.txt').read() + open('raw.csv').read())
+
+- Right: `rebuild . o.txt` lists cal.txt. A real run reads it and never writes it, so it isn't read back (rule 4). A copy without it runs, and gives a different result.
+- Seen: it lists only raw.csv, and the fact `original cal.txt` is refused. The file is also dropped if the write is under `if '--reset' in sys.argv:` and is followed by `sys.exit()`. So is a measured depth/BH1.txt, if a loop fills in depth/{hole}.txt for the boreholes that have none.
+
+**13. A value that's empty loses an input, or hides a producer.** The files are raw/BH1.csv, raw/BH1b.csv and runs.csv, which has the lines `hole,run`, `BH1,` and `BH1,b`.
+
+    import csv
+    for row in csv.DictReader(open('runs.csv')):
+        open(f"out/{row['hole']}.txt", 'a').write(open(f"raw/{row['hole']}{row['run']}.csv").read())
+
+- Right: `rebuild . out/BH1.txt` lists both raw files, which a real run puts in the result (rule 4).
+- Seen: it lists raw/BH1b.csv and runs.csv.
+- Likewise, after `add_argument('--suffix', default='')`, a write of `f'out/sum{args.suffix}.csv'` isn't taken to make out/sum.csv, which passes for an original. `os.environ.get('TAG', '')` does that too.
+
+**14. A folder with a virtual environment gets no answer in 20 minutes.** Copy example/ to lab, and run `python3 -m venv lab/venv`. With Python 3.11, lab then has 716 .py files.
+- Right: `rebuild lab averages/BH02.txt` answers in seconds. It takes under one if that folder is called .venv.
+- Seen: it kept one core busy and printed nothing, until I stopped it after 20 minutes. With just a copy of the setuptools package in lab, I stopped it after 5.
+
+**15. A test of what follows a name's first dot skips files that pass it.** The files are raw/BH1.csv and raw/BH2.csv.gz.
+
+    import os
+    for f in os.listdir('raw'):
+        if f.split('.', 1)[1] in ('csv', 'csv.gz'):
+            open('o.txt', 'a').write(open('raw/' + f).read())
+
+- Right: `rebuild . o.txt` lists both, as a real run reads both (rule 4).
+- Seen: it lists only raw/BH1.csv, as it does for `f.split('.')[1] == 'csv'`. With raw/BH1.gamma.csv and `f.split('.')[1] == 'gamma'`, it lists nothing, calls `raw/{*}.gamma` missing and exits with 1.
+
+**16. A renamed borehole gets another borehole's input.** The files are raw/old7.csv, raw/BH1.csv and names.csv, which has the lines `hole,new`, `old7,BH1` and `BH1,BH2`.
+
+    import csv
+    for row in csv.DictReader(open('names.csv')):
+        text = open(f"raw/{row['hole']}.csv").read()
+        row['hole'] = row['new']
+        open(f"out/{row['hole']}.csv", 'w').write(text)
+
+- Right: `rebuild . out/BH1.csv` lists raw/old7.csv, of which the result is a copy (rule 4).
+- Seen: it lists names.csv and raw/BH1.csv. `scan` shows one blank, `{hole}`, for two different texts (rule 3).
+
+**17. Seven more ways to name a file hide its producer,** as in bug 5. The right plan has the script and its input, or else says what wasn't understood (rules 4 and 5). In each, the made file is there, and `rebuild` takes it for an original.
+
+| The script | The file that it makes | What the program makes of it |
+|-|-|-|
+| In `os.walk('raw')`, it copies each file to `os.path.join('clean', os.path.relpath(root, 'raw'), f)` | clean/a.csv, from raw/a.csv | `writes clean/{relpath/}{relpath#2}/{f}`, which only fits the files in subfolders |
+| In `os.walk('raw')`, it appends each file to `os.path.join(root, '..', 'sum.txt')` | raw/site/sum.txt, from raw/site/BH1/a.csv | `writes raw/{**/}../sum.txt` |
+| In a folder called lab, it writes `'../lab/m.csv'` | m.csv | It's "outside the folder". |
+| After `p = r'raw\a.csv'`, it writes `os.path.join('out', p.split(os.sep)[-1][:-4] + '.txt')` | out/a.txt, on Windows (not run) | `writes out/raw/a.txt` |
+| It has `# -*- coding: cp1250 -*-` and Python 2's `print "done"`, and writes `u'měření.csv'` | měření.csv (not run) | `writes mìøení.csv`. It's right without the `print`. |
+| An `Enum` called Kind has `WET = 'wet'`, and it writes `f'out/{Kind.WET.name}.csv'` | out/WET.csv | `writes out/wet.csv` |
+| It writes `f'out/tol_{tol}.txt'`, where `tol = float(line)` and the line is 0.00001 | out/tol_1e-05.txt | The blank only fits digits, a sign and a point. |
+
+**18. Links hide inputs in three ways** that NOTES.md rules out.
+- b.py merges in/\*.csv into o.txt. in/a.csv is there, and in/b.csv is a link to ../store/b.csv, which is gone. A real run stops there, so that file is missing (rules 4 and 8). `rebuild` lists only in/a.csv, and `check` says "No problems were found." If the link leads to a file that a.py has yet to make, the plan lacks a.py and its input.
+- lib is a link to an outside folder, whose cal.py has a `factor()` that reads cal.txt. b.py has `from lib import cal`, and makes o.txt from raw.csv and `cal.factor()`. A script that may look in such a link is to be reported. The plan lists only raw.csv, and reports nothing.
+- site/a.py is a link to ../tools/a.py, which reads `Path(__file__).resolve().parent / 'cal.txt'` and writes `Path(__file__).parent / 'o.txt'`. Both folders have a cal.txt. A real run makes site/o.txt from tools/cal.txt. The plan lists site/cal.txt.
+
+**19. A name that's made from a walked folder loses its inputs, with no cut at all.** This may share a cause with bug 1. The files are raw/BH1/a.csv, raw/BH1/b.csv and raw/index.csv. In `os.walk('raw')`, the script appends each .csv to `root + '.txt'`.
+- Right: `rebuild . raw/BH1.txt` lists both files in raw/BH1 (rule 4).
+- Seen: it lists only raw/index.csv. Likewise, a script that appends each `p` of `Path('raw').rglob('*.csv')` to `p.parent.parent / 'sum.txt'` gets no input for raw/site/sum.txt. It calls `raw/raw/site/{*}.csv` missing and exits with 1.
+
+**20. Five rarer forms give the wrong input** (rules 4 and 5). In each, the file that's listed is there too.
+- `for k, v in D.iteritems()`, with `D = {'BH1': 'raw/a'}`, reads `v + '.csv'`. The plan lists an unrelated b.csv from the folder's top, and not raw/a.csv. An `OrderedDict` of pairs and `itertools.product` lose the folder too.
+- A function has `if os.path.isdir('data'):`, and under that `os.chdir('data')` and `return True`. After a call, `open('a.csv')` reads data/a.csv. The plan lists a.csv.
+- A generator has `os.chdir('data')`, `yield 'a.csv'` and `os.chdir('..')`. A loop that opens what it yields reads data/a.csv. The plan lists a.csv.
+- After `SKIP = {'BH2', 'BH9'}` and `SKIP.discard('BH2')`, a loop over `os.listdir('raw')` reads raw/{h}/a.csv `if h not in SKIP`. The plan has raw/BH1/a.csv, and lacks raw/BH2/a.csv.
+- After `name = 'a.csv'`, an `if` inside a `try` sets `name = 'b.csv'` and raises an error that's caught. Then `open(name)` reads b.csv. The plan lists only a.csv.
+
+### Known gaps that could hurt, for the owner to decide
+README.md or NOTES.md allows each of these, or says nothing of it. Unless it says otherwise, each exited with 0.
+- **A plan may overwrite a stated original.** With `original por/BH1.csv`, a step still makes por/{f} from each file in raw, which has a BH1.csv. I ran that step, and the hand-made file was lost. Nothing warns of it.
+- **A step may remove what a later step needs.** If a.py writes out/a.txt, and b.py calls `shutil.rmtree('out')` before it writes out/b.txt, the order is a.py, b.py and then their reader, which stops. So does a script that reads raw.csv after an earlier step has moved it.
+- **Windows scripts ignore case, and the program doesn't.** A search of `raw\*.las` leaves out BH2.LAS. A write of `clean\a.csv` isn't linked to a read of `Clean\a.csv`. A script called CLEAN.PY isn't read, so its output passes for an original.
+- **A list of names with folders in them loses those files.** If list.txt has a.csv and BH1/b.csv, and the script opens `os.path.join('raw', line.strip())`, the plan has only raw/a.csv.
+- **A lost helper isn't noticed.** With lib/\_\_init\_\_.py there and lib/cal.py gone, a script that has `from lib import cal` is planned as if it could run. Scripts behind a link to an outside folder aren't mentioned either, so their outputs pass for originals.
+- **An optional line covers all that an imported function reads.** With `optional a.py:2` on a call of `lib.main()`, a lost raw.csv is no problem either. And where the script's own `load(name)` opens its files, a line that calls it can't be made optional, which gives exit code 2.
+- **A subfolder's script that uses bare names runs from the top.** If site/a.py makes m.csv from a.csv, a reader of site/m.csv takes that for an original, unless a `runs-from` fact is given.
+- **`replace` leaves a blank alone.** `f.replace('raw', 'clean')` makes clean/BH1_clean.csv from raw/BH1_raw.csv. The plan calls raw/BH1_clean.csv missing, and exits with 1.
