@@ -2014,3 +2014,25 @@ test "the list has what the plan does, for a file that's rewritten or merged int
     expect run_command("rebuild lab raw/all --inputs-only") == printed(0, names)
   })
 }
+
+test "a folder called site-packages is skipped, and the rest of its environment isn't"
+    with scenarios {
+  files = [
+    ("venv/mine.py", "open('o.txt', 'w').write(open('raw.csv').read())"),
+    ("venv/lib/python3.11/site-packages/pkg/broken.py", "def (:"),
+    ("venv/lib/python3.11/site-packages/pkg/demo.py", "open('o.txt', 'w')"),
+    ("raw.csv", ""),
+    ("venv/pyvenv.cfg", ""),
+  ]
+
+  with_lab(files, () => {
+    outcome = run_command("rebuild lab o.txt")
+    expect outcome == printed(0, """
+      Original inputs:
+        raw.csv
+
+      Scripts to run, in order:
+        1. venv/mine.py
+      """)
+  })
+}
