@@ -30,12 +30,12 @@ class Lab:
     def lines_of(self, name):
         return set((self.top / name).read_text().splitlines()) if (self.top / name).exists() else None
 
-    def report(self, command, *arguments, facts=None):
+    def report(self, command, *arguments, facts=None, seconds=None):
         words = [os.environ["PROGRAM"], command, self.top, *arguments]
         if facts is not None:
             (self.top.parent / "facts.txt").write_text("\n".join(facts))
             words += ["--facts", self.top.parent / "facts.txt"]
-        return Report(subprocess.run(words, capture_output=True, text=True))
+        return Report(subprocess.run(words, capture_output=True, text=True, timeout=seconds))
 
     def following(self, plan):
         """A new folder that had just the plan's inputs, once its steps have been run."""
