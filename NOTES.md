@@ -19,7 +19,7 @@
 12. With `--inputs-only`, each line on standard output is the name of one file in my folder, and no name comes twice.
 
 ## Other rules
-- A script is a file whose name ends in .py. The folders .git, .hg, .svn, .venv, .ipynb_checkpoints and \_\_pycache\_\_ are skipped, and what's in them counts as not there.
+- A script is a file whose name ends in .py. The folders .git, .hg, .svn, .venv, site-packages, .ipynb_checkpoints and \_\_pycache\_\_ are skipped, and what's in them counts as not there.
 - A link to a file counts as that file, and a broken one as lost. A link to a folder isn't followed, so what's in it counts as not there, and each script that may look there is reported. So is a script that writes a file that's used under another name through a link.
 - Unless a fact says where it runs, a subfolder's script climbs out if any name that it reads, writes, searches or gives to an unknown function does, even one that starts at `__file__`. What it adds to `sys.path` doesn't count.
 - An absolute write is also reported if it may end with a name that a script only searches for, unless that search is a plain listing of the folder's top. A name that starts with ~ is absolute.
@@ -59,6 +59,7 @@
 - The order keeps every link between its scripts, even one that the result doesn't use. Ties go by name.
 - `rebuild` lists everything that wasn't understood, in any script that isn't retired, since that script may be a producer.
 - A script that takes more than two million steps to follow is reported, and what was found up to there still counts.
+- A package is an outermost subfolder with an \_\_init\_\_.py, or else the top if it has one. Once its scripts that aren't understood have taken four million steps between them, beyond 20,000 each, its other scripts get only those 20,000. An ordinary script takes a few thousand.
 
 ### Facts
 - The facts are UTF-8. A line is split at its first ` = `, or else at its first `=`. A name may have `.`, `..` and doubled slashes, which are tidied away, so \\\\server\share is shown as /server/share.

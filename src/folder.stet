@@ -11,7 +11,9 @@ import ./strays
 import ./survey { Survey }
 
 // Folders that tools keep for themselves, which hold neither data nor the library's scripts.
-const skipped: List<Text> = [".git", ".hg", ".svn", ".venv", ".ipynb_checkpoints", "__pycache__"]
+const skipped: List<Text> = [
+  ".git", ".hg", ".svn", ".venv", "site-packages", ".ipynb_checkpoints", "__pycache__",
+]
 
 fn is_skipped(path: Str) -> Bool {
   (before, after) = path.cut_last('/')

@@ -1,4 +1,6 @@
 """The Python side of reader.stet, which puts the analysis into Stet's types."""
+import gc
+
 from stet import Alphabet, Blank, Direction, Doubt, Extent, Finding, Finds, Part, Reading, Search, Test
 
 from analysis.evaluator import trace_scripts
@@ -6,6 +8,9 @@ from analysis.paths import TOP, from_top, joined_by
 from analysis.sieves import in_shapes
 from analysis.trace import stet_parts
 from analysis.values import Kind, text
+
+# Parsed scripts are kept to the end, and to look through them for garbage so often took half the time.
+gc.set_threshold(100_000)
 
 SHAPES = {
     Kind.TEXT: (Alphabet("name"), Extent.one_or_more),

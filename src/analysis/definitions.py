@@ -1,5 +1,6 @@
 """The functions, classes and scopes that a script defines."""
 import ast
+import functools
 
 from .values import Items, Mapping, Unknown, any_of, serials, text
 
@@ -112,6 +113,7 @@ def defaults_of(node):
     return [(parameter.arg, default) for parameter, default in pairs if default]
 
 
+@functools.cache  # Many scripts may import one tree.
 def names_assigned_from_afar(tree):
     return {name for node in ast.walk(tree) if isinstance(node, (ast.Global, ast.Nonlocal)) for name in node.names}
 
@@ -124,6 +126,7 @@ def field_name(node):
     return None
 
 
+@functools.cache
 def counted_fields(tree):
     """The attributes and keys that are worked out from their own value, as in self.count += 1."""
     names = set()

@@ -1,6 +1,7 @@
 """Follows a script's statements in order, with blanks in place of what only a run could tell."""
 import ast
 import posixpath
+from collections import defaultdict
 from dataclasses import dataclass, field
 from functools import partial
 
@@ -35,16 +36,18 @@ def trace_scripts(given, places, wary):
     `given` has a reader.Source for each, and `places` has the folder that each old path stands for.
     """
     sources = Sources({source.name: source.code for source in given})
+    allowances = defaultdict(budget.Allowance)
     for source in given:
         script = source.name
+        traced = partial(follow, script, sources, allowances[sources.package_of(script) or script])
         new_trace = partial(Trace, places, set(source.optional_lines), script in wary)
-        trace = follow(script, sources, new_trace(source.home or ""))
+        trace = traced(new_trace(source.home or ""))
         if source.home is None and trace.climbs_out and posixpath.dirname(script):
-            trace = follow(script, sources, new_trace(posixpath.dirname(script)))
+            trace = traced(new_trace(posixpath.dirname(script)))
         try:
             found = trace.finish()
             if trace.may_miss_changes:
-                ahead = follow(script, sources, new_trace(trace.home, looks_ahead=True))
+                ahead = traced(new_trace(trace.home, looks_ahead=True))
                 changes.report_new_names(trace, ahead)
                 trace.expects |= ahead.expects
                 trace.read_lines |= ahead.read_lines
@@ -54,9 +57,9 @@ def trace_scripts(given, places, wary):
         yield script, trace, *found
 
 
-def follow(script, sources, trace):
+def follow(script, sources, allowance, trace):
     try:
-        with budget.limited():
+        with allowance.limited():
             Evaluator(script, sources, trace).run_script(parse(sources.codes[script]))
     except SyntaxError as error:
         trace.line = error.lineno or None
@@ -67,6 +70,8 @@ def follow(script, sources, trace):
         trace.doubt("is nested too deeply to follow")
     except Exception as error:  # One script mustn't cost the user the report on all the others.
         trace.doubt(BUG.format(error))
+    if trace.doubts:
+        allowance.waste_last()
     return trace
 
 

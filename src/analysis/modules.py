@@ -56,6 +56,11 @@ class Sources:
     def has(self, stem):
         return self.script_of(stem) is not None or stem in self.packages
 
+    def package_of(self, script):
+        """The __init__.py of the outermost package that a script is in, or None. The folder's top comes last."""
+        marks = [script[:at] + "/__init__.py" for at, char in enumerate(script) if char == "/"]
+        return next((mark for mark in [*marks, "__init__.py"] if mark in self.codes), None)
+
     def imported_tree(self, script):
         if script not in self.imported_trees:
             self.imported_trees[script] = parse(self.codes[script])
