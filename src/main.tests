@@ -2036,3 +2036,28 @@ test "a folder called site-packages is skipped, and the rest of its environment 
       """)
   })
 }
+
+test "a borehole that's cut from a walked folder keeps its inputs" with scenarios {
+  script = """
+    import os
+    os.makedirs('out', exist_ok=True)
+    for root, dirs, files in os.walk('raw'):
+        for f in files:
+            hole = root.split('/')[-1]
+            open(f'out/\{hole}.txt', 'a').write(open(os.path.join(root, f)).read())
+    """
+
+  files = [("a.py", script), ("raw/BH1/a.csv", ""), ("raw/BH1/b.csv", "")]
+
+  with_lab(files, () => {
+    outcome = run_command("rebuild lab out/BH1.txt")
+    expect outcome == printed(0, """
+      Original inputs:
+        raw/BH1/a.csv
+        raw/BH1/b.csv
+
+      Scripts to run, in order:
+        1. a.py
+      """)
+  })
+}
