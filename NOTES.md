@@ -55,6 +55,7 @@
 - A read with names from two separate searches needs a file for every pair of them.
 - A listing needs its fillers even if its names are only counted or written out, and then no test of them is followed. It doesn't if the script just removes what it finds, or looks for one fixed name, as in `"out" in os.listdir(".")`.
 - A script doesn't fill a listing by rewriting a file that it has read, or by adding to a listed folder that it has found or read from.
+- A name that's cut or made from a walked folder, or from what `**` found, is a blank of its own, so its result lists every file that's found. Only the whole path below the walk's top ties the two, as when a tree is mirrored.
 - A name that's read from inside a found file isn't made from the found name, so it's an ordinary blank.
 - The order keeps every link between its scripts, even one that the result doesn't use. Ties go by name.
 - `rebuild` lists everything that wasn't understood, in any script that isn't retired, since that script may be a producer.

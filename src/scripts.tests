@@ -879,3 +879,16 @@ test "nor is one that no later turn or call can see" {
 
   expect doubts_in(code) == []
 }
+
+test "a mirrored tree stays tied to the one that's walked" {
+  copied = each(
+    "root.replace('raw/', 'clean/')",
+    "'clean', os.path.relpath(root, start='raw')",
+    "'clean', *root.split('/')[1:]",
+    "'/'.join(['clean'] + root.split('/')[1:])",
+  )
+
+  walk = "import os\nfor root, _, names in os.walk('raw'):\n  for f in names: open(root + '/' + f)"
+  expect found("{walk}; open(os.path.join({copied}, f), 'w')")
+    == [`reads raw/{**/}{f}`, `writes clean/{**/}{f}`]
+}

@@ -120,7 +120,8 @@ def known_searches(accesses, finders):
 def is_obscure(access, known):
     """Whether a read has a blank that comes from a search or a range, and whose texts none of them gives."""
     sought = [blank for options in access.sought.values() for path in options for blank in path.blanks]
-    if any(is_made_from_found_name(blank) or (blank.search and blank not in sought) for blank in access.path.blanks):
+    blanks = Text(paths.absorb_slashes(access.path.parts)).blanks
+    if any(is_made_from_found_name(blank) or (blank.search and blank not in sought) for blank in blanks):
         return True
     _, is_outside = paths.from_top(access.path)
     is_unchecked = any(search not in known for search in access.sought)

@@ -1,13 +1,13 @@
 """Lists and dicts, and what a loop over one gives."""
 from dataclasses import replace
 
-from . import budget, ranges
+from . import budget, paths, ranges
 from .definitions import Instance
 from .ranges import Loop, Numbering
 from .searches import Cut, Search, search_for
 from .values import (
-    NONE, Choice, Constant, Items, Mapping, Tested, Text, Unknown, any_of, has_folders, integer, literal, options,
-    tested, text, untested,
+    NONE, Choice, Constant, Items, Mapping, Sections, Tested, Text, Unknown, any_of, derive, has_folders,
+    has_open_depth, integer, literal, options, tested, text, untested,
 )
 
 
@@ -89,6 +89,8 @@ def elements(value, loop=Loop()):
         value = view(value, lambda key, _: key)
     if isinstance(value, Items) and value.items:
         budget.spend(len(value.items))
+        if isinstance(value, Sections) and not value.is_sure(None, None):
+            return [Unknown("item", sources=[item]) if has_open_depth(item) else item for item in value.items], False
         if value.is_exact:
             return list(value.items), True
         return [afresh(item, value.born, {Loop: loop}) for item in dict.fromkeys(value.items)], False
@@ -137,9 +139,10 @@ def zipped(values):
 
 
 def concatenated(values):
-    result = Items([])
+    result = Sections([]) if any(isinstance(value, Sections) for value in values) else Items([])
     for value in values:
-        items, is_exact = ([], True) if isinstance(value, Items) and not value.items else elements(value)
+        is_whole = isinstance(value, Items) and (not value.items or (isinstance(value, Sections) and value.is_exact))
+        items, is_exact = (value.items, True) if is_whole else elements(value)
         result.items += items
         result.is_exact &= is_exact
     return result
@@ -174,6 +177,12 @@ def looked_up(stored_key, value, key, born):
     return result
 
 
+def section_at(sections, at):
+    """One that depends on how many folders there are."""
+    path = paths.join(*sections.items)
+    return paths.base_name(path) if at == -1 else text(derive(path, ("section", at), "folder"))
+
+
 def look_up(container, key):
     """The values that container[key] may be, as far as they're known."""
     if isinstance(container, Mapping):
@@ -185,6 +194,8 @@ def look_up(container, key):
         ]
     at = integer(key)
     if container.is_exact and at is not None:
+        if isinstance(container, Sections) and not container.is_sure(*((at, None) if at < 0 else (0, at + 1))):
+            return [section_at(container, at)]
         return container.items[at:][:1] if at >= -len(container.items) else []
     return some_of(container)
 

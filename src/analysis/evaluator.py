@@ -14,14 +14,15 @@ from .flow import Flow, Jumps
 from .modules import Module, Sources, parse
 from .trace import Trace
 from .values import (
-    NONE, Arguments, Constant, External, Items, Kind, Mapping, Text, Unknown, any_of, derive, following, for_each,
-    is_number, literal, name_after, options, serials, tested, text,
+    NONE, Arguments, Constant, External, Items, Kind, Mapping, Sections, Text, Unknown, any_of, derive, following,
+    for_each, is_number, literal, name_after, options, serials, tested, text,
 )
 
 EXITS = {External(name) for name in ("exit", "quit", "sys.exit", "os._exit")}
 STATIC_METHOD, CLASS_METHOD, PROPERTY = map(External, ("staticmethod", "classmethod", "property"))
 AT_EXIT = External("atexit.register")
 CALLABLE = (Function, Method, Class, External)
+PATH_JOINERS = {"join", "joinpath", "Path", "PurePath"}
 WRAPS = External("functools.wraps(...)")  # A decorator that leaves a function as it is.
 
 # The arguments of a call that can't be seen, as when a library makes it.
@@ -452,6 +453,8 @@ class Evaluator(Flow):
                 continue
             spread = containers.concatenated([self.visit(argument.value)])
             items, is_exact = spread.items, spread.is_exact
+            if isinstance(spread, Sections) and ast.unparse(node.func).rpartition(".")[2] not in PATH_JOINERS:
+                is_exact &= spread.is_sure(None, None)
             positional += items if is_exact else [Unknown("arguments", may_have_folders=True, sources=items)]
             if not is_exact:
                 named[None] = Unknown("arguments")

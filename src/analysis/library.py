@@ -16,13 +16,15 @@ REMOVERS = {"os.remove", "os.unlink", "shutil.rmtree"}
 STORING_METHODS = {"add", "append", "appendleft", "extend", "insert", "put", "setdefault", "update"}
 
 # Each function's model, by its full name. A model takes the Trace and the call's positional arguments.
+# It returns None if it can't tell the result.
 MODELS = {}
 
-# The names by which a search may be given those arguments.
+# The names by which a call may be given those arguments.
 KEYWORDS = {
     **dict.fromkeys(["os.listdir", "os.scandir"], ["path"]),
     **dict.fromkeys(["glob.glob", "glob.iglob"], ["pathname", "root_dir"]),
     "os.walk": ["top"],
+    "os.path.relpath": ["path", "start"],
 }
 
 signature = functools.cache(inspect.signature)
@@ -80,6 +82,11 @@ def normalize(trace, path):
 @models("os.path.abspath", "os.path.realpath", "os.getcwd", "pathlib.Path.cwd")
 def absolute(trace, path=text()):
     return trace.absolute(path)
+
+
+@models("os.path.relpath")
+def relative(trace, path, start=None):
+    return start and paths.below(trace.absolute(path), trace.absolute(start))
 
 
 @models("pathlib.Path.home")
@@ -274,7 +281,8 @@ def call_with_options_chosen(trace, name, arguments):
     if name in MODELS and fits(MODELS[name], arguments):
         if MODELS[name] is glob and arguments.get(2, "include_hidden", None) not in (None, NONE, Constant(False)):
             return glob(trace, *arguments.positional, skipped=())
-        return MODELS[name](trace, *arguments.positional)
+        if result := MODELS[name](trace, *arguments.positional):
+            return result
     return files.call(trace, name, arguments) or unknown_result(name.rpartition(".")[2], arguments)
 
 
@@ -311,6 +319,8 @@ def call_path_method(trace, path, name, arguments):
             return paths.renamed(path, name, new)
         case "resolve" | "absolute", []:
             return trace.absolute(path)
+        case "relative_to", [start]:
+            return relative(trace, path, start)
         case "glob", [pattern]:
             return search_below(trace, path, pattern)
         case "rglob", [pattern]:

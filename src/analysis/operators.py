@@ -6,8 +6,8 @@ from functools import partial
 from . import containers, endings, paths, ranges, strings
 from .ranges import Loop
 from .values import (
-    NONE, Choice, Constant, Items, Kind, Mapping, Text, Unknown, any_of, as_text, derive, for_each, has_folders,
-    integer, is_number, label_of, literal, options, spread, text,
+    NONE, Choice, Constant, Items, Kind, Mapping, Sections, Text, Unknown, any_of, as_text, derive, for_each,
+    has_folders, integer, is_number, label_of, literal, options, spread, text,
 )
 
 ARITHMETIC = {ast.Add: operator.add, ast.Sub: operator.sub, ast.Mult: operator.mul}
@@ -78,11 +78,20 @@ def item(container, key):
     return ranges.computed(result, operator.getitem, container, key)
 
 
+def some_sections(sections, start, stop):
+    """sections[start:stop]. A bound that's left out is None."""
+    if all(sections.is_sure(*((cut, None) if cut < 0 else (0, cut))) for cut in (start or 0, stop or 0)):
+        return Sections(sections.items[start:stop])
+    return Sections([text(paths.other_folders(paths.join(*sections.items), ("sections", start, stop)))])
+
+
 def sliced(container, start, stop, step):
     """container[start:stop:step]"""
     if isinstance(container, Choice):
         return for_each(lambda option: sliced(option, start, stop, step), container)
     if step == NONE and all(bound == NONE or integer(bound) is not None for bound in (start, stop)):
+        if isinstance(container, Sections) and container.is_exact:
+            return some_sections(container, start.value, stop.value)
         if isinstance(container, Items) and container.is_exact:
             return Items(container.items[start.value:stop.value])
         if isinstance(container, Text) and (result := strings.sliced(container, start.value, stop.value)):

@@ -3,7 +3,7 @@ import itertools
 import re
 
 from . import searches
-from .values import Items, Kind, Unknown, as_text, derive, label_of, literal, text
+from .values import Items, Kind, Unknown, as_text, derive, has_open_depth, label_of, literal, text
 
 # Stands for the folder's own absolute path. No real path has a zero byte.
 TOP = "/\0"
@@ -39,6 +39,11 @@ def is_folders(part):
     return not isinstance(part, str) and part.kind is Kind.FOLDERS
 
 
+def other_folders(value, operation):
+    """A blank for folders that are made from others. They're different text, so they mustn't be the same blank."""
+    return derive(value, operation, label_of(value), Kind.FOLDERS)
+
+
 def join(*values):
     whole = text()
     for path in map(as_path, values):
@@ -58,11 +63,12 @@ def normalize(path):
     for at, name in enumerate(split(path, "/")):
         if literal(name) == "." or (literal(name) == "" and at > 0):
             continue
-        can_leave = kept and literal(kept[-1]) not in ("", "\0", "..") and not any(map(is_folders, kept[-1].parts))
-        if literal(name) == ".." and can_leave:
-            kept.pop()
-        else:
+        if literal(name) != ".." or not kept or literal(kept[-1]) in ("", "\0", ".."):
             kept.append(name)
+        elif has_open_depth(kept[-1]):
+            kept = split(parent(joined_by("/", kept)), "/")
+        else:
+            kept.pop()
     return joined_by("/", kept)
 
 
@@ -100,12 +106,31 @@ def absorb_slashes(parts):
     rest, done = list(parts), []
     while rest:
         part = rest.pop(0)
-        done.append(part)
         if is_folders(part) and starts_with_slash(rest):
             rest[0] = rest[0][1:]
         elif is_folders(part):
-            done.append(derive(part, "name", part.label))
+            done.append(other_folders(part, "all but the last"))
+            part = derive(part, "last", part.label, Kind.WILDCARD if part.search or part.made_from else Kind.TEXT)
+        done.append(part)
     return text(*done).parts
+
+
+def at_walks_top(path):
+    """A name such as root + ".txt" isn't inside the walked folder while root is that folder. Gives any such name."""
+    for at, part in enumerate(path.parts):
+        if is_folders(part) and path.parts[at + 1:] and not starts_with_slash(path.parts[at + 1:]):
+            while not part.search and part.made_from and has_open_depth(part.made_from[0]):
+                part = part.made_from[0].blanks[-1]
+            top = parent(text(*path.parts[:at]))
+            if part.search and base_name(top) in split(part.search.paths[0], "/"):
+                yield text(top, *path.parts[at + 1:])
+
+
+def below(path, start):
+    """A walked folder's path from a folder above it, or None if it isn't one. Both are absolute."""
+    names, above = split(as_text(path), "/"), split(as_text(start), "/")
+    is_below = has_open_depth(names[-1]) and names[:-1][:len(above)] == above
+    return joined_by("/", names[len(above):]) if is_below else None
 
 
 def climbs_out(path):
@@ -150,7 +175,7 @@ def base_name(value):
     last = split(as_path(value), "/")[-1]
     if literal(last) == "\0":
         return text(Unknown("folder"))
-    if any(map(is_folders, last.parts)):
+    if has_open_depth(last):
         return text(derive(last, "name", label_of(last)))
     return last
 
@@ -162,8 +187,9 @@ def parent(value):
         return text(derive(path, "parent", f"{label_of(path)}.parent"))
     if literal(last) in ("\0", ".."):
         return join(path, text(".."))
-    if any(map(is_folders, last.parts)):
-        return join(parent(joined_by("/", before)), last)
+    if has_open_depth(last):
+        above = joined_by("/", before)
+        return join(above if above == text(TOP) else parent(above), other_folders(last, "parent"))
     return text("/") if before == [text()] else joined_by("/", before)
 
 
@@ -173,6 +199,9 @@ def split_extension(value):
     *before, after = split(name, ".")
     if before and before != [text()]:
         stem, extension = joined_by(".", before), text(".", after)
+    elif name.parts and is_folders(name.parts[-1]):
+        stem = text(other_folders(name, "stem"))
+        extension = text(derive(name, "extension", "extension", Kind.WILDCARD))
     elif found := searches.split_ending(name, f"{label_of(name)}.stem"):
         stem, extension = found
     elif name.blanks:

@@ -3,7 +3,7 @@ import functools
 
 from . import heads, paths, searches, sieves
 from .sieves import EVERYTHING, IS_FOLDER, Shape
-from .values import Kind, Unknown, symbols, text
+from .values import Kind, Unknown, has_open_depth, symbols, text
 
 ANY_FOLDERS = Unknown("**", Kind.FOLDERS)
 
@@ -63,7 +63,8 @@ def folder_sieves(path, known, sought):
 
 def sieve_for(path, sieve, known, sought):
     """What a whole path has to get through, given the tests that its last name has passed."""
-    own = without_skipped(paths.split(path, "/")[-1], sieve)
+    name = paths.split(path, "/")[-1]
+    own = sieve if has_open_depth(name) else without_skipped(name, sieve)
     others = [each for each in folder_sieves(path, known, sought) if each != EVERYTHING]
     return functools.reduce(sieves.both, others, own)
 

@@ -5,7 +5,8 @@ from functools import partial
 
 from . import endings, paths, ranges, searches
 from .values import (
-    MAX_PATH, Constant, Items, Kind, Mapping, Text, Unknown, as_text, derive, is_number, label_of, literal, text,
+    MAX_PATH, Constant, Items, Kind, Mapping, Sections, Text, Unknown, as_text, derive, has_open_depth, is_number,
+    label_of, literal, text,
 )
 
 # Formats that give only digits, a sign and a point. A width with no 0 before it would add spaces.
@@ -118,6 +119,12 @@ def edited(whole, name, words):
     An extension, or a word that's in the fixed text, is taken not to be in the blanks as well.
     """
     match name, words:
+        case ("replace", [old, ""]) | ("removeprefix", [old]) if old[-1:] == "/" and paths.is_folders(whole.parts[-1]):
+            return None  # A walk's first folder lacks that slash.
+        case "split", ["/"] if has_open_depth(whole):
+            return Sections(paths.split(whole, "/"))
+        case "rsplit", ["/", 1] if paths.is_folders(whole.parts[-1]):
+            return Items([paths.parent(whole), paths.base_name(whole)])
         case "replace", [old, new] if len(old) > 1 and any(old in part for part in whole.fixed):
             return text(*(part.replace(old, new) if isinstance(part, str) else part for part in whole.parts))
         case "replace", ["\\", "/"]:
@@ -163,7 +170,8 @@ def call_method(receiver, name, arguments):
             return format_fields(whole, arguments)
         except ValueError:
             return derive(whole, (object(), *arguments.values()), "text")
-    if name == "join" and isinstance(first, Items) and first.is_exact:
+    is_uncounted = isinstance(first, Sections) and not first.is_sure(None, None) and literal(whole) not in ("/", "\\")
+    if name == "join" and isinstance(first, Items) and first.is_exact and not is_uncounted:
         return paths.joined_by(whole, map(as_text, first.items))
     if name == "join" and isinstance(receiver, Text):
         return Unknown("joined", may_have_folders="/" in "".join(whole.fixed), sources=[whole, first])
@@ -184,6 +192,8 @@ def call_method(receiver, name, arguments):
         pass
     kind = Kind.NUMBER if name == "zfill" and is_number(receiver) else Kind.TEXT
     operation = (name, *arguments.positional, *arguments.named.items())
+    if name in PURE_METHODS and len(whole.parts) == 1 and has_open_depth(whole):
+        return text(paths.other_folders(whole, ("edited", *operation)))  # It may still be no folder at all.
     result = derive(whole, operation, f"{label_of(whole)}.{name}()", kind)
     if arguments.named:
         return result

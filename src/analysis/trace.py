@@ -95,7 +95,8 @@ class Trace:
         is_optional = not is_write and self.line in self.optional_lines
         if not is_write:
             self.read_lines.add(self.line)
-        for option in map(as_text, names):
+        names = list(map(as_text, names))
+        for option in names + [other for each in names if is_write for other in paths.at_walks_top(each)]:
             absolute, (known, wrong) = untested(option), sieves.without_assumptions(known_of(option))
             path, _ = paths.from_top(absolute)
             is_fresh = any(path in written for written in self.just_written)

@@ -119,6 +119,14 @@ class Items:
         self.born = next(serials)
 
 
+class Sections(Items):
+    """A path, split at its slashes. An item that's a blank for folders stands for any number of items."""
+
+    def is_sure(self, start, stop):
+        """Whether each item in this slice is just one."""
+        return not any(map(has_open_depth, self.items[start:stop]))
+
+
 class Mapping:
     """A dict. A key that has blanks may stand for many."""
 
@@ -336,9 +344,13 @@ def as_text(value):
     return text(Unknown("text", sources=[value]))
 
 
+def has_open_depth(value):
+    return isinstance(value, Text) and any(blank.kind is Kind.FOLDERS for blank in value.blanks)
+
+
 def has_folders(value):
     if isinstance(value, Text):
-        return any("/" in part or "\\" in part for part in value.fixed)
+        return any("/" in part or "\\" in part for part in value.fixed) or has_open_depth(value)
     return isinstance(value, Unknown) and value.may_have_folders
 
 
