@@ -2061,3 +2061,41 @@ test "a borehole that's cut from a walked folder keeps its inputs" with scenario
       """)
   })
 }
+
+test "a file that only gets a default is an original if it's there, and isn't missing if not"
+    with scenarios {
+  script = """
+    import os
+    if not os.path.exists('cal.txt'):
+        open('cal.txt', 'w').write('1.0')
+    text = open('cal.txt').read()
+    for f in os.listdir('raw'):
+        hole = os.path.splitext(f)[0]
+        if not os.path.exists(f'depth/\{hole}.txt'):
+            open(f'depth/\{hole}.txt', 'w').write('0')
+        text += open(f'depth/\{hole}.txt').read() + open('raw/' + f).read()
+    open('all.txt', 'w').write(text)
+    """
+
+  files = [
+    ("a.py", script),
+    ("cal.txt", ""),
+    ("raw/BH1.csv", ""),
+    ("raw/BH2.csv", ""),
+    ("depth/BH1.txt", ""),
+  ]
+
+  with_lab(files, () => {
+    outcome = run_command("rebuild lab all.txt")
+    expect outcome == printed(0, """
+      Original inputs:
+        cal.txt
+        depth/BH1.txt
+        raw/BH1.csv
+        raw/BH2.csv
+
+      Scripts to run, in order:
+        1. a.py
+      """)
+  })
+}
