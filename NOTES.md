@@ -37,7 +37,9 @@
 - A library may call a function that it's given at any time until the script ends, unless it's a call such as `sorted`, `map` or `apply`. A later change isn't reported if the new name has a blank, and fits a pattern that its line has already.
 - Appending is writing, so two scripts that share a log are in conflict. One script never conflicts with itself.
 - If two scripts may write a file that's needed, both are in the order, and the conflict is reported with it.
-- A file that one script reads and then rewrites is an original. One that it writes and then reads back isn't an input.
+- A file that one script reads and then rewrites is an original. One that it's sure to have written when it reads it back isn't an input.
+- A write isn't sure if it's under a condition, in a `try` that goes on after an error, or for a borehole that its search doesn't find. Nor is a write of one name in a loop that may have no turn. Two conditions are never taken to go together.
+- A file that a script tests for, or catches the absence of, isn't missing if the script would then write it under the same name.
 - To touch a file or log to it is to append. Mode a+, and h5py's mode a, are also a read once the script seeks, reads or looks something up. A file that's read before it's appended to is missing if it's gone, since the script would stop.
 - Where a script merges files into their own folder, only the result that's named on the command line is left out of its inputs. A blank that's in the search too, as {site} is in data/{site}/\*.csv, doesn't count as shared.
 - A script that opens one output, such as {hole}\_{run}.csv, and then reads {hole}\_raw.csv or {hole}.csv, means another file. After a loop of such writes has ended, it may be reading one back.
@@ -45,7 +47,7 @@
 - If a copy's target has no extension and may be a file or a folder, both count. An unknown name is taken to lack the extension that `savefig` or `numpy.save` would add.
 - If a result reads all of clean/*.csv, each such file that's there now has to be rebuildable, or its input is reported as missing.
 - A script's own results aren't boreholes, even if they fit one of its reads. Nor is BH1_depth.csv, for a script that reads both {hole}.csv and {hole}_depth.csv.
-- A lost file that its script would read and then rewrite is missing, in `check` too.
+- A lost file that its script would read and then rewrite is missing, in `check` too, if the script would stop at the read.
 - If a name can be split in several ways, as BH_1_a can for {hole}_{run}, a file for any of them will do. If there's none, one line gives them all.
 - As in Python, a dot that starts a name doesn't start its ending, so to a listing raw/.DS_Store is the borehole .DS_Store.
 - If a found name is opened as a file, folders don't count. If it's neither opened nor used as a folder, both files and folders do.

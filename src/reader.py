@@ -5,6 +5,7 @@ from stet import Alphabet, Blank, Direction, Doubt, Extent, Finding, Finds, Part
 
 from analysis.evaluator import trace_scripts
 from analysis.paths import TOP, from_top, joined_by
+from analysis.presence import unsure_writes
 from analysis.sieves import in_shapes
 from analysis.trace import stet_parts
 from analysis.values import Kind, text
@@ -32,7 +33,9 @@ def read_all(sources, places, wary):
 def to_reading(script, trace, accesses, counted, listings):
     finders = [finder for access in accesses for finder in access.finders]
     wrong_cuts = list(dict.fromkeys(finder for access in accesses for finder in access.wrong_cuts))
-    blanks = name_blanks(each.path for each in [*accesses, *finders, *wrong_cuts, *listings])
+    sources = [finder for access in accesses for finder in access.sources]
+    blanks = name_blanks(each.path for each in [*accesses, *finders, *wrong_cuts, *listings, *sources])
+    made = {access.path for access in accesses if access.is_write and not access.needs_file}
 
     def to_name(path):
         parts = stet_parts(path)
@@ -60,8 +63,11 @@ def to_reading(script, trace, accesses, counted, listings):
             [to_search(finder) for finder in access.finders],
             access.is_obscure,
             list(access.loops),
+            [to_search(finder) for finder in access.sources],
+            unsure,
+            not access.is_write and not access.needs_file and access.path in made,
         )
-        for access in accesses
+        for access, unsure in zip(accesses, unsure_writes(accesses))
     ]
     searches = [*map(to_range, counted), *(to_search(each, gives_boreholes=False) for each in listings)]
     doubts = [Doubt(line, valid(message)) for line, message in trace.doubts]

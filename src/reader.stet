@@ -58,6 +58,11 @@ pub data Finding {
   is_obscure: Bool,
   // a number for each loop of unknown length that it's in, from the outermost
   loops: List<Int>,
+  sources: List<Search>,  // all the searches that its blanks come from
+  // for a read, the positions of the script's earlier writes that may not have happened by then
+  unsure_writes: List<Size>,
+  // whether it's a read that allows for its file to be gone, in a script that would then make it
+  has_fallback: Bool,
 }
 
 // Something that may hide a read or a write. The line is none if it's about the whole script.

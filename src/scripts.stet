@@ -19,6 +19,14 @@ pub data Access {
   sieve: Sieve = Sieve {},
   searches: List<Search> = [],
   loops: List<Int> = [],
+  sources: List<Search> = [],
+  unsure_writes: List<Size> = [],
+  has_fallback: Bool = false,
+}
+
+// Its sources, by the blanks that they fill in. A borehole has to be found by one of each group.
+pub fn Access.source_groups(self) -> List<List<Search>> {
+  @sources.group_by(search => copy search.searched).values()
 }
 
 // The accesses are in the order in which the script would reach them.
@@ -95,6 +103,9 @@ fn to_access(finding: Finding) -> Access {
     sieve: to_sieve(finding.ways),
     searches: finding.searches.map(search => to_search(search)),
     loops: finding.loops,
+    sources: finding.sources.map(search => to_search(search)),
+    unsure_writes: finding.unsure_writes,
+    has_fallback: finding.has_fallback,
   }
 }
 

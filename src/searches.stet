@@ -46,6 +46,12 @@ pub fn Search.settled(self, listing: Listing, may_be_written: fn(Pattern) -> Boo
   Search { ..self, finds: if has_folders { :folders } else { :files } }
 }
 
+// The same search, for each kind of name that it may be for.
+pub fn Search.kinds(self) -> List<Search> {
+  if @finds is not :folders_or_else_files { return [self] }
+  [Search { ..self, finds: :folders }, Search { ..self, finds: :files }]
+}
+
 // Whether a write that's in its reach may give it a new name to find, if the writer has already
 // seen a file called `seen`.
 pub fn Search.may_gain(self, written: Pattern, seen: Pattern) -> Bool {

@@ -555,10 +555,29 @@ fn Survey.is_past_result(self, file: Size, write: Use, reading: Use) -> Bool {
   sources.any(source => @listing.matching(source).any(other => other != file))
 }
 
+pub fn Survey.access_of(self, use: Use) -> read Access { @scripts[use.script].accesses[use.turn] }
+
+// Whether the file is for a borehole that the use's searches don't find, and never will.
+fn Survey.passes_over(self, use: Use, file: Size) -> Bool {
+  name = Pattern.exact(@listing.names[file].char_list())
+  @access_of(use).source_groups().any(group => group.all(source => source.kinds().all(search => {
+    forms = overlap.narrow(search.reach(), use.pattern, name) else return false
+    forms.all(form => {
+      not search.finds_any(@listing, @listing.matching(form))
+        and not @writes.any(write => write.may_make(form) and search.may_notice(form))
+    })
+  })))
+}
+
 // Whether a script's own write makes a file that it reads, in this run or an earlier one. To append
-// to a file isn't to make it.
+// to a file isn't to make it, and nor is a write that the script may not have come to.
 fn Survey.is_own_result(self, file: Size, write: Use, reading: Use) -> Bool {
-  (may_read_back(write, reading) and not write.appends) or @is_past_result(file, write, reading)
+  if write.appends or not may_read_back(write, reading) {
+    return @is_past_result(file, write, reading)
+  }
+
+  not @access_of(reading).unsure_writes.has(write.turn)
+    and (not @passes_over(write, file) or @passes_over(reading, file))
 }
 
 // Whether a script opens an output such as data/{name}.csv, and then reads the files that it finds
@@ -711,11 +730,13 @@ pub fn Survey.inputs(self, reading: Use, files: [Size], producers: [Size]) -> Li
   }))
 }
 
-// Whether the script may have written a file in one of these forms by the time that it reads it.
+// Whether the script may have written a file in one of these forms by the time that it reads it, or
+// would write it in place of reading it.
 pub fn Survey.supplies_itself(self, reading: Use, forms: [Pattern]) -> Bool {
   @writes_by_script[reading.script].any(position => {
     write = @writes[position]
-    if may_read_back(write, reading) {
+    is_fallback = write.pattern == reading.pattern and @access_of(reading).has_fallback
+    if is_fallback or may_read_back(write, reading) {
       forms.any(form => overlap.is_possible(write.pattern, form) and not write.is_barred_from(form))
     } else {
       forms.any(

@@ -9,6 +9,7 @@ import textwrap
 
 from labs import Lab, expect, try_each
 
+RAW = ["raw/A.csv", "raw/C.las"]
 START = """import contextlib, os, sys
 from pathlib import Path
 texts, flag = [], bool(len(str(FLAG).encode()) - 4)
@@ -18,7 +19,7 @@ texts, flag = [], bool(len(str(FLAG).encode()) - 4)
 FRAMES = [
     "name = 'depth/A.txt'\nfor _ in [1]:\n  MAKE\nREAD",
     "for f in os.listdir('raw'):\n  name = f'depth/{f[:-4]}.txt'\n  for _ in [1]:\n    MAKE\n  READ",
-    "for p in Path('raw').iterdir():\n  name = Path('depth', p.stem + '.txt')\n  MAKE\n"
+    "for p in Path('raw').iterdir():\n  name = Path('depth', p.stem + '.txt'); open(p)\n  MAKE\n"
     "for f in os.listdir('raw'):\n  name = f'depth/{f[:-4]}.txt'\n  READ",
 ]
 MAKES = [
@@ -66,9 +67,9 @@ def try_script(code, tries_loss):
     code = START + "os.makedirs('depth', exist_ok=True)\n" + code + "\nopen('all', 'w').write(''.join(texts))"
 
     def labs(*files):
-        return [Lab({"a.py": code.replace("FLAG", flag)}, ["raw/A.csv", *files]) for flag in ("True", "False")]
+        return [Lab({"a.py": code.replace("FLAG", flag)}, [*RAW, *files]) for flag in ("True", "False")]
 
-    whole = labs("depth/A.txt")
+    whole = labs("depth/A.txt", "depth/C.txt")
     plan = whole[0].report("rebuild", "all")
     is_used = any([lab.run("a.py") and "depth/A.txt" in (lab.lines_of("all") or ()) for lab in whole])
     expect(whole[0], plan, code=(plan.code, 0), is_input=("depth/A.txt" in plan.inputs, is_used))

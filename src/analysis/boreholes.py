@@ -145,6 +145,7 @@ def with_finders(accesses):
         replace(
             access,
             sieve=skipping.own_sieve(access),
+            sources=own,
             finders=[finder for finder in own if finder.search not in needless],
             wrong_cuts=[
                 replace(finder, sieve=sieves.both(finder.sieve, wrong))

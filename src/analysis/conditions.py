@@ -2,7 +2,7 @@
 import ast
 from dataclasses import dataclass, replace
 
-from . import containers, searches, sieves
+from . import containers, presence, searches, sieves
 from .heads import CASES, head_of
 from .searches import HAS_ENDING
 from .sieves import IS_FOLDER
@@ -196,15 +196,30 @@ def is_folder(absolute):
     return asks(opened[-1].search, IS_FOLDER) if opened else Unknown("value")
 
 
+def exists(trace, name):
+    """os.path.exists(name)"""
+    path = trace.inside(name)
+    return asks(trace.subject(name, path), presence.IS_THERE) if isinstance(path, Text) else Unknown("exists")
+
+
+def is_file(trace, name):
+    """os.path.isfile(name). What a search found is taken to be either a file or a folder."""
+    there, folder = exists(trace, name), for_each(is_folder, trace.inside(name))
+    return Condition(*(known_if(there, holds) | known_if(folder, not holds) for holds in (True, False)))
+
+
 def call_method(trace, receiver, name, arguments):
-    """Returns None if it isn't a test of a found name."""
+    """Returns None if it isn't a test of a found name, or for a file."""
     result = None
     match name, arguments.positional:
         case "endswith", [affix]:
             result = for_any_word(ends_with, receiver, exact_items(affix) or [affix])
         case "startswith", [affix]:
             result = spells_any_word(receiver, exact_items(affix) or [affix], is_start=True)
-        case "is_dir" | "is_file", []:
+        case "is_dir", []:
             result = for_each(is_folder, trace.inside(receiver))
-            result = result if name == "is_dir" else negated(result)
+        case "is_file", []:
+            result = is_file(trace, receiver)
+        case "exists", []:
+            result = exists(trace, receiver)
     return result if is_followed(result) else None

@@ -5,7 +5,7 @@ from collections import defaultdict
 from dataclasses import dataclass, field
 from functools import partial
 
-from . import budget, changes, conditions, containers, files, library, operators, paths, searches, strings
+from . import budget, changes, conditions, containers, files, library, operators, paths, presence, searches, strings
 from .definitions import (
     Class, ClassScope, Function, Instance, Method, Scope, counted_fields, defaults_of, field_name,
     identity, names_assigned_from_afar,
@@ -88,6 +88,7 @@ class Frame:
     function: Function = None
     written: set = field(default_factory=set)  # The files that are sure to have been replaced by now.
     written_by_return: set = None  # The same, as of the first return.
+    ends: list = field(default_factory=list)  # What's known at each return.
     results: list = field(default_factory=list)
     yielded: Items = field(default_factory=lambda: Items([]))
     yielded_in: list = field(default_factory=list)  # The working folder at each yield.
@@ -205,7 +206,11 @@ class Evaluator(Flow):
 
     def visit_With(self, node):
         outer, self.endings = self.endings, []
+        suppressed = []
         for item in node.items:
+            match item.context_expr:
+                case ast.Call(ast.Name("suppress") | ast.Attribute(attr="suppress"), errors):
+                    suppressed += errors
             value = self.visit(item.context_expr)
             if isinstance(value, Instance) and value.kind.member("__enter__"):
                 self.endings.append(partial(self.call_method, value, "__exit__", Arguments([], HIDDEN.named)))
@@ -213,7 +218,13 @@ class Evaluator(Flow):
             if item.optional_vars:
                 self.assign(item.optional_vars, value)
         endings, self.endings = self.endings, outer
-        self.run(node.body)
+        if suppressed:
+            before = self.trace.facts
+            with self.trace.catching(suppressed):
+                self.run(node.body)
+            self.trace.facts = before
+        else:
+            self.run(node.body)
 
         is_reachable = self.is_reachable
         for end in reversed(endings):
@@ -429,6 +440,7 @@ class Evaluator(Flow):
 
     def visit_Return(self, node):
         self.frame.results.append(self.visit(node.value) if node.value else NONE)
+        self.frame.ends.append(self.knowledge())
         if self.frame.written_by_return is None:
             self.frame.written_by_return = set(self.frame.written)
         self.is_reachable = False
@@ -479,7 +491,8 @@ class Evaluator(Flow):
         if len(options(subject)) == 1:
             return call(subject)
         results = []
-        self.either(*[lambda option=option: results.append(call(option)) for option in options(subject)])
+        with self.trace.choosing([subject]):
+            self.either(*[lambda option=option: results.append(call(option)) for option in options(subject)])
         return following(subject, results)
 
     def call_method(self, receiver, name, arguments):
@@ -545,6 +558,8 @@ class Evaluator(Flow):
         frame = self.frame
         if frame.written_by_return is not None:
             frame.written &= frame.written_by_return
+        if frame.ends:
+            self.trace.facts = presence.joined(frame.ends + [self.knowledge()] * self.is_reachable)
         if self.is_reachable and not isinstance(function.node, ast.Lambda):
             frame.results.append(NONE)
         self.scope, self.frame, self.jumps, self.is_reachable, self.known = outer
@@ -616,7 +631,10 @@ class Evaluator(Flow):
                 getattr(each, "function", each).unseen.items += given
         if not any(isinstance(option, CALLABLE) for value in arguments.values() for option in options(value)):
             return None
-        return self.repeating(partial(self.call_each, name, arguments, functions))
+        before, born = self.trace.facts, next(serials)
+        result = self.repeating(partial(self.call_each, name, arguments, functions))
+        self.trace.facts = presence.after_any_turns(before, self.trace.facts, born)
+        return result
 
     def call_each(self, name, arguments, functions):
         short_name = name.rpartition(".")[2]
@@ -641,7 +659,9 @@ class Evaluator(Flow):
 
     def run_script(self, tree):
         self.run_module(self.main, tree)
+        facts = self.trace.facts
         while self.maybe_called:
+            self.trace.facts = facts
             callback = self.maybe_called.pop(0)
             if not getattr(callback.function, "function", callback.function).was_called:
                 self.callbacks.append(callback)

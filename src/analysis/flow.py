@@ -1,13 +1,13 @@
 """Follows branches and loops, keeping every value that a variable may have after them."""
 import ast
 import itertools
-from dataclasses import dataclass, field
+from dataclasses import dataclass, field, replace
 from functools import partial
 
-from . import budget, changes, conditions, containers, operators, sieves, strings
+from . import budget, changes, conditions, containers, operators, presence, sieves, strings
 from .values import (
-    Choice, Items, Kind, Mapping, Text, Unknown, any_of, for_each, has_folders, is_number, literal, options, serials,
-    set_options, tested,
+    Choice, Constant, Items, Kind, Mapping, Text, Unknown, any_of, for_each, has_folders, is_number, literal, options,
+    serials, set_options, tested,
 )
 
 
@@ -18,6 +18,7 @@ class State:
     variables: dict
     working_folder: object
     known: dict
+    facts: frozenset
 
 
 @dataclass
@@ -83,7 +84,13 @@ class Flow(ast.NodeVisitor):
 
     def state(self):
         """Is None where the script can't get to."""
-        return State(dict(self.variables), self.trace.working_folder, self.known) if self.is_reachable else None
+        if self.is_reachable:
+            return State(dict(self.variables), self.trace.working_folder, self.known, self.trace.facts)
+        return None
+
+    def knowledge(self):
+        """As much of the state as it takes to join facts."""
+        return State({}, None, self.known, self.trace.facts)
 
     def resume(self, *states):
         """Goes on from a point that can be reached in any of these states."""
@@ -92,6 +99,7 @@ class Flow(ast.NodeVisitor):
         if states:
             self.trace.working_folder = any_of(state.working_folder for state in states)
             self.known = sieves.any_known([state.known for state in states])
+            self.trace.facts = presence.joined(states)
             budget.spend(sum(len(state.variables) for state in states) // 16)
             self.scope.variables = variables = dict(states[0].variables)
             for state in states[1:]:
@@ -154,7 +162,10 @@ class Flow(ast.NodeVisitor):
                     )
 
     def learn(self, value, holds):
-        self.known = sieves.all_known([self.known, conditions.known_if(value, holds)])
+        known, facts = presence.sorted_out(conditions.known_if(value, holds))
+        self.known = sieves.all_known([self.known, known])
+        if facts:
+            self.trace.facts |= facts
 
     def branch_on(self, test, follow):
         """Calls `follow` with each way that a condition may go."""
@@ -182,9 +193,16 @@ class Flow(ast.NodeVisitor):
         if isinstance(node.op, ast.Or) and isinstance(node.values[0], ast.Name) and self.decide(node.values[0])[0]:
             return self.visit(node.values[0])
         values = []
-        self.either(*[lambda each=each: values.append(self.visit(each)) for each in node.values])
+
+        def follow(operand):
+            for earlier in values:
+                self.learn(earlier, isinstance(node.op, ast.And))
+            values.append(self.visit(operand))
+
+        self.either(*[partial(follow, operand) for operand in node.values])
         result = any_of(set_options(any_of(values)))
-        if any(map(conditions.is_followed, values)) and not any(isinstance(each, Text) for each in options(result)):
+        is_only_a_test = all(isinstance(each, (Constant, Unknown)) for each in options(result))
+        if is_only_a_test and any(map(conditions.is_followed, values)):
             return (conditions.any_holds if isinstance(node.op, ast.Or) else conditions.all_hold)(values)
         return result
 
@@ -207,7 +225,7 @@ class Flow(ast.NodeVisitor):
         self.trace.precautions += len(node.handlers)
         # A handler may be reached from any of the body's statements.
         states = [self.state()]
-        with self.trace.branch():
+        with self.trace.catching(handler.type for handler in node.handlers):
             for statement in node.body:
                 self.run([statement])
                 states.append(self.state())
@@ -276,14 +294,16 @@ class Flow(ast.NodeVisitor):
                 loop.reach = 0
             items, is_exact = containers.elements(values, loop)
             self.watches[-1].start(items, is_exact)
-            self.loop(node, [partial(self.assign, node.target, item) for item in items], is_exact)
+            has_turn = isinstance(values, Items) and bool(values.numbers)
+            self.loop(node, [partial(self.assign, node.target, item) for item in items], is_exact, has_turn)
 
     visit_AsyncFor = visit_For
 
     def visit_While(self, node):
-        self.repeating(partial(self.loop, node, [partial(self.visit, node.test)], is_exact=False))
+        has_turn = isinstance(node.test, ast.Constant) and bool(node.test.value)
+        self.repeating(partial(self.loop, node, [partial(self.visit, node.test)], is_exact=False, has_turn=has_turn))
 
-    def loop(self, node, beginnings, is_exact):
+    def loop(self, node, beginnings, is_exact, has_turn):
         """Follows the body after each beginning. Unless the loop is exact, each stands for any number of turns."""
         outer, self.jumps = self.jumps, Jumps()
         names = [] if is_exact else [name for name in assigned_names(node.body) if name in self.variables]
@@ -294,7 +314,11 @@ class Flow(ast.NodeVisitor):
                 begin()
                 self.sure_statements.update(node.body)
                 self.run(node.body)
-            self.resume(self.state(), skipped, *self.jumps.continues)
+            end = self.state()
+            if skipped and (ends := list(filter(None, [end, *self.jumps.continues, *self.jumps.breaks]))):
+                facts, born = presence.joined(ends), self.watches[-1].born
+                skipped.facts = facts if has_turn else presence.after_any_turns(skipped.facts, facts, born)
+            self.resume(end, skipped, *self.jumps.continues)
             self.jumps.continues.clear()
         breaks, self.jumps = self.jumps.breaks, outer
         self.run(node.orelse)
@@ -345,16 +369,21 @@ class Flow(ast.NodeVisitor):
                 result.is_exact &= is_exact and not first.ifs
             for item in items:
                 self.assign(first.target, item)
-                if all(map(self.may_pass, first.ifs)):
+                before, ends = self.trace.facts, []
+                if all(self.may_pass(test, ends) for test in first.ifs):
                     with self.trace.loop(is_exact):
                         self.comprehend(rest, result, add)
+                facts, born = presence.joined([*ends, self.knowledge()]), self.watches[-1].born
+                self.trace.facts = facts if is_exact else presence.after_any_turns(before, facts, born)
                 self.known = known
         self.scope.variables = outer | {name: self.variables[name] for name in self.unsettled & outer.keys()}
         return result
 
-    def may_pass(self, test):
-        """Whether a comprehension's condition may hold. If so, it's taken to."""
+    def may_pass(self, test, failures):
+        """Whether a comprehension's condition may hold. If so, it's taken to, and `failures` gets the other way."""
         holds, value = self.decide(test)
+        if holds is None:
+            failures.append(replace(self.knowledge(), known=conditions.known_if(value, False)))
         if holds is not False:
             self.learn(value, True)
             self.assume(test, True)

@@ -121,7 +121,12 @@ def is_folder(trace, path):
 
 @models("os.path.isfile")
 def is_file(trace, path):
-    return conditions.negated(is_folder(trace, path))
+    return conditions.is_file(trace, path)
+
+
+@models("os.path.exists")
+def exists(trace, path):
+    return conditions.exists(trace, path)
 
 
 @models("any")
@@ -257,7 +262,9 @@ def call_function(trace, name, arguments):
     if name in REMOVERS:
         trace.set_aside(arguments.get(0, "path"))
     if name in ranges.FUNCTIONS and (fixed := ranges.fixed(arguments)) is not None:
-        return containers.many(lambda: ranges.number_in(fixed))
+        result = containers.many(lambda: ranges.number_in(fixed))
+        result.numbers = fixed
+        return result
     if name == "os.chdir":
         trace.working_folder = trace.new_working_folder(arguments.get(0, "path") or Unknown("folder"))
         return NONE
@@ -270,7 +277,7 @@ def with_each_option(trace, arguments, call):
     """If there are several, no one of the calls is sure to be made."""
     if not any(isinstance(value, Choice) for value in arguments.values()):
         return call(arguments)
-    with trace.branch():
+    with trace.branch(), trace.choosing(arguments.values()):
         return arguments.for_each(call)
 
 

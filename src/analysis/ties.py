@@ -34,7 +34,11 @@ def merged(accesses):
         first = kept.setdefault(key, access)
         known = sieves.any_known([first.known, access.known])
         wrong, appends = first.wrong | access.wrong, first.appends or access.appends
-        kept[key] = replace(first, known=known, wrong=wrong, appends=appends)
+        kept[key] = replace(
+            first, known=known, wrong=wrong, appends=appends,
+            needs_file=(all if access.is_write else any)([first.needs_file, access.needs_file]),
+            replaces=first.replaces | access.replaces, unreplaced=first.unreplaced | access.unreplaced,
+        )
     return list(kept.values())
 
 

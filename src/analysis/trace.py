@@ -2,8 +2,9 @@
 from contextlib import contextmanager
 from dataclasses import dataclass
 
-from . import boreholes, paths, ranges, searches, sieves, ties
-from .values import NONE, Kind, OpenFile, Text, as_text, for_each, known_of, options, serials, text, untested
+from . import boreholes, paths, presence, ranges, searches, sieves, ties
+from .presence import Replaced, Seen
+from .values import NONE, Choice, Kind, OpenFile, Text, as_text, for_each, known_of, options, serials, text, untested
 
 
 @dataclass(frozen=True)
@@ -16,11 +17,15 @@ class Access:
     loops: tuple  # A number for each loop that it's in, apart from those over a list that's written out.
     appends: bool  # Whether it's a write that keeps what's in the file, and makes one if there's none.
     is_optional: bool  # Whether it's a read that's stated to do without its files.
+    needs_file: bool  # Whether it's a read that stops the script if its file is gone, or a write of one that's there.
+    replaces: frozenset  # The facts that it makes sure, if it's a write. See presence.py.
+    unreplaced: frozenset  # Those of the earlier writes that aren't sure, if it's a read.
     # The rest is worked out once the script has been followed.
     sought: dict = None  # The paths that each search behind it looked for.
     sieve: frozenset = sieves.EVERYTHING  # The tests that its own name has passed.
     searched: tuple = ()  # The blanks that a search filled in, if these are the very files that it found.
-    finders: tuple = ()  # The searches that say what its blanks stand for, unless a read does that.
+    sources: tuple = ()  # The searches that say what its blanks stand for.
+    finders: tuple = ()  # The same, apart from any that a read can stand for.
     wrong_cuts: tuple = ()  # Searches for the names in `wrong`.
     is_obscure: bool = False  # Whether it's a read whose boreholes can't be worked out.
 
@@ -49,6 +54,12 @@ class Trace:
         # The files that are sure to have been replaced, in each branch that the script is inside.
         # To read one of those back isn't to depend on another script.
         self.just_written = [set()]
+
+        self.facts = frozenset()  # What's sure by now, whichever way the script has come. See presence.py.
+        self.replacements = set()  # The facts that any write has given.
+        self.rivals = set()  # Those that are about just one of several files.
+        self.choices = []  # Those that a call is being followed for each option of, each with its subject.
+        self.is_catching = False  # Whether it would catch the error for a file that isn't there.
 
     def doubt(self, message):
         if (self.line, message) not in self.doubts:
@@ -84,6 +95,22 @@ class Trace:
     def read(self, name):
         self.record(name, is_write=False)
 
+    def subject(self, name, path):
+        """What a fact about a name's file is about, given its path."""
+        return next((subject for choice, subject in self.choices if name in choice.options), presence.of_path(path))
+
+    def unreplaced(self, subject):
+        """The earlier writes' facts that a read can't count on."""
+        return frozenset(self.replacements - self.facts | {each for each in self.rivals if each.subject != subject})
+
+    def note_replaced(self, subject, known):
+        facts = frozenset([Replaced(subject, frozenset(known.items()))])
+        self.facts |= facts
+        self.replacements |= facts
+        if subject.has_rivals:
+            self.rivals |= facts
+        return facts
+
     def write(self, name, replaces=True, appends=False):
         self.record(name, is_write=True, replaces=replaces, appends=appends)
 
@@ -103,7 +130,16 @@ class Trace:
             if not "".join(path.fixed).strip("/.") and not any(map(sieves.is_choosy, known.values())):
                 self.doubt(f"{verb} whose name can't be worked out")
             elif is_write or not is_fresh:
-                access = Access(is_write, self.line, absolute, known, wrong, self.loops, appends and not is_fresh, is_optional)
+                subject = self.subject(name, absolute)
+                is_there = Seen(subject, True) in self.facts
+                access = Access(
+                    is_write, self.line, absolute, known, wrong, self.loops, appends and not is_fresh, is_optional,
+                    needs_file=is_there if is_write else not (is_there or self.is_catching),
+                    replaces=self.note_replaced(subject, known) if is_write and not appends else frozenset(),
+                    unreplaced=frozenset() if is_write else self.unreplaced(subject),
+                )
+                if is_write or self.is_catching:
+                    self.facts |= {Seen(subject, True)}
                 key = is_write, path, is_optional
                 [self.accesses[key]] = ties.merged([self.accesses.get(key, access), access])
             if is_write and replaces and len(names) == 1:
@@ -120,6 +156,26 @@ class Trace:
         self.just_written.append(set())
         yield
         self.just_written.pop()
+
+    @contextmanager
+    def choosing(self, values):
+        """Surrounds a call that's followed for each of the values' options."""
+        outer, choices = self.choices, [value for value in values if isinstance(value, Choice)]
+        self.choices = outer + [
+            (choice, presence.of_choice(choice, self.working_folder))
+            for choice in choices if any(isinstance(option, Text) for option in choice.options)
+        ]
+        yield
+        self.choices = outer
+
+    @contextmanager
+    def catching(self, errors):
+        """Surrounds code that any of these errors may cut short."""
+        outer = self.is_catching
+        self.is_catching |= any(map(presence.catches_absence, errors))
+        with self.branch():
+            yield
+        self.is_catching = outer
 
     @contextmanager
     def loop(self, is_exact=False):

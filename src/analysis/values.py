@@ -115,6 +115,7 @@ class Items:
     def __init__(self, items):
         self.items = list(items)
         self.is_exact = True
+        self.numbers = None  # Just the numbers that it has, if they're known though it isn't exact.
         self.original = None  # The item that it's one turn's copy of, if any. See containers.afresh.
         self.born = next(serials)
 
