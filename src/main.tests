@@ -2099,3 +2099,39 @@ test "a file that only gets a default is an original if it's there, and isn't mi
       """)
   })
 }
+
+test "the fallback after a dict's get is an input" with scenarios {
+  script = """
+    import os
+    SPECIAL = \{'BH2': 'cal_bh2.txt'}
+    text = ''
+    for hole in os.listdir('raw'):
+        cal = SPECIAL.get(hole)
+        if cal is None:
+            cal = 'cal.txt'
+        text += open(cal).read() + open(f'raw/\{hole}/a.csv').read()
+    open('all.txt', 'w').write(text)
+    """
+
+  files = [
+    ("a.py", script),
+    ("cal.txt", ""),
+    ("cal_bh2.txt", ""),
+    ("raw/BH1/a.csv", ""),
+    ("raw/BH2/a.csv", ""),
+  ]
+
+  with_lab(files, () => {
+    outcome = run_command("rebuild lab all.txt")
+    expect outcome == printed(0, """
+      Original inputs:
+        cal.txt
+        cal_bh2.txt
+        raw/BH1/a.csv
+        raw/BH2/a.csv
+
+      Scripts to run, in order:
+        1. a.py
+      """)
+  })
+}
