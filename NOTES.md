@@ -33,6 +33,7 @@
 - A file that an earlier turn through a range has written isn't missing, as when each turn reads state/{n} and writes state/{n + 1}.
 - An extension or a word that a script replaces in a name's fixed text, or splits it at, is taken not to be in its blanks too. For a found name that's split at its dots, that's checked.
 - Both sides of a condition count, unless a plain variable settles it. So an optional input that's absent is reported as missing, and two variables that one condition sets are taken in every combination.
+- A dict's `get` may give its default, or None, unless the dict is sure to have that key. So a fallback is an input for every borehole that's found, even one with its own entry.
 - A function that's never called or passed on doesn't count. If a class is passed to a library, all its methods do. What an imported module does is put down to the script that imports it.
 - A library may call a function that it's given at any time until the script ends, unless it's a call such as `sorted`, `map` or `apply`. A later change isn't reported if the new name has a blank, and fits a pattern that its line has already.
 - Appending is writing, so two scripts that share a log are in conflict. One script never conflicts with itself.

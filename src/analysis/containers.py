@@ -3,11 +3,12 @@ from dataclasses import replace
 
 from . import budget, paths, ranges
 from .definitions import Instance
+from .presence import Stored
 from .ranges import Loop, Numbering
 from .searches import Cut, Search, search_for
 from .values import (
     NONE, Choice, Constant, Items, Mapping, Sections, Tested, Text, Unknown, any_of, derive, has_folders,
-    has_open_depth, integer, literal, options, tested, text, untested,
+    has_open_depth, integer, literal, options, set_options, tested, text, untested,
 )
 
 
@@ -60,7 +61,9 @@ def afresh(value, born, copies):
         case Items() if value.born > born and value.is_exact:
             return copy_of(value, Items(afresh(item, born, copies) for item in value.items))
         case Mapping() if value.born > born:
-            return copy_of(value, Mapping((key, afresh(item, born, copies)) for key, item in value.entries.items()))
+            copy = Mapping((key, afresh(item, born, copies)) for key, item in value.entries.items())
+            copy.given = set(value.given)
+            return copy_of(value, copy)
         case Instance() if value.fields.born > born:
             return Instance(value.kind, value.fields, (*value.turns, (born, copies)))
     return value
@@ -84,7 +87,7 @@ def field_of(instance, name):
 def elements(value, loop=Loop()):
     """What a loop over the value is given, and whether that's exactly one item for each turn."""
     if isinstance(value, Choice):
-        return list(dict.fromkeys(item for option in value.options for item in elements(option, loop)[0])), False
+        return list(dict.fromkeys(item for option in set_options(value) for item in elements(option, loop)[0])), False
     if isinstance(value, Mapping):
         value = view(value, lambda key, _: key)
     if isinstance(value, Items) and value.items:
@@ -215,7 +218,31 @@ def store(container, key, value):
                 store(outer, outer_key, value)
 
 
-def call_method(container, name, arguments):
+def put(trace, container, key, value):
+    """container[key] = value"""
+    store(container, key, value)
+    if isinstance(container, Mapping):
+        trace.facts |= {Stored(container, untested(key))}
+
+
+def remove(trace, mapping, key):
+    """del mapping[key]. Its value is kept, as for a store."""
+    for each in [key] if is_known(key) else mapping.entries:
+        mapping.given.discard(each)
+        if Stored(mapping, untested(each)) in trace.facts:
+            trace.facts -= {Stored(mapping, untested(each))}
+
+
+def got(trace, mapping, key, default=NONE):
+    """mapping.get(key, default)"""
+    found = look_up(mapping, key)
+    if all(each in mapping.given or Stored(mapping, untested(each)) in trace.facts for each in options(key)):
+        return any_of(found)
+    # A dict that seems to be empty may be filled by a loop's earlier turns.
+    return any_of([*found, default]) if found or is_known(key) or default != NONE else Unknown("value")
+
+
+def call_method(trace, container, name, arguments):
     match container, name, arguments.positional:
         case Items(), "append" | "add" | "insert", [*_, item]:
             store(container, None, item)
@@ -228,15 +255,21 @@ def call_method(container, name, arguments):
         case Mapping(), "keys" | "values" | "items", []:
             return view(container, lambda key, value: {"keys": key, "values": value, "items": Items([key, value])}[name])
         case Mapping(), "get" | "pop", [key, *default]:
-            return any_of(look_up(container, key) + ([] if key in container.entries else default))
+            result = got(trace, container, key, *default[:1])
+            if name == "pop":
+                remove(trace, container, key)
+            return result
+        case Mapping(), "clear", []:
+            remove(trace, container, Unknown("key"))
         case Mapping(), "setdefault", [key, value]:
-            store(container, key, value)
-            return container.entries.get(key, value)
+            put(trace, container, key, value)
+            others = [] if is_known(key) else [old for each, old in container.entries.items() if is_known(each)]
+            return any_of([container.entries.get(key, value), *others])
         case Mapping(), "update", others:
             for other in [*others, Mapping((text(key), value) for key, value in arguments.named.items())]:
                 entries = other.entries if isinstance(other, Mapping) else {Unknown("key"): Unknown("value")}
                 for key, value in list(entries.items()):
-                    store(container, key, value)
+                    put(trace, container, key, value)
         case _, "copy", []:
             return container
         case _:

@@ -14,8 +14,8 @@ from .flow import Flow, Jumps
 from .modules import Module, Sources, parse
 from .trace import Trace
 from .values import (
-    NONE, Arguments, Constant, External, Items, Kind, Mapping, Sections, Text, Unknown, any_of, derive, following,
-    for_each, is_number, literal, name_after, options, serials, tested, text,
+    NONE, Arguments, Choice, Constant, External, Items, Kind, Mapping, Sections, Text, Unknown, any_of, derive,
+    following, for_each, is_number, literal, name_after, options, serials, tested, text,
 )
 
 EXITS = {External(name) for name in ("exit", "quit", "sys.exit", "os._exit")}
@@ -143,7 +143,7 @@ class Evaluator(Flow):
         elif isinstance(target, ast.Subscript):
             key = self.visit(target.slice)
             for container in options(self.visit(target.value, is_only_stored_in=True)):
-                containers.store(container, key, value)
+                containers.put(self.trace, container, key, value)
 
     def set_attribute(self, owner, name, value):
         if isinstance(owner, Instance):
@@ -183,7 +183,15 @@ class Evaluator(Flow):
         self.assign(node.target, operators.binary(type(node.op), old, more))
         # A list is changed in place, and one that's older than this call is its caller's too.
         if isinstance(old, Items) and old.born < self.frame.born and isinstance(node.op, ast.Add):
-            containers.call_method(old, "extend", Arguments([more], {}))
+            containers.call_method(self.trace, old, "extend", Arguments([more], {}))
+
+    def visit_Delete(self, node):
+        for target in node.targets:
+            if isinstance(target, ast.Subscript):
+                owner, key = self.visit(target.value), self.visit(target.slice)
+                for container in options(owner):
+                    if isinstance(container, Mapping):
+                        containers.remove(self.trace, container, key)
 
     def visit_NamedExpr(self, node):
         value = self.visit(node.value)
@@ -451,7 +459,7 @@ class Evaluator(Flow):
         return Unknown("sent")
 
     def visit_YieldFrom(self, node):
-        containers.call_method(self.frame.yielded, "extend", Arguments([self.visit(node.value)], {}))
+        containers.call_method(self.trace, self.frame.yielded, "extend", Arguments([self.visit(node.value)], {}))
         return Unknown("value")
 
     # Calls
@@ -483,6 +491,8 @@ class Evaluator(Flow):
         is_store = is_method and node.func.attr in ("add", "append", "extend", "insert", "update")
         subject = self.visit(node.func.value if is_method else node.func, is_only_stored_in=is_store)
         arguments = self.arguments(node)
+        if isinstance(subject, Choice) and NONE in subject.options:
+            subject = for_each(lambda option: option, subject)
 
         def call(option):
             self.note_line(node)

@@ -6,8 +6,8 @@ from functools import partial
 
 from . import budget, changes, conditions, containers, operators, presence, sieves, strings
 from .values import (
-    Choice, Constant, Items, Kind, Mapping, Text, Unknown, any_of, for_each, has_folders, is_number, literal, options,
-    serials, set_options, tested,
+    NONE, Choice, Constant, Items, Kind, Mapping, Text, Unknown, any_of, for_each, has_folders, is_number, literal,
+    options, serials, set_options, tested,
 )
 
 
@@ -43,6 +43,11 @@ def has_break(node):
 
 def captured_names(pattern):
     return [node.name for node in ast.walk(pattern) if isinstance(node, (ast.MatchAs, ast.MatchStar)) and node.name]
+
+
+def false_options(value):
+    """What it may be if it's false. An empty dict has no more in it than None."""
+    return [NONE if isinstance(option, Mapping) else option for option in options(value)]
 
 
 class Flow(ast.NodeVisitor):
@@ -192,6 +197,10 @@ class Flow(ast.NodeVisitor):
     def visit_BoolOp(self, node):
         if isinstance(node.op, ast.Or) and isinstance(node.values[0], ast.Name) and self.decide(node.values[0])[0]:
             return self.visit(node.values[0])
+        match node:
+            case ast.BoolOp(ast.And(), [ast.Name() as first, *_]) if self.settled(first, self.visit(first)) == NONE:
+                self.trace.chances += 1
+                return NONE
         values = []
 
         def follow(operand):
@@ -200,7 +209,8 @@ class Flow(ast.NodeVisitor):
             values.append(self.visit(operand))
 
         self.either(*[partial(follow, operand) for operand in node.values])
-        result = any_of(set_options(any_of(values)))
+        earlier = set_options if isinstance(node.op, ast.Or) else false_options
+        result = any_of([*(option for value in values[:-1] for option in earlier(value)), values[-1]])
         is_only_a_test = all(isinstance(each, (Constant, Unknown)) for each in options(result))
         if is_only_a_test and any(map(conditions.is_followed, values)):
             return (conditions.any_holds if isinstance(node.op, ast.Or) else conditions.all_hold)(values)
@@ -397,6 +407,9 @@ class Flow(ast.NodeVisitor):
 
     def visit_DictComp(self, node):
         result = Mapping([])
-        return self.comprehend(
+        self.comprehend(
             node.generators, result, lambda: containers.store(result, self.visit(node.key), self.visit(node.value))
         )
+        if not any(generator.ifs for generator in node.generators):
+            result.given = set(result.entries)
+        return result

@@ -351,7 +351,7 @@ def call_method(trace, receiver, name, arguments):
     if isinstance(receiver, (Text, Items)) and files.is_file_method(name):
         receiver = Unknown("value", sources=[receiver])
     if isinstance(receiver, (Items, Mapping)):
-        return containers.call_method(receiver, name, arguments)
+        return containers.call_method(trace, receiver, name, arguments)
     if name == "join":
         arguments = Arguments([spread(value) for value in arguments.positional], arguments.named)
     return with_each_option(trace, arguments, functools.partial(call_method_with_options_chosen, trace, receiver, name))

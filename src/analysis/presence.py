@@ -1,6 +1,6 @@
 """What's sure of a script's files at one point: that it has replaced one, or that one is there or was absent.
 
-Each is a fact about a subject. That's a path, or else all the names that an expression may have.
+Most are facts about a subject. That's a path, or else all the names that an expression may have.
 """
 import ast
 from typing import NamedTuple
@@ -32,6 +32,13 @@ class Seen(NamedTuple):
 class Replaced(NamedTuple):
     subject: Subject
     known: frozenset  # It only holds for the found names that pass these tests, each a search and its sieve.
+
+
+class Stored(NamedTuple):
+    """Says that a dict has a key."""
+
+    mapping: object
+    key: object
 
 
 def of_path(path):

@@ -133,6 +133,7 @@ class Mapping:
 
     def __init__(self, entries):
         self.entries = dict(entries)
+        self.given = set(self.entries)  # The keys that it's had from the start, and can't have lost.
         self.original = None  # As for Items.
         self.born = next(serials)
 
