@@ -2135,3 +2135,32 @@ test "the fallback after a dict's get is an input" with scenarios {
       """)
   })
 }
+
+test "a number that a loop skips isn't missed" with scenarios {
+  script = """
+    text = ''
+    for n in range(1, 7):
+        if n == 2:
+            continue
+        if n not in (4, 5):
+            text += open(f'raw/BH\{n:02d}.csv').read()
+    open('all.txt', 'w').write(text)
+    """
+
+  files = [("a.py", script), ("raw/BH01.csv", ""), ("raw/BH03.csv", "")]
+
+  with_lab(files, () => {
+    outcome = run_command("rebuild lab all.txt")
+    expect outcome == printed(1, """
+      Original inputs:
+        raw/BH01.csv
+        raw/BH03.csv
+
+      Scripts to run, in order:
+        1. a.py
+
+      Missing inputs:
+        raw/BH06.csv, which a.py:6 reads
+      """)
+  })
+}
