@@ -29,7 +29,8 @@
 - A loop over a list that's written out gives exact names, and the script needs all of them. A loop over a range gives a blank.
 - `xrange`, and `numpy.arange` with whole numbers, are ranges too. An argument that depends on a condition isn't fixed. A range says nothing where the script only picks from it, by an index, a slice, `min` or a `zip` with a shorter list.
 - A loop tests for a file or catches errors if anything that it runs does, whichever file or error that is. To test what a search found counts. A `try` around the whole loop doesn't, nor does an inner loop's `break`.
-- A test of a range's number, such as `if n == 2: continue`, skips nothing, so that borehole's file is still needed.
+- Only a test of a range's very number skips it, so `n % 2 == 0` and `n > 2` skip nothing. Nor does a test against a list that the script changes, or one that only skips a pair of numbers from two ranges.
+- A write doesn't make the file of a number that it skips, so another script's read takes that file as an original, or misses it. If the name has another blank too, the script still counts as its producer, and is asked for its inputs.
 - A file that an earlier turn through a range has written isn't missing, as when each turn reads state/{n} and writes state/{n + 1}.
 - An extension or a word that a script replaces in a name's fixed text, or splits it at, is taken not to be in its blanks too. For a found name that's split at its dots, that's checked.
 - Both sides of a condition count, unless a plain variable settles it. So an optional input that's absent is reported as missing, and two variables that one condition sets are taken in every combination.

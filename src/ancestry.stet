@@ -22,9 +22,11 @@ pub data Ancestry {
 pub spec data Step { write: Size, made: List<Char>, reading: Size, name: List<Char> }
   where made.size <= Size.max_items() and name.size <= Size.max_items()
 
-// Whether the read may be under a test of a found name that the write isn't under.
+// Whether the read skips some of a range's numbers, or may be under a test of a found name that the
+// write isn't under.
 spec fn may_be_skipped(input: Use, output: Use) -> Bool {
-  input.finders.size > 0 and any finder in output.finders { not input.finders.has(finder) }
+  input.skips_numbers
+    or (input.finders.size > 0 and any finder in output.finders { not input.finders.has(finder) })
 }
 
 // Whether the script may read the one file to make the other. It leaves out such reads, and what
@@ -206,11 +208,16 @@ fn Job.spares(self, survey: Survey, pattern: Pattern, form: Pattern) -> Bool {
 }
 
 // Whether the names that are wanted come from found files that a test keeps from one of the reads,
-// as when only boreholes with a .las file need a calibration.
+// as when only boreholes with a .las file need a calibration. Or they may come from such numbers.
 fn Job.skips(self, survey: Survey, reading: Size) -> Bool {
   claim if result { may_be_skipped(survey.reads[reading], survey.writes[@write]) }
 
   (input, output) = (survey.reads[reading], survey.writes[@write])
+  if input.skips_numbers and not @wanted.any(form => survey.skips(output, form)) {
+    forms = narrowed(input.pattern, output.pattern, @wanted)
+    if survey.is_skipped(Need { reading, forms }) { return true }
+  }
+
   if input.finders.is_empty() or not @wanted.all(form => form.is_exact()) { return false }
 
   output.pattern.blanks().any(blank => {
@@ -526,7 +533,10 @@ fn Search.made_by(edit self, survey: Survey, jobs: [Job]) -> List<List<Pattern>>
     output = survey.writes[job.write].pattern
     files.push([output])  // Its fixed text may name a borehole.
     for candidates in @boreholes[job] {
-      names = names_for(output, candidates).filter(name => not job.spares(survey, output, name))
+      names = names_for(output, candidates).filter(
+        name => not job.spares(survey, output, name)
+          and not survey.skips(survey.writes[job.write], name)
+      )
       files.push(overlapping(names, job.wanted))
     }
   }
@@ -557,7 +567,7 @@ fn Search.check_boreholes(edit self, survey: Survey, job: Job) {
 
   tied = overlap.agreed(job.wanted.flat_map(form => overlap.values(blanks, write.pattern, form)))
   for gap in census.gaps(survey, counted) {
-    if job.leaves_to_twin(survey, gap.reading) { continue }
+    if job.leaves_to_twin(survey, gap.reading) or survey.is_skipped(gap) { continue }
     forms = overlapping(gap.forms.map(form => form.filled(tied)), needs[gap.reading].forms)
     if forms.all(form => job.spares(survey, survey.reads[gap.reading].pattern, form)) { continue }
     @supply(survey, Need { reading: gap.reading, forms })

@@ -23,7 +23,8 @@ fn census_of(survey: Survey, script: Size) -> Census {
   census
 }
 
-// Whether the needs have each file that one of the census's boreholes lacks, and that's missing.
+// Whether the needs have each file that one of the census's boreholes lacks, and that's missing,
+// unless it's for a number that its read skips.
 spec fn have_losses(needs: [Need], survey: Survey, census: Census) -> Bool {
   every reading, use in survey.reads {
     every borehole: Borehole {
@@ -31,7 +32,9 @@ spec fn have_losses(needs: [Need], survey: Survey, census: Census) -> Bool {
           and use.pattern.filled(borehole) returns name
           and name != use.pattern {
         need = Need { reading, forms: [name] }
-        if survey.is_missing(need) returns true { needs.has(need) }
+        if survey.is_missing(need) returns true and survey.is_skipped(need) returns false {
+          needs.has(need)
+        }
       }
     }
   }
@@ -42,7 +45,7 @@ fn losses(survey: Survey, take census: Census) -> List<Need> {
   claim every need in result { survey.lacks_original(need) }
 
   counted = census.counted(survey)
-  census.gaps(survey, counted).filter(gap => survey.is_missing(gap))
+  census.gaps(survey, counted).filter(gap => survey.is_missing(gap) and not survey.is_skipped(gap))
 }
 
 // What the scripts need that isn't there now, and that no script may write.

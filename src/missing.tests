@@ -692,3 +692,34 @@ test "the result of a merge is an input if its script reads it first" {
   code = asks + `open("data/all"); open(f"data/{h}", "w")` + merges
   expect plan_of("data/all", [code], "data/A data/all") == "data/A; data/all; 1. 0.py"
 }
+
+test "only a test of the very number against fixed ones skips it" {
+  condition = each("n > 1", "n % 2 == 0", "n + 1 == 3", "n == int(input())", "n in [2, input()]")
+  expect lost(counts + "if {condition}: continue\n  {numbered}", "raw/01 raw/03") == ["raw/02"]
+
+  grows = "wanted = [1]\n{counts}if n in wanted: {numbered}; wanted.append(n + 1)"
+  expect lost(grows, "raw/01 raw/03") == ["raw/02"]
+}
+
+test "a skipped number isn't missed for its own result, or where the range says nothing" {
+  skips = counts + "if n != 2: {numbered}\n  "
+  output = each(`open(f"clean/{n:02d}", "w")`, `open(f"clean/0{n}", "w")`)
+  expect lost_for("clean/02", [skips + output], "raw/01 raw/03") == []
+  expect lost_for("clean/03", [skips + output], "raw/01") == ["raw/03"]
+
+  guarded = skips + `open(f"depth/{n:02d}"); os.path.exists("log")`
+  expect lost(guarded, "raw/01 depth/01 depth/02 depth/03") == ["raw/03"]
+}
+
+test "a skipped number isn't missed for any borehole, and an earlier step makes nothing for it" {
+  runs = searches + "for r in range(3):\n    if r != 1: " + `open(f"{h}_{r}")`
+  expect lost(runs, "raw/A.csv raw/B.csv A_0 A_2 B_0") == ["B_2"]
+
+  make = counts + "if n != 2: " + `open(f"raw/{n}.csv", "w")`
+  expect lost_for("all", [make, with_depths], "depth/1") == ["depth/3"]
+}
+
+test "a name that's kept from one turn is still an input in another" {
+  keeps = counts + `if n == 1: first = f"raw/{n}"` + "\n  if n == 3: open(first)"
+  expect plan_of("all", [keeps + total], "raw/1 raw/2 raw/3") == "raw/1; raw/2; raw/3; 1. 0.py"
+}

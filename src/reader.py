@@ -1,7 +1,7 @@
 """The Python side of reader.stet, which puts the analysis into Stet's types."""
 import gc
 
-from stet import Alphabet, Blank, Direction, Doubt, Extent, Finding, Finds, Part, Reading, Search, Test
+from stet import Alphabet, Blank, Direction, Doubt, Extent, Finding, Finds, Part, Range, Reading, Search, Test
 
 from analysis.evaluator import trace_scripts
 from analysis.paths import TOP, from_top, joined_by
@@ -47,8 +47,11 @@ def to_reading(script, trace, accesses, counted, listings):
 
     def to_range(each):
         name = to_name(joined_by("/", [TOP, *each.blanks, text()]))
-        rows = [valid("/".join(row) + "/") for row in each.rows]
-        return Search(name, Finds.numbers, [blanks[blank] for blank in each.blanks], [[]], rows)
+        return Range(name, *([valid("/".join(row) + "/") for row in rows] for rows in (each.rows, each.skipped)))
+
+    def to_counting(each):
+        whole = to_range(each)
+        return Search(whole.name, Finds.numbers, [blanks[blank] for blank in each.blanks], [[]], whole.reached)
 
     findings = [
         Finding(
@@ -64,12 +67,13 @@ def to_reading(script, trace, accesses, counted, listings):
             access.is_obscure,
             list(access.loops),
             [to_search(finder) for finder in access.sources],
+            [to_range(each) for each in access.ranges],
             unsure,
             not access.is_write and not access.needs_file and access.path in made,
         )
         for access, unsure in zip(accesses, unsure_writes(accesses))
     ]
-    searches = [*map(to_range, counted), *(to_search(each, gives_boreholes=False) for each in listings)]
+    searches = [*map(to_counting, counted), *(to_search(each, gives_boreholes=False) for each in listings)]
     doubts = [Doubt(line, valid(message)) for line, message in trace.doubts]
     cuts = [to_search(finder) for finder in wrong_cuts]
     expects, read_lines = sorted(trace.expects), sorted(trace.read_lines)

@@ -40,6 +40,9 @@ pub data Search {
   rows: List<Text>,
 }
 
+// A range's rows, as in Search, by whether their numbers get to a read or a write.
+pub data Range { name: List<Part>, reached: List<Text>, skipped: List<Text> }
+
 // A read or a write. Its name starts at the folder's top, unless it's outside the folder.
 pub data Finding {
   direction: Direction,
@@ -59,6 +62,7 @@ pub data Finding {
   // a number for each loop of unknown length that it's in, from the outermost
   loops: List<Int>,
   sources: List<Search>,  // all the searches that its blanks come from
+  ranges: List<Range>,    // and the fixed ranges
   // for a read, the positions of the script's earlier writes that may not have happened by then
   unsure_writes: List<Size>,
   // whether it's a read that allows for its file to be gone, in a script that would then make it

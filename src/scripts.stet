@@ -4,6 +4,7 @@ import ./facts { Facts }
 import ./listing { Listing }
 import ./overlap
 import ./patterns { Blank, Pattern, Piece }
+import ./ranges { Range }
 import ./reader { Direction, Doubt, Finding, Part, Reader, Reading, Source }
 import ./searches { Search }
 import ./sieve { Sieve, Test }
@@ -20,6 +21,7 @@ pub data Access {
   searches: List<Search> = [],
   loops: List<Int> = [],
   sources: List<Search> = [],
+  ranges: List<Range> = [],
   unsure_writes: List<Size> = [],
   has_fallback: Bool = false,
 }
@@ -91,6 +93,14 @@ fn to_search(search: reader.Search) -> Search {
   }
 }
 
+fn to_range(range: reader.Range) -> Range {
+  Range {
+    pattern: to_pattern(range.name),
+    reached: Listing.new(range.reached),
+    skipped: Listing.new(range.skipped),
+  }
+}
+
 fn to_access(finding: Finding) -> Access {
   Access {
     direction: finding.direction,
@@ -104,6 +114,7 @@ fn to_access(finding: Finding) -> Access {
     searches: finding.searches.map(search => to_search(search)),
     loops: finding.loops,
     sources: finding.sources.map(search => to_search(search)),
+    ranges: finding.ranges.map(range => to_range(range)),
     unsure_writes: finding.unsure_writes,
     has_fallback: finding.has_fallback,
   }

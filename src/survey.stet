@@ -18,6 +18,7 @@ pub data Use {
   loops: List<Int>,       // likewise
   appends: Bool,          // likewise
   is_optional: Bool,      // likewise
+  skips_numbers: Bool,    // whether a test keeps any of a range's numbers from it
   sieve: Sieve,           // the tests that its name has passed
   finders: List<Size>,    // the searches that its blanks come from
   files: List<Size>,
@@ -326,6 +327,7 @@ fn collect_uses(
         loops: access.loops,
         appends: access.appends,
         is_optional: access.is_optional,
+        skips_numbers: access.ranges.any(range => not range.skipped.names.is_empty()),
         finders: access.searches.map(
           search => searches.position((script, search)) else panic("the search was just added")
         ),
@@ -557,9 +559,20 @@ fn Survey.is_past_result(self, file: Size, write: Use, reading: Use) -> Bool {
 
 pub fn Survey.access_of(self, use: Use) -> read Access { @scripts[use.script].accesses[use.turn] }
 
-// Whether the file is for a borehole that the use's searches don't find, and never will.
+// Whether the use would only have a name in this form for a number that it skips.
+pub fn Survey.skips(self, use: Use, form: Pattern) -> Bool {
+  use.skips_numbers and @access_of(use).ranges.any(range => range.skips(use.pattern, form))
+}
+
+pub fn Survey.is_skipped(self, need: Need) -> Bool {
+  not need.forms.is_empty() and need.forms.all(form => @skips(@reads[need.reading], form))
+}
+
+// Whether the file is for a borehole that the use skips, or that its searches will never find.
 fn Survey.passes_over(self, use: Use, file: Size) -> Bool {
   name = Pattern.exact(@listing.names[file].char_list())
+  if @skips(use, name) { return true }
+
   @access_of(use).source_groups().any(group => group.all(source => source.kinds().all(search => {
     forms = overlap.narrow(search.reach(), use.pattern, name) else return false
     forms.all(form => {
@@ -737,7 +750,11 @@ pub fn Survey.supplies_itself(self, reading: Use, forms: [Pattern]) -> Bool {
     write = @writes[position]
     is_fallback = write.pattern == reading.pattern and @access_of(reading).has_fallback
     if is_fallback or may_read_back(write, reading) {
-      forms.any(form => overlap.is_possible(write.pattern, form) and not write.is_barred_from(form))
+      forms.any(form => {
+        overlap.is_possible(write.pattern, form)
+          and not write.is_barred_from(form)
+          and not @skips(write, form)
+      })
     } else {
       forms.any(
         form => @is_from_earlier_turn(write, reading, form) and not write.is_barred_from(form)

@@ -1,13 +1,17 @@
-"""Follows a script's tests of a found name's ending, its start and its whole text, and of whether it's a folder's."""
+"""Follows a script's tests of a found name's ending, its start and its whole text, and of whether it's a folder's.
+
+It also follows those of a range's number, and of whether a file is there.
+"""
 import ast
 from dataclasses import dataclass, replace
 
-from . import containers, presence, searches, sieves
+from . import containers, presence, ranges, searches, sieves
 from .heads import CASES, head_of
 from .searches import HAS_ENDING
 from .sieves import IS_FOLDER
 from .values import (
-    NONE, Constant, Items, Kind, Mapping, Text, Unknown, as_text, for_each, known_of, literal, options, text, untested,
+    NONE, Constant, Items, Kind, Mapping, Text, Unknown, as_text, for_each, integer, known_of, literal, options, text,
+    untested,
 )
 
 DOT = text(".")
@@ -164,8 +168,21 @@ def exact_items(value):
     return items if is_exact else []
 
 
+def turn_of(value):
+    """The turn through a range whose very number the value is, or None."""
+    numberings = [getattr(option, "numbering", None) for option in options(value)]
+    is_plain = all(each and each.is_plain and each.turn is numberings[0].turn for each in numberings)
+    return numberings[0].turn if is_plain else None
+
+
 def compared(comparison, left, right):
     match comparison:
+        case ast.Eq() if integer(left) is not None and turn_of(right):
+            return compared(comparison, right, left)
+        case ast.Eq() if integer(right) is not None and (turn := turn_of(left)):
+            return asks(turn, ranges.IsAmong(frozenset([right.value])))
+        case ast.In() if (turn := turn_of(left)) and (numbers := ranges.numbers_in(right)):
+            return asks(turn, ranges.IsAmong(numbers, right))
         case ast.Eq() if literal(left) is not None:
             return is_any_word(right, [left])
         case ast.Eq():

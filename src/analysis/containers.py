@@ -11,6 +11,8 @@ from .values import (
     has_open_depth, integer, literal, options, set_options, tested, text, untested,
 )
 
+DISTURBING_METHODS = {"sort", "reverse", "remove", "pop", "discard", "clear", "difference_update", "intersection_update"}
+
 
 class Found(Items):
     """What a search gives. Each step of a walk has its own, which go with that step's folder."""
@@ -25,7 +27,7 @@ def afresh(value, born, copies):
     match value:
         case Tested():
             copy = afresh(value.blank, born, copies)
-            return tested(copy, {copy.search: value.sieve})
+            return tested(copy, {copy.giver: value.sieve})
         case Unknown() if value.serial > born:
             # If the blank that it was cut from has a copy, the same cut may have been made of that.
             whole = value.cut and copies.get(value.cut.whole)
@@ -210,7 +212,7 @@ def store(container, key, value):
             container.entries[each] = any_of([container.entries.get(each, value), value])
     elif isinstance(container, Items):
         container.items.append(value)
-        container.is_exact = False
+        container.is_exact, container.numbers = False, None
     elif isinstance(container, Unknown):
         container.sources += [key, value]
         match container.made_from:
@@ -225,12 +227,14 @@ def put(trace, container, key, value):
         trace.facts |= {Stored(container, untested(key))}
 
 
-def remove(trace, mapping, key):
-    """del mapping[key]. Its value is kept, as for a store."""
-    for each in [key] if is_known(key) else mapping.entries:
-        mapping.given.discard(each)
-        if Stored(mapping, untested(each)) in trace.facts:
-            trace.facts -= {Stored(mapping, untested(each))}
+def remove(trace, container, key):
+    """del container[key]. The old value is kept, as for a store."""
+    if isinstance(container, Mapping):
+        keys = [key] if is_known(key) else container.entries
+        container.given.difference_update(keys)
+        trace.facts -= {Stored(container, untested(each)) for each in keys}
+    elif isinstance(container, Items):
+        container.is_exact, container.numbers = False, None
 
 
 def got(trace, mapping, key, default=NONE):
@@ -249,8 +253,8 @@ def call_method(trace, container, name, arguments):
         case Items(), "extend" | "update", [more]:
             for item in elements(more)[0]:
                 store(container, None, item)
-        case Items(), "sort" | "reverse" | "remove" | "pop", _:
-            container.is_exact = False
+        case Items(), _, _ if name in DISTURBING_METHODS:
+            container.is_exact, container.numbers = False, None
             return any_of(some_of(container))
         case Mapping(), "keys" | "values" | "items", []:
             return view(container, lambda key, value: {"keys": key, "values": value, "items": Items([key, value])}[name])

@@ -190,8 +190,7 @@ class Evaluator(Flow):
             if isinstance(target, ast.Subscript):
                 owner, key = self.visit(target.value), self.visit(target.slice)
                 for container in options(owner):
-                    if isinstance(container, Mapping):
-                        containers.remove(self.trace, container, key)
+                    containers.remove(self.trace, container, key)
 
     def visit_NamedExpr(self, node):
         value = self.visit(node.value)

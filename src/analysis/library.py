@@ -203,12 +203,16 @@ def walk(trace, top):
 
 @models("list", "tuple", "iter", "tqdm.tqdm")
 def listed(trace, values=None):
-    return containers.concatenated([values] if values else [])
+    result = containers.concatenated([values] if values else [])
+    result.numbers = ranges.numbers_in(values)
+    return result
 
 
-@models("sorted", "reversed", "set", "natsort.natsorted")
+@models("sorted", "reversed", "set", "frozenset", "natsort.natsorted")
 def reordered(trace, values=None):
-    return containers.reordered(values) if values else Items([])
+    result = containers.reordered(values) if values else Items([])
+    result.numbers = ranges.numbers_in(values)
+    return result
 
 
 @models("min", "max", "random.choice")

@@ -5,8 +5,9 @@ The blank stays a blank. Its texts only say which boreholes count.
 import functools
 import re
 from dataclasses import dataclass, field
+from typing import NamedTuple
 
-from .values import Constant, Kind, Text, Unknown, integer, serials
+from .values import Constant, Items, Kind, Mapping, Text, Unknown, integer, known_of, serials, tested
 
 MAX_NUMBERS = 10_000
 
@@ -42,6 +43,18 @@ class Turn:
 class Numbering:
     turn: Turn
     values: object  # A function that gives a blank's value for each of the numbers, or None if it can't.
+    is_plain: bool = False  # Whether that's the number itself.
+
+
+class IsAmong(NamedTuple):
+    """Asks whether a turn's number is one of these. See sieves.py."""
+
+    numbers: object
+    holder: object = None  # The list that they're in, if any. If the script ever changes that, nothing is known.
+
+    @property
+    def is_fixed(self):
+        return self.holder is None or numbers_in(self.holder) == self.numbers
 
 
 @dataclass(frozen=True)
@@ -50,6 +63,7 @@ class Range:
 
     blanks: list
     rows: list
+    skipped: list = ()  # The rows that a test keeps from an access, which aren't among the others.
 
 
 def fixed(arguments):
@@ -62,8 +76,22 @@ def fixed(arguments):
 
 def number_in(numbers):
     blank = Unknown("number", Kind.NUMBER)
-    blank.numbering = Numbering(Turn(numbers), lambda: numbers)
+    blank.numbering = Numbering(Turn(numbers), lambda: numbers, is_plain=True)
     return blank
+
+
+def numbers_in(container):
+    """What's in a list, or a dict's keys, if that's nothing but fixed numbers. Otherwise it's None."""
+    match container:
+        case Items(is_exact=False):
+            return container.numbers
+        case Items(items=items):
+            numbers = frozenset(map(integer, items))
+        case Mapping() if len(container.given) == len(container.entries):
+            numbers = frozenset(map(integer, container.given))
+        case _:
+            return None
+    return numbers if numbers and None not in numbers else None
 
 
 def column(operand, size):
@@ -92,7 +120,7 @@ def computed(blank, function, *operands):
             return None
 
     blank.numbering = Numbering(unknown[0].turn, values)
-    return blank
+    return tested(blank, known_of(Text(tuple(parts))))
 
 
 def carried(numbering, born, copies):
@@ -102,7 +130,7 @@ def carried(numbering, born, copies):
     if numbering.turn not in copies:
         loops = (*numbering.turn.loops, copies.get(Loop, Loop(reach=0)))
         copies[numbering.turn] = Turn(numbering.turn.numbers, loops)
-    return Numbering(copies[numbering.turn], numbering.values)
+    return Numbering(copies[numbering.turn], numbering.values, numbering.is_plain)
 
 
 def texts_of(blank):
@@ -119,3 +147,27 @@ def among(paths):
         if blank.numbering and blank.numbering.turn.counts and (texts := texts_of(blank)) is not None:
             columns.setdefault(blank.numbering.turn, {})[blank] = texts
     return [Range(list(own), list(zip(*own.values()))) for own in columns.values()]
+
+
+def passing(numbers, sieve):
+    """Whether each of the numbers gets through."""
+    ways = [[(question.numbers, holds) for question, holds in way if question.is_fixed] for way in sieve]
+
+    def passes(number):
+        return any(all((number in some) == holds for some, holds in way) for way in ways)
+
+    # Tests that no number at all could pass were made in different turns, as of a name that was kept from the first.
+    named = [next((some for some, holds in way if holds), None) for way in ways]
+    is_understood = None in named or any(passes(number) for some in named for number in some)
+    return [passes(number) or not is_understood for number in numbers]
+
+
+def behind(path, known):
+    """The ranges that fill in a path's blanks, and whose numbers have been tested."""
+    columns = {}
+    for blank in path.blanks:
+        if blank.numbering and blank.numbering.turn in known and (texts := texts_of(blank)) is not None:
+            columns.setdefault(blank.numbering.turn, {})[blank] = texts
+    for turn, own in columns.items():
+        rows = list(zip(zip(*own.values()), passing(turn.numbers, known[turn])))
+        yield Range(list(own), *([row for row, passes in rows if passes == wanted] for wanted in (True, False)))

@@ -110,7 +110,7 @@ def is_choosy(sieve):
     return bool(sieve) and all(any(isinstance(each, (Shape, OneOf)) and holds for each, holds in way) for way in sieve)
 
 
-# What's known at a point in a script is a dict, with a sieve for each search whose name has been tested.
+# What's known at a point in a script is a dict, with a sieve for each search or turn that has been tested.
 
 def all_known(knowns):
     result = {}

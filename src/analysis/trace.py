@@ -1,6 +1,6 @@
 """The record of what one script does with files."""
 from contextlib import contextmanager
-from dataclasses import dataclass
+from dataclasses import dataclass, replace
 
 from . import boreholes, paths, presence, ranges, searches, sieves, ties
 from .presence import Replaced, Seen
@@ -26,6 +26,7 @@ class Access:
     searched: tuple = ()  # The blanks that a search filled in, if these are the very files that it found.
     sources: tuple = ()  # The searches that say what its blanks stand for.
     finders: tuple = ()  # The same, apart from any that a read can stand for.
+    ranges: tuple = ()  # The ranges that fill in its blanks.
     wrong_cuts: tuple = ()  # Searches for the names in `wrong`.
     is_obscure: bool = False  # Whether it's a read whose boreholes can't be worked out.
 
@@ -197,6 +198,8 @@ class Trace:
     def finish(self):
         """Gives the accesses, the ranges that they count by, and the listings that none of them accounts for."""
         accesses, spell = ties.tied(self.accesses.values())
+        accesses = [replace(access, ranges=list(ranges.behind(access.path, access.known))) for access in accesses]
+        accesses = [access for access in accesses if all(each.rows or not each.skipped for each in access.ranges)]
         widen_leading_folders([paths.from_top(access.path)[0].parts for access in accesses])
         accesses = boreholes.with_finders(accesses)
         listings = list(boreholes.listings_among(self.searches, accesses, spell))

@@ -43,9 +43,14 @@ class Unknown:
         self.made_from = None  # The value and the operation that gave it, if it's derived.
         self.sources = list(sources)  # The values that it may have been made from. What's read from a file has none.
 
+    @property
+    def giver(self):
+        """Its search, or its turn through a range, if it has either. A test of it is put down to that."""
+        return self.search or (self.numbering and self.numbering.turn)
+
 
 class Tested(Unknown):
-    """A found blank, as it's known where its name has passed some tests. In a file name it's still the same blank."""
+    """A found or numbered blank, as it's known where it has passed some tests. In a file name it's the same blank."""
 
     def __init__(self, blank, sieve):
         self.blank = blank
@@ -201,8 +206,8 @@ def tested(value, known):
             return following(value, [tested(option, known) for option in choices])
         case Text(parts) if known:
             return Text(tuple(tested(part, known) for part in parts))
-        case Unknown(search=search) if search in known:
-            sieve = sieves.both(value.sieve, known[search]) if isinstance(value, Tested) else known[search]
+        case Unknown(giver=giver) if giver in known:
+            sieve = sieves.both(value.sieve, known[giver]) if isinstance(value, Tested) else known[giver]
             return value.derived.setdefault(("tested", sieve), Tested(untested(value), sieve))
     return value
 
@@ -215,7 +220,7 @@ def untested(value):
 
 def known_of(value):
     """What a Text carries."""
-    return sieves.all_known({part.search: part.sieve} for part in value.parts if isinstance(part, Tested))
+    return sieves.all_known({part.giver: part.sieve} for part in value.parts if isinstance(part, Tested))
 
 
 def options(value):
