@@ -2164,3 +2164,64 @@ test "a number that a loop skips isn't missed" with scenarios {
       """)
   })
 }
+
+test "a step that would overwrite a stated original is reported, whichever borehole is wanted"
+    with scenarios {
+  script = """
+    import os
+    for f in os.listdir('raw'):
+        open('por/' + f, 'w').write(open('raw/' + f).read())
+    """
+
+  files = [
+    ("a.py", script),
+    ("b.py", "open('o.txt', 'w').write(open('por/BH1.csv').read() + open('por/plugs.csv').read())"),
+    ("raw/BH1.csv", ""),
+    ("raw/BH2.csv", ""),
+    ("por/BH1.csv", ""),
+    ("por/plugs.csv", ""),
+  ]
+
+  with_lab(files, () => {
+    outcome = run_with("original por/BH1.csv\noriginal por/plugs.csv", "rebuild lab por/BH2.csv")
+    expect outcome == printed(1, """
+      Original inputs:
+        raw/BH2.csv
+
+      Scripts to run, in order:
+        1. a.py
+
+      Originals that would be overwritten:
+        por/BH1.csv, which a.py:3 writes
+      """)
+  })
+}
+
+test "check reports a stated original that a range would overwrite" with scenarios {
+  script = """
+    for n in range(1, 3):
+        text = open(f'raw/BH\{n}.csv').read()
+        open(f'por/BH\{n}.csv', 'w').write(text)
+    """
+
+  files = [
+    ("a.py", script),
+    ("b.py", "open('o.txt', 'w').write(open('por/BH1.csv').read() + open('por/BH7.csv').read())"),
+    ("raw/BH1.csv", ""),
+    ("por/BH1.csv", ""),
+    ("por/BH2.csv", ""),
+    ("por/BH7.csv", ""),
+    ("o.txt", ""),
+  ]
+
+  with_lab(files, () => {
+    outcome = run_with("original por/BH1.csv\noriginal por/BH7.csv", "check lab")
+    expect outcome == printed(1, """
+      Missing inputs:
+        raw/BH2.csv, which a.py:2 reads
+
+      Originals that would be overwritten:
+        por/BH1.csv, which a.py:3 writes
+      """)
+  })
+}
