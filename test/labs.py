@@ -53,6 +53,7 @@ class Report:
         self.inputs = set(lines.get("Original inputs:", []))
         self.steps = [line.partition(" ")[2] for line in lines.get("Scripts to run, in order:", [])]
         self.missing = {line.partition(",")[0] for line in lines.get("Missing inputs:", [])}
+        self.overwritten = {line.partition(",")[0] for line in lines.get("Originals that would be overwritten:", [])}
         self.doubts = lines.get("Not understood:", [])
 
 
