@@ -17,6 +17,7 @@
 10. A file that I call an original is listed as an input, or as missing, whenever the result needs it.
 11. The order of accepted facts never changes an answer.
 12. With `--inputs-only`, each line on standard output is the name of one file in my folder, and no name comes twice.
+13. If a step would overwrite a stated original for a borehole that it finds, I'm told.
 
 ## Other rules
 - A script is a file whose name ends in .py. The folders .git, .hg, .svn, .venv, site-packages, .ipynb_checkpoints and \_\_pycache\_\_ are skipped, and what's in them counts as not there.
@@ -79,6 +80,11 @@
 - To append to a file, or to rewrite it in place, is to write it, so such an exact name can't be called an original.
 - A search whose files are never opened also fits a stated original, and needs it. If it's gone, the line says `which count.py looks for`.
 - A read with blanks needs each stated original that fits it, unless its boreholes come from a range, or from a search that wouldn't find that file. A read with no file at all still has just one line, with its pattern.
+- A borehole that would overwrite a stated original may be found in what an earlier step would make. In `check`, that's what any other script would make.
+- If a write fits a stated original, and its name is made from a found name or a range in a way that isn't followed, that's under "Not understood". A name that only a run could tell, as from the command line, isn't reported.
+- A write only happens if its file is absent when its mode is x, or it's under a test of that file by `exists`, `isfile` or `in os.listdir(...)`, or it handles the error from opening just that file. It still counts if the script may have removed or moved the file first.
+- A write doesn't count for a borehole whose input the script tests for, or tries to open, and wouldn't find. Any condition that isn't followed may hold.
+- A script that writes one name on several lines is reported for the first that may change the file.
 - A conflict's example may be a stated original.
 - A file that only goes into stated originals isn't an input, however far back it is, and a script that only makes such files isn't in the plan.
 

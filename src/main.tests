@@ -1687,6 +1687,7 @@ test "nothing is needed for making a stated original, however far back" with sce
         open(f'clean/\{h}.csv'); open(f'depth/\{h}.txt'); open(f'por/\{h}.csv', 'w')
     """
 
+  left_over = each("raw/BH2.las", "logs/BH2/a", "clean/BH2.csv", "depth/BH2.txt")
   files = [
     (
       "clean.py",
@@ -1700,12 +1701,18 @@ test "nothing is needed for making a stated original, however far back" with sce
     ("por/BH2.csv", ""),
     ("por/BH3.csv", ""),
     ("raw/BH1.las", ""),
-    (each("raw/BH2.las", "logs/BH2/a", "clean/BH2.csv", "depth/BH2.txt"), ""),
+    (left_over, ""),
   ]
 
   stated = "original por/BH2.csv\noriginal por/BH3.csv"
+  (exit_code, warning) = if left_over == "clean/BH2.csv" and loop_line.contains("clean") {
+    (1, "\n\nOriginals that would be overwritten:\n  por/BH2.csv, which porosity.py:3 writes")
+  } else {
+    (0, "")
+  }
+
   with_lab(files, () => {
-    expect run_with(stated, "rebuild lab report.txt") == printed(0, """
+    expect run_with(stated, "rebuild lab report.txt") == printed(exit_code, """
       Original inputs:
         depth/BH1.txt
         logs/BH1/a
@@ -1716,7 +1723,7 @@ test "nothing is needed for making a stated original, however far back" with sce
       Scripts to run, in order:
         1. clean.py
         2. porosity.py
-        3. report.py
+        3. report.py{warning}
       """)
   })
 }
@@ -2223,5 +2230,48 @@ test "check reports a stated original that a range would overwrite" with scenari
       Originals that would be overwritten:
         por/BH1.csv, which a.py:3 writes
       """)
+  })
+}
+
+test "overwritten originals are sorted, and a plan only has its own steps'" with scenarios {
+  twice = "for n in range(1, 4): " + `open(f"por/{n}", "w")` + "\n"
+  files = [
+    ("a.py", "{twice}{twice}open('a', 'w')"[..]),
+    ("b.py", `[open(f"por/{n}", "a") for n in range(2)]`),
+    ("c.py", `import os; [open("por/" + f.strip(), "w") for f in os.listdir("raw")]`),
+    ("d.py", "open('por/1'); open('por/2'); open('por/3')"),
+    ("por/1", ""),
+    ("por/2", ""),
+  ]
+
+  stated = "original por/2\noriginal por/1\noriginal por/3"
+  with_lab(files, () => {
+    expect run_with(stated, "check lab").stdout.contains("""
+      Missing inputs:
+        por/3, which d.py:1 reads
+
+      Originals that would be overwritten:
+        por/1, which a.py:1 writes
+        por/1, which a.py:2 writes
+        por/1, which b.py:1 writes
+        por/2, which a.py:1 writes
+        por/2, which a.py:2 writes
+
+      Not understood:
+        c.py:1 may overwrite por/1, since its boreholes can't be worked out
+        c.py:1 may overwrite por/2, since its boreholes can't be worked out
+      """)
+
+    expect run_with(stated, "rebuild lab a --inputs-only") == listed(
+      1,
+      "",
+      """
+        Originals that would be overwritten:
+          por/1, which a.py:1 writes
+          por/1, which a.py:2 writes
+          por/2, which a.py:1 writes
+          por/2, which a.py:2 writes
+        """,
+    )
   })
 }

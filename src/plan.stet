@@ -1,6 +1,7 @@
 // The plan for rebuilding one result.
 import ./ancestry { Ancestry }
 import ./order { Link, Ordering }
+import ./overwrites { Overwrite }
 import ./survey { Conflict, Feed, Survey, may_meet }
 
 pub data Plan {
@@ -96,4 +97,9 @@ pub fn Plan.conflicts(self, survey: Survey) -> List<Conflict> {
   survey.conflicts.filter(
     each => @ancestry.writes.has(each.first) and @ancestry.writes.has(each.second)
   )
+}
+
+// The stated originals that its steps would overwrite.
+pub fn Plan.overwrites(self, survey: Survey) -> List<Overwrite> {
+  if @ordering is :ordered(steps) { overwrites.find(survey, steps) } else { [] }
 }

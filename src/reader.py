@@ -5,7 +5,7 @@ from stet import Alphabet, Blank, Direction, Doubt, Extent, Finding, Finds, Part
 
 from analysis.evaluator import trace_scripts
 from analysis.paths import TOP, from_top, joined_by
-from analysis.presence import unsure_writes
+from analysis.presence import guards_of, unsure_writes
 from analysis.sieves import in_shapes
 from analysis.trace import stet_parts
 from analysis.values import Kind, text
@@ -70,6 +70,8 @@ def to_reading(script, trace, accesses, counted, listings):
             [to_range(each) for each in access.ranges],
             unsure,
             not access.is_write and not access.needs_file and access.path in made,
+            access.changes_on,
+            guards_of(access, accesses),
         )
         for access, unsure in zip(accesses, unsure_writes(accesses))
     ]

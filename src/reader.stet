@@ -57,7 +57,7 @@ pub data Finding {
   ways: Ways,
   // the searches that its blanks come from, apart from any that a read opens in full
   searches: List<Search>,
-  // whether it's a read with a blank that's made from a found name in an unknown way
+  // whether it has a blank that's made from a found name in an unknown way
   is_obscure: Bool,
   // a number for each loop of unknown length that it's in, from the outermost
   loops: List<Int>,
@@ -67,6 +67,10 @@ pub data Finding {
   unsure_writes: List<Size>,
   // whether it's a read that allows for its file to be gone, in a script that would then make it
   has_fallback: Bool,
+  // for a write, its first line that may change a file, and not just make one that's absent
+  changes_on: Size?,
+  // for a write, the positions of the reads whose files have to be there for it to happen
+  guards: List<Size>,
 }
 
 // Something that may hide a read or a write. The line is none if it's about the whole script.

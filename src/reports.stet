@@ -3,6 +3,7 @@ import ./feedback
 import ./layout { Output, Report, has_line_break }
 import ./missing
 import ./order { Link }
+import ./overwrites { Overwrite }
 import ./plan { Plan }
 import ./reader { Doubt }
 import ./scripts { Script }
@@ -23,13 +24,46 @@ spec fn flags_doubts(report: Report, scripts: [Script]) -> Bool {
   }
 }
 
-fn add_doubts(edit report: Report, scripts: [Script]) {
-  claim flags_doubts(report, scripts)
+fn add_doubts(edit report: Report, survey: Survey, threats: [Overwrite]) {
+  claim flags_doubts(report, survey.scripts)
+  claim every each in threats { each.is_sure or flags_overwrite(report, survey, each) }
   claim (old report).parts.is_prefix_of(report.parts)
 
   report.add_problems(
     "Not understood",
-    scripts.flat_map(script => script.doubts.map(doubt => doubt_line(script, doubt))),
+    survey.scripts.flat_map(script => script.doubts.map(doubt => doubt_line(script, doubt)))
+      + threats.filter(each => not each.is_sure).map(each => overwrite_line(survey, each)),
+  )
+}
+
+const overwrites_title = "Originals that would be overwritten"
+
+fn overwrite_line(survey: Survey, threat: Overwrite) -> Text {
+  (name, write) =
+    (survey.listing.names[threat.file], "{survey.scripts[threat.script].name}:{threat.line}")
+  if threat.is_sure { return "{name}, which {write} writes" }
+  "{write} may overwrite {name}, since its boreholes can't be worked out"
+}
+
+spec fn flags_overwrite(report: Report, survey: Survey, threat: Overwrite) -> Bool {
+  report.flags(
+    if threat.is_sure { overwrites_title } else { "Not understood" },
+    overwrite_line(survey, threat),
+  )
+}
+
+// **No original that's found to be in danger is passed over.**
+spec fn flags_overwrites(report: Report, survey: Survey, threats: [Overwrite]) -> Bool {
+  every each in threats { flags_overwrite(report, survey, each) }
+}
+
+fn add_overwrites(edit report: Report, survey: Survey, threats: [Overwrite]) {
+  claim every each in threats { not each.is_sure or flags_overwrite(report, survey, each) }
+  claim (old report).parts.is_prefix_of(report.parts)
+
+  report.add_problems(
+    overwrites_title,
+    threats.filter(each => each.is_sure).map(each => overwrite_line(survey, each)),
   )
 }
 
@@ -61,7 +95,7 @@ pub fn scan(survey: Survey) -> Report {
 
   var report = Report.new()
   for position, script in survey.scripts { report.add_section(script.name, lines[position]) }
-  add_doubts(edit report, survey.scripts)
+  add_doubts(edit report, survey, [])
   report
 }
 
@@ -97,16 +131,19 @@ pub fn check(survey: Survey) -> Report {
   }
 
   claim flags_missing(result, survey, missing.in_folder(survey))
+  claim flags_overwrites(result, survey, overwrites.find(survey, none))
   claim flags_doubts(result, survey.scripts)
 
   absent = survey.writes.filter(write => write.files.is_empty() and not write.is_outside)
 
   listed = to_list(survey, missing.in_folder(survey), missing.unfound_in_folder(survey))
+  threats = overwrites.find(survey, none)
 
   var report = Report.new()
   add_conflicts(edit report, survey, survey.conflicts)
   add_missing(edit report, survey, listed)
-  add_doubts(edit report, survey.scripts)
+  add_overwrites(edit report, survey, threats)
+  add_doubts(edit report, survey, threats)
   if not report.has_problems() { report.add_remark("No problems were found.") }
   report.add_section(
     "Outputs that aren't there",
@@ -280,6 +317,10 @@ fn add_steps(edit report: Report, survey: Survey, chosen: Plan, scripts: [Size],
   )
   report.add_section(steps_title, step_lines(survey, scripts))
   add_missing(edit report, survey, listed)
+}
+
+fn add_assumed(edit report: Report, survey: Survey, chosen: Plan, scripts: [Size]) {
+  claim (old report).parts.is_prefix_of(report.parts)
 
   assumed = chosen.ignored.keys().filter(feed => scripts.has(feed.consumer.script(survey)))
   report.add_section("Assumed to be different files", assumed.map(feed => feed_line(survey, feed)))
@@ -305,7 +346,8 @@ spec fn tells(report: Report, survey: Survey, chosen: Plan) -> Bool {
     :ordered(scripts) => scripts.is_empty()
       or (report.shows("Original inputs", input_lines(survey, chosen))
         and report.shows("Scripts to run, in order", step_lines(survey, scripts))
-        and flags_missing(report, survey, chosen.ancestry.missing))
+        and flags_missing(report, survey, chosen.ancestry.missing)
+        and flags_overwrites(report, survey, chosen.overwrites(survey)))
     :stuck(_) => report.has_problems() and not report.has_section("Scripts to run, in order")
   }
 
@@ -330,6 +372,7 @@ fn report_on(survey: Survey, chosen: Plan) -> Report {
   }
 
   listed = to_list(survey, chosen.ancestry.missing, chosen.ancestry.unfound)
+  threats = chosen.overwrites(survey)
 
   var report = Report.new()
   match chosen.ordering {
@@ -338,14 +381,18 @@ fn report_on(survey: Survey, chosen: Plan) -> Report {
       if is_understood and not survey.listing.names.has(chosen.wanted) { fail UnknownResult {} }
       report.add_remark("No script was found that writes {chosen.wanted}.")
     }
-    :ordered(scripts) => add_steps(edit report, survey, chosen, scripts, listed)
+    :ordered(scripts) => {
+      add_steps(edit report, survey, chosen, scripts, listed)
+      add_overwrites(edit report, survey, threats)
+      add_assumed(edit report, survey, chosen, scripts)
+    }
     :stuck(scripts) => add_circle(edit report, survey, chosen, scripts)
   }
 
   add_conflicts(edit report, survey, chosen.conflicts(survey))
 
   // Any script that isn't understood may be a producer, so all of them are listed.
-  add_doubts(edit report, survey.scripts)
+  add_doubts(edit report, survey, threats)
   if chosen.ordering is :ordered(_) { add_optional(edit report, survey, listed) }
   report
 }

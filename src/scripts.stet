@@ -24,6 +24,9 @@ pub data Access {
   ranges: List<Range> = [],
   unsure_writes: List<Size> = [],
   has_fallback: Bool = false,
+  changes_on: Size? = none,
+  guards: List<Size> = [],
+  is_obscure: Bool = false,
 }
 
 // Its sources, by the blanks that they fill in. A borehole has to be found by one of each group.
@@ -117,6 +120,9 @@ fn to_access(finding: Finding) -> Access {
     ranges: finding.ranges.map(range => to_range(range)),
     unsure_writes: finding.unsure_writes,
     has_fallback: finding.has_fallback,
+    changes_on: finding.changes_on,
+    guards: finding.guards,
+    is_obscure: finding.is_obscure,
   }
 }
 
@@ -154,9 +160,8 @@ fn to_script(reading: Reading) -> Script {
   }
 
   for turn, access in accesses {
-    if not reading.findings[turn].is_obscure and not searches_own_results(accesses, turn) {
-      continue
-    }
+    if access.direction is :writes { continue }
+    if not access.is_obscure and not searches_own_results(accesses, turn) { continue }
 
     message = "reads {access.pattern.text()}, whose boreholes can't be worked out"
     script.add_doubt(access.line, message)

@@ -128,6 +128,16 @@ def is_obscure(access, known):
     return not is_outside and (is_unchecked or any(map(is_made_from_numbers, access.path.blanks)))
 
 
+def writes_obscurely(access, sources):
+    """Whether a write has a blank that comes from a search or a range, and whose texts none of them gives."""
+    def is_for_borehole(blank):
+        behind = [blank] if blank.search or blank.numbering else list(origins(blank))
+        return any(each.search for each in behind) or {bool(each.numbering) for each in behind} == {True}
+
+    given = {blank for each in [*(finder.path for finder in sources), *access.ranges] for blank in each.blanks}
+    return any(map(is_for_borehole, set(Text(paths.absorb_slashes(access.path.parts)).blanks) - given))
+
+
 def with_finders(accesses):
     accesses = [replace(access, searched=opened_by(access.path, access.sought)) for access in accesses]
     uses = [set(uses_of(access)) for access in accesses]
@@ -152,7 +162,7 @@ def with_finders(accesses):
                 for finder in own
                 for search, wrong in access.wrong if search is finder.search
             ],
-            is_obscure=not access.is_write and is_obscure(access, known),
+            is_obscure=writes_obscurely(access, own) if access.is_write else is_obscure(access, known),
         )
         for access, own in zip(accesses, finders)
     ]

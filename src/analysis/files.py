@@ -84,7 +84,7 @@ def open_file(trace, name, mode, is_always_readable=False):
     if not letters & set("wxa"):
         trace.read(name)
     if letters & set("wxa+"):
-        trace.write(name, replaces=bool(letters & set("wx")), appends="a" in letters)
+        trace.write(name, replaces=bool(letters & set("wx")), appends="a" in letters, is_exclusive="x" in letters)
     is_readable = "a" in letters and ("+" in letters or is_always_readable) and not isinstance(name, OpenFile)
     return OpenFile(trace.absolute(name) if is_readable else None)
 

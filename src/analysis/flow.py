@@ -4,7 +4,7 @@ import itertools
 from dataclasses import dataclass, field, replace
 from functools import partial
 
-from . import budget, changes, conditions, containers, operators, presence, sieves, strings
+from . import budget, changes, conditions, containers, operators, paths, presence, sieves, strings
 from .values import (
     NONE, Choice, Constant, Items, Kind, Mapping, Text, Unknown, any_of, for_each, has_folders, is_number, literal,
     options, serials, set_options, tested,
@@ -142,7 +142,12 @@ class Flow(ast.NodeVisitor):
         self.trace.precautions += containers.has_found_names(values[-1])
         if literal(values[0]) is not None and isinstance(values[-1], Items):
             self.trace.set_aside(values[-1])
-        result = conditions.compared(node.ops[0], *values) if len(values) == 2 else Unknown("value")
+        match node.ops, values:
+            case [ast.In() | ast.NotIn() as comparison], [name, Items(folder=Text() as folder)]:
+                result = conditions.exists(self.trace, for_each(paths.join, folder, name))
+                result = result if isinstance(comparison, ast.In) else conditions.negated(result)
+            case _:
+                result = conditions.compared(node.ops[0], *values) if len(values) == 2 else Unknown("value")
         return result if conditions.is_followed(result) else Unknown("value", sources=values)
 
     def settled(self, node, value):
@@ -234,19 +239,24 @@ class Flow(ast.NodeVisitor):
     def visit_Try(self, node):
         self.trace.precautions += len(node.handlers)
         # A handler may be reached from any of the body's statements.
-        states = [self.state()]
+        states, start = [self.state()], len(self.trace.used)
         with self.trace.catching(handler.type for handler in node.handlers):
             for statement in node.body:
                 self.run([statement])
                 states.append(self.state())
         before, after = states[0], states[-1]
+        used = set(self.trace.used[start:])
+
+        def handle(handler):
+            self.trace.facts |= presence.shown_by_catching(handler.type, used)
+            self.run(handler.body)
 
         def succeed():
             self.resume(after)
             self.run(node.orelse)
 
         self.resume(*states)
-        self.either(succeed, *[partial(self.run, handler.body) for handler in node.handlers])
+        self.either(succeed, *[partial(handle, handler) for handler in node.handlers])
         is_reachable = self.is_reachable
         self.resume(self.state() or after or before)
         self.run(node.finalbody)
@@ -300,8 +310,7 @@ class Flow(ast.NodeVisitor):
     def go_through(self, node):
         values = self.visit(node.iter)
         with self.trace.going_through() as loop:
-            if any(map(has_break, node.body)):
-                loop.reach = 0
+            loop.is_wary = any(map(has_break, node.body))
             items, is_exact = containers.elements(values, loop)
             self.watches[-1].start(items, is_exact)
             has_turn = isinstance(values, Items) and bool(values.numbers)

@@ -13,6 +13,7 @@ from .values import (
 CONSTANTS = {"os.sep": "/", "os.path.sep": "/", "os.curdir": ".", "os.pardir": "..", "os.extsep": "."}
 PATH_OPTION = re.compile("dir|folder|path|file|out")
 REMOVERS = {"os.remove", "os.unlink", "shutil.rmtree"}
+MOVERS = {"os.rename", "os.renames", "os.replace", "shutil.move"}
 STORING_METHODS = {"add", "append", "appendleft", "extend", "insert", "put", "setdefault", "update"}
 
 # Each function's model, by its full name. A model takes the Trace and the call's positional arguments.
@@ -124,7 +125,7 @@ def is_file(trace, path):
     return conditions.is_file(trace, path)
 
 
-@models("os.path.exists")
+@models("os.path.exists", "os.path.lexists")
 def exists(trace, path):
     return conditions.exists(trace, path)
 
@@ -176,7 +177,9 @@ def filtered(trace, names, pattern):
 
 @models("os.listdir")
 def list_folder(trace, folder=text()):
-    return search(trace, lambda: text(paths.wildcard()), folder)
+    found = search(trace, lambda: text(paths.wildcard()), folder)
+    found.folder = trace.absolute(folder)
+    return found
 
 
 @models("os.scandir")
@@ -201,18 +204,21 @@ def walk(trace, top):
     return steps
 
 
+def with_all_of(values, copy):
+    """The copy, which a test by `in` can't tell from the list that it was made of."""
+    if isinstance(values, Items):
+        copy.numbers, copy.folder = ranges.numbers_in(values), values.folder
+    return copy
+
+
 @models("list", "tuple", "iter", "tqdm.tqdm")
 def listed(trace, values=None):
-    result = containers.concatenated([values] if values else [])
-    result.numbers = ranges.numbers_in(values)
-    return result
+    return with_all_of(values, containers.concatenated([values] if values else []))
 
 
 @models("sorted", "reversed", "set", "frozenset", "natsort.natsorted")
 def reordered(trace, values=None):
-    result = containers.reordered(values) if values else Items([])
-    result.numbers = ranges.numbers_in(values)
-    return result
+    return with_all_of(values, containers.reordered(values) if values else Items([]))
 
 
 @models("min", "max", "random.choice")
@@ -265,6 +271,8 @@ def call_function(trace, name, arguments):
     trace.precautions += name.rpartition(".")[2] in ranges.PRECAUTIONS
     if name in REMOVERS:
         trace.set_aside(arguments.get(0, "path"))
+    if name in REMOVERS | MOVERS:
+        trace.remove(arguments.get(0, "path", "src") or Unknown("file"))
     if name in ranges.FUNCTIONS and (fixed := ranges.fixed(arguments)) is not None:
         result = containers.many(lambda: ranges.number_in(fixed))
         result.numbers = fixed
@@ -351,6 +359,8 @@ def call_method(trace, receiver, name, arguments):
         files.look_in(trace, receiver)
     if name == "unlink":
         trace.set_aside(receiver)
+    if name in ("unlink", "rename") and isinstance(receiver, Text):
+        trace.remove(receiver)
     # A sum such as table + " m" is taken for text, but no text or list has such a method.
     if isinstance(receiver, (Text, Items)) and files.is_file_method(name):
         receiver = Unknown("value", sources=[receiver])

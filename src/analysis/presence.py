@@ -5,13 +5,15 @@ Most are facts about a subject. That's a path, or else all the names that an exp
 import ast
 from typing import NamedTuple
 
-from . import sieves
+from . import paths, sieves
+from .searches import outline
 from .values import Text, Unknown, as_text, set_options, untested
 
 IS_THERE = "is there"
 
 # What catches the error for a file that isn't there.
-FILE_ERRORS = {"FileNotFoundError", "OSError", "IOError", "EnvironmentError", "Exception", "BaseException"}
+FILE_ERRORS = {"FileNotFoundError", "OSError", "IOError", "EnvironmentError"}
+ANY_ERRORS = {"Exception", "BaseException"}
 
 
 class Subject(NamedTuple):
@@ -94,9 +96,29 @@ def after_any_turns(before, after_one, born):
     return before | {fact for fact in new if all(is_newer(name, born) for name in fact.subject.names)}
 
 
-def catches_absence(errors):
+def error_names(errors):
     """`errors` is an expression for what's caught, or None if everything is."""
-    return errors is None or any(isinstance(node, ast.Name) and node.id in FILE_ERRORS for node in ast.walk(errors))
+    return {ast.unparse(each) for each in getattr(errors, "elts", [errors])} if errors else ANY_ERRORS
+
+
+def catches_absence(errors):
+    return bool(error_names(errors) & (FILE_ERRORS | ANY_ERRORS))
+
+
+def shown_by_catching(errors, used):
+    """What's sure in a handler, given the subjects that its try has used."""
+    return {Seen(subject, False) for subject in used if len(used) == 1 and error_names(errors) <= FILE_ERRORS}
+
+
+def may_be_within(path, other):
+    """Whether a path may be the other, or inside it, going by their fixed ends."""
+    def may_agree(a, b):
+        a, b = a.split("*"), b.split("*")
+        if len(a) == len(b) == 1:
+            return a == b
+        return (a[0].startswith(b[0]) or b[0].startswith(a[0])) and (a[-1].endswith(b[-1]) or b[-1].endswith(a[-1]))
+
+    return all(map(may_agree, outline(path).split("/"), outline(other).split("/")))
 
 
 def unsure_writes(accesses):
@@ -110,3 +132,15 @@ def unsure_writes(accesses):
         )
         for fact in access.replaces:
             positions[fact].append(at)
+
+
+def guards_of(write, accesses):
+    """The positions of the reads whose files have to be there for the script to come to a write.
+
+    They leave out any that's outside the folder, or that an earlier turn may have made.
+    """
+    return [
+        at for at, read in enumerate(accesses if write.is_write and write.path.blanks else [])
+        if not read.is_write and read.sights & write.sights and not paths.from_top(read.path)[1]
+        and not any(other.is_write and may_be_within(read.path, other.path) for other in accesses)
+    ]

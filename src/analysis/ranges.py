@@ -7,6 +7,7 @@ import re
 from dataclasses import dataclass, field
 from typing import NamedTuple
 
+from .sieves import EVERYTHING
 from .values import Constant, Items, Kind, Mapping, Text, Unknown, integer, known_of, serials, tested
 
 MAX_NUMBERS = 10_000
@@ -23,7 +24,8 @@ NUMBER, NAME = re.compile(r"[-.0-9]+"), re.compile(r"[^/\\\0]+")
 class Loop:
     """One time through a list."""
 
-    reach: int = MAX_NUMBERS  # How many items it's sure to get through. That's none if it allows for a lost file.
+    reach: int = MAX_NUMBERS  # How many items it's sure to be given.
+    is_wary: bool = False  # Whether it allows for a lost file, or may stop early.
 
 
 @dataclass(eq=False)
@@ -35,8 +37,12 @@ class Turn:
     born: int = field(default_factory=serials.__next__)
 
     @property
-    def counts(self):
+    def is_whole(self):
         return all(loop.reach >= len(self.numbers) for loop in self.loops)
+
+    @property
+    def counts(self):
+        return self.is_whole and not any(loop.is_wary for loop in self.loops)
 
 
 @dataclass(frozen=True)
@@ -162,12 +168,15 @@ def passing(numbers, sieve):
     return [passes(number) or not is_understood for number in numbers]
 
 
-def behind(path, known):
-    """The ranges that fill in a path's blanks, and whose numbers have been tested."""
+def behind(access):
+    """The ranges in an access's name that it's under a test of, or that a write is made for each number of."""
+    def matters(turn):
+        return access.loops and turn.is_whole if access.is_write else turn in access.known
+
     columns = {}
-    for blank in path.blanks:
-        if blank.numbering and blank.numbering.turn in known and (texts := texts_of(blank)) is not None:
+    for blank in access.path.blanks:
+        if blank.numbering and matters(blank.numbering.turn) and (texts := texts_of(blank)) is not None:
             columns.setdefault(blank.numbering.turn, {})[blank] = texts
     for turn, own in columns.items():
-        rows = list(zip(zip(*own.values()), passing(turn.numbers, known[turn])))
+        rows = list(zip(zip(*own.values()), passing(turn.numbers, access.known.get(turn, EVERYTHING))))
         yield Range(list(own), *([row for row, passes in rows if passes == wanted] for wanted in (True, False)))

@@ -38,6 +38,8 @@ def merged(accesses):
             first, known=known, wrong=wrong, appends=appends,
             needs_file=(all if access.is_write else any)([first.needs_file, access.needs_file]),
             replaces=first.replaces | access.replaces, unreplaced=first.unreplaced | access.unreplaced,
+            changes_on=first.changes_on or access.changes_on,
+            sights=first.sights & access.sights if access.is_write else first.sights | access.sights,
         )
     return list(kept.values())
 

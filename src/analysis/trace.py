@@ -20,6 +20,8 @@ class Access:
     needs_file: bool  # Whether it's a read that stops the script if its file is gone, or a write of one that's there.
     replaces: frozenset  # The facts that it makes sure, if it's a write. See presence.py.
     unreplaced: frozenset  # Those of the earlier writes that aren't sure, if it's a read.
+    changes_on: int  # The first line on which it may write to a file that was there before the run, if any.
+    sights: frozenset  # For a read, the facts that would say its file is there. For a write with blanks, all that hold.
     # The rest is worked out once the script has been followed.
     sought: dict = None  # The paths that each search behind it looked for.
     sieve: frozenset = sieves.EVERYTHING  # The tests that its own name has passed.
@@ -28,7 +30,7 @@ class Access:
     finders: tuple = ()  # The same, apart from any that a read can stand for.
     ranges: tuple = ()  # The ranges that fill in its blanks.
     wrong_cuts: tuple = ()  # Searches for the names in `wrong`.
-    is_obscure: bool = False  # Whether it's a read whose boreholes can't be worked out.
+    is_obscure: bool = False  # Whether its boreholes can't be worked out.
 
 
 class Trace:
@@ -59,6 +61,8 @@ class Trace:
         self.facts = frozenset()  # What's sure by now, whichever way the script has come. See presence.py.
         self.replacements = set()  # The facts that any write has given.
         self.rivals = set()  # Those that are about just one of several files.
+        self.used = []  # The subject of each read and write.
+        self.removed = set()  # The paths of the files and folders that it may have removed or moved.
         self.choices = []  # Those that a call is being followed for each option of, each with its subject.
         self.is_catching = False  # Whether it would catch the error for a file that isn't there.
 
@@ -112,10 +116,20 @@ class Trace:
             self.rivals |= facts
         return facts
 
-    def write(self, name, replaces=True, appends=False):
-        self.record(name, is_write=True, replaces=replaces, appends=appends)
+    def remove(self, name):
+        self.removed.update(map(as_text, options(self.inside(name))))
 
-    def record(self, name, is_write, replaces=False, appends=False):
+    def was_absent(self, subject, path, is_exclusive):
+        """Whether a write only happens if its file wasn't there before the run."""
+        names = paths.split(path, "/") if path.blanks else []
+        folders = [presence.of_path(paths.joined_by("/", names[:size])) for size in range(3, len(names))]
+        is_absent = is_exclusive or any(Seen(each, False) in self.facts for each in [subject, *folders])
+        return is_absent and not any(presence.may_be_within(path, each) for each in self.removed)
+
+    def write(self, name, replaces=True, appends=False, is_exclusive=False):
+        self.record(name, is_write=True, replaces=replaces, appends=appends, is_exclusive=is_exclusive)
+
+    def record(self, name, is_write, replaces=False, appends=False, is_exclusive=False):
         if name == NONE or isinstance(name, OpenFile):
             return
         verb = "writes a file" if is_write else "reads a file"
@@ -132,12 +146,15 @@ class Trace:
                 self.doubt(f"{verb} whose name can't be worked out")
             elif is_write or not is_fresh:
                 subject = self.subject(name, absolute)
+                self.used.append(subject)
                 is_there = Seen(subject, True) in self.facts
                 access = Access(
                     is_write, self.line, absolute, known, wrong, self.loops, appends and not is_fresh, is_optional,
                     needs_file=is_there if is_write else not (is_there or self.is_catching),
                     replaces=self.note_replaced(subject, known) if is_write and not appends else frozenset(),
                     unreplaced=frozenset() if is_write else self.unreplaced(subject),
+                    changes_on=self.line if is_write and not self.was_absent(subject, absolute, is_exclusive) else None,
+                    sights=self.facts if is_write and path.blanks else frozenset([Seen(subject, True)]),
                 )
                 if is_write or self.is_catching:
                     self.facts |= {Seen(subject, True)}
@@ -193,12 +210,12 @@ class Trace:
         loop, before = ranges.Loop(), self.precautions
         yield loop
         if self.precautions > before:
-            loop.reach = 0
+            loop.is_wary = True
 
     def finish(self):
         """Gives the accesses, the ranges that they count by, and the listings that none of them accounts for."""
         accesses, spell = ties.tied(self.accesses.values())
-        accesses = [replace(access, ranges=list(ranges.behind(access.path, access.known))) for access in accesses]
+        accesses = [replace(access, ranges=list(ranges.behind(access))) for access in accesses]
         accesses = [access for access in accesses if all(each.rows or not each.skipped for each in access.ranges)]
         widen_leading_folders([paths.from_top(access.path)[0].parts for access in accesses])
         accesses = boreholes.with_finders(accesses)

@@ -121,6 +121,7 @@ class Items:
         self.items = list(items)
         self.is_exact = True
         self.numbers = None  # Just the numbers that it has, if they're known though it isn't exact.
+        self.folder = None  # The absolute path that it has all the names in, if it's a plain listing.
         self.original = None  # The item that it's one turn's copy of, if any. See containers.afresh.
         self.born = next(serials)
 
