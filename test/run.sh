@@ -55,6 +55,22 @@ for target in gone B.txt "$(pwd -P)/dangling/gone"; do
   expect_line '  depth/B.txt, which join.py:3 reads'
 done
 
+# So is one that a search finds.
+mkdir -p merged/in && touch merged/in/a.csv && ln -s ../store/b.csv merged/in/b.csv
+echo "import glob; [open(f) for f in glob.glob('in/*.csv')]; open('all', 'w')" > merged/b.py
+for command in 'check merged' 'rebuild merged all'; do
+  expect_exit 1 $command
+  expect_line '  in/b.csv, which b.py:1 reads'
+done
+
+# But not if a script may make what it leads to.
+echo "open('store/b.csv', 'w')" > merged/a.py
+for command in 'check merged' 'rebuild merged all'; do
+  expect_exit 1 $command
+  expect_line '  a.py:1 may write store/b.csv, which a link makes the same file as in/b.csv'
+  if grep 'Missing inputs' out; then exit 1; fi
+done
+
 # A search that would go through a link to a folder is reported.
 mkdir -p linked/raw/1990 linked/store && touch linked/raw/1990/A.csv linked/store/B.csv
 ln -s ../store linked/raw/1991
