@@ -22,6 +22,7 @@
 ## Other rules
 - A script is a file whose name ends in .py. The folders .git, .hg, .svn, .venv, site-packages, .ipynb_checkpoints and \_\_pycache\_\_ are skipped, and what's in them counts as not there.
 - A link to a file counts as that file, and a broken one as lost. A link to a folder isn't followed, so what's in it counts as not there, and each script that may look there is reported. So is a script that writes a file that's used under another name through a link.
+- A search finds a broken link, which is then a borehole, unless the script tests it by `exists` or `isfile`. If it's opened, it's missing by its own name, even if the read has no other file. A link whose target a script may make is never missing, unless it's a stated original.
 - Unless a fact says where it runs, a subfolder's script climbs out if any name that it reads, writes, searches or gives to an unknown function does, even one that starts at `__file__`. What it adds to `sys.path` doesn't count.
 - An absolute write is also reported if it may end with a name that a script only searches for, unless that search is a plain listing of the folder's top. A name that starts with ~ is absolute.
 - Names are case-sensitive, and a backslash in a script's path is a slash.

@@ -474,6 +474,7 @@ fn Ancestry.settle(edit self, survey: Survey, need: Need, files: [Size], has_job
   @missing.append(survey.lost_originals(need))
 
   if has_jobs or not originals.is_empty() or survey.supplies_itself(reading, need.forms) { return }
+  if survey.broken.has_awaited(need.forms) { return }
 
   // A file that looks like a result will have to do, if it's named and nothing is going to make it.
   @originals.extend(survey.files_of(reading, need.forms.filter(form => form.is_exact())))
@@ -507,7 +508,8 @@ fn Search.files_for(edit self, survey: Survey, need: Need) -> List<List<Pattern>
     consumer: :reading(need.reading),
   }))
 
-  survey.inputs(reading, survey.files_of(reading, need.forms), makers) + made
+  links: List<List<Pattern>> = survey.links_opened(reading, need.forms).map(name => [name])
+  survey.inputs(reading, survey.files_of(reading, need.forms), makers) + made + links
 }
 
 // The same, for one of a job's searches.
@@ -521,6 +523,7 @@ fn Search.files_in_reach(edit self, survey: Survey, job: Job, finder: Size) -> L
   spared = job.spared_in_reach(survey, finder, forms, edit @spared)
   survey.listing.named(survey.in_reach(finder, forms))
     + survey.finders[finder].rows_among(forms)
+    + survey.links_found(finder, forms)
     + @made_by(survey, jobs_among(survey, writes, forms, spared))
 }
 
@@ -607,8 +610,8 @@ pub fn of(survey: Survey, result_name: List<Char>, ignored: Set<Feed>) -> Search
   search
 }
 
-// What's missing, with the files that single boreholes have lost. The boreholes are checked last,
-// when the steps are in order, so that there's no circle to go round forever.
+// What's missing, with broken links and the files that single boreholes have lost. The boreholes
+// are checked last, when the steps are in order, so that there's no circle to go round forever.
 pub fn Search.all_missing(edit self, survey: Survey, steps: [Size]) -> List<Need> {
   claim only_adds(survey, old @found.missing, result)
 
@@ -617,6 +620,10 @@ pub fn Search.all_missing(edit self, survey: Survey, steps: [Size]) -> List<Need
   @ignored.extend(survey.feeds().filter(feed => not running.has(survey.writes[feed.write].script)))
 
   known_size = @found.missing.size
+  for need in @seen.map(each => survey.link_needs(each)).flat_map(needs => needs) {
+    @supply(survey, need)
+  }
+
   while @unchecked.pop() is some(job) { @check_boreholes(survey, job) }
 
   if @found.missing.size == known_size { return @found.missing }

@@ -21,7 +21,7 @@ fn is_skipped(path: Str) -> Bool {
 }
 
 // What's at the end of a link is unknown if it leaves the folder, which is all that may be read.
-type Target = file(io.Stat) | folder | nothing | unknown
+type Target = file(io.Stat) | folder | nothing(name: Text) | unknown
 
 fn names_along(path: Str) -> List<Text> {
   var names = List<Text>()
@@ -32,23 +32,44 @@ fn names_along(path: Str) -> List<Text> {
   names
 }
 
-// Whether a link plainly leaves the folder. To try one of those would put a warning in the log.
-fn leaves(top: Path, link: io.WalkEntry) -> Bool {
+// The name that a link points to, from the folder's top. It's none if that's outside the folder.
+fn pointed_to(top: Path, link: io.WalkEntry) -> Text? {
   (home, target) = (io.real_path(top), system.decode_file_name(file_details.link_target(link.path)))
-  whole = if target.starts_with("/") { target } else { "{home}/{link.name}/../{target}" }
-  not names_along(whole).starts_with(names_along(home))
+  whole =
+    names_along(if target.starts_with("/") { target } else { "{home}/{link.name}/../{target}" })
+  start = names_along(home)
+  if whole.starts_with(start) { whole[start.size..].join("/") } else { none }
 }
 
-fn target_of(top: Path, entry: io.WalkEntry) -> Target {
+const max_hops = 40  // Linux follows no more links than this for one name.
+
+// The name at the end of all the links along one, or none if any of them leaves the folder.
+fn end_of(name: Str, pointers: Map<Text, Text?>) -> Text? {
+  var done = List<Text>(), left = names_along(name).reversed(), hops = 0
+  while left.pop() is some(next) {
+    done.push(next)
+    if hops < max_hops and pointers.get(done.join("/")) is some(pointer) {
+      left.append(names_along(try pointer).reversed())
+      done.clear()
+      hops += 1
+    }
+  }
+
+  done.join("/")
+}
+
+fn target_of(entry: io.WalkEntry, pointers: Map<Text, Text?>) -> Target {
   if entry.stat.kind is not :link { return :file(entry.stat) }
-  if leaves(top, entry) { return :unknown }
+
+  // To try a link that leaves the folder would put a warning in the log.
+  end = end_of(entry.name, pointers) else return :unknown
 
   // Any other failure is of a link that leads round in a circle, or that the scripts can't use.
   found = io.stat(entry.path) catch e {
-    return if e.reason is :denied { :unknown } else { :nothing }
+    return if e.reason is :denied { :unknown } else { :nothing(end) }
   }
 
-  stat = found else return :nothing
+  stat = found else return :nothing(end)
   if stat.kind is :folder { :folder } else { :file(stat) }
 }
 
@@ -56,8 +77,13 @@ fn target_of(top: Path, entry: io.WalkEntry) -> Target {
 fn sort_out(top: Path, entries: [io.WalkEntry]) -> (List<Text>, Links) {
   var files = List<Text>(), links = Links {}
   var names_by_file = Map<(Int, Int), List<Text>>(), linked = Set<(Int, Int)>()
+  pointers = Map.of(
+    entries.filter(entry => entry.stat.kind is :link),
+    link => (link.name, pointed_to(top, link)),
+  )
   for entry in entries {
-    target = target_of(top, entry)
+    target = target_of(entry, pointers)
+    if target is :nothing(name) { links.broken[entry.name] = name }
     if target is :file(_) | :unknown { files.push(entry.name) }
     if target is :file(stat) {
       names_by_file.get_or_insert((stat.device, stat.inode), []).push(entry.name)
@@ -108,6 +134,7 @@ pub fn load(top: Path, stated: Statement) -> Survey {
   stated.check(all)
   all.retain(script => not stated.facts.retired.has(script.name))
   links.add_doubts(edit all, stated.facts.originals)
+  broken = links.doubt_broken(edit all, stated.facts.originals)
   strays.add_doubts(edit all, stated.facts.sorted_places(), files)
-  Survey.new(all.sorted_by(script => script.name[..]), files, stated.facts.originals.keys())
+  Survey.new(all.sorted_by(script => script.name[..]), files, stated.facts.originals.keys(), broken)
 }

@@ -1,14 +1,35 @@
-// Reports the reads and writes that a symbolic link may take somewhere else.
+// Reports the reads and writes that a symbolic link may take somewhere else, and finds the
+// broken links that a search would come to.
 import ./listing { Listing }
 import ./overlap
 import ./patterns { Pattern }
 import ./reader { Doubt }
 import ./scripts { Access, Script }
-import ./searches
+import ./searches { Search }
 
 pub data Links {
-  folders: List<Text> = [],      // those that may lead to a folder, whose files aren't listed
-  twins: List<List<Text>> = [],  // all the names of each file that one leads to
+  folders: List<Text> = [],         // those that may lead to a folder, whose files aren't listed
+  twins: List<List<Text>> = [],     // all the names of each file that one leads to
+  broken: Map<Text, Text> = Map(),  // those that lead to nothing, each with the name that's gone
+}
+
+// The links that lead to nothing, and those of them that a script may mend.
+pub data BrokenLinks { all: Listing = Listing.new([]), awaited: Listing = Listing.new([]) }
+
+// Those in some forms that one of the searches finds, or would once they're mended. Each is an
+// exact pattern.
+pub fn BrokenLinks.found_by(self, finding: [Search], forms: [Pattern]) -> List<Pattern> {
+  @all.spellings_of(forms.flat_map(form => @all.matching(form))).filter_map(name => {
+    link = Pattern.exact(name)
+    is_found = finding.any(
+      search => search.takes_file(name) and (not search.skips_broken_links or @has_awaited([link]))
+    )
+    if is_found { link } else { none }
+  })
+}
+
+pub fn BrokenLinks.has_awaited(self, forms: [Pattern]) -> Bool {
+  forms.any(form => not @awaited.matching(form).is_empty())
 }
 
 fn may_enter(access: Access, folder: Str) -> Bool {
@@ -36,6 +57,35 @@ fn aliases(twins: [List<Text>], listing: Listing, all: [Script]) -> Map<Text, Te
   others
 }
 
+fn doubt_about(write: Access, name: Str, alias: Str) -> Doubt {
+  Doubt {
+    line: write.line,
+    message: "may write {name}, which a link makes the same file as {alias}",
+  }
+}
+
+// Reports each write that may mend a broken link that some script uses.
+pub fn Links.doubt_broken(self, edit all: List<Script>, originals: Set<Text>) -> BrokenLinks {
+  var awaited = Set<Text>()
+  for link, target in @broken {
+    if originals.has(target) or not all.any(script => script.may_read(link.char_list())) {
+      continue
+    }
+
+    name = target.char_list()
+    for edit script in all {
+      for write in script.accesses {
+        if write.direction is :writes and write.pattern.fits(name) and write.sieve.passes(name) {
+          script.doubts.push_unique(doubt_about(write, target, link))
+          awaited.add(link)
+        }
+      }
+    }
+  }
+
+  BrokenLinks { all: Listing.new(@broken.keys()), awaited: Listing.new(awaited.keys()) }
+}
+
 // No script writes one of the stated `originals`.
 pub fn Links.add_doubts(self, edit all: List<Script>, originals: Set<Text>) {
   listing = Listing.new(@twins.flat_map(names => names))
@@ -51,8 +101,7 @@ pub fn Links.add_doubts(self, edit all: List<Script>, originals: Set<Text>) {
     for write in script.accesses.filter(access => access.direction is :writes) {
       names = listing.matching(write.pattern).map(file => listing.names[file])
       name = names.first_where(each => others.has(each) and not originals.has(each)) else continue
-      message = "may write {name}, which a link makes the same file as {others[name]}"
-      script.doubts.push(Doubt { line: write.line, message })
+      script.doubts.push(doubt_about(write, name, others[name]))
     }
   }
 }

@@ -11,13 +11,20 @@ fn census_of(survey: Survey, script: Size) -> Census {
 
   for position in copy census.finders {
     finder = survey.finders[position]
-    found = survey.listing.named(finder.files.keys()) + finder.rows_among([finder.search.pattern])
+    found = survey.listing.named(finder.files.keys())
+      + finder.rows_among([finder.search.pattern])
+      + survey.links_found(position, [finder.search.pattern])
     census.add_search(survey, position, found)
   }
 
   for position in copy census.reads {
     reading = survey.reads[position]
-    census.add(survey, position, survey.inputs(reading, reading.files, survey.producers[position]))
+    links: List<List<Pattern>> = survey.links_opened(reading, [reading.pattern]).map(name => [name])
+    census.add(
+      survey,
+      position,
+      survey.inputs(reading, reading.files, survey.producers[position]) + links,
+    )
   }
 
   census
@@ -76,6 +83,7 @@ pub fn in_folder(survey: Survey) -> List<Need> {
     whole = Need { reading: position, forms: [reading.pattern] }
     if survey.is_missing(whole) { needs.push(whole) }
     needs.append(survey.lost_originals(whole))
+    needs.append(survey.link_needs(whole).filter(need => survey.is_missing(need)))
   }
 
   spec bare = needs
@@ -194,7 +202,8 @@ fn lines_for(survey: Survey, reading: Size, lacking: [Need]) -> List<Need> {
     }
   }
 
-  has_no_file = survey.is_missing(Need { reading, forms: [survey.reads[reading].pattern] })
+  whole = Need { reading, forms: [survey.reads[reading].pattern] }
+  has_no_file = survey.is_missing(whole) and survey.link_needs(whole).is_empty()
   without_repeats(lacking.filter(need => need.reading == reading), keeps_vaguer: has_no_file)
 }
 

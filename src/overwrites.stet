@@ -85,7 +85,9 @@ fn Forecast.searched(
   search: Search,
 ) -> List<Turn> {
   reach = search.reach()
-  files = @files_before(survey, write, reach, turn.forms_of(reach, survey.writes[write], form))
+  forms = turn.forms_of(reach, survey.writes[write], form)
+  files = @files_before(survey, write, reach, forms)
+    + survey.broken.found_by([search], forms).map(name => Foreseen { name })
   found = files.flat_map(file => {
     search.found_among([[file.name]])
       .flat_map(names => names)

@@ -43,7 +43,8 @@ def to_reading(script, trace, accesses, counted, listings):
 
     def to_search(finder, gives_boreholes=True):
         searched = [blanks[blank] for blank in finder.searched if gives_boreholes]
-        return Search(to_name(finder.path), Finds(finder.finds), searched, to_ways(finder.sieve), [])
+        ways = to_ways(finder.sieve)
+        return Search(to_name(finder.path), Finds(finder.finds), searched, ways, [], finder.skips_broken_links)
 
     def to_range(each):
         name = to_name(joined_by("/", [TOP, *each.blanks, text()]))
@@ -51,7 +52,7 @@ def to_reading(script, trace, accesses, counted, listings):
 
     def to_counting(each):
         whole = to_range(each)
-        return Search(whole.name, Finds.numbers, [blanks[blank] for blank in each.blanks], [[]], whole.reached)
+        return Search(whole.name, Finds.numbers, [blanks[blank] for blank in each.blanks], [[]], whole.reached, True)
 
     findings = [
         Finding(

@@ -38,6 +38,7 @@ pub data Search {
   searched: List<Blank>,
   ways: Ways,
   rows: List<Text>,
+  skips_broken_links: Bool,  // as it does after a test by isfile
 }
 
 // A range's rows, as in Search, by whether their numbers get to a read or a write.

@@ -93,6 +93,7 @@ fn to_search(search: reader.Search) -> Search {
     searched: search.searched,
     sieve: to_sieve(search.ways),
     rows: search.rows,
+    skips_broken_links: search.skips_broken_links,
   }
 }
 

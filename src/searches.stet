@@ -13,6 +13,7 @@ pub data Search {
   searched: List<Blank>,
   sieve: Sieve,
   rows: List<Text>,
+  skips_broken_links: Bool,
 }
 
 pub fn Search.gives_boreholes(self) -> Bool { not @searched.is_empty() }

@@ -1,4 +1,5 @@
 // Matches each script's reads to the other scripts' writes, and both to the files that are there.
+import ./links { BrokenLinks }
 import ./listing { Listing }
 import ./overlap
 import ./patterns { Blank, Pattern }
@@ -62,6 +63,7 @@ pub type Survey {
   pub readonly scripts: List<Script>,
   pub readonly listing: Listing,
   pub readonly stated: Listing,  // the files that are stated to be originals, even if they're gone
+  pub readonly broken: BrokenLinks,
   pub readonly reads: List<Use>,
   pub readonly writes: List<Use>,
   pub readonly finders: List<Finder>,
@@ -451,7 +453,12 @@ fn find_shared_blanks(names: [Pattern]) -> List<Blank> {
   shared.into_list()
 }
 
-pub fn Survey.new(take all: List<Script>, files: [Text], originals: [Text] = []) -> Survey {
+pub fn Survey.new(
+  take all: List<Script>,
+  files: [Text],
+  originals: [Text] = [],
+  broken: BrokenLinks = BrokenLinks {},
+) -> Survey {
   // No read, write or file is lost on the way in.
   claim are_all_among(old all, :reads, result.reads, result.stated)
     and are_all_among(old all, :writes, result.writes, result.stated)
@@ -486,6 +493,7 @@ pub fn Survey.new(take all: List<Script>, files: [Text], originals: [Text] = [])
     writers: find_writers(writes, listing),
     listing,
     stated,
+    broken,
     reads,
     writes,
     finders,
@@ -704,6 +712,33 @@ pub fn Survey.lost_originals(self, need: Need) -> List<Need> {
     .map(name => Need { reading: need.reading, forms: [Pattern.exact(name)] })
 }
 
+// The broken links in these forms that a read would be given by its search.
+pub fn Survey.links_opened(self, reading: Use, forms: [Pattern]) -> List<Pattern> {
+  if @broken.all.names.is_empty() { return [] }
+
+  // A search of an unknown folder is known only by its read.
+  sources = @access_of(reading).sources
+  found = if sources.is_empty() and not reading.searched.is_empty() {
+    forms.flat_map(form => @broken.all.named(@broken.all.matching(form))).flat_map(names => names)
+  } else {
+    @broken.found_by(sources, forms)
+  }
+
+  found.filter(name => reading.sieve.may_pass(name))
+}
+
+// A need for each of those, in a need's forms.
+pub fn Survey.link_needs(self, need: Need) -> List<Need> {
+  @links_opened(@reads[need.reading], need.forms)
+    .map(name => Need { reading: need.reading, forms: [name] })
+}
+
+// Those that a search finds, each with its name as its one form.
+pub fn Survey.links_found(self, finder: Size, forms: [Pattern]) -> List<List<Pattern>> {
+  if @broken.all.names.is_empty() { return [] }
+  @broken.found_by([@finders[finder].search], forms).map(name => [name])
+}
+
 // The stated originals that a search looks for in these forms: the files, and those that are gone.
 pub fn Survey.sought_originals(
   self,
@@ -748,6 +783,8 @@ pub fn Survey.inputs(self, reading: Use, files: [Size], producers: [Size]) -> Li
 pub fn Survey.supplies_itself(self, reading: Use, forms: [Pattern]) -> Bool {
   @writes_by_script[reading.script].any(position => {
     write = @writes[position]
+    if not @links_opened(reading, forms).is_empty() and @merges(write, reading) { return false }
+
     is_fallback = write.pattern == reading.pattern and @access_of(reading).has_fallback
     if is_fallback or may_read_back(write, reading) {
       forms.any(form => {
@@ -793,6 +830,7 @@ pub fn Survey.may_be_supplied(self, need: Need) -> Bool {
   reading.is_outside
     or @producers[need.reading].any(write => need.forms.any(form => @writes[write].may_make(form)))
     or @supplies_itself(reading, need.forms)
+    or @broken.has_awaited(need.forms)
 }
 
 // The data files that no script reads or writes.

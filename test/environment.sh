@@ -5,7 +5,7 @@ cp -R "$(dirname "$0")/../example" lab
 "$PROGRAM" rebuild lab averages/BH02.txt > expected
 
 python3 -m venv lab/venv
-timeout 60 "$PROGRAM" rebuild lab averages/BH02.txt > out || { echo "with venv, the exit code is $?"; exit 1; }
+timeout 60 "$PROGRAM" rebuild lab averages/BH02.txt > out 2>&1 || { echo "with venv, the exit code is $?"; exit 1; }
 diff expected out
 
 # Since Python 3.12, an environment has only pip.

@@ -1,5 +1,5 @@
 """Works out, once a script has been followed, which searches say what the blanks of each access stand for."""
-from dataclasses import dataclass, replace
+from dataclasses import dataclass, field, replace
 
 from . import paths, ranges, sieves, skipping
 from .searches import FILES, FOLDERS, opened_by, outline
@@ -17,6 +17,7 @@ class Finder:
     path: Text
     finds: str
     sieve: frozenset
+    skips_broken_links: bool = field(default=False, compare=False)
 
     @property
     def searched(self):
@@ -62,7 +63,8 @@ def finders_of(access, own_uses, all_uses):
         for kind in kinds_found(search, sieve, own_uses, all_uses):
             for path in filter(is_known_place, options):
                 own = sieves.given(sieve, IS_FOLDER, kind != FILES)
-                yield Finder(search, path, kind, skipping.sieve_for(path, own, access.known, access.sought))
+                own = skipping.sieve_for(path, own, access.known, access.sought)
+                yield Finder(search, path, kind, own, search in access.unbroken)
 
 
 def inside(value):

@@ -4,11 +4,12 @@ It also follows those of a range's number, and of whether a file is there.
 """
 import ast
 from dataclasses import dataclass, replace
+from functools import partial
 
 from . import containers, presence, ranges, searches, sieves
 from .heads import CASES, head_of
 from .searches import HAS_ENDING
-from .sieves import IS_FOLDER
+from .sieves import IS_BROKEN, IS_FOLDER
 from .values import (
     NONE, Constant, Items, Kind, Mapping, Text, Unknown, as_text, for_each, integer, known_of, literal, options, text,
     untested,
@@ -206,23 +207,31 @@ def matched(subject, pattern):
     return Unknown("value")
 
 
-def is_folder(absolute):
-    """os.path.isdir(absolute)"""
+def asks_of_found(question, absolute):
+    """It's only followed for the very path that a search found."""
     path = untested(as_text(absolute))
     opened = searches.opened_by(path, searches.searches_behind(path))
-    return asks(opened[-1].search, IS_FOLDER) if opened else Unknown("value")
+    return asks(opened[-1].search, question) if opened else Unknown("value")
 
 
-def exists(trace, name):
-    """os.path.exists(name)"""
+def is_folder(absolute):
+    """os.path.isdir(absolute)"""
+    return asks_of_found(IS_FOLDER, absolute)
+
+
+def exists(trace, name, unless=(IS_BROKEN,)):
+    """os.path.exists(name). A found name fails the test just if one of the questions in `unless` holds."""
     path = trace.inside(name)
-    return asks(trace.subject(name, path), presence.IS_THERE) if isinstance(path, Text) else Unknown("exists")
+    there = asks(trace.subject(name, path), presence.IS_THERE) if isinstance(path, Text) else Unknown("exists")
+    if not unless:
+        return there
+    fails = any_holds([for_each(partial(asks_of_found, question), path) for question in unless])
+    return Condition(*(known_if(there, holds) | known_if(fails, not holds) for holds in (True, False)))
 
 
 def is_file(trace, name):
-    """os.path.isfile(name). What a search found is taken to be either a file or a folder."""
-    there, folder = exists(trace, name), for_each(is_folder, trace.inside(name))
-    return Condition(*(known_if(there, holds) | known_if(folder, not holds) for holds in (True, False)))
+    """os.path.isfile(name)"""
+    return exists(trace, name, unless=(IS_BROKEN, IS_FOLDER))
 
 
 def call_method(trace, receiver, name, arguments):

@@ -144,7 +144,7 @@ class Flow(ast.NodeVisitor):
             self.trace.set_aside(values[-1])
         match node.ops, values:
             case [ast.In() | ast.NotIn() as comparison], [name, Items(folder=Text() as folder)]:
-                result = conditions.exists(self.trace, for_each(paths.join, folder, name))
+                result = conditions.exists(self.trace, for_each(paths.join, folder, name), unless=())
                 result = result if isinstance(comparison, ast.In) else conditions.negated(result)
             case _:
                 result = conditions.compared(node.ops[0], *values) if len(values) == 2 else Unknown("value")

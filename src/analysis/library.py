@@ -125,7 +125,12 @@ def is_file(trace, path):
     return conditions.is_file(trace, path)
 
 
-@models("os.path.exists", "os.path.lexists")
+@models("os.path.lexists")
+def has_entry(trace, path):
+    return conditions.exists(trace, path, unless=())
+
+
+@models("os.path.exists")
 def exists(trace, path):
     return conditions.exists(trace, path)
 

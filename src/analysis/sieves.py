@@ -14,6 +14,7 @@ EVERYTHING = frozenset([frozenset()])
 NOTHING = frozenset()
 
 IS_FOLDER = "is a folder"
+IS_BROKEN = "is a broken link"
 
 
 class Shape(NamedTuple):

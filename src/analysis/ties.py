@@ -10,7 +10,7 @@ from .searches import (
     SIMPLE_ENDING, endings_required, ends_name, opened_by, searches_behind, shape_of, spelled, spellings_with,
     split_ending,
 )
-from .sieves import EVERYTHING
+from .sieves import EVERYTHING, IS_BROKEN
 from .values import Kind, symbols, text
 
 
@@ -38,7 +38,7 @@ def merged(accesses):
             first, known=known, wrong=wrong, appends=appends,
             needs_file=(all if access.is_write else any)([first.needs_file, access.needs_file]),
             replaces=first.replaces | access.replaces, unreplaced=first.unreplaced | access.unreplaced,
-            changes_on=first.changes_on or access.changes_on,
+            changes_on=first.changes_on or access.changes_on, unbroken=first.unbroken & access.unbroken,
             sights=first.sights & access.sights if access.is_write else first.sights | access.sights,
         )
     return list(kept.values())
@@ -58,9 +58,11 @@ def with_all_known(access):
         *({search: sieves.asking(shape)} for search, shape in shapes if shape),
     ])
     tests, wrong = sieves.without_assumptions(known)
+    unbroken = frozenset(each for each, sieve in tests.items() if sieve and not sieves.given(sieve, IS_BROKEN, True))
+    tests = {each: sieves.given(sieve, IS_BROKEN, False) for each, sieve in tests.items()}
     # Tests that seem to skip every name weren't understood.
     known = {search: sieve for search, sieve in tests.items() if sieve}
-    return replace(access, known=known, wrong=access.wrong | wrong)
+    return replace(access, known=known, wrong=access.wrong | wrong, unbroken=unbroken)
 
 
 def is_word_cut(cut):

@@ -23,6 +23,7 @@ class Access:
     changes_on: int  # The first line on which it may write to a file that was there before the run, if any.
     sights: frozenset  # For a read, the facts that would say its file is there. For a write with blanks, all that hold.
     # The rest is worked out once the script has been followed.
+    unbroken: frozenset = frozenset()  # The searches whose broken links a test keeps from it.
     sought: dict = None  # The paths that each search behind it looked for.
     sieve: frozenset = sieves.EVERYTHING  # The tests that its own name has passed.
     searched: tuple = ()  # The blanks that a search filled in, if these are the very files that it found.
