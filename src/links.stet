@@ -21,8 +21,9 @@ pub data BrokenLinks { all: Listing = Listing.new([]), awaited: Listing = Listin
 pub fn BrokenLinks.found_by(self, finding: [Search], forms: [Pattern]) -> List<Pattern> {
   @all.spellings_of(forms.flat_map(form => @all.matching(form))).filter_map(name => {
     link = Pattern.exact(name)
+    is_awaited = not @awaited.matching(link).is_empty()
     is_found = finding.any(
-      search => search.takes_file(name) and (not search.skips_broken_links or @has_awaited([link]))
+      search => search.takes_file(name) and (not search.skips_broken_links or is_awaited)
     )
     if is_found { link } else { none }
   })
