@@ -66,7 +66,7 @@
 - The order keeps every link between its scripts, even one that the result doesn't use. Ties go by name.
 - `rebuild` lists everything that wasn't understood, in any script that isn't retired, since that script may be a producer.
 - A script that takes more than two million steps to follow is reported, and what was found up to there still counts.
-- A package is an outermost subfolder with an \_\_init\_\_.py, or else the top if it has one. Once its scripts that aren't understood have taken four million steps between them, beyond 20,000 each, its other scripts get only those 20,000. An ordinary script takes a few thousand.
+- A package is an outermost subfolder with an \_\_init\_\_.py, or else the top if it has one. Once its scripts that aren't understood have taken three million steps between them, beyond 20,000 each, its other scripts get only those 20,000. An ordinary script takes a few thousand.
 
 ### Facts
 - The facts are UTF-8. A line is split at its first ` = `, or else at its first `=`. A name may have `.`, `..` and doubled slashes, which are tidied away, so \\\\server\share is shown as /server/share.

@@ -10,7 +10,7 @@ from analysis.sieves import in_shapes
 from analysis.trace import stet_parts
 from analysis.values import Kind, text
 
-# Parsed scripts are kept to the end, and to look through them for garbage so often took half the time.
+# Parsed scripts are kept to the end, and it's slow to keep looking through them for garbage.
 gc.set_threshold(100_000)
 
 SHAPES = {

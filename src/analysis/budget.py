@@ -9,7 +9,7 @@ from contextlib import contextmanager
 MAX_STEPS = 2_000_000
 
 # The scripts of a copied library lead to one another, so each would spend its steps on the same code.
-PACKAGE_STEPS = 2 * MAX_STEPS
+PACKAGE_STEPS = 3_000_000
 MIN_STEPS = 20_000
 
 

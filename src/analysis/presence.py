@@ -122,14 +122,10 @@ def may_be_within(path, other):
 
 
 def unsure_writes(accesses):
-    """For each access, the positions of the earlier writes that may not have happened by then, and may be of its file."""
+    """For each access, the positions of the earlier writes that may not have happened by then."""
     positions = {fact: [] for access in accesses for fact in access.replaces}
     for at, access in enumerate(accesses):
-        earlier = {position for fact in access.unreplaced for position in positions.get(fact, ())}
-        yield sorted(
-            position for position in earlier
-            if access.path.blanks or accesses[position].path.blanks or accesses[position].path == access.path
-        )
+        yield sorted({position for fact in access.unreplaced for position in positions.get(fact, ())})
         for fact in access.replaces:
             positions[fact].append(at)
 

@@ -1,4 +1,5 @@
 """The record of what one script does with files."""
+from collections import defaultdict
 from contextlib import contextmanager
 from dataclasses import dataclass, replace
 
@@ -61,6 +62,7 @@ class Trace:
 
         self.facts = frozenset()  # What's sure by now, whichever way the script has come. See presence.py.
         self.replacements = set()  # The facts that any write has given.
+        self.replacements_of = defaultdict(set)  # The same by path, with None for all that have blanks.
         self.rivals = set()  # Those that are about just one of several files.
         self.used = []  # The subject of each read and write.
         self.removed = set()  # The paths of the files and folders that it may have removed or moved.
@@ -105,14 +107,16 @@ class Trace:
         """What a fact about a name's file is about, given its path."""
         return next((subject for choice, subject in self.choices if name in choice.options), presence.of_path(path))
 
-    def unreplaced(self, subject):
-        """The earlier writes' facts that a read can't count on."""
-        return frozenset(self.replacements - self.facts | {each for each in self.rivals if each.subject != subject})
+    def unreplaced(self, subject, path):
+        """The facts that a read can't count on, of the earlier writes that may be of its file."""
+        given = self.replacements if path.blanks else self.replacements_of[path] | self.replacements_of[None]
+        return frozenset(given - self.facts | {each for each in given & self.rivals if each.subject != subject})
 
-    def note_replaced(self, subject, known):
+    def note_replaced(self, subject, path, known):
         facts = frozenset([Replaced(subject, frozenset(known.items()))])
         self.facts |= facts
         self.replacements |= facts
+        self.replacements_of[None if path.blanks else path] |= facts
         if subject.has_rivals:
             self.rivals |= facts
         return facts
@@ -152,8 +156,8 @@ class Trace:
                 access = Access(
                     is_write, self.line, absolute, known, wrong, self.loops, appends and not is_fresh, is_optional,
                     needs_file=is_there if is_write else not (is_there or self.is_catching),
-                    replaces=self.note_replaced(subject, known) if is_write and not appends else frozenset(),
-                    unreplaced=frozenset() if is_write else self.unreplaced(subject),
+                    replaces=self.note_replaced(subject, path, known) if is_write and not appends else frozenset(),
+                    unreplaced=frozenset() if is_write else self.unreplaced(subject, path),
                     changes_on=self.line if is_write and not self.was_absent(subject, absolute, is_exclusive) else None,
                     sights=self.facts if is_write and path.blanks else frozenset([Seen(subject, True)]),
                 )
