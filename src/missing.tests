@@ -723,3 +723,10 @@ test "a name that's kept from one turn is still an input in another" {
   keeps = counts + `if n == 1: first = f"raw/{n}"` + "\n  if n == 3: open(first)"
   expect plan_of("all", [keeps + total], "raw/1 raw/2 raw/3") == "raw/1; raw/2; raw/3; 1. 0.py"
 }
+
+test "a file that's only written on the way to an exit is an input, or is missing" {
+  code = "if input():\n  open('cal', 'w'); exit()\nopen('cal')"
+  expect plan_of("all", [code + total], "cal") == "cal; 1. 0.py"
+  expect lost(code, "") == ["cal"]
+  expect lost("if input(): open('cal', 'w')\n{code}", "") == []
+}

@@ -42,6 +42,7 @@ MAKES = [
     "for _ in range(flag): WRITE",
     "for _ in range(2): WRITE",
     "while True: WRITE; break",
+    "while True:\n  if len(texts) > 9: continue\n  WRITE; break",
     "[WRITE for _ in [1] if flag]",
     "[WRITE for _ in [1]]",
     "try: 1 / flag; WRITE\nexcept ZeroDivisionError: pass",
@@ -77,7 +78,7 @@ def try_script(code, tries_loss):
     if tries_loss:
         bare = labs()
         reports = bare[0].report("check"), bare[0].report("rebuild", "all")
-        is_needed = not any(lab.run("a.py") for lab in bare)
+        is_needed = not any(lab.run("a.py") and lab.lines_of("all") is not None for lab in bare)
         for report in reports:
             expect(bare[0], report, is_missing=(bool(report.missing), is_needed))
 

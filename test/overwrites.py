@@ -53,6 +53,7 @@ WRITES = [
 DEFAULTS = [
     "if not os.path.exists(out): WRITE",
     "if Path(out).exists(): continue\nWRITE",
+    "if Path(out).exists(): continue\nopen(f'{out}.tmp', 'w').close(); os.replace(f'{out}.tmp', out)",
     "is_new = not os.path.isfile(out)\nif is_new and os.getpid(): WRITE",
     "def fill(out):\n  if os.path.lexists(out): return\n  WRITE\nfill(out)",
     "try: open(out, 'x').write('new')\nexcept FileExistsError: pass",

@@ -34,7 +34,8 @@ RANGE = "range(1, 5)"
 
 
 def try_reads(loop, test, name):
-    code = START + "def load(name): texts.append(open(name).read())\n" + loop + "\nopen('all', 'w').write(''.join(texts))"
+    code = START + "def load(name): texts.append(open(name).read())\n" + loop
+    code += "\nopen('all', 'w').write(''.join(texts))"
     scripts = {"a.py": code.replace("RANGE", RANGE).replace("TEST", test).replace("NAME", name)}
 
     def files(numbers):

@@ -222,7 +222,9 @@ def is_folder(absolute):
 def exists(trace, name, unless=(IS_BROKEN,)):
     """os.path.exists(name). A found name fails the test just if one of the questions in `unless` holds."""
     path = trace.inside(name)
-    there = asks(trace.subject(name, path), presence.IS_THERE) if isinstance(path, Text) else Unknown("exists")
+    is_one_file = not presence.of_choice(path, None).has_rivals
+    subjects = [trace.subject(name, as_text(each)) for each in options(path) if is_one_file]
+    there = Condition(*(dict.fromkeys(subjects, sieves.asking(presence.IS_THERE, holds)) for holds in (True, False)))
     if not unless:
         return there
     fails = any_holds([for_each(partial(asks_of_found, question), path) for question in unless])

@@ -11,7 +11,9 @@ from .values import (
     has_open_depth, integer, literal, options, set_options, tested, text, untested,
 )
 
-DISTURBING_METHODS = {"sort", "reverse", "remove", "pop", "discard", "clear", "difference_update", "intersection_update"}
+DISTURBING_METHODS = {
+    "sort", "reverse", "remove", "pop", "discard", "clear", "difference_update", "intersection_update",
+}
 
 
 class Found(Items):

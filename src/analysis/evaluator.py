@@ -536,7 +536,9 @@ class Evaluator(Flow):
             case External(WRAPS.name | "functools.update_wrapper") if arguments.positional:
                 return arguments.positional[0]
             case External(name):
-                self.is_reachable &= function not in EXITS
+                if function in EXITS:
+                    self.is_reachable = False
+                    self.trace.exit()
                 return self.call_back(name, arguments) or library.call_function(self.trace, name, arguments)
             case Unknown():
                 self.may_call(function.sources)

@@ -342,6 +342,8 @@ class Flow(ast.NodeVisitor):
         breaks, self.jumps = self.jumps.breaks, outer
         self.run(node.orelse)
         self.resume(self.state(), *breaks)
+        if has_turn and isinstance(node, ast.While) and breaks:  # There's no other way out.
+            self.trace.facts = presence.joined(breaks)
         for name in names:
             if name not in carried or not changes.is_covered(self.variables[name], carried[name]):
                 self.watches[-1].seen[self.scope, name] = before[name]

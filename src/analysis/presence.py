@@ -118,6 +118,8 @@ def may_be_within(path, other):
             return a == b
         return (a[0].startswith(b[0]) or b[0].startswith(a[0])) and (a[-1].endswith(b[-1]) or b[-1].endswith(a[-1]))
 
+    if path.blanks and path.blanks == other.blanks:
+        return all(a == b for a, b in zip(paths.split(path, "/"), paths.split(other, "/")))
     return all(map(may_agree, outline(path).split("/"), outline(other).split("/")))
 
 

@@ -1,5 +1,5 @@
 """The record of what one script does with files."""
-from collections import defaultdict
+from collections import Counter, defaultdict
 from contextlib import contextmanager
 from dataclasses import dataclass, replace
 
@@ -65,6 +65,8 @@ class Trace:
         self.replacements_of = defaultdict(set)  # The same by path, with None for all that have blanks.
         self.rivals = set()  # Those that are about just one of several files.
         self.used = []  # The subject of each read and write.
+        self.write_counts = Counter()
+        self.parting_writes = {}  # The paths that it has only written on its way to an exit, by outline.
         self.removed = set()  # The paths of the files and folders that it may have removed or moved.
         self.choices = []  # Those that a call is being followed for each option of, each with its subject.
         self.is_catching = False  # Whether it would catch the error for a file that isn't there.
@@ -121,14 +123,19 @@ class Trace:
             self.rivals |= facts
         return facts
 
+    def exit(self):
+        self.parting_writes |= {
+            searches.outline(path): path for path in self.just_written[-1] if self.write_counts[path] == 1
+        }
+
     def remove(self, name):
-        self.removed.update(map(as_text, options(self.inside(name))))
+        self.removed.update(untested(as_text(path)) for path in options(self.inside(name)))
 
     def was_absent(self, subject, path, is_exclusive):
         """Whether a write only happens if its file wasn't there before the run."""
         names = paths.split(path, "/") if path.blanks else []
-        folders = [presence.of_path(paths.joined_by("/", names[:size])) for size in range(3, len(names))]
-        is_absent = is_exclusive or any(Seen(each, False) in self.facts for each in [subject, *folders])
+        along = [presence.of_path(paths.joined_by("/", names[:size])) for size in range(3, len(names) + 1)]
+        is_absent = is_exclusive or any(Seen(each, False) in self.facts for each in [subject, *along])
         return is_absent and not any(presence.may_be_within(path, each) for each in self.removed)
 
     def write(self, name, replaces=True, appends=False, is_exclusive=False):
@@ -163,10 +170,18 @@ class Trace:
                 )
                 if is_write or self.is_catching:
                     self.facts |= {Seen(subject, True)}
-                key = is_write, path, is_optional
-                [self.accesses[key]] = ties.merged([self.accesses.get(key, access), access])
+                self.add(access, path)
             if is_write and replaces and len(names) == 1:
                 self.just_written[-1].add(path)
+
+    def add(self, access, path):
+        key = access.is_write, path, access.is_optional
+        [self.accesses[key]] = ties.merged([self.accesses.get(key, access), access])
+        self.write_counts[path] += access.is_write
+
+        # No run that gets here has made such a write, so it's put after this access.
+        if written := self.parting_writes.pop(searches.outline(path), None):
+            self.accesses[True, written, False] = self.accesses.pop((True, written, False))
 
     def set_aside(self, found):
         """Says that what a search found is only removed, narrowed or looked through for one name."""
