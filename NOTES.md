@@ -1,8 +1,8 @@
 # Notes
 
 ## Open questions
-- The ticket for `--inputs-only` doesn't say what becomes of a plan's problems. Rules 1, 2, 4 and 5 still hold, so they go to standard error, and the exit code is 1. The inputs that are there are still printed. Should a list that may be short be withheld instead?
-- An input whose name has a line break can't be both in the list (rule 4) and on one line (rule 12). It's named on standard error instead, and the exit code is 1. Is a list with NUL between its names wanted for those?
+- If a.py only gives cal.txt a default and never reads it, and b.py reads it, then another script writes it, so it isn't an input. Should it be? That would also list each cached result that a script skips when it's there.
+- `original cal.txt` is refused even if the only write of that very name is a default. Should it be accepted then? That would settle the case above, one file at a time.
 
 ## Rules that must always hold
 1. When I follow a rebuilding order, no script runs before a script that makes what it reads or lists. If no such order exists, I'm told so, and am not given one.
@@ -90,6 +90,7 @@
 - A file that only goes into stated originals isn't an input, however far back it is, and a script that only makes such files isn't in the plan.
 
 ### Just the inputs
+- A list that may be short is still printed, with exit code 1. There's no list with NUL between its names.
 - A carriage return in a name is a line break too, since some copying tools end a line there.
 - Any other name is printed byte for byte, even to a terminal, and even if it has a tab or an escape or isn't UTF-8. Reports still show those as U+FFFD.
 - A result that isn't there, and that only a script that isn't understood may write, gives an empty list and exit code 1.
