@@ -143,7 +143,8 @@ pub proof fn having_stated_originals(
 // A write, and the names that are wanted of it, apart from those that are spared.
 data Job { write: Size, wanted: List<Pattern>, spared: List<List<Char>> = [] }
 
-pub type Search {
+// Works back from the result one read at a time, and keeps what it has found on the way.
+pub type Planner {
   pub readonly found: Ancestry = Ancestry {},
   assumed: Set<Feed>,  // those that the user says never happen
   ignored: Set<Feed>,  // those too, and once there's an order, any from a script that isn't in it
@@ -271,7 +272,7 @@ fn Job.is_found_by(self, survey: Survey, finder: Size) -> Bool {
 }
 
 // The writes that may give a need its file.
-fn Search.jobs_for(self, survey: Survey, need: Need) -> List<Job> {
+fn Planner.jobs_for(self, survey: Survey, need: Need) -> List<Job> {
   claim every name: List<Char> {
     every write: Size {
       if calls_for(need, name) and may_give(survey, @ignored, write, need.reading, name) {
@@ -321,13 +322,13 @@ fn jobs_among(survey: Survey, writes: [Size], forms: [Pattern], spared: [List<Ch
 
 // Finds what a write needs, to make the names that are wanted. If they're part of a wider job, that
 // one checks the boreholes of any read that isn't tied to them.
-fn Search.make(edit self, survey: Survey, job: Job, is_part: Bool = false) {
+fn Planner.make(edit self, survey: Survey, job: Job, is_part: Bool = false) {
   claim @grows_from(survey, old self) and @has_made(survey, job)
 
   write = survey.writes[job.write]
   @found.writes.add(job.write)
 
-  // Around a circle the names could grow forever. There'll be no order, so the search stops.
+  // Around a circle the names could grow forever. There'll be no order, so the planner stops.
   if not @trail.add(write.script) { @has_met_circle = true }
   proof seeing_nothing_new(survey, old self, self)
   if @has_met_circle { return }
@@ -377,7 +378,7 @@ fn Search.make(edit self, survey: Survey, job: Job, is_part: Bool = false) {
 
 // Does the jobs that fill what a job's script lists, as if it opened the files that it finds.
 // Any that's a stated original is an input instead.
-fn Search.fill_listings(edit self, survey: Survey, job: Job) {
+fn Planner.fill_listings(edit self, survey: Survey, job: Job) {
   claim @grows_from(survey, old self)
 
   for position in survey.finders_by_script[survey.writes[job.write].script] {
@@ -414,7 +415,7 @@ fn Search.fill_listings(edit self, survey: Survey, job: Job) {
 }
 
 // Does each of the jobs. `files` has any that they may have made before.
-fn Search.make_all(edit self, survey: Survey, jobs: [Job], files: [Size]) {
+fn Planner.make_all(edit self, survey: Survey, jobs: [Job], files: [Size]) {
   claim @grows_from(survey, old self) and every job in jobs { @has_made(survey, job) }
 
   for at, job in jobs {
@@ -437,7 +438,7 @@ fn Search.make_all(edit self, survey: Survey, jobs: [Job], files: [Size]) {
 }
 
 // Each file that was made before has to be made again, so its own inputs have to be there.
-fn Search.make_again(edit self, survey: Survey, job: Job, files: [Size]) {
+fn Planner.make_again(edit self, survey: Survey, job: Job, files: [Size]) {
   claim @grows_from(survey, old self)
 
   if job.wanted.size == 1 and job.wanted[0].is_exact() { return }
@@ -481,7 +482,7 @@ fn Ancestry.settle(edit self, survey: Survey, need: Need, files: [Size], has_job
   if reading.is_outside { @outside.push(need) } else { @missing.push(need) }
 }
 
-fn Search.supply(edit self, survey: Survey, need: Need) {
+fn Planner.supply(edit self, survey: Survey, need: Need) {
   claim @grows_from(survey, old self) and (need.forms.is_empty() or @seen.has(need))
   claim only_adds(survey, old @found.missing, @found.missing)
 
@@ -497,7 +498,7 @@ fn Search.supply(edit self, survey: Survey, need: Need) {
 }
 
 // The files for a need that are there, or that earlier steps would make, each with its names.
-fn Search.files_for(edit self, survey: Survey, need: Need) -> List<List<Pattern>> {
+fn Planner.files_for(edit self, survey: Survey, need: Need) -> List<List<Pattern>> {
   claim only_adds(survey, old @found.missing, @found.missing)
 
   jobs = @jobs_for(survey, need)
@@ -513,7 +514,12 @@ fn Search.files_for(edit self, survey: Survey, need: Need) -> List<List<Pattern>
 }
 
 // The same, for one of a job's searches.
-fn Search.files_in_reach(edit self, survey: Survey, job: Job, finder: Size) -> List<List<Pattern>> {
+fn Planner.files_in_reach(
+  edit self,
+  survey: Survey,
+  job: Job,
+  finder: Size,
+) -> List<List<Pattern>> {
   claim only_adds(survey, old @found.missing, @found.missing)
 
   forms = job.reach(survey, finder)
@@ -527,7 +533,7 @@ fn Search.files_in_reach(edit self, survey: Survey, job: Job, finder: Size) -> L
     + @made_by(survey, jobs_among(survey, writes, forms, spared))
 }
 
-fn Search.made_by(edit self, survey: Survey, jobs: [Job]) -> List<List<Pattern>> {
+fn Planner.made_by(edit self, survey: Survey, jobs: [Job]) -> List<List<Pattern>> {
   claim only_adds(survey, old @found.missing, @found.missing)
 
   var files = List<List<Pattern>>()
@@ -552,7 +558,7 @@ fn overlapping(names: [Pattern], forms: [Pattern]) -> List<Pattern> {
 }
 
 // Finds the boreholes that count for a job, and asks by name for each file that one of them lacks.
-fn Search.check_boreholes(edit self, survey: Survey, job: Job) {
+fn Planner.check_boreholes(edit self, survey: Survey, job: Job) {
   claim only_adds(survey, old @found.missing, @found.missing)
 
   if @boreholes.has(job) { return }
@@ -596,23 +602,23 @@ fn jobs_for_result(survey: Survey, name: List<Char>) -> List<Job> {
   jobs
 }
 
-pub fn of(survey: Survey, result_name: List<Char>, ignored: Set<Feed>) -> Search {
+pub fn of(survey: Survey, result_name: List<Char>, ignored: Set<Feed>) -> Planner {
   claim result.has_met_circle or result.found.is_complete(survey, ignored, result_name)
   claim every need in result.found.missing { survey.lacks_original(need) }
 
-  var search = Search { assumed: ignored, ignored }
+  var planner = Planner { assumed: ignored, ignored }
   jobs = jobs_for_result(survey, result_name)
-  search.make_all(survey, jobs, [])
+  planner.make_all(survey, jobs, [])
   proof {
-    if not search.has_met_circle { accounting(search, survey, result_name) }
+    if not planner.has_met_circle { accounting(planner, survey, result_name) }
   }
 
-  search
+  planner
 }
 
 // What's missing, with broken links and the files that single boreholes have lost. The boreholes
 // are checked last, when the steps are in order, so that there's no circle to go round forever.
-pub fn Search.all_missing(edit self, survey: Survey, steps: [Size]) -> List<Need> {
+pub fn Planner.all_missing(edit self, survey: Survey, steps: [Size]) -> List<Need> {
   claim only_adds(survey, old @found.missing, result)
 
   @steps = copy steps

@@ -2,7 +2,7 @@
 //
 // With repeated blanks, that's an equation between words, which is solved here by Nielsen's method:
 // look at how the two sides begin, try each way in which they could agree, and cancel what's equal.
-part proofs/equations, proofs/guesses, proofs/searching, proofs/narrowing
+part proofs/equations, proofs/guesses, proofs/solving, proofs/narrowing
 
 import ./patterns {
   Alphabet, Blank, Extent, Filling, Pattern, Piece, Value, is_spelled, open_text, spells,
@@ -335,7 +335,7 @@ spec fn share(a: Pattern, b: Pattern, name: [Char], heeds_endings: Bool) -> Bool
   a.has_name(name) and b.has_name(name) and not is_left_out(a, b, name)
 }
 
-fn search(a: Pattern, b: Pattern, heeds_endings: Bool) -> Overlap {
+fn look_for_name(a: Pattern, b: Pattern, heeds_endings: Bool) -> Overlap {
   claim every name: List<Char> {
     if share(a, b, name, heeds_endings) { result is not :disjoint }
   }
@@ -367,7 +367,7 @@ pub fn between(a: Pattern, b: Pattern) -> Overlap {
     }
   }
 
-  search(a, b, heeds_endings: true)
+  look_for_name(a, b, heeds_endings: true)
 }
 
 // A pair that can't be decided counts as overlapping, so that no link or conflict is missed.
@@ -379,7 +379,7 @@ pub fn may_spell_alike(a: Pattern, b: Pattern) -> Bool {
     if is_spelled(a.pieces, name) and is_spelled(b.pieces, name) { result }
   }
 
-  search(a, b, heeds_endings: false) is not :disjoint
+  look_for_name(a, b, heeds_endings: false) is not :disjoint
 }
 
 // Gives each blank a name of its own, since two scripts' blanks may now be in one pattern.

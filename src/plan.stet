@@ -65,16 +65,16 @@ pub fn for_result(survey: Survey, name: Str, ignored: Set<Feed>) -> Plan {
     every write in result.ancestry.writes { scripts.has(survey.writes[write].script) }
   }
 
-  var search = ancestry.of(survey, name.char_list(), ignored)
-  var found = copy search.found
+  var planner = ancestry.of(survey, name.char_list(), ignored)
+  var found = copy planner.found
   needed = Set.of(found.writes.keys().map(write => survey.writes[write].script)).keys().sorted()
   links = links_of(survey, ignored)
   ordering = order.arrange(needed, links)
   if ordering is :ordered(steps) {
-    if search.has_met_circle { panic("scripts that feed each other have no order") }
+    if planner.has_met_circle { panic("scripts that feed each other have no order") }
 
     spec before = found
-    found.missing = search.all_missing(survey, steps)
+    found.missing = planner.all_missing(survey, steps)
     proof ancestry.staying_complete(survey, ignored, name.chars.remaining(), before, found)
   }
 

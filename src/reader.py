@@ -25,8 +25,8 @@ SHAPES = {
 }
 
 
-def read_all(sources, places, wary):
-    traces = trace_scripts(sources, {place.old_path: place.folder for place in places}, set(wary))
+def read_all(sources, places, distrusted):
+    traces = trace_scripts(sources, {place.old_path: place.folder for place in places}, set(distrusted))
     return [to_reading(*trace) for trace in traces]
 
 

@@ -93,7 +93,7 @@ pub data Reading {
 }
 
 pub port Reader {
-  // No such cut is followed in the scripts that `wary` names.
+  // No such cut is followed in the scripts that `distrusted` names.
   // The glue limits the steps that it spends on each script, so this needs no time limit.
-  read_all(sources: [Source], places: [Place], wary: [Text]) within forever -> List<Reading>
+  read_all(sources: [Source], places: [Place], distrusted: [Text]) within forever -> List<Reading>
 }

@@ -407,7 +407,7 @@ pub fn rebuild(survey: Survey, name: Str, assume_no_feedback: Bool) -> Report {
   report_on(survey, plan_for(survey, name, assume_no_feedback))
 }
 
-// A result that no script writes is its own original. A circle stops the search for any.
+// A result that no script writes is its own original. At a circle, none is looked for.
 fn originals_of(survey: Survey, chosen: Plan) -> List<Text> {
   claim are_files(survey, result)
   claim if chosen.ordering is :ordered(scripts) {

@@ -207,9 +207,9 @@ fn cutting_wrongly(readings: [Reading], files: [Text], facts: Facts) -> List<Tex
 pub fn analyze(sources: [Source], files: [Text] = [], facts: Facts = Facts {}) -> List<Script> {
   places = facts.sorted_places()
   :ok(trusting) = Reader.read_all(sources, places, []) else fail NoAnswer {}
-  wary = cutting_wrongly(trusting, files, facts)
-  if wary.is_empty() { return to_scripts(trusting, facts) }
+  distrusted = cutting_wrongly(trusting, files, facts)
+  if distrusted.is_empty() { return to_scripts(trusting, facts) }
 
-  :ok(readings) = Reader.read_all(sources, places, wary) else fail NoAnswer {}
+  :ok(readings) = Reader.read_all(sources, places, distrusted) else fail NoAnswer {}
   to_scripts(readings, facts)
 }

@@ -1,7 +1,7 @@
 """The other ways to cut off a found name's ending, such as name[:-4] and name.split(".")[0].
 
 They only work for some names. So each is taken to cut at the last dot, and its result carries the names for which
-that would be wrong. If the search really finds one of those, the script is followed again, warily, without them.
+that would be wrong. If the search really finds one of those, the script is followed again, and distrusts them all.
 """
 from . import paths, searches, sieves
 from .searches import HAS_ENDING, Cut, cut_from
@@ -31,7 +31,7 @@ def assuming(search, wrong, result, is_replacement=False):
     """The result of a cut that's wrong for the names that get through a sieve."""
     if not wrong:
         return result
-    return None if search.is_wary else tested(result, {search: asking(Assumption(wrong, is_replacement))})
+    return None if search.distrusts_cuts else tested(result, {search: asking(Assumption(wrong, is_replacement))})
 
 
 def with_dot(whole, label):

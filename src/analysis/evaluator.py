@@ -31,7 +31,7 @@ HIDDEN = Arguments([], {None: External("arguments")})
 BUG = "wasn't followed to its end, because of a bug in this tool: {!r}"
 
 
-def trace_scripts(given, places, wary):
+def trace_scripts(given, places, distrusted):
     """Gives each script's name, its Trace, and all that Trace.finish gives.
 
     `given` has a reader.Source for each, and `places` has the folder that each old path stands for.
@@ -41,7 +41,7 @@ def trace_scripts(given, places, wary):
     for source in given:
         script = source.name
         traced = partial(follow, script, sources, allowances[sources.package_of(script) or script])
-        new_trace = partial(Trace, places, set(source.optional_lines), script in wary)
+        new_trace = partial(Trace, places, set(source.optional_lines), script in distrusted)
         trace = traced(new_trace(source.home or ""))
         if source.home is None and trace.climbs_out and posixpath.dirname(script):
             trace = traced(new_trace(posixpath.dirname(script)))
@@ -226,10 +226,10 @@ class Evaluator(Flow):
                 self.assign(item.optional_vars, value)
         endings, self.endings = self.endings, outer
         if suppressed:
-            before = self.trace.facts
+            before = self.trace.certainties
             with self.trace.catching(suppressed):
                 self.run(node.body)
-            self.trace.facts = before
+            self.trace.certainties = before
         else:
             self.run(node.body)
 
@@ -570,7 +570,7 @@ class Evaluator(Flow):
         if frame.written_by_return is not None:
             frame.written &= frame.written_by_return
         if frame.ends:
-            self.trace.facts = presence.joined(frame.ends + [self.knowledge()] * self.is_reachable)
+            self.trace.certainties = presence.joined(frame.ends + [self.knowledge()] * self.is_reachable)
         if self.is_reachable and not isinstance(function.node, ast.Lambda):
             frame.results.append(NONE)
         self.scope, self.frame, self.jumps, self.is_reachable, self.known = outer
@@ -642,9 +642,9 @@ class Evaluator(Flow):
                 getattr(each, "function", each).unseen.items += given
         if not any(isinstance(option, CALLABLE) for value in arguments.values() for option in options(value)):
             return None
-        before, born = self.trace.facts, next(serials)
+        before, born = self.trace.certainties, next(serials)
         result = self.repeating(partial(self.call_each, name, arguments, functions))
-        self.trace.facts = presence.after_any_turns(before, self.trace.facts, born)
+        self.trace.certainties = presence.after_any_turns(before, self.trace.certainties, born)
         return result
 
     def call_each(self, name, arguments, functions):
@@ -670,9 +670,9 @@ class Evaluator(Flow):
 
     def run_script(self, tree):
         self.run_module(self.main, tree)
-        facts = self.trace.facts
+        certainties = self.trace.certainties
         while self.maybe_called:
-            self.trace.facts = facts
+            self.trace.certainties = certainties
             callback = self.maybe_called.pop(0)
             if not getattr(callback.function, "function", callback.function).was_called:
                 self.callbacks.append(callback)

@@ -18,7 +18,7 @@ class State:
     variables: dict
     working_folder: object
     known: dict
-    facts: frozenset
+    certainties: frozenset
 
 
 @dataclass
@@ -90,12 +90,12 @@ class Flow(ast.NodeVisitor):
     def state(self):
         """Is None where the script can't get to."""
         if self.is_reachable:
-            return State(dict(self.variables), self.trace.working_folder, self.known, self.trace.facts)
+            return State(dict(self.variables), self.trace.working_folder, self.known, self.trace.certainties)
         return None
 
     def knowledge(self):
-        """As much of the state as it takes to join facts."""
-        return State({}, None, self.known, self.trace.facts)
+        """As much of the state as it takes to join certainties."""
+        return State({}, None, self.known, self.trace.certainties)
 
     def resume(self, *states):
         """Goes on from a point that can be reached in any of these states."""
@@ -104,7 +104,7 @@ class Flow(ast.NodeVisitor):
         if states:
             self.trace.working_folder = any_of(state.working_folder for state in states)
             self.known = sieves.any_known([state.known for state in states])
-            self.trace.facts = presence.joined(states)
+            self.trace.certainties = presence.joined(states)
             budget.spend(sum(len(state.variables) for state in states) // 16)
             self.scope.variables = variables = dict(states[0].variables)
             for state in states[1:]:
@@ -172,10 +172,10 @@ class Flow(ast.NodeVisitor):
                     )
 
     def learn(self, value, holds):
-        known, facts = presence.sorted_out(conditions.known_if(value, holds))
+        known, certainties = presence.sorted_out(conditions.known_if(value, holds))
         self.known = sieves.all_known([self.known, known])
-        if facts:
-            self.trace.facts |= facts
+        if certainties:
+            self.trace.certainties |= certainties
 
     def branch_on(self, test, follow):
         """Calls `follow` with each way that a condition may go."""
@@ -248,7 +248,7 @@ class Flow(ast.NodeVisitor):
         used = set(self.trace.used[start:])
 
         def handle(handler):
-            self.trace.facts |= presence.shown_by_catching(handler.type, used)
+            self.trace.certainties |= presence.shown_by_catching(handler.type, used)
             self.run(handler.body)
 
         def succeed():
@@ -310,7 +310,7 @@ class Flow(ast.NodeVisitor):
     def go_through(self, node):
         values = self.visit(node.iter)
         with self.trace.going_through() as loop:
-            loop.is_wary = any(map(has_break, node.body))
+            loop.may_do_without = any(map(has_break, node.body))
             items, is_exact = containers.elements(values, loop)
             self.watches[-1].start(items, is_exact)
             has_turn = isinstance(values, Items) and bool(values.numbers)
@@ -335,15 +335,15 @@ class Flow(ast.NodeVisitor):
                 self.run(node.body)
             end = self.state()
             if skipped and (ends := list(filter(None, [end, *self.jumps.continues, *self.jumps.breaks]))):
-                facts, born = presence.joined(ends), self.watches[-1].born
-                skipped.facts = facts if has_turn else presence.after_any_turns(skipped.facts, facts, born)
+                sure, born = presence.joined(ends), self.watches[-1].born
+                skipped.certainties = sure if has_turn else presence.after_any_turns(skipped.certainties, sure, born)
             self.resume(end, skipped, *self.jumps.continues)
             self.jumps.continues.clear()
         breaks, self.jumps = self.jumps.breaks, outer
         self.run(node.orelse)
         self.resume(self.state(), *breaks)
         if has_turn and isinstance(node, ast.While) and breaks:  # There's no other way out.
-            self.trace.facts = presence.joined(breaks)
+            self.trace.certainties = presence.joined(breaks)
         for name in names:
             if name not in carried or not changes.is_covered(self.variables[name], carried[name]):
                 self.watches[-1].seen[self.scope, name] = before[name]
@@ -390,12 +390,12 @@ class Flow(ast.NodeVisitor):
                 result.is_exact &= is_exact and not first.ifs
             for item in items:
                 self.assign(first.target, item)
-                before, ends = self.trace.facts, []
+                before, ends = self.trace.certainties, []
                 if all(self.may_pass(test, ends) for test in first.ifs):
                     with self.trace.loop(is_exact):
                         self.comprehend(rest, result, add)
-                facts, born = presence.joined([*ends, self.knowledge()]), self.watches[-1].born
-                self.trace.facts = facts if is_exact else presence.after_any_turns(before, facts, born)
+                sure, born = presence.joined([*ends, self.knowledge()]), self.watches[-1].born
+                self.trace.certainties = sure if is_exact else presence.after_any_turns(before, sure, born)
                 self.known = known
         self.scope.variables = outer | {name: self.variables[name] for name in self.unsettled & outer.keys()}
         return result

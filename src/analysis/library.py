@@ -152,7 +152,7 @@ def search(trace, make_name, folder=text(), kinds=(FILES, FOLDERS), call=None):
     name = found.items[0]
     kinds = [FOLDERS] if name.parts and str(name.parts[-1]).endswith("/") else kinds
     path = trace.locate(for_each(paths.join, folder, name), "lists a folder")
-    trace.searches.append(searches.note(path, found.born, kinds, trace.is_wary, call or object()))
+    trace.searches.append(searches.note(path, found.born, kinds, trace.distrusts_cuts, call or object()))
     return found
 
 

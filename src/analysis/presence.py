@@ -1,6 +1,6 @@
 """What's sure of a script's files at one point: that it has replaced one, or that one is there or was absent.
 
-Most are facts about a subject. That's a path, or else all the names that an expression may have.
+Each such thing is a certainty. Most are about a subject: a path, or else all the names that an expression may have.
 """
 import ast
 from typing import NamedTuple
@@ -52,29 +52,29 @@ def of_choice(choice, working_folder):
 
 
 def sorted_out(known):
-    """Splits what a test has shown into what's known of found names, and facts."""
+    """Splits what a test has shown into what's known of found names, and certainties."""
     about_files = {each: sieve for each, sieve in known.items() if isinstance(each, Subject)}
-    facts = {
+    certainties = {
         Seen(subject, holds)
         for subject, sieve in about_files.items()
         for holds in (True, False) if sieve == sieves.asking(IS_THERE, holds)
     }
-    return {each: sieve for each, sieve in known.items() if each not in about_files}, facts
+    return {each: sieve for each, sieve in known.items() if each not in about_files}, certainties
 
 
-def holds_in(state, fact):
-    if fact in state.facts or not isinstance(fact, Replaced):
-        return fact in state.facts
-    return any(not sieves.both(sieve, state.known[each]) for each, sieve in fact.known if each in state.known)
+def holds_in(state, certainty):
+    if certainty in state.certainties or not isinstance(certainty, Replaced):
+        return certainty in state.certainties
+    return any(not sieves.both(sieve, state.known[each]) for each, sieve in certainty.known if each in state.known)
 
 
 def joined(states):
-    """The facts at a point that can be reached in any of these states."""
-    first, *others = (state.facts for state in states)
+    """The certainties at a point that can be reached in any of these states."""
+    first, *others = (state.certainties for state in states)
     if all(other is first for other in others):
         return first
     shared = first.intersection(*others)
-    return shared | {fact for fact in first.union(*others) - shared if all(holds_in(state, fact) for state in states)}
+    return shared | {each for each in first.union(*others) - shared if all(holds_in(state, each) for state in states)}
 
 
 def is_newer(value, born):
@@ -92,8 +92,8 @@ def is_newer(value, born):
 
 def after_any_turns(before, after_one, born):
     """A loop may have no turn. But if each turn replaces a file of its own, then all of those have been replaced."""
-    new = [fact for fact in after_one - before if isinstance(fact, Replaced)]
-    return before | {fact for fact in new if all(is_newer(name, born) for name in fact.subject.names)}
+    new = [each for each in after_one - before if isinstance(each, Replaced)]
+    return before | {each for each in new if all(is_newer(name, born) for name in each.subject.names)}
 
 
 def error_names(errors):
@@ -125,11 +125,11 @@ def may_be_within(path, other):
 
 def unsure_writes(accesses):
     """For each access, the positions of the earlier writes that may not have happened by then."""
-    positions = {fact: [] for access in accesses for fact in access.replaces}
+    positions = {certainty: [] for access in accesses for certainty in access.replaces}
     for at, access in enumerate(accesses):
-        yield sorted({position for fact in access.unreplaced for position in positions.get(fact, ())})
-        for fact in access.replaces:
-            positions[fact].append(at)
+        yield sorted({position for certainty in access.unreplaced for position in positions.get(certainty, ())})
+        for certainty in access.replaces:
+            positions[certainty].append(at)
 
 
 def guards_of(write, accesses):

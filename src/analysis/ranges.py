@@ -25,7 +25,7 @@ class Loop:
     """One time through a list."""
 
     reach: int = MAX_NUMBERS  # How many items it's sure to be given.
-    is_wary: bool = False  # Whether it allows for a lost file, or may stop early.
+    may_do_without: bool = False  # Whether it allows for a lost file, or may stop early.
 
 
 @dataclass(eq=False)
@@ -42,7 +42,7 @@ class Turn:
 
     @property
     def counts(self):
-        return self.is_whole and not any(loop.is_wary for loop in self.loops)
+        return self.is_whole and not any(loop.may_do_without for loop in self.loops)
 
 
 @dataclass(frozen=True)

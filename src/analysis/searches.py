@@ -18,7 +18,7 @@ class Search:
     paths: list  # What was searched for, as absolute paths. There are several if the working folder isn't known.
     kinds: tuple  # Whether it finds files, folders or both. A walk's own folders are neither.
     known: dict  # The tests that came before it, as of the name of the folder that it's in.
-    is_wary: bool  # See endings.py.
+    distrusts_cuts: bool  # See endings.py.
     call: object  # It's the same for all the searches of one walk, and for a search that narrows another.
     first: object = field(default_factory=object)  # It's the same for each turn through what one search found.
 
@@ -33,11 +33,11 @@ class Cut:
     after: tuple = ()
 
 
-def note(searched, born, kinds, is_wary, call):
+def note(searched, born, kinds, distrusts_cuts, call):
     """Records a search for an absolute path. Its own blanks are the wildcards that were made after `born`."""
     paths = [as_text(path) for path in options(searched)]
     known = sieves.any_known([known_of(path) for path in paths])
-    search = Search([untested(path) for path in paths], kinds, known, is_wary, call)
+    search = Search([untested(path) for path in paths], kinds, known, distrusts_cuts, call)
     for path in search.paths:
         for blank in path.blanks:
             if blank.serial > born and blank.kind is not Kind.TEXT:

@@ -19,10 +19,10 @@ class Access:
     appends: bool  # Whether it's a write that keeps what's in the file, and makes one if there's none.
     is_optional: bool  # Whether it's a read that's stated to do without its files.
     needs_file: bool  # Whether it's a read that stops the script if its file is gone, or a write of one that's there.
-    replaces: frozenset  # The facts that it makes sure, if it's a write. See presence.py.
+    replaces: frozenset  # The certainties that it makes sure, if it's a write. See presence.py.
     unreplaced: frozenset  # Those of the earlier writes that aren't sure, if it's a read.
     changes_on: int  # The first line on which it may write to a file that was there before the run, if any.
-    sights: frozenset  # For a read, the facts that would say its file is there. For a write with blanks, all that hold.
+    sights: frozenset  # For a read, the certainties that would say its file is there. For a write with blanks, all that hold.
     # The rest is worked out once the script has been followed.
     unbroken: frozenset = frozenset()  # The searches whose broken links a test keeps from it.
     sought: dict = None  # The paths that each search behind it looked for.
@@ -36,12 +36,12 @@ class Access:
 
 
 class Trace:
-    def __init__(self, places, optional_lines, is_wary, home, looks_ahead=False):
+    def __init__(self, places, optional_lines, distrusts_cuts, home, looks_ahead=False):
         self.places = places  # The folder that each old path stands for.
         self.expects = set()  # The old paths that it uses.
         self.optional_lines = optional_lines
         self.read_lines = set()
-        self.is_wary = is_wary
+        self.distrusts_cuts = distrusts_cuts
         self.home = home  # The folder that the script is run from, which is empty for the top.
         self.looks_ahead = looks_ahead  # See changes.py.
         self.may_miss_changes = False  # Whether it was followed to its end, and needs a run that looks ahead.
@@ -60,8 +60,8 @@ class Trace:
         # To read one of those back isn't to depend on another script.
         self.just_written = [set()]
 
-        self.facts = frozenset()  # What's sure by now, whichever way the script has come. See presence.py.
-        self.replacements = set()  # The facts that any write has given.
+        self.certainties = frozenset()  # What's sure by now, whichever way the script has come. See presence.py.
+        self.replacements = set()  # The certainties that any write has given.
         self.replacements_of = defaultdict(set)  # The same by path, with None for all that have blanks.
         self.rivals = set()  # Those that are about just one of several files.
         self.used = []  # The subject of each read and write.
@@ -106,22 +106,22 @@ class Trace:
         self.record(name, is_write=False)
 
     def subject(self, name, path):
-        """What a fact about a name's file is about, given its path."""
+        """What a certainty about a name's file is about, given its path."""
         return next((subject for choice, subject in self.choices if name in choice.options), presence.of_path(path))
 
     def unreplaced(self, subject, path):
-        """The facts that a read can't count on, of the earlier writes that may be of its file."""
+        """The certainties that a read can't count on, of the earlier writes that may be of its file."""
         given = self.replacements if path.blanks else self.replacements_of[path] | self.replacements_of[None]
-        return frozenset(given - self.facts | {each for each in given & self.rivals if each.subject != subject})
+        return frozenset(given - self.certainties | {each for each in given & self.rivals if each.subject != subject})
 
     def note_replaced(self, subject, path, known):
-        facts = frozenset([Replaced(subject, frozenset(known.items()))])
-        self.facts |= facts
-        self.replacements |= facts
-        self.replacements_of[None if path.blanks else path] |= facts
+        certainties = frozenset([Replaced(subject, frozenset(known.items()))])
+        self.certainties |= certainties
+        self.replacements |= certainties
+        self.replacements_of[None if path.blanks else path] |= certainties
         if subject.has_rivals:
-            self.rivals |= facts
-        return facts
+            self.rivals |= certainties
+        return certainties
 
     def exit(self):
         self.parting_writes |= {
@@ -135,7 +135,7 @@ class Trace:
         """Whether a write only happens if its file wasn't there before the run."""
         names = paths.split(path, "/") if path.blanks else []
         along = [presence.of_path(paths.joined_by("/", names[:size])) for size in range(3, len(names) + 1)]
-        is_absent = is_exclusive or any(Seen(each, False) in self.facts for each in [subject, *along])
+        is_absent = is_exclusive or any(Seen(each, False) in self.certainties for each in [subject, *along])
         return is_absent and not any(presence.may_be_within(path, each) for each in self.removed)
 
     def write(self, name, replaces=True, appends=False, is_exclusive=False):
@@ -159,17 +159,17 @@ class Trace:
             elif is_write or not is_fresh:
                 subject = self.subject(name, absolute)
                 self.used.append(subject)
-                is_there = Seen(subject, True) in self.facts
+                is_there = Seen(subject, True) in self.certainties
                 access = Access(
                     is_write, self.line, absolute, known, wrong, self.loops, appends and not is_fresh, is_optional,
                     needs_file=is_there if is_write else not (is_there or self.is_catching),
                     replaces=self.note_replaced(subject, path, known) if is_write and not appends else frozenset(),
                     unreplaced=frozenset() if is_write else self.unreplaced(subject, path),
                     changes_on=self.line if is_write and not self.was_absent(subject, absolute, is_exclusive) else None,
-                    sights=self.facts if is_write and path.blanks else frozenset([Seen(subject, True)]),
+                    sights=self.certainties if is_write and path.blanks else frozenset([Seen(subject, True)]),
                 )
                 if is_write or self.is_catching:
-                    self.facts |= {Seen(subject, True)}
+                    self.certainties |= {Seen(subject, True)}
                 self.add(access, path)
             if is_write and replaces and len(names) == 1:
                 self.just_written[-1].add(path)
@@ -230,7 +230,7 @@ class Trace:
         loop, before = ranges.Loop(), self.precautions
         yield loop
         if self.precautions > before:
-            loop.is_wary = True
+            loop.may_do_without = True
 
     def finish(self):
         """Gives the accesses, the ranges that they count by, and the listings that none of them accounts for."""

@@ -1,5 +1,5 @@
-// Why the search leaves nothing out. Each need that it sees is supplied before the call that saw it
-// returns, and nothing that it has found is ever taken back.
+// Why the planner leaves nothing out. Each need that it sees is supplied before the call that saw
+// it returns, and nothing that it has found is ever taken back.
 part of ancestry
 
 spec fn has_name(forms: [Pattern], name: [Char]) -> Bool {
@@ -12,12 +12,12 @@ spec fn calls_for(need: Need, name: [Char]) -> Bool {
 
 spec fn Job.wants(self, name: [Char]) -> Bool { has_name(@wanted, name) and not @spared.has(name) }
 
-spec fn Search.asks_for(self, reading: Size, name: [Char]) -> Bool {
+spec fn Planner.asks_for(self, reading: Size, name: [Char]) -> Bool {
   any need in @seen { need.reading == reading and calls_for(need, name) }
 }
 
 // Whether the write is needed, and all that goes into one of its files has been asked for.
-spec fn Search.has_followed(self, survey: Survey, write: Size, made: List<Char>) -> Bool {
+spec fn Planner.has_followed(self, survey: Survey, write: Size, made: List<Char>) -> Bool {
   opaque
   @found.writes.has(write)
     and (@has_met_circle or every step: Step {
@@ -27,7 +27,7 @@ spec fn Search.has_followed(self, survey: Survey, write: Size, made: List<Char>)
     })
 }
 
-spec fn Search.has_made(self, survey: Survey, job: Job) -> Bool {
+spec fn Planner.has_made(self, survey: Survey, job: Job) -> Bool {
   opaque
   every made: List<Char> {
     if job.wants(made) { @has_followed(survey, job.write, made) }
@@ -35,7 +35,7 @@ spec fn Search.has_made(self, survey: Survey, job: Job) -> Bool {
 }
 
 // Whether each write that may give the need one of its names has been followed.
-spec fn Search.has_traced(self, survey: Survey, need: Need) -> Bool {
+spec fn Planner.has_traced(self, survey: Survey, need: Need) -> Bool {
   opaque
   every name: List<Char> {
     every write: Size {
@@ -46,11 +46,11 @@ spec fn Search.has_traced(self, survey: Survey, need: Need) -> Bool {
   }
 }
 
-spec fn Search.has_supplied(self, survey: Survey, need: Need) -> Bool {
+spec fn Planner.has_supplied(self, survey: Survey, need: Need) -> Bool {
   @found.settles(survey, need) and @has_traced(survey, need)
 }
 
-spec fn Search.includes(self, before: Search) -> Bool {
+spec fn Planner.includes(self, before: Planner) -> Bool {
   @ignored == before.ignored
     and (if before.has_met_circle { @has_met_circle })
     and (every need in before.seen { @seen.has(need) })
@@ -66,7 +66,7 @@ spec fn only_adds(survey: Survey, before: [Need], after: [Need]) -> Bool {
 }
 
 // Whether it has all that it had before, and has supplied each need that it has seen since.
-spec fn Search.grows_from(self, survey: Survey, before: Search) -> Bool {
+spec fn Planner.grows_from(self, survey: Survey, before: Planner) -> Bool {
   opaque
   @includes(before)
     and (every need in @seen { before.seen.has(need) or @has_supplied(survey, need) })
@@ -75,7 +75,7 @@ spec fn Search.grows_from(self, survey: Survey, before: Search) -> Bool {
     }
 }
 
-proof fn staying_followed(survey: Survey, before: Search, after: Search) {
+proof fn staying_followed(survey: Survey, before: Planner, after: Planner) {
   require after.includes(before)
   claim every write: Size {
     every made: List<Char> {
@@ -84,7 +84,7 @@ proof fn staying_followed(survey: Survey, before: Search, after: Search) {
   }
 }
 
-proof fn staying_made(survey: Survey, before: Search, after: Search) {
+proof fn staying_made(survey: Survey, before: Planner, after: Planner) {
   require after.grows_from(survey, before)
   claim after.includes(before)
   claim every job: Job {
@@ -92,7 +92,7 @@ proof fn staying_made(survey: Survey, before: Search, after: Search) {
   }
 }
 
-proof fn staying_supplied(survey: Survey, before: Search, after: Search, need: Need) {
+proof fn staying_supplied(survey: Survey, before: Planner, after: Planner, need: Need) {
   require after.includes(before), before.has_supplied(survey, need)
   claim after.has_supplied(survey, need)
 
@@ -101,7 +101,7 @@ proof fn staying_supplied(survey: Survey, before: Search, after: Search, need: N
   unfold after.has_traced(survey, need)
 }
 
-proof fn growing(survey: Survey, first: Search, second: Search, third: Search) {
+proof fn growing(survey: Survey, first: Planner, second: Planner, third: Planner) {
   require second.grows_from(survey, first), third.grows_from(survey, second)
   claim third.grows_from(survey, first)
 
@@ -113,7 +113,7 @@ proof fn growing(survey: Survey, first: Search, second: Search, third: Search) {
   unfold third.grows_from(survey, first)
 }
 
-proof fn seeing_nothing_new(survey: Survey, before: Search, after: Search) {
+proof fn seeing_nothing_new(survey: Survey, before: Planner, after: Planner) {
   require after.includes(before),
     after.seen == before.seen,
     after.found.missing == before.found.missing
@@ -121,67 +121,68 @@ proof fn seeing_nothing_new(survey: Survey, before: Search, after: Search) {
 }
 
 // Once every need is supplied, a chain can't get out of what was found.
-proof fn following_a_chain(search: Search, survey: Survey, result_name: [Char], chain: [Step]) {
-  require not search.has_met_circle, is_chain(survey, search.ignored, result_name, chain)
-  require every need in search.seen { search.has_supplied(survey, need) }
-  require search.has_followed(survey, chain[0].write, chain[0].made)
+proof fn following_a_chain(planner: Planner, survey: Survey, result_name: [Char], chain: [Step]) {
+  require not planner.has_met_circle, is_chain(survey, planner.ignored, result_name, chain)
+  require every need in planner.seen { planner.has_supplied(survey, need) }
+  require planner.has_followed(survey, chain[0].write, chain[0].made)
 
   spec last = chain[chain.size - 1]
-  claim search.found.writes.has(last.write) and search.asks_for(last.reading, last.name)
+  claim planner.found.writes.has(last.write) and planner.asks_for(last.reading, last.name)
 
   prove last.is_real(survey)
   if chain.size > 1 {
     earlier = chain[chain.size - 2]
-    following_a_chain(search, survey, result_name, chain[..chain.size - 1])
-    prove may_give(survey, search.ignored, last.write, earlier.reading, earlier.name)
-    prove every need in search.seen {
+    following_a_chain(planner, survey, result_name, chain[..chain.size - 1])
+    prove may_give(survey, planner.ignored, last.write, earlier.reading, earlier.name)
+    prove every need in planner.seen {
       if need.reading == earlier.reading and calls_for(need, earlier.name) {
-        search.has_followed(survey, last.write, last.made)
+        planner.has_followed(survey, last.write, last.made)
       }
     } by {
-      unfold search.has_traced(survey, need)
+      unfold planner.has_traced(survey, need)
     }
   }
 }
 
-proof fn reaching_its_writes(search: Search, survey: Survey, step: Step) {
-  require search.asks_for(step.reading, step.name),
-    every need in search.seen { search.has_supplied(survey, need) }
+proof fn reaching_its_writes(planner: Planner, survey: Survey, step: Step) {
+  require planner.asks_for(step.reading, step.name),
+    every need in planner.seen { planner.has_supplied(survey, need) }
   claim every write: Size {
-    if may_give(survey, search.ignored, write, step.reading, step.name) {
-      search.found.writes.has(write)
+    if may_give(survey, planner.ignored, write, step.reading, step.name) {
+      planner.found.writes.has(write)
     }
   }
 }
 
-proof fn accounting(search: Search, survey: Survey, result_name: [Char]) {
-  require not search.has_met_circle, every need in search.seen { search.has_supplied(survey, need) }
+proof fn accounting(planner: Planner, survey: Survey, result_name: [Char]) {
+  require not planner.has_met_circle,
+    every need in planner.seen { planner.has_supplied(survey, need) }
   require every write in 0..survey.writes.size {
     every made: List<Char> {
       if made == result_name and survey.writes[write].admits(made) {
-        search.has_followed(survey, write, made)
+        planner.has_followed(survey, write, made)
       }
     }
   }
 
-  claim search.found.is_complete(survey, search.ignored, result_name)
+  claim planner.found.is_complete(survey, planner.ignored, result_name)
 
   prove every chain: List<Step> {
-    if is_chain(survey, search.ignored, result_name, chain) {
-      search.found.accounts_for(survey, search.ignored, chain[chain.size - 1])
+    if is_chain(survey, planner.ignored, result_name, chain) {
+      planner.found.accounts_for(survey, planner.ignored, chain[chain.size - 1])
     }
   } by {
-    following_a_chain(search, survey, result_name, chain)
-    reaching_its_writes(search, survey, chain[chain.size - 1])
+    following_a_chain(planner, survey, result_name, chain)
+    reaching_its_writes(planner, survey, chain[chain.size - 1])
   }
 }
 
 // A need is seen and settled first, and its jobs are done afterward.
 proof fn supplying(
   survey: Survey,
-  first: Search,
-  settled: Search,
-  last: Search,
+  first: Planner,
+  settled: Planner,
+  last: Planner,
   need: Need,
   jobs: [Job],
 ) {
