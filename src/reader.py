@@ -4,10 +4,9 @@ import gc
 from stet import Alphabet, Blank, Direction, Doubt, Extent, Finding, Finds, Part, Range, Reading, Search, Test
 
 from analysis.evaluator import trace_scripts
-from analysis.paths import TOP, from_top, joined_by
+from analysis.paths import TOP, absorb_slashes, from_top, joined_by
 from analysis.presence import guards_of, unsure_writes
 from analysis.sieves import in_shapes
-from analysis.trace import stet_parts
 from analysis.values import Kind, text
 
 # Parsed scripts are kept to the end, and it's slow to keep looking through them for garbage.
@@ -30,19 +29,21 @@ def read_all(sources, places, distrusted):
     return [to_reading(*trace) for trace in traces]
 
 
-def to_reading(script, trace, accesses, counted, listings):
-    finders = [finder for access in accesses for finder in access.finders]
-    wrong_cuts = list(dict.fromkeys(finder for access in accesses for finder in access.wrong_cuts))
-    sources = [finder for access in accesses for finder in access.sources]
-    blanks = name_blanks(each.path for each in [*accesses, *finders, *wrong_cuts, *listings, *sources])
-    made = {access.path for access in accesses if access.is_write and not access.needs_file}
+def to_reading(script, trace, summary):
+    accesses = summary.accesses
+    unopened = [search for own in summary.boreholes for search in own.unopened]
+    wrong_cuts = list(dict.fromkeys(search for own in summary.boreholes for search in own.wrong_cuts))
+    searches = [search for own in summary.boreholes for search in own.searches]
+    blanks = name_blanks(each.path for each in [*accesses, *unopened, *wrong_cuts, *summary.listings, *searches])
+    made = {access.path for access in accesses if access.is_write and access.may_create}
+    unsure = unsure_writes(accesses)
 
     def to_name(path):
         parts = stet_parts(path)
         return [Part.text(valid(part)) if isinstance(part, str) else Part.blank(blanks[part]) for part in parts]
 
     def to_search(finder, gives_boreholes=True):
-        searched = [blanks[blank] for blank in finder.searched if gives_boreholes]
+        searched = [blanks[blank] for blank in finder.own_blanks if gives_boreholes]
         ways = to_ways(finder.sieve)
         return Search(to_name(finder.path), Finds(finder.finds), searched, ways, [], finder.skips_broken_links)
 
@@ -56,27 +57,27 @@ def to_reading(script, trace, accesses, counted, listings):
 
     findings = [
         Finding(
-            Direction.writes if access.is_write else Direction.reads,
-            access.appends,
-            access.is_optional,
-            access.line,
-            to_name(access.path),
-            from_top(access.path)[1],
-            [blanks[blank] for blank in access.searched],
-            to_ways(access.sieve),
-            [to_search(finder) for finder in access.finders],
-            access.is_obscure,
-            list(access.loops),
-            [to_search(finder) for finder in access.sources],
-            [to_range(each) for each in access.ranges],
-            unsure,
-            not access.is_write and not access.needs_file and access.path in made,
-            access.changes_on,
-            guards_of(access, accesses),
+            direction=Direction.writes if access.is_write else Direction.reads,
+            appends=access.is_write and access.appends,
+            is_optional=access.is_optional,
+            line=access.line,
+            name=to_name(access.path),
+            is_outside=from_top(access.path)[1],
+            searched=[blanks[blank] for blank in own.found_blanks],
+            ways=to_ways(own.sieve),
+            searches=[to_search(search) for search in own.unopened],
+            is_obscure=own.is_obscure,
+            loops=list(access.loops),
+            sources=[to_search(search) for search in own.searches],
+            ranges=[to_range(each) for each in own.ranges],
+            unsure_writes=unsure.get(at, []),
+            has_fallback=not access.is_write and not access.needs_file and access.path in made,
+            changes_on=access.changes_on if access.is_write else None,
+            guards=guards_of(access, accesses) if access.is_write else [],
         )
-        for access, unsure in zip(accesses, unsure_writes(accesses))
+        for at, (access, own) in enumerate(zip(accesses, summary.boreholes))
     ]
-    searches = [*map(to_counting, counted), *(to_search(each, gives_boreholes=False) for each in listings)]
+    searches = [*map(to_counting, summary.ranges), *(to_search(each, gives_boreholes=False) for each in summary.listings)]
     doubts = [Doubt(line, valid(message)) for line, message in trace.doubts]
     cuts = [to_search(finder) for finder in wrong_cuts]
     expects, read_lines = sorted(trace.expects), sorted(trace.read_lines)
@@ -98,6 +99,11 @@ def to_shape(parts):
         Part.text(valid(part)) if isinstance(part, str) else Part.blank(Blank(str(at), *SHAPES[part]))
         for at, part in enumerate(parts)
     ]
+
+
+def stet_parts(absolute):
+    """A path as Stet has it, from the folder's top."""
+    return absorb_slashes(from_top(absolute)[0].parts)
 
 
 def name_blanks(paths):

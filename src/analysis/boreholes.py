@@ -1,4 +1,5 @@
 """Works out, once a script has been followed, which searches say what the blanks of each access stand for."""
+from collections import Counter
 from dataclasses import dataclass, field, replace
 
 from . import paths, ranges, sieves, skipping
@@ -10,33 +11,64 @@ FOLDERS_OR_ELSE_FILES = "folders_or_else_files"
 
 
 @dataclass(frozen=True)
-class Finder:
-    """A search, spelled with the blanks of an access that uses its names."""
+class SpelledSearch:
+    """A search, spelled with the blanks of an access that uses its names. It's what Stet calls a Search."""
 
     search: object
     path: Text
     finds: str
     sieve: frozenset
     skips_broken_links: bool = field(default=False, compare=False)
+    is_opened: bool = field(default=False, compare=False)  # Whether a read opens all that it finds, and stands for it.
 
     @property
-    def searched(self):
+    def own_blanks(self):
         return [blank for blank in self.path.blanks if blank.search is self.search]
 
 
-def uses_of(access):
+class Origins:
+    """The searches and the ranges that one access's blanks come from, going by that access alone."""
+
+    def __init__(self, access, sought):
+        self.access = access
+        self.sought = sought  # The paths that each of the searches looked for.
+        self.found_blanks = opened_by(access.path, sought)
+        self.ranges = list(ranges.behind(access))
+
+    @property
+    def skips_every_number(self):
+        return any(each.skipped and not each.rows for each in self.ranges)
+
+
+@dataclass(frozen=True)
+class Boreholes:
+    """What one access's blanks stand for, going by the whole script."""
+
+    found_blanks: list  # Those that a search filled in, if these are the very files that it found.
+    searches: list  # Each is a SpelledSearch.
+    ranges: list
+    sieve: frozenset  # The tests that its own name has passed.
+    wrong_cuts: list  # Searches for the names that would have been cut wrongly.
+    is_obscure: bool  # Whether they can't be worked out.
+
+    @property
+    def unopened(self):
+        return [each for each in self.searches if not each.is_opened]
+
+
+def uses_of(own):
     """Each search behind an access, with a way in which the access uses its whole name."""
-    sought = [(search, path) for search, options in access.sought.items() for path in options]
-    for path in [access.path, *(path for _, path in sought)]:
+    sought = [(search, path) for search, options in own.sought.items() for path in options]
+    for path in [own.access.path, *(path for _, path in sought)]:
         folders = paths.split(path, "/")[:-1]
         for search, found in sought:
             if paths.split(found, "/")[-1] not in folders:
                 continue
             if outline(path).startswith(outline(found) + "/"):
                 yield search, FOLDERS
-            elif not access.is_write:
+            elif not own.access.is_write:
                 yield search, FOLDERS_OR_ELSE_FILES
-    for blank in access.searched:
+    for blank in own.found_blanks:
         yield blank.search, FILES
 
 
@@ -57,14 +89,14 @@ def is_known_place(path):
     return not is_outside and all(blank.search for blank in Text(relative.parts[:1]).blanks)
 
 
-def finders_of(access, own_uses, all_uses):
-    for search, options in access.sought.items():
-        sieve = access.known.get(search, EVERYTHING)
+def searches_of(own, own_uses, all_uses):
+    tests = own.access.tests
+    for search, options in own.sought.items():
+        sieve = tests.known.get(search, EVERYTHING)
         for kind in kinds_found(search, sieve, own_uses, all_uses):
             for path in filter(is_known_place, options):
-                own = sieves.given(sieve, IS_FOLDER, kind != FILES)
-                own = skipping.sieve_for(path, own, access.known, access.sought)
-                yield Finder(search, path, kind, own, search in access.unbroken)
+                whole = skipping.sieve_for(path, sieves.given(sieve, IS_FOLDER, kind != FILES), tests.known, own.sought)
+                yield SpelledSearch(search, path, kind, whole, skips_broken_links=search in tests.unbroken)
 
 
 def inside(value):
@@ -80,7 +112,7 @@ def inside(value):
     return []
 
 
-def origins(blank):
+def roots(blank):
     """The found names, the numbers from a range and the wholly unknown values that it may have been made from."""
     waiting, seen = list(blank.sources), set()
     while waiting:
@@ -94,89 +126,90 @@ def origins(blank):
 
 def is_made_from_found_name(blank):
     """Whether it's been made from one in a way that wasn't followed."""
-    return any(origin.search for origin in origins(blank))
+    return any(root.search for root in roots(blank))
 
 
 def is_made_from_numbers(blank):
     """Whether it's been made from nothing but numbers that count, in a way that wasn't followed."""
     if blank.numbering:
         return blank.numbering.turn.counts and ranges.texts_of(blank) is None
-    return {bool(origin.numbering and origin.numbering.turn.counts) for origin in origins(blank)} == {True}
+    return {bool(root.numbering and root.numbering.turn.counts) for root in roots(blank)} == {True}
 
 
-def known_searches(accesses, finders):
+def known_searches(origins, spelled):
     """The searches whose names can be told from the folder's files."""
-    known = {finder.search for finder in finders}
+    known = {each.search for each in spelled}
 
     # A walk's own folders are known by the names in them.
-    behind = [blank.search for finder in finders for blank in finder.path.blanks if blank.search]
+    behind = [blank.search for each in spelled for blank in each.path.blanks if blank.search]
     known |= {search for search in behind if not search.kinds}
 
     # A search of an unknown folder is known by whatever a read of its names matches.
-    for access in accesses:
-        if access.searched and not access.is_write and not paths.from_top(access.path)[1]:
-            known |= {blank.search for blank in access.path.blanks}
+    for own in origins:
+        if own.found_blanks and not own.access.is_write and not paths.from_top(own.access.path)[1]:
+            known |= {blank.search for blank in own.access.path.blanks}
     return known
 
 
-def is_obscure(access, known):
+def reads_obscurely(own, known):
     """Whether a read has a blank that comes from a search or a range, and whose texts none of them gives."""
-    sought = [blank for options in access.sought.values() for path in options for blank in path.blanks]
-    blanks = Text(paths.absorb_slashes(access.path.parts)).blanks
+    sought = [blank for options in own.sought.values() for path in options for blank in path.blanks]
+    blanks = Text(paths.absorb_slashes(own.access.path.parts)).blanks
     if any(is_made_from_found_name(blank) or (blank.search and blank not in sought) for blank in blanks):
         return True
-    _, is_outside = paths.from_top(access.path)
-    is_unchecked = any(search not in known for search in access.sought)
-    return not is_outside and (is_unchecked or any(map(is_made_from_numbers, access.path.blanks)))
+    _, is_outside = paths.from_top(own.access.path)
+    is_unchecked = any(search not in known for search in own.sought)
+    return not is_outside and (is_unchecked or any(map(is_made_from_numbers, own.access.path.blanks)))
 
 
-def writes_obscurely(access, sources):
+def writes_obscurely(own, searches):
     """Whether a write has a blank that comes from a search or a range, and whose texts none of them gives."""
     def is_for_borehole(blank):
-        behind = [blank] if blank.search or blank.numbering else list(origins(blank))
+        behind = [blank] if blank.search or blank.numbering else list(roots(blank))
         return any(each.search for each in behind) or {bool(each.numbering) for each in behind} == {True}
 
-    given = {blank for each in [*(finder.path for finder in sources), *access.ranges] for blank in each.blanks}
-    return any(map(is_for_borehole, set(Text(paths.absorb_slashes(access.path.parts)).blanks) - given))
+    given = {blank for each in [*(search.path for search in searches), *own.ranges] for blank in each.blanks}
+    return any(map(is_for_borehole, set(Text(paths.absorb_slashes(own.access.path.parts)).blanks) - given))
 
 
-def with_finders(accesses):
-    accesses = [replace(access, searched=opened_by(access.path, access.sought)) for access in accesses]
-    uses = [set(uses_of(access)) for access in accesses]
+def opened_searches(origins, spelled):
+    """Those that are only used in one way, and whose files a read opens. That read can stand for the search."""
+    ways = Counter(each.search for each in spelled)
+    opened = {blank.search for own in origins if not own.access.is_write for blank in own.found_blanks}
+    return {search for search in opened if ways[search] == 1}
+
+
+def work_out(origins):
+    """The Boreholes of each of a script's accesses, given the Origins of each."""
+    uses = [set(uses_of(own)) for own in origins]
     all_uses = set().union(*uses)
-    finders = [list(finders_of(access, own_uses, all_uses)) for access, own_uses in zip(accesses, uses)]
-
-    # If a search is only used in one way, and a read opens all that it finds, then that read can stand for it.
-    ways = {}
-    for finder in (finder for each in finders for finder in each):
-        ways.setdefault(finder.search, set()).add(finder)
-    opened = {blank.search for access in accesses if not access.is_write for blank in access.searched}
-    needless = {search for search in opened if len(ways.get(search, ())) == 1}
-    known = known_searches(accesses, [finder for each in ways.values() for finder in each])
+    searches = [list(searches_of(own, own_uses, all_uses)) for own, own_uses in zip(origins, uses)]
+    spelled = {each for own in searches for each in own}
+    opened, known = opened_searches(origins, spelled), known_searches(origins, spelled)
     return [
-        replace(
-            access,
-            sieve=skipping.own_sieve(access),
-            sources=own,
-            finders=[finder for finder in own if finder.search not in needless],
+        Boreholes(
+            found_blanks=own.found_blanks,
+            searches=[replace(each, is_opened=True) if each.search in opened else each for each in own_searches],
+            ranges=own.ranges,
+            sieve=skipping.own_sieve(own.access, own.sought, own.ranges),
             wrong_cuts=[
-                replace(finder, sieve=sieves.both(finder.sieve, wrong))
-                for finder in own
-                for search, wrong in access.wrong if search is finder.search
+                replace(each, sieve=sieves.both(each.sieve, wrong))
+                for each in own_searches
+                for search, wrong in own.access.tests.wrong if search is each.search
             ],
-            is_obscure=writes_obscurely(access, own) if access.is_write else is_obscure(access, known),
+            is_obscure=writes_obscurely(own, own_searches) if own.access.is_write else reads_obscurely(own, known),
         )
-        for access, own in zip(accesses, finders)
+        for own, own_searches in zip(origins, searches)
     ]
 
 
-def listings_among(searches, accesses, spell):
+def listings_among(searches, boreholes, speller):
     """The searches whose names get into no file's name, as when they're only counted or written out."""
-    used = {each.search.call for access in accesses for each in [*access.finders, *access.searched]}
+    used = {each.search.call for own in boreholes for each in [*own.unopened, *own.found_blanks]}
     for search in searches:
-        for path in [] if search.call in used else map(spell, search.paths):
+        for path in [] if search.call in used else (speller.spelled(each, {}) for each in search.paths):
             is_known = is_known_place(path) or paths.from_top(path)[1]
             has_ending = "." in "".join(paths.base_name(path).fixed)
             kinds = [FILES] if has_ending and FILES in search.kinds else search.kinds
             sieve = skipping.sieve_for(path, EVERYTHING, {}, {})
-            yield from (Finder(search, path, kind, sieve) for kind in kinds if is_known)
+            yield from (SpelledSearch(search, path, kind, sieve) for kind in kinds if is_known)

@@ -12,6 +12,7 @@ from .definitions import (
 )
 from .flow import Flow, Jumps
 from .modules import Module, Sources, parse
+from .summary import Summary, summarize
 from .trace import Trace
 from .values import (
     NONE, Arguments, Choice, Constant, External, Items, Kind, Mapping, Sections, Text, Unknown, any_of, derive,
@@ -32,7 +33,7 @@ BUG = "wasn't followed to its end, because of a bug in this tool: {!r}"
 
 
 def trace_scripts(given, places, distrusted):
-    """Gives each script's name, its Trace, and all that Trace.finish gives.
+    """Gives each script's name, its Trace and its Summary.
 
     `given` has a reader.Source for each, and `places` has the folder that each old path stands for.
     """
@@ -46,16 +47,16 @@ def trace_scripts(given, places, distrusted):
         if source.home is None and trace.climbs_out and posixpath.dirname(script):
             trace = traced(new_trace(posixpath.dirname(script)))
         try:
-            found = trace.finish()
+            summary = summarize(trace)
             if trace.may_miss_changes:
                 ahead = traced(new_trace(trace.home, looks_ahead=True))
                 changes.report_new_names(trace, ahead)
                 trace.expects |= ahead.expects
                 trace.read_lines |= ahead.read_lines
         except Exception as error:
-            found = [], [], []
+            summary = Summary()
             trace.doubt(BUG.format(error))
-        yield script, trace, *found
+        yield script, trace, summary
 
 
 def follow(script, sources, allowance, trace):

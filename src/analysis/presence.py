@@ -3,6 +3,7 @@
 Each such thing is a certainty. Most are about a subject: a path, or else all the names that an expression may have.
 """
 import ast
+from collections import defaultdict
 from typing import NamedTuple
 
 from . import paths, sieves
@@ -124,12 +125,15 @@ def may_be_within(path, other):
 
 
 def unsure_writes(accesses):
-    """For each access, the positions of the earlier writes that may not have happened by then."""
-    positions = {certainty: [] for access in accesses for certainty in access.replaces}
+    """For each read's position, those of the earlier writes that may not have happened by then."""
+    givers, unsure = defaultdict(list), {}
     for at, access in enumerate(accesses):
-        yield sorted({position for certainty in access.unreplaced for position in positions.get(certainty, ())})
-        for certainty in access.replaces:
-            positions[certainty].append(at)
+        if access.is_write:
+            for certainty in access.replaces:
+                givers[certainty].append(at)
+        else:
+            unsure[at] = sorted({position for certainty in access.unreplaced for position in givers.get(certainty, ())})
+    return unsure
 
 
 def guards_of(write, accesses):
@@ -138,7 +142,7 @@ def guards_of(write, accesses):
     They leave out any that's outside the folder, or that an earlier turn may have made.
     """
     return [
-        at for at, read in enumerate(accesses if write.is_write and write.path.blanks else [])
-        if not read.is_write and read.sights & write.sights and not paths.from_top(read.path)[1]
+        at for at, read in enumerate(accesses if write.path.blanks else [])
+        if not read.is_write and read.sightings & write.given and not paths.from_top(read.path)[1]
         and not any(other.is_write and may_be_within(read.path, other.path) for other in accesses)
     ]

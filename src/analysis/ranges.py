@@ -171,12 +171,12 @@ def passing(numbers, sieve):
 def behind(access):
     """The ranges in an access's name that it's under a test of, or that a write is made for each number of."""
     def matters(turn):
-        return access.loops and turn.is_whole if access.is_write else turn in access.known
+        return access.loops and turn.is_whole if access.is_write else turn in access.tests.known
 
     columns = {}
     for blank in access.path.blanks:
         if blank.numbering and matters(blank.numbering.turn) and (texts := texts_of(blank)) is not None:
             columns.setdefault(blank.numbering.turn, {})[blank] = texts
     for turn, own in columns.items():
-        rows = list(zip(zip(*own.values()), passing(turn.numbers, access.known.get(turn, EVERYTHING))))
+        rows = list(zip(zip(*own.values()), passing(turn.numbers, access.tests.known.get(turn, EVERYTHING))))
         yield Range(list(own), *([row for row, passes in rows if passes == wanted] for wanted in (True, False)))

@@ -69,21 +69,21 @@ def sieve_for(path, sieve, known, sought):
     return functools.reduce(sieves.both, others, own)
 
 
-def unwritten(access):
+def unwritten(access, ranges):
     """The names that a write would have had for the numbers that it skips, if they leave it no blank."""
     path, _ = paths.from_top(access.path)
 
     def names(blanks, rows):
         return {"".join(dict(zip(blanks, row)).get(part, part) for part in path.parts) for row in rows}
 
-    match access.ranges:
+    match ranges:
         case [only] if access.is_write and only.skipped and set(only.blanks) == set(path.blanks):
             return names(only.blanks, only.skipped) - names(only.blanks, only.rows)
     return set()
 
 
-def own_sieve(access):
-    if names := unwritten(access):
+def own_sieve(access, sought, ranges):
+    if names := unwritten(access, ranges):
         return sieves.refusing(Shape((name,), has_folders=True) for name in names)
-    tests = tests_of(paths.split(access.path, "/")[-1], access.known, access.sought)
-    return sieve_for(access.path, tests, access.known, access.sought)
+    tests = tests_of(paths.split(access.path, "/")[-1], access.tests.known, sought)
+    return sieve_for(access.path, tests, access.tests.known, sought)

@@ -6,42 +6,13 @@ To get there, every name is first put back together, and then cut wherever the s
 from dataclasses import replace
 
 from . import sieves
+from .accesses import Tests, merged
 from .searches import (
     SIMPLE_ENDING, endings_required, ends_name, opened_by, searches_behind, shape_of, spelled, spellings_with,
     split_ending,
 )
 from .sieves import EVERYTHING, IS_BROKEN
 from .values import Kind, symbols, text
-
-
-def adds_nothing(access, earlier):
-    """Whether each name that gets to an access has got to an earlier one, if there is one."""
-    if not earlier or not access.wrong <= earlier.wrong:
-        return False
-    return sieves.any_known([earlier.known, access.known]) == sieves.any_known([earlier.known] * 2)
-
-
-def merged(accesses):
-    """A name that's used in two branches is one access, for the names that get to either.
-
-    An optional read mustn't stand for one that isn't, nor add to what that one needs.
-    """
-    kept = {}
-    for access in accesses:
-        if access.is_optional and adds_nothing(access, kept.get((False, access.path, False))):
-            continue
-        key = access.is_write, access.path, access.is_optional
-        first = kept.setdefault(key, access)
-        known = sieves.any_known([first.known, access.known])
-        wrong, appends = first.wrong | access.wrong, first.appends or access.appends
-        kept[key] = replace(
-            first, known=known, wrong=wrong, appends=appends,
-            needs_file=(all if access.is_write else any)([first.needs_file, access.needs_file]),
-            replaces=first.replaces | access.replaces, unreplaced=first.unreplaced | access.unreplaced,
-            changes_on=first.changes_on or access.changes_on, unbroken=first.unbroken & access.unbroken,
-            sights=first.sights & access.sights if access.is_write else first.sights | access.sights,
-        )
-    return list(kept.values())
 
 
 def lineage(blank):
@@ -53,7 +24,7 @@ def with_all_known(access):
     """Adds the tests that came before its searches, and that a name has any word that was cut from it."""
     shapes = [(part.search, shape_of(part.cut)) for blank in access.path.blanks for part in lineage(blank)]
     known = sieves.all_known([
-        access.known,
+        access.tests.known,
         *(search.known for search in searches_behind(access.path)),
         *({search: sieves.asking(shape)} for search, shape in shapes if shape),
     ])
@@ -62,7 +33,7 @@ def with_all_known(access):
     tests = {each: sieves.given(sieve, IS_BROKEN, False) for each, sieve in tests.items()}
     # Tests that seem to skip every name weren't understood.
     known = {search: sieve for search, sieve in tests.items() if sieve}
-    return replace(access, known=known, wrong=access.wrong | wrong, unbroken=unbroken)
+    return replace(access, tests=Tests(known, access.tests.wrong | wrong, unbroken))
 
 
 def is_word_cut(cut):
@@ -127,7 +98,7 @@ class Speller:
         self.common = {}  # For each search, what gets to any of its accesses.
         for access in self.accesses:
             for search in searches_behind(access.path):
-                sieve = access.known.get(search, EVERYTHING)
+                sieve = access.tests.known.get(search, EVERYTHING)
                 self.common[search] = sieves.either([self.common.get(search, sieve), sieve])
 
     @staticmethod
@@ -162,7 +133,7 @@ class Speller:
             parts[0].label = "*"
         return next(iter(parts), None)
 
-    def spelled(self, path, known, wanted):
+    def spelled(self, path, known, wanted=()):
         """`wanted` has blanks that must appear, if what they were cut from does."""
         spellings, parts = spellings_with(wanted), list(self.whole(path).parts)
         for blank in parts:
@@ -176,11 +147,11 @@ class Speller:
             parts += spellings.get(blank, [])
         return spelled(self.whole(path), spellings)
 
-    def searched(self, access):
+    def sought_by(self, access):
         """Like searches_behind, in the script's one spelling."""
         wanted = self.whole(access.path).blanks
         return {
-            search: [self.spelled(path, access.known, wanted) for path in search.paths]
+            search: [self.spelled(path, access.tests.known, wanted) for path in search.paths]
             for search in searches_behind(access.path)
         }
 
@@ -190,14 +161,13 @@ def name_endings(accesses):
     for access in reversed(accesses):
         for blank in access.path.blanks:
             if blank.kind is Kind.ENDING:
-                endings = dict.fromkeys(ending for ending, _ in endings_of(access.known.get(blank.search, EVERYTHING)))
-                blank.label = "|".join(endings) or ".*"
+                endings = endings_of(access.tests.known.get(blank.search, EVERYTHING))
+                blank.label = "|".join(dict.fromkeys(ending for ending, _ in endings)) or ".*"
 
 
 def tied(accesses):
-    """Also gives a function that spells any other path in the same way."""
+    """Also gives the speller, which can spell any other path in the same way."""
     speller = Speller([with_all_known(access) for access in accesses])
-    accesses = merged(replace(each, path=speller.spelled(each.path, each.known, [])) for each in speller.accesses)
+    accesses = merged(replace(each, path=speller.spelled(each.path, each.tests.known)) for each in speller.accesses)
     name_endings(accesses)
-    accesses = [replace(access, sought=speller.searched(access)) for access in accesses]
-    return accesses, lambda path: speller.spelled(path, {}, [])
+    return accesses, speller

@@ -1,38 +1,21 @@
 """The record of what one script does with files."""
 from collections import Counter, defaultdict
 from contextlib import contextmanager
-from dataclasses import dataclass, replace
 
-from . import boreholes, paths, presence, ranges, searches, sieves, ties
+from . import paths, presence, ranges, searches, sieves
+from .accesses import Read, Tests, Write, merged
 from .presence import Replaced, Seen
-from .values import NONE, Choice, Kind, OpenFile, Text, as_text, for_each, known_of, options, serials, text, untested
+from .values import NONE, Choice, OpenFile, Text, as_text, for_each, known_of, options, serials, text, untested
+
+READS, WRITES = "reads a file", "writes a file"
 
 
-@dataclass(frozen=True)
-class Access:
-    is_write: bool
-    line: int
-    path: Text  # It's absolute.
-    known: dict  # The tests that its found names have passed.
-    wrong: set  # Searches, each with a sieve for the names that would have been cut wrongly. See endings.py.
-    loops: tuple  # A number for each loop that it's in, apart from those over a list that's written out.
-    appends: bool  # Whether it's a write that keeps what's in the file, and makes one if there's none.
-    is_optional: bool  # Whether it's a read that's stated to do without its files.
-    needs_file: bool  # Whether it's a read that stops the script if its file is gone, or a write of one that's there.
-    replaces: frozenset  # The certainties that it makes sure, if it's a write. See presence.py.
-    unreplaced: frozenset  # Those of the earlier writes that aren't sure, if it's a read.
-    changes_on: int  # The first line on which it may write to a file that was there before the run, if any.
-    sights: frozenset  # For a read, the certainties that would say its file is there. For a write with blanks, all that hold.
-    # The rest is worked out once the script has been followed.
-    unbroken: frozenset = frozenset()  # The searches whose broken links a test keeps from it.
-    sought: dict = None  # The paths that each search behind it looked for.
-    sieve: frozenset = sieves.EVERYTHING  # The tests that its own name has passed.
-    searched: tuple = ()  # The blanks that a search filled in, if these are the very files that it found.
-    sources: tuple = ()  # The searches that say what its blanks stand for.
-    finders: tuple = ()  # The same, apart from any that a read can stand for.
-    ranges: tuple = ()  # The ranges that fill in its blanks.
-    wrong_cuts: tuple = ()  # Searches for the names in `wrong`.
-    is_obscure: bool = False  # Whether its boreholes can't be worked out.
+def is_no_name(value):
+    return value == NONE or isinstance(value, OpenFile)
+
+
+def paths_in(value):
+    return list(map(as_text, options(value)))
 
 
 class Trace:
@@ -95,15 +78,12 @@ class Trace:
         """The absolute path of something that the script opens or looks for."""
         path = self.inside(name)
         self.expects |= self.old_paths_of(name)
-        texts = list(map(as_text, options(path)))
+        texts = paths_in(path)
         self.climbs_out |= any(map(paths.climbs_out, texts))
         self.chances += 1
         if verb:
             self.names.setdefault((self.line, verb), set()).update(texts)
         return path
-
-    def read(self, name):
-        self.record(name, is_write=False)
 
     def subject(self, name, path):
         """What a certainty about a name's file is about, given its path."""
@@ -138,50 +118,68 @@ class Trace:
         is_absent = is_exclusive or any(Seen(each, False) in self.certainties for each in [subject, *along])
         return is_absent and not any(presence.may_be_within(path, each) for each in self.removed)
 
-    def write(self, name, replaces=True, appends=False, is_exclusive=False):
-        self.record(name, is_write=True, replaces=replaces, appends=appends, is_exclusive=is_exclusive)
+    def understand(self, option, verb):
+        """Gives an option's absolute path, its path from the top, and its tests, or None for those if it's unknown."""
+        absolute, tests = untested(option), Tests(*sieves.without_assumptions(known_of(option)))
+        path, _ = paths.from_top(absolute)
+        if "".join(path.fixed).strip("/.") or any(map(sieves.is_choosy, tests.known.values())):
+            return absolute, path, tests
+        self.doubt(f"{verb} whose name can't be worked out")
+        return absolute, path, None
 
-    def record(self, name, is_write, replaces=False, appends=False, is_exclusive=False):
-        if name == NONE or isinstance(name, OpenFile):
+    def is_fresh(self, path):
+        return any(path in written for written in self.just_written)
+
+    def read(self, name):
+        if is_no_name(name):
             return
-        verb = "writes a file" if is_write else "reads a file"
-        names = options(self.locate(name, verb))
-        is_optional = not is_write and self.line in self.optional_lines
-        if not is_write:
-            self.read_lines.add(self.line)
-        names = list(map(as_text, names))
-        for option in names + [other for each in names if is_write for other in paths.at_walks_top(each)]:
-            absolute, (known, wrong) = untested(option), sieves.without_assumptions(known_of(option))
-            path, _ = paths.from_top(absolute)
-            is_fresh = any(path in written for written in self.just_written)
-            if not "".join(path.fixed).strip("/.") and not any(map(sieves.is_choosy, known.values())):
-                self.doubt(f"{verb} whose name can't be worked out")
-            elif is_write or not is_fresh:
+        located = self.locate(name, READS)
+        self.read_lines.add(self.line)
+        for option in paths_in(located):
+            absolute, path, tests = self.understand(option, READS)
+            if not tests or self.is_fresh(path):
+                continue
+            subject = self.subject(name, absolute)
+            self.used.append(subject)
+            sighting = Seen(subject, True)
+            read = Read(
+                self.line, absolute, tests, self.loops, is_optional=self.line in self.optional_lines,
+                needs_file=not (sighting in self.certainties or self.is_catching),
+                unreplaced=self.unreplaced(subject, path), sightings=frozenset([sighting]),
+            )
+            if self.is_catching:
+                self.certainties |= {sighting}
+            self.add(read, path)
+
+    def write(self, name, replaces=True, appends=False, is_exclusive=False):
+        if is_no_name(name):
+            return
+        own = paths_in(self.locate(name, WRITES))
+        for option in own + [other for each in own for other in paths.at_walks_top(each)]:
+            absolute, path, tests = self.understand(option, WRITES)
+            if tests:
                 subject = self.subject(name, absolute)
                 self.used.append(subject)
-                is_there = Seen(subject, True) in self.certainties
-                access = Access(
-                    is_write, self.line, absolute, known, wrong, self.loops, appends and not is_fresh, is_optional,
-                    needs_file=is_there if is_write else not (is_there or self.is_catching),
-                    replaces=self.note_replaced(subject, path, known) if is_write and not appends else frozenset(),
-                    unreplaced=frozenset() if is_write else self.unreplaced(subject, path),
-                    changes_on=self.line if is_write and not self.was_absent(subject, absolute, is_exclusive) else None,
-                    sights=self.certainties if is_write and path.blanks else frozenset([Seen(subject, True)]),
+                write = Write(
+                    self.line, absolute, tests, self.loops, appends=appends and not self.is_fresh(path),
+                    may_create=Seen(subject, True) not in self.certainties,
+                    changes_on=None if self.was_absent(subject, absolute, is_exclusive) else self.line,
+                    replaces=frozenset() if appends else self.note_replaced(subject, path, tests.known),
+                    given=self.certainties if path.blanks else frozenset(),
                 )
-                if is_write or self.is_catching:
-                    self.certainties |= {Seen(subject, True)}
-                self.add(access, path)
-            if is_write and replaces and len(names) == 1:
+                self.certainties |= {Seen(subject, True)}
+                self.add(write, path)
+            if replaces and len(own) == 1:
                 self.just_written[-1].add(path)
 
     def add(self, access, path):
-        key = access.is_write, path, access.is_optional
-        [self.accesses[key]] = ties.merged([self.accesses.get(key, access), access])
+        key = type(access), path, access.is_optional
+        [self.accesses[key]] = merged([self.accesses.get(key, access), access])
         self.write_counts[path] += access.is_write
 
         # No run that gets here has made such a write, so it's put after this access.
         if written := self.parting_writes.pop(searches.outline(path), None):
-            self.accesses[True, written, False] = self.accesses.pop((True, written, False))
+            self.accesses[Write, written, False] = self.accesses.pop((Write, written, False))
 
     def set_aside(self, found):
         """Says that what a search found is only removed, narrowed or looked through for one name."""
@@ -231,30 +229,3 @@ class Trace:
         yield loop
         if self.precautions > before:
             loop.may_do_without = True
-
-    def finish(self):
-        """Gives the accesses, the ranges that they count by, and the listings that none of them accounts for."""
-        accesses, spell = ties.tied(self.accesses.values())
-        accesses = [replace(access, ranges=list(ranges.behind(access))) for access in accesses]
-        accesses = [access for access in accesses if all(each.rows or not each.skipped for each in access.ranges)]
-        widen_leading_folders([paths.from_top(access.path)[0].parts for access in accesses])
-        accesses = boreholes.with_finders(accesses)
-        listings = list(boreholes.listings_among(self.searches, accesses, spell))
-        counted = ranges.among(each.path for access in accesses if access.loops for each in [access, *access.finders])
-        return accesses, counted, listings
-
-
-def stet_parts(absolute):
-    """A path as Stet has it, from the folder's top."""
-    return paths.absorb_slashes(paths.from_top(absolute)[0].parts)
-
-
-def widen_leading_folders(names):
-    """A blank that's only ever the first folder of a name, as in {out}/log.csv, may be any path."""
-    leading, elsewhere = set(), set()
-    for parts in names:
-        for at, part in enumerate(parts):
-            if not isinstance(part, str) and part.kind is Kind.TEXT and not part.search:
-                (leading if at == 0 and paths.starts_with_slash(parts[1:]) else elsewhere).add(part)
-    for blank in leading - elsewhere:
-        blank.kind = Kind.FOLDERS
