@@ -80,8 +80,8 @@ def to_reading(script, trace, summary):
     searches = [*map(to_counting, summary.ranges), *(to_search(each, gives_boreholes=False) for each in summary.listings)]
     doubts = [Doubt(line, valid(message)) for line, message in trace.doubts]
     cuts = [to_search(finder) for finder in wrong_cuts]
-    expects, read_lines = sorted(trace.expects), sorted(trace.read_lines)
-    return Reading(script, trace.home or None, expects, findings, read_lines, searches, doubts, cuts)
+    expects, read_lines = sorted(trace.locator.expects), sorted(trace.read_lines)
+    return Reading(script, trace.locator.home or None, expects, findings, read_lines, searches, doubts, cuts)
 
 
 def to_ways(sieve):

@@ -18,6 +18,21 @@ CALL_AT_ONCE = {
 }
 
 
+class Lookout:
+    """What one run through a script has seen that bears on later changes."""
+
+    def __init__(self, looks_ahead):
+        self.looks_ahead = looks_ahead
+        self.may_miss_changes = False  # Whether it was followed to its end, and needs a run that looks ahead.
+        self.chances = 0  # How often it has used a file's name, or has skipped code that may use one.
+        self.names = {}  # The paths that each line has used, for each way to use them.
+
+    def note_use(self, line, verb, names):
+        self.chances += 1
+        if verb:
+            self.names.setdefault((line, verb), set()).update(names)
+
+
 def held(owner, name=None):
     """The values that may be in a list or a dict, or in a variable or a field, by their key."""
     match owner:
@@ -146,8 +161,8 @@ def is_new(name, known):
 
 def report_new_names(trace, ahead):
     """Adds a doubt about each line that the run which looked ahead gave a name that it didn't have before."""
-    for (line, verb), names in ahead.names.items():
-        known = trace.names.get((line, verb), ())
+    for (line, verb), names in ahead.lookout.names.items():
+        known = trace.lookout.names.get((line, verb), ())
         samples = set(map(sample, known))
         if any(sample(name) not in samples and is_new(name, known) for name in names):
             trace.line = line

@@ -221,9 +221,9 @@ def is_folder(absolute):
 
 def exists(trace, name, unless=(IS_BROKEN,)):
     """os.path.exists(name). A found name fails the test just if one of the questions in `unless` holds."""
-    path = trace.inside(name)
+    path = trace.locator.inside(name)
     is_one_file = not presence.of_choice(path, None).has_rivals
-    subjects = [trace.subject(name, as_text(each)) for each in options(path) if is_one_file]
+    subjects = [trace.presence.subject(name, as_text(each)) for each in options(path) if is_one_file]
     there = Condition(*(dict.fromkeys(subjects, sieves.asking(presence.IS_THERE, holds)) for holds in (True, False)))
     if not unless:
         return there
@@ -245,7 +245,7 @@ def call_method(trace, receiver, name, arguments):
         case "startswith", [affix]:
             result = spells_any_word(receiver, exact_items(affix) or [affix], is_start=True)
         case "is_dir", []:
-            result = for_each(is_folder, trace.inside(receiver))
+            result = for_each(is_folder, trace.locator.inside(receiver))
         case "is_file", []:
             result = is_file(trace, receiver)
         case "exists", []:

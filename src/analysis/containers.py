@@ -226,7 +226,7 @@ def put(trace, container, key, value):
     """container[key] = value"""
     store(container, key, value)
     if isinstance(container, Mapping):
-        trace.certainties |= {Stored(container, untested(key))}
+        trace.presence.certainties |= {Stored(container, untested(key))}
 
 
 def remove(trace, container, key):
@@ -234,15 +234,15 @@ def remove(trace, container, key):
     if isinstance(container, Mapping):
         keys = [key] if is_known(key) else container.entries
         container.given.difference_update(keys)
-        trace.certainties -= {Stored(container, untested(each)) for each in keys}
+        trace.presence.certainties -= {Stored(container, untested(each)) for each in keys}
     elif isinstance(container, Items):
         container.is_exact, container.numbers = False, None
 
 
 def got(trace, mapping, key, default=NONE):
     """mapping.get(key, default)"""
-    found = look_up(mapping, key)
-    if all(each in mapping.given or Stored(mapping, untested(each)) in trace.certainties for each in options(key)):
+    found, sure = look_up(mapping, key), trace.presence.certainties
+    if all(each in mapping.given or Stored(mapping, untested(each)) in sure for each in options(key)):
         return any_of(found)
     # A dict that seems to be empty may be filled by a loop's earlier turns.
     return any_of([*found, default]) if found or is_known(key) or default != NONE else Unknown("value")

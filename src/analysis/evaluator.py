@@ -11,6 +11,7 @@ from .definitions import (
     identity, names_assigned_from_afar,
 )
 from .flow import Flow, Jumps
+from .freshness import FreshCall
 from .modules import Module, Sources, parse
 from .summary import Summary, summarize
 from .trace import Trace
@@ -44,14 +45,14 @@ def trace_scripts(given, places, distrusted):
         traced = partial(follow, script, sources, allowances[sources.package_of(script) or script])
         new_trace = partial(Trace, places, set(source.optional_lines), script in distrusted)
         trace = traced(new_trace(source.home or ""))
-        if source.home is None and trace.climbs_out and posixpath.dirname(script):
+        if source.home is None and trace.locator.climbs_out and posixpath.dirname(script):
             trace = traced(new_trace(posixpath.dirname(script)))
         try:
             summary = summarize(trace)
-            if trace.may_miss_changes:
-                ahead = traced(new_trace(trace.home, looks_ahead=True))
+            if trace.lookout.may_miss_changes:
+                ahead = traced(new_trace(trace.locator.home, looks_ahead=True))
                 changes.report_new_names(trace, ahead)
-                trace.expects |= ahead.expects
+                trace.locator.expects |= ahead.locator.expects
                 trace.read_lines |= ahead.read_lines
         except Exception as error:
             summary = Summary()
@@ -87,8 +88,7 @@ class Frame:
     """A call that's being followed."""
 
     function: Function = None
-    written: set = field(default_factory=set)  # The files that are sure to have been replaced by now.
-    written_by_return: set = None  # The same, as of the first return.
+    fresh: FreshCall = field(default_factory=lambda: FreshCall(set()))
     ends: list = field(default_factory=list)  # What's known at each return.
     results: list = field(default_factory=list)
     yielded: Items = field(default_factory=lambda: Items([]))
@@ -132,7 +132,7 @@ class Evaluator(Flow):
             if target.id in self.scope.outer_names and self.scope.parent:
                 (self.scope.parent.holder(target.id) or self.scope.module).widen(target.id, value)
             else:
-                if self.trace.looks_ahead:
+                if self.lookout.looks_ahead:
                     self.assignments.append((self.scope, target.id, [self.variables.get(target.id, value), value]))
                 self.variables[target.id] = value
         elif isinstance(target, ast.Attribute):
@@ -227,10 +227,10 @@ class Evaluator(Flow):
                 self.assign(item.optional_vars, value)
         endings, self.endings = self.endings, outer
         if suppressed:
-            before = self.trace.certainties
+            before = self.presence.certainties
             with self.trace.catching(suppressed):
                 self.run(node.body)
-            self.trace.certainties = before
+            self.presence.certainties = before
         else:
             self.run(node.body)
 
@@ -244,8 +244,8 @@ class Evaluator(Flow):
 
     def work_in(self, folder):
         """Changes the working folder, until the end of the with statement that's being entered."""
-        self.endings.append(partial(setattr, self.trace, "working_folder", self.trace.working_folder))
-        self.trace.working_folder = folder
+        self.endings.append(partial(setattr, self.locator, "working_folder", self.locator.working_folder))
+        self.locator.working_folder = folder
 
     # Imports
 
@@ -449,13 +449,12 @@ class Evaluator(Flow):
     def visit_Return(self, node):
         self.frame.results.append(self.visit(node.value) if node.value else NONE)
         self.frame.ends.append(self.knowledge())
-        if self.frame.written_by_return is None:
-            self.frame.written_by_return = set(self.frame.written)
+        self.frame.fresh.note_return()
         self.is_reachable = False
 
     def visit_Yield(self, node):
         containers.store(self.frame.yielded, None, self.visit(node.value) if node.value else NONE)
-        self.frame.yielded_in.append(self.trace.working_folder)
+        self.frame.yielded_in.append(self.locator.working_folder)
         return Unknown("sent")
 
     def visit_YieldFrom(self, node):
@@ -531,7 +530,7 @@ class Evaluator(Flow):
             case External("locals" | "vars") if not arguments.values():
                 return Mapping((text(name), value) for name, value in self.variables.items())
             case External("contextlib.chdir"):
-                self.work_in(self.trace.new_working_folder(arguments.get(0, "path") or Unknown("folder")))
+                self.work_in(self.locator.new_working_folder(arguments.get(0, "path") or Unknown("folder")))
             case External("functools.wraps"):
                 return WRAPS
             case External(WRAPS.name | "functools.update_wrapper") if arguments.positional:
@@ -539,7 +538,7 @@ class Evaluator(Flow):
             case External(name):
                 if function in EXITS:
                     self.is_reachable = False
-                    self.trace.exit()
+                    self.trace.freshness.note_exit()
                 return self.call_back(name, arguments) or library.call_function(self.trace, name, arguments)
             case Unknown():
                 self.may_call(function.sources)
@@ -560,7 +559,7 @@ class Evaluator(Flow):
         function.was_called = True
         outer = self.scope, self.frame, self.jumps, self.is_reachable, self.known
         self.scope, self.jumps = Scope(function.scope, variables), Jumps()
-        self.frame = Frame(function, self.trace.just_written[-1])
+        self.frame = Frame(function, self.trace.freshness.begin_call())
         self.entered.append(function)
         if isinstance(function.node, ast.Lambda):
             self.frame.results.append(self.visit(function.node.body))
@@ -568,15 +567,14 @@ class Evaluator(Flow):
             self.run(function.node.body)
         self.entered.pop()
         frame = self.frame
-        if frame.written_by_return is not None:
-            frame.written &= frame.written_by_return
+        frame.fresh.end()
         if frame.ends:
-            self.trace.certainties = presence.joined(frame.ends + [self.knowledge()] * self.is_reachable)
+            self.presence.certainties = presence.joined(frame.ends + [self.knowledge()] * self.is_reachable)
         if self.is_reachable and not isinstance(function.node, ast.Lambda):
             frame.results.append(NONE)
         self.scope, self.frame, self.jumps, self.is_reachable, self.known = outer
         if frame.yielded.items and External("contextlib.contextmanager") in function.decorators:
-            if set(frame.yielded_in) - {self.trace.working_folder}:
+            if set(frame.yielded_in) - {self.locator.working_folder}:
                 self.work_in(any_of(frame.yielded_in))
             return any_of(frame.yielded.items)
         return frame.yielded if frame.yielded.items else any_of(frame.results)
@@ -610,7 +608,7 @@ class Evaluator(Flow):
         return any_of(self.attribute(owner, member) for kind in kinds for member in kind.members)
 
     def callback(self, function, arguments=HIDDEN, at_exit=False):
-        return Callback(function, arguments, len(self.assignments), None if at_exit else self.trace.working_folder)
+        return Callback(function, arguments, len(self.assignments), None if at_exit else self.locator.working_folder)
 
     def may_call(self, values):
         """Those that are functions or classes are followed at the end, unless something has called them by then."""
@@ -643,9 +641,9 @@ class Evaluator(Flow):
                 getattr(each, "function", each).unseen.items += given
         if not any(isinstance(option, CALLABLE) for value in arguments.values() for option in options(value)):
             return None
-        before, born = self.trace.certainties, next(serials)
+        before, born = self.presence.certainties, next(serials)
         result = self.repeating(partial(self.call_each, name, arguments, functions))
-        self.trace.certainties = presence.after_any_turns(before, self.trace.certainties, born)
+        self.presence.certainties = presence.after_any_turns(before, self.presence.certainties, born)
         return result
 
     def call_each(self, name, arguments, functions):
@@ -671,16 +669,16 @@ class Evaluator(Flow):
 
     def run_script(self, tree):
         self.run_module(self.main, tree)
-        certainties = self.trace.certainties
+        certainties = self.presence.certainties
         while self.maybe_called:
-            self.trace.certainties = certainties
+            self.presence.certainties = certainties
             callback = self.maybe_called.pop(0)
             if not getattr(callback.function, "function", callback.function).was_called:
                 self.callbacks.append(callback)
                 with self.trace.branch():
                     self.call(callback.function, HIDDEN)
-        self.trace.may_miss_changes = self.may_miss_changes or bool(self.callbacks)
-        if self.trace.looks_ahead:
+        self.lookout.may_miss_changes = self.may_miss_changes or bool(self.callbacks)
+        if self.lookout.looks_ahead:
             self.call_again()
 
     def call_again(self):
@@ -690,11 +688,11 @@ class Evaluator(Flow):
         for each in self.callbacks:
             firsts.setdefault((identity(each.function), *each.arguments.positional, each.working_folder), each)
 
-        last_folder, until = self.trace.working_folder, len(self.assignments)
+        last_folder, until = self.locator.working_folder, len(self.assignments)
         for callback in sorted(firsts.values(), key=lambda each: -each.since):
             for scope, name, values in self.assignments[callback.since:until]:
                 scope.widen(name, any_of(values))
             until = callback.since
-            self.trace.working_folder = callback.working_folder or last_folder
+            self.locator.working_folder = callback.working_folder or last_folder
             with self.trace.branch():
                 self.call(callback.function, callback.arguments)

@@ -86,7 +86,7 @@ def open_file(trace, name, mode, is_always_readable=False):
     if letters & set("wxa+"):
         trace.write(name, replaces=bool(letters & set("wx")), appends="a" in letters, is_exclusive="x" in letters)
     is_readable = "a" in letters and ("+" in letters or is_always_readable) and not isinstance(name, OpenFile)
-    return OpenFile(trace.absolute(name) if is_readable else None)
+    return OpenFile(trace.locator.absolute(name) if is_readable else None)
 
 
 def look_in(trace, value):
@@ -204,7 +204,7 @@ def doubt_file_names(trace, function, arguments):
     for value in arguments.contents():
         if isinstance(value, Text) and is_file_name(value):
             path = trace.locate(value)
-            is_moved = trace.home or trace.old_paths_of(value)
+            is_moved = trace.locator.home or trace.locator.old_paths_of(value)
             for name in options(path) if is_moved else [value]:
                 shown = searches.outline(as_text(name)).removeprefix(paths.TOP + "/")
                 trace.doubt(f"passes {shown} to {function}, which may read or write it")

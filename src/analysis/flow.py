@@ -55,6 +55,7 @@ class Flow(ast.NodeVisitor):
 
     def __init__(self, trace, scope):
         self.trace = trace
+        self.locator, self.presence, self.lookout = trace.locator, trace.presence, trace.lookout
         self.scope = scope
         self.is_reachable = True
         self.jumps = Jumps()
@@ -90,21 +91,21 @@ class Flow(ast.NodeVisitor):
     def state(self):
         """Is None where the script can't get to."""
         if self.is_reachable:
-            return State(dict(self.variables), self.trace.working_folder, self.known, self.trace.certainties)
+            return State(dict(self.variables), self.locator.working_folder, self.known, self.presence.certainties)
         return None
 
     def knowledge(self):
         """As much of the state as it takes to join certainties."""
-        return State({}, None, self.known, self.trace.certainties)
+        return State({}, None, self.known, self.presence.certainties)
 
     def resume(self, *states):
         """Goes on from a point that can be reached in any of these states."""
         states = [state for state in states if state]
         self.is_reachable = bool(states)
         if states:
-            self.trace.working_folder = any_of(state.working_folder for state in states)
+            self.locator.working_folder = any_of(state.working_folder for state in states)
             self.known = sieves.any_known([state.known for state in states])
-            self.trace.certainties = presence.joined(states)
+            self.presence.certainties = presence.joined(states)
             budget.spend(sum(len(state.variables) for state in states) // 16)
             self.scope.variables = variables = dict(states[0].variables)
             for state in states[1:]:
@@ -175,7 +176,7 @@ class Flow(ast.NodeVisitor):
         known, certainties = presence.sorted_out(conditions.known_if(value, holds))
         self.known = sieves.all_known([self.known, known])
         if certainties:
-            self.trace.certainties |= certainties
+            self.presence.certainties |= certainties
 
     def branch_on(self, test, follow):
         """Calls `follow` with each way that a condition may go."""
@@ -184,7 +185,7 @@ class Flow(ast.NodeVisitor):
             follow(holds)
 
         decided, value = self.decide(test)
-        self.trace.chances += decided is not None
+        self.lookout.chances += decided is not None
         self.either(*[partial(action, holds) for holds in (True, False) if decided in (None, holds)])
 
     def visit_If(self, node):
@@ -204,7 +205,7 @@ class Flow(ast.NodeVisitor):
             return self.visit(node.values[0])
         match node:
             case ast.BoolOp(ast.And(), [ast.Name() as first, *_]) if self.settled(first, self.visit(first)) == NONE:
-                self.trace.chances += 1
+                self.lookout.chances += 1
                 return NONE
         values = []
 
@@ -239,16 +240,16 @@ class Flow(ast.NodeVisitor):
     def visit_Try(self, node):
         self.trace.precautions += len(node.handlers)
         # A handler may be reached from any of the body's statements.
-        states, start = [self.state()], len(self.trace.used)
+        states, start = [self.state()], len(self.presence.used)
         with self.trace.catching(handler.type for handler in node.handlers):
             for statement in node.body:
                 self.run([statement])
                 states.append(self.state())
         before, after = states[0], states[-1]
-        used = set(self.trace.used[start:])
+        used = set(self.presence.used[start:])
 
         def handle(handler):
-            self.trace.certainties |= presence.shown_by_catching(handler.type, used)
+            self.presence.certainties |= presence.shown_by_catching(handler.type, used)
             self.run(handler.body)
 
         def succeed():
@@ -279,27 +280,27 @@ class Flow(ast.NodeVisitor):
 
     def repeating(self, follow):
         """Follows a loop. When looking ahead, it's followed again until a change has had time to get everywhere."""
-        born, names, folder, places = next(serials), set(self.variables), self.trace.working_folder, set()
+        born, names, folder, places = next(serials), set(self.variables), self.locator.working_folder, set()
         for count in itertools.count(1):
-            watch, chances = changes.Watch(born, is_repeat=count > 1), self.trace.chances
+            watch, chances = changes.Watch(born, is_repeat=count > 1), self.lookout.chances
             self.watches.append(watch)
             result = follow()
             self.watches.pop()
-            changed = [] if self.may_miss_changes and not self.trace.looks_ahead else list(watch.changes())
+            changed = [] if self.may_miss_changes and not self.lookout.looks_ahead else list(watch.changes())
 
             # To repeat a long calculation would be slow, and would seldom give a new name.
-            may_use_file = self.trace.chances > chances
+            may_use_file = self.lookout.chances > chances
             pressing = {each.place for each in changed if not each.is_to_copy and each.matters(may_use_file, count)}
             self.may_miss_changes |= bool(pressing) or any(each.is_to_copy for each in changed)
             places |= pressing
             is_done = not pressing or count > len(places) or any(outer.is_repeat for outer in self.watches)
-            if is_done or not self.trace.looks_ahead or not self.is_reachable:
+            if is_done or not self.lookout.looks_ahead or not self.is_reachable:
                 break
             self.scope.variables = {name: value for name, value in self.variables.items() if name in names}
-            self.trace.working_folder = folder
+            self.locator.working_folder = folder
 
         # A change to one turn's copy of an item isn't seen by the loop's other turns, but it is afterward.
-        for each in changed if self.trace.looks_ahead else []:
+        for each in changed if self.lookout.looks_ahead else []:
             if each.is_to_copy:
                 containers.store(each.owner.original, each.key, any_of(each.gained))
         return result
@@ -343,7 +344,7 @@ class Flow(ast.NodeVisitor):
         self.run(node.orelse)
         self.resume(self.state(), *breaks)
         if has_turn and isinstance(node, ast.While) and breaks:  # There's no other way out.
-            self.trace.certainties = presence.joined(breaks)
+            self.presence.certainties = presence.joined(breaks)
         for name in names:
             if name not in carried or not changes.is_covered(self.variables[name], carried[name]):
                 self.watches[-1].seen[self.scope, name] = before[name]
@@ -390,12 +391,12 @@ class Flow(ast.NodeVisitor):
                 result.is_exact &= is_exact and not first.ifs
             for item in items:
                 self.assign(first.target, item)
-                before, ends = self.trace.certainties, []
+                before, ends = self.presence.certainties, []
                 if all(self.may_pass(test, ends) for test in first.ifs):
                     with self.trace.loop(is_exact):
                         self.comprehend(rest, result, add)
                 sure, born = presence.joined([*ends, self.knowledge()]), self.watches[-1].born
-                self.trace.certainties = sure if is_exact else presence.after_any_turns(before, sure, born)
+                self.presence.certainties = sure if is_exact else presence.after_any_turns(before, sure, born)
                 self.known = known
         self.scope.variables = outer | {name: self.variables[name] for name in self.unsettled & outer.keys()}
         return result

@@ -82,12 +82,12 @@ def normalize(trace, path):
 
 @models("os.path.abspath", "os.path.realpath", "os.getcwd", "pathlib.Path.cwd")
 def absolute(trace, path=text()):
-    return trace.absolute(path)
+    return trace.locator.absolute(path)
 
 
 @models("os.path.relpath")
 def relative(trace, path, start=None):
-    return start and paths.below(trace.absolute(path), trace.absolute(start))
+    return start and paths.below(trace.locator.absolute(path), trace.locator.absolute(start))
 
 
 @models("pathlib.Path.home")
@@ -117,7 +117,7 @@ def split_extension(trace, path):
 
 @models("os.path.isdir")
 def is_folder(trace, path):
-    return for_each(conditions.is_folder, trace.inside(path))
+    return for_each(conditions.is_folder, trace.locator.inside(path))
 
 
 @models("os.path.isfile")
@@ -183,7 +183,7 @@ def filtered(trace, names, pattern):
 @models("os.listdir")
 def list_folder(trace, folder=text()):
     found = search(trace, lambda: text(paths.wildcard()), folder)
-    found.folder = trace.absolute(folder)
+    found.folder = trace.locator.absolute(folder)
     return found
 
 
@@ -283,7 +283,7 @@ def call_function(trace, name, arguments):
         result.numbers = fixed
         return result
     if name == "os.chdir":
-        trace.working_folder = trace.new_working_folder(arguments.get(0, "path") or Unknown("folder"))
+        trace.locator.working_folder = trace.locator.new_working_folder(arguments.get(0, "path") or Unknown("folder"))
         return NONE
     if name == "dict" and not arguments.positional:
         return Mapping((text(key), value) for key, value in arguments.named.items())
@@ -342,7 +342,7 @@ def call_path_method(trace, path, name, arguments):
         case "with_suffix" | "with_name" | "with_stem", [new]:
             return paths.renamed(path, name, new)
         case "resolve" | "absolute", []:
-            return trace.absolute(path)
+            return trace.locator.absolute(path)
         case "relative_to", [start]:
             return relative(trace, path, start)
         case "glob", [pattern]:

@@ -4,11 +4,12 @@ Each such thing is a certainty. Most are about a subject: a path, or else all th
 """
 import ast
 from collections import defaultdict
+from contextlib import contextmanager
 from typing import NamedTuple
 
 from . import paths, sieves
 from .searches import outline
-from .values import Text, Unknown, as_text, set_options, untested
+from .values import Choice, Text, Unknown, as_text, set_options, untested
 
 IS_THERE = "is there"
 
@@ -33,6 +34,8 @@ class Seen(NamedTuple):
 
 
 class Replaced(NamedTuple):
+    """Says that the script has written a file. freshness.py tells how that differs from a fresh one."""
+
     subject: Subject
     known: frozenset  # It only holds for the found names that pass these tests, each a search and its sieve.
 
@@ -50,6 +53,77 @@ def of_path(path):
 
 def of_choice(choice, working_folder):
     return Subject(frozenset(untested(as_text(option)) for option in set_options(choice)), working_folder)
+
+
+class Presence:
+    """What's sure at the point that a script has got to, and what it has done that bears on that."""
+
+    def __init__(self):
+        self.certainties = frozenset()  # What's sure by now, whichever way the script has come.
+        self.replacements = set()  # The certainties that any write has given.
+        self.replacements_of = defaultdict(set)  # The same by path, with None for all that have blanks.
+        self.rivals = set()  # Those that are about just one of several files.
+        self.used = []  # The subject of each read and write.
+        self.removed = set()  # The paths of the files and folders that it may have removed or moved.
+        self.choices = []  # Those that a call is being followed for each option of, each with its subject.
+        self.is_catching = False  # Whether it would catch the error for a file that isn't there.
+
+    def subject(self, name, path):
+        """What a certainty about a name's file is about, given its path."""
+        return next((subject for choice, subject in self.choices if name in choice.options), of_path(path))
+
+    def use(self, name, path):
+        """The same, for a file that's read or written."""
+        self.used.append(self.subject(name, path))
+        return self.used[-1]
+
+    @staticmethod
+    def sightings(subject):
+        return frozenset([Seen(subject, True)])
+
+    def is_there(self, subject):
+        return Seen(subject, True) in self.certainties
+
+    def note_there(self, subject):
+        self.certainties |= self.sightings(subject)
+
+    def was_absent(self, subject, path, is_exclusive):
+        """Whether a write only happens if its file wasn't there before the run."""
+        names = paths.split(path, "/") if path.blanks else []
+        along = [of_path(paths.joined_by("/", names[:size])) for size in range(3, len(names) + 1)]
+        is_absent = is_exclusive or any(Seen(each, False) in self.certainties for each in [subject, *along])
+        return is_absent and not any(may_be_within(path, each) for each in self.removed)
+
+    def note_replaced(self, subject, path, known):
+        new = frozenset([Replaced(subject, frozenset(known.items()))])
+        self.certainties |= new
+        self.replacements |= new
+        self.replacements_of[None if path.blanks else path] |= new
+        if subject.has_rivals:
+            self.rivals |= new
+        return new
+
+    def unreplaced(self, subject, path):
+        """The certainties that a read can't count on, of the earlier writes that may be of its file."""
+        given = self.replacements if path.blanks else self.replacements_of[path] | self.replacements_of[None]
+        return frozenset(given - self.certainties | {each for each in given & self.rivals if each.subject != subject})
+
+    @contextmanager
+    def choosing(self, values, working_folder):
+        outer, choices = self.choices, [value for value in values if isinstance(value, Choice)]
+        self.choices = outer + [
+            (choice, of_choice(choice, working_folder))
+            for choice in choices if any(isinstance(option, Text) for option in choice.options)
+        ]
+        yield
+        self.choices = outer
+
+    @contextmanager
+    def catching(self, errors):
+        outer = self.is_catching
+        self.is_catching |= any(map(catches_absence, errors))
+        yield
+        self.is_catching = outer
 
 
 def sorted_out(known):
