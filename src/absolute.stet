@@ -27,7 +27,7 @@ fn sought_by(script: Script) -> List<Sought> {
 
   // A listing of the folder's top has no name to go by.
   searches = (script.accesses.flat_map(access => access.searches) + script.searches).filter(
-    search => search.finds is not :numbers and search.pattern.fixed_size() > 0
+    search => search.pattern.fixed_size() > 0
   )
 
   reads.map(access => Sought(access.pattern, access.sieve)) + searches.map(

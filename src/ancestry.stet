@@ -25,7 +25,7 @@ pub spec data Step { write: Size, made: List<Char>, reading: Size, name: List<Ch
 // Whether the read skips some of a range's numbers, or may be under a test of a found name that the
 // write isn't under.
 spec fn may_be_skipped(input: Use, output: Use) -> Bool {
-  input.skips_numbers
+  input.skips_numbers()
     or (input.finders.size > 0 and any finder in output.finders { not input.finders.has(finder) })
 }
 
@@ -214,7 +214,7 @@ fn Job.skips(self, survey: Survey, reading: Size) -> Bool {
   claim if result { may_be_skipped(survey.reads[reading], survey.writes[@write]) }
 
   (input, output) = (survey.reads[reading], survey.writes[@write])
-  if input.skips_numbers and not @wanted.any(form => survey.skips(output, form)) {
+  if input.skips_numbers() and not @wanted.any(form => output.skips(form)) {
     forms = narrowed(input.pattern, output.pattern, @wanted)
     if survey.is_skipped(Need { reading, forms }) { return true }
   }
@@ -543,8 +543,7 @@ fn Planner.made_by(edit self, survey: Survey, jobs: [Job]) -> List<List<Pattern>
     files.push([output])  // Its fixed text may name a borehole.
     for candidates in @boreholes[job] {
       names = names_for(output, candidates).filter(
-        name => not job.spares(survey, output, name)
-          and not survey.skips(survey.writes[job.write], name)
+        name => not job.spares(survey, output, name) and not survey.writes[job.write].skips(name)
       )
       files.push(overlapping(names, job.wanted))
     }

@@ -103,11 +103,10 @@ fn Forecast.turns(edit self, survey: Survey, write: Size, form: Pattern) -> List
   access = survey.access_of(use)
 
   var turns: List<Turn> = [Turn {}]
-  for range in access.ranges {
+  for range in use.ranges {
     turns = turns.flat_map(turn => {
-      rows = turn.forms_of(range.pattern, use, form).flat_map(each => range.reached.matching(each))
-      range.reached.spellings_of(rows)
-        .flat_map(row => turn.finding(range.pattern, Foreseen { name: Pattern.exact(row) }))
+      range.rows_among(turn.forms_of(range.pattern, use, form))
+        .flat_map(row => turn.finding(range.pattern, Foreseen { name: row }))
     })
   }
 

@@ -2,15 +2,67 @@
 import ./listing { Listing }
 import ./overlap
 import ./patterns { Pattern }
+import ./searches { Search }
+import ./sieve { Sieve }
 
-// As in reader.Range.
-pub data Range { pattern: Pattern, reached: Listing, skipped: Listing }
+// The pattern is the blanks that the range fills in, each with a slash after it. A row is that
+// pattern's name for one number, as 1/01/ is for {n}/{n:02d}/. The rows are in the range's order.
+pub data Range {
+  pattern: Pattern,
+  reached: List<Text>,
+  skipped: List<Text>,  // the rows that a test keeps from a read or a write
+}
+
+// A range says which boreholes count as a search does, but it finds rows in place of files.
+pub fn Range.as_search(self) -> Search {
+  Search {
+    pattern: @pattern,
+    finds: :numbers,
+    searched: @pattern.blanks(),
+    sieve: Sieve {},
+    skips_broken_links: true,
+  }
+}
+
+// A range's rows, sorted so that they're quick to look up.
+pub type RangeIndex {
+  pub readonly pattern: Pattern,
+  turns: List<Text>,  // the rows that are reached, in the range's order
+  reached: Listing,
+  skipped: Listing,
+}
+
+pub fn RangeIndex.new(range: Range) -> RangeIndex {
+  RangeIndex {
+    pattern: range.pattern,
+    turns: range.reached,
+    reached: Listing.new(range.reached),
+    skipped: Listing.new(range.skipped),
+  }
+}
+
+pub fn RangeIndex.skips_any(self) -> Bool { not @skipped.names.is_empty() }
+
+// The rows in some forms that aren't skipped, each as an exact pattern.
+pub fn RangeIndex.rows_among(self, forms: [Pattern]) -> List<Pattern> {
+  @reached.spellings_of(forms.flat_map(form => @reached.matching(form)))
+    .map(row => Pattern.exact(row))
+}
 
 // Whether one of the script's patterns has a name in this form for skipped numbers alone.
-pub fn Range.skips(self, used: Pattern, form: Pattern) -> Bool {
-  if @skipped.names.is_empty() { return false }
+pub fn RangeIndex.skips(self, used: Pattern, form: Pattern) -> Bool {
+  if not @skips_any() { return false }
 
   rows = overlap.narrow(@pattern, used, form) else return false
   rows.any(row => not @skipped.matching(row).is_empty())
     and rows.all(row => @reached.matching(row).is_empty())
+}
+
+// The first turn in which one of the script's patterns has a name in this form.
+pub fn RangeIndex.first_turn(self, used: Pattern, form: Pattern) -> Int? {
+  if not @pattern.blanks().any(blank => used.has(blank)) { return none }
+
+  forms = try overlap.narrow(@pattern, used, form)
+  rows = Set.of(forms.flat_map(each => @reached.matching(each)).map(row => @reached.names[row]))
+  @turns.find_where(row => rows.has(row))
 }

@@ -45,15 +45,11 @@ def to_reading(script, trace, summary):
     def to_search(finder, gives_boreholes=True):
         searched = [blanks[blank] for blank in finder.own_blanks if gives_boreholes]
         ways = to_ways(finder.sieve)
-        return Search(to_name(finder.path), Finds(finder.finds), searched, ways, [], finder.skips_broken_links)
+        return Search(to_name(finder.path), Finds(finder.finds), searched, ways, finder.skips_broken_links)
 
     def to_range(each):
         name = to_name(joined_by("/", [TOP, *each.blanks, text()]))
-        return Range(name, *([valid("/".join(row) + "/") for row in rows] for rows in (each.rows, each.skipped)))
-
-    def to_counting(each):
-        whole = to_range(each)
-        return Search(whole.name, Finds.numbers, [blanks[blank] for blank in each.blanks], [[]], whole.reached, True)
+        return Range(name, *([valid("/".join(row) + "/") for row in rows] for rows in (each.reached, each.skipped)))
 
     findings = [
         Finding(
@@ -77,11 +73,12 @@ def to_reading(script, trace, summary):
         )
         for at, (access, own) in enumerate(zip(accesses, summary.boreholes))
     ]
-    searches = [*map(to_counting, summary.ranges), *(to_search(each, gives_boreholes=False) for each in summary.listings)]
+    searches = [to_search(each, gives_boreholes=False) for each in summary.listings]
+    ranges = list(map(to_range, summary.ranges))
     doubts = [Doubt(line, valid(message)) for line, message in trace.doubts]
     cuts = [to_search(finder) for finder in wrong_cuts]
     expects, read_lines = sorted(trace.locator.expects), sorted(trace.read_lines)
-    return Reading(script, trace.locator.home or None, expects, findings, read_lines, searches, doubts, cuts)
+    return Reading(script, trace.locator.home or None, expects, findings, read_lines, ranges, searches, doubts, cuts)
 
 
 def to_ways(sieve):

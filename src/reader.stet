@@ -28,20 +28,16 @@ pub type Finds =
   | folders_or_else_files  // for a name that's used as a folder, but not where it was found
   | numbers                // for a range, which looks at no file
 
-// A search, a listing of a folder or a range. `searched` has the blanks that it fills in.
-//
-// A range's name is those blanks, each with a slash after it. `rows` has that name for each of its
-// numbers in turn, as 1/01/ is for {n}/{n:02d}/.
+// A search or a listing of a folder. `searched` has the blanks that it fills in.
 pub data Search {
   name: List<Part>,
   finds: Finds,
   searched: List<Blank>,
   ways: Ways,
-  rows: List<Text>,
   skips_broken_links: Bool,  // as it does after a test by isfile
 }
 
-// A range's rows, as in Search, by whether their numbers get to a read or a write.
+// As in ranges.Range.
 pub data Range { name: List<Part>, reached: List<Text>, skipped: List<Text> }
 
 // A read or a write. Its name starts at the folder's top, unless it's outside the folder.
@@ -84,7 +80,8 @@ pub data Reading {
   expects: List<Text>,  // the old paths that it uses, in order
   findings: List<Finding>,
   read_lines: List<Size>,  // each line with a read, even one that isn't a finding
-  // its ranges, and the listings whose names get into no file's name, which fill in no blank
+  ranges: List<Range>,     // those that say which boreholes count
+  // the listings whose names get into no file's name, which fill in no blank
   searches: List<Search>,
   doubts: List<Doubt>,
   // A cut such as name[:-4] is taken to be at the last dot. These would find the names where it

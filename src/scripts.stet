@@ -39,6 +39,7 @@ pub data Script {
   name: Text,
   home: Text? = none,           // as in reader.Reading
   expects: List<Text> = [],     // likewise
+  ranges: List<Range> = [],     // likewise
   searches: List<Search> = [],  // likewise
   read_lines: List<Size> = [],  // likewise
   accesses: List<Access>,
@@ -92,17 +93,12 @@ fn to_search(search: reader.Search) -> Search {
     finds: search.finds,
     searched: search.searched,
     sieve: to_sieve(search.ways),
-    rows: search.rows,
     skips_broken_links: search.skips_broken_links,
   }
 }
 
 fn to_range(range: reader.Range) -> Range {
-  Range {
-    pattern: to_pattern(range.name),
-    reached: Listing.new(range.reached),
-    skipped: Listing.new(range.skipped),
-  }
+  Range { pattern: to_pattern(range.name), reached: range.reached, skipped: range.skipped }
 }
 
 fn to_access(finding: Finding) -> Access {
@@ -156,6 +152,7 @@ fn to_script(reading: Reading) -> Script {
     expects: reading.expects,
     read_lines: reading.read_lines,
     accesses,
+    ranges: reading.ranges.map(range => to_range(range)),
     searches: reading.searches.map(search => to_search(search)),
     doubts: reading.doubts,
   }

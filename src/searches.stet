@@ -12,7 +12,6 @@ pub data Search {
   finds: Finds,
   searched: List<Blank>,
   sieve: Sieve,
-  rows: List<Text>,
   skips_broken_links: Bool,
 }
 

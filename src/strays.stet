@@ -10,9 +10,7 @@ import ./searches
 data Name { pattern: Pattern, is_write: Bool = false, line: Size? = none }
 
 fn names_of(script: Script) -> List<Name> {
-  searched = (script.accesses.flat_map(access => access.searches) + script.searches).filter(
-    search => search.finds is not :numbers
-  )
+  searched = script.accesses.flat_map(access => access.searches) + script.searches
 
   script.accesses.map(access => Name {
     pattern: access.pattern,

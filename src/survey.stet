@@ -3,6 +3,7 @@ import ./links { BrokenLinks }
 import ./listing { Listing }
 import ./overlap
 import ./patterns { Blank, Pattern }
+import ./ranges { Range, RangeIndex }
 import ./reader { Direction }
 import ./scripts { Access, Script }
 import ./searches { Search }
@@ -15,13 +16,13 @@ pub data Use {
   line: Size,
   pattern: Pattern,
   is_outside: Bool,
-  searched: List<Blank>,  // as in reader.Finding
-  loops: List<Int>,       // likewise
-  appends: Bool,          // likewise
-  is_optional: Bool,      // likewise
-  skips_numbers: Bool,    // whether a test keeps any of a range's numbers from it
-  sieve: Sieve,           // the tests that its name has passed
-  finders: List<Size>,    // the searches that its blanks come from
+  searched: List<Blank>,     // as in reader.Finding
+  loops: List<Int>,          // likewise
+  appends: Bool,             // likewise
+  is_optional: Bool,         // likewise
+  ranges: List<RangeIndex>,  // those that its blanks come from
+  sieve: Sieve,              // the tests that its name has passed
+  finders: List<Size>,       // the searches that its blanks come from
   files: List<Size>,
 }
 
@@ -31,11 +32,14 @@ pub data Finder {
   script: Size,
   search: Search,
   files: Set<Size>,
-  rows: Listing,       // what it finds in place of files, if it's a range
+  range: RangeIndex?,  // if it's a range, whose rows it finds in place of files
   originals: Listing,  // the stated originals that it finds, or would if they were there
   producers: List<Size>,
   fillers: List<Size>,  // those of the producers that may give it a new name to find
 }
+
+// What a script takes names from.
+type Sought = search(Search) | range(Range)
 
 // A read or a search, by its position.
 pub type Consumer = reading(Size) | finder(Size)
@@ -136,6 +140,11 @@ pub fn Consumer.pattern(self, survey: Survey) -> read Pattern {
 }
 
 fn Use.is_of_found_names(self) -> Bool { not @searched.is_empty() or not @finders.is_empty() }
+
+// Whether it would only have a name in this form for a number that it skips.
+pub fn Use.skips(self, form: Pattern) -> Bool { @ranges.any(range => range.skips(@pattern, form)) }
+
+pub fn Use.skips_numbers(self) -> Bool { @ranges.any(range => range.skips_any()) }
 
 // Whether the file that's used may have this name.
 pub spec fn Use.admits(self, name: [Char]) -> Bool {
@@ -307,7 +316,7 @@ fn collect_uses(
   direction: Direction,
   listing: Listing,
   stated: Listing,
-  edit searches: Set<(Size, Search)>,
+  edit searches: Set<(Size, Sought)>,
 ) -> List<Use> {
   claim every use in result { has_its_files(use, listing) }
   claim are_all_among(all, direction, result, stated)
@@ -317,7 +326,7 @@ fn collect_uses(
   for script, each in all {
     for turn, access in each.accesses {
       if access.direction != direction { continue }
-      searches.extend(access.searches.map(search => (script, search)))
+      searches.extend(access.searches.map(search => (script, Sought.search(search))))
       sieve = sieve_for(access, stated)
       found.push(Use {
         script,
@@ -329,9 +338,10 @@ fn collect_uses(
         loops: access.loops,
         appends: access.appends,
         is_optional: access.is_optional,
-        skips_numbers: access.ranges.any(range => not range.skipped.names.is_empty()),
+        ranges: access.ranges.map(range => RangeIndex.new(range)),
         finders: access.searches.map(
-          search => searches.position((script, search)) else panic("the search was just added")
+          search => searches.position((script, :search(search)))
+            else panic("the search was just added")
         ),
         files: listing.matching_through(access.pattern, sieve),
         sieve,
@@ -344,7 +354,7 @@ fn collect_uses(
 
 fn Finder.new(
   script: Size,
-  unsettled: Search,
+  sought: Sought,
   listing: Listing,
   stated: Listing,
   all: [Script],
@@ -355,6 +365,11 @@ fn Finder.new(
   }
 
   claim every write in result.fillers { write < writes.size }
+
+  (unsettled, range): (Search, RangeIndex?) = match sought {
+    :search(search) => (copy search, none)
+    :range(range) => (range.as_search(), RangeIndex.new(range))
+  }
 
   search = unsettled.settled(
     listing,
@@ -376,21 +391,13 @@ fn Finder.new(
 
   fillers = find_fillers(all, writes, script, search)
   originals = Listing.new(stated.names.filter(name => search.takes_file(name.char_list())))
-  Finder { script, rows: Listing.new(search.rows), search, files, originals, producers, fillers }
+  Finder { script, search, range, files, originals, producers, fillers }
 }
 
 // Those of a range's rows that have one of these forms, each with its name as its one form.
 pub fn Finder.rows_among(self, forms: [Pattern]) -> List<List<Pattern>> {
-  @rows.named(forms.flat_map(form => @rows.matching(form)))
-}
-
-// The first turn through a range in which one of its script's patterns has a name in this form.
-fn Finder.first_turn(self, pattern: Pattern, form: Pattern) -> Int? {
-  if not @search.searched.any(blank => pattern.has(blank)) { return none }
-
-  forms = try overlap.narrow(@search.pattern, pattern, form)
-  rows = Set.of(forms.flat_map(each => @rows.matching(each)).map(row => @rows.names[row]))
-  @search.rows.find_where(row => rows.has(row))
+  range = @range else return []
+  range.rows_among(forms).map(row => [row])
 }
 
 // The positions of each script's things, given the script that each thing belongs to.
@@ -466,10 +473,14 @@ pub fn Survey.new(
   claim is_permutation(result.stated.names, originals)
 
   (listing, stated) = (Listing.new(files), Listing.new(originals))
-  var sought = Set<(Size, Search)>()
+  var sought = Set<(Size, Sought)>()
   reads = collect_uses(all, :reads, listing, stated, edit sought)
   writes = collect_uses(all, :writes, listing, stated, edit sought)
-  for script, each in all { sought.extend(each.searches.map(search => (script, search))) }
+  for script, each in all {
+    sought.extend(each.ranges.map(range => (script, Sought.range(range))))
+    sought.extend(each.searches.map(search => (script, Sought.search(search))))
+  }
+
   finders =
     sought.map(((script, search)) => Finder.new(script, search, listing, stated, all, writes))
 
@@ -567,19 +578,14 @@ fn Survey.is_past_result(self, file: Size, write: Use, reading: Use) -> Bool {
 
 pub fn Survey.access_of(self, use: Use) -> read Access { @scripts[use.script].accesses[use.turn] }
 
-// Whether the use would only have a name in this form for a number that it skips.
-pub fn Survey.skips(self, use: Use, form: Pattern) -> Bool {
-  use.skips_numbers and @access_of(use).ranges.any(range => range.skips(use.pattern, form))
-}
-
 pub fn Survey.is_skipped(self, need: Need) -> Bool {
-  not need.forms.is_empty() and need.forms.all(form => @skips(@reads[need.reading], form))
+  not need.forms.is_empty() and need.forms.all(form => @reads[need.reading].skips(form))
 }
 
 // Whether the file is for a borehole that the use skips, or that its searches will never find.
 fn Survey.passes_over(self, use: Use, file: Size) -> Bool {
   name = Pattern.exact(@listing.names[file].char_list())
-  if @skips(use, name) { return true }
+  if use.skips(name) { return true }
 
   @access_of(use).source_groups().any(group => group.all(source => source.kinds().all(search => {
     forms = overlap.narrow(search.reach(), use.pattern, name) else return false
@@ -790,7 +796,7 @@ pub fn Survey.supplies_itself(self, reading: Use, forms: [Pattern]) -> Bool {
       forms.any(form => {
         overlap.is_possible(write.pattern, form)
           and not write.is_barred_from(form)
-          and not @skips(write, form)
+          and not write.skips(form)
       })
     } else {
       forms.any(
@@ -805,8 +811,7 @@ fn Survey.is_from_earlier_turn(self, write: Use, reading: Use, form: Pattern) ->
   if write.pattern == reading.pattern { return false }
 
   @finders_by_script[write.script].any(position => {
-    range = @finders[position]
-    range.search.finds is :numbers
+    @finders[position].range is some(range)
       and range.first_turn(write.pattern, form) is some(written)
       and range.first_turn(reading.pattern, form) is some(wanted)
       and written < wanted

@@ -33,11 +33,11 @@ class Origins:
         self.access = access
         self.sought = sought  # The paths that each of the searches looked for.
         self.found_blanks = opened_by(access.path, sought)
-        self.ranges = list(ranges.behind(access))
+        self.ranges = ranges.behind(access)
 
     @property
     def skips_every_number(self):
-        return any(each.skipped and not each.rows for each in self.ranges)
+        return any(each.skipped and not each.reached for each in self.ranges)
 
 
 @dataclass(frozen=True)

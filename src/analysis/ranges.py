@@ -68,8 +68,8 @@ class Range:
     """The blanks that one turn fills in, and a row of their texts for each number."""
 
     blanks: list
-    rows: list
-    skipped: list = ()  # The rows that a test keeps from an access, which aren't among the others.
+    reached: list
+    skipped: list  # The rows that a test keeps from an access.
 
 
 def fixed(arguments):
@@ -146,17 +146,10 @@ def texts_of(blank):
     return texts if values is not None and all(map(allowed.fullmatch, texts)) else None
 
 
-def among(paths):
-    """The ranges that say what the blanks of these paths stand for."""
-    columns = {}
-    for blank in dict.fromkeys(blank for path in paths for blank in path.blanks):
-        if blank.numbering and blank.numbering.turn.counts and (texts := texts_of(blank)) is not None:
-            columns.setdefault(blank.numbering.turn, {})[blank] = texts
-    return [Range(list(own), list(zip(*own.values()))) for own in columns.values()]
-
-
 def passing(numbers, sieve):
     """Whether each of the numbers gets through."""
+    if sieve == EVERYTHING:
+        return [True] * len(numbers)
     ways = [[(question.numbers, holds) for question, holds in way if question.is_fixed] for way in sieve]
 
     def passes(number):
@@ -168,15 +161,25 @@ def passing(numbers, sieve):
     return [passes(number) or not is_understood for number in numbers]
 
 
+def filling(blanks, matters, known):
+    """A Range for each turn that matters and fills in any of the blanks. `known` has the tests of its numbers."""
+    columns = {}
+    for blank in dict.fromkeys(blanks):
+        if blank.numbering and matters(blank.numbering.turn) and (texts := texts_of(blank)) is not None:
+            columns.setdefault(blank.numbering.turn, {})[blank] = texts
+    for turn, own in columns.items():
+        rows = list(zip(zip(*own.values()), passing(turn.numbers, known.get(turn, EVERYTHING))))
+        yield Range(list(own), *([row for row, passes in rows if passes == wanted] for wanted in (True, False)))
+
+
+def counting(blanks):
+    """The ranges that say which texts of these blanks count."""
+    return list(filling(blanks, lambda turn: turn.counts, {}))
+
+
 def behind(access):
     """The ranges in an access's name that it's under a test of, or that a write is made for each number of."""
     def matters(turn):
         return access.loops and turn.is_whole if access.is_write else turn in access.tests.known
 
-    columns = {}
-    for blank in access.path.blanks:
-        if blank.numbering and matters(blank.numbering.turn) and (texts := texts_of(blank)) is not None:
-            columns.setdefault(blank.numbering.turn, {})[blank] = texts
-    for turn, own in columns.items():
-        rows = list(zip(zip(*own.values()), passing(turn.numbers, access.tests.known.get(turn, EVERYTHING))))
-        yield Range(list(own), *([row for row, passes in rows if passes == wanted] for wanted in (True, False)))
+    return list(filling(access.path.blanks, matters, access.tests.known))

@@ -78,7 +78,7 @@ def unwritten(access, ranges):
 
     match ranges:
         case [only] if access.is_write and only.skipped and set(only.blanks) == set(path.blanks):
-            return names(only.blanks, only.skipped) - names(only.blanks, only.rows)
+            return names(only.blanks, only.skipped) - names(only.blanks, only.reached)
     return set()
 
 

@@ -22,7 +22,8 @@ def summarize(trace):
     found = boreholes.work_out(origins)
     listings = list(boreholes.listings_among(trace.searches, found, speller))
     looped = [[access, *own.unopened] for access, own in zip(accesses, found) if access.loops]
-    return Summary(accesses, found, ranges.among(each.path for own in looped for each in own), listings)
+    counting = ranges.counting(blank for own in looped for each in own for blank in each.path.blanks)
+    return Summary(accesses, found, counting, listings)
 
 
 def widen_leading_folders(names):
