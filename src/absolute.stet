@@ -1,9 +1,10 @@
 // Reports the writes by an absolute name that may be of a file that's read by a relative one. The
 // two aren't linked, since nothing says where the folder used to be.
+import ./accesses { Access }
 import ./facts { Facts }
 import ./overlap
 import ./patterns { Blank, Pattern }
-import ./scripts { Access, Script }
+import ./scripts { Script }
 import ./sieve { Sieve }
 
 // No script's blank has this name.
@@ -26,9 +27,7 @@ fn sought_by(script: Script) -> List<Sought> {
   reads = script.accesses.filter(access => access.direction is :reads and not access.is_outside)
 
   // A listing of the folder's top has no name to go by.
-  searches = (script.accesses.flat_map(access => access.searches) + script.searches).filter(
-    search => search.pattern.fixed_size() > 0
-  )
+  searches = script.unopened_searches().filter(search => search.pattern.fixed_size() > 0)
 
   reads.map(access => Sought(access.pattern, access.sieve)) + searches.map(
     search => Sought(search.reach(), if search.finds is :files { search.sieve } else { Sieve {} })

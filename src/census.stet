@@ -53,7 +53,7 @@ spec fn Census.has_file(self, survey: Survey, consumer: Consumer, borehole: [Val
 }
 
 spec fn fills_in(survey: Survey, finder: Size, blank: Blank) -> Bool {
-  survey.finders.get(finder) is some(each) and each.search.searched.has(blank)
+  survey.finders.get(finder) is some(each) and each.search.own_blanks.has(blank)
 }
 
 // Whether the blank comes from this search, or from this read, which opens all that a search found.
@@ -61,7 +61,7 @@ spec fn Census.is_source(self, survey: Survey, consumer: Consumer, blank: Blank)
   match consumer {
     :finder(finder) => @finders.has(finder) and fills_in(survey, finder, blank)
     :reading(reading) => @reads.has(reading)
-      and (survey.reads.get(reading) is some(use) and use.searched.has(blank))
+      and (survey.reads.get(reading) is some(use) and use.found_blanks.has(blank))
       and every finder in @finders { not fills_in(survey, finder, blank) }
   }
 }
@@ -182,7 +182,7 @@ fn Census.sources(self, survey: Survey, blank: Blank) -> List<Consumer> {
   finders = finding(survey, @finders, blank)
   if not finders.is_empty() { return finders }
   @reads
-    .filter(reading => survey.reads[reading].searched.has(blank))
+    .filter(reading => survey.reads[reading].found_blanks.has(blank))
     .map(reading => Consumer.reading(reading))
 }
 
@@ -197,7 +197,7 @@ fn Census.deciders(self, survey: Survey, blank: Blank) -> List<Consumer> {
   if not sources.is_empty() { return sources }
 
   sharing = @reads.filter(reading => survey.reads[reading].pattern.has(blank))
-  inner = sharing.filter(reading => not survey.reads[reading].searched.is_empty())
+  inner = sharing.filter(reading => not survey.reads[reading].found_blanks.is_empty())
   unopened = @finders.filter(finder => survey.finders[finder].search.pattern.has(blank))
   reads = if inner.is_empty() { sharing } else { inner }
   reads.map(reading => Consumer.reading(reading)) + unopened.map(finder => Consumer.finder(finder))

@@ -5,8 +5,8 @@ import system
 import ./facts { Statement }
 import ./links { Links }
 import ./patterns
-import ./reader { Doubt, Source }
-import ./scripts { Script }
+import ./reader { Source }
+import ./scripts { Doubt, Script }
 import ./strays
 import ./survey { Survey }
 

@@ -1,10 +1,10 @@
 // Reports the reads and writes that a symbolic link may take somewhere else, and finds the
 // broken links that a search would come to.
+import ./accesses { Access }
 import ./listing { Listing }
 import ./overlap
 import ./patterns { Pattern }
-import ./reader { Doubt }
-import ./scripts { Access, Script }
+import ./scripts { Doubt, Script }
 import ./searches { Search }
 
 pub data Links {
@@ -36,7 +36,7 @@ pub fn BrokenLinks.has_awaited(self, forms: [Pattern]) -> Bool {
 fn may_enter(access: Access, folder: Str) -> Bool {
   inside = searches.below(Pattern.exact("{folder}/".char_list()).pieces)
   overlap.is_possible(access.pattern, inside)
-    or access.searches.any(search => overlap.is_possible(search.reach(), inside))
+    or access.unopened_searches().any(search => overlap.is_possible(search.reach(), inside))
 }
 
 // For each name of a linked file, another of its names that some script uses.

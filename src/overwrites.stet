@@ -110,7 +110,7 @@ fn Forecast.turns(edit self, survey: Survey, write: Size, form: Pattern) -> List
     })
   }
 
-  for group in access.source_groups() {
+  for group in access.search_groups() {
     var longer = Set<Turn>()
     for search in group.flat_map(source => source.kinds()) {
       for turn in turns { longer.extend(@searched(survey, write, form, turn, search)) }

@@ -1,7 +1,7 @@
 // Compares plans with a model that knows no patterns, and goes through the boreholes one by one.
+import ./accesses { Access, Direction }
 import ./notation { pattern }
-import ./reader
-import ./scripts { Access, Script }
+import ./scripts { Script }
 
 type Hole = a | b | c
 type Stage = Int where 0 <= it < 4
@@ -16,7 +16,7 @@ fn World.inputs_of(self, stage: Int) -> List<Input> {
   @inputs[stage - 1].filter(input => input.stage < stage)
 }
 
-fn access(direction: reader.Direction, name: Str) -> Access {
+fn access(direction: Direction, name: Str) -> Access {
   Access { direction, line: 1, pattern: pattern(name), is_outside: false }
 }
 

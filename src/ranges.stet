@@ -18,7 +18,7 @@ pub fn Range.as_search(self) -> Search {
   Search {
     pattern: @pattern,
     finds: :numbers,
-    searched: @pattern.blanks(),
+    own_blanks: @pattern.blanks(),
     sieve: Sieve {},
     skips_broken_links: true,
   }

@@ -1,7 +1,11 @@
 """The Python side of reader.stet, which puts the analysis into Stet's types."""
+import functools
 import gc
 
-from stet import Alphabet, Blank, Direction, Doubt, Extent, Finding, Finds, Part, Range, Reading, Search, Test
+from stet import (
+    Access, Alphabet, Blank, Direction, Doubt, Extent, Finds, Pattern, Piece, Range, Reading, Script, Search, Sieve,
+    Test,
+)
 
 from analysis.evaluator import trace_scripts
 from analysis.paths import TOP, absorb_slashes, from_top, joined_by
@@ -23,79 +27,118 @@ SHAPES = {
     Kind.EXTENSION: (Alphabet.dotless, Extent.zero_or_more),
 }
 
+fixed_piece = functools.cache(Piece.fixed)
+
 
 def read_all(sources, places, distrusted):
     traces = trace_scripts(sources, {place.old_path: place.folder for place in places}, set(distrusted))
-    return [to_reading(*trace) for trace in traces]
+    return [Translator(summary).reading(script, trace) for script, trace, summary in traces]
 
 
-def to_reading(script, trace, summary):
-    accesses = summary.accesses
-    unopened = [search for own in summary.boreholes for search in own.unopened]
-    wrong_cuts = list(dict.fromkeys(search for own in summary.boreholes for search in own.wrong_cuts))
-    searches = [search for own in summary.boreholes for search in own.searches]
-    blanks = name_blanks(each.path for each in [*accesses, *unopened, *wrong_cuts, *summary.listings, *searches])
-    made = {access.path for access in accesses if access.is_write and access.may_create}
-    unsure = unsure_writes(accesses)
+class Translator:
+    """Translates one script's Summary, with one Stet blank for each of its blanks."""
 
-    def to_name(path):
-        parts = stet_parts(path)
-        return [Part.text(valid(part)) if isinstance(part, str) else Part.blank(blanks[part]) for part in parts]
+    def __init__(self, summary):
+        self.summary = summary
+        self.sieve = functools.cache(to_sieve)  # A script's accesses often share a long one.
+        self.wrong_cuts = list(dict.fromkeys(search for own in summary.boreholes for search in own.wrong_cuts))
+        self.unsure_writes = unsure_writes(summary.accesses)
+        self.created = {access.path for access in summary.accesses if access.is_write and access.may_create}
 
-    def to_search(finder, gives_boreholes=True):
-        searched = [blanks[blank] for blank in finder.own_blanks if gives_boreholes]
-        ways = to_ways(finder.sieve)
-        return Search(to_name(finder.path), Finds(finder.finds), searched, ways, finder.skips_broken_links)
+        # The blanks that a report is likeliest to show come first, so that they get the plain names.
+        unopened = [search for own in summary.boreholes for search in own.unopened]
+        searches = [search for own in summary.boreholes for search in own.searches]
+        named = [*summary.accesses, *unopened, *self.wrong_cuts, *summary.listings, *searches]
+        self.blanks = name_blanks(each.path for each in named)
 
-    def to_range(each):
-        name = to_name(joined_by("/", [TOP, *each.blanks, text()]))
-        return Range(name, *([valid("/".join(row) + "/") for row in rows] for rows in (each.reached, each.skipped)))
-
-    findings = [
-        Finding(
-            direction=Direction.writes if access.is_write else Direction.reads,
-            appends=access.is_write and access.appends,
-            is_optional=access.is_optional,
-            line=access.line,
-            name=to_name(access.path),
-            is_outside=from_top(access.path)[1],
-            searched=[blanks[blank] for blank in own.found_blanks],
-            ways=to_ways(own.sieve),
-            searches=[to_search(search) for search in own.unopened],
-            is_obscure=own.is_obscure,
-            loops=list(access.loops),
-            sources=[to_search(search) for search in own.searches],
-            ranges=[to_range(each) for each in own.ranges],
-            unsure_writes=unsure.get(at, []),
-            has_fallback=not access.is_write and not access.needs_file and access.path in made,
-            changes_on=access.changes_on if access.is_write else None,
-            guards=guards_of(access, accesses) if access.is_write else [],
+    def reading(self, name, trace):
+        script = Script(
+            name=name,
+            home=trace.locator.home or None,
+            expects=sorted(trace.locator.expects),
+            accesses=[self.access(turn) for turn in range(len(self.summary.accesses))],
+            ranges=list(map(self.range, self.summary.ranges)),
+            listings=[self.search(each)._replace(own_blanks=[]) for each in self.summary.listings],
+            read_lines=sorted(trace.read_lines),
+            doubts=[Doubt(line, valid(message)) for line, message in trace.doubts],
         )
-        for at, (access, own) in enumerate(zip(accesses, summary.boreholes))
-    ]
-    searches = [to_search(each, gives_boreholes=False) for each in summary.listings]
-    ranges = list(map(to_range, summary.ranges))
-    doubts = [Doubt(line, valid(message)) for line, message in trace.doubts]
-    cuts = [to_search(finder) for finder in wrong_cuts]
-    expects, read_lines = sorted(trace.locator.expects), sorted(trace.read_lines)
-    return Reading(script, trace.locator.home or None, expects, findings, read_lines, ranges, searches, doubts, cuts)
+        return Reading(script, wrong_cuts=list(map(self.search, self.wrong_cuts)))
+
+    def access(self, turn):
+        access, boreholes = self.summary.accesses[turn], self.summary.boreholes[turn]
+        return Access(
+            line=access.line,
+            pattern=self.pattern(access.path),
+            is_outside=from_top(access.path)[1],
+            sieve=self.sieve(boreholes.sieve),
+            loops=list(access.loops),
+            searches=list(map(self.search, boreholes.searches)),
+            ranges=list(map(self.range, boreholes.ranges)),
+            found_blanks=[self.blanks[blank] for blank in boreholes.found_blanks],
+            is_obscure=boreholes.is_obscure,
+            **(self.write_fields(access) if access.is_write else self.read_fields(access, turn)),
+        )
+
+    def read_fields(self, read, turn):
+        return dict(
+            direction=Direction.reads,
+            is_optional=read.is_optional,
+            has_fallback=not read.needs_file and read.path in self.created,
+            unsure_writes=self.unsure_writes[turn],
+        )
+
+    def write_fields(self, write):
+        return dict(
+            direction=Direction.writes,
+            appends=write.appends,
+            changes_on=write.changes_on,
+            guards=guards_of(write, self.summary.accesses),
+        )
+
+    def search(self, spelled):
+        return Search(
+            pattern=self.pattern(spelled.path),
+            finds=Finds(spelled.finds),
+            own_blanks=[self.blanks[blank] for blank in spelled.own_blanks],
+            sieve=self.sieve(spelled.sieve),
+            skips_broken_links=spelled.skips_broken_links,
+            is_opened=spelled.is_opened,
+        )
+
+    def range(self, numbered):
+        return Range(
+            pattern=self.pattern(joined_by("/", [TOP, *numbered.blanks, text()])),
+            reached=list(map(to_row, numbered.reached)),
+            skipped=list(map(to_row, numbered.skipped)),
+        )
+
+    def pattern(self, path):
+        return to_pattern(part if isinstance(part, str) else self.blanks[part] for part in stet_parts(path))
 
 
-def to_ways(sieve):
-    """They're sorted, so that equal sieves are equal in Stet too."""
-    ways = sorted((sorted(way, key=repr) for way in in_shapes(sieve)), key=repr)
-    return [[to_test(*answer) for answer in way] for way in ways]
+def to_row(texts):
+    return valid("/".join(texts) + "/")
+
+
+def to_pattern(parts):
+    """Each part is a str or a Blank."""
+    pieces = []
+    for part in parts:
+        pieces += map(fixed_piece, valid(part)) if isinstance(part, str) else [Piece.blank(part)]
+    return Pattern(pieces)
+
+
+def to_sieve(sieve):
+    """Its ways are sorted, so that equal sieves are equal in Stet too."""
+    ways = [sorted(way, key=repr) for way in in_shapes(sieve)]
+    if len(ways) > 1:
+        ways.sort(key=repr)
+    return Sieve(ways=[[to_test(*answer) for answer in way] for way in ways])
 
 
 def to_test(shape, holds):
-    return Test(to_shape(shape.parts), shape.ignores_case, shape.has_folders, holds)
-
-
-def to_shape(parts):
-    return [
-        Part.text(valid(part)) if isinstance(part, str) else Part.blank(Blank(str(at), *SHAPES[part]))
-        for at, part in enumerate(parts)
-    ]
+    parts = (part if isinstance(part, str) else Blank(str(at), *SHAPES[part]) for at, part in enumerate(shape.parts))
+    return Test(to_pattern(parts), ignores_case=shape.ignores_case, has_folders=shape.has_folders, holds=holds)
 
 
 def stet_parts(absolute):

@@ -5,8 +5,7 @@ import ./missing
 import ./order { Link }
 import ./overwrites { Overwrite }
 import ./plan { Plan }
-import ./reader { Doubt }
-import ./scripts { Script }
+import ./scripts { Doubt, Script }
 import ./survey { Conflict, Feed, Need, Survey, Unfound, Use, may_meet }
 
 fn doubt_line(script: Script, doubt: Doubt) -> Text {

@@ -454,9 +454,9 @@ fn searches(code: Str) -> List<Text> {
   script = analyze([Source { name: "a.py", code: copy whole.bytes }])[0]
   expect script.doubts == [] and script.accesses.size > 1
   script.accesses
-    .filter(access => not access.searched.is_empty())
+    .filter(access => not access.found_blanks.is_empty())
     .map(
-      access => "{access.pattern.text()} by {access.searched.map(blank => blank.name).join(" ")}"
+      access => "{access.pattern.text()} by {access.found_blanks.map(blank => blank.name).join(" ")}"
     )
 }
 

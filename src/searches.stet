@@ -3,19 +3,26 @@
 import ./listing { Listing }
 import ./overlap
 import ./patterns { Blank, Pattern, Piece }
-import ./reader { Finds }
 import ./sieve { Sieve }
 
-// As in reader.Search.
+// Which of the names that fit a search count.
+pub type Finds =
+  | files
+  | folders
+  | folders_or_else_files  // for a name that's used as a folder, but not where it was found
+  | numbers                // for a range, which looks at no file
+
 pub data Search {
   pattern: Pattern,
   finds: Finds,
-  searched: List<Blank>,
-  sieve: Sieve,
-  skips_broken_links: Bool,
+  own_blanks: List<Blank>,   // those that it fills in, and not a search that it's inside
+  sieve: Sieve,              // the tests that what it finds has to pass
+  skips_broken_links: Bool,  // as it does after a test by isfile
+  // whether a read opens all that it finds. That read then stands for it.
+  is_opened: Bool = false,
 }
 
-pub fn Search.gives_boreholes(self) -> Bool { not @searched.is_empty() }
+pub fn Search.gives_boreholes(self) -> Bool { not @own_blanks.is_empty() }
 
 // No script's blank has one of these names.
 const any_folders = Blank { name: "#folders", alphabet: :path, extent: :folders }

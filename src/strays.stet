@@ -2,21 +2,19 @@
 // is under D:/cores. Such a name isn't moved along with the others there, so a link could be lost.
 import ./overlap
 import ./patterns { Pattern }
-import ./reader { Doubt, Place }
-import ./scripts { Script }
+import ./reader { Place }
+import ./scripts { Doubt, Script }
 import ./searches
 
 // A name that a script reads, writes or searches for. A search has no line.
 data Name { pattern: Pattern, is_write: Bool = false, line: Size? = none }
 
 fn names_of(script: Script) -> List<Name> {
-  searched = script.accesses.flat_map(access => access.searches) + script.searches
-
   script.accesses.map(access => Name {
     pattern: access.pattern,
     is_write: access.direction is :writes,
     line: access.line,
-  }) + searched.map(search => Name { pattern: search.reach() })
+  }) + script.unopened_searches().map(search => Name { pattern: search.reach() })
 }
 
 fn with_slash(folder: Str) -> Pattern {

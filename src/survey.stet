@@ -1,11 +1,11 @@
 // Matches each script's reads to the other scripts' writes, and both to the files that are there.
+import ./accesses { Access, Direction }
 import ./links { BrokenLinks }
 import ./listing { Listing }
 import ./overlap
 import ./patterns { Blank, Pattern }
 import ./ranges { Range, RangeIndex }
-import ./reader { Direction }
-import ./scripts { Access, Script }
+import ./scripts { Script }
 import ./searches { Search }
 import ./sieve { Sieve }
 
@@ -16,13 +16,13 @@ pub data Use {
   line: Size,
   pattern: Pattern,
   is_outside: Bool,
-  searched: List<Blank>,     // as in reader.Finding
-  loops: List<Int>,          // likewise
-  appends: Bool,             // likewise
-  is_optional: Bool,         // likewise
-  ranges: List<RangeIndex>,  // those that its blanks come from
-  sieve: Sieve,              // the tests that its name has passed
-  finders: List<Size>,       // the searches that its blanks come from
+  found_blanks: List<Blank>,  // as in Access
+  loops: List<Int>,           // likewise
+  appends: Bool,              // likewise
+  is_optional: Bool,          // likewise
+  ranges: List<RangeIndex>,   // those that its blanks come from
+  sieve: Sieve,               // the tests that its name has passed
+  finders: List<Size>,        // the searches that its blanks come from
   files: List<Size>,
 }
 
@@ -139,7 +139,7 @@ pub fn Consumer.pattern(self, survey: Survey) -> read Pattern {
   }
 }
 
-fn Use.is_of_found_names(self) -> Bool { not @searched.is_empty() or not @finders.is_empty() }
+fn Use.is_of_found_names(self) -> Bool { not @found_blanks.is_empty() or not @finders.is_empty() }
 
 // Whether it would only have a name in this form for a number that it skips.
 pub fn Use.skips(self, form: Pattern) -> Bool { @ranges.any(range => range.skips(@pattern, form)) }
@@ -326,7 +326,8 @@ fn collect_uses(
   for script, each in all {
     for turn, access in each.accesses {
       if access.direction != direction { continue }
-      searches.extend(access.searches.map(search => (script, Sought.search(search))))
+      unopened = access.unopened_searches()
+      searches.extend(unopened.map(search => (script, Sought.search(search))))
       sieve = sieve_for(access, stated)
       found.push(Use {
         script,
@@ -334,12 +335,12 @@ fn collect_uses(
         line: access.line,
         pattern: access.pattern,
         is_outside: access.is_outside,
-        searched: access.searched,
+        found_blanks: access.found_blanks,
         loops: access.loops,
         appends: access.appends,
         is_optional: access.is_optional,
         ranges: access.ranges.map(range => RangeIndex.new(range)),
-        finders: access.searches.map(
+        finders: unopened.map(
           search => searches.position((script, :search(search)))
             else panic("the search was just added")
         ),
@@ -384,7 +385,7 @@ fn Finder.new(
     if write.script == script
         and search.finds is :files
         and write.may_be(reach)
-        and not search.searched.any(blank => write.pattern.has(blank)) {
+        and not search.own_blanks.any(blank => write.pattern.has(blank)) {
       files = files.difference(Set.of(write.files))
     }
   }
@@ -478,7 +479,7 @@ pub fn Survey.new(
   writes = collect_uses(all, :writes, listing, stated, edit sought)
   for script, each in all {
     sought.extend(each.ranges.map(range => (script, Sought.range(range))))
-    sought.extend(each.searches.map(search => (script, Sought.search(search))))
+    sought.extend(each.listings.map(search => (script, Sought.search(search))))
   }
 
   finders =
@@ -587,7 +588,7 @@ fn Survey.passes_over(self, use: Use, file: Size) -> Bool {
   name = Pattern.exact(@listing.names[file].char_list())
   if use.skips(name) { return true }
 
-  @access_of(use).source_groups().any(group => group.all(source => source.kinds().all(search => {
+  @access_of(use).search_groups().any(group => group.all(source => source.kinds().all(search => {
     forms = overlap.narrow(search.reach(), use.pattern, name) else return false
     forms.all(form => {
       not search.finds_any(@listing, @listing.matching(form))
@@ -696,7 +697,7 @@ pub fn Survey.would_open(self, reading: Use, name: [Char]) -> Bool {
     finders = @finding(@finders_by_script[reading.script], blank).map(each => @finders[each].search)
     openers = @reads_by_script[reading.script]
       .map(each => @reads[each])
-      .filter(other => other.searched.has(blank))
+      .filter(other => other.found_blanks.has(blank))
     (finders.is_empty() and openers.is_empty())
       or finders.any(search => search.reach().fits(name))
       or openers.any(other => other.pattern.fits(name))
@@ -723,8 +724,8 @@ pub fn Survey.links_opened(self, reading: Use, forms: [Pattern]) -> List<Pattern
   if @broken.all.names.is_empty() { return [] }
 
   // A search of an unknown folder is known only by its read.
-  sources = @access_of(reading).sources
-  found = if sources.is_empty() and not reading.searched.is_empty() {
+  sources = @access_of(reading).searches
+  found = if sources.is_empty() and not reading.found_blanks.is_empty() {
     forms.flat_map(form => @broken.all.named(@broken.all.matching(form))).flat_map(names => names)
   } else {
     @broken.found_by(sources, forms)
@@ -771,7 +772,7 @@ pub fn Survey.in_reach(self, finder: Size, forms: [Pattern]) -> List<Size> {
 
 // Those of the searches that fill in a blank.
 pub fn Survey.finding(self, finders: [Size], blank: Blank) -> List<Size> {
-  finders.filter(finder => @finders[finder].search.searched.has(blank))
+  finders.filter(finder => @finders[finder].search.own_blanks.has(blank))
 }
 
 // Those of a read's files that are originals or come from one of these writes, each with its name

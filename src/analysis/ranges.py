@@ -152,13 +152,20 @@ def passing(numbers, sieve):
         return [True] * len(numbers)
     ways = [[(question.numbers, holds) for question, holds in way if question.is_fixed] for way in sieve]
 
-    def passes(number):
-        return any(all((number in some) == holds for some, holds in way) for way in ways)
+    def kept(candidates):
+        through = set()
+        for way in ways:
+            left = candidates
+            for some, holds in way:
+                left = [number for number in left if (number in some) == holds]
+            through.update(left)
+        return through
 
     # Tests that no number at all could pass were made in different turns, as of a name that was kept from the first.
     named = [next((some for some, holds in way if holds), None) for way in ways]
-    is_understood = None in named or any(passes(number) for some in named for number in some)
-    return [passes(number) or not is_understood for number in numbers]
+    is_understood = None in named or any(map(kept, named))
+    through = kept(numbers) if is_understood else numbers
+    return [number in through for number in numbers]
 
 
 def filling(blanks, matters, known):

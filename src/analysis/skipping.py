@@ -74,7 +74,8 @@ def unwritten(access, ranges):
     path, _ = paths.from_top(access.path)
 
     def names(blanks, rows):
-        return {"".join(dict(zip(blanks, row)).get(part, part) for part in path.parts) for row in rows}
+        columns = dict(zip(blanks, zip(*rows)))
+        return set(map("".join, zip(*(columns.get(part, [part] * len(rows)) for part in path.parts))))
 
     match ranges:
         case [only] if access.is_write and only.skipped and set(only.blanks) == set(path.blanks):
