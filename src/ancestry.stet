@@ -35,9 +35,9 @@ spec fn Step.is_real(self, survey: Survey) -> Bool {
   output = survey.writes.get(@write) else return false
   input = survey.reads.get(@reading) else return false
   input.script == output.script
-    and overlap.go_together(input.pattern, @name, output.pattern, @made)
+    and overlap.go_together(input.access.pattern, @name, output.access.pattern, @made)
     and not may_be_skipped(input, output)
-    and not input.pattern.has_loose_ending()
+    and not input.access.pattern.has_loose_ending()
     and not patterns.is_only_an_ending(@made)
 }
 
@@ -197,7 +197,7 @@ fn Job.need(self, survey: Survey, reading: Size, edit spared: Spared) -> Need {
     }
   }
 
-  (input, output) = (survey.reads[reading].pattern, survey.writes[@write].pattern)
+  (input, output) = (survey.reads[reading].access.pattern, survey.writes[@write].access.pattern)
   forms = narrowed(input, output, @wanted)
   names = sparing.inputs_of(survey, @spared, output, input, survey.producers[reading])
   Need { reading, forms, spared: spared.agree(:reading(reading), forms, names) }
@@ -205,7 +205,7 @@ fn Job.need(self, survey: Survey, reading: Size, edit spared: Spared) -> Need {
 
 // Whether all that one of its script's patterns leads to in this form is spared.
 fn Job.spares(self, survey: Survey, pattern: Pattern, form: Pattern) -> Bool {
-  overlap.leads_only_to(pattern, form, survey.writes[@write].pattern, @spared)
+  overlap.leads_only_to(pattern, form, survey.writes[@write].access.pattern, @spared)
 }
 
 // Whether the names that are wanted come from found files that a test keeps from one of the reads,
@@ -215,13 +215,13 @@ fn Job.skips(self, survey: Survey, reading: Size) -> Bool {
 
   (input, output) = (survey.reads[reading], survey.writes[@write])
   if input.skips_numbers() and not @wanted.any(form => output.skips(form)) {
-    forms = narrowed(input.pattern, output.pattern, @wanted)
+    forms = narrowed(input.access.pattern, output.access.pattern, @wanted)
     if survey.is_skipped(Need { reading, forms }) { return true }
   }
 
   if input.finders.is_empty() or not @wanted.all(form => form.is_exact()) { return false }
 
-  output.pattern.blanks().any(blank => {
+  output.access.pattern.blanks().any(blank => {
     finders = survey.finding(input.finders, blank)
     not finders.is_empty()
       and survey.finding(output.finders, blank).any(finder => @is_found_by(survey, finder))
@@ -236,19 +236,20 @@ fn Job.skips(self, survey: Survey, reading: Size) -> Bool {
 fn Job.leaves_to_twin(self, survey: Survey, reading: Size) -> Bool {
   (input, output) = (survey.reads[reading], survey.writes[@write])
   finders = survey.finders_by_script[input.script]
-  blanks = input.pattern.blanks().filter(blank => not survey.finding(finders, blank).is_empty())
-  not blanks.any(blank => output.pattern.has(blank))
+  blanks =
+    input.access.pattern.blanks().filter(blank => not survey.finding(finders, blank).is_empty())
+  not blanks.any(blank => output.access.pattern.has(blank))
     and survey.writes_by_script[output.script].any(position => {
       twin = survey.writes[position]
-      twin.line == output.line
-        and twin.pattern.sample() == output.pattern.sample()
-        and blanks.any(blank => twin.pattern.has(blank))
+      twin.access.line == output.access.line
+        and twin.access.pattern.sample() == output.access.pattern.sample()
+        and blanks.any(blank => twin.access.pattern.has(blank))
     })
 }
 
 // The forms of the files in a search's reach that go with the names that are wanted.
 fn Job.reach(self, survey: Survey, finder: Size) -> List<Pattern> {
-  narrowed(survey.finders[finder].search.reach(), survey.writes[@write].pattern, @wanted)
+  narrowed(survey.finders[finder].search.reach(), survey.writes[@write].access.pattern, @wanted)
 }
 
 // The names in those forms that are spared.
@@ -261,7 +262,7 @@ fn Job.spared_in_reach(
 ) -> List<List<Char>> {
   if @spared.is_empty() { return [] }
 
-  (own, output) = (survey.finders[finder], survey.writes[@write].pattern)
+  (own, output) = (survey.finders[finder], survey.writes[@write].access.pattern)
   names = sparing.inputs_of(survey, @spared, output, own.search.reach(), own.producers)
   spared.agree(:finder(finder), forms, names)
 }
@@ -312,7 +313,7 @@ fn jobs_among(survey: Survey, writes: [Size], forms: [Pattern], spared: [List<Ch
     output = survey.writes[write]
     wanted = forms.filter(form => {
       output.may_make(form)
-        and not overlap.leads_only_to(output.pattern, form, output.pattern, spared)
+        and not overlap.leads_only_to(output.access.pattern, form, output.access.pattern, spared)
     })
 
     if wanted.is_empty() { return none }
@@ -348,7 +349,7 @@ fn Planner.make(edit self, survey: Survey, job: Job, is_part: Bool = false) {
 
     if job.skips(survey, reading) { continue }
     need = job.need(survey, reading, edit @spared)
-    is_checked = is_part and need.forms == [survey.reads[reading].pattern]
+    is_checked = is_part and need.forms == [survey.reads[reading].access.pattern]
     if not is_checked and need.forms.any(form => not form.is_exact()) { has_blank_left = true }
     spec before = self
     @supply(survey, need)
@@ -385,7 +386,7 @@ fn Planner.fill_listings(edit self, survey: Survey, job: Job) {
     finder = survey.finders[position]
     writes = finder.fillers.filter(write => {
       not @ignored.has(Feed { write, consumer: :finder(position) })
-        and finder.search.may_notice(survey.writes[write].pattern)
+        and finder.search.may_notice(survey.writes[write].access.pattern)
     })
 
     if writes.is_empty() and finder.originals.names.is_empty() { continue }
@@ -479,7 +480,7 @@ fn Ancestry.settle(edit self, survey: Survey, need: Need, files: [Size], has_job
 
   // A file that looks like a result will have to do, if it's named and nothing is going to make it.
   @originals.extend(survey.files_of(reading, need.forms.filter(form => form.is_exact())))
-  if reading.is_outside { @outside.push(need) } else { @missing.push(need) }
+  if reading.access.is_outside { @outside.push(need) } else { @missing.push(need) }
 }
 
 fn Planner.supply(edit self, survey: Survey, need: Need) {
@@ -539,7 +540,7 @@ fn Planner.made_by(edit self, survey: Survey, jobs: [Job]) -> List<List<Pattern>
   var files = List<List<Pattern>>()
   for job in jobs {
     @check_boreholes(survey, job)
-    output = survey.writes[job.write].pattern
+    output = survey.writes[job.write].access.pattern
     files.push([output])  // Its fixed text may name a borehole.
     for candidates in @boreholes[job] {
       names = names_for(output, candidates).filter(
@@ -562,7 +563,7 @@ fn Planner.check_boreholes(edit self, survey: Survey, job: Job) {
 
   if @boreholes.has(job) { return }
   write = survey.writes[job.write]
-  blanks = write.pattern.blanks()
+  blanks = write.access.pattern.blanks()
 
   var census = Census.new(survey, write.script, also: blanks)
   needs = Map.of(census.reads, reading => (reading, job.need(survey, reading, edit @spared)))
@@ -573,11 +574,15 @@ fn Planner.check_boreholes(edit self, survey: Survey, job: Job) {
 
   counted = census.counted(survey)
 
-  tied = overlap.agreed(job.wanted.flat_map(form => overlap.values(blanks, write.pattern, form)))
+  tied =
+    overlap.agreed(job.wanted.flat_map(form => overlap.values(blanks, write.access.pattern, form)))
   for gap in census.gaps(survey, counted) {
     if job.leaves_to_twin(survey, gap.reading) or survey.is_skipped(gap) { continue }
     forms = overlapping(gap.forms.map(form => form.filled(tied)), needs[gap.reading].forms)
-    if forms.all(form => job.spares(survey, survey.reads[gap.reading].pattern, form)) { continue }
+    if forms.all(form => job.spares(survey, survey.reads[gap.reading].access.pattern, form)) {
+      continue
+    }
+
     @supply(survey, Need { reading: gap.reading, forms })
   }
 
@@ -593,7 +598,7 @@ fn jobs_for_result(survey: Survey, name: List<Char>) -> List<Job> {
 
   var jobs = List<Job>()
   for position, write in survey.writes {
-    if write.pattern.fits(name) and write.sieve.passes(name) {
+    if write.access.pattern.fits(name) and write.sieve.passes(name) {
       jobs.push(Job { write: position, wanted: [Pattern.exact(name)] })
     }
   }

@@ -41,7 +41,7 @@ spec fn is_among(
 
 spec fn pattern_has(survey: Survey, consumer: Consumer, blank: Blank) -> Bool {
   match consumer {
-    :reading(position) => survey.reads.get(position) is some(use) and use.pattern.has(blank)
+    :reading(position) => survey.reads.get(position) is some(use) and use.access.pattern.has(blank)
     :finder(position) =>
       survey.finders.get(position) is some(finder) and finder.search.pattern.has(blank)
   }
@@ -61,7 +61,7 @@ spec fn Census.is_source(self, survey: Survey, consumer: Consumer, blank: Blank)
   match consumer {
     :finder(finder) => @finders.has(finder) and fills_in(survey, finder, blank)
     :reading(reading) => @reads.has(reading)
-      and (survey.reads.get(reading) is some(use) and use.found_blanks.has(blank))
+      and (survey.reads.get(reading) is some(use) and use.access.found_blanks.has(blank))
       and every finder in @finders { not fills_in(survey, finder, blank) }
   }
 }
@@ -113,7 +113,7 @@ proof fn having_its_own(census: Census, survey: Survey, consumer: Consumer, bore
 pub fn Census.new(survey: Survey, script: Size, also: [Blank] = []) -> Census {
   blanks = Set.of(survey.shared_blanks[script] + also).into_list()
   reads = survey.reads_by_script[script].filter(
-    reading => blanks.any(blank => survey.reads[reading].pattern.has(blank))
+    reading => blanks.any(blank => survey.reads[reading].access.pattern.has(blank))
   )
   finders = survey.finders_by_script[script].filter(finder => {
     search = survey.finders[finder].search
@@ -148,8 +148,8 @@ fn Census.note(
 ) {
   pattern = consumer.pattern(survey)
   fuller = (@reads.map(other => survey.reads[other]) + outputs).filter(
-    other => other.pattern.fixed_size() > pattern.fixed_size()
-      and overlap.is_possible(other.pattern, pattern)
+    other => other.access.pattern.fixed_size() > pattern.fixed_size()
+      and overlap.is_possible(other.access.pattern, pattern)
   )
 
   var found = Set<Candidates>()
@@ -159,10 +159,10 @@ fn Census.note(
     // If a script reads {hole}.csv and {hole}_depth.csv, then BH1_depth.csv is BH1's, and there's
     // no borehole called BH1_depth.
     for other in fuller {
-      shared = @blanks.filter(blank => pattern.has(blank) and other.pattern.has(blank))
+      shared = @blanks.filter(blank => pattern.has(blank) and other.access.pattern.has(blank))
       owners = names
         .filter(name => not other.is_barred_from(name))
-        .flat_map(name => overlap.values(shared, other.pattern, name))
+        .flat_map(name => overlap.values(shared, other.access.pattern, name))
       if not owners.is_empty() { candidates.retain(each => owners.has(only(each, shared))) }
     }
 
@@ -182,7 +182,7 @@ fn Census.sources(self, survey: Survey, blank: Blank) -> List<Consumer> {
   finders = finding(survey, @finders, blank)
   if not finders.is_empty() { return finders }
   @reads
-    .filter(reading => survey.reads[reading].found_blanks.has(blank))
+    .filter(reading => survey.reads[reading].access.found_blanks.has(blank))
     .map(reading => Consumer.reading(reading))
 }
 
@@ -196,8 +196,8 @@ fn Census.deciders(self, survey: Survey, blank: Blank) -> List<Consumer> {
   sources = @sources(survey, blank)
   if not sources.is_empty() { return sources }
 
-  sharing = @reads.filter(reading => survey.reads[reading].pattern.has(blank))
-  inner = sharing.filter(reading => not survey.reads[reading].found_blanks.is_empty())
+  sharing = @reads.filter(reading => survey.reads[reading].access.pattern.has(blank))
+  inner = sharing.filter(reading => not survey.reads[reading].access.found_blanks.is_empty())
   unopened = @finders.filter(finder => survey.finders[finder].search.pattern.has(blank))
   reads = if inner.is_empty() { sharing } else { inner }
   reads.map(reading => Consumer.reading(reading)) + unopened.map(finder => Consumer.finder(finder))
@@ -321,7 +321,7 @@ fn joined(blanks: [Blank], a: Borehole, b: Borehole) -> Borehole {
 
 // If a read has blanks from separate searches, it needs a file for each combination of their names.
 fn Census.combinations(self, survey: Survey, reading: Size) -> List<Borehole> {
-  own = @blanks.filter(blank => survey.reads[reading].pattern.has(blank))
+  own = @blanks.filter(blank => survey.reads[reading].access.pattern.has(blank))
   var groups = Map<List<Blank>, List<Consumer>>()
   for blank in own {
     for consumer in @sources(survey, blank) {
@@ -420,8 +420,8 @@ pub fn Census.reaching(
 // Whether the needs have the read's file for the borehole, unless that fills in none of its blanks.
 pub spec fn ask_for(needs: [Need], survey: Survey, reading: Size, borehole: Borehole) -> Bool {
   use = survey.reads.get(reading) else return false
-  if use.pattern.filled(borehole) returns name {
-    name == use.pattern or needs.has(Need { reading, forms: [name] })
+  if use.access.pattern.filled(borehole) returns name {
+    name == use.access.pattern or needs.has(Need { reading, forms: [name] })
   }
 }
 
@@ -469,7 +469,7 @@ fn Census.gaps_of(edit self, survey: Survey, reading: Size, boreholes: [Candidat
 
   // If several scripts may write a file, each of them needs its inputs for it.
   has_rivals = survey.producers[reading].size > 1
-  pattern = survey.reads[reading].pattern
+  pattern = survey.reads[reading].access.pattern
 
   var gaps = Set<Need>()
   for at, candidates in boreholes {

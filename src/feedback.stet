@@ -23,7 +23,7 @@ fn may_be_accident(survey: Survey, feed: Feed) -> Bool {
   match feed.consumer {
     :reading(position) => {
       reading = survey.reads[position]
-      survey.writes[feed.write].pattern.fixed_size() > reading.pattern.fixed_size()
+      survey.writes[feed.write].access.pattern.fixed_size() > reading.access.pattern.fixed_size()
         and reading.files.any(file => survey.is_original(file, reading))
     }
     :finder(position) =>

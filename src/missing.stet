@@ -19,7 +19,8 @@ fn census_of(survey: Survey, script: Size) -> Census {
 
   for position in copy census.reads {
     reading = survey.reads[position]
-    links: List<List<Pattern>> = survey.links_opened(reading, [reading.pattern]).map(name => [name])
+    links: List<List<Pattern>> =
+      survey.links_opened(reading, [reading.access.pattern]).map(name => [name])
     census.add(
       survey,
       position,
@@ -36,8 +37,8 @@ spec fn have_losses(needs: [Need], survey: Survey, census: Census) -> Bool {
   every reading, use in survey.reads {
     every borehole: Borehole {
       if census.lacks(survey, reading, borehole)
-          and use.pattern.filled(borehole) returns name
-          and name != use.pattern {
+          and use.access.pattern.filled(borehole) returns name
+          and name != use.access.pattern {
         need = Need { reading, forms: [name] }
         if survey.is_missing(need) returns true and survey.is_skipped(need) returns false {
           needs.has(need)
@@ -59,8 +60,8 @@ fn losses(survey: Survey, take census: Census) -> List<Need> {
 pub fn in_folder(survey: Survey) -> List<Need> {
   // A read with no file at all is listed.
   claim every reading, use in survey.reads {
-    if survey.is_missing(Need { reading, forms: [use.pattern] }) {
-      result.has(Need { reading, forms: [use.pattern] })
+    if survey.is_missing(Need { reading, forms: [use.access.pattern] }) {
+      result.has(Need { reading, forms: [use.access.pattern] })
     }
   }
 
@@ -75,12 +76,12 @@ pub fn in_folder(survey: Survey) -> List<Need> {
   var needs = List<Need>()
   for position, reading in survey.reads {
     invariant every done, use in survey.reads[..position] {
-      if survey.is_missing(Need { reading: done, forms: [use.pattern] }) {
-        needs.has(Need { reading: done, forms: [use.pattern] })
+      if survey.is_missing(Need { reading: done, forms: [use.access.pattern] }) {
+        needs.has(Need { reading: done, forms: [use.access.pattern] })
       }
     }
 
-    whole = Need { reading: position, forms: [reading.pattern] }
+    whole = Need { reading: position, forms: [reading.access.pattern] }
     if survey.is_missing(whole) { needs.push(whole) }
     needs.append(survey.lost_originals(whole))
     needs.append(survey.link_needs(whole).filter(need => survey.is_missing(need)))
@@ -161,7 +162,7 @@ pub spec fn tell_of(survey: Survey, listed: [Need], needs: [Need]) -> Bool {
 
 spec fn is_bare(survey: Survey, reading: Size) -> Bool {
   survey.reads.get(reading) is some(use)
-    and survey.lacks_original(Need { reading, forms: [use.pattern] })
+    and survey.lacks_original(Need { reading, forms: [use.access.pattern] })
 }
 
 // Puts each read's needs together, with nothing said twice. A read that has no file at all is left
@@ -202,7 +203,7 @@ fn lines_for(survey: Survey, reading: Size, lacking: [Need]) -> List<Need> {
     }
   }
 
-  whole = Need { reading, forms: [survey.reads[reading].pattern] }
+  whole = Need { reading, forms: [survey.reads[reading].access.pattern] }
   has_no_file = survey.is_missing(whole) and survey.link_needs(whole).is_empty()
   without_repeats(lacking.filter(need => need.reading == reading), keeps_vaguer: has_no_file)
 }

@@ -43,7 +43,7 @@ fn Forecast.files_before(
   if not @makers.has(key) {
     var makers = List<Size>()
     for position, other in survey.writes {
-      if overlap.is_possible(other.pattern, pattern)
+      if overlap.is_possible(other.access.pattern, pattern)
           and @comes_before(other, survey.writes[write]) {
         makers.push(position)
       }
@@ -66,7 +66,7 @@ fn Forecast.files_before(
 // The forms that one of its script's patterns may have in this turn, if the write has this one.
 fn Turn.forms_of(self, pattern: Pattern, write: Use, form: Pattern) -> List<Pattern> {
   open = pattern.filled(@values)
-  overlap.narrow(open, write.pattern.filled(@values), form) else [open]
+  overlap.narrow(open, write.access.pattern.filled(@values), form) else [open]
 }
 
 // The same turn, for each way in which the pattern may have a name that's found.
@@ -100,7 +100,7 @@ fn Forecast.searched(
 // The turns in which a script comes to a write, and may give it a name in this form.
 fn Forecast.turns(edit self, survey: Survey, write: Size, form: Pattern) -> List<Turn> {
   use = survey.writes[write]
-  access = survey.access_of(use)
+  access = use.access
 
   var turns: List<Turn> = [Turn {}]
   for range in use.ranges {
@@ -136,7 +136,7 @@ fn Forecast.made_by(edit self, survey: Survey, write: Size, form: Pattern) -> Li
   if asked.size == max_forms { return [Foreseen { name: form, is_obscure: true }] }
   asked[form] = []  // A circle adds nothing.
 
-  access = survey.access_of(survey.writes[write])
+  access = survey.writes[write].access
   var files = Set<Foreseen>()
   for turn in @turns(survey, write, form) {
     name = access.pattern.filled(turn.values)
@@ -158,7 +158,7 @@ pub fn find(survey: Survey, steps: List<Size>?) -> List<Overwrite> {
       continue
     }
 
-    line = survey.access_of(write).changes_on else continue
+    line = write.access.changes_on else continue
     for name in write.sieve.barred.map(each => Pattern.exact(each)) {
       file = survey.listing.matching(name).first() else continue
       forecast.made.clear()

@@ -66,17 +66,17 @@ fn add_overwrites(edit report: Report, survey: Survey, threats: [Overwrite]) {
   )
 }
 
-fn place(survey: Survey, use: Use) -> Text { "{survey.scripts[use.script].name}:{use.line}" }
+fn place(survey: Survey, use: Use) -> Text { "{survey.scripts[use.script].name}:{use.access.line}" }
 
 // The pattern, and how many of the folder's files it matches.
 fn with_count(use: Use) -> Text {
-  count = if use.is_outside {
+  count = if use.access.is_outside {
     "outside the folder"
   } else {
     use.files.size.with_noun("file", "files")
   }
 
-  "{use.pattern.text()} (line {use.line}, {count})"
+  "{use.access.pattern.text()} (line {use.access.line}, {count})"
 }
 
 fn read_line(survey: Survey, position: Size) -> Text {
@@ -104,12 +104,12 @@ fn conflict_line(survey: Survey, conflict: Conflict) -> Text {
 
   (first, second) = (survey.writes[conflict.first], survey.writes[conflict.second])
   pair = "{place(survey, first)} and {place(survey, second)}"
-  if first.pattern.is_exact() and first.pattern == second.pattern {
-    return "{pair} both write {first.pattern.text()}"
+  if first.access.pattern.is_exact() and first.access.pattern == second.access.pattern {
+    return "{pair} both write {first.access.pattern.text()}"
   }
 
   name = survey.example(conflict) else "the same file"
-  "{pair} may both write {name}, as {first.pattern.text()} and {second.pattern.text()}"
+  "{pair} may both write {name}, as {first.access.pattern.text()} and {second.access.pattern.text()}"
 }
 
 fn add_conflicts(edit report: Report, survey: Survey, conflicts: [Conflict]) {
@@ -133,7 +133,7 @@ pub fn check(survey: Survey) -> Report {
   claim flags_overwrites(result, survey, overwrites.find(survey, none))
   claim flags_doubts(result, survey.scripts)
 
-  absent = survey.writes.filter(write => write.files.is_empty() and not write.is_outside)
+  absent = survey.writes.filter(write => write.files.is_empty() and not write.access.is_outside)
 
   listed = to_list(survey, missing.in_folder(survey), missing.unfound_in_folder(survey))
   threats = overwrites.find(survey, none)
@@ -146,7 +146,7 @@ pub fn check(survey: Survey) -> Report {
   if not report.has_problems() { report.add_remark("No problems were found.") }
   report.add_section(
     "Outputs that aren't there",
-    absent.map(write => "{write.pattern.text()}, which {place(survey, write)} writes"),
+    absent.map(write => "{write.access.pattern.text()}, which {place(survey, write)} writes"),
   )
   report.add_section("Files that no script uses", survey.unclaimed())
   add_optional(edit report, survey, listed)
@@ -181,10 +181,10 @@ data Listed { required: List<Need>, optional: List<Need>, unfound: List<Unfound>
 spec fn Listed.tells_of(self, survey: Survey, needs: [Need]) -> Bool {
   missing.tell_of(survey, @required + @optional, needs)
     and (every need in @required {
-      survey.reads.get(need.reading) is some(use) and not use.is_optional
+      survey.reads.get(need.reading) is some(use) and not use.access.is_optional
     })
     and every need in @optional {
-      survey.reads.get(need.reading) is some(use) and use.is_optional
+      survey.reads.get(need.reading) is some(use) and use.access.is_optional
     }
 }
 
@@ -193,8 +193,8 @@ fn to_list(survey: Survey, needs: [Need], unfound: [Unfound]) -> Listed {
 
   all = missing.by_read(survey, needs, need => names_of(need))
   Listed {
-    required: all.filter(need => not survey.reads[need.reading].is_optional),
-    optional: all.filter(need => survey.reads[need.reading].is_optional),
+    required: all.filter(need => not survey.reads[need.reading].access.is_optional),
+    optional: all.filter(need => survey.reads[need.reading].access.is_optional),
     unfound: missing.still_untold(survey, unfound, all),
   }
 }
@@ -244,7 +244,7 @@ fn feed_line(survey: Survey, feed: Feed) -> Text {
     :finder(_) => "{survey.scripts[feed.consumer.script(survey)].name} looks for"
   }
 
-  written = "{place(survey, write)} writes {write.pattern.text()}"
+  written = "{place(survey, write)} writes {write.access.pattern.text()}"
   "{written}, and {consumer} {feed.consumer.pattern(survey).text()}"
 }
 

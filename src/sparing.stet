@@ -17,7 +17,7 @@ fn names_in(survey: Survey, form: Pattern, writes: [Size]) -> List<List<Char>> {
   if form.exact_name() is some(name) { return [name] }
 
   made = writes.flat_map(write => {
-    output = survey.writes[write].pattern
+    output = survey.writes[write].access.pattern
     overlap.narrow(output, output, form) else []
   })
 

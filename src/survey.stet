@@ -9,21 +9,15 @@ import ./scripts { Script }
 import ./searches { Search }
 import ./sieve { Sieve }
 
-// A read or a write. `turn` is its position among its script's accesses.
+// One of a script's accesses, with what the folder and the facts add to it.
 pub data Use {
   script: Size,
-  turn: Size,
-  line: Size,
-  pattern: Pattern,
-  is_outside: Bool,
-  found_blanks: List<Blank>,  // as in Access
-  loops: List<Int>,           // likewise
-  appends: Bool,              // likewise
-  is_optional: Bool,          // likewise
-  ranges: List<RangeIndex>,   // those that its blanks come from
-  sieve: Sieve,               // the tests that its name has passed
-  finders: List<Size>,        // the searches that its blanks come from
-  files: List<Size>,
+  turn: Size,  // its position among its script's accesses
+  access: Access,
+  sieve: Sieve,  // the access's, but a write's also bars the stated originals
+  ranges: List<RangeIndex>,
+  finders: List<Size>,  // one for each of its unopened searches
+  files: List<Size>,    // those that fit it and get through its sieve
 }
 
 // A script's search, with the files in its reach and the other scripts' writes that may add to
@@ -116,7 +110,7 @@ pub type Survey {
   }
 
   // **No script makes a stated original.**
-  claim every write in @writes { bars_all(write.pattern, write.sieve, @stated) }
+  claim every write in @writes { bars_all(write.access.pattern, write.sieve, @stated) }
 
   // Each file has just the writes that match it.
   claim are_writers(@writers, @writes, @listing)
@@ -134,43 +128,47 @@ pub fn Consumer.script(self, survey: Survey) -> Size {
 
 pub fn Consumer.pattern(self, survey: Survey) -> read Pattern {
   match self {
-    :reading(position) => survey.reads[position].pattern
+    :reading(position) => survey.reads[position].access.pattern
     :finder(position) => survey.finders[position].search.pattern
   }
 }
 
-fn Use.is_of_found_names(self) -> Bool { not @found_blanks.is_empty() or not @finders.is_empty() }
-
 // Whether it would only have a name in this form for a number that it skips.
-pub fn Use.skips(self, form: Pattern) -> Bool { @ranges.any(range => range.skips(@pattern, form)) }
+pub fn Use.skips(self, form: Pattern) -> Bool {
+  @ranges.any(range => range.skips(@access.pattern, form))
+}
 
 pub fn Use.skips_numbers(self) -> Bool { @ranges.any(range => range.skips_any()) }
 
 // Whether the file that's used may have this name.
 pub spec fn Use.admits(self, name: [Char]) -> Bool {
-  @pattern.has_name(name) and @sieve.lets_through(name)
+  @access.pattern.has_name(name) and @sieve.lets_through(name)
 }
 
 // Whether it may have one of a pattern's names.
 pub fn Use.may_be(self, form: Pattern) -> Bool {
   claim every name: List<Char> {
-    if @admits(name) and form.has_name(name) and not overlap.is_left_out(@pattern, form, name) {
+    if @admits(name)
+        and form.has_name(name)
+        and not overlap.is_left_out(@access.pattern, form, name) {
       result
     }
   }
 
-  overlap.is_possible(@pattern, form) and @sieve.may_pass(form)
+  overlap.is_possible(@access.pattern, form) and @sieve.may_pass(form)
 }
 
 // Whether the only names that a write shares with a pattern are stated originals.
 pub fn Use.is_barred_from(self, form: Pattern) -> Bool {
-  overlap.leads_only_to(@pattern, form, @pattern, @sieve.barred)
+  overlap.leads_only_to(@access.pattern, form, @access.pattern, @sieve.barred)
 }
 
 // Whether a write may make a file with one of a pattern's names.
 pub fn Use.may_make(self, form: Pattern) -> Bool {
   claim every name: List<Char> {
-    if @admits(name) and form.has_name(name) and not overlap.is_left_out(@pattern, form, name) {
+    if @admits(name)
+        and form.has_name(name)
+        and not overlap.is_left_out(@access.pattern, form, name) {
       result
     }
   }
@@ -181,7 +179,9 @@ pub fn Use.may_make(self, form: Pattern) -> Bool {
 // Whether they're in different scripts, and one name will do for both.
 pub spec fn share_a_file(a: Use, b: Use) -> Bool {
   a.script != b.script and any name: List<Char> {
-    a.admits(name) and b.admits(name) and not overlap.is_left_out(a.pattern, b.pattern, name)
+    a.admits(name)
+      and b.admits(name)
+      and not overlap.is_left_out(a.access.pattern, b.access.pattern, name)
   }
 }
 
@@ -190,14 +190,14 @@ pub fn may_meet(a: Use, b: Use) -> Bool {
   // **No shared file is missed.** The claims on order and conflicts rest on this.
   claim if share_a_file(a, b) { result }
 
-  a.script != b.script and a.may_be(b.pattern) and b.sieve.may_pass(a.pattern)
+  a.script != b.script and a.may_be(b.access.pattern) and b.sieve.may_pass(a.access.pattern)
 }
 
 // Whether a write may be among the files that another script's search goes by.
 fn may_reach(write: Use, script: Size, search: Search) -> Bool {
   write.script != script
     and write.may_be(search.reach())
-    and (search.finds is :folders or search.sieve.may_pass(write.pattern))
+    and (search.finds is :folders or search.sieve.may_pass(write.access.pattern))
 }
 
 // Whether it may also give that search a name that it wouldn't have found anyway. It doesn't if it
@@ -210,13 +210,14 @@ fn may_fill(all: [Script], write: Use, script: Size, search: Search) -> Bool {
         and (search.finds is :folders or search.sieve.lets_through(name))
         and not patterns.is_only_an_ending(name) {
       result or any seen in all[write.script].seen_before(write.turn) {
-        search.may_be_there(write.pattern, seen)
+        search.may_be_there(write.access.pattern, seen)
       }
     }
   }
 
   may_reach(write, script, search)
-    and all[write.script].seen_before(write.turn).all(seen => search.may_gain(write.pattern, seen))
+    and all[write.script].seen_before(write.turn)
+      .all(seen => search.may_gain(write.access.pattern, seen))
 }
 
 fn find_conflicts(writes: [Use]) -> List<Conflict> {
@@ -296,9 +297,7 @@ fn sieve_for(access: Access, stated: Listing) -> Sieve {
 
 spec fn is_among(access: Access, script: Int, uses: [Use], stated: Listing) -> Bool {
   any use in uses {
-    use.script == script
-      and use.pattern == access.pattern
-      and is_sieve_of(use.sieve, access, stated)
+    use.script == script and use.access == access and is_sieve_of(use.sieve, access, stated)
   }
 }
 
@@ -320,7 +319,8 @@ fn collect_uses(
 ) -> List<Use> {
   claim every use in result { has_its_files(use, listing) }
   claim are_all_among(all, direction, result, stated)
-  claim direction is :reads or every use in result { bars_all(use.pattern, use.sieve, stated) }
+  claim direction is :reads
+    or every use in result { bars_all(use.access.pattern, use.sieve, stated) }
 
   var found = List<Use>()
   for script, each in all {
@@ -332,13 +332,7 @@ fn collect_uses(
       found.push(Use {
         script,
         turn,
-        line: access.line,
-        pattern: access.pattern,
-        is_outside: access.is_outside,
-        found_blanks: access.found_blanks,
-        loops: access.loops,
-        appends: access.appends,
-        is_optional: access.is_optional,
+        access,
         ranges: access.ranges.map(range => RangeIndex.new(range)),
         finders: unopened.map(
           search => searches.position((script, :search(search)))
@@ -385,7 +379,7 @@ fn Finder.new(
     if write.script == script
         and search.finds is :files
         and write.may_be(reach)
-        and not search.own_blanks.any(blank => write.pattern.has(blank)) {
+        and not search.own_blanks.any(blank => write.access.pattern.has(blank)) {
       files = files.difference(Set.of(write.files))
     }
   }
@@ -412,7 +406,7 @@ fn by_script(script_count: Size, owners: [Size]) -> List<List<Size>> {
 
 spec fn has_its_files(use: Use, listing: Listing) -> Bool {
   every file: Size {
-    use.files.has(file) == listing.offers(file, use.pattern, use.sieve)
+    use.files.has(file) == listing.offers(file, use.access.pattern, use.sieve)
   }
 }
 
@@ -421,7 +415,7 @@ spec fn are_writers(writers: [List<Size>], writes: [Use], listing: Listing) -> B
     every write: Size {
       own.has(write)
         == (write < writes.size
-          and listing.offers(file, writes[write].pattern, writes[write].sieve))
+          and listing.offers(file, writes[write].access.pattern, writes[write].sieve))
     }
   }
 }
@@ -492,7 +486,7 @@ pub fn Survey.new(
     shared_blanks: List.filled_by(
       all.size,
       script => find_shared_blanks(
-        reads_by_script[script].map(position => reads[position].pattern)
+        reads_by_script[script].map(position => reads[position].access.pattern)
           + finders_by_script[script]
             .filter(position => finders[position].search.gives_boreholes())
             .map(position => finders[position].search.pattern)
@@ -555,11 +549,16 @@ fn feeds_into(writes: [List<Size>], consumer_at: fn(Size) -> Consumer) -> List<F
 // name, such as {hole}_raw.csv, or by a different one with no new blank, such as {hole}.csv.
 fn may_read_back(write: Use, reading: Use) -> Bool {
   if write.turn > reading.turn { return false }
-  if write.pattern == reading.pattern or not reading.loops.starts_with(write.loops) { return true }
-  if write.pattern.ending() is not none { return true }  // The read may just spell out the ending.
+  if write.access.pattern == reading.access.pattern
+      or not reading.access.loops.starts_with(write.access.loops) {
+    return true
+  }
 
-  write.pattern.fixed_size() >= reading.pattern.fixed_size()
-    and not reading.pattern.has_only_blanks_of(write.pattern)
+  // The read may just spell out the ending.
+  if write.access.pattern.ending() is not none { return true }
+
+  write.access.pattern.fixed_size() >= reading.access.pattern.fixed_size()
+    and not reading.access.pattern.has_only_blanks_of(write.access.pattern)
 }
 
 // Whether a file is taken to be what a script made of one of its inputs, in an earlier run.
@@ -568,16 +567,16 @@ fn may_read_back(write: Use, reading: Use) -> Bool {
 // But many a borehole's own name fits {hole}_{run}.csv, so BH_01.csv is only such a result if
 // there's a BH.csv.
 fn Survey.is_past_result(self, file: Size, write: Use, reading: Use) -> Bool {
-  if write.pattern.fixed_size() <= reading.pattern.fixed_size() { return false }
-  if write.pattern.has_only_blanks_of(reading.pattern) { return true }
-  if not write.pattern.blanks().any(blank => reading.pattern.has(blank)) { return true }
+  if write.access.pattern.fixed_size() <= reading.access.pattern.fixed_size() { return false }
+  if write.access.pattern.has_only_blanks_of(reading.access.pattern) { return true }
+  if not write.access.pattern.blanks().any(blank => reading.access.pattern.has(blank)) {
+    return true
+  }
 
   name = Pattern.exact(@listing.names[file].char_list())
-  sources = overlap.narrow(reading.pattern, write.pattern, name) else return true
+  sources = overlap.narrow(reading.access.pattern, write.access.pattern, name) else return true
   sources.any(source => @listing.matching(source).any(other => other != file))
 }
-
-pub fn Survey.access_of(self, use: Use) -> read Access { @scripts[use.script].accesses[use.turn] }
 
 pub fn Survey.is_skipped(self, need: Need) -> Bool {
   not need.forms.is_empty() and need.forms.all(form => @reads[need.reading].skips(form))
@@ -588,8 +587,8 @@ fn Survey.passes_over(self, use: Use, file: Size) -> Bool {
   name = Pattern.exact(@listing.names[file].char_list())
   if use.skips(name) { return true }
 
-  @access_of(use).search_groups().any(group => group.all(source => source.kinds().all(search => {
-    forms = overlap.narrow(search.reach(), use.pattern, name) else return false
+  use.access.search_groups().any(group => group.all(source => source.kinds().all(search => {
+    forms = overlap.narrow(search.reach(), use.access.pattern, name) else return false
     forms.all(form => {
       not search.finds_any(@listing, @listing.matching(form))
         and not @writes.any(write => write.may_make(form) and search.may_notice(form))
@@ -600,29 +599,29 @@ fn Survey.passes_over(self, use: Use, file: Size) -> Bool {
 // Whether a script's own write makes a file that it reads, in this run or an earlier one. To append
 // to a file isn't to make it, and nor is a write that the script may not have come to.
 fn Survey.is_own_result(self, file: Size, write: Use, reading: Use) -> Bool {
-  if write.appends or not may_read_back(write, reading) {
+  if write.access.appends or not may_read_back(write, reading) {
     return @is_past_result(file, write, reading)
   }
 
-  not @access_of(reading).unsure_writes.has(write.turn)
+  not reading.access.unsure_writes.has(write.turn)
     and (not @passes_over(write, file) or @passes_over(reading, file))
 }
 
 // Whether a script opens an output such as data/{name}.csv, and then reads the files that it finds
 // there. Unless a read shares that blank, nothing says that the script made them.
 fn Survey.merges(self, write: Use, reading: Use) -> Bool {
-  if write.turn > reading.turn or not reading.is_of_found_names() { return false }
+  if write.turn > reading.turn or not reading.access.is_of_found_names() { return false }
 
-  own = write.pattern.blanks().filter(blank => not reading.pattern.has(blank))
+  own = write.access.pattern.blanks().filter(blank => not reading.access.pattern.has(blank))
   not own.is_empty()
     and @reads_by_script[write.script].all(
-      other => not own.any(blank => @reads[other].pattern.has(blank))
+      other => not own.any(blank => @reads[other].access.pattern.has(blank))
     )
 }
 
 // Whether what a read finds is an input, even if it looks like a result of the script's own write.
 fn Survey.takes_in(self, write: Use, reading: Use) -> Bool {
-  (write.appends and reading.is_of_found_names()) or @merges(write, reading)
+  (write.access.appends and reading.access.is_of_found_names()) or @merges(write, reading)
 }
 
 // Whether a merge has emptied the file before any read, if it's the one that the merge writes.
@@ -630,7 +629,9 @@ pub fn Survey.is_merged_into(self, file: Size) -> Bool {
   @writers[file].any(position => {
     write = @writes[position]
     reads = @reads_by_script[write.script].filter(reading => @reads[reading].files.has(file))
-    not write.appends and not reads.is_empty() and reads.all(each => @merges(write, @reads[each]))
+    not write.access.appends
+      and not reads.is_empty()
+      and reads.all(each => @merges(write, @reads[each]))
   })
 }
 
@@ -643,7 +644,9 @@ spec fn Survey.only_changes(self, file: Size, write: Use, reading: Use) -> Bool 
 
 pub spec fn Survey.is_unmade(self, file: Size, reading: Use) -> Bool {
   every write in @writes {
-    if @listing.offers(file, write.pattern, write.sieve) { @only_changes(file, write, reading) }
+    if @listing.offers(file, write.access.pattern, write.sieve) {
+      @only_changes(file, write, reading)
+    }
   }
 }
 
@@ -693,14 +696,14 @@ pub fn Survey.originals_for(self, need: Need) -> List<Size> {
 // Whether a read would open the file if it was there. It wouldn't if all its blanks come from
 // ranges, or from searches for other names. Those say which files it needs.
 pub fn Survey.would_open(self, reading: Use, name: [Char]) -> Bool {
-  reading.pattern.blanks().any(blank => {
+  reading.access.pattern.blanks().any(blank => {
     finders = @finding(@finders_by_script[reading.script], blank).map(each => @finders[each].search)
     openers = @reads_by_script[reading.script]
       .map(each => @reads[each])
-      .filter(other => other.found_blanks.has(blank))
+      .filter(other => other.access.found_blanks.has(blank))
     (finders.is_empty() and openers.is_empty())
       or finders.any(search => search.reach().fits(name))
-      or openers.any(other => other.pattern.fits(name))
+      or openers.any(other => other.access.pattern.fits(name))
   })
 }
 
@@ -724,8 +727,8 @@ pub fn Survey.links_opened(self, reading: Use, forms: [Pattern]) -> List<Pattern
   if @broken.all.names.is_empty() { return [] }
 
   // A search of an unknown folder is known only by its read.
-  sources = @access_of(reading).searches
-  found = if sources.is_empty() and not reading.found_blanks.is_empty() {
+  sources = reading.access.searches
+  found = if sources.is_empty() and not reading.access.found_blanks.is_empty() {
     forms.flat_map(form => @broken.all.named(@broken.all.matching(form))).flat_map(names => names)
   } else {
     @broken.found_by(sources, forms)
@@ -792,10 +795,10 @@ pub fn Survey.supplies_itself(self, reading: Use, forms: [Pattern]) -> Bool {
     write = @writes[position]
     if not @links_opened(reading, forms).is_empty() and @merges(write, reading) { return false }
 
-    is_fallback = write.pattern == reading.pattern and @access_of(reading).has_fallback
+    is_fallback = write.access.pattern == reading.access.pattern and reading.access.has_fallback
     if is_fallback or may_read_back(write, reading) {
       forms.any(form => {
-        overlap.is_possible(write.pattern, form)
+        overlap.is_possible(write.access.pattern, form)
           and not write.is_barred_from(form)
           and not write.skips(form)
       })
@@ -809,12 +812,12 @@ pub fn Survey.supplies_itself(self, reading: Use, forms: [Pattern]) -> Bool {
 
 // As when each turn through a range reads state/{n}, and then writes state/{n + 1}.
 fn Survey.is_from_earlier_turn(self, write: Use, reading: Use, form: Pattern) -> Bool {
-  if write.pattern == reading.pattern { return false }
+  if write.access.pattern == reading.access.pattern { return false }
 
   @finders_by_script[write.script].any(position => {
     @finders[position].range is some(range)
-      and range.first_turn(write.pattern, form) is some(written)
-      and range.first_turn(reading.pattern, form) is some(wanted)
+      and range.first_turn(write.access.pattern, form) is some(written)
+      and range.first_turn(reading.access.pattern, form) is some(wanted)
       and written < wanted
   })
 }
@@ -833,7 +836,7 @@ pub spec fn Survey.lacks_original(self, need: Need) -> Bool {
 // Whether a need's file may be outside the folder, or be written before it's read.
 pub fn Survey.may_be_supplied(self, need: Need) -> Bool {
   reading = @reads[need.reading]
-  reading.is_outside
+  reading.access.is_outside
     or @producers[need.reading].any(write => need.forms.any(form => @writes[write].may_make(form)))
     or @supplies_itself(reading, need.forms)
     or @broken.has_awaited(need.forms)
@@ -868,6 +871,6 @@ pub fn Survey.example(self, conflict: Conflict) -> Text? {
 
   if files.min() is some(file) { return @listing.names[file] }
 
-  :example(name) = overlap.between(first.pattern, second.pattern) else return none
+  :example(name) = overlap.between(first.access.pattern, second.access.pattern) else return none
   name
 }
