@@ -5,7 +5,8 @@ import ./census { Candidates, Census, names_for }
 import ./overlap
 import ./patterns { Pattern }
 import ./sparing { Spared }
-import ./survey { Feed, Need, Survey, Unfound, Use, share_a_file }
+import ./survey { Feed, Need, Survey, Unfound }
+import ./uses { Use }
 
 // With more forms than this, a read is taken whole, which can only add to what's needed.
 const max_forms = 64

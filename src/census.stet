@@ -3,7 +3,8 @@
 // A borehole here is whatever the script's blanks stand for, so it may as well be a site or a run.
 import ./overlap
 import ./patterns { Blank, Pattern, Value }
-import ./survey { Consumer, Need, Survey, Use }
+import ./survey { Consumer, Need, Survey }
+import ./uses { Use }
 
 // The texts of some of a script's blanks, in the order of the census's `blanks`.
 pub type Borehole = List<Value>

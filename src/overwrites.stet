@@ -3,7 +3,8 @@
 import ./overlap
 import ./patterns { Pattern, Value }
 import ./searches { Search }
-import ./survey { Survey, Use }
+import ./survey { Survey }
+import ./uses { Use }
 
 // It isn't sure if the write's boreholes can't be worked out.
 pub data Overwrite { file: Size, script: Size, line: Size, is_sure: Bool }

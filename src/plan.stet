@@ -2,7 +2,8 @@
 import ./ancestry { Ancestry }
 import ./order { Link, Ordering }
 import ./overwrites { Overwrite }
-import ./survey { Conflict, Feed, Survey, may_meet }
+import ./survey { Conflict, Feed, Survey }
+import ./uses { may_meet }
 
 pub data Plan {
   wanted: Text,

@@ -6,7 +6,8 @@ import ./order { Link }
 import ./overwrites { Overwrite }
 import ./plan { Plan }
 import ./scripts { Doubt, Script }
-import ./survey { Conflict, Feed, Need, Survey, Unfound, Use, may_meet }
+import ./survey { Conflict, Feed, Need, Survey, Unfound }
+import ./uses { Use, may_meet }
 
 fn doubt_line(script: Script, doubt: Doubt) -> Text {
   if doubt.line is some(line) {

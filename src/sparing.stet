@@ -2,7 +2,8 @@
 // If por/BH3.csv is one, then clean/BH3.csv isn't needed for it, and nor is raw/BH3.las for that.
 import ./overlap
 import ./patterns { Pattern, base_of }
-import ./survey { Consumer, Survey, Use }
+import ./survey { Consumer, Survey }
+import ./uses { Use }
 
 // The names in the wanted forms that a write needn't make, given those that its consumer spares.
 pub fn outputs_of(write: Use, wanted: [Pattern], spared: [List<Char>]) -> List<List<Char>> {

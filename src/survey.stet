@@ -1,39 +1,11 @@
 // Matches each script's reads to the other scripts' writes, and both to the files that are there.
-import ./accesses { Access, Direction }
+import ./finders { Finder, Sought, may_fill }
 import ./links { BrokenLinks }
 import ./listing { Listing }
 import ./overlap
 import ./patterns { Blank, Pattern }
-import ./ranges { Range, RangeIndex }
 import ./scripts { Script }
-import ./searches { Search }
-import ./sieve { Sieve }
-
-// One of a script's accesses, with what the folder and the facts add to it.
-pub data Use {
-  script: Size,
-  turn: Size,  // its position among its script's accesses
-  access: Access,
-  sieve: Sieve,  // the access's, but a write's also bars the stated originals
-  ranges: List<RangeIndex>,
-  finders: List<Size>,  // one for each of its unopened searches
-  files: List<Size>,    // those that fit it and get through its sieve
-}
-
-// A script's search, with the files in its reach and the other scripts' writes that may add to
-// them.
-pub data Finder {
-  script: Size,
-  search: Search,
-  files: Set<Size>,
-  range: RangeIndex?,  // if it's a range, whose rows it finds in place of files
-  originals: Listing,  // the stated originals that it finds, or would if they were there
-  producers: List<Size>,
-  fillers: List<Size>,  // those of the producers that may give it a new name to find
-}
-
-// What a script takes names from.
-type Sought = search(Search) | range(Range)
+import ./uses { Use, are_all_among, bars_all, has_its_files, may_meet, share_a_file }
 
 // A read or a search, by its position.
 pub type Consumer = reading(Size) | finder(Size)
@@ -133,93 +105,6 @@ pub fn Consumer.pattern(self, survey: Survey) -> read Pattern {
   }
 }
 
-// Whether it would only have a name in this form for a number that it skips.
-pub fn Use.skips(self, form: Pattern) -> Bool {
-  @ranges.any(range => range.skips(@access.pattern, form))
-}
-
-pub fn Use.skips_numbers(self) -> Bool { @ranges.any(range => range.skips_any()) }
-
-// Whether the file that's used may have this name.
-pub spec fn Use.admits(self, name: [Char]) -> Bool {
-  @access.pattern.has_name(name) and @sieve.lets_through(name)
-}
-
-// Whether it may have one of a pattern's names.
-pub fn Use.may_be(self, form: Pattern) -> Bool {
-  claim every name: List<Char> {
-    if @admits(name)
-        and form.has_name(name)
-        and not overlap.is_left_out(@access.pattern, form, name) {
-      result
-    }
-  }
-
-  overlap.is_possible(@access.pattern, form) and @sieve.may_pass(form)
-}
-
-// Whether the only names that a write shares with a pattern are stated originals.
-pub fn Use.is_barred_from(self, form: Pattern) -> Bool {
-  overlap.leads_only_to(@access.pattern, form, @access.pattern, @sieve.barred)
-}
-
-// Whether a write may make a file with one of a pattern's names.
-pub fn Use.may_make(self, form: Pattern) -> Bool {
-  claim every name: List<Char> {
-    if @admits(name)
-        and form.has_name(name)
-        and not overlap.is_left_out(@access.pattern, form, name) {
-      result
-    }
-  }
-
-  @may_be(form) and not @is_barred_from(form)
-}
-
-// Whether they're in different scripts, and one name will do for both.
-pub spec fn share_a_file(a: Use, b: Use) -> Bool {
-  a.script != b.script and any name: List<Char> {
-    a.admits(name)
-      and b.admits(name)
-      and not overlap.is_left_out(a.access.pattern, b.access.pattern, name)
-  }
-}
-
-// Whether two different scripts may be using the same file.
-pub fn may_meet(a: Use, b: Use) -> Bool {
-  // **No shared file is missed.** The claims on order and conflicts rest on this.
-  claim if share_a_file(a, b) { result }
-
-  a.script != b.script and a.may_be(b.access.pattern) and b.sieve.may_pass(a.access.pattern)
-}
-
-// Whether a write may be among the files that another script's search goes by.
-fn may_reach(write: Use, script: Size, search: Search) -> Bool {
-  write.script != script
-    and write.may_be(search.reach())
-    and (search.finds is :folders or search.sieve.may_pass(write.access.pattern))
-}
-
-// Whether it may also give that search a name that it wouldn't have found anyway. It doesn't if it
-// only changes a file in place, or adds one to a borehole's folder that was there already.
-fn may_fill(all: [Script], write: Use, script: Size, search: Search) -> Bool {
-  claim every name: List<Char> {
-    if write.script != script
-        and write.admits(name)
-        and search.reach().has_name(name)
-        and (search.finds is :folders or search.sieve.lets_through(name))
-        and not patterns.is_only_an_ending(name) {
-      result or any seen in all[write.script].seen_before(write.turn) {
-        search.may_be_there(write.access.pattern, seen)
-      }
-    }
-  }
-
-  may_reach(write, script, search)
-    and all[write.script].seen_before(write.turn)
-      .all(seen => search.may_gain(write.access.pattern, seen))
-}
-
 fn find_conflicts(writes: [Use]) -> List<Conflict> {
   claim every first in 0..writes.size {
     every second in first + 1..writes.size {
@@ -241,21 +126,6 @@ fn find_conflicts(writes: [Use]) -> List<Conflict> {
   conflicts
 }
 
-fn find_fillers(all: [Script], writes: [Use], script: Size, search: Search) -> List<Size> {
-  claim every write in 0..writes.size {
-    if may_fill(all, writes[write], script, search) { result.has(write) }
-  }
-
-  claim every write in result { write < writes.size }
-
-  var fillers = List<Size>()
-  for position, write in writes {
-    if may_fill(all, write, script, search) { fillers.push(position) }
-  }
-
-  fillers
-}
-
 fn find_producers(reading: Use, writes: [Use]) -> List<Size> {
   claim every write in 0..writes.size {
     if share_a_file(writes[write], reading) or may_meet(writes[write], reading) {
@@ -273,128 +143,6 @@ fn find_producers(reading: Use, writes: [Use]) -> List<Size> {
   producers
 }
 
-// Whether it's the access's own sieve, except that a write's bars the stated originals.
-spec fn is_sieve_of(sieve: Sieve, access: Access, stated: Listing) -> Bool {
-  if access.direction is :reads { return sieve == access.sieve }
-  sieve.ways == access.sieve.ways and every name in sieve.barred {
-    access.sieve.barred.has(name)
-      or any file in 0..stated.names.size { name == stated.spelling(file) }
-  }
-}
-
-spec fn bars_all(pattern: Pattern, sieve: Sieve, stated: Listing) -> Bool {
-  every file: Size { not stated.offers(file, pattern, sieve) }
-}
-
-fn sieve_for(access: Access, stated: Listing) -> Sieve {
-  claim is_sieve_of(result, access, stated)
-  claim access.direction is :reads or bars_all(access.pattern, result, stated)
-
-  if access.direction is :reads { return access.sieve }
-  fitting = stated.spellings_of(stated.matching_through(access.pattern, access.sieve))
-  Sieve { ..access.sieve, barred: access.sieve.barred + fitting }
-}
-
-spec fn is_among(access: Access, script: Int, uses: [Use], stated: Listing) -> Bool {
-  any use in uses {
-    use.script == script and use.access == access and is_sieve_of(use.sieve, access, stated)
-  }
-}
-
-spec fn are_all_among(all: [Script], direction: Direction, uses: [Use], stated: Listing) -> Bool {
-  every script, each in all {
-    every access in each.accesses {
-      if access.direction == direction { is_among(access, script, uses, stated) }
-    }
-  }
-}
-
-// Adds each search that's new to `searches`, with its script.
-fn collect_uses(
-  all: [Script],
-  direction: Direction,
-  listing: Listing,
-  stated: Listing,
-  edit searches: Set<(Size, Sought)>,
-) -> List<Use> {
-  claim every use in result { has_its_files(use, listing) }
-  claim are_all_among(all, direction, result, stated)
-  claim direction is :reads
-    or every use in result { bars_all(use.access.pattern, use.sieve, stated) }
-
-  var found = List<Use>()
-  for script, each in all {
-    for turn, access in each.accesses {
-      if access.direction != direction { continue }
-      unopened = access.unopened_searches()
-      searches.extend(unopened.map(search => (script, Sought.search(search))))
-      sieve = sieve_for(access, stated)
-      found.push(Use {
-        script,
-        turn,
-        access,
-        ranges: access.ranges.map(range => RangeIndex.new(range)),
-        finders: unopened.map(
-          search => searches.position((script, :search(search)))
-            else panic("the search was just added")
-        ),
-        files: listing.matching_through(access.pattern, sieve),
-        sieve,
-      })
-    }
-  }
-
-  found
-}
-
-fn Finder.new(
-  script: Size,
-  sought: Sought,
-  listing: Listing,
-  stated: Listing,
-  all: [Script],
-  writes: [Use],
-) -> Finder {
-  claim every write in 0..writes.size {
-    if may_fill(all, writes[write], result.script, result.search) { result.fillers.has(write) }
-  }
-
-  claim every write in result.fillers { write < writes.size }
-
-  (unsettled, range): (Search, RangeIndex?) = match sought {
-    :search(search) => (copy search, none)
-    :range(range) => (range.as_search(), RangeIndex.new(range))
-  }
-
-  search = unsettled.settled(
-    listing,
-    reach => writes.any(write => write.script != script and write.may_be(reach)),
-  )
-  reach = search.reach()
-  var files = Set.of(listing.matching(reach)), producers = List<Size>()
-  for position, write in writes {
-    if may_reach(write, script, search) { producers.push(position) }
-
-    // The script's own results aren't boreholes. The census sees to those that belong to one.
-    if write.script == script
-        and search.finds is :files
-        and write.may_be(reach)
-        and not search.own_blanks.any(blank => write.access.pattern.has(blank)) {
-      files = files.difference(Set.of(write.files))
-    }
-  }
-
-  fillers = find_fillers(all, writes, script, search)
-  originals = Listing.new(stated.names.filter(name => search.takes_file(name.char_list())))
-  Finder { script, search, range, files, originals, producers, fillers }
-}
-
-// Those of a range's rows that have one of these forms, each with its name as its one form.
-pub fn Finder.rows_among(self, forms: [Pattern]) -> List<List<Pattern>> {
-  range = @range else return []
-  range.rows_among(forms).map(row => [row])
-}
-
 // The positions of each script's things, given the script that each thing belongs to.
 fn by_script(script_count: Size, owners: [Size]) -> List<List<Size>> {
   claim every position, script in owners { result.get(script) is some(own) and own.has(position) }
@@ -402,12 +150,6 @@ fn by_script(script_count: Size, owners: [Size]) -> List<List<Size>> {
   var positions = List.filled(script_count, List<Size>())
   for position, script in owners { positions[script].push(position) }
   positions
-}
-
-spec fn has_its_files(use: Use, listing: Listing) -> Bool {
-  every file: Size {
-    use.files.has(file) == listing.offers(file, use.access.pattern, use.sieve)
-  }
 }
 
 spec fn are_writers(writers: [List<Size>], writes: [Use], listing: Listing) -> Bool {
@@ -469,8 +211,8 @@ pub fn Survey.new(
 
   (listing, stated) = (Listing.new(files), Listing.new(originals))
   var sought = Set<(Size, Sought)>()
-  reads = collect_uses(all, :reads, listing, stated, edit sought)
-  writes = collect_uses(all, :writes, listing, stated, edit sought)
+  reads = uses.collect(all, :reads, listing, stated, edit sought)
+  writes = uses.collect(all, :writes, listing, stated, edit sought)
   for script, each in all {
     sought.extend(each.ranges.map(range => (script, Sought.range(range))))
     sought.extend(each.listings.map(search => (script, Sought.search(search))))
