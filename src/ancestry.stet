@@ -2,10 +2,13 @@
 part proofs/tracing
 
 import ./census { Candidates, Census, names_for }
+import ./needs { Need }
 import ./overlap
+import ./own_results
 import ./patterns { Pattern }
 import ./sparing { Spared }
-import ./survey { Feed, Need, Survey, Unfound }
+import ./stated_originals { Unfound }
+import ./survey { Feed, Survey }
 import ./uses { Use }
 
 // With more forms than this, a read is taken whole, which can only add to what's needed.
@@ -77,13 +80,13 @@ spec fn is_chain(survey: Survey, ignored: Set<Feed>, result_name: [Char], chain:
 // looks like.
 pub spec fn Ancestry.settles(self, survey: Survey, need: Need) -> Bool {
   (every file: Size {
-    if survey.meets(file, need) and not need.spared.has(survey.listing.spelling(file)) {
+    if need.is_met_by(survey, file) and not need.spared.has(survey.listing.spelling(file)) {
       @originals.has(file)
     }
   })
-    and (if survey.is_missing(need) returns true {
+    and (if need.is_missing(survey) returns true {
       @missing.has(need) and every file: Size {
-        if survey.is_named(file, need) { @originals.has(file) }
+        if need.names(survey, file) { @originals.has(file) }
       }
     })
 }
@@ -217,7 +220,7 @@ fn Job.skips(self, survey: Survey, reading: Size) -> Bool {
   (input, output) = (survey.reads[reading], survey.writes[@write])
   if input.skips_numbers() and not @wanted.any(form => output.skips(form)) {
     forms = narrowed(input.access.pattern, output.access.pattern, @wanted)
-    if survey.is_skipped(Need { reading, forms }) { return true }
+    if Need { reading, forms }.is_skipped(survey) { return true }
   }
 
   if input.finders.is_empty() or not @wanted.all(form => form.is_exact()) { return false }
@@ -283,7 +286,7 @@ fn Planner.jobs_for(self, survey: Survey, need: Need) -> List<Job> {
     }
   }
 
-  claim if survey.may_be_supplied(need) returns false { result.is_empty() }
+  claim if need.may_be_supplied(survey) returns false { result.is_empty() }
 
   writes = survey.producers[need.reading].filter(write => not @ignored.has(Feed {
     write,
@@ -403,7 +406,7 @@ fn Planner.fill_listings(edit self, survey: Survey, job: Job) {
 
     if not is_new { continue }
 
-    (there, gone) = survey.sought_originals(finder, forms, spared)
+    (there, gone) = stated_originals.sought_by(survey, finder, forms, spared)
     @found.originals.extend(there)
     @found.unfound.extend(gone)
     spec noted = self
@@ -465,19 +468,18 @@ fn Ancestry.settle(edit self, survey: Survey, need: Need, files: [Size], has_job
     }
   }
 
-  proved require if survey.may_be_supplied(need) returns false { not has_jobs }
+  proved require if need.may_be_supplied(survey) returns false { not has_jobs }
   claim @settles(survey, need) and @writes == old @writes
   claim every file in old @originals { @originals.has(file) }
   claim only_adds(survey, old @missing, @missing)
 
   reading = survey.reads[need.reading]
-  originals = files.filter(file => survey.is_original(file, reading))
-  prove every file: Size { originals.has(file) == survey.meets(file, need) }
+  originals = files.filter(file => own_results.is_original(survey, file, reading))
+  prove every file: Size { originals.has(file) == need.is_met_by(survey, file) }
   @originals.extend(originals.filter(file => not survey.listing.is_among(file, need.spared)))
-  @missing.append(survey.lost_originals(need))
+  @missing.append(stated_originals.lost_to(survey, need))
 
-  if has_jobs or not originals.is_empty() or survey.supplies_itself(reading, need.forms) { return }
-  if survey.broken.has_awaited(need.forms) { return }
+  if not originals.is_empty() or need.may_be_written(survey, has_producer: has_jobs) { return }
 
   // A file that looks like a result will have to do, if it's named and nothing is going to make it.
   @originals.extend(survey.files_of(reading, need.forms.filter(form => form.is_exact())))
@@ -512,7 +514,9 @@ fn Planner.files_for(edit self, survey: Survey, need: Need) -> List<List<Pattern
   }))
 
   links: List<List<Pattern>> = survey.links_opened(reading, need.forms).map(name => [name])
-  survey.inputs(reading, survey.files_of(reading, need.forms), makers) + made + links
+  own_results.others_among(survey, reading, survey.files_of(reading, need.forms), makers)
+    + made
+    + links
 }
 
 // The same, for one of a job's searches.
@@ -578,7 +582,7 @@ fn Planner.check_boreholes(edit self, survey: Survey, job: Job) {
   tied =
     overlap.agreed(job.wanted.flat_map(form => overlap.values(blanks, write.access.pattern, form)))
   for gap in census.gaps(survey, counted) {
-    if job.leaves_to_twin(survey, gap.reading) or survey.is_skipped(gap) { continue }
+    if job.leaves_to_twin(survey, gap.reading) or gap.is_skipped(survey) { continue }
     forms = overlapping(gap.forms.map(form => form.filled(tied)), needs[gap.reading].forms)
     if forms.all(form => job.spares(survey, survey.reads[gap.reading].access.pattern, form)) {
       continue
@@ -609,7 +613,7 @@ fn jobs_for_result(survey: Survey, name: List<Char>) -> List<Job> {
 
 pub fn of(survey: Survey, result_name: List<Char>, ignored: Set<Feed>) -> Planner {
   claim result.has_met_circle or result.found.is_complete(survey, ignored, result_name)
-  claim every need in result.found.missing { survey.lacks_original(need) }
+  claim every need in result.found.missing { need.lacks_original(survey) }
 
   var planner = Planner { assumed: ignored, ignored }
   jobs = jobs_for_result(survey, result_name)
@@ -631,7 +635,7 @@ pub fn Planner.all_missing(edit self, survey: Survey, steps: [Size]) -> List<Nee
   @ignored.extend(survey.feeds().filter(feed => not running.has(survey.writes[feed.write].script)))
 
   known_size = @found.missing.size
-  for need in @seen.map(each => survey.link_needs(each)).flat_map(needs => needs) {
+  for need in @seen.map(each => each.for_broken_links(survey)).flat_map(needs => needs) {
     @supply(survey, need)
   }
 

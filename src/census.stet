@@ -1,9 +1,10 @@
 // Works out which boreholes count for a script, and which of them lack a file for one of its reads.
 //
 // A borehole here is whatever the script's blanks stand for, so it may as well be a site or a run.
+import ./needs { Need }
 import ./overlap
 import ./patterns { Blank, Pattern, Value }
-import ./survey { Consumer, Need, Survey }
+import ./survey { Consumer, Survey }
 import ./uses { Use }
 
 // The texts of some of a script's blanks, in the order of the census's `blanks`.

@@ -4,6 +4,7 @@
 // data/{hole}_stats.csv, then the first may seem to read what the second writes. Only the user can
 // say that it doesn't.
 import graph
+import ./own_results
 import ./survey { Feed, Survey }
 
 fn on_circles(survey: Survey, feeds: [Feed]) -> List<Feed> {
@@ -24,7 +25,7 @@ fn may_be_accident(survey: Survey, feed: Feed) -> Bool {
     :reading(position) => {
       reading = survey.reads[position]
       survey.writes[feed.write].access.pattern.fixed_size() > reading.access.pattern.fixed_size()
-        and reading.files.any(file => survey.is_original(file, reading))
+        and reading.files.any(file => own_results.is_original(survey, file, reading))
     }
     :finder(position) =>
       survey.finders[position].files.any(file => not survey.writers[file].has(feed.write))

@@ -1,8 +1,11 @@
 // Decides what's listed under "Missing inputs".
 import ./census { Borehole, Census }
 import ./listing { Listing }
-import ./survey { Need, Survey, Unfound }
+import ./needs { Need }
+import ./own_results
 import ./patterns { Pattern }
+import ./stated_originals { Unfound }
+import ./survey { Survey }
 
 // A script's boreholes, going by the files that are there now.
 fn census_of(survey: Survey, script: Size) -> Census {
@@ -24,7 +27,7 @@ fn census_of(survey: Survey, script: Size) -> Census {
     census.add(
       survey,
       position,
-      survey.inputs(reading, reading.files, survey.producers[position]) + links,
+      own_results.others_among(survey, reading, reading.files, survey.producers[position]) + links,
     )
   }
 
@@ -40,7 +43,7 @@ spec fn have_losses(needs: [Need], survey: Survey, census: Census) -> Bool {
           and use.access.pattern.filled(borehole) returns name
           and name != use.access.pattern {
         need = Need { reading, forms: [name] }
-        if survey.is_missing(need) returns true and survey.is_skipped(need) returns false {
+        if need.is_missing(survey) returns true and need.is_skipped(survey) returns false {
           needs.has(need)
         }
       }
@@ -50,17 +53,17 @@ spec fn have_losses(needs: [Need], survey: Survey, census: Census) -> Bool {
 
 fn losses(survey: Survey, take census: Census) -> List<Need> {
   claim have_losses(result, survey, old census)
-  claim every need in result { survey.lacks_original(need) }
+  claim every need in result { need.lacks_original(survey) }
 
   counted = census.counted(survey)
-  census.gaps(survey, counted).filter(gap => survey.is_missing(gap) and not survey.is_skipped(gap))
+  census.gaps(survey, counted).filter(gap => gap.is_missing(survey) and not gap.is_skipped(survey))
 }
 
 // What the scripts need that isn't there now, and that no script may write.
 pub fn in_folder(survey: Survey) -> List<Need> {
   // A read with no file at all is listed.
   claim every reading, use in survey.reads {
-    if survey.is_missing(Need { reading, forms: [use.access.pattern] }) {
+    if Need { reading, forms: [use.access.pattern] }.is_missing(survey) {
       result.has(Need { reading, forms: [use.access.pattern] })
     }
   }
@@ -71,26 +74,26 @@ pub fn in_folder(survey: Survey) -> List<Need> {
   }
 
   // Nothing is called missing if an original would do for it.
-  claim every need in result { survey.lacks_original(need) }
+  claim every need in result { need.lacks_original(survey) }
 
   var needs = List<Need>()
   for position, reading in survey.reads {
     invariant every done, use in survey.reads[..position] {
-      if survey.is_missing(Need { reading: done, forms: [use.access.pattern] }) {
+      if Need { reading: done, forms: [use.access.pattern] }.is_missing(survey) {
         needs.has(Need { reading: done, forms: [use.access.pattern] })
       }
     }
 
     whole = Need { reading: position, forms: [reading.access.pattern] }
-    if survey.is_missing(whole) { needs.push(whole) }
-    needs.append(survey.lost_originals(whole))
-    needs.append(survey.link_needs(whole).filter(need => survey.is_missing(need)))
+    if whole.is_missing(survey) { needs.push(whole) }
+    needs.append(stated_originals.lost_to(survey, whole))
+    needs.append(whole.for_broken_links(survey).filter(need => need.is_missing(survey)))
   }
 
   spec bare = needs
   for script in 0..survey.scripts.size {
     invariant every need in bare { needs.has(need) }
-    invariant every need in needs { survey.lacks_original(need) }
+    invariant every need in needs { need.lacks_original(survey) }
     invariant every done in 0..script { have_losses(needs, survey, census_of(survey, done)) }
 
     needs.append(losses(survey, census_of(survey, script)))
@@ -101,7 +104,9 @@ pub fn in_folder(survey: Survey) -> List<Need> {
 
 // The stated originals that are gone, for each search that would find them.
 pub fn unfound_in_folder(survey: Survey) -> List<Unfound> {
-  survey.finders.flat_map(finder => survey.sought_originals(finder, [finder.search.pattern], []).1)
+  survey.finders.flat_map(
+    finder => stated_originals.sought_by(survey, finder, [finder.search.pattern], []).1
+  )
 }
 
 // Those that the script's own reads don't tell of already, in order.
@@ -162,7 +167,7 @@ pub spec fn tell_of(survey: Survey, listed: [Need], needs: [Need]) -> Bool {
 
 spec fn is_bare(survey: Survey, reading: Size) -> Bool {
   survey.reads.get(reading) is some(use)
-    and survey.lacks_original(Need { reading, forms: [use.access.pattern] })
+    and Need { reading, forms: [use.access.pattern] }.lacks_original(survey)
 }
 
 // Puts each read's needs together, with nothing said twice. A read that has no file at all is left
@@ -204,7 +209,7 @@ fn lines_for(survey: Survey, reading: Size, lacking: [Need]) -> List<Need> {
   }
 
   whole = Need { reading, forms: [survey.reads[reading].access.pattern] }
-  has_no_file = survey.is_missing(whole) and survey.link_needs(whole).is_empty()
+  has_no_file = whole.is_missing(survey) and whole.for_broken_links(survey).is_empty()
   without_repeats(lacking.filter(need => need.reading == reading), keeps_vaguer: has_no_file)
 }
 

@@ -59,7 +59,7 @@ pub fn for_result(survey: Survey, name: Str, ignored: Set<Feed>) -> Plan {
   }
 
   // Nothing is called missing if an original would do for it.
-  claim every need in result.ancestry.missing { survey.lacks_original(need) }
+  claim every need in result.ancestry.missing { need.lacks_original(survey) }
 
   // No script that was found to be needed is left out of the order.
   claim if result.ordering is :ordered(scripts) {

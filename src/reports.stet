@@ -2,11 +2,14 @@
 import ./feedback
 import ./layout { Output, Report, has_line_break }
 import ./missing
+import ./needs { Need }
 import ./order { Link }
 import ./overwrites { Overwrite }
+import ./own_results
 import ./plan { Plan }
 import ./scripts { Doubt, Script }
-import ./survey { Conflict, Feed, Need, Survey, Unfound }
+import ./stated_originals { Unfound }
+import ./survey { Conflict, Feed, Survey }
 import ./uses { Use, may_meet }
 
 fn doubt_line(script: Script, doubt: Doubt) -> Text {
@@ -273,7 +276,7 @@ spec fn are_files(survey: Survey, names: [Text]) -> Bool {
 fn input_lines(survey: Survey, chosen: Plan) -> List<Text> {
   claim every file in chosen.ancestry.originals {
     result.has(survey.listing.names[file])
-      or (survey.listing.names[file] == chosen.wanted and survey.is_merged_into(file))
+      or (survey.listing.names[file] == chosen.wanted and own_results.is_merged_into(survey, file))
   }
 
   claim are_files(survey, result)
@@ -281,7 +284,10 @@ fn input_lines(survey: Survey, chosen: Plan) -> List<Text> {
   files = chosen.ancestry.originals.keys().sorted()
   proof permutation_distinct(chosen.ancestry.originals.keys(), files, file => file)
   files
-    .filter(file => survey.listing.names[file] != chosen.wanted or not survey.is_merged_into(file))
+    .filter(
+      file => survey.listing.names[file] != chosen.wanted
+        or not own_results.is_merged_into(survey, file)
+    )
     .map(file => survey.listing.names[file])
 }
 

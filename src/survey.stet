@@ -13,18 +13,6 @@ pub type Consumer = reading(Size) | finder(Size)
 // A write, and another script's read or search that may see it.
 pub data Feed { write: Size, consumer: Consumer }
 
-// A read, narrowed to the names that are called for. A file in any one form will do.
-pub data Need {
-  reading: Size,
-  forms: List<Pattern>,
-  spared: List<List<Char>> = [],  // names in those forms that only lead to stated originals
-}
-
-pub fn Need.is_one_name(self) -> Bool { @forms.size == 1 and @forms[0].is_exact() }
-
-// A stated original that's gone, and that one of a script's searches would have found.
-pub data Unfound { script: Size, name: Text }
-
 // Two writes, by their positions.
 pub data Conflict { first: Size, second: Size }
 
@@ -284,141 +272,6 @@ fn feeds_into(writes: [List<Size>], consumer_at: fn(Size) -> Consumer) -> List<F
   feeds
 }
 
-// Whether a script's read may be of what one of its own writes has made by then.
-//
-// Only a loop that has ended would have made a file for each of a blank's texts. Otherwise the
-// script has just opened one output, such as {hole}_{run}.csv. It means another file by a fuller
-// name, such as {hole}_raw.csv, or by a different one with no new blank, such as {hole}.csv.
-fn may_read_back(write: Use, reading: Use) -> Bool {
-  if write.turn > reading.turn { return false }
-  if write.access.pattern == reading.access.pattern
-      or not reading.access.loops.starts_with(write.access.loops) {
-    return true
-  }
-
-  // The read may just spell out the ending.
-  if write.access.pattern.ending() is not none { return true }
-
-  write.access.pattern.fixed_size() >= reading.access.pattern.fixed_size()
-    and not reading.access.pattern.has_only_blanks_of(write.access.pattern)
-}
-
-// Whether a file is taken to be what a script made of one of its inputs, in an earlier run.
-//
-// If it reads {hole}.csv and writes {hole}_clean.csv, that's any file that has the fuller pattern.
-// But many a borehole's own name fits {hole}_{run}.csv, so BH_01.csv is only such a result if
-// there's a BH.csv.
-fn Survey.is_past_result(self, file: Size, write: Use, reading: Use) -> Bool {
-  if write.access.pattern.fixed_size() <= reading.access.pattern.fixed_size() { return false }
-  if write.access.pattern.has_only_blanks_of(reading.access.pattern) { return true }
-  if not write.access.pattern.blanks().any(blank => reading.access.pattern.has(blank)) {
-    return true
-  }
-
-  name = Pattern.exact(@listing.names[file].char_list())
-  sources = overlap.narrow(reading.access.pattern, write.access.pattern, name) else return true
-  sources.any(source => @listing.matching(source).any(other => other != file))
-}
-
-pub fn Survey.is_skipped(self, need: Need) -> Bool {
-  not need.forms.is_empty() and need.forms.all(form => @reads[need.reading].skips(form))
-}
-
-// Whether the file is for a borehole that the use skips, or that its searches will never find.
-fn Survey.passes_over(self, use: Use, file: Size) -> Bool {
-  name = Pattern.exact(@listing.names[file].char_list())
-  if use.skips(name) { return true }
-
-  use.access.search_groups().any(group => group.all(source => source.kinds().all(search => {
-    forms = overlap.narrow(search.reach(), use.access.pattern, name) else return false
-    forms.all(form => {
-      not search.finds_any(@listing, @listing.matching(form))
-        and not @writes.any(write => write.may_make(form) and search.may_notice(form))
-    })
-  })))
-}
-
-// Whether a script's own write makes a file that it reads, in this run or an earlier one. To append
-// to a file isn't to make it, and nor is a write that the script may not have come to.
-fn Survey.is_own_result(self, file: Size, write: Use, reading: Use) -> Bool {
-  if write.access.appends or not may_read_back(write, reading) {
-    return @is_past_result(file, write, reading)
-  }
-
-  not reading.access.unsure_writes.has(write.turn)
-    and (not @passes_over(write, file) or @passes_over(reading, file))
-}
-
-// Whether a script opens an output such as data/{name}.csv, and then reads the files that it finds
-// there. Unless a read shares that blank, nothing says that the script made them.
-fn Survey.merges(self, write: Use, reading: Use) -> Bool {
-  if write.turn > reading.turn or not reading.access.is_of_found_names() { return false }
-
-  own = write.access.pattern.blanks().filter(blank => not reading.access.pattern.has(blank))
-  not own.is_empty()
-    and @reads_by_script[write.script].all(
-      other => not own.any(blank => @reads[other].access.pattern.has(blank))
-    )
-}
-
-// Whether what a read finds is an input, even if it looks like a result of the script's own write.
-fn Survey.takes_in(self, write: Use, reading: Use) -> Bool {
-  (write.access.appends and reading.access.is_of_found_names()) or @merges(write, reading)
-}
-
-// Whether a merge has emptied the file before any read, if it's the one that the merge writes.
-pub fn Survey.is_merged_into(self, file: Size) -> Bool {
-  @writers[file].any(position => {
-    write = @writes[position]
-    reads = @reads_by_script[write.script].filter(reading => @reads[reading].files.has(file))
-    not write.access.appends
-      and not reads.is_empty()
-      and reads.all(each => @merges(write, @reads[each]))
-  })
-}
-
-// Whether a write leaves a file that's read as an original.
-spec fn Survey.only_changes(self, file: Size, write: Use, reading: Use) -> Bool {
-  opaque
-  write.script == reading.script
-    and (not @is_own_result(file, write, reading) or @takes_in(write, reading))
-}
-
-pub spec fn Survey.is_unmade(self, file: Size, reading: Use) -> Bool {
-  every write in @writes {
-    if @listing.offers(file, write.access.pattern, write.sieve) {
-      @only_changes(file, write, reading)
-    }
-  }
-}
-
-// Whether the file is an original, and will do for the need.
-pub spec fn Survey.meets(self, file: Size, need: Need) -> Bool {
-  reading = @reads.get(need.reading) else return false
-  @is_unmade(file, reading)
-    and any form in need.forms { @listing.offers(file, form, reading.sieve) }
-}
-
-// Whether one of the need's forms is the file's very name.
-pub spec fn Survey.is_named(self, file: Size, need: Need) -> Bool {
-  reading = @reads.get(need.reading) else return false
-  any form in need.forms {
-    form.is_exact() and @listing.offers(file, form, reading.sieve)
-  }
-}
-
-// Whether a file that's read is an original, which no script makes. A script that changes its
-// input in place doesn't make it.
-pub fn Survey.is_original(self, file: Size, reading: Use) -> Bool {
-  claim result == @is_unmade(file, reading)
-
-  @writers[file].all(position => {
-    write = @writes[position]
-    write.script == reading.script
-      and (not @is_own_result(file, write, reading) or @takes_in(write, reading))
-  })
-}
-
 // Those of a read's files that have one of these forms.
 pub fn Survey.files_of(self, reading: Use, forms: [Pattern]) -> List<Size> {
   claim every file: Size {
@@ -426,42 +279,6 @@ pub fn Survey.files_of(self, reading: Use, forms: [Pattern]) -> List<Size> {
   }
 
   forms.flat_map(form => @listing.matching_through(form, reading.sieve))
-}
-
-pub fn Survey.originals_for(self, need: Need) -> List<Size> {
-  claim every file: Size { result.has(file) == @meets(file, need) }
-
-  reading = @reads[need.reading]
-  @files_of(reading, need.forms).filter(file => @is_original(file, reading))
-}
-
-// Whether a read would open the file if it was there. It wouldn't if all its blanks come from
-// ranges, or from searches for other names. Those say which files it needs.
-pub fn Survey.would_open(self, reading: Use, name: [Char]) -> Bool {
-  reading.access.pattern.blanks().any(blank => {
-    finders = @finding(@finders_by_script[reading.script], blank).map(each => @finders[each].search)
-    openers = @reads_by_script[reading.script]
-      .map(each => @reads[each])
-      .filter(other => other.access.found_blanks.has(blank))
-    (finders.is_empty() and openers.is_empty())
-      or finders.any(search => search.reach().fits(name))
-      or openers.any(other => other.access.pattern.fits(name))
-  })
-}
-
-// A need for each stated original that's gone, and that a need with blanks calls for.
-pub fn Survey.lost_originals(self, need: Need) -> List<Need> {
-  claim every lost in result { @lacks_original(lost) }
-
-  reading = @reads[need.reading]
-  need.forms
-    .filter(form => not form.is_exact())
-    .flat_map(form => @stated.spellings_of(@stated.matching_through(form, reading.sieve)))
-    .filter(
-      name => @listing.matching(Pattern.exact(name)).is_empty() and @would_open(reading, name)
-    )
-    .filter(name => not need.spared.has(name))
-    .map(name => Need { reading: need.reading, forms: [Pattern.exact(name)] })
 }
 
 // The broken links in these forms that a read would be given by its search.
@@ -479,35 +296,10 @@ pub fn Survey.links_opened(self, reading: Use, forms: [Pattern]) -> List<Pattern
   found.filter(name => reading.sieve.may_pass(name))
 }
 
-// A need for each of those, in a need's forms.
-pub fn Survey.link_needs(self, need: Need) -> List<Need> {
-  @links_opened(@reads[need.reading], need.forms)
-    .map(name => Need { reading: need.reading, forms: [name] })
-}
-
 // Those that a search finds, each with its name as its one form.
 pub fn Survey.links_found(self, finder: Size, forms: [Pattern]) -> List<List<Pattern>> {
   if @broken.all.names.is_empty() { return [] }
   @broken.found_by([@finders[finder].search], forms).map(name => [name])
-}
-
-// The stated originals that a search looks for in these forms: the files, and those that are gone.
-pub fn Survey.sought_originals(
-  self,
-  finder: Finder,
-  forms: [Pattern],
-  spared: [List<Char>],
-) -> (List<Size>, List<Unfound>) {
-  var files = List<Size>(), gone = List<Unfound>()
-  for at in forms.flat_map(form => finder.originals.matching(form)) {
-    name = finder.originals.names[at]
-    if spared.has(name.char_list()) { continue }
-    there = @listing.matching(Pattern.exact(name.char_list()))
-    if there.is_empty() { gone.push(Unfound { script: finder.script, name }) }
-    files.extend(there)
-  }
-
-  (files, gone)
 }
 
 // Those of the files in a search's reach that have one of these forms.
@@ -518,70 +310,6 @@ pub fn Survey.in_reach(self, finder: Size, forms: [Pattern]) -> List<Size> {
 // Those of the searches that fill in a blank.
 pub fn Survey.finding(self, finders: [Size], blank: Blank) -> List<Size> {
   finders.filter(finder => @finders[finder].search.own_blanks.has(blank))
-}
-
-// Those of a read's files that are originals or come from one of these writes, each with its name
-// as its one form. That leaves out the script's own results, even those that it takes in.
-pub fn Survey.inputs(self, reading: Use, files: [Size], producers: [Size]) -> List<List<Pattern>> {
-  @listing.named(files.filter(file => {
-    @writers[file].any(write => producers.has(write))
-      or (@is_original(file, reading)
-        and not @writers[file].any(write => @is_own_result(file, @writes[write], reading)))
-  }))
-}
-
-// Whether the script may have written a file in one of these forms by the time that it reads it, or
-// would write it in place of reading it.
-pub fn Survey.supplies_itself(self, reading: Use, forms: [Pattern]) -> Bool {
-  @writes_by_script[reading.script].any(position => {
-    write = @writes[position]
-    if not @links_opened(reading, forms).is_empty() and @merges(write, reading) { return false }
-
-    is_fallback = write.access.pattern == reading.access.pattern and reading.access.has_fallback
-    if is_fallback or may_read_back(write, reading) {
-      forms.any(form => {
-        overlap.is_possible(write.access.pattern, form)
-          and not write.is_barred_from(form)
-          and not write.skips(form)
-      })
-    } else {
-      forms.any(
-        form => @is_from_earlier_turn(write, reading, form) and not write.is_barred_from(form)
-      )
-    }
-  })
-}
-
-// As when each turn through a range reads state/{n}, and then writes state/{n + 1}.
-fn Survey.is_from_earlier_turn(self, write: Use, reading: Use, form: Pattern) -> Bool {
-  if write.access.pattern == reading.access.pattern { return false }
-
-  @finders_by_script[write.script].any(position => {
-    @finders[position].range is some(range)
-      and range.first_turn(write.access.pattern, form) is some(written)
-      and range.first_turn(reading.access.pattern, form) is some(wanted)
-      and written < wanted
-  })
-}
-
-// Whether nothing could give a read its file. What's outside the folder can't be checked.
-pub fn Survey.is_missing(self, need: Need) -> Bool {
-  claim result == (@lacks_original(need) and not @may_be_supplied(need))
-
-  not @may_be_supplied(need) and @originals_for(need).is_empty()
-}
-
-pub spec fn Survey.lacks_original(self, need: Need) -> Bool {
-  every file: Size { not @meets(file, need) }
-}
-
-// Whether a need's file may be outside the folder, or be written before it's read.
-pub fn Survey.may_be_supplied(self, need: Need) -> Bool {
-  reading = @reads[need.reading]
-  reading.access.is_outside
-    or @producers[need.reading].any(write => need.forms.any(form => @writes[write].may_make(form)))
-    or @supplies_itself(reading, need.forms)
-    or @broken.has_awaited(need.forms)
 }
 
 // The data files that no script reads or writes.

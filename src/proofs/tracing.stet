@@ -62,7 +62,7 @@ spec fn Planner.includes(self, before: Planner) -> Bool {
 // Whether nothing that was missing is dropped, and all that's added lacks an original.
 spec fn only_adds(survey: Survey, before: [Need], after: [Need]) -> Bool {
   (every need in before { after.has(need) })
-    and every need in after { before.has(need) or survey.lacks_original(need) }
+    and every need in after { before.has(need) or need.lacks_original(survey) }
 }
 
 // Whether it has all that it had before, and has supplied each need that it has seen since.
@@ -71,7 +71,7 @@ spec fn Planner.grows_from(self, survey: Survey, before: Planner) -> Bool {
   @includes(before)
     and (every need in @seen { before.seen.has(need) or @has_supplied(survey, need) })
     and every need in @found.missing {
-      before.found.missing.has(need) or survey.lacks_original(need)
+      before.found.missing.has(need) or need.lacks_original(survey)
     }
 }
 
@@ -189,7 +189,7 @@ proof fn supplying(
   require settled.includes(first), settled.seen.has(need), settled.found.settles(survey, need)
   require every each in settled.seen { each == need or first.seen.has(each) }
   require every each in settled.found.missing {
-    first.found.missing.has(each) or survey.lacks_original(each)
+    first.found.missing.has(each) or each.lacks_original(survey)
   }
 
   require last.grows_from(survey, settled), every job in jobs { last.has_made(survey, job) }
