@@ -6,6 +6,7 @@ import ./needs { Need }
 import ./overlap
 import ./own_results
 import ./patterns { Pattern }
+import ./reach
 import ./sparing { Spared }
 import ./stated_originals { Unfound }
 import ./survey { Feed, Survey }
@@ -272,7 +273,7 @@ fn Job.spared_in_reach(
 }
 
 fn Job.is_found_by(self, survey: Survey, finder: Size) -> Bool {
-  files = survey.in_reach(finder, @reach(survey, finder))
+  files = reach.files_of(survey, survey.finders[finder], @reach(survey, finder))
   survey.finders[finder].search.finds_any(survey.listing, files)
 }
 
@@ -410,7 +411,7 @@ fn Planner.fill_listings(edit self, survey: Survey, job: Job) {
     @found.originals.extend(there)
     @found.unfound.extend(gone)
     spec noted = self
-    files = survey.in_reach(position, forms).filter(file => {
+    files = reach.files_of(survey, finder, forms).filter(file => {
       finder.search.may_notice(Pattern.exact(survey.listing.names[file].char_list()))
     })
 
@@ -513,7 +514,7 @@ fn Planner.files_for(edit self, survey: Survey, need: Need) -> List<List<Pattern
     consumer: :reading(need.reading),
   }))
 
-  links: List<List<Pattern>> = survey.links_opened(reading, need.forms).map(name => [name])
+  links: List<List<Pattern>> = survey.broken.opened_by(reading, need.forms).map(name => [name])
   own_results.others_among(survey, reading, survey.files_of(reading, need.forms), makers)
     + made
     + links
@@ -533,9 +534,7 @@ fn Planner.files_in_reach(
   writes =
     survey.finders[finder].producers.filter(write => earlier.has(survey.writes[write].script))
   spared = job.spared_in_reach(survey, finder, forms, edit @spared)
-  survey.listing.named(survey.in_reach(finder, forms))
-    + survey.finders[finder].rows_among(forms)
-    + survey.links_found(finder, forms)
+  reach.of(survey, survey.finders[finder], forms)
     + @made_by(survey, jobs_among(survey, writes, forms, spared))
 }
 

@@ -1,7 +1,7 @@
 // The scripts' searches and ranges, each matched with the folder's files and the other scripts'
 // writes.
 import ./listing { Listing }
-import ./patterns { Pattern }
+import ./patterns
 import ./ranges { Range, RangeIndex }
 import ./scripts { Script }
 import ./searches { Search }
@@ -104,10 +104,4 @@ pub fn Finder.new(
   fillers = find_fillers(all, writes, script, search)
   originals = Listing.new(stated.names.filter(name => search.takes_file(name.char_list())))
   Finder { script, search, range, files, originals, producers, fillers }
-}
-
-// Those of a range's rows that have one of these forms, each with its name as its one form.
-pub fn Finder.rows_among(self, forms: [Pattern]) -> List<List<Pattern>> {
-  range = @range else return []
-  range.rows_among(forms).map(row => [row])
 }

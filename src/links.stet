@@ -6,6 +6,7 @@ import ./overlap
 import ./patterns { Pattern }
 import ./scripts { Doubt, Script }
 import ./searches { Search }
+import ./uses { Use }
 
 pub data Links {
   folders: List<Text> = [],         // those that may lead to a folder, whose files aren't listed
@@ -19,6 +20,8 @@ pub data BrokenLinks { all: Listing = Listing.new([]), awaited: Listing = Listin
 // Those in some forms that one of the searches finds, or would once they're mended. Each is an
 // exact pattern.
 pub fn BrokenLinks.found_by(self, finding: [Search], forms: [Pattern]) -> List<Pattern> {
+  if @all.names.is_empty() { return [] }
+
   @all.spellings_of(forms.flat_map(form => @all.matching(form))).filter_map(name => {
     link = Pattern.exact(name)
     is_awaited = not @awaited.matching(link).is_empty()
@@ -27,6 +30,20 @@ pub fn BrokenLinks.found_by(self, finding: [Search], forms: [Pattern]) -> List<P
     )
     if is_found { link } else { none }
   })
+}
+
+// Those in some forms that a read would be given by its search.
+pub fn BrokenLinks.opened_by(self, reading: Use, forms: [Pattern]) -> List<Pattern> {
+  if @all.names.is_empty() { return [] }
+
+  // A search of an unknown folder is known only by its read.
+  found = if reading.access.searches.is_empty() and not reading.access.found_blanks.is_empty() {
+    @all.exact_names(forms.flat_map(form => @all.matching(form)))
+  } else {
+    @found_by(reading.access.searches, forms)
+  }
+
+  found.filter(name => reading.sieve.may_pass(name))
 }
 
 pub fn BrokenLinks.has_awaited(self, forms: [Pattern]) -> Bool {

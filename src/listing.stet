@@ -98,6 +98,10 @@ pub fn Listing.spellings_of(self, files: [Size]) -> List<List<Char>> {
   files.map(file => @spellings[file])
 }
 
+pub fn Listing.exact_names(self, files: [Size]) -> List<Pattern> {
+  files.map(file => Pattern.exact(@spellings[file]))
+}
+
 // Each of the files, with its name as its one form.
 pub fn Listing.named(self, files: [Size]) -> List<List<Pattern>> {
   files.map(file => [Pattern.exact(@spellings[file])])

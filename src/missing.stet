@@ -4,6 +4,7 @@ import ./listing { Listing }
 import ./needs { Need }
 import ./own_results
 import ./patterns { Pattern }
+import ./reach
 import ./stated_originals { Unfound }
 import ./survey { Survey }
 
@@ -14,16 +15,13 @@ fn census_of(survey: Survey, script: Size) -> Census {
 
   for position in copy census.finders {
     finder = survey.finders[position]
-    found = survey.listing.named(finder.files.keys())
-      + finder.rows_among([finder.search.pattern])
-      + survey.links_found(position, [finder.search.pattern])
-    census.add_search(survey, position, found)
+    census.add_search(survey, position, reach.of(survey, finder, [finder.search.reach()]))
   }
 
   for position in copy census.reads {
     reading = survey.reads[position]
     links: List<List<Pattern>> =
-      survey.links_opened(reading, [reading.access.pattern]).map(name => [name])
+      survey.broken.opened_by(reading, [reading.access.pattern]).map(name => [name])
     census.add(
       survey,
       position,
@@ -224,8 +222,8 @@ fn without_repeats(needs: [Need], keeps_vaguer: Bool) -> List<Need> {
 
   samples =
     Listing.new(Set.of(needs.flat_map(need => need.forms.map(form => form.sample()))).keys())
-  reach = needs.map(need => Set.of(need.forms.flat_map(form => samples.matching(form))))
-  pairs = nestings(needs, samples, reach)
+  covered = needs.map(need => Set.of(need.forms.flat_map(form => samples.matching(form))))
+  pairs = nestings(needs, samples, covered)
   repeats = Set.of(pairs.map(((outer, inner)) => if keeps_vaguer { inner } else { outer }))
 
   prove every at in 0..needs.size {
@@ -233,8 +231,11 @@ fn without_repeats(needs: [Need], keeps_vaguer: Bool) -> List<Need> {
   }
 
   // The vaguest of all is no pair's second, and the least vague is no pair's first.
-  prove if reach.find_max_by(each => each.size) is some(at) and keeps_vaguer { not repeats.has(at) }
-  prove if reach.find_min_by(each => each.size) is some(at) and not keeps_vaguer {
+  prove if covered.find_max_by(each => each.size) is some(at) and keeps_vaguer {
+    not repeats.has(at)
+  }
+
+  prove if covered.find_min_by(each => each.size) is some(at) and not keeps_vaguer {
     not repeats.has(at)
   }
 
@@ -248,24 +249,25 @@ fn without_repeats(needs: [Need], keeps_vaguer: Bool) -> List<Need> {
   kept
 }
 
-// The positions of each such pair, with the vaguer first. `reach` has the samples that each meets.
-fn nestings(needs: [Need], samples: Listing, reach: [Set<Size>]) -> List<(Size, Size)> {
-  require reach.size == needs.size
+// The positions of each such pair, with the vaguer first. `covered` has the samples that each
+// meets.
+fn nestings(needs: [Need], samples: Listing, covered: [Set<Size>]) -> List<(Size, Size)> {
+  require covered.size == needs.size
   claim every (outer, inner) in result {
     outer < needs.size
       and inner < needs.size
-      and reach[inner].size < reach[outer].size
+      and covered[inner].size < covered[outer].size
       and not needs[outer].is_one_name()
   }
 
   by_sample = List.filled_by(needs.size, at => Size(at)).group_by(at => needs[at].forms[0].sample())
 
   var pairs = List<(Size, Size)>()
-  for outer, reached in reach {
+  for outer, reached in covered {
     if needs[outer].is_one_name() { continue }
     for position in reached {
       for inner in by_sample.get(samples.names[position]) else [] {
-        if reach[inner].size < reached.size and reached.has_all(reach[inner]) {
+        if covered[inner].size < reached.size and reached.has_all(covered[inner]) {
           pairs.push((outer, inner))
         }
       }

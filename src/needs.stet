@@ -69,6 +69,6 @@ pub fn Need.is_missing(self, survey: Survey) -> Bool {
 
 // A need for each broken link in its forms that its read would open.
 pub fn Need.for_broken_links(self, survey: Survey) -> List<Need> {
-  survey.links_opened(survey.reads[@reading], @forms)
+  survey.broken.opened_by(survey.reads[@reading], @forms)
     .map(name => Need { reading: @reading, forms: [name] })
 }

@@ -2,6 +2,7 @@
 // boreholes, whichever of them a result needs.
 import ./overlap
 import ./patterns { Pattern, Value }
+import ./reach
 import ./searches { Search }
 import ./survey { Survey }
 import ./uses { Use }
@@ -32,14 +33,18 @@ fn Forecast.comes_before(self, a: Use, b: Use) -> Bool {
   order.find(a.script) is some(at) and order[at..].has(b.script)
 }
 
-// The files in some forms of a pattern, as of when a script comes to a write.
-fn Forecast.files_before(
+// The files in a form of a pattern that would have been made by the time a script comes to a write.
+// `there` has those that are there already.
+fn Forecast.made_before(
   edit self,
   survey: Survey,
   write: Size,
   pattern: Pattern,
-  forms: [Pattern],
+  form: Pattern,
+  there: [Size],
 ) -> List<Foreseen> {
+  if form.is_exact() and not there.is_empty() { return [] }
+
   key = (write, pattern)
   if not @makers.has(key) {
     var makers = List<Size>()
@@ -54,13 +59,7 @@ fn Forecast.files_before(
   }
 
   var files = List<Foreseen>()
-  for form in forms {
-    there = survey.listing.spellings_of(survey.listing.matching(form))
-    files.extend(there.map(name => Foreseen { name: Pattern.exact(name) }))
-    if form.is_exact() and not there.is_empty() { continue }
-    for maker in copy @makers[key] { files.extend(@made_by(survey, maker, form)) }
-  }
-
+  for maker in copy @makers[key] { files.extend(@made_by(survey, maker, form)) }
   files
 }
 
@@ -85,10 +84,14 @@ fn Forecast.searched(
   turn: Turn,
   search: Search,
 ) -> List<Turn> {
-  reach = search.reach()
-  forms = turn.forms_of(reach, survey.writes[write], form)
-  files = @files_before(survey, write, reach, forms)
-    + survey.broken.found_by([search], forms).map(name => Foreseen { name })
+  whole = search.reach()
+  var files = List<Foreseen>()
+  for each in turn.forms_of(whole, survey.writes[write], form) {
+    there = survey.listing.matching(each)
+    files.extend(reach.names(survey, search, [each], there).map(name => Foreseen { name }))
+    files.extend(@made_before(survey, write, whole, each, there))
+  }
+
   found = files.flat_map(file => {
     search.found_among([[file.name]])
       .flat_map(names => names)
@@ -122,9 +125,12 @@ fn Forecast.turns(edit self, survey: Survey, write: Size, form: Pattern) -> List
 
   for guard in access.guards {
     needed = survey.scripts[use.script].accesses[guard].pattern
-    turns.retain(
-      turn => not @files_before(survey, write, needed, [needed.filled(turn.values)]).is_empty()
-    )
+    turns.retain(turn => {
+      name = needed.filled(turn.values)
+      there = survey.listing.matching(name)
+      made = @made_before(survey, write, needed, name, there)
+      not there.is_empty() or not made.is_empty()
+    })
   }
 
   turns

@@ -156,7 +156,7 @@ fn may_supply(survey: Survey, write: Use, reading: Use, form: Pattern) -> Bool {
 // A merge's output has a blank that fits whatever its search finds, so it would seem to supply a
 // broken link too. But the link was there before the run, and the script stops when it opens it.
 fn merges_broken_link(survey: Survey, write: Use, reading: Use, forms: [Pattern]) -> Bool {
-  not survey.links_opened(reading, forms).is_empty() and merges(survey, write, reading)
+  not survey.broken.opened_by(reading, forms).is_empty() and merges(survey, write, reading)
 }
 
 // As when each turn through a range reads state/{n}, and then writes state/{n + 1}.

@@ -45,8 +45,7 @@ pub fn RangeIndex.skips_any(self) -> Bool { not @skipped.names.is_empty() }
 
 // The rows in some forms that aren't skipped, each as an exact pattern.
 pub fn RangeIndex.rows_among(self, forms: [Pattern]) -> List<Pattern> {
-  @reached.spellings_of(forms.flat_map(form => @reached.matching(form)))
-    .map(row => Pattern.exact(row))
+  @reached.exact_names(forms.flat_map(form => @reached.matching(form)))
 }
 
 // Whether one of the script's patterns has a name in this form for skipped numbers alone.

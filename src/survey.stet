@@ -281,32 +281,6 @@ pub fn Survey.files_of(self, reading: Use, forms: [Pattern]) -> List<Size> {
   forms.flat_map(form => @listing.matching_through(form, reading.sieve))
 }
 
-// The broken links in these forms that a read would be given by its search.
-pub fn Survey.links_opened(self, reading: Use, forms: [Pattern]) -> List<Pattern> {
-  if @broken.all.names.is_empty() { return [] }
-
-  // A search of an unknown folder is known only by its read.
-  sources = reading.access.searches
-  found = if sources.is_empty() and not reading.access.found_blanks.is_empty() {
-    forms.flat_map(form => @broken.all.named(@broken.all.matching(form))).flat_map(names => names)
-  } else {
-    @broken.found_by(sources, forms)
-  }
-
-  found.filter(name => reading.sieve.may_pass(name))
-}
-
-// Those that a search finds, each with its name as its one form.
-pub fn Survey.links_found(self, finder: Size, forms: [Pattern]) -> List<List<Pattern>> {
-  if @broken.all.names.is_empty() { return [] }
-  @broken.found_by([@finders[finder].search], forms).map(name => [name])
-}
-
-// Those of the files in a search's reach that have one of these forms.
-pub fn Survey.in_reach(self, finder: Size, forms: [Pattern]) -> List<Size> {
-  forms.flat_map(form => @listing.matching(form)).filter(file => @finders[finder].files.has(file))
-}
-
 // Those of the searches that fill in a blank.
 pub fn Survey.finding(self, finders: [Size], blank: Blank) -> List<Size> {
   finders.filter(finder => @finders[finder].search.own_blanks.has(blank))
