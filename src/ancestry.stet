@@ -27,21 +27,20 @@ pub data Ancestry {
 pub spec data Step { write: Size, made: List<Char>, reading: Size, name: List<Char> }
   where made.size <= Size.max_items() and name.size <= Size.max_items()
 
-// Whether the read skips some of a range's numbers, or may be under a test of a found name that the
-// write isn't under.
-spec fn may_be_skipped(input: Use, output: Use) -> Bool {
-  input.skips_numbers()
-    or (input.finders.size > 0 and any finder in output.finders { not input.finders.has(finder) })
+// Whether the read may be under a test of a found name that the write isn't under.
+spec fn has_test_of_its_own(input: Use, output: Use) -> Bool {
+  input.finders.size > 0 and any finder in output.finders { not input.finders.has(finder) }
 }
 
-// Whether the script may read the one file to make the other. It leaves out such reads, and what
-// the claim on narrowing does.
+// Whether the script may read the one file to make the other. It leaves out such reads, the files
+// that a read skips, and what the claim on narrowing does.
 spec fn Step.is_real(self, survey: Survey) -> Bool {
   output = survey.writes.get(@write) else return false
   input = survey.reads.get(@reading) else return false
   input.script == output.script
     and overlap.go_together(input.access.pattern, @name, output.access.pattern, @made)
-    and not may_be_skipped(input, output)
+    and not has_test_of_its_own(input, output)
+    and not input.rules_out(@name)
     and not input.access.pattern.has_loose_ending()
     and not patterns.is_only_an_ending(@made)
 }
@@ -213,17 +212,29 @@ fn Job.spares(self, survey: Survey, pattern: Pattern, form: Pattern) -> Bool {
   overlap.leads_only_to(pattern, form, survey.writes[@write].access.pattern, @spared)
 }
 
-// Whether the names that are wanted come from found files that a test keeps from one of the reads,
-// as when only boreholes with a .las file need a calibration. Or they may come from such numbers.
-fn Job.skips(self, survey: Survey, reading: Size) -> Bool {
-  claim if result { may_be_skipped(survey.reads[reading], survey.writes[@write]) }
-
-  (input, output) = (survey.reads[reading], survey.writes[@write])
-  if input.skips_numbers() and not @wanted.any(form => output.skips(form)) {
-    forms = narrowed(input.access.pattern, output.access.pattern, @wanted)
-    if Need { reading, forms }.is_skipped(survey) { return true }
+// Whether the names that are wanted all come from numbers that one of the reads skips.
+fn Job.is_for_skipped_numbers(self, survey: Survey, reading: Size) -> Bool {
+  claim every step: Step {
+    if result and step.write == @write and step.reading == reading and @wants(step.made) {
+      not step.is_real(survey)
+    }
   }
 
+  (input, output) = (survey.reads[reading], survey.writes[@write])
+  if not input.skips_numbers() or @wanted.any(form => output.skips(form)) { return false }
+
+  forms = narrowed(input.access.pattern, output.access.pattern, @wanted)
+  Need { reading, forms }.is_skipped(survey)
+}
+
+// Whether they come from found files that a test keeps from one of the reads, as when only
+// boreholes with a .las file need a calibration.
+fn Job.fails_test_of(self, survey: Survey, reading: Size) -> Bool {
+  claim if result {
+    has_test_of_its_own(survey.reads[reading], survey.writes[@write])
+  }
+
+  (input, output) = (survey.reads[reading], survey.writes[@write])
   if input.finders.is_empty() or not @wanted.all(form => form.is_exact()) { return false }
 
   output.access.pattern.blanks().any(blank => {
@@ -352,7 +363,10 @@ fn Planner.make(edit self, survey: Survey, job: Job, is_part: Bool = false) {
       }
     }
 
-    if job.skips(survey, reading) { continue }
+    if job.is_for_skipped_numbers(survey, reading) or job.fails_test_of(survey, reading) {
+      continue
+    }
+
     need = job.need(survey, reading, edit @spared)
     is_checked = is_part and need.forms == [survey.reads[reading].access.pattern]
     if not is_checked and need.forms.any(form => not form.is_exact()) { has_blank_left = true }

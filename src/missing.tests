@@ -730,3 +730,16 @@ test "a file that's only written on the way to an exit is an input, or is missin
   expect lost(code, "") == ["cal"]
   expect lost("if input(): open('cal', 'w')\n{code}", "") == []
 }
+
+test "a loop that skips one number still needs the files of the others" {
+  copies = counts + "if n != 2: " + `open(f"raw/{n}")` + "\n  " + `open(f"clean/{n}", "w")`
+  hole = each("1", "3")
+  expect plan_of("clean/{hole}", [copies], "raw/1 raw/2 raw/3") == "raw/{hole}; 1. 0.py"
+}
+
+// This is why the claim on a plan's inputs can't cover raw/25, which the script never opens.
+test "a read that's skipped for all the wanted numbers needs no file from outside its range" {
+  copies = `for n in range(22): n in (20, 21) or open(f"raw/{n}"); open(f"clean/{n}", "w")`
+  gather = "[open(f) for f in glob.glob('clean/2?')]" + total
+  expect plan_of("all", [copies, gather], "raw/20 raw/25") == "1. 0.py; 2. 1.py"
+}

@@ -28,11 +28,15 @@ pub fn Range.as_search(self) -> Search {
 pub type RangeIndex {
   pub readonly pattern: Pattern,
   turns: List<Text>,  // the rows that are reached, in the range's order
-  reached: Listing,
-  skipped: Listing,
+  pub readonly reached: Listing,
+  pub readonly skipped: Listing,
 }
 
 pub fn RangeIndex.new(range: Range) -> RangeIndex {
+  claim result.pattern == range.pattern
+    and is_permutation(result.reached.names, range.reached)
+    and is_permutation(result.skipped.names, range.skipped)
+
   RangeIndex {
     pattern: range.pattern,
     turns: range.reached,
@@ -48,8 +52,28 @@ pub fn RangeIndex.rows_among(self, forms: [Pattern]) -> List<Pattern> {
   @reached.exact_names(forms.flat_map(form => @reached.matching(form)))
 }
 
+// Whether one of the script's patterns has this name for a number that isn't skipped. It leaves out
+// what the claim on narrowing does.
+spec fn RangeIndex.reaches(self, used: Pattern, name: [Char]) -> Bool {
+  not @pattern.has_loose_ending()
+    and not patterns.is_only_an_ending(name)
+    and any row in 0..@reached.names.size {
+      overlap.go_together(@pattern, @reached.spelling(row), used, name)
+    }
+}
+
+// Whether it skips some numbers, and none of the others gives the pattern this name.
+pub spec fn RangeIndex.rules_out(self, used: Pattern, name: [Char]) -> Bool {
+  @skipped.names.size > 0 and not @reaches(used, name)
+}
+
 // Whether one of the script's patterns has a name in this form for skipped numbers alone.
 pub fn RangeIndex.skips(self, used: Pattern, form: Pattern) -> Bool {
+  // **To skip one number is never to skip another's file.**
+  claim every name: List<Char> {
+    if result and form.has_name(name) { @rules_out(used, name) }
+  }
+
   if not @skips_any() { return false }
 
   rows = overlap.narrow(@pattern, used, form) else return false

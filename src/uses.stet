@@ -20,8 +20,17 @@ pub data Use {
   files: List<Size>,    // those that fit it and get through its sieve
 }
 
+// Whether it skips some of a range's numbers, and the file isn't for any of the others.
+pub spec fn Use.rules_out(self, name: [Char]) -> Bool {
+  any range in @ranges { range.rules_out(@access.pattern, name) }
+}
+
 // Whether it would only have a name in this form for a number that it skips.
 pub fn Use.skips(self, form: Pattern) -> Bool {
+  claim every name: List<Char> {
+    if result and form.has_name(name) { @rules_out(name) }
+  }
+
   @ranges.any(range => range.skips(@access.pattern, form))
 }
 
