@@ -1,18 +1,153 @@
-// These tests run the real main, and the real Python, on a simulated machine.
+// These tests run the real main, and the real Python, on a simulated machine. The tests of each
+// group of rules are in tests/, and use these helpers.
 import random
 import server/scenarios { CommandResult, run_command, write_file }
+import ./tests/labs { doubts_in, missing_in, pipeline, total_script }
 
 // Runs a test's commands with these files in the folder lab.
-fn with_lab(files: [(Str, Str)], scene: fn()) {
+pub fn with_lab(files: [(Str, Str)], scene: fn()) {
   scenarios.run(main, autostart: false, () => {
     for (name, text) in files { write_file("lab/{name}", text) }
     scene()
   })
 }
 
-fn printed(exit_code: Int, text: Str) -> CommandResult {
+pub fn printed(exit_code: Int, text: Str) -> CommandResult {
   CommandResult { exit_code, stdout: "{text}\n" }
 }
+
+pub fn listed(exit_code: Int, names: Str, notes: Str) -> CommandResult {
+  CommandResult { exit_code, stdout: names, stderr: "{notes}\n" }
+}
+
+// Runs a command on the folder lab, with these facts.
+pub fn run_with(stated: Str, command: Str) -> CommandResult {
+  write_file("facts.txt", stated)
+  run_command("{command} --facts facts.txt")
+}
+
+pub fn refused(message: Str) -> CommandResult {
+  CommandResult { exit_code: 2, stderr: "lineage: facts.txt:{message}\n" }
+}
+
+const join_script = """
+  import glob, os
+  for f in glob.glob("raw/*.csv"):
+      hole = os.path.basename(f)[:-4]
+      text = open(f).read()
+      text += open(f"depth/\{hole}.txt").read()
+      os.makedirs("clean", exist_ok=True)
+      open(f"clean/\{hole}.csv", "w").write(text)
+  """
+
+const summary_script = """
+  import glob, os
+  text = ""
+  for f in sorted(glob.glob("raw/*.csv")):
+      hole = os.path.basename(f)[:-4]
+      text += open(f"depth/\{hole}.txt").read()
+      text += open(f).read()
+  open("all.csv", "w").write(text)
+  """
+
+// A script that turns each borehole's .dat file in one folder into a file in another.
+fn converter(source: Str, target: Str, extension: Str) -> Text {
+  """
+    import glob, os
+    os.makedirs("{target}", exist_ok=True)
+    for f in glob.glob("{source}/*.dat"):
+        hole = os.path.basename(f)[:-4]
+        open(f"{target}/\{hole}.{extension}", "w").write(open(f).read())
+    """
+}
+
+const lost_depths: [(Str, Str)] = [
+  ("join.py", join_script),
+  ("total.py", total_script),
+  ("raw/BH1.csv", ""),
+  ("raw/BH2.csv", ""),
+  ("depth/BH1.txt", ""),
+]
+
+const listing_script = """
+  import os
+  for name in os.listdir("raw"):
+      hole = os.path.splitext(name)[0]
+      text = open(os.path.join("raw", name)).read()
+      text += open(f"depth/\{hole}.txt").read()
+      os.makedirs("clean", exist_ok=True)
+      open(f"clean/\{hole}.csv", "w").write(text)
+  """
+
+fn one_step(inputs: Str) -> Text {
+  "Original inputs:\n  {inputs}\n\nScripts to run, in order:\n  1. a.py"
+}
+
+const xrf_code = """
+  import glob, os
+  for p in glob.glob('raw/*.csv'):
+      h = os.path.basename(p)[:-4]
+      open(p).read()
+      if os.path.exists(f'xrf/\{h}.txt'):
+          open(f'xrf/\{h}.txt').read()
+  open('all.csv', 'w')
+  """
+
+const porosity_code = """
+  import sys
+  h = sys.argv[1]
+  open(f'clean/\{h}.csv').read()
+  open(f'por/\{h}.csv', 'w')
+  """
+
+const report_code = """
+  import glob
+  for p in glob.glob('por/*.csv'):
+      open(p).read()
+  open('report.txt', 'w')
+  """
+
+// Each of these is only accepted, or only has its effect, along with some of the others.
+const linked_facts: [Str] = [
+  "path D:/cores = .",
+  "path D:/cores/out = por",
+  "runs-from bin/report.py = bin",
+  "retired old.py",
+  "original por/plugs.csv",
+  "original por/gone.csv",
+  "original por/lost.csv",
+  "optional porosity.py:3",
+]
+
+const totals_lab: [(Str, Str)] = [
+  (
+    "clean.py",
+    """
+      import sys
+      hole = sys.argv[1]
+      open('calibration.txt')
+      open(f'raw/\{hole}.csv')
+      open(f'clean/\{hole}.csv', 'w')
+      """,
+  ),
+  (
+    "total.py",
+    """
+      import glob
+      for f in glob.glob('clean/*.csv'):
+          open(f)
+      open('calibration.txt')
+      open('total.csv', 'w')
+      """,
+  ),
+  ("calibration.txt", ""),
+  ("raw/BH1.csv", ""),
+  ("raw/BH2.csv", ""),
+  ("clean/BH1.csv", ""),
+  ("notes.txt", ""),
+]
+
+const gather_code = "import glob\nfor f in glob.glob('raw/*'): open(f)\nopen('all', 'w')"
 
 test "scan lists each script's reads and writes" with scenarios {
   files = [
@@ -103,26 +238,6 @@ test "check compares the scripts with the files that are there" with scenarios {
     expect run_command("check lab") == printed(0, "No problems were found.\n\n{unused}")
   })
 }
-
-// The scripts' names are in the opposite order to the one that they have to run in.
-const pipeline: [(Str, Str)] = [
-  (
-    "a_summary.py",
-    "import glob\nfor f in glob.glob('clean/*.csv'): open(f)\nopen('summary.csv', 'w')",
-  ),
-  (
-    "b_plot.py",
-    `h = input(); open(f"clean/{h}.csv"); open("/etc/style"); open(f"plots/{h}.png", "w")`,
-  ),
-  (
-    "c_clean.py",
-    `h = input(); open(f"raw/{h}/{h}.csv"); open("scale.txt"); open(f"clean/{h}.csv", "w")`,
-  ),
-  ("raw/BH1/BH1.csv", ""),
-  ("raw/BH1/BH2.csv", ""),
-  ("raw/BH2/BH2.csv", ""),
-  ("scale.txt", ""),
-]
 
 test "rebuild lists only the result's own inputs, and its scripts in order" with scenarios {
   with_lab(pipeline, () => {
@@ -265,51 +380,6 @@ test "the user's word doesn't break a circle through a name that's written out" 
     expect run_command("rebuild lab a --assume-no-feedback").stdout.starts_with("There's no order")
   })
 }
-
-const join_script = """
-  import glob, os
-  for f in glob.glob("raw/*.csv"):
-      hole = os.path.basename(f)[:-4]
-      text = open(f).read()
-      text += open(f"depth/\{hole}.txt").read()
-      os.makedirs("clean", exist_ok=True)
-      open(f"clean/\{hole}.csv", "w").write(text)
-  """
-
-const total_script = """
-  import glob
-  text = "".join(open(f).read() for f in sorted(glob.glob("clean/*.csv")))
-  open("all.csv", "w").write(text)
-  """
-
-const summary_script = """
-  import glob, os
-  text = ""
-  for f in sorted(glob.glob("raw/*.csv")):
-      hole = os.path.basename(f)[:-4]
-      text += open(f"depth/\{hole}.txt").read()
-      text += open(f).read()
-  open("all.csv", "w").write(text)
-  """
-
-// A script that turns each borehole's .dat file in one folder into a file in another.
-fn converter(source: Str, target: Str, extension: Str) -> Text {
-  """
-    import glob, os
-    os.makedirs("{target}", exist_ok=True)
-    for f in glob.glob("{source}/*.dat"):
-        hole = os.path.basename(f)[:-4]
-        open(f"{target}/\{hole}.{extension}", "w").write(open(f).read())
-    """
-}
-
-const lost_depths: [(Str, Str)] = [
-  ("join.py", join_script),
-  ("total.py", total_script),
-  ("raw/BH1.csv", ""),
-  ("raw/BH2.csv", ""),
-  ("depth/BH1.txt", ""),
-]
 
 test "a result that covers every borehole reports the file that one has lost" with scenarios {
   with_lab(lost_depths, () => {
@@ -483,16 +553,6 @@ test "a read with no file at all has one line, with its pattern" with scenarios 
       """)
   })
 }
-
-const listing_script = """
-  import os
-  for name in os.listdir("raw"):
-      hole = os.path.splitext(name)[0]
-      text = open(os.path.join("raw", name)).read()
-      text += open(f"depth/\{hole}.txt").read()
-      os.makedirs("clean", exist_ok=True)
-      open(f"clean/\{hole}.csv", "w").write(text)
-  """
 
 test "check reports the lost file of a borehole that's cut from a listed name" with scenarios {
   files = [
@@ -808,10 +868,6 @@ test "a write that adds no name to a listing makes no circle" with scenarios {
   })
 }
 
-fn one_step(inputs: Str) -> Text {
-  "Original inputs:\n  {inputs}\n\nScripts to run, in order:\n  1. a.py"
-}
-
 test "an input isn't hidden by an output that its script opens first" with scenarios {
   code = `h, r = input(); open(f"data/{h}_{r}.csv", "w"); open(f"data/{h}_raw.csv")`
   with_lab([("a.py", code), ("data/BH1_raw.csv", "")], () => {
@@ -1091,16 +1147,6 @@ test "the files that a script merges into their own folder are inputs, apart fro
   })
 }
 
-// Runs a command on the folder lab, with these facts.
-fn run_with(stated: Str, command: Str) -> CommandResult {
-  write_file("facts.txt", stated)
-  run_command("{command} --facts facts.txt")
-}
-
-fn refused(message: Str) -> CommandResult {
-  CommandResult { exit_code: 2, stderr: "lineage: facts.txt:{message}\n" }
-}
-
 test "a retired script is left out, but a script that imports it gets what it does" with scenarios {
   old_code = """
     def load():
@@ -1315,10 +1361,6 @@ test "a step gives each old path that its script expects" with scenarios {
   })
 }
 
-fn doubts_in(outcome: CommandResult) -> Text {
-  (outcome.stdout.cut_text("Not understood:\n").1 else "").cut_text("\n\n").0.trim()
-}
-
 test "a name that may be under an old path is reported, if that may hide a link" with scenarios {
   (code, doubt) = each(
     (
@@ -1363,16 +1405,6 @@ test "a name that may be under a longer path is reported, if that may hide a fil
       == `a.py:2 uses D:/cores/{*}/{*#2}.csv, which may be under D:/cores/x`
   })
 }
-
-const xrf_code = """
-  import glob, os
-  for p in glob.glob('raw/*.csv'):
-      h = os.path.basename(p)[:-4]
-      open(p).read()
-      if os.path.exists(f'xrf/\{h}.txt'):
-          open(f'xrf/\{h}.txt').read()
-  open('all.csv', 'w')
-  """
 
 test "an optional input that isn't there is no problem" with scenarios {
   files = [
@@ -1488,20 +1520,6 @@ test "an optional input's producer is in the plan, and still misses its own" wit
       """)
   })
 }
-
-const porosity_code = """
-  import sys
-  h = sys.argv[1]
-  open(f'clean/\{h}.csv').read()
-  open(f'por/\{h}.csv', 'w')
-  """
-
-const report_code = """
-  import glob
-  for p in glob.glob('por/*.csv'):
-      open(p).read()
-  open('report.txt', 'w')
-  """
 
 test "a stated original that a search finds is an input, and isn't made again" with scenarios {
   files = [
@@ -1627,10 +1645,6 @@ test "an original has to fit a read, and no exact write that's still run" with s
   })
 }
 
-fn missing_in(outcome: CommandResult) -> Text {
-  (outcome.stdout.cut_text("Missing inputs:\n").1 else "").cut_text("\n\n").0.trim()
-}
-
 test "a stated original that's gone is missed by a read or a search that needs it" with scenarios {
   by_read = "por/plugs.csv, which a.py:2 reads"
   (code, line) = each(
@@ -1744,18 +1758,6 @@ test "a stated original's would-be input is still needed for anything else" with
   })
 }
 
-// Each of these is only accepted, or only has its effect, along with some of the others.
-const linked_facts: [Str] = [
-  "path D:/cores = .",
-  "path D:/cores/out = por",
-  "runs-from bin/report.py = bin",
-  "retired old.py",
-  "original por/plugs.csv",
-  "original por/gone.csv",
-  "original por/lost.csv",
-  "optional porosity.py:3",
-]
-
 test "neither the order of the facts nor a repeat changes an answer" (seed: u8) with scenarios {
   code = """
     h = input()
@@ -1798,38 +1800,6 @@ test "neither the order of the facts nor a repeat changes an answer" (seed: u8) 
       expect run_with(lines.join("\n"), command) == run_with(linked_facts.join("\n"), command)
     }
   })
-}
-
-const totals_lab: [(Str, Str)] = [
-  (
-    "clean.py",
-    """
-      import sys
-      hole = sys.argv[1]
-      open('calibration.txt')
-      open(f'raw/\{hole}.csv')
-      open(f'clean/\{hole}.csv', 'w')
-      """,
-  ),
-  (
-    "total.py",
-    """
-      import glob
-      for f in glob.glob('clean/*.csv'):
-          open(f)
-      open('calibration.txt')
-      open('total.csv', 'w')
-      """,
-  ),
-  ("calibration.txt", ""),
-  ("raw/BH1.csv", ""),
-  ("raw/BH2.csv", ""),
-  ("clean/BH1.csv", ""),
-  ("notes.txt", ""),
-]
-
-fn listed(exit_code: Int, names: Str, notes: Str) -> CommandResult {
-  CommandResult { exit_code, stdout: names, stderr: "{notes}\n" }
 }
 
 test "--inputs-only prints each of the plan's inputs once, and nothing else" with scenarios {
@@ -1987,8 +1957,6 @@ test "a circle gives no list, unless the user rules out feedback" with scenarios
     )
   })
 }
-
-const gather_code = "import glob\nfor f in glob.glob('raw/*'): open(f)\nopen('all', 'w')"
 
 test "a listed name keeps the characters that a report replaces" with scenarios {
   files = [("a.py", gather_code), ("raw/a\tb", ""), ("raw/a\u{1b}b", ""), ("raw/a\u{200f}b ", "")]

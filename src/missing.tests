@@ -1,42 +1,17 @@
 // The odd cases of what's listed under "Missing inputs". These go through the real Python.
-import ./reader { Source }
-import ./layout { Report }
 import ./reports
-import ./scripts
-
-// The scripts are called 0.py, 1.py and so on, and spaces separate the files' names.
-fn lab(codes: [Str], files: Str) -> Survey {
-  sources = List.filled_by(codes.size, at => Source {
-    name: "{at}.py",
-    code: concat(["import glob, os\n", codes[at]]),
-  })
-
-  names = files.words().map(name => Text(name))
-  Survey.new(scripts.analyze(sources, names), names)
+import ./tests/labs {
+  asks, lab, lists, lost, lost_for, names_in, plan_of, searches, stems, total, unsure, with_depths,
 }
 
-fn names_in(report: Report) -> List<Text> {
-  section = report.text().cut_text("Missing inputs:\n").1 else ""
-  section.cut_text("\n\n").0.lines().map(line => line.trim().cut(',').0)
-}
+const mixed = "raw/A.csv raw/B.csv raw/C.CSV raw/D.las raw/E depth/A"
+const counts = "for n in range(1, 4):\n  "
+const numbered = `open(f"raw/{n:02d}")`
+const fills = asks + `open(f"field/{h}"); open(f"raw/{h}.csv", "w")`
 
-fn lost_for(result: Str, codes: [Str], files: Str) -> List<Text> {
-  names_in(reports.rebuild(lab(codes, files), result, false))
-}
+const appends = "open('master', 'a'); open('master')" + total
 
-const total = "\nopen('all', 'w')"
-
-// What's missing for a script with these reads, which both commands have to agree on.
-fn lost(reads: Str, files: Str) -> List<Text> {
-  names = lost_for("all", [reads + total], files)
-  expect names_in(reports.check(lab([reads], files))) == names
-  names
-}
-
-const lists = "for f in os.listdir('raw'):\n  "
-const asks = "h = input(); r = input()\n"
-const searches = "for f in glob.glob('raw/*.csv'):\n  h = os.path.basename(f)[:-4]; open(f)\n  "
-const with_depths = searches + `open(f"depth/{h}")` + total
+const merges = "\nfor f in glob.glob('data/*'): open(f)"
 
 test "a blank that isn't shared stays a blank" {
   expect lost(
@@ -167,8 +142,6 @@ test "a listing says which boreholes count, even if a name's ending is cut off a
   expect lost(reads, "raw/A.csv raw/B.csv depth/A.csv depth/spare.csv") == ["depth/B.csv"]
 }
 
-const stems = lists + "h = os.path.splitext(f)[0]\n  "
-
 test "an ending starts at the last dot, and a name with no dot is kept whole" {
   expect lost(stems + `open(f"depth/{h}")`, "raw/A.csv raw/B.1.las raw/C raw/.D depth/A")
     == ["depth/.D", "depth/B.1", "depth/C"]
@@ -215,8 +188,6 @@ test "a listing finds what an earlier step would make, and adds that step" {
   expect plan_of("all", [convert, join], files)
     == "depth/A; field/A; field/B; 1. 0.py; 2. 1.py; depth/B, which 1.py:4 reads"
 }
-
-const mixed = "raw/A.csv raw/B.csv raw/C.CSV raw/D.las raw/E depth/A"
 
 test "a file that a test of its ending skips isn't a borehole" {
   (condition, holes) = each(
@@ -319,8 +290,6 @@ test "a borehole is followed through scripts that keep its ending" {
   expect lost_for("out/B", [tidy, join], files) == ["cal/B"]
   expect lost_for("all", [tidy, join, gather], files) == ["cal/B", "depth/C"]
 }
-
-const unsure = "Not understood:\n  0.py:3 reads depth/\{h}, whose boreholes can't be worked out\n"
 
 test "a cut that's only right for some names is followed unless another is found" {
   (cut, odd_name) = each(
@@ -478,9 +447,6 @@ test "a copy of a listed file may be read back with its ending spelled out" {
     == []
 }
 
-const counts = "for n in range(1, 4):\n  "
-const numbered = `open(f"raw/{n:02d}")`
-
 test "a fixed range says which boreholes count, in each form of its number" {
   reads = counts + numbered + `; open("depth/%d" % n); open(f"steps/{n}_{n + 1}")`
   expect lost(reads, "raw/01 raw/09 depth/3 depth/8 steps/1_2 steps/3_4")
@@ -550,14 +516,6 @@ test "a borehole that's made from a range's number in an unknown way is reported
   reads = counts + "h = {each("chr(64 + n)", "'ab'[n:]")}; " + `open("depth/" + h)`
   expect reports.check(lab([reads], "depth/A")).text().starts_with(unsure)
   expect lost(counts + `h = input()[n]; open("depth/" + h)`, "depth/A") == []
-}
-
-const fills = asks + `open(f"field/{h}"); open(f"raw/{h}.csv", "w")`
-
-// A plan's lines, without its titles.
-fn plan_of(result: Str, codes: [Str], files: Str) -> Text {
-  text = reports.rebuild(lab(codes, files), result, false).text()
-  text.lines().filter(line => line.starts_with("  ")).map(line => line.trim()).join("; ")
 }
 
 test "a listing needs its filler even if its names are only counted or written out" {
@@ -650,8 +608,6 @@ test "a long list of names to skip is followed" {
   expect lost(reads, "raw/A raw/B raw/N7 depth/A") == ["depth/B"]
 }
 
-const appends = "open('master', 'a'); open('master')" + total
-
 test "a file that's appended to and read is an original if it's there, and isn't missing if not" {
   code = each(
     appends,
@@ -680,8 +636,6 @@ test "a found file that's appended to is still a borehole" {
     "raw/A raw/B depth/A",
   ) == ["depth/B"]
 }
-
-const merges = "\nfor f in glob.glob('data/*'): open(f)"
 
 test "merged files are a script's own results if a read shares their output's blank" {
   code = asks + `open(f"raw/{h}"); open(f"data/{h}", "w")` + merges

@@ -2,6 +2,7 @@
 // through the boreholes one by one. The scripts are drawn too, and go through the real Python.
 import ./reader { Source }
 import ./scripts
+import ./tests/labs { section }
 
 type Hole = a | b | c
 
@@ -119,8 +120,7 @@ fn Lab.missing_for_all(self, made: Int) -> Set<Text> {
 }
 
 fn expect_missing(report: Report, expected: Set<Text>) {
-  section = report.text().cut_text("Missing inputs:\n").1 else ""
-  lines = section.cut_text("\n\n").0.lines().map(line => line.trim())
+  lines = section(report.text(), "Missing inputs")
   expect lines.sorted().join("\n") == expected.keys().sorted().join("\n")
   expect report.has_problems() == not expected.is_empty()
   for _, of_one_read in lines.group_by(line => line.cut(',').1) { expect of_one_read.is_sorted() }
