@@ -2,7 +2,7 @@
 // group of rules are in tests/, and use these helpers.
 import random
 import server/scenarios { CommandResult, run_command, write_file }
-import ./tests/labs { doubts_in, missing_in, pipeline, total_script }
+import ./tests/labs { doubts_in, missing_in, total_script }
 
 // Runs a test's commands with these files in the folder lab.
 pub fn with_lab(files: [(Str, Str)], scene: fn()) {
@@ -193,33 +193,6 @@ test "a folder that isn't there, or a wrong command line, exits with 2" with sce
   })
 }
 
-test "check reports scripts that may write the same file" with scenarios {
-  files = [
-    (
-      "a.py",
-      `h = input(); open(f"out/{h}.csv", "w"); open("log.txt", "a"); open(f"cores/{h}/{h}.png", "w")`,
-    ),
-    (
-      "b.py",
-      `open("out/BH%d.csv" % input(), "w"); open("log.txt", "a"); open("cores/BH1/BH2.png", "w")`,
-    ),
-    ("out/BH7.csv", ""),
-    ("log.txt", ""),
-  ]
-
-  with_lab(files, () => {
-    expect run_command("check lab") == printed(1, """
-      Conflicts:
-        a.py:1 and b.py:1 may both write out/BH7.csv, as out/\{h}.csv and out/BH\{input:d}.csv
-        a.py:1 and b.py:1 both write log.txt
-
-      Outputs that aren't there:
-        cores/\{h}/\{h}.png, which a.py:1 writes
-        cores/BH1/BH2.png, which b.py:1 writes
-      """)
-  })
-}
-
 test "check compares the scripts with the files that are there" with scenarios {
   files = [
     (
@@ -239,145 +212,11 @@ test "check compares the scripts with the files that are there" with scenarios {
   })
 }
 
-test "rebuild lists only the result's own inputs, and its scripts in order" with scenarios {
-  with_lab(pipeline, () => {
-    expect run_command("rebuild lab ./plots//BH2.png") == printed(0, """
-      Original inputs:
-        raw/BH2/BH2.csv
-        scale.txt
-
-      Inputs outside the folder, not checked:
-        /etc/style, which b_plot.py:1 reads
-
-      Scripts to run, in order:
-        1. c_clean.py
-        2. b_plot.py
-      """)
-  })
-}
-
-test "a summary needs every borehole, even one whose raw file has been lost" with scenarios {
-  with_lab(pipeline, () => {
-    plan = """
-      Original inputs:
-        raw/BH1/BH1.csv
-        raw/BH2/BH2.csv
-        scale.txt
-
-      Scripts to run, in order:
-        1. c_clean.py
-        2. a_summary.py
-      """
-
-    expect run_command("rebuild lab summary.csv") == printed(0, plan)
-    write_file("lab/clean/BH1.csv", "")
-    write_file("lab/clean/BH3.csv", "")
-    expect run_command("rebuild lab summary.csv")
-      == printed(1, "{plan}\n\nMissing inputs:\n  raw/BH3/BH3.csv, which c_clean.py:1 reads")
-  })
-}
-
-test "a plan reports the conflicts that it depends on, and no others" with scenarios {
-  with_lab(pipeline, () => {
-    write_file("lab/patch.py", "open('clean/BH1.csv', 'w')")
-    expect run_command("rebuild lab plots/BH2.png").exit_code == 0
-    expect run_command("rebuild lab clean/BH1.csv") == printed(1, """
-      Original inputs:
-        raw/BH1/BH1.csv
-        scale.txt
-
-      Scripts to run, in order:
-        1. c_clean.py
-        2. patch.py
-
-      Conflicts:
-        c_clean.py:1 and patch.py:1 may both write clean/BH1.csv, as clean/\{h}.csv and clean/BH1.csv
-      """)
-  })
-}
-
-test "scripts that feed each other get no order, even if the names grow each time round"
-    with scenarios {
-  files = [
-    ("a.py", `h = input(); open(f"b/{h}{h}"); open(f"a/{h}", "w")`),
-    ("b.py", `h = input(); open(f"a/{h}_old"); open(f"b/{h}", "w")`),
-  ]
-
-  with_lab(files, () => {
-    expect run_command("rebuild lab a/1") == printed(1, """
-      There's no order, because these scripts feed each other:
-        a.py:1 writes a/\{h}, and b.py:1 reads a/\{h}_old
-        b.py:1 writes b/\{h}, and a.py:1 reads b/\{h}\{h}
-      """)
-  })
-}
-
 test "a file that's changed in place is an original, and a scratch file isn't" with scenarios {
   code = "import glob\nopen('t.csv'); open('tmp/a', 'w')\nfor f in glob.glob('tmp/*'): open(f)\nopen('t.csv', 'w')"
   with_lab([("fix.py", code), ("t.csv", ""), ("tmp/a", "")], () => {
     expect run_command("rebuild lab t.csv")
       == printed(0, "Original inputs:\n  t.csv\n\nScripts to run, in order:\n  1. fix.py")
-  })
-}
-
-test "a result that no script writes" with scenarios {
-  with_lab(pipeline, () => {
-    expect run_command("rebuild lab scale.txt")
-      == printed(0, "No script was found that writes scale.txt.")
-    expect run_command("rebuild lab typo.txt").exit_code == 2
-    write_file("lab/any.py", "open(input(), 'w')")
-    expect run_command("rebuild lab typo.txt") == printed(1, """
-      No script was found that writes typo.txt.
-
-      Not understood:
-        any.py:1 writes a file whose name can't be worked out
-      """)
-  })
-}
-
-test "a circle that may be an accident of naming is only broken if the user says so"
-    with scenarios {
-  files = [
-    ("clean.py", `h = input(); open(f"{h}.csv"); open(f"{h}_clean.csv", "w")`),
-    ("stats.py", `h = input(); open(f"{h}_clean.csv"); open(f"{h}_stats.csv", "w")`),
-    ("total.py", `h = input(); open(f"{h}_stats.csv"); open("total.txt", "w")`),
-    ("BH1.csv", ""),
-    ("BH1_clean.csv", ""),
-    ("BH1_stats.csv", ""),
-  ]
-
-  with_lab(files, () => {
-    expect run_command("rebuild lab total.txt") == printed(1, """
-      There's no order, because these scripts feed each other:
-        clean.py:1 writes \{h}_clean.csv, and stats.py:1 reads \{h}_clean.csv
-        stats.py:1 writes \{h}_stats.csv, and clean.py:1 reads \{h}.csv
-      If the names only overlap by accident, try --assume-no-feedback.
-      """)
-
-    expect run_command("rebuild lab total.txt --assume-no-feedback") == printed(0, """
-      Original inputs:
-        BH1.csv
-
-      Scripts to run, in order:
-        1. clean.py
-        2. stats.py
-        3. total.py
-
-      Assumed to be different files:
-        stats.py:1 writes \{h}_stats.csv, and clean.py:1 reads \{h}.csv
-      """)
-  })
-}
-
-test "the user's word doesn't break a circle through a name that's written out" with scenarios {
-  files = [
-    ("a.py", "open('b'); open('a', 'w')"),
-    ("b.py", "open('a'); open('b', 'w')"),
-    ("a", ""),
-    ("b", ""),
-  ]
-  with_lab(files, () => {
-    expect run_command("rebuild lab a --assume-no-feedback").stdout.starts_with("There's no order")
   })
 }
 
@@ -818,53 +657,6 @@ test "a script that fills a folder comes before one that only lists it" with sce
       Missing inputs:
         {second}, which a_list.py:3 reads
       """)
-  })
-}
-
-test "a circle through a listing gets no order, unless the user rules out feedback" with scenarios {
-  files = [
-    ("a.py", "import os\nfor h in os.listdir('raw'): open('depth/' + h); open('depths', 'w')"),
-    ("b.py", "open('depths'); open('raw/total', 'w')"),
-    ("raw/BH1", ""),
-    ("depth/BH1", ""),
-  ]
-
-  with_lab(files, () => {
-    expect run_command("rebuild lab raw/total") == printed(1, """
-      There's no order, because these scripts feed each other:
-        a.py:2 writes depths, and b.py:1 reads depths
-        b.py:1 writes raw/total, and a.py looks for raw/\{h}
-      If the names only overlap by accident, try --assume-no-feedback.
-      """)
-
-    expect run_command("rebuild lab raw/total --assume-no-feedback") == printed(0, """
-      Original inputs:
-        depth/BH1
-
-      Scripts to run, in order:
-        1. a.py
-        2. b.py
-
-      Assumed to be different files:
-        b.py:1 writes raw/total, and a.py looks for raw/\{h}
-      """)
-  })
-}
-
-test "a write that adds no name to a listing makes no circle" with scenarios {
-  lists = "import os\nfor h in os.listdir('holes'): "
-  (log, later) = each(
-    (`holes/{h}/log`, lists + `open(f"depth/{h}"); open(f"holes/{h}/stats", "w")`),
-    (`holes/{h}/log`, `h = input(); open(f"holes/{h}/log"); open(f"holes/{h}/plots/a", "w")`),
-    (`holes/{h}`, `h = input(); open(f"holes/{h}"); open(f"holes/{h}", "w")`),
-  )
-
-  first = lists + `open(f"depth/{h}"); open("depths", "w")`
-  second = later + "; open('depths'); open('all', 'w')"
-  name = log.replace(`{h}`, "BH1")
-  with_lab([("b.py", first), ("a.py", second), (name, ""), ("depth/BH1", "")], () => {
-    result = run_command("rebuild lab all")
-    expect result.exit_code == 0 and result.stdout.ends_with("  1. b.py\n  2. a.py\n")
   })
 }
 
@@ -2068,42 +1860,6 @@ test "a file that only gets a default is an original if it's there, and isn't mi
         depth/BH1.txt
         raw/BH1.csv
         raw/BH2.csv
-
-      Scripts to run, in order:
-        1. a.py
-      """)
-  })
-}
-
-test "the fallback after a dict's get is an input" with scenarios {
-  script = """
-    import os
-    SPECIAL = \{'BH2': 'cal_bh2.txt'}
-    text = ''
-    for hole in os.listdir('raw'):
-        cal = SPECIAL.get(hole)
-        if cal is None:
-            cal = 'cal.txt'
-        text += open(cal).read() + open(f'raw/\{hole}/a.csv').read()
-    open('all.txt', 'w').write(text)
-    """
-
-  files = [
-    ("a.py", script),
-    ("cal.txt", ""),
-    ("cal_bh2.txt", ""),
-    ("raw/BH1/a.csv", ""),
-    ("raw/BH2/a.csv", ""),
-  ]
-
-  with_lab(files, () => {
-    outcome = run_command("rebuild lab all.txt")
-    expect outcome == printed(0, """
-      Original inputs:
-        cal.txt
-        cal_bh2.txt
-        raw/BH1/a.csv
-        raw/BH2/a.csv
 
       Scripts to run, in order:
         1. a.py

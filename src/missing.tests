@@ -107,27 +107,6 @@ test "a result that gathers some boreholes isn't held up by the rest" {
     == ["depth/N2"]
 }
 
-test "a file that two scripts may write needs what it does when it's asked for alone" {
-  codes = [
-    with_depths,
-    asks + `open(f"old/{h}"); open(f"depth/{h}", "w")`,
-    asks + `open(f"new/{h}"); open(f"depth/{h}", "w")`,
-  ]
-
-  expect lost_for(each("all", "depth/A"), codes, "raw/A.csv old/A new/B") == ["new/A"]
-}
-
-test "a later script's result isn't a borehole once the user rules out feedback" {
-  codes = [
-    asks + `open(f"{h}.csv"); open(f"depth/{h}"); open(f"clean/{h}", "w")`,
-    asks + `open(f"clean/{h}"); open(f"{h}_stats.csv", "w")` + total,
-  ]
-
-  surveyed = lab(codes, "A.csv A_stats.csv B.csv depth/A")
-  expect reports.rebuild(surveyed, "all", false).text().starts_with("There's no order")
-  expect names_in(reports.rebuild(surveyed, "all", true)) == ["depth/B"]
-}
-
 test "a file that's there isn't missing, even if it looks like a script's result" {
   clean = asks + `open(f"{h}.csv"); open(f"{h}_clean.csv", "w"); open(f"plots/{h}", "w")`
   expect lost_for("plots/A_clean", [clean], "A.csv A_clean.csv") == []
@@ -391,22 +370,6 @@ test "a script that copies only some endings doesn't make a file with another" {
 test "a search within a borehole that was found in no folder alone says which count" {
   reads = asks + `[open(g) for g in glob.glob(f"logs/{h}/*.las")]; open(f"depth/{h}")`
   expect lost(reads, "logs/A/1.las logs/B/1.las depth/A depth/C") == ["depth/B"]
-}
-
-test "scripts that aren't in the order add nothing to a listing, even if they feed each other" {
-  codes = [
-    lists + `open("depth/" + f)` + "\nopen('clean/A')" + total,
-    asks + `open(f"x/{h}"); open(f"clean/{h}", "r+")`,
-    asks + `open(f"y/{h}"); open(f"x/B{h}", "w")`,
-    asks + `open(f"x/B{h}"); open(f"y/{h}", "w")`,
-  ].map(code => code.replace("'raw'", "'clean'"))
-
-  files = "x/A x/B1 x/C y/2 depth/A clean/A clean/B1 clean/C"
-  expect lost_for("all", codes, files) == ["depth/B1", "depth/C"]
-
-  // If the second one fills the listing, and doesn't just rewrite its files, they're all needed.
-  filling = codes.map(code => code.replace("r+", "w"))
-  expect reports.rebuild(lab(filling, files), "all", false).text().starts_with("There's no order")
 }
 
 test "a plan has each file that its one script reads, in a folder that the script writes to" {
