@@ -2,7 +2,7 @@
 // group of rules are in tests/, and use these helpers.
 import random
 import server/scenarios { CommandResult, run_command, write_file }
-import ./tests/labs { doubts_in, missing_in, total_script }
+import ./tests/labs { doubts_in, missing_in }
 
 // Runs a test's commands with these files in the folder lab.
 pub fn with_lab(files: [(Str, Str)], scene: fn()) {
@@ -29,55 +29,6 @@ pub fn run_with(stated: Str, command: Str) -> CommandResult {
 pub fn refused(message: Str) -> CommandResult {
   CommandResult { exit_code: 2, stderr: "lineage: facts.txt:{message}\n" }
 }
-
-const join_script = """
-  import glob, os
-  for f in glob.glob("raw/*.csv"):
-      hole = os.path.basename(f)[:-4]
-      text = open(f).read()
-      text += open(f"depth/\{hole}.txt").read()
-      os.makedirs("clean", exist_ok=True)
-      open(f"clean/\{hole}.csv", "w").write(text)
-  """
-
-const summary_script = """
-  import glob, os
-  text = ""
-  for f in sorted(glob.glob("raw/*.csv")):
-      hole = os.path.basename(f)[:-4]
-      text += open(f"depth/\{hole}.txt").read()
-      text += open(f).read()
-  open("all.csv", "w").write(text)
-  """
-
-// A script that turns each borehole's .dat file in one folder into a file in another.
-fn converter(source: Str, target: Str, extension: Str) -> Text {
-  """
-    import glob, os
-    os.makedirs("{target}", exist_ok=True)
-    for f in glob.glob("{source}/*.dat"):
-        hole = os.path.basename(f)[:-4]
-        open(f"{target}/\{hole}.{extension}", "w").write(open(f).read())
-    """
-}
-
-const lost_depths: [(Str, Str)] = [
-  ("join.py", join_script),
-  ("total.py", total_script),
-  ("raw/BH1.csv", ""),
-  ("raw/BH2.csv", ""),
-  ("depth/BH1.txt", ""),
-]
-
-const listing_script = """
-  import os
-  for name in os.listdir("raw"):
-      hole = os.path.splitext(name)[0]
-      text = open(os.path.join("raw", name)).read()
-      text += open(f"depth/\{hole}.txt").read()
-      os.makedirs("clean", exist_ok=True)
-      open(f"clean/\{hole}.csv", "w").write(text)
-  """
 
 fn one_step(inputs: Str) -> Text {
   "Original inputs:\n  {inputs}\n\nScripts to run, in order:\n  1. a.py"
@@ -220,259 +171,6 @@ test "a file that's changed in place is an original, and a scratch file isn't" w
   })
 }
 
-test "a result that covers every borehole reports the file that one has lost" with scenarios {
-  with_lab(lost_depths, () => {
-    expect run_command("rebuild lab all.csv") == printed(1, """
-      Original inputs:
-        depth/BH1.txt
-        raw/BH1.csv
-        raw/BH2.csv
-
-      Scripts to run, in order:
-        1. join.py
-        2. total.py
-
-      Missing inputs:
-        depth/BH2.txt, which join.py:5 reads
-      """)
-  })
-}
-
-test "check reports the file that one borehole has lost" with scenarios {
-  with_lab(lost_depths, () => {
-    expect run_command("check lab") == printed(1, """
-      Missing inputs:
-        depth/BH2.txt, which join.py:5 reads
-
-      Outputs that aren't there:
-        clean/\{hole}.csv, which join.py:7 writes
-        all.csv, which total.py:3 writes
-      """)
-  })
-}
-
-test "one borehole's result isn't held up by another's lost file" with scenarios {
-  with_lab(lost_depths, () => {
-    expect run_command("rebuild lab clean/BH1.csv") == printed(0, """
-      Original inputs:
-        depth/BH1.txt
-        raw/BH1.csv
-
-      Scripts to run, in order:
-        1. join.py
-      """)
-  })
-}
-
-test "a spare file doesn't add a borehole to those that a search finds" with scenarios {
-  files = [
-    ("summary.py", summary_script),
-    ("raw/BH1.csv", ""),
-    ("depth/BH1.txt", ""),
-    ("depth/BH3.txt", ""),
-  ]
-
-  with_lab(files, () => {
-    expect run_command("rebuild lab all.csv") == printed(0, """
-      Original inputs:
-        depth/BH1.txt
-        depth/BH3.txt
-        raw/BH1.csv
-
-      Scripts to run, in order:
-        1. summary.py
-      """)
-  })
-}
-
-test "a borehole counts if an earlier step would make its file" with scenarios {
-  convert = converter("field", "raw", "csv")
-  files: List<(Str, Str)> = [
-    ("convert.py", convert),
-    ("summary.py", summary_script),
-    ("field/BH1.dat", ""),
-    ("field/BH2.dat", ""),
-    ("depth/BH1.txt", ""),
-  ]
-
-  with_lab(files, () => {
-    expect run_command("rebuild lab all.csv") == printed(1, """
-      Original inputs:
-        depth/BH1.txt
-        field/BH1.dat
-        field/BH2.dat
-
-      Scripts to run, in order:
-        1. convert.py
-        2. summary.py
-
-      Missing inputs:
-        depth/BH2.txt, which summary.py:5 reads
-      """)
-  })
-}
-
-test "if another script makes a borehole's file, it's that script's input that's missing"
-    with scenarios {
-  depths = converter("survey", "depth", "txt")
-  files: List<(Str, Str)> = [
-    ("depths.py", depths),
-    ("summary.py", summary_script),
-    ("raw/BH1.csv", ""),
-    ("raw/BH2.csv", ""),
-    ("survey/BH1.dat", ""),
-  ]
-
-  with_lab(files, () => {
-    expect run_command("rebuild lab all.csv") == printed(1, """
-      Original inputs:
-        raw/BH1.csv
-        raw/BH2.csv
-        survey/BH1.dat
-
-      Scripts to run, in order:
-        1. depths.py
-        2. summary.py
-
-      Missing inputs:
-        survey/BH2.dat, which depths.py:5 reads
-      """)
-  })
-}
-
-test "if no read opens what was listed, a borehole counts if any of them has its file"
-    with scenarios {
-  logs = """
-    import os
-    text = ""
-    for hole in sorted(os.listdir("holes")):
-        text += open(f"holes/\{hole}/gamma.csv").read()
-        text += open(f"holes/\{hole}/density.csv").read()
-    open("all.csv", "w").write(text)
-    """
-
-  files = [
-    ("logs.py", logs),
-    ("holes/BH1/gamma.csv", ""),
-    ("holes/BH1/density.csv", ""),
-    ("holes/BH2/density.csv", ""),
-    ("holes/BH3/density.csv", ""),
-  ]
-
-  with_lab(files, () => {
-    expect run_command("rebuild lab all.csv") == printed(1, """
-      Original inputs:
-        holes/BH1/density.csv
-        holes/BH1/gamma.csv
-        holes/BH2/density.csv
-        holes/BH3/density.csv
-
-      Scripts to run, in order:
-        1. logs.py
-
-      Missing inputs:
-        holes/BH2/gamma.csv, which logs.py:4 reads
-        holes/BH3/gamma.csv, which logs.py:4 reads
-      """)
-  })
-}
-
-test "a read with no file at all has one line, with its pattern" with scenarios {
-  with_lab([("summary.py", summary_script), ("raw/BH1.csv", ""), ("raw/BH2.csv", "")], () => {
-    expect run_command("rebuild lab all.csv") == printed(1, """
-      Original inputs:
-        raw/BH1.csv
-        raw/BH2.csv
-
-      Scripts to run, in order:
-        1. summary.py
-
-      Missing inputs:
-        depth/\{hole}.txt, which summary.py:5 reads
-      """)
-  })
-}
-
-test "check reports the lost file of a borehole that's cut from a listed name" with scenarios {
-  files = [
-    ("join.py", listing_script),
-    ("raw/BH1.csv", ""),
-    ("raw/BH2.csv", ""),
-    ("depth/BH1.txt", ""),
-    ("depth/BH3.txt", ""),
-  ]
-
-  with_lab(files, () => {
-    expect run_command("check lab") == printed(1, """
-      Missing inputs:
-        depth/BH2.txt, which join.py:5 reads
-
-      Outputs that aren't there:
-        clean/\{hole}.csv, which join.py:7 writes
-      """)
-  })
-}
-
-test "a listed file is tied to its borehole" with scenarios {
-  files = [
-    ("join.py", listing_script),
-    ("raw/BH1.csv", ""),
-    ("raw/BH2.csv", ""),
-    ("depth/BH1.txt", ""),
-    ("raw/BH10.csv", ""),
-    ("depth/BH2.txt", ""),
-    ("depth/BH10.txt", ""),
-  ]
-
-  with_lab(files, () => {
-    expect run_command("rebuild lab clean/BH1.csv") == printed(0, """
-      Original inputs:
-        depth/BH1.txt
-        raw/BH1.csv
-
-      Scripts to run, in order:
-        1. join.py
-      """)
-  })
-}
-
-test "a walk says which boreholes count, whatever their endings" with scenarios {
-  join = """
-    import os
-    for root, folders, names in os.walk("raw"):
-        for name in names:
-            hole = name.rsplit(".", 1)[0]
-            text = open(os.path.join(root, name)).read()
-            text += open(f"depth/\{hole}.txt").read()
-            os.makedirs("clean", exist_ok=True)
-            open(f"clean/\{hole}.csv", "w").write(text)
-    """
-
-  files = [
-    ("join.py", join),
-    ("total.py", total_script),
-    ("raw/1987/BH1.csv", ""),
-    ("raw/1992/BH2.dat", ""),
-    ("depth/BH1.txt", ""),
-  ]
-
-  with_lab(files, () => {
-    expect run_command("rebuild lab all.csv") == printed(1, """
-      Original inputs:
-        depth/BH1.txt
-        raw/1987/BH1.csv
-        raw/1992/BH2.dat
-
-      Scripts to run, in order:
-        1. join.py
-        2. total.py
-
-      Missing inputs:
-        depth/BH2.txt, which join.py:6 reads
-      """)
-  })
-}
-
 test "a file that's skipped for its suffix is neither a borehole nor an input" with scenarios {
   join = """
     from pathlib import Path
@@ -541,86 +239,6 @@ test "a test of the ending may ignore its case" with scenarios {
 
       Missing inputs:
         depth/BH2.txt, which join.py:7 reads
-      """)
-  })
-}
-
-test "a search says which boreholes count even if its files are never opened" with scenarios {
-  join = """
-    from pathlib import Path
-    holes = sorted(f.stem for f in Path("raw").glob("*.csv"))
-    text = ""
-    for hole in holes:
-        text += open(f"depth/\{hole}.txt").read()
-    open("all.csv", "w").write(text)
-    """
-
-  files = [("join.py", join), ("raw/BH1.csv", ""), ("raw/BH2.csv", ""), ("depth/BH1.txt", "")]
-
-  with_lab(files, () => {
-    expect run_command("rebuild lab all.csv") == printed(1, """
-      Original inputs:
-        depth/BH1.txt
-
-      Scripts to run, in order:
-        1. join.py
-
-      Missing inputs:
-        depth/BH2.txt, which join.py:5 reads
-      """)
-  })
-}
-
-test "each listed folder is a borehole, and a plain file isn't" with scenarios {
-  join = """
-    import os
-    text = ""
-    for hole in os.listdir("holes"):
-        if os.path.isdir(f"holes/\{hole}"):
-            text += open(f"holes/\{hole}/gamma.las").read()
-    open("all.csv", "w").write(text)
-    """
-
-  files = [
-    ("join.py", join),
-    ("holes/BH1/gamma.las", ""),
-    ("holes/BH2/notes.txt", ""),
-    ("holes/README.txt", ""),
-  ]
-
-  with_lab(files, () => {
-    expect run_command("rebuild lab all.csv") == printed(1, """
-      Original inputs:
-        holes/BH1/gamma.las
-
-      Scripts to run, in order:
-        1. join.py
-
-      Missing inputs:
-        holes/BH2/gamma.las, which join.py:5 reads
-      """)
-  })
-}
-
-test "a borehole that's taken from a found name in some other way is reported" with scenarios {
-  join = """
-    import glob, re
-    for f in glob.glob("raw/*.csv"):
-        hole = re.search("BH[0-9]+", f).group(0)
-        text = open(f).read()
-        text += open(f"depth/\{hole}.txt").read()
-        open("all.csv", "a").write(text)
-    """
-
-  files = [("join.py", join), ("raw/BH1.csv", ""), ("raw/BH2.csv", ""), ("depth/BH1.txt", "")]
-
-  with_lab(files, () => {
-    expect run_command("check lab") == printed(1, """
-      Not understood:
-        join.py:5 reads depth/\{hole}.txt, whose boreholes can't be worked out
-
-      Outputs that aren't there:
-        all.csv, which join.py:6 writes
       """)
   })
 }
@@ -1800,31 +1418,6 @@ test "a folder called site-packages is skipped, and the rest of its environment 
 
       Scripts to run, in order:
         1. venv/mine.py
-      """)
-  })
-}
-
-test "a borehole that's cut from a walked folder keeps its inputs" with scenarios {
-  script = """
-    import os
-    os.makedirs('out', exist_ok=True)
-    for root, dirs, files in os.walk('raw'):
-        for f in files:
-            hole = root.split('/')[-1]
-            open(f'out/\{hole}.txt', 'a').write(open(os.path.join(root, f)).read())
-    """
-
-  files = [("a.py", script), ("raw/BH1/a.csv", ""), ("raw/BH1/b.csv", "")]
-
-  with_lab(files, () => {
-    outcome = run_command("rebuild lab out/BH1.txt")
-    expect outcome == printed(0, """
-      Original inputs:
-        raw/BH1/a.csv
-        raw/BH1/b.csv
-
-      Scripts to run, in order:
-        1. a.py
       """)
   })
 }

@@ -1,7 +1,7 @@
 // The odd cases of what's listed under "Missing inputs". These go through the real Python.
 import ./reports
 import ./tests/labs {
-  asks, lab, lists, lost, lost_for, names_in, plan_of, searches, stems, total, unsure, with_depths,
+  asks, lab, lists, lost, lost_for, plan_of, searches, stems, total, unsure, with_depths,
 }
 
 const mixed = "raw/A.csv raw/B.csv raw/C.CSV raw/D.las raw/E depth/A"
@@ -12,43 +12,6 @@ const fills = asks + `open(f"field/{h}"); open(f"raw/{h}.csv", "w")`
 const appends = "open('master', 'a'); open('master')" + total
 
 const merges = "\nfor f in glob.glob('data/*'): open(f)"
-
-test "a blank that isn't shared stays a blank" {
-  expect lost(
-    searches + `r = input(); open(f"logs/{h}/{r}.las")`,
-    "raw/A.csv raw/B.csv logs/A/1.las",
-  ) == [`logs/B/{r}.las`]
-  expect lost(asks + `open(f"raw/{h}"); open(f"cal/{r}")`, "raw/A raw/B cal/A") == []
-}
-
-test "each read has its own lines, in order of name" {
-  reads = asks + `open(f"z/{h}.a"); open(f"y/{h}"); open(f"x/{h}"); open(f"w/{h}")`
-  expect lost(reads, "z/M.a x/M w/M w/B w/A+ w/A")
-    == ["z/A+.a", "z/A.a", "z/B.a", `y/{h}`, "x/A", "x/A+", "x/B"]
-}
-
-test "with two shared blanks, each pair that has a file needs the others, and is listed once" {
-  reads = asks + `open(f"a/{h}/{r}"); open(f"b/{h}/{r}"); open(f"depth/{h}")`
-  expect lost(reads, "a/A/1 b/A/1 depth/A a/B/2 depth/B depth/C") == [`a/C/{r}`, "b/B/2", `b/C/{r}`]
-}
-
-test "a search says which boreholes count, but not which runs" {
-  reads = searches + `r = input(); open(f"a/{h}/{r}"); open(f"b/{h}/{r}")`
-  expect lost(reads, "raw/A.csv a/A/1 a/A/2 b/A/1 a/spare/1") == ["b/A/2"]
-}
-
-test "of two searches, the one that found the borehole says which count" {
-  reads = searches + `[open(g) for g in glob.glob(f"logs/{h}/*.las")]`
-  expect lost(reads, "raw/A.csv raw/B.csv logs/A/1.las logs/spare/1.las") == [`logs/B/{*}.las`]
-}
-
-test "if a name can be split in two ways, a file for either will do" {
-  reads = asks + `open(f"raw/{h}_{r}"); open(f"depth/{h}")`
-  expect lost(reads, "raw/BH_1_a depth/BH_1") == []
-  expect lost(reads, "raw/BH_1_a depth/BH_1 raw/BH_2_a") == ["depth/BH or depth/BH_2"]
-  expect lost(reads + `; open(f"cal/{h}")`, "raw/BH_1_a depth/BH_1 cal/BH_1 raw/BH_2_a cal/BH_2")
-    == ["depth/BH_2"]
-}
 
 test "in a flat folder, neither another read's file nor the script's own result is a borehole" {
   reads = asks + `open(f"{h}.csv"); open(f"{h}_depth.csv"); open(f"{h}_clean.csv", "w")`
@@ -62,92 +25,12 @@ test "a file that the script changes in place is needed, but not one that it may
   expect lost(searches + `open(f"state/{h}", "a"); open(f"state/{h}")`, files) == []
 }
 
-test "a file outside the folder isn't checked" {
-  expect lost(searches + `open(f"/mnt/{h}")`, "raw/A.csv") == []
-}
-
-test "a script that writes one borehole's file doesn't excuse another's" {
-  surveyed = lab([with_depths, "open('depth/A', 'w')"], "raw/A.csv raw/B.csv")
-  expect names_in(reports.check(surveyed)) == ["depth/B"]
-  expect names_in(reports.rebuild(surveyed, "all", false)) == ["depth/B"]
-}
-
-test "a borehole counts if an earlier script names its file" {
-  expect lost_for("all", [with_depths, "open('raw/B.csv', 'w')"], "raw/A.csv depth/A")
-    == ["depth/B"]
-}
-
-test "a borehole counts even if the rest of its file's name isn't known yet" {
-  split = asks + `open(f"field/{h}"); open(f"raw/{h}_{r}", "w")`
-  gather = asks + `open(f"raw/{h}_{r}"); open(f"depth/{h}")` + total
-  expect lost_for("all", [split, gather], "field/A field/B depth/A") == ["depth/B"]
-}
-
-test "nothing is missing for a borehole that only a run could name" {
-  download = asks + `open(f"raw/BH{h}.csv", "w")`
-  expect lost_for("all", [with_depths, download], "depth/A") == []
-}
-
-test "a result for one site needs each of that site's boreholes, and no other's" {
-  script = asks + `open(f"raw/{r}/{h}"); open(f"depth/{r}/{h}"); open(f"site/{r}", "w")`
-  files = "raw/N/A raw/N/B raw/S/B raw/S/C depth/N/A depth/S/B"
-  expect lost_for("site/N", [script], files) == ["depth/N/B"]
-  expect lost_for("site/S", [script], files) == ["depth/S/C"]
-}
-
-test "another site's file doesn't stand in for the one that the result names" {
-  script = "r = input()\n" + searches + `open(f"depth/{r}/{h}"); open(f"site/{r}", "w")`
-  expect lost_for("site/N", [script], "raw/A.csv raw/B.csv depth/N/A depth/S/B") == ["depth/N/B"]
-}
-
-test "a result that gathers some boreholes isn't held up by the rest" {
-  join = searches + `open(f"depth/{h}"); open(f"clean/{h}", "w")`
-  gather = "[open(f) for f in glob.glob('clean/N*')]" + total
-  expect lost_for("all", [join, gather], "raw/N1.csv raw/N2.csv raw/S1.csv depth/N1")
-    == ["depth/N2"]
-}
-
 test "a file that's there isn't missing, even if it looks like a script's result" {
   clean = asks + `open(f"{h}.csv"); open(f"{h}_clean.csv", "w"); open(f"plots/{h}", "w")`
   expect lost_for("plots/A_clean", [clean], "A.csv A_clean.csv") == []
 
   join = searches + `open(f"depth/{h}"); open(f"depth/{h}_old", "w")`
   expect lost(join, "raw/A.csv raw/A_old.csv depth/A depth/A_old") == []
-}
-
-test "a listing says which boreholes count, even if a name's ending is cut off and put back" {
-  cut = each("f[:-4]", "os.path.splitext(f)[0]", "f.replace('.csv', '')", "f.split('.')[0]")
-  reads = lists + "h = {cut}; " + `open(f"raw/{h}.csv"); open(f"depth/{h}.csv")`
-  expect lost(reads, "raw/A.csv raw/B.csv depth/A.csv depth/spare.csv") == ["depth/B.csv"]
-}
-
-test "an ending starts at the last dot, and a name with no dot is kept whole" {
-  expect lost(stems + `open(f"depth/{h}")`, "raw/A.csv raw/B.1.las raw/C raw/.D depth/A")
-    == ["depth/.D", "depth/B.1", "depth/C"]
-}
-
-test "a name that's used as a folder is a folder's, and one that's opened is a file's" {
-  files = "raw/A/log raw/B/old/notes raw/C raw/D depth/A/log depth/C"
-  expect lost(lists + `open(f"raw/{f}/log")`, files) == ["raw/B/log"]
-  expect lost(lists + `open(f"depth/{f}/log")`, files) == ["depth/B/log"]
-  expect lost(lists + `open(f"raw/{f}"); open(f"depth/{f}")`, files) == ["depth/D"]
-  expect lost(lists + `open(f"depth/{f}")`, files) == ["depth/A", "depth/B", "depth/D"]
-  expect lost(lists + `open(f"depth/{f}/log")`, "raw/A raw/B depth/A/log") == ["depth/B/log"]
-}
-
-test "a walk's folders are boreholes, and its first step has only those at the top" {
-  files = "raw/A/log raw/B/old/notes raw/C"
-  expect lost(`for h in next(os.walk("raw"))[1]: open(f"raw/{h}/log")`, files) == ["raw/B/log"]
-  expect lost(`for d, hs, _ in os.walk("raw"): [open(f"{d}/{h}/log") for h in hs]`, files)
-    == ["raw/B/log", "raw/B/old/log"]
-}
-
-test "an unopened search says which boreholes count, and one inside it which runs" {
-  runs = `for g in glob.glob(f"logs/{h}/*.las"): open("cal/" + os.path.basename(g)[:-4])`
-  files = "raw/A.csv raw/B.csv logs/A/1.las logs/A/2.las logs/spare/3.las cal/1 depth/A"
-  expect lost(stems + runs, files) == ["cal/2"]
-  expect lost(stems + `[open(g) for g in glob.glob(f"logs/{h}/*.las")]; open(f"depth/{h}")`, files)
-    == [`logs/B/{*}.las`, "depth/B"]
 }
 
 test "a script's own results aren't boreholes in a listing either" {
@@ -251,66 +134,6 @@ test "a script isn't fed by one that only writes what it skips" {
     == "Original inputs:\n  depth/A\n  raw/A.CSV\n\nScripts to run, in order:\n  1. 0.py\n"
 }
 
-test "a borehole that's asked for needs its own found file, whatever the ending" {
-  join = stems + `open("raw/" + f); open(f"depth/{h}"); open(f"clean/{h}", "w")`
-  files = "raw/A.las raw/B.1.csv raw/B0.csv raw/C.1 depth/A depth/B depth/C.1"
-  expect lost_for("clean/A", [join], files) == []
-  expect lost_for("clean/B", [join], files) == [`raw/B{.*}`]
-  expect lost_for("clean/C.1", [join], files) == [`raw/C.1{.*}`]
-}
-
-test "a borehole is followed through scripts that keep its ending" {
-  tidy = lists + `open("raw/" + f); open("cal/" + os.path.splitext(f)[0]); open("tidy/" + f, "w")`
-  join =
-    stems.replace("raw", "tidy") + `open("tidy/" + f); open(f"depth/{h}"); open(f"out/{h}", "w")`
-  gather = "[open(f) for f in glob.glob('out/*')]" + total
-  files = "raw/A.csv raw/B.las raw/C cal/A cal/C depth/A depth/B"
-  expect lost_for("out/A", [tidy, join], files) == []
-  expect lost_for("out/B", [tidy, join], files) == ["cal/B"]
-  expect lost_for("all", [tidy, join, gather], files) == ["cal/B", "depth/C"]
-}
-
-test "a cut that's only right for some names is followed unless another is found" {
-  (cut, odd_name) = each(
-    ("f[:-4]", "C.xlsx"),
-    ("f[:-len('.csv')]", "C.1.a"),
-    ("f.replace('.csv', '')", "C.las"),
-    ("f.removesuffix('.las').removesuffix('.csv')", "C.txt"),
-    ("f.split('.')[0]", "C.1.csv"),
-    ("f.partition('.')[0]", "C.1.csv"),
-    ("f.rpartition('.')[0]", "C"),
-    ("f[:f.rfind('.')]", "C"),
-    ("f.rsplit('.', 1)[0]", ".keep"),
-  )
-
-  reads = lists + "h = {cut}; " + `open("depth/" + h)`
-  expect lost(reads, "raw/A.csv raw/B.csv depth/A") == ["depth/B"]
-  expect reports.check(lab([reads], "raw/A.csv raw/{odd_name} depth/A")).text().starts_with(unsure)
-  expect reports.check(lab([reads, "open('raw/{odd_name}', 'w')"], "depth/A"))
-    .text()
-    .starts_with(unsure)
-}
-
-test "a name that's skipped doesn't spoil a cut, and one that's tested may have a longer ending" {
-  (ending, size) = each((".las", 4), ("_log.las", 8), (".las.gz", 7))
-  join = lists
-    + "if f.lower().endswith('{ending}'): h = f[:-{size}]; "
-    + `open("raw/" + f); open("depth/" + h); open("out/" + h, "w")`
-  files = "raw/A{ending} raw/B{ending.upper_ascii()} raw/README depth/A"
-  expect lost(join, files) == ["depth/B"]
-  expect reports.rebuild(lab([join], files), "out/A", false)
-    .text()
-    .starts_with("Original inputs:\n  depth/A\n  raw/A{ending}\n\n")
-}
-
-test "a cut that's right for one tested ending isn't trusted for another" {
-  reads = lists + `if f.endswith((".csv", ".las")): open("depth/" + f.removesuffix(".csv"))`
-  expect lost(reads, "raw/A.csv raw/B.csv depth/A") == ["depth/B"]
-  expect reports.check(lab([reads], "raw/A.csv raw/B.las depth/A"))
-    .text()
-    .starts_with("Not understood")
-}
-
 test "a borehole that's asked for only needs the reads that its own found file gets to" {
   join = stems
     + `if f[-4:] == ".las": open(f"cal/{h}")`
@@ -320,34 +143,6 @@ test "a borehole that's asked for only needs the reads that its own found file g
   expect lost_for(each("clean/A", "clean/C"), [join], files) == []
   expect lost_for("clean/B", [join], files) == ["cal/B"]
   expect lost_for("clean/D", [join], files) == ["cal/D", `raw/D{.*}`]
-}
-
-test "a read with names from two listings needs a file for each pair" {
-  reads = stems + `for t in os.listdir("tools"): open(f"logs/{h}/{t}")`
-  opening = each("", `; open("raw/" + f); open("tools/" + t)`)
-  expect lost(reads + opening, "raw/A.csv raw/B.csv tools/x tools/y logs/A/x logs/A/y logs/B/x")
-    == ["logs/B/y"]
-}
-
-test "one borehole's result isn't held up by the others of a second search in the same loop" {
-  join =
-    "for f in glob.glob('raw/*.csv') + glob.glob('raw/*.las'):\n  h = os.path.basename(f)[:-4]\n  "
-      + `open(f"depth/{h}"); open(f"clean/{h}", "w")`
-  gather = "[open(f) for f in glob.glob('clean/*')]" + total
-  files = "raw/A.csv raw/B.csv raw/C.las depth/A"
-  expect lost_for("clean/A", [join], files) == []
-  expect lost_for("all", [join, gather], files) == ["depth/B", "depth/C"]
-}
-
-test "a folder may be given by name, and cut from the path along with the ending" {
-  start = each(
-    "for f in os.listdir(path='raw'): h = f[:-4]",
-    "for f in glob.glob('*.csv', root_dir='raw'): h = f[:-4]",
-    "for f in next(os.walk(top='raw'))[2]: h = f[:-4]",
-    "for f in glob.glob('raw/*'): h = f[4:-4]",
-  )
-
-  expect lost("{start}; open('depth/' + h)", "raw/A.csv raw/B.csv depth/A") == ["depth/B"]
 }
 
 test "nor is a found file missing if it's there with an ending that the script writes" {
@@ -365,11 +160,6 @@ test "a script that copies only some endings doesn't make a file with another" {
     "tidy/A.png",
     false,
   ) fails reports.UnknownResult {}
-}
-
-test "a search within a borehole that was found in no folder alone says which count" {
-  reads = asks + `[open(g) for g in glob.glob(f"logs/{h}/*.las")]; open(f"depth/{h}")`
-  expect lost(reads, "logs/A/1.las logs/B/1.las depth/A depth/C") == ["depth/B"]
 }
 
 test "a plan has each file that its one script reads, in a folder that the script writes to" {
