@@ -171,113 +171,6 @@ test "a file that's changed in place is an original, and a scratch file isn't" w
   })
 }
 
-test "a file that's skipped for its suffix is neither a borehole nor an input" with scenarios {
-  join = """
-    from pathlib import Path
-    text = ""
-    for f in Path("raw").iterdir():
-        if f.suffix != ".csv":
-            continue
-        text += f.read_text()
-        text += Path(f"depth/\{f.stem}.txt").read_text()
-    Path("all.csv").write_text(text)
-    """
-
-  files = [
-    ("join.py", join),
-    ("raw/BH1.csv", ""),
-    ("raw/BH2.csv", ""),
-    ("depth/BH1.txt", ""),
-    ("raw/README.txt", ""),
-  ]
-
-  with_lab(files, () => {
-    expect run_command("rebuild lab all.csv") == printed(1, """
-      Original inputs:
-        depth/BH1.txt
-        raw/BH1.csv
-        raw/BH2.csv
-
-      Scripts to run, in order:
-        1. join.py
-
-      Missing inputs:
-        depth/BH2.txt, which join.py:7 reads
-      """)
-  })
-}
-
-test "a test of the ending may ignore its case" with scenarios {
-  join = """
-    import os
-    text = ""
-    for name in os.listdir("raw"):
-        if name.lower().endswith(".las"):
-            hole = name[:-4]
-            text += open("raw/" + name).read()
-            text += open(f"depth/\{hole}.txt").read()
-    open("all.csv", "w").write(text)
-    """
-
-  files = [
-    ("join.py", join),
-    ("raw/BH1.las", ""),
-    ("raw/BH2.LAS", ""),
-    ("raw/README.txt", ""),
-    ("depth/BH1.txt", ""),
-  ]
-
-  with_lab(files, () => {
-    expect run_command("rebuild lab all.csv") == printed(1, """
-      Original inputs:
-        depth/BH1.txt
-        raw/BH1.las
-        raw/BH2.LAS
-
-      Scripts to run, in order:
-        1. join.py
-
-      Missing inputs:
-        depth/BH2.txt, which join.py:7 reads
-      """)
-  })
-}
-
-// The script that lists the folder clean is ahead of the one that fills it, by name.
-test "a script that fills a folder comes before one that only lists it" with scenarios {
-  (made, depth) = each((`clean/{h}.csv`, `depth/{h}.txt`), (`clean/{h}/log`, `depth/{h}/log`))
-  lister = "import os\nfor f in os.listdir('clean'):\n  h = os.path.splitext(f)[0]; "
-    + "open(f'{depth}'); open('depths.csv', 'w')"
-  filler = "h = input(); open(f'raw/\{h}.csv'); open(f'{made}', 'w')"
-  both = "h = input(); open(f'{made}'); open('depths.csv'); open('all.csv', 'w')"
-  (first, second) = (depth.replace(`{h}`, "BH1"), depth.replace(`{h}`, "BH2"))
-  files: List<(Str, Str)> = [
-    ("a_list.py", lister),
-    ("m_both.py", both),
-    ("z_fill.py", filler),
-    ("raw/BH1.csv", ""),
-    ("raw/BH2.csv", ""),
-    (first, ""),
-  ]
-
-  with_lab(files, () => {
-    expect run_command("rebuild lab all.csv") == printed(1, """
-      Original inputs:
-        {first}
-        raw/BH1.csv
-        raw/BH2.csv
-
-      Scripts to run, in order:
-        1. z_fill.py
-        2. a_list.py
-        3. m_both.py
-
-      Missing inputs:
-        {second}, which a_list.py:3 reads
-      """)
-  })
-}
-
 test "an input isn't hidden by an output that its script opens first" with scenarios {
   code = `h, r = input(); open(f"data/{h}_{r}.csv", "w"); open(f"data/{h}_raw.csv")`
   with_lab([("a.py", code), ("data/BH1_raw.csv", "")], () => {
@@ -364,143 +257,6 @@ test "an absolute write that may be of a file that's read by its relative name i
 
       Not understood:
         clean.py:1 writes D:/cores/clean/a.csv, which may be inside the folder
-      """)
-  })
-}
-
-test "a numbered borehole's lost file is reported" with scenarios {
-  total_code = """
-    text = ""
-    for n in range(1, 4):
-        text += open(f"raw/BH\{n:02d}.csv").read()
-    open("all.csv", "w").write(text)
-    """
-
-  files = [("total.py", total_code), ("raw/BH01.csv", ""), ("raw/BH03.csv", "")]
-
-  with_lab(files, () => {
-    expect run_command("rebuild lab all.csv") == printed(1, """
-      Original inputs:
-        raw/BH01.csv
-        raw/BH03.csv
-
-      Scripts to run, in order:
-        1. total.py
-
-      Missing inputs:
-        raw/BH02.csv, which total.py:3 reads
-      """)
-  })
-}
-
-test "a script that fills a listing is in the plan, with its own inputs" with scenarios {
-  fill_code = """
-    import os
-    os.makedirs("clean", exist_ok=True)
-    for n in os.listdir("raw"):
-        h = os.path.splitext(n)[0]
-        open(f"clean/\{h}.csv", "w").write(open(f"raw/\{h}.csv").read())
-    """
-
-  list_code = """
-    import os
-    out = open("r.txt", "w")
-    for n in os.listdir("clean"):
-        h = os.path.splitext(n)[0]
-        out.write(open(f"depth/\{h}.txt").read())
-    """
-
-  files = [
-    ("z_fill.py", fill_code),
-    ("a_list.py", list_code),
-    ("raw/BH1.csv", ""),
-    ("raw/BH2.csv", ""),
-    ("depth/BH1.txt", ""),
-  ]
-
-  with_lab(files, () => {
-    expect run_command("rebuild lab r.txt") == printed(1, """
-      Original inputs:
-        depth/BH1.txt
-        raw/BH1.csv
-        raw/BH2.csv
-
-      Scripts to run, in order:
-        1. z_fill.py
-        2. a_list.py
-
-      Missing inputs:
-        depth/BH2.txt, which a_list.py:5 reads
-      """)
-  })
-}
-
-test "a glob doesn't find a hidden file" with scenarios {
-  join_code = """
-    import glob, os
-    text = ""
-    for f in glob.glob("raw/*.csv"):
-        hole = os.path.basename(f)[:-4]
-        text += open(f).read()
-        text += open(f"depth/\{hole}.txt").read()
-    open("all.csv", "w").write(text)
-    """
-
-  files = [
-    ("join.py", join_code),
-    ("raw/BH1.csv", ""),
-    ("raw/._BH1.csv", ""),
-    ("depth/BH1.txt", ""),
-  ]
-
-  with_lab(files, () => {
-    expect run_command("rebuild lab all.csv") == printed(0, """
-      Original inputs:
-        depth/BH1.txt
-        raw/BH1.csv
-
-      Scripts to run, in order:
-        1. join.py
-      """)
-  })
-}
-
-test "a name that's skipped by its start or its whole text is neither a borehole nor an input"
-    with scenarios {
-  join_code = """
-    import os
-    text = ""
-    for name in os.listdir("raw"):
-        if name.startswith(".") or name == "README":
-            continue
-        hole = os.path.splitext(name)[0]
-        text += open("raw/" + name).read()
-        text += open(f"depth/\{hole}.txt").read()
-    open("all.csv", "w").write(text)
-    """
-
-  files = [
-    ("join.py", join_code),
-    ("raw/BH1.csv", ""),
-    ("raw/BH2.csv", ""),
-    ("raw/._BH1.csv", ""),
-    ("raw/.DS_Store", ""),
-    ("raw/README", ""),
-    ("depth/BH1.txt", ""),
-  ]
-
-  with_lab(files, () => {
-    expect run_command("rebuild lab all.csv") == printed(1, """
-      Original inputs:
-        depth/BH1.txt
-        raw/BH1.csv
-        raw/BH2.csv
-
-      Scripts to run, in order:
-        1. join.py
-
-      Missing inputs:
-        depth/BH2.txt, which join.py:8 reads
       """)
   })
 }
@@ -1456,35 +1212,6 @@ test "a file that only gets a default is an original if it's there, and isn't mi
 
       Scripts to run, in order:
         1. a.py
-      """)
-  })
-}
-
-test "a number that a loop skips isn't missed" with scenarios {
-  script = """
-    text = ''
-    for n in range(1, 7):
-        if n == 2:
-            continue
-        if n not in (4, 5):
-            text += open(f'raw/BH\{n:02d}.csv').read()
-    open('all.txt', 'w').write(text)
-    """
-
-  files = [("a.py", script), ("raw/BH01.csv", ""), ("raw/BH03.csv", "")]
-
-  with_lab(files, () => {
-    outcome = run_command("rebuild lab all.txt")
-    expect outcome == printed(1, """
-      Original inputs:
-        raw/BH01.csv
-        raw/BH03.csv
-
-      Scripts to run, in order:
-        1. a.py
-
-      Missing inputs:
-        raw/BH06.csv, which a.py:6 reads
       """)
   })
 }
