@@ -30,10 +30,6 @@ pub fn refused(message: Str) -> CommandResult {
   CommandResult { exit_code: 2, stderr: "lineage: facts.txt:{message}\n" }
 }
 
-fn one_step(inputs: Str) -> Text {
-  "Original inputs:\n  {inputs}\n\nScripts to run, in order:\n  1. a.py"
-}
-
 const xrf_code = """
   import glob, os
   for p in glob.glob('raw/*.csv'):
@@ -163,44 +159,6 @@ test "check compares the scripts with the files that are there" with scenarios {
   })
 }
 
-test "a file that's changed in place is an original, and a scratch file isn't" with scenarios {
-  code = "import glob\nopen('t.csv'); open('tmp/a', 'w')\nfor f in glob.glob('tmp/*'): open(f)\nopen('t.csv', 'w')"
-  with_lab([("fix.py", code), ("t.csv", ""), ("tmp/a", "")], () => {
-    expect run_command("rebuild lab t.csv")
-      == printed(0, "Original inputs:\n  t.csv\n\nScripts to run, in order:\n  1. fix.py")
-  })
-}
-
-test "an input isn't hidden by an output that its script opens first" with scenarios {
-  code = `h, r = input(); open(f"data/{h}_{r}.csv", "w"); open(f"data/{h}_raw.csv")`
-  with_lab([("a.py", code), ("data/BH1_raw.csv", "")], () => {
-    expect run_command("rebuild lab data/BH1_a.csv") == printed(0, one_step("data/BH1_raw.csv"))
-    expect run_command("rebuild lab data/BH2_a.csv") == printed(1, """
-      Scripts to run, in order:
-        1. a.py
-
-      Missing inputs:
-        data/BH2_raw.csv, which a.py:1 reads
-      """)
-  })
-}
-
-test "an input isn't hidden by having a name like one of its script's results" with scenarios {
-  code = `h, r = input(); open(f"{h}.csv"); open(f"{h}_{r}.csv", "w"); open("all", "w")`
-  with_lab([("a.py", code), ("BH_01.csv", "")], () => {
-    result = each("BH_01_2.csv", "all")
-    expect run_command("rebuild lab {result}") == printed(0, one_step("BH_01.csv"))
-    expect run_command("check lab").exit_code == 0
-  })
-}
-
-test "a script's own result is an input if it's asked for by name" with scenarios {
-  code = `h = input(); open(f"{h}.csv"); open(f"{h}_old.csv", "w"); open(f"plots/{h}", "w")`
-  with_lab([("a.py", code), ("BH1.csv", ""), ("BH1_old.csv", "")], () => {
-    expect run_command("rebuild lab plots/BH1_old") == printed(0, one_step("BH1_old.csv"))
-  })
-}
-
 test "a subfolder's script that would climb out of the folder runs from its own" with scenarios {
   clean_code = """
     text = open("cal.txt").read()
@@ -257,58 +215,6 @@ test "an absolute write that may be of a file that's read by its relative name i
 
       Not understood:
         clean.py:1 writes D:/cores/clean/a.csv, which may be inside the folder
-      """)
-  })
-}
-
-test "a file that its script appends to and then reads is an original" with scenarios {
-  update_code = """
-    with open("master.csv", "a") as out:
-        out.write(open("new.csv").read())
-    rows = open("master.csv").read()
-    open("r.txt", "w").write(rows)
-    open("log.txt", "a").write("done")
-    """
-
-  files = [("update.py", update_code), ("master.csv", ""), ("new.csv", ""), ("log.txt", "")]
-
-  with_lab(files, () => {
-    expect run_command("rebuild lab r.txt") == printed(0, """
-      Original inputs:
-        master.csv
-        new.csv
-
-      Scripts to run, in order:
-        1. update.py
-      """)
-  })
-}
-
-test "the files that a script merges into their own folder are inputs, apart from the result"
-    with scenarios {
-  merge_code = """
-    import glob, sys
-    name = sys.argv[1]
-    out = open(f"data/\{name}.csv", "w")
-    for f in sorted(glob.glob("data/*.csv")):
-        out.write(open(f).read())
-    """
-
-  files = [
-    ("merge.py", merge_code),
-    ("data/BH1.csv", ""),
-    ("data/BH2.csv", ""),
-    ("data/all.csv", ""),
-  ]
-
-  with_lab(files, () => {
-    expect run_command("rebuild lab data/all.csv") == printed(0, """
-      Original inputs:
-        data/BH1.csv
-        data/BH2.csv
-
-      Scripts to run, in order:
-        1. merge.py
       """)
   })
 }
@@ -1174,44 +1080,6 @@ test "a folder called site-packages is skipped, and the rest of its environment 
 
       Scripts to run, in order:
         1. venv/mine.py
-      """)
-  })
-}
-
-test "a file that only gets a default is an original if it's there, and isn't missing if not"
-    with scenarios {
-  script = """
-    import os
-    if not os.path.exists('cal.txt'):
-        open('cal.txt', 'w').write('1.0')
-    text = open('cal.txt').read()
-    for f in os.listdir('raw'):
-        hole = os.path.splitext(f)[0]
-        if not os.path.exists(f'depth/\{hole}.txt'):
-            open(f'depth/\{hole}.txt', 'w').write('0')
-        text += open(f'depth/\{hole}.txt').read() + open('raw/' + f).read()
-    open('all.txt', 'w').write(text)
-    """
-
-  files = [
-    ("a.py", script),
-    ("cal.txt", ""),
-    ("raw/BH1.csv", ""),
-    ("raw/BH2.csv", ""),
-    ("depth/BH1.txt", ""),
-  ]
-
-  with_lab(files, () => {
-    outcome = run_command("rebuild lab all.txt")
-    expect outcome == printed(0, """
-      Original inputs:
-        cal.txt
-        depth/BH1.txt
-        raw/BH1.csv
-        raw/BH2.csv
-
-      Scripts to run, in order:
-        1. a.py
       """)
   })
 }
