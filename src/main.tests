@@ -1,8 +1,7 @@
 // These tests run the real main, and the real Python, on a simulated machine. The tests of each
 // group of rules are in tests/, and use these helpers.
-import random
 import server/scenarios { CommandResult, run_command, write_file }
-import ./tests/labs { doubts_in, missing_in }
+import ./tests/labs { missing_in }
 
 // Runs a test's commands with these files in the folder lab.
 pub fn with_lab(files: [(Str, Str)], scene: fn()) {
@@ -30,16 +29,6 @@ pub fn refused(message: Str) -> CommandResult {
   CommandResult { exit_code: 2, stderr: "lineage: facts.txt:{message}\n" }
 }
 
-const xrf_code = """
-  import glob, os
-  for p in glob.glob('raw/*.csv'):
-      h = os.path.basename(p)[:-4]
-      open(p).read()
-      if os.path.exists(f'xrf/\{h}.txt'):
-          open(f'xrf/\{h}.txt').read()
-  open('all.csv', 'w')
-  """
-
 const porosity_code = """
   import sys
   h = sys.argv[1]
@@ -53,18 +42,6 @@ const report_code = """
       open(p).read()
   open('report.txt', 'w')
   """
-
-// Each of these is only accepted, or only has its effect, along with some of the others.
-const linked_facts: [Str] = [
-  "path D:/cores = .",
-  "path D:/cores/out = por",
-  "runs-from bin/report.py = bin",
-  "retired old.py",
-  "original por/plugs.csv",
-  "original por/gone.csv",
-  "original por/lost.csv",
-  "optional porosity.py:3",
-]
 
 const totals_lab: [(Str, Str)] = [
   (
@@ -156,440 +133,6 @@ test "check compares the scripts with the files that are there" with scenarios {
       == printed(1, "Missing inputs:\n  raw/\{h}/\{h}.csv, which a.py:1 reads\n\n{unused}")
     write_file("lab/raw/BH1/BH1.csv", "")
     expect run_command("check lab") == printed(0, "No problems were found.\n\n{unused}")
-  })
-}
-
-test "a subfolder's script that would climb out of the folder runs from its own" with scenarios {
-  clean_code = """
-    text = open("cal.txt").read()
-    text += open("../raw/a.csv").read()
-    open("../clean/a.csv", "w").write(text)
-    """
-
-  plot_code = """
-    open("p.txt", "w").write(open("clean/a.csv").read())
-    """
-
-  files = [
-    ("bin/clean.py", clean_code),
-    ("bin/plot.py", plot_code),
-    ("bin/cal.txt", ""),
-    ("cal.txt", ""),
-    ("raw/a.csv", ""),
-    ("clean/a.csv", ""),
-  ]
-
-  with_lab(files, () => {
-    expect run_command("rebuild lab p.txt") == printed(0, """
-      Original inputs:
-        bin/cal.txt
-        raw/a.csv
-
-      Scripts to run, in order:
-        1. bin/clean.py (run from bin)
-        2. bin/plot.py
-      """)
-  })
-}
-
-test "an absolute write that may be of a file that's read by its relative name is reported"
-    with scenarios {
-  clean_code = """
-    open(r"D:\\cores\\clean\\a.csv", "w").write(open("raw/a.csv").read())
-    open(r"D:\\scratch\\log.txt", "w").write("done")
-    """
-
-  plot_code = """
-    open("p.txt", "w").write(open("clean/a.csv").read())
-    """
-
-  files = [("clean.py", clean_code), ("plot.py", plot_code), ("raw/a.csv", ""), ("clean/a.csv", "")]
-
-  with_lab(files, () => {
-    expect run_command("rebuild lab p.txt") == printed(1, """
-      Original inputs:
-        clean/a.csv
-
-      Scripts to run, in order:
-        1. plot.py
-
-      Not understood:
-        clean.py:1 writes D:/cores/clean/a.csv, which may be inside the folder
-      """)
-  })
-}
-
-test "a retired script is left out, but a script that imports it gets what it does" with scenarios {
-  old_code = """
-    def load():
-        return open('cal.txt').read()
-    if __name__ == '__main__':
-        open('old.csv').read()
-        open('clean.csv', 'w')
-        open('tops.csv', 'w')
-    """
-
-  new_code = """
-    from clean_old import load
-    load()
-    open('raw.csv').read()
-    open('tops.csv').read()
-    open('clean.csv', 'w')
-    """
-
-  files = [
-    ("clean_old.py", old_code),
-    ("clean.py", new_code),
-    ("broken.py", "def (:\n"),
-    ("cal.txt", ""),
-    ("raw.csv", ""),
-  ]
-
-  stated = "retired clean_old.py\nretired broken.py\n"
-  with_lab(files, () => {
-    expect run_with(stated, "check lab") == printed(1, """
-      Missing inputs:
-        tops.csv, which clean.py:4 reads
-
-      Outputs that aren't there:
-        clean.csv, which clean.py:5 writes
-      """)
-
-    write_file("lab/tops.csv", "")
-    expect run_with(stated, "rebuild lab clean.csv") == printed(0, """
-      Original inputs:
-        cal.txt
-        raw.csv
-        tops.csv
-
-      Scripts to run, in order:
-        1. clean.py
-      """)
-  })
-}
-
-test "a retired script casts no doubt on the others" with scenarios {
-  new_code = """
-    import os
-    for f in os.listdir('raw'): open('depth/' + f[:-4])
-    open('D:/cores/sum.csv', 'w')
-    """
-
-  files = [
-    ("old.py", "open('sum.csv'); open('raw/notes.html', 'w')"),
-    ("new.py", new_code),
-    ("raw/BH1.csv", ""),
-  ]
-
-  with_lab(files, () => {
-    expect doubts_in(run_command("scan lab")).lines().size == 2
-    expect run_with("retired old.py", "scan lab").exit_code == 0
-  })
-}
-
-test "facts may have comments, spaces, backslashes and Windows line ends" with scenarios {
-  stated = each(
-    "\u{feff}retired old scripts/a.py\r\n",
-    "# Not run\r\n\r\n \t\n  retired\t old scripts\\a.py  ",
-    "retired ./old scripts//a.py\nretired x/../old scripts/a.py",
-  )
-
-  with_lab([("old scripts/a.py", "open('a.csv')")], () => {
-    expect run_with(stated, "check lab") == printed(0, "No problems were found.")
-  })
-}
-
-test "the first wrong fact is refused, whatever is wrong with it" with scenarios {
-  with_lab([("a.py", ""), ("a.csv", "")], () => {
-    expect run_with("retired a.py\n\nretired a.csv\nnonsense", "scan lab")
-      == refused("3: the folder has no script called a.csv")
-    expect run_with("retired ../lab/a.py\nretired b.py\nnonsense", "rebuild lab a.csv")
-      == refused("1: ../lab/a.py is outside the folder. Start at the folder's top")
-
-    write_file("facts.txt", concat(["# caf", [0xe9], "\nretired caf", [0xe9]]))
-    expect run_command("check lab --facts facts.txt") == refused("2: the line isn't UTF-8")
-    expect run_command("check lab --facts gone.txt")
-      == CommandResult { exit_code: 2, stderr: "lineage: \"gone.txt\": no such file or folder\n" }
-  })
-}
-
-test "a script runs from the folder that's stated, whatever the guess would be" with scenarios {
-  files = [("bin/a.py", "open('../in.csv'); open('out.csv', 'w')"), ("data/in.csv", "")]
-  with_lab(files, () => {
-    expect run_with("runs-from bin/a.py = data/new", "rebuild lab data/new/out.csv")
-      == printed(0, """
-        Original inputs:
-          data/in.csv
-
-        Scripts to run, in order:
-          1. bin/a.py (run from data/new)
-        """)
-
-    expect run_with("runs-from bin/a.py = .", "rebuild lab out.csv") == printed(0, """
-      Inputs outside the folder, not checked:
-        ../in.csv, which bin/a.py:1 reads
-
-      Scripts to run, in order:
-        1. bin/a.py
-      """)
-
-    expect run_with("runs-from a.py = bin", "scan lab")
-      == refused("1: the folder has no script called a.py")
-  })
-}
-
-test "a name under an old path is the name inside, for searches and lost files too" with scenarios {
-  clean_code = """
-    import glob, os
-    BASE = r'D:\\Core Data'
-    for p in glob.glob(os.path.join(BASE, 'raw', '*.las')):
-        h = os.path.basename(p)[:-4]
-        open(p).read()
-        open(os.path.join(BASE, 'depth', h + '.txt')).read()
-        open(os.path.join(BASE, 'clean', h + '.csv'), 'w')
-    """
-
-  files = [
-    ("clean.py", clean_code),
-    ("total.py", "import glob\nfor p in glob.glob('clean/*.csv'): open(p)\nopen('total.csv', 'w')"),
-    ("raw/BH1.las", ""),
-    ("raw/BH2.las", ""),
-    ("depth/BH1.txt", ""),
-    ("clean/BH1.csv", ""),
-  ]
-
-  stated = "# The old lab computer\r\n\r\npath D:\\Core Data = .\r\n"
-  with_lab(files, () => {
-    expect run_with(stated, "rebuild lab total.csv") == printed(1, """
-      Original inputs:
-        depth/BH1.txt
-        raw/BH1.las
-        raw/BH2.las
-
-      Scripts to run, in order:
-        1. clean.py (expects D:/Core Data)
-        2. total.py
-
-      Missing inputs:
-        depth/BH2.txt, which clean.py:6 reads
-      """)
-  })
-}
-
-test "only whole folder names match an old path, and the longest match wins" with scenarios {
-  files = [
-    (
-      "a.py",
-      "open('D:/cores2/k.txt')\nopen('D:/cores/raw/a.csv')\nopen('D:/cores/out/sum.csv', 'w')",
-    ),
-    ("b.py", "open('results/sum.csv').read()\nopen('plot.png', 'wb')"),
-    ("raw/a.csv", ""),
-  ]
-
-  with_lab(files, () => {
-    expect run_with("path D:\\cores = .\npath D:\\cores\\out = results\n", "scan lab")
-      == printed(0, """
-        a.py:
-          reads D:/cores2/k.txt (line 1, outside the folder)
-          reads raw/a.csv (line 2, 1 file)
-          writes results/sum.csv (line 3, 0 files)
-
-        b.py:
-          reads results/sum.csv (line 1, 0 files) from a.py
-          writes plot.png (line 2, 0 files)
-        """)
-
-    expect run_with("path D:/core = .", "scan lab") == refused("1: no script uses D:/core")
-    expect run_with("path D:/cores/raw = a\npath D:/cores = b\npath D:/cores/out = c", "scan lab")
-      == refused("2: no script uses D:/cores")
-    expect run_with("path D:/cores = .\nretired a.py", "scan lab").exit_code == 0
-  })
-}
-
-test "a step gives each old path that its script expects" with scenarios {
-  code = """
-    import os
-    open('/in.csv'); open('a.csv')
-    os.chdir('D:/cores')
-    open('../k.txt'); open('out/sum.csv', 'w'); convert('out/b.csv')
-    """
-
-  stated = "path D:/cores/out = out\nruns-from a.py = bin\npath D:/cores = old\npath / = root"
-  with_lab([("a.py", code), ("root/in.csv", ""), ("bin/a.csv", "")], () => {
-    expect run_with(stated, "rebuild lab out/sum.csv") == printed(1, """
-      Original inputs:
-        bin/a.csv
-        root/in.csv
-
-      Inputs outside the folder, not checked:
-        D:/k.txt, which a.py:4 reads
-
-      Scripts to run, in order:
-        1. a.py (run from bin) (expects /) (expects D:/cores) (expects D:/cores/out)
-
-      Not understood:
-        a.py:4 passes out/b.csv to convert, which may read or write it
-      """)
-  })
-}
-
-test "a name that may be under an old path is reported, if that may hide a link" with scenarios {
-  (code, doubt) = each(
-    (
-      `open(f"D:/{input()}/a.csv", "w")`,
-      `b.py:1 uses D:/{input}/a.csv, which may be under D:/cores`,
-    ),
-    (`open(f"D:/cores{input()}/a.csv")`, ""),
-    (`open(f"D:/{input()}/b.csv")`, ""),
-    (`open(f"{input()}/a.csv")`, ""),
-    (
-      `open(f"{input()}/cores/a.csv")`,
-      `b.py:1 uses {input/}cores/a.csv, which may be under D:/cores`,
-    ),
-    (
-      `import glob; print(glob.glob("D:/*/*.csv"))`,
-      `b.py uses D:/{*}/{*#2}.csv, which may be under D:/cores`,
-    ),
-  )
-
-  with_lab([("a.py", "open('D:/cores/a.csv', 'w')"), ("b.py", code), ("b.csv", "")], () => {
-    expect doubts_in(run_with("path D:/cores = .", "scan lab")) == doubt
-  })
-}
-
-test "a name that may be under a longer path is reported, if that may hide a file" with scenarios {
-  files = [
-    (
-      "a.py",
-      "import glob\nfor f in glob.glob('D:/cores/*/*.csv'): open(f)\nopen('D:/cores/x/a.txt')",
-    ),
-    ("raw/a.csv", ""),
-    ("more/x/a.txt", ""),
-    ("x2/b.csv", ""),
-  ]
-
-  with_lab(files, () => {
-    stated = "path D:/cores = .\npath D:/cores/x ="
-    expect doubts_in(run_with("{stated} x2", "check lab")) == ""
-    expect doubts_in(run_with("{stated} more/x", "check lab")) == ""
-    write_file("lab/more/x/b.csv", "")
-    expect doubts_in(run_with("{stated} more/x", "check lab"))
-      == `a.py:2 uses D:/cores/{*}/{*#2}.csv, which may be under D:/cores/x`
-  })
-}
-
-test "an optional input that isn't there is no problem" with scenarios {
-  files = [
-    ("site_a/join.py", xrf_code),
-    ("site_a/raw/BH1.csv", ""),
-    ("site_a/raw/BH2.csv", ""),
-    ("site_a/xrf/BH1.txt", ""),
-  ]
-
-  stated = "optional site_a/join.py:6\nruns-from site_a/join.py = site_a\n"
-  with_lab(files, () => {
-    expect run_with(stated, "rebuild lab site_a/all.csv") == printed(0, """
-      Original inputs:
-        site_a/raw/BH1.csv
-        site_a/raw/BH2.csv
-        site_a/xrf/BH1.txt
-
-      Scripts to run, in order:
-        1. site_a/join.py (run from site_a)
-
-      Optional inputs that aren't there:
-        site_a/xrf/BH2.txt, which site_a/join.py:6 reads
-      """)
-  })
-}
-
-test "another script still misses a file that's optional for one" with scenarios {
-  files = [
-    ("join.py", xrf_code),
-    ("plot.py", "open('xrf/BH2.txt').read()\nopen('plot.png', 'wb')\n"),
-    ("raw/BH1.csv", ""),
-    ("raw/BH2.csv", ""),
-    ("xrf/BH1.txt", ""),
-    ("all.csv", ""),
-  ]
-
-  with_lab(files, () => {
-    expect run_with("optional join.py:6\n", "check lab") == printed(1, """
-      Missing inputs:
-        xrf/BH2.txt, which plot.py:1 reads
-
-      Outputs that aren't there:
-        plot.png, which plot.py:2 writes
-
-      Optional inputs that aren't there:
-        xrf/BH2.txt, which join.py:6 reads
-      """)
-
-    expect run_with("optional join.py:6\n\noptional join.py:3\nretired gone.py\n", "check lab")
-      == refused("3: join.py has no read on line 3")
-    expect run_with("optional join.py:7", "check lab")
-      == refused("1: join.py has no read on line 7")
-    expect run_with("optional join.py:6\nretired join.py", "scan lab").exit_code == 0
-  })
-}
-
-test "another line of the same script still misses the file too" with scenarios {
-  with_lab([("a.py", "open('x.txt')\nopen('x.txt')")], () => {
-    expect run_with("optional a.py:1", "check lab") == printed(1, """
-      Missing inputs:
-        x.txt, which a.py:2 reads
-
-      Optional inputs that aren't there:
-        x.txt, which a.py:1 reads
-      """)
-
-    expect run_with("optional a.py:2", "check lab") == run_command("check lab")
-    expect run_with("optional a.py:2\noptional a.py:1", "check lab") == printed(0, """
-      No problems were found.
-
-      Optional inputs that aren't there:
-        x.txt, which a.py:1 reads
-      """)
-  })
-}
-
-test "a borehole that only gets to the optional one of two reads isn't missed" with scenarios {
-  code = """
-    import os
-    for f in os.listdir('raw'):
-        h = os.path.splitext(f)[0]
-        if f.endswith('.las'): open(f'cal/\{h}.txt')
-        else: open(f'cal/\{h}.txt')
-    """
-
-  with_lab([("a.py", code), ("raw/A.las", ""), ("raw/B.csv", ""), ("cal/A.txt", "")], () => {
-    outcome = run_with("optional a.py:5", "check lab")
-    expect outcome.exit_code == 0
-      and outcome.stdout.ends_with("there:\n  cal/B.txt, which a.py:5 reads\n")
-  })
-}
-
-test "an optional input's producer is in the plan, and still misses its own" with scenarios {
-  files = [
-    ("a.py", "open('x.txt'); open('y.txt')\nopen('out', 'w'); convert('a.csv')"),
-    ("b.py", "open('raw.txt'); open('x.txt', 'w')"),
-  ]
-
-  with_lab(files, () => {
-    expect run_with("optional a.py:1", "rebuild lab out") == printed(1, """
-      Scripts to run, in order:
-        1. b.py
-        2. a.py
-
-      Missing inputs:
-        raw.txt, which b.py:1 reads
-
-      Not understood:
-        a.py:2 passes a.csv to convert, which may read or write it
-
-      Optional inputs that aren't there:
-        y.txt, which a.py:1 reads
-      """)
   })
 }
 
@@ -827,50 +370,6 @@ test "a stated original's would-be input is still needed for anything else" with
   with_lab(files, () => {
     expect run_with("original por/BH2.csv", "rebuild lab report.txt").stdout
       .starts_with("Original inputs:\n  clean/BH1.csv\n  clean/BH2.csv\n  por/BH2.csv\n\n")
-  })
-}
-
-test "neither the order of the facts nor a repeat changes an answer" (seed: u8) with scenarios {
-  code = """
-    h = input()
-    open(f'D:/cores/clean/\{h}.csv')
-    open(f'D:/cores/xrf/\{h}.txt')
-    open(f'D:/cores/out/\{h}.csv', 'w')
-    """
-
-  files = [
-    ("porosity.py", code),
-    ("old.py", "open('por/plugs.csv', 'w')"),
-    ("bin/report.py", "import glob\nfor f in glob.glob('../por/*'): open(f)\nopen('report', 'w')"),
-    ("clean/BH1.csv", ""),
-    ("por/plugs.csv", ""),
-  ]
-
-  var rng = random.new(seed), lines = linked_facts.map(line => Text(line))
-  lines.push(linked_facts[rng.below(linked_facts.size)])
-  rng.shuffle(edit lines)
-
-  with_lab(files, () => {
-    expect run_with(lines.join("\n"), "rebuild lab bin/report") == printed(1, """
-      Original inputs:
-        clean/BH1.csv
-        por/plugs.csv
-
-      Scripts to run, in order:
-        1. porosity.py (expects D:/cores) (expects D:/cores/out)
-        2. bin/report.py (run from bin)
-
-      Missing inputs:
-        por/gone.csv, which bin/report.py:2 reads
-        por/lost.csv, which bin/report.py:2 reads
-
-      Optional inputs that aren't there:
-        xrf/\{h}.txt, which porosity.py:3 reads
-      """)
-
-    for command in ["scan lab", "check lab"] {
-      expect run_with(lines.join("\n"), command) == run_with(linked_facts.join("\n"), command)
-    }
   })
 }
 
