@@ -1,4 +1,4 @@
-// These tests go through the real Python.
+// What's found in a script. These tests go through the real Python.
 
 // What the first script does, with a line for each access and then for each doubt.
 fn describe(sources: [(Str, Str)]) -> List<Text> {
@@ -17,13 +17,7 @@ fn name_of(expression: Str) -> Text {
   lines.map(line => line.trim_prefix("reads ")).join(" or ")
 }
 
-test "a mode says whether a file is read or written" {
-  expect found(`open("a.csv")`) == ["reads a.csv"]
-  mode = each("w", "wb", "a", "x", "w+")
-  expect found("open('a.csv', '{mode}')") == ["writes a.csv"]
-  expect found(`open(file="a.csv", mode="r+")`) == ["reads a.csv", "writes a.csv"]
-  expect found(`open("a.csv", input())`) == ["reads a.csv", "writes a.csv"]
-}
+// # Names, and their blanks
 
 test "a variable is followed, and a blank is named after it" {
   expect found(`folder = "raw/"; name = folder + "a.csv"; folder = "old/"; open(name)`)
@@ -36,6 +30,25 @@ test "a variable that's assigned again is a different blank" {
     == [`reads raw/{h}/{h#2}`]
 }
 
+test "a variable that may be one of several texts is the same one throughout a name" {
+  name = each(
+    `f"{kind}/{kind}.csv"`,
+    `kind + "/" + kind + ".csv"`,
+    `"%s/%s.csv" % (kind, kind)`,
+    `os.path.join(kind, kind.lower() + ".csv")`,
+  )
+
+  expect found("import os\nkind = 'wet' if input() else 'dry'\nopen({name})")
+    == ["reads wet/wet.csv", "reads dry/dry.csv"]
+}
+
+test "an unknown value that's repeated is one blank, wherever it comes from" {
+  expect found(`from site_settings import H; open(f"raw/{H}/{H}")`)
+    == [`reads raw/{site_settings.H}/{site_settings.H}`]
+  expect name_of(`"raw/{h}/{h}".format(**hole)`) == `raw/{h}/{h}`
+  expect found("match input():\n  case [_, h]: open(f'raw/\{h}/\{h}')") == [`reads raw/{h}/{h}`]
+}
+
 test "a name is spelled one way" {
   expect name_of(each(`"./raw//a.csv"`, `"old/../raw/a.csv"`, `"raw\\a.csv"`)) == "raw/a.csv"
   expect name_of(`"raw/../../a.csv"`) == "../a.csv"
@@ -45,13 +58,6 @@ test "a name is spelled one way" {
 test "an unknown first folder may be any path, unless its text is used elsewhere too" {
   expect name_of(`hole + "/log.csv"`) == `{hole/}log.csv`
   expect name_of(`hole + "/" + hole + ".csv"`) == `{hole}/{hole}.csv`
-}
-
-test "what can't be worked out is reported" {
-  expect found(`open(input(), "w")`) == ["? writes a file whose name can't be worked out"]
-  expect name_of(`hole + "/" + depth`) == "? reads a file whose name can't be worked out"
-  expect found("open(") == ["? can't be parsed: '(' was never closed"]
-  expect found("x = " + "1 + ".repeat(100_000) + "1") == ["? is nested too deeply to follow"]
 }
 
 test "each way of formatting gives the same pattern" {
@@ -87,6 +93,10 @@ test "only a format that can't give anything else makes a number" {
   expect not script.accesses[0].pattern.matches("a 7".char_list()) == is_number
 }
 
+test "a number that's too long for Python to print is a blank" {
+  expect name_of("'a%d' % 0x" + "f".repeat(5000)) == `a{number}`
+}
+
 test "an extension can be cut off or replaced" {
   edit_text = each(
     `.replace(".csv", "")`,
@@ -101,11 +111,6 @@ test "an extension can be cut off or replaced" {
 test "an edit that can't be followed may keep the name's folders" {
   expect name_of(`f"raw/{hole}_a.csv".split("_")[0] + ".png"`)
     == `{hole.split()/}{hole.split()#2}.png`
-}
-
-test "a string that keeps doubling doesn't fill the memory" {
-  expect found("a = 'x'\n" + "a += a\n".repeat(200) + "open(a)")
-    == ["? reads a file whose name can't be worked out"]
 }
 
 test "each way of joining paths gives the same pattern" {
@@ -129,12 +134,48 @@ test "a path can be taken apart" {
   expect name_of(`Path(hole).parent / "a.csv"`) == `{hole.parent/}a.csv`
 }
 
-test "a name may start at the script's own folder, or after a change of folder" {
-  code = "from os.path import *\nopen(join(dirname(abspath(__file__)), '../raw/a.csv'))"
-  expect describe([("bin/a.py", code)]) == ["reads raw/a.csv"]
-  expect describe([("a.py", code)]) == ["reads ../raw/a.csv"]
-  expect found("import os; os.chdir('raw'); open('a.csv'); os.chdir('..'); open('b.csv')")
-    == ["reads raw/a.csv", "reads b.csv"]
+test "a Path has no slash at its end, and is never empty" {
+  expect name_of(`"out/%s.csv" % next(Path("holes").glob("*/")).name`) == `out/{*}.csv`
+  expect name_of(`str(Path("raw/")) + "_old/a"`) == "raw_old/a"
+  expect name_of(`"%s/b.csv" % Path("a.csv").parent`) == "b.csv"
+}
+
+test "a listed name may have its extension already" {
+  expect found("import numpy, os\nfor n in os.listdir('raw'): numpy.save('out/' + n, 1)")
+    == [`writes out/{n}`, `writes out/{n}.npy`]
+}
+
+test "an option's default is used if it's a path, and any other option is a blank" {
+  code = """
+    import argparse
+    parser = argparse.ArgumentParser()
+    parser.add_argument("-o", "--out-dir", default="plots")
+    parser.add_argument("--table", default="holes.csv")
+    parser.add_argument("--hole", default="BH1")
+    args = parser.parse_args()
+    open(args.table); open(args.out_dir + "/" + args.hole + "/" + args.hole, "w")
+    """
+
+  expect found(code) == ["reads holes.csv", `writes plots/{hole}/{hole}`]
+}
+
+// # The calls that read and write
+
+fn passes(name: Str) -> List<Text> { ["? passes {name} to convert, which may read or write it"] }
+
+test "a mode says whether a file is read or written" {
+  expect found(`open("a.csv")`) == ["reads a.csv"]
+  mode = each("w", "wb", "a", "x", "w+")
+  expect found("open('a.csv', '{mode}')") == ["writes a.csv"]
+  expect found(`open(file="a.csv", mode="r+")`) == ["reads a.csv", "writes a.csv"]
+  expect found(`open("a.csv", input())`) == ["reads a.csv", "writes a.csv"]
+}
+
+test "only a mode that writes makes a write" {
+  expect found("open('a.csv', '{each("U", "Ub", "br", "tr")}')") == ["reads a.csv"]
+  expect found("import tarfile; tarfile.open('a.txz', 'r:xz')") == ["reads a.txz"]
+  expect found("import pandas; pandas.ExcelFile('a.xlsx', 'openpyxl')") == ["reads a.xlsx"]
+  expect found("import xlsxwriter; xlsxwriter.Workbook('a.xlsx', \{})") == ["writes a.xlsx"]
 }
 
 test "common libraries' reads and writes are found, under any alias" {
@@ -167,6 +208,47 @@ test "common libraries' reads and writes are found, under any alias" {
   ]
 }
 
+test "the standard library's rarer ways to use a file are followed or reported" {
+  expect found("import os; os.renames('a', 'b/c')") == ["reads a", "writes b/c"]
+  expect found("from pathlib import Path; Path('done').touch()") == ["writes done"]
+  expect found("from os import *; chdir('raw'); system('sort a > b'); file('a')")
+    == ["reads raw/a", "? calls os.system, which may run code that isn't followed"]
+  expect found("import argparse; argparse.FileType('w')")
+    == ["? calls argparse.FileType, which may read or write a file"]
+  expect found("import commands; commands.getoutput('sort a > b')")
+    == ["? calls commands.getoutput, which may run code that isn't followed"]
+}
+
+test "what's loaded from one file may be saved to another" {
+  expect found("import lasio; lasio.read('a.las').write('b.LAS')")
+    == ["reads a.las", "writes b.LAS"]
+  expect found("from PIL import Image; Image.open('a.tif').save('b.png')")
+    == ["reads a.tif", "writes b.png"]
+  expect found("import zipfile; zipfile.ZipFile('a.zip').extractall()")
+    == ["reads a.zip", "? calls extractall, which may write many files"]
+  expect found("import logging; logging.basicConfig(filename='run.log')") == ["writes run.log"]
+}
+
+test "a table that was mistaken for text is still saved" {
+  expect found("input().join([input(), input()]).to_csv('all.csv')") == ["writes all.csv"]
+}
+
+test "a name that's given to a library's class by way of a subclass is seen" {
+  expect found("import lasio\nclass Log(lasio.LASFile): pass\nLog('a.las')") == ["reads a.las"]
+}
+
+test "to put a file in an archive is to read it" {
+  expect found("import zipfile; zipfile.ZipFile('a.zip', 'w').write('raw/a.las')")
+    == ["writes a.zip", "reads raw/a.las"]
+}
+
+test "a copy's target may be a file or a folder, unless its name tells which" {
+  expect found("import shutil; h = input(); shutil.copy(f'raw/\{h}.csv', 'holes/' + h)")
+    == [`reads raw/{h}.csv`, `writes holes/{h}`, `writes holes/{h}/{h}.csv`]
+  expect found("import shutil; shutil.move('partial', 'final')")
+    == ["reads partial", "writes final", "writes final/partial"]
+}
+
 test "a call that may use a file in an unknown way is reported" {
   expect found("import welly; welly.Well.from_las('logs/' + input() + '.las')")
     == ["? passes logs/*.las to welly.Well.from_las, which may read or write it"]
@@ -176,6 +258,22 @@ test "a call that may use a file in an unknown way is reported" {
     == ["? calls os.system, which may run code that isn't followed"]
   expect found("import os; print('a.csv', os.path.exists('a.csv'))") == []
 }
+
+test "a name with a space, or in a list, is noticed in an unknown call" {
+  expect found("export(['my data/a.dat'])")
+    == ["? passes my data/a.dat to export, which may read or write it"]
+}
+
+test "an unknown function is reported for a name with a space, or whose ending isn't spelled out" {
+  expect found("import os\nfor name in os.listdir('raw'): convert(os.path.join('raw', name))")
+    == passes("raw/*")
+  expect found("convert('core data.xlsx')") == passes("core data.xlsx")
+  expect found("convert('summary.' + input())") == passes("summary.*")
+  expect found(`convert({"out": ["a.csv" if input() else None]})`) == passes("a.csv")
+  expect found("convert('g/cm3', '%.2f', '%s m/s' % input(), '%s/%s' % input())") == []
+}
+
+// # Branches, loops and containers
 
 test "a name that depends on a condition may be any of its forms" {
   code = """
@@ -201,10 +299,16 @@ test "code that can't run is left out" {
   expect found("name = None\nif name is None: name = 'a'\nopen(name or 'b')") == ["reads a"]
 }
 
-test "to read back a file that's just been replaced isn't to depend on it" {
-  expect found("open('tmp', 'w'); open('tmp')") == ["writes tmp"]
-  expect found("open('tmp', 'a'); open('tmp')") == ["writes tmp", "reads tmp"]
-  expect found("if input(): open('tmp', 'w')\nopen('tmp')") == ["writes tmp", "reads tmp"]
+test "a folder that starts as None isn't called None" {
+  expect found("out = None\nif input(): out = 'plots'\nopen(f'\{out}/a.png', 'w')")
+    == ["writes plots/a.png"]
+}
+
+test "a name is kept if it's assigned partway through a try, or added to a caller's list" {
+  expect found("name = 'a'\ntry: name = 'b'; check(); name = 'c'\nexcept OSError: open(name)")
+    == ["reads a", "reads b", "reads c"]
+  expect found("def add(names): names += ['b']\nnames = ['a']; add(names)\nfor n in names: open(n)")
+    == ["reads a", "reads b"]
 }
 
 test "a loop over a written list is followed for each item" {
@@ -244,6 +348,22 @@ test "two loops over one list don't share its blanks" {
   expect found(code) == [`reads raw/{hole}.csv`, `writes clean/{hole#2}.csv`]
 }
 
+test "two of a list's objects don't share their blanks" {
+  code = """
+    class Core:
+        def __init__(self, hole): self.hole = hole
+    cores = [Core(hole) for hole in input()]
+    for a in cores:
+        for b in cores: open(a.hole + "/" + a.hole + "_" + b.hole, "w")
+    """
+
+  expect found(code) == [`writes {hole}/{hole}_{hole#2}`]
+
+  // One object keeps its own, in a field that's set later too.
+  later = "\nfor a in cores: a.out = 'out/' + a.hole; open('raw/' + a.hole); open(a.out, 'w')"
+  expect found(code + later)[1..] == [`reads raw/{hole#3}`, `writes out/{hole#3}`]
+}
+
 test "a name may be kept in a dict" {
   settings = `paths = {"in": "a", "out": "b"}; `
   expect found(settings + "open(paths['in']); open(paths.get('out', 'c'), 'w')")
@@ -251,11 +371,183 @@ test "a name may be kept in a dict" {
   expect found(settings + "open(paths[input()])") == ["reads a", "reads b"]
 }
 
-test "a script that would take too long to follow is reported" {
-  set_time_limit(120s)
-  loops = "for a in xs for b in xs for c in xs for d in xs for e in xs for f in xs for g in xs"
-  expect found("open('a')\nxs = [0, 1, 2, 3, 4, 5, 6, 7, 8, 9]\n[a + b + c + d {loops}]")
-    == ["reads a", "? takes too many steps to follow to its end"]
+test "a counter in a global, a field or a dict may be any number" {
+  (setup, counter) =
+    each(("n = 0", "n"), ("class C: n = 0", "C.n"), ("state = \{'n': 0}", "state['n']"))
+  code = "{setup}\ndef save():\n  global n\n  open('part' + str({counter}), 'w')\n  {counter} += 1\nwhile input(): save()"
+  expect found(code) == [`writes part{n}`]
+}
+
+// # Functions, classes and imports
+
+test "a function is followed with each call's own arguments" {
+  code = """
+    def name(kind, hole, ending=".csv"):
+        return "%s/%s%s" % (kind, hole, ending)
+    def convert(hole, out=None):
+        if out is None: out = name("clean", hole, ending=".txt")
+        open(name("raw", hole)); open(out, "w")
+    def unused(): open("never.csv", "w")
+    if __name__ == "__main__":
+        convert(input())
+        convert("BH1", "first.txt")
+    """
+
+  expect found(code)
+    == [`reads raw/{hole}.csv`, `writes clean/{hole}.txt`, "reads raw/BH1.csv", "writes first.txt"]
+}
+
+test "a function that a library calls is followed" {
+  start = "import click, pool\ndef convert(hole='BH1'): open('raw/' + hole)\n"
+  expect found(start + "pool.map(convert, ['a', 'b'])") == ["reads raw/a", "reads raw/b"]
+  expect found(start + "pool.Thread(target=convert)") == [`reads raw/{hole}`]
+  expect found(start + "@click.command()\ndef main(): convert()") == ["reads raw/BH1"]
+}
+
+test "a library's reader may be passed to another function" {
+  expect found("import pandas; map(pandas.read_csv, ['a.csv'])") == ["reads a.csv"]
+  expect found("import os, pandas; map(pandas.read_csv, os.scandir('raw'))") == [`reads raw/{*}`]
+  expect found("import numpy; input().apply(numpy.loadtxt)")
+    == ["? reads a file whose name can't be worked out"]
+}
+
+test "a function is followed however it's passed on or looked up" {
+  call = each(
+    `fire.Fire({"export": export})`,
+    "pool.map(Job, input())",
+    "getattr(sys.modules[__name__], input())()",
+    "locals()[input()]()",
+  )
+
+  start = "import sys\ndef export(): open('a', 'w')\nclass Job:\n  def __init__(self, _): export()"
+  expect found("{start}\n{call}") == ["writes a"]
+}
+
+test "generators, globals and recursion are followed" {
+  expect found("def names():\n  for h in input(): yield h + '.csv'\nfor n in names(): open(n)")
+    == [`reads {h}.csv`]
+  expect found(
+    "out = 'a'\ndef change():\n  global out\n  out = 'b'\nif input(): change()\nopen(out)"
+  ) == ["reads a", "reads b"]
+  expect found("def down(n):\n  open('level%d' % n)\n  down(n - 1)\ndown(3)")
+    == ["reads level3", `reads level{n:d}`]
+}
+
+test "what one of the script's own decorators does is followed" {
+  code = """
+    import functools
+    def saved(function):
+        @functools.wraps(function)
+        def wrapper(hole): open("out/" + hole, "w").write(function(hole))
+        return wrapper
+    @saved
+    def load(hole): return open("raw/" + hole).read()
+    load(input())
+    """
+
+  expect found(code) == [`writes out/{hole}`, `reads raw/{hole}`]
+}
+
+test "a wrapper passes on just the arguments that it's given" {
+  start = "def timed(f): return lambda *given, **named: f(*given, **named)\n"
+    + "@timed\ndef load(hole='BH1'): open('raw/' + hole)\n"
+  expect found(start + "load()") == ["reads raw/BH1"]
+  expect found(start + "load(hole='BH2')") == ["reads raw/BH2"]
+  expect found(start + "pool.Thread(target=load)") == [`reads raw/{hole}`]
+}
+
+test "a class's fields and methods are followed" {
+  code = """
+    class Core:
+        folder = "raw"
+        def __init__(self, hole): self.hole = hole
+        @property
+        def path(self): return self.folder + "/" + self.hole
+        def unused(self): open("never.csv", "w")
+    class Wet(Core):
+        def __init__(self, hole): super().__init__(hole + "_wet")
+        def load(self): open(self.path)
+        def __exit__(self, *_): open(self.path + ".done", "w")
+    with Wet(input()) as core: core.load()
+    """
+
+  expect found(code) == [`reads raw/{hole}_wet`, `writes raw/{hole}_wet.done`]
+}
+
+test "a dataclass's arguments replace its defaults" {
+  code = "class Job:\n  folder: str = 'a'\n  name: str = 'b'\njob = Job(name='c')\nopen(job.folder + job.name)"
+  expect found(code) == ["reads ac"]
+}
+
+test "what a script imports from the folder is followed, as part of that script" {
+  settings =
+    ("bin/settings.py", "RAW = 'raw'\nif __name__ == '__main__': open('self_test.txt', 'w')")
+  tables = ("lib/tables.py", "from .names import *\ndef save(hole): open(clean_name(hole), 'w')")
+  names = ("lib/names.py", "def clean_name(hole): return 'clean/' + hole")
+  imports = each(
+    "import lib.tables; save = lib.tables.save",
+    "from lib.tables import save",
+    "from tables import *",
+  )
+  code = "import settings\n{imports}\nh = input()\nopen(settings.RAW + '/' + h); save(h)"
+  expect describe([("bin/clean.py", code), settings, tables, names])
+    == [`reads raw/{h}`, `writes clean/{h}`]
+  expect describe([tables, names]) == []
+}
+
+test "modules may import each other, and one that can't be parsed is reported" {
+  expect describe([("a.py", "import b\nopen('a')"), ("b.py", "import a\nopen('b')")])
+    == ["reads a", "reads b"]
+  expect describe([("a.py", "import b"), ("b.py", "(")])
+    == ["? imports b.py, which can't be parsed"]
+}
+
+test "an import that may be either of two scripts is reported" {
+  helper = "def export(): open('a.csv', 'w')"
+  sources = [
+    ("a.py", "import tools; tools.export()"),
+    ("lib/tools.py", helper),
+    ("old/tools.py", helper),
+  ]
+  expect describe(sources) == ["? imports tools, which may be lib/tools.py or old/tools.py"]
+}
+
+// # Files that are read back
+
+test "to read back a file that's just been replaced isn't to depend on it" {
+  expect found("open('tmp', 'w'); open('tmp')") == ["writes tmp"]
+  expect found("open('tmp', 'a'); open('tmp')") == ["writes tmp", "reads tmp"]
+  expect found("if input(): open('tmp', 'w')\nopen('tmp')") == ["writes tmp", "reads tmp"]
+}
+
+test "a file that may not have been replaced is still an input" {
+  expect found("def fill():\n  if input(): return\n  open('a', 'w')\nfill(); open('a')")
+    == ["writes a", "reads a"]
+  expect found("def fill():\n  open('a', 'w')\n  if input(): return\nfill(); open('a')")
+    == ["writes a"]
+  expect found("open('a' if input() else 'b', 'w'); open('a')")
+    == ["writes a", "writes b", "reads a"]
+  expect found("open('a', 'a' if input() else 'w'); open('a')") == ["writes a", "reads a"]
+}
+
+// # Searches and found names
+
+// The reads that open the very files that a search found, each with the blanks that it filled in.
+fn searches(code: Str) -> List<Text> {
+  whole = "import fnmatch, glob, os\nfrom pathlib import Path\n{code}"
+  script = analyze([Source { name: "a.py", code: copy whole.bytes }])[0]
+  expect script.doubts == [] and script.accesses.size > 1
+  script.accesses
+    .filter(access => not access.found_blanks.is_empty())
+    .map(
+      access => "{access.pattern.text()} by {access.found_blanks.map(blank => blank.name).join(" ")}"
+    )
+}
+
+// The patterns of a script that opens each name in raw, and writes a file for its borehole.
+fn tied(steps: Str) -> Text {
+  code = "import os\nfor name in os.listdir('raw'):\n  path = 'raw/' + name\n  {steps}\n  open(path); open('out/' + hole, 'w')"
+  found(code).join(", ")
 }
 
 test "a glob's wildcards are blanks, which carry over to the names made from them" {
@@ -288,176 +580,6 @@ test "a listing is narrowed by a test of its names" {
     `reads old/{**/}{*#2}.a`,
     `reads old/{**/}{*#3}.b`,
   ]
-}
-
-test "a function is followed with each call's own arguments" {
-  code = """
-    def name(kind, hole, ending=".csv"):
-        return "%s/%s%s" % (kind, hole, ending)
-    def convert(hole, out=None):
-        if out is None: out = name("clean", hole, ending=".txt")
-        open(name("raw", hole)); open(out, "w")
-    def unused(): open("never.csv", "w")
-    if __name__ == "__main__":
-        convert(input())
-        convert("BH1", "first.txt")
-    """
-
-  expect found(code)
-    == [`reads raw/{hole}.csv`, `writes clean/{hole}.txt`, "reads raw/BH1.csv", "writes first.txt"]
-}
-
-test "a function that a library calls is followed" {
-  start = "import click, pool\ndef convert(hole='BH1'): open('raw/' + hole)\n"
-  expect found(start + "pool.map(convert, ['a', 'b'])") == ["reads raw/a", "reads raw/b"]
-  expect found(start + "pool.Thread(target=convert)") == [`reads raw/{hole}`]
-  expect found(start + "@click.command()\ndef main(): convert()") == ["reads raw/BH1"]
-}
-
-test "generators, globals and recursion are followed" {
-  expect found("def names():\n  for h in input(): yield h + '.csv'\nfor n in names(): open(n)")
-    == [`reads {h}.csv`]
-  expect found(
-    "out = 'a'\ndef change():\n  global out\n  out = 'b'\nif input(): change()\nopen(out)"
-  ) == ["reads a", "reads b"]
-  expect found("def down(n):\n  open('level%d' % n)\n  down(n - 1)\ndown(3)")
-    == ["reads level3", `reads level{n:d}`]
-}
-
-test "a class's fields and methods are followed" {
-  code = """
-    class Core:
-        folder = "raw"
-        def __init__(self, hole): self.hole = hole
-        @property
-        def path(self): return self.folder + "/" + self.hole
-        def unused(self): open("never.csv", "w")
-    class Wet(Core):
-        def __init__(self, hole): super().__init__(hole + "_wet")
-        def load(self): open(self.path)
-        def __exit__(self, *_): open(self.path + ".done", "w")
-    with Wet(input()) as core: core.load()
-    """
-
-  expect found(code) == [`reads raw/{hole}_wet`, `writes raw/{hole}_wet.done`]
-}
-
-test "what a script imports from the folder is followed, as part of that script" {
-  settings =
-    ("bin/settings.py", "RAW = 'raw'\nif __name__ == '__main__': open('self_test.txt', 'w')")
-  tables = ("lib/tables.py", "from .names import *\ndef save(hole): open(clean_name(hole), 'w')")
-  names = ("lib/names.py", "def clean_name(hole): return 'clean/' + hole")
-  imports = each(
-    "import lib.tables; save = lib.tables.save",
-    "from lib.tables import save",
-    "from tables import *",
-  )
-  code = "import settings\n{imports}\nh = input()\nopen(settings.RAW + '/' + h); save(h)"
-  expect describe([("bin/clean.py", code), settings, tables, names])
-    == [`reads raw/{h}`, `writes clean/{h}`]
-  expect describe([tables, names]) == []
-}
-
-test "modules may import each other, and one that can't be parsed is reported" {
-  expect describe([("a.py", "import b\nopen('a')"), ("b.py", "import a\nopen('b')")])
-    == ["reads a", "reads b"]
-  expect describe([("a.py", "import b"), ("b.py", "(")])
-    == ["? imports b.py, which can't be parsed"]
-}
-
-test "a Python 2 script is read, even in Latin-1" {
-  code = concat([
-    "# Written by S",
-    [0xf8],
-    "ren\r\n",
-    "import os\r\n",
-    "for n in xrange(10L):\r\n",
-    "\tprint 'core', open('raw/%03d' % n).read(),\r\n",
-    "        if n <> 3: print\r\n",
-    "try: os.mkdir(ur'out', 0755)\r\n",
-    "except OSError, error: raise IOError, 'no folder'\r\n",
-    "print >>file('out/log', 'w'), 'done'",
-  ])
-
-  script = analyze([Source { name: "old.py", code }])[0]
-  expect script.doubts == []
-  expect script.accesses.map(access => "{access.line} {access.pattern.text()}")
-    == [`4 raw/{n:03d}`, "8 out/log"]
-}
-
-test "a long calculation with many branches doesn't hide the write after it" {
-  step = "if input(): y = y * x + x\nelse: x = x * y - y\n"
-  expect found("x, y = input()\n" + step.repeat(2000) + "open('out.csv', 'w')")
-    == ["writes out.csv"]
-}
-
-test "a counter in a global, a field or a dict may be any number" {
-  (setup, counter) =
-    each(("n = 0", "n"), ("class C: n = 0", "C.n"), ("state = \{'n': 0}", "state['n']"))
-  code = "{setup}\ndef save():\n  global n\n  open('part' + str({counter}), 'w')\n  {counter} += 1\nwhile input(): save()"
-  expect found(code) == [`writes part{n}`]
-}
-
-test "a folder that starts as None isn't called None" {
-  expect found("out = None\nif input(): out = 'plots'\nopen(f'\{out}/a.png', 'w')")
-    == ["writes plots/a.png"]
-}
-
-test "an option's default is used if it's a path, and any other option is a blank" {
-  code = """
-    import argparse
-    parser = argparse.ArgumentParser()
-    parser.add_argument("-o", "--out-dir", default="plots")
-    parser.add_argument("--table", default="holes.csv")
-    parser.add_argument("--hole", default="BH1")
-    args = parser.parse_args()
-    open(args.table); open(args.out_dir + "/" + args.hole + "/" + args.hole, "w")
-    """
-
-  expect found(code) == ["reads holes.csv", `writes plots/{hole}/{hole}`]
-}
-
-test "what's loaded from one file may be saved to another" {
-  expect found("import lasio; lasio.read('a.las').write('b.LAS')")
-    == ["reads a.las", "writes b.LAS"]
-  expect found("from PIL import Image; Image.open('a.tif').save('b.png')")
-    == ["reads a.tif", "writes b.png"]
-  expect found("import zipfile; zipfile.ZipFile('a.zip').extractall()")
-    == ["reads a.zip", "? calls extractall, which may write many files"]
-  expect found("import logging; logging.basicConfig(filename='run.log')") == ["writes run.log"]
-}
-
-test "a library's reader may be passed to another function" {
-  expect found("import pandas; map(pandas.read_csv, ['a.csv'])") == ["reads a.csv"]
-  expect found("import os, pandas; map(pandas.read_csv, os.scandir('raw'))") == [`reads raw/{*}`]
-  expect found("import numpy; input().apply(numpy.loadtxt)")
-    == ["? reads a file whose name can't be worked out"]
-}
-
-test "a dataclass's arguments replace its defaults" {
-  code = "class Job:\n  folder: str = 'a'\n  name: str = 'b'\njob = Job(name='c')\nopen(job.folder + job.name)"
-  expect found(code) == ["reads ac"]
-}
-
-test "a name with a space, or in a list, is noticed in an unknown call" {
-  expect found("export(['my data/a.dat'])")
-    == ["? passes my data/a.dat to export, which may read or write it"]
-}
-
-test "a number that's too long for Python to print is a blank" {
-  expect name_of("'a%d' % 0x" + "f".repeat(5000)) == `a{number}`
-}
-
-// The reads that open the very files that a search found, each with the blanks that it filled in.
-fn searches(code: Str) -> List<Text> {
-  whole = "import fnmatch, glob, os\nfrom pathlib import Path\n{code}"
-  script = analyze([Source { name: "a.py", code: copy whole.bytes }])[0]
-  expect script.doubts == [] and script.accesses.size > 1
-  script.accesses
-    .filter(access => not access.found_blanks.is_empty())
-    .map(
-      access => "{access.pattern.text()} by {access.found_blanks.map(blank => blank.name).join(" ")}"
-    )
 }
 
 test "of the reads that share a search's blank, only one opens what it found" {
@@ -499,12 +621,6 @@ test "a search inside another fills in only its own blanks" {
   expect searches(code) == [`logs/{hole}/{*}.las by *`, `raw/{hole}.csv by hole`]
 }
 
-// The patterns of a script that opens each name in raw, and writes a file for its borehole.
-fn tied(steps: Str) -> Text {
-  code = "import os\nfor name in os.listdir('raw'):\n  path = 'raw/' + name\n  {steps}\n  open(path); open('out/' + hole, 'w')"
-  found(code).join(", ")
-}
-
 test "a listed file is spelled with its borehole and its ending" {
   cut = "hole = os.path.splitext(name)[0]"
   expect tied("hole = name") == `reads raw/{name}, writes out/{name}`
@@ -533,12 +649,28 @@ test "a word that a name is tested for is in each pattern that has the name" {
     == `reads raw/{*}.las, writes out/{*}.las`
 }
 
+test "a mirrored tree stays tied to the one that's walked" {
+  copied = each(
+    "root.replace('raw/', 'clean/')",
+    "'clean', os.path.relpath(root, start='raw')",
+    "'clean', *root.split('/')[1:]",
+    "'/'.join(['clean'] + root.split('/')[1:])",
+  )
+
+  walk = "import os\nfor root, _, names in os.walk('raw'):\n  for f in names: open(root + '/' + f)"
+  expect found("{walk}; open(os.path.join({copied}, f), 'w')")
+    == [`reads raw/{**/}{f}`, `writes clean/{**/}{f}`]
+}
+
+// # Boreholes that can't be worked out
+
 fn doubts_in(code: Str) -> List<Text> {
   found("import collections, functools, glob, os, pool, re\n{code}")
     .filter(line => line.starts_with("? "))
 }
 
 const obscure = `? reads depth/{h}.txt, whose boreholes can't be worked out`
+
 const depth = `open(f"depth/{h}.txt")`
 
 test "a blank that's made from a found name in some other way is reported" {
@@ -607,91 +739,21 @@ test "a dict of found files is followed by its own keys, and reported if it's as
     == [`? reads raw/{f}, whose boreholes can't be worked out`]
 }
 
-fn passes(name: Str) -> List<Text> { ["? passes {name} to convert, which may read or write it"] }
+// # Working folders and absolute names
 
-test "an unknown function is reported for a name with a space, or whose ending isn't spelled out" {
-  expect found("import os\nfor name in os.listdir('raw'): convert(os.path.join('raw', name))")
-    == passes("raw/*")
-  expect found("convert('core data.xlsx')") == passes("core data.xlsx")
-  expect found("convert('summary.' + input())") == passes("summary.*")
-  expect found(`convert({"out": ["a.csv" if input() else None]})`) == passes("a.csv")
-  expect found("convert('g/cm3', '%.2f', '%s m/s' % input(), '%s/%s' % input())") == []
+fn found_in_bin(code: Str) -> List<Text> { describe([("bin/a.py", "import glob, os\n{code}")]) }
+
+fn doubts_beside(writer: Str, other: Str) -> List<Text> {
+  describe([("a.py", "h = input()\n{writer}"), ("b.py", "import os\nh = input()\n{other}")])
+    .filter(line => line.starts_with("? "))
 }
 
-test "the standard library's rarer ways to use a file are followed or reported" {
-  expect found("import os; os.renames('a', 'b/c')") == ["reads a", "writes b/c"]
-  expect found("from pathlib import Path; Path('done').touch()") == ["writes done"]
-  expect found("from os import *; chdir('raw'); system('sort a > b'); file('a')")
-    == ["reads raw/a", "? calls os.system, which may run code that isn't followed"]
-  expect found("import argparse; argparse.FileType('w')")
-    == ["? calls argparse.FileType, which may read or write a file"]
-  expect found("import commands; commands.getoutput('sort a > b')")
-    == ["? calls commands.getoutput, which may run code that isn't followed"]
-}
-
-test "a table that was mistaken for text is still saved" {
-  expect found("input().join([input(), input()]).to_csv('all.csv')") == ["writes all.csv"]
-}
-
-test "a name that's given to a library's class by way of a subclass is seen" {
-  expect found("import lasio\nclass Log(lasio.LASFile): pass\nLog('a.las')") == ["reads a.las"]
-}
-
-test "an import that may be either of two scripts is reported" {
-  helper = "def export(): open('a.csv', 'w')"
-  sources = [
-    ("a.py", "import tools; tools.export()"),
-    ("lib/tools.py", helper),
-    ("old/tools.py", helper),
-  ]
-  expect describe(sources) == ["? imports tools, which may be lib/tools.py or old/tools.py"]
-}
-
-test "to put a file in an archive is to read it" {
-  expect found("import zipfile; zipfile.ZipFile('a.zip', 'w').write('raw/a.las')")
-    == ["writes a.zip", "reads raw/a.las"]
-}
-
-test "only a mode that writes makes a write" {
-  expect found("open('a.csv', '{each("U", "Ub", "br", "tr")}')") == ["reads a.csv"]
-  expect found("import tarfile; tarfile.open('a.txz', 'r:xz')") == ["reads a.txz"]
-  expect found("import pandas; pandas.ExcelFile('a.xlsx', 'openpyxl')") == ["reads a.xlsx"]
-  expect found("import xlsxwriter; xlsxwriter.Workbook('a.xlsx', \{})") == ["writes a.xlsx"]
-}
-
-test "what one of the script's own decorators does is followed" {
-  code = """
-    import functools
-    def saved(function):
-        @functools.wraps(function)
-        def wrapper(hole): open("out/" + hole, "w").write(function(hole))
-        return wrapper
-    @saved
-    def load(hole): return open("raw/" + hole).read()
-    load(input())
-    """
-
-  expect found(code) == [`writes out/{hole}`, `reads raw/{hole}`]
-}
-
-test "a wrapper passes on just the arguments that it's given" {
-  start = "def timed(f): return lambda *given, **named: f(*given, **named)\n"
-    + "@timed\ndef load(hole='BH1'): open('raw/' + hole)\n"
-  expect found(start + "load()") == ["reads raw/BH1"]
-  expect found(start + "load(hole='BH2')") == ["reads raw/BH2"]
-  expect found(start + "pool.Thread(target=load)") == [`reads raw/{hole}`]
-}
-
-test "a function is followed however it's passed on or looked up" {
-  call = each(
-    `fire.Fire({"export": export})`,
-    "pool.map(Job, input())",
-    "getattr(sys.modules[__name__], input())()",
-    "locals()[input()]()",
-  )
-
-  start = "import sys\ndef export(): open('a', 'w')\nclass Job:\n  def __init__(self, _): export()"
-  expect found("{start}\n{call}") == ["writes a"]
+test "a name may start at the script's own folder, or after a change of folder" {
+  code = "from os.path import *\nopen(join(dirname(abspath(__file__)), '../raw/a.csv'))"
+  expect describe([("bin/a.py", code)]) == ["reads raw/a.csv"]
+  expect describe([("a.py", code)]) == ["reads ../raw/a.csv"]
+  expect found("import os; os.chdir('raw'); open('a.csv'); os.chdir('..'); open('b.csv')")
+    == ["reads raw/a.csv", "reads b.csv"]
 }
 
 test "a with statement may change the folder until it ends" {
@@ -706,78 +768,6 @@ test "a with statement may change the folder until it ends" {
     == ["writes out/a", "reads b"]
 }
 
-test "a Path has no slash at its end, and is never empty" {
-  expect name_of(`"out/%s.csv" % next(Path("holes").glob("*/")).name`) == `out/{*}.csv`
-  expect name_of(`str(Path("raw/")) + "_old/a"`) == "raw_old/a"
-  expect name_of(`"%s/b.csv" % Path("a.csv").parent`) == "b.csv"
-}
-
-test "a listed name may have its extension already" {
-  expect found("import numpy, os\nfor n in os.listdir('raw'): numpy.save('out/' + n, 1)")
-    == [`writes out/{n}`, `writes out/{n}.npy`]
-}
-
-test "a copy's target may be a file or a folder, unless its name tells which" {
-  expect found("import shutil; h = input(); shutil.copy(f'raw/\{h}.csv', 'holes/' + h)")
-    == [`reads raw/{h}.csv`, `writes holes/{h}`, `writes holes/{h}/{h}.csv`]
-  expect found("import shutil; shutil.move('partial', 'final')")
-    == ["reads partial", "writes final", "writes final/partial"]
-}
-
-test "a name is kept if it's assigned partway through a try, or added to a caller's list" {
-  expect found("name = 'a'\ntry: name = 'b'; check(); name = 'c'\nexcept OSError: open(name)")
-    == ["reads a", "reads b", "reads c"]
-  expect found("def add(names): names += ['b']\nnames = ['a']; add(names)\nfor n in names: open(n)")
-    == ["reads a", "reads b"]
-}
-
-test "a variable that may be one of several texts is the same one throughout a name" {
-  name = each(
-    `f"{kind}/{kind}.csv"`,
-    `kind + "/" + kind + ".csv"`,
-    `"%s/%s.csv" % (kind, kind)`,
-    `os.path.join(kind, kind.lower() + ".csv")`,
-  )
-
-  expect found("import os\nkind = 'wet' if input() else 'dry'\nopen({name})")
-    == ["reads wet/wet.csv", "reads dry/dry.csv"]
-}
-
-test "an unknown value that's repeated is one blank, wherever it comes from" {
-  expect found(`from site_settings import H; open(f"raw/{H}/{H}")`)
-    == [`reads raw/{site_settings.H}/{site_settings.H}`]
-  expect name_of(`"raw/{h}/{h}".format(**hole)`) == `raw/{h}/{h}`
-  expect found("match input():\n  case [_, h]: open(f'raw/\{h}/\{h}')") == [`reads raw/{h}/{h}`]
-}
-
-test "two of a list's objects don't share their blanks" {
-  code = """
-    class Core:
-        def __init__(self, hole): self.hole = hole
-    cores = [Core(hole) for hole in input()]
-    for a in cores:
-        for b in cores: open(a.hole + "/" + a.hole + "_" + b.hole, "w")
-    """
-
-  expect found(code) == [`writes {hole}/{hole}_{hole#2}`]
-
-  // One object keeps its own, in a field that's set later too.
-  later = "\nfor a in cores: a.out = 'out/' + a.hole; open('raw/' + a.hole); open(a.out, 'w')"
-  expect found(code + later)[1..] == [`reads raw/{hole#3}`, `writes out/{hole#3}`]
-}
-
-test "a file that may not have been replaced is still an input" {
-  expect found("def fill():\n  if input(): return\n  open('a', 'w')\nfill(); open('a')")
-    == ["writes a", "reads a"]
-  expect found("def fill():\n  open('a', 'w')\n  if input(): return\nfill(); open('a')")
-    == ["writes a"]
-  expect found("open('a' if input() else 'b', 'w'); open('a')")
-    == ["writes a", "writes b", "reads a"]
-  expect found("open('a', 'a' if input() else 'w'); open('a')") == ["writes a", "reads a"]
-}
-
-fn found_in_bin(code: Str) -> List<Text> { describe([("bin/a.py", "import glob, os\n{code}")]) }
-
 test "a subfolder's script runs from there if any of its names would climb out of the folder" {
   climb = each("os.listdir('..')", "glob.glob('x/../../*.csv')", "os.chdir('..'); os.chdir('bin')")
   expect found_in_bin("open('a'); {climb}; open('b', 'w')") == ["reads bin/a", "writes bin/b"]
@@ -790,11 +780,6 @@ test "it runs from the top if its names stay inside" {
   name = each("'raw/../b'", "os.path.dirname(__file__) + '/../b'")
   expect found_in_bin("open('a'); open({name})") == ["reads a", "reads b"]
   expect found_in_bin("os.chdir('raw'); open('../a'); open('/../b')") == ["reads a", "reads /../b"]
-}
-
-fn doubts_beside(writer: Str, other: Str) -> List<Text> {
-  describe([("a.py", "h = input()\n{writer}"), ("b.py", "import os\nh = input()\n{other}")])
-    .filter(line => line.starts_with("? "))
 }
 
 test "an absolute write is reported once if it may end with a name that's read or listed" {
@@ -822,7 +807,10 @@ test "but not if it's only like one, or either name is of another kind" {
   expect doubts_beside("open('{written}', 'w')", use) == []
 }
 
+// # Names that change later
+
 const unknown_read = "? reads a file whose name can't be worked out"
+
 const unknown_write = "? writes a file whose name can't be worked out"
 
 test "a name that's changed for a loop's next turn is reported" {
@@ -880,15 +868,49 @@ test "nor is one that no later turn or call can see" {
   expect doubts_in(code) == []
 }
 
-test "a mirrored tree stays tied to the one that's walked" {
-  copied = each(
-    "root.replace('raw/', 'clean/')",
-    "'clean', os.path.relpath(root, start='raw')",
-    "'clean', *root.split('/')[1:]",
-    "'/'.join(['clean'] + root.split('/')[1:])",
-  )
+// # Old, broken and long scripts
 
-  walk = "import os\nfor root, _, names in os.walk('raw'):\n  for f in names: open(root + '/' + f)"
-  expect found("{walk}; open(os.path.join({copied}, f), 'w')")
-    == [`reads raw/{**/}{f}`, `writes clean/{**/}{f}`]
+test "a Python 2 script is read, even in Latin-1" {
+  code = concat([
+    "# Written by S",
+    [0xf8],
+    "ren\r\n",
+    "import os\r\n",
+    "for n in xrange(10L):\r\n",
+    "\tprint 'core', open('raw/%03d' % n).read(),\r\n",
+    "        if n <> 3: print\r\n",
+    "try: os.mkdir(ur'out', 0755)\r\n",
+    "except OSError, error: raise IOError, 'no folder'\r\n",
+    "print >>file('out/log', 'w'), 'done'",
+  ])
+
+  script = analyze([Source { name: "old.py", code }])[0]
+  expect script.doubts == []
+  expect script.accesses.map(access => "{access.line} {access.pattern.text()}")
+    == [`4 raw/{n:03d}`, "8 out/log"]
+}
+
+test "what can't be worked out is reported" {
+  expect found(`open(input(), "w")`) == ["? writes a file whose name can't be worked out"]
+  expect name_of(`hole + "/" + depth`) == "? reads a file whose name can't be worked out"
+  expect found("open(") == ["? can't be parsed: '(' was never closed"]
+  expect found("x = " + "1 + ".repeat(100_000) + "1") == ["? is nested too deeply to follow"]
+}
+
+test "a script that would take too long to follow is reported" {
+  set_time_limit(120s)
+  loops = "for a in xs for b in xs for c in xs for d in xs for e in xs for f in xs for g in xs"
+  expect found("open('a')\nxs = [0, 1, 2, 3, 4, 5, 6, 7, 8, 9]\n[a + b + c + d {loops}]")
+    == ["reads a", "? takes too many steps to follow to its end"]
+}
+
+test "a string that keeps doubling doesn't fill the memory" {
+  expect found("a = 'x'\n" + "a += a\n".repeat(200) + "open(a)")
+    == ["? reads a file whose name can't be worked out"]
+}
+
+test "a long calculation with many branches doesn't hide the write after it" {
+  step = "if input(): y = y * x + x\nelse: x = x * y - y\n"
+  expect found("x, y = input()\n" + step.repeat(2000) + "open('out.csv', 'w')")
+    == ["writes out.csv"]
 }

@@ -81,13 +81,13 @@ pub const total_script = """
   open("all.csv", "w").write(text)
   """
 
+// Pieces of scripts. `asks` gets a borehole h and a run r from the user, and the loops are over
+// raw.
 pub const total = "\nopen('all', 'w')"
 pub const lists = "for f in os.listdir('raw'):\n  "
 pub const asks = "h = input(); r = input()\n"
 pub const searches = "for f in glob.glob('raw/*.csv'):\n  h = os.path.basename(f)[:-4]; open(f)\n  "
-
 pub const with_depths = searches + `open(f"depth/{h}")` + total
-
 pub const stems = lists + "h = os.path.splitext(f)[0]\n  "
 
 pub const unsure =
