@@ -112,3 +112,25 @@ test "a folder called site-packages is skipped, and the rest of its environment 
       """)
   })
 }
+
+test "scan counts only the files that have one text for a repeated blank" with scenarios {
+  files = [
+    ("a.py", `h = input(); open(f"raw/{h}/{h}.csv"); open(f"clean/{h}/{h}.csv", "w")`),
+    ("b.py", "open('clean/BH1/BH1.csv')\nopen('clean/BH1/BH2.csv')"),
+    ("raw/BH1/BH1.csv", ""),
+    ("raw/BH1/BH2.csv", ""),
+    ("clean/BH1/BH2.csv", ""),
+  ]
+
+  with_lab(files, () => {
+    expect run_command("scan lab") == printed(0, """
+      a.py:
+        reads raw/\{h}/\{h}.csv (line 1, 1 file)
+        writes clean/\{h}/\{h}.csv (line 1, 0 files)
+
+      b.py:
+        reads clean/BH1/BH1.csv (line 1, 0 files) from a.py
+        reads clean/BH1/BH2.csv (line 2, 1 file)
+      """)
+  })
+}

@@ -58,3 +58,30 @@ test "a file that two scripts may write needs what it does when it's asked for a
 
   expect lost_for(each("all", "depth/A"), codes, "raw/A.csv old/A new/B") == ["new/A"]
 }
+
+test "a Python 2 script that's in conflict is in the plan too, with its own inputs" with scenarios {
+  files = [
+    ("a.py", "open('o.txt', 'w').write(open('clean.csv').read())"),
+    ("new.py", "open('clean.csv', 'w').write(open('raw.csv').read())"),
+    ("old.py", "print 'cleaning'\nopen('D:/cores/cal.txt')\nopen('clean.csv', 'w')"),
+    ("raw.csv", ""),
+  ]
+
+  with_lab(files, () => {
+    expect run_command("rebuild lab o.txt") == printed(1, """
+      Original inputs:
+        raw.csv
+
+      Inputs outside the folder, not checked:
+        D:/cores/cal.txt, which old.py:2 reads
+
+      Scripts to run, in order:
+        1. new.py
+        2. old.py
+        3. a.py
+
+      Conflicts:
+        new.py:1 and old.py:3 both write clean.csv
+      """)
+  })
+}

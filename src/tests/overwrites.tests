@@ -105,3 +105,29 @@ test "overwritten originals are sorted, and a plan only has its own steps'" with
     )
   })
 }
+
+test "a write whose boreholes can't be worked out may overwrite an original" with scenarios {
+  script = """
+    import os
+    for f in os.listdir('raw'):
+        hole = f.split('_')[0]
+        open(f'por/\{hole}.csv', 'w').write(open('raw/' + f).read())
+    """
+
+  files = [
+    ("a.py", script),
+    ("b.py", "print(open('por/BH1.csv').read())"),
+    ("raw/BH1_a.csv", ""),
+    ("por/BH1.csv", ""),
+  ]
+
+  with_lab(files, () => {
+    expect run_with("original por/BH1.csv", "check lab") == printed(1, """
+      Not understood:
+        a.py:4 may overwrite por/BH1.csv, since its boreholes can't be worked out
+
+      Outputs that aren't there:
+        por/\{hole}.csv, which a.py:4 writes
+      """)
+  })
+}

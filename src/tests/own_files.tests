@@ -1,6 +1,6 @@
 // Files that one script both reads and writes.
 import server/scenarios { run_command }
-import ../main { printed, with_lab }
+import ../main { printed, refused, run_with, with_lab }
 import ../reports
 import ./labs { asks, lab, lists, lost, lost_for, plan_of, searches, stems, total }
 
@@ -257,4 +257,20 @@ test "a file that's only written on the way to an exit is an input, or is missin
   expect plan_of("all", [code + total], "cal") == "cal; 1. 0.py"
   expect lost(code, "") == ["cal"]
   expect lost("if input(): open('cal', 'w')\n{code}", "") == []
+}
+
+test "a file that one script gives a default, and only another reads, is no original"
+    with scenarios {
+  files = [
+    ("a.py", "import os\nif not os.path.exists('cal.txt'):\n    open('cal.txt', 'w').write('1.0')"),
+    ("b.py", "open('o.txt', 'w').write(open('cal.txt').read() + open('raw.csv').read())"),
+    ("cal.txt", ""),
+    ("raw.csv", ""),
+  ]
+
+  with_lab(files, () => {
+    expect run_command("rebuild lab o.txt --inputs-only") == printed(0, "raw.csv")
+    expect run_with("original cal.txt", "rebuild lab o.txt")
+      == refused("1: cal.txt is no original, since a.py:3 writes it")
+  })
 }

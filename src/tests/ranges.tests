@@ -175,3 +175,10 @@ test "a read that's skipped for all the wanted numbers needs no file from outsid
   gather = "[open(f) for f in glob.glob('clean/2?')]" + total
   expect plan_of("all", [copies, gather], "raw/20 raw/25") == "1. 0.py; 2. 1.py"
 }
+
+test "a file that stands in for a skipped number's result is an input" {
+  copies = counts + "if n == 2: continue\n  " + `open(f"raw/{n}"); open(f"clean/{n}", "w")`
+  gather = "[open(f) for f in glob.glob('clean/*')]" + total
+  expect plan_of("all", [copies, gather], "raw/1 raw/3 clean/1 clean/2")
+    == "clean/2; raw/1; raw/3; 1. 0.py; 2. 1.py"
+}
