@@ -4,13 +4,9 @@
 The plan has to list just the files that got into the result, and report no problem.
 """
 import itertools
-import random
-import sys
 import textwrap
 
-from labs import Lab, expect, try_each
-
-random.seed(int(sys.argv[1]) if sys.argv[1:] else 0)
+from labs import Lab, expect, rng, try_each
 
 FILES = ["cal.txt", "cal_b.txt", "raw/A/a.csv", "raw/B/a.csv"]
 HOLES = ["sorted(os.listdir('raw'))", "['A', 'B']"]
@@ -53,4 +49,4 @@ def try_script(holes, lookup, fallback):
     expect(lab, plan, code=(plan.code, 0), inputs=(plan.inputs, lab.lines_of("all")))
 
 
-try_each(try_script, [(random.choice(HOLES), *pair) for pair in itertools.product(LOOKUPS, FALLBACKS)])
+try_each(try_script, [(rng.choice(HOLES), *pair) for pair in itertools.product(LOOKUPS, FALLBACKS)])

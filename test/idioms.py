@@ -8,16 +8,14 @@ An idiom that's marked "may be reported" lets the script be listed as not unders
 """
 import itertools
 import os
-import random
 import re
 import shutil
-import subprocess
 import sys
 import textwrap
 import types
 from pathlib import Path
 
-random.seed(int(sys.argv[1]) if sys.argv[1:] else 0)
+from labs import Report, rng
 
 # Each sets `hole`, which is then used twice in a name.
 VALUES = [
@@ -50,7 +48,7 @@ NAMES = [
     "name = '%s/wet.las' % Path('dry.las').parent\nNEXT",
     "name = 'dry.las'\ntry:\n  name = 'wet.las'\n  sys.argv[1]\n  name = 'dry.las'\nexcept IndexError: pass\nNEXT",
     "def add(names): names += ['wet.las']\nnames = ['dry.las']\nadd(names)\nfor name in names:\n  NEXT",
-    *(f"{value}\nname = {name}\nNEXT" for value in VALUES for name in random.sample(TWICE, 2)),
+    *(f"{value}\nname = {name}\nNEXT" for value in VALUES for name in rng.sample(TWICE, 2)),
     "name = 'cores/{hole}/{hole}.las'.format(**json.loads('{\"hole\": \"BH1\"}'))\nNEXT",
     "match [input()]:\n  case [hole]:\n    name = f'cores/{hole}/{hole}.las'\n    NEXT",
     *(
@@ -246,19 +244,18 @@ LAB = Path.cwd()
 sys.addaudithook(watch)
 
 # Each way to name a file is tried with each way to use one, somewhere.
-bodies = [nested(random.choice(PLACES), nested(name, use)) for name in NAMES for use in USES]
+bodies = [nested(rng.choice(PLACES), nested(name, use)) for name in NAMES for use in USES]
 codes = [START.format(number) + body for number, body in enumerate(bodies)]
 runs = [run_script(number, code) for number, code in enumerate(codes)]
 for number, code in enumerate(codes):
     Path(f"{number}.py").write_text(code)
 
-printed = subprocess.run([os.environ["PROGRAM"], "scan", "."], capture_output=True, text=True).stdout
-sections = {title: lines for title, *lines in map(str.splitlines, printed.split("\n\n"))}
-reported = {line.split(".")[0].strip() for line in sections.get("Not understood:", [])}
+scan = Report("scan", ".")
+reported = {line.split(".")[0] for line in scan.doubts}
 
 failures = []
 for number, (body, done) in enumerate(zip(bodies, runs)):
-    listed = {re.match(r"  (\w+) (.*) \(line", line).groups() for line in sections.get(f"{number}.py:", [])}
+    listed = {re.match(r"(\w+) (.*) \(line", line).groups() for line in scan.section(f"{number}.py")}
     if found := faults(body, done, listed, str(number) in reported):
         failures.append("\n".join([body, *found]))
 

@@ -3,12 +3,16 @@
 Each data file holds its own name, and each script writes out what it read. So a result says what it's made from.
 """
 import os
+import random
 import re
 import subprocess
 import sys
 import tempfile
 from concurrent.futures import ThreadPoolExecutor
 from pathlib import Path
+
+# All that a script draws comes from this. To draw other cases, give the script a number as its argument.
+rng = random.Random(int(sys.argv[1]) if sys.argv[1:] else 0)
 
 
 class Lab:
@@ -31,11 +35,11 @@ class Lab:
         return set((self.top / name).read_text().splitlines()) if (self.top / name).exists() else None
 
     def report(self, command, *arguments, facts=None, seconds=None):
-        words = [os.environ["PROGRAM"], command, self.top, *arguments]
+        words = [command, self.top, *arguments]
         if facts is not None:
             (self.top.parent / "facts.txt").write_text("\n".join(facts))
             words += ["--facts", self.top.parent / "facts.txt"]
-        return Report(subprocess.run(words, capture_output=True, text=True, timeout=seconds))
+        return Report(*words, seconds=seconds)
 
     def following(self, plan):
         """A new folder that had just the plan's inputs, once its steps have been run."""
@@ -46,15 +50,21 @@ class Lab:
 
 
 class Report:
-    def __init__(self, finished):
-        self.text, self.code = finished.stdout, finished.returncode
+    """What the program prints for a command line."""
+
+    def __init__(self, *words, seconds=None):
+        finished = subprocess.run([os.environ["PROGRAM"], *words], capture_output=True, text=True, timeout=seconds)
+        self.text, self.errors, self.code = finished.stdout, finished.stderr, finished.returncode
         sections = [section.splitlines() for section in self.text.split("\n\n") if section]
-        lines = {title: [line.strip() for line in rest] for title, *rest in sections}
-        self.inputs = set(lines.get("Original inputs:", []))
-        self.steps = [line.partition(" ")[2] for line in lines.get("Scripts to run, in order:", [])]
-        self.missing = {line.partition(",")[0] for line in lines.get("Missing inputs:", [])}
-        self.overwritten = {line.partition(",")[0] for line in lines.get("Originals that would be overwritten:", [])}
-        self.doubts = lines.get("Not understood:", [])
+        self.sections = {title: [line.strip() for line in rest] for title, *rest in sections}
+        self.inputs = set(self.section("Original inputs"))
+        self.steps = [line.partition(" ")[2] for line in self.section("Scripts to run, in order")]
+        self.missing = {line.partition(",")[0] for line in self.section("Missing inputs")}
+        self.overwritten = {line.partition(",")[0] for line in self.section("Originals that would be overwritten")}
+        self.doubts = self.section("Not understood")
+
+    def section(self, title):
+        return self.sections.get(title + ":", [])
 
 
 def expect(lab, report, **pairs):

@@ -4,10 +4,10 @@
 Script N finds its names in N/raw, and writes out/N/{hole}.csv once it has read that borehole's files.
 """
 import os
-import random
-import subprocess
 import sys
 from pathlib import Path
+
+from labs import Report, rng
 
 # Each sets `name` and `path`.
 LOOPS = [
@@ -56,13 +56,13 @@ NAMES = ["BH1.csv", "BH2.csv", "BH10.csv", "BH1.2.csv", "BH3.CSV", "BH4.las", "B
 
 
 def draw_script(number):
-    cut = random.choice(random.choice([CUTS, CUTS, ROUGH_CUTS, ROUGH_CUTS, OTHER_WAYS]))
-    steps = [f"if not ({random.choice(TESTS)}): continue", f"hole = {cut}"]
-    random.shuffle(steps)
-    steps += random.choice([["open(path)"], ["open(RAW + '/' + name)"], []])
+    cut = rng.choice(rng.choice([CUTS, CUTS, ROUGH_CUTS, ROUGH_CUTS, OTHER_WAYS]))
+    steps = [f"if not ({rng.choice(TESTS)}): continue", f"hole = {cut}"]
+    rng.shuffle(steps)
+    steps += rng.choice([["open(path)"], ["open(RAW + '/' + name)"], []])
     steps += [f"open(f'{number}/depth/{{hole}}.txt')", f"open(f'out/{number}/{{hole}}.csv', 'w')"]
     start = f"import collections, fnmatch, glob, itertools, os, re\nfrom pathlib import Path\nRAW = '{number}/raw'"
-    return "\n".join([start, random.choice(LOOPS), *(f"  {step}" for step in steps)]), cut
+    return "\n".join([start, rng.choice(LOOPS), *(f"  {step}" for step in steps)]), cut
 
 
 def run_script(code):
@@ -87,36 +87,29 @@ def touch(name):
     Path(name).touch()
 
 
-def report(*arguments):
-    """The lines of each section."""
-    printed = subprocess.run([os.environ["PROGRAM"], *arguments], capture_output=True, text=True).stdout
-    return {title: [line.strip() for line in lines] for title, *lines in map(str.splitlines, printed.split("\n\n"))}
+def files_in(names, number):
+    return {name for name in names if name.startswith(f"{number}/")}
 
 
-def files_in(lines, number):
-    return {line.partition(",")[0] for line in lines if line.startswith(f"{number}/")}
-
-
-random.seed(int(sys.argv[1]) if sys.argv[1:] else 0)
 os.mkdir("lab")
 os.chdir("lab")
 scripts = []
 for number in range(600):
     code, cut = draw_script(number)
     Path(f"{number}.py").write_text(code)
-    for name in ["BH0.csv", *random.sample(NAMES, random.randrange(5))]:
+    for name in ["BH0.csv", *rng.sample(NAMES, rng.randrange(5))]:
         touch(f"{number}/raw/{name}")
     needs, is_plain = run_script(code)
     [(first, first_needs)] = [(name, read) for name, read in needs.items() if "BH0" in name] or [(None, set())]
     for name in sorted(set().union(*needs.values())):
-        if name in first_needs or random.random() < 0.6:
+        if name in first_needs or rng.random() < 0.6:
             touch(name)
     touch(f"{number}/depth/spare.txt")
     scripts.append((code, cut, needs, is_plain, first))
 
 Path("all.py").write_text("import glob\nfor f in glob.glob('out/*/*'): open(f)\nopen('all', 'w')")
 Path("one.py").write_text("".join(f"open('{first}')\n" for *_, first in scripts if first) + "open('one', 'w')")
-checked, for_all, for_one = report("check", "."), report("rebuild", ".", "all"), report("rebuild", ".", "one")
+checked, for_all, for_one = Report("check", "."), Report("rebuild", ".", "all"), Report("rebuild", ".", "one")
 
 failures = []
 for number, (code, cut, needs, is_plain, first) in enumerate(scripts):
@@ -124,7 +117,7 @@ for number, (code, cut, needs, is_plain, first) in enumerate(scripts):
         if got != wanted:
             failures.append(f"{code}\nraw has {os.listdir(f'{number}/raw')}\n{what}: got {got}, but wanted {wanted}")
 
-    doubts = [line for line in checked.get("Not understood:", []) if line.startswith(f"{number}.py:")]
+    doubts = [line for line in checked.doubts if line.startswith(f"{number}.py:")]
     if cut in OTHER_WAYS or (doubts and cut in ROUGH_CUTS and not is_plain):
         # An unknown function that's given a file's name has a line of its own.
         reasons = {line.partition(", ")[2] for line in doubts if " passes " not in line}
@@ -135,11 +128,11 @@ for number, (code, cut, needs, is_plain, first) in enumerate(scripts):
     lost = {name for name in read if not os.path.exists(name)}
     raw = {name for name in read if "/raw/" in name}
     expect("doubts", doubts, [])
-    expect("missing in check", files_in(checked.get("Missing inputs:", []), number), lost)
-    expect("missing in rebuild", files_in(for_all.get("Missing inputs:", []), number), lost)
-    expect("raw inputs", {name for name in files_in(for_all["Original inputs:"], number) if "/raw/" in name}, raw)
-    expect("one borehole's inputs", files_in(for_one["Original inputs:"], number), needs[first])
-    expect("missing for one borehole", files_in(for_one.get("Missing inputs:", []), number), set())
+    expect("missing in check", files_in(checked.missing, number), lost)
+    expect("missing in rebuild", files_in(for_all.missing, number), lost)
+    expect("raw inputs", {name for name in files_in(for_all.inputs, number) if "/raw/" in name}, raw)
+    expect("one borehole's inputs", files_in(for_one.inputs, number), needs[first])
+    expect("missing for one borehole", files_in(for_one.missing, number), set())
 
 wrong = len({failure.partition("\nraw has")[0] for failure in failures})
 sys.exit("\n\n".join([*failures[:5], f"{wrong} of {len(scripts)} scripts got a wrong report"]) if failures else 0)

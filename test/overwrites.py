@@ -3,13 +3,9 @@
 
 Just the originals that are then changed have to have been reported, unless the report says that it can't tell.
 """
-import random
-import sys
 import textwrap
 
-from labs import Lab, expect, try_each
-
-random.seed(int(sys.argv[1]) if sys.argv[1:] else 0)
+from labs import Lab, expect, rng, try_each
 
 START = "import glob, os, shutil\nfrom pathlib import Path\nos.makedirs('clean', exist_ok=True)\n"
 STATED = [f"por/{name}.csv" for name in ("BH1", "BH2", "BH3", "BH7", "plugs")]
@@ -83,5 +79,5 @@ def try_script(loop, write):
 
 
 try_each(try_script, [
-    (loop, write) for loop in LOOPS + OBSCURE for write in random.sample(WRITES, 2) + random.sample(DEFAULTS, 2)
+    (loop, write) for loop in LOOPS + OBSCURE for write in rng.sample(WRITES, 2) + rng.sample(DEFAULTS, 2)
 ])

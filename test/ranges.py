@@ -3,13 +3,9 @@
 
 The file has to be reported just when the script stops for want of it.
 """
-import random
-import sys
 import textwrap
 
-from labs import Lab, expect, try_each
-
-random.seed(int(sys.argv[1]) if sys.argv[1:] else 0)
+from labs import Lab, expect, rng, try_each
 
 RANGES = ["range(3)", "range(1, 4)", "range(8, LAST + 1)", "range(9, 2, -3)", "range(-1, 2)"]
 NAMES = [
@@ -48,7 +44,7 @@ USES = [
 
 
 def draw():
-    numbers, name, loop, use = map(random.choice, [RANGES, NAMES, LOOPS, USES])
+    numbers, name, loop, use = map(rng.choice, [RANGES, NAMES, LOOPS, USES])
     body = textwrap.indent(use.replace("READ", "texts.append(open(name).read())"), "  ").lstrip()
     code = "\n".join([
         "import contextlib, glob, os\nfrom pathlib import Path\nLAST = 11\ntexts = []",
@@ -56,7 +52,7 @@ def draw():
         "open('all', 'w').write(''.join(texts))",
     ])
     names = eval(f"[{name} for n in {numbers}]", {"LAST": 11})
-    return code, [*names, eval(name, {"n": 50})], random.choice(names)
+    return code, [*names, eval(name, {"n": 50})], rng.choice(names)
 
 
 def try_script(code, files, lost):

@@ -3,12 +3,7 @@
 
 With every file gone but a spare one, just those have to be missing. A result that's skipped isn't made.
 """
-import random
-import sys
-
-from labs import Lab, expect, try_each
-
-random.seed(int(sys.argv[1]) if sys.argv[1:] else 0)
+from labs import Lab, expect, rng, try_each
 
 START = "import glob, os\nBAD, SKIP, texts = 3, [1, 4], []\nFEWER = {2, 4}\nFEWER.discard(2); FEWER.discard(4)\n"
 TESTS = [
@@ -61,6 +56,6 @@ def try_chain(test):
 
 
 try_each(lambda function, *case: function(*case), [
-    *((try_reads, loop, test, random.choice(NAMES)) for loop in LOOPS for test in random.sample(TESTS, 6)),
+    *((try_reads, loop, test, rng.choice(NAMES)) for loop in LOOPS for test in rng.sample(TESTS, 6)),
     *((try_chain, test) for test in TESTS),
 ])

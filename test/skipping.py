@@ -4,11 +4,8 @@
 A plan's inputs have to be just the files that the script opens, and only those of them that are lost are missing.
 """
 import random
-import sys
 
-from labs import Lab, expect, try_each
-
-random.seed(int(sys.argv[1]) if sys.argv[1:] else 0)
+from labs import Lab, expect, rng, try_each
 
 NAMES = ["BH1.csv", "BH2.csv", "._BH1.csv", ".DS_Store", "_old.csv", "README", "Readme.csv", "README.csv"]
 
@@ -49,15 +46,15 @@ SKIPS = [
 
 
 def draw():
-    (loop, places), skip = random.choice(LOOPS), random.choice(SKIPS)
+    (loop, places), skip = rng.choice(LOOPS), rng.choice(SKIPS)
     steps = [f"if {skip}: continue", "print(path, file=out); open(path)"]
-    depth = f"f'depth/{{{random.choice(['name', 'os.path.splitext(name)[0]'])}}}.txt'"
+    depth = f"f'depth/{{{rng.choice(['name', 'os.path.splitext(name)[0]'])}}}.txt'"
     code = "\n  ".join([
         "import glob, os\nfrom pathlib import Path\nout = open('all', 'w')\n" + loop, *steps,
         f"print({depth}, file=out); open({depth})",
     ])
-    names = ["BH1.csv", *random.sample(NAMES[1:], 5)]
-    return code, [place.format(name) for place in places for name in names], random.random()
+    names = ["BH1.csv", *rng.sample(NAMES[1:], 5)]
+    return code, [place.format(name) for place in places for name in names], rng.random()
 
 
 def try_script(code, files, luck):

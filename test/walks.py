@@ -4,12 +4,7 @@
 The plan for each result has to list every file that got into it. If the script reads by such a name instead, a lost
 file has to be missing. Either may be reported as not understood.
 """
-import random
-import sys
-
-from labs import Lab, expect, try_each
-
-random.seed(int(sys.argv[1]) if sys.argv[1:] else 0)
+from labs import Lab, expect, rng, try_each
 
 FILES = ["raw/index.csv", "raw/BH1/a.csv", "raw/BH1/b.csv", "raw/site/BH2/a.csv"]
 LOOPS = [
@@ -64,4 +59,4 @@ def try_script(loop, name, other):
 
 
 pairs = [*((name, result) for name in NAMES for result in RESULTS), *(("root", other) for other in BESIDE)]
-try_each(try_script, [(random.choice(LOOPS), *pair) for pair in pairs])
+try_each(try_script, [(rng.choice(LOOPS), *pair) for pair in pairs])
