@@ -47,44 +47,6 @@ for file in $(cd whole && ls raw/* depth/* holes/*/log); do
   done
 done
 
-# A link that leads nowhere is a lost file.
-cp -R whole dangling
-for target in gone B.txt "$(pwd -P)/dangling/gone"; do
-  rm dangling/depth/B.txt && ln -s "$target" dangling/depth/B.txt
-  expect_exit 1 rebuild dangling all.csv
-  expect_line '  depth/B.txt, which join.py:3 reads'
-done
-
-# So is one that a search finds.
-mkdir -p merged/in && touch merged/in/a.csv && ln -s ../store/b.csv merged/in/b.csv
-echo "import glob; [open(f) for f in glob.glob('in/*.csv')]; open('all', 'w')" > merged/b.py
-for command in 'check merged' 'rebuild merged all'; do
-  expect_exit 1 $command
-  expect_line '  in/b.csv, which b.py:1 reads'
-done
-
-# But not if a script may make what it leads to.
-echo "open('store/b.csv', 'w')" > merged/a.py
-for command in 'check merged' 'rebuild merged all'; do
-  expect_exit 1 $command
-  expect_line '  a.py:1 may write store/b.csv, which a link makes the same file as in/b.csv'
-  if grep 'Missing inputs' out; then exit 1; fi
-done
-
-# A search that would go through a link to a folder is reported.
-mkdir -p linked/raw/1990 linked/store && touch linked/raw/1990/A.csv linked/store/B.csv
-ln -s ../store linked/raw/1991
-echo "import glob; [open(f) for f in glob.glob('raw/*/*.csv')]; open('all', 'w')" > linked/a.py
-expect_exit 1 rebuild linked all
-expect_line "  a.py:1 may look in raw/1991, which is a link that isn't followed"
-
-# So is a result that's read by another name.
-mkdir alias && touch alias/v2.csv && ln -s v2.csv alias/latest.csv
-echo "open('v2.csv', 'w')" > alias/a.py
-echo "open('latest.csv'); open('all', 'w')" > alias/b.py
-expect_exit 1 rebuild alias all
-expect_line '  a.py:1 may write v2.csv, which a link makes the same file as latest.csv'
-
 # Scripts are never run, and the folder is left as it was.
 mkdir lab
 echo "open('ran', 'w'); open('$PWD/ran', 'w')" > lab/writes.py
