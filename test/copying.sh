@@ -19,14 +19,17 @@ for number, name in enumerate(odd + [b"a%bb" % byte for byte in odd] + [name.enc
         print(number, file=file)
 PYTHON
 
+# One input is a link, whose data has to be copied too.
+mkdir lab/store && echo stored > lab/store/x && ln -s ../store/x lab/raw/linked
+
 "$PROGRAM" rebuild lab all --inputs-only > list 2> notes
 [ ! -s notes ]
-(cd lab && find raw -type f) | LC_ALL=C sort > expected
+(cd lab && find -L raw -type f) | LC_ALL=C sort > expected
 LC_ALL=C sort list | cmp expected -
 
 # The result can be rebuilt from what's copied.
 mkdir fresh && cp lab/join.py fresh/
-tar -cf - -C lab --verbatim-files-from -T list | tar -xf - -C fresh
+tar -chf - -C lab --verbatim-files-from -T list | tar -xf - -C fresh
 (cd lab && python3 join.py) && (cd fresh && python3 join.py)
 cmp lab/all fresh/all
 

@@ -1,0 +1,2 @@
+2.43
+2.55
