@@ -494,10 +494,17 @@ fn Ancestry.settle(edit self, survey: Survey, need: Need, files: [Size], has_job
   @originals.extend(originals.filter(file => not survey.listing.is_among(file, need.spared)))
   @missing.append(stated_originals.lost_to(survey, need))
 
-  if not originals.is_empty() or need.may_be_written(survey, has_producer: has_jobs) { return }
+  if not originals.is_empty() or need.may_be_written(survey, has_producer: has_jobs) {
+    prove if need.is_missing(survey) returns true { false }  // So it isn't missing.
+    return
+  }
 
   // A file that looks like a result will have to do, if it's named and nothing is going to make it.
   @originals.extend(survey.files_of(reading, need.forms.filter(form => form.is_exact())))
+  prove every file: Size {
+    if need.names(survey, file) { @originals.has(file) }
+  }
+
   if reading.access.is_outside { @outside.push(need) } else { @missing.push(need) }
 }
 
