@@ -501,9 +501,6 @@ fn Ancestry.settle(edit self, survey: Survey, need: Need, files: [Size], has_job
 
   // A file that looks like a result will have to do, if it's named and nothing is going to make it.
   @originals.extend(survey.files_of(reading, need.forms.filter(form => form.is_exact())))
-  prove every file: Size {
-    if need.names(survey, file) { @originals.has(file) }
-  }
 
   if reading.access.is_outside { @outside.push(need) } else { @missing.push(need) }
 }

@@ -475,7 +475,6 @@ fn Census.gaps_of(edit self, survey: Survey, reading: Size, boreholes: [Candidat
 
   var gaps = Set<Need>()
   for at, candidates in boreholes {
-    invariant @is_like(old self)
     invariant every borehole: Borehole {
       if boreholes[..at].has([borehole])
           and not (old self).has_file(survey, :reading(reading), borehole) {

@@ -156,6 +156,7 @@ fn find_writers(writes: [Use], listing: Listing) -> List<List<Size>> {
 
   var writers = List.filled(listing.names.size, List<Size>())
   for position, write in writes {
+    // The lists are right for the writes so far.
     invariant are_writers(writers, writes[..position], listing)
 
     spec before = writers
